@@ -1,0 +1,128 @@
+// Splits text into words, numerals and symbols, each of which knows where it came from.
+import text_search
+import unicode
+
+pub type Kind = word | numeral | symbol
+
+// `key` is what a token is matched by: a word's stem, a numeral as `Fraction.parse` reads it, or a
+// symbol in its plainest form. `start` and `end` are offsets in the text.
+pub data Token { kind: Kind, key: Text, start: Size, end: Size, is_plural: Bool = false }
+
+pub fn tokenize(text: Str) -> List<Token> {
+  var tokens = List<Token>(), start = 0
+  while start < text.size {
+    token = token_at(text, start)
+    start = token.end
+    if not token.key.is_empty() { tokens.push(token) }
+  }
+
+  tokens
+}
+
+// Returns the key of a token, or "" if `at` is outside the tokens.
+pub fn key_at(tokens: [Token], at: Int) -> Str { tokens.get(at)?.key else "" }
+
+pub fn is_word_at(tokens: [Token], at: Int) -> Bool { tokens.get(at)?.kind == :word }
+
+// Returns the stretch of `text` that these tokens came from.
+pub fn wording(text: Str, tokens: [Token]) -> Text {
+  if tokens.is_empty() { "" } else { text[tokens[0].start..tokens[tokens.size - 1].end] }
+}
+
+// What separates tokens, such as a space, comes back as a symbol with no key.
+fn token_at(text: Str, start: Size) -> Token {
+  var rest = text[start..]
+  first = rest.next_char() else panic("the caller stops at the end of the text")
+  end = text.size - rest.size
+  if first.is_digit() or (first == '.' and begins_decimal(text, start)) {
+    return numeral_at(text, start)
+  }
+
+  if first is '¼'..='¾' | '⅐'..='⅞' {
+    return Token {
+      kind: :numeral,
+      key: unicode.nfkd("{first}").replace("\u{2044}", "/"),
+      start,
+      end,
+    }
+  }
+
+  if unicode.is_letter(first) { return word_at(text, start) }
+  Token { kind: :symbol, key: symbol_key(first, text[..start], rest), start, end }
+}
+
+fn symbol_key(symbol: Char, before: Str, after: Str) -> Text {
+  var ahead = after
+  is_hyphen = not before.is_empty()
+    and not before.ends_with(" ")
+    and ahead.next_char() is some(next)
+    and unicode.is_letter(next)
+
+  match symbol {
+    '-' | '‐' | '‑' if is_hyphen => ""  // "self-raising" matches "self raising".
+    '‐'..='―' | '−' => "-"
+    '*' | '_' | '"' | '“' | '”' | '\'' | '‘' | '’' => ""
+    '&' => "and"
+    '×' => "x"
+    else => unicode.trim("{symbol}")
+  }
+}
+
+// Returns true for the point in "add .5 cup", and false for the one in "stir.5 minutes later".
+fn begins_decimal(text: Str, point: Size) -> Bool {
+  is_digit_at(text, point + 1) and (point == 0 or text[point - 1] is ' ' | '(')
+}
+
+fn is_digit_at(text: Str, at: Int) -> Bool { text.get(at) is some(byte) and byte.is_digit() }
+
+fn numeral_at(text: Str, start: Size) -> Token {
+  var key = "", end = start
+  loop {
+    digits_end = text.bytes.skip(end, ascii_set("0123456789"))
+    key.add(text[end..digits_end])
+    end = digits_end
+
+    mark = [".", ",", "/", "\u{2044}"].first_where(mark => text[end..].starts_with(mark)) else break
+    after = end + mark.size
+    digit_count = text.bytes.skip(after, ascii_set("0123456789")) - after
+    if digit_count == 0 { break }
+    key.add(match mark {
+      "," if digit_count == 3 and key != "0" => ""  // 1,000 is a thousand, and 1,5 is 1.5.
+      "," | "." => "."
+      else => "/"
+    })
+
+    end = after
+  }
+
+  Token { kind: :numeral, key, start, end }
+}
+
+fn is_in_word(c: Char) -> Bool {
+  unicode.is_letter(c) or c is '\'' | '’' | '\u{300}'..='\u{36f}'
+}
+
+fn word_at(text: Str, start: Size) -> Token {
+  (word, _) = unicode.split_prefix_where(text[start..], is_in_word)
+  folded = text_search.fold(word).replace("'", "").replace("’", "")
+  single = singular(folded)
+
+  // In recipes, T is a tablespoon and t is a teaspoon.
+  key: Text = if word == "T" { "T" } else { stem(single) }
+  Token { kind: :word, key, start, end: start + word.size, is_plural: single.size < folded.size }
+}
+
+fn singular(word: Str) -> Str {
+  if word.size < 3 or word.ends_with("ss") or word.ends_with("us") { return word }
+  has_es = ["oes", "ches", "shes", "sses", "xes"].any(ending => word.ends_with(ending))
+  word.trim_suffix(if has_es { "es" } else { "s" })
+}
+
+// Gives "berry" and "berrie", which is what's left of "berries", the same stem, and so too "chilli"
+// and "chillie".
+fn stem(word: Str) -> Text {
+  if word.size < 4 { return word }
+  if word.strip_suffix("ie") is some(front) { return "{front}y" }
+  if word.strip_suffix("i") is some(front) { return "{front}y" }
+  word
+}
