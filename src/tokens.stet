@@ -118,10 +118,11 @@ fn singular(word: Str) -> Str {
   word.trim_suffix(if has_es { "es" } else { "s" })
 }
 
-// Gives "berry" and "berrie", which is what's left of "berries", the same stem, and so too "chilli"
-// and "chillie".
+// `singular` can't tell "berries" from "cookies", or "tomatoes" from "sloes", so this gives each
+// of those endings one spelling.
 fn stem(word: Str) -> Text {
   if word.size < 4 { return word }
+  if word.ends_with("oe") { return word.trim_suffix("e") }
   if word.strip_suffix("ie") is some(front) { return "{front}y" }
   if word.strip_suffix("i") is some(front) { return "{front}y" }
   word

@@ -1,0 +1,197 @@
+// All that the program knows of cooking, which it reads from text that anyone can edit.
+// vocabulary.txt is the built-in one, and describes the format.
+import ./fraction { Fraction }
+import ./measure { Dimension, Equivalence, Measure, Unit }
+import ./phrases { Found, Phrases }
+import ./tokens { Token, tokenize }
+
+pub const built_in_text: Str = embed "vocabulary.txt"
+
+// What a word does in a sentence. These are the names in the section [words].
+pub type Role = article | connector | descriptor | part
+
+pub type FoodId = index of Vocabulary.foods
+
+// `kinds` are the more general foods that this is one of, as cheddar is a cheese.
+pub data Food { name: Text, kinds: List<FoodId> = [], conversions: List<Equivalence> = [] }
+
+pub type Vocabulary {
+  pub readonly units: Phrases<Unit> = Phrases.new(),
+  pub readonly seconds: Phrases<Fraction> = Phrases.new(),
+  pub readonly numbers: Phrases<Fraction> = Phrases.new(),
+  pub readonly multipliers: Phrases<Fraction> = Phrases.new(),
+  pub readonly foods: List<Food> = [],
+  pub readonly food_names: Phrases<FoodId> = Phrases.new(),
+  words: List<Phrases<Bool>> = List.filled(Role.all.size, Phrases.new()),
+}
+
+type Section =
+  | weights
+  | volumes
+  | counts
+  | times
+  | numbers
+  | multipliers
+  | synonyms
+  | kinds
+  | foods
+  | conversions
+  | words
+
+pub data BadLine { line_number: Int, message: Text }
+data BadEntry { message: Text }
+
+pub fn Vocabulary.empty() -> Vocabulary { Vocabulary {} }
+
+pub fn Vocabulary.built_in() -> Vocabulary {
+  var vocabulary = Vocabulary.empty()
+  vocabulary.add(built_in_text) catch _ { panic("the built-in vocabulary is valid") }
+  vocabulary
+}
+
+// If a phrase with this role begins at `at`, returns the position after it.
+pub fn Vocabulary.skip(self, role: Role, tokens: [Token], at: Size) -> Size? {
+  @words[Int(role)].find(tokens, at)?.end
+}
+
+pub fn Vocabulary.has(self, role: Role, tokens: [Token], at: Size) -> Bool {
+  @skip(role, tokens, at) is not none
+}
+
+// Finds the longest food whose name ends with the last token, and returns where it starts too.
+pub fn Vocabulary.food_ending(self, name: [Token]) -> (FoodId, Size)? {
+  for start in 0..name.size {
+    if @food_names.get(name[start..]) is some(food) { return (food, start) }
+  }
+
+  none
+}
+
+// Adds the entries in `text`. Where they disagree with earlier ones, they win.
+pub fn Vocabulary.add(edit self, text: Str) {
+  var section: Section? = none, entry = ""
+  lines = text.lines()
+  for index, line in lines {
+    entry.add(line.cut('#').0.trim())
+    if entry.is_empty() or (entry.ends_with(",") and index + 1 < lines.size) { continue }
+    {
+      if entry.starts_with("[") {
+        section = parse_section(entry)
+      } else {
+        @add_entry(section else fail BadEntry { message: "expected a [section] first" }, entry)
+      }
+    } catch e {
+      fail BadLine { line_number: index + 1, message: e.message }
+    }
+
+    entry.clear()
+  }
+}
+
+fn parse_section(line: Str) -> Section {
+  Section.from_name(line.trim_chars(ascii_set("[] "))) else fail BadEntry {
+    message: "the sections are {Section.all.map(section => section.name).join(", ")}",
+  }
+}
+
+fn Vocabulary.add_entry(edit self, section: Section, entry: Str) {
+  (left, right) = entry.cut('=')
+  takes_value = section is not :counts | :foods
+  if takes_value != (right is not none) {
+    fail BadEntry { message: if takes_value { "expected NAMES = VALUE" } else { "unexpected =" } }
+  }
+
+  names = parse_names(left)
+  value = (right else "").trim()
+  match section {
+    :weights => @add_unit(names, :weight, parse_size(value))
+    :volumes => @add_unit(names, :volume, parse_size(value))
+    :counts => @add_unit(names, :count(names[0]), Fraction.of(1))
+    :times => put_all(edit @seconds, names, parse_size(value))
+    :numbers => put_all(edit @numbers, names, parse_size(value))
+    :multipliers => put_all(edit @multipliers, names, parse_size(value))
+    :synonyms => {
+      food = @food_named(names[0])
+      put_all(edit @food_names, names + parse_names(value), food)
+    }
+    :kinds => for kind in names {
+      for variety in parse_names(value) { @add_variety(kind, variety) }
+    }
+    :foods => for name in names { _ = @food_named(name) }
+    :conversions => for name in names { @add_conversion(name, value) }
+    :words => for name in names {
+      put_all(edit @words[Int(parse_role(name))], parse_names(value), true)
+    }
+  }
+}
+
+fn parse_names(list: Str) -> List<Text> {
+  var names = List<Text>()
+  for name in list.split(',') {
+    if not tokenize(name).is_empty() { names.push(name.trim()) }
+  }
+
+  if names.is_empty() { fail BadEntry { message: "expected a name" } }
+  names
+}
+
+fn parse_size(text: Str) -> Fraction {
+  if Fraction.parse(text) is some(size) and not size.is_zero() { return size }
+  fail BadEntry { message: "expected a number above 0, such as 15, 2.5 or 1/3, and not \"{text}\"" }
+}
+
+fn parse_role(name: Str) -> Role {
+  Role.from_name(name) else fail BadEntry {
+    message: "the kinds of word are {Role.all.map(role => role.name).join(", ")}",
+  }
+}
+
+fn put_all<T: Copy + Owned>(edit phrases: Phrases<T>, names: [Text], meaning: T) {
+  for name in names { phrases.put(tokenize(name), meaning) }
+}
+
+fn Vocabulary.add_unit(edit self, names: [Text], take dimension: Dimension, take size: Fraction) {
+  name = names[0]
+  plural = names.first_where(other => other == "{name}s" or other == "{name}es") else name
+  put_all(edit @units, names, Unit { name, plural, dimension, size })
+}
+
+// Adds the food if it's new.
+fn Vocabulary.food_named(edit self, name: Str) -> FoodId {
+  phrase = tokenize(name)
+  if @food_names.get(phrase) is some(food) { return food }
+  @foods.push(Food { name })
+  food = FoodId.at(@foods, @foods.size - 1)
+  @food_names.put(phrase, food)
+  food
+}
+
+fn Vocabulary.add_variety(edit self, kind_name: Str, variety_name: Str) {
+  kind = @food_named(kind_name)
+  variety = @food_named(variety_name)
+  _ = @foods[variety].kinds.push_unique(kind)
+}
+
+// Reads "227 g per cup" or "15 g per 2 tbsp".
+fn Vocabulary.add_conversion(edit self, name: Str, value: Str) {
+  (left, some(right)) = value.cut_text(" per ")
+    else fail BadEntry { message: "expected a conversion such as 227 g per cup" }
+
+  equivalence = Equivalence { one: @parse_measure(left), other: @parse_measure(right) }
+  if equivalence.one.unit.dimension == equivalence.other.unit.dimension {
+    fail BadEntry { message: "those two units already convert to each other" }
+  }
+
+  food = @food_named(name)
+  @foods[food].conversions.insert(0, equivalence)  // The first that applies is used.
+}
+
+fn Vocabulary.parse_measure(self, text: Str) -> Measure {
+  tokens = tokenize(text)
+  has_number = tokens.first()?.kind == :numeral
+  amount = if has_number { parse_size(tokens[0].key) } else { Fraction.of(1) }
+  name = tokens[if has_number { 1 } else { 0 }..]
+  if name.size == 1 and name[0].key == "item" { return Measure { amount, unit: Unit.item() } }
+  unit = @units.get(name) else fail BadEntry { message: "\"{text.trim()}\" isn't in a known unit" }
+  Measure { amount, unit }
+}

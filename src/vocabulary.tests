@@ -1,0 +1,40 @@
+fn loaded(text: Str) -> Vocabulary {
+  var vocabulary = Vocabulary.built_in()
+  vocabulary.add(text)
+  vocabulary
+}
+
+fn Vocabulary.food(self, name: Str) -> Food? { @foods[try @food_names.get(tokenize(name))] }
+
+test "no density is built in" {
+  for food in Vocabulary.built_in().foods {
+    expect food.conversions.all(pair => {
+      pair.one.unit.dimension is :count(_) or pair.other.unit.dimension is :count(_)
+    })
+  }
+}
+
+test "later entries add to earlier ones, and win" {
+  vocabulary = loaded("[volumes]\npint = 568 # British\n[synonyms]\nscallion = syboe,\n  cibol,")
+  expect vocabulary.units.get(tokenize("Pints"))?.size == Fraction.of(568)
+  expect vocabulary.food(each("syboes", "cibol", "green onion"))?.name == "spring onion"
+}
+
+test "a mistake is reported with its line" {
+  expect loaded("g = 1") fails BadLine { line_number: 1, message: "expected a [section] first" }
+  expect loaded("\n[weight]") fails BadLine { line_number: 2, .. }
+  bad_entry = each(
+    "[weights]\ng",
+    "[weights]\ng = 0",
+    "[weights]\n= 1",
+    "[times]\nmoment = soon",
+    "[foods]\nkale = green",
+    "[words]\nnoun = cat",
+    "[conversions]\nrice = 180 g",
+    "[conversions]\nrice = 180 g per mug",
+    "[conversions]\nrice = 0 g per cup",
+    "[conversions]\nrice = 180 g per kg",
+  )
+
+  expect loaded(bad_entry) fails BadLine { line_number: 2, .. }
+}

@@ -1,0 +1,178 @@
+# The vocabulary of recipe-steps.
+#
+# Each line is "names = value", with commas between names. A line that ends with a comma goes on
+# below. Case, accents, hyphens and regular plurals don't matter. Later lines add to earlier ones,
+# and win where they disagree.
+
+[weights]  # In grams. The first name is the one that's printed.
+g, gram, gramme, gr = 1
+kg, kilogram, kilo = 1000
+mg, milligram = 1/1000
+oz, ounce = 28.349523125
+lb, pound = 453.59237
+
+[volumes]  # In millilitres. Cups and spoons are as on US food labels.
+ml, millilitre, milliliter = 1
+cl, centilitre = 10
+dl, decilitre = 100
+l, litre, liter = 1000
+tsp, teaspoon, t = 5
+tbsp, tablespoon, tbs, tbl, tblsp, T = 15
+fl oz, fl. oz, fluid ounce = 30
+cup, cups, c = 240
+pint, pints, pt = 480  # A British pint is 568.
+quart, quarts, qt = 960
+
+[counts]  # One unit to a line.
+bag, bags
+block, blocks
+bottle, bottles
+bunch, bunches
+can, cans, tin
+clove, cloves
+dash, dashes
+drop, drops
+handful, handfuls
+head, heads
+jar, jars
+knob, knobs
+packet, packets, pack, package, sachet
+piece, pieces
+pinch, pinches
+rasher, rashers
+sheet, sheets
+slice, slices
+splash, splashes
+sprig, sprigs
+stalk, stalks
+stick, sticks
+
+[times]  # In seconds.
+second, sec = 1
+minute, min = 60
+hour, hr, h = 3600
+day = 86400
+
+[numbers]
+a, an, one = 1
+two = 2
+three = 3
+four = 4
+five = 5
+six = 6
+seven = 7
+eight = 8
+nine = 9
+ten = 10
+eleven = 11
+twelve = 12
+fifteen = 15
+twenty = 20
+twenty five = 25
+thirty = 30
+forty = 40
+forty five = 45
+fifty = 50
+sixty = 60
+ninety = 90
+
+[multipliers]  # These can follow a number, as in "two thirds".
+half = 1/2
+third = 1/3
+quarter, fourth = 1/4
+fifth = 1/5
+sixth = 1/6
+eighth = 1/8
+%, percent = 1/100
+dozen = 12
+
+[synonyms]  # Other names for the same food.
+aubergine = eggplant
+baking soda = bicarbonate of soda, bicarb
+bay leaf = bay leaves
+bell pepper = red pepper, green pepper, yellow pepper, capsicum
+breadcrumbs = bread crumbs, panko
+caster sugar = superfine sugar
+cayenne = cayenne pepper
+cheddar = cheddar cheese
+chickpea = garbanzo bean
+chilli = chili, chile, chilli pepper, chili pepper
+chilli flakes = chili flakes, red pepper flakes
+chilli powder = chili powder
+cocoa = cocoa powder
+coriander = cilantro
+cornflour = cornstarch
+courgette = zucchini
+double cream = heavy cream, whipping cream
+egg yolk = yolk
+feta = feta cheese
+flour = plain flour, all-purpose flour
+icing sugar = powdered sugar, confectioners' sugar
+mayonnaise = mayo
+mince = ground beef, minced beef, beef mince
+mozzarella = mozzarella cheese
+parmesan = parmesan cheese
+prawn = shrimp
+spring onion = scallion, green onion
+stock = broth
+tomato paste = tomato puree
+white sugar = granulated sugar
+yogurt = yoghurt
+
+[kinds]  # "The cheese" can mean the listed cheddar. "The butter" can't mean peanut butter.
+bean = black bean, kidney bean, butter bean, green bean
+beef = mince, steak
+berry = blueberry, raspberry, strawberry, blackberry
+cheese = cheddar, parmesan, mozzarella, feta, gruyere, ricotta, halloumi, cream cheese
+chocolate = dark chocolate, milk chocolate, white chocolate
+cream = double cream, single cream, sour cream
+egg = egg yolk, egg white
+fish = salmon, cod, haddock, tuna
+flour = self-raising flour, bread flour, wholemeal flour, almond flour
+meat = beef, mince, steak, chicken, pork, lamb, turkey
+milk = coconut milk, oat milk, soy milk, almond milk, condensed milk
+nut = almond, walnut, pecan, peanut, cashew, hazelnut, pine nut
+oil = olive oil, vegetable oil, sunflower oil, sesame oil, coconut oil
+onion = red onion, spring onion
+pasta = spaghetti, penne, fusilli, macaroni, linguine, tagliatelle, rigatoni
+pepper = black pepper, white pepper, bell pepper
+potato = sweet potato
+stock = chicken stock, vegetable stock, beef stock
+sugar = white sugar, brown sugar, caster sugar, icing sugar
+wine = red wine, white wine
+
+[foods]  # Any others. A food that's named anywhere in this file is known.
+anchovy, apple, avocado, bacon, baking powder, banana, basil, bread, broccoli, butter, buttermilk,
+cabbage, caper, carrot, cauliflower, celery, chive, chorizo, cinnamon, coconut, coffee, couscous,
+cream of tartar, cucumber, cumin, curry paste, curry powder, dill, fish sauce, garam masala, garlic,
+garlic powder, ginger, ham, honey, hot sauce, ice, ice cream, jam, kale, ketchup, leek, lemon,
+lentil, lettuce, lime, mango, maple syrup, margarine, mint, mushroom, mustard, noodle, nutmeg, oat,
+olive, onion powder, orange, oregano, paprika, parsley, passata, pea, peanut butter, pesto, raisin,
+rice, rosemary, salsa, salt, sausage, sesame seed, shallot, soy sauce, spinach, sweetcorn, tahini,
+thyme, tofu, tomato, tortilla, turmeric, vanilla, vinegar, water, worcestershire sauce, yeast
+
+[conversions]
+# No densities are built in, so weight and volume aren't converted until you supply one, like this:
+#   butter = 227 g per cup
+#   egg = 50 g per item
+butter = 8 tbsp per stick
+
+[words]
+article = the, your, that, this, these, those, both, both the, all the, all of the, all your
+
+# These end a name.
+connector = a, an, and, or, of, in, into, on, onto, over, to, with, for, from, at, by, as, if, so,
+  then, until, till, plus, but, it, them, is, are, has, have, off, out, up, down, through, around,
+  under, between, together, such, well, when, while, before, after, along, again
+
+# These can be left out of a name.
+descriptor = large, medium, small, big, extra large, extra virgin, extra firm, fresh, freshly, ripe,
+  frozen, dried, tinned, canned, raw, cooked, cold, chilled, warm, lukewarm, hot, boiling, soft,
+  softened, melted, beaten, sifted, chopped, diced, sliced, minced, grated, crushed, ground, peeled,
+  drained, rinsed, toasted, roasted, fried, browned, mashed, shredded, cubed, halved, torn, finely,
+  roughly, thinly, lightly, boneless, skinless, salted, unsalted, whole, heaped, heaping, level,
+  packed, generous, good, leftover, prepared, room temperature, divided, optional
+
+# With "chicken breasts" on the list, "the chicken" means them.
+part = breast, thigh, drumstick, wing, fillet, chop, leaf, leaves, floret, seed, juice, zest, wedge,
+  extract, essence, cube, chip, chunk, flake, shell, strip, halves
