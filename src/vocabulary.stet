@@ -8,7 +8,7 @@ import ./tokens { Token, tokenize }
 pub const built_in_text: Str = embed "vocabulary.txt"
 
 // What a word does in a sentence. These are the names in the section [words].
-pub type Role = article | connector | descriptor | part
+pub type Role = article | connector | descriptor | part | hedge
 
 pub type FoodId = index of Vocabulary.foods
 
@@ -52,6 +52,13 @@ pub fn Vocabulary.built_in() -> Vocabulary {
 // If a phrase with this role begins at `at`, returns the position after it.
 pub fn Vocabulary.skip(self, role: Role, tokens: [Token], at: Size) -> Size? {
   @words[Int(role)].find(tokens, at)?.end
+}
+
+// Skips any number of phrases with this role.
+pub fn Vocabulary.skip_all(self, role: Role, tokens: [Token], at: Size) -> Size {
+  var end = at
+  while @skip(role, tokens, end) is some(next) { end = next }
+  end
 }
 
 pub fn Vocabulary.has(self, role: Role, tokens: [Token], at: Size) -> Bool {

@@ -176,3 +176,6 @@ descriptor = large, medium, small, big, extra large, extra virgin, extra firm, f
 # With "chicken breasts" on the list, "the chicken" means them.
 part = breast, thigh, drumstick, wing, fillet, chop, leaf, leaves, floret, seed, juice, zest, wedge,
   extract, essence, cube, chip, chunk, flake, shell, strip, halves
+
+# These can come before a number.
+hedge = about, around, approx, approx., approximately, roughly, scant, ~

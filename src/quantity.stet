@@ -1,0 +1,177 @@
+// Reads the quantities that people write, from "1½ cups" to "two 400 g tins".
+import ./fraction { Fraction }
+import ./measure { Equivalence, Measure, Unit }
+import ./phrases { Found }
+import ./tokens { Token, key_at }
+import ./vocabulary { Vocabulary }
+
+// For a range, `high` is its upper end and `low` its lower.
+pub data Range { low: Fraction?, high: Fraction, end: Size }
+
+pub data Quantity {
+  measure: Measure,  // the upper end, if it's a range
+  low: Fraction? = none,
+  equivalences: List<Equivalence> = [],  // what "1 cup (120 g)" says besides
+  end: Size,
+}
+
+pub fn is_proper(number: Fraction) -> Bool { Fraction.of(1).exceeds(number) }
+
+// Reads "2", "two", "1/2", "half", "two thirds" or "half a dozen".
+fn read_simple_number(vocabulary: Vocabulary, tokens: [Token], at: Size) -> Found<Fraction>? {
+  token = try tokens.get(at)
+  var number = if token.kind is :numeral {
+    Found { meaning: try Fraction.parse(token.key), end: at + 1 }
+  } else {
+    try (vocabulary.numbers.find(tokens, at) else vocabulary.multipliers.find(tokens, at))
+  }
+
+  next = if is_proper(number.meaning) { skip_of_a(tokens, number.end) } else { number.end }
+  if vocabulary.multipliers.find(tokens, next) is some(multiplier) {
+    number = Found { meaning: number.meaning.times(multiplier.meaning), end: multiplier.end }
+  }
+
+  number
+}
+
+// Also reads "1 1/2", "1-1/2" and "one and a half".
+fn read_number(vocabulary: Vocabulary, tokens: [Token], at: Size) -> Found<Fraction>? {
+  whole = try read_simple_number(vocabulary, tokens, at)
+  next = skip_any(tokens, whole.end, ["and", "-"])
+  is_joined = key_at(tokens, whole.end) == "and" or key_at(tokens, next).contains("/")
+  if is_joined and not is_proper(whole.meaning) {
+    if read_simple_number(vocabulary, tokens, next) is some(part) and is_proper(part.meaning) {
+      return Found { meaning: whole.meaning.plus(part.meaning), end: part.end }
+    }
+  }
+
+  whole
+}
+
+// Reads a number, or a range such as "2-3", "2 to 3" or "2 or 3".
+pub fn read_range(vocabulary: Vocabulary, tokens: [Token], at: Size) -> Range? {
+  first = try read_number(vocabulary, tokens, at)
+  if key_at(tokens, first.end) is "-" | "to" | "or" {
+    second = read_number(vocabulary, tokens, first.end + 1)
+    if second is some(high) and high.meaning.exceeds(first.meaning) {
+      return Range { low: first.meaning, high: high.meaning, end: high.end }
+    }
+  }
+
+  // The "a" of "half a cup" belongs to the number.
+  end = if is_proper(first.meaning) { skip_of_a(tokens, first.end) } else { first.end }
+  Range { low: none, high: first.meaning, end }
+}
+
+fn skip_of_a(tokens: [Token], at: Size) -> Size {
+  article = skip_any(tokens, at, ["of"])
+  if key_at(tokens, article) is "a" | "an" { article + 1 } else { at }
+}
+
+// Skips one token, if it's one of these.
+pub fn skip_any(tokens: [Token], at: Size, keys: [Str]) -> Size {
+  if keys.has(key_at(tokens, at)) { at + 1 } else { at }
+}
+
+// Reads a unit, with any descriptors before it, as in "heaped tbsp."
+pub fn read_unit(vocabulary: Vocabulary, tokens: [Token], at: Size) -> Found<Unit>? {
+  var unit = try vocabulary.units.find(tokens, vocabulary.skip_all(:descriptor, tokens, at))
+  if unit.end + 1 < tokens.size { unit.end = skip_any(tokens, unit.end, ["."]) }
+  unit
+}
+
+// Reads one number and its unit.
+fn read_measure(vocabulary: Vocabulary, tokens: [Token], at: Size) -> Found<Measure>? {
+  number = try read_number(vocabulary, tokens, vocabulary.skip_all(:hedge, tokens, at))
+  unit = try read_unit(vocabulary, tokens, number.end)
+  Found { meaning: Measure { amount: number.meaning, unit: unit.meaning }, end: unit.end }
+}
+
+// Reads a number as a count of items, whatever follows it.
+pub fn read_count(vocabulary: Vocabulary, tokens: [Token], at: Size) -> Quantity? {
+  range = try read_range(vocabulary, tokens, vocabulary.skip_all(:hedge, tokens, at))
+  Quantity {
+    measure: Measure { amount: range.high, unit: Unit.item() },
+    low: range.low,
+    end: range.end,
+  }
+}
+
+pub fn read_quantity(vocabulary: Vocabulary, tokens: [Token], at: Size) -> Quantity? {
+  var quantity = try read_count(vocabulary, tokens, at)
+  if quantity.read_package(vocabulary, tokens) { return quantity }
+
+  quantity.end = skip_any(tokens, quantity.end, ["x"])
+  unit = read_unit(vocabulary, tokens, quantity.end) else return quantity
+  quantity.measure.unit = unit.meaning
+  quantity.end = unit.end
+  if quantity.low is none { quantity.read_second_measure(vocabulary, tokens) }
+  quantity.read_alternative(vocabulary, tokens)
+  quantity.read_container(vocabulary, tokens)
+  quantity
+}
+
+// Reads the rest of "2 x 400 g tins", "1 (14 oz) can" or "two 150 g fillets".
+fn Quantity.read_package(edit self, vocabulary: Vocabulary, tokens: [Token]) -> Bool {
+  size = read_measure(vocabulary, tokens, skip_any(tokens, @end, ["x", "("])) else return false
+  if size.meaning.unit.dimension is :count(_) { return false }
+  @end = skip_any(tokens, size.end, [")"])
+  if read_unit(vocabulary, tokens, @end) is some(unit) and unit.meaning.dimension is :count(_) {
+    @measure.unit = unit.meaning
+    @end = unit.end
+  }
+
+  @equivalences.push(Equivalence { one: @one(), other: size.meaning })
+  true
+}
+
+fn Quantity.one(self) -> Measure { Measure { amount: Fraction.of(1), unit: @measure.unit } }
+
+// Reads the rest of "1 cup plus 2 tbsp", "1 lb 2 oz" or "100g-150g".
+fn Quantity.read_second_measure(edit self, vocabulary: Vocabulary, tokens: [Token]) {
+  is_range = key_at(tokens, @end) is "-" | "to" | "or"
+  next = skip_any(tokens, @end, ["-", "to", "or", "plus", "+", "and"])
+  second = read_measure(vocabulary, tokens, next) else return
+  amount = second.meaning.convert(@measure.unit, []) else return
+  if is_range != amount.exceeds(@measure.amount) { return }
+
+  if is_range { @low = @measure.amount }
+  @measure.amount = if is_range { amount } else { @measure.amount.plus(amount) }
+  @end = second.end
+}
+
+// Reads the same amount in another unit: "(120 g)", "(400 g each)" or "/ 4 oz".
+pub fn Quantity.read_alternative(edit self, vocabulary: Vocabulary, tokens: [Token]) {
+  opening = key_at(tokens, @end)
+  if opening is not "(" | "/" { return }
+  other = read_measure(vocabulary, tokens, @end + 1) else return
+  is_each = key_at(tokens, other.end) == "each"
+  closing = skip_any(tokens, other.end, ["each"])
+  if opening == "(" and key_at(tokens, closing) != ")" { return }
+  @end = if opening == "(" { closing + 1 } else { closing }
+
+  // "2 cans (400 g)" might give the size of one or of both, so it supplies nothing.
+  is_ambiguous = @low is not none or (@measure.unit.dimension is :count(_) and @measure != @one())
+  if is_each or not is_ambiguous {
+    @equivalences.push(Equivalence {
+      one: if is_each { @one() } else { @measure },
+      other: other.meaning,
+    })
+  }
+}
+
+// Turns the 400 g of "400 g tin" into one tin of that size.
+fn Quantity.read_container(edit self, vocabulary: Vocabulary, tokens: [Token]) {
+  if @low is not none or @measure.unit.dimension is :count(_) { return }
+  unit = vocabulary.units.find(tokens, @end) else return
+  is_before_name = tokens.get(unit.end)?.kind == :word and not tokens[@end].is_plural
+  if unit.meaning.dimension is not :count(_) or not is_before_name { return }
+
+  size = replace(edit @measure, Measure { amount: Fraction.of(1), unit: unit.meaning })
+  @equivalences.push(Equivalence { one: @measure, other: size })
+  @end = unit.end
+}
+
+pub fn Quantity.text(self) -> Text {
+  if @low is some(low) { "{low.mixed()} to {@measure.text()}" } else { @measure.text() }
+}

@@ -1,0 +1,50 @@
+import ./tokens { tokenize, wording }
+
+const words = Vocabulary.built_in()
+
+// Shows the quantity, each equivalence, and the text that's left.
+fn reading(text: Str) -> Text? {
+  tokens = tokenize(text)
+  quantity = try read_quantity(words, tokens, 0)
+  pairs = quantity.equivalences.map(pair => " [{pair.one.text()} = {pair.other.text()}]")
+  "{quantity.text()}{pairs.join("")} | {wording(text, tokens[quantity.end..])}"
+}
+
+test "ways to write one and a half" {
+  number = each("1 1/2", "1½", "1 ½", "1-1/2", "1.5", "1,5", "3/2", "one and a half", "1 and 1/2")
+  expect reading("{number} cups rice") == "1 1/2 cups | rice"
+}
+
+test "numbers in words" {
+  expect reading("half a cup of milk") == "1/2 cup | of milk"
+  expect reading("three quarters of a pint") == "3/4 pint | "
+  expect reading("half a dozen eggs") == "6 | eggs"
+  expect reading("half of the butter") == "1/2 | of the butter"
+  expect reading("a pinch of salt") == "1 pinch | of salt"
+  expect reading(each("salt", "", "1/0 cup")) is none
+}
+
+test "units" {
+  expect reading("about 200g flour") == "200 g | flour"
+  expect reading("2 heaped Tbsp. sugar") == "2 tbsp | sugar"
+  expect reading("1 T oil") == "1 tbsp | oil"
+  expect reading("2 large eggs") == "2 | large eggs"
+  expect reading("1 cup plus 2 tbsp flour") == "1 1/8 cups | flour"
+  expect reading("1 lb 4 oz beef") == "1 1/4 lb | beef"
+}
+
+test "ranges" {
+  expect reading(each("2-3 tbsp oil", "2 to 3 tbsp oil", "2tbsp – 3tbsp oil"))
+    == "2 to 3 tbsp | oil"
+  expect reading("1/2-1 tsp salt") == "1/2 to 1 tsp | salt"
+}
+
+test "a second measure supplies an equivalence" {
+  expect reading("1 cup (120 g) flour") == "1 cup [1 cup = 120 g] | flour"
+  expect reading("120g/1 cup flour") == "120 g [120 g = 1 cup] | flour"
+  expect reading(each("2 x 400g tins beans", "2 (400 g) cans beans", "2 cans (400 g each) beans"))
+    == "2 cans [1 can = 400 g] | beans"
+  expect reading("400g can beans") == "1 can [1 can = 400 g] | beans"
+  expect reading("2 cans (400 g) beans") == "2 cans | beans"
+  expect reading("100 g (2 cups cooked) rice") == "100 g | (2 cups cooked) rice"
+}
