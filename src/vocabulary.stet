@@ -8,7 +8,7 @@ import ./tokens { Token, tokenize }
 pub const built_in_text: Str = embed "vocabulary.txt"
 
 // What a word does in a sentence. These are the names in the section [words].
-pub type Role = article | connector | descriptor | part | hedge
+pub type Role = article | connector | descriptor | part | hedge | vague | extra
 
 pub type FoodId = index of Vocabulary.foods
 
@@ -63,6 +63,15 @@ pub fn Vocabulary.skip_all(self, role: Role, tokens: [Token], at: Size) -> Size 
 
 pub fn Vocabulary.has(self, role: Role, tokens: [Token], at: Size) -> Bool {
   @skip(role, tokens, at) is not none
+}
+
+// Returns true if a phrase with this role is anywhere in the tokens.
+pub fn Vocabulary.appears(self, role: Role, tokens: [Token]) -> Bool {
+  for at in 0..tokens.size {
+    if @has(role, tokens, at) { return true }
+  }
+
+  false
 }
 
 // Finds the longest food whose name ends with the last token, and returns where it starts too.

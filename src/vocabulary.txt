@@ -107,6 +107,7 @@ double cream = heavy cream, whipping cream
 egg yolk = yolk
 feta = feta cheese
 flour = plain flour, all-purpose flour
+half-and-half = half cream
 icing sugar = powdered sugar, confectioners' sugar
 mayonnaise = mayo
 mince = ground beef, minced beef, beef mince
@@ -179,3 +180,9 @@ part = breast, thigh, drumstick, wing, fillet, chop, leaf, leaves, floret, seed,
 
 # These can come before a number.
 hedge = about, around, approx, approx., approximately, roughly, scant, ~
+
+# These give no amount that can be worked out.
+vague = some, a little, a bit, a few, a couple, a lot, several, most, enough, plenty, lots, much
+
+# As in "plus extra for dusting".
+extra = extra, more, additional

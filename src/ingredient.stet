@@ -1,0 +1,267 @@
+// Reads the lines of an ingredient list.
+import ./fraction { Fraction }
+import ./measure { Equivalence, Measure, Unit }
+import ./quantity { Quantity, read_count, read_quantity, read_unit, skip_any }
+import ./tokens { Token, is_word_at, key_at, tokenize, wording }
+import ./vocabulary { FoodId, Vocabulary }
+
+// One name of an ingredient. In "large free-range chicken thighs", the descriptors end at `core`,
+// and the food that the vocabulary knows is from `food_start` to `food_end`.
+pub data Name { tokens: List<Token>, core: Size, food: FoodId?, food_start: Size, food_end: Size }
+
+pub data Ingredient {
+  line: Text,
+  label: Text,          // "butter or margarine"
+  names: List<Name>,    // one for each of those
+  quantity: Quantity?,  // none for "salt, to taste"
+  note: Text = "",
+  has_extra: Bool = false,  // "plus extra for dusting"
+  is_aside: Bool = false,   // "for frying" or "to serve"
+}
+
+// Returns true for "unsalted butter", and false for "vegan butter".
+pub fn Name.is_just_food(self) -> Bool {
+  @food is not none and @food_start <= @core and @food_end == @tokens.size
+}
+
+// Returns what the line and the vocabulary supply. A density for flour isn't one for rye flour.
+pub fn Ingredient.equivalences(self, vocabulary: Vocabulary) -> List<Equivalence> {
+  var supplied: List<Equivalence> = @quantity?.equivalences else []
+  if @names is [name] and name.is_just_food() and name.food is some(food) {
+    supplied.extend(vocabulary.foods[food].conversions)
+  }
+
+  supplied
+}
+
+// A line can hold several, as in "salt and pepper" or "2 eggs, 100 g flour". It always gives at
+// least one, so that nothing drops off the list.
+pub fn parse_line(vocabulary: Vocabulary, line: Str) -> List<Ingredient> {
+  var reader = LineReader { vocabulary, line, tokens: tokenize(line) }
+  var ingredients = List<Ingredient>()
+  while reader.read_ingredient() is some(ingredient) {
+    ingredients.push(ingredient)
+    if not reader.skip_to_next(ingredient) { break }
+  }
+
+  if ingredients.is_empty() {
+    return [Ingredient { line, label: line, names: [], quantity: none }]
+  }
+
+  rest = reader.tokens[reader.at..]
+  edit last = ingredients[ingredients.size - 1]
+  last.note = [last.note, note_from(line, rest)].filter(note => not note.is_empty()).join(", ")
+  last.has_extra = last.quantity is not none and vocabulary.appears(:extra, rest)
+  last.is_aside = key_at(rest, skip_any(rest, 0, [",", "(", "-"])) is "for" | "to"
+  ingredients
+}
+
+fn note_from(line: Str, rest: [Token]) -> Text {
+  note = wording(line, rest).trim_chars(ascii_set(" ,;:-."))
+  if note.strip_prefix("(")?.strip_suffix(")") is some(inner) and not inner.has('(') {
+    return inner
+  }
+
+  note
+}
+
+type LineReader {
+  vocabulary: read Vocabulary,
+  line: Str,
+  tokens: List<Token>,
+  at: Size = 0,
+  shared_quantity: Quantity? = none,  // from "1 tsp each salt and pepper"
+}
+
+fn LineReader.key(self) -> Str { key_at(@tokens, @at) }
+
+fn LineReader.read_ingredient(edit self) -> Ingredient? {
+  note = @read_parts()
+  var quantity = @read_leading_quantity()
+  if @key() == "each" { @shared_quantity = quantity }
+  @at = skip_any(@tokens, skip_any(@tokens, @at, ["each"]), ["of"])
+
+  start = @at
+  var names: List<Name> = [try @read_name()]
+  joins_with_and = quantity is not none and @shared_quantity is none
+  while @key() is "or" | "/" or (@key() == "and" and joins_with_and) {
+    if read_count(@vocabulary, @tokens, @at + 1) is not none { break }
+    @at += 1
+    names.push(@read_name() else {
+      @at -= 1
+      break
+    })
+  }
+
+  var label_end = @at
+  if edit quantity is some(leading) {
+    leading.end = @at
+    if names is [name] and @unit_ending(name, leading) is some(unit) {
+      leading.measure.unit = unit
+      names = [describe(@vocabulary, name.tokens[..name.tokens.size - 1])]
+      label_end -= 1
+    }
+
+    leading.read_alternative(@vocabulary, @tokens)
+    @at = leading.end
+  } else {
+    quantity = @read_trailing_quantity() else @shared_quantity
+  }
+
+  Ingredient {
+    line: @line,
+    label: wording(@line, @tokens[start..label_end]),
+    names,
+    quantity,
+    note,
+  }
+}
+
+// Reads the start of "zest and juice of 1 lemon", and returns it as a note.
+fn LineReader.read_parts(edit self) -> Text {
+  var end = @at
+  while @vocabulary.skip(:part, @tokens, @vocabulary.skip_all(:descriptor, @tokens, end))
+      is some(next) {
+    if key_at(@tokens, next) is "of" | "from" {
+      return wording(@line, @tokens[replace(edit @at, next + 1)..next])
+    }
+
+    end = skip_any(@tokens, next, ["and"])
+  }
+
+  ""
+}
+
+fn LineReader.read_leading_quantity(edit self) -> Quantity? {
+  if @vocabulary.food_names.find(@tokens, @at) is not none { return none }  // "half-and-half"
+  if @vocabulary.skip(:vague, @tokens, @at) is some(end) {
+    next = skip_any(@tokens, end, ["of"])
+    @at = @unit_before_name(next)?.end else next
+    return none
+  }
+
+  var quantity = read_quantity(@vocabulary, @tokens, @at) else try @unit_before_name(@at)
+
+  // "4 cloves"
+  if quantity.end == @tokens.size { quantity = try read_count(@vocabulary, @tokens, @at) }
+
+  // In "2 mugs of rice", a mug is something to count, whether or not the vocabulary has it.
+  word = @vocabulary.skip_all(:descriptor, @tokens, quantity.end)
+  is_food = @vocabulary.food_names.find(@tokens, word) is not none
+  if quantity.measure.unit.is_item() and key_at(@tokens, word + 1) == "of" and not is_food {
+    name = wording(@line, @tokens[word..word + 1])
+    quantity.measure.unit = Unit {
+      ..Unit.item(),
+      name,
+      plural: name,
+      dimension: :count(@tokens[word].key),
+    }
+
+    quantity.end = word + 1
+  }
+
+  @at = quantity.end
+  quantity
+}
+
+// Reads the "pinch" of "pinch of salt" as one pinch.
+fn LineReader.unit_before_name(self, at: Size) -> Quantity? {
+  unit = try read_unit(@vocabulary, @tokens, at)
+  is_count = unit.meaning.dimension is :count(_) and is_word_at(@tokens, unit.end)
+  if not is_count and key_at(@tokens, unit.end) != "of" { return none }
+  Quantity { measure: Measure { amount: Fraction.of(1), unit: unit.meaning }, end: unit.end }
+}
+
+// Finds the unit at the end of "3 garlic cloves".
+fn LineReader.unit_ending(self, name: Name, quantity: Quantity) -> Unit? {
+  if not quantity.measure.unit.is_item() or name.tokens.size < name.core + 2 { return none }
+  unit = try @vocabulary.units.get(name.tokens.last_items(1))
+  if unit.dimension is :count(_) { unit } else { none }
+}
+
+// Reads the end of "flour: 200 g", "butter (50 g)" or "eggs x2".
+fn LineReader.read_trailing_quantity(edit self) -> Quantity? {
+  quantity =
+    try read_quantity(@vocabulary, @tokens, skip_any(@tokens, @at, [":", "-", "(", ",", "x", "="]))
+  if @key() == "," and @food_at(quantity.end) is not none { return none }
+  @at = if @key() == "(" { skip_any(@tokens, quantity.end, [")"]) } else { quantity.end }
+  quantity
+}
+
+fn LineReader.read_name(edit self) -> Name? {
+  end = try @name_end(@at)
+  describe(@vocabulary, @tokens[replace(edit @at, end)..end])
+}
+
+// A name ends at a connector, a symbol or a number, and leaves out any descriptors at its end.
+fn LineReader.name_end(self, start: Size) -> Size? {
+  var at = start, end: Size? = none
+  while @tokens.get(at) is some(token) {
+    if @vocabulary.food_names.find(@tokens, at) is some(food) {
+      at = food.end
+      end = at
+    } else if @vocabulary.skip(:descriptor, @tokens, at) is some(next) {
+      // The comma in "boneless, skinless chicken" doesn't end the name.
+      at = if end is none { skip_any(@tokens, next, [",", "and", "or"]) } else { next }
+    } else if @vocabulary.has(:connector, @tokens, at) or token.key == "x" {
+      break
+    } else if token.kind is :word {
+      at += 1
+      end = at
+    } else if end is none and (token.kind is :numeral or token.key is "%" | "-") {
+      at += 1  // "00 flour" or "70% chocolate"
+    } else {
+      break
+    }
+  }
+
+  end
+}
+
+// Returns the food whose name begins here, or after an "of", if the vocabulary knows it.
+fn LineReader.food_at(self, at: Size) -> FoodId? {
+  start = skip_any(@tokens, at, ["of"])
+  describe(@vocabulary, @tokens[start..try @name_end(start)]).food
+}
+
+// Moves past the comma or "and" before another ingredient, and returns false if there's none.
+fn LineReader.skip_to_next(edit self, previous: Ingredient) -> Bool {
+  next = skip_any(@tokens, skip_any(@tokens, @at, [",", ";"]), ["and"])
+  if next == @at { return false }
+
+  follows = if read_quantity(@vocabulary, @tokens, next) is some(quantity) {
+    @food_at(quantity.end) is not none
+  } else if @food_at(next) is some(food) {
+    // In "100 g nuts, almonds or pecans", the almonds only say which nuts.
+    not @vocabulary.foods[food].kinds.any(kind => previous.names.any(name => name.food == kind))
+  } else {
+    @key() == "and" and previous.quantity is none and @name_end(next) is not none
+  }
+
+  if follows { @at = next }
+  follows
+}
+
+fn describe(vocabulary: Vocabulary, tokens: [Token]) -> Name {
+  var end = tokens.size
+  while end > 1 and vocabulary.food_ending(tokens[..end]) is none {
+    if not vocabulary.has(:part, tokens, end - 1) { break }
+    end -= 1
+  }
+
+  known = vocabulary.food_ending(tokens[..end])
+  food_start = known.map(found => found.1) else end - 1
+  var core = 0
+  while core < food_start {
+    core =
+      skip_any(tokens, vocabulary.skip(:descriptor, tokens, core) else break, [",", "and", "or"])
+  }
+
+  Name {
+    tokens: copy tokens,
+    core: min(core, food_start),
+    food: known.map(found => found.0),
+    food_start,
+    food_end: end,
+  }
+}

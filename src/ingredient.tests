@@ -1,0 +1,59 @@
+const words = Vocabulary.built_in()
+
+// Shows each ingredient as quantity|label|note.
+fn reading(line: Str) -> Text {
+  parse_line(words, line)
+    .map(each_one => "{each_one.quantity?.text() else ""}|{each_one.label}|{each_one.note}")
+    .join(" + ")
+}
+
+test "a quantity, a name and a note" {
+  expect reading("200g plain flour, sifted") == "200 g|plain flour|sifted"
+  expect reading("1 onion finely chopped") == "1|onion|finely chopped"
+  expect reading("2 boneless, skinless chicken breasts") == "2|boneless, skinless chicken breasts|"
+  expect reading("½ tsp cream of tartar (optional)") == "1/2 tsp|cream of tartar|optional"
+  expect reading("50 g butter or margarine") == "50 g|butter or margarine|"
+  expect reading("100 g 70% chocolate") == "100 g|70% chocolate|"
+  expect reading("2 eggs, yolks only") == "2|eggs|yolks only"
+  expect reading("Zest and juice of 1 lemon") == "1|lemon|Zest and juice"
+}
+
+test "things that are counted" {
+  expect reading(each("3 garlic cloves", "3 cloves of garlic")) == "3 cloves|garlic|"
+  expect reading("4 cloves") == "4|cloves|"
+  expect reading(each("Pinch of salt", "a pinch of salt", "pinch salt")) == "1 pinch|salt|"
+  expect reading("2 mugs of rice") == "2 mugs|rice|"
+}
+
+test "the quantity can come last" {
+  expect reading(each("Flour: 200 g", "Flour - 200g", "Flour 200g", "Flour (200 g)"))
+    == "200 g|Flour|"
+  expect reading("eggs x2") == "2|eggs|"
+}
+
+test "some have no quantity" {
+  expect reading("oil, for frying") == "|oil|for frying"
+  expect reading("a few sprigs of thyme") == "|thyme|"
+  expect reading("???") == "|???|"
+}
+
+test "a line can hold several" {
+  expect reading("Salt and pepper, to taste") == "|Salt| + |pepper|to taste"
+  expect reading("1 tsp each cumin and paprika") == "1 tsp|cumin| + 1 tsp|paprika|"
+  expect reading("2 eggs, salt") == "2|eggs| + |salt|"
+  expect reading("100 g nuts, almonds or pecans") == "100 g|nuts|almonds or pecans"
+  expect reading("salt, 2 eggs and 100 g flour") == "|salt| + 2|eggs| + 100 g|flour|"
+}
+
+test "a density is only for its own food" {
+  var vocabulary = Vocabulary.built_in()
+  vocabulary.add("[conversions]\nflour = 120 g per cup")
+  for (line, count) in [
+    ("1 cup sifted plain flour", 1),
+    ("1 cup rye flour", 0),
+    ("1 cup almond flour", 0),
+    ("1 cup rye flour (100 g)", 1),
+  ] {
+    expect parse_line(vocabulary, line)[0].equivalences(vocabulary).size == count
+  }
+}
