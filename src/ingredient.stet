@@ -24,6 +24,8 @@ pub fn Name.is_just_food(self) -> Bool {
   @food is not none and @food_start <= @core and @food_end == @tokens.size
 }
 
+pub fn Ingredient.is_just_food(self) -> Bool { @names.any(name => name.is_just_food()) }
+
 // Returns what the line and the vocabulary supply. A density for flour isn't one for rye flour.
 pub fn Ingredient.equivalences(self, vocabulary: Vocabulary) -> List<Equivalence> {
   var supplied: List<Equivalence> = @quantity?.equivalences else []

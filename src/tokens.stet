@@ -24,6 +24,11 @@ pub fn key_at(tokens: [Token], at: Int) -> Str { tokens.get(at)?.key else "" }
 
 pub fn is_word_at(tokens: [Token], at: Int) -> Bool { tokens.get(at)?.kind == :word }
 
+pub fn is_capitalized(text: Str) -> Bool {
+  var rest = text
+  rest.next_char() is some(first) and unicode.is_upper(first)
+}
+
 // Returns the stretch of `text` that these tokens came from.
 pub fn wording(text: Str, tokens: [Token]) -> Text {
   if tokens.is_empty() { "" } else { text[tokens[0].start..tokens[tokens.size - 1].end] }

@@ -8,7 +8,20 @@ import ./tokens { Token, tokenize }
 pub const built_in_text: Str = embed "vocabulary.txt"
 
 // What a word does in a sentence. These are the names in the section [words].
-pub type Role = article | connector | descriptor | part | hedge | vague | extra
+pub type Role =
+  | article
+  | connector
+  | descriptor
+  | part
+  | hedge
+  | vague
+  | extra
+  | list_heading
+  | method_heading
+  | notes_heading
+  | fact
+  | action
+  | product
 
 pub type FoodId = index of Vocabulary.foods
 

@@ -186,3 +186,24 @@ vague = some, a little, a bit, a few, a couple, a lot, several, most, enough, pl
 
 # As in "plus extra for dusting".
 extra = extra, more, additional
+
+# Headings, and the lines about a recipe that are kept as notes.
+list_heading = ingredients, ingredient list, you need, you will need, you'll need, what you need
+method_heading = method, instructions, directions, steps, preparation, what to do, how to make it
+notes_heading = notes, tips, nutrition, storage
+fact = serves, servings, makes, yield, prep time, cook time, cooking time, total time, ready in,
+  source
+
+# These begin an instruction.
+action = add, arrange, bake, beat, blend, blitz, boil, bring, brown, brush, butter, chill, chop,
+  combine, cook, cover, crack, cream, cut, dice, dissolve, divide, drain, finally, first, flour,
+  fold, fry, grate, grease, grill, halve, heat, juice, knead, leave, let, line, make, marinate,
+  mash, meanwhile, melt, microwave, mince, mix, next, now, oil, peel, pepper, place, pour, preheat,
+  put, quarter, rinse, roast, roll, rub, salt, saute, season, serve, set, sift, simmer, slice, soak,
+  spread, sprinkle, start, steam, stir, take, then, tip, toast, toss, turn, wash, whip, whisk, zest
+
+# Things that are made or used along the way. "The egg mixture" is no mention of eggs.
+product = mixture, mix, batter, dough, sauce, paste, filling, topping, icing, frosting, glaze,
+  dressing, marinade, crust, base, crumble, liquid, syrup, soup, stew, salad, cake, wash, layer,
+  cooking water, pan, pot, bowl, dish, tray, tin, oven, fan, lid, top, surface, side, cooker, knife,
+  press, paper, foil

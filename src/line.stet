@@ -1,0 +1,163 @@
+// What one line of a paste seems to be, going by that line alone.
+import unicode
+import ./ingredient { parse_line }
+import ./quantity { read_count, skip_any }
+import ./tokens { Token, is_capitalized, key_at, tokenize }
+import ./vocabulary { Role, Vocabulary }
+
+// In tokens. A longer line is taken for prose.
+const longest_heading = 7
+
+// In bytes. Text is seldom wrapped narrower than this.
+const narrowest_wrap = 55
+
+pub type Marker = plain | bullet | number | heading
+
+// `text` leaves out the marker, and there's always a token in it.
+pub data Line { marker: Marker, text: Text, tokens: List<Token>, follows_gap: Bool }
+
+pub type Part = front | list | method | notes
+
+// Leaves out blank lines, and rules such as -----.
+pub fn read_lines(vocabulary: Vocabulary, text: Str) -> List<Line> {
+  var lines = List<Line>(), follows_gap = true
+  plain_text = text.trim_prefix("\u{feff}").replace("\r\n", "\n").replace("\r", "\n")
+  for raw in plain_text.lines() {
+    (marker, rest) = strip_marker(vocabulary, unicode.trim(raw))
+    tokens = tokenize(rest)
+    is_blank = tokens.all(token => token.kind is :symbol)
+    if not is_blank { lines.push(Line { marker, text: rest, tokens, follows_gap }) }
+    follows_gap = is_blank
+  }
+
+  lines
+}
+
+fn strip_marker(vocabulary: Vocabulary, line: Str) -> (Marker, Str) {
+  starts_bold = line.starts_with("**")
+  (bullet, after) = unicode.split_prefix_where(line, c => {
+    not starts_bold and c is '-' | '*' | '•' | '·' | '–' | '▢' | '☐' | '#'
+  })
+
+  text = unicode.trim(after)
+  if strip_step_number(vocabulary, text) is some(rest) { return (:number, rest) }
+
+  is_bold = starts_bold and line.count("**") == 2 and line.trim_suffix(":").ends_with("**")
+  if (is_bold or bullet.starts_with("#")) and not ends_sentence(text) {
+    return (:heading, text.trim_chars(ascii_set("#* ")))
+  }
+
+  (if bullet.is_empty() { :plain } else { :bullet }, text)
+}
+
+// Strips "1.", "1)", "Step 1", a number by itself, or the 1 of "1 Heat the oil."
+fn strip_step_number(vocabulary: Vocabulary, text: Str) -> Str? {
+  tokens = tokenize(text)
+  at = skip_any(tokens, 0, ["step"])
+  if tokens.get(at)?.kind != :numeral { return none }
+
+  end = skip_any(tokens, at + 1, [".", ")", ":"])
+  rest = unicode.trim(text[tokens[end - 1].end..].trim_start_chars(ascii_set("* -")))
+  is_instruction =
+    vocabulary.has(:action, tokens, end) and is_capitalized(rest) and ends_sentence(rest)
+  if end > 1 or rest.is_empty() or is_instruction { rest } else { none }
+}
+
+fn ends_sentence(text: Str) -> Bool {
+  text.trim_end_chars(ascii_set(")\"'*")).bytes.last() is some('.' | '!' | '?')
+}
+
+fn Line.begins_with(self, vocabulary: Vocabulary, role: Role) -> Bool {
+  vocabulary.has(role, @tokens, 0)
+}
+
+pub fn Line.is_short_phrase(self) -> Bool {
+  @tokens.size <= longest_heading and not ends_sentence(@text)
+}
+
+// Returns true for "2 eggs", and false for "2 minutes later, add the eggs."
+pub fn Line.is_plainly_listed(self) -> Bool {
+  @tokens[0].kind is :numeral and not ends_sentence(@text)
+}
+
+// Reads a heading such as "Method", and whatever follows it on its line.
+pub fn Line.part_heading(self, vocabulary: Vocabulary) -> (Part, Line?)? {
+  headings: [(Role, Part)] = [
+    (:list_heading, :list),
+    (:method_heading, :method),
+    (:notes_heading, :notes),
+  ]
+  for (role, part) in headings {
+    end = vocabulary.skip(role, @tokens, 0) else continue
+    if key_at(@tokens, end) is not "" | ":" | "(" | "for" { continue }
+
+    first = @tokens.get(skip_any(@tokens, end, [":"])) else return (part, none)
+    text = @text[first.start..]
+    return (part, Line { marker: :plain, text, tokens: tokenize(text), follows_gap: true })
+  }
+
+  none
+}
+
+// Returns true for "Serves 4" or "(makes 12)", and false for "Make 12 balls."
+pub fn Line.is_fact(self, vocabulary: Vocabulary) -> Bool {
+  end = vocabulary.skip(:fact, @tokens, skip_any(@tokens, 0, ["("])) else return false
+  is_verb = end == 1 and @begins_with(vocabulary, :action) and not @tokens[0].is_plural
+  not is_verb and (key_at(@tokens, end) == ":" or read_count(vocabulary, @tokens, end) is not none)
+}
+
+// Returns true for "Icing", "For the icing", "Make the icing:" or "Dry ingredients".
+pub fn Line.is_subheading(self, vocabulary: Vocabulary) -> Bool {
+  if @marker is :heading { return true }
+  if not @is_short_phrase() or @tokens.any(token => token.kind is :numeral) { return false }
+  if @begins_with(vocabulary, :action) { return @tokens[0].key == "make" and @text.ends_with(":") }
+  if @text.ends_with(":") { return true }
+
+  @marker is :plain and match @tokens.map(token => token.key[..]) {
+    ["for", "the", _] | ["for", "the", _, _] => true
+    [_, _] => vocabulary.has(:list_heading, @tokens, 1)
+    [_] => @begins_with(vocabulary, :product)
+    else => false
+  }
+}
+
+pub fn Line.is_instruction(self, vocabulary: Vocabulary) -> Bool {
+  if read_count(vocabulary, @tokens, 0) is not none { return false }
+  is_sentence = ends_sentence(@text)
+  if @marker is :number and is_sentence { return true }
+  if parse_line(vocabulary, @text)[0].is_just_food() { return false }
+
+  @begins_with(vocabulary, :action)
+    or @begins_with(vocabulary, :connector)
+    or (@marker is not :bullet and @tokens.size > 4 and is_sentence)
+}
+
+// `is_apart` says that a blank line or a heading comes between this line and the ingredients.
+pub fn Line.is_title(self, vocabulary: Vocabulary, is_apart: Bool) -> Bool {
+  if @part_heading(vocabulary) is not none or @is_fact(vocabulary) { return false }
+  if @marker is not :plain { return @marker is :heading }
+  if @tokens[0].key == "for" or (ends_sentence(@text) and @is_instruction(vocabulary)) {
+    return false
+  }
+
+  // "3 bean chilli" and "5 minute cake" are titles, and "3 eggs" isn't.
+  ingredient = parse_line(vocabulary, @text)[0]
+  quantity = ingredient.quantity else return true
+  if vocabulary.seconds.find(@tokens, 1) is not none { return true }
+  quantity.measure.unit.is_item()
+    and not ingredient.is_just_food()
+    and (is_apart or @tokens[0].kind is :word)
+}
+
+// Returns true if the break before this line is only where a long line was wrapped.
+pub fn Line.continues(self, vocabulary: Vocabulary, before: Line) -> Bool {
+  if @follows_gap or @marker is not :plain or ends_sentence(before.text) { return false }
+  last = before.tokens.size - 1
+  is_unfinished = before.tokens[last].kind is not :word
+    or vocabulary.has(:article, before.tokens, last)
+    or before.tokens[last].key is "a" | "and" | "of" | "then" | "with" | "to" | "for" | "until"
+
+  if is_unfinished { return true }
+  not is_capitalized(@text)
+    and (before.text.size >= narrowest_wrap or not @begins_with(vocabulary, :action))
+}
