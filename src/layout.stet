@@ -1,0 +1,148 @@
+// Sorts the lines of a paste into recipes, and each recipe into its title, ingredient list,
+// instructions and notes. It follows headings where there are any, and otherwise goes by how each
+// line reads.
+import ./line { Line, Part, read_lines }
+import ./vocabulary { Vocabulary }
+
+// `heading` is the one that the text is under, such as "For the icing".
+pub data Passage { heading: Text?, text: Text }
+
+pub data Draft {
+  title: Text? = none,
+  list: List<Passage> = [],    // one for each line
+  method: List<Passage> = [],  // one for each paragraph
+  notes: List<Text> = [],
+}
+
+// Leaves out any recipe that has neither ingredients nor instructions.
+pub fn split_recipes(vocabulary: Vocabulary, text: Str) -> List<Draft> {
+  lines = read_lines(vocabulary, text)
+  var drafts = List<Draft>(), start = 0, has_list = false, method_start: Size? = none
+  for at, line in lines {
+    part = line.part_heading(vocabulary)?.0
+    if part == :list and method_start is some(earliest) {
+      cut = earliest + title_position(vocabulary, lines[earliest..at])
+      drafts.push(sort_lines(vocabulary, lines[start..cut]))
+      start = cut
+      method_start = none
+    } else if has_list and method_start is none and not line.is_subheading(vocabulary) {
+      if part == :method or line.is_instruction(vocabulary) { method_start = at + 1 }
+    }
+
+    has_list = has_list or part == :list
+  }
+
+  drafts.push(sort_lines(vocabulary, lines[start..]))
+  drafts.filter(draft => not draft.list.is_empty() or not draft.method.is_empty())
+}
+
+// Finds the next recipe's title among the lines before its ingredients, or else returns their end.
+fn title_position(vocabulary: Vocabulary, lines: [Line]) -> Size {
+  lines.find_last_where(line => {
+    (line.marker is :heading or line.follows_gap)
+      and line.is_short_phrase()
+      and line.is_title(vocabulary, true)
+  }) else lines.size
+}
+
+fn sort_lines(vocabulary: Vocabulary, lines: [Line]) -> Draft {
+  list_heading = lines.find_where(line => line.part_heading(vocabulary)?.0 == :list)
+  var sorter = Sorter {
+    vocabulary,
+    list_heading,
+    method_heading: lines.find_where(line => line.part_heading(vocabulary)?.0 == :method),
+    first_listed: lines.find_where(line => line.is_plainly_listed()) else 0,
+  }
+
+  for at, line in lines {
+    if at == 0
+        and line.is_title(
+          vocabulary,
+          list_heading is not none or lines.get(1)?.follows_gap != false,
+        ) {
+      sorter.draft.title = line.text
+    } else {
+      sorter.add(at, line)
+    }
+  }
+
+  sorter.set_heading(none)
+  sorter.draft
+}
+
+type Sorter {
+  vocabulary: read Vocabulary,
+
+  // These are positions among the recipe's lines.
+  list_heading: Size?,
+  method_heading: Size?,
+  first_listed: Size,
+
+  draft: Draft = Draft {},
+  part: Part = :front,
+  heading: Text? = none,
+  is_heading_used: Bool = false,
+  last_instruction: Line? = none,
+}
+
+fn Sorter.add(edit self, at: Size, line: Line) {
+  (part, rest) = line.part_heading(@vocabulary) else return @add_content(at, line)
+
+  // "Tip: …" in the middle of the method is just one note.
+  if part is :notes and rest is not none { return @draft.notes.push(line.text) }
+  @part = part
+  @set_heading(none)
+  if rest is some(content) { @add_content(at, content) }
+}
+
+fn Sorter.add_content(edit self, at: Size, line: Line) {
+  if @part is :notes or line.is_fact(@vocabulary) or @is_introduction(at, line) {
+    return @draft.notes.push(line.text)
+  }
+
+  if @part is :front { @part = :list }
+  if line.is_subheading(@vocabulary) {
+    return @set_heading(line.text.trim_end_chars(ascii_set(":* ")))
+  }
+
+  is_method_later = @method_heading is some(later) and later > at
+  if @part is :list and not is_method_later and line.is_instruction(@vocabulary) {
+    @part = :method
+    if @is_heading_used { @set_heading(none) }  // The list's last heading doesn't carry over.
+  }
+
+  @is_heading_used = true
+  if @part is :list {
+    @draft.list.push(Passage { heading: @heading, text: line.text })
+  } else {
+    @add_instruction(line)
+  }
+}
+
+fn Sorter.is_introduction(self, at: Size, line: Line) -> Bool {
+  @part is :front
+    and (@list_heading is not none
+      or (at < @first_listed
+        and line.is_instruction(@vocabulary)
+        and not line.is_subheading(@vocabulary)))
+}
+
+fn Sorter.add_instruction(edit self, line: Line) {
+  if @last_instruction is some(before) and line.continues(@vocabulary, before) {
+    @draft.method[@draft.method.size - 1].text.add(" {line.text}")
+  } else {
+    @draft.method.push(Passage { heading: @heading, text: line.text })
+  }
+
+  @last_instruction = line
+}
+
+// A heading with nothing under it becomes a note, so that its words aren't lost.
+fn Sorter.set_heading(edit self, take heading: Text?) {
+  if replace(edit @heading, heading) is some(last) and not @is_heading_used {
+    @draft.notes.push(last)
+  }
+
+  @is_heading_used = false
+  @last_instruction = none
+}

@@ -1,0 +1,68 @@
+const words = Vocabulary.built_in()
+
+fn shown(passages: [Passage]) -> Text {
+  passages
+    .map(passage => "{passage.heading.map(name => "[{name}] ") else ""}{passage.text}")
+    .join("; ")
+}
+
+// Shows each recipe as title / list / method / notes.
+fn sorted(text: Str) -> List<Text> {
+  split_recipes(words, text).map(draft => {
+    "{draft.title else ""} / {shown(draft.list)} / {shown(draft.method)} / {draft.notes.join("; ")}"
+  })
+}
+
+test "headings, bullets and numbers" {
+  text = """
+    # Toast
+    Quick and cheap.
+    Serves 1
+
+    ## Ingredients
+    - 1 slice bread
+    **For the topping**
+    • 1.5 tbsp jam
+
+    Method:
+    1. Toast the bread.
+    Tip: watch it.
+    Step 2
+    Spread the jam.
+    3 Serve 1 each.
+
+    Notes
+    Honey works too.
+    """
+  expect sorted(text) == [
+    "Toast / 1 slice bread; [For the topping] 1.5 tbsp jam"
+      + " / Toast the bread.; Spread the jam.; Serve 1 each."
+      + " / Quick and cheap.; Serves 1; Tip: watch it.; Honey works too.",
+  ]
+}
+
+test "without headings, the method begins at the first instruction" {
+  expect sorted(
+    "3 bean chilli\r\n\r\n1 onion\r\nBrown sugar\r\nSalt, to taste.\r\nfry the onion\r\n"
+  ) == ["3 bean chilli / 1 onion; Brown sugar; Salt, to taste. / fry the onion / "]
+  expect sorted("50 g butter\nButter, for greasing\nCream butter and sugar.")
+    == [" / 50 g butter; Butter, for greasing / Cream butter and sugar. / "]
+  expect sorted(
+    "Eggs\nMy gran used to make these.\n2 eggs\nSauce\n1 tsp mayo\nIn a pan, boil the eggs"
+  ) == ["Eggs / 2 eggs; [Sauce] 1 tsp mayo / In a pan, boil the eggs / My gran used to make these."]
+}
+
+test "wrapped lines are joined, and separate ones aren't" {
+  expect sorted("2 eggs\n\nWhisk half the\nParmesan with 2\neggs.\nfry them\nserve")
+    == [" / 2 eggs / Whisk half the Parmesan with 2 eggs.; fry them; serve / "]
+}
+
+test "a second list of ingredients begins another recipe" {
+  expect sorted(
+    "Tea\nIngredients: 1 tea bag\nMethod: Brew it.\n\nEggs\nServes 2\nIngredients\n2 eggs\nBoil them."
+  ) == ["Tea / 1 tea bag / Brew it. / ", "Eggs / 2 eggs / Boil them. / Serves 2"]
+}
+
+test "a paste with no recipe" {
+  expect sorted(each("", " \n---\n", "Just a title")).is_empty()
+}
