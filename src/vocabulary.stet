@@ -22,6 +22,8 @@ pub type Role =
   | fact
   | action
   | product
+  | abbreviation
+  | repeat
 
 pub type FoodId = index of Vocabulary.foods
 

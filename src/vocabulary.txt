@@ -207,3 +207,10 @@ product = mixture, mix, batter, dough, sauce, paste, filling, topping, icing, fr
   dressing, marinade, crust, base, crumble, liquid, syrup, soup, stew, salad, cake, wash, layer,
   cooking water, pan, pot, bowl, dish, tray, tin, oven, fan, lid, top, surface, side, cooker, knife,
   press, paper, foil
+
+# A full stop after one of these needn't end the sentence.
+abbreviation = tsp, tbsp, tbs, tbl, T, t, c, oz, fl, lb, pt, qt, g, kg, ml, min, sec, hr, approx,
+  deg, e, i
+
+# These repeat an amount or a time, so its total is unknown.
+repeat = each, per, every, at a time, apiece

@@ -1,0 +1,44 @@
+// Splits a paragraph of instructions into sentences, each of which becomes a step.
+import unicode
+import ./tokens { Token, is_capitalized, key_at, tokenize }
+import ./vocabulary { Vocabulary }
+
+pub fn split_sentences(vocabulary: Vocabulary, paragraph: Str) -> List<Text> {
+  tokens = tokenize(paragraph)
+  last_closing = tokens.find_last_where(token => token.key == ")") else 0
+  var sentences = List<Text>(), first = 0, start = 0, is_in_brackets = false
+  for at, token in tokens {
+    if token.key is "(" | ")" { is_in_brackets = token.key == "(" and at < last_closing }
+    if is_in_brackets or not ends_sentence(vocabulary, paragraph, tokens, at) { continue }
+
+    // A closing quote stays with its sentence.
+    gap = paragraph[token.end..tokens[at + 1].start]
+    end = token.end + (gap.find(' ') else 0)
+    is_step_number = at == first + 1 and tokens[first].kind is :numeral
+    if not is_step_number { sentences.push(unicode.trim(paragraph[start..end])) }
+    first = at + 1
+    start = end
+  }
+
+  sentences.push(unicode.trim(paragraph[start..]))
+  sentences
+}
+
+// Returns true if another sentence begins after this token.
+fn ends_sentence(vocabulary: Vocabulary, paragraph: Str, tokens: [Token], at: Size) -> Bool {
+  next = tokens.get(at + 1) else return false
+  if at == 0 or (next.kind is :symbol and next.key != "(") { return false }
+  is_capital = is_capitalized(paragraph[next.start..])
+  match tokens[at].key {
+    "!" | "?" => true
+    ")" => is_capital and key_at(tokens, at - 1) is "." | "!" | "?"
+    "." if vocabulary.has(:abbreviation, tokens, at - 1) => {
+      // Compare "bake for 5 min. Serve hot" with "add 2 tbsp. Parmesan".
+      is_capital
+        and (vocabulary.has(:action, tokens, at + 1)
+          or vocabulary.food_names.find(tokens, at + 1) is none)
+    }
+    "." => true
+    else => false
+  }
+}

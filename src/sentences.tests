@@ -1,0 +1,25 @@
+const words = Vocabulary.built_in()
+
+fn split(paragraph: Str) -> Text { split_sentences(words, paragraph).join("|") }
+
+test "a step for each sentence" {
+  expect split("Fry it. stir!  Is it done? Serve") == "Fry it.|stir!|Is it done?|Serve"
+  expect split("Mix. 2. Bake.Cool...  Eat.") == "Mix.|Bake.|Cool...|Eat."
+  expect split("Cook until \"set.\" Rest for 5 min. Serve.")
+    == "Cook until \"set.\"|Rest for 5 min.|Serve."
+}
+
+test "not every full stop ends one" {
+  sentence = each(
+    "Add 1.5 tbsp. oil and 2 tbsp. Parmesan.",
+    "Wait approx. 5 min. or so, e.g. while you wash up.",
+    "Fry it (really. Don't boil it) well.",
+  )
+
+  expect split(sentence) == sentence
+}
+
+test "brackets" {
+  expect split("Fry. (Stand back.) Serve.") == "Fry.|(Stand back.)|Serve."
+  expect split("Fry (gently. Serve.") == "Fry (gently.|Serve."
+}

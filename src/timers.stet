@@ -1,0 +1,83 @@
+// Finds the lengths of time in a step.
+import json { Json }
+import ./fraction { Fraction }
+import ./quantity { Range, is_proper, read_range, skip_any }
+import ./tokens { Token, is_word_at, key_at, wording }
+import ./vocabulary { Vocabulary }
+
+// For "10-12 minutes", `seconds` is when to check first, and `max_seconds` is the upper end.
+pub data Timer is Json { seconds: Int, max_seconds: Int? = none, wording: Text }
+
+pub fn find_timers(vocabulary: Vocabulary, text: Str, tokens: [Token]) -> List<Timer> {
+  var timers = List<Timer>(), at = 0
+  while at < tokens.size {
+    time = read_time(vocabulary, tokens, at) else {
+      at += 1
+      continue
+    }
+
+    // The wording keeps the "every" of "every 5 minutes", and the "per side" after a time.
+    start = if at > 0 and key_at(tokens, at - 1) == "every" { at - 1 } else { at }
+    repeat = vocabulary.skip(:repeat, tokens, skip_any(tokens, time.end, ["on"]))
+    end = if repeat is some(next) and is_word_at(tokens, next) { next + 1 } else { time.end }
+    if to_timer(time, wording(text, tokens[start..end])) is some(timer) { timers.push(timer) }
+    at = time.end
+  }
+
+  timers
+}
+
+// Returns none for a time that no clock could count.
+fn to_timer(time: Range, take wording: Text) -> Timer? {
+  longest = try time.high.rounded()
+  if longest == 0 { return none }
+  shortest = time.low else return Timer { seconds: longest, wording }
+  Timer { seconds: try shortest.rounded(), max_seconds: longest, wording }
+}
+
+// Also reads "45 minutes to 1 hour". The result is in seconds.
+fn read_time(vocabulary: Vocabulary, tokens: [Token], at: Size) -> Range? {
+  first = try read_compound(vocabulary, tokens, at)
+  if first.low is none and key_at(tokens, first.end) is "-" | "to" {
+    if read_compound(vocabulary, tokens, first.end + 1) is some(second)
+        and second.high.exceeds(first.high) {
+      return Range { low: first.high, high: second.high, end: second.end }
+    }
+  }
+
+  first
+}
+
+// Also reads "1 hour 30 minutes" and "an hour and a half".
+fn read_compound(vocabulary: Vocabulary, tokens: [Token], at: Size) -> Range? {
+  (time, unit) = try read_simple(vocabulary, tokens, at)
+  next = skip_any(tokens, time.end, ["and"])
+  (more, end) = if read_simple(vocabulary, tokens, next) is some((smaller, _)) {
+    if smaller.low is not none or not unit.exceeds(smaller.high) { return time }
+    (smaller.high, smaller.end)
+  } else if next > time.end and read_range(vocabulary, tokens, next) is some(part) {
+    if not is_proper(part.high) or key_at(tokens, next) != "a" { return time }
+    (part.high.times(unit), part.end)
+  } else {
+    return time
+  }
+
+  Range { low: time.low.map(low => low.plus(more)), high: time.high.plus(more), end }
+}
+
+// Reads "10 minutes", "2-3 hours" or "5 more minutes", and returns the unit's size too.
+fn read_simple(vocabulary: Vocabulary, tokens: [Token], at: Size) -> (Range, Fraction)? {
+  is_another = key_at(tokens, at) == "another"
+  number = if is_another {
+    Range { low: none, high: Fraction.of(1), end: at + 1 }
+  } else {
+    try read_range(vocabulary, tokens, at)
+  }
+
+  unit = try vocabulary.seconds.find(tokens, vocabulary.skip_all(:extra, tokens, number.end))
+
+  // "A second bowl" isn't a time.
+  if key_at(tokens, at) == "a" and key_at(tokens, at + 1) == "second" { return none }
+  low = number.low.map(low => low.times(unit.meaning))
+  (Range { low, high: number.high.times(unit.meaning), end: unit.end }, unit.meaning)
+}
