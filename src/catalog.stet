@@ -1,0 +1,92 @@
+// A recipe's ingredients, and all the names that its instructions might call them by.
+import ./ingredient { Ingredient, Name }
+import ./phrases { Found, Phrases }
+import ./tokens { Token }
+import ./vocabulary { FoodId, Vocabulary }
+
+// A long name is shortened to at most this many of its last words.
+const longest_short_name = 4
+
+pub type IngredientId = index of Catalog.ingredients
+
+// "Sugar" is exactly the listed sugar, and only loosely the listed brown sugar.
+pub data Candidate { id: IngredientId, is_exact: Bool }
+
+pub type Target = listed(List<Candidate>) | unlisted(FoodId)
+
+pub type Catalog {
+  pub readonly ingredients: List<Ingredient>,
+  by_name: Phrases<List<Candidate>> = Phrases.new(),
+  by_food: Map<FoodId, List<Candidate>> = Map(),
+}
+
+pub fn Catalog.new(vocabulary: Vocabulary, ingredients: [Ingredient]) -> Catalog {
+  var catalog = Catalog { ingredients: copy ingredients }
+  for at, ingredient in ingredients {
+    id = IngredientId.at(catalog.ingredients, at)
+    for name in ingredient.names {
+      catalog.add_spellings(vocabulary, id, name)
+      catalog.add_foods(vocabulary, id, name)
+    }
+  }
+
+  catalog
+}
+
+// "Large chicken thighs" can be "chicken thighs", "chicken" or "thighs". A food that the vocabulary
+// knows isn't cut, so "peanut butter" can't be "butter".
+fn Catalog.add_spellings(edit self, vocabulary: Vocabulary, id: IngredientId, name: Name) {
+  size = name.tokens.size
+  for start in 0..size {
+    is_exact = start == 0 or start == name.core
+    if not is_exact
+        and (size - start > longest_short_name or name.food_start < start < name.food_end) {
+      continue
+    }
+
+    // "The sauce" is what's being made, and not the oyster sauce.
+    if not is_exact and start == size - 1 and vocabulary.has(:product, name.tokens, start) {
+      continue
+    }
+
+    @add_spelling(name.tokens[start..], Candidate { id, is_exact })
+    if start < name.food_end < size {
+      @add_spelling(name.tokens[start..name.food_end], Candidate { id, is_exact: false })
+    }
+  }
+}
+
+fn Catalog.add_spelling(edit self, spelling: [Token], candidate: Candidate) {
+  @by_name.put(spelling, (@by_name.get(spelling) else []) + [candidate])
+}
+
+// Cheddar can be "the cheese", and plain "cheese" can be "the cheddar".
+fn Catalog.add_foods(edit self, vocabulary: Vocabulary, id: IngredientId, name: Name) {
+  food = name.food else return
+  @by_food.get_or_insert(food, []).push(Candidate { id, is_exact: name.is_just_food() })
+  for other_id: FoodId, other in vocabulary.foods {
+    is_variety = name.is_just_food() and other.kinds.has(food)
+    if is_variety or vocabulary.foods[food].kinds.has(other_id) {
+      @by_food.get_or_insert(other_id, []).push(Candidate { id, is_exact: false })
+    }
+  }
+}
+
+// Finds the longest name of an ingredient or a food that begins at `at`.
+pub fn Catalog.find(self, vocabulary: Vocabulary, tokens: [Token], at: Size) -> Found<Target>? {
+  spelled = @by_name.find(tokens, at)
+  food = vocabulary.food_names.find(tokens, at)
+  end = max(spelled?.end else at, food?.end else at)
+
+  var candidates = List<Candidate>()
+  if spelled is some(found) and found.end == end { candidates.extend(found.meaning) }
+  if food is some(found) and found.end == end {
+    if @by_food.get(found.meaning) is some(related) { candidates.extend(related) }
+    if candidates.is_empty() { return Found { meaning: :unlisted(found.meaning), end } }
+  }
+
+  if candidates.is_empty() { return none }
+  candidates.sort_by(candidate => (Int(candidate.id), not candidate.is_exact))
+  candidates.dedup_by(candidate => Int(candidate.id))
+  Found { meaning: :listed(candidates), end }
+}
