@@ -1,7 +1,10 @@
 // Turns a paste into structured recipes.
+import ./catalog { Catalog, IngredientId }
 import ./ingredient { Ingredient, parse_line }
-import ./layout { Draft, split_recipes }
-import ./recipe { Listed, Recipe, Step }
+import ./kitchen { Account, Addition, Reading, allocate }
+import ./layout { Draft, Passage, split_recipes }
+import ./mentions { Mention, find_mentions }
+import ./recipe { Listed, Recipe, Step, Use }
 import ./sentences { split_sentences }
 import ./timers { find_timers }
 import ./tokens { tokenize }
@@ -12,34 +15,106 @@ pub fn convert(vocabulary: Vocabulary, paste: Str) -> List<Recipe> {
 }
 
 fn convert_draft(vocabulary: Vocabulary, draft: Draft) -> Recipe {
-  var ingredients = List<Listed>(), steps = List<Step>()
-  for line in draft.list {
-    for ingredient in parse_line(vocabulary, line.text) {
-      ingredients.push(listed(ingredients.size + 1, ingredient, line.heading))
-    }
+  catalog = Catalog.new(vocabulary, draft.list.flat_map(line => {
+    parse_line(vocabulary, line.text).map(parsed => Ingredient { ..parsed, section: line.heading })
+  }))
+
+  sentences = draft.method.flat_map(paragraph => {
+    split_sentences(vocabulary, paragraph.text)
+      .map(text => Passage { heading: paragraph.heading, text })
+  })
+
+  var mentions = List<Mention>()
+  for step, sentence in sentences {
+    mentions.append(find_mentions(vocabulary, catalog, step, sentence.text))
   }
 
-  for paragraph in draft.method {
-    for text in split_sentences(vocabulary, paragraph.text) {
-      timers = find_timers(vocabulary, text, tokenize(text))
-      steps.push(Step { number: steps.size + 1, section: paragraph.heading, text, timers })
-    }
+  allocation = allocate(vocabulary, catalog, mentions)
+
+  var steps = List<Step>()
+  for step, sentence in sentences {
+    first = allocation.readings.partition_point(reading => reading.mention.step < step)
+    end = allocation.readings.partition_point(reading => reading.mention.step <= step)
+    steps.push(build_step(vocabulary, catalog, step + 1, sentence, allocation.readings[first..end]))
   }
 
-  Recipe { title: draft.title, notes: draft.notes, ingredients, steps }
+  var ingredients = List<Listed>()
+  for at, ingredient in catalog.ingredients {
+    ingredients.push(listed(at + 1, ingredient, allocation.accounts[at]))
+  }
+
+  Recipe { title: draft.title, notes: draft.notes, ingredients, steps, flags: allocation.flags }
 }
 
-fn listed(id: Int, ingredient: Ingredient, section: Text?) -> Listed {
+fn build_step(
+  vocabulary: Vocabulary,
+  catalog: Catalog,
+  number: Int,
+  sentence: Passage,
+  readings: [Reading],
+) -> Step {
+  var ingredients = List<Use>(), already_added = List<Int>()
+  for reading in readings {
+    for addition in reading.added { ingredients.push(use_of(catalog, addition, reading.mention)) }
+    for id in reading.in_pan { _ = already_added.push_unique(Int(id) + 1) }
+  }
+
+  Step {
+    number,
+    section: sentence.heading,
+    text: annotate(catalog, sentence.text, readings),
+    original: sentence.text,
+    ingredients,
+    already_added,
+    timers: find_timers(vocabulary, sentence.text, tokenize(sentence.text)),
+  }
+}
+
+// Puts each amount in brackets after its mention. It only ever inserts, so every word is kept.
+fn annotate(catalog: Catalog, original: Str, readings: [Reading]) -> Text {
+  var text = "", copied = 0
+  for reading in readings {
+    note = amounts_note(catalog, reading) else continue
+    text.add("{original[copied..reading.mention.end]} ({note})")
+    copied = reading.mention.end
+  }
+
+  text + original[copied..]
+}
+
+fn amounts_note(catalog: Catalog, reading: Reading) -> Text? {
+  addition = try reading.added.first()
+  catalog.ingredients[addition.id].describe(try addition.amount)
+}
+
+fn use_of(catalog: Catalog, addition: Addition, mention: Mention) -> Use {
+  ingredient = catalog.ingredients[addition.id]
+  Use {
+    id: Int(addition.id) + 1,
+    name: ingredient.label,
+    amount: addition.amount?.improper(),
+    unit: if addition.amount is none { none } else { unit_name(ingredient) },
+    display: ingredient.describe_with_name(addition.amount),
+    wording: mention.wording,
+  }
+}
+
+fn listed(id: Int, ingredient: Ingredient, account: Account) -> Listed {
   Listed {
     id,
     name: ingredient.label,
     line: ingredient.line,
-    section,
+    section: ingredient.section,
     note: unless_empty(ingredient.note),
-    amount: ingredient.quantity?.measure.amount.improper(),
+    amount: account.stock?.listed.improper(),
     min_amount: ingredient.quantity?.low?.improper(),
-    unit: unless_empty(ingredient.quantity?.measure.unit.name else ""),
+    unit: unit_name(ingredient),
+    unused: account.stock?.left.improper(),
   }
+}
+
+fn unit_name(ingredient: Ingredient) -> Text? {
+  unless_empty(try ingredient.quantity?.measure.unit.name)
 }
 
 fn unless_empty(text: Str) -> Text? {

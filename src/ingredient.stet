@@ -14,6 +14,7 @@ pub data Ingredient {
   label: Text,          // "butter or margarine"
   names: List<Name>,    // one for each of those
   quantity: Quantity?,  // none for "salt, to taste"
+  section: Text? = none,
   note: Text = "",
   has_extra: Bool = false,  // "plus extra for dusting"
   is_aside: Bool = false,   // "for frying" or "to serve"
@@ -25,6 +26,17 @@ pub fn Name.is_just_food(self) -> Bool {
 }
 
 pub fn Ingredient.is_just_food(self) -> Bool { @names.any(name => name.is_just_food()) }
+
+// Writes an amount of this in its own unit. All of a range is written as that range.
+pub fn Ingredient.describe(self, amount: Fraction) -> Text {
+  quantity = @quantity else panic("only a measured ingredient has amounts")
+  if amount == quantity.measure.amount { return quantity.text() }
+  Measure { amount, unit: quantity.measure.unit }.text()
+}
+
+pub fn Ingredient.describe_with_name(self, amount: Fraction?) -> Text {
+  if amount is some(known) { "{@describe(known)} {@label}" } else { @label }
+}
 
 // Returns what the line and the vocabulary supply. A density for flour isn't one for rye flour.
 pub fn Ingredient.equivalences(self, vocabulary: Vocabulary) -> List<Equivalence> {

@@ -10,6 +10,7 @@ pub data Recipe is Json {
   notes: List<Text>,
   ingredients: List<Listed>,
   steps: List<Step>,
+  flags: List<Flag>,
 }
 
 pub data Listed is Json {
@@ -21,6 +22,35 @@ pub data Listed is Json {
   amount: Text?,
   min_amount: Text?,  // the lower end of a range
   unit: Text?,
+  unused: Text?,
 }
 
-pub data Step is Json { number: Int, section: Text?, text: Text, timers: List<Timer> }
+pub data Step is Json {
+  number: Int,
+  section: Text?,
+  text: Text,  // the original, with amounts in brackets
+  original: Text,
+  ingredients: List<Use>,
+  already_added: List<Int>,  // the ids of those that it only refers to
+  timers: List<Timer>,
+}
+
+// Something to add in a step.
+pub data Use is Json {
+  id: Int,
+  name: Text,
+  amount: Text?,
+  unit: Text?,
+  display: Text,
+  wording: Text,
+}
+
+pub type FlagKind = never_used | never_listed | unclear
+
+pub data Flag is Json {
+  kind: FlagKind,
+  step: Int? = none,
+  ingredient: Int? = none,
+  wording: Text? = none,
+  message: Text,
+}

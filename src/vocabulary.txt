@@ -140,6 +140,7 @@ pepper = black pepper, white pepper, bell pepper
 potato = sweet potato
 stock = chicken stock, vegetable stock, beef stock
 sugar = white sugar, brown sugar, caster sugar, icing sugar
+syrup = maple syrup, golden syrup
 wine = red wine, white wine
 
 [foods]  # Any others. A food that's named anywhere in this file is known.
@@ -147,7 +148,7 @@ anchovy, apple, avocado, bacon, baking powder, banana, basil, bread, broccoli, b
 cabbage, caper, carrot, cauliflower, celery, chive, chorizo, cinnamon, coconut, coffee, couscous,
 cream of tartar, cucumber, cumin, curry paste, curry powder, dill, fish sauce, garam masala, garlic,
 garlic powder, ginger, ham, honey, hot sauce, ice, ice cream, jam, kale, ketchup, leek, lemon,
-lentil, lettuce, lime, mango, maple syrup, margarine, mint, mushroom, mustard, noodle, nutmeg, oat,
+lentil, lettuce, lime, mango, margarine, mint, mushroom, mustard, noodle, nutmeg, oat,
 olive, onion powder, orange, oregano, paprika, parsley, passata, pea, peanut butter, pesto, raisin,
 rice, rosemary, salsa, salt, sausage, sesame seed, shallot, soy sauce, spinach, sweetcorn, tahini,
 thyme, tofu, tomato, tortilla, turmeric, vanilla, vinegar, water, worcestershire sauce, yeast
@@ -204,8 +205,8 @@ action = add, arrange, bake, beat, blend, blitz, boil, bring, brown, brush, butt
 
 # Things that are made or used along the way. "The egg mixture" is no mention of eggs.
 product = mixture, mix, batter, dough, sauce, paste, filling, topping, icing, frosting, glaze,
-  dressing, marinade, crust, base, crumble, liquid, syrup, soup, stew, salad, cake, wash, layer,
-  cooking water, pan, pot, bowl, dish, tray, tin, oven, fan, lid, top, surface, side, cooker, knife,
+  dressing, marinade, crust, base, crumble, liquid, soup, stew, salad, cake, wash, layer,
+  pasta water, pan, pot, bowl, dish, tray, tin, oven, fan, lid, top, surface, side, cooker, knife,
   press, paper, foil
 
 # A full stop after one of these needn't end the sentence.
