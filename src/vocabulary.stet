@@ -24,6 +24,8 @@ pub type Role =
   | product
   | abbreviation
   | repeat
+  | rest
+  | all_but
 
 pub type FoodId = index of Vocabulary.foods
 

@@ -30,10 +30,12 @@ bottle, bottles
 bunch, bunches
 can, cans, tin
 clove, cloves
+cm, cm piece
 dash, dashes
 drop, drops
 handful, handfuls
 head, heads
+inch, inches, inch piece
 jar, jars
 knob, knobs
 packet, packets, pack, package, sachet
@@ -173,7 +175,7 @@ descriptor = large, medium, small, big, extra large, extra virgin, extra firm, f
   softened, melted, beaten, sifted, chopped, diced, sliced, minced, grated, crushed, ground, peeled,
   drained, rinsed, toasted, roasted, fried, browned, mashed, shredded, cubed, halved, torn, finely,
   roughly, thinly, lightly, boneless, skinless, salted, unsalted, whole, heaped, heaping, level,
-  packed, generous, good, leftover, prepared, room temperature, divided, optional
+  packed, generous, good, leftover, prepared, room temperature, divided, optional, thumb-sized
 
 # With "chicken breasts" on the list, "the chicken" means them.
 part = breast, thigh, drumstick, wing, fillet, chop, leaf, leaves, floret, seed, juice, zest, wedge,
@@ -215,3 +217,9 @@ abbreviation = tsp, tbsp, tbs, tbl, T, t, c, oz, fl, lb, pt, qt, g, kg, ml, min,
 
 # These repeat an amount or a time, so its total is unknown.
 repeat = each, per, every, at a time, apiece
+
+# These ask for what's still unused.
+rest = rest, remaining, remainder, other, last, what's left, what is left, whatever is left,
+  any remaining
+
+all_but = all but, all except

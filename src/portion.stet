@@ -1,0 +1,171 @@
+// Reads the words before an ingredient's name that say how much of it is meant.
+import ./fraction { Fraction }
+import ./measure { Measure, Unit }
+import ./quantity { Quantity, is_proper, read_quantity, skip_any }
+import ./tokens { Token, is_word_at, key_at }
+import ./vocabulary { Role, Vocabulary }
+
+// In tokens. It's enough for "about two 400 g (14 oz) tins of the finely chopped".
+const longest_lead = 20
+
+// How many words that the vocabulary lacks may come between a portion and its name.
+const most_unknown_words = 2
+
+pub type Portion =
+  | plain                    // "the butter"
+  | one                      // "an egg"
+  | share(Fraction)          // "half the butter"
+  | share_of_rest(Fraction)  // "half the remaining butter", or with 1, "the rest of the butter"
+  | measured(Quantity)       // "50 g butter"
+  | all_but(Quantity)        // "all but 50 g of the butter"
+  | vague                    // "a little butter" or "more butter"
+
+// The words from `start` up to the name.
+pub data Lead {
+  start: Size,
+  portion: Portion = :plain,
+  is_definite: Bool = false,   // It begins with "the".
+  is_partitive: Bool = false,  // "50 g of the butter"
+  is_shared: Bool = false,     // "1 tsp each of"
+}
+
+// Reads the longest lead that ends where `tokens` does, and begins no earlier than `floor`.
+pub fn read_lead(vocabulary: Vocabulary, tokens: [Token], floor: Size) -> Lead {
+  for start in max(floor, tokens.size - longest_lead)..tokens.size {
+    if read_words(vocabulary, tokens, start)?.lead(start) is some(lead) { return lead }
+  }
+
+  Lead { start: tokens.size }
+}
+
+// What a lead has said so far.
+type Words {
+  quantity: Quantity? = none,
+  is_just_a: Bool = false,  // The quantity is only the word "a".
+  is_count: Bool = false,   // "half an onion" or "1/2 onion", and not "half of the onion"
+  unit: Unit? = none,       // one with no number before it, as in "another cup of"
+  before: List<Role> = [],  // the roles of the words before any quantity
+  after: List<Role> = [],
+  has_another: Bool = false,
+  has_each: Bool = false,
+  unknown_count: Size = 0,
+  has_unknown_unit: Bool = false,  // "two ladles of"
+}
+
+// Returns none unless every token from `start` on fits in a lead.
+fn read_words(vocabulary: Vocabulary, tokens: [Token], start: Size) -> Words? {
+  var words = Words {}, at = start
+  while at < tokens.size {
+    at = try (words.read_role(vocabulary, tokens, at)
+      else words.read_amount(vocabulary, tokens, at)
+      else if at > start { words.read_filler(vocabulary, tokens, at) } else { none })
+  }
+
+  words
+}
+
+fn Words.read_role(edit self, vocabulary: Vocabulary, tokens: [Token], at: Size) -> Size? {
+  if key_at(tokens, at) == "another" {
+    @has_another = true
+    return at + 1
+  }
+
+  // The order matters: "extra virgin" is a descriptor before "extra" is anything.
+  for role in [Role.all_but, :vague, :descriptor, :article, :rest, :extra] {
+    end = vocabulary.skip(role, tokens, at) else continue
+    if @quantity is none { @before.push(role) } else { @after.push(role) }
+    is_between_descriptors = role is :descriptor and vocabulary.has(:descriptor, tokens, end + 1)
+    return if is_between_descriptors { skip_any(tokens, end, [",", "and"]) } else { end }
+  }
+
+  none
+}
+
+fn Words.read_amount(edit self, vocabulary: Vocabulary, tokens: [Token], at: Size) -> Size? {
+  if (@quantity is none or @is_just_a) and read_quantity(vocabulary, tokens, at) is some(quantity) {
+    @is_just_a = quantity.end == at + 1 and key_at(tokens, at) is "a" | "an"
+    @is_count = key_at(tokens, quantity.end - 1) is "a" | "an"
+      or (tokens[quantity.end - 1].kind is :numeral and key_at(tokens, quantity.end) != "of")
+    @quantity = quantity
+    return quantity.end
+  }
+
+  unit = try vocabulary.units.find(tokens, at)
+  if @unit is not none or @quantity?.measure.unit.is_item() == false { return none }
+  if tokens[at].is_plural and @quantity is none { @has_unknown_unit = true }  // "handfuls of"
+  @unit = unit.meaning
+  unit.end
+}
+
+fn Words.read_filler(edit self, vocabulary: Vocabulary, tokens: [Token], at: Size) -> Size? {
+  key = key_at(tokens, at)
+  if key == "of" {
+    if @unknown_count > 0 and @quantity is none { return none }  // "the edges of the"
+    if @unknown_count > 0 and @amount()?.measure.unit.is_item() == true { @has_unknown_unit = true }
+  } else if key == "each" and @quantity is not none {
+    @has_each = true
+  } else {
+    if @unknown_count == most_unknown_words or not may_qualify(vocabulary, tokens, at) {
+      return none
+    }
+
+    @unknown_count += 1
+  }
+
+  at + 1
+}
+
+// Returns true for a word that could be a unit, as in "ladles of", or an adjective.
+fn may_qualify(vocabulary: Vocabulary, tokens: [Token], at: Size) -> Bool {
+  if not is_word_at(tokens, at) or vocabulary.seconds.find(tokens, at) is not none { return false }
+  if key_at(tokens, at + 1) == "of" { return true }
+  not vocabulary.has(:article, tokens, at + 1)
+    and not [Role.connector, :action, :product].any(role => vocabulary.has(role, tokens, at))
+}
+
+fn Words.has(self, role: Role) -> Bool { @before.has(role) or @after.has(role) }
+
+// Puts the number and the unit together, as in "2 more tbsp" or "the remaining tablespoon of".
+fn Words.amount(self) -> Quantity? {
+  unit = @unit else return @quantity
+
+  // "The can of tomatoes" is just the tomatoes.
+  if @quantity is none and @before.has(:article) and not @has(:rest) { return none }
+  var quantity = @quantity
+    else Quantity { measure: Measure { amount: Fraction.of(1), unit }, end: 0 }
+  quantity.measure.unit = unit
+  quantity
+}
+
+fn Words.lead(self, start: Size) -> Lead? {
+  // In "in a skillet warm oil", the "a" isn't the oil's.
+  if @is_just_a and @unknown_count > 0 and not @has_unknown_unit and @unit is none { return none }
+  Lead {
+    start,
+    portion: @portion(),
+    is_definite: @before.has(:article),
+    is_partitive: @after.has(:article),
+    is_shared: @has_each,
+  }
+}
+
+fn Words.portion(self) -> Portion {
+  if @has(:vague) or @has_unknown_unit { return :vague }
+  quantity = @amount() else {
+    if @has(:rest) { return :share_of_rest(Fraction.of(1)) }
+    return if @has_another { :one } else if @has(:extra) { :vague } else { :plain }
+  }
+
+  amount = quantity.measure.amount
+  is_bare_number = quantity.measure.unit.is_item() and quantity.low is none
+  is_share = is_bare_number and is_proper(amount) and (not @is_count or @after.has(:article))
+  if @has(:all_but) {
+    return if is_share { :vague } else { :all_but(quantity) }
+  }
+
+  if is_share {
+    return if @after.has(:rest) { :share_of_rest(amount) } else { :share(amount) }
+  }
+
+  if @is_just_a and is_bare_number { :one } else { :measured(quantity) }
+}
