@@ -84,7 +84,12 @@ fn annotate(catalog: Catalog, original: Str, readings: [Reading]) -> Text {
 
 fn amounts_note(catalog: Catalog, reading: Reading) -> Text? {
   addition = try reading.added.first()
-  catalog.ingredients[addition.id].describe(try addition.amount)
+  amount = catalog.ingredients[addition.id].describe(try addition.amount)
+  if addition.is_short { return "only {amount} left" }
+
+  lead = reading.mention.lead
+  is_stated = lead.portion is :measured(_) and not lead.is_inherited
+  if is_stated or (lead.portion is :one and amount == "1") { none } else { amount }
 }
 
 fn use_of(catalog: Catalog, addition: Addition, mention: Mention) -> Use {
@@ -110,6 +115,7 @@ fn listed(id: Int, ingredient: Ingredient, account: Account) -> Listed {
     min_amount: ingredient.quantity?.low?.improper(),
     unit: unit_name(ingredient),
     unused: account.stock?.left.improper(),
+    is_uncertain: account.stock?.is_uncertain == true,
   }
 }
 

@@ -43,3 +43,71 @@ test "a verb, a mixture or a tool isn't an ingredient" {
   )
     == "Cream butter (50 g) in a rice cooker. Chill the cream mixture and pasta water. Whip cream (1 cup)."
 }
+
+test "shares and remainders are exact" {
+  expect guided(
+    "1 cup milk",
+    "Add a third of the milk. Add half the remaining milk. Add the rest of the milk.",
+  )
+    == "Add a third of the milk (1/3 cup). Add half the remaining milk (1/3 cup). Add the rest of the milk (1/3 cup)."
+  expect guided(
+    "1 cup sugar; 3 eggs",
+    "Whisk 2 tbsp sugar and an egg. Add the remaining sugar and eggs.",
+  ) == "Whisk 2 tbsp sugar and an egg. Add the remaining sugar (7/8 cup) and eggs (2)."
+  expect guided(
+    "3 garlic cloves; 90 g ham",
+    "Fry a garlic clove, the ham (50 g) and all but 1 clove of garlic. Add remaining garlic.",
+  )
+    == "Fry a garlic clove, the ham (50 g) and all but 1 clove of garlic (1 clove). Add remaining garlic (1 clove). [left_over: ham]"
+}
+
+test "a share runs on through a list only if the rest is wanted" {
+  expect guided(
+    "2 eggs; 1 l milk; 1 tsp salt",
+    "Add half the eggs, milk and salt. Add the remaining eggs and milk.",
+  )
+    == "Add half the eggs (1), milk (1/2 l) and salt (1 tsp). Add the remaining eggs (1) and milk (1/2 l)."
+  expect guided("1 tsp salt; 2 tsp cumin", "Add 1 tsp each of salt and cumin.")
+    == "Add 1 tsp each of salt and cumin (1 tsp). [left_over: cumin]"
+}
+
+test "asking for too much is flagged, and gets what's left" {
+  expect guided(
+    "90 g butter",
+    "Melt 60 g butter. Add half the butter. Dot with the remaining butter.",
+  )
+    == "Melt 60 g butter. Add half the butter (only 30 g left). Dot with the remaining butter."
+      + " [used_twice: half the butter] [used_twice: the remaining butter]"
+}
+
+test "a spoonful of what was weighed needs a density" {
+  method = "Melt 2 tbsp butter. Add the remaining butter."
+  expect guided("227 g butter", method)
+    == "{method} [no_density: 2 tbsp butter] [unclear: the remaining butter]"
+
+  var vocabulary = copy words
+  vocabulary.add("[conversions]\nbutter = 227 g per cup")
+  converted = "Melt 2 tbsp butter. Add the remaining butter (198 5/8 g)."
+  expect shown(recipe_from("227 g butter", method, vocabulary)) == converted
+  expect guided("227 g (1 cup) butter", method) == converted
+}
+
+test "an unclear amount keeps its wording" {
+  for (method, mention) in [
+    ("Add some of the cheese.", "some of the cheese"),
+    ("Add 20-30 g cheese.", "20-30 g cheese"),
+    ("Add 2 slices of cheese.", "2 slices of cheese"),
+    ("Put 10 g cheese on each.", "10 g cheese"),
+  ] {
+    recipe = recipe_from("90 g cheese", method, words)
+    expect shown(recipe) == "{method} [unclear: {mention}]"
+    expect recipe.ingredients[0].unused == "90" and recipe.ingredients[0].is_uncertain
+  }
+}
+
+test "ranges and extras" {
+  expect guided("2-3 tbsp oil", "Heat 2 tbsp oil.") == "Heat 2 tbsp oil."
+  expect guided("2-3 tbsp oil", "Heat 2-3 tbsp oil.") == "Heat 2-3 tbsp oil."
+  expect guided("90 g flour, plus extra", "Scatter a little flour. Sift the flour.")
+    == "Scatter a little flour. Sift the flour (90 g)."
+}

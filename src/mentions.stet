@@ -1,7 +1,10 @@
 // Finds where a step mentions ingredients. What those mentions take is decided in kitchen.stet.
 import ./catalog { Catalog, Target }
+import ./fraction { Fraction }
+import ./measure { Measure, Unit }
 import ./phrases { Found }
-import ./quantity { skip_any }
+import ./portion { Lead, Portion, read_lead }
+import ./quantity { Quantity, read_quantity, skip_any }
 import ./tokens { Token, key_at, tokenize, wording }
 import ./vocabulary { Vocabulary }
 
@@ -10,6 +13,8 @@ pub data Mention {
   wording: Text,
   end: Size,  // an offset in the step's text
   target: Target,
+  lead: Lead,
+  is_repeated: Bool,  // Its sentence says "on each" or "at a time".
 }
 
 pub fn find_mentions(
@@ -18,10 +23,32 @@ pub fn find_mentions(
   step: Size,
   text: Str,
 ) -> List<Mention> {
-  var scanner = Scanner { vocabulary, catalog, step, text, tokens: tokenize(text) }
+  tokens = tokenize(text)
+  var scanner = Scanner {
+    vocabulary,
+    catalog,
+    step,
+    text,
+    is_repeated: repeats(vocabulary, tokens),
+    tokens,
+  }
+
   var at = 0
   while at < scanner.tokens.size { at = scanner.read_at(at) }
   scanner.mentions
+}
+
+// "1 tsp each of" and "per side" don't repeat an amount.
+fn repeats(vocabulary: Vocabulary, tokens: [Token]) -> Bool {
+  for at in 0..tokens.size {
+    end = vocabulary.skip(:repeat, tokens, at) else continue
+    follows_unit = at > 0 and vocabulary.units.find(tokens, at - 1) is not none
+    if key_at(tokens, end) != "side" and not (follows_unit and tokens[at].key == "each") {
+      return true
+    }
+  }
+
+  false
 }
 
 type Scanner {
@@ -30,7 +57,9 @@ type Scanner {
   step: Size,
   text: Str,
   tokens: List<Token>,
+  is_repeated: Bool,
   mentions: List<Mention> = [],
+  floor: Size = 0,  // the position after the last mention
 }
 
 // Returns where to look next.
@@ -39,16 +68,43 @@ fn Scanner.read_at(edit self, at: Size) -> Size {
   if @vocabulary.skip(:product, @tokens, at) is some(end) and end > name.end { return end }
   if @is_verb(at, name.end) or @is_unit(at, name.end) { return name.end }
 
-  end = @skip_part(name.end)
-  if @is_before_product(at, end) { return end }
+  var lead = read_lead(@vocabulary, @tokens[..at], @floor)
+  var end = @read_part(name.end, edit lead.portion)
+  if @is_before_product(lead, end) { return end }
+
+  end = @read_bracketed_amount(end, edit lead.portion)
+  @inherit(edit lead)
+  @add(lead, end, name.meaning)
+  end
+}
+
+fn Scanner.add(edit self, lead: Lead, end: Size, target: Target) {
   @mentions.push(Mention {
     step: @step,
-    wording: wording(@text, @tokens[at..end]),
+    wording: wording(@text, @tokens[lead.start..end]),
     end: @tokens[end - 1].end,
-    target: name.meaning,
+    target,
+    lead,
+    is_repeated: @is_repeated,
   })
 
-  end
+  @floor = end
+}
+
+// Returns true if only a comma or "and" comes between the last mention and this lead.
+fn Scanner.is_in_list(self, lead: Lead) -> Bool {
+  not @mentions.is_empty()
+    and lead.start > @floor
+    and skip_any(@tokens, skip_any(@tokens, @floor, [","]), ["and"]) == lead.start
+}
+
+// In "the remaining flour and milk" or "1 tsp each salt and cumin", the portion is for both.
+fn Scanner.inherit(self, edit lead: Lead) {
+  last = @mentions.last()?.lead else return
+  if lead.portion is not :plain or lead.is_definite or not @is_in_list(lead) { return }
+  if last.is_shared or last.portion is :share_of_rest(_) | :share(_) {
+    lead = Lead { ..last, start: lead.start, is_inherited: true }
+  }
 }
 
 fn Scanner.name_at(self, at: Size) -> Found<Target>? { @catalog.find(@vocabulary, @tokens, at) }
@@ -70,17 +126,36 @@ fn Scanner.is_unit(self, at: Size, end: Size) -> Bool {
     and @name_at(skip_any(@tokens, end, ["of"])) is not none
 }
 
-// Skips the rest of "lemon juice" or "garlic cloves".
-fn Scanner.skip_part(self, at: Size) -> Size {
-  if @vocabulary.units.find(@tokens, at) is some(unit) and unit.meaning.dimension is :count(_) {
-    return unit.end
+// Reads the rest of "lemon juice" or "2 garlic cloves", where it's the unit.
+fn Scanner.read_part(self, at: Size, edit portion: Portion) -> Size {
+  unit =
+    @vocabulary.units.find(@tokens, at) else return @vocabulary.skip(:part, @tokens, at) else at
+  if unit.meaning.dimension is not :count(_) { return at }
+  if portion is :one {
+    portion = :measured(Quantity {
+      measure: Measure { amount: Fraction.of(1), unit: Unit.item() },
+      end: at,
+    })
   }
 
-  @vocabulary.skip(:part, @tokens, at) else at
+  if edit portion is :measured(quantity) and quantity.measure.unit.is_item() {
+    quantity.measure.unit = unit.meaning
+  }
+
+  unit.end
+}
+
+// Reads the end of "the butter (50 g)".
+fn Scanner.read_bracketed_amount(self, at: Size, edit portion: Portion) -> Size {
+  if portion is not :plain or key_at(@tokens, at) != "(" { return at }
+  quantity = read_quantity(@vocabulary, @tokens, at + 1) else return at
+  if key_at(@tokens, quantity.end) != ")" { return at }
+  portion = :measured(quantity)
+  quantity.end + 1
 }
 
 // Returns true for "the egg mixture" or "the flour mix", and false for "add flour mix well".
-fn Scanner.is_before_product(self, at: Size, end: Size) -> Bool {
+fn Scanner.is_before_product(self, lead: Lead, end: Size) -> Bool {
   @vocabulary.has(:product, @tokens, end)
-    and (key_at(@tokens, at - 1) == "the" or not @vocabulary.has(:action, @tokens, end))
+    and (lead.is_definite or lead.is_partitive or not @vocabulary.has(:action, @tokens, end))
 }

@@ -27,6 +27,8 @@ pub data Lead {
   is_definite: Bool = false,   // It begins with "the".
   is_partitive: Bool = false,  // "50 g of the butter"
   is_shared: Bool = false,     // "1 tsp each of"
+  // It's the previous name's, as for the milk in "half the eggs and milk".
+  is_inherited: Bool = false,
 }
 
 // Reads the longest lead that ends where `tokens` does, and begins no earlier than `floor`.

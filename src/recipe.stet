@@ -23,6 +23,7 @@ pub data Listed is Json {
   min_amount: Text?,  // the lower end of a range
   unit: Text?,
   unused: Text?,
+  is_uncertain: Bool,  // An unclear mention takes some of what `unused` counts.
 }
 
 pub data Step is Json {
@@ -45,7 +46,7 @@ pub data Use is Json {
   wording: Text,
 }
 
-pub type FlagKind = never_used | never_listed | unclear
+pub type FlagKind = never_used | left_over | used_twice | never_listed | unclear | no_density
 
 pub data Flag is Json {
   kind: FlagKind,
