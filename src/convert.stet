@@ -24,12 +24,7 @@ fn convert_draft(vocabulary: Vocabulary, draft: Draft) -> Recipe {
       .map(text => Passage { heading: paragraph.heading, text })
   })
 
-  var mentions = List<Mention>()
-  for step, sentence in sentences {
-    mentions.append(find_mentions(vocabulary, catalog, step, sentence.text))
-  }
-
-  allocation = allocate(vocabulary, catalog, mentions)
+  allocation = allocate(vocabulary, catalog, find_mentions(vocabulary, catalog, sentences))
 
   var steps = List<Step>()
   for step, sentence in sentences {

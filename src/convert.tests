@@ -111,3 +111,64 @@ test "ranges and extras" {
   expect guided("90 g flour, plus extra", "Scatter a little flour. Sift the flour.")
     == "Scatter a little flour. Sift the flour (90 g)."
 }
+
+// Shows only the amounts that each step adds, and then the flags.
+fn amounts(list: Str, method: Str) -> Text {
+  recipe = recipe_from(list, method, words)
+  steps = recipe.steps.map(step => step.ingredients.map(added => added.display).join(", "))
+  steps.join(" | ") + recipe.flags.map(flag => " [{flag.kind.name}]").join("")
+}
+
+test "what's in the pan isn't added again" {
+  again = each(
+    "Let the butter foam.",
+    "Wait until half the butter has browned.",
+    "Swirl the 30 g of butter.",
+  )
+  expect amounts("60 g butter", "Melt 30 g butter. {again} Add the remaining butter.")
+    == "30 g butter |  | 30 g butter"
+  expect amounts("60 g butter", "Melt half the butter. Add the butter.")
+    == "30 g butter |  [unclear] [left_over]"
+}
+
+test "adding it all a second time is flagged" {
+  expect amounts("9 g sugar", "Add the sugar. Stir in the sugar.") == "9 g sugar |  [used_twice]"
+  expect amounts("9 g sugar; 1 egg", "Beat the egg and sugar. Top with sugar.")
+    == "1 egg, 9 g sugar |  [used_twice]"
+}
+
+test "putting something back isn't using it twice" {
+  expect amounts("1 onion", "Chop the onion. Add the onion.") == "1 onion | "
+  expect amounts("9 g pasta", "Add the pasta to boiling water. Drain. Add the pasta.")
+    == "9 g pasta |  | "
+  expect amounts("1 lemon", "Add the lemon zest. Add the lemon juice.") == "1 lemon | "
+  expect amounts("2 eggs", "Whisk the eggs. Pour in the eggs.") == "2 eggs | "
+}
+
+test "a first mention can leave the amounts to later steps" {
+  expect amounts("8 g cheese", "Grate the cheese. Add half the cheese. Add the remaining cheese.")
+    == " | 4 g cheese | 4 g cheese"
+  expect amounts("8 g cheese", "Do not add the cheese yet. Add the cheese.") == " | 8 g cheese"
+  expect amounts("1 cup water", "Rinse it in cold water. Add the water.") == " | 1 cup water"
+}
+
+test "greasing doesn't take all of the butter, unless nothing else does" {
+  grease = each("Grease a tin with butter.", "Butter a tin.")
+  expect amounts("9 g butter", "{grease} Melt the butter.") == " | 9 g butter [unclear]"
+  expect amounts("9 g butter, plus extra", "{grease} Melt the butter.") == "butter | 9 g butter"
+  expect amounts("9 g butter, plus extra", "Melt the butter. {grease}") == "9 g butter | butter"
+  expect amounts("9 g butter", grease) == "9 g butter"
+}
+
+test "what's reserved is counted once" {
+  expect amounts("9 g ham", "Set aside 2 g ham. Add the remaining ham. Top with the reserved ham.")
+    == "2 g ham | 7 g ham | "
+  expect amounts("9 g ham", "Add 2 g ham, and save the remaining ham. Top with the reserved ham.")
+    == "2 g ham | 7 g ham"
+}
+
+test "salt to taste can be added again, and water needs no listing" {
+  expect amounts("salt", "Add salt to the water. Let the salt dissolve. Season it with salt.")
+    == "salt |  | salt"
+  expect amounts("salt", "Add salt and 1 l water.") == "salt [never_listed]"
+}

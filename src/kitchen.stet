@@ -3,6 +3,7 @@ import ./catalog { Candidate, Catalog, IngredientId }
 import ./fraction { Fraction }
 import ./ingredient { Ingredient }
 import ./mentions { Mention }
+import ./outlook { Outlook }
 import ./recipe { Flag, FlagKind }
 import ./request { Doubt, request_for }
 import ./stock { Outcome, Request, Stock }
@@ -16,8 +17,8 @@ pub data Reading { mention: Mention, added: List<Addition> = [], in_pan: List<In
 
 pub data Account {
   stock: Stock?,               // none if the list gives no amount
-  last_step: Size? = none,     // the latest that has had some of it
-  last_portion: Size? = none,  // the position of the last mention that asks for a part of it
+  last_draw: Size? = none,     // the position of the latest mention that had some of it
+  is_set_aside: Bool = false,  // A step has measured some out for later.
 }
 
 pub data Allocation { readings: List<Reading>, accounts: List<Account>, flags: List<Flag> }
@@ -27,13 +28,7 @@ pub fn allocate(vocabulary: Vocabulary, catalog: Catalog, mentions: [Mention]) -
     stock: ingredient.quantity.map(quantity => Stock.new(quantity.measure.amount)),
   })
 
-  var kitchen = Kitchen { vocabulary, catalog, accounts }
-  for at, mention in mentions {
-    if mention.target is :listed(candidates) and mention.lead.portion is not :plain {
-      for candidate in candidates { kitchen.account(candidate.id).last_portion = at }
-    }
-  }
-
+  var kitchen = Kitchen { vocabulary, catalog, outlook: Outlook.new(mentions), accounts }
   for mention in mentions { kitchen.follow(mention) }
   for id: IngredientId, _ in catalog.ingredients { kitchen.flag_unused(id) }
   Allocation { readings: kitchen.readings, accounts: kitchen.accounts, flags: kitchen.flags }
@@ -42,13 +37,15 @@ pub fn allocate(vocabulary: Vocabulary, catalog: Catalog, mentions: [Mention]) -
 type Kitchen {
   vocabulary: read Vocabulary,
   catalog: read Catalog,
+  outlook: Outlook,
   accounts: List<Account>,
   readings: List<Reading> = [],  // The last is for the mention that's being followed.
   flags: List<Flag> = [],
   unlisted: Set<FoodId> = Set(),
 }
 
-fn Kitchen.reading(self) -> edit Reading { @readings[@readings.size - 1] }
+fn Kitchen.position(self) -> Size { @readings.size - 1 }
+fn Kitchen.reading(self) -> edit Reading { @readings[@position()] }
 fn Kitchen.account(self, id: IngredientId) -> edit Account { @accounts[Int(id)] }
 fn Kitchen.label(self, id: IngredientId) -> Str { @catalog.ingredients[id].label }
 
@@ -56,11 +53,16 @@ fn Kitchen.follow(edit self, mention: Mention) {
   @readings.push(Reading { mention })
   match mention.target {
     :listed(candidates) => if @choose(candidates) is some(id) { @use(id, mention) }
-    :unlisted(food) => if @unlisted.add(food) {
-      @flag(:never_listed, none, "isn't in the ingredient list")
+    :unlisted(food) => {
+      is_free = @is_staple(mention) and mention.lead.portion is not :measured(_)
+      if not is_free and mention.cue is not :holding and @unlisted.add(food) {
+        @flag(:never_listed, none, "isn't in the ingredient list")
+      }
     }
   }
 }
+
+fn Kitchen.is_staple(self, mention: Mention) -> Bool { @vocabulary.has(:staple, mention.name, 0) }
 
 fn Kitchen.choose(edit self, candidates: [Candidate]) -> IngredientId? {
   exact = candidates.filter(candidate => candidate.is_exact)
@@ -75,36 +77,123 @@ fn Kitchen.choose(edit self, candidates: [Candidate]) -> IngredientId? {
 }
 
 fn Kitchen.use(edit self, id: IngredientId, mention: Mention) {
-  ingredient = @catalog.ingredients[id]
-  stock = @account(id).stock else return @use_unmeasured(id, mention)
+  if mention.cue is :holding { return }
+  if @account(id).last_draw is some(draw) {
+    if @looks_back(id, mention) { return @refer_back(id, mention, @readings[draw].mention) }
+  } else if @waits(id, mention) {
+    return
+  }
 
-  // "A little flour" comes out of "plus extra for dusting", which the listed amount leaves out.
-  if ingredient.has_extra and mention.lead.portion is :vague {
+  if @account(id).stock is none { return @add(Addition { id, amount: none }) }
+  if @is_uncounted(id, mention) { return @use_uncounted(id) }
+  if mention.cue is :reserving and mention.lead.portion is :share_of_rest(_) { return }
+
+  request = @request(id, mention) catch doubt { return @doubt(id, doubt) }
+  @serve(id, request)
+  if mention.cue is :reserving { @account(id).is_set_aside = true }
+}
+
+// Returns true if a mention of something that's been used means what's already in the pan.
+fn Kitchen.looks_back(self, id: IngredientId, mention: Mention) -> Bool {
+  lead = mention.lead
+  if mention.cue is :watching { return true }  // "until half the stock has gone"
+
+  // Each "season with salt" is more salt, if the list sets no limit.
+  stock = @account(id).stock
+    else return lead.portion is :plain
+      and (lead.is_definite or mention.cue is not :adding | :coating)
+
+  if lead.is_reserved { return @account(id).is_set_aside or stock.left.is_zero() }
+  if mention.cue is :coating and @catalog.ingredients[id].has_extra { return false }
+
+  // "The 2 eggs" are the ones that were measured out before, unless 2 more are there to add.
+  if lead.portion is :measured(_) and lead.is_definite and not lead.is_further {
+    request = @request(id, mention) catch _ { return false }
+    if request is :exactly(amount) and stock.taken.has(amount) {
+      return mention.cue is not :adding or amount.exceeds(stock.left)
+    }
+  }
+
+  lead.portion is :plain
+}
+
+// Returns true if a first mention leaves the amounts to a later one.
+fn Kitchen.waits(self, id: IngredientId, mention: Mention) -> Bool {
+  if mention.lead.portion is not :plain { return false }
+  is_handled_later = @outlook.is_handled_after(id, @position())
+  match mention.cue {
+    :watching | :reserving => is_handled_later  // "While the oil heats, … Add the oil."
+    // "Grate the cheese. Add half the cheese."
+    :neutral => @outlook.is_divided_after(id, @position())
+      or (is_handled_later and @is_staple(mention) and not mention.lead.is_definite)
+    :adding | :combining | :coating | :holding => false
+  }
+}
+
+// Returns true for the flour of "dust with flour", where the listed amount is meant for elsewhere.
+fn Kitchen.is_uncounted(self, id: IngredientId, mention: Mention) -> Bool {
+  has_extra = @catalog.ingredients[id].has_extra
+  match mention.lead.portion {
+    :vague => has_extra
+    :plain => mention.cue is :coating
+      and (@account(id).last_draw is not none or @outlook.is_handled_after(id, @position()))
+    else => false
+  }
+}
+
+fn Kitchen.use_uncounted(edit self, id: IngredientId) {
+  if @catalog.ingredients[id].has_extra {
     return @reading().added.push(Addition { id, amount: none })
   }
 
+  @flag(:unclear, id, "doesn't say how much, and the listed amount is kept for other steps")
+}
+
+fn Kitchen.request(self, id: IngredientId, mention: Mention) -> Request {
+  stock = @account(id).stock else panic("only a measured ingredient is requested")
+
   // In "half the butter and salt", it's all of the salt unless a later step wants the rest.
-  if mention.lead.is_inherited
-      and mention.lead.portion is :share(_)
-      and not stock.is_started()
-      and not @is_portioned_later(id) {
-    return @serve(id, :plain)
+  if mention.lead.is_inherited and mention.lead.portion is :share(_) {
+    if not stock.is_started() and not @outlook.is_portioned_after(id, @position()) { return :plain }
   }
 
-  request = request_for(@vocabulary, mention, ingredient, stock) catch doubt {
-    return @doubt(id, doubt)
+  request_for(@vocabulary, mention, @catalog.ingredients[id], stock)
+}
+
+// Adds nothing, but flags a step that seems to mean to.
+fn Kitchen.refer_back(edit self, id: IngredientId, mention: Mention, draw: Mention) {
+  @refer(id)
+  stock = @account(id).stock else return
+  if mention.cue is not :adding or mention.lead.is_reserved { return }
+  if not stock.left.is_zero() {
+    return @flag(:unclear, id, "could mean what step {draw.step + 1} used, or what's left")
   }
 
-  @serve(id, request)
+  if repeats_addition(draw, mention, @is_mixed(id)) {
+    @flag(:used_twice, id, "is added again, but the last of it went into step {draw.step + 1}")
+  }
 }
 
-fn Kitchen.is_portioned_later(self, id: IngredientId) -> Bool {
-  @account(id).last_portion is some(at) and at >= @readings.size
+// Returns true if the step that last had this ingredient put another in with it.
+fn Kitchen.is_mixed(self, id: IngredientId) -> Bool {
+  draw = @account(id).last_draw else return false
+  [draw - 1, draw + 1].any(at => {
+    @readings.get(at) is some(other)
+      and other.mention.step == @readings[draw].mention.step
+      and not other.added.is_empty()
+  })
 }
 
-fn Kitchen.use_unmeasured(edit self, id: IngredientId, mention: Mention) {
-  if @account(id).last_step is not none and mention.lead.portion is :plain { return @refer(id) }
-  @add(Addition { id, amount: none })
+// It's no mistake to add the onions that were chopped, the pasta that was drained, "the fried
+// chicken", or a lemon's juice after its zest.
+fn repeats_addition(first: Mention, second: Mention, was_mixed: Bool) -> Bool {
+  went_in = first.cue is :adding or (first.cue is :combining and was_mixed)
+  came_out = second.last_lift is some(lift) and lift >= first.step
+  is_same_name = first.name.map(token => token.key) == second.name.map(token => token.key)
+  went_in
+    and not came_out
+    and is_same_name
+    and (first.lead.is_described or not second.lead.is_described)
 }
 
 fn Kitchen.serve(edit self, id: IngredientId, request: Request) {
@@ -128,8 +217,8 @@ fn Kitchen.draw(edit self, id: IngredientId, request: Request) -> Outcome {
 }
 
 fn Kitchen.shortage(self, id: IngredientId, given: Fraction) -> Text {
-  if given.is_zero() and @account(id).last_step is some(step) {
-    return "asks for more than is left after step {step + 1}"
+  if given.is_zero() and @account(id).last_draw is some(draw) {
+    return "asks for more than is left after step {@readings[draw].mention.step + 1}"
   }
 
   if given.is_zero() { return "asks for more than is listed" }
@@ -138,12 +227,12 @@ fn Kitchen.shortage(self, id: IngredientId, given: Fraction) -> Text {
 
 fn Kitchen.doubt(edit self, id: IngredientId, doubt: Doubt) {
   _ = @draw(id, :unknown)
-  @account(id).last_step = @reading().mention.step
+  @account(id).last_draw = @position()
   @flag(if doubt is :no_density { :no_density } else { :unclear }, id, doubt.problem)
 }
 
 fn Kitchen.add(edit self, addition: Addition) {
-  @account(addition.id).last_step = @reading().mention.step
+  @account(addition.id).last_draw = @position()
   @reading().added.push(addition)
 }
 
@@ -163,7 +252,7 @@ fn Kitchen.flag(edit self, kind: FlagKind, id: IngredientId?, problem: Str) {
 
 fn Kitchen.flag_unused(edit self, id: IngredientId) {
   ingredient = @catalog.ingredients[id]
-  (kind, message): (FlagKind, Text) = if @account(id).last_step is none {
+  (kind, message): (FlagKind, Text) = if @account(id).last_draw is none {
     (:never_used, "No step uses the {ingredient.label}.")
   } else if @account(id).stock is some(stock) and is_left_over(ingredient, stock) {
     (:left_over, "No step uses the last {ingredient.describe_with_name(stock.left)}.")

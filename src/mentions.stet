@@ -1,5 +1,7 @@
 // Finds where a step mentions ingredients. What those mentions take is decided in kitchen.stet.
 import ./catalog { Catalog, Target }
+import ./cue { Cue, is_verb, read_cue }
+import ./layout { Passage }
 import ./fraction { Fraction }
 import ./measure { Measure, Unit }
 import ./phrases { Found }
@@ -12,30 +14,41 @@ pub data Mention {
   step: Size,  // from 0
   wording: Text,
   end: Size,  // an offset in the step's text
+  name: List<Token>,
   target: Target,
   lead: Lead,
+  cue: Cue,
   is_repeated: Bool,  // Its sentence says "on each" or "at a time".
+  last_lift: Size?,   // the latest step so far that takes something out of the pan
 }
 
 pub fn find_mentions(
   vocabulary: Vocabulary,
   catalog: Catalog,
-  step: Size,
-  text: Str,
+  sentences: [Passage],
 ) -> List<Mention> {
-  tokens = tokenize(text)
-  var scanner = Scanner {
-    vocabulary,
-    catalog,
-    step,
-    text,
-    is_repeated: repeats(vocabulary, tokens),
-    tokens,
+  var mentions = List<Mention>(), last_lift: Size? = none
+  for step, sentence in sentences {
+    tokens = tokenize(sentence.text)
+    if vocabulary.appears(:lift, tokens) { last_lift = step }
+    is_repeated = repeats(vocabulary, tokens)
+
+    var scanner = Scanner {
+      vocabulary,
+      catalog,
+      step,
+      text: sentence.text,
+      tokens,
+      is_repeated,
+      last_lift,
+    }
+
+    var at = 0
+    while at < scanner.tokens.size { at = scanner.read_at(at) }
+    mentions.append(take scanner.mentions)
   }
 
-  var at = 0
-  while at < scanner.tokens.size { at = scanner.read_at(at) }
-  scanner.mentions
+  mentions
 }
 
 // "1 tsp each of" and "per side" don't repeat an amount.
@@ -58,15 +71,30 @@ type Scanner {
   text: Str,
   tokens: List<Token>,
   is_repeated: Bool,
+  last_lift: Size?,
+  verb: Size? = none,  // the position of the latest
   mentions: List<Mention> = [],
   floor: Size = 0,  // the position after the last mention
 }
 
 // Returns where to look next.
 fn Scanner.read_at(edit self, at: Size) -> Size {
-  name = @name_at(at) else return at + 1
+  name = @name_at(at) else {
+    if is_verb(@vocabulary, @tokens, at) { @verb = at }
+    return at + 1
+  }
+
   if @vocabulary.skip(:product, @tokens, at) is some(end) and end > name.end { return end }
-  if @is_verb(at, name.end) or @is_unit(at, name.end) { return name.end }
+  if @is_unit(at, name.end) { return name.end }
+  if @is_verb(at, name.end) {
+    // "Butter the bread" takes butter, but "cream the sugar" takes no cream.
+    if @vocabulary.has(:coat, @tokens, at) {
+      @add(Lead { start: at }, :coating, at, name, name.end)
+    }
+
+    @verb = at
+    return name.end
+  }
 
   var lead = read_lead(@vocabulary, @tokens[..at], @floor)
   var end = @read_part(name.end, edit lead.portion)
@@ -74,21 +102,30 @@ fn Scanner.read_at(edit self, at: Size) -> Size {
 
   end = @read_bracketed_amount(end, edit lead.portion)
   @inherit(edit lead)
-  @add(lead, end, name.meaning)
+  @add(lead, @cue_for(lead), at, name, end)
   end
 }
 
-fn Scanner.add(edit self, lead: Lead, end: Size, target: Target) {
+// The name is at `at`, and the whole mention goes on to `end`.
+fn Scanner.add(edit self, lead: Lead, cue: Cue, at: Size, name: Found<Target>, end: Size) {
   @mentions.push(Mention {
     step: @step,
     wording: wording(@text, @tokens[lead.start..end]),
     end: @tokens[end - 1].end,
-    target,
+    name: copy @tokens[at..end],
+    target: name.meaning,
     lead,
+    cue,
     is_repeated: @is_repeated,
+    last_lift: @last_lift,
   })
 
   @floor = end
+}
+
+fn Scanner.cue_for(self, lead: Lead) -> Cue {
+  if @is_in_list(lead) { return @mentions[@mentions.size - 1].cue }
+  read_cue(@vocabulary, @tokens[..lead.start], @verb)
 }
 
 // Returns true if only a comma or "and" comes between the last mention and this lead.

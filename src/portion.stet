@@ -28,6 +28,9 @@ pub data Lead {
   is_partitive: Bool = false,  // "50 g of the butter"
   is_shared: Bool = false,     // "1 tsp each of"
   // It's the previous name's, as for the milk in "half the eggs and milk".
+  is_reserved: Bool = false,   // "the reserved"
+  is_described: Bool = false,  // "the fried"
+  is_further: Bool = false,    // "the remaining 2" or "the extra 2"
   is_inherited: Bool = false,
 }
 
@@ -73,9 +76,11 @@ fn Words.read_role(edit self, vocabulary: Vocabulary, tokens: [Token], at: Size)
   }
 
   // The order matters: "extra virgin" is a descriptor before "extra" is anything.
-  for role in [Role.all_but, :vague, :descriptor, :article, :rest, :extra] {
+  for role in [Role.all_but, :vague, :descriptor, :article, :rest, :reserved, :extra] {
     end = vocabulary.skip(role, tokens, at) else continue
-    if @quantity is none { @before.push(role) } else { @after.push(role) }
+    edit roles = if @quantity is none { @before } else { @after }
+    roles.push(role)
+    if role is :reserved { roles.push(:rest) }
     is_between_descriptors = role is :descriptor and vocabulary.has(:descriptor, tokens, end + 1)
     return if is_between_descriptors { skip_any(tokens, end, [",", "and"]) } else { end }
   }
@@ -148,6 +153,9 @@ fn Words.lead(self, start: Size) -> Lead? {
     is_definite: @before.has(:article),
     is_partitive: @after.has(:article),
     is_shared: @has_each,
+    is_further: @has(:rest) or @has(:extra),
+    is_reserved: @has(:reserved),
+    is_described: @has(:descriptor) or @unknown_count > 0,
   }
 }
 

@@ -26,6 +26,16 @@ pub type Role =
   | repeat
   | rest
   | all_but
+  | add
+  | season
+  | combine
+  | coat
+  | watch
+  | hold
+  | reserve
+  | reserved
+  | lift
+  | staple
 
 pub type FoodId = index of Vocabulary.foods
 

@@ -223,3 +223,34 @@ rest = rest, remaining, remainder, other, last, what's left, what is left, whate
   any remaining
 
 all_but = all but, all except
+
+# What comes straight after these goes into the pan.
+add = add, add in, adding, stir in, stir through, mix in, whisk in, beat in, fold in, pour in,
+  pour over, tip in, sift in, throw in, toss in, drop in, crack in, put in, sprinkle in,
+  sprinkle over, scatter over, followed by
+
+# So does what comes after one of these and "with".
+season = season, seasoning, sprinkle, top, garnish, drizzle, dot, finish, serve
+
+# These mix what they name, so it needs no adding afterwards.
+combine = mix, combine, cream, beat, whisk, blend, sift, rub, fold, melt, dissolve, stir together
+
+# These may use only a smear, as in "butter the tin" or "dust with flour".
+coat = grease, dust, butter, oil, flour, salt, pepper
+
+# What comes straight after these is being watched.
+watch = until, till, when, once, while, as, if, so, so that
+
+# What comes straight after these stays out for now.
+hold = except, except for, apart from, but, but not, without, omit, leave out, do not add,
+  don't add, not
+
+# These put something by, and these fetch it again.
+reserve = reserve, reserving, save, saving, keep, keeping, keep back, hold back, set aside
+reserved = reserved, saved
+
+# After one of these, something may go back in the pan without being used twice.
+lift = remove, drain, aside, transfer, take, lift, strain, return, back, reserve, cool
+
+# These come from the tap, and are only missed from the list if a step measures them.
+staple = water, ice

@@ -1,0 +1,43 @@
+// What a sentence is doing with an ingredient, going by the words before it.
+import ./tokens { Token, key_at }
+import ./vocabulary { Role, Vocabulary }
+
+// In tokens.
+const longest_cue = 4
+
+pub type Cue =
+  | adding     // "stir in the eggs"
+  | combining  // "cream the butter and sugar"
+  | coating    // "grease the tin with butter"
+  | watching   // "until the onions soften"
+  | holding    // "everything except the cheese"
+  | reserving  // "set aside 2 tbsp of the cheese"
+  | neutral
+
+pub fn is_verb(vocabulary: Vocabulary, tokens: [Token], at: Size) -> Bool {
+  [Role.action, :season, :combine, :coat, :lift].any(role => vocabulary.has(role, tokens, at))
+}
+
+// `before` ends where the mention begins, and `verb` is the position of the last verb in it.
+pub fn read_cue(vocabulary: Vocabulary, before: [Token], verb: Size?) -> Cue {
+  // The order matters, since "don't add" ends with "add".
+  direct: [(Role, Cue)] = [
+    (:hold, :holding),
+    (:reserve, :reserving),
+    (:watch, :watching),
+    (:add, :adding),
+  ]
+  for (role, cue) in direct {
+    for start in max(before.size - longest_cue, 0)..before.size {
+      if vocabulary.skip(role, before, start) == before.size { return cue }
+    }
+  }
+
+  at = verb else return :neutral
+  if key_at(before, before.size - 1) == "with" {
+    if vocabulary.has(:season, before, at) { return :adding }
+    if vocabulary.has(:coat, before, at) { return :coating }
+  }
+
+  if vocabulary.has(:combine, before, at) { :combining } else { :neutral }
+}

@@ -1,0 +1,51 @@
+// What the rest of the recipe has in store for an ingredient, which can change what an earlier
+// mention of it means.
+import ./catalog { IngredientId }
+import ./mentions { Mention }
+
+// Each is the position of the last such mention.
+type Plans {
+  handled: Size? = none,    // any that does something with it
+  portioned: Size? = none,  // "half the", "50 g" or "the rest of the"
+  divided: Size? = none,    // "half the" or "50 g of the", which need it to be there already
+}
+
+pub type Outlook { plans: Map<IngredientId, Plans> = Map() }
+
+pub fn Outlook.new(mentions: [Mention]) -> Outlook {
+  var outlook = Outlook {}
+  for at, mention in mentions {
+    :listed(candidates) = mention.target else continue
+    if mention.cue is :watching | :holding | :coating { continue }
+    for candidate in candidates {
+      if candidate.is_exact or not candidates.any(other => other.is_exact) {
+        outlook.plans.get_or_insert(candidate.id, Plans {}).note(at, mention)
+      }
+    }
+  }
+
+  outlook
+}
+
+fn Plans.note(edit self, at: Size, mention: Mention) {
+  lead = mention.lead
+  @handled = at
+  if lead.portion is not :plain { @portioned = at }
+  if lead.portion is :share(_) or (lead.portion is :measured(_) and lead.is_partitive) {
+    @divided = at
+  }
+}
+
+fn is_after(position: Size?, at: Size) -> Bool { position is some(last) and last > at }
+
+pub fn Outlook.is_handled_after(self, id: IngredientId, at: Size) -> Bool {
+  is_after(@plans.get(id)?.handled, at)
+}
+
+pub fn Outlook.is_portioned_after(self, id: IngredientId, at: Size) -> Bool {
+  is_after(@plans.get(id)?.portioned, at)
+}
+
+pub fn Outlook.is_divided_after(self, id: IngredientId, at: Size) -> Bool {
+  is_after(@plans.get(id)?.divided, at)
+}
