@@ -1,7 +1,8 @@
 // A recipe's ingredients, and all the names that its instructions might call them by.
 import ./ingredient { Ingredient, Name }
 import ./phrases { Found, Phrases }
-import ./tokens { Token }
+import ./quantity { skip_any }
+import ./tokens { Token, is_word_at, key_at, tokenize }
 import ./vocabulary { FoodId, Vocabulary }
 
 // A long name is shortened to at most this many of its last words.
@@ -12,18 +13,27 @@ pub type IngredientId = index of Catalog.ingredients
 // "Sugar" is exactly the listed sugar, and only loosely the listed brown sugar.
 pub data Candidate { id: IngredientId, is_exact: Bool }
 
-pub type Target = listed(List<Candidate>) | unlisted(FoodId)
+pub type Target =
+  | listed(List<Candidate>)         // one of these
+  | group(List<IngredientId>)       // all of these, as in "the dry ingredients"
+  | everything(List<IngredientId>)  // the whole list
+  | unlisted(FoodId)
 
 pub type Catalog {
   pub readonly ingredients: List<Ingredient>,
   by_name: Phrases<List<Candidate>> = Phrases.new(),
   by_food: Map<FoodId, List<Candidate>> = Map(),
+  sections: Phrases<Text> = Phrases.new(),
 }
 
 pub fn Catalog.new(vocabulary: Vocabulary, ingredients: [Ingredient]) -> Catalog {
   var catalog = Catalog { ingredients: copy ingredients }
   for at, ingredient in ingredients {
     id = IngredientId.at(catalog.ingredients, at)
+    if ingredient.section is some(heading) {
+      catalog.sections.put(subject(vocabulary, heading), heading)
+    }
+
     for name in ingredient.names {
       catalog.add_spellings(vocabulary, id, name)
       catalog.add_foods(vocabulary, id, name)
@@ -31,6 +41,16 @@ pub fn Catalog.new(vocabulary: Vocabulary, ingredients: [Ingredient]) -> Catalog
   }
 
   catalog
+}
+
+// Returns the "icing" of "For the icing", "Make the icing" or "Icing ingredients".
+fn subject(vocabulary: Vocabulary, heading: Str) -> List<Token> {
+  tokens = tokenize(heading)
+  start =
+    tokens.find_where(token => token.key is not "for" | "to" | "make" | "the") else tokens.size
+  var end = start
+  while is_word_at(tokens, end) and not vocabulary.has(:everything, tokens, end) { end += 1 }
+  copy tokens[start..end]
 }
 
 // "Large chicken thighs" can be "chicken thighs", "chicken" or "thighs". A food that the vocabulary
@@ -72,8 +92,48 @@ fn Catalog.add_foods(edit self, vocabulary: Vocabulary, id: IngredientId, name: 
   }
 }
 
-// Finds the longest name of an ingredient or a food that begins at `at`.
+// Finds the longest name of an ingredient, a food or a group that begins at `at`.
 pub fn Catalog.find(self, vocabulary: Vocabulary, tokens: [Token], at: Size) -> Found<Target>? {
+  group = @find_group(vocabulary, tokens, at)
+  single = @find_single(vocabulary, tokens, at) else return group
+  if group is some(longer) and longer.end > single.end { group } else { single }
+}
+
+fn Catalog.ids_where(self, is_wanted: fn(Ingredient) -> Bool) -> List<IngredientId> {
+  var ids = List<IngredientId>()
+  for id: IngredientId, ingredient in @ingredients {
+    if is_wanted(ingredient) { ids.push(id) }
+  }
+
+  ids
+}
+
+// The recipe's own headings come before the vocabulary's idea of what's dry or wet.
+fn Catalog.find_group(self, vocabulary: Vocabulary, tokens: [Token], at: Size) -> Found<Target>? {
+  if @sections.find(tokens, at) is some(section)
+      and vocabulary.skip(:everything, tokens, section.end) is some(end) {
+    return Found { meaning: @section_group(section.meaning), end }
+  }
+
+  if vocabulary.groups.find(tokens, at) is some(group) {
+    members = @ids_where(ingredient => ingredient.is_in_group(vocabulary, group.meaning))
+    return Found { meaning: :group(members), end: group.end }
+  }
+
+  end = try vocabulary.skip(:everything, tokens, at)
+  if key_at(tokens, end) == "for"
+      and @sections.find(tokens, skip_any(tokens, end + 1, ["the"])) is some(section) {
+    return Found { meaning: @section_group(section.meaning), end: section.end }
+  }
+
+  Found { meaning: :everything(@ids_where(_ => true)), end }
+}
+
+fn Catalog.section_group(self, heading: Text) -> Target {
+  :group(@ids_where(ingredient => ingredient.section == heading))
+}
+
+fn Catalog.find_single(self, vocabulary: Vocabulary, tokens: [Token], at: Size) -> Found<Target>? {
   spelled = @by_name.find(tokens, at)
   food = vocabulary.food_names.find(tokens, at)
   end = max(spelled?.end else at, food?.end else at)

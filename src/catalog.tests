@@ -19,7 +19,8 @@ test "a name can be shortened" {
   expect meanings("egg", ["2 large eggs"]) == "large eggs"
   expect meanings(each("chicken", "thighs", "meat"), ["4 chicken thighs"]) == "~chicken thighs"
   expect meanings("sugar", ["1 g sugar", "1 g brown sugar"]) == "sugar, ~brown sugar"
-  expect meanings("ground ginger", ["1 g ginger", "1 g ground ginger"]) == "ground ginger"
+  expect meanings("ground ginger", ["1 g ginger", "1 g ground ginger"]) == "~ginger, ground ginger"
+  expect meanings("dried thyme", ["1 g thyme", "1 g dried thyme"]) == "dried thyme"
   expect meanings("margarine", ["1 g butter or margarine"]) == "butter or margarine"
 }
 

@@ -79,6 +79,12 @@ fn annotate(catalog: Catalog, original: Str, readings: [Reading]) -> Text {
 
 fn amounts_note(catalog: Catalog, reading: Reading) -> Text? {
   addition = try reading.added.first()
+  if reading.mention.target is not :listed(_) {
+    return reading.added
+      .map(member => catalog.ingredients[member.id].describe_with_name(member.amount))
+      .join(", ")
+  }
+
   amount = catalog.ingredients[addition.id].describe(try addition.amount)
   if addition.is_short { return "only {amount} left" }
 

@@ -172,3 +172,56 @@ test "salt to taste can be added again, and water needs no listing" {
     == "salt |  | salt"
   expect amounts("salt", "Add salt and 1 l water.") == "salt [never_listed]"
 }
+
+const muffins = "2 cups flour; 90 g brown sugar; salt; 1 egg; 1 cup milk; oil, for the tin"
+
+test "a group takes what's still unused" {
+  expect guided(
+    muffins,
+    "Oil the tin. Beat the egg and sugar. Sift the dry ingredients. Add the wet ingredients.",
+  )
+    == "Oil the tin. Beat the egg (1) and sugar (90 g). Sift the dry ingredients (2 cups flour, salt). Add the wet ingredients (1 cup milk)."
+  expect amounts(
+    "2 cups flour; 1 tsp salt",
+    "Use 1 cup flour. Mix the dry ingredients. Add the dry ingredients.",
+  ) == "1 cup flour | 1 cup flour, 1 tsp salt | "
+}
+
+test "a group leaves what a later step adds by name" {
+  expect amounts("1 cup flour; 9 g sugar", "Sift the dry ingredients. Top with the sugar.")
+    == "1 cup flour | 9 g sugar"
+  expect amounts("1 cup flour; 9 g sugar", "Sift the dry ingredients. Wait until the sugar melts.")
+    == "1 cup flour, 9 g sugar | "
+}
+
+test "a share of a group" {
+  halves =
+    "Add half the dry ingredients. Stir the dry ingredients. Add the remaining dry ingredients."
+  expect amounts("2 cups flour; 8 g sugar", halves)
+    == "1 cup flour, 4 g sugar |  | 1 cup flour, 4 g sugar"
+  expect amounts("2 cups flour; 8 g sugar", "Mix the flour and sugar. {halves}")
+    == "2 cups flour, 8 g sugar |  |  | "
+}
+
+test "the whole list" {
+  expect amounts(
+    "1 egg; 9 g ham; 1 leek",
+    "Mix all the ingredients except the ham. Add everything else.",
+  ) == "1 egg, 1 leek | 9 g ham"
+  expect amounts("1 egg; 9 g ham", "Blend everything. Shred the ham.") == "1 egg, 9 g ham | "
+  expect amounts("1 egg; 9 g ham", "Fry the egg. Stir everything.") == "1 egg |  [never_used]"
+}
+
+test "the list's own headings are groups" {
+  list = "1 egg; For the sauce:; 9 g honey; Dry ingredients:; 9 g teff"
+  sauce = each("the sauce ingredients", "the ingredients for the sauce")
+  expect amounts(list, "Mix {sauce}. Add the dry ingredients and egg.")
+    == "9 g honey | 9 g teff, 1 egg"
+}
+
+test "an unclear group keeps its wording" {
+  expect guided("1 egg", "Beat the egg. Add the spices. Add the topping ingredients.")
+    == "Beat the egg (1). Add the spices. Add the topping ingredients. [unclear: the spices] [unclear: topping ingredients]"
+  expect guided("1 cup flour", "Add 2 tbsp of the dry ingredients.")
+    == "Add 2 tbsp of the dry ingredients. [unclear: 2 tbsp of the dry ingredients]"
+}

@@ -27,6 +27,10 @@ pub fn Name.is_just_food(self) -> Bool {
 
 pub fn Ingredient.is_just_food(self) -> Bool { @names.any(name => name.is_just_food()) }
 
+pub fn Ingredient.is_in_group(self, vocabulary: Vocabulary, group: Text) -> Bool {
+  @names.any(name => name.food is some(food) and vocabulary.is_in_group(food, group))
+}
+
 // Writes an amount of this in its own unit. All of a range is written as that range.
 pub fn Ingredient.describe(self, amount: Fraction) -> Text {
   quantity = @quantity else panic("only a measured ingredient has amounts")
@@ -66,7 +70,8 @@ pub fn parse_line(vocabulary: Vocabulary, line: Str) -> List<Ingredient> {
   edit last = ingredients[ingredients.size - 1]
   last.note = [last.note, note_from(line, rest)].filter(note => not note.is_empty()).join(", ")
   last.has_extra = last.quantity is not none and vocabulary.appears(:extra, rest)
-  last.is_aside = key_at(rest, skip_any(rest, 0, [",", "(", "-"])) is "for" | "to"
+  purpose = skip_any(rest, 0, [",", "(", "-"])
+  last.is_aside = key_at(rest, purpose) is "for" | "to" and key_at(rest, purpose + 1) != "taste"
   ingredients
 }
 

@@ -1,4 +1,6 @@
 // Follows a recipe's mentions in order, and decides what each one takes from what's still unused.
+part kitchen_groups
+
 import ./catalog { Candidate, Catalog, IngredientId }
 import ./fraction { Fraction }
 import ./ingredient { Ingredient }
@@ -53,6 +55,8 @@ fn Kitchen.follow(edit self, mention: Mention) {
   @readings.push(Reading { mention })
   match mention.target {
     :listed(candidates) => if @choose(candidates) is some(id) { @use(id, mention) }
+    :group(members) => @use_group(members, mention)
+    :everything(members) => if @means_the_unused(mention) { @use_group(members, mention) }
     :unlisted(food) => {
       is_free = @is_staple(mention) and mention.lead.portion is not :measured(_)
       if not is_free and mention.cue is not :holding and @unlisted.add(food) {
@@ -226,9 +230,13 @@ fn Kitchen.shortage(self, id: IngredientId, given: Fraction) -> Text {
 }
 
 fn Kitchen.doubt(edit self, id: IngredientId, doubt: Doubt) {
+  @take_unknown(id)
+  @flag(if doubt is :no_density { :no_density } else { :unclear }, id, doubt.problem)
+}
+
+fn Kitchen.take_unknown(edit self, id: IngredientId) {
   _ = @draw(id, :unknown)
   @account(id).last_draw = @position()
-  @flag(if doubt is :no_density { :no_density } else { :unclear }, id, doubt.problem)
 }
 
 fn Kitchen.add(edit self, addition: Addition) {

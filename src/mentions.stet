@@ -1,5 +1,5 @@
 // Finds where a step mentions ingredients. What those mentions take is decided in kitchen.stet.
-import ./catalog { Catalog, Target }
+import ./catalog { Catalog, IngredientId, Target }
 import ./cue { Cue, is_verb, read_cue }
 import ./layout { Passage }
 import ./fraction { Fraction }
@@ -89,7 +89,7 @@ fn Scanner.read_at(edit self, at: Size) -> Size {
   if @is_verb(at, name.end) {
     // "Butter the bread" takes butter, but "cream the sugar" takes no cream.
     if @vocabulary.has(:coat, @tokens, at) {
-      @add(Lead { start: at }, :coating, at, name, name.end)
+      @add(Lead { start: at }, :coating, at, name.end, name.meaning)
     }
 
     @verb = at
@@ -102,18 +102,45 @@ fn Scanner.read_at(edit self, at: Size) -> Size {
 
   end = @read_bracketed_amount(end, edit lead.portion)
   @inherit(edit lead)
-  @add(lead, @cue_for(lead), at, name, end)
+  target = if name.meaning is :everything(all) {
+    @read_everything(edit lead, at, end, all)
+  } else {
+    name.meaning
+  }
+
+  @add(lead, @cue_for(lead), at, end, target)
   end
 }
 
+// Sorts out "everything else", "all the ingredients" and "the secret ingredients".
+fn Scanner.read_everything(
+  self,
+  edit lead: Lead,
+  at: Size,
+  end: Size,
+  all: [IngredientId],
+) -> Target {
+  is_after_product = lead.start == at
+    and at > @floor
+    and @verb != at - 1
+    and @vocabulary.has(:product, @tokens, at - 1)
+  if is_after_product { lead.start -= 1 }
+  if is_after_product or lead.is_described { return :group([]) }
+
+  is_explicit = @tokens[lead.start..end].any(token => token.key is "all" | "else")
+    or key_at(@tokens, lead.start - 1) == "all"
+  if is_explicit and lead.portion is :plain { lead.portion = :share_of_rest(Fraction.of(1)) }
+  :everything(copy all)
+}
+
 // The name is at `at`, and the whole mention goes on to `end`.
-fn Scanner.add(edit self, lead: Lead, cue: Cue, at: Size, name: Found<Target>, end: Size) {
+fn Scanner.add(edit self, lead: Lead, cue: Cue, at: Size, end: Size, target: Target) {
   @mentions.push(Mention {
     step: @step,
     wording: wording(@text, @tokens[lead.start..end]),
     end: @tokens[end - 1].end,
     name: copy @tokens[at..end],
-    target: name.meaning,
+    target,
     lead,
     cue,
     is_repeated: @is_repeated,

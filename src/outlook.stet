@@ -3,9 +3,12 @@
 import ./catalog { IngredientId }
 import ./mentions { Mention }
 
-// Each is the position of the last such mention.
 type Plans {
+  held_in: List<Size> = [],  // the steps that say to leave it out
+
+  // Each is the position of the last such mention.
   handled: Size? = none,    // any that does something with it
+  added: Size? = none,      // one that puts it in, or asks for a portion
   portioned: Size? = none,  // "half the", "50 g" or "the rest of the"
   divided: Size? = none,    // "half the" or "50 g of the", which need it to be there already
 }
@@ -16,7 +19,7 @@ pub fn Outlook.new(mentions: [Mention]) -> Outlook {
   var outlook = Outlook {}
   for at, mention in mentions {
     :listed(candidates) = mention.target else continue
-    if mention.cue is :watching | :holding | :coating { continue }
+    if mention.cue is :watching { continue }
     for candidate in candidates {
       if candidate.is_exact or not candidates.any(other => other.is_exact) {
         outlook.plans.get_or_insert(candidate.id, Plans {}).note(at, mention)
@@ -28,8 +31,12 @@ pub fn Outlook.new(mentions: [Mention]) -> Outlook {
 }
 
 fn Plans.note(edit self, at: Size, mention: Mention) {
+  if mention.cue is :holding { return @held_in.push(mention.step) }
+  if mention.cue is :coating { return }
+
   lead = mention.lead
   @handled = at
+  if mention.cue is :adding | :combining or lead.portion is not :plain { @added = at }
   if lead.portion is not :plain { @portioned = at }
   if lead.portion is :share(_) or (lead.portion is :measured(_) and lead.is_partitive) {
     @divided = at
@@ -48,4 +55,12 @@ pub fn Outlook.is_portioned_after(self, id: IngredientId, at: Size) -> Bool {
 
 pub fn Outlook.is_divided_after(self, id: IngredientId, at: Size) -> Bool {
   is_after(@plans.get(id)?.divided, at)
+}
+
+pub fn Outlook.is_added_after(self, id: IngredientId, at: Size) -> Bool {
+  is_after(@plans.get(id)?.added, at)
+}
+
+pub fn Outlook.is_held_in(self, id: IngredientId, step: Size) -> Bool {
+  @plans.get(id)?.held_in.has(step) == true
 }

@@ -36,11 +36,16 @@ pub type Role =
   | reserved
   | lift
   | staple
+  | everything
 
 pub type FoodId = index of Vocabulary.foods
 
-// `kinds` are the more general foods that this is one of, as cheddar is a cheese.
-pub data Food { name: Text, kinds: List<FoodId> = [], conversions: List<Equivalence> = [] }
+pub data Food {
+  name: Text,
+  kinds: List<FoodId> = [],  // the more general foods that it's one of, as cheddar is a cheese
+  groups: List<Text> = [],
+  conversions: List<Equivalence> = [],
+}
 
 pub type Vocabulary {
   pub readonly units: Phrases<Unit> = Phrases.new(),
@@ -49,6 +54,7 @@ pub type Vocabulary {
   pub readonly multipliers: Phrases<Fraction> = Phrases.new(),
   pub readonly foods: List<Food> = [],
   pub readonly food_names: Phrases<FoodId> = Phrases.new(),
+  pub readonly groups: Phrases<Text> = Phrases.new(),
   words: List<Phrases<Bool>> = List.filled(Role.all.size, Phrases.new()),
 }
 
@@ -61,6 +67,7 @@ type Section =
   | multipliers
   | synonyms
   | kinds
+  | groups
   | foods
   | conversions
   | words
@@ -108,6 +115,13 @@ pub fn Vocabulary.food_ending(self, name: [Token]) -> (FoodId, Size)? {
   }
 
   none
+}
+
+// Brown sugar is a dry ingredient because sugar is, but ground coriander isn't a herb.
+pub fn Vocabulary.is_in_group(self, id: FoodId, group: Text) -> Bool {
+  food = @foods[id]
+  if not food.groups.is_empty() { return food.groups.has(group) }
+  food.kinds.any(kind => @foods[kind].groups.has(group))
 }
 
 // Adds the entries in `text`. Where they disagree with earlier ones, they win.
@@ -160,6 +174,7 @@ fn Vocabulary.add_entry(edit self, section: Section, entry: Str) {
     :kinds => for kind in names {
       for variety in parse_names(value) { @add_variety(kind, variety) }
     }
+    :groups => @add_group(names, parse_names(value))
     :foods => for name in names { _ = @food_named(name) }
     :conversions => for name in names { @add_conversion(name, value) }
     :words => for name in names {
@@ -213,6 +228,15 @@ fn Vocabulary.add_variety(edit self, kind_name: Str, variety_name: Str) {
   kind = @food_named(kind_name)
   variety = @food_named(variety_name)
   _ = @foods[variety].kinds.push_unique(kind)
+}
+
+fn Vocabulary.add_group(edit self, names: [Text], members: [Text]) {
+  group = @groups.get(tokenize(names[0])) else names[0]
+  put_all(edit @groups, names, group)
+  for member in members {
+    food = @food_named(member)
+    _ = @foods[food].groups.push_unique(group)
+  }
 }
 
 // Reads "227 g per cup" or "15 g per 2 tbsp".

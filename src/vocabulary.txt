@@ -128,10 +128,12 @@ beef = mince, steak
 berry = blueberry, raspberry, strawberry, blackberry
 cheese = cheddar, parmesan, mozzarella, feta, gruyere, ricotta, halloumi, cream cheese
 chocolate = dark chocolate, milk chocolate, white chocolate
+coriander = ground coriander
 cream = double cream, single cream, sour cream
 egg = egg yolk, egg white
 fish = salmon, cod, haddock, tuna
 flour = self-raising flour, bread flour, wholemeal flour, almond flour
+ginger = ground ginger
 meat = beef, mince, steak, chicken, pork, lamb, turkey
 milk = coconut milk, oat milk, soy milk, almond milk, condensed milk
 nut = almond, walnut, pecan, peanut, cashew, hazelnut, pine nut
@@ -145,15 +147,26 @@ sugar = white sugar, brown sugar, caster sugar, icing sugar
 syrup = maple syrup, golden syrup
 wine = red wine, white wine
 
+[groups]  # A group takes in the kinds of its foods too, unless they're in a group of their own.
+dry ingredients, dry stuff = flour, sugar, salt, baking powder, baking soda, cream of tartar, cocoa,
+  cornflour, oat, yeast, cinnamon, nutmeg, allspice, mixed spice, ground ginger, cornmeal, semolina,
+  milk powder
+wet ingredients, liquid ingredients, wet stuff = egg, milk, buttermilk, cream, yogurt, butter,
+  margarine, oil, water, vanilla, honey, syrup
+vegetables, veg, veggies = aubergine, bell pepper, broccoli, cabbage, carrot, cauliflower, celery,
+  courgette, cucumber, green bean, kale, leek, mushroom, onion, parsnip, pea, potato, shallot,
+  spinach, squash, sweetcorn
+spices = allspice, black pepper, cardamom, cayenne, chilli flakes, chilli powder, cinnamon, cumin,
+  curry powder, garam masala, garlic powder, ground coriander, ground ginger, mixed spice, nutmeg,
+  onion powder, paprika, turmeric
+herbs = basil, bay leaf, chive, coriander, dill, mint, oregano, parsley, rosemary, sage, thyme
+fruit = apple, banana, berry, mango, orange, peach, pear, raisin
+
 [foods]  # Any others. A food that's named anywhere in this file is known.
-anchovy, apple, avocado, bacon, baking powder, banana, basil, bread, broccoli, butter, buttermilk,
-cabbage, caper, carrot, cauliflower, celery, chive, chorizo, cinnamon, coconut, coffee, couscous,
-cream of tartar, cucumber, cumin, curry paste, curry powder, dill, fish sauce, garam masala, garlic,
-garlic powder, ginger, ham, honey, hot sauce, ice, ice cream, jam, kale, ketchup, leek, lemon,
-lentil, lettuce, lime, mango, margarine, mint, mushroom, mustard, noodle, nutmeg, oat,
-olive, onion powder, orange, oregano, paprika, parsley, passata, pea, peanut butter, pesto, raisin,
-rice, rosemary, salsa, salt, sausage, sesame seed, shallot, soy sauce, spinach, sweetcorn, tahini,
-thyme, tofu, tomato, tortilla, turmeric, vanilla, vinegar, water, worcestershire sauce, yeast
+anchovy, avocado, bacon, bread, caper, chorizo, coconut, coffee, couscous, curry paste,
+  fish sauce, garlic, ham, hot sauce, ice, ice cream, jam, ketchup, lemon, lentil, lettuce, lime,
+  mustard, noodle, olive, passata, peanut butter, pesto, rice, salsa, sausage, sesame seed,
+  soy sauce, tahini, tofu, tomato, tortilla, vinegar, worcestershire sauce
 
 [conversions]
 # No densities are built in, so weight and volume aren't converted until you supply one, like this:
@@ -254,3 +267,7 @@ lift = remove, drain, aside, transfer, take, lift, strain, return, back, reserve
 
 # These come from the tap, and are only missed from the list if a step measures them.
 staple = water, ice
+
+# A name for the whole list, as in "the remaining ingredients" or "the sauce ingredients".
+everything = ingredients, everything, everything else, wet and dry ingredients,
+  dry and wet ingredients

@@ -1,0 +1,73 @@
+// Mentions of several ingredients at once, such as "the dry ingredients". They take what's still
+// unused, so mentioning a group again is never a mistake.
+part of kitchen
+
+// "Put everything in a pot" begins a recipe, but "stir everything" is about what's in it.
+fn Kitchen.means_the_unused(self, mention: Mention) -> Bool {
+  mention.cue is :adding
+    or mention.lead.portion is :share_of_rest(_)
+    or @accounts.all(account => account.last_draw is none)
+}
+
+fn Kitchen.use_group(edit self, members: [IngredientId], mention: Mention) {
+  if mention.cue is :holding { return }
+  if members.is_empty() { return @flag(:unclear, none, "matches nothing on the list") }
+
+  is_started = members.any(id => @account(id).last_draw is not none)
+  var drawn = List<IngredientId>()
+  for id in members {
+    is_kept =
+      (is_started and mention.cue is :watching) or @is_kept_from_group(id, mention, is_started)
+    if not is_kept and @has_more_for_group(id, mention) {
+      drawn.push(id)
+    } else if @account(id).last_draw is not none {
+      @refer(id)
+    }
+  }
+
+  request = group_request(mention)
+  is_unclear = drawn.any(
+    id => @account(id).stock is some(stock)
+      and (request is :unknown or (stock.is_uncertain and request is :share_of_rest(_)))
+  )
+  if is_unclear { @flag(:unclear, none, "doesn't say how much of each") }
+  for id in drawn {
+    if @account(id).stock is none {
+      @add(Addition { id, amount: none })
+    } else if is_unclear {
+      @take_unknown(id)
+    } else {
+      @serve(id, request)
+    }
+  }
+}
+
+fn group_request(mention: Mention) -> Request {
+  match mention.lead.portion {
+    :plain => :share_of_rest(Fraction.of(1))
+    :share(share) if not mention.is_repeated => :share(share)
+    :share_of_rest(share) if not mention.is_repeated or share == Fraction.of(1) =>
+      :share_of_rest(share)
+    else => :unknown
+  }
+}
+
+// A group leaves out what's excepted, what's listed "for frying", and what a later step adds by
+// name. Once some of it is in a bowl, its name may only mean that bowl, so it takes less on trust.
+fn Kitchen.is_kept_from_group(self, id: IngredientId, mention: Mention, is_started: Bool) -> Bool {
+  is_bowl = is_started and mention.target is :group(_)
+  @outlook.is_held_in(id, mention.step)
+    or @catalog.ingredients[id].is_aside
+    or @outlook.is_added_after(id, @position())
+    or (is_bowl and @outlook.is_handled_after(id, @position()))
+}
+
+fn Kitchen.has_more_for_group(self, id: IngredientId, mention: Mention) -> Bool {
+  draw = @account(id).last_draw else return true
+  stock = @account(id).stock else return false
+
+  // After "half the dry ingredients", "the dry ingredients" are those that went in.
+  is_back_reference =
+    mention.lead.portion is :plain and @readings[draw].mention.target is not :listed(_)
+  not stock.left.is_zero() and not is_back_reference
+}
