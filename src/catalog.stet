@@ -23,7 +23,7 @@ pub type Catalog {
   pub readonly ingredients: List<Ingredient>,
   by_name: Phrases<List<Candidate>> = Phrases.new(),
   by_food: Map<FoodId, List<Candidate>> = Map(),
-  sections: Phrases<Text> = Phrases.new(),
+  pub readonly sections: Phrases<Text> = Phrases.new(),
 }
 
 pub fn Catalog.new(vocabulary: Vocabulary, ingredients: [Ingredient]) -> Catalog {
@@ -41,6 +41,11 @@ pub fn Catalog.new(vocabulary: Vocabulary, ingredients: [Ingredient]) -> Catalog
   }
 
   catalog
+}
+
+// Finds the list's heading for the same thing as a heading in the method.
+pub fn Catalog.section_like(self, vocabulary: Vocabulary, heading: Str) -> Text? {
+  @sections.get(subject(vocabulary, heading))
 }
 
 // Returns the "icing" of "For the icing", "Make the icing" or "Icing ingredients".

@@ -1,5 +1,7 @@
 // Turns a paste into structured recipes.
 import ./catalog { Catalog, IngredientId }
+import ./choice { narrow }
+import ./sections { assign_sections }
 import ./ingredient { Ingredient, parse_line }
 import ./kitchen { Account, Addition, Reading, allocate }
 import ./layout { Draft, Passage, split_recipes }
@@ -24,7 +26,10 @@ fn convert_draft(vocabulary: Vocabulary, draft: Draft) -> Recipe {
       .map(text => Passage { heading: paragraph.heading, text })
   })
 
-  allocation = allocate(vocabulary, catalog, find_mentions(vocabulary, catalog, sentences))
+  var mentions = find_mentions(vocabulary, catalog, sentences)
+  assign_sections(vocabulary, catalog, sentences, edit mentions)
+  for edit mention in mentions { mention.target = narrow(catalog, mention) }
+  allocation = allocate(vocabulary, catalog, mentions)
 
   var steps = List<Step>()
   for step, sentence in sentences {

@@ -225,3 +225,42 @@ test "an unclear group keeps its wording" {
   expect guided("1 cup flour", "Add 2 tbsp of the dry ingredients.")
     == "Add 2 tbsp of the dry ingredients. [unclear: 2 tbsp of the dry ingredients]"
 }
+
+test "a name that fits two ingredients is unclear" {
+  expect guided("1 g brown sugar; 2 g white sugar", "Add the sugar.")
+    == "Add the sugar. [unclear: the sugar] [never_used: brown sugar] [never_used: white sugar]"
+}
+
+test "unless what's unused, the amount or a plural settles it" {
+  sugars = "4 g brown sugar; 6 g white sugar"
+  expect amounts(sugars, "Add the brown sugar. Let the sugar melt. Add the sugar.")
+    == "4 g brown sugar |  | 6 g white sugar"
+  expect amounts(sugars, "Add 6 g sugar. Add 4 g sugar.") == "6 g white sugar | 4 g brown sugar"
+  expect amounts(sugars, "Add both sugars.") == "4 g brown sugar, 6 g white sugar"
+  expect amounts(
+    "1 red pepper; 1 green pepper; black pepper",
+    "Slice the peppers. Season with pepper.",
+  ) == "1 red pepper, 1 green pepper | black pepper"
+}
+
+test "each section has its own butter" {
+  list = "For the cake:; 9 g butter; 1 cup flour; For the icing:; 5 g butter; 7 g icing sugar"
+  icing = each(
+    "For the icing, soften the butter and icing sugar.",
+    "\nIcing\nSoften the butter with the sugar.",
+    "Soften the butter with the icing sugar.",
+  )
+
+  expect amounts(list, "Mix the butter and dry ingredients. {icing}")
+    == "9 g butter, 1 cup flour | 5 g butter, 7 g icing sugar"
+  expect amounts(list, "Mix all the ingredients. Beat the butter and icing sugar.")
+    == "9 g butter, 1 cup flour | 5 g butter, 7 g icing sugar"
+  expect amounts(
+    list,
+    "Rub the butter and flour. Beat the butter. Add the rest of the ingredients.",
+  ) == "9 g butter, 1 cup flour | 5 g butter | 7 g icing sugar"
+  expect amounts(
+    list,
+    "Melt the butter. Mix the butter and flour. Beat the butter and icing sugar.",
+  ) == "9 g butter | 1 cup flour | 5 g butter, 7 g icing sugar"
+}

@@ -27,6 +27,12 @@ pub fn Name.is_just_food(self) -> Bool {
 
 pub fn Ingredient.is_just_food(self) -> Bool { @names.any(name => name.is_just_food()) }
 
+pub fn Ingredient.is_counted(self) -> Bool { @quantity?.measure.unit.is_item() == true }
+
+pub fn Ingredient.is_plural(self) -> Bool {
+  @names.any(name => name.tokens.last()?.is_plural == true)
+}
+
 pub fn Ingredient.is_in_group(self, vocabulary: Vocabulary, group: Text) -> Bool {
   @names.any(name => name.food is some(food) and vocabulary.is_in_group(food, group))
 }

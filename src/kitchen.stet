@@ -1,7 +1,8 @@
 // Follows a recipe's mentions in order, and decides what each one takes from what's still unused.
-part kitchen_groups
+part kitchen_choices, kitchen_groups
 
 import ./catalog { Candidate, Catalog, IngredientId }
+import ./choice { prefer }
 import ./fraction { Fraction }
 import ./ingredient { Ingredient }
 import ./mentions { Mention }
@@ -49,14 +50,13 @@ type Kitchen {
 fn Kitchen.position(self) -> Size { @readings.size - 1 }
 fn Kitchen.reading(self) -> edit Reading { @readings[@position()] }
 fn Kitchen.account(self, id: IngredientId) -> edit Account { @accounts[Int(id)] }
-fn Kitchen.label(self, id: IngredientId) -> Str { @catalog.ingredients[id].label }
 
 fn Kitchen.follow(edit self, mention: Mention) {
   @readings.push(Reading { mention })
   match mention.target {
-    :listed(candidates) => if @choose(candidates) is some(id) { @use(id, mention) }
+    :listed(candidates) => if @choose(candidates, mention) is some(id) { @use(id, mention) }
     :group(members) => @use_group(members, mention)
-    :everything(members) => if @means_the_unused(mention) { @use_group(members, mention) }
+    :everything(members) => @use_everything(members, mention)
     :unlisted(food) => {
       is_free = @is_staple(mention) and mention.lead.portion is not :measured(_)
       if not is_free and mention.cue is not :holding and @unlisted.add(food) {
@@ -67,18 +67,6 @@ fn Kitchen.follow(edit self, mention: Mention) {
 }
 
 fn Kitchen.is_staple(self, mention: Mention) -> Bool { @vocabulary.has(:staple, mention.name, 0) }
-
-fn Kitchen.choose(edit self, candidates: [Candidate]) -> IngredientId? {
-  exact = candidates.filter(candidate => candidate.is_exact)
-  if exact is [only] { return only.id }
-  if candidates is [only] { return only.id }
-  @flag(
-    :unclear,
-    none,
-    "could mean {candidates.map(candidate => @label(candidate.id)).join(" or ")}",
-  )
-  none
-}
 
 fn Kitchen.use(edit self, id: IngredientId, mention: Mention) {
   if mention.cue is :holding { return }

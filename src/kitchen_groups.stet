@@ -2,11 +2,16 @@
 // unused, so mentioning a group again is never a mistake.
 part of kitchen
 
-// "Put everything in a pot" begins a recipe, but "stir everything" is about what's in it.
-fn Kitchen.means_the_unused(self, mention: Mention) -> Bool {
-  mention.cue is :adding
-    or mention.lead.portion is :share_of_rest(_)
-    or @accounts.all(account => account.last_draw is none)
+fn Kitchen.use_everything(edit self, all: [IngredientId], mention: Mention) {
+  // "Put everything in a pot" begins a recipe, but "stir everything" is about what's in it.
+  is_first = all.all(id => @account(id).last_draw is none)
+  if not is_first and mention.cue is not :adding and mention.lead.portion is not :share_of_rest(_) {
+    return
+  }
+
+  // "The remaining ingredients" are this section's, as long as it has any.
+  local = all.filter(id => @catalog.ingredients[id].section == mention.section)
+  @use_group(if local.any(id => @has_more(id)) { local } else { copy all }, mention)
 }
 
 fn Kitchen.use_group(edit self, members: [IngredientId], mention: Mention) {

@@ -18,8 +18,9 @@ pub data Mention {
   target: Target,
   lead: Lead,
   cue: Cue,
-  is_repeated: Bool,  // Its sentence says "on each" or "at a time".
-  last_lift: Size?,   // the latest step so far that takes something out of the pan
+  section: Text? = none,  // the part of the list that its step is about
+  is_repeated: Bool,      // Its sentence says "on each" or "at a time".
+  last_lift: Size?,       // the latest step so far that takes something out of the pan
 }
 
 pub fn find_mentions(

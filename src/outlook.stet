@@ -8,7 +8,7 @@ type Plans {
 
   // Each is the position of the last such mention.
   handled: Size? = none,    // any that does something with it
-  added: Size? = none,      // one that puts it in, or asks for a portion
+  added: Size? = none,      // one that puts it in or asks for a portion, and can mean no other
   portioned: Size? = none,  // "half the", "50 g" or "the rest of the"
   divided: Size? = none,    // "half the" or "50 g of the", which need it to be there already
 }
@@ -20,23 +20,25 @@ pub fn Outlook.new(mentions: [Mention]) -> Outlook {
   for at, mention in mentions {
     :listed(candidates) = mention.target else continue
     if mention.cue is :watching { continue }
-    for candidate in candidates {
-      if candidate.is_exact or not candidates.any(other => other.is_exact) {
-        outlook.plans.get_or_insert(candidate.id, Plans {}).note(at, mention)
-      }
+    likeliest = candidates.filter(candidate => candidate.is_exact)
+    for candidate in likeliest {
+      outlook.plans.get_or_insert(candidate.id, Plans {}).note(at, mention, likeliest.size == 1)
     }
   }
 
   outlook
 }
 
-fn Plans.note(edit self, at: Size, mention: Mention) {
+fn Plans.note(edit self, at: Size, mention: Mention, is_certain: Bool) {
   if mention.cue is :holding { return @held_in.push(mention.step) }
   if mention.cue is :coating { return }
 
   lead = mention.lead
   @handled = at
-  if mention.cue is :adding | :combining or lead.portion is not :plain { @added = at }
+  if is_certain and (mention.cue is :adding | :combining or lead.portion is not :plain) {
+    @added = at
+  }
+
   if lead.portion is not :plain { @portioned = at }
   if lead.portion is :share(_) or (lead.portion is :measured(_) and lead.is_partitive) {
     @divided = at

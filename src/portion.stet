@@ -99,6 +99,10 @@ fn Words.read_amount(edit self, vocabulary: Vocabulary, tokens: [Token], at: Siz
 
   unit = try vocabulary.units.find(tokens, at)
   if @unit is not none or @quantity?.measure.unit.is_item() == false { return none }
+
+  // In "slice the onions", it's a verb.
+  has_number = @quantity is not none or @has_another or @has(:vague) or @has(:rest)
+  if not has_number and key_at(tokens, unit.end) != "of" { return none }
   if tokens[at].is_plural and @quantity is none { @has_unknown_unit = true }  // "handfuls of"
   @unit = unit.meaning
   unit.end

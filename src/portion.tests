@@ -68,6 +68,8 @@ test "numbers that belong to something else" {
     "In a skillet warm",
     "Brown both sides of the",
     "Add the can of",
+    "Slice the",
+    "Slice",
     "Add extra virgin",
   )
   expect portion(before) == "plain"

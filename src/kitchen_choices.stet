@@ -1,0 +1,56 @@
+// Picks among ingredients that go by the same name, by what's still unused.
+part of kitchen
+
+// Flags the mention, and returns none, if nothing settles it.
+fn Kitchen.choose(edit self, candidates: [Candidate], mention: Mention) -> IngredientId? {
+  var ids = candidates.filter(candidate => candidate.is_exact).map(candidate => candidate.id)
+  wants_more = mention.cue is not :watching
+    and (mention.cue is :adding | :combining or mention.lead.portion is not :plain)
+
+  // If this section's has run out, try another's that no later step is counting on.
+  if wants_more and not ids.any(id => @has_more(id)) {
+    spare = candidates
+      .map(candidate => candidate.id)
+      .filter(id => @has_more(id) and not @outlook.is_handled_after(id, @position()))
+    if not spare.is_empty() { ids = spare }
+  }
+
+  if ids is [only] { return only }
+  if mention.cue is :holding { return none }
+
+  // "Until the sugar dissolves" is about whichever has gone in.
+  if not wants_more and ids.any(id => @account(id).last_draw is not none) {
+    for id in ids {
+      if @account(id).last_draw is not none { @refer(id) }
+    }
+
+    return none
+  }
+
+  ids = prefer(ids, id => @has_more(id))
+  ids = prefer(ids, id => @fits(id, mention))
+  ids = prefer(ids, id => not @catalog.ingredients[id].is_aside)
+  if ids is [only] { return only }
+
+  @flag(:unclear, none, "could mean {ids.map(id => @catalog.ingredients[id].line).join(" or ")}")
+  none
+}
+
+fn Kitchen.has_more(self, id: IngredientId) -> Bool {
+  if @account(id).stock is some(stock) {
+    not stock.left.is_zero()
+  } else {
+    @account(id).last_draw is none
+  }
+}
+
+// "The remaining sugar" fits one that's been started, and "50 g sugar" one with just that left.
+fn Kitchen.fits(self, id: IngredientId, mention: Mention) -> Bool {
+  stock = @account(id).stock else return false
+  request = @request(id, mention) catch _ { return false }
+  match request {
+    :share_of_rest(_) => stock.is_started()
+    :exactly(amount) => amount == stock.left
+    :plain | :share(_) | :all_but(_) | :unknown => false
+  }
+}
