@@ -17,17 +17,20 @@ pub type Target =
   | listed(List<Candidate>)         // one of these
   | group(List<IngredientId>)       // all of these, as in "the dry ingredients"
   | everything(List<IngredientId>)  // the whole list
-  | unlisted(FoodId)
+  | unlisted(Text)                  // a food's name
+  | unnamed                         // "the rest", by itself
+  | something_else                  // "half the batter"
 
 pub type Catalog {
   pub readonly ingredients: List<Ingredient>,
+  dish: Text?,  // the last word of the title
   by_name: Phrases<List<Candidate>> = Phrases.new(),
   by_food: Map<FoodId, List<Candidate>> = Map(),
   pub readonly sections: Phrases<Text> = Phrases.new(),
 }
 
-pub fn Catalog.new(vocabulary: Vocabulary, ingredients: [Ingredient]) -> Catalog {
-  var catalog = Catalog { ingredients: copy ingredients }
+pub fn Catalog.new(vocabulary: Vocabulary, title: Text?, ingredients: [Ingredient]) -> Catalog {
+  var catalog = Catalog { ingredients: copy ingredients, dish: tokenize(title else "").last()?.key }
   for at, ingredient in ingredients {
     id = IngredientId.at(catalog.ingredients, at)
     if ingredient.section is some(heading) {
@@ -41,6 +44,11 @@ pub fn Catalog.new(vocabulary: Vocabulary, ingredients: [Ingredient]) -> Catalog
   }
 
   catalog
+}
+
+// Returns true for "the bread" in Banana Bread, or for "the pesto" if that's a section of the list.
+pub fn Catalog.is_made_here(self, name: [Token]) -> Bool {
+  name.last()?.key == @dish or @sections.get(name) is not none
 }
 
 // Finds the list's heading for the same thing as a heading in the method.
@@ -147,7 +155,9 @@ fn Catalog.find_single(self, vocabulary: Vocabulary, tokens: [Token], at: Size) 
   if spelled is some(found) and found.end == end { candidates.extend(found.meaning) }
   if food is some(found) and found.end == end {
     if @by_food.get(found.meaning) is some(related) { candidates.extend(related) }
-    if candidates.is_empty() { return Found { meaning: :unlisted(found.meaning), end } }
+    if candidates.is_empty() {
+      return Found { meaning: :unlisted(vocabulary.foods[found.meaning].name), end }
+    }
   }
 
   if candidates.is_empty() { return none }

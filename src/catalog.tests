@@ -5,7 +5,7 @@ const words = Vocabulary.built_in()
 
 // Lists what a name could mean, with a ~ before each loose match.
 fn meanings(name: Str, lines: [Str]) -> Text {
-  catalog = Catalog.new(words, lines.flat_map(line => parse_line(words, line)))
+  catalog = Catalog.new(words, none, lines.flat_map(line => parse_line(words, line)))
   match catalog.find(words, tokenize(name), 0)?.meaning {
     some(:listed(candidates)) => candidates
       .map(found => (if found.is_exact { "" } else { "~" }) + catalog.ingredients[found.id].label)

@@ -17,7 +17,7 @@ pub fn convert(vocabulary: Vocabulary, paste: Str) -> List<Recipe> {
 }
 
 fn convert_draft(vocabulary: Vocabulary, draft: Draft) -> Recipe {
-  catalog = Catalog.new(vocabulary, draft.list.flat_map(line => {
+  catalog = Catalog.new(vocabulary, draft.title, draft.list.flat_map(line => {
     parse_line(vocabulary, line.text).map(parsed => Ingredient { ..parsed, section: line.heading })
   }))
 

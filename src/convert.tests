@@ -264,3 +264,34 @@ test "each section has its own butter" {
     "Melt the butter. Mix the butter and flour. Beat the butter and icing sugar.",
   ) == "9 g butter | 1 cup flour | 5 g butter, 7 g icing sugar"
 }
+
+test "the rest, by itself, is the one thing that's unfinished" {
+  rest = each("the rest", "the other half", "the remainder of it")
+  expect guided("2 cups milk", "Add half the milk. Let it rest. Pour in {rest}.")
+    == "Add half the milk (1 cup). Let it rest. Pour in {rest} (1 cup milk)."
+}
+
+test "the rest of something else takes nothing" {
+  expect amounts("2 cups milk", "Add half the milk. Fry half the batter, then the rest.")
+    == "1 cup milk |  [left_over]"
+  expect amounts("2 cups milk; 2 eggs", "Add half the milk and 1 egg. Add the rest.")
+    == "1 cup milk, 1 eggs |  [unclear] [left_over] [left_over]"
+}
+
+test "a food that the vocabulary lacks is missed from the list too" {
+  expect guided("1 egg", "Add the egg and the kimchi. Use 2 tbsp gochujang. Stir in sumac.")
+    .ends_with(" [never_listed: the kimchi] [never_listed: 2 tbsp gochujang] [never_listed: sumac]")
+
+  no_food = each(
+    "Add gradually.",
+    "Use a 2 litre glass dish.",
+    "Bake at 200C conventional.",
+    "Add the mixture and coat.",
+  )
+  expect amounts("1 egg", "Add the lovely egg, stirring. {no_food}") == "1 egg | "
+}
+
+test "the dish itself isn't a missing ingredient" {
+  expect convert(words, "Banana bread\n1 banana\nMash the banana. Bake the bread.")[0].flags
+    .is_empty()
+}

@@ -10,7 +10,7 @@ import ./outlook { Outlook }
 import ./recipe { Flag, FlagKind }
 import ./request { Doubt, request_for }
 import ./stock { Outcome, Request, Stock }
-import ./vocabulary { FoodId, Vocabulary }
+import ./vocabulary { Vocabulary }
 
 // `amount` is none for an ingredient that has none, such as salt to taste.
 pub data Addition { id: IngredientId, amount: Fraction?, is_short: Bool = false }
@@ -44,7 +44,8 @@ type Kitchen {
   accounts: List<Account>,
   readings: List<Reading> = [],  // The last is for the mention that's being followed.
   flags: List<Flag> = [],
-  unlisted: Set<FoodId> = Set(),
+  last_other_share: Size? = none,  // the position of the latest such as "half the batter"
+  unlisted: Set<Text> = Set(),     // Each is flagged once.
 }
 
 fn Kitchen.position(self) -> Size { @readings.size - 1 }
@@ -57,13 +58,16 @@ fn Kitchen.follow(edit self, mention: Mention) {
     :listed(candidates) => if @choose(candidates, mention) is some(id) { @use(id, mention) }
     :group(members) => @use_group(members, mention)
     :everything(members) => @use_everything(members, mention)
-    :unlisted(food) => {
-      is_free = @is_staple(mention) and mention.lead.portion is not :measured(_)
-      if not is_free and mention.cue is not :holding and @unlisted.add(food) {
-        @flag(:never_listed, none, "isn't in the ingredient list")
-      }
-    }
+    :unlisted(food) => @flag_unlisted(food, mention)
+    :unnamed => if @choose_unfinished(mention) is some(id) { @use(id, mention) }
+    :something_else => @last_other_share = @position()
   }
+}
+
+fn Kitchen.flag_unlisted(edit self, food: Text, mention: Mention) {
+  is_free = @is_staple(mention) and mention.lead.portion is not :measured(_)
+  if is_free or mention.cue is :holding or @catalog.is_made_here(mention.name) { return }
+  if @unlisted.add(food) { @flag(:never_listed, none, "isn't in the ingredient list") }
 }
 
 fn Kitchen.is_staple(self, mention: Mention) -> Bool { @vocabulary.has(:staple, mention.name, 0) }

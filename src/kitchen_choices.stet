@@ -32,7 +32,7 @@ fn Kitchen.choose(edit self, candidates: [Candidate], mention: Mention) -> Ingre
   ids = prefer(ids, id => not @catalog.ingredients[id].is_aside)
   if ids is [only] { return only }
 
-  @flag(:unclear, none, "could mean {ids.map(id => @catalog.ingredients[id].line).join(" or ")}")
+  @flag_ambiguous(ids)
   none
 }
 
@@ -53,4 +53,25 @@ fn Kitchen.fits(self, id: IngredientId, mention: Mention) -> Bool {
     :exactly(amount) => amount == stock.left
     :plain | :share(_) | :all_but(_) | :unknown => false
   }
+}
+
+// Finds what "the rest" is the rest of: the one ingredient that's been started and not finished.
+fn Kitchen.choose_unfinished(edit self, mention: Mention) -> IngredientId? {
+  var ids = List<IngredientId>()
+  for id: IngredientId, _ in @catalog.ingredients {
+    is_latest = @account(id).last_draw is some(draw) and draw >= (@last_other_share else 0)
+    if is_latest and @has_more(id) { ids.push(id) }
+  }
+
+  ids = prefer(
+    ids,
+    id => @account(id).last_draw is some(draw) and @readings[draw].mention.step == mention.step,
+  )
+  if ids is [only] { return only }
+  if not ids.is_empty() { @flag_ambiguous(ids) }
+  none
+}
+
+fn Kitchen.flag_ambiguous(edit self, ids: [IngredientId]) {
+  @flag(:unclear, none, "could mean {ids.map(id => @catalog.ingredients[id].line).join(" or ")}")
 }

@@ -1,4 +1,6 @@
 // Finds where a step mentions ingredients. What those mentions take is decided in kitchen.stet.
+part mentions_unlisted
+
 import ./catalog { Catalog, IngredientId, Target }
 import ./cue { Cue, is_verb, read_cue }
 import ./layout { Passage }
@@ -7,7 +9,7 @@ import ./measure { Measure, Unit }
 import ./phrases { Found }
 import ./portion { Lead, Portion, read_lead }
 import ./quantity { Quantity, read_quantity, skip_any }
-import ./tokens { Token, key_at, tokenize, wording }
+import ./tokens { Token, is_word_at, key_at, tokenize, wording }
 import ./vocabulary { Vocabulary }
 
 pub data Mention {
@@ -82,7 +84,7 @@ type Scanner {
 fn Scanner.read_at(edit self, at: Size) -> Size {
   name = @name_at(at) else {
     if is_verb(@vocabulary, @tokens, at) { @verb = at }
-    return at + 1
+    return @read_unnamed(at) else @read_unknown_food(at) else at + 1
   }
 
   if @vocabulary.skip(:product, @tokens, at) is some(end) and end > name.end { return end }

@@ -108,6 +108,15 @@ pub fn Vocabulary.appears(self, role: Role, tokens: [Token]) -> Bool {
   false
 }
 
+// Returns true if a unit, a number or a word with any role begins at `at`.
+pub fn Vocabulary.knows(self, tokens: [Token], at: Size) -> Bool {
+  @units.find(tokens, at) is not none
+    or @seconds.find(tokens, at) is not none
+    or @numbers.find(tokens, at) is not none
+    or @multipliers.find(tokens, at) is not none
+    or Role.all.any(role => @has(role, tokens, at))
+}
+
 // Finds the longest food whose name ends with the last token, and returns where it starts too.
 pub fn Vocabulary.food_ending(self, name: [Token]) -> (FoodId, Size)? {
   for start in 0..name.size {
