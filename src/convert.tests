@@ -275,7 +275,7 @@ test "the rest of something else takes nothing" {
   expect amounts("2 cups milk", "Add half the milk. Fry half the batter, then the rest.")
     == "1 cup milk |  [left_over]"
   expect amounts("2 cups milk; 2 eggs", "Add half the milk and 1 egg. Add the rest.")
-    == "1 cup milk, 1 eggs |  [unclear] [left_over] [left_over]"
+    == "1 cup milk, 1 egg |  [unclear] [left_over] [left_over]"
 }
 
 test "a food that the vocabulary lacks is missed from the list too" {

@@ -2,7 +2,7 @@
 import ./fraction { Fraction }
 import ./measure { Equivalence, Measure, Unit }
 import ./quantity { Quantity, read_count, read_quantity, read_unit, skip_any }
-import ./tokens { Token, is_word_at, key_at, tokenize, wording }
+import ./tokens { Token, is_word_at, key_at, singular, tokenize, wording }
 import ./vocabulary { FoodId, Vocabulary }
 
 // One name of an ingredient. In "large free-range chicken thighs", the descriptors end at `core`,
@@ -45,7 +45,12 @@ pub fn Ingredient.describe(self, amount: Fraction) -> Text {
 }
 
 pub fn Ingredient.describe_with_name(self, amount: Fraction?) -> Text {
-  if amount is some(known) { "{@describe(known)} {@label}" } else { @label }
+  known = amount else return @label
+
+  // One of "3 eggs" is "1 egg". The singular of "berries" or "leaves" can't be told from its end.
+  is_regular = not @label.ends_with("ies") and not @label.ends_with("ves")
+  is_single = @is_counted() and @is_plural() and not known.exceeds(Fraction.of(1))
+  "{@describe(known)} {if is_single and is_regular { singular(@label) } else { @label[..] }}"
 }
 
 // Returns what the line and the vocabulary supply. A density for flour isn't one for rye flour.

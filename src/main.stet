@@ -3,6 +3,7 @@ import cli
 import io
 import json
 import system
+import ./card { card }
 import ./convert { convert }
 import ./recipe { Book, Recipe }
 import ./vocabulary { Vocabulary, built_in_text }
@@ -11,15 +12,19 @@ import ./vocabulary { Vocabulary, built_in_text }
 // there's no FILE.
 data Options {
   files: List<cli.FileOrDash>,
+  format: Format = :json,     // json for the app, or text to read
+  strict: Bool,               // exit with 1 if anything is flagged
   vocabulary: cli.File?,      // use this vocabulary in place of the built-in one
   additions: List<cli.File>,  // add this file's entries to the vocabulary
   print_vocabulary: Bool,     // print the built-in vocabulary, to copy and edit
 }
 
-Options is cli.Cli { files as "FILE", additions as "--add" }
+type Format = json | text
+
+Options is cli.Cli { files as "FILE", format as "--format", additions as "--add" }
 
 // Each one holds the message for the user.
-type Failure = bad_input(Text) | lost_output(Text)
+type Failure = flagged(Text) | bad_input(Text) | lost_output(Text)
 
 fn read_text(path: Path?, name: Str) -> Text {
   bytes = io.reader_or_stdin(path).read_all() catch e { fail Failure.bad_input("{e}") }
@@ -66,7 +71,15 @@ fn run(options: Options) {
     recipes.append(convert_file(words, file.path(), file.text()))
   }
 
-  print(json.pretty(json.encode(Book { recipes })) + "\n")
+  print(match options.format {
+    :json => json.pretty(json.encode(Book { recipes })) + "\n"
+    :text => recipes.map(card).join("\n")
+  })
+
+  flag_count = recipes.sum(recipe => recipe.flags.size)
+  if options.strict and flag_count > 0 {
+    fail Failure.flagged("{flag_count.with_noun("thing", "things")} to check")
+  }
 }
 
 // Prints the message on standard error, with any control characters escaped, and returns the code.
@@ -78,6 +91,7 @@ fn main() -> u8 {
   options = cli.read<Options>("recipe-steps") catch e { return cli.report(e) }
   run(options) catch failure {
     return match failure {
+      :flagged(message) => report_error(1, message)
       :bad_input(message) => report_error(2, message)
       :lost_output(message) => report_error(3, message)
     }

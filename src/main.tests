@@ -42,6 +42,34 @@ test "the vocabulary can be added to, or printed and replaced" with scenarios {
   })
 }
 
+test "text to read, and --strict" with scenarios {
+  paste = "Eggs\u{1b}\nServes 1\n2 eggs\n9 g ham\nFor the eggs:\nBoil an egg for 6-7 minutes."
+  expected = """
+    Eggs\u{fffd}
+    Serves 1
+
+    For the eggs:
+    1. Boil an egg for 6-7 minutes.
+       + 1 egg
+       timer 6:00 to 7:00
+
+    Check:
+    - No step uses the last 1 egg.
+    - No step uses the ham.
+
+    """
+  with_tool(() => {
+    expect run_command("--format text", input: paste) == CommandResult { stdout: expected }
+    expect run_command("--format text --strict", input: paste) == CommandResult {
+      exit_code: 1,
+      stdout: expected,
+      stderr: "recipe-steps: 2 things to check\n",
+    }
+
+    expect run_command("--strict rice").exit_code == 0
+  })
+}
+
 test "bad input is refused, and nothing is printed" with scenarios {
   with_tool(() => {
     write_file("bad", "[weights]\n\ng\n")

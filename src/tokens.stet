@@ -117,7 +117,7 @@ fn word_at(text: Str, start: Size) -> Token {
   Token { kind: :word, key, start, end: start + word.size, is_plural: single.size < folded.size }
 }
 
-fn singular(word: Str) -> Str {
+pub fn singular(word: Str) -> Str {
   if word.size < 3 or word.ends_with("ss") or word.ends_with("us") { return word }
   has_es = ["oes", "ches", "shes", "sses", "xes"].any(ending => word.ends_with(ending))
   word.trim_suffix(if has_es { "es" } else { "s" })
