@@ -1,6 +1,7 @@
 // Reads the lines of an ingredient list.
 import ./fraction { Fraction }
 import ./measure { Equivalence, Measure, Unit }
+import ./phrases { Found }
 import ./quantity { Quantity, read_count, read_quantity, read_unit, skip_any }
 import ./tokens { Token, is_word_at, key_at, singular, tokenize, wording }
 import ./vocabulary { FoodId, Vocabulary }
@@ -79,11 +80,15 @@ pub fn parse_line(vocabulary: Vocabulary, line: Str) -> List<Ingredient> {
 
   rest = reader.tokens[reader.at..]
   edit last = ingredients[ingredients.size - 1]
-  last.note = [last.note, note_from(line, rest)].filter(note => not note.is_empty()).join(", ")
+  last.note = join_notes(last.note, note_from(line, rest))
   last.has_extra = last.quantity is not none and vocabulary.appears(:extra, rest)
   purpose = skip_any(rest, 0, [",", "(", "-"])
   last.is_aside = key_at(rest, purpose) is "for" | "to" and key_at(rest, purpose + 1) != "taste"
   ingredients
+}
+
+fn join_notes(first: Str, second: Str) -> Text {
+  [first, second].filter(note => not note.is_empty()).join(", ")
 }
 
 fn note_from(line: Str, rest: [Token]) -> Text {
@@ -106,8 +111,9 @@ type LineReader {
 fn LineReader.key(self) -> Str { key_at(@tokens, @at) }
 
 fn LineReader.read_ingredient(edit self) -> Ingredient? {
-  note = @read_parts()
+  parts = @read_parts()
   var quantity = @read_leading_quantity()
+  note = join_notes(parts, @read_brackets())
   if @key() == "each" { @shared_quantity = quantity }
   @at = skip_any(@tokens, skip_any(@tokens, @at, ["each"]), ["of"])
 
@@ -162,6 +168,14 @@ fn LineReader.read_parts(edit self) -> Text {
   ""
 }
 
+// Reads the "(one bag)" of "2 cups (one bag) peas", and returns it as a note.
+fn LineReader.read_brackets(edit self) -> Text {
+  if @key() != "(" { return "" }
+  size = @tokens[@at..].find_where(token => token.key == ")") else return ""
+  end = @at + size + 1
+  note_from(@line, @tokens[replace(edit @at, end)..end])
+}
+
 fn LineReader.read_leading_quantity(edit self) -> Quantity? {
   if @vocabulary.food_names.find(@tokens, @at) is not none { return none }  // "half-and-half"
   if @vocabulary.skip(:vague, @tokens, @at) is some(end) {
@@ -171,23 +185,11 @@ fn LineReader.read_leading_quantity(edit self) -> Quantity? {
   }
 
   var quantity = read_quantity(@vocabulary, @tokens, @at) else try @unit_before_name(@at)
-
-  // "4 cloves"
-  if quantity.end == @tokens.size { quantity = try read_count(@vocabulary, @tokens, @at) }
-
-  // In "2 mugs of rice", a mug is something to count, whether or not the vocabulary has it.
-  word = @vocabulary.skip_all(:descriptor, @tokens, quantity.end)
-  is_food = @vocabulary.food_names.find(@tokens, word) is not none
-  if quantity.measure.unit.is_item() and key_at(@tokens, word + 1) == "of" and not is_food {
-    name = wording(@line, @tokens[word..word + 1])
-    quantity.measure.unit = Unit {
-      ..Unit.item(),
-      name,
-      plural: name,
-      dimension: :count(@tokens[word].key),
-    }
-
-    quantity.end = word + 1
+  is_nameless = quantity.end == @tokens.size or key_at(@tokens, quantity.end) == ","
+  if is_nameless { quantity = try read_count(@vocabulary, @tokens, @at) }  // "4 cloves"
+  if quantity.measure.unit.is_item() and @unknown_unit(quantity.end) is some(unit) {
+    quantity.measure.unit = unit.meaning
+    quantity.end = unit.end
   }
 
   @at = quantity.end
@@ -196,10 +198,27 @@ fn LineReader.read_leading_quantity(edit self) -> Quantity? {
 
 // Reads the "pinch" of "pinch of salt" as one pinch.
 fn LineReader.unit_before_name(self, at: Size) -> Quantity? {
-  unit = try read_unit(@vocabulary, @tokens, at)
+  unit = try (read_unit(@vocabulary, @tokens, at) else @unknown_unit(at))
   is_count = unit.meaning.dimension is :count(_) and is_word_at(@tokens, unit.end)
   if not is_count and key_at(@tokens, unit.end) != "of" { return none }
   Quantity { measure: Measure { amount: Fraction.of(1), unit: unit.meaning }, end: unit.end }
+}
+
+// In "2 mugs of rice", a mug is something to count, whether or not the vocabulary has it.
+fn LineReader.unknown_unit(self, start: Size) -> Found<Unit>? {
+  at = @vocabulary.skip_all(:descriptor, @tokens, start)
+  is_food = @vocabulary.food_names.find(@tokens, at) is not none
+  if is_food or not is_word_at(@tokens, at) or key_at(@tokens, at + 1) != "of" { return none }
+
+  word = wording(@line, @tokens[at..at + 1]).lower_ascii()
+  unit = Unit {
+    ..Unit.item(),
+    name: singular(word),
+    plural: word,
+    dimension: :count(@tokens[at].key),
+  }
+
+  Found { meaning: unit, end: at + 1 }
 }
 
 // Finds the unit at the end of "3 garlic cloves".

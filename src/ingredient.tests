@@ -15,6 +15,7 @@ test "a quantity, a name and a note" {
   expect reading("50 g butter or margarine") == "50 g|butter or margarine|"
   expect reading("100 g 70% chocolate") == "100 g|70% chocolate|"
   expect reading("2 eggs, yolks only") == "2|eggs|yolks only"
+  expect reading("2 cups (12-oz. pkg.) raisins, divided") == "2 cups|raisins|12-oz. pkg., divided"
   expect reading("Zest and juice of 1 lemon") == "1|lemon|Zest and juice"
 }
 
@@ -23,6 +24,7 @@ test "things that are counted" {
   expect reading("4 cloves") == "4|cloves|"
   expect reading(each("Pinch of salt", "a pinch of salt", "pinch salt")) == "1 pinch|salt|"
   expect reading("2 mugs of rice") == "2 mugs|rice|"
+  expect reading("Glug of olive oil") == "1 glug|olive oil|"
 }
 
 test "the quantity can come last" {

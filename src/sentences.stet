@@ -34,9 +34,12 @@ fn ends_sentence(vocabulary: Vocabulary, paragraph: Str, tokens: [Token], at: Si
     ")" => is_capital and key_at(tokens, at - 1) is "." | "!" | "?"
     "." if vocabulary.has(:abbreviation, tokens, at - 1) => {
       // Compare "bake for 5 min. Serve hot" with "add 2 tbsp. Parmesan".
-      is_capital
-        and (vocabulary.has(:action, tokens, at + 1)
-          or vocabulary.food_names.find(tokens, at + 1) is none)
+      if vocabulary.seconds.find(tokens, at - 1) is not none {
+        return is_capital or vocabulary.has(:action, tokens, at + 1)
+      }
+
+      is_food = vocabulary.food_names.find(tokens, at + 1) is not none
+      is_capital and (not is_food or key_at(tokens, at + 2) == "the")
     }
     "." => true
     else => false
