@@ -25,6 +25,7 @@ pub type Catalog {
   pub readonly ingredients: List<Ingredient>,
   dish: Text?,  // the last word of the title
   by_name: Phrases<List<Candidate>> = Phrases.new(),
+  by_word: Map<Text, List<Candidate>> = Map(),
   by_food: Map<FoodId, List<Candidate>> = Map(),
   pub readonly sections: Phrases<Text> = Phrases.new(),
 }
@@ -40,11 +41,18 @@ pub fn Catalog.new(vocabulary: Vocabulary, title: Text?, ingredients: [Ingredien
     for name in ingredient.names {
       catalog.add_spellings(vocabulary, id, name)
       catalog.add_foods(vocabulary, id, name)
+      for token in name.tokens {
+        _ = catalog.by_word.get_or_insert(token.key, [])
+          .push_unique(Candidate { id, is_exact: false })
+      }
     }
   }
 
   catalog
 }
+
+// Finds the ingredients with this word in their names, as soy sauce has "soy".
+pub fn Catalog.with_word(self, key: Str) -> List<Candidate>? { @by_word.get(key) }
 
 // Returns true for "the bread" in Banana Bread, or for "the pesto" if that's a section of the list.
 pub fn Catalog.is_made_here(self, name: [Token]) -> Bool {

@@ -22,7 +22,10 @@ pub fn prefer<T: Copy + Owned>(items: [T], is_better: fn(T) -> Bool) -> List<T> 
 }
 
 fn narrow_name(catalog: Catalog, mention: Mention, candidates: [Candidate]) -> Target {
-  local = prefer(candidates, candidate => is_local(catalog, mention, candidate.id))
+  // "Flaky salt" is the flaky sea salt.
+  qualified =
+    prefer(candidates, candidate => catalog.ingredients[candidate.id].has_word(mention.qualifier))
+  local = prefer(qualified, candidate => is_local(catalog, mention, candidate.id))
   if means_several(catalog, mention, local) {
     // "The peppers" are the red one and the green one, and not the black pepper.
     return :group(
@@ -33,7 +36,7 @@ fn narrow_name(catalog: Catalog, mention: Mention, candidates: [Candidate]) -> T
   // The same name in another section stays in reserve, in case the section was misjudged.
   best = prefer(local, candidate => candidate.is_exact)
     .map(candidate => Candidate { ..candidate, is_exact: true })
-  others = candidates.filter(candidate => candidate.is_exact and not local.has(candidate))
+  others = qualified.filter(candidate => candidate.is_exact and not local.has(candidate))
   :listed(best + others.map(candidate => Candidate { ..candidate, is_exact: false }))
 }
 

@@ -90,12 +90,22 @@ fn amounts_note(catalog: Catalog, reading: Reading) -> Text? {
       .join(", ")
   }
 
-  amount = catalog.ingredients[addition.id].describe(try addition.amount)
-  if addition.is_short { return "only {amount} left" }
+  ingredient = catalog.ingredients[addition.id]
+  amount = try addition.amount
+  if addition.is_short { return "only {ingredient.describe(amount)} left" }
 
   lead = reading.mention.lead
-  is_stated = lead.portion is :measured(_) and not lead.is_inherited
-  if is_stated or (lead.portion is :one and amount == "1") { none } else { amount }
+  if lead.portion is :measured(_) and not lead.is_inherited { return none }
+  if lead.portion is :one and ingredient.is_counted() { return none }
+
+  // A bare count would mislead in "the lemon zest (1)".
+  noun = reading.mention.name.last()?.key
+  is_same_noun = ingredient.names.any(name => name.tokens.last()?.key == noun)
+  if ingredient.is_counted() and not is_same_noun {
+    ingredient.describe_with_name(amount)
+  } else {
+    ingredient.describe(amount)
+  }
 }
 
 fn use_of(catalog: Catalog, addition: Addition, mention: Mention) -> Use {

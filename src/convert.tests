@@ -295,3 +295,22 @@ test "the dish itself isn't a missing ingredient" {
   expect convert(words, "Banana bread\n1 banana\nMash the banana. Bake the bread.")[0].flags
     .is_empty()
 }
+
+test "a name can be cut down to its telling word" {
+  expect amounts(
+    "2 tbsp soy sauce; 1 tsp tomato puree",
+    "Mix half the soy and the puree. Add the rest of the soy.",
+  ) == "1 tbsp soy sauce, 1 tsp tomato puree | 1 tbsp soy sauce"
+  expect amounts("1 tsp salt; 2 g flaky sea salt", "Use flaky salt. Use salt.")
+    == "2 g flaky sea salt | 1 tsp salt"
+}
+
+test "a count says what it counts, if the mention doesn't" {
+  expect guided("1 lemon; 2 eggs", "Mix the lemon zest and yolks.")
+    == "Mix the lemon zest (1 lemon) and yolks (2 eggs)."
+}
+
+test "the rest of what a group took whole is flagged" {
+  expect amounts("9 g sugar", "Mix the dry ingredients. Add the remaining sugar.")
+    == "9 g sugar |  [used_twice]"
+}

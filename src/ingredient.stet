@@ -34,6 +34,10 @@ pub fn Ingredient.is_plural(self) -> Bool {
   @names.any(name => name.tokens.last()?.is_plural == true)
 }
 
+pub fn Ingredient.has_word(self, key: Str) -> Bool {
+  @names.any(name => name.tokens.any(token => token.key == key))
+}
+
 pub fn Ingredient.is_in_group(self, vocabulary: Vocabulary, group: Text) -> Bool {
   @names.any(name => name.food is some(food) and vocabulary.is_in_group(food, group))
 }

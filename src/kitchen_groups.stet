@@ -64,6 +64,7 @@ fn Kitchen.is_kept_from_group(self, id: IngredientId, mention: Mention, is_start
   @outlook.is_held_in(id, mention.step)
     or @catalog.ingredients[id].is_aside
     or @outlook.is_added_after(id, @position())
+    or (@account(id).last_draw is not none and @outlook.is_portioned_after(id, @position()))
     or (is_bowl and @outlook.is_handled_after(id, @position()))
 }
 

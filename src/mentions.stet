@@ -17,6 +17,7 @@ pub data Mention {
   wording: Text,
   end: Size,  // an offset in the step's text
   name: List<Token>,
+  qualifier: Text,  // the key of the token before the name
   target: Target,
   lead: Lead,
   cue: Cue,
@@ -143,6 +144,7 @@ fn Scanner.add(edit self, lead: Lead, cue: Cue, at: Size, end: Size, target: Tar
     wording: wording(@text, @tokens[lead.start..end]),
     end: @tokens[end - 1].end,
     name: copy @tokens[at..end],
+    qualifier: key_at(@tokens, at - 1),
     target,
     lead,
     cue,

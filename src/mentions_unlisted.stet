@@ -30,7 +30,8 @@ fn Scanner.read_unnamed(edit self, at: Size) -> Size? {
   at + 1
 }
 
-// Takes unknown words for a food if they're measured or added, as in "2 tbsp gochujang".
+// Takes unknown words for a food if they're measured or added, as in "2 tbsp gochujang". One
+// that's a word of a listed name, as in "the soy", is short for that.
 fn Scanner.read_unknown_food(edit self, at: Size) -> Size? {
   var end = at
   while @is_unknown(end) { end += 1 }
@@ -44,6 +45,12 @@ fn Scanner.read_unknown_food(edit self, at: Size) -> Size? {
 
   lead = read_lead(@vocabulary, @tokens[..at], @floor)
   cue = @cue_for(lead)
+  is_noun = lead.is_definite or lead.portion is not :plain | :one or cue is :adding
+  if is_noun and end == at + 1 and @catalog.with_word(@tokens[at].key) is some(candidates) {
+    @add(lead, cue, at, end, :listed(candidates))
+    return end
+  }
+
   is_added = cue is :adding and (lead.start < at or not @is_in_list(lead))
   if not is_added and not @is_measure_of_food(lead, at) { return end }
 

@@ -35,10 +35,13 @@ fn Plans.note(edit self, at: Size, mention: Mention, is_certain: Bool) {
 
   lead = mention.lead
   @handled = at
-  if is_certain and (mention.cue is :adding | :combining or lead.portion is not :plain) {
-    @added = at
+  is_addition = match lead.portion {
+    :plain => mention.cue is :adding | :combining
+    :share_of_rest(_) => false  // It expects an earlier step to have had some.
+    else => true
   }
 
+  if is_certain and is_addition { @added = at }
   if lead.portion is not :plain { @portioned = at }
   if lead.portion is :share(_) or (lead.portion is :measured(_) and lead.is_partitive) {
     @divided = at
