@@ -314,3 +314,28 @@ test "the rest of what a group took whole is flagged" {
   expect amounts("9 g sugar", "Mix the dry ingredients. Add the remaining sugar.")
     == "9 g sugar |  [used_twice]"
 }
+
+test "what's prepared whole can be shared out afterwards" {
+  expect amounts("2 onions", "Halve the onions. Fry half an onion. Fry the other onions.")
+    == " | 1/2 onion | 1 1/2 onions"
+  expect amounts("8 g butter", "Melt the butter. Add half the butter. Add the rest.")
+    == " | 4 g butter | 4 g butter"
+  expect amounts("8 g butter; 1 egg", "Beat the butter and egg. Add half the butter.")
+    == "8 g butter, 1 egg |  [used_twice]"
+}
+
+test "a portion that runs on through a list agrees with the other steps" {
+  expect amounts(
+    "2 eggs; 8 g ham",
+    "Fry half the eggs and ham. Repeat with the remaining ingredients.",
+  ) == "1 egg, 4 g ham | 1 egg, 4 g ham"
+  expect amounts("2 eggs; 8 g ham", "Fry 1 egg. Fry the ham. Add the remaining egg and ham.")
+    == "1 egg | 8 g ham | 1 egg"
+}
+
+test "a name means the one that no later step adds" {
+  expect amounts(
+    "2 g dark chocolate; 1 g white chocolate",
+    "Melt the chocolate. Add the white chocolate.",
+  ) == "2 g dark chocolate | 1 g white chocolate"
+}

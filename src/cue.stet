@@ -8,6 +8,7 @@ const longest_cue = 4
 pub type Cue =
   | adding     // "stir in the eggs"
   | combining  // "cream the butter and sugar"
+  | preparing  // "grate the cheese"
   | coating    // "grease the tin with butter"
   | watching   // "until the onions soften"
   | holding    // "everything except the cheese"
@@ -15,7 +16,9 @@ pub type Cue =
   | neutral
 
 pub fn is_verb(vocabulary: Vocabulary, tokens: [Token], at: Size) -> Bool {
-  [Role.action, :season, :combine, :coat, :lift].any(role => vocabulary.has(role, tokens, at))
+  [Role.action, :season, :combine, :prepare, :coat, :lift].any(
+    role => vocabulary.has(role, tokens, at)
+  )
 }
 
 // `before` ends where the mention begins, and `verb` is the position of the last verb in it.
@@ -39,5 +42,6 @@ pub fn read_cue(vocabulary: Vocabulary, before: [Token], verb: Size?) -> Cue {
     if vocabulary.has(:coat, before, at) { return :coating }
   }
 
+  if vocabulary.has(:prepare, before, at) { return :preparing }
   if vocabulary.has(:combine, before, at) { :combining } else { :neutral }
 }

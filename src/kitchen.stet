@@ -100,6 +100,7 @@ fn Kitchen.looks_back(self, id: IngredientId, mention: Mention) -> Bool {
       and (lead.is_definite or mention.cue is not :adding | :coating)
 
   if lead.is_reserved { return @account(id).is_set_aside or stock.left.is_zero() }
+  if lead.is_inherited and stock.left.is_zero() { return true }  // "the remaining oil and chicken"
   if mention.cue is :coating and @catalog.ingredients[id].has_extra { return false }
 
   // "The 2 eggs" are the ones that were measured out before, unless 2 more are there to add.
@@ -117,12 +118,16 @@ fn Kitchen.looks_back(self, id: IngredientId, mention: Mention) -> Bool {
 fn Kitchen.waits(self, id: IngredientId, mention: Mention) -> Bool {
   if mention.lead.portion is not :plain { return false }
   is_handled_later = @outlook.is_handled_after(id, @position())
+  is_divided_later = @outlook.is_divided_after(id, @position())
+  is_from_tap = @is_staple(mention) and not mention.lead.is_definite
   match mention.cue {
     :watching | :reserving => is_handled_later  // "While the oil heats, … Add the oil."
-    // "Grate the cheese. Add half the cheese."
-    :neutral => @outlook.is_divided_after(id, @position())
-      or (is_handled_later and @is_staple(mention) and not mention.lead.is_definite)
-    :adding | :combining | :coating | :holding => false
+    // "Rinse in water."
+    _ if is_from_tap and mention.cue is :neutral | :preparing => is_handled_later
+    :preparing => @outlook.is_measured_after(id, @position())  // "Chop the onions. Fry 1 onion."
+    :neutral => is_divided_later  // "Fry the bacon. Add half the bacon."
+    :combining => is_divided_later and mention.is_alone  // "Melt the butter. Add half the butter."
+    :adding | :coating | :holding => false
   }
 }
 
@@ -150,7 +155,7 @@ fn Kitchen.request(self, id: IngredientId, mention: Mention) -> Request {
 
   // In "half the butter and salt", it's all of the salt unless a later step wants the rest.
   if mention.lead.is_inherited and mention.lead.portion is :share(_) {
-    if not stock.is_started() and not @outlook.is_portioned_after(id, @position()) { return :plain }
+    if not stock.is_started() and not @outlook.is_wanted_after(id, @position()) { return :plain }
   }
 
   request_for(@vocabulary, mention, @catalog.ingredients[id], stock)

@@ -29,6 +29,7 @@ fn Kitchen.choose(edit self, candidates: [Candidate], mention: Mention) -> Ingre
 
   ids = prefer(ids, id => @has_more(id))
   ids = prefer(ids, id => @fits(id, mention))
+  ids = prefer(ids, id => not @outlook.is_added_after(id, @position()))
   ids = prefer(ids, id => not @catalog.ingredients[id].is_aside)
   if ids is [only] { return only }
 

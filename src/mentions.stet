@@ -21,9 +21,10 @@ pub data Mention {
   target: Target,
   lead: Lead,
   cue: Cue,
-  section: Text? = none,  // the part of the list that its step is about
-  is_repeated: Bool,      // Its sentence says "on each" or "at a time".
-  last_lift: Size?,       // the latest step so far that takes something out of the pan
+  section: Text? = none,   // the part of the list that its step is about
+  is_alone: Bool = false,  // Its step names no other ingredient.
+  is_repeated: Bool,       // Its sentence says "on each" or "at a time".
+  last_lift: Size?,        // the latest step so far that takes something out of the pan
 }
 
 pub fn find_mentions(
@@ -49,7 +50,8 @@ pub fn find_mentions(
 
     var at = 0
     while at < scanner.tokens.size { at = scanner.read_at(at) }
-    mentions.append(take scanner.mentions)
+    is_alone = scanner.mentions.count(mention => mention.target is :listed(_) | :group(_)) == 1
+    for mention in take scanner.mentions { mentions.push(Mention { ..mention, is_alone }) }
   }
 
   mentions

@@ -7,10 +7,12 @@ type Plans {
   held_in: List<Size> = [],  // the steps that say to leave it out
 
   // Each is the position of the last such mention.
-  handled: Size? = none,    // any that does something with it
-  added: Size? = none,      // one that puts it in or asks for a portion, and can mean no other
-  portioned: Size? = none,  // "half the", "50 g" or "the rest of the"
-  divided: Size? = none,    // "half the" or "50 g of the", which need it to be there already
+  handled: Size? = none,     // any that does something with it
+  added: Size? = none,       // one that puts it in or asks for a portion, and can mean no other
+  portioned: Size? = none,   // "half the", "50 g" or "the rest of the"
+  measured: Size? = none,    // "half the" or "50 g"
+  divided: Size? = none,     // "half the" or "50 g of the", which need it to be there already
+  shared_out: Size? = none,  // a portion of a group that it's in
 }
 
 pub type Outlook { plans: Map<IngredientId, Plans> = Map() }
@@ -18,6 +20,11 @@ pub type Outlook { plans: Map<IngredientId, Plans> = Map() }
 pub fn Outlook.new(mentions: [Mention]) -> Outlook {
   var outlook = Outlook {}
   for at, mention in mentions {
+    if mention.target is :group(members) | :everything(members)
+        and mention.lead.portion is not :plain {
+      for id in members { outlook.plans.get_or_insert(id, Plans {}).shared_out = at }
+    }
+
     :listed(candidates) = mention.target else continue
     if mention.cue is :watching { continue }
     likeliest = candidates.filter(candidate => candidate.is_exact)
@@ -43,6 +50,7 @@ fn Plans.note(edit self, at: Size, mention: Mention, is_certain: Bool) {
 
   if is_certain and is_addition { @added = at }
   if lead.portion is not :plain { @portioned = at }
+  if lead.portion is :share(_) | :measured(_) | :one { @measured = at }
   if lead.portion is :share(_) or (lead.portion is :measured(_) and lead.is_partitive) {
     @divided = at
   }
@@ -68,4 +76,13 @@ pub fn Outlook.is_added_after(self, id: IngredientId, at: Size) -> Bool {
 
 pub fn Outlook.is_held_in(self, id: IngredientId, step: Size) -> Bool {
   @plans.get(id)?.held_in.has(step) == true
+}
+
+pub fn Outlook.is_measured_after(self, id: IngredientId, at: Size) -> Bool {
+  is_after(@plans.get(id)?.measured, at)
+}
+
+// Returns true if a later step asks for a portion of it, by name or in a group.
+pub fn Outlook.is_wanted_after(self, id: IngredientId, at: Size) -> Bool {
+  @is_portioned_after(id, at) or is_after(@plans.get(id)?.shared_out, at)
 }

@@ -37,6 +37,7 @@ pub type Role =
   | lift
   | staple
   | everything
+  | prepare
 
 pub type FoodId = index of Vocabulary.foods
 

@@ -198,7 +198,8 @@ part = breast, thigh, drumstick, wing, fillet, chop, leaf, leaves, floret, seed,
 hedge = about, around, approx, approx., approximately, roughly, scant, ~
 
 # These give no amount that can be worked out.
-vague = some, a little, a bit, a few, a couple, a lot, several, most, enough, plenty, lots, much
+vague = some, a little, a bit, a few, a couple, a lot, several, most, enough, plenty, lots, much,
+  nearly all, almost all, up to, twice
 
 # As in "plus extra for dusting".
 extra = extra, more, additional
@@ -256,7 +257,7 @@ watch = until, till, when, once, while, as, if, so, so that
 
 # What comes straight after these stays out for now.
 hold = except, except for, apart from, but, but not, without, omit, leave out, do not add,
-  don't add, not
+  don't add, no, not
 
 # These put something by, and these fetch it again.
 reserve = reserve, reserving, save, saving, keep, keeping, keep back, hold back, set aside
@@ -271,3 +272,7 @@ staple = water, ice
 # A name for the whole list, as in "the remaining ingredients" or "the sauce ingredients".
 everything = ingredients, everything, everything else, wet and dry ingredients,
   dry and wet ingredients
+
+# These get something ready, and later steps may then share it out.
+prepare = chop, dice, slice, cut, halve, quarter, grate, peel, mince, crush, mash, zest, juice,
+  wash, rinse, drain, toast
