@@ -18,7 +18,7 @@ pub type Target =
   | group(List<IngredientId>)       // all of these, as in "the dry ingredients"
   | everything(List<IngredientId>)  // the whole list
   | unlisted(Text)                  // a food's name
-  | unnamed                         // "the rest", by itself
+  | unnamed                         // "the rest" or "another third", by itself
   | something_else                  // "half the batter"
 
 pub type Catalog {

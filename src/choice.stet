@@ -2,6 +2,39 @@
 import ./catalog { Candidate, Catalog, IngredientId, Target }
 import ./mentions { Mention }
 
+// Gives "half" or "another third" the name that the mention just before it has. A bare "the rest"
+// is left alone, since it depends on what's unused.
+pub fn name_bare_portions(edit mentions: [Mention]) {
+  for at in 0..mentions.size {
+    if mentions[at].target is not :unnamed or mentions[at].lead.portion is :share_of_rest(_) {
+      continue
+    }
+
+    if at == 0 {
+      mentions[at].target = :something_else
+    } else {
+      name_after(mentions[at - 1], edit mentions[at])
+    }
+  }
+}
+
+fn name_after(before: Mention, edit bare: Mention) {
+  is_near = before.target is :listed(_) and bare.step <= before.step + 1
+  was_portion = before.lead.portion is not :plain
+  was_prepared = not was_portion and before.is_alone and before.cue is :preparing | :combining
+
+  if is_near and (was_prepared or (was_portion and bare.lead.is_further)) {
+    // "Grate the cheese. Add half." or "Add a third of the sugar, then another third."
+    bare.target = before.target
+  } else if is_near and was_portion and bare.cue is :adding | :reserving {
+    // "Add half the milk. Stir in 50 ml." may be more milk, or may not.
+    bare.target = before.target
+    bare.lead.portion = :vague
+  } else {
+    bare.target = :something_else
+  }
+}
+
 // Afterwards, a listed mention's likeliest candidates are the ones marked exact.
 pub fn narrow(catalog: Catalog, mention: Mention) -> Target {
   match mention.target {

@@ -1,6 +1,6 @@
 // Turns a paste into structured recipes.
 import ./catalog { Catalog, IngredientId }
-import ./choice { narrow }
+import ./choice { name_bare_portions, narrow }
 import ./sections { assign_sections }
 import ./ingredient { Ingredient, parse_line }
 import ./kitchen { Account, Addition, Reading, allocate }
@@ -27,6 +27,7 @@ fn convert_draft(vocabulary: Vocabulary, draft: Draft) -> Recipe {
   })
 
   var mentions = find_mentions(vocabulary, catalog, sentences)
+  name_bare_portions(edit mentions)
   assign_sections(vocabulary, catalog, sentences, edit mentions)
   for edit mention in mentions { mention.target = narrow(catalog, mention) }
   allocation = allocate(vocabulary, catalog, mentions)

@@ -339,3 +339,26 @@ test "a name means the one that no later step adds" {
     "Melt the chocolate. Add the white chocolate.",
   ) == "2 g dark chocolate | 1 g white chocolate"
 }
+
+test "a portion with no name is of what was just named" {
+  expect amounts("9 g sugar", "Add 1/3 of the sugar, then another third, then the rest.")
+    == "3 g sugar, 3 g sugar, 3 g sugar"
+  expect amounts(
+    "8 g cheese",
+    "Grate the cheese. Stir half into the sauce. Scatter the rest on top.",
+  ) == " | 4 g cheese | 4 g cheese"
+  expect amounts("8 g butter", "Melt the butter and add half of it. Use the rest of the butter.")
+    == "4 g butter | 4 g butter"
+  expect amounts("8 g ham; 1 egg", "Mix the ham and egg. Fry half, then the rest.")
+    == "8 g ham, 1 egg | "
+  expect amounts("1 l milk", "Add half the milk. Stir in 50 ml. Add the remaining milk.")
+    == "1/2 l milk |  |  [unclear] [unclear]"
+}
+
+test "what's kept back stays unused" {
+  expect guided("8 g cheese", "Add the cheese, reserving 2 g. Top with the reserved cheese.")
+    == "Add the cheese (6 g), reserving 2 g. Top with the reserved cheese (2 g)."
+  expect amounts("8 g cheese", "Add the cheese (keep a quarter). Add the rest.")
+    == "6 g cheese | 2 g cheese"
+  expect amounts("8 g cheese", "Add the cheese, saving a little.") == " [unclear]"
+}

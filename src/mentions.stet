@@ -107,6 +107,7 @@ fn Scanner.read_at(edit self, at: Size) -> Size {
   if @is_before_product(lead, end) { return end }
 
   end = @read_bracketed_amount(end, edit lead.portion)
+  next = @read_kept_back(end, edit lead.portion)
   @inherit(edit lead)
   target = if name.meaning is :everything(all) {
     @read_everything(edit lead, at, end, all)
@@ -115,7 +116,8 @@ fn Scanner.read_at(edit self, at: Size) -> Size {
   }
 
   @add(lead, @cue_for(lead), at, end, target)
-  end
+  @floor = next
+  next
 }
 
 // Sorts out "everything else", "all the ingredients" and "the secret ingredients".

@@ -4,21 +4,11 @@ part of mentions
 // In tokens.
 const longest_unknown_name = 3
 
-// Reads "the rest" or "the other half (of it)". It also notes a share of anything else, as in "half
-// the batter", since a later "the rest" may be the rest of that.
+// Reads a portion with no name after it. It also notes a share of anything else, as in "half the
+// batter", since a later "the rest" may be the rest of that.
 fn Scanner.read_unnamed(edit self, at: Size) -> Size? {
-  if @tokens[at].key == "the" and @vocabulary.skip(:rest, @tokens, at + 1) is some(after_rest) {
-    var end = skip_any(@tokens, after_rest, ["half"])
-    if key_at(@tokens, end) == "of" and key_at(@tokens, end + 1) is "it" | "them" { end += 2 }
-    is_alone = not is_word_at(@tokens, end)
-      or (@vocabulary.has(:connector, @tokens, end) and key_at(@tokens, end) != "of")
-    if not is_alone or key_at(@tokens, at + 1) is "other" | "last" and end == after_rest {
-      return none
-    }
-
-    if @tokens.get(end)?.kind == :numeral { return none }
-
-    lead = Lead { start: at, portion: :share_of_rest(Fraction.of(1)) }
+  if (@bare_rest(at) else @bare_amount(at)) is some((portion, end)) {
+    lead = Lead { start: at, portion, is_partitive: true, is_further: @tokens[at].key == "another" }
     @add(lead, @cue_for(lead), at, end, :unnamed)
     return end
   }
@@ -28,6 +18,61 @@ fn Scanner.read_unnamed(edit self, at: Size) -> Size? {
   if lead.portion is :plain | :one { return none }
   @add(lead, :neutral, at, at + 1, :something_else)
   at + 1
+}
+
+// Reads "the rest" or "the other half of it".
+fn Scanner.bare_rest(self, at: Size) -> (Portion, Size)? {
+  if @tokens[at].key != "the" { return none }
+  end = skip_any(@tokens, try @vocabulary.skip(:rest, @tokens, at + 1), ["half"])
+  if key_at(@tokens, end - 1) is "other" | "last" { return none }  // "one after the other"
+  (:share_of_rest(Fraction.of(1)), try @bare_end(end))
+}
+
+// Reads the end of "add half", "then another third" or "pour in 50 ml of it".
+fn Scanner.bare_amount(self, at: Size) -> (Portion, Size)? {
+  if at == @tokens.size { return none }
+  is_added = read_cue(@vocabulary, @tokens[..at], none) is :adding | :reserving
+  is_object = @verb == at - 1 or key_at(@tokens, at - 1) == "then" or @tokens[at].key == "another"
+  if not is_added and not is_object { return none }
+
+  quantity = try read_quantity(@vocabulary, @tokens, skip_any(@tokens, at, ["another"]))
+  end = try @bare_end(quantity.end)
+  portion = read_lead(@vocabulary, @tokens[..quantity.end], at).portion
+
+  // "Grease a tin" and "use a tablespoon" are about tools.
+  is_tool =
+    quantity.measure.unit.dimension is :count(_) or (@tokens[at].key == "a" and not is_added)
+  if portion is :share(_) or not is_tool { (portion, end) } else { none }
+}
+
+// Skips any "of it", and returns none if a name might follow.
+fn Scanner.bare_end(self, at: Size) -> Size? {
+  if key_at(@tokens, at) == "of" {
+    return if key_at(@tokens, at + 1) is "it" | "them" { at + 2 } else { none }
+  }
+
+  next = @tokens.get(at) else return at
+  if next.kind is :symbol or @vocabulary.has(:connector, @tokens, at) { at } else { none }
+}
+
+// Reads what follows the name in "the cheese, reserving 20 g" or "the basil, saving a little".
+fn Scanner.read_kept_back(self, at: Size, edit portion: Portion) -> Size {
+  if portion is not :plain { return at }
+  start = @vocabulary.skip(:reserve, @tokens, skip_any(@tokens, at, [",", "("])) else return at
+  if @vocabulary.skip(:vague, @tokens, start) is some(vague_end)
+      and @bare_end(vague_end) is some(end) {
+    portion = :vague
+    return end
+  }
+
+  (kept, end) = @bare_amount(start) else return at
+  portion = match kept {
+    :measured(quantity) => :all_but(quantity)
+    :share(share) => :share(Fraction.of(1).minus(share) else panic("a share is less than 1"))
+    else => :vague
+  }
+
+  end
 }
 
 // Takes unknown words for a food if they're measured or added, as in "2 tbsp gochujang". One
