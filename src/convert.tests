@@ -362,3 +362,7 @@ test "what's kept back stays unused" {
     == "6 g cheese | 2 g cheese"
   expect amounts("8 g cheese", "Add the cheese, saving a little.") == " [unclear]"
 }
+
+test "using only the extra leaves the listed amount unused" {
+  expect amounts("1 cup butter, plus extra", "Use some butter.") == "butter [never_used]"
+}
