@@ -11,7 +11,7 @@ import ./vocabulary { FoodId, Vocabulary }
 pub data Name { tokens: List<Token>, core: Size, food: FoodId?, food_start: Size, food_end: Size }
 
 pub data Ingredient {
-  line: Text,
+  line: Text,           // as it was written, or just its own part if the line has several
   label: Text,          // "butter or margarine"
   names: List<Name>,    // one for each of those
   quantity: Quantity?,  // none for "salt, to taste"
@@ -72,8 +72,11 @@ pub fn Ingredient.equivalences(self, vocabulary: Vocabulary) -> List<Equivalence
 // least one, so that nothing drops off the list.
 pub fn parse_line(vocabulary: Vocabulary, line: Str) -> List<Ingredient> {
   var reader = LineReader { vocabulary, line, tokens: tokenize(line) }
-  var ingredients = List<Ingredient>()
-  while reader.read_ingredient() is some(ingredient) {
+  var ingredients = List<Ingredient>(), last_start = 0
+  loop {
+    start = reader.at
+    ingredient = reader.read_ingredient() else break
+    last_start = start
     ingredients.push(ingredient)
     if not reader.skip_to_next(ingredient) { break }
   }
@@ -84,6 +87,7 @@ pub fn parse_line(vocabulary: Vocabulary, line: Str) -> List<Ingredient> {
 
   rest = reader.tokens[reader.at..]
   edit last = ingredients[ingredients.size - 1]
+  last.line = if last_start == 0 { line } else { wording(line, reader.tokens[last_start..]) }
   last.note = join_notes(last.note, note_from(line, rest))
   last.has_extra = last.quantity is not none and vocabulary.appears(:extra, rest)
   purpose = skip_any(rest, 0, [",", "(", "-"])
@@ -115,6 +119,7 @@ type LineReader {
 fn LineReader.key(self) -> Str { key_at(@tokens, @at) }
 
 fn LineReader.read_ingredient(edit self) -> Ingredient? {
+  first = @at
   parts = @read_parts()
   var quantity = @read_leading_quantity()
   note = join_notes(parts, @read_brackets())
@@ -149,7 +154,7 @@ fn LineReader.read_ingredient(edit self) -> Ingredient? {
   }
 
   Ingredient {
-    line: @line,
+    line: wording(@line, @tokens[first..@at]),
     label: wording(@line, @tokens[start..label_end]),
     names,
     quantity,

@@ -47,6 +47,11 @@ test "a line can hold several" {
   expect reading("salt, 2 eggs and 100 g flour") == "|salt| + 2|eggs| + 100 g|flour|"
 }
 
+test "each keeps its own part of the line" {
+  expect parse_line(words, "2 eggs, 9 g ham, diced").map(parsed => parsed.line).join("|")
+    == "2 eggs|9 g ham, diced"
+}
+
 test "a density is only for its own food" {
   var vocabulary = Vocabulary.built_in()
   vocabulary.add("[conversions]\nflour = 120 g per cup")

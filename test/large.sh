@@ -1,0 +1,20 @@
+#!/bin/sh
+# Runs pastes far larger than any real one through the built program, $PROGRAM.
+set -eu
+
+repeat() { awk -v count="$1" -v text="$2" 'BEGIN { while (count-- > 0) printf "%s", text }'; }
+
+# A whole cookbook.
+repeat 5000 '\nToast\nIngredients\n9 g jam\nMethod\nAdd half the jam. Add the rest.\n' > book
+"$PROGRAM" --strict --format text book > out
+[ "$(grep -c '+ 4 1/2 g jam' out)" = 10000 ]
+
+# Fractions that outgrow any machine number still leave nothing over.
+{ echo '1 g butter'; repeat 2000 'Add half the remaining butter. '; echo 'Add the rest.'; } > halves
+"$PROGRAM" --strict halves > out
+grep -q '"unused": "0"' out
+
+# One endless sentence once took memory in proportion to the square of its length.
+{ printf '1 g butter\n\nFry '; repeat 40000 'the butter and some stuff, '; } > sentence
+"$PROGRAM" --strict --format text sentence > out
+[ "$(grep -c '+ 1 g butter' out)" = 1 ]
