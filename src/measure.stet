@@ -1,5 +1,5 @@
 // Amounts with units, and the one place where a unit is converted to another.
-import ./fraction { Fraction }
+import ./fraction { Fraction, equals, product_of }
 
 // Things that are counted only compare with their own kind: a clove isn't some number of cans.
 pub type Dimension = weight | volume | count(Text)
@@ -35,6 +35,15 @@ pub fn Measure.convert(self, unit: Unit, supplied: [Equivalence]) -> Fraction? {
   // Weight and volume are never converted without a density.
   claim if result is not none and @unit.dimension != unit.dimension {
     any equivalence in supplied { links(equivalence, @unit.dimension, unit.dimension) }
+  }
+
+  // Within a dimension, it always converts, and the grams or millilitres come to just the same.
+  claim if @unit.dimension == unit.dimension and not unit.size.is_zero() {
+    result is some(amount)
+      and equals(
+        product_of(amount.ratio(), unit.size.ratio()),
+        product_of(@amount.ratio(), @unit.size.ratio()),
+      )
   }
 
   if @unit.dimension == unit.dimension { return @rescale(unit) }
