@@ -50,6 +50,8 @@ fn sort_lines(vocabulary: Vocabulary, lines: [Line]) -> Draft {
   var sorter = Sorter {
     vocabulary,
     list_heading,
+    last_listed: lines.find_last_where(line => line.is_plainly_listed() and not line.follows_gap)
+      else 0,
     method_heading: lines.find_where(line => line.part_heading(vocabulary)?.0 == :method),
     first_listed: lines.find_where(line => line.is_plainly_listed()) else 0,
   }
@@ -77,6 +79,7 @@ type Sorter {
   list_heading: Size?,
   method_heading: Size?,
   first_listed: Size,
+  last_listed: Size,
 
   draft: Draft = Draft {},
   part: Part = :front,
@@ -105,7 +108,9 @@ fn Sorter.add_content(edit self, at: Size, line: Line) {
     return @set_heading(line.text.trim_end_chars(ascii_set(":* ")))
   }
 
-  is_method_later = @method_heading is some(later) and later > at
+  // "Oil spray" reads like an instruction, but there's more of the list after it.
+  is_method_later = (@method_heading is some(later) and later > at)
+    or (at < @last_listed and line.is_short_phrase() and not line.follows_gap)
   if @part is :list and not is_method_later and line.is_instruction(@vocabulary) {
     @part = :method
     if @is_heading_used { @set_heading(none) }  // The list's last heading doesn't carry over.

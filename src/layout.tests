@@ -52,6 +52,13 @@ test "without headings, the method begins at the first instruction" {
   ) == ["Eggs / 2 eggs; [Sauce] 1 tsp mayo / In a pan, boil the eggs / My gran used to make these."]
 }
 
+test "lines that could be either" {
+  expect sorted("2 eggs\nOil spray\n9 g ham\nButter a tin.")
+    == [" / 2 eggs; Oil spray; 9 g ham / Butter a tin. / "]
+  expect sorted("2 eggs\n\nA big pan of water is best for this.")
+    == [" / 2 eggs / A big pan of water is best for this. / "]
+}
+
 test "wrapped lines are joined, and separate ones aren't" {
   expect sorted("2 eggs\n\nWhisk half the\nParmesan with 2\neggs.\nfry them\nserve")
     == [" / 2 eggs / Whisk half the Parmesan with 2 eggs.; fry them; serve / "]

@@ -122,9 +122,12 @@ pub fn Line.is_subheading(self, vocabulary: Vocabulary) -> Bool {
 }
 
 pub fn Line.is_instruction(self, vocabulary: Vocabulary) -> Bool {
-  if read_count(vocabulary, @tokens, 0) is not none { return false }
   is_sentence = ends_sentence(@text)
+  is_paragraph = is_sentence and @follows_gap and @tokens.size > longest_heading
+  if is_paragraph and @marker is :plain and @tokens[0].kind is :word { return true }
+  if read_count(vocabulary, @tokens, 0) is not none { return false }
   if @marker is :number and is_sentence { return true }
+  if @begins_with(vocabulary, :action) and key_at(@tokens, 1) is "a" | "the" { return true }
   if parse_line(vocabulary, @text)[0].is_just_food() { return false }
 
   @begins_with(vocabulary, :action)
