@@ -1,12 +1,12 @@
 // Turns a paste into structured recipes.
 import ./catalog { Catalog, IngredientId }
 import ./choice { name_bare_portions, narrow }
-import ./sections { assign_sections }
 import ./ingredient { Ingredient, parse_line }
 import ./kitchen { Account, Addition, Reading, allocate }
 import ./layout { Draft, Passage, split_recipes }
 import ./mentions { Mention, find_mentions }
 import ./recipe { Listed, Recipe, Step, Use }
+import ./sections { assign_sections }
 import ./sentences { split_sentences }
 import ./timers { find_timers }
 import ./tokens { tokenize }

@@ -131,6 +131,11 @@ test "what's in the pan isn't added again" {
     == "30 g butter |  [unclear] [left_over]"
 }
 
+test "\"as well as\" adds, though \"as\" only watches" {
+  expect amounts("2 eggs; 8 g ham", "Fry 1 egg. Add the ham as well as the remaining egg.")
+    == "1 egg | 8 g ham, 1 egg"
+}
+
 test "adding it all a second time is flagged" {
   expect amounts("9 g sugar", "Add the sugar. Stir in the sugar.") == "9 g sugar |  [used_twice]"
   expect amounts("9 g sugar; 1 egg", "Beat the egg and sugar. Top with sugar.")

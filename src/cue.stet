@@ -23,15 +23,16 @@ pub fn is_verb(vocabulary: Vocabulary, tokens: [Token], at: Size) -> Bool {
 
 // `before` ends where the mention begins, and `verb` is the position of the last verb in it.
 pub fn read_cue(vocabulary: Vocabulary, before: [Token], verb: Size?) -> Cue {
-  // The order matters, since "don't add" ends with "add".
   direct: [(Role, Cue)] = [
     (:hold, :holding),
     (:reserve, :reserving),
     (:watch, :watching),
     (:add, :adding),
   ]
-  for (role, cue) in direct {
-    for start in max(before.size - longest_cue, 0)..before.size {
+
+  // The longest phrase wins, since "don't add" ends with "add".
+  for start in max(before.size - longest_cue, 0)..before.size {
+    for (role, cue) in direct {
       if vocabulary.skip(role, before, start) == before.size { return cue }
     }
   }

@@ -3,8 +3,8 @@ part mentions_unlisted
 
 import ./catalog { Catalog, IngredientId, Target }
 import ./cue { Cue, is_verb, read_cue }
-import ./layout { Passage }
 import ./fraction { Fraction }
+import ./layout { Passage }
 import ./measure { Measure, Unit }
 import ./phrases { Found }
 import ./portion { Lead, Portion, read_lead }

@@ -241,7 +241,8 @@ all_but = all but, all except
 # What comes straight after these goes into the pan.
 add = add, add in, adding, stir in, stir through, mix in, whisk in, beat in, fold in, pour in,
   pour over, tip in, sift in, throw in, toss in, drop in, crack in, put in, sprinkle in,
-  sprinkle over, scatter over, followed by
+  sprinkle over, scatter over, followed by,
+  as well as
 
 # So does what comes after one of these and "with".
 season = season, seasoning, sprinkle, top, garnish, drizzle, dot, finish, serve
