@@ -4,6 +4,7 @@
 - The brief doesn't say what the app reads. The output is JSON of our own design.
 - Is "1 cup (120 g) flour" a supplied density? We say yes, for that ingredient alone.
 - A step may ask for more than is left. We give it what's left and flag it, so that rule 1 holds.
+- Cups and spoons are 240, 15 and 5 ml, and a pint is 480 ml. British cooks may want to edit those.
 
 ## Rules that must always hold
 1. An ingredient's step amounts and its unused remainder add up exactly to what the list says.
@@ -12,3 +13,28 @@
 4. An unclear mention keeps its wording, and is given no amount.
 5. No word of the instructions is lost or changed.
 6. I'm told of each ingredient that's never used, used twice over or never listed.
+
+## Other rules
+- Each sentence is a step. Bullets and step numbers are dropped. Introductions, tips and lines such
+  as "Serves 4" become notes.
+- A timer needs a number, so "overnight" and "a few minutes" stay as words. Times are rounded to
+  whole seconds. "3 minutes per side" is one timer of 3 minutes.
+- "Half the butter" is half of what was listed. "Half the remaining butter" is half of what's left.
+- The first plain mention takes all of an ingredient, unless it only prepares what later steps share
+  out, as in "Grate the cheese. Add half the cheese."
+- "Add the sugar" a second time is flagged as used twice, unless a step since has taken something
+  out of the pan. If some sugar is still unused, it's flagged as unclear. Neither adds any.
+- After an unclear amount, "the rest" of that ingredient is unclear too, and no leftover is flagged.
+- "Half the flour and sugar" halves the sugar only if a later step asks for more of it.
+- A bare "the rest" is the one ingredient that's been started and not finished.
+- A group takes what's unused of its members, apart from those that a later step adds by name, and
+  those listed for a purpose, such as "for frying". Naming a group again is never flagged.
+- A heading in the list, such as "For the sauce", makes a group, and settles which butter is meant.
+- A range such as "2-3 tbsp" is counted at its upper end. Using just the lower end isn't flagged.
+- An ingredient with no amount is attached without one, and again for each "season with salt".
+- "Plus extra" isn't counted, even with an amount. It covers greasing, dusting and "a little".
+  Without it, greasing with an ingredient that another step uses is flagged, and takes none.
+- Water and ice are flagged as never listed only if a step measures them. Any food is flagged once.
+- A density is for that food and its synonyms, so flour's isn't used for rye flour. Conversions
+  aren't chained, as from sticks to spoons to grams.
+- If any file can't be read or has no recipe in it, nothing is printed.

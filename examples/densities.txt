@@ -1,0 +1,2 @@
+[conversions]
+butter = 227 g per cup
