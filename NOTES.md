@@ -1,10 +1,7 @@
 # Notes
 
 ## Open questions
-- The brief doesn't say what the app reads. The output is JSON of our own design.
-- Is "1 cup (120 g) flour" a supplied density? We say yes, for that ingredient alone.
-- A step may ask for more than is left. We give it what's left and flag it, so that rule 1 holds.
-- Cups and spoons are 240, 15 and 5 ml, and a pint is 480 ml. British cooks may want to edit those.
+None.
 
 ## Rules that must always hold
 1. An ingredient's step amounts and its unused remainder add up exactly to what the list says.
@@ -15,6 +12,10 @@
 6. I'm told of each ingredient that's never used, used twice over or never listed.
 
 ## Other rules
+- The app reads JSON of our own design, which README.md describes.
+- "1 cup (120 g) flour" supplies a density, for that ingredient alone.
+- A step that asks for more than is left gets what's left, and is flagged.
+- Cups and spoons are US ones, of 240, 15 and 5 ml, and a pint is 480 ml.
 - Each sentence is a step. Bullets and step numbers are dropped. Introductions, tips and lines such
   as "Serves 4" become notes.
 - A timer needs a number, so "overnight" and "a few minutes" stay as words. Times are rounded to
