@@ -89,3 +89,69 @@ test "a reader that goes away ends the tool with 141" with scenarios {
     expect process.wait_for_exit(1m) == 141
   })
 }
+
+// `list` begins with the title. --strict has to fail just when the card has something to check.
+fn expect_card(list: Str, method: Str, card: Str) {
+  input = "{list}\nMethod\n{method}\n"
+  with_tool(() => {
+    expect run_command("--format text", input: input) == CommandResult { stdout: card }
+    strict = run_command("--format text --strict", input: input)
+    expect strict.stdout == card and strict.exit_code == if card.contains("Check:") { 1 } else { 0 }
+  })
+}
+
+test "buttering a pan leaves the butter for the loaf" with scenarios {
+  list = "Loaf\nIngredients\n100 g butter\n200 g flour"
+  method = "Preheat the oven, and butter an 8-inch pan. Stir the butter into the flour."
+  card = """
+    Loaf
+
+    1. Preheat the oven, and butter an 8-inch pan.
+    2. Stir the butter (100 g) into the flour (200 g).
+       + 100 g butter
+       + 200 g flour
+
+    Check:
+    - Step 1: "butter" doesn't say how much, and the listed amount is kept for other steps.
+
+    """
+  expect_card(list, method, card)
+}
+
+test "buttering two tins uses the extra" with scenarios {
+  list = "Sponge\nIngredients\n100 g butter, plus extra for greasing\n200 g flour"
+  method = "Generously butter two 20cm tins. Rub the butter into the flour."
+  card = """
+    Sponge
+
+    1. Generously butter two 20cm tins.
+       + butter
+    2. Rub the butter (100 g) into the flour (200 g).
+       + 100 g butter
+       + 200 g flour
+
+    """
+  expect_card(list, method, card)
+}
+
+test "brushing a tray, and greasing with a little" with scenarios {
+  list = "Rolls\nIngredients\n500 g flour\n2 tbsp oil\n50 g butter"
+  method =
+    "Brush a tray with oil. Grease a tin with a little butter. Mix the flour, oil and butter."
+  card = """
+    Rolls
+
+    1. Brush a tray with oil.
+    2. Grease a tin with a little butter.
+    3. Mix the flour (500 g), oil (2 tbsp) and butter (50 g).
+       + 500 g flour
+       + 2 tbsp oil
+       + 50 g butter
+
+    Check:
+    - Step 1: "oil" doesn't say how much, and the listed amount is kept for other steps.
+    - Step 2: "a little butter" doesn't say how much, and the listed amount is kept for other steps.
+
+    """
+  expect_card(list, method, card)
+}
