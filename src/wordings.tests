@@ -1,0 +1,89 @@
+// Draws the many ways to word one thing, and expects each to mean what a cook would take it to.
+import ./convert { convert }
+import ./recipe { Recipe }
+import ./vocabulary { Vocabulary }
+
+const words = Vocabulary.built_in()
+
+// `list` has a semicolon between ingredients.
+fn recipe_from(list: Str, sentences: [Text]) -> Recipe {
+  convert(words, "Ingredients\n{list.replace("; ", "\n")}\nMethod\n{sentences.join(" ")}")[0]
+}
+
+// `choices` has a bar between them.
+fn pick(choices: Str, draw: u8) -> Text {
+  all = choices.split('|').list()
+  all[Int(draw) % all.size]
+}
+
+// Shows what each step adds, with its flags.
+fn outcomes(recipe: Recipe) -> List<Text> {
+  recipe.steps.map(step => {
+    flags = recipe.flags.filter(flag => flag.step == step.number)
+    (step.ingredients.map(added => added.display) + flags.map(flag => "[{flag.kind.name}]")).join(
+      ", "
+    )
+  })
+}
+
+fn unused(recipe: Recipe) -> List<Text?> { recipe.ingredients.map(listed => listed.unused) }
+
+// Expects one more sentence, at `at`, to have this outcome and to change nothing else.
+fn expect_apart(list: Str, method: [Text], at: Size, sentence: Text, outcome: Text) {
+  plain = recipe_from(list, method)
+  var sentences = copy method, expected = outcomes(plain)
+  sentences.insert(at, sentence)
+  expected.insert(at, outcome)
+
+  longer = recipe_from(list, sentences)
+  expect (sentences, outcomes(longer)) == (sentences, expected)
+  expect unused(longer) == unused(plain)
+}
+
+fn greasing(fat: Str, draws: [u8; 4]) -> Text {
+  opening = pick(
+    "|Preheat the oven, and |Generously |Meanwhile |Heat the oven, then lightly |Remember to ",
+    draws[0],
+  )
+  tin = pick(
+    "a tin|an 8-inch pan|your tin|two 20cm tins|an oven tray|the dish|2 baking sheets"
+      + "|a deep, round cake tin|a 9 x 13 inch (3 litre) baking dish|a Swiss roll tin"
+      + "|the base and sides of a loaf pan|each ramekin",
+    draws[1],
+  )
+  smear = pick("|a little |some |a bit of |a little melted ", draws[2]) + fat
+  opening + pick(
+    "{fat} {tin}.|grease {tin} with {smear}.|brush {tin} with {smear}."
+      + "|brush {tin} lightly with {smear}.|take {tin} and brush it with {smear}."
+      + "|rub {smear} over {tin}.|use {smear} to grease {tin}.",
+    draws[3],
+  )
+}
+
+test "greasing takes nothing that another step needs" (
+  draws: [u8; 4],
+  kinds: [u8; 2],
+  has_extra: Bool,
+) {
+  fat = pick("butter|oil|flour", kinds[0])
+  method = pick(
+    "Stir the {fat} into the egg."
+      + "|Add half the {fat}.;Add the egg and the rest of the {fat}."
+      + "|Add 30 g {fat}.;Add the remaining ingredients."
+      + "|Mix all the ingredients."
+      + "|Mix everything."
+      + "|Mix the dry ingredients.;Add the wet ingredients."
+      + "|Fry the egg.;Dust it with {fat}.",
+    kinds[1],
+  )
+    .split(';')
+    .map(sentence => "{sentence}")
+
+  expect_apart(
+    "100 g {fat}{if has_extra { ", plus extra" } else { "" }}; 1 egg; 1 tsp salt",
+    method,
+    0,
+    greasing(fat, draws),
+    if has_extra { fat } else { "[unclear]" },
+  )
+}
