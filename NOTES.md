@@ -10,6 +10,7 @@ None.
 4. An unclear mention keeps its wording, and is given no amount.
 5. No word of the instructions is lost or changed.
 6. I'm told of each ingredient that's never used, used twice over or never listed.
+7. Greasing a tin with no stated amount never takes what another step needs.
 
 ## Other rules
 - The app reads JSON of our own design, which README.md describes.
@@ -34,7 +35,11 @@ None.
 - A range such as "2-3 tbsp" is counted at its upper end. Using just the lower end isn't flagged.
 - An ingredient with no amount is attached without one, and again for each "season with salt".
 - "Plus extra" isn't counted, even with an amount. It covers greasing, dusting and "a little".
-  Without it, greasing with an ingredient that another step uses is flagged, and takes none.
+  Without it, greasing with an ingredient that a later step needs, by name or in a group, is flagged
+  and takes none.
+- Buttering, oiling, flouring or brushing a tin, tray, pan or dish is greasing, and so is doing it
+  with "a little butter". Brushing food is an ordinary use. "A little of the butter" and "some of
+  the butter" are unknown amounts.
 - Water and ice are flagged as never listed only if a step measures them. Any food is flagged once.
 - A density is for that food and its synonyms, so flour's isn't used for rye flour. Conversions
   aren't chained, as from sticks to spoons to grams.

@@ -165,6 +165,49 @@ test "greasing doesn't take all of the butter, unless nothing else does" {
   expect amounts("9 g butter", grease) == "9 g butter"
 }
 
+test "greasing in other words" {
+  grease = each(
+    "Heat the oven, then butter and line two tins.",
+    "Lightly butter baking dish.",
+    "Brush a grill pan all over with butter.",
+    "Oil a tin and dust it with butter.",
+  )
+  expect amounts("9 g butter; oil, for the tin", "{grease} Mix the wet ingredients.")
+    .contains("| 9 g butter [unclear]")
+  expect amounts(
+    "9 g flour",
+    "Grease a tin. Flour a tray. Dust with flour. Mix the dry ingredients.",
+  ) == " |  |  | 9 g flour [unclear] [unclear]"
+  expect amounts("8 g butter", "Melt 2 g butter. Grease it with some butter. Add the rest.")
+    == "2 g butter |  | 6 g butter [unclear]"
+}
+
+test "greasing takes it all if a later group wouldn't" {
+  expect amounts("9 g oil, for the tin; 1 egg", "Oil a tin. Mix everything.") == "9 g oil | 1 egg"
+  expect amounts("9 g oil; 1 egg", "Oil a pan. Fry the egg. Stir everything.")
+    == "9 g oil | 1 egg | "
+  expect amounts("9 g oil; 1 egg", "Oil a pan. Mix everything except the oil.") == "9 g oil | 1 egg"
+}
+
+test "greasing with a part of what's listed takes that part" {
+  part = each("some of the butter", "a little of the butter")
+  expect amounts("8 g butter", "Grease a tin with {part}. Melt the remaining butter.")
+    == " |  [unclear] [unclear]"
+  expect amounts("8 g butter", "Melt the butter. Brush a tin with half the butter. Add the rest.")
+    == " | 4 g butter | 4 g butter"
+}
+
+test "what only sounds like greasing" {
+  food = each("the rolls", "the rolls on the tray", "the tray of rolls", "the pan-fried rolls")
+  expect amounts("9 g oil", "Brush {food} with oil. Let the oil soak in.") == "9 g oil | "
+  expect amounts("9 g butter; 1 egg", "Butter the toast. Add the remaining ingredients.")
+    == "9 g butter | 1 egg"
+
+  after = each("and line a tin", "in a pan", "two minutes, shaking the pan")
+  expect amounts("9 g butter; 1 egg", "Beat the egg and butter {after}. Cool the butter.")
+    == "1 egg, 9 g butter | "
+}
+
 test "what's reserved is counted once" {
   expect amounts("9 g ham", "Set aside 2 g ham. Add the remaining ham. Top with the reserved ham.")
     == "2 g ham | 7 g ham | "

@@ -9,7 +9,8 @@ pub type Cue =
   | adding     // "stir in the eggs"
   | combining  // "cream the butter and sugar"
   | preparing  // "grate the cheese"
-  | coating    // "grease the tin with butter"
+  | coating    // "dust the fish with flour"
+  | greasing   // "butter the tin", where it's cookware and no amount is stated
   | watching   // "until the onions soften"
   | holding    // "everything except the cheese"
   | reserving  // "set aside 2 tbsp of the cheese"

@@ -31,7 +31,7 @@ pub fn allocate(vocabulary: Vocabulary, catalog: Catalog, mentions: [Mention]) -
     stock: ingredient.quantity.map(quantity => Stock.new(quantity.measure.amount)),
   })
 
-  var kitchen = Kitchen { vocabulary, catalog, outlook: Outlook.new(mentions), accounts }
+  var kitchen = Kitchen { vocabulary, catalog, outlook: Outlook.new(catalog, mentions), accounts }
   for mention in mentions { kitchen.follow(mention) }
   for id: IngredientId, _ in catalog.ingredients { kitchen.flag_unused(id) }
   Allocation { readings: kitchen.readings, accounts: kitchen.accounts, flags: kitchen.flags }
@@ -97,11 +97,11 @@ fn Kitchen.looks_back(self, id: IngredientId, mention: Mention) -> Bool {
   // Each "season with salt" is more salt, if the list sets no limit.
   stock = @account(id).stock
     else return lead.portion is :plain
-      and (lead.is_definite or mention.cue is not :adding | :coating)
+      and (lead.is_definite or mention.cue is not :adding | :coating | :greasing)
 
   if lead.is_reserved { return @account(id).is_set_aside or stock.left.is_zero() }
   if lead.is_inherited and stock.left.is_zero() { return true }  // "the remaining oil and chicken"
-  if mention.cue is :coating and @catalog.ingredients[id].has_extra { return false }
+  if mention.cue is :coating | :greasing and @catalog.ingredients[id].has_extra { return false }
 
   // "The 2 eggs" are the ones that were measured out before, unless 2 more are there to add.
   if lead.portion is :measured(_) and lead.is_definite and not lead.is_further {
@@ -127,19 +127,20 @@ fn Kitchen.waits(self, id: IngredientId, mention: Mention) -> Bool {
     :preparing => @outlook.is_measured_after(id, @position())  // "Chop the onions. Fry 1 onion."
     :neutral => is_divided_later  // "Fry the bacon. Add half the bacon."
     :combining => is_divided_later and mention.is_alone  // "Melt the butter. Add half the butter."
-    :adding | :coating | :holding => false
+    :adding | :coating | :greasing | :holding => false
   }
 }
 
 // Returns true for the flour of "dust with flour", where the listed amount is meant for elsewhere.
 fn Kitchen.is_uncounted(self, id: IngredientId, mention: Mention) -> Bool {
-  has_extra = @catalog.ingredients[id].has_extra
-  match mention.lead.portion {
-    :vague => has_extra
-    :plain => mention.cue is :coating
-      and (@account(id).last_draw is not none or @outlook.is_handled_after(id, @position()))
-    else => false
+  if mention.lead.portion is :vague and @catalog.ingredients[id].has_extra { return true }
+  is_wanted_later = match mention.cue {
+    :greasing => @outlook.is_needed_after(id, @position())
+    :coating if mention.lead.claims_no_part() => @outlook.is_handled_after(id, @position())
+    else => return false
   }
+
+  is_wanted_later or @account(id).last_draw is not none
 }
 
 fn Kitchen.use_uncounted(edit self, id: IngredientId) {

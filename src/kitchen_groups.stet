@@ -3,11 +3,8 @@
 part of kitchen
 
 fn Kitchen.use_everything(edit self, all: [IngredientId], mention: Mention) {
-  // "Put everything in a pot" begins a recipe, but "stir everything" is about what's in it.
-  is_first = all.all(id => @account(id).last_draw is none)
-  if not is_first and mention.cue is not :adding and mention.lead.portion is not :share_of_rest(_) {
-    return
-  }
+  is_first = not all.any(id => @is_in_food(id))
+  if not mention.takes_from_group(is_first) { return }
 
   // "The remaining ingredients" are this section's, as long as it has any.
   local = all.filter(id => @catalog.ingredients[id].section == mention.section)
@@ -18,7 +15,7 @@ fn Kitchen.use_group(edit self, members: [IngredientId], mention: Mention) {
   if mention.cue is :holding { return }
   if members.is_empty() { return @flag(:unclear, none, "matches nothing on the list") }
 
-  is_started = members.any(id => @account(id).last_draw is not none)
+  is_started = members.any(id => @is_in_food(id))
   var drawn = List<IngredientId>()
   for id in members {
     is_kept =
@@ -45,6 +42,11 @@ fn Kitchen.use_group(edit self, members: [IngredientId], mention: Mention) {
       @serve(id, request)
     }
   }
+}
+
+// What only greased a tin doesn't make a start on its group.
+fn Kitchen.is_in_food(self, id: IngredientId) -> Bool {
+  @account(id).last_draw is some(draw) and @readings[draw].mention.cue is not :greasing
 }
 
 fn group_request(mention: Mention) -> Request {

@@ -2,6 +2,7 @@
 part mentions_unlisted
 
 import ./catalog { Catalog, IngredientId, Target }
+import ./cookware { is_adverb, is_smeared_on_cookware, skip_cookware, skip_joined_verbs }
 import ./cue { Cue, is_verb, read_cue }
 import ./fraction { Fraction }
 import ./layout { Passage }
@@ -27,6 +28,13 @@ pub data Mention {
   last_lift: Size?,        // the latest step so far that takes something out of the pan
 }
 
+pub fn Mention.is_of_list(self) -> Bool { @target is :listed(_) | :group(_) | :everything(_) }
+
+// "Put everything in a pot" begins a recipe, but "stir everything" is about what's in it.
+pub fn Mention.takes_from_group(self, is_first: Bool) -> Bool {
+  @target is :group(_) or is_first or @cue is :adding or @lead.portion is :share_of_rest(_)
+}
+
 pub fn find_mentions(
   vocabulary: Vocabulary,
   catalog: Catalog,
@@ -46,6 +54,9 @@ pub fn find_mentions(
       tokens,
       is_repeated,
       last_lift,
+      follows_greasing: mentions.last() is some(last)
+        and last.cue is :greasing
+        and last.step + 1 == step,
     }
 
     var at = 0
@@ -78,7 +89,8 @@ type Scanner {
   tokens: List<Token>,
   is_repeated: Bool,
   last_lift: Size?,
-  verb: Size? = none,  // the position of the latest
+  follows_greasing: Bool,  // The last mention, in this step or the one before, greased something.
+  verb: Size? = none,      // the position of the latest
   mentions: List<Mention> = [],
   floor: Size = 0,  // the position after the last mention
 }
@@ -92,10 +104,17 @@ fn Scanner.read_at(edit self, at: Size) -> Size {
 
   if @vocabulary.skip(:product, @tokens, at) is some(end) and end > name.end { return end }
   if @is_unit(at, name.end) { return name.end }
-  if @is_verb(at, name.end) {
+  is_greasing = @is_greasing_verb(at, name.end)
+  if is_greasing or @is_verb(at, name.end) {
     // "Butter the bread" takes butter, but "cream the sugar" takes no cream.
     if @vocabulary.has(:coat, @tokens, at) {
-      @add(Lead { start: at }, :coating, at, name.end, name.meaning)
+      @add(
+        Lead { start: at },
+        if is_greasing { :greasing } else { :coating },
+        at,
+        name.end,
+        name.meaning,
+      )
     }
 
     @verb = at
@@ -115,7 +134,7 @@ fn Scanner.read_at(edit self, at: Size) -> Size {
     name.meaning
   }
 
-  @add(lead, @cue_for(lead), at, end, target)
+  @add(lead, @cue_for(lead, end), at, end, target)
   @floor = next
   next
 }
@@ -157,10 +176,21 @@ fn Scanner.add(edit self, lead: Lead, cue: Cue, at: Size, end: Size, target: Tar
   })
 
   @floor = end
+  @follows_greasing = cue is :greasing
 }
 
-fn Scanner.cue_for(self, lead: Lead) -> Cue {
-  if @is_in_list(lead) { return @mentions[@mentions.size - 1].cue }
+// The mention goes on to `end`.
+fn Scanner.cue_for(self, lead: Lead, end: Size) -> Cue {
+  if @is_in_list(lead) {
+    cue = @mentions[@mentions.size - 1].cue
+    return if cue is :greasing and not lead.claims_no_part() { :coating } else { cue }
+  }
+
+  if lead.claims_no_part()
+      and is_smeared_on_cookware(@vocabulary, @tokens, lead.start, end, @follows_greasing) {
+    return :greasing
+  }
+
   read_cue(@vocabulary, @tokens[..lead.start], @verb)
 }
 
@@ -182,10 +212,31 @@ fn Scanner.inherit(self, edit lead: Lead) {
 
 fn Scanner.name_at(self, at: Size) -> Found<Target>? { @catalog.find(@vocabulary, @tokens, at) }
 
+fn Scanner.begins_clause(self, at: Size) -> Bool {
+  key_at(@tokens, at - 1) is "" | "," | ";" | ":" | "and" | "then" | "lightly"
+}
+
+// Returns true for "butter two tins" or "then butter and line a tin".
+fn Scanner.is_greasing_verb(self, at: Size, end: Size) -> Bool {
+  if end > at + 1 or not @vocabulary.has(:coat, @tokens, at) { return false }
+  if skip_cookware(@vocabulary, @tokens, skip_joined_verbs(@vocabulary, @tokens, end)) is none {
+    return false
+  }
+
+  lead = read_lead(@vocabulary, @tokens[..at], @floor)
+  if lead.is_definite or lead.portion is not :plain { return false }
+  has_determiner =
+    @vocabulary.has(:article, @tokens, end) or read_quantity(@vocabulary, @tokens, end) is not none
+  if has_determiner or key_at(@tokens, end) == "each" { return true }
+
+  // In "melt the chocolate and butter and line a tin", it's still the butter.
+  (@begins_clause(at) or is_adverb(key_at(@tokens, at - 1)))
+    and (@follows_greasing or not @is_in_list(lead))
+}
+
 // Returns true for the first word of "Cream the butter" or "then flour a board".
 fn Scanner.is_verb(self, at: Size, end: Size) -> Bool {
-  begins_clause = key_at(@tokens, at - 1) is "" | "," | ";" | ":" | "and" | "then" | "lightly"
-  if end > at + 1 or not begins_clause { return false }
+  if end > at + 1 or not @begins_clause(at) { return false }
 
   next = key_at(@tokens, end)
   if next == "the" or (next == "a" and not @vocabulary.has(:vague, @tokens, end)) { return true }

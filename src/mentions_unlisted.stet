@@ -9,7 +9,7 @@ const longest_unknown_name = 3
 fn Scanner.read_unnamed(edit self, at: Size) -> Size? {
   if (@bare_rest(at) else @bare_amount(at)) is some((portion, end)) {
     lead = Lead { start: at, portion, is_partitive: true, is_further: @tokens[at].key == "another" }
-    @add(lead, @cue_for(lead), at, end, :unnamed)
+    @add(lead, @cue_for(lead, end), at, end, :unnamed)
     return end
   }
 
@@ -89,7 +89,7 @@ fn Scanner.read_unknown_food(edit self, at: Size) -> Size? {
   if @vocabulary.has(:product, @tokens, end) { return end }
 
   lead = read_lead(@vocabulary, @tokens[..at], @floor)
-  cue = @cue_for(lead)
+  cue = @cue_for(lead, end)
   is_noun = lead.is_definite or lead.portion is not :plain | :one or cue is :adding
   if is_noun and end == at + 1 and @catalog.with_word(@tokens[at].key) is some(candidates) {
     @add(lead, cue, at, end, :listed(candidates))

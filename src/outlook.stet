@@ -1,12 +1,13 @@
 // What the rest of the recipe has in store for an ingredient, which can change what an earlier
 // mention of it means.
-import ./catalog { IngredientId }
+import ./catalog { Catalog, IngredientId }
 import ./mentions { Mention }
 
 type Plans {
   held_in: List<Size> = [],  // the steps that say to leave it out
 
   // Each is the position of the last such mention.
+  needed: Size? = none,      // any but a greasing that would take some, even in a group
   handled: Size? = none,     // any that does something with it
   added: Size? = none,       // one that puts it in or asks for a portion, and can mean no other
   portioned: Size? = none,   // "half the", "50 g" or "the rest of the"
@@ -17,14 +18,9 @@ type Plans {
 
 pub type Outlook { plans: Map<IngredientId, Plans> = Map() }
 
-pub fn Outlook.new(mentions: [Mention]) -> Outlook {
+pub fn Outlook.new(catalog: Catalog, mentions: [Mention]) -> Outlook {
   var outlook = Outlook {}
   for at, mention in mentions {
-    if mention.target is :group(members) | :everything(members)
-        and mention.lead.portion is not :plain {
-      for id in members { outlook.plans.get_or_insert(id, Plans {}).shared_out = at }
-    }
-
     :listed(candidates) = mention.target else continue
     if mention.cue is :watching { continue }
     likeliest = candidates.filter(candidate => candidate.is_exact)
@@ -33,11 +29,29 @@ pub fn Outlook.new(mentions: [Mention]) -> Outlook {
     }
   }
 
+  outlook.note_groups(catalog, mentions)
   outlook
+}
+
+// This comes last, since "except the oil" comes after its group.
+fn Outlook.note_groups(edit self, catalog: Catalog, mentions: [Mention]) {
+  first = mentions.find_where(mention => mention.cue is not :greasing and mention.is_of_list())
+  for at, mention in mentions {
+    :group(members) | :everything(members) = mention.target else continue
+    is_taking = mention.takes_from_group(at == first) and mention.cue is not :watching | :holding
+    for id in members {
+      is_kept = catalog.ingredients[id].is_aside or @is_held_in(id, mention.step)
+      edit plans = @plans.get_or_insert(id, Plans {})
+      if is_taking and not is_kept { plans.needed = max(plans.needed else at, at) }
+      if mention.lead.portion is not :plain { plans.shared_out = at }
+    }
+  }
 }
 
 fn Plans.note(edit self, at: Size, mention: Mention, is_certain: Bool) {
   if mention.cue is :holding { return @held_in.push(mention.step) }
+  if mention.cue is :greasing { return }
+  @needed = at
   if mention.cue is :coating { return }
 
   lead = mention.lead
@@ -57,6 +71,10 @@ fn Plans.note(edit self, at: Size, mention: Mention, is_certain: Bool) {
 }
 
 fn is_after(position: Size?, at: Size) -> Bool { position is some(last) and last > at }
+
+pub fn Outlook.is_needed_after(self, id: IngredientId, at: Size) -> Bool {
+  is_after(@plans.get(id)?.needed, at)
+}
 
 pub fn Outlook.is_handled_after(self, id: IngredientId, at: Size) -> Bool {
   is_after(@plans.get(id)?.handled, at)

@@ -34,6 +34,11 @@ pub data Lead {
   is_inherited: Bool = false,
 }
 
+// Returns true for "butter" or "a little butter", and false for "a little of the butter".
+pub fn Lead.claims_no_part(self) -> Bool {
+  @portion is :plain or (@portion is :vague and not @is_definite and not @is_partitive)
+}
+
 // Reads the longest lead that ends where `tokens` does, and begins no earlier than `floor`.
 pub fn read_lead(vocabulary: Vocabulary, tokens: [Token], floor: Size) -> Lead {
   for start in max(floor, tokens.size - longest_lead)..tokens.size {

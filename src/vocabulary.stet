@@ -30,6 +30,8 @@ pub type Role =
   | season
   | combine
   | coat
+  | smear
+  | cookware
   | watch
   | hold
   | reserve

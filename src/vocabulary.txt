@@ -253,6 +253,11 @@ combine = mix, combine, cream, beat, whisk, blend, sift, rub, fold, melt, dissol
 # These may use only a smear, as in "butter the tin" or "dust with flour".
 coat = grease, dust, butter, oil, flour, salt, pepper
 
+# These use only a smear if it goes on cookware, as in "brush a tray with oil".
+smear = grease, dust, brush, rub, coat, wipe, spray, smear
+cookware = tin, tray, pan, dish, baking sheet, cookie sheet, mould, mold, ramekin,
+  casserole, skillet, griddle, saucepan, wok, pot, bowl, pie plate
+
 # What comes straight after these is being watched.
 watch = until, till, when, once, while, as, if, so, so that
 
