@@ -155,3 +155,21 @@ test "brushing a tray, and greasing with a little" with scenarios {
     """
   expect_card(list, method, card)
 }
+
+test "onions that are taken out and put back are counted once" with scenarios {
+  list = "Pilaf\nIngredients\n2 onions\n1 tbsp oil\n200 g rice"
+  method = "Fry the onions in the oil. Remove half the onions and set aside. Add the rice. Add the reserved onions."
+  card = """
+    Pilaf
+
+    1. Fry the onions (2) in the oil (1 tbsp).
+       + 2 onions
+       + 1 tbsp oil
+    2. Remove half the onions and set aside.
+    3. Add the rice (200 g).
+       + 200 g rice
+    4. Add the reserved onions.
+
+    """
+  expect_card(list, method, card)
+}
