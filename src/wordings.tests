@@ -16,6 +16,9 @@ fn pick(choices: Str, draw: u8) -> Text {
   all[Int(draw) % all.size]
 }
 
+// `text` has a semicolon between them.
+fn sentences_of(text: Str) -> List<Text> { text.split(';').map(sentence => "{sentence}") }
+
 // Shows what each step adds, with its flags.
 fn outcomes(recipe: Recipe) -> List<Text> {
   recipe.steps.map(step => {
@@ -66,18 +69,18 @@ test "greasing takes nothing that another step needs" (
   has_extra: Bool,
 ) {
   fat = pick("butter|oil|flour", kinds[0])
-  method = pick(
-    "Stir the {fat} into the egg."
-      + "|Add half the {fat}.;Add the egg and the rest of the {fat}."
-      + "|Add 30 g {fat}.;Add the remaining ingredients."
-      + "|Mix all the ingredients."
-      + "|Mix everything."
-      + "|Mix the dry ingredients.;Add the wet ingredients."
-      + "|Fry the egg.;Dust it with {fat}.",
-    kinds[1],
+  method = sentences_of(
+    pick(
+      "Stir the {fat} into the egg."
+        + "|Add half the {fat}.;Add the egg and the rest of the {fat}."
+        + "|Add 30 g {fat}.;Add the remaining ingredients."
+        + "|Mix all the ingredients."
+        + "|Mix everything."
+        + "|Mix the dry ingredients.;Add the wet ingredients."
+        + "|Fry the egg.;Dust it with {fat}.",
+      kinds[1],
+    )
   )
-    .split(';')
-    .map(sentence => "{sentence}")
 
   expect_apart(
     "100 g {fat}{if has_extra { ", plus extra" } else { "" }}; 1 egg; 1 tsp salt",
@@ -86,4 +89,42 @@ test "greasing takes nothing that another step needs" (
     greasing(fat, draws),
     if has_extra { fat } else { "[unclear]" },
   )
+}
+
+fn taking_out(draws: [u8; 3]) -> Text {
+  portion = pick(
+    "half the onions|1 onion|2 of the onions|some of the onions|a third of the onions|an onion"
+      + "|half the vegetables|the onions|half",
+    draws[0],
+  )
+  pick(
+    "Remove {portion}|Take out {portion}|Lift out {portion}|Take {portion} out of the pan"
+      + "|Lift {portion} out|Remove and reserve {portion}|Scoop out {portion}",
+    draws[1],
+  ) + pick(".| and set aside.|, using a slotted spoon.", draws[2])
+}
+
+// Each uses all of four onions.
+const ways_to_use_onions = "Fry the onions in the oil.|Add the oil and onions.|Chop the onions."
+  + "|Fry the vegetables.|Mix everything.|Fry 2 onions.;Add the remaining onions."
+
+test "taking something out changes no other step" (draws: [u8; 3], kinds: [u8; 2]) {
+  before =
+    sentences_of(pick("{ways_to_use_onions}|Fry 3 onions.|Fry half the vegetables.", kinds[0]))
+  after =
+    sentences_of(pick("Add the rice.|Add the remaining ingredients.|Stir the onions.", kinds[1]))
+  list = "4 onions; 1 tbsp oil; 200 g rice"
+  expect_apart(list, before + after, before.size, taking_out(draws), "")
+}
+
+test "putting it back changes no other step" (draws: [u8; 3], kinds: [u8; 2]) {
+  method = sentences_of(pick(ways_to_use_onions, kinds[0])) + [taking_out(draws), "Add the rice."]
+  back = pick(
+    "Add the reserved onions.|Add the remaining onions.|Stir in the rest of the onions."
+      + "|Add half the reserved onions.|Return half the onions to the pan.|Put 1 onion back."
+      + "|Add the reserved vegetables.",
+    kinds[1],
+  )
+
+  expect_apart("4 onions; 1 tbsp oil; 200 g rice", method, method.size, back, "")
 }
