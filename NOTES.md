@@ -1,7 +1,8 @@
 # Notes
 
 ## Open questions
-None.
+- Is "set aside half the onions" or "transfer half the onions to a plate" taking them out of the pan?
+  The same words share out what was only prepared, so they still do that, even after frying.
 
 ## Rules that must always hold
 1. An ingredient's step amounts and its unused remainder add up exactly to what the list says.
@@ -11,6 +12,7 @@ None.
 5. No word of the instructions is lost or changed.
 6. I'm told of each ingredient that's never used, used twice over or never listed.
 7. Greasing a tin with no stated amount never takes what another step needs.
+8. Taking something out of the pan, or putting it back, never adds it again.
 
 ## Other rules
 - The app reads JSON of our own design, which README.md describes.
@@ -26,6 +28,11 @@ None.
   out, as in "Grate the cheese. Add half the cheese."
 - "Add the sugar" a second time is flagged as used twice, unless a step since has taken something
   out of the pan. If some sugar is still unused, it's flagged as unclear. Neither adds any.
+- Removing, taking out, lifting out or returning what an earlier step used adds nothing, isn't
+  flagged, and leaves that step its amount. Nor does "the reserved" add any afterwards, unless some
+  was kept back unused. "The remaining" is what's unused if there is any, and otherwise puts it back.
+- Taking something out is its first use if no step has named it, or if it's unused and comes from a
+  store such as the fridge.
 - After an unclear amount, "the rest" of that ingredient is unclear too, and no leftover is flagged.
 - "Half the flour and sugar" halves the sugar only if a later step asks for more of it.
 - A bare "the rest" is the one ingredient that's been started and not finished.

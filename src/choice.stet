@@ -10,6 +10,12 @@ pub fn name_bare_portions(edit mentions: [Mention]) {
       continue
     }
 
+    // "Remove a third of the onions, then another third."
+    if at > 0 and mentions[at].lead.is_further and mentions[at].cue is :neutral {
+      mentions[at].motion = mentions[at].motion else mentions[at - 1].motion
+    }
+
+    if is_bare_move(mentions[at]) { continue }
     if at == 0 {
       mentions[at].target = :something_else
     } else {
@@ -32,6 +38,26 @@ fn name_after(before: Mention, edit bare: Mention) {
     bare.lead.portion = :vague
   } else {
     bare.target = :something_else
+  }
+}
+
+fn is_bare_move(mention: Mention) -> Bool {
+  mention.target is :unnamed and mention.motion is some(:out | :back)
+}
+
+// "Remove half" is half of all that the last step with any ingredients named, so this comes after
+// they're narrowed.
+pub fn name_bare_moves(edit mentions: [Mention]) {
+  var named = List<IngredientId>(), step = 0
+  for edit mention in mentions {
+    if is_bare_move(mention) {
+      is_known = not named.is_empty() and mention.lead.portion is not :share_of_rest(_)
+      mention.target = if is_known { :group(named) } else { :something_else }
+    } else if mention.is_of_list() and mention.is_in_food() {
+      if mention.step > step { named.clear() }
+      step = mention.step
+      for id in mention.likeliest() { _ = named.push_unique(id) }
+    }
   }
 }
 

@@ -1,6 +1,6 @@
 // Turns a paste into structured recipes.
 import ./catalog { Catalog, IngredientId }
-import ./choice { name_bare_portions, narrow }
+import ./choice { name_bare_moves, name_bare_portions, narrow }
 import ./ingredient { Ingredient, parse_line }
 import ./kitchen { Account, Addition, Reading, allocate }
 import ./layout { Draft, Passage, split_recipes }
@@ -30,6 +30,7 @@ fn convert_draft(vocabulary: Vocabulary, draft: Draft) -> Recipe {
   name_bare_portions(edit mentions)
   assign_sections(vocabulary, catalog, sentences, edit mentions)
   for edit mention in mentions { mention.target = narrow(catalog, mention) }
+  name_bare_moves(edit mentions)
   allocation = allocate(vocabulary, catalog, mentions)
 
   var steps = List<Step>()

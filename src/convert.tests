@@ -150,6 +150,51 @@ test "putting something back isn't using it twice" {
   expect amounts("2 eggs", "Whisk the eggs. Pour in the eggs.") == "2 eggs | "
 }
 
+test "what's unused stays apart from what's been taken out" {
+  start = "Fry 3 onions. Remove 1 onion."
+  expect amounts("4 onions", "{start} Add the remaining onion.") == "3 onions |  | 1 onion"
+  again = each("Add the reserved onion.", "Remove the other onions.", "Take out the rest.")
+  expect amounts("4 onions", "{start} {again}") == "3 onions |  |  [left_over]"
+  expect amounts("9 g ham", "Fry the ham, reserving 2 g. Remove the ham. Add the reserved ham.")
+    == "7 g ham |  | 2 g ham"
+}
+
+test "taking out in other words" {
+  out = each(
+    "Take half the onions and ham out.",
+    "Take half the onions from the pan.",
+    "Lift some of them out.",
+    "Remove a third of the onions, then another third.",
+  )
+  expect amounts(
+    "2 onions; 9 g ham",
+    "Fry the onions and ham. {out} Add the other half of the onions.",
+  ) == "2 onions, 9 g ham |  | "
+  expect amounts(
+    "2 onions; 8 g ham",
+    "Fry 1 onion. Fry the ham. Remove half the ham. Add the rest.",
+  ) == "1 onion | 8 g ham |  |  [left_over]"
+}
+
+test "what goes back may have something new beside it" {
+  list = "9 g beef; 2 cups stock; 2 leeks"
+  start = "Fry the beef and leeks in 1 cup stock. Remove the beef and leeks."
+  expect amounts(list, "{start} Return the beef, 1 leek and 1 cup stock.")
+    == "9 g beef, 2 leeks, 1 cup stock |  | 1 cup stock"
+}
+
+test "what no step has used is counted when it's fetched" {
+  expect amounts("4 eggs", "Take out 2 eggs. Add the remaining eggs.") == "2 eggs | 2 eggs"
+  fetch = each("Take 2 eggs out of the fridge.", "Take out the other eggs.")
+  expect amounts("4 eggs", "Beat 2 eggs. {fetch}") == "2 eggs | 2 eggs"
+}
+
+test "the rest is still used twice if none of it is out of the pan" {
+  between = each("Remove from the heat.", "Remove the ham.", "Remove 1 egg, then return the egg.")
+  expect amounts("2 eggs; 9 g ham", "Fry the eggs and ham. {between} Add the remaining eggs.")
+    == "2 eggs, 9 g ham |  |  [used_twice]"
+}
+
 test "a first mention can leave the amounts to later steps" {
   expect amounts("8 g cheese", "Grate the cheese. Add half the cheese. Add the remaining cheese.")
     == " | 4 g cheese | 4 g cheese"

@@ -1,5 +1,5 @@
 // Follows a recipe's mentions in order, and decides what each one takes from what's still unused.
-part kitchen_choices, kitchen_groups
+part kitchen_choices, kitchen_groups, kitchen_moves
 
 import ./catalog { Candidate, Catalog, IngredientId }
 import ./choice { prefer }
@@ -22,6 +22,8 @@ pub data Account {
   stock: Stock?,               // none if the list gives no amount
   last_draw: Size? = none,     // the position of the latest mention that had some of it
   is_set_aside: Bool = false,  // A step has measured some out for later.
+  is_kept_back: Bool = false,  // A step has left some unused for later.
+  is_taken_out: Bool = false,  // Some that was used is out of the pan.
 }
 
 pub data Allocation { readings: List<Reading>, accounts: List<Account>, flags: List<Flag> }
@@ -54,6 +56,7 @@ fn Kitchen.account(self, id: IngredientId) -> edit Account { @accounts[Int(id)] 
 
 fn Kitchen.follow(edit self, mention: Mention) {
   @readings.push(Reading { mention })
+  if @is_move(mention) { return @move(mention) }
   match mention.target {
     :listed(candidates) => if @choose(candidates, mention) is some(id) { @use(id, mention) }
     :group(members) => @use_group(members, mention)
@@ -82,7 +85,9 @@ fn Kitchen.use(edit self, id: IngredientId, mention: Mention) {
 
   if @account(id).stock is none { return @add(Addition { id, amount: none }) }
   if @is_uncounted(id, mention) { return @use_uncounted(id) }
-  if mention.cue is :reserving and mention.lead.portion is :share_of_rest(_) { return }
+  saves_rest = mention.cue is :reserving and mention.lead.portion is :share_of_rest(_)
+  if saves_rest or mention.lead.keeps_back { @account(id).is_kept_back = true }
+  if saves_rest { return }
 
   request = @request(id, mention) catch doubt { return @doubt(id, doubt) }
   @serve(id, request)

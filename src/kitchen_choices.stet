@@ -3,7 +3,7 @@ part of kitchen
 
 // Flags the mention, and returns none, if nothing settles it.
 fn Kitchen.choose(edit self, candidates: [Candidate], mention: Mention) -> IngredientId? {
-  var ids = candidates.filter(candidate => candidate.is_exact).map(candidate => candidate.id)
+  var ids = mention.likeliest()
   wants_more = mention.cue is not :watching
     and (mention.cue is :adding | :combining or mention.lead.portion is not :plain)
 

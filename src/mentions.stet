@@ -7,6 +7,7 @@ import ./cue { Cue, is_verb, read_cue }
 import ./fraction { Fraction }
 import ./layout { Passage }
 import ./measure { Measure, Unit }
+import ./motion { Motion, read_motion }
 import ./phrases { Found }
 import ./portion { Lead, Portion, read_lead }
 import ./quantity { Quantity, read_quantity, skip_any }
@@ -22,6 +23,7 @@ pub data Mention {
   target: Target,
   lead: Lead,
   cue: Cue,
+  motion: Motion?,
   section: Text? = none,   // the part of the list that its step is about
   is_alone: Bool = false,  // Its step names no other ingredient.
   is_repeated: Bool,       // Its sentence says "on each" or "at a time".
@@ -29,6 +31,19 @@ pub data Mention {
 }
 
 pub fn Mention.is_of_list(self) -> Bool { @target is :listed(_) | :group(_) | :everything(_) }
+
+// Returns the ingredients that a name or a group most likely means, once it's been narrowed.
+pub fn Mention.likeliest(self) -> List<IngredientId> {
+  match @target {
+    :listed(candidates) =>
+      candidates.filter(candidate => candidate.is_exact).map(candidate => candidate.id)
+    :group(members) | :everything(members) => members
+    :unlisted(_) | :unnamed | :something_else => []
+  }
+}
+
+// Returns false for a mention that leaves an ingredient out, or only greases with it.
+pub fn Mention.is_in_food(self) -> Bool { @cue is not :holding | :greasing }
 
 // "Put everything in a pot" begins a recipe, but "stir everything" is about what's in it.
 pub fn Mention.takes_from_group(self, is_first: Bool) -> Bool {
@@ -127,6 +142,7 @@ fn Scanner.read_at(edit self, at: Size) -> Size {
 
   end = @read_bracketed_amount(end, edit lead.portion)
   next = @read_kept_back(end, edit lead.portion)
+  if next > end { lead.keeps_back = true }
   @inherit(edit lead)
   target = if name.meaning is :everything(all) {
     @read_everything(edit lead, at, end, all)
@@ -171,6 +187,7 @@ fn Scanner.add(edit self, lead: Lead, cue: Cue, at: Size, end: Size, target: Tar
     target,
     lead,
     cue,
+    motion: @motion_for(lead, end),
     is_repeated: @is_repeated,
     last_lift: @last_lift,
   })
@@ -192,6 +209,23 @@ fn Scanner.cue_for(self, lead: Lead, end: Size) -> Cue {
   }
 
   read_cue(@vocabulary, @tokens[..lead.start], @verb)
+}
+
+fn Scanner.motion_for(self, lead: Lead, end: Size) -> Motion? {
+  if @is_in_list(lead) {
+    motion = @mentions[@mentions.size - 1].motion
+    return if motion == :back and lead.portion is not :plain { :beside } else { motion }
+  }
+
+  // In "take the ham and the peas out", the "out" comes after the whole list.
+  var last = end
+  loop {
+    next = skip_any(@tokens, skip_any(@tokens, last, [","]), ["and"])
+    if next == last { break }
+    last = @name_at(@vocabulary.skip_all(:article, @tokens, next))?.end else break
+  }
+
+  read_motion(@vocabulary, @tokens, lead.start, last)
 }
 
 // Returns true if only a comma or "and" comes between the last mention and this lead.

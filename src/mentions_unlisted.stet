@@ -7,7 +7,7 @@ const longest_unknown_name = 3
 // Reads a portion with no name after it. It also notes a share of anything else, as in "half the
 // batter", since a later "the rest" may be the rest of that.
 fn Scanner.read_unnamed(edit self, at: Size) -> Size? {
-  if (@bare_rest(at) else @bare_amount(at)) is some((portion, end)) {
+  if (@bare_rest(at) else @bare_amount(at) else @bare_some(at)) is some((portion, end)) {
     lead = Lead { start: at, portion, is_partitive: true, is_further: @tokens[at].key == "another" }
     @add(lead, @cue_for(lead, end), at, end, :unnamed)
     return end
@@ -33,7 +33,9 @@ fn Scanner.bare_amount(self, at: Size) -> (Portion, Size)? {
   if at == @tokens.size { return none }
   is_added = read_cue(@vocabulary, @tokens[..at], none) is :adding | :reserving
   is_object = @verb == at - 1 or key_at(@tokens, at - 1) == "then" or @tokens[at].key == "another"
-  if not is_added and not is_object { return none }
+  if not is_added and not is_object and read_motion(@vocabulary, @tokens[..at], at, at) is none {
+    return none
+  }
 
   quantity = try read_quantity(@vocabulary, @tokens, skip_any(@tokens, at, ["another"]))
   end = try @bare_end(quantity.end)
@@ -43,6 +45,12 @@ fn Scanner.bare_amount(self, at: Size) -> (Portion, Size)? {
   is_tool =
     quantity.measure.unit.dimension is :count(_) or (@tokens[at].key == "a" and not is_added)
   if portion is :share(_) or not is_tool { (portion, end) } else { none }
+}
+
+// Reads the end of "remove some of them".
+fn Scanner.bare_some(self, at: Size) -> (Portion, Size)? {
+  end = try @bare_end(try @vocabulary.skip(:vague, @tokens, at))
+  if read_motion(@vocabulary, @tokens, at, end) == :out { (:vague, end) } else { none }
 }
 
 // Skips any "of it", and returns none if a name might follow.

@@ -5,6 +5,8 @@ import ./mentions { Mention }
 
 type Plans {
   held_in: List<Size> = [],  // the steps that say to leave it out
+  is_named: Bool = false,    // by any mention so far
+  is_moved: Bool = false,    // A mention so far may have taken it out.
 
   // Each is the position of the last such mention.
   needed: Size? = none,      // any but a greasing that would take some, even in a group
@@ -16,16 +18,25 @@ type Plans {
   shared_out: Size? = none,  // a portion of a group that it's in
 }
 
-pub type Outlook { plans: Map<IngredientId, Plans> = Map() }
+pub type Outlook {
+  plans: Map<IngredientId, Plans> = Map(),
+  moves: Set<Size> = Set(),  // the positions of the mentions that may take out or put back
+}
 
 pub fn Outlook.new(catalog: Catalog, mentions: [Mention]) -> Outlook {
   var outlook = Outlook {}
   for at, mention in mentions {
-    :listed(candidates) = mention.target else continue
-    if mention.cue is :watching { continue }
-    likeliest = candidates.filter(candidate => candidate.is_exact)
-    for candidate in likeliest {
-      outlook.plans.get_or_insert(candidate.id, Plans {}).note(at, mention, likeliest.size == 1)
+    ids = mention.likeliest()
+    may_move = ids.any(id => outlook.plans.get(id) is some(plans) and plans.may_move(mention))
+    if may_move { outlook.moves.add(at) }
+    for id in ids {
+      edit plans = outlook.plans.get_or_insert(id, Plans {})
+      if mention.is_in_food() { plans.is_named = true }
+      if may_move {
+        plans.note_move(at, mention)
+      } else if mention.target is :listed(_) and mention.cue is not :watching {
+        plans.note(at, mention, ids.size == 1)
+      }
     }
   }
 
@@ -38,6 +49,7 @@ fn Outlook.note_groups(edit self, catalog: Catalog, mentions: [Mention]) {
   first = mentions.find_where(mention => mention.cue is not :greasing and mention.is_of_list())
   for at, mention in mentions {
     :group(members) | :everything(members) = mention.target else continue
+    if @may_move(at) and not may_want_unused(mention) { continue }
     is_taking = mention.takes_from_group(at == first) and mention.cue is not :watching | :holding
     for id in members {
       is_kept = catalog.ingredients[id].is_aside or @is_held_in(id, mention.step)
@@ -45,6 +57,30 @@ fn Outlook.note_groups(edit self, catalog: Catalog, mentions: [Mention]) {
       if is_taking and not is_kept { plans.needed = max(plans.needed else at, at) }
       if mention.lead.portion is not :plain { plans.shared_out = at }
     }
+  }
+}
+
+fn Plans.may_move(self, mention: Mention) -> Bool {
+  if mention.target is :everything(_) or not mention.is_in_food() { return false }
+  match mention.motion {
+    some(:out | :back | :stored) => @is_named
+    some(:beside) => @is_moved
+    none => @is_moved and mention.lead.is_rest
+  }
+}
+
+// "The remaining beef" and "the beef from the fridge" depend on whether any is unused by then.
+fn may_want_unused(mention: Mention) -> Bool {
+  mention.motion == :stored or (mention.lead.is_rest and not mention.lead.is_reserved)
+}
+
+// It never divides what an earlier step has.
+fn Plans.note_move(edit self, at: Size, mention: Mention) {
+  @is_moved = true
+  if mention.target is :listed(_) and may_want_unused(mention) {
+    @needed = at
+    @handled = at
+    @portioned = at
   }
 }
 
@@ -71,6 +107,8 @@ fn Plans.note(edit self, at: Size, mention: Mention, is_certain: Bool) {
 }
 
 fn is_after(position: Size?, at: Size) -> Bool { position is some(last) and last > at }
+
+pub fn Outlook.may_move(self, at: Size) -> Bool { @moves.has(at) }
 
 pub fn Outlook.is_needed_after(self, id: IngredientId, at: Size) -> Bool {
   is_after(@plans.get(id)?.needed, at)

@@ -27,10 +27,13 @@ pub data Lead {
   is_definite: Bool = false,   // It begins with "the".
   is_partitive: Bool = false,  // "50 g of the butter"
   is_shared: Bool = false,     // "1 tsp each of"
-  // It's the previous name's, as for the milk in "half the eggs and milk".
+  is_rest: Bool = false,       // "the remaining", "the other half of" or "the reserved"
   is_reserved: Bool = false,   // "the reserved"
   is_described: Bool = false,  // "the fried"
   is_further: Bool = false,    // "the remaining 2" or "the extra 2"
+  keeps_back: Bool = false,    // "all but 20 g of", or a ", reserving 20 g" after the name
+
+  // It's the previous name's, as for the milk in "half the eggs and milk".
   is_inherited: Bool = false,
 }
 
@@ -163,7 +166,9 @@ fn Words.lead(self, start: Size) -> Lead? {
     is_partitive: @after.has(:article),
     is_shared: @has_each,
     is_further: @has(:rest) or @has(:extra),
+    is_rest: @has(:rest),
     is_reserved: @has(:reserved),
+    keeps_back: @has(:all_but),
     is_described: @has(:descriptor) or @unknown_count > 0,
   }
 }

@@ -37,6 +37,9 @@ pub type Role =
   | reserve
   | reserved
   | lift
+  | take_out
+  | put_back
+  | store
   | staple
   | everything
   | prepare

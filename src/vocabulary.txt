@@ -272,6 +272,15 @@ reserved = reserved, saved
 # After one of these, something may go back in the pan without being used twice.
 lift = remove, drain, aside, transfer, take, lift, strain, return, back, reserve, cool
 
+# These move what an earlier step used, and add none. They can be split, as in "take the ham out".
+take_out = remove, removing, take out, taking out, lift out, lifting out, scoop out, scooping out,
+  remove and discard
+put_back = return, put back, add back, stir back, tip back, pour back
+
+# What's taken out of these may still be unused.
+store = fridge, refrigerator, freezer, cupboard, packet, pack, package, box, carton, bag, jar, can,
+  marinade
+
 # These come from the tap, and are only missed from the list if a step measures them.
 staple = water, ice
 
