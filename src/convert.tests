@@ -214,6 +214,10 @@ test "greasing in other words" {
   grease = each(
     "Heat the oven, then butter and line two tins.",
     "Lightly butter baking dish.",
+    "Now butter an ovenproof dish that holds 2 l.",
+    "Brush a dish large enough for it with butter.",
+    "Grease and line a tin with butter and paper.",
+    "Line a tin with paper and brush with butter.",
     "Brush a grill pan all over with butter.",
     "Oil a tin and dust it with butter.",
   )
@@ -243,8 +247,16 @@ test "greasing with a part of what's listed takes that part" {
 }
 
 test "what only sounds like greasing" {
-  food = each("the rolls", "the rolls on the tray", "the tray of rolls", "the pan-fried rolls")
+  food = each(
+    "the rolls",
+    "the rolls on the tray",
+    "the tray of rolls",
+    "the pan-fried rolls",
+    "the tray bake",
+  )
   expect amounts("9 g oil", "Brush {food} with oil. Let the oil soak in.") == "9 g oil | "
+  expect amounts("9 g oil", "Put them on a tray lined with foil and brush with oil. Cool the oil.")
+    == "9 g oil | "
   expect amounts("9 g butter; 1 egg", "Butter the toast. Add the remaining ingredients.")
     == "9 g butter | 1 egg"
 

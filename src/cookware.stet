@@ -2,7 +2,7 @@
 import ./cue { is_verb }
 import ./quantity { skip_any }
 import ./tokens { Token, is_word_at, key_at }
-import ./vocabulary { Vocabulary }
+import ./vocabulary { Role, Vocabulary }
 
 // In tokens. It's enough for "the base and sides of a deep, 9 x 13 inch (3 litre) baking dish".
 const longest_object = 24
@@ -20,17 +20,24 @@ pub fn skip_cookware(vocabulary: Vocabulary, tokens: [Token], start: Size) -> Si
   none
 }
 
-// "The pan juices" and "the tray of potatoes" are food.
+// "The pan juices", "the pan-fried fish" and "the tray of potatoes" are food.
 fn ends_noun(vocabulary: Vocabulary, tokens: [Token], at: Size) -> Bool {
   key = key_at(tokens, at)
-  if not is_word_at(tokens, at) or is_adverb(key) or key.ends_with("ing") { return true }
-  key != "of" and vocabulary.has(:connector, tokens, at)
+  is_cooked = key == "bake"
+    or (key.ends_with("ed")
+      and is_word_at(tokens, at + 1)
+      and not vocabulary.has(:connector, tokens, at + 1))
+  key != "of"
+    and not is_cooked
+    and vocabulary.food_names.find(tokens, at) is none
+    and not [Role.part, :product].any(role => vocabulary.has(role, tokens, at))
 }
 
 fn ends_object(vocabulary: Vocabulary, tokens: [Token], at: Size) -> Bool {
   match tokens[at].key {
     "a" | "an" | "of" | "or" | "by" => false
     "," | "and" => is_verb(vocabulary, tokens, at + 1) or key_at(tokens, at + 1).ends_with("ing")
+    "in" if tokens.get(at - 1)?.kind == :numeral => false  // "an 8-in pan"
     "." | ";" | ":" => true
     else =>
       vocabulary.has(:connector, tokens, at) or vocabulary.seconds.find(tokens, at) is not none
@@ -87,10 +94,20 @@ fn smears_cookware(vocabulary: Vocabulary, before: [Token], follows_greasing: Bo
   if has_no_object { end = skip_back(before, end - 1) }
 
   for verb in max(end - longest_object, 0)..end {
-    if (smears(vocabulary, before, verb) or (has_no_object and is_verb(vocabulary, before, verb)))
-        and skip_cookware(vocabulary, before[..end], verb + 1) == end {
-      return true
+    if not smears(vocabulary, before, verb)
+        and not (has_no_object and is_verb(vocabulary, before, verb)) {
+      continue
     }
+
+    object = skip_joined_verbs(vocabulary, before, verb + 1)
+    after = skip_cookware(vocabulary, before[..end], object) else continue
+    if after == end { return true }
+
+    // A lining can come between, or "large enough", but not another clause.
+    is_lining =
+      before[after].key == "with" and before[end - 1].key is "paper" | "foil" | "parchment"
+    is_same_clause = before[after..end].all(token => token.key is not "," | ";" | "and" | "then")
+    if is_same_clause and (is_lining or not has_no_object) { return true }
   }
 
   false

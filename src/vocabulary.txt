@@ -256,7 +256,7 @@ coat = grease, dust, butter, oil, flour, salt, pepper
 # These use only a smear if it goes on cookware, as in "brush a tray with oil".
 smear = grease, dust, brush, rub, coat, wipe, spray, smear
 cookware = tin, tray, pan, dish, baking sheet, cookie sheet, mould, mold, ramekin,
-  casserole, skillet, griddle, saucepan, wok, pot, bowl, pie plate
+  casserole, skillet, griddle, saucepan, wok, pot, bowl, pie plate, springform, bundt
 
 # What comes straight after these is being watched.
 watch = until, till, when, once, while, as, if, so, so that

@@ -51,7 +51,7 @@ fn greasing(fat: Str, draws: [u8; 4]) -> Text {
   tin = pick(
     "a tin|an 8-inch pan|your tin|two 20cm tins|an oven tray|the dish|2 baking sheets"
       + "|a deep, round cake tin|a 9 x 13 inch (3 litre) baking dish|a Swiss roll tin"
-      + "|the base and sides of a loaf pan|each ramekin",
+      + "|the base and sides of a loaf pan|each ramekin|an 8-in pan",
     draws[1],
   )
   smear = pick("|a little |some |a bit of |a little melted ", draws[2]) + fat
