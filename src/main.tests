@@ -173,3 +173,23 @@ test "onions that are taken out and put back are counted once" with scenarios {
     """
   expect_card(list, method, card)
 }
+
+test "timers keep the whole time" with scenarios {
+  list = "Stew\nIngredients\n1 kg beef"
+  method = "Fry the beef for between 5 and 7 minutes. Simmer for 1 hr 30. Bake for 2h15 until tender. Leave for 1 hour 6 inches from the heat."
+  card = """
+    Stew
+
+    1. Fry the beef (1 kg) for between 5 and 7 minutes.
+       + 1 kg beef
+       timer 5:00 to 7:00
+    2. Simmer for 1 hr 30.
+       timer 1:30:00
+    3. Bake for 2h15 until tender.
+       timer 2:15:00
+    4. Leave for 1 hour 6 inches from the heat.
+       timer 1:00:00
+
+    """
+  expect_card(list, method, card)
+}
