@@ -39,3 +39,35 @@ test "what isn't a length of time" {
     each("Use a second bowl.", "Wait a few minutes.", "Bake at 180 C.", "99999999999999999999 days")
   expect timers(text).is_empty()
 }
+
+type Hours = Int where 1 <= it <= 12
+type Minutes = Int where 1 <= it <= 59
+
+fn spelled(hours: Hours, minutes: Minutes, form: u8) -> Text {
+  hour: [Str; 5] = ["h", "h ", " hr ", " hrs ", " hours "]
+  minute: [Str; 4] = ["", "m", " min", " minutes"]
+  "{hours}{hour[form % 5]}{minutes.zero_pad(1 + form / 5 % 2)}{minute[form / 10 % 4]}"
+}
+
+test "any way to write hours and minutes gives all of the time" (
+  hours: Hours,
+  minutes: Minutes,
+  form: u8,
+) {
+  time = spelled(hours, minutes, form)
+  after = each(".", ", then cool.", " until soft.", " in the oven.", " at 180 C.")
+  expect timers("Bake for {time}{after}")
+    == [Timer { seconds: hours * 3600 + minutes * 60, wording: time }]
+}
+
+test "any way to write a range gives both ends" (hours: Hours, minutes: Minutes, form: u8) {
+  long = spelled(hours, minutes, form)
+  (low, high, seconds, max_seconds): (Text, Text, Int, Int) = each(
+    ("{minutes}", "{minutes + hours} minutes", minutes * 60, (minutes + hours) * 60),
+    ("{minutes} minutes", long, minutes * 60, hours * 3600 + minutes * 60),
+    (long, "{hours + 1} hours", hours * 3600 + minutes * 60, (hours + 1) * 3600),
+  )
+
+  time = each("between {low} and {high}", "{low} to {high}", "{low} - {high}")
+  expect timers("Bake for {time}.") == [Timer { seconds, max_seconds, wording: time }]
+}
