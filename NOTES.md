@@ -23,6 +23,8 @@
   as "Serves 4" become notes.
 - A timer needs a number, so "overnight" and "a few minutes" stay as words. Times are rounded to
   whole seconds. "3 minutes per side" is one timer of 3 minutes.
+- A whole number under 60 straight after hours is minutes, as in "1 hr 30" or "1h30m", unless another
+  unit or "times" follows it. The words "a" and "one" aren't. "Between 5 and 7 minutes" is a range.
 - "Half the butter" is half of what was listed. "Half the remaining butter" is half of what's left.
 - The first plain mention takes all of an ingredient, unless it only prepares what later steps share
   out, as in "Grate the cheese. Add half the cheese."

@@ -35,7 +35,7 @@ fn read_simple_number(vocabulary: Vocabulary, tokens: [Token], at: Size) -> Foun
 }
 
 // Also reads "1 1/2", "1-1/2" and "one and a half".
-fn read_number(vocabulary: Vocabulary, tokens: [Token], at: Size) -> Found<Fraction>? {
+pub fn read_number(vocabulary: Vocabulary, tokens: [Token], at: Size) -> Found<Fraction>? {
   whole = try read_simple_number(vocabulary, tokens, at)
   next = skip_any(tokens, whole.end, ["and", "-"])
   is_joined = key_at(tokens, whole.end) == "and" or key_at(tokens, next).contains("/")

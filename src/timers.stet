@@ -1,9 +1,34 @@
 // Finds the lengths of time in a step.
 import json { Json }
 import ./fraction { Fraction }
-import ./quantity { Range, is_proper, read_range, skip_any }
+import ./quantity { Range, is_proper, read_number, read_range, read_unit, skip_any }
 import ./tokens { Token, is_word_at, key_at, wording }
 import ./vocabulary { Vocabulary }
+
+const minute = Fraction.of(60)
+const hour = Fraction.of(3600)
+
+// What a number can count besides the vocabulary's units, as keys.
+const other_units: List<Text> = [
+  "time",
+  "x",
+  "°",
+  "degree",
+  "deg",
+  "f",
+  "celsius",
+  "fahrenheit",
+  "\u{2033}",
+  "mm",
+  "millimetre",
+  "millimeter",
+  "centimetre",
+  "centimeter",
+  "foot",
+  "feet",
+  "week",
+  "month",
+]
 
 // For "10-12 minutes", `seconds` is when to check first, and `max_seconds` is the upper end.
 pub data Timer is Json { seconds: Int, max_seconds: Int? = none, wording: Text }
@@ -37,6 +62,7 @@ fn to_timer(time: Range, take wording: Text) -> Timer? {
 
 // Also reads "45 minutes to 1 hour". The result is in seconds.
 fn read_time(vocabulary: Vocabulary, tokens: [Token], at: Size) -> Range? {
+  if key_at(tokens, at) == "between" { return read_between(vocabulary, tokens, at + 1) }
   first = try read_compound(vocabulary, tokens, at)
   if first.low is none and key_at(tokens, first.end) is "-" | "to" {
     if read_compound(vocabulary, tokens, first.end + 1) is some(second)
@@ -48,9 +74,27 @@ fn read_time(vocabulary: Vocabulary, tokens: [Token], at: Size) -> Range? {
   first
 }
 
-// Also reads "1 hour 30 minutes" and "an hour and a half".
+// Reads the rest of "between 5 and 7 minutes" or "between 45 minutes and 1 hour".
+fn read_between(vocabulary: Vocabulary, tokens: [Token], at: Size) -> Range? {
+  first = read_compound(vocabulary, tokens, at)
+  start = try (first else read_range(vocabulary, tokens, at))
+  if key_at(tokens, start.end) != "and" { return none }
+
+  second = try read_compound(vocabulary, tokens, start.end + 1)
+  (_, unit) = try read_simple(vocabulary, tokens, start.end + 1)
+  low = (start.low else start.high).times(if first is none { unit } else { Fraction.of(1) })
+  if second.high.exceeds(low) { Range { low, high: second.high, end: second.end } } else { none }
+}
+
+// Also reads "1 hour 30 minutes", "1h30" and "an hour and a half".
 fn read_compound(vocabulary: Vocabulary, tokens: [Token], at: Size) -> Range? {
   (time, unit) = try read_simple(vocabulary, tokens, at)
+  if unit == hour and read_minutes(vocabulary, tokens, time.end) is some(minutes) {
+    low = (time.low else time.high).plus(minutes.low else minutes.high)
+    high = time.high.plus(minutes.high)
+    return Range { low: if low == high { none } else { low }, high, end: minutes.end }
+  }
+
   next = skip_any(tokens, time.end, ["and"])
   (more, end) = if read_simple(vocabulary, tokens, next) is some((smaller, _)) {
     if smaller.low is not none or not unit.exceeds(smaller.high) { return time }
@@ -63,6 +107,35 @@ fn read_compound(vocabulary: Vocabulary, tokens: [Token], at: Size) -> Range? {
   }
 
   Range { low: time.low.map(low => low.plus(more)), high: time.high.plus(more), end }
+}
+
+// Reads the "30", "30m" or "30-40 minutes" that comes straight after hours, in seconds.
+fn read_minutes(vocabulary: Vocabulary, tokens: [Token], at: Size) -> Range? {
+  first = try read_number(vocabulary, tokens, at)
+  var number = try read_range(vocabulary, tokens, at)
+
+  // In "1h05 to 6 hours", the range is from one whole time to another.
+  if number.low is not none and vocabulary.seconds.find(tokens, number.end)?.meaning == hour {
+    number = Range { low: none, high: first.meaning, end: first.end }
+  }
+
+  // "After 1 hour a crust forms" has no minutes.
+  is_article = is_word_at(tokens, at) and first.meaning == Fraction.of(1)
+  is_whole = first.meaning.rounded() is some(whole) and Fraction.of(whole) == first.meaning
+  if is_article or not is_whole or not minute.exceeds(number.high) { return none }
+
+  next = vocabulary.skip_all(:extra, tokens, number.end)
+  end = if vocabulary.seconds.find(tokens, next) is some(unit) {
+    if unit.meaning != minute { return none }
+    unit.end
+  } else if read_unit(vocabulary, tokens, next) is not none
+      or other_units.has(key_at(tokens, next)) {
+    return none
+  } else {
+    skip_any(tokens, number.end, ["m"])
+  }
+
+  Range { low: number.low.map(low => low.times(minute)), high: number.high.times(minute), end }
 }
 
 // Reads "10 minutes", "2-3 hours" or "5 more minutes", and returns the unit's size too.

@@ -12,6 +12,11 @@ test "ways to write an hour and a half" {
     "1.5 hrs",
     "1 hour 30 minutes",
     "1h30min",
+    "1 hr 30",
+    "1 hour 30",
+    "1h30",
+    "1h30m",
+    "one hour thirty",
     "an hour and a half",
     "one and a half hours",
     "ninety more minutes",
@@ -23,6 +28,34 @@ test "ways to write an hour and a half" {
 test "ranges" {
   time = each("45-60 minutes", "45 to 60 min", "45 minutes to 1 hour")
   expect timers("Bake {time}.") == [Timer { seconds: 2700, max_seconds: 3600, wording: time }]
+}
+
+test "ranges of hours and minutes" {
+  time = each("1 hour 30-45 minutes", "1h30-45", "1h30-1h45", "between 1½ and 1¾ hours")
+  expect timers("Bake {time}.") == [Timer { seconds: 5400, max_seconds: 6300, wording: time }]
+}
+
+test "a number after hours that isn't minutes" {
+  after = each(
+    "6 inches from the heat",
+    "6-8 cm from the heat",
+    "3 times",
+    "2 or 3 more times",
+    "20 degrees cooler",
+    "50°C",
+    "60",
+    "2.5",
+    "a day",
+    "a crust will form",
+  )
+  expect timers("Leave 1 hour {after}.")[0] == Timer { seconds: 3600, wording: "1 hour" }
+  expect timers("Leave 5 minutes 30.") == [Timer { seconds: 300, wording: "5 minutes" }]
+  expect timers("Leave 1 hour 30 seconds.")[0].seconds == 3630
+}
+
+test "\"between\" needn't begin a range" {
+  expect timers("Divide between 2 tins and bake 9 minutes.")
+    == [Timer { seconds: 540, wording: "9 minutes" }]
 }
 
 test "a step can have several" {
