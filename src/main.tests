@@ -193,3 +193,38 @@ test "timers keep the whole time" with scenarios {
     """
   expect_card(list, method, card)
 }
+
+test "warming the stock doesn't use it up" with scenarios {
+  list = "Risotto\nIngredients\n4 cups stock\n200 g rice"
+  method = "Warm the stock in a pan. Toast the rice. Add 1 cup stock. Add the remaining stock."
+  card = """
+    Risotto
+
+    1. Warm the stock in a pan.
+    2. Toast the rice (200 g).
+       + 200 g rice
+    3. Add 1 cup stock.
+       + 1 cup stock
+    4. Add the remaining stock (3 cups).
+       + 3 cups stock
+
+    """
+  expect_card(list, method, card)
+}
+
+test "adding the stock does" with scenarios {
+  list = "Broth\nIngredients\n4 cups stock"
+  method = "Add the stock. Add 1 cup stock."
+  card = """
+    Broth
+
+    1. Add the stock (4 cups).
+       + 4 cups stock
+    2. Add 1 cup stock.
+
+    Check:
+    - Step 2: "1 cup stock" asks for more than is left after step 1.
+
+    """
+  expect_card(list, method, card)
+}
