@@ -128,3 +128,25 @@ test "putting it back changes no other step" (draws: [u8; 3], kinds: [u8; 2]) {
 
   expect_apart("4 onions; 1 tbsp oil; 200 g rice", method, method.size, back, "")
 }
+
+type Cups = Int where 1 <= it <= 3
+
+test "\"of the\" makes no difference if a later step asks for the rest" (
+  cups: Cups,
+  draws: [u8; 4],
+) {
+  first = pick("Warm|Melt|Strain|Chop|Add|Beat the egg and|Boil the rice in", draws[0])
+  between = pick("Stir.|Add half the rice.|Add 1 cup stock.|Remove the egg.", draws[1])
+  rest = pick(
+    "Add the remaining stock.|Pour in the rest of the stock.|Add the rest."
+      + "|Add half the remaining stock.|Add remaining 1 cup stock.|Add the remaining ingredients."
+      + "|Grease a tin with the remaining stock.|Add the remaining rice and stock.",
+    draws[2],
+  )
+
+  list = "4 cups stock; 200 g rice; 1 egg"
+  add = "{pick("Add|Use|Set aside", draws[3])} {cups} cup"
+  bare = recipe_from(list, ["{first} the stock.", "{add} stock.", between, rest])
+  partitive = recipe_from(list, ["{first} the stock.", "{add} of the stock.", between, rest])
+  expect outcomes(bare) == outcomes(partitive) and unused(bare) == unused(partitive)
+}
