@@ -27,7 +27,8 @@
   unit or "times" follows it. The words "a" and "one" aren't. "Between 5 and 7 minutes" is a range.
 - "Half the butter" is half of what was listed. "Half the remaining butter" is half of what's left.
 - The first plain mention takes all of an ingredient, unless it only prepares what later steps share
-  out, as in "Grate the cheese. Add half the cheese."
+  out, as in "Grate the cheese. Add half the cheese." A later "1 cup stock" shares it out just as
+  "1 cup of the stock" does, if the rest is asked for after that.
 - "Add the sugar" a second time is flagged as used twice, unless a step since has taken something
   out of the pan. If some sugar is still unused, it's flagged as unclear. Neither adds any.
 - Removing, taking out, lifting out or returning what an earlier step used adds nothing, isn't

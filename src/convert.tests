@@ -429,6 +429,18 @@ test "what's prepared whole can be shared out afterwards" {
     == "8 g butter, 1 egg |  [used_twice]"
 }
 
+test "a bare amount divides it only if the rest of that is asked for afterwards" {
+  list = "4 cups stock; 2 eggs"
+  expect amounts(list, "Boil the eggs. Warm the stock. Use an egg. Add the other egg.")
+    == " | 4 cups stock | 1 egg | 1 egg"
+  later = each("Add 1 egg, then the rest.", "Add the remaining eggs.")
+  expect amounts(list, "Warm the stock. Add 1 cup stock. {later}").starts_with("4 cups stock |  |")
+  expect amounts(
+    "4 cups stock",
+    "Warm the stock. Add 1 cup stock. Use half the soup, then the rest.",
+  ) == "4 cups stock |  |  [used_twice]"
+}
+
 test "a portion that runs on through a list agrees with the other steps" {
   expect amounts(
     "2 eggs; 8 g ham",

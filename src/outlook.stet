@@ -14,7 +14,7 @@ type Plans {
   added: Size? = none,       // one that puts it in or asks for a portion, and can mean no other
   portioned: Size? = none,   // "half the", "50 g" or "the rest of the"
   measured: Size? = none,    // "half the" or "50 g"
-  divided: Size? = none,     // "half the" or "50 g of the", which need it to be there already
+  divided: Size? = none,     // "half the", "50 g of the", or "50 g" with "the rest" to come
   shared_out: Size? = none,  // a portion of a group that it's in
 }
 
@@ -24,14 +24,18 @@ pub type Outlook {
 }
 
 pub fn Outlook.new(catalog: Catalog, mentions: [Mention]) -> Outlook {
-  var outlook = Outlook {}
+  var outlook = Outlook {}, other_share = 0
   for at, mention in mentions {
+    if mention.target is :something_else { other_share = at }
+    if mention.target is :unnamed { outlook.note_bare_rest(mentions[..=at], other_share) }
+
     ids = mention.likeliest()
     may_move = ids.any(id => outlook.plans.get(id) is some(plans) and plans.may_move(mention))
     if may_move { outlook.moves.add(at) }
     for id in ids {
       edit plans = outlook.plans.get_or_insert(id, Plans {})
       if mention.is_in_food() { plans.is_named = true }
+      if asks_for_rest(mention) and (not may_move or may_want_unused(mention)) { plans.note_rest() }
       if may_move {
         plans.note_move(at, mention)
       } else if mention.target is :listed(_) and mention.cue is not :watching {
@@ -42,6 +46,26 @@ pub fn Outlook.new(catalog: Catalog, mentions: [Mention]) -> Outlook {
 
   outlook.note_groups(catalog, mentions)
   outlook
+}
+
+fn asks_for_rest(mention: Mention) -> Bool {
+  (mention.lead.is_rest or mention.lead.portion is :share_of_rest(_))
+    and mention.cue is not :watching | :holding
+}
+
+// "The rest" shows that the amounts before it were parts of one whole, as "of the" does.
+fn Plans.note_rest(edit self) { @divided = @measured }
+
+// The last mention is a bare "the rest". It's the rest of what its own step measures, or else of
+// anything that's been measured from `since` on.
+fn Outlook.note_bare_rest(edit self, mentions: [Mention], since: Size) {
+  step = mentions[mentions.size - 1].step
+  step_start = max(mentions.partition_point(mention => mention.step < step), since)
+  is_in_step = @plans.any((_, plans) => plans.measured is some(at) and at >= step_start)
+  start = if is_in_step { step_start } else { since }
+  for _, edit plans in @plans {
+    if plans.measured is some(at) and at >= start { plans.note_rest() }
+  }
 }
 
 // This comes last, since "except the oil" comes after its group.
