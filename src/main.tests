@@ -228,3 +228,22 @@ test "adding the stock does" with scenarios {
     """
   expect_card(list, method, card)
 }
+
+test "a little at a time is no ingredient" with scenarios {
+  list = "Custard\nIngredients\n600 ml milk\n50 g sugar"
+  method = "Whisk in the milk, a little at a time. Add the sugar, a spoonful at a time. Add a little honey."
+  card = """
+    Custard
+
+    1. Whisk in the milk (600 ml), a little at a time.
+       + 600 ml milk
+    2. Add the sugar (50 g), a spoonful at a time.
+       + 50 g sugar
+    3. Add a little honey.
+
+    Check:
+    - Step 3: "a little honey" isn't in the ingredient list.
+
+    """
+  expect_card(list, method, card)
+}
