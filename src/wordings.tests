@@ -150,3 +150,29 @@ test "\"of the\" makes no difference if a later step asks for the rest" (
   partitive = recipe_from(list, ["{first} the stock.", "{add} of the stock.", between, rest])
   expect outcomes(bare) == outcomes(partitive) and unused(bare) == unused(partitive)
 }
+
+fn helping(draw: u8) -> Text {
+  pick(
+    "a little|a spoonful|a ladleful|a few tablespoons|a bit|a little bit|a ladle|one ladleful"
+      + "|2 spoonfuls|a heaped spoonful|a tiny spoonful|a couple of spoonfuls|a small amount"
+      + "|a splash|a tablespoon|half a cupful|a few spoons|a dollop|just a little",
+    draw,
+  )
+}
+
+test "saying how fast to add something changes nothing" (draws: [u8; 3]) {
+  list = "600 ml milk; 50 g sugar; 2 eggs"
+  add = pick("Whisk in the milk|Add the milk and eggs|Add the milk, eggs and sugar", draws[0])
+  pace = pick(", | | (", draws[1]) + "{helping(draws[2])} at a time"
+  sentence = add + pace + if pace.contains("(") { ")." } else { "." }
+  expect (sentence, outcomes(recipe_from(list, [sentence])))
+    == (sentence, outcomes(recipe_from(list, ["{add}."])))
+}
+
+test "an amount is flagged as never listed just when it's of a food" (draw: u8) {
+  for (food, is_flagged) in [("", false), (" of honey", true), (" of kimchi", true)] {
+    sentence = "Add {helping(draw)}{food} at a time."
+    flags = recipe_from("1 egg", ["Fry the egg.", sentence]).flags
+    expect (sentence, flags.any(flag => flag.kind is :never_listed)) == (sentence, is_flagged)
+  }
+}
