@@ -50,6 +50,9 @@
 - Buttering, oiling, flouring or brushing a tin, tray, pan or dish is greasing, and so is doing it
   with "a little butter". Brushing food is an ordinary use. "A little of the butter" and "some of
   the butter" are unknown amounts.
+- Words that only give an amount, as in "a little at a time" or "a spoonful", name no food and aren't
+  flagged. Nor do they repeat a portion, so "half the milk, a little at a time" is half. With an
+  exact amount, as in "2 tbsp at a time", a portion's total is unknown.
 - Water and ice are flagged as never listed only if a step measures them. Any food is flagged once.
 - A density is for that food and its synonyms, so flour's isn't used for rye flour. Conversions
   aren't chained, as from sticks to spoons to grams.

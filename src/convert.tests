@@ -396,6 +396,20 @@ test "a food that the vocabulary lacks is missed from the list too" {
   expect amounts("1 egg", "Add the lovely egg, stirring. {no_food}") == "1 egg | "
 }
 
+test "words for an amount aren't a food, but what they measure is" {
+  pace = each(", little by little", ", bit by bit", ", spoonful by spoonful", ". Add just a little")
+  expect guided("1 l milk", "Add the milk{pace}.") == "Add the milk (1 l){pace}."
+
+  food = each(
+    "a little kimchi",
+    "one marshmallow",
+    "little gem",
+    "the toffee bits",
+    "a little bit of kimchi",
+  )
+  expect guided("1 egg", "Add the egg. Add {food} at a time.").ends_with(". [never_listed: {food}]")
+}
+
 test "the dish itself isn't a missing ingredient" {
   expect convert(words, "Banana bread\n1 banana\nMash the banana. Bake the bread.")[0].flags
     .is_empty()

@@ -83,12 +83,17 @@ pub fn find_mentions(
   mentions
 }
 
-// "1 tsp each of" and "per side" don't repeat an amount.
+// "1 tsp each of", "per side" and "a few tablespoons at a time" don't repeat an amount.
 fn repeats(vocabulary: Vocabulary, tokens: [Token]) -> Bool {
   for at in 0..tokens.size {
     end = vocabulary.skip(:repeat, tokens, at) else continue
     follows_unit = at > 0 and vocabulary.units.find(tokens, at - 1) is not none
-    if key_at(tokens, end) != "side" and not (follows_unit and tokens[at].key == "each") {
+    is_pace = tokens[at].key == "at"
+      and ((at > 0 and is_amount_word(vocabulary, tokens, at - 1))
+        or (follows_unit and at > 1 and is_amount_word(vocabulary, tokens, at - 2)))
+    if key_at(tokens, end) != "side"
+        and not (follows_unit and tokens[at].key == "each")
+        and not is_pace {
       return true
     }
   }
@@ -273,9 +278,21 @@ fn Scanner.is_verb(self, at: Size, end: Size) -> Bool {
   if end > at + 1 or not @begins_clause(at) { return false }
 
   next = key_at(@tokens, end)
-  if next == "the" or (next == "a" and not @vocabulary.has(:vague, @tokens, end)) { return true }
+  if next == "the" or (next == "a" and not @is_pace(end)) { return true }
   @vocabulary.has(:action, @tokens, at)
     and (at == 0 or next == "together" or @name_at(end) is not none)
+}
+
+// Returns true for what follows the name in "and eggs a little" or "and sugar a spoonful at a
+// time".
+fn Scanner.is_pace(self, at: Size) -> Bool {
+  if @vocabulary.has(:vague, @tokens, at) { return true }
+  var end = at + 1
+  while end < at + longest_unknown_name and not @vocabulary.has(:connector, @tokens, end) {
+    end += 1
+  }
+
+  key_at(@tokens, end) == "at" and @vocabulary.has(:repeat, @tokens, end)
 }
 
 // Returns true for "cloves" in "2 cloves of garlic", even if the spice is listed too.

@@ -104,7 +104,11 @@ fn Scanner.read_unknown_food(edit self, at: Size) -> Size? {
     return end
   }
 
-  is_added = cue is :adding and (lead.start < at or not @is_in_list(lead))
+  // "A tiny spoonful at a time."
+  describes_helping = lead.portion is not :plain
+    and is_amount_word(@vocabulary, @tokens, end)
+    and key_at(@tokens, end + 1) is "at" | "of"
+  is_added = cue is :adding and (lead.start < at or not @is_in_list(lead)) and not describes_helping
   if not is_added and not @is_measure_of_food(lead, at) { return end }
 
   @add(lead, cue, at, end, :unlisted(wording(@text, @tokens[at..end]).lower_ascii()))
@@ -115,7 +119,20 @@ fn Scanner.is_unknown(self, at: Size) -> Bool {
   if not is_word_at(@tokens, at) or @name_at(at) is not none { return false }
   key = @tokens[at].key
   is_grammar = key.size < 3 or key.ends_with("ly") or key.ends_with("ing") or key == "another"
-  not is_grammar and not @vocabulary.knows(@tokens, at)
+  not is_grammar
+    and not is_amount_word(@vocabulary, @tokens, at)
+    and not @vocabulary.knows(@tokens, at)
+}
+
+// Returns true for "spoonful" or "ladle", and for the "little" of "a little".
+fn is_amount_word(vocabulary: Vocabulary, tokens: [Token], at: Size) -> Bool {
+  key = key_at(tokens, at)
+  if (key.ends_with("ful") and key != "ful") or vocabulary.has(:helping, tokens, at) { return true }
+  for start in max(at - 2, 0)..at {
+    if vocabulary.skip(:vague, tokens, start) is some(end) and end > at { return true }
+  }
+
+  false
 }
 
 // "4 slices lengthways" and "200C conventional" measure no food.

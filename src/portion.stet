@@ -119,7 +119,8 @@ fn Words.read_amount(edit self, vocabulary: Vocabulary, tokens: [Token], at: Siz
 fn Words.read_filler(edit self, vocabulary: Vocabulary, tokens: [Token], at: Size) -> Size? {
   key = key_at(tokens, at)
   if key == "of" {
-    if @unknown_count > 0 and @quantity is none { return none }  // "the edges of the"
+    // "The edges of the" is no portion, but "a few spoonfuls of the" is.
+    if @unknown_count > 0 and @quantity is none and not @has(:vague) { return none }
     if @unknown_count > 0 and @amount()?.measure.unit.is_item() == true { @has_unknown_unit = true }
   } else if key == "each" and @quantity is not none {
     @has_each = true

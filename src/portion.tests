@@ -54,6 +54,8 @@ test "no amount can be worked out" {
     "a little",
     "most of the remaining",
     "a few tbsp",
+    "a few spoonfuls of the",
+    "a little bit of",
     "two ladles of",
     "a layer of the",
     "more",

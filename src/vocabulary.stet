@@ -15,6 +15,7 @@ pub type Role =
   | part
   | hedge
   | vague
+  | helping
   | extra
   | list_heading
   | method_heading

@@ -195,11 +195,15 @@ part = breast, thigh, drumstick, wing, fillet, chop, leaf, leaves, floret, seed,
   extract, essence, cube, chip, chunk, flake, shell, strip, halves
 
 # These can come before a number.
-hedge = about, around, approx, approx., approximately, roughly, scant, ~
+hedge = about, around, approx, approx., approximately, roughly, scant, just, ~
 
 # These give no amount that can be worked out.
 vague = some, a little, a bit, a few, a couple, a lot, several, most, enough, plenty, lots, much,
-  nearly all, almost all, up to, twice
+  nearly all, almost all, up to, twice, a little bit, a tiny bit
+
+# These are amounts, and not foods. So is any word that ends in "ful".
+helping = spoon, ladle, scoop, dollop, glug, trickle, amount, batch, portion, little by little,
+  bit by bit
 
 # As in "plus extra for dusting".
 extra = extra, more, additional

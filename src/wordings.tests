@@ -169,6 +169,13 @@ test "saying how fast to add something changes nothing" (draws: [u8; 3]) {
     == (sentence, outcomes(recipe_from(list, ["{add}."])))
 }
 
+test "nor does it repeat a portion" {
+  add = each("Add half the milk", "Whisk in 300 ml milk")
+  pace = each("a little", "a spoonful", "a ladleful", "a few tablespoons")
+  recipe = recipe_from("600 ml milk", ["{add}, {pace} at a time.", "Add the rest."])
+  expect outcomes(recipe) == ["300 ml milk", "300 ml milk"]
+}
+
 test "an amount is flagged as never listed just when it's of a food" (draw: u8) {
   for (food, is_flagged) in [("", false), (" of honey", true), (" of kimchi", true)] {
     sentence = "Add {helping(draw)}{food} at a time."
