@@ -260,6 +260,9 @@ test "what only sounds like greasing" {
   expect amounts("9 g butter; 1 egg", "Butter the toast. Add the remaining ingredients.")
     == "9 g butter | 1 egg"
 
+  expect amounts("9 g salt; 1 egg", "Salt the pot. Add the remaining ingredients.")
+    == "9 g salt | 1 egg"
+
   after = each("and line a tin", "in a pan", "two minutes, shaking the pan")
   expect amounts("9 g butter; 1 egg", "Beat the egg and butter {after}. Cool the butter.")
     == "1 egg, 9 g butter | "

@@ -58,10 +58,6 @@ pub fn skip_joined_verbs(vocabulary: Vocabulary, tokens: [Token], at: Size) -> S
   end
 }
 
-fn smears(vocabulary: Vocabulary, tokens: [Token], at: Size) -> Bool {
-  vocabulary.has(:smear, tokens, at) or vocabulary.has(:coat, tokens, at)
-}
-
 // Returns true if what's named from `start` to `end` is smeared on cookware. `follows_greasing`
 // says that a tin has just been greased, so that "dust it with flour" is about that.
 pub fn is_smeared_on_cookware(
@@ -77,7 +73,7 @@ pub fn is_smeared_on_cookware(
 
   // "Use butter to grease a tin", or "brush oil over a tray".
   object = match key_at(tokens, end) {
-    "to" if smears(vocabulary, tokens, end + 1) => end + 2
+    "to" if vocabulary.has(:smear, tokens, end + 1) => end + 2
     "on" | "onto" | "over" | "around" if start > 0 and vocabulary.has(:smear, tokens, start - 1) =>
       end + 1
     else => return false
@@ -89,12 +85,12 @@ pub fn is_smeared_on_cookware(
 // Reads the words before a "with", as in "brush a tray well" or "heat a pan and brush it".
 fn smears_cookware(vocabulary: Vocabulary, before: [Token], follows_greasing: Bool) -> Bool {
   var end = skip_back(before, before.size)
-  has_no_object = end > 0 and smears(vocabulary, before, end - 1)
+  has_no_object = end > 0 and vocabulary.has(:smear, before, end - 1)
   if has_no_object and follows_greasing and vocabulary.has(:coat, before, end - 1) { return true }
   if has_no_object { end = skip_back(before, end - 1) }
 
   for verb in max(end - longest_object, 0)..end {
-    if not smears(vocabulary, before, verb)
+    if not vocabulary.has(:smear, before, verb)
         and not (has_no_object and is_verb(vocabulary, before, verb)) {
       continue
     }

@@ -127,7 +127,7 @@ fn Scanner.read_at(edit self, at: Size) -> Size {
   is_greasing = @is_greasing_verb(at, name.end)
   if is_greasing or @is_verb(at, name.end) {
     // "Butter the bread" takes butter, but "cream the sugar" takes no cream.
-    if @vocabulary.has(:coat, @tokens, at) {
+    if is_greasing or @vocabulary.has(:coat, @tokens, at) {
       @add(
         Lead { start: at },
         if is_greasing { :greasing } else { :coating },
@@ -257,7 +257,7 @@ fn Scanner.begins_clause(self, at: Size) -> Bool {
 
 // Returns true for "butter two tins" or "then butter and line a tin".
 fn Scanner.is_greasing_verb(self, at: Size, end: Size) -> Bool {
-  if end > at + 1 or not @vocabulary.has(:coat, @tokens, at) { return false }
+  if end > at + 1 or not @vocabulary.has(:smear, @tokens, at) { return false }
   if skip_cookware(@vocabulary, @tokens, skip_joined_verbs(@vocabulary, @tokens, end)) is none {
     return false
   }

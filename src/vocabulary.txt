@@ -258,7 +258,7 @@ combine = mix, combine, cream, beat, whisk, blend, sift, rub, fold, melt, dissol
 coat = grease, dust, butter, oil, flour, salt, pepper
 
 # These use only a smear if it goes on cookware, as in "brush a tray with oil".
-smear = grease, dust, brush, rub, coat, wipe, spray, smear
+smear = grease, dust, brush, rub, coat, wipe, spray, smear, butter, oil, flour
 cookware = tin, tray, pan, dish, baking sheet, cookie sheet, mould, mold, ramekin,
   casserole, skillet, griddle, saucepan, wok, pot, bowl, pie plate, springform, bundt
 
