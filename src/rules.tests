@@ -119,6 +119,8 @@ const pieces: List<Text> = [
   "1/4 cup", "1-2", "each", "butter", "flour", "sugar", "sugars", "egg", "garlic", "clove", "salt",
   "water", "soy", "tomatoes", "kimchi", "dry ingredients", "everything", "mixture", "icing", "for",
   "5 minutes", "and", ",", "(", ")", "then", "it", "stir.", "add the", "half the", "the remaining",
+  "remove", "take", "out", "return", "back", "from the fridge", "brush", "a tin", "a little",
+  "over", "a spoonful", "at a time", "between", "1 hr", "30",
 ]
 
 fn fraction(text: Text?) -> Fraction { Fraction.parse(text else "0") else panic("not a fraction") }

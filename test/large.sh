@@ -18,3 +18,12 @@ grep -q '"unused": "0"' out
 { printf '1 g butter\n\nFry '; repeat 40000 'the butter and some stuff, '; } > sentence
 "$PROGRAM" --strict --format text sentence > out
 [ "$(grep -c '+ 1 g butter' out)" = 1 ]
+
+# Greasing and taking out look at the words around them, but never at the whole sentence.
+{ printf '1 g butter\n\nFry the butter, '; repeat 20000 'remove half, take the butter out, '; } > moves
+"$PROGRAM" --strict --format text moves > out
+[ "$(grep -c '+ 1 g butter' out)" = 1 ]
+
+{ printf '1 g butter, plus extra\n\nNow '; repeat 20000 'butter two tins and '; echo 'melt the butter.'; } > tins
+"$PROGRAM" --strict --format text tins > out
+[ "$(grep -c '+ 1 g butter' out)" = 1 ]
