@@ -1,8 +1,8 @@
 # Notes
 
 ## Open questions
-- Is "set aside half the onions" or "transfer half the onions to a plate" taking them out of the pan?
-  The same words share out what was only prepared, so they still do that, even after frying.
+- Is "set aside half the onions" or "transfer half the onions to a plate" taking them out of the
+  pan? The same words share out what was only prepared, so they still do that, even after frying.
 
 ## Rules that must always hold
 1. An ingredient's step amounts and its unused remainder add up exactly to what the list says.
@@ -23,8 +23,9 @@
   as "Serves 4" become notes.
 - A timer needs a number, so "overnight" and "a few minutes" stay as words. Times are rounded to
   whole seconds. "3 minutes per side" is one timer of 3 minutes.
-- A whole number under 60 straight after hours is minutes, as in "1 hr 30" or "1h30m", unless another
-  unit or "times" follows it. The words "a" and "one" aren't. "Between 5 and 7 minutes" is a range.
+- A whole number under 60 straight after hours is minutes, as in "1 hr 30" or "1h30m", unless
+  another unit or "times" follows it. The words "a" and "one" aren't. "Between 5 and 7 minutes" is a
+  range.
 - "Half the butter" is half of what was listed. "Half the remaining butter" is half of what's left.
 - The first plain mention takes all of an ingredient, unless it only prepares what later steps share
   out, as in "Grate the cheese. Add half the cheese." A later "1 cup stock" shares it out just as
@@ -33,7 +34,8 @@
   out of the pan. If some sugar is still unused, it's flagged as unclear. Neither adds any.
 - Removing, taking out, lifting out or returning what an earlier step used adds nothing, isn't
   flagged, and leaves that step its amount. Nor does "the reserved" add any afterwards, unless some
-  was kept back unused. "The remaining" is what's unused if there is any, and otherwise puts it back.
+  was kept back unused. "The remaining" is what's unused if there is any, and otherwise puts it
+  back.
 - Taking something out is its first use if no step has named it, or if it's unused and comes from a
   store such as the fridge.
 - After an unclear amount, "the rest" of that ingredient is unclear too, and no leftover is flagged.
@@ -50,9 +52,9 @@
 - Buttering, oiling, flouring or brushing a tin, tray, pan or dish is greasing, and so is doing it
   with "a little butter". Brushing food is an ordinary use. "A little of the butter" and "some of
   the butter" are unknown amounts.
-- Words that only give an amount, as in "a little at a time" or "a spoonful", name no food and aren't
-  flagged. Nor do they repeat a portion, so "half the milk, a little at a time" is half. With an
-  exact amount, as in "2 tbsp at a time", a portion's total is unknown.
+- Words that only give an amount, as in "a little at a time" or "a spoonful", name no food and
+  aren't flagged. Nor do they repeat a portion, so "half the milk, a little at a time" is half. With
+  an exact amount, as in "2 tbsp at a time", a portion's total is unknown.
 - Water and ice are flagged as never listed only if a step measures them. Any food is flagged once.
 - A density is for that food and its synonyms, so flour's isn't used for rye flour. Conversions
   aren't chained, as from sticks to spoons to grams.
