@@ -247,3 +247,41 @@ test "a little at a time is no ingredient" with scenarios {
     """
   expect_card(list, method, card)
 }
+
+test "setting aside fried onions takes them out" with scenarios {
+  list = "Soup\nIngredients\n2 onions\n1 tbsp oil\n200 g lentils"
+  method = "Fry the onions in the oil. Set aside half the onions. Add the lentils. Top with the reserved onions."
+  card = """
+    Soup
+
+    1. Fry the onions (2) in the oil (1 tbsp).
+       + 2 onions
+       + 1 tbsp oil
+    2. Set aside half the onions.
+    3. Add the lentils (200 g).
+       + 200 g lentils
+    4. Top with the reserved onions.
+
+    """
+  expect_card(list, method, card)
+}
+
+test "what was added is taken out, and what was grated is shared out" with scenarios {
+  list = "Toast\nIngredients\n400 g mushrooms\n100 g cheddar"
+  method = "Grate the cheddar. Set aside half the cheddar. Add the mushrooms and fry. Transfer half the mushrooms to a plate. Stir in the remaining cheddar. Top with the remaining mushrooms."
+  card = """
+    Toast
+
+    1. Grate the cheddar.
+    2. Set aside half the cheddar (50 g).
+       + 50 g cheddar
+    3. Add the mushrooms (400 g) and fry.
+       + 400 g mushrooms
+    4. Transfer half the mushrooms to a plate.
+    5. Stir in the remaining cheddar (50 g).
+       + 50 g cheddar
+    6. Top with the remaining mushrooms.
+
+    """
+  expect_card(list, method, card)
+}
