@@ -129,6 +129,63 @@ test "putting it back changes no other step" (draws: [u8; 3], kinds: [u8; 2]) {
   expect_apart("4 onions; 1 tbsp oil; 200 g rice", method, method.size, back, "")
 }
 
+// Each adds or cooks all of four onions.
+fn cooking(draws: [u8; 2]) -> List<Text> {
+  cook = pick("fry|brown|sauté|boil|simmer|steam|roast|bake|grill|cook|stir-fry", draws[0])
+  sentences_of(
+    pick(
+      "Now {cook} the onions in the oil.|Gently {cook} the oil and onions."
+        + "|Add the onions and {cook}.|Stir in the onions.|Now {cook} the vegetables."
+        + "|Chop the onions.;Now {cook} the onions.|Chop the onions and {cook} until soft."
+        + "|Put the onions in a pan.;Now {cook} for 5 minutes.|Peel and {cook} the onions."
+        + "|Now {cook} and drain the onions.|Now {cook} 4 onions."
+        + "|Now {cook} 1 onion.;Add 3 onions.|Now {cook} half the onions, then the rest."
+        + "|Now {cook} 1 onion.;Add the remaining vegetables.",
+      draws[1],
+    )
+  )
+}
+
+fn setting_aside(portion: Str, draw: u8) -> Text {
+  pick(
+    "Set aside {portion}.|Set {portion} aside.|Reserve {portion} for the top.|Save {portion}."
+      + "|Transfer {portion} to a plate.",
+    draw,
+  )
+}
+
+test "setting aside what's been cooked changes no other step" (ways: [u8; 2], draws: [u8; 3]) {
+  portion = pick(
+    "half the onions|1 onion|2 of the onions|some of the onions|2 tbsp of the onions|an onion"
+      + "|half the vegetables|half|half of them|some|a third of the onions, then another third",
+    draws[0],
+  )
+  before = cooking(ways)
+  after = pick("Add the rice.|Add the remaining ingredients.|Stir the onions.", draws[1])
+  list = "4 onions; 1 tbsp oil; 200 g rice"
+  aside = setting_aside(portion, draws[2])
+  expect_apart(list, before + [after], before.size, aside, "")
+
+  method = before + [aside, "Add the rice."]
+  for back in ["Top with the reserved onions.", "Add the remaining onions."] {
+    expect_apart(list, method, method.size, back, "")
+  }
+}
+
+test "setting aside what hasn't been cooked shares it out" (draws: [u8; 2]) {
+  before = sentences_of(
+    pick(
+      "Chop the onions.|Chop the onions and cook the rice.|Cook the rice and shred the onions."
+        + "|Chop the onions while the rice cooks.|Toast the onions until golden brown."
+        + "|Boil the rice.;Chop the onions.;Simmer for 5 minutes.|Fry half the onions.",
+      draws[0],
+    )
+  )
+  method = before + [setting_aside("half the onions", draws[1])]
+  expect (method, outcomes(recipe_from("4 onions; 200 g rice", method))[before.size])
+    == (method, "2 onions")
+}
+
 type Cups = Int where 1 <= it <= 3
 
 test "\"of the\" makes no difference if a later step asks for the rest" (
