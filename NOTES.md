@@ -1,8 +1,8 @@
 # Notes
 
 ## Open questions
-- Is "set aside half the onions" or "transfer half the onions to a plate" taking them out of the
-  pan? The same words share out what was only prepared, so they still do that, even after frying.
+- Does "fry the ham, reserving 20 g" keep it back raw, or take it out afterwards? It's kept back, so
+  the frying gets less. "Fry the ham, then reserve 20 g" takes it out.
 
 ## Rules that must always hold
 1. An ingredient's step amounts and its unused remainder add up exactly to what the list says.
@@ -13,6 +13,8 @@
 6. I'm told of each ingredient that's never used, used twice over or never listed.
 7. Greasing a tin with no stated amount never takes what another step needs.
 8. Taking something out of the pan, or putting it back, never adds it again.
+9. Setting aside some of what's been cooked never adds it again, or changes what the cooking step
+   gets.
 
 ## Other rules
 - The app reads JSON of our own design, which README.md describes.
@@ -36,6 +38,12 @@
   flagged, and leaves that step its amount. Nor does "the reserved" add any afterwards, unless some
   was kept back unused. "The remaining" is what's unused if there is any, and otherwise puts it
   back.
+- Once steps have added or cooked all of an ingredient, setting aside, reserving or transferring a
+  portion of it is taking it out. Mixing it with another counts as adding it. What was only
+  prepared is still shared out, and after "fry half the onions" it's the unused ones.
+- Cooking is any of the vocabulary's `cook` words. One with no object, as in "and fry until soft",
+  cooks what its sentence has named, or else what the step before named. If that step only prepared
+  it and something else is in the pan already, it takes "fry it" or "fry them".
 - Taking something out is its first use if no step has named it, or if it's unused and comes from a
   store such as the fridge.
 - After an unclear amount, "the rest" of that ingredient is unclear too, and no leftover is flagged.

@@ -13,6 +13,7 @@ pub fn name_bare_portions(edit mentions: [Mention]) {
     // "Remove a third of the onions, then another third."
     if at > 0 and mentions[at].lead.is_further and mentions[at].cue is :neutral {
       mentions[at].motion = mentions[at].motion else mentions[at - 1].motion
+      if mentions[at - 1].is_set_aside { mentions[at].is_set_aside = true }
     }
 
     if is_bare_move(mentions[at]) { continue }
@@ -36,6 +37,8 @@ fn name_after(before: Mention, edit bare: Mention) {
     // "Add half the milk. Stir in 50 ml." may be more milk, or may not.
     bare.target = before.target
     bare.lead.portion = :vague
+  } else if bare.is_set_aside and before.adds_or_cooks() and before.target is not :something_else {
+    bare.motion = :out  // "Fry the onions and ham. Set aside half."
   } else {
     bare.target = :something_else
   }

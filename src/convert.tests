@@ -176,6 +176,49 @@ test "taking out in other words" {
   ) == "1 onion | 8 g ham |  |  [left_over]"
 }
 
+test "setting aside in other words" {
+  list = "4 onions; 8 g cheese"
+  cook = each(
+    "Slice the onions. Fry until golden.",
+    "Boil for a minute. Slice the onions. Fry them.",
+    "Slice the onions and cook 5 minutes.",
+    "Put the onions in a pot and bring to the boil.",
+    "Let the onions brown.",
+    "Fry 1 onion. Add the remaining vegetables.",
+  )
+  expect amounts(list, "{cook} Set aside half the onions. Add the remaining onions and cheese.")
+    .ends_with("|  | 8 g cheese")
+  expect amounts(list, "Fry the onions, set aside half, and add the cheese.")
+    == "4 onions, 8 g cheese"
+  expect amounts(list, "Mix the onions and cheese. Save half the onions. Add the onions.")
+    == "4 onions, 8 g cheese |  | "
+  expect amounts(list, "Fry the onions and cheese. Reserve 1/3 of the onions, then another third.")
+    == "4 onions, 8 g cheese | "
+  expect amounts("spinach", "Steam the spinach. Set aside half the spinach.") == "spinach | "
+}
+
+test "each name that's set aside goes by its own past" {
+  list = "4 onions; 8 g cheese"
+  expect amounts(
+    list,
+    "Grate the cheese and fry the onions. Set aside half the onions and cheese. Add remaining cheese.",
+  ) == "4 onions | 4 g cheese | 4 g cheese"
+  expect amounts(
+    list,
+    "Grate the cheese. Add everything except the cheese. Set aside half the cheese. Add the rest.",
+  ) == " | 4 onions | 4 g cheese | 4 g cheese"
+}
+
+test "the words for cooking can be edited" {
+  method = "Braise the leeks. Set aside half the leeks. Top with the reserved leeks."
+  expect guided("2 leeks", method).starts_with("Braise the leeks. Set aside half the leeks (1).")
+
+  var vocabulary = copy words
+  vocabulary.add("[words]\ncook = braise")
+  expect shown(recipe_from("2 leeks", method, vocabulary))
+    == "Braise the leeks (2). Set aside half the leeks. Top with the reserved leeks."
+}
+
 test "what goes back may have something new beside it" {
   list = "9 g beef; 2 cups stock; 2 leeks"
   start = "Fry the beef and leeks in 1 cup stock. Remove the beef and leeks."

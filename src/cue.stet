@@ -17,7 +17,7 @@ pub type Cue =
   | neutral
 
 pub fn is_verb(vocabulary: Vocabulary, tokens: [Token], at: Size) -> Bool {
-  [Role.action, :season, :combine, :prepare, :coat, :lift].any(
+  [Role.action, :season, :combine, :prepare, :coat, :lift, :cook].any(
     role => vocabulary.has(role, tokens, at)
   )
 }

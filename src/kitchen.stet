@@ -24,6 +24,7 @@ pub data Account {
   is_set_aside: Bool = false,  // A step has measured some out for later.
   is_kept_back: Bool = false,  // A step has left some unused for later.
   is_taken_out: Bool = false,  // Some that was used is out of the pan.
+  is_all_in: Bool = false,     // Steps have added or cooked all of it.
 }
 
 pub data Allocation { readings: List<Reading>, accounts: List<Account>, flags: List<Flag> }
@@ -76,6 +77,11 @@ fn Kitchen.flag_unlisted(edit self, food: Text, mention: Mention) {
 fn Kitchen.is_staple(self, mention: Mention) -> Bool { @vocabulary.has(:staple, mention.name, 0) }
 
 fn Kitchen.use(edit self, id: IngredientId, mention: Mention) {
+  @take_for(id, mention)
+  @note_going_in(id, mention)
+}
+
+fn Kitchen.take_for(edit self, id: IngredientId, mention: Mention) {
   if mention.cue is :holding { return }
   if @account(id).last_draw is some(draw) {
     if @looks_back(id, mention) { return @refer_back(id, mention, @readings[draw].mention) }
@@ -176,7 +182,7 @@ fn Kitchen.refer_back(edit self, id: IngredientId, mention: Mention, draw: Menti
     return @flag(:unclear, id, "could mean what step {draw.step + 1} used, or what's left")
   }
 
-  if repeats_addition(draw, mention, @is_mixed(id)) {
+  if not @account(id).is_taken_out and repeats_addition(draw, mention, @is_mixed(id)) {
     @flag(:used_twice, id, "is added again, but the last of it went into step {draw.step + 1}")
   }
 }

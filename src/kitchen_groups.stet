@@ -24,6 +24,7 @@ fn Kitchen.use_group(edit self, members: [IngredientId], mention: Mention) {
       drawn.push(id)
     } else if @account(id).last_draw is not none {
       @refer(id)
+      if not is_kept { @note_going_in(id, mention) }
     }
   }
 
@@ -41,6 +42,8 @@ fn Kitchen.use_group(edit self, members: [IngredientId], mention: Mention) {
     } else {
       @serve(id, request)
     }
+
+    @note_going_in(id, mention)
   }
 }
 

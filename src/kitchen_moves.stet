@@ -4,9 +4,13 @@ part of kitchen
 // Returns false if the mention asks for more, as the last of these does: "Fry half the beef. Remove
 // the beef. Add the remaining beef."
 fn Kitchen.is_move(self, mention: Mention) -> Bool {
-  if not @outlook.may_move(@position()) { return false }
+  if not mention.can_move() { return false }
   ids = mention.likeliest()
+  if mention.sets_portion_aside() and ids.all(id => @account(id).is_all_in) { return true }
+
+  // The outlook doesn't count amounts, so it can miss that some was set aside from the pan.
   is_out = ids.any(id => @account(id).is_taken_out)
+  if not @outlook.may_move(@position()) and not (is_out and mention.lead.is_rest) { return false }
   if mention.motion is none and not is_out { return false }
   if mention.motion != :stored and not mention.lead.is_rest { return true }
   if not ids.any(id => @has_more(id)) { return true }
@@ -22,6 +26,7 @@ fn Kitchen.move(edit self, mention: Mention) {
   is_whole = mention.lead.portion is :plain
   for id in ids {
     if @account(id).last_draw is none { continue }
+    if mention.is_set_aside and not @account(id).is_all_in { continue }
     @refer(id)
     @account(id).is_taken_out = not (is_whole and mention.motion == :back)
   }
@@ -30,4 +35,18 @@ fn Kitchen.move(edit self, mention: Mention) {
   if not is_whole and (mention.target is :group(_) or not ids.any(id => @has_more(id))) {
     @last_other_share = @position()
   }
+}
+
+// This comes after the mention has had its amount.
+fn Kitchen.note_going_in(edit self, id: IngredientId, mention: Mention) {
+  if not mention.puts_in() { return }
+  lead = mention.lead
+  is_all_in = match @account(id).stock {
+    none => lead.asks_for_all()
+    // The first plain mention is of all of it, even if it leaves the amounts to later steps.
+    some(stock) if lead.portion is :plain => stock.left.is_zero() or not stock.is_started()
+    some(stock) => stock.left.is_zero() or (stock.is_uncertain and lead.asks_for_all())
+  }
+
+  if is_all_in { @account(id).is_all_in = true }
 }

@@ -1,5 +1,5 @@
 // Finds where a step mentions ingredients. What those mentions take is decided in kitchen.stet.
-part mentions_unlisted
+part mentions_cooking, mentions_unlisted
 
 import ./catalog { Catalog, IngredientId, Target }
 import ./cookware { is_adverb, is_smeared_on_cookware, skip_cookware, skip_joined_verbs }
@@ -7,10 +7,10 @@ import ./cue { Cue, is_verb, read_cue }
 import ./fraction { Fraction }
 import ./layout { Passage }
 import ./measure { Measure, Unit }
-import ./motion { Motion, read_motion }
+import ./motion { Motion, read_motion, sets_aside }
 import ./phrases { Found }
 import ./portion { Lead, Portion, read_lead }
-import ./quantity { Quantity, read_quantity, skip_any }
+import ./quantity { Quantity, read_number, read_quantity, read_range, skip_any }
 import ./tokens { Token, is_word_at, key_at, tokenize, wording }
 import ./vocabulary { Vocabulary }
 
@@ -24,6 +24,8 @@ pub data Mention {
   lead: Lead,
   cue: Cue,
   motion: Motion?,
+  is_cooked: Bool,         // "fry the onions", or "slice the onions and fry"
+  is_set_aside: Bool,      // It's set aside, reserved or transferred.
   section: Text? = none,   // the part of the list that its step is about
   is_alone: Bool = false,  // Its step names no other ingredient.
   is_repeated: Bool,       // Its sentence says "on each" or "at a time".
@@ -45,6 +47,27 @@ pub fn Mention.likeliest(self) -> List<IngredientId> {
 // Returns false for a mention that leaves an ingredient out, or only greases with it.
 pub fn Mention.is_in_food(self) -> Bool { @cue is not :holding | :greasing }
 
+// Returns false for a mention that never takes anything out or puts it back.
+pub fn Mention.can_move(self) -> Bool {
+  @is_in_food()
+    and (@target is :listed(_) or (@target is :group(members) and not members.is_empty()))
+}
+
+pub fn Mention.adds_or_cooks(self) -> Bool {
+  match @cue {
+    :adding => true
+    :combining | :preparing | :watching | :neutral => @is_cooked and not @is_set_aside
+    :coating | :greasing | :holding | :reserving => false
+  }
+}
+
+// Mixing it with something else adds it too.
+pub fn Mention.puts_in(self) -> Bool {
+  @adds_or_cooks() or (@cue is :combining and @target is :listed(_) and not @is_alone)
+}
+
+pub fn Mention.sets_portion_aside(self) -> Bool { @is_set_aside and @lead.portion is not :plain }
+
 // "Put everything in a pot" begins a recipe, but "stir everything" is about what's in it.
 pub fn Mention.takes_from_group(self, is_first: Bool) -> Bool {
   @target is :group(_) or is_first or @cue is :adding or @lead.portion is :share_of_rest(_)
@@ -55,7 +78,7 @@ pub fn find_mentions(
   catalog: Catalog,
   sentences: [Passage],
 ) -> List<Mention> {
-  var mentions = List<Mention>(), last_lift: Size? = none
+  var mentions = List<Mention>(), last_lift: Size? = none, is_pan_empty = true
   for step, sentence in sentences {
     tokens = tokenize(sentence.text)
     if vocabulary.appears(:lift, tokens) { last_lift = step }
@@ -72,10 +95,19 @@ pub fn find_mentions(
       follows_greasing: mentions.last() is some(last)
         and last.cue is :greasing
         and last.step + 1 == step,
+      follows_cooking: mentions.last()?.adds_or_cooks() == true,
     }
 
     var at = 0
     while at < scanner.tokens.size { at = scanner.read_at(at) }
+    if scanner.cooks_last_step is some(reference) {
+      cook_last_step(edit mentions, step, reference, is_pan_empty)
+    }
+
+    if scanner.follows_cooking or scanner.mentions.any(mention => mention.adds_or_cooks()) {
+      is_pan_empty = false
+    }
+
     is_alone = scanner.mentions.count(mention => mention.target is :listed(_) | :group(_)) == 1
     for mention in take scanner.mentions { mentions.push(Mention { ..mention, is_alone }) }
   }
@@ -110,15 +142,23 @@ type Scanner {
   is_repeated: Bool,
   last_lift: Size?,
   follows_greasing: Bool,  // The last mention, in this step or the one before, greased something.
+  follows_cooking: Bool,   // What was last mentioned, in any step, was added or cooked.
   verb: Size? = none,      // the position of the latest
   mentions: List<Mention> = [],
-  floor: Size = 0,  // the position after the last mention
+  floor: Size = 0,           // the position after the last mention
+  cooks_from: Size? = none,  // the position after a verb such as "fry", until it's done with
+  cooked_count: Size = 0,    // how many of the mentions a later "and fry" has reached
+  cooks_last_step: Reference? = none,
 }
 
 // Returns where to look next.
 fn Scanner.read_at(edit self, at: Size) -> Size {
   name = @name_at(at) else {
-    if is_verb(@vocabulary, @tokens, at) { @verb = at }
+    if is_verb(@vocabulary, @tokens, at) {
+      @verb = at
+      @read_cooking_verb(at)
+    }
+
     return @read_unnamed(at) else @read_unknown_food(at) else at + 1
   }
 
@@ -146,7 +186,7 @@ fn Scanner.read_at(edit self, at: Size) -> Size {
   if @is_before_product(lead, end) { return end }
 
   end = @read_bracketed_amount(end, edit lead.portion)
-  next = @read_kept_back(end, edit lead.portion)
+  next = @read_kept_back(end, edit lead)
   if next > end { lead.keeps_back = true }
   @inherit(edit lead)
   target = if name.meaning is :everything(all) {
@@ -183,7 +223,8 @@ fn Scanner.read_everything(
 
 // The name is at `at`, and the whole mention goes on to `end`.
 fn Scanner.add(edit self, lead: Lead, cue: Cue, at: Size, end: Size, target: Target) {
-  @mentions.push(Mention {
+  motion = @motion_for(lead, end)
+  mention = Mention {
     step: @step,
     wording: wording(@text, @tokens[lead.start..end]),
     end: @tokens[end - 1].end,
@@ -192,13 +233,18 @@ fn Scanner.add(edit self, lead: Lead, cue: Cue, at: Size, end: Size, target: Tar
     target,
     lead,
     cue,
-    motion: @motion_for(lead, end),
+    motion,
+    is_cooked: @is_cooked(lead, cue),
+    is_set_aside: motion is none and @is_set_aside(lead, end),
     is_repeated: @is_repeated,
     last_lift: @last_lift,
-  })
+  }
 
   @floor = end
   @follows_greasing = cue is :greasing
+  @follows_cooking = mention.adds_or_cooks()
+  if not mention.is_cooked { @cooks_from = none }
+  @mentions.push(mention)
 }
 
 // The mention goes on to `end`.
@@ -222,7 +268,11 @@ fn Scanner.motion_for(self, lead: Lead, end: Size) -> Motion? {
     return if motion == :back and lead.portion is not :plain { :beside } else { motion }
   }
 
-  // In "take the ham and the peas out", the "out" comes after the whole list.
+  read_motion(@vocabulary, @tokens, lead.start, @list_end(end))
+}
+
+// In "take the ham and the peas out", the "out" comes after the whole list.
+fn Scanner.list_end(self, end: Size) -> Size {
   var last = end
   loop {
     next = skip_any(@tokens, skip_any(@tokens, last, [","]), ["and"])
@@ -230,7 +280,7 @@ fn Scanner.motion_for(self, lead: Lead, end: Size) -> Motion? {
     last = @name_at(@vocabulary.skip_all(:article, @tokens, next))?.end else break
   }
 
-  read_motion(@vocabulary, @tokens, lead.start, last)
+  last
 }
 
 // Returns true if only a comma or "and" comes between the last mention and this lead.

@@ -7,7 +7,8 @@ const longest_unknown_name = 3
 // Reads a portion with no name after it. It also notes a share of anything else, as in "half the
 // batter", since a later "the rest" may be the rest of that.
 fn Scanner.read_unnamed(edit self, at: Size) -> Size? {
-  if (@bare_rest(at) else @bare_amount(at) else @bare_some(at)) is some((portion, end)) {
+  bare = @bare_rest(at) else @bare_amount(at) else @bare_some(at) else @bare_aside(at)
+  if bare is some((portion, end)) {
     lead = Lead { start: at, portion, is_partitive: true, is_further: @tokens[at].key == "another" }
     @add(lead, @cue_for(lead, end), at, end, :unnamed)
     return end
@@ -64,17 +65,21 @@ fn Scanner.bare_end(self, at: Size) -> Size? {
 }
 
 // Reads what follows the name in "the cheese, reserving 20 g" or "the basil, saving a little".
-fn Scanner.read_kept_back(self, at: Size, edit portion: Portion) -> Size {
-  if portion is not :plain { return at }
+fn Scanner.read_kept_back(self, at: Size, edit lead: Lead) -> Size {
+  if lead.portion is not :plain { return at }
   start = @vocabulary.skip(:reserve, @tokens, skip_any(@tokens, at, [",", "("])) else return at
+
+  // In "fry the onions, set aside half", the frying comes first.
+  is_next_action = key_at(@tokens, at) == "," and not key_at(@tokens, at + 1).ends_with("ing")
+  if is_next_action and @is_cooked(lead, @cue_for(lead, at)) { return at }
   if @vocabulary.skip(:vague, @tokens, start) is some(vague_end)
       and @bare_end(vague_end) is some(end) {
-    portion = :vague
+    lead.portion = :vague
     return end
   }
 
   (kept, end) = @bare_amount(start) else return at
-  portion = match kept {
+  lead.portion = match kept {
     :measured(quantity) => :all_but(quantity)
     :share(share) => :share(Fraction.of(1).minus(share) else panic("a share is less than 1"))
     else => :vague

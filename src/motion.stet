@@ -30,6 +30,12 @@ pub fn read_motion(vocabulary: Vocabulary, tokens: [Token], start: Size, end: Si
   if is_stored { :stored } else { motion }
 }
 
+// Returns true for "set the ham aside" or "transfer the ham". Whether that takes it out of the pan
+// depends on the steps before.
+pub fn sets_aside(vocabulary: Vocabulary, tokens: [Token], start: Size, end: Size) -> Bool {
+  [Role.reserve, :transfer].any(role => has_verb(vocabulary, role, tokens, start, end))
+}
+
 // Finds "take out the ham", "take the ham out" or "remove and reserve the ham".
 fn has_verb(vocabulary: Vocabulary, role: Role, tokens: [Token], start: Size, end: Size) -> Bool {
   for at in max(start - longest_verb, 0)..start {

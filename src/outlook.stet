@@ -1,12 +1,18 @@
 // What the rest of the recipe has in store for an ingredient, which can change what an earlier
 // mention of it means.
 import ./catalog { Catalog, IngredientId }
+import ./ingredient { Ingredient }
 import ./mentions { Mention }
 
 type Plans {
   held_in: List<Size> = [],  // the steps that say to leave it out
   is_named: Bool = false,    // by any mention so far
   is_moved: Bool = false,    // A mention so far may have taken it out.
+
+  // By their wording, the mentions so far have added or cooked all of it.
+  is_in_by_name: Bool = false,
+  is_in_by_group: Bool = false,
+  is_set_aside: Bool = false,  // Some of it was set aside after that, and is what remains.
 
   // Each is the position of the last such mention.
   needed: Size? = none,      // any but a greasing that would take some, even in a group
@@ -25,12 +31,15 @@ pub type Outlook {
 
 pub fn Outlook.new(catalog: Catalog, mentions: [Mention]) -> Outlook {
   var outlook = Outlook {}, other_share = 0
+  first = mentions.find_where(mention => mention.cue is not :greasing and mention.is_of_list())
   for at, mention in mentions {
     if mention.target is :something_else { other_share = at }
     if mention.target is :unnamed { outlook.note_bare_rest(mentions[..=at], other_share) }
 
     ids = mention.likeliest()
-    may_move = ids.any(id => outlook.plans.get(id) is some(plans) and plans.may_move(mention))
+    may_move = mention.can_move()
+      and (ids.any(id => outlook.plans.get(id) is some(plans) and plans.may_move(mention))
+        or (mention.sets_portion_aside() and ids.all(id => outlook.is_all_in(id))))
     if may_move { outlook.moves.add(at) }
     for id in ids {
       edit plans = outlook.plans.get_or_insert(id, Plans {})
@@ -41,10 +50,12 @@ pub fn Outlook.new(catalog: Catalog, mentions: [Mention]) -> Outlook {
       } else if mention.target is :listed(_) and mention.cue is not :watching {
         plans.note(at, mention, ids.size == 1)
       }
+
+      plans.note_going_in(mention, catalog.ingredients[id], at == first)
     }
   }
 
-  outlook.note_groups(catalog, mentions)
+  outlook.note_groups(catalog, mentions, first)
   outlook
 }
 
@@ -69,8 +80,7 @@ fn Outlook.note_bare_rest(edit self, mentions: [Mention], since: Size) {
 }
 
 // This comes last, since "except the oil" comes after its group.
-fn Outlook.note_groups(edit self, catalog: Catalog, mentions: [Mention]) {
-  first = mentions.find_where(mention => mention.cue is not :greasing and mention.is_of_list())
+fn Outlook.note_groups(edit self, catalog: Catalog, mentions: [Mention], first: Size?) {
   for at, mention in mentions {
     :group(members) | :everything(members) = mention.target else continue
     if @may_move(at) and not may_want_unused(mention) { continue }
@@ -85,12 +95,27 @@ fn Outlook.note_groups(edit self, catalog: Catalog, mentions: [Mention]) {
 }
 
 fn Plans.may_move(self, mention: Mention) -> Bool {
-  if mention.target is :everything(_) or not mention.is_in_food() { return false }
   match mention.motion {
     some(:out | :back | :stored) => @is_named
     some(:beside) => @is_moved
     none => @is_moved and mention.lead.is_rest
   }
+}
+
+fn Plans.note_going_in(edit self, mention: Mention, ingredient: Ingredient, is_first: Bool) {
+  if not mention.puts_in() {
+    // A group can't have had what's left out of it, or what's only prepared afterwards.
+    if mention.cue is :holding | :preparing { @is_in_by_group = false }
+  } else if mention.target is :listed(_) {
+    if mention.lead.portion is :plain and @portioned is none { @is_in_by_name = true }
+  } else if mention.takes_from_group(is_first) and mention.lead.asks_for_all() {
+    is_local = mention.target is :group(_) or ingredient.section == mention.section
+    if is_local and not ingredient.is_aside { @is_in_by_group = true }
+  }
+}
+
+fn Outlook.is_all_in(self, id: IngredientId) -> Bool {
+  @plans.get(id) is some(plans) and (plans.is_in_by_name or plans.is_in_by_group)
 }
 
 // "The remaining beef" and "the beef from the fridge" depend on whether any is unused by then.
@@ -101,7 +126,8 @@ fn may_want_unused(mention: Mention) -> Bool {
 // It never divides what an earlier step has.
 fn Plans.note_move(edit self, at: Size, mention: Mention) {
   @is_moved = true
-  if mention.target is :listed(_) and may_want_unused(mention) {
+  if mention.is_set_aside and (@is_in_by_name or @is_in_by_group) { @is_set_aside = true }
+  if mention.target is :listed(_) and may_want_unused(mention) and not @is_set_aside {
     @needed = at
     @handled = at
     @portioned = at

@@ -42,6 +42,11 @@ pub fn Lead.claims_no_part(self) -> Bool {
   @portion is :plain or (@portion is :vague and not @is_definite and not @is_partitive)
 }
 
+// Returns true for "the butter" or "the rest of the butter".
+pub fn Lead.asks_for_all(self) -> Bool {
+  @portion is :plain or (@portion is :share_of_rest(share) and share == Fraction.of(1))
+}
+
 // Reads the longest lead that ends where `tokens` does, and begins no earlier than `floor`.
 pub fn read_lead(vocabulary: Vocabulary, tokens: [Token], floor: Size) -> Lead {
   for start in max(floor, tokens.size - longest_lead)..tokens.size {

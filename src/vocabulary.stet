@@ -37,6 +37,8 @@ pub type Role =
   | hold
   | reserve
   | reserved
+  | cook
+  | transfer
   | lift
   | take_out
   | put_back

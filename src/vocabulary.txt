@@ -273,6 +273,10 @@ hold = except, except for, apart from, but, but not, without, omit, leave out, d
 reserve = reserve, reserving, save, saving, keep, keeping, keep back, hold back, set aside
 reserved = reserved, saved
 
+# Once all of something has been added or cooked, to reserve or transfer some is to take it out.
+cook = fry, brown, saute, boil, simmer, steam, roast, bake, grill, cook
+transfer = transfer, transferring
+
 # After one of these, something may go back in the pan without being used twice.
 lift = remove, drain, aside, transfer, take, lift, strain, return, back, reserve, cool
 

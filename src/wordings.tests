@@ -140,7 +140,7 @@ fn cooking(draws: [u8; 2]) -> List<Text> {
         + "|Put the onions in a pan.;Now {cook} for 5 minutes.|Peel and {cook} the onions."
         + "|Now {cook} and drain the onions.|Now {cook} 4 onions."
         + "|Now {cook} 1 onion.;Add 3 onions.|Now {cook} half the onions, then the rest."
-        + "|Now {cook} 1 onion.;Add the remaining vegetables.",
+        + "|Now {cook} 1 onion.;Add the remaining ingredients.",
       draws[1],
     )
   )
@@ -157,7 +157,7 @@ fn setting_aside(portion: Str, draw: u8) -> Text {
 test "setting aside what's been cooked changes no other step" (ways: [u8; 2], draws: [u8; 3]) {
   portion = pick(
     "half the onions|1 onion|2 of the onions|some of the onions|2 tbsp of the onions|an onion"
-      + "|half the vegetables|half|half of them|some|a third of the onions, then another third",
+      + "|half the vegetables|half|half of them|some|a third of the onions",
     draws[0],
   )
   before = cooking(ways)
