@@ -285,3 +285,41 @@ test "what was added is taken out, and what was grated is shared out" with scena
     """
   expect_card(list, method, card)
 }
+
+test "the remaining reaches past the sauce" with scenarios {
+  list = "Bake\nIngredients\n500 ml passata\n150 g mozzarella\n60 g parmesan"
+  method = "Simmer the passata. Spread half the sauce in a dish. Add a third of the mozzarella. Add half the parmesan. Finish with the remaining parmesan, sauce and mozzarella."
+  card = """
+    Bake
+
+    1. Simmer the passata (500 ml).
+       + 500 ml passata
+    2. Spread half the sauce in a dish.
+    3. Add a third of the mozzarella (50 g).
+       + 50 g mozzarella
+    4. Add half the parmesan (30 g).
+       + 30 g parmesan
+    5. Finish with the remaining parmesan (30 g), sauce and mozzarella (100 g).
+       + 30 g parmesan
+       + 100 g mozzarella
+
+    """
+  expect_card(list, method, card)
+}
+
+test "the remaining rashers are the bacon" with scenarios {
+  list = "Gratin\nIngredients\n6 rashers bacon\n100 g cheddar"
+  method = "Add 2 rashers bacon and half the cheddar. Top with the remaining rashers and cheddar."
+  card = """
+    Gratin
+
+    1. Add 2 rashers bacon and half the cheddar (50 g).
+       + 2 rashers bacon
+       + 50 g cheddar
+    2. Top with the remaining rashers (4 rashers) and cheddar (50 g).
+       + 4 rashers bacon
+       + 50 g cheddar
+
+    """
+  expect_card(list, method, card)
+}
