@@ -186,6 +186,65 @@ test "setting aside what hasn't been cooked shares it out" (draws: [u8; 2]) {
     == (method, "2 onions")
 }
 
+// Puts the names in a drawn order, as "a, b and c".
+fn run_of(names: [Text], order: [u8; 6]) -> Text {
+  var left = copy names, run = List<Text>()
+  for draw in order.first_items(names.size) { run.push(left.remove(Int(draw) % left.size)) }
+  "{run[..run.size - 1].join(", ")} and {run[run.size - 1]}"
+}
+
+fn unlisted_name(draw: u8) -> Text {
+  pick(
+    "sauce|white sauce|tomato sauce|cheese sauce|béchamel|egg mixture|filling|spice mix|ham"
+      + "|slices|pasta water",
+    draw,
+  )
+}
+
+test "the remaining reaches each listed name in its run, in any order" (
+  order: [u8; 6],
+  draws: [u8; 5],
+) {
+  sheets = pick("sheets|lasagne sheets|lasagne|sheets of lasagne", draws[0])
+  soy = pick("soy|soy sauce", draws[1])
+  names = ["mozzarella", sheets, soy, unlisted_name(draws[2]), unlisted_name(draws[3])]
+  lead = pick(
+    "Finish with the remaining|Add the rest of the|Layer remaining|Cover it with what's left of the",
+    draws[4],
+  )
+
+  last = "{lead} {run_of(names, order)}."
+  recipe = recipe_from("9 lasagne sheets; 150 g mozzarella; 4 tbsp soy sauce", [
+    "Add 3 lasagne sheets and 1 tbsp soy sauce.",
+    "Add a third of the mozzarella.",
+    last,
+  ])
+  expect (last, recipe.steps[2].ingredients.map(added => added.display).sorted().join(", "))
+    == (last, "100 g mozzarella, 3 tbsp soy sauce, 6 sheets lasagne")
+}
+
+test "a name that isn't listed changes nothing for the others in its run" (
+  order: [u8; 6],
+  draws: [u8; 2],
+) {
+  lead = pick(
+    "Add half the|Add half the remaining|Reserve the remaining|Leave out the remaining"
+      + "|Remove the remaining|Add 10 g each",
+    draws[0],
+  )
+  list = "60 g parmesan; 120 g mozzarella"
+  first: Text = "Add 20 g parmesan and 40 g mozzarella."
+  last: Text = "Add the remaining parmesan and mozzarella."
+  run = "{lead} {run_of(["parmesan", "mozzarella", unlisted_name(draws[1])], order)}."
+  plain = recipe_from(list, [first, "{lead} parmesan and mozzarella.", last])
+  expect (run, amounts_by_name(recipe_from(list, [first, run, last])))
+    == (run, amounts_by_name(plain))
+}
+
+fn amounts_by_name(recipe: Recipe) -> List<List<Text>> {
+  recipe.steps.map(step => step.ingredients.map(added => added.display).sorted())
+}
+
 type Cups = Int where 1 <= it <= 3
 
 test "\"of the\" makes no difference if a later step asks for the rest" (
