@@ -15,6 +15,8 @@
 8. Taking something out of the pan, or putting it back, never adds it again.
 9. Setting aside some of what's been cooked never adds it again, or changes what the cooking step
    gets.
+10. "The remaining" gives each listed ingredient in its run the same amount, whatever the order of
+    the names.
 
 ## Other rules
 - The app reads JSON of our own design, which README.md describes.
@@ -48,6 +50,11 @@
   store such as the fridge.
 - After an unclear amount, "the rest" of that ingredient is unclear too, and no leftover is flagged.
 - "Half the flour and sugar" halves the sugar only if a later step asks for more of it.
+- "The remaining", "the rest of the", "half the" and "1 tsp each" run on through bare names, even
+  past one that isn't listed. A name with its own "the" or its own amount begins a new run. In "the
+  remaining 6 sheets and mozzarella", it's the rest of the mozzarella.
+- After "the remaining", "sheets", "slices" or "rashers" alone is the ingredient that's listed in
+  them, if just one was started and not finished before that run. Otherwise it keeps its wording.
 - A bare "the rest" is the one ingredient that's been started and not finished.
 - A group takes what's unused of its members, apart from those that a later step adds by name, and
   those listed for a purpose, such as "for frying". Naming a group again is never flagged.

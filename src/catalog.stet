@@ -1,5 +1,6 @@
 // A recipe's ingredients, and all the names that its instructions might call them by.
 import ./ingredient { Ingredient, Name }
+import ./measure { Unit }
 import ./phrases { Found, Phrases }
 import ./quantity { skip_any }
 import ./tokens { Token, is_word_at, key_at, tokenize }
@@ -17,6 +18,7 @@ pub type Target =
   | listed(List<Candidate>)         // one of these
   | group(List<IngredientId>)       // all of these, as in "the dry ingredients"
   | everything(List<IngredientId>)  // the whole list
+  | pieces(List<IngredientId>)      // the unfinished one of these, as in "the remaining slices"
   | unlisted(Text)                  // a food's name
   | unnamed                         // "the rest" or "another third", by itself
   | something_else                  // "half the batter"
@@ -53,6 +55,10 @@ pub fn Catalog.new(vocabulary: Vocabulary, title: Text?, ingredients: [Ingredien
 
 // Finds the ingredients with this word in their names, as soy sauce has "soy".
 pub fn Catalog.with_word(self, key: Str) -> List<Candidate>? { @by_word.get(key) }
+
+pub fn Catalog.listed_in(self, unit: Unit) -> List<IngredientId> {
+  @ids_where(ingredient => ingredient.quantity?.measure.unit == unit)
+}
 
 // Returns true for "the bread" in Banana Bread, or for "the pesto" if that's a section of the list.
 pub fn Catalog.is_made_here(self, name: [Token]) -> Bool {

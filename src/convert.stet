@@ -86,7 +86,7 @@ fn annotate(catalog: Catalog, original: Str, readings: [Reading]) -> Text {
 
 fn amounts_note(catalog: Catalog, reading: Reading) -> Text? {
   addition = try reading.added.first()
-  if reading.mention.target is not :listed(_) {
+  if reading.mention.target is not :listed(_) | :pieces(_) {
     return reading.added
       .map(member => catalog.ingredients[member.id].describe_with_name(member.amount))
       .join(", ")

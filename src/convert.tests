@@ -510,6 +510,38 @@ test "a portion that runs on through a list agrees with the other steps" {
     == "1 egg | 8 g ham | 1 egg"
 }
 
+const layers = "9 lasagne sheets; 4 slices ham; 4 slices bread; 8 g cheese"
+
+test "the remaining slices are the one unfinished thing that's listed in slices" {
+  expect amounts(layers, "Use 1 slice ham and the bread. Add the remaining slices.")
+    .starts_with("1 slice ham, 4 slices bread | 3 slices ham [")
+  rest = each("the remaining 6 sheets", "the rest of the sheets", "the remaining cooked sheets")
+  expect amounts(layers, "Use 3 lasagne sheets and 2 g cheese. Add {rest} and cheese.")
+    .starts_with("3 sheets lasagne, 2 g cheese | 6 sheets lasagne, 6 g cheese [")
+  expect amounts("6 rashers bacon", "Warm the bacon. Add 2 rashers bacon. Add the other rashers.")
+    == " | 2 rashers bacon | 4 rashers bacon"
+  expect amounts("6 slices ham", "Use 2 slices ham. Add half the remaining slices of ham.")
+    == "2 slices ham | 2 slices ham [left_over]"
+}
+
+test "otherwise they're nothing" {
+  expect amounts(layers, "Add the remaining slices.").starts_with(" [never_used]")
+  other = each("the remaining baking sheets", "the sheets", "the remaining sheets of foil")
+  expect amounts(layers, "Use 3 lasagne sheets. Add {other}.").starts_with("3 sheets lasagne |  [")
+
+  run = each("ham and slices", "slices and ham")
+  expect amounts(layers, "Use 1 slice ham and 1 slice bread. Add the remaining {run}.")
+    .starts_with("1 slice ham, 1 slice bread | 3 slices ham [")
+}
+
+test "a run ends at the next instruction" {
+  next = each("then sauce and cheese", "stir sauce and cheese", "the sauce and cheese", "and slice")
+  expect amounts(
+    "4 slices ham; 8 g cheese; 2 eggs",
+    "Use 1 slice ham, 2 g cheese and 1 egg. Use the remaining egg, {next}.",
+  ) == "1 slice ham, 2 g cheese, 1 egg | 1 egg [left_over] [left_over]"
+}
+
 test "a name means the one that no later step adds" {
   expect amounts(
     "2 g dark chocolate; 1 g white chocolate",

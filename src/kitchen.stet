@@ -48,6 +48,7 @@ type Kitchen {
   readings: List<Reading> = [],  // The last is for the mention that's being followed.
   flags: List<Flag> = [],
   last_other_share: Size? = none,  // the position of the latest such as "half the batter"
+  run_start: Size = 0,             // the position of the latest that has a lead of its own
   unlisted: Set<Text> = Set(),     // Each is flagged once.
 }
 
@@ -57,11 +58,13 @@ fn Kitchen.account(self, id: IngredientId) -> edit Account { @accounts[Int(id)] 
 
 fn Kitchen.follow(edit self, mention: Mention) {
   @readings.push(Reading { mention })
+  if not mention.lead.is_inherited { @run_start = @position() }
   if @is_move(mention) { return @move(mention) }
   match mention.target {
     :listed(candidates) => if @choose(candidates, mention) is some(id) { @use(id, mention) }
     :group(members) => @use_group(members, mention)
     :everything(members) => @use_everything(members, mention)
+    :pieces(ids) => if ids.filter(id => @was_unfinished(id)) is [id] { @use(id, mention) }
     :unlisted(food) => @flag_unlisted(food, mention)
     :unnamed => if @choose_unfinished(mention) is some(id) { @use(id, mention) }
     :something_else => @last_other_share = @position()

@@ -73,6 +73,13 @@ fn Kitchen.choose_unfinished(edit self, mention: Mention) -> IngredientId? {
   none
 }
 
+// It goes by how things stood before this run of names, so that their order makes no difference.
+fn Kitchen.was_unfinished(self, id: IngredientId) -> Bool {
+  stock = @account(id).stock else return false
+  if @account(id).last_draw is some(draw) and draw >= @run_start { return stock.taken.size > 1 }
+  stock.is_started() and not stock.left.is_zero()
+}
+
 fn Kitchen.flag_ambiguous(edit self, ids: [IngredientId]) {
   @flag(:unclear, none, "could mean {ids.map(id => @catalog.ingredients[id].line).join(" or ")}")
 }

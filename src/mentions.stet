@@ -1,5 +1,5 @@
 // Finds where a step mentions ingredients. What those mentions take is decided in kitchen.stet.
-part mentions_cooking, mentions_unlisted
+part mentions_cooking, mentions_runs, mentions_unlisted
 
 import ./catalog { Catalog, IngredientId, Target }
 import ./cookware { is_adverb, is_smeared_on_cookware, skip_cookware, skip_joined_verbs }
@@ -12,7 +12,7 @@ import ./phrases { Found }
 import ./portion { Lead, Portion, read_lead }
 import ./quantity { Quantity, read_number, read_quantity, read_range, skip_any }
 import ./tokens { Token, is_word_at, key_at, tokenize, wording }
-import ./vocabulary { Vocabulary }
+import ./vocabulary { Role, Vocabulary }
 
 pub data Mention {
   step: Size,  // from 0
@@ -40,7 +40,7 @@ pub fn Mention.likeliest(self) -> List<IngredientId> {
     :listed(candidates) =>
       candidates.filter(candidate => candidate.is_exact).map(candidate => candidate.id)
     :group(members) | :everything(members) => members
-    :unlisted(_) | :unnamed | :something_else => []
+    :pieces(_) | :unlisted(_) | :unnamed | :something_else => []
   }
 }
 
@@ -146,6 +146,7 @@ type Scanner {
   verb: Size? = none,      // the position of the latest
   mentions: List<Mention> = [],
   floor: Size = 0,           // the position after the last mention
+  searched: Size = 0,        // where the last search for a portion that runs on began
   cooks_from: Size? = none,  // the position after a verb such as "fry", until it's done with
   cooked_count: Size = 0,    // how many of the mentions a later "and fry" has reached
   cooks_last_step: Reference? = none,
@@ -154,6 +155,7 @@ type Scanner {
 // Returns where to look next.
 fn Scanner.read_at(edit self, at: Size) -> Size {
   name = @name_at(at) else {
+    if @read_pieces(at) is some(end) { return end }
     if is_verb(@vocabulary, @tokens, at) {
       @verb = at
       @read_cooking_verb(at)
@@ -183,7 +185,10 @@ fn Scanner.read_at(edit self, at: Size) -> Size {
 
   var lead = read_lead(@vocabulary, @tokens[..at], @floor)
   var end = @read_part(name.end, edit lead.portion)
-  if @is_before_product(lead, end) { return end }
+  if @vocabulary.skip(:product, @tokens, end) is some(product_end) {
+    @inherit(edit lead)
+    if @is_before_product(lead, end) { return @pass_over(lead, at, product_end) else end }
+  }
 
   end = @read_bracketed_amount(end, edit lead.portion)
   next = @read_kept_back(end, edit lead)
@@ -283,20 +288,13 @@ fn Scanner.list_end(self, end: Size) -> Size {
   last
 }
 
-// Returns true if only a comma or "and" comes between the last mention and this lead.
+// Returns true if this lead has the last mention's portion, or only a comma or "and" is between
+// them.
 fn Scanner.is_in_list(self, lead: Lead) -> Bool {
+  if lead.is_inherited { return true }
   not @mentions.is_empty()
     and lead.start > @floor
     and skip_any(@tokens, skip_any(@tokens, @floor, [","]), ["and"]) == lead.start
-}
-
-// In "the remaining flour and milk" or "1 tsp each salt and cumin", the portion is for both.
-fn Scanner.inherit(self, edit lead: Lead) {
-  last = @mentions.last()?.lead else return
-  if lead.portion is not :plain or lead.is_definite or not @is_in_list(lead) { return }
-  if last.is_shared or last.portion is :share_of_rest(_) | :share(_) {
-    lead = Lead { ..last, start: lead.start, is_inherited: true }
-  }
 }
 
 fn Scanner.name_at(self, at: Size) -> Found<Target>? { @catalog.find(@vocabulary, @tokens, at) }
@@ -379,8 +377,8 @@ fn Scanner.read_bracketed_amount(self, at: Size, edit portion: Portion) -> Size 
   quantity.end + 1
 }
 
-// Returns true for "the egg mixture" or "the flour mix", and false for "add flour mix well".
+// A product's word is at `end`. Returns true for "the flour mix", and false for "add flour mix
+// well".
 fn Scanner.is_before_product(self, lead: Lead, end: Size) -> Bool {
-  @vocabulary.has(:product, @tokens, end)
-    and (lead.is_definite or lead.is_partitive or not @vocabulary.has(:action, @tokens, end))
+  lead.is_definite or lead.is_partitive or not @vocabulary.has(:action, @tokens, end)
 }

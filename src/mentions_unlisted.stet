@@ -17,7 +17,7 @@ fn Scanner.read_unnamed(edit self, at: Size) -> Size? {
   if not @vocabulary.has(:product, @tokens, at) { return none }
   lead = read_lead(@vocabulary, @tokens[..at], @floor)
   if lead.portion is :plain | :one { return none }
-  @add(lead, :neutral, at, at + 1, :something_else)
+  @add_other_share(lead, at, at + 1)
   at + 1
 }
 
@@ -101,10 +101,12 @@ fn Scanner.read_unknown_food(edit self, at: Size) -> Size? {
   if is_name_next or end - at > longest_unknown_name or key_at(@tokens, end) == "of" { return end }
   if @vocabulary.has(:product, @tokens, end) { return end }
 
-  lead = read_lead(@vocabulary, @tokens[..at], @floor)
+  var lead = read_lead(@vocabulary, @tokens[..at], @floor)
+  listed = if end == at + 1 { @catalog.with_word(@tokens[at].key) } else { none }
+  if listed is not none { @inherit(edit lead) }
   cue = @cue_for(lead, end)
   is_noun = lead.is_definite or lead.portion is not :plain | :one or cue is :adding
-  if is_noun and end == at + 1 and @catalog.with_word(@tokens[at].key) is some(candidates) {
+  if is_noun and listed is some(candidates) {
     @add(lead, cue, at, end, :listed(candidates))
     return end
   }
@@ -116,6 +118,7 @@ fn Scanner.read_unknown_food(edit self, at: Size) -> Size? {
   is_added = cue is :adding and (lead.start < at or not @is_in_list(lead)) and not describes_helping
   if not is_added and not @is_measure_of_food(lead, at) { return end }
 
+  @inherit(edit lead)
   @add(lead, cue, at, end, :unlisted(wording(@text, @tokens[at..end]).lower_ascii()))
   end
 }

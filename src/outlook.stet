@@ -35,6 +35,7 @@ pub fn Outlook.new(catalog: Catalog, mentions: [Mention]) -> Outlook {
   for at, mention in mentions {
     if mention.target is :something_else { other_share = at }
     if mention.target is :unnamed { outlook.note_bare_rest(mentions[..=at], other_share) }
+    if mention.target is :pieces(listed) { outlook.note_pieces(at, mention, listed) }
 
     ids = mention.likeliest()
     may_move = mention.can_move()
@@ -76,6 +77,17 @@ fn Outlook.note_bare_rest(edit self, mentions: [Mention], since: Size) {
   start = if is_in_step { step_start } else { since }
   for _, edit plans in @plans {
     if plans.measured is some(at) and at >= start { plans.note_rest() }
+  }
+}
+
+// "The remaining slices" can only be of something that an earlier step had a portion of.
+fn Outlook.note_pieces(edit self, at: Size, mention: Mention, ids: [IngredientId]) {
+  if not asks_for_rest(mention) { return }
+  for id in ids {
+    edit plans = @plans.get(id) else continue
+    if plans.portioned is none { continue }
+    plans.note_rest()
+    plans.note(at, mention, false)
   }
 }
 

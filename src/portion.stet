@@ -47,6 +47,15 @@ pub fn Lead.asks_for_all(self) -> Bool {
   @portion is :plain or (@portion is :share_of_rest(share) and share == Fraction.of(1))
 }
 
+// Returns the portion that a bare name after this one has, if it runs on.
+pub fn Lead.portion_for_next(self) -> Portion? {
+  if @is_shared or @portion is :share_of_rest(_) | :share(_) { return @portion }
+
+  // In "the remaining 6 sheets and mozzarella", the number is only for the sheets.
+  is_counted_rest = @portion is :measured(_) and @is_rest and not @is_reserved and not @is_partitive
+  if is_counted_rest { :share_of_rest(Fraction.of(1)) } else { none }
+}
+
 // Reads the longest lead that ends where `tokens` does, and begins no earlier than `floor`.
 pub fn read_lead(vocabulary: Vocabulary, tokens: [Token], floor: Size) -> Lead {
   for start in max(floor, tokens.size - longest_lead)..tokens.size {
@@ -116,6 +125,11 @@ fn Words.read_amount(edit self, vocabulary: Vocabulary, tokens: [Token], at: Siz
   // In "slice the onions", it's a verb.
   has_number = @quantity is not none or @has_another or @has(:vague) or @has(:rest)
   if not has_number and key_at(tokens, unit.end) != "of" { return none }
+
+  // "The remaining slices of ham" are just the remaining ham.
+  is_uncounted =
+    @quantity.map(quantity => @after.has(:rest) and is_proper(quantity.measure.amount)) else true
+  if tokens[at].is_plural and @has(:rest) and is_uncounted { return unit.end }
   if tokens[at].is_plural and @quantity is none { @has_unknown_unit = true }  // "handfuls of"
   @unit = unit.meaning
   unit.end

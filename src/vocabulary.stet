@@ -26,6 +26,7 @@ pub type Role =
   | abbreviation
   | repeat
   | rest
+  | piece
   | all_but
   | add
   | season

@@ -240,6 +240,9 @@ repeat = each, per, every, at a time, apiece
 rest = rest, remaining, remainder, other, last, what's left, what is left, whatever is left,
   any remaining
 
+# After those, one of these units alone can mean the ingredient that's listed in it.
+piece = sheet, slice, rasher
+
 all_but = all but, all except
 
 # What comes straight after these goes into the pan.

@@ -196,7 +196,7 @@ fn run_of(names: [Text], order: [u8; 6]) -> Text {
 fn unlisted_name(draw: u8) -> Text {
   pick(
     "sauce|white sauce|tomato sauce|cheese sauce|béchamel|egg mixture|filling|spice mix|ham"
-      + "|slices|pasta water",
+      + "|slices|pasta water|zest|jelly",
     draw,
   )
 }
