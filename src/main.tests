@@ -323,3 +323,22 @@ test "the remaining rashers are the bacon" with scenarios {
     """
   expect_card(list, method, card)
 }
+
+test "the pepper beside the onion is the red one" with scenarios {
+  list = "Hash\nIngredients\n1 red pepper\n1 onion\n1 tbsp oil\nsalt and pepper"
+  method = "Heat the oil. Add the onion and pepper. Add the salt and pepper."
+  card = """
+    Hash
+
+    1. Heat the oil (1 tbsp).
+       + 1 tbsp oil
+    2. Add the onion (1) and pepper (1).
+       + 1 onion
+       + 1 red pepper
+    3. Add the salt and pepper.
+       + salt
+       + pepper
+
+    """
+  expect_card(list, method, card)
+}
