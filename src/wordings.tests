@@ -299,3 +299,37 @@ test "an amount is flagged as never listed just when it's of a food" (draw: u8) 
     expect (sentence, flags.any(flag => flag.kind is :never_listed)) == (sentence, is_flagged)
   }
 }
+
+// Returns the peppers that a sentence adds, and the vegetable's name, and then the seasoning's.
+fn peppers_added(sentence: Text, draws: [u8; 2]) -> (List<Text>, Text, Text) {
+  vegetable = pick("red pepper|pepper|large green pepper|bell pepper", draws[0])
+  seasoning = pick("pepper|black pepper|freshly ground pepper", draws[1])
+  recipe = recipe_from("1 {vegetable}; 1 onion; 1 tsp cumin; salt and {seasoning}", [sentence])
+  added = recipe.steps[0].ingredients.map(added => added.display)
+  (added.filter(display => display.contains("pepper")), "1 {vegetable}", seasoning)
+}
+
+test "the pepper is the vegetable, anywhere in a run" (order: [u8; 6], draws: [u8; 4]) {
+  run = run_of(["pepper", "onion", unlisted_name(draws[0])], order)
+  sentence = pick(
+    "Slice the pepper.|Add the {run}.|Fry the {run}, then season with cumin.|Top with the {run}."
+      + "|Add the remaining {run}.|Add the salt, cumin and the pepper.|Season the {run} with salt.",
+    draws[1],
+  )
+
+  (added, vegetable, _) = peppers_added(sentence, [draws[2], draws[3]])
+  expect (sentence, added) == (sentence, [vegetable])
+}
+
+test "it's the seasoning beside salt, or after \"season with\"" (order: [u8; 6], draws: [u8; 4]) {
+  pair = pick("salt and pepper|pepper and salt|salt, the pepper|pepper, the salt", draws[0])
+  sentence = pick(
+    "Add the {pair}.|Add {pair}.|Add the {run_of([pair, "onion", "cumin"], order)}."
+      + "|Season with the pepper.|Season the onion well with pepper."
+      + "|Season with the {run_of(["pepper", "cumin", "sauce"], order)}.",
+    draws[1],
+  )
+
+  (added, _, seasoning) = peppers_added(sentence, [draws[2], draws[3]])
+  expect (sentence, added) == (sentence, [seasoning])
+}
