@@ -3,6 +3,9 @@
 ## Open questions
 - Does "fry the ham, reserving 20 g" keep it back raw, or take it out afterwards? It's kept back, so
   the frying gets less. "Fry the ham, then reserve 20 g" takes it out.
+- The rule for pepper goes by its place beside salt, so in "the remaining onion, pepper and salt" the
+  order of the names decides which pepper is meant, despite rule 10. Should "the remaining" overrule
+  it? For now it doesn't.
 
 ## Rules that must always hold
 1. An ingredient's step amounts and its unused remainder add up exactly to what the list says.
@@ -58,6 +61,8 @@
 - A bare "the rest" is the one ingredient that's been started and not finished.
 - A group takes what's unused of its members, apart from those that a later step adds by name, and
   those listed for a purpose, such as "for frying". Naming a group again is never flagged.
+- In README.md's rule for pepper, "half the pepper" and "the sliced pepper" count as "the pepper".
+  "The ground pepper", "the cracked pepper" and "the peppers" don't.
 - A heading in the list, such as "For the sauce", makes a group, and settles which butter is meant.
 - A range such as "2-3 tbsp" is counted at its upper end. Using just the lower end isn't flagged.
 - An ingredient with no amount is attached without one, and again for each "season with salt".

@@ -394,6 +394,30 @@ test "unless what's unused, the amount or a plural settles it" {
   ) == "1 red pepper, 1 green pepper | black pepper"
 }
 
+test "other wordings of pepper go by the name alone" {
+  other = each(
+    "Add pepper.",
+    "Add an onion and pepper.",
+    "Add the onion and a pinch of pepper.",
+    "Add the onion and ground pepper.",
+    "Add the cracked pepper.",
+    "Add the onion and pepper the sauce.",
+  )
+  expect amounts("1 red pepper; 1 onion; pepper", other)
+    .replace("1 onion, ", "")
+    .starts_with("pepper [never_used]")
+}
+
+test "the rule for pepper needs one that's counted, and one with no amount" {
+  expect amounts("1 red pepper; 1 tsp pepper", "Slice the pepper.") == "1 tsp pepper [never_used]"
+  expect amounts("1 red pepper; 1 green pepper; pepper", "Slice the pepper.")
+    == "pepper [never_used] [never_used]"
+  expect amounts(
+    "2 red peppers; salt and pepper",
+    "Slice the pepper. Add half the sliced pepper and salt the pot. Add the remaining pepper.",
+  ) == " | 1 red pepper, salt | 1 red pepper [never_used]"
+}
+
 test "each section has its own butter" {
   list = "For the cake:; 9 g butter; 1 cup flour; For the icing:; 5 g butter; 7 g icing sugar"
   icing = each(

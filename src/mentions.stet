@@ -1,7 +1,7 @@
 // Finds where a step mentions ingredients. What those mentions take is decided in kitchen.stet.
-part mentions_cooking, mentions_runs, mentions_unlisted
+part mentions_cooking, mentions_pepper, mentions_runs, mentions_unlisted
 
-import ./catalog { Catalog, IngredientId, Target }
+import ./catalog { Candidate, Catalog, IngredientId, Target }
 import ./cookware { is_adverb, is_smeared_on_cookware, skip_cookware, skip_joined_verbs }
 import ./cue { Cue, is_verb, read_cue }
 import ./fraction { Fraction }
@@ -79,6 +79,7 @@ pub fn find_mentions(
   sentences: [Passage],
 ) -> List<Mention> {
   var mentions = List<Mention>(), last_lift: Size? = none, is_pan_empty = true
+  peppers = find_peppers(vocabulary, catalog)
   for step, sentence in sentences {
     tokens = tokenize(sentence.text)
     if vocabulary.appears(:lift, tokens) { last_lift = step }
@@ -87,6 +88,7 @@ pub fn find_mentions(
     var scanner = Scanner {
       vocabulary,
       catalog,
+      peppers,
       step,
       text: sentence.text,
       tokens,
@@ -136,6 +138,7 @@ fn repeats(vocabulary: Vocabulary, tokens: [Token]) -> Bool {
 type Scanner {
   vocabulary: read Vocabulary,
   catalog: read Catalog,
+  peppers: Peppers?,
   step: Size,
   text: Str,
   tokens: List<Token>,
@@ -150,12 +153,15 @@ type Scanner {
   cooks_from: Size? = none,  // the position after a verb such as "fry", until it's done with
   cooked_count: Size = 0,    // how many of the mentions a later "and fry" has reached
   cooks_last_step: Reference? = none,
+  last_with: Size = 0,        // the position of the latest "with"
+  follows_the: Bool = false,  // The last mention's run has had a "the". It's only kept for peppers.
 }
 
 // Returns where to look next.
 fn Scanner.read_at(edit self, at: Size) -> Size {
   name = @name_at(at) else {
     if @read_pieces(at) is some(end) { return end }
+    if @tokens[at].key == "with" { @last_with = at }
     if is_verb(@vocabulary, @tokens, at) {
       @verb = at
       @read_cooking_verb(at)
@@ -197,7 +203,7 @@ fn Scanner.read_at(edit self, at: Size) -> Size {
   target = if name.meaning is :everything(all) {
     @read_everything(edit lead, at, end, all)
   } else {
-    name.meaning
+    @which_pepper(lead, at, end) else name.meaning
   }
 
   @add(lead, @cue_for(lead, end), at, end, target)
@@ -245,6 +251,7 @@ fn Scanner.add(edit self, lead: Lead, cue: Cue, at: Size, end: Size, target: Tar
     last_lift: @last_lift,
   }
 
+  if @peppers is not none { @follows_the = lead.has_the() or @is_in_run_with_the(lead) }
   @floor = end
   @follows_greasing = cue is :greasing
   @follows_cooking = mention.adds_or_cooks()
@@ -380,5 +387,5 @@ fn Scanner.read_bracketed_amount(self, at: Size, edit portion: Portion) -> Size 
 // A product's word is at `end`. Returns true for "the flour mix", and false for "add flour mix
 // well".
 fn Scanner.is_before_product(self, lead: Lead, end: Size) -> Bool {
-  lead.is_definite or lead.is_partitive or not @vocabulary.has(:action, @tokens, end)
+  lead.has_the() or not @vocabulary.has(:action, @tokens, end)
 }

@@ -39,8 +39,11 @@ pub data Lead {
 
 // Returns true for "butter" or "a little butter", and false for "a little of the butter".
 pub fn Lead.claims_no_part(self) -> Bool {
-  @portion is :plain or (@portion is :vague and not @is_definite and not @is_partitive)
+  @portion is :plain or (@portion is :vague and not @has_the())
 }
+
+// Returns true for "the butter" or "half the butter".
+pub fn Lead.has_the(self) -> Bool { @is_definite or @is_partitive }
 
 // Returns true for "the butter" or "the rest of the butter".
 pub fn Lead.asks_for_all(self) -> Bool {

@@ -310,7 +310,7 @@ fn peppers_added(sentence: Text, draws: [u8; 2]) -> (List<Text>, Text, Text) {
 }
 
 test "the pepper is the vegetable, anywhere in a run" (order: [u8; 6], draws: [u8; 4]) {
-  run = run_of(["pepper", "onion", unlisted_name(draws[0])], order)
+  run = run_of(["pepper", "onion", pick("sauce|tomato sauce|pancetta|ham|cumin", draws[0])], order)
   sentence = pick(
     "Slice the pepper.|Add the {run}.|Fry the {run}, then season with cumin.|Top with the {run}."
       + "|Add the remaining {run}.|Add the salt, cumin and the pepper.|Season the {run} with salt.",
