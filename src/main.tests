@@ -342,3 +342,37 @@ test "the pepper beside the onion is the red one" with scenarios {
     """
   expect_card(list, method, card)
 }
+
+test "cooking water isn't the listed water" with scenarios {
+  list = "Pasta\nIngredients\n300 g pasta\n2 l water"
+  method = "Boil the pasta in the water. Reserve 100 ml of the cooking water. Add a splash of pasta cooking water."
+  card = """
+    Pasta
+
+    1. Boil the pasta (300 g) in the water (2 l).
+       + 300 g pasta
+       + 2 l water
+    2. Reserve 100 ml of the cooking water.
+    3. Add a splash of pasta cooking water.
+
+    """
+  expect_card(list, method, card)
+}
+
+test "cooking water needs no listing, but hot water does" with scenarios {
+  list = "Noodles\nIngredients\n200 g noodles"
+  method = "Cook the noodles. Add a splash of the cooking water. Add 300 ml hot water."
+  card = """
+    Noodles
+
+    1. Cook the noodles (200 g).
+       + 200 g noodles
+    2. Add a splash of the cooking water.
+    3. Add 300 ml hot water.
+
+    Check:
+    - Step 3: "300 ml hot water" isn't in the ingredient list.
+
+    """
+  expect_card(list, method, card)
+}
