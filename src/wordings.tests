@@ -333,3 +333,33 @@ test "it's the seasoning beside salt, or after \"season with\"" (order: [u8; 6],
   (added, _, seasoning) = peppers_added(sentence, [draws[2], draws[3]])
   expect (sentence, added) == (sentence, [seasoning])
 }
+
+test "cooking water adds nothing, and changes no other step" (draws: [u8; 5], has_water: Bool) {
+  water = pick("|pasta |potato |farro |starchy |hot |starchy hot |pasta's ", draws[0])
+    + pick("cooking water|cooking water|cooking liquid", draws[1])
+  portion = pick(
+    "the|100 ml of the|100 ml|a splash of|half the|the reserved|the remaining|a little|a mug of",
+    draws[2],
+  )
+  sentence = pick(
+    "Add {portion} {water}.|Reserve {portion} {water}.|Drain, saving {portion} {water}."
+      + "|Loosen with {portion} {water}.",
+    draws[3],
+  )
+  method = sentences_of(
+    pick(
+      "Boil the pasta and potatoes in the water.;Add the milk."
+        + "|Boil half the pasta.;Add the remaining ingredients.",
+      draws[4],
+    )
+  )
+
+  list = "300 g pasta; 2 potatoes; 1 cup milk{if has_water { "; 2 l water" } else { "" }}"
+  expect_apart(list, method, 1, sentence, "")
+}
+
+test "nor is it what a later \"the rest\" is the rest of" {
+  water = each("pasta water", "cooking water", "pasta cooking water")
+  method = sentences_of("Add half the milk.;Add the rest.")
+  expect_apart("2 cups milk", method, 1, "Add half the {water}.", "")
+}
