@@ -75,6 +75,8 @@
 - Words that only give an amount, as in "a little at a time" or "a spoonful", name no food and
   aren't flagged. Nor do they repeat a portion, so "half the milk, a little at a time" is half. With
   an exact amount, as in "2 tbsp at a time", a portion's total is unknown.
+- "Pasta water", "cooking water" and "cooking liquid", with any food's name before them, add nothing,
+  aren't flagged and change no other step, unless the list has them by that name.
 - Water and ice are flagged as never listed only if a step measures them. Any food is flagged once.
 - A density is for that food and its synonyms, so flour's isn't used for rye flour. Conversions
   aren't chained, as from sticks to spoons to grams.

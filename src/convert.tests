@@ -324,6 +324,11 @@ test "salt to taste can be added again, and water needs no listing" {
   expect amounts("salt", "Add salt and 1 l water.") == "salt [never_listed]"
 }
 
+test "keeping a cup of its cooking water keeps none of the pasta" {
+  water = each("its cooking water", "its starchy cooking water", "the cooking water")
+  expect amounts("9 g pasta", "Drain the pasta, reserving a cup of {water}.") == "9 g pasta"
+}
+
 const muffins = "2 cups flour; 90 g brown sugar; salt; 1 egg; 1 cup milk; oil, for the tin"
 
 test "a group takes what's still unused" {

@@ -67,7 +67,7 @@ fn Kitchen.follow(edit self, mention: Mention) {
     :pieces(ids) => if ids.filter(id => @was_unfinished(id)) is [id] { @use(id, mention) }
     :unlisted(food) => @flag_unlisted(food, mention)
     :unnamed => if @choose_unfinished(mention) is some(id) { @use(id, mention) }
-    :something_else => @last_other_share = @position()
+    :something_else => if not mention.lead.is_inherited { @last_other_share = @position() }
   }
 }
 

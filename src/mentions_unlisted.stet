@@ -14,7 +14,8 @@ fn Scanner.read_unnamed(edit self, at: Size) -> Size? {
     return end
   }
 
-  if not @vocabulary.has(:product, @tokens, at) { return none }
+  product_end = try @vocabulary.skip(:product, @tokens, at)
+  if @name_at(product_end - 1) is not none { return product_end }  // "cooking water"
   lead = read_lead(@vocabulary, @tokens[..at], @floor)
   if lead.portion is :plain | :one { return none }
   @add_other_share(lead, at, at + 1)
@@ -57,7 +58,11 @@ fn Scanner.bare_some(self, at: Size) -> (Portion, Size)? {
 // Skips any "of it", and returns none if a name might follow.
 fn Scanner.bare_end(self, at: Size) -> Size? {
   if key_at(@tokens, at) == "of" {
-    return if key_at(@tokens, at + 1) is "it" | "them" { at + 2 } else { none }
+    // "Its" has the same key as "it", but "a cup of its cooking water" isn't a cup of it.
+    is_of_product = @tokens.get(at + 1)?.is_plural == true
+      and [at + 2, at + 3].any(next => @vocabulary.has(:product, @tokens, next))
+    is_pronoun = key_at(@tokens, at + 1) is "it" | "them" and not is_of_product
+    return if is_pronoun { at + 2 } else { none }
   }
 
   next = @tokens.get(at) else return at
@@ -97,9 +102,9 @@ fn Scanner.read_unknown_food(edit self, at: Size) -> Size? {
 
   // The words may only describe what comes next, as in "the lovely butter" or "a 2 litre glass
   // dish".
-  is_name_next = @name_at(@vocabulary.skip_all(:descriptor, @tokens, end)) is not none
+  next = @vocabulary.skip_all(:descriptor, @tokens, end)
+  is_name_next = @name_at(next) is not none or @vocabulary.has(:product, @tokens, next)
   if is_name_next or end - at > longest_unknown_name or key_at(@tokens, end) == "of" { return end }
-  if @vocabulary.has(:product, @tokens, end) { return end }
 
   var lead = read_lead(@vocabulary, @tokens[..at], @floor)
   listed = if end == at + 1 { @catalog.with_word(@tokens[at].key) } else { none }

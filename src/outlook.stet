@@ -33,7 +33,7 @@ pub fn Outlook.new(catalog: Catalog, mentions: [Mention]) -> Outlook {
   var outlook = Outlook {}, other_share = 0
   first = mentions.find_where(mention => mention.cue is not :greasing and mention.is_of_list())
   for at, mention in mentions {
-    if mention.target is :something_else { other_share = at }
+    if mention.target is :something_else and not mention.lead.is_inherited { other_share = at }
     if mention.target is :unnamed { outlook.note_bare_rest(mentions[..=at], other_share) }
     if mention.target is :pieces(listed) { outlook.note_pieces(at, mention, listed) }
 

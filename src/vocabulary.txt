@@ -226,8 +226,9 @@ action = add, arrange, bake, beat, blend, blitz, boil, bring, brown, brush, butt
 # Things that are made or used along the way. "The egg mixture" is no mention of eggs.
 product = mixture, mix, batter, dough, sauce, paste, filling, topping, icing, frosting, glaze,
   dressing, marinade, crust, base, crumble, liquid, soup, stew, salad, cake, wash, layer, ball,
-  patty, pasta water, pan, pot, bowl, dish, casserole, skillet, saucepan, jug, tray, tin, oven, fan,
-  heat, lid, top, surface, side, cooker, knife, press, paper, foil
+  patty, pasta water, cooking water, cooking liquid, pan, pot, bowl, dish, casserole, skillet,
+  saucepan, jug, tray, tin, oven, fan, heat, lid, top, surface, side, cooker, knife, press, paper,
+  foil
 
 # A full stop after one of these needn't end the sentence.
 abbreviation = tsp, tbsp, tbs, tbl, T, t, c, oz, fl, lb, pt, qt, g, kg, ml, min, sec, hr, approx,

@@ -362,4 +362,6 @@ test "nor is it what a later \"the rest\" is the rest of" {
   water = each("pasta water", "cooking water", "pasta cooking water")
   method = sentences_of("Add half the milk.;Add the rest.")
   expect_apart("2 cups milk", method, 1, "Add half the {water}.", "")
+  recipe = recipe_from("2 cups milk", ["Add half the milk and {water}.", "Add the rest."])
+  expect outcomes(recipe) == ["1 cup milk", "1 cup milk"]
 }
