@@ -376,3 +376,28 @@ test "cooking water needs no listing, but hot water does" with scenarios {
     """
   expect_card(list, method, card)
 }
+
+test "marinated chicken isn't used twice, but sugar still is" with scenarios {
+  list = "Stir-fry\nIngredients\n400 g chicken\n2 tbsp soy sauce\n1 tbsp oil\n1 tsp sugar"
+  method = "Mix the chicken with the soy sauce. Marinate for 30 minutes. Heat the oil. Add the chicken and fry. Add the sugar. Add the sugar."
+  card = """
+    Stir-fry
+
+    1. Mix the chicken (400 g) with the soy sauce (2 tbsp).
+       + 400 g chicken
+       + 2 tbsp soy sauce
+    2. Marinate for 30 minutes.
+       timer 30:00
+    3. Heat the oil (1 tbsp).
+       + 1 tbsp oil
+    4. Add the chicken and fry.
+    5. Add the sugar (1 tsp).
+       + 1 tsp sugar
+    6. Add the sugar.
+
+    Check:
+    - Step 6: "the sugar" is added again, but the last of it went into step 5.
+
+    """
+  expect_card(list, method, card)
+}
