@@ -365,3 +365,37 @@ test "nor is it what a later \"the rest\" is the rest of" {
   recipe = recipe_from("2 cups milk", ["Add half the milk and {water}.", "Add the rest."])
   expect outcomes(recipe) == ["1 cup milk", "1 cup milk"]
 }
+
+// Each uses all of the chicken, and marinates it.
+fn marinating(draws: [u8; 2]) -> List<Text> {
+  mix = pick(
+    "Mix the chicken with the soy sauce|Add the chicken to the soy sauce"
+      + "|Combine the soy sauce and chicken|Add 400 g chicken and 2 tbsp soy sauce",
+    draws[0],
+  )
+  sentences_of(
+    mix + pick(
+      ".;Marinate for 30 minutes.| and marinate overnight.|.;Cover.;Leave to marinate."
+        + "|.;Let it marinate.;Heat the oil.|.;While it's marinating, heat the oil.",
+      draws[1],
+    )
+  )
+}
+
+test "the next adding after a marinade adds nothing, and isn't flagged" (draws: [u8; 3]) {
+  list = "400 g chicken; 2 tbsp soy sauce; 1 tbsp oil"
+  method = marinating([draws[0], draws[1]])
+  add = pick(
+    "Add the chicken and fry.|Stir in the chicken and soy sauce.|Top with the chicken."
+      + "|Add half the chicken.|Add 200 g chicken.|Fry half the chicken, then the rest."
+      + "|Add half the chicken, then the remaining chicken.",
+    draws[2],
+  )
+  expect_apart(list, method, method.size, add, "")
+}
+
+test "but the one after that is" (draws: [u8; 2]) {
+  method = marinating(draws) + ["Add the chicken."]
+  list = "400 g chicken; 2 tbsp soy sauce; 1 tbsp oil"
+  expect_apart(list, method, method.size, "Add the chicken.", "[used_twice]")
+}
