@@ -39,6 +39,9 @@
   "1 cup of the stock" does, if the rest is asked for after that.
 - "Add the sugar" a second time is flagged as used twice, unless a step since has taken something
   out of the pan. If some sugar is still unused, it's flagged as unclear. Neither adds any.
+- If the step that used an ingredient, or one since, says to marinate, the next adding of it adds
+  nothing and isn't flagged. If that was of a portion, the rest can follow it. A portion still comes
+  from what's unused if there is any, and "season with salt" is still more salt.
 - Removing, taking out, lifting out or returning what an earlier step used adds nothing, isn't
   flagged, and leaves that step its amount. Nor does "the reserved" add any afterwards, unless some
   was kept back unused. "The remaining" is what's unused if there is any, and otherwise puts it

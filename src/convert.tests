@@ -150,6 +150,23 @@ test "putting something back isn't using it twice" {
   expect amounts("2 eggs", "Whisk the eggs. Pour in the eggs.") == "2 eggs | "
 }
 
+test "a marinade excuses only what was used by then" {
+  for method in [
+    "Marinate it. Add the sugar. Add the sugar.",
+    "Add the sugar. Stir. Add the sugar and marinate.",
+    "Add the sugar. Go on without marinating. Add the sugar.",
+    "Add the sugar. Stir the marinade. Add the sugar.",
+  ] {
+    expect amounts("9 g sugar", method).ends_with("|  [used_twice]")
+  }
+}
+
+test "what wasn't in the marinade is still there to add" {
+  expect amounts("4 tbsp oil", "Add 1 tbsp oil. Marinate. Add 1 tbsp oil. Add the remaining oil.")
+    == "1 tbsp oil |  | 1 tbsp oil | 2 tbsp oil"
+  expect amounts("salt", "Add salt. Marinate. Season with salt.") == "salt |  | salt"
+}
+
 test "what's unused stays apart from what's been taken out" {
   start = "Fry 3 onions. Remove 1 onion."
   expect amounts("4 onions", "{start} Add the remaining onion.") == "3 onions |  | 1 onion"

@@ -19,12 +19,13 @@ pub data Addition { id: IngredientId, amount: Fraction?, is_short: Bool = false 
 pub data Reading { mention: Mention, added: List<Addition> = [], in_pan: List<IngredientId> = [] }
 
 pub data Account {
-  stock: Stock?,               // none if the list gives no amount
-  last_draw: Size? = none,     // the position of the latest mention that had some of it
-  is_set_aside: Bool = false,  // A step has measured some out for later.
-  is_kept_back: Bool = false,  // A step has left some unused for later.
-  is_taken_out: Bool = false,  // Some that was used is out of the pan.
-  is_all_in: Bool = false,     // Steps have added or cooked all of it.
+  stock: Stock?,                // none if the list gives no amount
+  last_draw: Size? = none,      // the position of the latest mention that had some of it
+  is_set_aside: Bool = false,   // A step has measured some out for later.
+  is_kept_back: Bool = false,   // A step has left some unused for later.
+  is_taken_out: Bool = false,   // Some that was used is out of the pan.
+  is_all_in: Bool = false,      // Steps have added or cooked all of it.
+  left_marinade: Size? = none,  // the step of the last marinade that it's been added from
 }
 
 pub data Allocation { readings: List<Reading>, accounts: List<Account>, flags: List<Flag> }
@@ -87,6 +88,10 @@ fn Kitchen.use(edit self, id: IngredientId, mention: Mention) {
 fn Kitchen.take_for(edit self, id: IngredientId, mention: Mention) {
   if mention.cue is :holding { return }
   if @account(id).last_draw is some(draw) {
+    if @is_from_marinade(id, mention, @readings[draw].mention) {
+      return @leave_marinade(id, mention)
+    }
+
     if @looks_back(id, mention) { return @refer_back(id, mention, @readings[draw].mention) }
   } else if @waits(id, mention) {
     return

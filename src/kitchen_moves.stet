@@ -37,6 +37,26 @@ fn Kitchen.move(edit self, mention: Mention) {
   }
 }
 
+// Returns true for the first adding since it was marinated, unless that can be of what's unused.
+fn Kitchen.is_from_marinade(self, id: IngredientId, mention: Mention, draw: Mention) -> Bool {
+  marinade = mention.last_marinade else return false
+  stock = @account(id).stock else return false
+  if marinade < draw.step or @account(id).left_marinade == marinade { return false }
+  if mention.lead.portion is :plain { return mention.cue is :adding }
+  mention.adds_or_cooks() and stock.left.is_zero()
+}
+
+fn Kitchen.leave_marinade(edit self, id: IngredientId, mention: Mention) {
+  @refer(id)
+  @account(id).left_marinade = mention.last_marinade
+
+  // After "add half the chicken", the rest is still out of the pan.
+  if not mention.lead.asks_for_all() {
+    @account(id).is_taken_out = true
+    @last_other_share = @position()
+  }
+}
+
 // This comes after the mention has had its amount.
 fn Kitchen.note_going_in(edit self, id: IngredientId, mention: Mention) {
   if not mention.puts_in() { return }

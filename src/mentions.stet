@@ -30,6 +30,7 @@ pub data Mention {
   is_alone: Bool = false,  // Its step names no other ingredient.
   is_repeated: Bool,       // Its sentence says "on each" or "at a time".
   last_lift: Size?,        // the latest step so far that takes something out of the pan
+  last_marinade: Size?,    // the latest step that says to marinate, before this mention
 }
 
 pub fn Mention.is_of_list(self) -> Bool { @target is :listed(_) | :group(_) | :everything(_) }
@@ -79,6 +80,7 @@ pub fn find_mentions(
   sentences: [Passage],
 ) -> List<Mention> {
   var mentions = List<Mention>(), last_lift: Size? = none, is_pan_empty = true
+  var last_marinade: Size? = none
   peppers = find_peppers(vocabulary, catalog)
   for step, sentence in sentences {
     tokens = tokenize(sentence.text)
@@ -94,6 +96,7 @@ pub fn find_mentions(
       tokens,
       is_repeated,
       last_lift,
+      last_marinade,
       follows_greasing: mentions.last() is some(last)
         and last.cue is :greasing
         and last.step + 1 == step,
@@ -102,6 +105,7 @@ pub fn find_mentions(
 
     var at = 0
     while at < scanner.tokens.size { at = scanner.read_at(at) }
+    last_marinade = scanner.last_marinade
     if scanner.cooks_last_step is some(reference) {
       cook_last_step(edit mentions, step, reference, is_pan_empty)
     }
@@ -144,6 +148,7 @@ type Scanner {
   tokens: List<Token>,
   is_repeated: Bool,
   last_lift: Size?,
+  last_marinade: Size?,
   follows_greasing: Bool,  // The last mention, in this step or the one before, greased something.
   follows_cooking: Bool,   // What was last mentioned, in any step, was added or cooked.
   verb: Size? = none,      // the position of the latest
@@ -161,6 +166,7 @@ type Scanner {
 fn Scanner.read_at(edit self, at: Size) -> Size {
   name = @name_at(at) else {
     if @read_pieces(at) is some(end) { return end }
+    if @says_to_marinate(at) { @last_marinade = @step }
     if @tokens[at].key == "with" { @last_with = at }
     if is_verb(@vocabulary, @tokens, at) {
       @verb = at
@@ -211,6 +217,12 @@ fn Scanner.read_at(edit self, at: Size) -> Size {
   next
 }
 
+// "Without marinating" doesn't.
+fn Scanner.says_to_marinate(self, at: Size) -> Bool {
+  @vocabulary.has(:marinate, @tokens, at)
+    and (at == 0 or not @vocabulary.has(:hold, @tokens, at - 1))
+}
+
 // Sorts out "everything else", "all the ingredients" and "the secret ingredients".
 fn Scanner.read_everything(
   self,
@@ -249,6 +261,7 @@ fn Scanner.add(edit self, lead: Lead, cue: Cue, at: Size, end: Size, target: Tar
     is_set_aside: motion is none and @is_set_aside(lead, end),
     is_repeated: @is_repeated,
     last_lift: @last_lift,
+    last_marinade: @last_marinade,
   }
 
   if @peppers is not none { @follows_the = lead.has_the() or @is_in_run_with_the(lead) }

@@ -44,6 +44,7 @@ pub type Role =
   | take_out
   | put_back
   | store
+  | marinate
   | staple
   | everything
   | prepare

@@ -293,6 +293,9 @@ put_back = return, put back, add back, stir back, tip back, pour back
 store = fridge, refrigerator, freezer, cupboard, packet, pack, package, box, carton, bag, jar, can,
   marinade
 
+# After one of these, what's been used can be added once more without being used twice.
+marinate = marinate, marinating
+
 # These come from the tap, and are only missed from the list if a step measures them.
 staple = water, ice
 
