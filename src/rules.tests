@@ -111,6 +111,8 @@ const list_lines: List<Text> = [
   "For the icing:",
   "1 tsp soy sauce",
   "2 x 400 g cans tomatoes",
+  "4 slices ham",
+  "1 red pepper",
 ]
 
 const pieces: List<Text> = [
@@ -121,6 +123,8 @@ const pieces: List<Text> = [
   "5 minutes", "and", ",", "(", ")", "then", "it", "stir.", "add the", "half the", "the remaining",
   "remove", "take", "out", "return", "back", "from the fridge", "brush", "a tin", "a little",
   "over", "a spoonful", "at a time", "between", "1 hr", "30",
+  "fry", "them", "set", "aside", "transfer", "sauce", "slices", "ham", "pepper", "season",
+  "cooking water", "marinate",
 ]
 
 fn fraction(text: Text?) -> Fraction { Fraction.parse(text else "0") else panic("not a fraction") }

@@ -27,3 +27,19 @@ grep -q '"unused": "0"' out
 { printf '1 g butter, plus extra\n\nNow '; repeat 20000 'butter two tins and '; echo 'melt the butter.'; } > tins
 "$PROGRAM" --strict --format text tins > out
 [ "$(grep -c '+ 1 g butter' out)" = 1 ]
+
+# Nor do cooking and setting aside, or a run of names, however long it is.
+{ printf '1 g butter\n\nAdd '; repeat 20000 'the butter and fry, set half aside, stir '; } > asides
+"$PROGRAM" --strict --format text asides > out
+[ "$(grep -c '+ 1 g butter' out)" = 1 ]
+
+for lead in 'the' 'the remaining'; do
+  {
+    printf '4 slices ham\n1 red pepper\npepper\n\nAdd 1 slice ham. Use %s ' "$lead"
+    repeat 20000 'sauce, slices, egg mixture, '
+    echo 'ham and pepper.'
+  } > run
+  "$PROGRAM" --format text run > out
+  grep -q '+ 1 red pepper' out
+done
+grep -q '+ 3 slices ham' out
