@@ -50,8 +50,9 @@
   portion of it is taking it out. Mixing it with another counts as adding it. What was only
   prepared is still shared out, and after "fry half the onions" it's the unused ones.
 - Cooking is any of the vocabulary's `cook` words. One with no object, as in "and fry until soft",
-  cooks what its sentence has named, or else what the step before named. If that step only prepared
-  it and something else is in the pan already, it takes "fry it" or "fry them".
+  cooks what its sentence has named since it last added something, or else what the step before
+  named. If that step only prepared it and something else is in the pan already, it takes "fry it"
+  or "fry them".
 - Taking something out is its first use if no step has named it, or if it's unused and comes from a
   store such as the fridge.
 - After an unclear amount, "the rest" of that ingredient is unclear too, and no leftover is flagged.

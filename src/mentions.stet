@@ -156,7 +156,6 @@ type Scanner {
   floor: Size = 0,           // the position after the last mention
   searched: Size = 0,        // where the last search for a portion that runs on began
   cooks_from: Size? = none,  // the position after a verb such as "fry", until it's done with
-  cooked_count: Size = 0,    // how many of the mentions a later "and fry" has reached
   cooks_last_step: Reference? = none,
   last_with: Size = 0,        // the position of the latest "with"
   follows_the: Bool = false,  // The last mention's run has had a "the". It's only kept for peppers.

@@ -22,8 +22,9 @@ fn Scanner.read_cooking_verb(edit self, at: Size) {
   } else if @mentions.is_empty() {
     @cooks_last_step = reference
   } else {
-    for edit mention in @mentions[@cooked_count..] { mention.is_cooked = true }
-    @cooked_count = @mentions.size
+    // In "grate the cheese, add the onions and fry", it goes back no further than the onions.
+    first = @mentions.find_last_where(mention => mention.is_cooked or mention.cue is :adding) else 0
+    for edit mention in @mentions[first..] { mention.is_cooked = true }
   }
 
   @follows_cooking = true

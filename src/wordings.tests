@@ -177,7 +177,8 @@ test "setting aside what hasn't been cooked shares it out" (draws: [u8; 2]) {
     pick(
       "Chop the onions.|Chop the onions and cook the rice.|Cook the rice and shred the onions."
         + "|Chop the onions while the rice cooks.|Toast the onions until golden brown."
-        + "|Boil the rice.;Chop the onions.;Simmer for 5 minutes.|Fry half the onions.",
+        + "|Boil the rice.;Chop the onions.;Simmer for 5 minutes.|Fry half the onions."
+        + "|Chop the onions, then add the rice and fry.",
       draws[0],
     )
   )
