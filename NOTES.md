@@ -3,9 +3,9 @@
 ## Open questions
 - Does "fry the ham, reserving 20 g" keep it back raw, or take it out afterwards? It's kept back, so
   the frying gets less. "Fry the ham, then reserve 20 g" takes it out.
-- The rule for pepper goes by its place beside salt, so in "the remaining onion, pepper and salt" the
-  order of the names decides which pepper is meant, despite rule 10. Should "the remaining" overrule
-  it? For now it doesn't.
+- The rule for pepper goes by its place beside salt, so in "the remaining onion, pepper and salt"
+  the order of the names decides which pepper is meant, despite rule 10. Should "the remaining"
+  overrule it? For now it doesn't.
 
 ## Rules that must always hold
 1. An ingredient's step amounts and its unused remainder add up exactly to what the list says.
@@ -79,8 +79,8 @@
 - Words that only give an amount, as in "a little at a time" or "a spoonful", name no food and
   aren't flagged. Nor do they repeat a portion, so "half the milk, a little at a time" is half. With
   an exact amount, as in "2 tbsp at a time", a portion's total is unknown.
-- "Pasta water", "cooking water" and "cooking liquid", with any food's name before them, add nothing,
-  aren't flagged and change no other step, unless the list has them by that name.
+- "Pasta water", "cooking water" and "cooking liquid", with any food's name before them, add
+  nothing, aren't flagged and change no other step, unless the list has them by that name.
 - Water and ice are flagged as never listed only if a step measures them. Any food is flagged once.
 - A density is for that food and its synonyms, so flour's isn't used for rye flour. Conversions
   aren't chained, as from sticks to spoons to grams.
