@@ -39,6 +39,8 @@
   "1 cup of the stock" does, if the rest is asked for after that.
 - "Add the sugar" a second time is flagged as used twice, unless a step since has taken something
   out of the pan. If some sugar is still unused, it's flagged as unclear. Neither adds any.
+- What's been prepared, cooked or taken out can be added once with no flag, and so can another part
+  of it, such as a lemon's juice or "the reserved ham". Each adding after that is flagged.
 - If the step that used an ingredient, or one since, says to marinate, the next adding of it adds
   nothing and isn't flagged. If that was of a portion, the rest can follow it. A portion still comes
   from what's unused if there is any, and "season with salt" is still more salt.

@@ -150,6 +150,35 @@ test "putting something back isn't using it twice" {
   expect amounts("2 eggs", "Whisk the eggs. Pour in the eggs.") == "2 eggs | "
 }
 
+test "only the first adding of what's been prepared is free" {
+  expect amounts("2 onions", "Chop the onions. Add the onions. Add the onions.")
+    == "2 onions |  |  [used_twice]"
+  expect amounts("9 g butter", "Melt the butter. Add the butter. Add the butter. Add the butter.")
+    == "9 g butter |  |  |  [used_twice] [used_twice]"
+  expect amounts(
+    "9 g chicken; 1 tbsp soy sauce",
+    "Marinate the chicken in the soy sauce. Add the chicken. Add the chicken.",
+  ) == "9 g chicken, 1 tbsp soy sauce |  |  [used_twice]"
+}
+
+test "the flag names the step where it went in" {
+  recipe = recipe_from("2 onions", "Chop the onions. Add the onions. Add the onions.", words)
+  expect recipe.flags.map(flag => flag.message)
+    == ["Step 3: \"the onions\" is added again, but the last of it went into step 2."]
+}
+
+test "each part is added once, and mixing it in counts" {
+  part = each("zest", "juice")
+  expect amounts("1 lemon", "Add the lemon zest. Add the lemon juice. Add the lemon {part}.")
+    == "1 lemon |  |  [used_twice]"
+  expect amounts("9 g butter; 1 egg", "Melt the butter. Beat the butter and egg. Add the butter.")
+    == "9 g butter | 1 egg |  [used_twice]"
+  expect amounts(
+    "2 onions",
+    "Fry the onions. Remove the onions. Add the reserved onions. Add the remaining onions.",
+  ) == "2 onions |  |  | "
+}
+
 test "a marinade excuses only what was used by then" {
   for method in [
     "Marinate it. Add the sugar. Add the sugar.",

@@ -1,5 +1,5 @@
 // Follows a recipe's mentions in order, and decides what each one takes from what's still unused.
-part kitchen_choices, kitchen_groups, kitchen_moves
+part kitchen_choices, kitchen_groups, kitchen_moves, kitchen_repeats
 
 import ./catalog { Candidate, Catalog, IngredientId }
 import ./choice { prefer }
@@ -26,6 +26,10 @@ pub data Account {
   is_taken_out: Bool = false,   // Some that was used is out of the pan.
   is_all_in: Bool = false,      // Steps have added or cooked all of it.
   left_marinade: Size? = none,  // the step of the last marinade that it's been added from
+
+  // The positions of the mentions that put it in without drawing any, since it last came out. Only
+  // the latest of each wording is kept.
+  addings: List<Size> = [],
 }
 
 pub data Allocation { readings: List<Reading>, accounts: List<Account>, flags: List<Flag> }
@@ -55,6 +59,7 @@ type Kitchen {
 
 fn Kitchen.position(self) -> Size { @readings.size - 1 }
 fn Kitchen.reading(self) -> edit Reading { @readings[@position()] }
+fn Kitchen.step_number(self, at: Size) -> Int { @readings[at].mention.step + 1 }
 fn Kitchen.account(self, id: IngredientId) -> edit Account { @accounts[Int(id)] }
 
 fn Kitchen.follow(edit self, mention: Mention) {
@@ -92,7 +97,7 @@ fn Kitchen.take_for(edit self, id: IngredientId, mention: Mention) {
       return @leave_marinade(id, mention)
     }
 
-    if @looks_back(id, mention) { return @refer_back(id, mention, @readings[draw].mention) }
+    if @looks_back(id, mention) { return @refer_back(id, mention, draw) }
   } else if @waits(id, mention) {
     return
   }
@@ -181,42 +186,6 @@ fn Kitchen.request(self, id: IngredientId, mention: Mention) -> Request {
   request_for(@vocabulary, mention, @catalog.ingredients[id], stock)
 }
 
-// Adds nothing, but flags a step that seems to mean to.
-fn Kitchen.refer_back(edit self, id: IngredientId, mention: Mention, draw: Mention) {
-  @refer(id)
-  stock = @account(id).stock else return
-  if mention.cue is not :adding or mention.lead.is_reserved { return }
-  if not stock.left.is_zero() {
-    return @flag(:unclear, id, "could mean what step {draw.step + 1} used, or what's left")
-  }
-
-  if not @account(id).is_taken_out and repeats_addition(draw, mention, @is_mixed(id)) {
-    @flag(:used_twice, id, "is added again, but the last of it went into step {draw.step + 1}")
-  }
-}
-
-// Returns true if the step that last had this ingredient put another in with it.
-fn Kitchen.is_mixed(self, id: IngredientId) -> Bool {
-  draw = @account(id).last_draw else return false
-  [draw - 1, draw + 1].any(at => {
-    @readings.get(at) is some(other)
-      and other.mention.step == @readings[draw].mention.step
-      and not other.added.is_empty()
-  })
-}
-
-// It's no mistake to add the onions that were chopped, the pasta that was drained, "the fried
-// chicken", or a lemon's juice after its zest.
-fn repeats_addition(first: Mention, second: Mention, was_mixed: Bool) -> Bool {
-  went_in = first.cue is :adding or (first.cue is :combining and was_mixed)
-  came_out = second.last_lift is some(lift) and lift >= first.step
-  is_same_name = first.name.map(token => token.key) == second.name.map(token => token.key)
-  went_in
-    and not came_out
-    and is_same_name
-    and (first.lead.is_described or not second.lead.is_described)
-}
-
 fn Kitchen.serve(edit self, id: IngredientId, request: Request) {
   outcome = @draw(id, request)
   match outcome {
@@ -239,7 +208,7 @@ fn Kitchen.draw(edit self, id: IngredientId, request: Request) -> Outcome {
 
 fn Kitchen.shortage(self, id: IngredientId, given: Fraction) -> Text {
   if given.is_zero() and @account(id).last_draw is some(draw) {
-    return "asks for more than is left after step {@readings[draw].mention.step + 1}"
+    return "asks for more than is left after step {@step_number(draw)}"
   }
 
   if given.is_zero() { return "asks for more than is listed" }

@@ -29,6 +29,12 @@ fn Kitchen.move(edit self, mention: Mention) {
     if mention.is_set_aside and not @account(id).is_all_in { continue }
     @refer(id)
     @account(id).is_taken_out = not (is_whole and mention.motion == :back)
+    if mention.is_set_aside or mention.motion is some(:out | :stored) {
+      @account(id).addings.clear()
+    } else if mention.target is :listed(_) {
+      if mention.motion is none { @flag_repeat(id, mention, none) }
+      @note_adding(id, mention)
+    }
   }
 
   // After "remove half the onions", a bare "the rest" is the other half.
@@ -49,6 +55,8 @@ fn Kitchen.is_from_marinade(self, id: IngredientId, mention: Mention, draw: Ment
 fn Kitchen.leave_marinade(edit self, id: IngredientId, mention: Mention) {
   @refer(id)
   @account(id).left_marinade = mention.last_marinade
+  @account(id).addings.clear()
+  @note_adding(id, mention)
 
   // After "add half the chicken", the rest is still out of the pan.
   if not mention.lead.asks_for_all() {

@@ -400,3 +400,45 @@ test "but the one after that is" (draws: [u8; 2]) {
   list = "400 g chicken; 2 tbsp soy sauce; 1 tbsp oil"
   expect_apart(list, method, method.size, "Add the chicken.", "[used_twice]")
 }
+
+// Each uses all of the chicken, and leaves it to be added.
+fn getting_ready(draws: [u8; 3]) -> List<Text> {
+  if draws[2] % 3 == 0 { return marinating([draws[0], draws[1]]) }
+  sentences_of(
+    pick(
+      "Chop the chicken.|Fry the chicken.|Beat the chicken.|Marinate the chicken in the soy sauce."
+        + "|Add the chicken.;Drain.|Add the chicken.;Remove the chicken."
+        + "|Fry the chicken.;Scoop out half the chicken.|Fry the chicken.;Save half the chicken."
+        + "|Chop the chicken.;Add the chicken.;Scoop out the chicken."
+        + "|Chop the chicken.;Add the chicken.;Leave to marinate.",
+      draws[0],
+    )
+  )
+}
+
+test "however it was got ready, every adding but the first is flagged" (
+  draws: [u8; 3],
+  ways: [u8; 3],
+) {
+  adding = "Add the chicken.|Stir in the chicken.|Top with chicken.|Add the chicken and fry."
+  list = "400 g chicken; 2 tbsp soy sauce; 1 tbsp oil"
+  var method = getting_ready(draws)
+  for at, way in ways {
+    expect_apart(
+      list,
+      method,
+      method.size,
+      pick(adding, way),
+      if at == 0 { "" } else { "[used_twice]" },
+    )
+    method.push(pick(adding, way))
+  }
+}
+
+test "what's been taken out goes back once" {
+  out = each("Remove the onions.", "Set aside half the onions.")
+  back = each("Add the reserved onions.", "Add the remaining onions.", "Add the fried onions.")
+  method: List<Text> = ["Fry the onions.", out, back]
+  expect outcomes(recipe_from("4 onions", method + [back])) == ["4 onions", "", "", "[used_twice]"]
+  expect_apart("4 onions", method, 3, "Add the onions.", "[used_twice]")
+}

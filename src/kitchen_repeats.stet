@@ -1,0 +1,68 @@
+// Tells adding something twice from adding what was only prepared, or what came out of the pan.
+part of kitchen
+
+// Adds nothing, but flags a step that seems to mean to.
+fn Kitchen.refer_back(edit self, id: IngredientId, mention: Mention, draw: Size) {
+  @refer(id)
+  stock = @account(id).stock else return
+  if stock.left.is_zero() {
+    @flag_repeat(id, mention, if @account(id).is_taken_out { none } else { draw })
+    @note_adding(id, mention)
+  } else if mention.cue is :adding and not mention.lead.is_reserved {
+    @flag(:unclear, id, "could mean what step {@step_number(draw)} used, or what's left")
+  }
+}
+
+// `draw` is the position of the mention that had the last of it, unless some has come out since.
+fn Kitchen.flag_repeat(edit self, id: IngredientId, mention: Mention, draw: Size?) {
+  if mention.cue is not :adding { return }
+  var earlier = copy @account(id).addings
+  if draw is some(at) { earlier.insert(0, at) }
+  first =
+    earlier.first_where(at => @went_in(at) and repeats(@readings[at].mention, mention)) else return
+  @flag(:used_twice, id, "is added again, but the last of it went into step {@step_number(first)}")
+}
+
+// Only the first adding of what's been prepared, marinated or taken out is free, so this keeps it.
+fn Kitchen.note_adding(edit self, id: IngredientId, mention: Mention) {
+  stock = @account(id).stock else return
+  is_all = mention.lead.asks_for_all()
+    or (mention.lead.portion is :measured(_) and stock.taken == [stock.listed])
+  if not is_all or (mention.cue is not :adding | :combining and mention.motion != :back) { return }
+
+  others = @account(id).addings.filter(at => not is_worded_alike(@readings[at].mention, mention))
+  @account(id).addings = others + [@position()]
+}
+
+// Returns true if the mention at this position added something, put it back or mixed another in.
+fn Kitchen.went_in(self, at: Size) -> Bool {
+  mention = @readings[at].mention
+  if mention.cue is :adding or mention.motion == :back { return true }
+  mention.cue is :combining and [at - 1, at + 1].any(beside => {
+    @readings.get(beside) is some(other)
+      and other.mention.step == mention.step
+      and not other.added.is_empty()
+  })
+}
+
+// It's no mistake to add the pasta that was drained, "the fried chicken", a lemon's juice after its
+// zest, or "the reserved ham" and "the remaining ham" one after the other.
+fn repeats(first: Mention, second: Mention) -> Bool {
+  came_out = second.last_lift is some(lift) and lift >= first.step
+  is_other_part = second.lead.is_rest and first.lead.is_reserved != second.lead.is_reserved
+  not came_out
+    and not is_other_part
+    and has_same_name(first, second)
+    and (first.lead.is_described or not second.lead.is_described)
+}
+
+fn has_same_name(first: Mention, second: Mention) -> Bool {
+  first.name.map(token => token.key) == second.name.map(token => token.key)
+}
+
+fn is_worded_alike(first: Mention, second: Mention) -> Bool {
+  first.cue == second.cue
+    and first.lead.is_described == second.lead.is_described
+    and first.lead.is_reserved == second.lead.is_reserved
+    and has_same_name(first, second)
+}
