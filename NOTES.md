@@ -37,8 +37,8 @@
 - The first plain mention takes all of an ingredient, unless it only prepares what later steps share
   out, as in "Grate the cheese. Add half the cheese." A later "1 cup stock" shares it out just as
   "1 cup of the stock" does, if the rest is asked for after that.
-- "Add the sugar" a second time is flagged as used twice, unless a step since has taken something
-  out of the pan. If some sugar is still unused, it's flagged as unclear. Neither adds any.
+- "Add the sugar" a second time is flagged as used twice, unless something was taken out of the pan
+  between the two. If some sugar is still unused, it's flagged as unclear. Neither adds any.
 - What's been prepared, cooked or taken out can be added once with no flag, and so can another part
   of it, such as a lemon's juice or "the reserved ham". Each adding after that is flagged.
 - If the step that used an ingredient, or one since, says to marinate, the next adding of it adds

@@ -179,6 +179,22 @@ test "each part is added once, and mixing it in counts" {
   ) == "2 onions |  |  | "
 }
 
+test "taking something out only excuses an adding if it comes between the two" {
+  twice = each(
+    "Remove the lid and add the sugar. Add the sugar.",
+    "Add the sugar. Add the sugar and let it cool.",
+  )
+  expect amounts("9 g sugar", twice) == "9 g sugar |  [used_twice]"
+
+  once =
+    each("Add the pasta, then drain. Add the pasta.", "Add the pasta. Drain and add the pasta.")
+  expect amounts("9 g pasta", once) == "9 g pasta | "
+
+  back = each("Return the ham.", "Put the ham back.")
+  expect amounts("9 g ham", "Fry the ham. Remove the ham. {back} Add the ham.")
+    == "9 g ham |  |  |  [used_twice]"
+}
+
 test "a marinade excuses only what was used by then" {
   for method in [
     "Marinate it. Add the sugar. Add the sugar.",

@@ -48,7 +48,7 @@ fn Kitchen.went_in(self, at: Size) -> Bool {
 // It's no mistake to add the pasta that was drained, "the fried chicken", a lemon's juice after its
 // zest, or "the reserved ham" and "the remaining ham" one after the other.
 fn repeats(first: Mention, second: Mention) -> Bool {
-  came_out = second.last_lift is some(lift) and lift >= first.step
+  came_out = second.lifts > first.lifts
   is_other_part = second.lead.is_rest and first.lead.is_reserved != second.lead.is_reserved
   not came_out
     and not is_other_part

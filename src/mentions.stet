@@ -29,7 +29,7 @@ pub data Mention {
   section: Text? = none,   // the part of the list that its step is about
   is_alone: Bool = false,  // Its step names no other ingredient.
   is_repeated: Bool,       // Its sentence says "on each" or "at a time".
-  last_lift: Size?,        // the latest step so far that takes something out of the pan
+  lifts: Size = 0,         // how many words before it take something out of the pan
   last_marinade: Size?,    // the latest step that says to marinate, before this mention
 }
 
@@ -79,12 +79,11 @@ pub fn find_mentions(
   catalog: Catalog,
   sentences: [Passage],
 ) -> List<Mention> {
-  var mentions = List<Mention>(), last_lift: Size? = none, is_pan_empty = true
+  var mentions = List<Mention>(), lifts = 0, is_pan_empty = true
   var last_marinade: Size? = none
   peppers = find_peppers(vocabulary, catalog)
   for step, sentence in sentences {
     tokens = tokenize(sentence.text)
-    if vocabulary.appears(:lift, tokens) { last_lift = step }
     is_repeated = repeats(vocabulary, tokens)
 
     var scanner = Scanner {
@@ -95,7 +94,6 @@ pub fn find_mentions(
       text: sentence.text,
       tokens,
       is_repeated,
-      last_lift,
       last_marinade,
       follows_greasing: mentions.last() is some(last)
         and last.cue is :greasing
@@ -114,6 +112,7 @@ pub fn find_mentions(
       is_pan_empty = false
     }
 
+    lifts = scanner.count_lifts(lifts)
     is_alone = scanner.mentions.count(mention => mention.target is :listed(_) | :group(_)) == 1
     for mention in take scanner.mentions { mentions.push(Mention { ..mention, is_alone }) }
   }
@@ -147,7 +146,6 @@ type Scanner {
   text: Str,
   tokens: List<Token>,
   is_repeated: Bool,
-  last_lift: Size?,
   last_marinade: Size?,
   follows_greasing: Bool,  // The last mention, in this step or the one before, greased something.
   follows_cooking: Bool,   // What was last mentioned, in any step, was added or cooked.
@@ -216,6 +214,22 @@ fn Scanner.read_at(edit self, at: Size) -> Size {
   next
 }
 
+// Sets each mention's `lifts`, counting on from `earlier`, and returns the count after this step.
+fn Scanner.count_lifts(edit self, earlier: Size) -> Size {
+  var starts = List<Size>()
+  for at, token in @tokens {
+    if @vocabulary.has(:lift, @tokens, at) { starts.push(token.start) }
+  }
+
+  for edit mention in @mentions {
+    // The last word of "put the ham back" belongs to that mention.
+    end = if mention.motion == :back { mention.end + 1 } else { mention.end }
+    mention.lifts = earlier + starts.partition_point(start => start <= end)
+  }
+
+  earlier + starts.size
+}
+
 // "Without marinating" doesn't.
 fn Scanner.says_to_marinate(self, at: Size) -> Bool {
   @vocabulary.has(:marinate, @tokens, at)
@@ -259,7 +273,6 @@ fn Scanner.add(edit self, lead: Lead, cue: Cue, at: Size, end: Size, target: Tar
     is_cooked: @is_cooked(lead, cue),
     is_set_aside: motion is none and @is_set_aside(lead, end),
     is_repeated: @is_repeated,
-    last_lift: @last_lift,
     last_marinade: @last_marinade,
   }
 
