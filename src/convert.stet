@@ -85,6 +85,7 @@ fn annotate(catalog: Catalog, original: Str, readings: [Reading]) -> Text {
 }
 
 fn amounts_note(catalog: Catalog, reading: Reading) -> Text? {
+  if reading.is_unclear { return none }
   addition = try reading.added.first()
   if reading.mention.target is not :listed(_) | :pieces(_) {
     return reading.added

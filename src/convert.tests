@@ -442,6 +442,8 @@ test "an unclear group keeps its wording" {
     == "Beat the egg (1). Add the spices. Add the topping ingredients. [unclear: the spices] [unclear: topping ingredients]"
   expect guided("1 cup flour", "Add 2 tbsp of the dry ingredients.")
     == "Add 2 tbsp of the dry ingredients. [unclear: 2 tbsp of the dry ingredients]"
+  expect guided("1 cup flour; salt", "Add some of the dry ingredients.")
+    == "Add some of the dry ingredients. [unclear: some of the dry ingredients]"
 }
 
 test "a name that fits two ingredients is unclear" {

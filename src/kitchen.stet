@@ -15,8 +15,13 @@ import ./vocabulary { Vocabulary }
 // `amount` is none for an ingredient that has none, such as salt to taste.
 pub data Addition { id: IngredientId, amount: Fraction?, is_short: Bool = false }
 
-// What one mention turned out to mean. An unclear one has nothing in either list.
-pub data Reading { mention: Mention, added: List<Addition> = [], in_pan: List<IngredientId> = [] }
+// What one mention turned out to mean.
+pub data Reading {
+  mention: Mention,
+  added: List<Addition> = [],
+  in_pan: List<IngredientId> = [],
+  is_unclear: Bool = false,  // It's flagged as unclear, or as needing a density.
+}
 
 pub data Account {
   stock: Stock?,                // none if the list gives no amount
@@ -234,6 +239,7 @@ fn Kitchen.refer(edit self, id: IngredientId) { @reading().in_pan.push(id) }
 
 // Flags the current mention. `problem` goes on from its wording.
 fn Kitchen.flag(edit self, kind: FlagKind, id: IngredientId?, problem: Str) {
+  if kind is :unclear | :no_density { @reading().is_unclear = true }
   mention = @reading().mention
   @flags.push(Flag {
     kind,

@@ -1,7 +1,7 @@
 // Tries the rules in NOTES.md on generated recipes, from the pasted text to the app's structure.
 import ./convert { convert }
 import ./fraction { Fraction }
-import ./recipe { FlagKind, Recipe }
+import ./recipe { FlagKind, Recipe, Step }
 import ./vocabulary { Vocabulary }
 
 const words = Vocabulary.built_in()
@@ -113,6 +113,7 @@ const list_lines: List<Text> = [
   "2 x 400 g cans tomatoes",
   "4 slices ham",
   "1 red pepper",
+  "1 cup (200 g) rice",
 ]
 
 const pieces: List<Text> = [
@@ -124,7 +125,7 @@ const pieces: List<Text> = [
   "remove", "take", "out", "return", "back", "from the fridge", "brush", "a tin", "a little",
   "over", "a spoonful", "at a time", "between", "1 hr", "30",
   "fry", "them", "set", "aside", "transfer", "sauce", "slices", "ham", "pepper", "season",
-  "cooking water", "marinate",
+  "cooking water", "marinate", "rice",
 ]
 
 fn fraction(text: Text?) -> Fraction { Fraction.parse(text else "0") else panic("not a fraction") }
@@ -163,14 +164,159 @@ fn check_rules(recipe: Recipe, method: Str) {
 
   for flag in recipe.flags {
     step = recipe.steps[(flag.step else continue) - 1]
-    expect step.text.contains(flag.wording else "")
+    wording = flag.wording else panic("a step's flag has a wording")
+    expect step.text.contains(wording)
+    if flag.kind is :unclear | :no_density { check_unclear(step, wording) }
+  }
+
+  check_units(recipe)
+  check_shortages(recipe)
+}
+
+// The same words may be clear elsewhere in the step, so it goes by those that are there just once.
+fn check_unclear(step: Step, wording: Str) {
+  if step.original.count(wording) > 1 { return }
+  expect step.ingredients.all(added => added.wording != wording or added.amount is none)
+  expect step.text.count("{wording} (") == step.original.count("{wording} (")
+}
+
+// Only the rice has a density, unless a mention has one in brackets. The tomatoes' cans have a
+// weight.
+fn check_units(recipe: Recipe) {
+  for added in recipe.steps.flat_map(step => step.ingredients) {
+    if added.name == "rice" or added.wording.contains("(") { continue }
+    if added.wording.starts_with("50 g {added.name}") {
+      expect added.unit is none | some("g" | "oz")
+        or (added.name, added.unit) == ("tomatoes", "can")
+    }
+
+    if added.wording.starts_with("1 tbsp {added.name}") {
+      expect added.unit is none | some("cup" | "tbsp" | "tsp" | "l")
+    }
   }
 }
 
+// A step that gets less than it asked for is flagged, and nothing that could be given is held back.
+fn check_shortages(recipe: Recipe) {
+  for step in recipe.steps {
+    flags = recipe.flags.filter(flag => flag.step == step.number and flag.kind is :used_twice)
+    expect step.text.count("(only ") <= flags.size
+    if step.original.contains("all but") or step.original.contains("reserv") { continue }
+    expect flags.all(flag => recipe.ingredients[(flag.ingredient else 0) - 1].unused == "0")
+  }
+}
+
+// Puts plain sentences between two parts of a method. Whatever those mean, these mean one thing.
+fn check_plain_sentences(lines: [Text], before: Text, after: Text, draw: u8) {
+  check_rules(recipe_from(lines, [before, after]), "{before} {after}")
+  first = recipe_from(lines, [before]).steps.size
+  name = pick(["flour", "eggs", "garlic", "rice", "ham"], draw)
+  plain: List<Text> = [
+    "Stir the {name}.",
+    "Add the {name}.",
+    "Add the {name}.",
+    "Add the honey.",
+    "Add 1 tbsp tahini.",
+  ]
+
+  // A bracket that opened before them and closed after would make them one step, in one paragraph.
+  recipe = recipe_from(lines, [before] + plain + ["\n{after}"])
+  check_rules(recipe, ([before] + plain + [after]).join(" "))
+
+  expect flag_kinds(recipe, first + 3) == [:never_listed]
+  expect flag_kinds(recipe, first + 4) == [:never_listed]
+  [listed] = recipe.ingredients.filter(listed => listed.name == name) else return
+
+  // What's in the pan isn't added again, and adding it twice running never goes unremarked.
+  var is_in_pan = false
+  for at, step in recipe.steps[..first + 3] {
+    is_added = step.ingredients.any(added => added.id == listed.id and added.amount is not none)
+    if at >= first and is_in_pan { expect not is_added and step.already_added == [listed.id] }
+    is_in_pan = is_in_pan or is_added
+  }
+
+  expect recipe.steps[first + 2].ingredients.is_empty()
+  expect flag_kinds(recipe, first + 2) is [:used_twice] | [:unclear]
+}
+
+fn flag_kinds(recipe: Recipe, step: Size) -> List<FlagKind> {
+  recipe.flags.filter(flag => flag.step == step + 1).map(flag => flag.kind)
+}
+
+fn pick(choices: [Text], draw: u8) -> Text { choices[Int(draw) % choices.size] }
+
+fn jumbled(draws: [u8]) -> Text {
+  (["Now"] + draws.map(draw => pick(pieces, draw)) + ["serve."]).join(" ")
+}
+
 test "the rules hold for any jumble of words" (list: List<u8>, jumble: List<u8>) {
-  lines = list.first_items(8).map(pick => list_lines[pick % list_lines.size])
-  method = (["Now"] + jumble.map(pick => pieces[pick % pieces.size]) + ["serve."]).join(" ")
-  check_rules(recipe_from(lines, [method]), method)
+  lines = list.first_items(8).map(draw => pick(list_lines, draw))
+  check_rules(recipe_from(lines, [jumbled(jumble)]), jumbled(jumble))
+}
+
+test "plain sentences keep their meaning between jumbles" (
+  before: List<u8>,
+  after: List<u8>,
+  name: u8,
+) {
+  check_plain_sentences(list_lines, jumbled(before), jumbled(after), name)
+}
+
+// A jumble seldom gets far with one ingredient, so these are grammatical, though they're no recipe.
+const verbs: List<Text> = [
+  "Add",
+  "Stir in",
+  "Chop",
+  "Fry",
+  "Mix",
+  "Remove",
+  "Return",
+  "Set aside",
+  "Marinate",
+  "Top with",
+  "Grease a tin with",
+  "Wait until",
+  "Use everything except",
+]
+
+const leads: List<Text> = [
+  "the",
+  "the",
+  "half the",
+  "the remaining",
+  "half the remaining",
+  "the reserved",
+  "some of the",
+  "50 g",
+  "1 tbsp",
+  "2",
+  "the 2",
+  "all but 1 tbsp of the",
+  "a little",
+  "1-2 tbsp",
+]
+
+const names: List<Text> = [
+  "flour", "eggs", "garlic", "rice", "ham", "butter", "sugar", "salt", "dry ingredients",
+  "ingredients", "flour and rice", "sauce and ham",
+]
+
+const endings: List<Text> = [".", ".", ".", ", then the rest.", ", reserving 1 tbsp.", " and fry."]
+
+fn clauses(draws: [[u8; 4]]) -> Text {
+  sentences = draws.map(([verb, lead, name, ending]) => {
+    "{pick(verbs, verb)} {pick(leads, lead)} {pick(names, name)}{pick(endings, ending)}"
+  })
+
+  (sentences + ["Stir."]).join(" ")
+}
+
+test "and between any verbs, portions and names" (
+  before: List<[u8; 4]>,
+  after: List<[u8; 4]>,
+  name: u8,
+) {
+  check_plain_sentences(list_lines, clauses(before), clauses(after), name)
 }
 
 // Part 3: damaged and arbitrary text.
