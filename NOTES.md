@@ -74,7 +74,7 @@
 - An ingredient with no amount is attached without one, and again for each "season with salt".
 - "Plus extra" isn't counted, even with an amount. It covers greasing, dusting and "a little".
   Without it, greasing with an ingredient that a later step needs, by name or in a group, is flagged
-  and takes none.
+  and takes none. Greasing with "the butter" after a step has used some means that butter.
 - Buttering, oiling, flouring or brushing a tin, tray, pan or dish is greasing, and so is doing it
   with "a little butter". Brushing food is an ordinary use. "A little of the butter" and "some of
   the butter" are unknown amounts.

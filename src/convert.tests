@@ -336,6 +336,20 @@ test "greasing in other words" {
     == "2 g butter |  | 6 g butter [unclear]"
 }
 
+test "greasing between two portions is flagged, unless it's with the first" {
+  grease = each("Grease a tin with butter.", "Butter a tin.")
+  expect amounts("8 g butter", "Add half the butter. {grease} Add the rest of the butter.")
+    == "4 g butter |  | 4 g butter [unclear]"
+  expect amounts(
+    "8 g butter",
+    "Melt 2 g butter. Brush a tin with the butter. Add the remaining butter.",
+  ) == "2 g butter |  | 6 g butter"
+  expect amounts(
+    "8 g butter",
+    "Add the butter, reserving 2 g. {grease} Remove half the butter. Add the reserved butter.",
+  ) == "6 g butter |  |  | 2 g butter [unclear]"
+}
+
 test "greasing takes it all if a later group wouldn't" {
   expect amounts("9 g oil, for the tin; 1 egg", "Oil a tin. Mix everything.") == "9 g oil | 1 egg"
   expect amounts("9 g oil; 1 egg", "Oil a pan. Fry the egg. Stir everything.")

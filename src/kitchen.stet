@@ -109,9 +109,8 @@ fn Kitchen.take_for(edit self, id: IngredientId, mention: Mention) {
 
   if @account(id).stock is none { return @add(Addition { id, amount: none }) }
   if @is_uncounted(id, mention) { return @use_uncounted(id) }
-  saves_rest = mention.cue is :reserving and mention.lead.portion is :share_of_rest(_)
-  if saves_rest or mention.lead.keeps_back { @account(id).is_kept_back = true }
-  if saves_rest { return }
+  if mention.saves_rest() or mention.lead.keeps_back { @account(id).is_kept_back = true }
+  if mention.saves_rest() { return }
 
   request = @request(id, mention) catch doubt { return @doubt(id, doubt) }
   @serve(id, request)
@@ -131,6 +130,10 @@ fn Kitchen.looks_back(self, id: IngredientId, mention: Mention) -> Bool {
   if lead.is_reserved { return @account(id).is_set_aside or stock.left.is_zero() }
   if lead.is_inherited and stock.left.is_zero() { return true }  // "the remaining oil and chicken"
   if mention.cue is :coating | :greasing and @catalog.ingredients[id].has_extra { return false }
+
+  // "Butter a tin" wants fresh butter, if some is being kept for a later step.
+  is_kept = not stock.left.is_zero() and @outlook.is_needed_after(id, @position())
+  if mention.cue is :greasing and not lead.is_definite and is_kept { return false }
 
   // "The 2 eggs" are the ones that were measured out before, unless 2 more are there to add.
   if lead.portion is :measured(_) and lead.is_definite and not lead.is_further {

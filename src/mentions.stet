@@ -67,6 +67,11 @@ pub fn Mention.puts_in(self) -> Bool {
   @adds_or_cooks() or (@cue is :combining and @target is :listed(_) and not @is_alone)
 }
 
+// Returns true for "save the remaining ham".
+pub fn Mention.saves_rest(self) -> Bool {
+  @cue is :reserving and @lead.portion is :share_of_rest(_)
+}
+
 pub fn Mention.sets_portion_aside(self) -> Bool { @is_set_aside and @lead.portion is not :plain }
 
 // "Put everything in a pot" begins a recipe, but "stir everything" is about what's in it.

@@ -5,9 +5,10 @@ import ./ingredient { Ingredient }
 import ./mentions { Mention }
 
 type Plans {
-  held_in: List<Size> = [],  // the steps that say to leave it out
-  is_named: Bool = false,    // by any mention so far
-  is_moved: Bool = false,    // A mention so far may have taken it out.
+  held_in: List<Size> = [],    // the steps that say to leave it out
+  is_named: Bool = false,      // by any mention so far
+  is_moved: Bool = false,      // A mention so far may have taken it out.
+  is_kept_back: Bool = false,  // A mention so far has left some unused for later.
 
   // By their wording, the mentions so far have added or cooked all of it.
   is_in_by_name: Bool = false,
@@ -45,6 +46,7 @@ pub fn Outlook.new(catalog: Catalog, mentions: [Mention]) -> Outlook {
     for id in ids {
       edit plans = outlook.plans.get_or_insert(id, Plans {})
       if mention.is_in_food() { plans.is_named = true }
+      if mention.lead.keeps_back or mention.saves_rest() { plans.is_kept_back = true }
       if asks_for_rest(mention) and (not may_move or may_want_unused(mention)) { plans.note_rest() }
       if may_move {
         plans.note_move(at, mention)
@@ -138,6 +140,7 @@ fn may_want_unused(mention: Mention) -> Bool {
 // It never divides what an earlier step has.
 fn Plans.note_move(edit self, at: Size, mention: Mention) {
   @is_moved = true
+  if mention.lead.is_reserved and @is_kept_back { @needed = at }
   if mention.is_set_aside and (@is_in_by_name or @is_in_by_group) { @is_set_aside = true }
   if mention.target is :listed(_) and may_want_unused(mention) and not @is_set_aside {
     @needed = at

@@ -39,7 +39,9 @@ fn ends_sentence(vocabulary: Vocabulary, paragraph: Str, tokens: [Token], at: Si
       }
 
       is_food = vocabulary.food_names.find(tokens, at + 1) is not none
-      is_capital and (not is_food or key_at(tokens, at + 2) == "the")
+      after = key_at(tokens, at + 2)
+      is_verb = after == "the" or (after == "a" and vocabulary.has(:action, tokens, at + 1))
+      is_capital and (not is_food or is_verb)
     }
     "." => true
     else => false
