@@ -28,6 +28,8 @@
 - Cups and spoons are US ones, of 240, 15 and 5 ml, and a pint is 480 ml.
 - Each sentence is a step. Bullets and step numbers are dropped. Introductions, tips and lines such
   as "Serves 4" become notes.
+- After a line that seems to be wrapped in mid-sentence, a number is a step's only if it's 1 or the
+  next in turn. Inside a paragraph, it's any whole number under 100 that's a sentence by itself.
 - A timer needs a number, so "overnight" and "a few minutes" stay as words. Times are rounded to
   whole seconds. "3 minutes per side" is one timer of 3 minutes.
 - A whole number under 60 straight after hours is minutes, as in "1 hr 30" or "1h30m", unless

@@ -2,6 +2,7 @@
 // instructions and notes. It follows headings where there are any, and otherwise goes by how each
 // line reads.
 import ./line { Line, Part, read_lines }
+import ./tokens { is_capitalized }
 import ./vocabulary { Vocabulary }
 
 // `heading` is the one that the text is under, such as "For the icing".
@@ -99,6 +100,14 @@ fn Sorter.add(edit self, at: Size, line: Line) {
 }
 
 fn Sorter.add_content(edit self, at: Size, line: Line) {
+  // "…so that it" and "serves 4 people." are one sentence.
+  is_wrapped = @last_instruction is some(before)
+    and before.is_cut_short(@vocabulary)
+    and line.continues(@vocabulary, before)
+  if is_wrapped and not is_capitalized(line.text) and not line.text.ends_with(":") {
+    return @add_instruction(line)
+  }
+
   if @part is :notes or line.is_fact(@vocabulary) or @is_introduction(at, line) {
     return @draft.notes.push(line.text)
   }

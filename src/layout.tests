@@ -64,6 +64,35 @@ test "wrapped lines are joined, and separate ones aren't" {
     == [" / 2 eggs / Whisk half the Parmesan with 2 eggs.; fry them; serve / "]
 }
 
+test "a wrapped line keeps what looks like a marker or a heading" {
+  for method in [
+    "Heat the oven to\n180. Then wait.",
+    "Set it to gas mk.\n6. Then wait.",
+    "Leave it on the top shelf of the fridge, covered, for about 2\n- 3 hours.",
+    "Cut it into wedges with the sharpest of your knives, so that it\n"
+      + "serves 4 people. Leave it on the top shelf of the fridge for 2\n- 3 hours.",
+    "Bake at\n180\nfor an hour.",
+    "Freeze it at\n-18C overnight.",
+    "Whisk the\ningredients for the sauce.",
+    "Cut it into wedges with the sharpest of your knives, so that it\nserves 4 people.",
+    "Preparation for this is quick.",
+  ] {
+    expect sorted("Ingredients\n2 eggs\nMethod\n{method}")
+      == [" / 2 eggs / {method.replace("\n", " ")} / "]
+  }
+}
+
+test "but the next step's number is dropped, and so is the next bullet" {
+  expect sorted(
+    "Ingredients for 4 people.\n-2 eggs\nMethod\n1. Stir them in\n2. Turn it off\n- 5 min later, eat"
+  ) == [" / for 4 people.; 2 eggs / Stir them in; Turn it off; 5 min later, eat / "]
+}
+
+test "a long line about the recipe doesn't run into the list" {
+  facts = "Prep time 10 min, cook time 20 min, total time 30 min, serves 4"
+  expect sorted("{facts}\n- 6 eggs\nBoil them.") == [" / 6 eggs / Boil them. / {facts}"]
+}
+
 test "a second list of ingredients begins another recipe" {
   expect sorted(
     "Tea\nIngredients: 1 tea bag\nMethod: Brew it.\n\nEggs\nServes 2\nIngredients\n2 eggs\nBoil them."

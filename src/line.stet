@@ -20,10 +20,21 @@ pub type Part = front | list | method | notes
 
 // Leaves out blank lines, and rules such as -----.
 pub fn read_lines(vocabulary: Vocabulary, text: Str) -> List<Line> {
-  var lines = List<Line>(), follows_gap = true
+  var lines = List<Line>(), follows_gap = true, next_number = 1
   plain_text = text.trim_prefix("\u{feff}").replace("\r\n", "\n").replace("\r", "\n")
   for raw in plain_text.lines() {
-    (marker, rest) = strip_marker(vocabulary, unicode.trim(raw))
+    whole = unicode.trim(raw)
+    var (marker, rest) = strip_marker(vocabulary, whole)
+    number = if marker is :number { leading_number(whole) } else { none }
+    is_next = number == 1 or number == next_number
+    if not follows_gap
+        and not is_next
+        and lines[lines.size - 1].runs_into(vocabulary, marker, whole) {
+      (marker, rest) = (:plain, whole)
+    } else if number is some(known) {
+      next_number = Int(known) + 1
+    }
+
     tokens = tokenize(rest)
     is_blank = tokens.all(token => token.kind is :symbol)
     if not is_blank { lines.push(Line { marker, text: rest, tokens, follows_gap }) }
@@ -31,6 +42,40 @@ pub fn read_lines(vocabulary: Vocabulary, text: Str) -> List<Line> {
   }
 
   lines
+}
+
+fn leading_number(line: Str) -> u16? {
+  u16.of(try tokenize(line).first_where(token => token.kind is :numeral)?.key.to_int())
+}
+
+// Returns true if what looks like the next line's marker is part of this line's sentence, as after
+// "heat the oven to" in "180. Then wait", "freeze it at" in "-18C", or "for 2" in "- 3 hours".
+fn Line.runs_into(self, vocabulary: Vocabulary, marker: Marker, next: Str) -> Bool {
+  if marker is :number {
+    return @is_cut_short(vocabulary) and not is_capitalized(next)
+  }
+
+  if marker is not :bullet or @marker is :bullet or not @is_cut_short(vocabulary) { return false }
+  after = next.strip_prefix("-") else next.strip_prefix("–") else return false
+  if @dangles(vocabulary) { return after.get(0)?.is_digit() == true }
+  @tokens.last()?.kind == :numeral
+    and after.trim().get(0)?.is_digit() == true
+    and not (@is_fact(vocabulary) and is_capitalized(@text))
+}
+
+fn Line.dangles(self, vocabulary: Vocabulary) -> Bool {
+  [Role.article, :connector].any(role => vocabulary.has(role, @tokens, @tokens.size - 1))
+}
+
+// Returns true if it seems to have been wrapped in the middle of a sentence.
+pub fn Line.is_cut_short(self, vocabulary: Vocabulary) -> Bool {
+  if @marker is :heading or @text.ends_with(":") { return false }
+  if ends_sentence(@text) {
+    // "Set it to gas mk."
+    return @tokens.size > 1 and vocabulary.has(:abbreviation, @tokens, @tokens.size - 2)
+  }
+
+  @text.size >= narrowest_wrap or @dangles(vocabulary)
 }
 
 fn strip_marker(vocabulary: Vocabulary, line: Str) -> (Marker, Str) {
@@ -80,6 +125,14 @@ pub fn Line.is_plainly_listed(self) -> Bool {
   @tokens[0].kind is :numeral and not ends_sentence(@text)
 }
 
+// Returns true for "Preparation for this is quick." and for the end of a sentence that was wrapped,
+// and false for "Ingredients for 4 people."
+fn Line.is_prose(self) -> Bool {
+  if @marker is :heading or @is_short_phrase() or @text.has(':') { return false }
+  not is_capitalized(@text)
+    or (ends_sentence(@text) and not @tokens.any(token => token.kind is :numeral))
+}
+
 // Reads a heading such as "Method", and whatever follows it on its line.
 pub fn Line.part_heading(self, vocabulary: Vocabulary) -> (Part, Line?)? {
   headings: [(Role, Part)] = [
@@ -89,7 +142,8 @@ pub fn Line.part_heading(self, vocabulary: Vocabulary) -> (Part, Line?)? {
   ]
   for (role, part) in headings {
     end = vocabulary.skip(role, @tokens, 0) else continue
-    if key_at(@tokens, end) is not "" | ":" | "(" | "for" { continue }
+    next = key_at(@tokens, end)
+    if next is not "" | ":" and (next is not "(" | "for" or @is_prose()) { continue }
 
     first = @tokens.get(skip_any(@tokens, end, [":"])) else return (part, none)
     text = @text[first.start..]
@@ -154,7 +208,12 @@ pub fn Line.is_title(self, vocabulary: Vocabulary, is_apart: Bool) -> Bool {
 
 // Returns true if the break before this line is only where a long line was wrapped.
 pub fn Line.continues(self, vocabulary: Vocabulary, before: Line) -> Bool {
-  if @follows_gap or @marker is not :plain or ends_sentence(before.text) { return false }
+  if @follows_gap or @marker is not :plain { return false }
+  if ends_sentence(before.text) {
+    is_number = @tokens[0].kind is :numeral and key_at(@tokens, 1) == "."
+    return is_number and before.is_cut_short(vocabulary)
+  }
+
   last = before.tokens.size - 1
   is_unfinished = before.tokens[last].kind is not :word
     or vocabulary.has(:article, before.tokens, last)

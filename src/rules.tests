@@ -345,3 +345,43 @@ test "no text crashes the vocabulary" (text: Text) {
   vocabulary.add(each("", "[weights]\n", "[conversions]\n", "[groups]\n") + text) catch _ {}
   _ = convert(vocabulary, sample)
 }
+
+// Part 4: a paragraph that's been wrapped, as in a book or an e-mail.
+
+const prose: List<Text> = [
+  "Heat the oven to 180.",
+  "Divide the dough into 12.",
+  "Freeze it at -18C for 2 - 3 hours.",
+  "Whisk the ingredients for the sauce.",
+  "Repeat step 7.",
+  "Cut it so that it serves 4 people.",
+  "Use the same method (but cooler) for the rest.",
+  "Keep the tips for the sauce.",
+  "Stir!",
+  "Set it to gas mk. 6.",
+  "Add 1.5 tbsp. of the butter (or 3/4 oz), and “don't” stop.",
+  "Sauté the jalapeños.",
+]
+
+type Width = Int where 75 <= it <= 100
+
+fn wrapped(paragraph: Str, width: Width) -> Text {
+  var text = "", line_size = 0
+  for word in paragraph.words() {
+    is_full = line_size + 1 + word.size > width
+    if line_size > 0 {
+      text.add(if is_full { "\n" } else { " " })
+    }
+
+    line_size = if is_full or line_size == 0 { word.size } else { line_size + 1 + word.size }
+    text.add(word)
+  }
+
+  text
+}
+
+test "wrapping a paragraph loses none of its words" (draws: List<u8>, width: Width) {
+  paragraph = (["Begin."] + draws.map(draw => pick(prose, draw))).join(" ")
+  recipe = recipe_from(["50 g butter"], [wrapped(paragraph, width)])
+  expect recipe.steps.map(step => step.original).join(" ") == paragraph
+}

@@ -14,7 +14,7 @@ pub fn split_sentences(vocabulary: Vocabulary, paragraph: Str) -> List<Text> {
     // A closing quote stays with its sentence.
     gap = paragraph[token.end..tokens[at + 1].start]
     end = token.end + (gap.find(' ') else 0)
-    is_step_number = at == first + 1 and tokens[first].kind is :numeral
+    is_step_number = at == first + 1 and could_number_a_step(tokens[first])
     if not is_step_number { sentences.push(unicode.trim(paragraph[start..end])) }
     first = at + 1
     start = end
@@ -22,6 +22,11 @@ pub fn split_sentences(vocabulary: Vocabulary, paragraph: Str) -> List<Text> {
 
   sentences.push(unicode.trim(paragraph[start..]))
   sentences
+}
+
+// The last word of "How hot? 180." couldn't.
+fn could_number_a_step(token: Token) -> Bool {
+  token.kind is :numeral and token.key.to_int() is some(number) and number < 100
 }
 
 // Returns true if another sentence begins after this token.

@@ -25,3 +25,8 @@ test "brackets" {
   expect split("Fry. (Stand back.) Serve.") == "Fry.|(Stand back.)|Serve."
   expect split("Fry (gently. Serve.") == "Fry (gently.|Serve."
 }
+
+test "a number that ends a sentence isn't taken for the next one's" {
+  expect split("Heat it to gas no. 4. Bake.") == "Heat it to gas no. 4.|Bake."
+  expect split("How hot? 180. Bake.") == "How hot?|180.|Bake."
+}

@@ -232,7 +232,7 @@ product = mixture, mix, batter, dough, sauce, paste, filling, topping, icing, fr
 
 # A full stop after one of these needn't end the sentence.
 abbreviation = tsp, tbsp, tbs, tbl, T, t, c, oz, fl, lb, pt, qt, g, kg, ml, min, sec, hr, approx,
-  deg, e, i
+  deg, e, i, no, mk, temp, max
 
 # These repeat an amount or a time, so its total is unknown.
 repeat = each, per, every, at a time, apiece
