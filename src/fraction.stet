@@ -21,6 +21,11 @@ pub spec fn product_of(a: Ratio, b: Ratio) -> Ratio {
   Ratio { top: a.top * b.top, bottom: a.bottom * b.bottom }
 }
 
+pub proof fn equal_in_turn(a: Ratio, b: Ratio, c: Ratio) {
+  require b.bottom > 0, equals(a, b), equals(b, c)
+  claim equals(a, c)
+}
+
 pub spec fn Fraction.ratio(self) -> Ratio {
   claim result.top >= 0 and result.bottom > 0
 

@@ -1,6 +1,6 @@
 // The account of one measured ingredient: what was listed, what the steps took, and what's left.
 // Every amount here is in the unit that the ingredient was listed in.
-import ./fraction { Fraction, Ratio, at_most, equals, product_of, sum_of }
+import ./fraction { Fraction, Ratio, at_most, equal_in_turn, equals, product_of, sum_of }
 
 // How much a mention asks for.
 pub type Request =
@@ -86,14 +86,51 @@ pub fn Stock.serve(edit self, request: Request) -> Outcome {
     equals(amount.ratio(), product_of(old @left.ratio(), share.ratio()))
   }
 
+  // "All but 50 g" leaves just 50 g, and gives nothing if there isn't that much.
+  claim if request is :all_but(kept) and not old @is_uncertain {
+    if at_most(kept.ratio(), old @left.ratio()) {
+      result is :given(amount)
+        and equals(sum_of(amount.ratio(), kept.ratio()), old @left.ratio())
+        and equals(@left.ratio(), kept.ratio())
+    } else {
+      result is :short(amount) and amount.is_zero()
+    }
+  }
+
+  // A share is only refused if there's too little, and then the step gets all that there is.
+  claim if request is :share(share) {
+    if at_most(product_of(@listed.ratio(), share.ratio()), old @left.ratio()) {
+      result is :given(_)
+    } else {
+      result == :short(old @left)
+    }
+  }
+
+  claim if request is :share_of_rest(share) and not old @is_uncertain {
+    is_enough = not (old @left).is_zero() and share.ratio().top <= share.ratio().bottom
+    if is_enough { result is :given(_) } else { result == :short(old @left) }
+  }
+
+  // Only an unknown amount makes the rest unknown.
+  claim @is_uncertain == (old @is_uncertain or request is :unknown)
+
   match request {
     :plain => if @is_started() { :in_pan } else { @give(@left) }
     :share(share) => @give(@listed.times(share))
     :exactly(amount) => @give(amount)
     :share_of_rest(_) | :all_but(_) if @is_uncertain => :unclear
     :share_of_rest(_) if @left.is_zero() => :short(@left)
-    :share_of_rest(share) => @give(@left.times(share))
-    :all_but(kept) => @give(@left.minus(kept) else return :short(Fraction.of(0)))
+    :share_of_rest(share) => {
+      wanted = @left.times(share)
+      proof share_fits(@left.ratio(), share.ratio(), wanted.ratio())
+      @give(wanted)
+    }
+    :all_but(kept) => {
+      wanted = @left.minus(kept) else return :short(Fraction.of(0))
+      outcome = @give(wanted)
+      proof same_remainder(wanted.ratio(), kept.ratio(), @left.ratio(), old @left.ratio())
+      outcome
+    }
     :unknown => {
       @is_uncertain = true
       :unclear
@@ -116,6 +153,7 @@ fn Stock.record(edit self, amount: Fraction) {
   proved require at_most(amount.ratio(), @left.ratio())
   claim @taken == old @taken + [amount]
   claim @listed == old @listed and @is_uncertain == old @is_uncertain
+  claim equals(sum_of(@left.ratio(), amount.ratio()), old @left.ratio())
 
   rest = @left.minus(amount) else panic("the caller checked that there's enough")
   proof moving_keeps_the_sum(
@@ -133,4 +171,19 @@ proof fn moving_keeps_the_sum(used: Ratio, amount: Ratio, rest: Ratio, left: Rat
   require left.bottom > 0
   require equals(sum_of(used, left), listed), equals(sum_of(rest, amount), left)
   claim equals(sum_of(sum_of(used, amount), rest), listed)
+}
+
+proof fn share_fits(whole: Ratio, share: Ratio, part: Ratio) {
+  require whole.top > 0, whole.bottom > 0, share.bottom > 0, part.bottom > 0
+  require equals(part, product_of(whole, share))
+  claim at_most(part, whole) == (share.top <= share.bottom)
+}
+
+proof fn same_remainder(part: Ratio, one: Ratio, other: Ratio, whole: Ratio) {
+  require part.bottom > 0, whole.bottom > 0
+  require equals(sum_of(part, one), whole), equals(sum_of(other, part), whole)
+  claim equals(other, one)
+
+  equal_in_turn(sum_of(other, part), whole, sum_of(part, one))
+  prove part.bottom * part.bottom * (other.top * one.bottom - one.top * other.bottom) == 0
 }
