@@ -26,6 +26,11 @@ pub proof fn equal_in_turn(a: Ratio, b: Ratio, c: Ratio) {
   claim equals(a, c)
 }
 
+pub proof fn equal_products(a: Ratio, b: Ratio, c: Ratio, d: Ratio) {
+  require equals(a, b), equals(c, d)
+  claim equals(product_of(a, c), product_of(b, d))
+}
+
 pub spec fn Fraction.ratio(self) -> Ratio {
   claim result.top >= 0 and result.bottom > 0
 

@@ -1,7 +1,7 @@
 // Turns a mention's portion into a request in the unit that its ingredient was listed in.
 import ./fraction { Fraction }
 import ./ingredient { Ingredient }
-import ./measure { Dimension }
+import ./measure { Dimension, Equivalence, Measure, is_same_amount, is_usable, links, makes_equal }
 import ./mentions { Mention }
 import ./quantity { Quantity }
 import ./stock { Request, Stock }
@@ -16,12 +16,57 @@ pub table Doubt | problem: Str {
   other_unit    | "can't be converted to the unit on the list"
 }
 
+// A density is an ingredient's own if the mention gives it, or the ingredient's line does, or the
+// vocabulary does for the one food that's the whole of its name.
+spec fn own_equivalences(
+  vocabulary: Vocabulary,
+  stated: Quantity,
+  ingredient: Ingredient,
+) -> [Equivalence] {
+  on_line = if ingredient.quantity is some(listed) { listed.equivalences[..] } else { [] }
+  [name] = ingredient.names else return stated.equivalences + on_line
+  is_whole_name = name.food_start <= name.core and name.food_end == name.tokens.size
+  if is_whole_name and name.food is some(id) and vocabulary.foods.get(Int(id)) is some(food) {
+    stated.equivalences + on_line + food.conversions
+  } else {
+    stated.equivalences + on_line
+  }
+}
+
+// `amount` is what's stated, in the listed unit. Between weight, volume and counts, that takes one
+// of the ingredient's own equivalences.
+pub spec fn is_conversion(
+  vocabulary: Vocabulary,
+  stated: Quantity,
+  ingredient: Ingredient,
+  amount: Fraction,
+) -> Bool {
+  listed = ingredient.quantity else return false
+  converted = Measure { amount, unit: listed.measure.unit }
+  is_same_amount(stated.measure, converted)
+    or any equivalence in own_equivalences(vocabulary, stated, ingredient) {
+      makes_equal(equivalence, stated.measure, converted)
+    }
+}
+
 pub fn request_for(
   vocabulary: Vocabulary,
   mention: Mention,
   ingredient: Ingredient,
   stock: Stock,
 ) -> Request {
+  // A stated amount is asked for exactly, and never by another food's density.
+  claim if succeeds and mention.lead.portion is :measured(stated) {
+    result is :exactly(amount) and is_conversion(vocabulary, stated, ingredient, amount)
+  }
+
+  claim if succeeds and mention.lead.portion is :all_but(stated) {
+    result is :all_but(kept) and is_conversion(vocabulary, stated, ingredient, kept)
+  }
+
+  claim if mention.lead.portion is :plain { succeeds and result is :plain }
+  claim if mention.lead.portion is :vague { fails Doubt.no_amount }
+
   listed = ingredient.quantity else panic("only a measured ingredient has a stock")
   request: Request = match mention.lead.portion {
     :plain => :plain
@@ -51,6 +96,18 @@ fn in_listed_unit(
   ingredient: Ingredient,
   listed: Quantity,
 ) -> Fraction {
+  proved require ingredient.quantity == listed
+  claim if succeeds { is_conversion(vocabulary, quantity, ingredient, result) }
+
+  // It never asks for a density that it has.
+  claim if fails Doubt.no_density and not listed.measure.unit.size.is_zero() {
+    quantity.measure.unit.dimension != listed.measure.unit.dimension
+      and every equivalence in own_equivalences(vocabulary, quantity, ingredient) {
+        not (is_usable(equivalence)
+          and links(equivalence, quantity.measure.unit.dimension, listed.measure.unit.dimension))
+      }
+  }
+
   supplied = quantity.equivalences + ingredient.equivalences(vocabulary)
   amount = quantity.measure.convert(listed.measure.unit, supplied)
     else fail missing_link(quantity.measure.unit.dimension, listed.measure.unit.dimension)
