@@ -2,12 +2,14 @@
 import ./catalog { Catalog, IngredientId }
 import ./choice { name_bare_moves, name_bare_portions, narrow }
 import ./ingredient { Ingredient, parse_line }
-import ./kitchen { Account, Addition, Reading, allocate }
+import ./kitchen { allocate }
 import ./layout { Draft, Passage, split_recipes }
+import ./ledger { Addition, Reading }
 import ./mentions { Mention, find_mentions }
 import ./recipe { Listed, Recipe, Step, Use }
 import ./sections { assign_sections }
 import ./sentences { split_sentences }
+import ./stock { Stock }
 import ./timers { find_timers }
 import ./tokens { tokenize }
 import ./vocabulary { Vocabulary }
@@ -33,16 +35,17 @@ fn convert_draft(vocabulary: Vocabulary, draft: Draft) -> Recipe {
   name_bare_moves(edit mentions)
   allocation = allocate(vocabulary, catalog, mentions)
 
+  readings = allocation.ledger.readings
   var steps = List<Step>()
   for step, sentence in sentences {
-    first = allocation.readings.partition_point(reading => reading.mention.step < step)
-    end = allocation.readings.partition_point(reading => reading.mention.step <= step)
-    steps.push(build_step(vocabulary, catalog, step + 1, sentence, allocation.readings[first..end]))
+    first = readings.partition_point(reading => reading.mention.step < step)
+    end = readings.partition_point(reading => reading.mention.step <= step)
+    steps.push(build_step(vocabulary, catalog, step + 1, sentence, readings[first..end]))
   }
 
   var ingredients = List<Listed>()
   for at, ingredient in catalog.ingredients {
-    ingredients.push(listed(at + 1, ingredient, allocation.accounts[at]))
+    ingredients.push(listed(at + 1, ingredient, allocation.ledger.stocks[at]))
   }
 
   Recipe { title: draft.title, notes: draft.notes, ingredients, steps, flags: allocation.flags }
@@ -123,18 +126,18 @@ fn use_of(catalog: Catalog, addition: Addition, mention: Mention) -> Use {
   }
 }
 
-fn listed(id: Int, ingredient: Ingredient, account: Account) -> Listed {
+fn listed(id: Int, ingredient: Ingredient, stock: Stock?) -> Listed {
   Listed {
     id,
     name: ingredient.label,
     line: ingredient.line,
     section: ingredient.section,
     note: unless_empty(ingredient.note),
-    amount: account.stock?.listed.improper(),
+    amount: stock?.listed.improper(),
     min_amount: ingredient.quantity?.low?.improper(),
     unit: unit_name(ingredient),
-    unused: account.stock?.left.improper(),
-    is_uncertain: account.stock?.is_uncertain == true,
+    unused: stock?.left.improper(),
+    is_uncertain: stock?.is_uncertain == true,
   }
 }
 

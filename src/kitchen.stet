@@ -5,26 +5,16 @@ import ./catalog { Candidate, Catalog, IngredientId }
 import ./choice { prefer }
 import ./fraction { Fraction }
 import ./ingredient { Ingredient }
+import ./ledger { Ledger }
 import ./mentions { Mention }
 import ./outlook { Outlook }
 import ./recipe { Flag, FlagKind }
 import ./request { Doubt, request_for }
-import ./stock { Outcome, Request, Stock }
+import ./stock { Request, Stock }
 import ./vocabulary { Vocabulary }
 
-// `amount` is none for an ingredient that has none, such as salt to taste.
-pub data Addition { id: IngredientId, amount: Fraction?, is_short: Bool = false }
-
-// What one mention turned out to mean.
-pub data Reading {
-  mention: Mention,
-  added: List<Addition> = [],
-  in_pan: List<IngredientId> = [],
-  is_unclear: Bool = false,  // It's flagged as unclear, or as needing a density.
-}
-
-pub data Account {
-  stock: Stock?,                // none if the list gives no amount
+// What the steps so far have done with an ingredient, apart from how much they took.
+data Account {
   last_draw: Size? = none,      // the position of the latest mention that had some of it
   is_set_aside: Bool = false,   // A step has measured some out for later.
   is_kept_back: Bool = false,   // A step has left some unused for later.
@@ -37,38 +27,42 @@ pub data Account {
   addings: List<Size> = [],
 }
 
-pub data Allocation { readings: List<Reading>, accounts: List<Account>, flags: List<Flag> }
+pub data Allocation { ledger: Ledger, flags: List<Flag> }
 
 pub fn allocate(vocabulary: Vocabulary, catalog: Catalog, mentions: [Mention]) -> Allocation {
-  accounts = catalog.ingredients.map(ingredient => Account {
-    stock: ingredient.quantity.map(quantity => Stock.new(quantity.measure.amount)),
-  })
+  var kitchen = Kitchen {
+    vocabulary,
+    catalog,
+    outlook: Outlook.new(catalog, mentions),
+    ledger: Ledger.new(catalog.ingredients),
+    accounts: List.filled(catalog.ingredients.size, Account {}),
+  }
 
-  var kitchen = Kitchen { vocabulary, catalog, outlook: Outlook.new(catalog, mentions), accounts }
   for mention in mentions { kitchen.follow(mention) }
   for id: IngredientId, _ in catalog.ingredients { kitchen.flag_unused(id) }
-  Allocation { readings: kitchen.readings, accounts: kitchen.accounts, flags: kitchen.flags }
+  Allocation { ledger: kitchen.ledger, flags: kitchen.flags }
 }
 
 type Kitchen {
   vocabulary: read Vocabulary,
   catalog: read Catalog,
   outlook: Outlook,
+  ledger: Ledger,
   accounts: List<Account>,
-  readings: List<Reading> = [],  // The last is for the mention that's being followed.
   flags: List<Flag> = [],
   last_other_share: Size? = none,  // the position of the latest such as "half the batter"
   run_start: Size = 0,             // the position of the latest that has a lead of its own
   unlisted: Set<Text> = Set(),     // Each is flagged once.
 }
 
-fn Kitchen.position(self) -> Size { @readings.size - 1 }
-fn Kitchen.reading(self) -> edit Reading { @readings[@position()] }
-fn Kitchen.step_number(self, at: Size) -> Int { @readings[at].mention.step + 1 }
+fn Kitchen.position(self) -> Size { @ledger.position() }
+fn Kitchen.mention_at(self, at: Size) -> read Mention { @ledger.readings[at].mention }
+fn Kitchen.stock(self, id: IngredientId) -> read Stock? { @ledger.stocks[Int(id)] }
+fn Kitchen.step_number(self, at: Size) -> Int { @mention_at(at).step + 1 }
 fn Kitchen.account(self, id: IngredientId) -> edit Account { @accounts[Int(id)] }
 
 fn Kitchen.follow(edit self, mention: Mention) {
-  @readings.push(Reading { mention })
+  @ledger.begin(mention)
   if not mention.lead.is_inherited { @run_start = @position() }
   if @is_move(mention) { return @move(mention) }
   match mention.target {
@@ -98,16 +92,14 @@ fn Kitchen.use(edit self, id: IngredientId, mention: Mention) {
 fn Kitchen.take_for(edit self, id: IngredientId, mention: Mention) {
   if mention.cue is :holding { return }
   if @account(id).last_draw is some(draw) {
-    if @is_from_marinade(id, mention, @readings[draw].mention) {
-      return @leave_marinade(id, mention)
-    }
+    if @is_from_marinade(id, mention, @mention_at(draw)) { return @leave_marinade(id, mention) }
 
     if @looks_back(id, mention) { return @refer_back(id, mention, draw) }
   } else if @waits(id, mention) {
     return
   }
 
-  if @account(id).stock is none { return @add(Addition { id, amount: none }) }
+  if @stock(id) is none { return @attach(id) }
   if @is_uncounted(id, mention) { return @use_uncounted(id) }
   if mention.saves_rest() or mention.lead.keeps_back { @account(id).is_kept_back = true }
   if mention.saves_rest() { return }
@@ -123,7 +115,7 @@ fn Kitchen.looks_back(self, id: IngredientId, mention: Mention) -> Bool {
   if mention.cue is :watching { return true }  // "until half the stock has gone"
 
   // Each "season with salt" is more salt, if the list sets no limit.
-  stock = @account(id).stock
+  stock = @stock(id)
     else return lead.portion is :plain
       and (lead.is_definite or mention.cue is not :adding | :coating | :greasing)
 
@@ -176,15 +168,12 @@ fn Kitchen.is_uncounted(self, id: IngredientId, mention: Mention) -> Bool {
 }
 
 fn Kitchen.use_uncounted(edit self, id: IngredientId) {
-  if @catalog.ingredients[id].has_extra {
-    return @reading().added.push(Addition { id, amount: none })
-  }
-
+  if @catalog.ingredients[id].has_extra { return @ledger.attach(id) }
   @flag(:unclear, id, "doesn't say how much, and the listed amount is kept for other steps")
 }
 
 fn Kitchen.request(self, id: IngredientId, mention: Mention) -> Request {
-  stock = @account(id).stock else panic("only a measured ingredient is requested")
+  stock = @stock(id) else panic("only a measured ingredient is requested")
 
   // In "half the butter and salt", it's all of the salt unless a later step wants the rest.
   if mention.lead.is_inherited and mention.lead.portion is :share(_) {
@@ -195,7 +184,7 @@ fn Kitchen.request(self, id: IngredientId, mention: Mention) -> Request {
 }
 
 fn Kitchen.serve(edit self, id: IngredientId, request: Request) {
-  outcome = @draw(id, request)
+  outcome = @ledger.draw(id, request)
   match outcome {
     :given(_) => {}
     :in_pan => @refer(id)
@@ -203,15 +192,7 @@ fn Kitchen.serve(edit self, id: IngredientId, request: Request) {
     :short(amount) => @flag(:used_twice, id, @shortage(id, amount))
   }
 
-  if outcome.amount() is some(amount) {
-    @add(Addition { id, amount, is_short: outcome is :short(_) })
-  }
-}
-
-// This is the only place where a stock changes.
-fn Kitchen.draw(edit self, id: IngredientId, request: Request) -> Outcome {
-  edit stock = @account(id).stock else panic("only a measured ingredient is drawn on")
-  stock.serve(request)
+  if outcome.amount() is not none { @account(id).last_draw = @position() }
 }
 
 fn Kitchen.shortage(self, id: IngredientId, given: Fraction) -> Text {
@@ -229,21 +210,21 @@ fn Kitchen.doubt(edit self, id: IngredientId, doubt: Doubt) {
 }
 
 fn Kitchen.take_unknown(edit self, id: IngredientId) {
-  _ = @draw(id, :unknown)
+  _ = @ledger.draw(id, :unknown)
   @account(id).last_draw = @position()
 }
 
-fn Kitchen.add(edit self, addition: Addition) {
-  @account(addition.id).last_draw = @position()
-  @reading().added.push(addition)
+fn Kitchen.attach(edit self, id: IngredientId) {
+  @account(id).last_draw = @position()
+  @ledger.attach(id)
 }
 
-fn Kitchen.refer(edit self, id: IngredientId) { @reading().in_pan.push(id) }
+fn Kitchen.refer(edit self, id: IngredientId) { @ledger.refer(id) }
 
 // Flags the current mention. `problem` goes on from its wording.
 fn Kitchen.flag(edit self, kind: FlagKind, id: IngredientId?, problem: Str) {
-  if kind is :unclear | :no_density { @reading().is_unclear = true }
-  mention = @reading().mention
+  if kind is :unclear | :no_density { @ledger.mark_unclear() }
+  mention = @mention_at(@position())
   @flags.push(Flag {
     kind,
     step: mention.step + 1,
@@ -257,7 +238,7 @@ fn Kitchen.flag_unused(edit self, id: IngredientId) {
   ingredient = @catalog.ingredients[id]
   (kind, message): (FlagKind, Text) = if @account(id).last_draw is none {
     (:never_used, "No step uses the {ingredient.label}.")
-  } else if @account(id).stock is some(stock) and is_left_over(ingredient, stock) {
+  } else if @stock(id) is some(stock) and is_left_over(ingredient, stock) {
     (:left_over, "No step uses the last {ingredient.describe_with_name(stock.left)}.")
   } else {
     return

@@ -38,16 +38,12 @@ fn Kitchen.choose(edit self, candidates: [Candidate], mention: Mention) -> Ingre
 }
 
 fn Kitchen.has_more(self, id: IngredientId) -> Bool {
-  if @account(id).stock is some(stock) {
-    not stock.left.is_zero()
-  } else {
-    @account(id).last_draw is none
-  }
+  if @stock(id) is some(stock) { not stock.left.is_zero() } else { @account(id).last_draw is none }
 }
 
 // "The remaining sugar" fits one that's been started, and "50 g sugar" one with just that left.
 fn Kitchen.fits(self, id: IngredientId, mention: Mention) -> Bool {
-  stock = @account(id).stock else return false
+  stock = @stock(id) else return false
   request = @request(id, mention) catch _ { return false }
   match request {
     :share_of_rest(_) => stock.is_started()
@@ -66,7 +62,7 @@ fn Kitchen.choose_unfinished(edit self, mention: Mention) -> IngredientId? {
 
   ids = prefer(
     ids,
-    id => @account(id).last_draw is some(draw) and @readings[draw].mention.step == mention.step,
+    id => @account(id).last_draw is some(draw) and @mention_at(draw).step == mention.step,
   )
   if ids is [only] { return only }
   if not ids.is_empty() { @flag_ambiguous(ids) }
@@ -75,7 +71,7 @@ fn Kitchen.choose_unfinished(edit self, mention: Mention) -> IngredientId? {
 
 // It goes by how things stood before this run of names, so that their order makes no difference.
 fn Kitchen.was_unfinished(self, id: IngredientId) -> Bool {
-  stock = @account(id).stock else return false
+  stock = @stock(id) else return false
   if @account(id).last_draw is some(draw) and draw >= @run_start { return stock.taken.size > 1 }
   stock.is_started() and not stock.left.is_zero()
 }

@@ -30,13 +30,13 @@ fn Kitchen.use_group(edit self, members: [IngredientId], mention: Mention) {
 
   request = group_request(mention)
   is_unclear = drawn.any(
-    id => @account(id).stock is some(stock)
+    id => @stock(id) is some(stock)
       and (request is :unknown or (stock.is_uncertain and request is :share_of_rest(_)))
   )
   if is_unclear { @flag(:unclear, none, "doesn't say how much of each") }
   for id in drawn {
-    if @account(id).stock is none {
-      @add(Addition { id, amount: none })
+    if @stock(id) is none {
+      @attach(id)
     } else if is_unclear {
       @take_unknown(id)
     } else {
@@ -49,7 +49,7 @@ fn Kitchen.use_group(edit self, members: [IngredientId], mention: Mention) {
 
 // What only greased a tin doesn't make a start on its group.
 fn Kitchen.is_in_food(self, id: IngredientId) -> Bool {
-  @account(id).last_draw is some(draw) and @readings[draw].mention.cue is not :greasing
+  @account(id).last_draw is some(draw) and @mention_at(draw).cue is not :greasing
 }
 
 fn group_request(mention: Mention) -> Request {
@@ -75,10 +75,9 @@ fn Kitchen.is_kept_from_group(self, id: IngredientId, mention: Mention, is_start
 
 fn Kitchen.has_more_for_group(self, id: IngredientId, mention: Mention) -> Bool {
   draw = @account(id).last_draw else return true
-  stock = @account(id).stock else return false
+  stock = @stock(id) else return false
 
   // After "half the dry ingredients", "the dry ingredients" are those that went in.
-  is_back_reference =
-    mention.lead.portion is :plain and @readings[draw].mention.target is not :listed(_)
+  is_back_reference = mention.lead.portion is :plain and @mention_at(draw).target is not :listed(_)
   not stock.left.is_zero() and not is_back_reference
 }

@@ -46,7 +46,7 @@ fn Kitchen.move(edit self, mention: Mention) {
 // Returns true for the first adding since it was marinated, unless that can be of what's unused.
 fn Kitchen.is_from_marinade(self, id: IngredientId, mention: Mention, draw: Mention) -> Bool {
   marinade = mention.last_marinade else return false
-  stock = @account(id).stock else return false
+  stock = @stock(id) else return false
   if marinade < draw.step or @account(id).left_marinade == marinade { return false }
   if mention.lead.portion is :plain { return mention.cue is :adding }
   mention.adds_or_cooks() and stock.left.is_zero()
@@ -69,7 +69,7 @@ fn Kitchen.leave_marinade(edit self, id: IngredientId, mention: Mention) {
 fn Kitchen.note_going_in(edit self, id: IngredientId, mention: Mention) {
   if not mention.puts_in() { return }
   lead = mention.lead
-  is_all_in = match @account(id).stock {
+  is_all_in = match @stock(id) {
     none => lead.asks_for_all()
     // The first plain mention is of all of it, even if it leaves the amounts to later steps.
     some(stock) if lead.portion is :plain => stock.left.is_zero() or not stock.is_started()

@@ -4,7 +4,7 @@ part of kitchen
 // Adds nothing, but flags a step that seems to mean to.
 fn Kitchen.refer_back(edit self, id: IngredientId, mention: Mention, draw: Size) {
   @refer(id)
-  stock = @account(id).stock else return
+  stock = @stock(id) else return
   if stock.left.is_zero() {
     @flag_repeat(id, mention, if @account(id).is_taken_out { none } else { draw })
     @note_adding(id, mention)
@@ -18,28 +18,27 @@ fn Kitchen.flag_repeat(edit self, id: IngredientId, mention: Mention, draw: Size
   if mention.cue is not :adding { return }
   var earlier = copy @account(id).addings
   if draw is some(at) { earlier.insert(0, at) }
-  first =
-    earlier.first_where(at => @went_in(at) and repeats(@readings[at].mention, mention)) else return
+  first = earlier.first_where(at => @went_in(at) and repeats(@mention_at(at), mention)) else return
   @flag(:used_twice, id, "is added again, but the last of it went into step {@step_number(first)}")
 }
 
 // Only the first adding of what's been prepared, marinated or taken out is free, so this keeps it.
 fn Kitchen.note_adding(edit self, id: IngredientId, mention: Mention) {
-  stock = @account(id).stock else return
+  stock = @stock(id) else return
   is_all = mention.lead.asks_for_all()
     or (mention.lead.portion is :measured(_) and stock.taken == [stock.listed])
   if not is_all or (mention.cue is not :adding | :combining and mention.motion != :back) { return }
 
-  others = @account(id).addings.filter(at => not is_worded_alike(@readings[at].mention, mention))
+  others = @account(id).addings.filter(at => not is_worded_alike(@mention_at(at), mention))
   @account(id).addings = others + [@position()]
 }
 
 // Returns true if the mention at this position added something, put it back or mixed another in.
 fn Kitchen.went_in(self, at: Size) -> Bool {
-  mention = @readings[at].mention
+  mention = @mention_at(at)
   if mention.cue is :adding or mention.motion == :back { return true }
   mention.cue is :combining and [at - 1, at + 1].any(beside => {
-    @readings.get(beside) is some(other)
+    @ledger.readings.get(beside) is some(other)
       and other.mention.step == mention.step
       and not other.added.is_empty()
   })

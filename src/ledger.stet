@@ -1,0 +1,72 @@
+// The record of what each mention was given, and of each ingredient's stock. A mention can only get
+// an amount by drawing it from that stock, so the two always agree.
+import ./catalog { IngredientId }
+import ./fraction { Fraction, Ratio }
+import ./ingredient { Ingredient }
+import ./mentions { Mention }
+import ./stock { Outcome, Request, Stock }
+
+// `amount` is none for an ingredient that has none, such as salt to taste.
+pub data Addition { id: IngredientId, amount: Fraction?, is_short: Bool = false }
+
+// What one mention turned out to mean.
+pub data Reading {
+  mention: Mention,
+  added: List<Addition> = [],
+  in_pan: List<IngredientId> = [],
+  is_unclear: Bool = false,  // It's flagged as unclear, or as needing a density.
+}
+
+pub type Ledger {
+  pub readonly stocks: List<Stock?>,          // none if the list gives no amount
+  pub readonly readings: List<Reading> = [],  // The last is for the mention that's being followed.
+}
+  // The amounts that the mentions have are just those that were taken from the stocks.
+  claim every index, stock in @stocks { amounts_read(@readings, index) == amounts_taken(stock) }
+
+pub spec fn amount_added(addition: Addition, index: Int) -> [Ratio] {
+  if Int(addition.id) == index and addition.amount is some(amount) { [amount.ratio()] } else { [] }
+}
+
+pub spec fn amounts_added(added: [Addition], index: Int) -> [Ratio] {
+  added.flat_map(addition => amount_added(addition, index))
+}
+
+pub spec fn amounts_read(readings: [Reading], index: Int) -> [Ratio] {
+  readings.flat_map(reading => amounts_added(reading.added, index))
+}
+
+pub spec fn amounts_taken(stock: Stock?) -> [Ratio] {
+  if stock is some(known) { known.taken.map(amount => amount.ratio()) } else { [] }
+}
+
+pub fn Ledger.new(ingredients: [Ingredient]) -> Ledger {
+  Ledger {
+    stocks: ingredients.map(ingredient => {
+      ingredient.quantity.map(quantity => Stock.new(quantity.measure.amount))
+    }),
+  }
+}
+
+pub fn Ledger.position(self) -> Size { @readings.size - 1 }
+
+pub fn Ledger.begin(edit self, mention: Mention) { @readings.push(Reading { mention }) }
+pub fn Ledger.refer(edit self, id: IngredientId) { @readings[@position()].in_pan.push(id) }
+pub fn Ledger.mark_unclear(edit self) { @readings[@position()].is_unclear = true }
+
+// Adds an ingredient to the current mention with no amount.
+pub fn Ledger.attach(edit self, id: IngredientId) {
+  @readings[@position()].added.push(Addition { id, amount: none })
+}
+
+// Gives the current mention whatever the stock serves. This is the only place where one changes.
+pub fn Ledger.draw(edit self, id: IngredientId, request: Request) -> Outcome {
+  at = @position()
+  edit stock = @stocks[Int(id)] else panic("only a measured ingredient is drawn on")
+  outcome = stock.serve(request)
+  if outcome.amount() is some(amount) {
+    @readings[at].added.push(Addition { id, amount, is_short: outcome is :short(_) })
+  }
+
+  outcome
+}
