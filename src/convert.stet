@@ -1,12 +1,17 @@
 // Turns a paste into structured recipes.
 import ./catalog { Catalog, IngredientId }
 import ./choice { name_bare_moves, name_bare_portions, narrow }
+import ./fraction { value_of }
 import ./ingredient { Ingredient, parse_line }
 import ./kitchen { allocate }
 import ./layout { Draft, Passage, split_recipes }
-import ./ledger { Addition, Reading }
+import ./ledger {
+  Addition, Ledger, Reading, amount_added, amounts_added, amounts_read, amounts_taken, is_for,
+}
 import ./mentions { Mention, find_mentions }
-import ./recipe { Listed, Recipe, Step, Use }
+import ./recipe {
+  Listed, Recipe, Step, Use, accounts_for, adds_up, amount_used, amounts_used, step_amounts,
+}
 import ./sections { assign_sections }
 import ./sentences { split_sentences }
 import ./stock { Stock }
@@ -15,10 +20,14 @@ import ./tokens { tokenize }
 import ./vocabulary { Vocabulary }
 
 pub fn convert(vocabulary: Vocabulary, paste: Str) -> List<Recipe> {
+  claim every recipe in result { adds_up(recipe) }
+
   split_recipes(vocabulary, paste).map(draft => convert_draft(vocabulary, draft))
 }
 
 fn convert_draft(vocabulary: Vocabulary, draft: Draft) -> Recipe {
+  claim adds_up(result)
+
   catalog = Catalog.new(vocabulary, draft.title, draft.list.flat_map(line => {
     parse_line(vocabulary, line.text).map(parsed => Ingredient { ..parsed, section: line.heading })
   }))
@@ -35,20 +44,93 @@ fn convert_draft(vocabulary: Vocabulary, draft: Draft) -> Recipe {
   name_bare_moves(edit mentions)
   allocation = allocate(vocabulary, catalog, mentions)
 
-  readings = allocation.ledger.readings
-  var steps = List<Step>()
+  Recipe {
+    title: draft.title,
+    notes: draft.notes,
+    ingredients: list_ingredients(catalog, allocation.ledger),
+    steps: build_steps(vocabulary, catalog, sentences, allocation.ledger.readings),
+    flags: allocation.flags,
+  }
+}
+
+fn list_ingredients(catalog: Catalog, ledger: Ledger) -> List<Listed> {
+  proved require is_for(ledger.stocks, catalog.ingredients)
+  claim result.size == catalog.ingredients.size
+  claim every at, entry in result { lists(entry, at, catalog.ingredients[at], ledger.stocks[at]) }
+
+  List.filled_by(
+    catalog.ingredients.size,
+    at => listed(at, catalog.ingredients[at], ledger.stocks[at]),
+  )
+}
+
+// The entry has the amount on the ingredient's line, and accounts for what was taken of it.
+spec fn lists(entry: Listed, at: Int, ingredient: Ingredient, stock: Stock?) -> Bool {
+  entry.id == at + 1
+    and entry.unit == unit_name(ingredient)
+    and entry.amount.map(text => value_of(text)) == ingredient.quantity?.measure.amount.ratio()
+    and accounts_for(entry, amounts_taken(stock))
+}
+
+spec fn has_unit(added: Use, catalog: Catalog) -> Bool {
+  1 <= added.id <= catalog.ingredients.size
+    and (added.amount is none or added.unit == unit_name(catalog.ingredients[added.id - 1]))
+}
+
+spec fn have_units(uses: [Use], catalog: Catalog) -> Bool {
+  every added in uses { has_unit(added, catalog) }
+}
+
+fn build_steps(
+  vocabulary: Vocabulary,
+  catalog: Catalog,
+  sentences: [Passage],
+  readings: [Reading],
+) -> List<Step> {
+  claim every at in 0..catalog.ingredients.size {
+    step_amounts(result, at + 1) == amounts_read(readings, at)
+  }
+
+  claim every step in result { have_units(step.ingredients, catalog) }
+
+  var steps = List<Step>(), first = 0
   for step, sentence in sentences {
-    first = readings.partition_point(reading => reading.mention.step < step)
+    invariant 0 <= first <= readings.size
+    invariant every at in 0..catalog.ingredients.size {
+      step_amounts(steps, at + 1) == amounts_read(readings[..first], at)
+    }
+
+    invariant every built in steps { have_units(built.ingredients, catalog) }
+
     end = readings.partition_point(reading => reading.mention.step <= step)
     steps.push(build_step(vocabulary, catalog, step + 1, sentence, readings[first..end]))
+    prove readings[..end] == readings[..first] + readings[first..end]
+    first = end
   }
 
-  var ingredients = List<Listed>()
-  for at, ingredient in catalog.ingredients {
-    ingredients.push(listed(at + 1, ingredient, allocation.ledger.stocks[at]))
+  if first < readings.size { panic("every mention is in a step") }
+  steps
+}
+
+fn uses_of(catalog: Catalog, reading: Reading) -> List<Use> {
+  claim every at in 0..catalog.ingredients.size {
+    amounts_used(result, at + 1) == amounts_added(reading.added, at)
   }
 
-  Recipe { title: draft.title, notes: draft.notes, ingredients, steps, flags: allocation.flags }
+  claim have_units(result, catalog)
+
+  var uses = List<Use>()
+  for done, addition in reading.added {
+    invariant every at in 0..catalog.ingredients.size {
+      amounts_used(uses, at + 1) == amounts_added(reading.added[..done], at)
+    }
+
+    invariant have_units(uses, catalog)
+
+    uses.push(use_of(catalog, addition, reading.mention))
+  }
+
+  uses
 }
 
 fn build_step(
@@ -58,9 +140,21 @@ fn build_step(
   sentence: Passage,
   readings: [Reading],
 ) -> Step {
+  claim every at in 0..catalog.ingredients.size {
+    amounts_used(result.ingredients, at + 1) == amounts_read(readings, at)
+  }
+
+  claim have_units(result.ingredients, catalog)
+
   var ingredients = List<Use>(), already_added = List<Int>()
-  for reading in readings {
-    for addition in reading.added { ingredients.push(use_of(catalog, addition, reading.mention)) }
+  for done, reading in readings {
+    invariant every at in 0..catalog.ingredients.size {
+      amounts_used(ingredients, at + 1) == amounts_read(readings[..done], at)
+    }
+
+    invariant have_units(ingredients, catalog)
+
+    ingredients.append(uses_of(catalog, reading))
     for id in reading.in_pan { _ = already_added.push_unique(Int(id) + 1) }
   }
 
@@ -115,6 +209,12 @@ fn amounts_note(catalog: Catalog, reading: Reading) -> Text? {
 }
 
 fn use_of(catalog: Catalog, addition: Addition, mention: Mention) -> Use {
+  claim every at in 0..catalog.ingredients.size {
+    amount_used(result, at + 1) == amount_added(addition, at)
+  }
+
+  claim has_unit(result, catalog)
+
   ingredient = catalog.ingredients[addition.id]
   Use {
     id: Int(addition.id) + 1,
@@ -126,9 +226,12 @@ fn use_of(catalog: Catalog, addition: Addition, mention: Mention) -> Use {
   }
 }
 
-fn listed(id: Int, ingredient: Ingredient, stock: Stock?) -> Listed {
+fn listed(at: Size, ingredient: Ingredient, stock: Stock?) -> Listed {
+  proved require stock?.listed == ingredient.quantity?.measure.amount
+  claim lists(result, at, ingredient, stock)
+
   Listed {
-    id,
+    id: at + 1,
     name: ingredient.label,
     line: ingredient.line,
     section: ingredient.section,

@@ -21,6 +21,18 @@ pub spec fn product_of(a: Ratio, b: Ratio) -> Ratio {
   Ratio { top: a.top * b.top, bottom: a.bottom * b.bottom }
 }
 
+pub spec fn total(amounts: [Ratio]) -> Ratio {
+  last = amounts.last() else return Ratio { top: 0, bottom: 1 }
+  sum_of(total(amounts[..amounts.size - 1]), last)
+}
+
+// The number that a program reads from "3" or "7/4".
+pub spec fn value_of(text: [u8]) -> Ratio {
+  slash = text.find_where(byte => byte == '/')
+    else return Ratio { top: value_of_digits(text, 10), bottom: 1 }
+  Ratio { top: value_of_digits(text[..slash], 10), bottom: value_of_digits(text[slash + 1..], 10) }
+}
+
 pub proof fn equal_in_turn(a: Ratio, b: Ratio, c: Ratio) {
   require b.bottom > 0, equals(a, b), equals(b, c)
   claim equals(a, c)
@@ -123,6 +135,9 @@ pub fn Fraction.parse(text: Str) -> Fraction? {
 
 // Writes "3" or "7/4", for a program to read.
 pub fn Fraction.improper(self) -> Text {
+  claim value_of(result) == @ratio()
+
+  proof reads_back(@top.value(), @bottom.value())
   if @bottom.to_int() == 1 { @top.decimal() } else { "{@top.decimal()}/{@bottom.decimal()}" }
 }
 
@@ -131,4 +146,19 @@ pub fn Fraction.mixed(self) -> Text {
   division = @top.div_rem_floor(@bottom) else panic("the bottom of a fraction isn't 0")
   if division.quotient.is_zero() or division.remainder.is_zero() { return @improper() }
   "{division.quotient.decimal()} {division.remainder.decimal()}/{@bottom.decimal()}"
+}
+
+proof fn reads_back(top: Int, bottom: Int) {
+  require top >= 0, bottom > 0
+  claim value_of(decimal(top)) == Ratio { top, bottom: 1 }
+  claim value_of(decimal(top) + "/" + decimal(bottom)) == Ratio { top, bottom }
+
+  decimal_back(top)
+  decimal_back(bottom)
+  spec text = decimal(top) + "/" + decimal(bottom)
+  prove every byte in decimal(top) { byte != '/' }
+  prove text[decimal(top).size] == '/'
+  prove text.find_where(byte => byte == '/') == decimal(top).size
+  prove text[..decimal(top).size] == decimal(top)
+  prove text[decimal(top).size + 1..] == decimal(bottom)
 }

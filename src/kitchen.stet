@@ -5,7 +5,7 @@ import ./catalog { Candidate, Catalog, IngredientId }
 import ./choice { prefer }
 import ./fraction { Fraction }
 import ./ingredient { Ingredient }
-import ./ledger { Ledger }
+import ./ledger { Ledger, is_for }
 import ./mentions { Mention }
 import ./outlook { Outlook }
 import ./recipe { Flag, FlagKind }
@@ -30,6 +30,8 @@ data Account {
 pub data Allocation { ledger: Ledger, flags: List<Flag> }
 
 pub fn allocate(vocabulary: Vocabulary, catalog: Catalog, mentions: [Mention]) -> Allocation {
+  claim is_for(result.ledger.stocks, catalog.ingredients)
+
   var kitchen = Kitchen {
     vocabulary,
     catalog,
@@ -54,6 +56,7 @@ type Kitchen {
   run_start: Size = 0,             // the position of the latest that has a lead of its own
   unlisted: Set<Text> = Set(),     // Each is flagged once.
 }
+  claim is_for(@ledger.stocks, @catalog.ingredients)
 
 fn Kitchen.position(self) -> Size { @ledger.position() }
 fn Kitchen.mention_at(self, at: Size) -> read Mention { @ledger.readings[at].mention }

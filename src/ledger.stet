@@ -4,7 +4,7 @@ import ./catalog { IngredientId }
 import ./fraction { Fraction, Ratio }
 import ./ingredient { Ingredient }
 import ./mentions { Mention }
-import ./stock { Outcome, Request, Stock }
+import ./stock { Outcome, Request, Stock, ratios }
 
 // `amount` is none for an ingredient that has none, such as salt to taste.
 pub data Addition { id: IngredientId, amount: Fraction?, is_short: Bool = false }
@@ -37,10 +37,19 @@ pub spec fn amounts_read(readings: [Reading], index: Int) -> [Ratio] {
 }
 
 pub spec fn amounts_taken(stock: Stock?) -> [Ratio] {
-  if stock is some(known) { known.taken.map(amount => amount.ratio()) } else { [] }
+  if stock is some(known) { ratios(known.taken) } else { [] }
+}
+
+// Each stock began with the quantity on its ingredient's line.
+pub spec fn is_for(stocks: [Stock?], ingredients: [Ingredient]) -> Bool {
+  stocks.size == ingredients.size and every index, stock in stocks {
+    stock?.listed == ingredients[index].quantity?.measure.amount
+  }
 }
 
 pub fn Ledger.new(ingredients: [Ingredient]) -> Ledger {
+  claim is_for(result.stocks, ingredients)
+
   Ledger {
     stocks: ingredients.map(ingredient => {
       ingredient.quantity.map(quantity => Stock.new(quantity.measure.amount))
@@ -61,6 +70,9 @@ pub fn Ledger.attach(edit self, id: IngredientId) {
 
 // Gives the current mention whatever the stock serves. This is the only place where one changes.
 pub fn Ledger.draw(edit self, id: IngredientId, request: Request) -> Outcome {
+  claim @stocks.size == old @stocks.size
+  claim every index, stock in @stocks { stock?.listed == (old @stocks)[index]?.listed }
+
   at = @position()
   edit stock = @stocks[Int(id)] else panic("only a measured ingredient is drawn on")
   outcome = stock.serve(request)

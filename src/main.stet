@@ -5,7 +5,7 @@ import json
 import system
 import ./card { card }
 import ./convert { convert }
-import ./recipe { Book, Recipe }
+import ./recipe { Book, Recipe, adds_up }
 import ./vocabulary { Vocabulary, built_in_text }
 
 // Turns pasted recipes into steps, each with its own amounts and timers. Reads standard input if
@@ -61,6 +61,16 @@ fn print(text: Str) {
   }
 }
 
+fn render(take recipes: List<Recipe>, format: Format) -> Text {
+  // Whatever is printed, each ingredient's step amounts and remainder add up to its listed amount.
+  proved require every recipe in recipes { adds_up(recipe) }
+
+  match format {
+    :json => json.pretty(json.encode(Book { recipes })) + "\n"
+    :text => recipes.map(card).join("\n")
+  }
+}
+
 fn run(options: Options) {
   if options.print_vocabulary { return print(built_in_text) }
 
@@ -71,12 +81,8 @@ fn run(options: Options) {
     recipes.append(convert_file(words, file.path(), file.text()))
   }
 
-  print(match options.format {
-    :json => json.pretty(json.encode(Book { recipes })) + "\n"
-    :text => recipes.map(card).join("\n")
-  })
-
   flag_count = recipes.sum(recipe => recipe.flags.size)
+  print(render(recipes, options.format))
   if options.strict and flag_count > 0 {
     fail Failure.flagged("{flag_count.with_noun("thing", "things")} to check")
   }

@@ -1,6 +1,7 @@
 // A converted recipe, just as the cooking app receives it. Every amount is an exact fraction such
 // as "3/2", in the unit that its ingredient was listed in.
 import json { Json }
+import ./fraction { Ratio, equals, sum_of, total, value_of }
 import ./timers { Timer }
 
 pub data Book is Json { recipes: List<Recipe> }
@@ -54,4 +55,43 @@ pub data Flag is Json {
   ingredient: Int? = none,
   wording: Text? = none,
   message: Text,
+}
+
+pub spec fn amount_used(added: Use, id: Int) -> [Ratio] {
+  if added.id == id and added.amount is some(text) { [value_of(text)] } else { [] }
+}
+
+pub spec fn amounts_used(uses: [Use], id: Int) -> [Ratio] {
+  uses.flat_map(added => amount_used(added, id))
+}
+
+// The amounts of one ingredient that the app reads in the steps.
+pub spec fn step_amounts(steps: [Step], id: Int) -> [Ratio] {
+  steps.flat_map(step => amounts_used(step.ingredients, id))
+}
+
+// These amounts and `unused` add up exactly to the listed amount. If there's none, no step has one.
+pub spec fn accounts_for(listed: Listed, amounts: [Ratio]) -> Bool {
+  whole = listed.amount else return listed.unused is none and amounts.size == 0
+  unused = listed.unused else return false
+  (every amount in amounts { amount.bottom > 0 })
+    and value_of(whole).bottom > 0
+    and value_of(unused).bottom > 0
+    and equals(sum_of(total(amounts), value_of(unused)), value_of(whole))
+}
+
+// It's of an ingredient on the list, and any amount is in the unit that's listed there.
+pub spec fn is_in_listed_unit(added: Use, ingredients: [Listed]) -> Bool {
+  1 <= added.id <= ingredients.size
+    and (added.amount is none or added.unit == ingredients[added.id - 1].unit)
+}
+
+// Rule 1 of NOTES.md, for the text that the app gets.
+pub spec fn adds_up(recipe: Recipe) -> Bool {
+  (every index, listed in recipe.ingredients {
+    listed.id == index + 1 and accounts_for(listed, step_amounts(recipe.steps, index + 1))
+  })
+    and every step in recipe.steps {
+      every added in step.ingredients { is_in_listed_unit(added, recipe.ingredients) }
+    }
 }

@@ -1,6 +1,6 @@
 // The account of one measured ingredient: what was listed, what the steps took, and what's left.
 // Every amount here is in the unit that the ingredient was listed in.
-import ./fraction { Fraction, Ratio, at_most, equal_in_turn, equals, product_of, sum_of }
+import ./fraction { Fraction, Ratio, at_most, equal_in_turn, equals, product_of, sum_of, total }
 
 // How much a mention asks for.
 pub type Request =
@@ -25,13 +25,12 @@ pub type Stock {
   pub readonly is_uncertain: Bool = false,
 }
   // A Fraction is never negative, so this also says that the steps never get more than was listed.
-  claim equals(sum_of(total(@taken), @left.ratio()), @listed.ratio())
+  claim equals(sum_of(total(ratios(@taken)), @left.ratio()), @listed.ratio())
 
-spec fn total(amounts: [Fraction]) -> Ratio {
-  claim result.bottom > 0
+pub spec fn ratios(amounts: [Fraction]) -> [Ratio] {
+  claim every amount in result { amount.bottom > 0 }
 
-  last = amounts.last() else return Ratio { top: 0, bottom: 1 }
-  sum_of(total(amounts[..amounts.size - 1]), last.ratio())
+  amounts.map(amount => amount.ratio())
 }
 
 pub fn Stock.new(listed: Fraction) -> Stock {
@@ -157,12 +156,13 @@ fn Stock.record(edit self, amount: Fraction) {
 
   rest = @left.minus(amount) else panic("the caller checked that there's enough")
   proof moving_keeps_the_sum(
-    total(@taken),
+    total(ratios(@taken)),
     amount.ratio(),
     rest.ratio(),
     @left.ratio(),
     @listed.ratio(),
   )
+  prove ratios(@taken + [amount]) == ratios(@taken) + [amount.ratio()]
   @taken.push(amount)
   @left = rest
 }
