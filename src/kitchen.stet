@@ -5,7 +5,7 @@ import ./catalog { Candidate, Catalog, IngredientId }
 import ./choice { prefer }
 import ./fraction { Fraction }
 import ./ingredient { Ingredient }
-import ./ledger { Ledger, is_for }
+import ./ledger { Ledger, is_for, is_plain_name }
 import ./mentions { Mention }
 import ./outlook { Outlook }
 import ./recipe { Flag, FlagKind }
@@ -88,11 +88,15 @@ fn Kitchen.flag_unlisted(edit self, food: Text, mention: Mention) {
 fn Kitchen.is_staple(self, mention: Mention) -> Bool { @vocabulary.has(:staple, mention.name, 0) }
 
 fn Kitchen.use(edit self, id: IngredientId, mention: Mention) {
+  proved require @ledger.has_begun(mention)
+
   @take_for(id, mention)
   @note_going_in(id, mention)
 }
 
 fn Kitchen.take_for(edit self, id: IngredientId, mention: Mention) {
+  proved require @ledger.has_begun(mention)
+
   if mention.cue is :holding { return }
   if @account(id).last_draw is some(draw) {
     if @is_from_marinade(id, mention, @mention_at(draw)) { return @leave_marinade(id, mention) }
@@ -171,6 +175,8 @@ fn Kitchen.is_uncounted(self, id: IngredientId, mention: Mention) -> Bool {
 }
 
 fn Kitchen.use_uncounted(edit self, id: IngredientId) {
+  proved require @ledger.may_be_unclear()
+
   if @catalog.ingredients[id].has_extra { return @ledger.attach(id) }
   @flag(:unclear, id, "doesn't say how much, and the listed amount is kept for other steps")
 }
@@ -186,7 +192,22 @@ fn Kitchen.request(self, id: IngredientId, mention: Mention) -> Request {
   request_for(@vocabulary, mention, @catalog.ingredients[id], stock)
 }
 
+// An unknown amount is unclear, and so is "the rest" after one.
+spec fn may_be_refused(stock: Stock?, request: Request) -> Bool {
+  request is :unknown
+    or (stock?.is_uncertain == true and request is :share_of_rest(_) | :all_but(_))
+}
+
 fn Kitchen.serve(edit self, id: IngredientId, request: Request) {
+  proved require @ledger.may_ask(request)
+  proved require @ledger.may_be_unclear() or not may_be_refused(@stock(id), request)
+  claim if not may_be_refused((old self).stock(id), request) { @ledger.may_ask(request) }
+  claim if request is not :unknown {
+    every at, stock in @ledger.stocks {
+      stock?.is_uncertain == (old @ledger.stocks)[at]?.is_uncertain
+    }
+  }
+
   outcome = @ledger.draw(id, request)
   match outcome {
     :given(_) => {}
@@ -208,6 +229,8 @@ fn Kitchen.shortage(self, id: IngredientId, given: Fraction) -> Text {
 }
 
 fn Kitchen.doubt(edit self, id: IngredientId, doubt: Doubt) {
+  proved require @ledger.may_be_unclear()
+
   @take_unknown(id)
   @flag(if doubt is :no_density { :no_density } else { :unclear }, id, doubt.problem)
 }
@@ -226,6 +249,9 @@ fn Kitchen.refer(edit self, id: IngredientId) { @ledger.refer(id) }
 
 // Flags the current mention. `problem` goes on from its wording.
 fn Kitchen.flag(edit self, kind: FlagKind, id: IngredientId?, problem: Str) {
+  proved require kind is not :unclear | :no_density or @ledger.may_be_unclear()
+  claim if kind is :unclear | :no_density { @ledger.readings.last()?.is_unclear == true }
+
   if kind is :unclear | :no_density { @ledger.mark_unclear() }
   mention = @mention_at(@position())
   @flags.push(Flag {

@@ -3,6 +3,9 @@ part of kitchen
 
 // Flags the mention, and returns none, if nothing settles it.
 fn Kitchen.choose(edit self, candidates: [Candidate], mention: Mention) -> IngredientId? {
+  proved require @ledger.has_begun(mention)
+  claim if result is not none { identical(@ledger, old @ledger) }
+
   var ids = mention.likeliest()
   wants_more = mention.cue is not :watching
     and (mention.cue is :adding | :combining or mention.lead.portion is not :plain)
@@ -54,6 +57,9 @@ fn Kitchen.fits(self, id: IngredientId, mention: Mention) -> Bool {
 
 // Finds what "the rest" is the rest of: the one ingredient that's been started and not finished.
 fn Kitchen.choose_unfinished(edit self, mention: Mention) -> IngredientId? {
+  proved require @ledger.has_begun(mention)
+  claim if result is not none { identical(@ledger, old @ledger) }
+
   var ids = List<IngredientId>()
   for id: IngredientId, _ in @catalog.ingredients {
     is_latest = @account(id).last_draw is some(draw) and draw >= (@last_other_share else 0)
@@ -77,5 +83,7 @@ fn Kitchen.was_unfinished(self, id: IngredientId) -> Bool {
 }
 
 fn Kitchen.flag_ambiguous(edit self, ids: [IngredientId]) {
+  proved require @ledger.may_be_unclear()
+
   @flag(:unclear, none, "could mean {ids.map(id => @catalog.ingredients[id].line).join(" or ")}")
 }

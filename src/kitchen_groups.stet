@@ -3,6 +3,8 @@
 part of kitchen
 
 fn Kitchen.use_everything(edit self, all: [IngredientId], mention: Mention) {
+  proved require @ledger.has_begun(mention) and not is_plain_name(mention)
+
   is_first = not all.any(id => @is_in_food(id))
   if not mention.takes_from_group(is_first) { return }
 
@@ -12,12 +14,16 @@ fn Kitchen.use_everything(edit self, all: [IngredientId], mention: Mention) {
 }
 
 fn Kitchen.use_group(edit self, members: [IngredientId], mention: Mention) {
+  proved require @ledger.has_begun(mention) and not is_plain_name(mention)
+
   if mention.cue is :holding { return }
   if members.is_empty() { return @flag(:unclear, none, "matches nothing on the list") }
 
   is_started = members.any(id => @is_in_food(id))
   var drawn = List<IngredientId>()
   for id in members {
+    invariant @ledger.has_begun(mention)
+
     is_kept =
       (is_started and mention.cue is :watching) or @is_kept_from_group(id, mention, is_started)
     if not is_kept and @has_more_for_group(id, mention) {
@@ -34,7 +40,12 @@ fn Kitchen.use_group(edit self, members: [IngredientId], mention: Mention) {
       and (request is :unknown or (stock.is_uncertain and request is :share_of_rest(_)))
   )
   if is_unclear { @flag(:unclear, none, "doesn't say how much of each") }
+  spec before = @ledger.stocks
   for id in drawn {
+    invariant is_unclear or @ledger.may_ask(request)
+    invariant is_unclear
+      or every at, stock in @ledger.stocks { stock?.is_uncertain == before[at]?.is_uncertain }
+
     if @stock(id) is none {
       @attach(id)
     } else if is_unclear {

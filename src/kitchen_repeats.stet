@@ -3,6 +3,8 @@ part of kitchen
 
 // Adds nothing, but flags a step that seems to mean to.
 fn Kitchen.refer_back(edit self, id: IngredientId, mention: Mention, draw: Size) {
+  proved require @ledger.may_be_unclear()
+
   @refer(id)
   stock = @stock(id) else return
   if stock.left.is_zero() {

@@ -24,6 +24,50 @@ pub type Ledger {
   // The amounts that the mentions have are just those that were taken from the stocks.
   claim every index, stock in @stocks { amounts_read(@readings, index) == amounts_taken(stock) }
 
+  // Once a mention has had some of an ingredient, naming it plainly never adds any again.
+  claim every at, reading in @readings {
+    if is_plain_name(reading.mention) { adds_only_new(reading, @readings[..at]) }
+  }
+
+  // An unclear mention has no amount.
+  claim every reading in @readings {
+    if reading.is_unclear { has_no_amount(reading) }
+  }
+
+// It's "the butter", and not "half the butter" or "the dry ingredients".
+pub spec fn is_plain_name(mention: Mention) -> Bool {
+  mention.lead.portion is :plain and mention.target is not :group(_) | :everything(_)
+}
+
+spec fn adds_only_new(reading: Reading, before: [Reading]) -> Bool {
+  every addition in reading.added {
+    addition.amount is none or amounts_read(before, Int(addition.id)).size == 0
+  }
+}
+
+pub spec fn has_no_amount(reading: Reading) -> Bool {
+  every addition in reading.added { addition.amount is none }
+}
+
+// Nothing has been decided about this mention yet.
+pub spec fn Ledger.has_begun(self, mention: Mention) -> Bool {
+  @readings.last() is some(reading)
+    and identical(reading.mention, mention)
+    and reading.added.is_empty()
+    and not reading.is_unclear
+}
+
+pub spec fn Ledger.may_be_unclear(self) -> Bool {
+  @readings.last() is some(reading) and has_no_amount(reading)
+}
+
+pub spec fn Ledger.may_ask(self, request: Request) -> Bool {
+  request is :unknown
+    or (@readings.last() is some(reading)
+      and not reading.is_unclear
+      and (request is :plain or not is_plain_name(reading.mention)))
+}
+
 pub spec fn amount_added(addition: Addition, index: Int) -> [Ratio] {
   if Int(addition.id) == index and addition.amount is some(amount) { [amount.ratio()] } else { [] }
 }
@@ -61,7 +105,12 @@ pub fn Ledger.position(self) -> Size { @readings.size - 1 }
 
 pub fn Ledger.begin(edit self, mention: Mention) { @readings.push(Reading { mention }) }
 pub fn Ledger.refer(edit self, id: IngredientId) { @readings[@position()].in_pan.push(id) }
-pub fn Ledger.mark_unclear(edit self) { @readings[@position()].is_unclear = true }
+
+pub fn Ledger.mark_unclear(edit self) {
+  proved require @may_be_unclear()
+
+  @readings[@position()].is_unclear = true
+}
 
 // Adds an ingredient to the current mention with no amount.
 pub fn Ledger.attach(edit self, id: IngredientId) {
@@ -70,6 +119,7 @@ pub fn Ledger.attach(edit self, id: IngredientId) {
 
 // Gives the current mention whatever the stock serves. This is the only place where one changes.
 pub fn Ledger.draw(edit self, id: IngredientId, request: Request) -> Outcome {
+  proved require @may_ask(request)
   claim @stocks.size == old @stocks.size
   claim every index, stock in @stocks { stock?.listed == (old @stocks)[index]?.listed }
 
