@@ -38,6 +38,11 @@ pub proof fn equal_in_turn(a: Ratio, b: Ratio, c: Ratio) {
   claim equals(a, c)
 }
 
+pub proof fn sum_exceeds(a: Ratio, b: Ratio, sum: Ratio) {
+  require a.bottom > 0, b.bottom > 0, sum.bottom > 0, equals(sum, sum_of(a, b))
+  claim if b.top > 0 { not at_most(sum, a) }
+}
+
 pub proof fn equal_products(a: Ratio, b: Ratio, c: Ratio, d: Ratio) {
   require equals(a, b), equals(c, d)
   claim equals(product_of(a, c), product_of(b, d))

@@ -3,13 +3,13 @@ part kitchen_choices, kitchen_groups, kitchen_moves, kitchen_repeats
 
 import ./catalog { Candidate, Catalog, IngredientId }
 import ./choice { prefer }
-import ./fraction { Fraction }
+import ./fraction { Fraction, sum_exceeds }
 import ./ingredient { Ingredient }
 import ./ledger { Ledger, is_for, is_plain_name }
 import ./mentions { Mention }
 import ./outlook { Outlook }
 import ./recipe { Flag, FlagKind }
-import ./request { Doubt, request_for }
+import ./request { Doubt, is_conversion, request_for }
 import ./stock { Request, Stock }
 import ./vocabulary { Vocabulary }
 
@@ -32,6 +32,11 @@ pub data Allocation { ledger: Ledger, flags: List<Flag> }
 pub fn allocate(vocabulary: Vocabulary, catalog: Catalog, mentions: [Mention]) -> Allocation {
   claim is_for(result.ledger.stocks, catalog.ingredients)
 
+  // The cook is told of whatever the steps leave unused.
+  claim every at, stock in result.ledger.stocks {
+    if is_surely_unused(catalog.ingredients[at], stock) { tells_of_unused(result.flags, at + 1) }
+  }
+
   var kitchen = Kitchen {
     vocabulary,
     catalog,
@@ -41,8 +46,31 @@ pub fn allocate(vocabulary: Vocabulary, catalog: Catalog, mentions: [Mention]) -
   }
 
   for mention in mentions { kitchen.follow(mention) }
-  for id: IngredientId, _ in catalog.ingredients { kitchen.flag_unused(id) }
+  for id: IngredientId, _ in catalog.ingredients {
+    invariant every at in 0..Int(id) {
+      if is_surely_unused(catalog.ingredients[at], kitchen.ledger.stocks[at]) {
+        tells_of_unused(kitchen.flags, at + 1)
+      }
+    }
+
+    kitchen.flag_unused(id)
+  }
+
   Allocation { ledger: kitchen.ledger, flags: kitchen.flags }
+}
+
+// Some is left, and neither an unclear mention nor a range on the list accounts for that.
+spec fn is_surely_unused(ingredient: Ingredient, stock: Stock?) -> Bool {
+  stock is some(known)
+    and not known.left.is_zero()
+    and not known.is_uncertain
+    and ingredient.quantity?.low is none
+}
+
+spec fn tells_of_unused(flags: [Flag], id: Int) -> Bool {
+  any flag in flags {
+    flag.kind is :never_used | :left_over and flag.ingredient == id
+  }
 }
 
 type Kitchen {
@@ -97,6 +125,23 @@ fn Kitchen.use(edit self, id: IngredientId, mention: Mention) {
 fn Kitchen.take_for(edit self, id: IngredientId, mention: Mention) {
   proved require @ledger.has_begun(mention)
 
+  // A mention that states an amount gets just that, by this ingredient's own density, or is short.
+  claim if mention.lead.portion is :measured(stated) and @ledger.readings.last() is some(reading) {
+    every addition in reading.added {
+      addition.id == id
+        and if addition.amount is some(amount) and not addition.is_short {
+          is_conversion(@vocabulary, stated, @catalog.ingredients[id], amount)
+        }
+    }
+  }
+
+  // Greasing takes nothing that a later step needs. Nor does leaving something out, or watching it.
+  claim if (mention.cue is :greasing and (old self).is_needed_later(id))
+      or mention.cue is :holding
+      or (mention.cue is :watching and (old self).account(id).last_draw is not none) {
+    @ledger.stocks == old @ledger.stocks
+  }
+
   if mention.cue is :holding { return }
   if @account(id).last_draw is some(draw) {
     if @is_from_marinade(id, mention, @mention_at(draw)) { return @leave_marinade(id, mention) }
@@ -116,6 +161,10 @@ fn Kitchen.take_for(edit self, id: IngredientId, mention: Mention) {
   if mention.cue is :reserving { @account(id).is_set_aside = true }
 }
 
+fn Kitchen.is_needed_later(self, id: IngredientId) -> Bool {
+  @outlook.is_needed_after(id, @position())
+}
+
 // Returns true if a mention of something that's been used means what's already in the pan.
 fn Kitchen.looks_back(self, id: IngredientId, mention: Mention) -> Bool {
   lead = mention.lead
@@ -131,7 +180,7 @@ fn Kitchen.looks_back(self, id: IngredientId, mention: Mention) -> Bool {
   if mention.cue is :coating | :greasing and @catalog.ingredients[id].has_extra { return false }
 
   // "Butter a tin" wants fresh butter, if some is being kept for a later step.
-  is_kept = not stock.left.is_zero() and @outlook.is_needed_after(id, @position())
+  is_kept = not stock.left.is_zero() and @is_needed_later(id)
   if mention.cue is :greasing and not lead.is_definite and is_kept { return false }
 
   // "The 2 eggs" are the ones that were measured out before, unless 2 more are there to add.
@@ -166,7 +215,7 @@ fn Kitchen.waits(self, id: IngredientId, mention: Mention) -> Bool {
 fn Kitchen.is_uncounted(self, id: IngredientId, mention: Mention) -> Bool {
   if mention.lead.portion is :vague and @catalog.ingredients[id].has_extra { return true }
   is_wanted_later = match mention.cue {
-    :greasing => @outlook.is_needed_after(id, @position())
+    :greasing => @is_needed_later(id)
     :coating if mention.lead.claims_no_part() => @outlook.is_handled_after(id, @position())
     else => return false
   }
@@ -206,6 +255,13 @@ fn Kitchen.serve(edit self, id: IngredientId, request: Request) {
     every at, stock in @ledger.stocks {
       stock?.is_uncertain == (old @ledger.stocks)[at]?.is_uncertain
     }
+  }
+
+  // Asking for more than is left is always flagged.
+  claim if request is :exactly(wanted)
+      and (old self).stock(id) is some(stock)
+      and wanted.exceeds(stock.left) {
+    @flags.last() is some(flag) and flag.kind is :used_twice and flag.ingredient == Int(id) + 1
   }
 
   outcome = @ledger.draw(id, request)
@@ -264,6 +320,11 @@ fn Kitchen.flag(edit self, kind: FlagKind, id: IngredientId?, problem: Str) {
 }
 
 fn Kitchen.flag_unused(edit self, id: IngredientId) {
+  claim (old @flags).is_prefix_of(@flags)
+  claim if is_surely_unused(@catalog.ingredients[id], @stock(id)) {
+    tells_of_unused(@flags, Int(id) + 1)
+  }
+
   ingredient = @catalog.ingredients[id]
   (kind, message): (FlagKind, Text) = if @account(id).last_draw is none {
     (:never_used, "No step uses the {ingredient.label}.")
@@ -278,6 +339,10 @@ fn Kitchen.flag_unused(edit self, id: IngredientId) {
 
 // Of "2-3 tbsp", the third needn't be used.
 fn is_left_over(ingredient: Ingredient, stock: Stock) -> Bool {
+  claim if is_surely_unused(ingredient, stock) { result }
+
   needed = ingredient.quantity?.low else stock.listed
-  not stock.is_uncertain and needed.plus(stock.left).exceeds(stock.listed)
+  with_leftover = needed.plus(stock.left)
+  proof sum_exceeds(needed.ratio(), stock.left.ratio(), with_leftover.ratio())
+  not stock.is_uncertain and with_leftover.exceeds(stock.listed)
 }

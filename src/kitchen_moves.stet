@@ -22,6 +22,8 @@ fn Kitchen.is_move(self, mention: Mention) -> Bool {
 }
 
 fn Kitchen.move(edit self, mention: Mention) {
+  claim @ledger.stocks == old @ledger.stocks
+
   ids = mention.likeliest()
   is_whole = mention.lead.portion is :plain
   for id in ids {
@@ -53,6 +55,8 @@ fn Kitchen.is_from_marinade(self, id: IngredientId, mention: Mention, draw: Ment
 }
 
 fn Kitchen.leave_marinade(edit self, id: IngredientId, mention: Mention) {
+  claim @ledger.stocks == old @ledger.stocks
+
   @refer(id)
   @account(id).left_marinade = mention.last_marinade
   @account(id).addings.clear()
