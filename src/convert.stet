@@ -1,4 +1,5 @@
 // Turns a paste into structured recipes.
+import ./brackets { Note, insert_notes, is_annotated }
 import ./catalog { Catalog, IngredientId }
 import ./choice { name_bare_moves, name_bare_portions, narrow }
 import ./fraction { value_of }
@@ -10,7 +11,8 @@ import ./ledger {
 }
 import ./mentions { Mention, find_mentions }
 import ./recipe {
-  Listed, Recipe, Step, Use, accounts_for, adds_up, amount_used, amounts_used, step_amounts,
+  Listed, Recipe, Step, Use, accounts_for, adds_up, amount_used, amounts_used, keeps_words,
+  step_amounts,
 }
 import ./sections { assign_sections }
 import ./sentences { split_sentences }
@@ -20,13 +22,13 @@ import ./tokens { tokenize }
 import ./vocabulary { Vocabulary }
 
 pub fn convert(vocabulary: Vocabulary, paste: Str) -> List<Recipe> {
-  claim every recipe in result { adds_up(recipe) }
+  claim every recipe in result { adds_up(recipe) and keeps_words(recipe) }
 
   split_recipes(vocabulary, paste).map(draft => convert_draft(vocabulary, draft))
 }
 
 fn convert_draft(vocabulary: Vocabulary, draft: Draft) -> Recipe {
-  claim adds_up(result)
+  claim adds_up(result) and keeps_words(result)
 
   catalog = Catalog.new(vocabulary, draft.title, draft.list.flat_map(line => {
     parse_line(vocabulary, line.text).map(parsed => Ingredient { ..parsed, section: line.heading })
@@ -93,6 +95,12 @@ fn build_steps(
 
   claim every step in result { have_units(step.ingredients, catalog) }
 
+  // Each sentence is one step, word for word.
+  claim result.size == sentences.size
+  claim every at, step in result {
+    step.original == sentences[at].text and is_annotated(step.text, step.original)
+  }
+
   var steps = List<Step>(), first = 0
   for step, sentence in sentences {
     invariant 0 <= first <= readings.size
@@ -101,6 +109,10 @@ fn build_steps(
     }
 
     invariant every built in steps { have_units(built.ingredients, catalog) }
+    invariant steps.size == step
+    invariant every at, built in steps {
+      built.original == sentences[at].text and is_annotated(built.text, built.original)
+    }
 
     end = readings.partition_point(reading => reading.mention.step <= step)
     steps.push(build_step(vocabulary, catalog, step + 1, sentence, readings[first..end]))
@@ -145,6 +157,7 @@ fn build_step(
   }
 
   claim have_units(result.ingredients, catalog)
+  claim result.original == sentence.text and is_annotated(result.text, result.original)
 
   var ingredients = List<Use>(), already_added = List<Int>()
   for done, reading in readings {
@@ -169,19 +182,19 @@ fn build_step(
   }
 }
 
-// Puts each amount in brackets after its mention. It only ever inserts, so every word is kept.
+// Puts each amount in brackets after its mention.
 fn annotate(catalog: Catalog, original: Str, readings: [Reading]) -> Text {
-  var text = "", copied = 0
-  for reading in readings {
-    note = amounts_note(catalog, reading) else continue
-    text.add("{original[copied..reading.mention.end]} ({note})")
-    copied = reading.mention.end
-  }
+  claim is_annotated(result, original)
 
-  text + original[copied..]
+  insert_notes(original, readings.filter_map(reading => {
+    Note { at: reading.mention.end, text: try amounts_note(catalog, reading) }
+  }))
 }
 
 fn amounts_note(catalog: Catalog, reading: Reading) -> Text? {
+  // An unclear mention keeps its wording.
+  claim if reading.is_unclear { result is none }
+
   if reading.is_unclear { return none }
   addition = try reading.added.first()
   if reading.mention.target is not :listed(_) | :pieces(_) {

@@ -5,7 +5,7 @@ import json
 import system
 import ./card { card }
 import ./convert { convert }
-import ./recipe { Book, Recipe, adds_up }
+import ./recipe { Book, Recipe, adds_up, keeps_words }
 import ./vocabulary { Vocabulary, built_in_text }
 
 // Turns pasted recipes into steps, each with its own amounts and timers. Reads standard input if
@@ -64,6 +64,9 @@ fn print(text: Str) {
 fn render(take recipes: List<Recipe>, format: Format) -> Text {
   // Whatever is printed, each ingredient's step amounts and remainder add up to its listed amount.
   proved require every recipe in recipes { adds_up(recipe) }
+
+  // And each step's text is its original, with only brackets put in.
+  proved require every recipe in recipes { keeps_words(recipe) }
 
   match format {
     :json => json.pretty(json.encode(Book { recipes })) + "\n"

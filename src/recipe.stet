@@ -1,6 +1,7 @@
 // A converted recipe, just as the cooking app receives it. Every amount is an exact fraction such
 // as "3/2", in the unit that its ingredient was listed in.
 import json { Json }
+import ./brackets { is_annotated }
 import ./fraction { Ratio, equals, sum_of, total, value_of }
 import ./timers { Timer }
 
@@ -94,4 +95,8 @@ pub spec fn adds_up(recipe: Recipe) -> Bool {
     and every step in recipe.steps {
       every added in step.ingredients { is_in_listed_unit(added, recipe.ingredients) }
     }
+}
+
+pub spec fn keeps_words(recipe: Recipe) -> Bool {
+  every step in recipe.steps { is_annotated(step.text, step.original) }
 }

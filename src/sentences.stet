@@ -4,29 +4,60 @@ import ./tokens { Token, is_capitalized, key_at, tokenize }
 import ./vocabulary { Vocabulary }
 
 pub fn split_sentences(vocabulary: Vocabulary, paragraph: Str) -> List<Text> {
+  // Only a bare number is ever left out.
+  claim every piece in cut_sentences(vocabulary, paragraph) {
+    is_bare_number(piece) or result.has(unicode.trim(piece))
+  }
+
+  pieces = cut_sentences(vocabulary, paragraph)
+  var sentences = List<Text>()
+  for at, piece in pieces {
+    invariant every done in pieces[..at] {
+      is_bare_number(done) or sentences.has(unicode.trim(done))
+    }
+
+    if at + 1 == pieces.size or not is_step_number(piece) { sentences.push(unicode.trim(piece)) }
+  }
+
+  sentences
+}
+
+spec fn is_bare_number(piece: Str) -> Bool {
+  every byte in unicode.trim(piece).bytes { byte is '0'..='9' | '.' | '*' }
+}
+
+// Returns true for "2." or "**2.**", and false for the end of "How hot? 180."
+fn is_step_number(piece: Str) -> Bool {
+  claim if result { is_bare_number(piece) }
+
+  bytes = unicode.trim(piece).bytes
+  bytes.all(byte => byte.is_digit() or byte is '.' | '*')
+    and bytes.count(byte => byte.is_digit()) is 1 | 2
+    and bytes.count(byte => byte == '.') == 1
+}
+
+fn cut_sentences(vocabulary: Vocabulary, paragraph: Str) -> List<Str> {
+  claim result.flat_map(piece => piece.bytes) == paragraph.bytes
+
   tokens = tokenize(paragraph)
   last_closing = tokens.find_last_where(token => token.key == ")") else 0
-  var sentences = List<Text>(), first = 0, start = 0, is_in_brackets = false
+  var pieces = List<Str>(), start = 0, is_in_brackets = false
   for at, token in tokens {
+    invariant 0 <= start <= paragraph.size
+      and pieces.flat_map(piece => piece.bytes) == paragraph.bytes[..start]
+
     if token.key is "(" | ")" { is_in_brackets = token.key == "(" and at < last_closing }
     if is_in_brackets or not ends_sentence(vocabulary, paragraph, tokens, at) { continue }
 
     // A closing quote stays with its sentence.
     gap = paragraph[token.end..tokens[at + 1].start]
     end = token.end + (gap.find(' ') else 0)
-    is_step_number = at == first + 1 and could_number_a_step(tokens[first])
-    if not is_step_number { sentences.push(unicode.trim(paragraph[start..end])) }
-    first = at + 1
+    pieces.push(paragraph[start..end])
     start = end
   }
 
-  sentences.push(unicode.trim(paragraph[start..]))
-  sentences
-}
-
-// The last word of "How hot? 180." couldn't.
-fn could_number_a_step(token: Token) -> Bool {
-  token.kind is :numeral and token.key.to_int() is some(number) and number < 100
+  pieces.push(paragraph[start..])
+  pieces
 }
 
 // Returns true if another sentence begins after this token.

@@ -6,6 +6,7 @@ test "a step for each sentence" {
   expect split("Fry it. stir!  Is it done? Serve") == "Fry it.|stir!|Is it done?|Serve"
   expect split("boil for 9 min. drain") == "boil for 9 min.|drain"
   expect split("Save 2 g. Butter a tin.") == "Save 2 g.|Butter a tin."
+  expect split("Mix. **12.** Bake.") == "Mix.|Bake."
   expect split("Mix. 2. Bake.Cool...  Eat.") == "Mix.|Bake.|Cool...|Eat."
   expect split("Cook until \"set.\" Rest for 5 min. Serve.")
     == "Cook until \"set.\"|Rest for 5 min.|Serve."
