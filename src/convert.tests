@@ -179,6 +179,13 @@ test "each part is added once, and mixing it in counts" {
   ) == "2 onions |  |  | "
 }
 
+test "the rest isn't another part if none of it was taken out" {
+  expect amounts(
+    "8 g ham; 2 eggs",
+    "Add the ham, reserving 2 g. Add the reserved ham. Add the remaining eggs and ham.",
+  ) == "6 g ham | 2 g ham | 2 eggs [used_twice]"
+}
+
 test "taking something out only excuses an adding if it comes between the two" {
   twice = each(
     "Remove the lid and add the sugar. Add the sugar.",

@@ -20,6 +20,12 @@ fn Kitchen.flag_repeat(edit self, id: IngredientId, mention: Mention, draw: Size
   if mention.cue is not :adding { return }
   var earlier = copy @account(id).addings
   if draw is some(at) { earlier.insert(0, at) }
+
+  // What's been taken out may go back as "the reserved ham", and then as "the remaining ham".
+  if mention.lead.is_rest and not mention.lead.is_reserved and @account(id).is_taken_out {
+    earlier.retain(at => not @mention_at(at).lead.is_reserved)
+  }
+
   first = earlier.first_where(at => @went_in(at) and repeats(@mention_at(at), mention)) else return
   @flag(:used_twice, id, "is added again, but the last of it went into step {@step_number(first)}")
 }
@@ -47,10 +53,10 @@ fn Kitchen.went_in(self, at: Size) -> Bool {
 }
 
 // It's no mistake to add the pasta that was drained, "the fried chicken", a lemon's juice after its
-// zest, or "the reserved ham" and "the remaining ham" one after the other.
+// zest, or "the reserved ham" after the rest of it.
 fn repeats(first: Mention, second: Mention) -> Bool {
   came_out = second.lifts > first.lifts
-  is_other_part = second.lead.is_rest and first.lead.is_reserved != second.lead.is_reserved
+  is_other_part = second.lead.is_reserved and not first.lead.is_reserved
   not came_out
     and not is_other_part
     and has_same_name(first, second)

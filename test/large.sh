@@ -43,3 +43,8 @@ for lead in 'the' 'the remaining'; do
   grep -q '+ 1 red pepper' out
 done
 grep -q '+ 3 slices ham' out
+
+# Each adding is compared with the earlier ones, but only with one of each wording.
+{ printf '1 onion\n\nChop the onion. '; repeat 20000 'Add the onion. Drain. '; echo 'Add the onion, add the onion.'; } > addings
+"$PROGRAM" --format text addings > out
+[ "$(grep -c 'is added again' out)" = 1 ]
