@@ -23,19 +23,17 @@ pub fn insert_notes(original: Str, notes: [Note]) -> Text {
 
   var text = "", copied = 0
   for note in notes {
+    // The text so far is the original up to the last note, with brackets put in.
     invariant 0 <= copied <= original.size and is_annotated(text, original[..copied])
 
     words = original[copied..note.at]
     proof copying_keeps(text, original[..copied], words)
-    prove original[..copied] + words == original[..note.at]
     text.add(words)
-    proof noting_keeps(text, original[..note.at], note.text)
     text.add(" ({note.text})")
     copied = note.at
   }
 
   proof copying_keeps(text, original[..copied], original[copied..])
-  prove original[..copied] + original[copied..] == original
   text + original[copied..]
 }
 
@@ -48,15 +46,5 @@ proof fn copying_keeps(text: [u8], original: [u8], words: [u8]) {
   if words.size > 0 {
     spec front = words[..words.size - 1]
     copying_keeps(text, original, front)
-    prove (text + words)[..text.size + front.size] == text + front
-    prove (original + words)[..original.size + front.size] == original + front
   }
-}
-
-proof fn noting_keeps(text: [u8], original: [u8], note: [u8]) {
-  require is_annotated(text, original)
-  claim is_annotated(text + " (" + note + ")", original)
-
-  spec longer = text + " (" + note + ")"
-  prove longer[text.size] == ' ' and longer[text.size + 1] == '(' and longer[..text.size] == text
 }

@@ -108,15 +108,8 @@ fn build_steps(
       step_amounts(steps, at + 1) == amounts_read(readings[..first], at)
     }
 
-    invariant every built in steps { have_units(built.ingredients, catalog) }
-    invariant steps.size == step
-    invariant every at, built in steps {
-      built.original == sentences[at].text and is_annotated(built.text, built.original)
-    }
-
     end = readings.partition_point(reading => reading.mention.step <= step)
     steps.push(build_step(vocabulary, catalog, step + 1, sentence, readings[first..end]))
-    prove readings[..end] == readings[..first] + readings[first..end]
     first = end
   }
 
@@ -136,8 +129,6 @@ fn uses_of(catalog: Catalog, reading: Reading) -> List<Use> {
     invariant every at in 0..catalog.ingredients.size {
       amounts_used(uses, at + 1) == amounts_added(reading.added[..done], at)
     }
-
-    invariant have_units(uses, catalog)
 
     uses.push(use_of(catalog, addition, reading.mention))
   }
@@ -164,8 +155,6 @@ fn build_step(
     invariant every at in 0..catalog.ingredients.size {
       amounts_used(ingredients, at + 1) == amounts_read(readings[..done], at)
     }
-
-    invariant have_units(ingredients, catalog)
 
     ingredients.append(uses_of(catalog, reading))
     for id in reading.in_pan { _ = already_added.push_unique(Int(id) + 1) }

@@ -142,7 +142,6 @@ pub fn Fraction.parse(text: Str) -> Fraction? {
 pub fn Fraction.improper(self) -> Text {
   claim value_of(result) == @ratio()
 
-  proof reads_back(@top.value(), @bottom.value())
   if @bottom.to_int() == 1 { @top.decimal() } else { "{@top.decimal()}/{@bottom.decimal()}" }
 }
 
@@ -151,19 +150,4 @@ pub fn Fraction.mixed(self) -> Text {
   division = @top.div_rem_floor(@bottom) else panic("the bottom of a fraction isn't 0")
   if division.quotient.is_zero() or division.remainder.is_zero() { return @improper() }
   "{division.quotient.decimal()} {division.remainder.decimal()}/{@bottom.decimal()}"
-}
-
-proof fn reads_back(top: Int, bottom: Int) {
-  require top >= 0, bottom > 0
-  claim value_of(decimal(top)) == Ratio { top, bottom: 1 }
-  claim value_of(decimal(top) + "/" + decimal(bottom)) == Ratio { top, bottom }
-
-  decimal_back(top)
-  decimal_back(bottom)
-  spec text = decimal(top) + "/" + decimal(bottom)
-  prove every byte in decimal(top) { byte != '/' }
-  prove text[decimal(top).size] == '/'
-  prove text.find_where(byte => byte == '/') == decimal(top).size
-  prove text[..decimal(top).size] == decimal(top)
-  prove text[decimal(top).size + 1..] == decimal(bottom)
 }

@@ -22,8 +22,6 @@ fn Kitchen.use_group(edit self, members: [IngredientId], mention: Mention) {
   is_started = members.any(id => @is_in_food(id))
   var drawn = List<IngredientId>()
   for id in members {
-    invariant @ledger.has_begun(mention)
-
     is_kept =
       (is_started and mention.cue is :watching) or @is_kept_from_group(id, mention, is_started)
     if not is_kept and @has_more_for_group(id, mention) {

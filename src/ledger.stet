@@ -127,7 +127,14 @@ pub fn Ledger.draw(edit self, id: IngredientId, request: Request) -> Outcome {
   edit stock = @stocks[Int(id)] else panic("only a measured ingredient is drawn on")
   outcome = stock.serve(request)
   if outcome.amount() is some(amount) {
+    spec given = amount.ratio()
     @readings[at].added.push(Addition { id, amount, is_short: outcome is :short(_) })
+
+    // It's the last amount of all, just as it's the last that its stock served.
+    prove every index in 0..@stocks.size {
+      amounts_read(@readings, index)
+        == amounts_read(old @readings, index) + if index == Int(id) { [given] } else { [] }
+    }
   }
 
   outcome

@@ -168,10 +168,4 @@ proof fn same_multiple(
   claim equals(product_of(to, near), product_of(from, far))
 
   equal_products(to, product_of(multiple, rescaled), near, near)
-  equal_products(product_of(multiple, near), from, rescaled, far)
-  equal_in_turn(
-    product_of(to, near),
-    product_of(product_of(multiple, near), rescaled),
-    product_of(from, far),
-  )
 }

@@ -12,10 +12,6 @@ pub fn split_sentences(vocabulary: Vocabulary, paragraph: Str) -> List<Text> {
   pieces = cut_sentences(vocabulary, paragraph)
   var sentences = List<Text>()
   for at, piece in pieces {
-    invariant every done in pieces[..at] {
-      is_bare_number(done) or sentences.has(unicode.trim(done))
-    }
-
     if at + 1 == pieces.size or not is_step_number(piece) { sentences.push(unicode.trim(piece)) }
   }
 
@@ -43,6 +39,7 @@ fn cut_sentences(vocabulary: Vocabulary, paragraph: Str) -> List<Str> {
   last_closing = tokens.find_last_where(token => token.key == ")") else 0
   var pieces = List<Str>(), start = 0, is_in_brackets = false
   for at, token in tokens {
+    // Each piece begins where the last one ended.
     invariant 0 <= start <= paragraph.size
       and pieces.flat_map(piece => piece.bytes) == paragraph.bytes[..start]
 

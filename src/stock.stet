@@ -184,6 +184,5 @@ proof fn same_remainder(part: Ratio, one: Ratio, other: Ratio, whole: Ratio) {
   require equals(sum_of(part, one), whole), equals(sum_of(other, part), whole)
   claim equals(other, one)
 
-  equal_in_turn(sum_of(other, part), whole, sum_of(part, one))
   prove part.bottom * part.bottom * (other.top * one.bottom - one.top * other.bottom) == 0
 }
