@@ -6,6 +6,10 @@
 - The rule for pepper goes by its place beside salt, so in "the remaining onion, pepper and salt"
   the order of the names decides which pepper is meant, despite rule 10. Should "the remaining"
   overrule it? For now it doesn't.
+- A number at the start of a line can't always be told from a step's. If a wrapped sentence goes on
+  with "1." or with the next step's number, that's dropped, despite rule 5. Should it be kept?
+- Any word for taking out or marinating excuses one more adding of everything, so "Add the sugar.
+  Drain the pasta. Add the sugar" has no flag, despite rule 6. Should it only excuse what it names?
 
 ## Rules that must always hold
 1. An ingredient's step amounts and its unused remainder add up exactly to what the list says.
@@ -26,6 +30,7 @@
 - "1 cup (120 g) flour" supplies a density, for that ingredient alone.
 - A step that asks for more than is left gets what's left, and is flagged.
 - Cups and spoons are US ones, of 240, 15 and 5 ml, and a pint is 480 ml.
+- An unclear group still attaches its members that have no amount, such as salt, with no brackets.
 - Each sentence is a step. Bullets and step numbers are dropped. Introductions, tips and lines such
   as "Serves 4" become notes.
 - After a line that seems to be wrapped in mid-sentence, a number is a step's only if it's 1 or the
@@ -42,7 +47,8 @@
 - "Add the sugar" a second time is flagged as used twice, unless something was taken out of the pan
   between the two. If some sugar is still unused, it's flagged as unclear. Neither adds any.
 - What's been prepared, cooked or taken out can be added once with no flag, and so can another part
-  of it, such as a lemon's juice or "the reserved ham". Each adding after that is flagged.
+  of it, such as a lemon's juice or "the reserved ham". Each adding after that is flagged. Mixing it
+  with something new, or putting it all back, counts as the first.
 - If the step that used an ingredient, or one since, says to marinate, the next adding of it adds
   nothing and isn't flagged. If that was of a portion, the rest can follow it. A portion still comes
   from what's unused if there is any, and "season with salt" is still more salt.
