@@ -689,3 +689,14 @@ test "what's kept back stays unused" {
 test "using only the extra leaves the listed amount unused" {
   expect amounts("1 cup butter, plus extra", "Use some butter.") == "butter [never_used]"
 }
+
+test "a portion isn't lost on the way to its name" {
+  expect amounts("2 x 400 g tins tomatoes", "Add 1 tin of tomatoes. Add the rest.")
+    == "1 can tomatoes | 1 can tomatoes"
+  half = each("half the brown rice", "half of the 200 g rice", "100 g cut-up rice")
+  expect amounts("200 g rice", "Add {half}. Add the rest.") == "100 g rice | 100 g rice"
+  expect amounts("4 eggs", "Add 1 of the 4 eggs. Add the rest.") == "1 egg | 3 eggs"
+  expect amounts("200 g chocolate", "Melt the 70% dark chocolate.") == "200 g chocolate"
+  expect amounts("9 g sugar", "Add part of the sugar.") == " [unclear]"
+  expect amounts("2 leeks", "Slice the white part of the leeks.") == "2 leeks"
+}
