@@ -442,3 +442,35 @@ test "what's been taken out goes back once" {
   expect outcomes(recipe_from("4 onions", method + [back])) == ["4 onions", "", "", "[used_twice]"]
   expect_apart("4 onions", method, 3, "Add the onions.", "[used_twice]")
 }
+
+test "a portion is the same however its food is described" (draws: [u8; 2]) {
+  (portion, first, rest): (Str, Str, Str) = each(
+    ("half the", "4 cans", "4 cans"),
+    ("a quarter of the", "2 cans", "6 cans"),
+    ("800 g", "2 cans", "6 cans"),
+    ("800 g of the", "2 cans", "6 cans"),
+    ("2 {pick("cans|tins", draws[0])}", "2 cans", "6 cans"),
+    ("2 {pick("cans|tins", draws[0])} of", "2 cans", "6 cans"),
+    ("half a {pick("can|tin", draws[0])} of", "1/2 can", "7 1/2 cans"),
+    ("a quarter of the 8 {pick("cans|tins", draws[0])} of", "2 cans", "6 cans"),
+    ("800 g of the 3200 g", "2 cans", "6 cans"),
+  )
+  described = pick(
+    "|chopped |Italian |roast |brown |cut-up |chopped up |100% Italian |lovely chopped Italian ",
+    draws[1],
+  )
+
+  sentence = "Add {portion} {described}tomatoes."
+  recipe = recipe_from("8 x 400 g tins tomatoes", [sentence, "Add the rest."])
+  expect (sentence, outcomes(recipe)) == (sentence, ["{first} tomatoes", "{rest} tomatoes"])
+}
+
+test "a portion that can't be worked out never gets it all" (draw: u8) {
+  portion = pick(
+    "part of the|the majority of the|the bulk of the|2 bowls of|half a pot of|1 jug of the"
+      + "|some of the lovely organic free range",
+    draw,
+  )
+  expect (portion, outcomes(recipe_from("8 eggs", ["Add {portion} eggs."])))
+    == (portion, ["[unclear]"])
+}
