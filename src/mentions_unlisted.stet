@@ -17,9 +17,19 @@ fn Scanner.read_unnamed(edit self, at: Size) -> Size? {
   product_end = try @vocabulary.skip(:product, @tokens, at)
   if @name_at(product_end - 1) is not none { return product_end }  // "cooking water"
   lead = read_lead(@vocabulary, @tokens[..at], @floor)
-  if lead.portion is :plain | :one { return none }
+  if lead.portion is :plain | :one or @measures_next(lead, at) { return none }
   @add_other_share(lead, at, at + 1)
   at + 1
+}
+
+// Returns true for the container in "1 tin tomatoes" or "2 bowls of rice", and false for the one in
+// "divide it between 2 tins".
+fn Scanner.measures_next(self, lead: Lead, at: Size) -> Bool {
+  is_unit = @vocabulary.units.find(@tokens, at) is not none
+  if key_at(@tokens, at + 1) == "of" { return is_unit or not lead.has_the() }
+  is_unit
+    and not @vocabulary.has(:connector, @tokens, at + 1)
+    and key_at(@tokens, at + 1) is not "" | "," | "." | ";"
 }
 
 // Reads "the rest" or "the other half of it".

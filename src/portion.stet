@@ -8,8 +8,13 @@ import ./vocabulary { Role, Vocabulary }
 // In tokens. It's enough for "about two 400 g (14 oz) tins of the finely chopped".
 const longest_lead = 20
 
-// How many words that the vocabulary lacks may come between a portion and its name.
+// How many words that the vocabulary lacks may come between a portion and its name. After "half
+// the", they can't be anything but a description, so there can be more.
 const most_unknown_words = 2
+const most_describing_words = 5
+
+// In tokens. It's enough for "the white and pale green" before "parts of".
+const longest_part_name = 5
 
 pub type Portion =
   | plain                    // "the butter"
@@ -103,6 +108,7 @@ fn Words.read_role(edit self, vocabulary: Vocabulary, tokens: [Token], at: Size)
   // The order matters: "extra virgin" is a descriptor before "extra" is anything.
   for role in [Role.all_but, :vague, :descriptor, :article, :rest, :reserved, :extra] {
     end = vocabulary.skip(role, tokens, at) else continue
+    if role is :vague and names_a_part(vocabulary, tokens, at) { continue }
     edit roles = if @quantity is none { @before } else { @after }
     roles.push(role)
     if role is :reserved { roles.push(:rest) }
@@ -113,7 +119,39 @@ fn Words.read_role(edit self, vocabulary: Vocabulary, tokens: [Token], at: Size)
   none
 }
 
+// Returns true for "the white part of", and false for "add part of".
+fn names_a_part(vocabulary: Vocabulary, tokens: [Token], at: Size) -> Bool {
+  tokens[at].key == "part"
+    and vocabulary.appears(:article, tokens[max(at - longest_part_name, 0)..at])
+    and not [Role.action, :connector].any(role => vocabulary.has(role, tokens, at - 1))
+}
+
+// Reads the "200 g" of "half of the 200 g", which says what the portion is a part of.
+fn Words.read_whole(edit self, vocabulary: Vocabulary, tokens: [Token], at: Size) -> Size? {
+  part = try @quantity
+  if not @after.has(:article) or @unit is not none or @unknown_count > 0 { return none }
+  var whole = try read_quantity(vocabulary, tokens, at)
+  end = whole.end
+  if part.measure.unit.is_item() and is_proper(part.measure.amount) and part.low is none {
+    whole.measure.amount = whole.measure.amount.times(part.measure.amount)
+    whole.low = whole.low.map(low => low.times(part.measure.amount))
+    @quantity = whole
+  } else if key_at(tokens, part.end) != "of" {
+    return none
+  } else if part.measure.unit.is_item() and whole.measure.unit.dimension is :count(_) {
+    @unit = whole.measure.unit  // "1 of the 2 tins"
+  }
+
+  end
+}
+
 fn Words.read_amount(edit self, vocabulary: Vocabulary, tokens: [Token], at: Size) -> Size? {
+  // "The 70% chocolate" is a kind of chocolate.
+  if key_at(tokens, at + 1) == "%" and not is_share_of(vocabulary, tokens, at + 2) {
+    if @quantity is not none or @has(:article) or @has(:rest) or @has(:vague) { return at + 2 }
+  }
+
+  if @read_whole(vocabulary, tokens, at) is some(end) { return end }
   if (@quantity is none or @is_just_a) and read_quantity(vocabulary, tokens, at) is some(quantity) {
     @is_just_a = quantity.end == at + 1 and key_at(tokens, at) is "a" | "an"
     @is_count = key_at(tokens, quantity.end - 1) is "a" | "an"
@@ -138,6 +176,10 @@ fn Words.read_amount(edit self, vocabulary: Vocabulary, tokens: [Token], at: Siz
   unit.end
 }
 
+fn is_share_of(vocabulary: Vocabulary, tokens: [Token], at: Size) -> Bool {
+  key_at(tokens, at) == "of" or vocabulary.has(:article, tokens, at)
+}
+
 fn Words.read_filler(edit self, vocabulary: Vocabulary, tokens: [Token], at: Size) -> Size? {
   key = key_at(tokens, at)
   if key == "of" {
@@ -147,7 +189,12 @@ fn Words.read_filler(edit self, vocabulary: Vocabulary, tokens: [Token], at: Siz
   } else if key == "each" and @quantity is not none {
     @has_each = true
   } else {
-    if @unknown_count == most_unknown_words or not may_qualify(vocabulary, tokens, at) {
+    is_part = @after.has(:article) or (@has(:vague) and @has(:article))
+    if @unknown_count >= if is_part { most_describing_words } else { most_unknown_words } {
+      return none
+    }
+
+    if not may_qualify(vocabulary, tokens, at) and not @is_adjective(vocabulary, tokens, at) {
       return none
     }
 
@@ -163,6 +210,17 @@ fn may_qualify(vocabulary: Vocabulary, tokens: [Token], at: Size) -> Bool {
   if key_at(tokens, at + 1) == "of" { return true }
   not vocabulary.has(:article, tokens, at + 1)
     and not [Role.connector, :action, :product].any(role => vocabulary.has(role, tokens, at))
+}
+
+// Returns true for a verb's word where no verb can be, as in "the brown rice" or "50 g cut-up ham".
+fn Words.is_adjective(self, vocabulary: Vocabulary, tokens: [Token], at: Size) -> Bool {
+  if tokens[at].key == "up" { return at + 1 == tokens.size }
+  if @unknown_count > 0 or not vocabulary.has(:action, tokens, at) { return false }
+  if vocabulary.has(:add, tokens, at) or vocabulary.has(:article, tokens, at + 1) { return false }
+
+  // "180 C" is a temperature.
+  is_measured = @amount()?.measure.unit.is_item() == false and key_at(tokens, at - 1) != "c"
+  is_measured or vocabulary.has(:article, tokens, at - 1)
 }
 
 fn Words.has(self, role: Role) -> Bool { @before.has(role) or @after.has(role) }

@@ -199,7 +199,7 @@ hedge = about, around, approx, approx., approximately, roughly, scant, just, ~
 
 # These give no amount that can be worked out.
 vague = some, a little, a bit, a few, a couple, a lot, several, most, enough, plenty, lots, much,
-  nearly all, almost all, up to, twice, a little bit, a tiny bit
+  nearly all, almost all, up to, twice, a little bit, a tiny bit, part of, the majority, the bulk
 
 # These are amounts, and not foods. So is any word that ends in "ful".
 helping = spoon, ladle, scoop, dollop, glug, trickle, amount, batch, portion, little by little,
