@@ -700,3 +700,8 @@ test "a portion isn't lost on the way to its name" {
   expect amounts("9 g sugar", "Add part of the sugar.") == " [unclear]"
   expect amounts("2 leeks", "Slice the white part of the leeks.") == "2 leeks"
 }
+
+test "to quarter something isn't to take a quarter of it" {
+  expect amounts("4 onions", "Quarter the onions. Fry the onions.") == "4 onions | "
+  expect amounts("4 onions", "Add quarter of the onions. Add the rest.") == "1 onion | 3 onions"
+}
