@@ -474,3 +474,15 @@ test "a portion that can't be worked out never gets it all" (draw: u8) {
   expect (portion, outcomes(recipe_from("8 eggs", ["Add {portion} eggs."])))
     == (portion, ["[unclear]"])
 }
+
+test "every way to prepare something gives what chopping it does" (draws: [u8; 2]) {
+  verb = each("dice", "slice", "cut", "halve", "quarter", "grate", "peel", "mince", "crush", "mash")
+  opening = pick("|Wash and |Heat a pan, then |Roughly |Add the oil and |Next, ", draws[0])
+  object = pick(" the onions| onions| an onion| 2 onions| the onions and leeks", draws[1])
+  list = "4 onions; 2 leeks; 1 tbsp oil"
+  for form in ["{opening}VERB{object}.", "Peel{object}, then VERB."] {
+    method: List<Text> = [form.replace("VERB", verb), "Fry the onions."]
+    chopped = recipe_from(list, [form.replace("VERB", "chop"), "Fry the onions."])
+    expect (method, outcomes(recipe_from(list, method))) == (method, outcomes(chopped))
+  }
+}
