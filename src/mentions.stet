@@ -360,12 +360,20 @@ fn Scanner.is_greasing_verb(self, at: Size, end: Size) -> Bool {
 
 // Returns true for the first word of "Cream the butter" or "then flour a board".
 fn Scanner.is_verb(self, at: Size, end: Size) -> Bool {
-  if end > at + 1 or not @begins_clause(at) { return false }
+  before = key_at(@tokens, at - 1)
+  is_action = @vocabulary.has(:action, @tokens, at)
+  if end > at + 1 or not (@begins_clause(at) or (is_action and before.ends_with("ly"))) {
+    return false
+  }
 
   next = key_at(@tokens, end)
   if next == "the" or (next == "a" and not @is_pace(end)) { return true }
-  @vocabulary.has(:action, @tokens, at)
-    and (at == 0 or next == "together" or @name_at(end) is not none)
+
+  // "Mince 2 onions", or "peel them, then mince".
+  is_preparing = @vocabulary.has(:prepare, @tokens, at)
+    and (read_number(@vocabulary, @tokens, end) is not none
+      or (before == "then" and not @follows_cooking))
+  is_action and (at == 0 or next == "together" or @name_at(end) is not none or is_preparing)
 }
 
 // Returns true for what follows the name in "and eggs a little" or "and sugar a spoonful at a

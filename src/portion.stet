@@ -153,6 +153,7 @@ fn Words.read_amount(edit self, vocabulary: Vocabulary, tokens: [Token], at: Siz
 
   if @read_whole(vocabulary, tokens, at) is some(end) { return end }
   if (@quantity is none or @is_just_a) and read_quantity(vocabulary, tokens, at) is some(quantity) {
+    if is_verb_and_no_number(vocabulary, tokens, at, quantity) { return none }
     @is_just_a = quantity.end == at + 1 and key_at(tokens, at) is "a" | "an"
     @is_count = key_at(tokens, quantity.end - 1) is "a" | "an"
       or (tokens[quantity.end - 1].kind is :numeral and key_at(tokens, quantity.end) != "of")
@@ -174,6 +175,21 @@ fn Words.read_amount(edit self, vocabulary: Vocabulary, tokens: [Token], at: Siz
   if tokens[at].is_plural and @quantity is none { @has_unknown_unit = true }  // "handfuls of"
   @unit = unit.meaning
   unit.end
+}
+
+// Returns true for "peel and quarter the onions", and false for "add quarter the onions", "quarter
+// of the onions" and "quarter cup".
+fn is_verb_and_no_number(
+  vocabulary: Vocabulary,
+  tokens: [Token],
+  at: Size,
+  quantity: Quantity,
+) -> Bool {
+  before = key_at(tokens, at - 1)
+  vocabulary.has(:prepare, tokens, at)
+    and quantity.measure.unit.is_item()
+    and key_at(tokens, at + 1) != "of"
+    and (before is "" | "," | ";" | ":" | "and" | "then" | "to" | "now" or before.ends_with("ly"))
 }
 
 fn is_share_of(vocabulary: Vocabulary, tokens: [Token], at: Size) -> Bool {
