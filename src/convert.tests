@@ -705,3 +705,26 @@ test "to quarter something isn't to take a quarter of it" {
   expect amounts("4 onions", "Quarter the onions. Fry the onions.") == "4 onions | "
   expect amounts("4 onions", "Add quarter of the onions. Add the rest.") == "1 onion | 3 onions"
 }
+
+test "what's kept back doesn't go in" {
+  kept = each(", keeping 50 g back", ", reserving 50 g of the butter", " except 50 g")
+  expect amounts("200 g butter", "Add the butter{kept}. Dot with the reserved butter.")
+    == "150 g butter | 50 g butter"
+  expect amounts("9 olives", "Add the olives, saving 2 for the top. Add the reserved olives.")
+    == "7 olives | 2 olives"
+  expect amounts(
+    "9 g flour; 8 g sugar",
+    "Mix all the ingredients except half the sugar. Top with the remaining sugar.",
+  ) == "9 g flour |  [unclear] [unclear]"
+}
+
+test "a gap, a pace or another food isn't kept back" {
+  after = each(
+    ", leaving 2 cm between them",
+    ", but 1 at a time",
+    ", but 2 is enough",
+    ", reserving 1 tbsp of the olive oil",
+    ", reserving a little of the liquid",
+  )
+  expect amounts("9 olives; 1 tbsp olive oil", "Add the olives{after}.").starts_with("9 olives")
+}
