@@ -486,3 +486,30 @@ test "every way to prepare something gives what chopping it does" (draws: [u8; 2
     expect (method, outcomes(recipe_from(list, method))) == (method, outcomes(chopped))
   }
 }
+
+fn keeping_back(amount: Str, draws: [u8; 2]) -> Text {
+  kept = amount + pick("| of them| of the olives", draws[0])
+  pick(
+    ", reserving {kept}|, saving {kept} for the top|, keeping {kept} back| (keep {kept} back)"
+      + "|, keeping back {kept}|, leaving {kept} for later|, setting aside {kept}"
+      + "|, holding back {kept}| except {kept}|, except for {kept}| apart from {kept}| but {kept}",
+    draws[1],
+  )
+}
+
+test "however some is kept back, the step gets the rest" (draws: [u8; 2]) {
+  (list, amount, first, kept): (Str, Str, Str, Str) = each(
+    ("200 g olives", "50 g", "150 g olives", "50 g olives"),
+    ("200 g olives", "a quarter", "150 g olives", "50 g olives"),
+    ("12 olives", "3", "9 olives", "3 olives"),
+    ("3 handfuls olives", "a handful", "2 handfuls olives", "1 handful olives"),
+    ("200 g olives", "a handful", "[unclear]", "[unclear]"),
+    ("200 g olives", "a spoonful", "[unclear]", "[unclear]"),
+    ("200 g olives", "a few", "[unclear]", "[unclear]"),
+    ("200 g olives", "a few slices", "[unclear]", "[unclear]"),
+  )
+
+  sentence = "Add all the olives{keeping_back(amount, draws)}."
+  recipe = recipe_from(list, [sentence, "Top with the reserved olives."])
+  expect (sentence, outcomes(recipe)) == (sentence, [first, kept])
+}
