@@ -81,6 +81,7 @@ type Kitchen {
   accounts: List<Account>,
   flags: List<Flag> = [],
   last_other_share: Size? = none,  // the position of the latest such as "half the batter"
+  last_group: Size? = none,        // the position of the latest that took from a group
   run_start: Size = 0,             // the position of the latest that has a lead of its own
   unlisted: Set<Text> = Set(),     // Each is flagged once.
 }
@@ -135,14 +136,18 @@ fn Kitchen.take_for(edit self, id: IngredientId, mention: Mention) {
     }
   }
 
-  // Greasing takes nothing that a later step needs. Nor does leaving something out, or watching it.
+  // Greasing takes nothing that a later step needs. Nor does leaving it all out, or watching it.
   claim if (mention.cue is :greasing and (old self).is_needed_later(id))
-      or mention.cue is :holding
+      or (mention.cue is :holding and mention.lead.asks_for_all())
       or (mention.cue is :watching and (old self).account(id).last_draw is not none) {
     @ledger.stocks == old @ledger.stocks
   }
 
-  if mention.cue is :holding { return }
+  if mention.cue is :holding {
+    if not mention.lead.asks_for_all() and @is_left_out_of_group(id) { @doubt(id, :left_out) }
+    return
+  }
+
   if @account(id).last_draw is some(draw) {
     if @is_from_marinade(id, mention, @mention_at(draw)) { return @leave_marinade(id, mention) }
 

@@ -19,6 +19,7 @@ fn Kitchen.use_group(edit self, members: [IngredientId], mention: Mention) {
   if mention.cue is :holding { return }
   if members.is_empty() { return @flag(:unclear, none, "matches nothing on the list") }
 
+  @last_group = @position()
   is_started = members.any(id => @is_in_food(id))
   var drawn = List<IngredientId>()
   for id in members {
@@ -54,6 +55,15 @@ fn Kitchen.use_group(edit self, members: [IngredientId], mention: Mention) {
 
     @note_going_in(id, mention)
   }
+}
+
+// Returns true for the sugar of "everything except half the sugar", if there's any to leave out.
+fn Kitchen.is_left_out_of_group(self, id: IngredientId) -> Bool {
+  @stock(id) is not none
+    and @has_more(id)
+    and @last_group is some(at)
+    and @mention_at(at).step == @mention_at(@position()).step
+    and @mention_at(at).likeliest().has(id)
 }
 
 // What only greased a tin doesn't make a start on its group.

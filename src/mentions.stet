@@ -1,5 +1,5 @@
 // Finds where a step mentions ingredients. What those mentions take is decided in kitchen.stet.
-part mentions_cooking, mentions_pepper, mentions_runs, mentions_unlisted
+part mentions_cooking, mentions_kept, mentions_pepper, mentions_runs, mentions_unlisted
 
 import ./catalog { Candidate, Catalog, IngredientId, Target }
 import ./cookware { is_adverb, is_smeared_on_cookware, skip_cookware, skip_joined_verbs }
@@ -10,7 +10,7 @@ import ./measure { Measure, Unit }
 import ./motion { Motion, read_motion, sets_aside }
 import ./phrases { Found }
 import ./portion { Lead, Portion, read_lead }
-import ./quantity { Quantity, read_number, read_quantity, read_range, skip_any }
+import ./quantity { Quantity, read_number, read_quantity, read_range, read_unit, skip_any }
 import ./tokens { Token, is_word_at, key_at, tokenize, wording }
 import ./vocabulary { Role, Vocabulary }
 
@@ -205,7 +205,7 @@ fn Scanner.read_at(edit self, at: Size) -> Size {
   }
 
   end = @read_bracketed_amount(end, edit lead.portion)
-  next = @read_kept_back(end, edit lead)
+  next = @read_kept_back(end, name.meaning, edit lead)
   if next > end { lead.keeps_back = true }
   @inherit(edit lead)
   target = if name.meaning is :everything(all) {

@@ -79,30 +79,6 @@ fn Scanner.bare_end(self, at: Size) -> Size? {
   if next.kind is :symbol or @vocabulary.has(:connector, @tokens, at) { at } else { none }
 }
 
-// Reads what follows the name in "the cheese, reserving 20 g" or "the basil, saving a little".
-fn Scanner.read_kept_back(self, at: Size, edit lead: Lead) -> Size {
-  if lead.portion is not :plain { return at }
-  start = @vocabulary.skip(:reserve, @tokens, skip_any(@tokens, at, [",", "("])) else return at
-
-  // In "fry the onions, set aside half", the frying comes first.
-  is_next_action = key_at(@tokens, at) == "," and not key_at(@tokens, at + 1).ends_with("ing")
-  if is_next_action and @is_cooked(lead, @cue_for(lead, at)) { return at }
-  if @vocabulary.skip(:vague, @tokens, start) is some(vague_end)
-      and @bare_end(vague_end) is some(end) {
-    lead.portion = :vague
-    return end
-  }
-
-  (kept, end) = @bare_amount(start) else return at
-  lead.portion = match kept {
-    :measured(quantity) => :all_but(quantity)
-    :share(share) => :share(Fraction.of(1).minus(share) else panic("a share is less than 1"))
-    else => :vague
-  }
-
-  end
-}
-
 // Takes unknown words for a food if they're measured or added, as in "2 tbsp gochujang". One
 // that's a word of a listed name, as in "the soy", is short for that.
 fn Scanner.read_unknown_food(edit self, at: Size) -> Size? {

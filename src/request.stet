@@ -12,6 +12,7 @@ pub table Doubt | problem: Str {
   no_amount     | "doesn't say how much"
   range         | "is a range, so what's left after it is unknown"
   repeated      | "seems to be repeated, so its total is unknown"
+  left_out      | "is left out, and how much of it goes in isn't worked out"
   no_density    | "needs a density, to convert between weight and volume"
   other_unit    | "can't be converted to the unit on the list"
 }

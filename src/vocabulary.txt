@@ -274,7 +274,8 @@ hold = except, except for, apart from, but, but not, without, omit, leave out, d
   don't add, no, not
 
 # These put something by, and these fetch it again.
-reserve = reserve, reserving, save, saving, keep, keeping, keep back, hold back, set aside
+reserve = reserve, reserving, save, saving, keep, keeping, keep back, keeping back, hold back,
+  holding back, set aside, setting aside, leaving
 reserved = reserved, saved
 
 # Once all of something has been added or cooked, to reserve or transfer some is to take it out.
