@@ -48,3 +48,9 @@ test "a second measure supplies an equivalence" {
   expect reading("2 cans (400 g) beans") == "2 cans | beans"
   expect reading("100 g (2 cups cooked) rice") == "100 g | (2 cups cooked) rice"
 }
+
+test "a quantity isn't cut short" {
+  expect reading("thirty-five grams sugar") == "35 g | sugar"
+  expect reading("a cup and a half of milk") == "1 1/2 cups | of milk"
+  expect reading("2 tbsp plus 1 cup sugar") == "18 tbsp | sugar"
+}

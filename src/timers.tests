@@ -104,3 +104,11 @@ test "any way to write a range gives both ends" (hours: Hours, minutes: Minutes,
   time = each("between {low} and {high}", "{low} to {high}", "{low} - {high}")
   expect timers("Bake for {time}.") == [Timer { seconds, max_seconds, wording: time }]
 }
+
+test "a time isn't cut short" {
+  expect timers("Bake for thirty-five minutes.").map(timer => timer.seconds) == [2100]
+  expect timers("Bake for 1 hr. 30 min. more.").map(timer => timer.seconds) == [5400]
+  expect timers("Bake for 1 hr. 10 min. before the end, stir.").map(timer => timer.seconds)
+    == [3600, 600]
+  expect timers("Tear up 2 day-old rolls.").is_empty()
+}
