@@ -54,3 +54,36 @@ test "a quantity isn't cut short" {
   expect reading("a cup and a half of milk") == "1 1/2 cups | of milk"
   expect reading("2 tbsp plus 1 cup sugar") == "18 tbsp | sugar"
 }
+
+type Count = Int where 1 <= it <= 999
+
+fn in_words(number: Int, hyphen: Str, joiner: Str) -> Text {
+  small = (
+    "- one two three four five six seven eight nine ten eleven twelve thirteen fourteen"
+      + " fifteen sixteen seventeen eighteen nineteen"
+  ).words().map(word => "{word}")
+  tens = "- - twenty thirty forty fifty sixty seventy eighty ninety".words().list()
+  (front, rest, between): (Text, Int, Str) = if number >= 100 {
+    ("{small[number / 100]} hundred", number % 100, joiner)
+  } else if number >= 20 {
+    (tens[number / 10], number % 10, hyphen)
+  } else {
+    return small[number]
+  }
+
+  if rest == 0 { front } else { front + between + in_words(rest, hyphen, joiner) }
+}
+
+test "a number in words is the same as in digits" (number: Count) {
+  spelled = in_words(number, each("-", " "), each(" and ", " "))
+  after = each(" grams of sugar", " eggs", " cups and a half of milk", " and a half cups")
+  expect (spelled, reading(spelled + after)) == (spelled, reading("{number}{after}"))
+}
+
+test "two measures add up in either order" (cups: Count, spoons: Count) {
+  plus = each("plus", "+")
+  for text in ["{cups} cups {plus} {spoons} tbsp", "{spoons} tbsp {plus} {cups} cups"] {
+    measure = read_quantity(words, tokenize(text), 0)?.measure else panic("it's a quantity")
+    expect measure.amount.times(measure.unit.size) == Fraction.of(cups * 240 + spoons * 15)
+  }
+}

@@ -77,6 +77,10 @@ type Hours = Int where 1 <= it <= 12
 type Minutes = Int where 1 <= it <= 59
 
 fn spelled(hours: Hours, minutes: Minutes, form: u8) -> Text {
+  if form >= 200 {
+    return "{hours} hr. {if form % 2 == 0 { "and " } else { "" }}{minutes} min"
+  }
+
   hour: [Str; 5] = ["h", "h ", " hr ", " hrs ", " hours "]
   minute: [Str; 4] = ["", "m", " min", " minutes"]
   "{hours}{hour[form % 5]}{minutes.zero_pad(1 + form / 5 % 2)}{minute[form / 10 % 4]}"
