@@ -17,13 +17,41 @@ pub data Quantity {
 
 pub fn is_proper(number: Fraction) -> Bool { Fraction.of(1).exceeds(number) }
 
+const ten = Fraction.of(10)
+const hundred = Fraction.of(100)
+
+// Reads "five" or "thirty-five".
+fn read_tens(vocabulary: Vocabulary, tokens: [Token], at: Size) -> Found<Fraction>? {
+  first = try vocabulary.numbers.find(tokens, at)
+  ones = vocabulary.numbers.find(tokens, first.end) else return first
+  is_tens = first.meaning.rounded() is some(tens) and 20 <= tens <= 90 and tens % 10 == 0
+  if not is_tens or not ten.exceeds(ones.meaning) or key_at(tokens, first.end) is "a" | "an" {
+    return first
+  }
+
+  Found { meaning: first.meaning.plus(ones.meaning), end: ones.end }
+}
+
+// Also reads "two hundred and fifty".
+fn read_words(vocabulary: Vocabulary, tokens: [Token], at: Size) -> Found<Fraction>? {
+  first = try read_tens(vocabulary, tokens, at)
+  multiplier = vocabulary.multipliers.find(tokens, first.end) else return first
+  if multiplier.meaning != hundred { return first }
+
+  hundreds = Found { meaning: first.meaning.times(hundred), end: multiplier.end }
+  next = skip_any(tokens, hundreds.end, ["and"])
+  if key_at(tokens, next) is "a" | "an" { return hundreds }
+  rest = read_tens(vocabulary, tokens, next) else return hundreds
+  Found { meaning: hundreds.meaning.plus(rest.meaning), end: rest.end }
+}
+
 // Reads "2", "two", "1/2", "half", "two thirds" or "half a dozen".
 fn read_simple_number(vocabulary: Vocabulary, tokens: [Token], at: Size) -> Found<Fraction>? {
   token = try tokens.get(at)
   var number = if token.kind is :numeral {
     Found { meaning: try Fraction.parse(token.key), end: at + 1 }
   } else {
-    try (vocabulary.numbers.find(tokens, at) else vocabulary.multipliers.find(tokens, at))
+    try (read_words(vocabulary, tokens, at) else vocabulary.multipliers.find(tokens, at))
   }
 
   next = if is_proper(number.meaning) { skip_of_a(tokens, number.end) } else { number.end }
@@ -127,17 +155,23 @@ fn Quantity.read_package(edit self, vocabulary: Vocabulary, tokens: [Token]) -> 
 
 fn Quantity.one(self) -> Measure { Measure { amount: Fraction.of(1), unit: @measure.unit } }
 
-// Reads the rest of "1 cup plus 2 tbsp", "1 lb 2 oz" or "100g-150g".
+// Reads the rest of "1 cup plus 2 tbsp", "a cup and a half", "1 lb 2 oz" or "100g-150g".
 fn Quantity.read_second_measure(edit self, vocabulary: Vocabulary, tokens: [Token]) {
   is_range = key_at(tokens, @end) is "-" | "to" | "or"
   next = skip_any(tokens, @end, ["-", "to", "or", "plus", "+", "and"])
-  second = read_measure(vocabulary, tokens, next) else return
+  second = read_measure(vocabulary, tokens, next) else @half_more(tokens) else return
   amount = second.meaning.convert(@measure.unit, []) else return
-  if is_range != amount.exceeds(@measure.amount) { return }
+  is_sum = key_at(tokens, @end) is "plus" | "+"
+  if not is_sum and is_range != amount.exceeds(@measure.amount) { return }
 
   if is_range { @low = @measure.amount }
   @measure.amount = if is_range { amount } else { @measure.amount.plus(amount) }
   @end = second.end
+}
+
+fn Quantity.half_more(self, tokens: [Token]) -> Found<Measure>? {
+  if [0, 1, 2].map(offset => key_at(tokens, @end + offset)) != ["and", "a", "half"] { return none }
+  Found { meaning: Measure { amount: Fraction.of(1, 2), unit: @measure.unit }, end: @end + 3 }
 }
 
 // Reads the same amount in another unit: "(120 g)", "(400 g each)" or "/ 4 oz".

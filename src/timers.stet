@@ -88,7 +88,8 @@ fn read_between(vocabulary: Vocabulary, tokens: [Token], at: Size) -> Range? {
 
 // Also reads "1 hour 30 minutes", "1h30" and "an hour and a half".
 fn read_compound(vocabulary: Vocabulary, tokens: [Token], at: Size) -> Range? {
-  (time, unit) = try read_simple(vocabulary, tokens, at)
+  var (time, unit) = try read_simple(vocabulary, tokens, at)
+  if goes_on_after_stop(vocabulary, tokens, time.end, unit) { time.end += 1 }
   if unit == hour and read_minutes(vocabulary, tokens, time.end) is some(minutes) {
     low = (time.low else time.high).plus(minutes.low else minutes.high)
     high = time.high.plus(minutes.high)
@@ -107,6 +108,15 @@ fn read_compound(vocabulary: Vocabulary, tokens: [Token], at: Size) -> Range? {
   }
 
   Range { low: time.low.map(low => low.plus(more)), high: time.high.plus(more), end }
+}
+
+// Returns true for the full stop in "1 hr. 30 min", and false in "1 hr. 10 min before the end".
+fn goes_on_after_stop(vocabulary: Vocabulary, tokens: [Token], at: Size, unit: Fraction) -> Bool {
+  if key_at(tokens, at) != "." or not vocabulary.has(:abbreviation, tokens, at - 1) { return false }
+  (smaller, _) =
+    read_simple(vocabulary, tokens, skip_any(tokens, at + 1, ["and"])) else return false
+  unit.exceeds(smaller.high)
+    and key_at(tokens, skip_any(tokens, smaller.end, ["."])) is not "before" | "after" | "later"
 }
 
 // Reads the "30", "30m" or "30-40 minutes" that comes straight after hours, in seconds.
@@ -149,8 +159,9 @@ fn read_simple(vocabulary: Vocabulary, tokens: [Token], at: Size) -> (Range, Fra
 
   unit = try vocabulary.seconds.find(tokens, vocabulary.skip_all(:extra, tokens, number.end))
 
-  // "A second bowl" isn't a time.
+  // "A second bowl" and "2 day-old rolls" aren't times.
   if key_at(tokens, at) == "a" and key_at(tokens, at + 1) == "second" { return none }
+  if key_at(tokens, unit.end) == "old" { return none }
   low = number.low.map(low => low.times(unit.meaning))
   (Range { low, high: number.high.times(unit.meaning), end: unit.end }, unit.meaning)
 }

@@ -55,7 +55,7 @@ minute, min = 60
 hour, hr, h = 3600
 day = 86400
 
-[numbers]
+[numbers]  # Tens and ones go together, as in "thirty-five".
 a, an, one = 1
 two = 2
 three = 3
@@ -68,14 +68,20 @@ nine = 9
 ten = 10
 eleven = 11
 twelve = 12
+thirteen = 13
+fourteen = 14
 fifteen = 15
+sixteen = 16
+seventeen = 17
+eighteen = 18
+nineteen = 19
 twenty = 20
-twenty five = 25
 thirty = 30
 forty = 40
-forty five = 45
 fifty = 50
 sixty = 60
+seventy = 70
+eighty = 80
 ninety = 90
 
 [multipliers]  # These can follow a number, as in "two thirds".
@@ -87,6 +93,7 @@ sixth = 1/6
 eighth = 1/8
 %, percent = 1/100
 dozen = 12
+hundred = 100
 
 [synonyms]  # Other names for the same food.
 aubergine = eggplant
