@@ -728,3 +728,11 @@ test "a gap, a pace or another food isn't kept back" {
   )
   expect amounts("9 olives; 1 tbsp olive oil", "Add the olives{after}.").starts_with("9 olives")
 }
+
+test "a food that only says which vinegar or stock isn't added" {
+  expect amounts("200 g rice; 2 tbsp vinegar", "Add 1 tbsp rice vinegar. Boil the rice.")
+    == "1 tbsp vinegar | 200 g rice [left_over]"
+  expect amounts("2 carrots; 1 l stock", "Heat the veg stock. Fry the carrots.")
+    == "1 l stock | 2 carrots"
+  expect amounts("2 eggs; 1 tbsp oil", "add the eggs oil") == "2 eggs, 1 tbsp oil"
+}
