@@ -513,3 +513,14 @@ test "however some is kept back, the step gets the rest" (draws: [u8; 2]) {
   recipe = recipe_from(list, [sentence, "Top with the reserved olives."])
   expect (sentence, outcomes(recipe)) == (sentence, [first, kept])
 }
+
+test "saying what something is made from changes nothing" (draws: [u8; 3]) {
+  product = pick("vinegar|stock|broth|oil|ketchup|noodles|jam|syrup", draws[0])
+  source = pick("rice|apple|apple cider|garlic|tomato|veg|vegetable|chilli", draws[1])
+  lead = pick("the|half the|20 g|20 g of the|the remaining|a little", draws[2])
+  list = "60 g {product}; 200 g rice; 2 apples; 2 cloves garlic; 4 tomatoes; 1 chilli; 2 carrots"
+  last: Text = "Add the remaining ingredients."
+  sentence = "Add {lead} {source} {product}."
+  expect (sentence, outcomes(recipe_from(list, [sentence, last])))
+    == (sentence, outcomes(recipe_from(list, ["Add {lead} {product}.", last])))
+}
