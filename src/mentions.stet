@@ -179,7 +179,7 @@ fn Scanner.read_at(edit self, at: Size) -> Size {
   }
 
   if @vocabulary.skip(:product, @tokens, at) is some(end) and end > name.end { return end }
-  if @is_unit(at, name.end) { return name.end }
+  if @is_unit(at, name.end) or @is_source(name) { return name.end }
   is_greasing = @is_greasing_verb(at, name.end)
   if is_greasing or @is_verb(at, name.end) {
     // "Butter the bread" takes butter, but "cream the sugar" takes no cream.
@@ -392,6 +392,15 @@ fn Scanner.is_pace(self, at: Size) -> Bool {
 fn Scanner.is_unit(self, at: Size, end: Size) -> Bool {
   @vocabulary.units.find(@tokens, at)?.end == end
     and @name_at(skip_any(@tokens, end, ["of"])) is not none
+}
+
+// Returns true for the listed apple of "apple cider vinegar". One that isn't listed is left to be
+// flagged, since "chilli oil" may not be the oil that's on the list.
+fn Scanner.is_source(self, name: Found<Target>) -> Bool {
+  if name.meaning is :unlisted(_) or @tokens[name.end - 1].is_plural { return false }
+  next = if @is_unknown(name.end) { name.end + 1 } else { name.end }
+  end = @vocabulary.skip(:derived, @tokens, next) else return false
+  @name_at(end - 1) is not none
 }
 
 // Reads the rest of "lemon juice" or "2 garlic cloves", where it's the unit.

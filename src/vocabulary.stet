@@ -23,6 +23,7 @@ pub type Role =
   | fact
   | action
   | product
+  | derived
   | abbreviation
   | repeat
   | rest

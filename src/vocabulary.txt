@@ -237,6 +237,9 @@ product = mixture, mix, batter, dough, sauce, paste, filling, topping, icing, fr
   saucepan, jug, tray, tin, oven, fan, heat, lid, top, surface, side, cooker, knife, press, paper,
   foil
 
+# A food before one of these only says what it's made from. "Rice vinegar" is no mention of rice.
+derived = vinegar, wine vinegar, stock, broth, oil, ketchup, noodle, jam, syrup
+
 # A full stop after one of these needn't end the sentence.
 abbreviation = tsp, tbsp, tbs, tbl, T, t, c, oz, fl, lb, pt, qt, g, kg, ml, min, sec, hr, approx,
   deg, e, i, no, mk, temp, max
