@@ -736,3 +736,8 @@ test "a food that only says which vinegar or stock isn't added" {
     == "1 l stock | 2 carrots"
   expect amounts("2 eggs; 1 tbsp oil", "add the eggs oil") == "2 eggs, 1 tbsp oil"
 }
+
+test "a red pepper isn't the green one" {
+  expect amounts("1 red pepper; 2 green peppers", "Add the red pepper. Add the green peppers.")
+    == "1 red pepper | 2 green peppers"
+}
