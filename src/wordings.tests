@@ -524,3 +524,17 @@ test "saying what something is made from changes nothing" (draws: [u8; 3]) {
   expect (sentence, outcomes(recipe_from(list, [sentence, last])))
     == (sentence, outcomes(recipe_from(list, ["Add {lead} {product}.", last])))
 }
+
+test "the name that's on the list means that line, whatever its synonyms" (draw: u8) {
+  (one, other): (Str, Str) = each(
+    ("red pepper", "yellow pepper"),
+    ("green pepper", "capsicum"),
+    ("breadcrumbs", "panko"),
+    ("double cream", "whipping cream"),
+    ("prawns", "shrimp"),
+  )
+  list = if draw % 2 == 0 { "80 g {one}; 60 g {other}" } else { "60 g {other}; 80 g {one}" }
+  recipe =
+    recipe_from(list, ["Add half the {one}.", "Add the {other}.", "Add the remaining {one}."])
+  expect outcomes(recipe) == ["40 g {one}", "60 g {other}", "40 g {one}"]
+}
