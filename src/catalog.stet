@@ -168,7 +168,12 @@ fn Catalog.find_single(self, vocabulary: Vocabulary, tokens: [Token], at: Size) 
   var candidates = List<Candidate>()
   if spelled is some(found) and found.end == end { candidates.extend(found.meaning) }
   if food is some(found) and found.end == end {
-    if @by_food.get(found.meaning) is some(related) { candidates.extend(related) }
+    // If the list has this very name, a synonym of it is only a loose match.
+    is_spelled = candidates.any(candidate => candidate.is_exact)
+    for related in @by_food.get(found.meaning) else [] {
+      candidates.push(Candidate { ..related, is_exact: related.is_exact and not is_spelled })
+    }
+
     if candidates.is_empty() {
       return Found { meaning: :unlisted(vocabulary.foods[found.meaning].name), end }
     }
