@@ -741,3 +741,16 @@ test "a red pepper isn't the green one" {
   expect amounts("1 red pepper; 2 green peppers", "Add the red pepper. Add the green peppers.")
     == "1 red pepper | 2 green peppers"
 }
+
+test "another name, or draining something else, doesn't excuse adding it again" {
+  expect amounts("9 g cheddar", "Add the cheddar. Add the cheese.") == "9 g cheddar |  [used_twice]"
+  expect amounts("9 g sugar; 9 g pasta", "Add the sugar. Drain the pasta. Add the sugar.")
+    == "9 g sugar | 9 g pasta |  [used_twice]"
+}
+
+test "but another part of it does, and so does another of what the line lists" {
+  expect amounts("2 eggs", "Add the egg yolks. Add the egg whites.") == "2 eggs | "
+  expect amounts("9 g cheese", "Add the cheddar. Add the feta.") == "9 g cheese | "
+  expect amounts("9 g nuts and raisins", "Add the nuts. Add the raisins.")
+    == "9 g nuts and raisins | "
+}
