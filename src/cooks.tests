@@ -76,7 +76,7 @@ data Jar {
   is_kept_back: Bool = false,
   is_out: Bool = false,
   is_in_marinade: Bool = false,
-  was_just_added: Bool = false,  // Nothing has been taken out or marinated since.
+  was_just_added: Bool = false,  // None has been taken out since, and nothing marinated.
 }
 
 data Step { text: Text, added: List<(Food, Fraction)> = [], flags: List<FlagKind> = [] }
@@ -184,7 +184,7 @@ fn Cook.excuse_all(edit self) {
 fn Cook.take_out(edit self, food: Food, text: Text) {
   @say(text)
   @jar(food).is_out = true
-  @excuse_all()
+  @jar(food).was_just_added = false
 }
 
 // The cook skips what makes no sense just now.
@@ -226,7 +226,7 @@ fn Cook.act(edit self, action: Action) {
       @take_out(food, "Set aside {unlike_measure(food).0} of the {food.word}.")
     :put_back(food) if @can_name(food) and @jar(food).is_out => {
       @say("Return half the {food.word} to the pan.")
-      @excuse_all()
+      @jar(food).was_just_added = false
     }
     :watch(food) if @is_used(food) => @say("Wait until the {food.word} is warm.")
     :grease if not @is_on_sauce => {

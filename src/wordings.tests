@@ -538,3 +538,27 @@ test "the name that's on the list means that line, whatever its synonyms" (draw:
     recipe_from(list, ["Add half the {one}.", "Add the {other}.", "Add the remaining {one}."])
   expect outcomes(recipe) == ["40 g {one}", "60 g {other}", "40 g {one}"]
 }
+
+test "adding it again is flagged by any of its names" (draws: [u8; 2]) {
+  (list, names): (Str, Str) = each(
+    ("9 g mature cheddar", "cheddar|mature cheddar|cheese|cheddar cheese"),
+    ("9 g brown sugar", "sugar|brown sugar"),
+    ("2 cloves garlic", "garlic|garlic cloves"),
+    ("4 chicken thighs", "chicken|chicken thighs|thighs|meat"),
+    ("2 spring onions", "spring onions|scallions|onions"),
+  )
+  method = [draws[0], draws[1]].map(draw => "Add the {pick(names, draw)}.")
+  expect (method, outcomes(recipe_from(list, method))[1]) == (method, "[used_twice]")
+}
+
+test "taking one thing out excuses adding that, and nothing else" (draws: [u8; 2]) {
+  out = pick(
+    "Drain the pasta.|Remove half the pasta.|Take out the pasta.|Set the pasta aside."
+      + "|Strain the pasta well.|Transfer the pasta to a bowl.|Cool the pasta.",
+    draws[0],
+  )
+  first = pick("Add the sugar.|Stir in all the sugar.|Mix the egg and sugar.", draws[1])
+  method = [first, "Add the pasta.", out, "Add the sugar.", "Add the pasta."]
+  expect (method, outcomes(recipe_from("9 g sugar; 9 g pasta; 1 egg", method))[3..])
+    == (method, ["[used_twice]", ""])
+}
