@@ -38,6 +38,19 @@ pub fn Ingredient.has_word(self, key: Str) -> Bool {
   @names.any(name => name.tokens.any(token => token.key == key))
 }
 
+// Returns true if a name for this means all of it, as "the cheese" does of cheddar, and not a part
+// or a variety of it, such as "the egg yolks".
+pub fn Ingredient.is_all_of(self, vocabulary: Vocabulary, called: [Token]) -> Bool {
+  [name] = @names else return false
+  if called.all(token => @has_word(token.key) or vocabulary.units.get([token]) is not none) {
+    return true
+  }
+
+  own = name.food else return false
+  vocabulary.food_names.get(called) is some(food)
+    and (food == own or vocabulary.foods[own].kinds.has(food))
+}
+
 pub fn Ingredient.is_in_group(self, vocabulary: Vocabulary, group: Text) -> Bool {
   @names.any(name => name.food is some(food) and vocabulary.is_in_group(food, group))
 }

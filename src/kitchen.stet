@@ -16,6 +16,7 @@ import ./vocabulary { Vocabulary }
 // What the steps so far have done with an ingredient, apart from how much they took.
 data Account {
   last_draw: Size? = none,      // the position of the latest mention that had some of it
+  last_lift: Size? = none,      // that of the latest that drained it, took it out or put it back
   is_set_aside: Bool = false,   // A step has measured some out for later.
   is_kept_back: Bool = false,   // A step has left some unused for later.
   is_taken_out: Bool = false,   // Some that was used is out of the pan.
@@ -96,6 +97,10 @@ fn Kitchen.account(self, id: IngredientId) -> edit Account { @accounts[Int(id)] 
 fn Kitchen.follow(edit self, mention: Mention) {
   @ledger.begin(mention)
   if not mention.lead.is_inherited { @run_start = @position() }
+  if mention.is_lifted {
+    for id in mention.likeliest() { @account(id).last_lift = @position() }
+  }
+
   if @is_move(mention) { return @move(mention) }
   match mention.target {
     :listed(candidates) => if @choose(candidates, mention) is some(id) { @use(id, mention) }

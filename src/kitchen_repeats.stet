@@ -26,7 +26,7 @@ fn Kitchen.flag_repeat(edit self, id: IngredientId, mention: Mention, draw: Size
     earlier.retain(at => not @mention_at(at).lead.is_reserved)
   }
 
-  first = earlier.first_where(at => @went_in(at) and repeats(@mention_at(at), mention)) else return
+  first = earlier.first_where(at => @went_in(at) and @repeats(id, at, mention)) else return
   @flag(:used_twice, id, "is added again, but the last of it went into step {@step_number(first)}")
 }
 
@@ -54,12 +54,16 @@ fn Kitchen.went_in(self, at: Size) -> Bool {
 
 // It's no mistake to add the pasta that was drained, "the fried chicken", a lemon's juice after its
 // zest, or "the reserved ham" after the rest of it.
-fn repeats(first: Mention, second: Mention) -> Bool {
-  came_out = second.lifts > first.lifts
+fn Kitchen.repeats(self, id: IngredientId, at: Size, second: Mention) -> Bool {
+  first = @mention_at(at)
+  came_out = second.lifts > first.lifts or (@account(id).last_lift is some(lift) and lift > at)
+  is_whole = [first.name[..], second.name[..]].all(
+    name => @catalog.ingredients[id].is_all_of(@vocabulary, name)
+  )
   is_other_part = second.lead.is_reserved and not first.lead.is_reserved
   not came_out
     and not is_other_part
-    and has_same_name(first, second)
+    and (is_whole or has_same_name(first, second))
     and (first.lead.is_described or not second.lead.is_described)
 }
 

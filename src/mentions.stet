@@ -24,13 +24,14 @@ pub data Mention {
   lead: Lead,
   cue: Cue,
   motion: Motion?,
-  is_cooked: Bool,         // "fry the onions", or "slice the onions and fry"
-  is_set_aside: Bool,      // It's set aside, reserved or transferred.
-  section: Text? = none,   // the part of the list that its step is about
-  is_alone: Bool = false,  // Its step names no other ingredient.
-  is_repeated: Bool,       // Its sentence says "on each" or "at a time".
-  lifts: Size = 0,         // how many words before it take something out of the pan
-  last_marinade: Size?,    // the latest step that says to marinate, before this mention
+  is_cooked: Bool,          // "fry the onions", or "slice the onions and fry"
+  is_set_aside: Bool,       // It's set aside, reserved or transferred.
+  section: Text? = none,    // the part of the list that its step is about
+  is_alone: Bool = false,   // Its step names no other ingredient.
+  is_repeated: Bool,        // Its sentence says "on each" or "at a time".
+  lifts: Size = 0,          // how many words before it take something out, but don't say what
+  is_lifted: Bool = false,  // Its sentence takes out what it names, as in "drain the pasta".
+  last_marinade: Size?,     // the latest step that says to marinate, before this mention
 }
 
 pub fn Mention.is_of_list(self) -> Bool { @target is :listed(_) | :group(_) | :everything(_) }
@@ -219,17 +220,30 @@ fn Scanner.read_at(edit self, at: Size) -> Size {
   next
 }
 
-// Sets each mention's `lifts`, counting on from `earlier`, and returns the count after this step.
+// Sets each mention's `is_lifted` and `lifts`, counting on from `earlier`, and returns the count
+// after this step.
 fn Scanner.count_lifts(edit self, earlier: Size) -> Size {
-  var starts = List<Size>()
+  named = @mentions.filter(mention => mention.is_of_list())
+  lead_starts = Set.of(named.map(mention => mention.lead.start))
+  name_ends = Set.of(named.map(mention => mention.end))
+
+  var starts = List<Size>(), has_object = false
   for at, token in @tokens {
-    if @vocabulary.has(:lift, @tokens, at) { starts.push(token.start) }
+    next = @vocabulary.skip(:lift, @tokens, at) else continue
+
+    // "Set the ham aside", or "remove the ham and set aside".
+    ends_verb = token.key is "aside" | "back"
+      and (has_object or (at > 0 and name_ends.has(@tokens[at - 1].end)))
+    if ends_verb or lead_starts.has(skip_any(@tokens, next, ["out", "off"])) {
+      has_object = true
+    } else {
+      starts.push(token.start)
+    }
   }
 
   for edit mention in @mentions {
-    // The last word of "put the ham back" belongs to that mention.
-    end = if mention.motion == :back { mention.end + 1 } else { mention.end }
-    mention.lifts = earlier + starts.partition_point(start => start <= end)
+    mention.is_lifted = has_object and mention.cue is not :adding
+    mention.lifts = earlier + starts.partition_point(start => start <= mention.end)
   }
 
   earlier + starts.size
