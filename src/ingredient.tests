@@ -64,3 +64,23 @@ test "a density is only for its own food" {
     expect parse_line(vocabulary, line)[0].equivalences(vocabulary).size == count
   }
 }
+
+test "nothing drops off a line that holds several" {
+  expect reading("2 carrots, grated, 100 g sugar, 50 g gochujang")
+    == "2|carrots|grated + 100 g|sugar| + 50 g|gochujang|"
+  expect reading("2 eggs plus 1 yolk") == "2|eggs| + 1|yolk|"
+}
+
+test "but an amount in a note isn't another ingredient" {
+  note = each(
+    "plus 20 g for the tin",
+    "plus 20 g butter for the tin",
+    "about 1 kg",
+    "200 g each",
+    "240 g drained weight",
+    "2 cm cubes",
+    "softened (1 min, 2 tbsp water helps)",
+    "or 80 ml oil",
+  )
+  expect reading("2 blocks butter, {note}") == "2 blocks|butter|{note}"
+}
