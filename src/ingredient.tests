@@ -84,3 +84,27 @@ test "but an amount in a note isn't another ingredient" {
   )
   expect reading("2 blocks butter, {note}") == "2 blocks|butter|{note}"
 }
+
+const entries: List<Text> = [
+  "100 g sugar",
+  "2 eggs",
+  "1 onion (chopped)",
+  "2 carrots, grated",
+  "3 garlic cloves, peeled, crushed",
+  "50 g gochujang",
+  "1 tsp sumac, to serve",
+  "1 cup (120 g) flour, plus extra",
+  "2 x 400 g tins tomatoes, drained",
+  "2 tbsp oil, for frying",
+]
+
+test "a list is the same on one line as on several" (draws: List<u8>) {
+  lines = (draws + [0]).map(draw => entries[Int(draw) % entries.size])
+  expect parse_line(words, lines.join(each(", ", "; "))).map(details)
+    == lines.flat_map(line => parse_line(words, line)).map(details)
+}
+
+fn details(parsed: Ingredient) -> Text {
+  "{parsed.line}|{parsed.quantity?.text() else ""}|{parsed.label}|{parsed.note}"
+    + "|{parsed.has_extra}|{parsed.is_aside}"
+}
