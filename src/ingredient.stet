@@ -85,27 +85,31 @@ pub fn Ingredient.equivalences(self, vocabulary: Vocabulary) -> List<Equivalence
 // least one, so that nothing drops off the list.
 pub fn parse_line(vocabulary: Vocabulary, line: Str) -> List<Ingredient> {
   var reader = LineReader { vocabulary, line, tokens: tokenize(line) }
-  var ingredients = List<Ingredient>(), last_start = 0
+  var ingredients = List<Ingredient>()
   loop {
     start = reader.at
-    ingredient = reader.read_ingredient() else break
-    last_start = start
+    var ingredient = reader.read_ingredient() else break
+    (end, next) = reader.find_next(ingredient) else (reader.tokens.size, reader.tokens.size)
+    ingredient.add_note(vocabulary, line, reader.tokens[reader.at..end])
+    is_whole_line = start == 0 and end == reader.tokens.size
+    ingredient.line = if is_whole_line { line } else { wording(line, reader.tokens[start..end]) }
     ingredients.push(ingredient)
-    if not reader.skip_to_next(ingredient) { break }
+    reader.at = next
   }
 
   if ingredients.is_empty() {
-    return [Ingredient { line, label: line, names: [], quantity: none }]
+    [Ingredient { line, label: line, names: [], quantity: none }]
+  } else {
+    ingredients
   }
+}
 
-  rest = reader.tokens[reader.at..]
-  edit last = ingredients[ingredients.size - 1]
-  last.line = if last_start == 0 { line } else { wording(line, reader.tokens[last_start..]) }
-  last.note = join_notes(last.note, note_from(line, rest))
-  last.has_extra = last.quantity is not none and vocabulary.appears(:extra, rest)
+// `rest` is what follows its name and quantity.
+fn Ingredient.add_note(edit self, vocabulary: Vocabulary, line: Str, rest: [Token]) {
+  @note = join_notes(@note, note_from(line, rest))
+  @has_extra = @quantity is not none and vocabulary.appears(:extra, rest)
   purpose = skip_any(rest, 0, [",", "(", "-"])
-  last.is_aside = key_at(rest, purpose) is "for" | "to" and key_at(rest, purpose + 1) != "taste"
-  ingredients
+  @is_aside = key_at(rest, purpose) is "for" | "to" and key_at(rest, purpose + 1) != "taste"
 }
 
 fn join_notes(first: Str, second: Str) -> Text {
@@ -131,8 +135,8 @@ type LineReader {
 
 fn LineReader.key(self) -> Str { key_at(@tokens, @at) }
 
+// Reads as far as the note, and leaves `line` to the caller.
 fn LineReader.read_ingredient(edit self) -> Ingredient? {
-  first = @at
   parts = @read_parts()
   var quantity = @read_leading_quantity()
   note = join_notes(parts, @read_brackets())
@@ -166,13 +170,7 @@ fn LineReader.read_ingredient(edit self) -> Ingredient? {
     quantity = @read_trailing_quantity() else @shared_quantity
   }
 
-  Ingredient {
-    line: wording(@line, @tokens[first..@at]),
-    label: wording(@line, @tokens[start..label_end]),
-    names,
-    quantity,
-    note,
-  }
+  Ingredient { line: "", label: wording(@line, @tokens[start..label_end]), names, quantity, note }
 }
 
 // Reads the start of "zest and juice of 1 lemon", and returns it as a note.
@@ -292,25 +290,69 @@ fn LineReader.name_end(self, start: Size) -> Size? {
 // Returns the food whose name begins here, or after an "of", if the vocabulary knows it.
 fn LineReader.food_at(self, at: Size) -> FoodId? {
   start = skip_any(@tokens, at, ["of"])
-  describe(@vocabulary, @tokens[start..try @name_end(start)]).food
+  name = @tokens[start..try @name_end(start)]
+
+  // "garlic cloves"
+  has_unit = name.size > 1 and @vocabulary.units.get(name.last_items(1)) is not none
+  describe(@vocabulary, if has_unit { name[..name.size - 1] } else { name }).food
 }
 
-// Moves past the comma or "and" before another ingredient, and returns false if there's none.
-fn LineReader.skip_to_next(edit self, previous: Ingredient) -> Bool {
-  next = skip_any(@tokens, skip_any(@tokens, @at, [",", ";"]), ["and"])
-  if next == @at { return false }
+// Finds where this ingredient's note ends, and where the next ingredient on the line begins.
+fn LineReader.find_next(self, previous: Ingredient) -> (Size, Size)? {
+  var depth = 0
+  for at in @at..@tokens.size {
+    key = @tokens[at].key
+    depth += if key == "(" { 1 } else if key == ")" { -1 } else { 0 }
+    if depth > 0 or (key is not "," | ";" | "plus" | "+" and (key != "and" or at > @at)) {
+      continue
+    }
 
-  follows = if read_quantity(@vocabulary, @tokens, next) is some(quantity) {
-    @food_at(quantity.end) is not none
-  } else if @food_at(next) is some(food) {
-    // In "100 g nuts, almonds or pecans", the almonds only say which nuts.
-    not @vocabulary.foods[food].kinds.any(kind => previous.names.any(name => name.food == kind))
-  } else {
-    @key() == "and" and previous.quantity is none and @name_end(next) is not none
+    joiner = skip_any(@tokens, at, [",", ";"])
+    next = skip_any(@tokens, joiner, ["and", "plus", "+"])
+    is_plus = key_at(@tokens, joiner) is "plus" | "+"
+    follows = if read_quantity(@vocabulary, @tokens, next) is some(quantity) {
+      if is_plus {
+        @is_another_food(quantity.end, previous)
+      } else {
+        @is_measured_food(next, quantity)
+      }
+    } else {
+      at == @at and not is_plus and @is_bare_food(next, previous)
+    }
+
+    if follows { return (at, next) }
   }
 
-  if follows { @at = next }
-  follows
+  none
+}
+
+// Returns true for the end of "2 eggs plus 1 yolk", and false for "plus 1 extra yolk" or "plus 1
+// egg for glazing".
+fn LineReader.is_another_food(self, at: Size, previous: Ingredient) -> Bool {
+  food = @food_at(at) else return false
+  not @vocabulary.has(:extra, @tokens, at) and not previous.names.any(name => name.food == food)
+}
+
+// The quantity begins at `start`. Returns true for "2 eggs" or "50 g gochujang", and false for "1
+// red", "about 1 kg peeled" or "240 g drained weight".
+fn LineReader.is_measured_food(self, start: Size, quantity: Quantity) -> Bool {
+  if @food_at(quantity.end) is not none { return true }
+  end = @name_end(skip_any(@tokens, quantity.end, ["of"])) else return false
+  quantity.measure.unit.dimension is not :count(_)
+    and not @vocabulary.has(:hedge, @tokens, start)
+    and not @vocabulary.knows(@tokens, end - 1)
+    and @tokens[end - 1].key is not "weight" | "total"
+}
+
+// Returns true for the end of "2 eggs, salt" or "salt and sumac".
+fn LineReader.is_bare_food(self, at: Size, previous: Ingredient) -> Bool {
+  // In "1 onion, chopped, 2 eggs", the eggs have a quantity of their own.
+  end = @name_end(skip_any(@tokens, at, ["of"])) else return false
+  if @tokens[at..end].any(token => token.kind is :numeral) { return false }
+  food = @food_at(at) else return @key() == "and" and previous.quantity is none
+
+  // In "100 g nuts, almonds or pecans", the almonds only say which nuts.
+  not @vocabulary.foods[food].kinds.any(kind => previous.names.any(name => name.food == kind))
 }
 
 fn describe(vocabulary: Vocabulary, tokens: [Token]) -> Name {
