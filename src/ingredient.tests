@@ -108,3 +108,16 @@ fn details(parsed: Ingredient) -> Text {
   "{parsed.line}|{parsed.quantity?.text() else ""}|{parsed.label}|{parsed.note}"
     + "|{parsed.has_extra}|{parsed.is_aside}"
 }
+
+test "what's around the quantity doesn't hide it" {
+  expect reading("● 2 eggs") == "2|eggs|"
+  expect reading("Topping: 50 g walnuts") == "50 g|walnuts|Topping"
+  expect reading("250 g / 9 oz / 2 cups flour") == "250 g|flour|"
+  expect reading("1 large (200 g) onion") == "1|onion|large (200 g)"
+  expect reading("Flour: 200 g, sifted") == "200 g|Flour|sifted"
+}
+
+test "a number in a name isn't its quantity" {
+  expect reading("70% dark chocolate, 200 g") == "200 g|70% dark chocolate|"
+  expect reading("00 flour 500g") == "500 g|00 flour|"
+}
