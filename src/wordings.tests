@@ -562,3 +562,21 @@ test "taking one thing out excuses adding that, and nothing else" (draws: [u8; 2
   expect (method, outcomes(recipe_from("9 g sugar; 9 g pasta; 1 egg", method))[3..])
     == (method, ["[used_twice]", ""])
 }
+
+test "no mark or label before a listed line changes what the steps get" (draws: [u8; 3]) {
+  mark = pick("●|◦|▪|■|□|‣|⁃|➤|→|✓|✔\u{fe0f}|—|+|>|- [ ]|- [x]|\u{f0b7}|🥚|\u{200b}", draws[0])
+  label = pick("|Optional: |Topping: |For the filling: ", draws[1])
+  line = pick("200 g flour|2 eggs, beaten|1 cup (120 g) flour|salt and pepper|½ onion", draws[2])
+  if line.starts_with("salt") and not label.is_empty() { return }  // A label needs a quantity.
+
+  method: List<Text> = ["Add half the flour, eggs, onion, salt and pepper."]
+  marked = "{mark}{each(" ", "\t", "")}{label}{line}"
+  expect (marked, outcomes(recipe_from(marked, method)))
+    == (marked, outcomes(recipe_from(line, method)))
+}
+
+test "nor is a bullet part of a step" (draw: u8) {
+  bullet = pick("●|◦|▪|■|□|‣|⁃|➤|→|✓|✔\u{fe0f}|- [ ]|\u{f0b7}", draw)
+  recipe = convert(words, "{bullet} 2 eggs\n{bullet} Boil the eggs\n{bullet} Serve")[0]
+  expect (bullet, recipe.steps.map(step => step.text)) == (bullet, ["Boil the eggs (2)", "Serve"])
+}
