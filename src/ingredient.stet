@@ -137,7 +137,8 @@ fn LineReader.key(self) -> Str { key_at(@tokens, @at) }
 
 // Reads as far as the note, and leaves `line` to the caller.
 fn LineReader.read_ingredient(edit self) -> Ingredient? {
-  parts = @read_parts()
+  @skip_marks()
+  parts = join_notes(@read_label(), @read_parts())
   var quantity = @read_leading_quantity()
   note = join_notes(parts, @read_brackets())
   if @key() == "each" { @shared_quantity = quantity }
@@ -164,13 +165,31 @@ fn LineReader.read_ingredient(edit self) -> Ingredient? {
       label_end -= 1
     }
 
-    leading.read_alternative(@vocabulary, @tokens)
+    leading.read_alternatives(@vocabulary, @tokens)
     @at = leading.end
   } else {
     quantity = @read_trailing_quantity() else @shared_quantity
   }
 
   Ingredient { line: "", label: wording(@line, @tokens[start..label_end]), names, quantity, note }
+}
+
+// Skips a picture or any other mark that the line begins with.
+fn LineReader.skip_marks(edit self) {
+  while @tokens.get(@at)?.kind == :symbol and @key() != "(" { @at += 1 }
+}
+
+// Reads the start of "Topping: 50 g walnuts", and returns it as a note.
+fn LineReader.read_label(edit self) -> Text {
+  var colon = @at
+  while is_word_at(@tokens, colon) { colon += 1 }
+  if key_at(@tokens, colon) != ":" { return "" }
+
+  // In "Sugar: 50 g icing sugar" or "Garlic: 2 cloves", it's the name.
+  quantity = read_quantity(@vocabulary, @tokens, colon + 1) else return ""
+  is_name = @food_at(@at) is not none
+  if is_name or not @is_measured_food(colon + 1, quantity) { return "" }
+  wording(@line, @tokens[replace(edit @at, colon + 1)..colon])
 }
 
 // Reads the start of "zest and juice of 1 lemon", and returns it as a note.
@@ -188,9 +207,10 @@ fn LineReader.read_parts(edit self) -> Text {
   ""
 }
 
-// Reads the "(one bag)" of "2 cups (one bag) peas", and returns it as a note.
+// Reads the middle of "2 cups (one bag) peas" or "1 large (200 g) onion", and returns it as a note.
 fn LineReader.read_brackets(edit self) -> Text {
-  if @key() != "(" { return "" }
+  opening = @vocabulary.skip_all(:descriptor, @tokens, @at)
+  if key_at(@tokens, opening) != "(" or @name_end(@at) is not none { return "" }
   size = @tokens[@at..].find_where(token => token.key == ")") else return ""
   end = @at + size + 1
   note_from(@line, @tokens[replace(edit @at, end)..end])
@@ -198,6 +218,7 @@ fn LineReader.read_brackets(edit self) -> Text {
 
 fn LineReader.read_leading_quantity(edit self) -> Quantity? {
   if @vocabulary.food_names.find(@tokens, @at) is not none { return none }  // "half-and-half"
+  if @key() == "00" or key_at(@tokens, @at + 1) == "%" { return none }  // "00 flour" or "2% milk"
   if @vocabulary.skip(:vague, @tokens, @at) is some(end) {
     next = skip_any(@tokens, end, ["of"])
     @at = @unit_before_name(next)?.end else next

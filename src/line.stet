@@ -80,11 +80,12 @@ pub fn Line.is_cut_short(self, vocabulary: Vocabulary) -> Bool {
 
 fn strip_marker(vocabulary: Vocabulary, line: Str) -> (Marker, Str) {
   starts_bold = line.starts_with("**")
-  (bullet, after) = unicode.split_prefix_where(line, c => {
-    not starts_bold and c is '-' | '*' | '•' | '·' | '–' | '▢' | '☐' | '#'
-  })
+  (bullet, after) =
+    unicode.split_prefix_where(line, c => not starts_bold and (c == '#' or is_bullet(c)))
 
-  text = unicode.trim(after)
+  text = unicode.trim(
+    ["[ ]", "[x]"].filter_map(box => unicode.trim(after).strip_prefix(box)).first() else after
+  )
   if strip_step_number(vocabulary, text) is some(rest) { return (:number, rest) }
 
   is_bold = starts_bold and line.count("**") == 2 and line.trim_suffix(":").ends_with("**")
@@ -93,6 +94,12 @@ fn strip_marker(vocabulary: Vocabulary, line: Str) -> (Marker, Str) {
   }
 
   (if bullet.is_empty() { :plain } else { :bullet }, text)
+}
+
+// The ranges are arrows, shapes, ticks and a word processor's own symbols.
+fn is_bullet(c: Char) -> Bool {
+  c is '-' | '*' | '•' | '·' | '–' | '‣' | '⁃' | '☐'..='☒' | '\u{fe0f}'
+    or c is '←'..='⇿' | '■'..='◿' | '✓'..='✘' | '❖' | '➔'..='➾' | '\u{f000}'..='\u{f0ff}'
 }
 
 // Strips "1.", "1)", "Step 1", a number by itself, or the 1 of "1 Heat the oil."

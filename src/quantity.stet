@@ -134,7 +134,7 @@ pub fn read_quantity(vocabulary: Vocabulary, tokens: [Token], at: Size) -> Quant
   quantity.measure.unit = unit.meaning
   quantity.end = unit.end
   if quantity.low is none { quantity.read_second_measure(vocabulary, tokens) }
-  quantity.read_alternative(vocabulary, tokens)
+  quantity.read_alternatives(vocabulary, tokens)
   quantity.read_container(vocabulary, tokens)
   quantity
 }
@@ -174,23 +174,24 @@ fn Quantity.half_more(self, tokens: [Token]) -> Found<Measure>? {
   Found { meaning: Measure { amount: Fraction.of(1, 2), unit: @measure.unit }, end: @end + 3 }
 }
 
-// Reads the same amount in another unit: "(120 g)", "(400 g each)" or "/ 4 oz".
-pub fn Quantity.read_alternative(edit self, vocabulary: Vocabulary, tokens: [Token]) {
-  opening = key_at(tokens, @end)
-  if opening is not "(" | "/" { return }
-  other = read_measure(vocabulary, tokens, @end + 1) else return
-  is_each = key_at(tokens, other.end) == "each"
-  closing = skip_any(tokens, other.end, ["each"])
-  if opening == "(" and key_at(tokens, closing) != ")" { return }
-  @end = if opening == "(" { closing + 1 } else { closing }
+// Reads the same amount in another unit: "(120 g)", "(400 g each)" or "/ 4 oz / 1 cup".
+pub fn Quantity.read_alternatives(edit self, vocabulary: Vocabulary, tokens: [Token]) {
+  while key_at(tokens, @end) is "(" | "/" {
+    is_bracketed = key_at(tokens, @end) == "("
+    other = read_measure(vocabulary, tokens, @end + 1) else return
+    is_each = key_at(tokens, other.end) == "each"
+    closing = skip_any(tokens, other.end, ["each"])
+    if is_bracketed and key_at(tokens, closing) != ")" { return }
+    @end = if is_bracketed { closing + 1 } else { closing }
 
-  // "2 cans (400 g)" might give the size of one or of both, so it supplies nothing.
-  is_ambiguous = @low is not none or (@measure.unit.dimension is :count(_) and @measure != @one())
-  if is_each or not is_ambiguous {
-    @equivalences.push(Equivalence {
-      one: if is_each { @one() } else { @measure },
-      other: other.meaning,
-    })
+    // "2 cans (400 g)" might give the size of one or of both, so it supplies nothing.
+    is_ambiguous = @low is not none or (@measure.unit.dimension is :count(_) and @measure != @one())
+    if is_each or not is_ambiguous {
+      @equivalences.push(Equivalence {
+        one: if is_each { @one() } else { @measure },
+        other: other.meaning,
+      })
+    }
   }
 }
 
