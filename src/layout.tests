@@ -102,3 +102,17 @@ test "a second list of ingredients begins another recipe" {
 test "a paste with no recipe" {
   expect sorted(each("", " \n---\n", "Just a title")).is_empty()
 }
+
+test "a number that begins a line is kept if it isn't a step's" {
+  for method in [
+    "Whisk the eggs well, and while they rest, set the oven to gas mark\n1. Bake them.",
+    "Step 1 can be done ahead.",
+    "10:30 is the time to start.",
+  ] {
+    expect sorted("Ingredients\n2 eggs\nMethod\n{method}")
+      == [" / 2 eggs / {method.replace("\n", " ")} / "]
+  }
+
+  expect sorted("2 eggs\n\n1. Divide them into\n2. Chill them.\n2. Serve.")
+    == [" / 2 eggs / Divide them into 2. Chill them.; Serve. / "]
+}
