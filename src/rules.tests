@@ -354,6 +354,7 @@ const prose: List<Text> = [
   "Freeze it at -18C for 2 - 3 hours.",
   "Whisk the ingredients for the sauce.",
   "Repeat step 7.",
+  "Turn it down to gas mark 1.",
   "Cut it so that it serves 4 people.",
   "Use the same method (but cooler) for the rest.",
   "Keep the tips for the sauce.",
@@ -384,4 +385,19 @@ test "wrapping a paragraph loses none of its words" (draws: List<u8>, width: Wid
   paragraph = (["Begin."] + draws.map(draw => pick(prose, draw))).join(" ")
   recipe = recipe_from(["50 g butter"], [wrapped(paragraph, width)])
   expect recipe.steps.map(step => step.original).join(" ") == paragraph
+}
+
+test "nor does wrapping numbered steps, if another step follows" (
+  draws: List<[u8; 4]>,
+  width: Width,
+) {
+  paragraphs = draws.first_items(8).map(([first, second, third, number]) => {
+    sentences = [first, second, third].map(draw => pick(prose, draw))
+    "Begin. {sentences[0]} {sentences[1]} Cut it into {number % 10}. {sentences[2]}"
+  }) + ["Serve."]
+
+  var method = ""
+  for at, paragraph in paragraphs { method.add(wrapped("{at + 1}. {paragraph}", width) + "\n") }
+  recipe = recipe_from(["50 g butter"], [method])
+  expect recipe.steps.map(step => step.original).join(" ") == paragraphs.join(" ")
 }
