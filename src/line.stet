@@ -2,7 +2,7 @@
 import unicode
 import ./ingredient { parse_line }
 import ./quantity { read_count, skip_any }
-import ./tokens { Token, is_capitalized, key_at, tokenize }
+import ./tokens { Token, is_capitalized, is_word_at, key_at, tokenize }
 import ./vocabulary { Role, Vocabulary }
 
 // In tokens. A longer line is taken for prose.
@@ -11,6 +11,9 @@ const longest_heading = 7
 // In bytes. Text is seldom wrapped narrower than this.
 const narrowest_wrap = 55
 
+// In numbered lines. No step is wrapped at a number more often than this.
+const longest_lookahead = 8
+
 pub type Marker = plain | bullet | number | heading
 
 // `text` leaves out the marker, and there's always a token in it.
@@ -18,23 +21,29 @@ pub data Line { marker: Marker, text: Text, tokens: List<Token>, follows_gap: Bo
 
 pub type Part = front | list | method | notes
 
+// A line that begins like a numbered step. It's doubtful if it may only end the line before.
+data Numbered { number: Int, is_doubtful: Bool }
+
 // Leaves out blank lines, and rules such as -----.
 pub fn read_lines(vocabulary: Vocabulary, text: Str) -> List<Line> {
-  var lines = List<Line>(), follows_gap = true, next_number = 1
   plain_text = text.trim_prefix("\u{feff}").replace("\r\n", "\n").replace("\r", "\n")
-  for raw in plain_text.lines() {
-    whole = unicode.trim(raw)
+  wholes = plain_text.lines().map(raw => unicode.trim(raw))
+  numbered = find_numbered(vocabulary, wholes)
+
+  var lines = List<Line>(), follows_gap = true, next_number = 1, passed = 0
+  for whole in wholes {
     var (marker, rest) = strip_marker(vocabulary, whole)
     number = if marker is :number { leading_number(whole) } else { none }
-    is_next = number == 1 or number == next_number
     if not follows_gap
-        and not is_next
-        and lines[lines.size - 1].runs_into(vocabulary, marker, whole) {
+        and lines[lines.size - 1].runs_into(vocabulary, marker, whole)
+        and not (number is not none
+          and lines[lines.size - 1].is_before_step(vocabulary, numbered[passed..], next_number)) {
       (marker, rest) = (:plain, whole)
     } else if number is some(known) {
       next_number = Int(known) + 1
     }
 
+    if number is not none { passed += 1 }
     tokens = tokenize(rest)
     is_blank = tokens.all(token => token.kind is :symbol)
     if not is_blank { lines.push(Line { marker, text: rest, tokens, follows_gap }) }
@@ -42,6 +51,35 @@ pub fn read_lines(vocabulary: Vocabulary, text: Str) -> List<Line> {
   }
 
   lines
+}
+
+fn find_numbered(vocabulary: Vocabulary, wholes: [Str]) -> List<Numbered> {
+  var numbered = List<Numbered>()
+  for at, whole in wholes {
+    if strip_marker(vocabulary, whole).0 is not :number { continue }
+    number = leading_number(whole) else continue
+    text = wholes.get(at - 1) else ""
+    before = Line { marker: :plain, text, tokens: tokenize(text), follows_gap: false }
+    is_doubtful = not before.tokens.is_empty() and before.runs_into(vocabulary, :number, whole)
+    numbered.push(Numbered { number: Int(number), is_doubtful })
+  }
+
+  numbered
+}
+
+// This line seems to be cut short, and `ahead` begins with the number on the next. Returns true if
+// that's a step's number all the same.
+fn Line.is_before_step(self, vocabulary: Vocabulary, ahead: [Numbered], next_number: Int) -> Bool {
+  // The steps go on without it.
+  sure = ahead[1..].first_items(longest_lookahead).first_where(line => not line.is_doubtful)?.number
+  if next_number > 1 and sure == next_number { return false }
+  if ahead[0].number != 1 { return ahead[0].number == next_number }
+
+  // It begins the steps, or they're all numbered 1.
+  ahead.get(1)?.number == 2
+    or next_number == 2
+    or @marker is :bullet
+    or parse_line(vocabulary, @text)[0].is_just_food()
 }
 
 fn leading_number(line: Str) -> u16? {
@@ -110,6 +148,16 @@ fn strip_step_number(vocabulary: Vocabulary, text: Str) -> Str? {
 
   end = skip_any(tokens, at + 1, [".", ")", ":"])
   rest = unicode.trim(text[tokens[end - 1].end..].trim_start_chars(ascii_set("* -")))
+
+  // "10:30" and "Step 1 can be done ahead" are sentences.
+  is_joined = key_at(tokens, at + 1) == ":" and text.get(tokens[at + 1].end)?.is_digit() == true
+  is_subject = at == 1
+    and end == 2
+    and is_word_at(tokens, end)
+    and not is_capitalized(rest)
+    and not vocabulary.has(:action, tokens, end)
+  if is_joined or is_subject { return none }
+
   is_instruction =
     vocabulary.has(:action, tokens, end) and is_capitalized(rest) and ends_sentence(rest)
   if end > 1 or rest.is_empty() or is_instruction { rest } else { none }
