@@ -116,3 +116,21 @@ test "a number that begins a line is kept if it isn't a step's" {
   expect sorted("2 eggs\n\n1. Divide them into\n2. Chill them.\n2. Serve.")
     == [" / 2 eggs / Divide them into 2. Chill them.; Serve. / "]
 }
+
+test "steps and what's around them aren't mixed up" {
+  expect sorted("2 eggs\nMethod\n1. Beat them.\nTip:\nGo gently.\n2. Bake for 9 minutes.")
+    == [" / 2 eggs / Beat them.; Bake for 9 minutes. / Go gently."]
+  expect sorted("2 eggs\n\n2 hours before serving, beat them.\nBake.")
+    == [" / 2 eggs / 2 hours before serving, beat them.; Bake. / "]
+  expect sorted("Flan\nPreparation: 10 minutes\nIngredients\n2 eggs\nMethod\nBake.")
+    == ["Flan / 2 eggs / Bake. / Preparation: 10 minutes"]
+
+  title = "Grandma's Very Best Sunday Night Egg and Leek Pie"
+  expect sorted("Ingredients\n1 egg\nBoil it.\n\n{title}\n\nIngredients\n2 eggs\nBake.")
+    == [" / 1 egg / Boil it. / ", "{title} / 2 eggs / Bake. / "]
+}
+
+test "numbered tips are still tips" {
+  expect sorted("2 eggs\nMethod\n1. Beat them.\nTips\n1. Go gently.\n2. Use a fork.")
+    == [" / 2 eggs / Beat them. / Go gently.; Use a fork."]
+}
