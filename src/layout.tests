@@ -134,3 +134,32 @@ test "numbered tips are still tips" {
   expect sorted("2 eggs\nMethod\n1. Beat them.\nTips\n1. Go gently.\n2. Use a fork.")
     == [" / 2 eggs / Beat them. / Go gently.; Use a fork."]
 }
+
+fn pick(choices: Str, draw: u8) -> Text {
+  all = choices.split('|').list()
+  all[Int(draw) % all.size]
+}
+
+test "whatever is written around them, each recipe has its own list and steps" (
+  recipes: List<[u8; 6]>,
+) {
+  var paste = "", expected = List<Text>()
+  for draws in recipes.first_items(4) {
+    title = pick("Flan|# Flan|The Best Flan That We Ever Made in Our First Kitchen", draws[0])
+    facts = pick(
+      "|Serves 4|Preparation: 10 minutes|Prep: 5-10 mins\nCook: 1 hr 30|Total: about 1 hour",
+      draws[1],
+    )
+    first =
+      pick("Beat them.|2 hours before serving, beat them.|10 minutes ahead, beat them.", draws[2])
+    tip = pick("|Tip: go gently.\n|Tip:\nGo gently.\n|\nNotes\nGo gently.\n\n", draws[3])
+    heading = pick("|Method\n", draws[4])
+    method = if draws[5] % 2 == 0 { "1. {first}\n{tip}2. Bake." } else { "{first}\nBake.\n{tip}" }
+    paste.add("{title}\n\n{facts}\nIngredients\n2 eggs\n{heading}{method}\n\n")
+    expected.push("{title.trim_prefix("# ")} / 2 eggs / {first}; Bake.")
+  }
+
+  found = split_recipes(words, paste)
+    .map(draft => "{draft.title else ""} / {shown(draft.list)} / {shown(draft.method)}")
+  expect (paste, found) == (paste, expected)
+}
