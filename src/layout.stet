@@ -40,10 +40,16 @@ pub fn split_recipes(vocabulary: Vocabulary, text: Str) -> List<Draft> {
 // Finds the next recipe's title among the lines before its ingredients, or else returns their end.
 fn title_position(vocabulary: Vocabulary, lines: [Line]) -> Size {
   lines.find_last_where(line => {
+    is_long_title = line.is_phrase() and (line.marker is :heading or is_headline(line.text))
     (line.marker is :heading or line.follows_gap)
-      and line.is_short_phrase()
+      and (line.is_short_phrase() or is_long_title)
       and line.is_title(vocabulary, true)
   }) else lines.size
+}
+
+// Returns true if most of its words begin with a capital.
+fn is_headline(text: Str) -> Bool {
+  text.words().filter(is_capitalized).size * 2 > text.words().count()
 }
 
 fn sort_lines(vocabulary: Vocabulary, lines: [Line]) -> Draft {
@@ -87,6 +93,7 @@ type Sorter {
   heading: Text? = none,
   is_heading_used: Bool = false,
   last_instruction: Line? = none,
+  last_step: Int? = none,  // the latest number, unless that was outside the method
 }
 
 fn Sorter.add(edit self, at: Size, line: Line) {
@@ -106,6 +113,12 @@ fn Sorter.add_content(edit self, at: Size, line: Line) {
     and line.continues(@vocabulary, before)
   if is_wrapped and not is_capitalized(line.text) and not line.text.ends_with(":") {
     return @add_instruction(line)
+  }
+
+  // The steps may go on after a tip.
+  if line.number is some(number) {
+    if @part is :notes and @last_step == number - 1 { @part = :method }
+    @last_step = none
   }
 
   if @part is :notes or line.is_fact(@vocabulary) or @is_introduction(at, line) {
@@ -136,6 +149,7 @@ fn Sorter.add_content(edit self, at: Size, line: Line) {
 fn Sorter.is_introduction(self, at: Size, line: Line) -> Bool {
   @part is :front
     and (@list_heading is not none
+      or line.is_timing(@vocabulary)
       or (at < @first_listed
         and line.is_instruction(@vocabulary)
         and not line.is_subheading(@vocabulary)))
@@ -149,6 +163,7 @@ fn Sorter.add_instruction(edit self, line: Line) {
   }
 
   @last_instruction = line
+  @last_step = line.number else @last_step
 }
 
 // A heading with nothing under it becomes a note, so that its words aren't lost.

@@ -2,6 +2,7 @@
 import unicode
 import ./ingredient { parse_line }
 import ./quantity { read_count, skip_any }
+import ./timers { read_time }
 import ./tokens { Token, is_capitalized, is_word_at, key_at, tokenize }
 import ./vocabulary { Role, Vocabulary }
 
@@ -17,7 +18,13 @@ const longest_lookahead = 8
 pub type Marker = plain | bullet | number | heading
 
 // `text` leaves out the marker, and there's always a token in it.
-pub data Line { marker: Marker, text: Text, tokens: List<Token>, follows_gap: Bool }
+pub data Line {
+  marker: Marker,
+  text: Text,
+  tokens: List<Token>,
+  follows_gap: Bool,
+  number: Int? = none,  // the one that it's marked with, even on the line above
+}
 
 pub type Part = front | list | method | notes
 
@@ -31,6 +38,7 @@ pub fn read_lines(vocabulary: Vocabulary, text: Str) -> List<Line> {
   numbered = find_numbered(vocabulary, wholes)
 
   var lines = List<Line>(), follows_gap = true, next_number = 1, passed = 0
+  var marked: Int? = none
   for whole in wholes {
     var (marker, rest) = strip_marker(vocabulary, whole)
     number = if marker is :number { leading_number(whole) } else { none }
@@ -40,13 +48,17 @@ pub fn read_lines(vocabulary: Vocabulary, text: Str) -> List<Line> {
           and lines[lines.size - 1].is_before_step(vocabulary, numbered[passed..], next_number)) {
       (marker, rest) = (:plain, whole)
     } else if number is some(known) {
+      marked = Int(known)
       next_number = Int(known) + 1
     }
 
     if number is not none { passed += 1 }
     tokens = tokenize(rest)
     is_blank = tokens.all(token => token.kind is :symbol)
-    if not is_blank { lines.push(Line { marker, text: rest, tokens, follows_gap }) }
+    if not is_blank {
+      lines.push(Line { marker, text: rest, tokens, follows_gap, number: marked.take() })
+    }
+
     follows_gap = is_blank
   }
 
@@ -175,6 +187,8 @@ pub fn Line.is_short_phrase(self) -> Bool {
   @tokens.size <= longest_heading and not ends_sentence(@text)
 }
 
+pub fn Line.is_phrase(self) -> Bool { not ends_sentence(@text) }
+
 // Returns true for "2 eggs", and false for "2 minutes later, add the eggs."
 pub fn Line.is_plainly_listed(self) -> Bool {
   @tokens[0].kind is :numeral and not ends_sentence(@text)
@@ -190,6 +204,7 @@ fn Line.is_prose(self) -> Bool {
 
 // Reads a heading such as "Method", and whatever follows it on its line.
 pub fn Line.part_heading(self, vocabulary: Vocabulary) -> (Part, Line?)? {
+  if @is_timing(vocabulary) { return none }
   headings: [(Role, Part)] = [
     (:list_heading, :list),
     (:method_heading, :method),
@@ -215,6 +230,14 @@ pub fn Line.is_fact(self, vocabulary: Vocabulary) -> Bool {
   not is_verb and (key_at(@tokens, end) == ":" or read_count(vocabulary, @tokens, end) is not none)
 }
 
+// Returns true for "Preparation: 10 minutes" or "Cook: about 1 hour".
+pub fn Line.is_timing(self, vocabulary: Vocabulary) -> Bool {
+  colon =
+    @tokens.first_items(longest_heading).find_where(token => token.key == ":") else return false
+  time = read_time(vocabulary, @tokens, vocabulary.skip_all(:hedge, @tokens, colon + 1))
+  time?.end == @tokens.size
+}
+
 // Returns true for "Icing", "For the icing", "Make the icing:" or "Dry ingredients".
 pub fn Line.is_subheading(self, vocabulary: Vocabulary) -> Bool {
   if @marker is :heading { return true }
@@ -234,6 +257,10 @@ pub fn Line.is_instruction(self, vocabulary: Vocabulary) -> Bool {
   is_sentence = ends_sentence(@text)
   is_paragraph = is_sentence and @follows_gap and @tokens.size > longest_heading
   if is_paragraph and @marker is :plain and @tokens[0].kind is :word { return true }
+  if read_time(vocabulary, @tokens, 0) is some(time) {
+    if key_at(@tokens, time.end) is "before" | "ahead" | "in" | "later" | "after" { return true }
+  }
+
   if read_count(vocabulary, @tokens, 0) is not none { return false }
   if @marker is :number and is_sentence { return true }
   if @begins_with(vocabulary, :action) and key_at(@tokens, 1) is "a" | "the" { return true }
@@ -246,7 +273,10 @@ pub fn Line.is_instruction(self, vocabulary: Vocabulary) -> Bool {
 
 // `is_apart` says that a blank line or a heading comes between this line and the ingredients.
 pub fn Line.is_title(self, vocabulary: Vocabulary, is_apart: Bool) -> Bool {
-  if @part_heading(vocabulary) is not none or @is_fact(vocabulary) { return false }
+  if @part_heading(vocabulary) is not none or @is_fact(vocabulary) or @is_timing(vocabulary) {
+    return false
+  }
+
   if @marker is not :plain { return @marker is :heading }
   if @tokens[0].key == "for" or (ends_sentence(@text) and @is_instruction(vocabulary)) {
     return false

@@ -61,7 +61,7 @@ fn to_timer(time: Range, take wording: Text) -> Timer? {
 }
 
 // Also reads "45 minutes to 1 hour". The result is in seconds.
-fn read_time(vocabulary: Vocabulary, tokens: [Token], at: Size) -> Range? {
+pub fn read_time(vocabulary: Vocabulary, tokens: [Token], at: Size) -> Range? {
   if key_at(tokens, at) == "between" { return read_between(vocabulary, tokens, at + 1) }
   first = try read_compound(vocabulary, tokens, at)
   if first.low is none and key_at(tokens, first.end) is "-" | "to" {
