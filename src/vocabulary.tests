@@ -38,3 +38,8 @@ test "a mistake is reported with its line" {
 
   expect loaded(bad_entry) fails BadLine { line_number: 2, .. }
 }
+
+test "a new size is for every spelling of the unit" {
+  unit = loaded("[volumes]\ntbsp = 20").units.get(tokenize("tablespoons"))
+  expect unit?.size == Fraction.of(20)
+}
