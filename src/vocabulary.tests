@@ -43,3 +43,25 @@ test "a new size is for every spelling of the unit" {
   unit = loaded("[volumes]\ntbsp = 20").units.get(tokenize("tablespoons"))
   expect unit?.size == Fraction.of(20)
 }
+
+test "resizing a unit by any name keeps its spellings together, and leaves the others" {
+  names: [Str] = [
+    "tsp", "teaspoon", "tbsp", "T", "tablespoon", "cup", "c", "pint", "pt", "fl oz", "oz",
+  ]
+  changed = names[each(0..names.size - 1)]
+  before = Vocabulary.built_in()
+  after = loaded("[volumes]\n{changed} = 7")
+  for name in names {
+    was = before.units.get(tokenize(name))
+    if was == before.units.get(tokenize(changed)) {
+      expect after.units.get(tokenize(name)) == after.units.get(tokenize(changed))
+      expect after.units.get(tokenize(name))?.size == Fraction.of(7)
+    } else {
+      expect after.units.get(tokenize(name)) == was
+    }
+  }
+}
+
+test "a name that moves to another dimension takes no others with it" {
+  expect loaded("[volumes]\noz = 30").units.get(tokenize("ounce"))?.dimension == :weight
+}
