@@ -24,6 +24,12 @@ pub fn Phrases.put(edit self, phrase: [Token], take meaning: T) {
   @nodes[node].meaning = meaning
 }
 
+pub fn Phrases.edit_meanings(edit self, change: fn(edit T)) {
+  for edit node in @nodes {
+    if edit node.meaning is some(meaning) { change(edit meaning) }
+  }
+}
+
 // Finds the longest phrase that begins at `at`.
 pub fn Phrases.find(self, tokens: [Token], at: Size) -> Found<T>? {
   var node = 0, longest: (Size, Size)? = none

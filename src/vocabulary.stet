@@ -232,7 +232,14 @@ fn put_all<T: Copy + Owned>(edit phrases: Phrases<T>, names: [Text], meaning: T)
 fn Vocabulary.add_unit(edit self, names: [Text], take dimension: Dimension, take size: Fraction) {
   name = names[0]
   plural = names.first_where(other => other == "{name}s" or other == "{name}es") else name
-  put_all(edit @units, names, Unit { name, plural, dimension, size })
+  unit = Unit { name, plural, dimension, size }
+
+  // "tbsp = 20" is the size of a tablespoon too.
+  if @units.get(tokenize(name)) is some(known) and known.dimension == unit.dimension {
+    @units.edit_meanings((edit spelled) => if spelled == known { spelled = unit })
+  }
+
+  put_all(edit @units, names, unit)
 }
 
 // Adds the food if it's new.

@@ -2,7 +2,8 @@
 #
 # Each line is "names = value", with commas between names. A line that ends with a comma goes on
 # below. Case, accents, hyphens and regular plurals don't matter. Later lines add to earlier ones,
-# and win where they disagree.
+# and win where they disagree. If a unit's first name is already known, the line is for all of that
+# unit's names.
 
 [weights]  # In grams. The first name is the one that's printed.
 g, gram, gramme, gr = 1
