@@ -754,3 +754,17 @@ test "but another part of it does, and so does another of what the line lists" {
   expect amounts("9 g nuts and raisins", "Add the nuts. Add the raisins.")
     == "9 g nuts and raisins | "
 }
+
+test "what only looks like a description, a verb or something kept back" {
+  expect amounts("8 g ham", "Add the first half of the ham. Add the rest.") == "4 g ham | 4 g ham"
+  expect amounts("8 g mince; 1 egg", "Fry the egg and mince {each("5", "a few")} minutes.")
+    == "1 egg, 8 g mince"
+  expect amounts("8 g ham", "Fill 2 tins using ham.") == "8 g ham"
+  gap = each("1\" around the edge", "2 in at the edge")
+  expect amounts("8 g ham", "Spread the ham, leaving {gap}.") == "8 g ham"
+  liquid = each("a ladleful", "a splash", "a cup")
+  expect amounts("8 g pasta", "Boil the pasta. Drain the pasta, reserving {liquid}.")
+    == "8 g pasta | "
+  expect amounts("9 olives", "Drain the olives, reserving 2. Add the reserved olives.")
+    == "7 olives | 2 olives"
+}

@@ -121,3 +121,19 @@ test "a number in a name isn't its quantity" {
   expect reading("70% dark chocolate, 200 g") == "200 g|70% dark chocolate|"
   expect reading("00 flour 500g") == "500 g|00 flour|"
 }
+
+test "nor is a description, or a breakdown of the ones that are listed" {
+  note = each(
+    "1.5 kg free range",
+    "2 kg bone in",
+    "1 juiced, 1 lemon sliced",
+    "2 whole plus 1 yolk",
+    "chopped, a red onion is best",
+  )
+  expect reading("3 things, {note}") == "3|things|{note}"
+}
+
+test "a digit that can't be read is no mark, and a label can give a purpose" {
+  expect parse_line(words, each("１００ g flour", "¹\u{2044}₂ cup milk"))[0].names.is_empty()
+  expect parse_line(words, "To serve: 2 tbsp cream")[0].is_aside
+}
