@@ -1,4 +1,5 @@
 // Reads the lines of an ingredient list.
+import unicode
 import ./fraction { Fraction }
 import ./measure { Equivalence, Measure, Unit }
 import ./phrases { Found }
@@ -106,10 +107,12 @@ pub fn parse_line(vocabulary: Vocabulary, line: Str) -> List<Ingredient> {
 
 // `rest` is what follows its name and quantity.
 fn Ingredient.add_note(edit self, vocabulary: Vocabulary, line: Str, rest: [Token]) {
+  is_labelled_aside = @note.lower_ascii().starts_with("to ")  // "To serve: 2 tbsp cream"
   @note = join_notes(@note, note_from(line, rest))
   @has_extra = @quantity is not none and vocabulary.appears(:extra, rest)
   purpose = skip_any(rest, 0, [",", "(", "-"])
-  @is_aside = key_at(rest, purpose) is "for" | "to" and key_at(rest, purpose + 1) != "taste"
+  @is_aside = is_labelled_aside
+    or (key_at(rest, purpose) is "for" | "to" and key_at(rest, purpose + 1) != "taste")
 }
 
 fn join_notes(first: Str, second: Str) -> Text {
@@ -176,7 +179,10 @@ fn LineReader.read_ingredient(edit self) -> Ingredient? {
 
 // Skips a picture or any other mark that the line begins with.
 fn LineReader.skip_marks(edit self) {
-  while @tokens.get(@at)?.kind == :symbol and @key() != "(" { @at += 1 }
+  while @tokens.get(@at)?.kind == :symbol and @key() != "(" {
+    if unicode.nfkd(@key()).bytes.any(byte => byte.is_digit()) { break }  // a superscript
+    @at += 1
+  }
 }
 
 // Reads the start of "Topping: 50 g walnuts", and returns it as a note.
@@ -341,10 +347,21 @@ fn LineReader.find_next(self, previous: Ingredient) -> (Size, Size)? {
       at == @at and not is_plus and @is_bare_food(next, previous)
     }
 
-    if follows { return (at, next) }
+    is_remark = at > @at and not is_plus and key_at(@tokens, next) is "a" | "an"
+    if follows and not is_remark { return (at, next) }
+
+    // "2 lemons, 1 juiced, 1 lemon sliced" only says what becomes of those two.
+    if not is_plus and @is_breakdown(next) { return none }
   }
 
   none
+}
+
+// Returns true for "1 juiced" or "2 whole", with no name after it.
+fn LineReader.is_breakdown(self, at: Size) -> Bool {
+  count = read_count(@vocabulary, @tokens, at) else return false
+  end = @name_end(count.end) else return @vocabulary.has(:descriptor, @tokens, count.end)
+  end == count.end + 1 and @tokens[count.end].key.ends_with("ed")
 }
 
 // Returns true for the end of "2 eggs plus 1 yolk", and false for "plus 1 extra yolk" or "plus 1

@@ -384,9 +384,10 @@ fn Scanner.is_verb(self, at: Size, end: Size) -> Bool {
   if next == "the" or (next == "a" and not @is_pace(end)) { return true }
 
   // "Mince 2 onions", or "peel them, then mince".
+  has_count = read_number(@vocabulary, @tokens, end) is some(count)
+    and @name_at(@vocabulary.skip_all(:descriptor, @tokens, count.end)) is not none
   is_preparing = @vocabulary.has(:prepare, @tokens, at)
-    and (read_number(@vocabulary, @tokens, end) is not none
-      or (before == "then" and not @follows_cooking))
+    and (has_count or (before == "then" and not @follows_cooking))
   is_action and (at == 0 or next == "together" or @name_at(end) is not none or is_preparing)
 }
 

@@ -8,6 +8,7 @@ fn Scanner.read_kept_back(self, at: Size, target: Target, edit lead: Lead) -> Si
   (kept, amount_end) = @kept_amount(start) else return at
   end = @kept_end(amount_end, target) else return at
   if @vocabulary.has(:repeat, @tokens, end) { return at }  // "but 1 at a time"
+  if end == amount_end and @is_of_something_else(kept, lead, start, end) { return at }
 
   lead.portion = match kept {
     :measured(quantity) => :all_but(quantity)
@@ -41,9 +42,21 @@ fn Scanner.kept_amount(self, at: Size) -> (Portion, Size)? {
 
   quantity = try read_quantity(@vocabulary, @tokens, at)
   if is_amount_word(@vocabulary, @tokens, quantity.end) { return (:vague, quantity.end + 1) }
-  if quantity.measure.unit.name is "cm" | "inch" { return none }  // "leaving 2 cm between them"
   portion = read_lead(@vocabulary, @tokens[..quantity.end], at).portion
   (if portion is :one { :measured(quantity) } else { portion }, quantity.end)
+}
+
+// The amount is from `start` to `end`, and doesn't say what it's of. Returns true for the gap in
+// "leaving 2 cm between them", and for the water in "drain the pasta, reserving a cup".
+fn Scanner.is_of_something_else(self, kept: Portion, lead: Lead, start: Size, end: Size) -> Bool {
+  unit = if kept is :measured(quantity) { quantity.measure.unit.name } else { none }
+  is_gap = unit is some("cm" | "inch")
+    or (unit == ""
+      and key_at(@tokens, start - 1) == "leaving"
+      and key_at(@tokens, end) is "in" | "around" | "at" | "between")
+  is_liquid =
+    key_at(@tokens, lead.start - 1) is "drain" | "strain" and kept is not :share(_) and unit != ""
+  is_gap or is_liquid
 }
 
 // Skips any "of it" or "of the cheese", and "back". Returns none if it may be of something else.

@@ -26,10 +26,12 @@ fn Scanner.read_unnamed(edit self, at: Size) -> Size? {
 // "divide it between 2 tins".
 fn Scanner.measures_next(self, lead: Lead, at: Size) -> Bool {
   is_unit = @vocabulary.units.find(@tokens, at) is not none
-  if key_at(@tokens, at + 1) == "of" { return is_unit or not lead.has_the() }
-  is_unit
-    and not @vocabulary.has(:connector, @tokens, at + 1)
-    and key_at(@tokens, at + 1) is not "" | "," | "." | ";"
+  next = key_at(@tokens, at + 1)
+  if next == "of" { return is_unit or not lead.has_the() }
+  is_over = next is "" | "," | "." | ";"
+    or next.ends_with("ing")
+    or @vocabulary.has(:connector, @tokens, at + 1)
+  is_unit and not is_over
 }
 
 // Reads "the rest" or "the other half of it".

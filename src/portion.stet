@@ -231,8 +231,8 @@ fn may_qualify(vocabulary: Vocabulary, tokens: [Token], at: Size) -> Bool {
 // Returns true for a verb's word where no verb can be, as in "the brown rice" or "50 g cut-up ham".
 fn Words.is_adjective(self, vocabulary: Vocabulary, tokens: [Token], at: Size) -> Bool {
   if tokens[at].key == "up" { return at + 1 == tokens.size }
-  if @unknown_count > 0 or not vocabulary.has(:action, tokens, at) { return false }
-  if vocabulary.has(:add, tokens, at) or vocabulary.has(:article, tokens, at + 1) { return false }
+  if @unknown_count > 0 or vocabulary.has(:article, tokens, at + 1) { return false }
+  if not [Role.cook, :prepare].any(role => vocabulary.has(role, tokens, at)) { return false }
 
   // "180 C" is a temperature.
   is_measured = @amount()?.measure.unit.is_item() == false and key_at(tokens, at - 1) != "c"

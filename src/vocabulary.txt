@@ -196,7 +196,8 @@ descriptor = large, medium, small, big, extra large, extra virgin, extra firm, f
   softened, melted, beaten, sifted, chopped, diced, sliced, minced, grated, crushed, ground, peeled,
   drained, rinsed, toasted, roasted, fried, browned, mashed, shredded, cubed, halved, torn, finely,
   roughly, thinly, lightly, boneless, skinless, salted, unsalted, whole, heaped, heaping, level,
-  packed, generous, good, leftover, prepared, room temperature, divided, optional, thumb-sized
+  packed, generous, good, leftover, prepared, room temperature, divided, optional, thumb-sized,
+  free range, bone in, skin on
 
 # With "chicken breasts" on the list, "the chicken" means them.
 part = breast, thigh, drumstick, wing, fillet, chop, leaf, leaves, floret, seed, juice, zest, wedge,
