@@ -125,7 +125,8 @@ const pieces: List<Text> = [
   "remove", "take", "out", "return", "back", "from the fridge", "brush", "a tin", "a little",
   "over", "a spoonful", "at a time", "between", "1 hr", "30",
   "fry", "them", "set", "aside", "transfer", "sauce", "slices", "ham", "pepper", "season",
-  "cooking water", "marinate", "rice",
+  "cooking water", "marinate", "rice", "quarter", "leaving", "but", "tin", "70%", "oil", "part of",
+  "thirty", "five", "plus", "drain",
 ]
 
 fn fraction(text: Text?) -> Fraction { Fraction.parse(text else "0") else panic("not a fraction") }

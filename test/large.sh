@@ -48,3 +48,12 @@ grep -q '+ 3 slices ham' out
 { printf '1 onion\n\nChop the onion. '; repeat 20000 'Add the onion. Drain. '; echo 'Add the onion, add the onion.'; } > addings
 "$PROGRAM" --format text addings > out
 [ "$(grep -c 'is added again' out)" = 1 ]
+
+# A list on one line is read once, notes and all, and a step's number looks only a little way ahead.
+{ printf 'Ingredients: '; repeat 5000 '1 egg, beaten, 2 g sumac, '; printf '9 g ham\nMethod: Fry the ham.\n'; } > line
+"$PROGRAM" --format text line > out
+grep -q '+ 9 g ham' out
+
+{ printf '1 egg\n\n'; repeat 20000 '1. Boil the egg in\n'; } > numbers
+"$PROGRAM" --format text numbers > out
+[ "$(grep -c '+ 1 egg' out)" = 1 ]
