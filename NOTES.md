@@ -6,10 +6,25 @@
 - The rule for pepper goes by its place beside salt, so in "the remaining onion, pepper and salt"
   the order of the names decides which pepper is meant, despite rule 10. Should "the remaining"
   overrule it? For now it doesn't.
-- A number at the start of a line can't always be told from a step's. If a wrapped sentence goes on
-  with "1." or with the next step's number, that's dropped, despite rule 5. Should it be kept?
-- Any word for taking out or marinating excuses one more adding of everything, so "Add the sugar.
-  Drain the pasta. Add the sugar" has no flag, despite rule 6. Should it only excuse what it names?
+- If the last numbered step is wrapped just before what would be the next step's number, that's
+  dropped, despite rule 5. So is a wrapped 1 that could begin a list, and any number after a short
+  line, as in "Heat to gas mark" and "4. Bake". Should a doubtful number be kept? Steps with no full
+  stop would then run together.
+- A word for taking out that names no ingredient, or any word for marinating, excuses one more
+  adding of everything. So "Add the sugar. Remove from the heat. Add the sugar" has no flag, despite
+  rule 6, and nor has "Marinate the chicken" in its place. Should they? Sound recipes that say just
+  "Drain" would then be flagged.
+- Only "add", "stir in" and the like are flagged as a second use. Should "Mix the flour and sugar.
+  Beat the eggs with the sugar" be? For now it means the sugar that's in the bowl.
+- Should rice's density be used for "cooked rice", or tomatoes' for "dried tomatoes"? It is, as
+  flour's is for "sifted flour", though the true one can be far off.
+- If plain "sugar" or "milk" is listed, "icing sugar" or "coconut milk" in a step means that, with
+  no flag. Should a more exact name be flagged as never listed?
+- In "Stir the cheese into the sauce, reserving 20 g", is that cheese or sauce? The step gets all
+  the cheese, with no flag. Only words straight after the name keep some back.
+- Is "1.000 g" or "1 000 g" a kilogram? The first is read as 1 g, and the second as one item.
+- Should "Brown lentils" at the end of a list be an ingredient? With no "Method" heading, it begins
+  the steps. And unnumbered steps after a line with just "Tip:" or "Notes" are taken for notes.
 
 ## Rules that must always hold
 1. An ingredient's step amounts and its unused remainder add up exactly to what the list says.
@@ -33,8 +48,13 @@
 - An unclear group still attaches its members that have no amount, such as salt, with no brackets.
 - Each sentence is a step. Bullets and step numbers are dropped. Introductions, tips and lines such
   as "Serves 4" become notes.
-- After a line that seems to be wrapped in mid-sentence, a number is a step's only if it's 1 or the
-  next in turn. Inside a paragraph, it's any whole number under 100 that's a sentence by itself.
+- The steps go on after a tip at their next number. "Prep: 10 minutes" above the list is a note.
+- After a line that seems to be wrapped in mid-sentence, a number is a step's only if it begins a
+  list or is the next in turn, and the steps don't go on without it. Inside a paragraph, it's any
+  whole number under 100 that's a sentence by itself.
+- A line of the list can hold several ingredients, each with its own note. One that the vocabulary
+  lacks needs a weight or a volume. "2 eggs plus 1 yolk" is two. A label such as "Topping:" before
+  a quantity is a note, and makes no group.
 - A timer needs a number, so "overnight" and "a few minutes" stay as words. Times are rounded to
   whole seconds. "3 minutes per side" is one timer of 3 minutes.
 - A whole number under 60 straight after hours is minutes, as in "1 hr 30" or "1h30m", unless
@@ -44,8 +64,16 @@
 - The first plain mention takes all of an ingredient, unless it only prepares what later steps share
   out, as in "Grate the cheese. Add half the cheese." A later "1 cup stock" shares it out just as
   "1 cup of the stock" does, if the rest is asked for after that.
-- "Add the sugar" a second time is flagged as used twice, unless something was taken out of the pan
-  between the two. If some sugar is still unused, it's flagged as unclear. Neither adds any.
+- "Add the sugar" a second time, by any name for all of it, is flagged as used twice, unless it may
+  have been taken out between the two. "Drain the pasta" takes out only what its sentence names. If
+  some sugar is still unused, it's flagged as unclear. Neither adds any.
+- "Reserving", "keeping … back", "leaving" or "except" and an amount, straight after a name, keeps
+  that much back. After "drain", a measure that doesn't say what it's of is the liquid.
+- "Everything except half the sugar" is flagged, and leaves the sugar's amounts unknown.
+- "Quarter the onions" cuts them all, but "add quarter the onions" is a share. "Half of the 200 g
+  butter" is 100 g, and "the 70% chocolate" is all of it.
+- A listed food before "vinegar", "stock", "oil" or another `derived` word isn't a mention of it,
+  even in a list with no commas. If two synonyms are both listed, each means its own line.
 - What's been prepared, cooked or taken out can be added once with no flag, and so can another part
   of it, such as a lemon's juice or "the reserved ham". Each adding after that is flagged. Mixing it
   with something new, or putting it all back, counts as the first.
