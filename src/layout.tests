@@ -163,3 +163,11 @@ test "whatever is written around them, each recipe has its own list and steps" (
     .map(draft => "{draft.title else ""} / {shown(draft.list)} / {shown(draft.method)}")
   expect (paste, found) == (paste, expected)
 }
+
+test "a wrapped 1 is a step's number after the list, and not after prose that names a food" {
+  prose = "Melt the\nbutter (or some oil) and stir it well. Turn it down to gas mark\n1."
+  expect sorted("2 eggs\n\n{prose}") == [" / 2 eggs / {prose.replace("\n", " ")} / "]
+
+  listed = "2 large eggs, at room temperature and very lightly beaten"
+  expect sorted("{listed}\n1. Fry them.") == [" / {listed} / Fry them. / "]
+}

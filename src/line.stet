@@ -2,6 +2,7 @@
 import unicode
 import ./ingredient { parse_line }
 import ./quantity { read_count, skip_any }
+import ./sentences { split_sentences }
 import ./timers { read_time }
 import ./tokens { Token, is_capitalized, is_word_at, key_at, tokenize }
 import ./vocabulary { Role, Vocabulary }
@@ -87,11 +88,12 @@ fn Line.is_before_step(self, vocabulary: Vocabulary, ahead: [Numbered], next_num
   if next_number > 1 and sure == next_number { return false }
   if ahead[0].number != 1 { return ahead[0].number == next_number }
 
-  // It begins the steps, or they're all numbered 1.
+  // It begins the steps, they're all numbered 1, or this line is the end of the list.
   ahead.get(1)?.number == 2
     or next_number == 2
     or @marker is :bullet
-    or parse_line(vocabulary, @text)[0].is_just_food()
+    or (read_count(vocabulary, @tokens, 0) is not none
+      and split_sentences(vocabulary, @text).size == 1)
 }
 
 fn leading_number(line: Str) -> u16? {
