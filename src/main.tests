@@ -401,3 +401,48 @@ test "marinated chicken isn't used twice, but sugar still is" with scenarios {
     """
   expect_card(list, method, card)
 }
+
+test "beaten eggs can be poured in" with scenarios {
+  list = "Scramble\nIngredients\n3 eggs\n1 tbsp cornflour\n2 tbsp milk\n10 g butter\nsalt"
+  method = "Beat the eggs and season with salt. Mix the cornflour with the milk. Melt the butter. Pour in the eggs. Stir in the cornflour."
+  card = """
+    Scramble
+
+    1. Beat the eggs (3) and season with salt.
+       + 3 eggs
+       + salt
+    2. Mix the cornflour (1 tbsp) with the milk (2 tbsp).
+       + 1 tbsp cornflour
+       + 2 tbsp milk
+    3. Melt the butter (10 g).
+       + 10 g butter
+    4. Pour in the eggs.
+    5. Stir in the cornflour.
+
+    """
+  expect_card(list, method, card)
+}
+
+test "but beaten eggs go in only once, and their milk is already in" with scenarios {
+  list = "Omelette\nIngredients\n3 eggs\n50 ml milk\n10 g butter"
+  method =
+    "Beat the eggs with the milk. Melt the butter. Pour in the eggs. Add the eggs. Add the milk."
+  card = """
+    Omelette
+
+    1. Beat the eggs (3) with the milk (50 ml).
+       + 3 eggs
+       + 50 ml milk
+    2. Melt the butter (10 g).
+       + 10 g butter
+    3. Pour in the eggs.
+    4. Add the eggs.
+    5. Add the milk.
+
+    Check:
+    - Step 4: "the eggs" is added again, but the last of it went into step 3.
+    - Step 5: "the milk" is added again, but the last of it went into step 1.
+
+    """
+  expect_card(list, method, card)
+}
