@@ -580,3 +580,37 @@ test "nor is a bullet part of a step" (draw: u8) {
   recipe = convert(words, "{bullet} 2 eggs\n{bullet} Boil the eggs\n{bullet} Serve")[0]
   expect (bullet, recipe.steps.map(step => step.text)) == (bullet, ["Boil the eggs (2)", "Serve"])
 }
+
+test "a mixture goes in once by its first name, and the rest of it is already in" (draws: [u8; 5]) {
+  verb = pick("mix|combine|cream|beat|whisk|blend|sift|rub|fold|melt|stir together", draws[0])
+  opening = pick("Now |In a bowl, |Heat the oil, then |Melt the oil and ", draws[1])
+  first = pick("the eggs|3 eggs|eggs|all the large eggs", draws[2])
+  others = pick(
+    " with the milk| and milk|, milk and salt| into the milk| and milk and season with salt"
+      + "|, then add the milk",
+    draws[3],
+  )
+  before = pick("Stir.|Peel the eggs.", if first == "3 eggs" { 0 } else { draws[4] })
+
+  list = "3 eggs; 50 ml milk; 1 tbsp oil; salt"
+  method: List<Text> = [before, "{opening}{verb} {first}{others}.", "Heat a pan."]
+  expect_apart(list, method, 3, "Pour in the eggs.", "")
+  expect_apart(list, method + ["Pour in the eggs."], 4, "Add the eggs.", "[used_twice]")
+  expect_apart(list, method, 3, "Add the milk.", "[used_twice]")
+}
+
+test "whisking in makes no mixture, and nor does a mix or a whisk" (draw: u8) {
+  sentence = pick(
+    "Whisk in the eggs and milk.|Beat in the milk with the eggs.|Fold in gently the eggs and milk."
+      + "|Beat the milk with a whisk and the eggs.|Add the milk to the cake mix with the eggs.",
+    draw,
+  )
+  expect_apart("3 eggs; 50 ml milk", [sentence], 1, "Add the eggs.", "[used_twice]")
+}
+
+test "a mixture's name never adds what's unused of it" (draws: [u8; 2]) {
+  first = pick("2 eggs|half the eggs|an egg", draws[0])
+  add = pick("Pour in the eggs.|Fry the eggs.|Top with the egg.|Mix the eggs and oil.", draws[1])
+  recipe = recipe_from("4 eggs; 50 ml milk; 1 tbsp oil", ["Beat {first} with the milk.", add])
+  expect recipe.steps[1].ingredients.all(added => added.id != 1)
+}
