@@ -768,3 +768,11 @@ test "what only looks like a description, a verb or something kept back" {
   expect amounts("9 olives", "Drain the olives, reserving 2. Add the reserved olives.")
     == "7 olives | 2 olives"
 }
+
+test "a food's name is as much a verb after \"now\" as after \"then\"" {
+  action = each("cream the eggs", "butter the toast", "flour a board", "mince 2 eggs")
+  list = "2 eggs; 1 cup cream; 9 g butter; 9 g flour; 9 g mince"
+  for after in ["", " Add the remaining ingredients.", " Add the butter and flour."] {
+    expect amounts(list, "Now {action}.{after}") == amounts(list, "Then {action}.{after}")
+  }
+}
