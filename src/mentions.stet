@@ -376,9 +376,8 @@ fn Scanner.is_greasing_verb(self, at: Size, end: Size) -> Bool {
 fn Scanner.is_verb(self, at: Size, end: Size) -> Bool {
   before = key_at(@tokens, at - 1)
   is_action = @vocabulary.has(:action, @tokens, at)
-  if end > at + 1 or not (@begins_clause(at) or (is_action and before.ends_with("ly"))) {
-    return false
-  }
+  follows_adverb = before == "now" or before.ends_with("ly")
+  if end > at + 1 or not (@begins_clause(at) or (is_action and follows_adverb)) { return false }
 
   next = key_at(@tokens, end)
   if next == "the" or (next == "a" and not @is_pace(end)) { return true }
