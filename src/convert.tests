@@ -776,3 +776,12 @@ test "a food's name is as much a verb after \"now\" as after \"then\"" {
     expect amounts(list, "Now {action}.{after}") == amounts(list, "Then {action}.{after}")
   }
 }
+
+test "creaming takes no cream, whatever portion it's of" {
+  portion = each("2", "100 g", "half the", "all the large", "1 of the")
+  sentence = "{each("In a bowl,", "Then")} VERB {portion} eggs."
+  list = "2 eggs (100 g); 1 cup cream"
+  expect amounts(list, sentence.replace("VERB", "cream"))
+    == amounts(list, sentence.replace("VERB", "beat"))
+  expect amounts(list, "Add the eggs and cream 2 minutes later.") == "2 eggs, 1 cup cream"
+}
