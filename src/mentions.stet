@@ -387,7 +387,17 @@ fn Scanner.is_verb(self, at: Size, end: Size) -> Bool {
     and @name_at(@vocabulary.skip_all(:descriptor, @tokens, count.end)) is not none
   is_preparing = @vocabulary.has(:prepare, @tokens, at)
     and (has_count or (before == "then" and not @follows_cooking))
-  is_action and (at == 0 or next == "together" or @name_at(end) is not none or is_preparing)
+  is_mixing = @vocabulary.has(:combine, @tokens, at) and @is_portion_next(end)
+  is_action
+    and (at == 0 or next == "together" or @name_at(end) is not none or is_preparing or is_mixing)
+}
+
+// Returns true for "100 g butter" or "half of the soft butter".
+fn Scanner.is_portion_next(self, at: Size) -> Bool {
+  amount_end = read_quantity(@vocabulary, @tokens, at)?.end else at
+  start = @vocabulary.skip_all(:article, @tokens, skip_any(@tokens, amount_end, ["of"]))
+  key_at(@tokens, at) != "of"
+    and @name_at(@vocabulary.skip_all(:descriptor, @tokens, start)) is not none
 }
 
 // Returns true for what follows the name in "and eggs a little" or "and sugar a spoonful at a
