@@ -39,6 +39,7 @@
    gets.
 10. "The remaining" gives each listed ingredient in its run the same amount, whatever the order of
     the names.
+11. Adding a mixture by its first ingredient's name never adds that ingredient again.
 
 ## Other rules
 - The app reads JSON of our own design, which README.md describes.
@@ -77,6 +78,8 @@
 - What's been prepared, cooked or taken out can be added once with no flag, and so can another part
   of it, such as a lemon's juice or "the reserved ham". Each adding after that is flagged. Mixing it
   with something new, or putting it all back, counts as the first.
+- The first ingredient that's named after a `combine` word stands for that mixture, so for that one,
+  mixing is only preparing. "Whisk in" is adding, and makes no mixture.
 - If the step that used an ingredient, or one since, says to marinate, the next adding of it adds
   nothing and isn't flagged. If that was of a portion, the rest can follow it. A portion still comes
   from what's unused if there is any, and "season with salt" is still more salt.

@@ -171,8 +171,10 @@ test "each part is added once, and mixing it in counts" {
   part = each("zest", "juice")
   expect amounts("1 lemon", "Add the lemon zest. Add the lemon juice. Add the lemon {part}.")
     == "1 lemon |  |  [used_twice]"
-  expect amounts("9 g butter; 1 egg", "Melt the butter. Beat the butter and egg. Add the butter.")
+  expect amounts("9 g butter; 1 egg", "Melt the butter. Beat the egg and butter. Add the butter.")
     == "9 g butter | 1 egg |  [used_twice]"
+  expect amounts("9 g butter; 1 egg", "Melt the butter. Beat the butter and egg. Add the butter.")
+    == "9 g butter | 1 egg | "
   expect amounts(
     "2 onions",
     "Fry the onions. Remove the onions. Add the reserved onions. Add the remaining onions.",

@@ -11,7 +11,7 @@ fn Kitchen.choose(edit self, candidates: [Candidate], mention: Mention) -> Ingre
     and (mention.cue is :adding | :combining or mention.lead.portion is not :plain)
 
   // If this section's has run out, try another's that no later step is counting on.
-  if wants_more and not ids.any(id => @has_more(id)) {
+  if wants_more and not ids.any(id => @has_more(id) or @adds_mixture(id, mention)) {
     spare = candidates
       .map(candidate => candidate.id)
       .filter(id => @has_more(id) and not @outlook.is_handled_after(id, @position()))
@@ -38,6 +38,12 @@ fn Kitchen.choose(edit self, candidates: [Candidate], mention: Mention) -> Ingre
 
   @flag_ambiguous(ids)
   none
+}
+
+// Returns true for the first "pour in the eggs" after "beat the eggs with the milk".
+fn Kitchen.adds_mixture(self, id: IngredientId, mention: Mention) -> Bool {
+  latest = @account(id).addings.last() else @account(id).last_draw else return false
+  mention.cue is :adding and mention.lead.portion is :plain and @mention_at(latest).names_mixture
 }
 
 fn Kitchen.has_more(self, id: IngredientId) -> Bool {

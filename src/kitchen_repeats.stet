@@ -41,11 +41,12 @@ fn Kitchen.note_adding(edit self, id: IngredientId, mention: Mention) {
   @account(id).addings = others + [@position()]
 }
 
-// Returns true if the mention at this position added something, put it back or mixed another in.
+// Returns true if the mention at this position added something, put it back or mixed it into
+// another. What a mixture is named after has yet to go in.
 fn Kitchen.went_in(self, at: Size) -> Bool {
   mention = @mention_at(at)
   if mention.cue is :adding or mention.motion == :back { return true }
-  mention.cue is :combining and [at - 1, at + 1].any(beside => {
+  mention.cue is :combining and not mention.names_mixture and [at - 1, at + 1].any(beside => {
     @ledger.readings.get(beside) is some(other)
       and other.mention.step == mention.step
       and not other.added.is_empty()

@@ -26,6 +26,7 @@ pub data Mention {
   motion: Motion?,
   is_cooked: Bool,          // "fry the onions", or "slice the onions and fry"
   is_set_aside: Bool,       // It's set aside, reserved or transferred.
+  names_mixture: Bool,      // It's the eggs of "beat the eggs with the milk".
   section: Text? = none,    // the part of the list that its step is about
   is_alone: Bool = false,   // Its step names no other ingredient.
   is_repeated: Bool,        // Its sentence says "on each" or "at a time".
@@ -291,6 +292,9 @@ fn Scanner.add(edit self, lead: Lead, cue: Cue, at: Size, end: Size, target: Tar
     motion,
     is_cooked: @is_cooked(lead, cue),
     is_set_aside: motion is none and @is_set_aside(lead, end),
+    names_mixture: cue is :combining
+      and target is not :group(_) | :everything(_)
+      and @begins_mixture(),
     is_repeated: @is_repeated,
     last_marinade: @last_marinade,
   }
@@ -301,6 +305,22 @@ fn Scanner.add(edit self, lead: Lead, cue: Cue, at: Size, end: Size, target: Tar
   @follows_cooking = mention.adds_or_cooks()
   if not mention.is_cooked { @cooks_from = none }
   @mentions.push(mention)
+}
+
+// Returns true if the latest verb mixes, and no ingredient has been named since.
+fn Scanner.begins_mixture(self) -> Bool {
+  verb = @verb else return false
+  last = @mentions.last_where(mention => mention.target is not :something_else)
+  if not @vocabulary.has(:combine, @tokens, verb)
+      or (last is some(named) and named.lead.start > verb) {
+    return false
+  }
+
+  // "Fold in gently" adds, though "mix in a bowl" doesn't.
+  is_adding = @vocabulary.skip(:add, @tokens, verb) is some(end)
+    and skip_cookware(@vocabulary, @tokens, end) is none
+  is_noun = not @begins_action(verb) and key_at(@tokens, verb + 1) is "," | "and" | "with"
+  not is_adding and not is_noun
 }
 
 // The mention goes on to `end`.

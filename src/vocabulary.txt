@@ -267,7 +267,7 @@ add = add, add in, adding, stir in, stir through, mix in, whisk in, beat in, fol
 # So does what comes after one of these and "with".
 season = season, seasoning, sprinkle, top, garnish, drizzle, dot, finish, serve
 
-# These mix what they name, so it needs no adding afterwards.
+# These mix what they name. The first name then stands for the mixture, and the others are in it.
 combine = mix, combine, cream, beat, whisk, blend, sift, rub, fold, melt, dissolve, stir together
 
 # These may use only a smear, as in "butter the tin" or "dust with flour".

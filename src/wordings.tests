@@ -596,7 +596,11 @@ test "a mixture goes in once by its first name, and the rest of it is already in
   method: List<Text> = [before, "{opening}{verb} {first}{others}.", "Heat a pan."]
   expect_apart(list, method, 3, "Pour in the eggs.", "")
   expect_apart(list, method + ["Pour in the eggs."], 4, "Add the eggs.", "[used_twice]")
-  expect_apart(list, method, 3, "Add the milk.", "[used_twice]")
+
+  // Mixing the milk only counts as adding it if it's with something new.
+  if before == "Stir." {
+    expect_apart(list, method, 3, "Add the milk.", "[used_twice]")
+  }
 }
 
 test "whisking in makes no mixture, and nor does a mix or a whisk" (draw: u8) {
@@ -613,4 +617,10 @@ test "a mixture's name never adds what's unused of it" (draws: [u8; 2]) {
   add = pick("Pour in the eggs.|Fry the eggs.|Top with the egg.|Mix the eggs and oil.", draws[1])
   recipe = recipe_from("4 eggs; 50 ml milk; 1 tbsp oil", ["Beat {first} with the milk.", add])
   expect recipe.steps[1].ingredients.all(added => added.id != 1)
+}
+
+test "nor another section's, until the mixture has gone in" {
+  method = sentences_of("Beat the eggs with the milk.;Pour in the eggs.;Top with the egg.")
+  recipe = recipe_from("3 eggs; 50 ml milk; For the glaze:; 1 egg", method)
+  expect outcomes(recipe) == ["3 eggs, 50 ml milk", "", "1 egg"]
 }
