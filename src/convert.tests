@@ -787,3 +787,9 @@ test "creaming takes no cream, whatever portion it's of" {
     == amounts(list, sentence.replace("VERB", "beat"))
   expect amounts(list, "Add the eggs and cream 2 minutes later.") == "2 eggs, 1 cup cream"
 }
+
+test "what's reserved later in the sentence is kept back from its first ingredient" {
+  method = "Stir the cheese into the sauce, reserving 20 g. Sprinkle with the reserved cheese."
+  expect guided("100 g cheese", method)
+    == "Stir the cheese (80 g) into the sauce, reserving 20 g. Sprinkle with the reserved cheese (20 g)."
+}
