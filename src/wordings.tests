@@ -624,3 +624,66 @@ test "nor another section's, until the mixture has gone in" {
   recipe = recipe_from("3 eggs; 50 ml milk; For the glaze:; 1 egg", method)
   expect outcomes(recipe) == ["3 eggs, 50 ml milk", "", "1 egg"]
 }
+
+// Each puts in the olives, and goes on to other words.
+fn adding_olives(draw: u8) -> Text {
+  pick(
+    "Stir all the olives into the sauce|Add all the olives to the pan and stir well"
+      + "|Mix all the olives with the pasta|Add all the olives and the pasta"
+      + "|Slice all the olives into a bowl|Stir all the olives into the pesto"
+      + "|Fry all the olives in a pan",
+    draw,
+  )
+}
+
+test "it's kept back wherever that's said, if a later step asks for it" (draws: [u8; 5]) {
+  (list, amount, first, kept): (Str, Str, Str, Str) = each(
+    ("200 g olives", "50 g", "150 g olives", "50 g olives"),
+    ("200 g olives", "a quarter", "150 g olives", "50 g olives"),
+    ("12 olives", "3", "9 olives", "3 olives"),
+    ("200 g olives", "a few", "[unclear]", "[unclear]"),
+  )
+  before = pick("Heat a pan.|Rinse the olives.|Add everything except the olives.", draws[0])
+  add = adding_olives(draws[1])
+  last = pick(
+    "Top with the reserved olives.|Add the remaining olives.|Scatter over the rest of the olives.",
+    draws[2],
+  )
+
+  // The other ingredients get what they would have anyway.
+  lines = "{list}; 300 g pasta"
+  var expected =
+    outcomes(recipe_from(lines, [before, "{add}."])).map(outcome => outcome.replace(list, ""))
+  expected[1] = first + expected[1]
+  method = [before, "{add}{keeping_back(amount, [draws[3], draws[4]])}.", last]
+  got = outcomes(recipe_from(lines, method))
+  expect (method, got) == (method, expected + [kept])
+}
+
+test "and if none does, the olives all go in" (draws: [u8; 2]) {
+  add = pick("Stir the olives into the sauce|Mix the olives with the pasta", draws[0])
+  last = pick("Serve.|Add the reserved pasta.|Add the reserved sauce.|Stir the olives.", draws[1])
+  recipe = recipe_from("200 g olives; 300 g pasta", ["{add}, reserving 50 g.", last])
+  expect recipe.steps[0].ingredients[0].display == "200 g olives"
+}
+
+test "nothing is kept back from what an earlier step cooked" (ways: [u8; 2], draw: u8) {
+  list = "4 onions; 1 tbsp oil; 200 g rice"
+  stir: Text = "Stir the onions into the sauce"
+  last: Text = "Top with the reserved onions."
+  method = cooking(ways) + ["{stir}, reserving {pick("half|1|a few", draw)}.", last]
+  expect (method, outcomes(recipe_from(list, method)))
+    == (method, outcomes(recipe_from(list, cooking(ways) + ["{stir}.", last])))
+}
+
+test "nor from what its own sentence has cooked by then" {
+  done = each(
+    " until soft, reserving",
+    ", then tip into a bowl, reserving",
+    " in a pan, then reserve",
+    " in a pan and set aside",
+    " in a pan, set aside",
+  )
+  method: List<Text> = ["Fry the onions{done} half.", "Top with the reserved onions."]
+  expect outcomes(recipe_from("4 onions", method)) == ["4 onions", ""]
+}
