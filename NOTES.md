@@ -20,8 +20,6 @@
   flour's is for "sifted flour", though the true one can be far off.
 - If plain "sugar" or "milk" is listed, "icing sugar" or "coconut milk" in a step means that, with
   no flag. Should a more exact name be flagged as never listed?
-- In "Stir the cheese into the sauce, reserving 20 g", is that cheese or sauce? The step gets all
-  the cheese, with no flag. Only words straight after the name keep some back.
 - Is "1.000 g" or "1 000 g" a kilogram? The first is read as 1 g, and the second as one item.
 - Should "Brown lentils" at the end of a list be an ingredient? With no "Method" heading, it begins
   the steps. And unnumbered steps after a line with just "Tip:" or "Notes" are taken for notes.
@@ -63,13 +61,16 @@
   range.
 - "Half the butter" is half of what was listed. "Half the remaining butter" is half of what's left.
 - The first plain mention takes all of an ingredient, unless it only prepares what later steps share
-  out, as in "Grate the cheese. Add half the cheese." A later "1 cup stock" shares it out just as
+  out, as in "Grate the cheese. Add half the cheese", or "all but 20 g". A later "1 cup stock" shares it out just as
   "1 cup of the stock" does, if the rest is asked for after that.
 - "Add the sugar" a second time, by any name for all of it, is flagged as used twice, unless it may
   have been taken out between the two. "Drain the pasta" takes out only what its sentence names. If
   some sugar is still unused, it's flagged as unclear. Neither adds any.
 - "Reserving", "keeping … back", "leaving" or "except" and an amount, straight after a name, keeps
   that much back. After "drain", a measure that doesn't say what it's of is the liquid.
+- Later in a sentence, those words keep back its first ingredient, if a later step asks for "the
+  reserved" or "the remaining" of that by name. A name straight before them wins only if it's asked
+  for too. Nothing is kept of what has gone in before, or has been cooked by then (rules 2 and 9).
 - "Everything except half the sugar" is flagged, and leaves the sugar's amounts unknown.
 - "Quarter the onions" cuts them all, but "add quarter the onions" is a share. "Half of the 200 g
   butter" is 100 g, and "the 70% chocolate" is all of it.

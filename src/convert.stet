@@ -4,6 +4,7 @@ import ./catalog { Catalog, IngredientId }
 import ./choice { name_bare_moves, name_bare_portions, narrow }
 import ./fraction { value_of }
 import ./ingredient { Ingredient, parse_line }
+import ./keeping { settle_keeping }
 import ./kitchen { allocate }
 import ./layout { Draft, Passage, split_recipes }
 import ./ledger {
@@ -43,6 +44,7 @@ fn convert_draft(vocabulary: Vocabulary, draft: Draft) -> Recipe {
   name_bare_portions(edit mentions)
   assign_sections(vocabulary, catalog, sentences, edit mentions)
   for edit mention in mentions { mention.target = narrow(catalog, mention) }
+  mentions = settle_keeping(mentions)
   name_bare_moves(edit mentions)
   allocation = allocate(vocabulary, catalog, mentions)
 

@@ -24,15 +24,16 @@ pub data Mention {
   lead: Lead,
   cue: Cue,
   motion: Motion?,
-  is_cooked: Bool,          // "fry the onions", or "slice the onions and fry"
-  is_set_aside: Bool,       // It's set aside, reserved or transferred.
-  names_mixture: Bool,      // It's the eggs of "beat the eggs with the milk".
-  section: Text? = none,    // the part of the list that its step is about
-  is_alone: Bool = false,   // Its step names no other ingredient.
-  is_repeated: Bool,        // Its sentence says "on each" or "at a time".
-  lifts: Size = 0,          // how many words before it take something out, but don't say what
-  is_lifted: Bool = false,  // Its sentence takes out what it names, as in "drain the pasta".
-  last_marinade: Size?,     // the latest step that says to marinate, before this mention
+  is_cooked: Bool,           // "fry the onions", or "slice the onions and fry"
+  is_set_aside: Bool,        // It's set aside, reserved or transferred.
+  names_mixture: Bool,       // It's the eggs of "beat the eggs with the milk".
+  section: Text? = none,     // the part of the list that its step is about
+  is_alone: Bool = false,    // Its step names no other ingredient.
+  is_repeated: Bool,         // Its sentence says "on each" or "at a time".
+  lifts: Size = 0,           // how many words before it take something out, but don't say what
+  is_lifted: Bool = false,   // Its sentence takes out what it names, as in "drain the pasta".
+  keeping: Keeping? = none,  // only for the first ingredient in its step
+  last_marinade: Size?,      // the latest step that says to marinate, before this mention
 }
 
 pub fn Mention.is_of_list(self) -> Bool { @target is :listed(_) | :group(_) | :everything(_) }
@@ -74,6 +75,10 @@ pub fn Mention.saves_rest(self) -> Bool {
   @cue is :reserving and @lead.portion is :share_of_rest(_)
 }
 
+pub fn Mention.asks_for_rest(self) -> Bool {
+  (@lead.is_rest or @lead.portion is :share_of_rest(_)) and @cue is not :watching | :holding
+}
+
 pub fn Mention.sets_portion_aside(self) -> Bool { @is_set_aside and @lead.portion is not :plain }
 
 // "Put everything in a pot" begins a recipe, but "stir everything" is about what's in it.
@@ -110,6 +115,7 @@ pub fn find_mentions(
 
     var at = 0
     while at < scanner.tokens.size { at = scanner.read_at(at) }
+    scanner.note_keeping()
     last_marinade = scanner.last_marinade
     if scanner.cooks_last_step is some(reference) {
       cook_last_step(edit mentions, step, reference, is_pan_empty)

@@ -1,32 +1,81 @@
 // Reads what a step keeps back, as in "the cheese, reserving 20 g" or "all the basil but a little".
 part of mentions
 
+// Words later in a sentence that may keep some of an ingredient back. `portion` is what then goes
+// in, and `start` and `end` are offsets in the step's text.
+pub data Keeping { portion: Portion, start: Size, end: Size }
+
 // `target` is named just before `at`. Returns the position after what's kept back.
 fn Scanner.read_kept_back(self, at: Size, target: Target, edit lead: Lead) -> Size {
   if lead.portion is not :plain { return at }
-  start = @skip_keeping(at, lead) else return at
-  (kept, amount_end) = @kept_amount(start) else return at
-  end = @kept_end(amount_end, target) else return at
-  if @vocabulary.has(:repeat, @tokens, end) { return at }  // "but 1 at a time"
-  if end == amount_end and @is_of_something_else(kept, lead, start, end) { return at }
+  (portion, end) = @keeping_at(at, target, lead) else return at
+  if @is_next_action(at) and @is_cooked(lead, @cue_for(lead, at)) { return at }
+  lead.portion = portion
+  end
+}
 
-  lead.portion = match kept {
+// Finds the end of "stir the cheese into the sauce, reserving 20 g", once the sentence has been
+// read. Whether that's cheese depends on the later steps.
+fn Scanner.note_keeping(edit self) {
+  first =
+    @mentions.find_where(mention => mention.target is not :something_else | :unnamed) else return
+  subject = @mentions[first]
+  is_used = subject.cue is :adding | :combining | :preparing | :neutral
+  if not is_used or subject.target is not :listed(_) or not subject.lead.asks_for_all() { return }
+
+  for at in @tokens.partition_point(token => token.end <= subject.end)..@tokens.size {
+    if subject.is_cooked and @ends_cooking(at) { return }
+    if @begins_clause(at) { continue }  // "and reserve 20 g" comes afterwards.
+    (portion, end) = @keeping_at(at, subject.target, subject.lead) else continue
+    @mentions[first].keeping = Keeping {
+      portion,
+      start: @tokens[at - 1].end,
+      end: @tokens[end - 1].end,
+    }
+
+    return
+  }
+}
+
+// What's reserved after "until soft", "for 5 minutes" or another verb has been cooked by then.
+fn Scanner.ends_cooking(self, at: Size) -> Bool {
+  @is_next_action(at)
+    or @is_action(at)
+    or @vocabulary.has(:watch, @tokens, at)
+    or @vocabulary.seconds.find(@tokens, at) is not none
+}
+
+// Returns true for the comma in "fry the onions, set aside half", where the frying comes first.
+fn Scanner.is_next_action(self, at: Size) -> Bool {
+  key_at(@tokens, at) == ","
+    and @vocabulary.has(:reserve, @tokens, at + 1)
+    and not key_at(@tokens, at + 1).ends_with("ing")
+}
+
+// Reads ", reserving 20 g". Returns the portion that still goes in, and where those words end.
+fn Scanner.keeping_at(self, at: Size, target: Target, lead: Lead) -> (Portion, Size)? {
+  start = try @skip_keeping(at, lead)
+  (kept, amount_end) = try @kept_amount(start)
+  end = try @kept_end(amount_end, target)
+  if @vocabulary.has(:repeat, @tokens, end) { return none }  // "but 1 at a time"
+  if end == amount_end and @is_of_something_else(kept, lead, start, end) { return none }
+
+  portion: Portion = match kept {
     :measured(quantity) => :all_but(quantity)
-    :share(share) => :share(Fraction.of(1).minus(share) else panic("a share is less than 1"))
+    :share(share) => {
+      used = Fraction.of(1).minus(share) else panic("a share is less than 1")
+      if lead.is_rest { :share_of_rest(used) } else { :share(used) }
+    }
     else => :vague
   }
 
-  end
+  (portion, end)
 }
 
 // Skips ", reserving" or "except for".
 fn Scanner.skip_keeping(self, at: Size, lead: Lead) -> Size? {
   verb = skip_any(@tokens, at, [",", "("])
-  if @vocabulary.skip(:reserve, @tokens, verb) is some(end) {
-    // In "fry the onions, set aside half", the frying comes first.
-    is_next_action = key_at(@tokens, at) == "," and not key_at(@tokens, verb).ends_with("ing")
-    return if is_next_action and @is_cooked(lead, @cue_for(lead, at)) { none } else { end }
-  }
+  if @vocabulary.skip(:reserve, @tokens, verb) is some(end) { return end }
 
   // "But" only makes an exception to "all".
   is_aside = key_at(@tokens, verb) is "but" | "no" | "not" and @tokens[lead.start].key != "all"

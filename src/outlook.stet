@@ -20,7 +20,7 @@ type Plans {
   handled: Size? = none,     // any that does something with it
   added: Size? = none,       // one that puts it in or asks for a portion, and can mean no other
   portioned: Size? = none,   // "half the", "50 g" or "the rest of the"
-  measured: Size? = none,    // "half the" or "50 g"
+  measured: Size? = none,    // "half the", "50 g", or "all but 50 g" of what isn't in yet
   divided: Size? = none,     // "half the", "50 g of the", or "50 g" with "the rest" to come
   shared_out: Size? = none,  // a portion of a group that it's in
 }
@@ -47,7 +47,10 @@ pub fn Outlook.new(catalog: Catalog, mentions: [Mention]) -> Outlook {
       edit plans = outlook.plans.get_or_insert(id, Plans {})
       if mention.is_in_food() { plans.is_named = true }
       if mention.lead.keeps_back or mention.saves_rest() { plans.is_kept_back = true }
-      if asks_for_rest(mention) and (not may_move or may_want_unused(mention)) { plans.note_rest() }
+      if mention.asks_for_rest() and (not may_move or may_want_unused(mention)) {
+        plans.note_rest()
+      }
+
       if may_move {
         plans.note_move(at, mention)
       } else if mention.target is :listed(_) and mention.cue is not :watching {
@@ -60,11 +63,6 @@ pub fn Outlook.new(catalog: Catalog, mentions: [Mention]) -> Outlook {
 
   outlook.note_groups(catalog, mentions, first)
   outlook
-}
-
-fn asks_for_rest(mention: Mention) -> Bool {
-  (mention.lead.is_rest or mention.lead.portion is :share_of_rest(_))
-    and mention.cue is not :watching | :holding
 }
 
 // "The rest" shows that the amounts before it were parts of one whole, as "of the" does.
@@ -84,7 +82,7 @@ fn Outlook.note_bare_rest(edit self, mentions: [Mention], since: Size) {
 
 // "The remaining slices" can only be of something that an earlier step had a portion of.
 fn Outlook.note_pieces(edit self, at: Size, mention: Mention, ids: [IngredientId]) {
-  if not asks_for_rest(mention) { return }
+  if not mention.asks_for_rest() { return }
   for id in ids {
     edit plans = @plans.get(id) else continue
     if plans.portioned is none { continue }
@@ -166,6 +164,7 @@ fn Plans.note(edit self, at: Size, mention: Mention, is_certain: Bool) {
   if is_certain and is_addition { @added = at }
   if lead.portion is not :plain { @portioned = at }
   if lead.portion is :share(_) | :measured(_) | :one { @measured = at }
+  if lead.portion is :all_but(_) and not @is_in_by_name { @measured = at }
   if lead.portion is :share(_) or (lead.portion is :measured(_) and lead.is_partitive) {
     @divided = at
   }

@@ -644,23 +644,53 @@ test "it's kept back wherever that's said, if a later step asks for it" (draws: 
     ("200 g olives", "a few", "[unclear]", "[unclear]"),
   )
   before = pick("Heat a pan.|Rinse the olives.|Add everything except the olives.", draws[0])
+  if amount == "a few" and before.starts_with("Rinse") { return }  // See the next test.
   add = adding_olives(draws[1])
   last = pick(
     "Top with the reserved olives.|Add the remaining olives.|Scatter over the rest of the olives.",
     draws[2],
   )
 
-  // The other ingredients get what they would have anyway.
   lines = "{list}; 300 g pasta"
-  var expected =
-    outcomes(recipe_from(lines, [before, "{add}."])).map(outcome => outcome.replace(list, ""))
-  expected[1] = first + expected[1]
   method = [before, "{add}{keeping_back(amount, [draws[3], draws[4]])}.", last]
-  got = outcomes(recipe_from(lines, method))
-  expect (method, got) == (method, expected + [kept])
+  recipe = recipe_from(lines, method)
+  expect (method, outcomes(about(recipe, true))) == (method, ["", first, kept])
+
+  // The other ingredients get what they would have anyway.
+  plain = recipe_from(lines, [before, "{add}.", "Serve."])
+  expect (method, outcomes(about(recipe, false))) == (method, outcomes(about(plain, false)))
 }
 
-test "and if none does, the olives all go in" (draws: [u8; 2]) {
+// Leaves in only what's about the first ingredient, or only what isn't.
+fn about(take recipe: Recipe, is_first: Bool) -> Recipe {
+  for edit step in recipe.steps {
+    step.ingredients.retain(added => (added.id == 1) == is_first)
+  }
+
+  recipe.flags.retain(flag => (flag.ingredient == 1) == is_first)
+  recipe
+}
+
+test "an unknown amount leaves it all with a step that prepared it" {
+  method = "Rinse the olives.;Tip the olives into a pan, saving a few.;Add the reserved olives."
+  expect outcomes(recipe_from("9 olives", sentences_of(method))) == ["9 olives", "", ""]
+}
+
+test "it can be kept back from the rest, or from the nearer name if that's asked for too" {
+  list = "200 g olives; 300 g pasta"
+  (kept, first, last) = each(("20 g", "80 g", "20 g"), ("a quarter", "75 g", "25 g"))
+  method: List<Text> = [
+    "Add half the olives.",
+    "Stir the remaining olives into the sauce, reserving {kept}.",
+    "Top with the reserved olives.",
+  ]
+  expect outcomes(recipe_from(list, method))[1..] == ["{first} olives", "{last} olives"]
+
+  both = "Mix the olives and pasta, reserving 20 g.;Add the reserved pasta and olives."
+  expect outcomes(recipe_from(list, sentences_of(both)))[0] == "200 g olives, 280 g pasta"
+}
+
+test "if no step asks for it, the olives all go in" (draws: [u8; 2]) {
   add = pick("Stir the olives into the sauce|Mix the olives with the pasta", draws[0])
   last = pick("Serve.|Add the reserved pasta.|Add the reserved sauce.|Stir the olives.", draws[1])
   recipe = recipe_from("200 g olives; 300 g pasta", ["{add}, reserving 50 g.", last])

@@ -1,0 +1,87 @@
+// Settles whether "stir the cheese into the sauce, reserving 20 g" keeps back cheese. It does if a
+// later step asks for the rest of the cheese, and none had gone in before.
+import ./catalog { IngredientId }
+import ./mentions { Keeping, Mention }
+
+// What the steps so far have done with an ingredient.
+type Past =
+  | named    // "grate the cheese"
+  | grouped  // "add everything", which an "except" may yet undo
+  | used     // "add the cheese" or "half the cheese"
+
+type Keeper {
+  last_asked: Map<IngredientId, Size> = Map(),  // the last step that asks for the rest of it
+  pasts: Map<IngredientId, Past> = Map(),
+}
+
+// The mentions have been narrowed. Any that's only the amount that's kept back is dropped.
+pub fn settle_keeping(take mentions: List<Mention>) -> List<Mention> {
+  if mentions.all(mention => mention.keeping is none) { return mentions }
+
+  var keeper = Keeper {}
+  for mention in mentions {
+    if mention.target is not :listed(_) or not mention.asks_for_rest() { continue }
+    for id in mention.likeliest() { keeper.last_asked[id] = mention.step }
+  }
+
+  var settled = List<Mention>()
+  for chunk in mentions.chunks_by(mention => mention.step) {
+    var step = copy chunk
+    keeper.settle(edit step)
+    for mention in step { keeper.note(mention) }
+    settled.append(step)
+  }
+
+  settled
+}
+
+fn Keeper.settle(self, edit step: List<Mention>) {
+  first = step.find_where(mention => mention.keeping is not none) else return
+  keeping = step[first].keeping else return
+  if not @is_asked_for(step[first]) or not @has_some_to_keep(step[first], keeping) { return }
+
+  // In "into the pasta, reserving 20 g", the nearer name keeps it if that's asked for too.
+  if edit step.first_where(mention => mention.end == keeping.start) is some(nearer)
+      and nearer.lead.keeps_back {
+    if @is_asked_for(nearer) { return }
+    nearer.lead.portion = :plain
+    nearer.lead.keeps_back = false
+  }
+
+  step[first].lead.portion = keeping.portion
+  step[first].lead.keeps_back = true
+  step.retain(mention => mention.end <= keeping.start or mention.end > keeping.end)
+}
+
+fn Keeper.is_asked_for(self, mention: Mention) -> Bool {
+  mention.likeliest().any(id => @last_asked.get(id) is some(step) and step > mention.step)
+}
+
+// A plain name means what's in the pan once any has gone in. And a step that only prepared it can't
+// leave an unknown amount to this one.
+fn Keeper.has_some_to_keep(self, mention: Mention, keeping: Keeping) -> Bool {
+  mention.target is :listed(_)
+    and (mention.lead.is_rest or mention.likeliest().all(id => match @pasts.get(id) {
+      none => true
+      some(:named) => keeping.portion is not :vague
+      some(:grouped | :used) => false
+    }))
+}
+
+fn Keeper.note(edit self, mention: Mention) {
+  is_used = mention.puts_in() or mention.lead.portion is not :plain
+  for id in mention.likeliest() {
+    past = @pasts.get(id)
+    if mention.cue is :holding and past == :grouped {
+      _ = @pasts.swap_remove(id)
+    } else if mention.is_in_food() and past is none | some(:named) {
+      @pasts[id] = if not is_used {
+        :named
+      } else if mention.target is :listed(_) {
+        :used
+      } else {
+        :grouped
+      }
+    }
+  }
+}
