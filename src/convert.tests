@@ -793,3 +793,8 @@ test "what's reserved later in the sentence is kept back from its first ingredie
   expect guided("100 g cheese", method)
     == "Stir the cheese (80 g) into the sauce, reserving 20 g. Sprinkle with the reserved cheese (20 g)."
 }
+
+test "garlic salt and almond butter aren't the listed garlic and butter" {
+  expect amounts("2 cloves garlic; 50 g butter", "Use garlic salt. Use almond butter.")
+    == " |  [never_listed] [never_listed] [never_used] [never_used]"
+}
