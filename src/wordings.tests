@@ -717,3 +717,52 @@ test "nor from what its own sentence has cooked by then" {
   method: List<Text> = ["Fry the onions{done} half.", "Top with the reserved onions."]
   expect outcomes(recipe_from("4 onions", method)) == ["4 onions", ""]
 }
+
+test "a food with two others in its name is neither of them" {
+  (first, second): (Str, Str) = each(
+    ("garlic", "salt"),
+    ("onion", "salt"),
+    ("celery", "salt"),
+    ("almond", "butter"),
+    ("cashew", "butter"),
+    ("hazelnut", "butter"),
+    ("peanut", "butter"),
+    ("nut", "butter"),
+    ("apple", "butter"),
+    ("cocoa", "butter"),
+    ("lemon", "pepper"),
+    ("coconut", "water"),
+  )
+  add = "Add {each("the", "half the", "5 g")} {first} {second}."
+  method: List<Text> = ["Add the {first} and {second}."]
+  expect_apart("9 g {first}; 8 g {second}", method, 0, add, "[never_listed]")
+
+  listed = recipe_from("9 g {first}; 8 g {second}; 10 g {first} {second}", [add] + method)
+  expect outcomes(listed)[0].ends_with(" g {first} {second}")
+  expect outcomes(listed)[1] == "9 g {first}, 8 g {second}"
+}
+
+test "a kind of flour or milk isn't what it's made from" {
+  (source, food): (Str, Str) = each(
+    ("rice", "flour"),
+    ("chickpea", "flour"),
+    ("coconut", "flour"),
+    ("oat", "flour"),
+    ("rice", "milk"),
+    ("cashew", "milk"),
+    ("coconut", "cream"),
+    ("coconut", "sugar"),
+  )
+  method: List<Text> = ["Add the {source}."]
+  expect_apart("9 g {source}", method, 0, "Add the {source} {food}.", "[never_listed]")
+  expect outcomes(recipe_from("8 g {source} {food}", ["Add the {food}."]))
+    == ["8 g {source} {food}"]
+}
+
+test "garlic salt is still dry, and garlic butter is still made from what's listed" {
+  list = "1 g garlic salt; 2 g almond butter; 3 g garlic; 4 g butter"
+  method = "Mix the garlic and butter.;Add the dry ingredients.;Add the wet ingredients."
+    + ";Spread the garlic butter."
+  expect outcomes(recipe_from(list, sentences_of(method)))
+    == ["3 g garlic, 4 g butter", "1 g garlic salt", "2 g almond butter", ""]
+}
