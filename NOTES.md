@@ -74,6 +74,8 @@
 - "Everything except half the sugar" is flagged, and leaves the sugar's amounts unknown.
 - "Quarter the onions" cuts them all, but "add quarter the onions" is a share. "Half of the 200 g
   butter" is 100 g, and "the 70% chocolate" is all of it.
+- Garlic salt, almond butter and the like are foods of their own, so "the salt" never means one.
+  Rice flour and coconut cream are kinds of flour and cream. Garlic butter is made in the recipe.
 - A listed food before "vinegar", "stock", "oil" or another `derived` word isn't a mention of it,
   even in a list with no commas. If two synonyms are both listed, each means its own line.
 - What's been prepared, cooked or taken out can be added once with no flag, and so can another part

@@ -137,13 +137,14 @@ berry = blueberry, raspberry, strawberry, blackberry
 cheese = cheddar, parmesan, mozzarella, feta, gruyere, ricotta, halloumi, cream cheese
 chocolate = dark chocolate, milk chocolate, white chocolate
 coriander = ground coriander
-cream = double cream, single cream, sour cream
+cream = double cream, single cream, sour cream, coconut cream
 egg = egg yolk, egg white
 fish = salmon, cod, haddock, tuna
-flour = self-raising flour, bread flour, wholemeal flour, almond flour
+flour = self-raising flour, bread flour, wholemeal flour, almond flour, chickpea flour,
+  coconut flour, oat flour, rice flour
 ginger = ground ginger
 meat = beef, mince, steak, chicken, pork, lamb, turkey
-milk = coconut milk, oat milk, soy milk, almond milk, condensed milk
+milk = coconut milk, oat milk, soy milk, almond milk, cashew milk, rice milk, condensed milk
 nut = almond, walnut, pecan, peanut, cashew, hazelnut, pine nut
 oil = olive oil, vegetable oil, sunflower oil, sesame oil, coconut oil
 onion = red onion, spring onion
@@ -151,16 +152,17 @@ pasta = spaghetti, penne, fusilli, macaroni, linguine, tagliatelle, rigatoni
 pepper = black pepper, white pepper, bell pepper
 potato = sweet potato
 stock = chicken stock, vegetable stock, beef stock
-sugar = white sugar, brown sugar, caster sugar, icing sugar
+sugar = white sugar, brown sugar, caster sugar, icing sugar, coconut sugar
 syrup = maple syrup, golden syrup
 wine = red wine, white wine
 
 [groups]  # A group takes in the kinds of its foods too, unless they're in a group of their own.
 dry ingredients, dry stuff = flour, sugar, salt, baking powder, baking soda, cream of tartar, cocoa,
   cornflour, oat, yeast, cinnamon, nutmeg, allspice, mixed spice, ground ginger, cornmeal, semolina,
-  milk powder
+  milk powder, celery salt, garlic salt, onion salt
 wet ingredients, liquid ingredients, wet stuff = egg, milk, buttermilk, cream, yogurt, butter,
-  margarine, oil, water, vanilla, honey, syrup
+  margarine, oil, water, vanilla, honey, syrup, almond butter, apple butter, cashew butter,
+  cocoa butter, hazelnut butter, nut butter, coconut water
 vegetables, veg, veggies = aubergine, bell pepper, broccoli, cabbage, carrot, cauliflower, celery,
   courgette, cucumber, green bean, kale, leek, mushroom, onion, parsnip, pea, potato, shallot,
   spinach, squash, sweetcorn
@@ -172,9 +174,9 @@ fruit = apple, banana, berry, mango, orange, peach, pear, raisin
 
 [foods]  # Any others. A food that's named anywhere in this file is known.
 anchovy, avocado, bacon, bread, caper, chorizo, coconut, coffee, couscous, curry paste,
-  fish sauce, garlic, ham, hot sauce, ice, ice cream, jam, ketchup, lemon, lentil, lettuce, lime,
-  mustard, noodle, olive, passata, peanut butter, pesto, rice, salsa, sausage, sesame seed,
-  soy sauce, tahini, tofu, tomato, tortilla, vinegar, worcestershire sauce
+  fish sauce, garlic, ham, hot sauce, ice, ice cream, jam, ketchup, lemon, lemon pepper, lentil,
+  lettuce, lime, mustard, noodle, olive, passata, peanut butter, pesto, rice, salsa, sausage,
+  sesame seed, soy sauce, tahini, tofu, tomato, tortilla, vinegar, worcestershire sauce
 
 [conversions]
 # No densities are built in, so weight and volume aren't converted until you supply one, like this:
