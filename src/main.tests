@@ -446,3 +446,29 @@ test "but beaten eggs go in only once, and their milk is already in" with scenar
     """
   expect_card(list, method, card)
 }
+
+test "icing sugar is never listed once the sugar has gone" with scenarios {
+  list = "Toast\nIngredients\n2 tbsp oil\n2 cloves garlic\n50 g butter\n100 g sugar"
+  method = "Heat the olive oil. Sprinkle with garlic salt. Spread with almond butter. Fry the garlic in the butter. Add the sugar. Dust with icing sugar."
+  card = """
+    Toast
+
+    1. Heat the olive oil (2 tbsp).
+       + 2 tbsp oil
+    2. Sprinkle with garlic salt.
+    3. Spread with almond butter.
+    4. Fry the garlic (2 cloves) in the butter (50 g).
+       + 2 cloves garlic
+       + 50 g butter
+    5. Add the sugar (100 g).
+       + 100 g sugar
+    6. Dust with icing sugar.
+
+    Check:
+    - Step 2: "garlic salt" isn't in the ingredient list.
+    - Step 3: "almond butter" isn't in the ingredient list.
+    - Step 6: "icing sugar" isn't in the ingredient list.
+
+    """
+  expect_card(list, method, card)
+}
