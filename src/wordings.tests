@@ -766,3 +766,62 @@ test "garlic salt is still dry, and garlic butter is still made from what's list
   expect outcomes(recipe_from(list, sentences_of(method)))
     == ["3 g garlic, 4 g butter", "1 g garlic salt", "2 g almond butter", ""]
 }
+
+// Pairs each food in the vocabulary with each of its varieties, but not an egg with its parts.
+fn varieties() -> List<(Text, Text)> {
+  words.foods
+    .flat_map(variety => variety.kinds.map(kind => (words.foods[kind].name, variety.name)))
+    .filter(((food, _)) => food != "egg")
+}
+
+test "a more exact name is never listed once other names have had it all" (draws: [u8; 2]) {
+  for (food, variety) in varieties() {
+    first = pick(
+      "Add the {food}.|Add half the {food}, then the rest.|Add 8 g {food}.|Mix everything and the egg.",
+      draws[0],
+    )
+    uses = if first.starts_with("Mix") {
+      "Stir the {variety}.|Wait until the {variety} is hot."
+    } else {
+      "Add the {variety}.|Dust with {variety}.|Add 2 g {variety}.|Add the remaining {variety}."
+        + "|Remove the {variety}."
+    }
+
+    expect_apart("8 g {food}; 1 egg", [first], 1, pick(uses, draws[1]), "[never_listed]")
+  }
+}
+
+test "until then it means the listed one, and goes on doing so" (draw: u8) {
+  method = pick(
+    "Add the X.;Add the X.|Add half the Y.;Add the remaining X.;Stir the X."
+      + "|Add half the X.;Add the remaining Y.;Add 2 g X.|Chop the X.;Add half.;Add the rest.;Stir the X.",
+    draw,
+  )
+
+  for (food, variety) in varieties() {
+    plain = method.replace("Y", food)
+    exact = sentences_of(plain.replace("X", variety))
+    expect (exact, outcomes(recipe_from("8 g {food}", exact)))
+      == (exact, outcomes(recipe_from("8 g {food}", sentences_of(plain.replace("X", food)))))
+  }
+}
+
+test "nothing is missing if it's a part, on the line, or there's still some" {
+  (list, method): (Str, Str) = each(
+    ("2 eggs", "Separate the eggs.;Whisk the egg whites.;Add the yolks."),
+    ("9 g nuts, almonds or pecans", "Chop the nuts.;Add the almonds."),
+    ("9 g sugar or icing sugar", "Sift the sugar.;Add the icing sugar."),
+    ("9 g flour, plus extra", "Add the flour.;Dust with bread flour."),
+    ("pepper", "Season with pepper.;Season with black pepper."),
+    ("9 g sugar; For the top:; 5 g sugar", "Add the sugar.;Stir the caster sugar."),
+    ("9 g sugar", "Sift the powdered sugar.;Add the icing sugar."),
+  )
+  expect recipe_from(list, sentences_of(method)).flags.all(flag => flag.kind is not :never_listed)
+}
+
+test "a variety of the dish's food is missed, but not the dish itself" {
+  paste = "Hot chocolate\n9 g chocolate\nMelt the chocolate. Top with white chocolate."
+  expect outcomes(convert(words, paste)[0]) == ["9 g chocolate", "[never_listed]"]
+  expect convert(words, "Spaghetti\n9 g pasta\nBoil the pasta. Serve the spaghetti.")[0].flags
+    .is_empty()
+}
