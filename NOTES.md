@@ -18,8 +18,6 @@
   Beat the eggs with the sugar" be? For now it means the sugar that's in the bowl.
 - Should rice's density be used for "cooked rice", or tomatoes' for "dried tomatoes"? It is, as
   flour's is for "sifted flour", though the true one can be far off.
-- If plain "sugar" or "milk" is listed, "icing sugar" or "coconut milk" in a step means that, with
-  no flag. Should a more exact name be flagged as never listed?
 - Is "1.000 g" or "1 000 g" a kilogram? The first is read as 1 g, and the second as one item.
 - Should "Brown lentils" at the end of a list be an ingredient? With no "Method" heading, it begins
   the steps. And unnumbered steps after a line with just "Tip:" or "Notes" are taken for notes.
@@ -74,6 +72,9 @@
 - "Everything except half the sugar" is flagged, and leaves the sugar's amounts unknown.
 - "Quarter the onions" cuts them all, but "add quarter the onions" is a share. "Half of the 200 g
   butter" is 100 g, and "the 70% chocolate" is all of it.
+- A more exact name, such as "icing sugar", means the listed sugar until other names have had all of
+  that, and is then flagged as never listed. It isn't if the line names it, if "plus extra" covers
+  it, if the line has no amount, or if it's a part such as "egg white".
 - Garlic salt, almond butter and the like are foods of their own, so "the salt" never means one.
   Rice flour and coconut cream are kinds of flour and cream. Garlic butter is made in the recipe.
 - A listed food before "vinegar", "stock", "oil" or another `derived` word isn't a mention of it,

@@ -52,6 +52,20 @@ pub fn Ingredient.is_all_of(self, vocabulary: Vocabulary, called: [Token]) -> Bo
     and (food == own or vocabulary.foods[own].kinds.has(food))
 }
 
+// Returns true for plain sugar and icing sugar, unless the line names that too.
+pub fn Ingredient.is_plainer_than(self, vocabulary: Vocabulary, variety: FoodId) -> Bool {
+  if not @names.any(name => name.food is some(food) and vocabulary.is_variety(variety, food)) {
+    return false
+  }
+
+  tokens = tokenize(@line)
+  for at in 0..tokens.size {
+    if vocabulary.food_names.find(tokens, at)?.meaning == variety { return false }
+  }
+
+  true
+}
+
 pub fn Ingredient.is_in_group(self, vocabulary: Vocabulary, group: Text) -> Bool {
   @names.any(name => name.food is some(food) and vocabulary.is_in_group(food, group))
 }

@@ -1,5 +1,5 @@
 // Follows a recipe's mentions in order, and decides what each one takes from what's still unused.
-part kitchen_choices, kitchen_groups, kitchen_moves, kitchen_repeats
+part kitchen_choices, kitchen_groups, kitchen_moves, kitchen_repeats, kitchen_varieties
 
 import ./catalog { Candidate, Catalog, IngredientId }
 import ./choice { prefer }
@@ -11,7 +11,7 @@ import ./outlook { Outlook }
 import ./recipe { Flag, FlagKind }
 import ./request { Doubt, is_conversion, request_for }
 import ./stock { Request, Stock }
-import ./vocabulary { Vocabulary }
+import ./vocabulary { FoodId, Vocabulary }
 
 // What the steps so far have done with an ingredient, apart from how much they took.
 data Account {
@@ -22,6 +22,7 @@ data Account {
   is_taken_out: Bool = false,   // Some that was used is out of the pan.
   is_all_in: Bool = false,      // Steps have added or cooked all of it.
   left_marinade: Size? = none,  // the step of the last marinade that it's been added from
+  used_as: List<FoodId> = [],   // the foods that it's been called, by mentions that used some
 
   // The positions of the mentions that put it in without drawing any, since it last came out. Only
   // the latest of each wording is kept.
@@ -97,6 +98,7 @@ fn Kitchen.account(self, id: IngredientId) -> edit Account { @accounts[Int(id)] 
 fn Kitchen.follow(edit self, mention: Mention) {
   @ledger.begin(mention)
   if not mention.lead.is_inherited { @run_start = @position() }
+  if @missing_variety(mention) is some(food) { return @flag_missing(@vocabulary.foods[food].name) }
   if mention.is_lifted {
     for id in mention.likeliest() { @account(id).last_lift = @position() }
   }
@@ -116,6 +118,10 @@ fn Kitchen.follow(edit self, mention: Mention) {
 fn Kitchen.flag_unlisted(edit self, food: Text, mention: Mention) {
   is_free = @is_staple(mention) and mention.lead.portion is not :measured(_)
   if is_free or mention.cue is :holding or @catalog.is_made_here(mention.name) { return }
+  @flag_missing(food)
+}
+
+fn Kitchen.flag_missing(edit self, food: Text) {
   if @unlisted.add(food) { @flag(:never_listed, none, "isn't in the ingredient list") }
 }
 
@@ -125,6 +131,7 @@ fn Kitchen.use(edit self, id: IngredientId, mention: Mention) {
   proved require @ledger.has_begun(mention)
 
   @take_for(id, mention)
+  @note_name(id, mention)
   @note_going_in(id, mention)
 }
 

@@ -138,6 +138,13 @@ pub fn Vocabulary.food_ending(self, name: [Token]) -> (FoodId, Size)? {
   none
 }
 
+// Icing sugar is a variety of sugar. An egg white is a part of an egg, as its name's order shows.
+pub fn Vocabulary.is_variety(self, id: FoodId, kind: FoodId) -> Bool {
+  if not @foods[id].kinds.has(kind) { return false }
+  name = tokenize(@foods[id].name)
+  @food_names.get(name[..name.size - 1]) != kind
+}
+
 // Brown sugar is a dry ingredient because sugar is, but ground coriander isn't a herb.
 pub fn Vocabulary.is_in_group(self, id: FoodId, group: Text) -> Bool {
   food = @foods[id]
