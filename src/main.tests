@@ -472,3 +472,29 @@ test "icing sugar is never listed once the sugar has gone" with scenarios {
     """
   expect_card(list, method, card)
 }
+
+test "cooked rice and dried tomatoes need densities of their own" with scenarios {
+  list = "Salad\nIngredients\n400 g cooked rice\n200 g dried tomatoes"
+  method = "Add 1 cup of the rice. Add the remaining rice. Add 1 cup of the tomatoes."
+  card = """
+    Salad
+
+    1. Add 1 cup of the rice.
+       + 160 g cooked rice
+    2. Add the remaining rice (240 g).
+       + 240 g cooked rice
+    3. Add 1 cup of the tomatoes.
+
+    Check:
+    - Step 3: "1 cup of the tomatoes" needs a density, to convert between weight and volume.
+
+    """
+  with_tool(() => {
+    write_file(
+      "densities.txt",
+      "[conversions]\nrice = 185 g per cup\ncooked rice = 160 g per cup\ntomato = 180 g per cup\n",
+    )
+    expect run_command("--format text --add densities.txt", input: "{list}\nMethod\n{method}\n")
+      == CommandResult { stdout: card }
+  })
+}
