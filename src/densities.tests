@@ -1,0 +1,101 @@
+// Supplies drawn densities, and expects each to convert its own food and to change nothing else.
+import ./convert { convert }
+import ./recipe { Recipe }
+import ./vocabulary { Vocabulary }
+
+const words = Vocabulary.built_in()
+
+// `list` and `densities` have a semicolon between lines.
+fn recipe_from(list: Str, method: Str, densities: Str) -> Recipe {
+  var vocabulary = copy words
+  vocabulary.add("[conversions]\n{densities.replace("; ", "\n")}") catch _ {
+    panic("they're valid")
+  }
+
+  convert(vocabulary, "Ingredients\n{list.replace("; ", "\n")}\nMethod\n{method}")[0]
+}
+
+// Returns the amount that the first step gets, or else its flag.
+fn first_outcome(recipe: Recipe) -> Text {
+  recipe.steps[0].ingredients.first()?.amount else recipe.flags[0].kind.name
+}
+
+table State | word: Str | grams: Int {
+  raw       | ""        | 185
+  cooked    | "cooked"  | 160
+  dried     | "dried"   | 55
+}
+
+table Name  | listed: Str     | supplied: Str   | called: Str {
+  known     | "rice"          | "rice"          | "rice"
+  synonym   | "shrimp"        | "prawns"        | "prawns"
+  variety   | "black beans"   | "black bean"    | "beans"
+  longer    | "basmati rice"  | "basmati rice"  | "rice"
+  with_part | "chicken wings" | "chicken wings" | "chicken"
+  unknown   | "quinoa"        | "quinoa"        | "quinoa"
+}
+
+fn densities_for(name: Name, states: [State]) -> Text {
+  states.map(state => "{state.word} {name.supplied} = {state.grams} g per cup").join("; ")
+}
+
+test "only the density for that very food converts it" (
+  name: Name,
+  state: State,
+  supplied: List<State>,
+) {
+  line = each(
+    "{state.word} NAME",
+    "cold {state.word} chopped NAME",
+    "NAME, {state.word}",
+    "NAME ({state.word})",
+  )
+  list = "400 g {line.replace("NAME", name.listed)}"
+  recipe = recipe_from(list, "Add 1 cup of the {name.called}.", densities_for(name, supplied))
+  expect (list, first_outcome(recipe))
+    == (list, if supplied.has(state) { "{state.grams}" } else { "no_density" })
+}
+
+test "none does if the line only says what it would come to" {
+  note = each("about 3 cups cooked", "or dried", "not cooked")
+  recipe = recipe_from("400 g rice ({note})", "Add 1 cup rice.", densities_for(:known, State.all))
+  expect first_outcome(recipe) == "no_density"
+}
+
+test "nor if the step measures it cooked, and the list doesn't" {
+  densities = densities_for(:known, State.all)
+  list = each("400 g rice", "370 g (2 cups) rice", "400 g dried rice")
+  expect first_outcome(recipe_from(list, "Add 1 cup of the cooked rice.", densities))
+    == "no_density"
+  expect first_outcome(recipe_from(list, "Add 1 cup (90 g) cooked rice.", densities)) == "90"
+}
+
+test "a line's own density is for what's on it" {
+  recipe = recipe_from("300 g (2 cups) cooked rice", "Add 1 cup cooked rice.", "rice = 9 g per cup")
+  expect first_outcome(recipe) == "150"
+}
+
+test "supplying a density loses no name or group" {
+  (listed, supplied, called): (Str, Str, Str) = each(
+    ("cooked rice", "cooked rice", "rice"),
+    ("rice", "cooked rice", "cooked rice"),
+    ("cooked pasta", "cooked pasta", "spaghetti"),
+    ("cooked brown rice", "cooked brown rice", "rice"),
+    ("sun-dried tomatoes", "sun-dried tomatoes", "tomatoes"),
+    ("cooked carrots", "cooked carrots", "vegetables"),
+    ("rye flour", "rye flour", "flour"),
+    ("rye flour", "rye flour", "dry ingredients"),
+    ("onions", "chopped onions", "chopped onions"),
+  )
+  method = "Add half the {called}. Add the remaining {called}."
+  recipe = recipe_from("400 g {listed}", method, "{supplied} = 100 g per cup")
+  expect recipe == recipe_from("400 g {listed}", method, "") and recipe.flags.is_empty()
+}
+
+test "with both listed, the plain name is the plain one" {
+  list = each("200 g rice; 400 g cooked rice", "400 g cooked rice; 200 g rice")
+  method = "Add 1 cup of the cooked rice. Add 1 cup of the rice."
+  recipe = recipe_from(list, method, densities_for(:known, State.all))
+  expect recipe.steps.map(step => step.ingredients[0].display)
+    == ["160 g cooked rice", "185 g rice"]
+}
