@@ -16,8 +16,6 @@
   "Drain" would then be flagged.
 - Only "add", "stir in" and the like are flagged as a second use. Should "Mix the flour and sugar.
   Beat the eggs with the sugar" be? For now it means the sugar that's in the bowl.
-- Should rice's density be used for "cooked rice", or tomatoes' for "dried tomatoes"? It is, as
-  flour's is for "sifted flour", though the true one can be far off.
 - Is "1.000 g" or "1 000 g" a kilogram? The first is read as 1 g, and the second as one item.
 - Should "Brown lentils" at the end of a list be an ingredient? With no "Method" heading, it begins
   the steps. And unnumbered steps after a line with just "Tip:" or "Notes" are taken for notes.
@@ -25,7 +23,8 @@
 ## Rules that must always hold
 1. An ingredient's step amounts and its unused remainder add up exactly to what the list says.
 2. Mentioning something that's already in the pan never adds it again.
-3. Weight never becomes volume, or volume weight, unless somebody supplied the density.
+3. Weight never becomes volume, or volume weight, unless somebody supplied the density for that very
+   food.
 4. An unclear mention keeps its wording, and is given no amount.
 5. No word of the instructions is lost or changed.
 6. I'm told of each ingredient that's never used, used twice over or never listed.
@@ -129,4 +128,9 @@
 - Water and ice are flagged as never listed only if a step measures them. Any food is flagged once.
 - A density is for that food and its synonyms, so flour's isn't used for rye flour. Conversions
   aren't chained, as from sticks to spoons to grams.
+- With "cooked" or "dried" on its line, an ingredient needs a density under that name. If the word
+  is in a note such as "about 3 cups cooked" or "or dried", the vocabulary's aren't used at all. A
+  step's "1 cup cooked rice" is never converted to a weight of the raw rice that's listed.
+- A density under a longer name, such as "cooked rice" or "rye flour", leaves that its shorter names
+  and its groups. If plain rice is listed too, "the rice" then means the plain one.
 - If any file can't be read or has no recipe in it, nothing is printed.

@@ -85,7 +85,7 @@ fn subject(vocabulary: Vocabulary, heading: Str) -> List<Token> {
 fn Catalog.add_spellings(edit self, vocabulary: Vocabulary, id: IngredientId, name: Name) {
   size = name.tokens.size
   for start in 0..size {
-    is_exact = start == 0 or start == name.core
+    is_exact = start == 0 or (start == name.core and not name.has_own_density(vocabulary))
     if not is_exact
         and (size - start > longest_short_name or name.food_start < start < name.food_end) {
       continue
@@ -110,7 +110,8 @@ fn Catalog.add_spelling(edit self, spelling: [Token], candidate: Candidate) {
 // Cheddar can be "the cheese", and plain "cheese" can be "the cheddar".
 fn Catalog.add_foods(edit self, vocabulary: Vocabulary, id: IngredientId, name: Name) {
   food = name.food else return
-  @by_food.get_or_insert(food, []).push(Candidate { id, is_exact: name.is_just_food() })
+  is_exact = name.is_just_food() and not name.has_own_density(vocabulary)
+  @by_food.get_or_insert(food, []).push(Candidate { id, is_exact })
   for other_id: FoodId, other in vocabulary.foods {
     is_variety = name.is_just_food() and other.kinds.has(food)
     if is_variety or vocabulary.foods[food].kinds.has(other_id) {
@@ -162,7 +163,15 @@ fn Catalog.section_group(self, heading: Text) -> Target {
 
 fn Catalog.find_single(self, vocabulary: Vocabulary, tokens: [Token], at: Size) -> Found<Target>? {
   spelled = @by_name.find(tokens, at)
-  food = vocabulary.food_names.find(tokens, at)
+  var food = vocabulary.food_names.find(tokens, at)
+
+  // A density for "chopped onion" doesn't make that a food of its own.
+  if food is some(found)
+      and vocabulary.foods[found.meaning].is_only_weighed
+      and vocabulary.has(:descriptor, tokens, at) {
+    food = none
+  }
+
   end = max(spelled?.end else at, food?.end else at)
 
   var candidates = List<Candidate>()

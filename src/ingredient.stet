@@ -5,11 +5,18 @@ import ./measure { Equivalence, Measure, Unit }
 import ./phrases { Found }
 import ./quantity { Quantity, read_count, read_quantity, read_unit, skip_any }
 import ./tokens { Token, is_word_at, key_at, singular, tokenize, wording }
-import ./vocabulary { FoodId, Vocabulary }
+import ./vocabulary { FoodId, State, Vocabulary, is_state, state_of }
 
 // One name of an ingredient. In "large free-range chicken thighs", the descriptors end at `core`,
 // and the food that the vocabulary knows is from `food_start` to `food_end`.
-pub data Name { tokens: List<Token>, core: Size, food: FoodId?, food_start: Size, food_end: Size }
+pub data Name {
+  tokens: List<Token>,
+  core: Size,
+  food: FoodId?,
+  food_start: Size,
+  food_end: Size,
+  weighed: (FoodId, Size)?,  // the longest food or density that it ends with, and where that starts
+}
 
 pub data Ingredient {
   line: Text,           // as it was written, or just its own part if the line has several
@@ -18,13 +25,22 @@ pub data Ingredient {
   quantity: Quantity?,  // none for "salt, to taste"
   section: Text? = none,
   note: Text = "",
-  has_extra: Bool = false,  // "plus extra for dusting"
-  is_aside: Bool = false,   // "for frying" or "to serve"
+  has_extra: Bool = false,   // "plus extra for dusting"
+  is_aside: Bool = false,    // "for frying" or "to serve"
+  state: State? = State {},  // none if the line leaves it in doubt
 }
 
 // Returns true for "unsalted butter", and false for "vegan butter".
 pub fn Name.is_just_food(self) -> Bool {
   @food is not none and @food_start <= @core and @food_end == @tokens.size
+}
+
+// Returns true for "cooked rice" or "sifted flour", if a density is supplied under that name.
+pub fn Name.has_own_density(self, vocabulary: Vocabulary) -> Bool {
+  (food, start) = @weighed else return false
+  state = state_of(@tokens[..@core])
+  start < @core
+    or (state != State {} and vocabulary.foods[food].conversions.any(known => known.state == state))
 }
 
 pub fn Ingredient.is_just_food(self) -> Bool { @names.any(name => name.is_just_food()) }
@@ -86,11 +102,13 @@ pub fn Ingredient.describe_with_name(self, amount: Fraction?) -> Text {
   "{@describe(known)} {if is_single and is_regular { singular(@label) } else { @label[..] }}"
 }
 
-// Returns what the line and the vocabulary supply. A density for flour isn't one for rye flour.
+// Returns what the line and the vocabulary supply. A density for flour isn't one for rye flour, and
+// nor is one for rice one for cooked rice.
 pub fn Ingredient.equivalences(self, vocabulary: Vocabulary) -> List<Equivalence> {
   var supplied: List<Equivalence> = @quantity?.equivalences else []
-  if @names is [name] and name.is_just_food() and name.food is some(food) {
-    supplied.extend(vocabulary.foods[food].conversions)
+  if @names is [name] and name.weighed is some((food, start)) and start <= name.core {
+    own = vocabulary.foods[food].conversions.filter(conversion => @state == conversion.state)
+    supplied.extend(own.map(conversion => conversion.equivalence))
   }
 
   supplied
@@ -106,6 +124,7 @@ pub fn parse_line(vocabulary: Vocabulary, line: Str) -> List<Ingredient> {
     var ingredient = reader.read_ingredient() else break
     (end, next) = reader.find_next(ingredient) else (reader.tokens.size, reader.tokens.size)
     ingredient.add_note(vocabulary, line, reader.tokens[reader.at..end])
+    ingredient.state = read_state(reader.tokens[start..end], ingredient.note)
     is_whole_line = start == 0 and end == reader.tokens.size
     ingredient.line = if is_whole_line { line } else { wording(line, reader.tokens[start..end]) }
     ingredients.push(ingredient)
@@ -127,6 +146,17 @@ fn Ingredient.add_note(edit self, vocabulary: Vocabulary, line: Str, rest: [Toke
   purpose = skip_any(rest, 0, [",", "(", "-"])
   @is_aside = is_labelled_aside
     or (key_at(rest, purpose) is "for" | "to" and key_at(rest, purpose + 1) != "taste")
+}
+
+// Returns none for a note such as "about 3 cups cooked" or "or dried", which is about another
+// state.
+fn read_state(line: [Token], note: Str) -> State? {
+  state = state_of(line)
+  if state == State {} { return state }
+  tokens = tokenize(note)
+  at = tokens.find_last_where(is_state) else return state
+  is_aside = tokens[..at].any(token => token.kind is :numeral or token.key is "or" | "not")
+  if is_aside { none } else { state }
 }
 
 fn join_notes(first: Str, second: Str) -> Text {
@@ -428,5 +458,6 @@ fn describe(vocabulary: Vocabulary, tokens: [Token]) -> Name {
     food: known.map(found => found.0),
     food_start,
     food_end: end,
+    weighed: vocabulary.food_ending(tokens, is_for_density: true),
   }
 }

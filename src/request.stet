@@ -5,7 +5,8 @@ import ./measure { Dimension, Equivalence, Measure, is_same_amount, is_usable, l
 import ./mentions { Mention }
 import ./quantity { Quantity }
 import ./stock { Request, Stock }
-import ./vocabulary { Vocabulary }
+import ./tokens { tokenize }
+import ./vocabulary { State, Vocabulary, state_of }
 
 // Why a mention's amount can't be worked out.
 pub table Doubt | problem: Str {
@@ -18,7 +19,8 @@ pub table Doubt | problem: Str {
 }
 
 // A density is an ingredient's own if the mention gives it, or the ingredient's line does, or the
-// vocabulary does for the one food that's the whole of its name.
+// vocabulary does for the one food that's the whole of its name, and as cooked or dried as its
+// line.
 spec fn own_equivalences(
   vocabulary: Vocabulary,
   stated: Quantity,
@@ -26,9 +28,11 @@ spec fn own_equivalences(
 ) -> [Equivalence] {
   on_line = if ingredient.quantity is some(listed) { listed.equivalences[..] } else { [] }
   [name] = ingredient.names else return stated.equivalences + on_line
-  is_whole_name = name.food_start <= name.core and name.food_end == name.tokens.size
-  if is_whole_name and name.food is some(id) and vocabulary.foods.get(Int(id)) is some(food) {
-    stated.equivalences + on_line + food.conversions
+  if name.weighed is some((id, start))
+      and start <= name.core
+      and vocabulary.foods.get(Int(id)) is some(food) {
+    own = food.conversions.filter(conversion => ingredient.state == conversion.state)
+    stated.equivalences + on_line + own.map(conversion => conversion.equivalence)
   } else {
     stated.equivalences + on_line
   }
@@ -69,6 +73,12 @@ pub fn request_for(
   claim if mention.lead.portion is :vague { fails Doubt.no_amount }
 
   listed = ingredient.quantity else panic("only a measured ingredient has a stock")
+  if mention.lead.portion is :measured(stated) | :all_but(stated)
+      and needs_density(stated, listed)
+      and is_in_other_state(mention, ingredient) {
+    fail Doubt.no_density
+  }
+
   request: Request = match mention.lead.portion {
     :plain => :plain
     :one => if listed.measure.unit.is_item() { :exactly(Fraction.of(1)) } else { :plain }
@@ -89,6 +99,20 @@ pub fn request_for(
 
   if mention.is_repeated and leaves_some { fail Doubt.repeated }
   request
+}
+
+// Returns true if it's weight against volume, and the mention gives no density itself.
+fn needs_density(stated: Quantity, listed: Quantity) -> Bool {
+  unit = listed.measure.unit
+  missing_link(stated.measure.unit.dimension, unit.dimension) is :no_density
+    and stated.measure.convert(unit, stated.equivalences) is none
+}
+
+// No density turns "1 cup of the cooked rice" into grams of the raw rice that's listed.
+fn is_in_other_state(mention: Mention, ingredient: Ingredient) -> Bool {
+  said = state_of(tokenize(mention.wording))
+  listed = ingredient.state else State {}
+  (said.is_cooked and not listed.is_cooked) or (said.is_dried and not listed.is_dried)
 }
 
 fn in_listed_unit(

@@ -3,7 +3,7 @@
 import ./fraction { Fraction }
 import ./measure { Dimension, Equivalence, Measure, Unit }
 import ./phrases { Found, Phrases }
-import ./tokens { Token, tokenize }
+import ./tokens { Token, tokenize, wording }
 
 pub const built_in_text: Str = embed "vocabulary.txt"
 
@@ -56,8 +56,26 @@ pub data Food {
   name: Text,
   kinds: List<FoodId> = [],  // the more general foods that it's one of, as cheddar is a cheese
   groups: List<Text> = [],
-  conversions: List<Equivalence> = [],
+  conversions: List<Conversion> = [],
+
+  // Only a conversion names it, and its name has another food's in it, as "rye flour" does. So it
+  // mustn't hide that one.
+  is_only_weighed: Bool = false,
 }
+
+// What some words say has been done to a food. Either changes its density.
+pub data State { is_cooked: Bool = false, is_dried: Bool = false }
+
+pub data Conversion { state: State, equivalence: Equivalence }
+
+pub fn state_of(tokens: [Token]) -> State {
+  State {
+    is_cooked: tokens.any(token => token.key == "cooked"),
+    is_dried: tokens.any(token => token.key == "dried"),
+  }
+}
+
+pub fn is_state(token: Token) -> Bool { state_of([token]) != State {} }
 
 pub type Vocabulary {
   pub readonly units: Phrases<Unit> = Phrases.new(),
@@ -130,9 +148,14 @@ pub fn Vocabulary.knows(self, tokens: [Token], at: Size) -> Bool {
 }
 
 // Finds the longest food whose name ends with the last token, and returns where it starts too.
-pub fn Vocabulary.food_ending(self, name: [Token]) -> (FoodId, Size)? {
+pub fn Vocabulary.food_ending(
+  self,
+  name: [Token],
+  is_for_density: Bool = false,
+) -> (FoodId, Size)? {
   for start in 0..name.size {
-    if @food_names.get(name[start..]) is some(food) { return (food, start) }
+    food = @food_names.get(name[start..]) else continue
+    if is_for_density or not @foods[food].is_only_weighed { return (food, start) }
   }
 
   none
@@ -252,7 +275,11 @@ fn Vocabulary.add_unit(edit self, names: [Text], take dimension: Dimension, take
 // Adds the food if it's new.
 fn Vocabulary.food_named(edit self, name: Str) -> FoodId {
   phrase = tokenize(name)
-  if @food_names.get(phrase) is some(food) { return food }
+  if @food_names.get(phrase) is some(food) {
+    @foods[food].is_only_weighed = false
+    return food
+  }
+
   @foods.push(Food { name })
   food = FoodId.at(@foods, @foods.size - 1)
   @food_names.put(phrase, food)
@@ -284,8 +311,29 @@ fn Vocabulary.add_conversion(edit self, name: Str, value: Str) {
     fail BadEntry { message: "those two units already convert to each other" }
   }
 
-  food = @food_named(name)
-  @foods[food].conversions.insert(0, equivalence)  // The first that applies is used.
+  // The first that applies is used.
+  food = @food_to_weigh(name)
+  @foods[food].conversions.insert(0, Conversion { state: state_of(tokenize(name)), equivalence })
+}
+
+// A density for "cooked rice" is kept with the rice's. This adds the food if it's new.
+fn Vocabulary.food_to_weigh(edit self, name: Str) -> FoodId {
+  tokens = tokenize(name)
+  var phrase = tokens[..]
+  while @food_names.get(phrase) is none and phrase.size > 1 and is_state(phrase[0]) {
+    phrase = phrase[1..]
+  }
+
+  if @food_names.get(phrase) is some(food) { return food }
+
+  var has_other = false
+  for at in 0..phrase.size {
+    has_other = has_other or @food_names.find(phrase, at) is not none
+  }
+
+  food = @food_named(wording(name, phrase))
+  @foods[food].is_only_weighed = has_other
+  food
 }
 
 fn Vocabulary.parse_measure(self, text: Str) -> Measure {

@@ -8,7 +8,8 @@ fn Vocabulary.food(self, name: Str) -> Food? { @foods[try @food_names.get(tokeni
 
 test "no density is built in" {
   for food in Vocabulary.built_in().foods {
-    expect food.conversions.all(pair => {
+    expect food.conversions.all(conversion => {
+      pair = conversion.equivalence
       pair.one.unit.dimension is :count(_) or pair.other.unit.dimension is :count(_)
     })
   }

@@ -182,6 +182,8 @@ anchovy, avocado, bacon, bread, caper, chorizo, coconut, coffee, couscous, curry
 # No densities are built in, so weight and volume aren't converted until you supply one, like this:
 #   butter = 227 g per cup
 #   egg = 50 g per item
+# What's listed as cooked or dried needs one under that name:
+#   cooked rice = 160 g per cup
 butter = 8 tbsp per stick
 
 [words]
