@@ -798,3 +798,8 @@ test "garlic salt and almond butter aren't the listed garlic and butter" {
   expect amounts("2 cloves garlic; 50 g butter", "Use garlic salt. Use almond butter.")
     == " |  [never_listed] [never_listed] [never_used] [never_used]"
 }
+
+test "the first egg is one egg" {
+  expect guided("3 eggs", "Add the first egg. Add the second egg. Add the last egg.")
+    == "Add the first egg (1). Add the second egg (1). Add the last egg (1)."
+}
