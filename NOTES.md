@@ -69,6 +69,8 @@
   reserved" or "the remaining" of that by name. A name straight before them wins only if it's asked
   for too. Nothing is kept of what has gone in before, or has been cooked by then (rules 2 and 9).
 - "Everything except half the sugar" is flagged, and leaves the sugar's amounts unknown.
+- The first, second or third of a counted item, clove or tin is one. Named again, it's that same
+  one. After "fry 2 eggs", "turn the second egg" is one of those. "The third of the eggs" is a share.
 - "Quarter the onions" cuts them all, but "add quarter the onions" is a share. "Half of the 200 g
   butter" is 100 g, and "the 70% chocolate" is all of it.
 - A more exact name, such as "icing sugar", means the listed sugar until other names have had all of

@@ -199,7 +199,7 @@ fn amounts_note(catalog: Catalog, reading: Reading) -> Text? {
   if addition.is_short { return "only {ingredient.describe(amount)} left" }
 
   lead = reading.mention.lead
-  if lead.portion is :measured(_) and not lead.is_inherited { return none }
+  if lead.portion is :measured(_) and not lead.is_inherited and lead.turn is none { return none }
   if lead.portion is :one and ingredient.is_counted() { return none }
 
   // A bare count would mislead in "the lemon zest (1)".

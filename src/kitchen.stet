@@ -15,14 +15,15 @@ import ./vocabulary { FoodId, Vocabulary }
 
 // What the steps so far have done with an ingredient, apart from how much they took.
 data Account {
-  last_draw: Size? = none,      // the position of the latest mention that had some of it
-  last_lift: Size? = none,      // that of the latest that drained it, took it out or put it back
-  is_set_aside: Bool = false,   // A step has measured some out for later.
-  is_kept_back: Bool = false,   // A step has left some unused for later.
-  is_taken_out: Bool = false,   // Some that was used is out of the pan.
-  is_all_in: Bool = false,      // Steps have added or cooked all of it.
-  left_marinade: Size? = none,  // the step of the last marinade that it's been added from
-  used_as: List<FoodId> = [],   // the foods that it's been called, by mentions that used some
+  last_draw: Size? = none,        // the position of the latest mention that had some of it
+  last_lift: Size? = none,        // that of the latest that drained it, took it out or put it back
+  is_set_aside: Bool = false,     // A step has measured some out for later.
+  is_kept_back: Bool = false,     // A step has left some unused for later.
+  is_taken_out: Bool = false,     // Some that was used is out of the pan.
+  is_all_in: Bool = false,        // Steps have added or cooked all of it.
+  left_marinade: Size? = none,    // the step of the last marinade that it's been added from
+  used_as: List<FoodId> = [],     // the foods that it's been called, by mentions that used some
+  turns: Map<Int, Size> = Map(),  // where "the first" and so on were last drawn or added
 
   // The positions of the mentions that put it in without drawing any, since it last came out. Only
   // the latest of each wording is kept.
@@ -132,6 +133,7 @@ fn Kitchen.use(edit self, id: IngredientId, mention: Mention) {
 
   @take_for(id, mention)
   @note_name(id, mention)
+  @note_turn(id, mention)
   @note_going_in(id, mention)
 }
 
@@ -162,7 +164,7 @@ fn Kitchen.take_for(edit self, id: IngredientId, mention: Mention) {
 
   if @account(id).last_draw is some(draw) {
     if @is_from_marinade(id, mention, @mention_at(draw)) { return @leave_marinade(id, mention) }
-
+    if @earlier_turn(id, mention, draw) is some(at) { return @refer_to_turn(id, mention, at) }
     if @looks_back(id, mention) { return @refer_back(id, mention, draw) }
   } else if @waits(id, mention) {
     return

@@ -26,8 +26,35 @@ fn Kitchen.flag_repeat(edit self, id: IngredientId, mention: Mention, draw: Size
     earlier.retain(at => not @mention_at(at).lead.is_reserved)
   }
 
+  @flag_first_repeated(id, mention, earlier)
+}
+
+fn Kitchen.flag_first_repeated(edit self, id: IngredientId, mention: Mention, earlier: [Size]) {
   first = earlier.first_where(at => @went_in(at) and @repeats(id, at, mention)) else return
   @flag(:used_twice, id, "is added again, but the last of it went into step {@step_number(first)}")
+}
+
+// If "the second egg" has been used already, returns the position of the mention that had it.
+fn Kitchen.earlier_turn(self, id: IngredientId, mention: Mention, draw: Size) -> Size? {
+  turn = try mention.lead.turn
+  if @account(id).turns.get(turn) is some(at) { return at }
+
+  // After "fry 2 eggs" it's one of those, unless it's added and there are more.
+  stock = try @stock(id)
+  if mention.cue is :adding and not stock.left.is_zero() { return none }
+  later = @account(id).turns.count((other, _) => other > turn)
+  if stock.left.plus(Fraction.of(turn + later)).exceeds(stock.listed) { none } else { draw }
+}
+
+fn Kitchen.refer_to_turn(edit self, id: IngredientId, mention: Mention, earlier: Size) {
+  @refer(id)
+  if mention.cue is :adding { @flag_first_repeated(id, mention, [earlier]) }
+}
+
+fn Kitchen.note_turn(edit self, id: IngredientId, mention: Mention) {
+  turn = mention.lead.turn else return
+  at = @position()
+  if @account(id).last_draw == at or mention.cue is :adding { @account(id).turns[turn] = at }
 }
 
 // Only the first adding of what's been prepared, marinated or taken out is free, so this keeps it.

@@ -1,5 +1,10 @@
 // Finds where a step mentions ingredients. What those mentions take is decided in kitchen.stet.
-part mentions_cooking, mentions_kept, mentions_pepper, mentions_runs, mentions_unlisted
+part mentions_cooking
+part mentions_kept
+part mentions_pepper
+part mentions_runs
+part mentions_turns
+part mentions_unlisted
 
 import ./catalog { Candidate, Catalog, IngredientId, Target }
 import ./cookware { is_adverb, is_smeared_on_cookware, skip_cookware, skip_joined_verbs }
@@ -205,7 +210,7 @@ fn Scanner.read_at(edit self, at: Size) -> Size {
     return name.end
   }
 
-  var lead = read_lead(@vocabulary, @tokens[..at], @floor)
+  var lead = @read_turn(at, name) else read_lead(@vocabulary, @tokens[..at], @floor)
   var end = @read_part(name.end, edit lead.portion)
   if @vocabulary.skip(:product, @tokens, end) is some(product_end) {
     @inherit(edit lead)

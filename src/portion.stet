@@ -35,7 +35,8 @@ pub data Lead {
   is_rest: Bool = false,       // "the remaining", "the other half of" or "the reserved"
   is_reserved: Bool = false,   // "the reserved"
   is_described: Bool = false,  // "the fried"
-  is_further: Bool = false,    // "the remaining 2" or "the extra 2"
+  is_further: Bool = false,    // "the remaining 2", "the extra 2" or "the second"
+  turn: Int? = none,           // 2 for "the second"
   keeps_back: Bool = false,    // "all but 20 g of", or a ", reserving 20 g" after the name
 
   // It's the previous name's, as for the milk in "half the eggs and milk".
