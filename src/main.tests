@@ -498,3 +498,30 @@ test "cooked rice and dried tomatoes need densities of their own" with scenarios
       == CommandResult { stdout: card }
   })
 }
+
+test "a quarter after a half, eggs in turn, and cheese that's reserved" with scenarios {
+  list = "Bake\nIngredients\n200 g flour\n100 g sugar\n3 eggs\n100 g cheese"
+  method = "Mix half the flour and quarter the sugar. Add the first egg. Add the second egg. Add the last egg. Add the remaining flour and sugar. Stir the cheese into the sauce, reserving 20 g. Sprinkle with the reserved cheese."
+  card = """
+    Bake
+
+    1. Mix half the flour (100 g) and quarter the sugar (25 g).
+       + 100 g flour
+       + 25 g sugar
+    2. Add the first egg (1).
+       + 1 egg
+    3. Add the second egg (1).
+       + 1 egg
+    4. Add the last egg (1).
+       + 1 egg
+    5. Add the remaining flour (100 g) and sugar (75 g).
+       + 100 g flour
+       + 75 g sugar
+    6. Stir the cheese (80 g) into the sauce, reserving 20 g.
+       + 80 g cheese
+    7. Sprinkle with the reserved cheese (20 g).
+       + 20 g cheese
+
+    """
+  expect_card(list, method, card)
+}
