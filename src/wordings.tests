@@ -886,3 +886,30 @@ test "a share, a number or a weight is no turn" {
   )
   expect outcomes(recipe_from(list, ["Add {portion}."])) == [amount]
 }
+
+test "after a share, \"quarter the\" is \"a quarter of the\"" (draws: [u8; 4]) {
+  share = pick(
+    "half the flour|a third of the flour|half the remaining flour|half the batter|half the kimchi"
+      + "|half the dry ingredients",
+    draws[0],
+  )
+  start = pick("Mix|Add|Use", draws[1]) + " {share}" + pick(" and|,|, then|, the egg and", draws[2])
+  name = pick("butter|soft butter|remaining butter|soy|wet ingredients|sauce and butter", draws[3])
+
+  list = "200 g flour; 100 g butter; 1 egg; 4 tbsp soy sauce"
+  last: Text = "Add the remaining ingredients."
+  sentence = "{start} quarter the {name}."
+  expect (sentence, outcomes(recipe_from(list, [sentence, last])))
+    == (sentence, outcomes(recipe_from(list, ["{start} a quarter of the {name}.", last])))
+}
+
+test "with no share in its sentence, or no \"the\", it's still a verb" {
+  method = each(
+    "Add half the flour. Quarter the onions.",
+    "Add the remaining flour and quarter the onions.",
+    "Add 1/2 cup flour and quarter the onions.",
+    "Add the flour, reserving half, and quarter the onions.",
+    "Add half the flour and quarter 4 onions.",
+  )
+  expect unused(recipe_from("2 cups flour; 4 onions", [method]))[1] == "0"
+}
