@@ -71,8 +71,9 @@
 - "Everything except half the sugar" is flagged, and leaves the sugar's amounts unknown.
 - The first, second or third of a counted item, clove or tin is one. Named again, it's that same
   one. After "fry 2 eggs", "turn the second egg" is one of those. "The third of the eggs" is a share.
-- "Quarter the onions" cuts them all, but "add quarter the onions" is a share. "Half of the 200 g
-  butter" is 100 g, and "the 70% chocolate" is all of it.
+- "Quarter the onions" cuts them all, but "add quarter the onions" is a share, and so is "quarter
+  the" after any share in its sentence. "Half of the 200 g butter" is 100 g, and "the 70% chocolate"
+  is all of it.
 - A more exact name, such as "icing sugar", means the listed sugar until other names have had all of
   that, and is then flagged as never listed. It isn't if the line names it, if "plus extra" covers
   it, if the line has no amount, or if it's a part such as "egg white".

@@ -173,7 +173,8 @@ type Scanner {
   searched: Size = 0,        // where the last search for a portion that runs on began
   cooks_from: Size? = none,  // the position after a verb such as "fry", until it's done with
   cooks_last_step: Reference? = none,
-  last_with: Size = 0,        // the position of the latest "with"
+  last_with: Size = 0,  // the position of the latest "with"
+  follows_share: Bool = false,  // The sentence has had a "half the" or the like.
   follows_the: Bool = false,  // The last mention's run has had a "the". It's only kept for peppers.
 }
 
@@ -210,7 +211,7 @@ fn Scanner.read_at(edit self, at: Size) -> Size {
     return name.end
   }
 
-  var lead = @read_turn(at, name) else read_lead(@vocabulary, @tokens[..at], @floor)
+  var lead = @read_turn(at, name) else @lead_before(at)
   var end = @read_part(name.end, edit lead.portion)
   if @vocabulary.skip(:product, @tokens, end) is some(product_end) {
     @inherit(edit lead)
@@ -311,6 +312,7 @@ fn Scanner.add(edit self, lead: Lead, cue: Cue, at: Size, end: Size, target: Tar
   }
 
   if @peppers is not none { @follows_the = lead.has_the() or @is_in_run_with_the(lead) }
+  if lead.is_share() { @follows_share = true }
   @floor = end
   @follows_greasing = cue is :greasing
   @follows_cooking = mention.adds_or_cooks()
@@ -379,6 +381,10 @@ fn Scanner.is_in_list(self, lead: Lead) -> Bool {
     and skip_any(@tokens, skip_any(@tokens, @floor, [","]), ["and"]) == lead.start
 }
 
+fn Scanner.lead_before(self, at: Size) -> Lead {
+  read_lead(@vocabulary, @tokens[..at], @floor, @follows_share)
+}
+
 fn Scanner.name_at(self, at: Size) -> Found<Target>? { @catalog.find(@vocabulary, @tokens, at) }
 
 fn Scanner.begins_clause(self, at: Size) -> Bool {
@@ -392,7 +398,7 @@ fn Scanner.is_greasing_verb(self, at: Size, end: Size) -> Bool {
     return false
   }
 
-  lead = read_lead(@vocabulary, @tokens[..at], @floor)
+  lead = @lead_before(at)
   if lead.is_definite or lead.portion is not :plain { return false }
   has_determiner =
     @vocabulary.has(:article, @tokens, end) or read_quantity(@vocabulary, @tokens, end) is not none

@@ -22,7 +22,7 @@ fn Scanner.run_before(self, start: Size, limit: Size) -> Run? {
     }
 
     if first == end { return none }
-    lead = read_lead(@vocabulary, @tokens[..first], @floor)
+    lead = @lead_before(first)
     if lead.start < first { return :unlisted(UnlistedName { lead, start: first, end }) }
     if end > first + 1 and @is_action(first) { return none }  // "stir sauce and"
     next = first
@@ -89,7 +89,7 @@ fn Scanner.read_pieces(edit self, at: Size) -> Size? {
   if ids.is_empty() or is_name_next { return none }
 
   // They aren't "the remaining baking sheets", and "and slice thinly" is a verb.
-  var lead = read_lead(@vocabulary, @tokens[..at], @floor)
+  var lead = @lead_before(at)
   if lead.is_described and not @vocabulary.has(:descriptor, @tokens, at - 1) { return none }
   if @tokens[at].is_plural { @inherit(edit lead) }
   if not lead.is_rest or lead.is_reserved { return @pass_over(lead, at, unit.end) }

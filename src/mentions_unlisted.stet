@@ -16,7 +16,7 @@ fn Scanner.read_unnamed(edit self, at: Size) -> Size? {
 
   product_end = try @vocabulary.skip(:product, @tokens, at)
   if @name_at(product_end - 1) is not none { return product_end }  // "cooking water"
-  lead = read_lead(@vocabulary, @tokens[..at], @floor)
+  lead = @lead_before(at)
   if lead.portion is :plain | :one or @measures_next(lead, at) { return none }
   @add_other_share(lead, at, at + 1)
   at + 1
@@ -94,7 +94,8 @@ fn Scanner.read_unknown_food(edit self, at: Size) -> Size? {
   is_name_next = @name_at(next) is not none or @vocabulary.has(:product, @tokens, next)
   if is_name_next or end - at > longest_unknown_name or key_at(@tokens, end) == "of" { return end }
 
-  var lead = read_lead(@vocabulary, @tokens[..at], @floor)
+  var lead = @lead_before(at)
+  if lead.is_share() { @follows_share = true }
   listed = if end == at + 1 { @catalog.with_word(@tokens[at].key) } else { none }
   if listed is not none { @inherit(edit lead) }
   cue = @cue_for(lead, end)

@@ -56,6 +56,11 @@ pub fn Lead.asks_for_all(self) -> Bool {
   @portion is :plain or (@portion is :share_of_rest(share) and share == Fraction.of(1))
 }
 
+// Returns true for "half the butter" or "half the remaining butter".
+pub fn Lead.is_share(self) -> Bool {
+  @portion is :share(_) | :share_of_rest(_) and not @asks_for_all() and not @keeps_back
+}
+
 // Returns the portion that a bare name after this one has, if it runs on.
 pub fn Lead.portion_for_next(self) -> Portion? {
   if @is_shared or @portion is :share_of_rest(_) | :share(_) { return @portion }
@@ -65,10 +70,18 @@ pub fn Lead.portion_for_next(self) -> Portion? {
   if is_counted_rest { :share_of_rest(Fraction.of(1)) } else { none }
 }
 
-// Reads the longest lead that ends where `tokens` does, and begins no earlier than `floor`.
-pub fn read_lead(vocabulary: Vocabulary, tokens: [Token], floor: Size) -> Lead {
+// Reads the longest lead that ends where `tokens` does, and begins no earlier than `floor`. After
+// another share, "quarter the" is one too.
+pub fn read_lead(
+  vocabulary: Vocabulary,
+  tokens: [Token],
+  floor: Size,
+  follows_share: Bool = false,
+) -> Lead {
   for start in max(floor, tokens.size - longest_lead)..tokens.size {
-    if read_words(vocabulary, tokens, start)?.lead(start) is some(lead) { return lead }
+    if read_words(vocabulary, tokens, start, follows_share)?.lead(start) is some(lead) {
+      return lead
+    }
   }
 
   Lead { start: tokens.size }
@@ -76,6 +89,7 @@ pub fn read_lead(vocabulary: Vocabulary, tokens: [Token], floor: Size) -> Lead {
 
 // What a lead has said so far.
 type Words {
+  follows_share: Bool,
   quantity: Quantity? = none,
   is_just_a: Bool = false,  // The quantity is only the word "a".
   is_count: Bool = false,   // "half an onion" or "1/2 onion", and not "half of the onion"
@@ -89,8 +103,8 @@ type Words {
 }
 
 // Returns none unless every token from `start` on fits in a lead.
-fn read_words(vocabulary: Vocabulary, tokens: [Token], start: Size) -> Words? {
-  var words = Words {}, at = start
+fn read_words(vocabulary: Vocabulary, tokens: [Token], start: Size, follows_share: Bool) -> Words? {
+  var words = Words { follows_share }, at = start
   while at < tokens.size {
     at = try (words.read_role(vocabulary, tokens, at)
       else words.read_amount(vocabulary, tokens, at)
@@ -154,7 +168,8 @@ fn Words.read_amount(edit self, vocabulary: Vocabulary, tokens: [Token], at: Siz
 
   if @read_whole(vocabulary, tokens, at) is some(end) { return end }
   if (@quantity is none or @is_just_a) and read_quantity(vocabulary, tokens, at) is some(quantity) {
-    if is_verb_and_no_number(vocabulary, tokens, at, quantity) { return none }
+    is_share = @follows_share and vocabulary.has(:article, tokens, at + 1)
+    if not is_share and is_verb_and_no_number(vocabulary, tokens, at, quantity) { return none }
     @is_just_a = quantity.end == at + 1 and key_at(tokens, at) is "a" | "an"
     @is_count = key_at(tokens, quantity.end - 1) is "a" | "an"
       or (tokens[quantity.end - 1].kind is :numeral and key_at(tokens, quantity.end) != "of")
