@@ -137,3 +137,7 @@ test "a digit that can't be read is no mark, and a label can give a purpose" {
   expect parse_line(words, each("１００ g flour", "¹\u{2044}₂ cup milk"))[0].names.is_empty()
   expect parse_line(words, "To serve: 2 tbsp cream")[0].is_aside
 }
+
+test "the T of a T-bone is no tablespoon" {
+  expect reading("2 T-bone steaks") == "2|T-bone steaks|"
+}
