@@ -913,3 +913,19 @@ test "with no share in its sentence, or no \"the\", it's still a verb" {
   )
   expect unused(recipe_from("2 cups flour; 4 onions", [method]))[1] == "0"
 }
+
+test "a T that's hyphenated to a word only describes it" {
+  described = each("T-bone", "t-bone", "T\u{2011}Bone", "large T-bone", "T-shaped")
+  quantity = each("2", "two", "2-3", "2 x 300 g")
+  plain = recipe_from("{quantity} steaks", ["Fry 1 steak.", "Fry the remaining steaks."])
+  list = "{quantity} {each("", "{described} ")}steaks"
+  recipe = recipe_from(list, ["Fry 1 {described} steak.", "Fry the remaining {described} steaks."])
+  expect recipe.flags.is_empty() and recipe.ingredients[0].unit is none
+  expect recipe.steps.map(step => step.ingredients[0].amount)
+    == plain.steps.map(step => step.ingredients[0].amount)
+}
+
+test "other units are still units before a hyphen, and so is a T before a space" {
+  (line, unit) = each(("2 T bone broth", "tbsp"), ("200g-flour", "g"), ("2 T-3 T oil", "tbsp"))
+  expect recipe_from(line, ["Stir."]).ingredients[0].unit == unit
+}
