@@ -40,7 +40,7 @@
 - The app reads JSON of our own design, which README.md describes.
 - "1 cup (120 g) flour" supplies a density, for that ingredient alone.
 - A step that asks for more than is left gets what's left, and is flagged.
-- Cups and spoons are US ones, of 240, 15 and 5 ml, and a pint is 480 ml.
+- Cups and spoons are US ones, of 240, 15 and 5 ml, and a pint is 480 ml. The T of "T-bone" is none.
 - An unclear group still attaches its members that have no amount, such as salt, with no brackets.
 - Each sentence is a step. Bullets and step numbers are dropped. Introductions, tips and lines such
   as "Serves 4" become notes.

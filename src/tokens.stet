@@ -108,7 +108,14 @@ fn is_in_word(c: Char) -> Bool {
 }
 
 fn word_at(text: Str, start: Size) -> Token {
-  (word, _) = unicode.split_prefix_where(text[start..], is_in_word)
+  var (word, rest) = unicode.split_prefix_where(text[start..], is_in_word)
+
+  // "T-bone" is one word, or its T would be a spoon.
+  if word is "T" | "t" and rest.next_char() is some('-' | '‐' | '‑') {
+    (joined, after) = unicode.split_prefix_where(rest, is_in_word)
+    if not joined.is_empty() { word = text[start..text.size - after.size] }
+  }
+
   folded = text_search.fold(word).replace("'", "").replace("’", "")
   single = singular(folded)
 
