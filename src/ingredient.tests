@@ -141,3 +141,7 @@ test "a digit that can't be read is no mark, and a label can give a purpose" {
 test "the T of a T-bone is no tablespoon" {
   expect reading("2 T-bone steaks") == "2|T-bone steaks|"
 }
+
+test "a measure can be taken away" {
+  expect reading("1 cup minus 2 tbsp flour") == "7/8 cup|flour|"
+}
