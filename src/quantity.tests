@@ -87,3 +87,23 @@ test "two measures add up in either order" (cups: Count, spoons: Count) {
     expect measure.amount.times(measure.unit.size) == Fraction.of(cups * 240 + spoons * 15)
   }
 }
+
+test "one measure less another is their difference, and never under 0" (
+  cups: Count,
+  spoons: Count,
+) {
+  text = "{cups} cups {each("minus", "less")} {spoons} {each("tbsp", "level tablespoons")} flour"
+  quantity = read_quantity(words, tokenize(text), 0) else panic("it's a quantity")
+  millilitres = quantity.measure.amount.times(quantity.measure.unit.size)
+  if spoons * 15 > cups * 240 {
+    expect millilitres == Fraction.of(cups * 240) and quantity.end == 2
+  } else {
+    expect millilitres == Fraction.of(cups * 240 - spoons * 15)
+    expect reading(text)?.ends_with("| flour") == true
+  }
+}
+
+test "a volume isn't taken from a weight, and a density is for the difference" {
+  expect reading("200 g minus 2 tbsp flour") == "200 g | minus 2 tbsp flour"
+  expect reading("1 cup minus 2 tbsp (105 g) flour") == "7/8 cup [7/8 cup = 105 g] | flour"
+}
