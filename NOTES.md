@@ -38,6 +38,7 @@
 
 ## Other rules
 - The app reads JSON of our own design, which README.md describes.
+- "1 cup minus 2 tbsp", or "less 2 tbsp", is 7/8 cup.
 - "1 cup (120 g) flour" supplies a density, for that ingredient alone.
 - A step that asks for more than is left gets what's left, and is flagged.
 - Cups and spoons are US ones, of 240, 15 and 5 ml, and a pint is 480 ml. The T of "T-bone" is none.

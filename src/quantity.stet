@@ -134,6 +134,7 @@ pub fn read_quantity(vocabulary: Vocabulary, tokens: [Token], at: Size) -> Quant
   quantity.measure.unit = unit.meaning
   quantity.end = unit.end
   if quantity.low is none { quantity.read_second_measure(vocabulary, tokens) }
+  if quantity.low is none { quantity.read_deduction(vocabulary, tokens) }
   quantity.read_alternatives(vocabulary, tokens)
   quantity.read_container(vocabulary, tokens)
   quantity
@@ -166,6 +167,15 @@ fn Quantity.read_second_measure(edit self, vocabulary: Vocabulary, tokens: [Toke
 
   if is_range { @low = @measure.amount }
   @measure.amount = if is_range { amount } else { @measure.amount.plus(amount) }
+  @end = second.end
+}
+
+// Reads the rest of "1 cup minus 2 tbsp".
+fn Quantity.read_deduction(edit self, vocabulary: Vocabulary, tokens: [Token]) {
+  if key_at(tokens, @end) is not "minus" | "less" { return }
+  second = read_measure(vocabulary, tokens, @end + 1) else return
+  amount = second.meaning.convert(@measure.unit, []) else return
+  @measure.amount = @measure.amount.minus(amount) else return
   @end = second.end
 }
 
