@@ -145,3 +145,7 @@ test "the T of a T-bone is no tablespoon" {
 test "a measure can be taken away" {
   expect reading("1 cup minus 2 tbsp flour") == "7/8 cup|flour|"
 }
+
+test "a dot or a space can mark a thousand grams" {
+  expect reading(each("1.000 g carrots", "1 000 g carrots")) == "1000 g|carrots|"
+}
