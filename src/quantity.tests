@@ -107,3 +107,34 @@ test "a volume isn't taken from a weight, and a density is for the difference" {
   expect reading("200 g minus 2 tbsp flour") == "200 g | minus 2 tbsp flour"
   expect reading("1 cup minus 2 tbsp (105 g) flour") == "7/8 cup [7/8 cup = 105 g] | flour"
 }
+
+test "thousands of grams or millilitres are the same however they're marked" (
+  thousands: Count,
+  more: Count,
+) {
+  (marked, plain): (Text, Text) = each(
+    ("{thousands}.{more.zero_pad(3)}", "{thousands}{more.zero_pad(3)}"),
+    ("{thousands}.000.000", "{thousands}000000"),
+    ("{thousands} 000", "{thousands}000"),
+    ("{thousands}\u{202f}000\u{a0}000", "{thousands}000000"),
+  )
+  form = each(
+    "N g flour",
+    "Nml milk",
+    "about N grams",
+    "750-N g",
+    "N to 2.000.000.000 ml",
+    "2 x N g bags",
+    "4 cups (N ml) milk",
+  )
+  expect (marked, reading(form.replace("N", marked))) == (marked, reading(form.replace("N", plain)))
+}
+
+test "otherwise a dot is a decimal point, and a space comes between two numbers" {
+  expect reading("1.500 kg ham") == "1 1/2 kg | ham"
+  expect reading("1.250-1.500 l milk") == "1 1/4 to 1 1/2 l | milk"
+  expect reading(each("0.500 g saffron", ".500 g saffron", "0,500 g saffron")) == "1/2 g | saffron"
+  expect reading(each("1.5 g yeast", "1.50 g yeast", "1.5000 g yeast")) == "1 1/2 g | yeast"
+  expect reading("1.250 to 2 g yeast") == "1 1/4 to 2 g | yeast"
+  expect reading("2 400 g tins beans") == "2 cans [1 can = 400 g] | beans"
+}
