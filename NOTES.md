@@ -16,7 +16,6 @@
   "Drain" would then be flagged.
 - Only "add", "stir in" and the like are flagged as a second use. Should "Mix the flour and sugar.
   Beat the eggs with the sugar" be? For now it means the sugar that's in the bowl.
-- Is "1.000 g" or "1 000 g" a kilogram? The first is read as 1 g, and the second as one item.
 - Should "Brown lentils" at the end of a list be an ingredient? With no "Method" heading, it begins
   the steps. And unnumbered steps after a line with just "Tip:" or "Notes" are taken for notes.
 
@@ -38,6 +37,8 @@
 
 ## Other rules
 - The app reads JSON of our own design, which README.md describes.
+- Before g or ml, a dot before three digits marks thousands, unless it's after 0, and so does a
+  space before "000". That goes for both ends of a range, but not for the vocabulary's numbers.
 - "1 cup minus 2 tbsp", or "less 2 tbsp", is 7/8 cup.
 - "1 cup (120 g) flour" supplies a density, for that ingredient alone.
 - A step that asks for more than is left gets what's left, and is flagged.

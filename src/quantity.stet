@@ -45,11 +45,43 @@ fn read_words(vocabulary: Vocabulary, tokens: [Token], at: Size) -> Found<Fracti
   Found { meaning: hundreds.meaning.plus(rest.meaning), end: rest.end }
 }
 
+fn read_numeral(tokens: [Token], at: Size) -> Found<Fraction>? {
+  Found { meaning: try Fraction.parse(key_at(tokens, at)), end: at + 1 }
+}
+
+// Reads "1.500" or "2 000" as thousands, whatever follows.
+fn read_grouped(tokens: [Token], at: Size) -> Found<Fraction>? {
+  key = key_at(tokens, at)
+  if not key.has('.') and key_at(tokens, at + 1) != "000" { return none }
+  var groups = key.split('.').list(), end = at + 1
+  if groups[0].to_int() is not some(1..=999) { return none }
+  while key_at(tokens, end) == "000" {
+    groups.push("000")
+    end += 1
+  }
+
+  if groups[1..].any(group => group.size != 3) { return none }
+  Found { meaning: try Fraction.parse(groups.join("")), end }
+}
+
+// They're only thousands before grams or millilitres, or as the start of a range of those.
+fn read_thousands(vocabulary: Vocabulary, tokens: [Token], at: Size) -> Found<Fraction>? {
+  number = try read_grouped(tokens, at)
+  var end = number.end
+  if key_at(tokens, end) is "-" | "to" | "or" {
+    high = try (read_grouped(tokens, end + 1) else read_numeral(tokens, end + 1))
+    if high.meaning.exceeds(number.meaning) { end = high.end }
+  }
+
+  unit = try vocabulary.units.find(tokens, end)?.meaning
+  if unit.dimension is not :count(_) and unit.size == Fraction.of(1) { number } else { none }
+}
+
 // Reads "2", "two", "1/2", "half", "two thirds" or "half a dozen".
 fn read_simple_number(vocabulary: Vocabulary, tokens: [Token], at: Size) -> Found<Fraction>? {
   token = try tokens.get(at)
   var number = if token.kind is :numeral {
-    Found { meaning: try Fraction.parse(token.key), end: at + 1 }
+    try (read_thousands(vocabulary, tokens, at) else read_numeral(tokens, at))
   } else {
     try (read_words(vocabulary, tokens, at) else vocabulary.multipliers.find(tokens, at))
   }
