@@ -525,3 +525,28 @@ test "a quarter after a half, eggs in turn, and cheese that's reserved" with sce
     """
   expect_card(list, method, card)
 }
+
+test "T-bones, a cup less a spoon, thousands, and 10/15 minutes" with scenarios {
+  list = "Steak\nIngredients\n2 T-bone steaks\n1 cup minus 2 tbsp flour\n1.000 g carrots\n1 000 ml stock\n1.500 kg potatoes"
+  method = "Fry the steaks for 10/15 minutes. Add the flour, carrots, stock and potatoes. Stir for 1/2 minute. Boil for 1 3/4 minutes. Simmer for 3/4 hour."
+  card = """
+    Steak
+
+    1. Fry the steaks (2) for 10/15 minutes.
+       + 2 T-bone steaks
+       timer 10:00 to 15:00
+    2. Add the flour (7/8 cup), carrots (1000 g), stock (1000 ml) and potatoes (1 1/2 kg).
+       + 7/8 cup flour
+       + 1000 g carrots
+       + 1000 ml stock
+       + 1 1/2 kg potatoes
+    3. Stir for 1/2 minute.
+       timer 0:30
+    4. Boil for 1 3/4 minutes.
+       timer 1:45
+    5. Simmer for 3/4 hour.
+       timer 45:00
+
+    """
+  expect_card(list, method, card)
+}
