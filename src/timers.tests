@@ -116,3 +116,35 @@ test "a time isn't cut short" {
     == [3600, 600]
   expect timers("Tear up 2 day-old rolls.").is_empty()
 }
+
+test "a pair with a slash is a range of minutes" (low: Minutes, gap: Hours) {
+  high = low + gap
+  if (low, high) == (1, 2) { return }  // See the next test.
+  time = each(
+    "{low}/{high} minutes",
+    "{low}/{high}min",
+    "{low}/{high} more mins",
+    "{high}/{low} minutes",
+  )
+  expect timers("Bake for {time}.")
+    == [Timer { seconds: low * 60, max_seconds: high * 60, wording: time }]
+  if high < 60 {
+    expect timers("Bake 1 hr {low}/{high} min.").map(timer => (timer.seconds, timer.max_seconds))
+      == [(3600 + low * 60, some(3600 + high * 60))]
+  }
+}
+
+test "unless it's a half, follows a whole number, or is plainly a fraction" {
+  (time, seconds) = each(
+    ("1/2 minute", 30),
+    ("1 3/4 minutes", 105),
+    ("1-3/4 minutes", 105),
+    ("two and 1/4 minutes", 135),
+    ("¾ minute", 45),
+    ("⅓ minute", 20),
+    ("3\u{2044}4 minute", 45),
+    ("3/4 of a minute", 45),
+    ("3/4 hour", 2700),
+  )
+  expect timers("Stir for {time}.") == [Timer { seconds, wording: time }]
+}
