@@ -58,6 +58,8 @@
 - A whole number under 60 straight after hours is minutes, as in "1 hr 30" or "1h30m", unless
   another unit or "times" follows it. The words "a" and "one" aren't. "Between 5 and 7 minutes" is a
   range.
+- "10/15 minutes" is a range, either way round. A pair is a fraction if it's 1/2, follows a whole
+  number, is one character such as ¾, or isn't before minutes.
 - "Half the butter" is half of what was listed. "Half the remaining butter" is half of what's left.
 - The first plain mention takes all of an ingredient, unless it only prepares what later steps share
   out, as in "Grate the cheese. Add half the cheese", or "all but 20 g". A later "1 cup stock" shares it out just as

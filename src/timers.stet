@@ -121,6 +121,10 @@ fn goes_on_after_stop(vocabulary: Vocabulary, tokens: [Token], at: Size, unit: F
 
 // Reads the "30", "30m" or "30-40 minutes" that comes straight after hours, in seconds.
 fn read_minutes(vocabulary: Vocabulary, tokens: [Token], at: Size) -> Range? {
+  if read_pair(vocabulary, tokens, at) is some(pair) and minute.exceeds(pair.high) {
+    return read_simple(vocabulary, tokens, at)?.0
+  }
+
   first = try read_number(vocabulary, tokens, at)
   var number = try read_range(vocabulary, tokens, at)
 
@@ -154,7 +158,7 @@ fn read_simple(vocabulary: Vocabulary, tokens: [Token], at: Size) -> (Range, Fra
   number = if is_another {
     Range { low: none, high: Fraction.of(1), end: at + 1 }
   } else {
-    try read_range(vocabulary, tokens, at)
+    try (read_pair(vocabulary, tokens, at) else read_range(vocabulary, tokens, at))
   }
 
   unit = try vocabulary.seconds.find(tokens, vocabulary.skip_all(:extra, tokens, number.end))
@@ -164,4 +168,21 @@ fn read_simple(vocabulary: Vocabulary, tokens: [Token], at: Size) -> (Range, Fra
   if key_at(tokens, unit.end) == "old" { return none }
   low = number.low.map(low => low.times(unit.meaning))
   (Range { low, high: number.high.times(unit.meaning), end: unit.end }, unit.meaning)
+}
+
+// Reads the "10/15" of "10/15 minutes" as a range. Returns none for "1/2 minute" or "1 3/4
+// minutes".
+fn read_pair(vocabulary: Vocabulary, tokens: [Token], at: Size) -> Range? {
+  token = try tokens.get(at)
+  if not token.has_slash or token.key == "1/2" or key_at(tokens, at - 1).to_int() is not none {
+    return none
+  }
+
+  unit = try vocabulary.seconds.find(tokens, vocabulary.skip_all(:extra, tokens, at + 1))
+  if unit.meaning != minute { return none }
+  (before, after) = token.key.cut('/')
+  one = try Fraction.parse(before)
+  other = try Fraction.parse(try after)
+  (low, high) = if one.exceeds(other) { (other, one) } else { (one, other) }
+  Range { low: if low == high { none } else { low }, high, end: at + 1 }
 }

@@ -6,7 +6,14 @@ pub type Kind = word | numeral | symbol
 
 // `key` is what a token is matched by: a word's stem, a numeral as `Fraction.parse` reads it, or a
 // symbol in its plainest form. `start` and `end` are offsets in the text.
-pub data Token { kind: Kind, key: Text, start: Size, end: Size, is_plural: Bool = false }
+pub data Token {
+  kind: Kind,
+  key: Text,
+  start: Size,
+  end: Size,
+  is_plural: Bool = false,
+  has_slash: Bool = false,  // "3/4" has, and "¾" hasn't.
+}
 
 pub fn tokenize(text: Str) -> List<Token> {
   var tokens = List<Token>(), start = 0
@@ -100,7 +107,7 @@ fn numeral_at(text: Str, start: Size) -> Token {
     end = after
   }
 
-  Token { kind: :numeral, key, start, end }
+  Token { kind: :numeral, key, start, end, has_slash: text[start..end].has('/') }
 }
 
 fn is_in_word(c: Char) -> Bool {
