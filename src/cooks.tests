@@ -53,11 +53,18 @@ table unlike_measure(food: Food) -> (Str, Str?) {
 
 type Portion = whole | half | third_of_rest | rest | like | unlike
 
+table GroupPortion | lead: Str            | share: Str | is_of_rest: Bool {
+  half             | "half the"           | "1/2"      | false
+  quarter          | "a quarter of the"   | "1/4"      | false
+  half_of_rest     | "half the remaining" | "1/2"      | true
+  rest             | "the remaining"      | "1"        | true
+}
+
 type Action =
   | add(Food, Portion)
   | add_rests(Food, Food)
-  | add_group(Group)
-  | add_half_group(Group)
+  | add_group(Group, GroupPortion)
+  | watch_group(Group)
   | keep_back(Food)
   | add_reserved(Food)
   | add_again(Food)
@@ -71,8 +78,9 @@ type Action =
 data Jar {
   left: Fraction,
   is_opened: Bool = false,
-  is_unknown: Bool = false,  // An amount that was taken couldn't be worked out.
-  is_grouped: Bool = false,  // It's been in a group, so adding it by name would be ambiguous.
+  is_unknown: Bool = false,       // An amount that was taken couldn't be worked out.
+  is_grouped: Bool = false,       // It's been in a group, so adding it by name would be ambiguous.
+  had_group_share: Bool = false,  // So a portion that's set aside could be one that the group left.
   is_kept_back: Bool = false,
   is_out: Bool = false,
   is_in_marinade: Bool = false,
@@ -162,18 +170,26 @@ fn Cook.add(edit self, food: Food, portion: Portion) {
   }
 }
 
-fn Cook.add_group(edit self, group: Group, is_half: Bool) {
+fn Cook.add_group(edit self, group: Group, portion: GroupPortion) {
   members = Food.all.filter(food => food.group == group)
   if @is_on_sauce != (group is :sauce) or members.any(food => @jar(food).is_unknown) { return }
-  if is_half and members.any(food => @jar(food).is_opened) { return }
 
   // After something has been taken out, "the remaining" may put that back.
   if members.any(food => @jar(food).is_out) { return }
-  @say("Stir in {if is_half { "half the" } else { "the remaining" }} {group.name} ingredients.")
+  @say("Stir in {portion.lead} {group.name} ingredients.")
   for food in members {
     @jar(food).is_grouped = true
     if @jar(food).left.is_zero() { continue }
-    @use_rest(food, if is_half { "1/2" } else { "1" })
+    whole = if portion.is_of_rest { @jar(food).left } else { number(food.listed) }
+    @use(food, whole.times(number(portion.share)))
+    @jar(food).had_group_share = portion is not :rest
+  }
+}
+
+fn Cook.watch_group(edit self, group: Group) {
+  is_started = Food.all.any(food => food.group == group and @jar(food).is_opened)
+  if is_started and @is_on_sauce == (group is :sauce) {
+    @say("Stir until the {group.name} ingredients are combined.")
   }
 }
 
@@ -195,8 +211,8 @@ fn Cook.act(edit self, action: Action) {
       @say("Add the remaining {one.word}, filling and {other.word}.")
       for food in [one, other] { @use_rest(food, "1") }
     }
-    :add_group(group) => @add_group(group, false)
-    :add_half_group(group) => @add_group(group, true)
+    :add_group(group, portion) => @add_group(group, portion)
+    :watch_group(group) => @watch_group(group)
     :keep_back(food) if @can_add(food) and not @jar(food).is_opened => {
       (measure, amount) = like_measure(food)
       @say("Add the {food.word}, reserving {measure}.")
@@ -222,7 +238,7 @@ fn Cook.act(edit self, action: Action) {
       @excuse_all()
     }
     :take_out(food) if @is_used(food) => @take_out(food, "Remove half the {food.word}.")
-    :set_aside(food) if @is_used_up(food) =>
+    :set_aside(food) if @is_used_up(food) and not @jar(food).had_group_share =>
       @take_out(food, "Set aside {unlike_measure(food).0} of the {food.word}.")
     :put_back(food) if @can_name(food) and @jar(food).is_out => {
       @say("Return half the {food.word} to the pan.")
@@ -317,10 +333,10 @@ test "each step gets what the cook used" (
 // Drawn actions seldom stay with one food for long.
 fn actions_on(food: Food) -> List<Action> {
   group = food.group else :dry
-  Portion.all.map(portion => Action.add(food, portion)) + [
+  portions = Portion.all.map(portion => Action.add(food, portion))
+  portions + GroupPortion.all.map(portion => Action.add_group(group, portion)) + [
     :add_rests(:milk, food),
-    :add_group(group),
-    :add_half_group(group),
+    :watch_group(group),
     :keep_back(food),
     :add_reserved(food),
     :add_again(food),

@@ -550,3 +550,44 @@ test "T-bones, a cup less a spoon, thousands, and 10/15 minutes" with scenarios 
     """
   expect_card(list, method, card)
 }
+
+test "a share of a group is of what's listed, and half the remaining of what's left"
+    with scenarios {
+  list = "Batter\nIngredients\n360 g flour\n120 g sugar"
+  method = "Add a quarter of the dry ingredients. Add a quarter of the dry ingredients. Add half the remaining dry ingredients. Add the remaining dry ingredients."
+  card = """
+    Batter
+
+    1. Add a quarter of the dry ingredients (90 g flour, 30 g sugar).
+       + 90 g flour
+       + 30 g sugar
+    2. Add a quarter of the dry ingredients (90 g flour, 30 g sugar).
+       + 90 g flour
+       + 30 g sugar
+    3. Add half the remaining dry ingredients (90 g flour, 30 g sugar).
+       + 90 g flour
+       + 30 g sugar
+    4. Add the remaining dry ingredients (90 g flour, 30 g sugar).
+       + 90 g flour
+       + 30 g sugar
+
+    """
+  expect_card(list, method, card)
+}
+
+test "watching a group that's been started adds nothing" with scenarios {
+  list = "Dough\nIngredients\n300 g flour\n120 g sugar"
+  method = "Add half the flour. Stir until the dry ingredients are combined. Add the remaining dry ingredients."
+  card = """
+    Dough
+
+    1. Add half the flour (150 g).
+       + 150 g flour
+    2. Stir until the dry ingredients are combined.
+    3. Add the remaining dry ingredients (150 g flour, 120 g sugar).
+       + 150 g flour
+       + 120 g sugar
+
+    """
+  expect_card(list, method, card)
+}
