@@ -157,6 +157,16 @@ fn Kitchen.take_for(edit self, id: IngredientId, mention: Mention) {
     @ledger.stocks == old @ledger.stocks
   }
 
+  // Leaving something out adds none, even if it's a portion. That can only make the rest unknown.
+  claim if mention.cue is :holding {
+    @ledger.readings.last() is some(reading)
+      and reading.added.is_empty()
+      and every at, stock in @ledger.stocks {
+        stock?.taken == (old @ledger.stocks)[at]?.taken
+          and stock?.left == (old @ledger.stocks)[at]?.left
+      }
+  }
+
   if mention.cue is :holding {
     if not mention.lead.asks_for_all() and @is_left_out_of_group(id) { @doubt(id, :left_out) }
     return
