@@ -929,3 +929,16 @@ test "other units are still units before a hyphen, and so is a T before a space"
   (line, unit) = each(("2 T bone broth", "tbsp"), ("200g-flour", "g"), ("2 T-3 T oil", "tbsp"))
   expect recipe_from(line, ["Stir."]).ingredients[0].unit == unit
 }
+
+test "a step reads a quantity as the list does" {
+  (quantity, amount) = each(
+    ("1 cup minus 2 tbsp", "210 ml"),
+    ("1 cup less 1 tsp of the", "235 ml"),
+    ("1 cup plus 2 tbsp", "270 ml"),
+    ("1.250 ml", "1250 ml"),
+    ("1 000 ml", "1000 ml"),
+  )
+  sentence = "{each("Add", "Heat", "Add the remaining")} {quantity} milk."
+  expect (sentence, outcomes(recipe_from("2000 ml milk", [sentence])))
+    == (sentence, ["{amount} milk"])
+}
