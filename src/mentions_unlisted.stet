@@ -95,6 +95,7 @@ fn Scanner.read_unknown_food(edit self, at: Size) -> Size? {
   if is_name_next or end - at > longest_unknown_name or key_at(@tokens, end) == "of" { return end }
 
   var lead = @lead_before(at)
+  if @is_in_quantity(lead, at) { return end }
   if lead.is_share() { @follows_share = true }
   listed = if end == at + 1 { @catalog.with_word(@tokens[at].key) } else { none }
   if listed is not none { @inherit(edit lead) }
@@ -115,6 +116,14 @@ fn Scanner.read_unknown_food(edit self, at: Size) -> Size? {
   @inherit(edit lead)
   @add(lead, cue, at, end, :unlisted(wording(@text, @tokens[at..end]).lower_ascii()))
   end
+}
+
+// Returns true for the "minus" of "1 cup minus 2 tbsp". `lead` is the words before it.
+fn Scanner.is_in_quantity(self, lead: Lead, at: Size) -> Bool {
+  :measured(start) = lead.portion else return false
+  var quantity = start
+  quantity.read_deduction(@vocabulary, @tokens)
+  quantity.end > at
 }
 
 fn Scanner.is_unknown(self, at: Size) -> Bool {

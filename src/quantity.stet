@@ -203,7 +203,7 @@ fn Quantity.read_second_measure(edit self, vocabulary: Vocabulary, tokens: [Toke
 }
 
 // Reads the rest of "1 cup minus 2 tbsp".
-fn Quantity.read_deduction(edit self, vocabulary: Vocabulary, tokens: [Token]) {
+pub fn Quantity.read_deduction(edit self, vocabulary: Vocabulary, tokens: [Token]) {
   if key_at(tokens, @end) is not "minus" | "less" { return }
   second = read_measure(vocabulary, tokens, @end + 1) else return
   amount = second.meaning.convert(@measure.unit, []) else return
