@@ -123,10 +123,11 @@ const pieces: List<Text> = [
   "water", "soy", "tomatoes", "kimchi", "dry ingredients", "everything", "mixture", "icing", "for",
   "5 minutes", "and", ",", "(", ")", "then", "it", "stir.", "add the", "half the", "the remaining",
   "remove", "take", "out", "return", "back", "from the fridge", "brush", "a tin", "a little",
-  "over", "a spoonful", "at a time", "between", "1 hr", "30",
-  "fry", "them", "set", "aside", "transfer", "sauce", "slices", "ham", "pepper", "season",
-  "cooking water", "marinate", "rice", "quarter", "leaving", "but", "tin", "70%", "oil", "part of",
-  "thirty", "five", "plus", "drain",
+  "over", "a spoonful", "at a time", "between", "1 hr", "30", "fry", "them", "set", "aside",
+  "transfer", "sauce", "slices", "ham", "pepper", "season", "cooking water", "marinate", "rice",
+  "quarter", "leaving", "but", "tin", "70%", "oil", "part of", "thirty", "five", "plus", "drain",
+  "beat", "mix", "first", "second", "third", "into", "cooked", "icing sugar", "minus", "1.000",
+  "000", "g", "10/15", "minutes", "T-bone",
 ]
 
 fn fraction(text: Text?) -> Fraction { Fraction.parse(text else "0") else panic("not a fraction") }
@@ -295,14 +296,25 @@ const leads: List<Text> = [
   "all but 1 tbsp of the",
   "a little",
   "1-2 tbsp",
+  "the first",
+  "the second",
+  "1 cup of the cooked",
 ]
 
 const names: List<Text> = [
   "flour", "eggs", "garlic", "rice", "ham", "butter", "sugar", "salt", "dry ingredients",
-  "ingredients", "flour and rice", "sauce and ham",
+  "ingredients", "flour and rice", "sauce and ham", "egg", "caster sugar",
 ]
 
-const endings: List<Text> = [".", ".", ".", ", then the rest.", ", reserving 1 tbsp.", " and fry."]
+const endings: List<Text> = [
+  ".",
+  ".",
+  ".",
+  ", then the rest.",
+  ", reserving 1 tbsp.",
+  " and fry.",
+  " in a bowl, reserving half.",
+]
 
 fn clauses(draws: [[u8; 4]]) -> Text {
   sentences = draws.map(([verb, lead, name, ending]) => {

@@ -57,3 +57,17 @@ grep -q '+ 9 g ham' out
 { printf '1 egg\n\n'; repeat 20000 '1. Boil the egg in\n'; } > numbers
 "$PROGRAM" --format text numbers > out
 [ "$(grep -c '+ 1 egg' out)" = 1 ]
+
+# What's reserved is looked for once in a sentence, and a turn, a variety or a mixture costs the same
+# however many came before.
+{ printf '100 g cheese\n\nStir the cheese '; repeat 20000 'into the sauce, '; echo 'reserving 20 g. Add the reserved cheese.'; } > kept
+"$PROGRAM" --strict --format text kept > out
+grep -q '+ 80 g cheese' out
+
+{ printf '3 eggs\n9 g sugar\n\n'; repeat 10000 'Beat the first egg with the sugar, reserving a little. Add the remaining icing sugar. '; } > turns
+"$PROGRAM" --format text turns > out
+[ "$(grep -c '+ 1 egg' out)" = 1 ]
+
+{ printf '1 egg\n\nFry the egg with 1 '; repeat 20000 '000 '; echo 'g.'; } > zeros
+"$PROGRAM" --format text zeros > out
+grep -q '+ 1 egg' out
