@@ -803,3 +803,9 @@ test "the first egg is one egg" {
   expect guided("3 eggs", "Add the first egg. Add the second egg. Add the last egg.")
     == "Add the first egg (1). Add the second egg (1). Add the last egg (1)."
 }
+
+test "what's prepared can be asked for as both the remaining and the reserved" {
+  start = each("Grate the cheese into a bowl", "Melt the cheese in a pan") + ", reserving 20 g."
+  expect amounts("100 g cheese", "{start} Add the remaining cheese. Top with the reserved cheese.")
+    == "20 g cheese | 80 g cheese | "
+}
