@@ -10,7 +10,8 @@ type Past =
   | used     // "add the cheese" or "half the cheese"
 
 type Keeper {
-  last_asked: Map<IngredientId, Size> = Map(),  // the last step that asks for the rest of it
+  // The last step that asks for it as "the reserved", if true, or as "the remaining".
+  last_asked: Map<(IngredientId, Bool), Size> = Map(),
   pasts: Map<IngredientId, Past> = Map(),
 }
 
@@ -21,7 +22,9 @@ pub fn settle_keeping(take mentions: List<Mention>) -> List<Mention> {
   var keeper = Keeper {}
   for mention in mentions {
     if mention.target is not :listed(_) or not mention.asks_for_rest() { continue }
-    for id in mention.likeliest() { keeper.last_asked[id] = mention.step }
+    for id in mention.likeliest() {
+      keeper.last_asked[(id, mention.lead.is_reserved)] = mention.step
+    }
   }
 
   var settled = List<Mention>()
@@ -38,7 +41,12 @@ pub fn settle_keeping(take mentions: List<Mention>) -> List<Mention> {
 fn Keeper.settle(self, edit step: List<Mention>) {
   first = step.find_where(mention => mention.keeping is not none) else return
   keeping = step[first].keeping else return
-  if not @is_asked_for(step[first]) or not @has_some_to_keep(step[first], keeping) { return }
+  subject = step[first]
+  if not @is_asked_for(subject) or not @has_some_to_keep(subject, keeping) { return }
+
+  // If it's only got ready, and both parts are asked for, the reserved part is set aside here.
+  is_got_ready = subject.is_alone and subject.cue is :preparing | :combining
+  if is_got_ready and @is_asked_as(subject, true) and @is_asked_as(subject, false) { return }
 
   // In "into the pasta, reserving 20 g", the nearer name keeps it if that's asked for too.
   if edit step.first_where(mention => mention.end == keeping.start) is some(nearer)
@@ -54,7 +62,12 @@ fn Keeper.settle(self, edit step: List<Mention>) {
 }
 
 fn Keeper.is_asked_for(self, mention: Mention) -> Bool {
-  mention.likeliest().any(id => @last_asked.get(id) is some(step) and step > mention.step)
+  @is_asked_as(mention, true) or @is_asked_as(mention, false)
+}
+
+fn Keeper.is_asked_as(self, mention: Mention, is_reserved: Bool) -> Bool {
+  mention.likeliest()
+    .any(id => @last_asked.get((id, is_reserved)) is some(step) and step > mention.step)
 }
 
 // A plain name means what's in the pan once any has gone in. And a step that only prepared it can't
