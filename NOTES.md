@@ -1,23 +1,10 @@
 # Notes
 
 ## Open questions
-- Does "fry the ham, reserving 20 g" keep it back raw, or take it out afterwards? It's kept back, so
-  the frying gets less. "Fry the ham, then reserve 20 g" takes it out.
-- The rule for pepper goes by its place beside salt, so in "the remaining onion, pepper and salt"
-  the order of the names decides which pepper is meant, despite rule 10. Should "the remaining"
-  overrule it? For now it doesn't.
-- If the last numbered step is wrapped just before what would be the next step's number, that's
-  dropped, despite rule 5. So is a wrapped 1 that could begin a list, and any number after a short
-  line, as in "Heat to gas mark" and "4. Bake". Should a doubtful number be kept? Steps with no full
-  stop would then run together.
-- A word for taking out that names no ingredient, or any word for marinating, excuses one more
-  adding of everything. So "Add the sugar. Remove from the heat. Add the sugar" has no flag, despite
-  rule 6, and nor has "Marinate the chicken" in its place. Should they? Sound recipes that say just
-  "Drain" would then be flagged.
-- Only "add", "stir in" and the like are flagged as a second use. Should "Mix the flour and sugar.
-  Beat the eggs with the sugar" be? For now it means the sugar that's in the bowl.
-- Should "Brown lentils" at the end of a list be an ingredient? With no "Method" heading, it begins
-  the steps. And unnumbered steps after a line with just "Tip:" or "Notes" are taken for notes.
+- Does "fry the onions until soft, reserving half" keep them back raw? For now rule 9 wins, so the
+  frying gets them all. "Fry the onions in a pan, reserving half" does keep them back.
+- Should "cooked" or "dried" on a line rule out the vocabulary's counts too, such as grams per egg
+  or spoons per stick? For now it does.
 
 ## Rules that must always hold
 1. An ingredient's step amounts and its unused remainder add up exactly to what the list says.
@@ -25,14 +12,20 @@
 3. Weight never becomes volume, or volume weight, unless somebody supplied the density for that very
    food.
 4. An unclear mention keeps its wording, and is given no amount.
-5. No word of the instructions is lost or changed.
-6. I'm told of each ingredient that's never used, used twice over or never listed.
+5. No word of the instructions is lost or changed, except a number that's taken for a step's: one
+   that's wrapped to the start of a line, or is a sentence by itself.
+6. I'm told of each ingredient that's never used, used twice over or never listed, except that:
+   - marinating, or a word for taking out that names no ingredient, excuses one more adding of
+     everything
+   - only "add", "stir in" and the like count as a second use, and naming a group again never does
+   - a mixture goes in once by its first ingredient's name
+   - a more exact name means the listed food until other names have had all of that.
 7. Greasing a tin with no stated amount never takes what another step needs.
 8. Taking something out of the pan, or putting it back, never adds it again.
 9. Setting aside some of what's been cooked never adds it again, or changes what the cooking step
    gets.
 10. "The remaining" gives each listed ingredient in its run the same amount, whatever the order of
-    the names.
+    the names. The exception is pepper, whose place beside salt decides which pepper is meant.
 11. Adding a mixture by its first ingredient's name never adds that ingredient again.
 
 ## Other rules
@@ -62,20 +55,23 @@
   number, is one character such as ¾, or isn't before minutes.
 - "Half the butter" is half of what was listed. "Half the remaining butter" is half of what's left.
 - The first plain mention takes all of an ingredient, unless it only prepares what later steps share
-  out, as in "Grate the cheese. Add half the cheese", or "all but 20 g". A later "1 cup stock" shares it out just as
-  "1 cup of the stock" does, if the rest is asked for after that.
+  out, as in "Grate the cheese. Add half the cheese", or "all but 20 g". A later "1 cup stock"
+  shares it out just as "1 cup of the stock" does, if the rest is asked for after that.
 - "Add the sugar" a second time, by any name for all of it, is flagged as used twice, unless it may
   have been taken out between the two. "Drain the pasta" takes out only what its sentence names. If
   some sugar is still unused, it's flagged as unclear. Neither adds any.
 - "Reserving", "keeping … back", "leaving" or "except" and an amount, straight after a name, keeps
-  that much back. After "drain", a measure that doesn't say what it's of is the liquid.
+  that much back, even in "fry the ham, reserving 20 g". After "drain", a measure that doesn't say
+  what it's of is the liquid.
 - Later in a sentence, those words keep back its first ingredient, if a later step asks for "the
   reserved" or "the remaining" of that by name. A name straight before them wins only if it's asked
-  for too. Nothing is kept of what has gone in before, or has been cooked by then (rules 2 and 9). If
-  the step only gets it ready, and later ones ask for both parts, it sets the reserved part aside.
+  for too. Nothing is kept of what has gone in before, or has been cooked by then (rules 2 and 9).
+  If the step only gets it ready, and later ones ask for both parts, it sets the reserved part
+  aside.
 - "Everything except half the sugar" is flagged, and leaves the sugar's amounts unknown.
 - The first, second or third of a counted item, clove or tin is one. Named again, it's that same
-  one. After "fry 2 eggs", "turn the second egg" is one of those. "The third of the eggs" is a share.
+  one. After "fry 2 eggs", "turn the second egg" is one of those. "The third of the eggs" is a
+  share.
 - "Quarter the onions" cuts them all, but "add quarter the onions" is a share, and so is "quarter
   the" after any share in its sentence. "Half of the 200 g butter" is 100 g, and "the 70% chocolate"
   is all of it.
