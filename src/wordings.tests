@@ -942,3 +942,17 @@ test "a step reads a quantity as the list does" {
   expect (sentence, outcomes(recipe_from("2000 ml milk", [sentence])))
     == (sentence, ["{amount} milk"])
 }
+
+test "reserving later in the sentence doesn't make a run's order matter" (
+  order: [u8; 6],
+  draw: u8,
+) {
+  list = "60 g parmesan; 120 g mozzarella"
+  names = ["parmesan", "mozzarella", unlisted_name(draw)]
+  [drawn, fixed] = [order, [0, 0, 0, 0, 0, 0]].map(positions => amounts_by_name(recipe_from(list, [
+    "Add 20 g parmesan and 40 g mozzarella.",
+    "Stir the remaining {run_of(names, positions)} into the pan, reserving 10 g.",
+    "Top with the reserved parmesan.",
+  ]))) else panic("there are two orders")
+  expect drawn == fixed
+}
