@@ -65,9 +65,9 @@
   what it's of is the liquid.
 - Later in a sentence, those words keep back its first ingredient, if a later step asks for "the
   reserved" or "the remaining" of that by name. A name straight before them wins only if it's asked
-  for too. Nothing is kept of what has gone in before, or has been cooked by then (rules 2 and 9).
-  If the step only gets it ready, and later ones ask for both parts, it sets the reserved part
-  aside.
+  for too. Nothing is kept of what has gone in before, has been cooked by then, or is in a run after
+  "the remaining" (rules 2, 9 and 10). If the step only gets it ready, and later ones ask for both
+  parts, it sets the reserved part aside.
 - "Everything except half the sugar" is flagged, and leaves the sugar's amounts unknown.
 - The first, second or third of a counted item, clove or tin is one. Named again, it's that same
   one. After "fry 2 eggs", "turn the second egg" is one of those. "The third of the eggs" is a

@@ -23,7 +23,13 @@ fn Scanner.note_keeping(edit self) {
   is_used = subject.cue is :adding | :combining | :preparing | :neutral
   if not is_used or subject.target is not :listed(_) or not subject.lead.asks_for_all() { return }
 
-  for at in @tokens.partition_point(token => token.end <= subject.end)..@tokens.size {
+  // In "the remaining ham and cheese", it mustn't matter which comes first.
+  name_end = @tokens.partition_point(token => token.end <= subject.end)
+  has_next =
+    key_at(@tokens, name_end) is "," | "and" and @skip_keeping(name_end, subject.lead) is none
+  if subject.lead.is_rest and (subject.lead.is_inherited or has_next) { return }
+
+  for at in name_end..@tokens.size {
     if subject.is_cooked and @ends_cooking(at) { return }
     if @begins_clause(at) { continue }  // "and reserve 20 g" comes afterwards.
     (portion, end) = @keeping_at(at, subject.target, subject.lead) else continue
