@@ -1,17 +1,18 @@
 # Notes
 
 ## Open questions
-- Does "fry the onions until soft, reserving half" keep them back raw? For now rule 9 wins, so the
-  frying gets them all. "Fry the onions in a pan, reserving half" does keep them back.
-- Should "cooked" or "dried" on a line rule out the vocabulary's counts too, such as grams per egg
-  or spoons per stick? For now it does.
+- Should an amount for each helping be scaled if its mention isn't flagged, as in "top each bowl
+  with 1 tbsp honey" where honey isn't listed? For now it is, like every stated amount, and the
+  number of bowls stays.
+- Is "shape into 12 balls" an amount of food? For now it's like "Makes 12", and stays as written.
 
 ## Rules that must always hold
-1. An ingredient's step amounts and its unused remainder add up exactly to what the list says.
+1. An ingredient's step amounts and its unused remainder add up exactly to what the list says, times
+   the factor if it's scaled.
 2. Mentioning something that's already in the pan never adds it again.
 3. Weight never becomes volume, or volume weight, unless somebody supplied the density for that very
    food.
-4. An unclear mention keeps its wording, and is given no amount.
+4. An unclear mention keeps its wording, and is given no amount, scaled or not.
 5. No word of the instructions is lost or changed, except a number that's taken for a step's: one
    that's wrapped to the start of a line, or is a sentence by itself.
 6. I'm told of each ingredient that's never used, used twice over or never listed, except that:
@@ -27,6 +28,8 @@
 10. "The remaining" gives each listed ingredient in its run the same amount, whatever the order of
     the names. The exception is pepper, whose place beside salt decides which pepper is meant.
 11. Adding a mixture by its first ingredient's name never adds that ingredient again.
+12. Scaling changes only amounts. Each step has the same words, ingredients and timers as it has
+    unscaled, and each amount is exactly the unscaled one times the factor.
 
 ## Other rules
 - The app reads JSON of our own design, which README.md describes.
@@ -67,7 +70,7 @@
   reserved" or "the remaining" of that by name. A name straight before them wins only if it's asked
   for too. Nothing is kept of what has gone in before, has been cooked by then, or is in a run after
   "the remaining" (rules 2, 9 and 10). If the step only gets it ready, and later ones ask for both
-  parts, it sets the reserved part aside.
+  parts, it sets the reserved part aside. "Fry until soft, reserving half" fries them all.
 - "Everything except half the sugar" is flagged, and leaves the sugar's amounts unknown.
 - The first, second or third of a counted item, clove or tin is one. Named again, it's that same
   one. After "fry 2 eggs", "turn the second egg" is one of those. "The third of the eggs" is a
@@ -134,7 +137,21 @@
   aren't chained, as from sticks to spoons to grams.
 - With "cooked" or "dried" on its line, an ingredient needs a density under that name. If the word
   is in a note such as "about 3 cups cooked" or "or dried", the vocabulary's aren't used at all. A
-  step's "1 cup cooked rice" is never converted to a weight of the raw rice that's listed.
+  step's "1 cup cooked rice" is never converted to a weight of the raw rice that's listed. Either
+  word rules out the vocabulary's counts too, such as grams per egg.
 - A density under a longer name, such as "cooked rice" or "rye flour", leaves that its shorter names
   and its groups. If plain rice is listed too, "the rice" then means the plain one.
 - If any file can't be read or has no recipe in it, nothing is printed.
+- "Serves: 4", "Serves four", "Serves about 4" and "1 serving" say how many it serves too. "Serve 4",
+  "Serves a crowd" and a number under 1 don't. The `not_scaled` flag counts for `--strict`.
+- In a scaled recipe, `display` and the flags make a counted name agree with its number, and `name`
+  stays as listed. A flag that says which lines a mention could mean gives their scaled amounts.
+- "(now …)" has the vocabulary's first name for the step's unit, so "2 tins" doubled is "4 cans". It
+  follows the whole of "1 cup (120 g)" or "2 x 400 g tins", and goes inside "the butter (50 g)".
+- "Half an onion", "another egg", "a pinch of salt" and "2 ladles of stock" state amounts. "A ladle
+  of stock" and "the first egg" don't, nor does "an onion" if onions are listed by weight. In "half
+  of the 200 g butter", it's the 200 g that's restated.
+- A weight or a volume is of food even with no name, as in "reduce to 200 ml", unless it's a size or
+  a pace, as in "50 g balls", "2 eggs (100 g)" or "2 tbsp at a time". A length is only of food if
+  it's "a 2 cm piece", or the food is listed by length. "20 C" is cups only before a food, and any
+  more is a temperature.
