@@ -2,6 +2,7 @@
 import ./brackets { Note, insert_notes, is_annotated }
 import ./catalog { Catalog, IngredientId }
 import ./choice { name_bare_moves, name_bare_portions, narrow }
+import ./findings { flag_for }
 import ./fraction { value_of }
 import ./ingredient { Ingredient, parse_line }
 import ./keeping { settle_keeping }
@@ -47,13 +48,14 @@ fn convert_draft(vocabulary: Vocabulary, draft: Draft) -> Recipe {
   mentions = settle_keeping(mentions)
   name_bare_moves(edit mentions)
   allocation = allocate(vocabulary, catalog, mentions)
+  readings = allocation.ledger.readings
 
   Recipe {
     title: draft.title,
     notes: draft.notes,
     ingredients: list_ingredients(catalog, allocation.ledger),
-    steps: build_steps(vocabulary, catalog, sentences, allocation.ledger.readings),
-    flags: allocation.flags,
+    steps: build_steps(vocabulary, catalog, sentences, readings),
+    flags: allocation.findings.map(finding => flag_for(catalog, readings, finding)),
   }
 }
 

@@ -3,12 +3,13 @@ part kitchen_choices, kitchen_groups, kitchen_moves, kitchen_repeats, kitchen_va
 
 import ./catalog { Candidate, Catalog, IngredientId }
 import ./choice { prefer }
+import ./findings { Finding, Problem }
 import ./fraction { Fraction, sum_exceeds }
 import ./ingredient { Ingredient }
 import ./ledger { Ledger, is_for, is_plain_name }
 import ./mentions { Mention }
 import ./outlook { Outlook }
-import ./recipe { Flag, FlagKind }
+import ./recipe { FlagKind }
 import ./request { Doubt, is_conversion, request_for }
 import ./stock { Request, Stock }
 import ./vocabulary { FoodId, Vocabulary }
@@ -30,14 +31,14 @@ data Account {
   addings: List<Size> = [],
 }
 
-pub data Allocation { ledger: Ledger, flags: List<Flag> }
+pub data Allocation { ledger: Ledger, findings: List<Finding> }
 
 pub fn allocate(vocabulary: Vocabulary, catalog: Catalog, mentions: [Mention]) -> Allocation {
   claim is_for(result.ledger.stocks, catalog.ingredients)
 
   // The cook is told of whatever the steps leave unused.
   claim every at, stock in result.ledger.stocks {
-    if is_surely_unused(catalog.ingredients[at], stock) { tells_of_unused(result.flags, at + 1) }
+    if is_surely_unused(catalog.ingredients[at], stock) { tells_of_unused(result.findings, at + 1) }
   }
 
   var kitchen = Kitchen {
@@ -52,14 +53,14 @@ pub fn allocate(vocabulary: Vocabulary, catalog: Catalog, mentions: [Mention]) -
   for id: IngredientId, _ in catalog.ingredients {
     invariant every at in 0..Int(id) {
       if is_surely_unused(catalog.ingredients[at], kitchen.ledger.stocks[at]) {
-        tells_of_unused(kitchen.flags, at + 1)
+        tells_of_unused(kitchen.findings, at + 1)
       }
     }
 
     kitchen.flag_unused(id)
   }
 
-  Allocation { ledger: kitchen.ledger, flags: kitchen.flags }
+  Allocation { ledger: kitchen.ledger, findings: kitchen.findings }
 }
 
 // Some is left, and neither an unclear mention nor a range on the list accounts for that.
@@ -70,9 +71,9 @@ spec fn is_surely_unused(ingredient: Ingredient, stock: Stock?) -> Bool {
     and ingredient.quantity?.low is none
 }
 
-spec fn tells_of_unused(flags: [Flag], id: Int) -> Bool {
-  any flag in flags {
-    flag.kind is :never_used | :left_over and flag.ingredient == id
+spec fn tells_of_unused(findings: [Finding], id: Int) -> Bool {
+  any finding in findings {
+    finding.kind is :never_used | :left_over and finding.ingredient == id
   }
 }
 
@@ -82,7 +83,7 @@ type Kitchen {
   outlook: Outlook,
   ledger: Ledger,
   accounts: List<Account>,
-  flags: List<Flag> = [],
+  findings: List<Finding> = [],
   last_other_share: Size? = none,  // the position of the latest such as "half the batter"
   last_group: Size? = none,        // the position of the latest that took from a group
   run_start: Size = 0,             // the position of the latest that has a lead of its own
@@ -123,7 +124,9 @@ fn Kitchen.flag_unlisted(edit self, food: Text, mention: Mention) {
 }
 
 fn Kitchen.flag_missing(edit self, food: Text) {
-  if @unlisted.add(food) { @flag(:never_listed, none, "isn't in the ingredient list") }
+  if @unlisted.add(food) {
+    @flag(:never_listed, none, :worded("isn't in the ingredient list"))
+  }
 }
 
 fn Kitchen.is_staple(self, mention: Mention) -> Bool { @vocabulary.has(:staple, mention.name, 0) }
@@ -256,7 +259,11 @@ fn Kitchen.use_uncounted(edit self, id: IngredientId) {
   proved require @ledger.may_be_unclear()
 
   if @catalog.ingredients[id].has_extra { return @ledger.attach(id) }
-  @flag(:unclear, id, "doesn't say how much, and the listed amount is kept for other steps")
+  @flag(
+    :unclear,
+    id,
+    :worded("doesn't say how much, and the listed amount is kept for other steps"),
+  )
 }
 
 fn Kitchen.request(self, id: IngredientId, mention: Mention) -> Request {
@@ -290,34 +297,33 @@ fn Kitchen.serve(edit self, id: IngredientId, request: Request) {
   claim if request is :exactly(wanted)
       and (old self).stock(id) is some(stock)
       and wanted.exceeds(stock.left) {
-    @flags.last() is some(flag) and flag.kind is :used_twice and flag.ingredient == Int(id) + 1
+    @findings.last() is some(flag) and flag.kind is :used_twice and flag.ingredient == Int(id) + 1
   }
 
   outcome = @ledger.draw(id, request)
   match outcome {
     :given(_) => {}
     :in_pan => @refer(id)
-    :unclear => @flag(:unclear, id, "depends on an earlier amount that's unknown")
+    :unclear => @flag(:unclear, id, :worded("depends on an earlier amount that's unknown"))
     :short(amount) => @flag(:used_twice, id, @shortage(id, amount))
   }
 
   if outcome.amount() is not none { @account(id).last_draw = @position() }
 }
 
-fn Kitchen.shortage(self, id: IngredientId, given: Fraction) -> Text {
+fn Kitchen.shortage(self, id: IngredientId, given: Fraction) -> Problem {
   if given.is_zero() and @account(id).last_draw is some(draw) {
-    return "asks for more than is left after step {@step_number(draw)}"
+    return :worded("asks for more than is left after step {@step_number(draw)}")
   }
 
-  if given.is_zero() { return "asks for more than is listed" }
-  "asks for more than the {@catalog.ingredients[id].describe(given)} that's left"
+  if given.is_zero() { :worded("asks for more than is listed") } else { :short(id, given) }
 }
 
 fn Kitchen.doubt(edit self, id: IngredientId, doubt: Doubt) {
   proved require @ledger.may_be_unclear()
 
   @take_unknown(id)
-  @flag(if doubt is :no_density { :no_density } else { :unclear }, id, doubt.problem)
+  @flag(if doubt is :no_density { :no_density } else { :unclear }, id, :worded(doubt.problem))
 }
 
 fn Kitchen.take_unknown(edit self, id: IngredientId) {
@@ -332,38 +338,32 @@ fn Kitchen.attach(edit self, id: IngredientId) {
 
 fn Kitchen.refer(edit self, id: IngredientId) { @ledger.refer(id) }
 
-// Flags the current mention. `problem` goes on from its wording.
-fn Kitchen.flag(edit self, kind: FlagKind, id: IngredientId?, problem: Str) {
+// Flags the current mention.
+fn Kitchen.flag(edit self, kind: FlagKind, id: IngredientId?, take problem: Problem) {
   proved require kind is not :unclear | :no_density or @ledger.may_be_unclear()
   claim if kind is :unclear | :no_density { @ledger.readings.last()?.is_unclear == true }
 
   if kind is :unclear | :no_density { @ledger.mark_unclear() }
-  mention = @mention_at(@position())
-  @flags.push(Flag {
-    kind,
-    step: mention.step + 1,
-    ingredient: id.map(known => Int(known) + 1),
-    wording: mention.wording,
-    message: "Step {mention.step + 1}: \"{mention.wording}\" {problem}.",
-  })
+  ingredient = id.map(known => Int(known) + 1)
+  @findings.push(Finding { kind, ingredient, at: @position(), problem })
 }
 
 fn Kitchen.flag_unused(edit self, id: IngredientId) {
-  claim (old @flags).is_prefix_of(@flags)
+  claim (old @findings).is_prefix_of(@findings)
   claim if is_surely_unused(@catalog.ingredients[id], @stock(id)) {
-    tells_of_unused(@flags, Int(id) + 1)
+    tells_of_unused(@findings, Int(id) + 1)
   }
 
   ingredient = @catalog.ingredients[id]
-  (kind, message): (FlagKind, Text) = if @account(id).last_draw is none {
-    (:never_used, "No step uses the {ingredient.label}.")
+  (kind, problem): (FlagKind, Problem) = if @account(id).last_draw is none {
+    (:never_used, :never_used(id))
   } else if @stock(id) is some(stock) and is_left_over(ingredient, stock) {
-    (:left_over, "No step uses the last {ingredient.describe_with_name(stock.left)}.")
+    (:left_over, :left_over(id, stock.left))
   } else {
     return
   }
 
-  @flags.push(Flag { kind, ingredient: Int(id) + 1, message })
+  @findings.push(Finding { kind, ingredient: Int(id) + 1, problem })
 }
 
 // Of "2-3 tbsp", the third needn't be used.

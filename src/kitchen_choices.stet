@@ -91,5 +91,5 @@ fn Kitchen.was_unfinished(self, id: IngredientId) -> Bool {
 fn Kitchen.flag_ambiguous(edit self, ids: [IngredientId]) {
   proved require @ledger.may_be_unclear()
 
-  @flag(:unclear, none, "could mean {ids.map(id => @catalog.ingredients[id].line).join(" or ")}")
+  @flag(:unclear, none, :ambiguous(copy ids))
 }

@@ -17,7 +17,9 @@ fn Kitchen.use_group(edit self, members: [IngredientId], mention: Mention) {
   proved require @ledger.has_begun(mention) and not is_plain_name(mention)
 
   if mention.cue is :holding { return }
-  if members.is_empty() { return @flag(:unclear, none, "matches nothing on the list") }
+  if members.is_empty() {
+    return @flag(:unclear, none, :worded("matches nothing on the list"))
+  }
 
   @last_group = @position()
   is_started = members.any(id => @is_in_food(id))
@@ -38,7 +40,10 @@ fn Kitchen.use_group(edit self, members: [IngredientId], mention: Mention) {
     id => @stock(id) is some(stock)
       and (request is :unknown or (stock.is_uncertain and request is :share_of_rest(_)))
   )
-  if is_unclear { @flag(:unclear, none, "doesn't say how much of each") }
+  if is_unclear {
+    @flag(:unclear, none, :worded("doesn't say how much of each"))
+  }
+
   spec before = @ledger.stocks
   for id in drawn {
     invariant is_unclear or @ledger.may_ask(request)

@@ -11,7 +11,7 @@ fn Kitchen.refer_back(edit self, id: IngredientId, mention: Mention, draw: Size)
     @flag_repeat(id, mention, if @account(id).is_taken_out { none } else { draw })
     @note_adding(id, mention)
   } else if mention.cue is :adding and not mention.lead.is_reserved {
-    @flag(:unclear, id, "could mean what step {@step_number(draw)} used, or what's left")
+    @flag(:unclear, id, :worded("could mean what step {@step_number(draw)} used, or what's left"))
   }
 }
 
@@ -31,7 +31,11 @@ fn Kitchen.flag_repeat(edit self, id: IngredientId, mention: Mention, draw: Size
 
 fn Kitchen.flag_first_repeated(edit self, id: IngredientId, mention: Mention, earlier: [Size]) {
   first = earlier.first_where(at => @went_in(at) and @repeats(id, at, mention)) else return
-  @flag(:used_twice, id, "is added again, but the last of it went into step {@step_number(first)}")
+  @flag(
+    :used_twice,
+    id,
+    :worded("is added again, but the last of it went into step {@step_number(first)}"),
+  )
 }
 
 // If "the second egg" has been used already, returns the position of the mention that had it.
