@@ -1,12 +1,14 @@
 // Turns a paste into structured recipes.
+part convert_scaled
+
 import ./brackets { Note, insert_notes, is_annotated }
 import ./catalog { Catalog, IngredientId }
 import ./choice { name_bare_moves, name_bare_portions, narrow }
 import ./findings { flag_for }
-import ./fraction { value_of }
+import ./fraction { Fraction, value_of }
 import ./ingredient { Ingredient, parse_line }
 import ./keeping { settle_keeping }
-import ./kitchen { allocate }
+import ./kitchen { Allocation, allocate }
 import ./layout { Draft, Passage, split_recipes }
 import ./ledger {
   Addition, Ledger, Reading, amount_added, amounts_added, amounts_read, amounts_taken, is_for,
@@ -16,6 +18,7 @@ import ./recipe {
   Listed, Recipe, Step, Use, accounts_for, adds_up, amount_used, amounts_used, keeps_words,
   step_amounts,
 }
+import ./scaling { Scaling }
 import ./sections { assign_sections }
 import ./sentences { split_sentences }
 import ./stock { Stock }
@@ -23,13 +26,13 @@ import ./timers { find_timers }
 import ./tokens { tokenize }
 import ./vocabulary { Vocabulary }
 
-pub fn convert(vocabulary: Vocabulary, paste: Str) -> List<Recipe> {
+pub fn convert(vocabulary: Vocabulary, paste: Str, scaling: Scaling = :as_written) -> List<Recipe> {
   claim every recipe in result { adds_up(recipe) and keeps_words(recipe) }
 
-  split_recipes(vocabulary, paste).map(draft => convert_draft(vocabulary, draft))
+  split_recipes(vocabulary, paste).map(draft => convert_draft(vocabulary, draft, scaling))
 }
 
-fn convert_draft(vocabulary: Vocabulary, draft: Draft) -> Recipe {
+fn convert_draft(vocabulary: Vocabulary, draft: Draft, scaling: Scaling) -> Recipe {
   claim adds_up(result) and keeps_words(result)
 
   catalog = Catalog.new(vocabulary, draft.title, draft.list.flat_map(line => {
@@ -50,13 +53,17 @@ fn convert_draft(vocabulary: Vocabulary, draft: Draft) -> Recipe {
   allocation = allocate(vocabulary, catalog, mentions)
   readings = allocation.ledger.readings
 
-  Recipe {
+  recipe = Recipe {
     title: draft.title,
     notes: draft.notes,
     ingredients: list_ingredients(catalog, allocation.ledger),
     steps: build_steps(vocabulary, catalog, sentences, readings),
-    flags: allocation.findings.map(finding => flag_for(catalog, readings, finding)),
+    flags: allocation.findings.map(finding => flag_for(catalog, readings, finding, none)),
   }
+
+  :by(factor) = scaling else return recipe
+  if factor.value == Fraction.of(1) { return recipe }
+  scale_recipe(catalog, allocation, recipe, factor.value)
 }
 
 fn list_ingredients(catalog: Catalog, ledger: Ledger) -> List<Listed> {
@@ -167,7 +174,7 @@ fn build_step(
   Step {
     number,
     section: sentence.heading,
-    text: annotate(catalog, sentence.text, readings),
+    text: annotate(catalog, sentence.text, readings, none),
     original: sentence.text,
     ingredients,
     already_added,
@@ -176,15 +183,15 @@ fn build_step(
 }
 
 // Puts each amount in brackets after its mention.
-fn annotate(catalog: Catalog, original: Str, readings: [Reading]) -> Text {
+fn annotate(catalog: Catalog, original: Str, readings: [Reading], factor: Fraction?) -> Text {
   claim is_annotated(result, original)
 
   insert_notes(original, readings.filter_map(reading => {
-    Note { at: reading.mention.end, text: try amounts_note(catalog, reading) }
+    Note { at: reading.mention.end, text: try amounts_note(catalog, reading, factor) }
   }))
 }
 
-fn amounts_note(catalog: Catalog, reading: Reading) -> Text? {
+fn amounts_note(catalog: Catalog, reading: Reading, factor: Fraction?) -> Text? {
   // An unclear mention keeps its wording.
   claim if reading.is_unclear { result is none }
 
@@ -192,13 +199,13 @@ fn amounts_note(catalog: Catalog, reading: Reading) -> Text? {
   addition = try reading.added.first()
   if reading.mention.target is not :listed(_) | :pieces(_) {
     return reading.added
-      .map(member => catalog.ingredients[member.id].describe_with_name(member.amount))
+      .map(member => catalog.ingredients[member.id].describe_with_name(member.amount, factor))
       .join(", ")
   }
 
   ingredient = catalog.ingredients[addition.id]
   amount = try addition.amount
-  if addition.is_short { return "only {ingredient.describe(amount)} left" }
+  if addition.is_short { return "only {ingredient.describe(amount, factor)} left" }
 
   lead = reading.mention.lead
   if lead.portion is :measured(_) and not lead.is_inherited and lead.turn is none { return none }
@@ -208,9 +215,9 @@ fn amounts_note(catalog: Catalog, reading: Reading) -> Text? {
   noun = reading.mention.name.last()?.key
   is_same_noun = ingredient.names.any(name => name.tokens.last()?.key == noun)
   if ingredient.is_counted() and not is_same_noun {
-    ingredient.describe_with_name(amount)
+    ingredient.describe_with_name(amount, factor)
   } else {
-    ingredient.describe(amount)
+    ingredient.describe(amount, factor)
   }
 }
 
@@ -227,7 +234,7 @@ fn use_of(catalog: Catalog, addition: Addition, mention: Mention) -> Use {
     name: ingredient.label,
     amount: addition.amount?.improper(),
     unit: if addition.amount is none { none } else { unit_name(ingredient) },
-    display: ingredient.describe_with_name(addition.amount),
+    display: ingredient.describe_with_name(addition.amount, none),
     wording: mention.wording,
   }
 }

@@ -4,7 +4,7 @@ import ./fraction { Fraction }
 import ./ledger { Reading }
 import ./recipe { Flag, FlagKind }
 
-// An amount here is in its ingredient's listed unit.
+// An amount here is unscaled, and in its ingredient's listed unit.
 pub type Problem =
   | worded(Text)  // It goes on from the mention's wording, and has no amount in it.
   | short(IngredientId, Fraction)
@@ -19,10 +19,15 @@ pub data Finding {
   problem: Problem,
 }
 
-pub fn flag_for(catalog: Catalog, readings: [Reading], finding: Finding) -> Flag {
+pub fn flag_for(
+  catalog: Catalog,
+  readings: [Reading],
+  finding: Finding,
+  factor: Fraction?,
+) -> Flag {
   claim result.kind == finding.kind and result.ingredient == finding.ingredient
 
-  problem = describe_problem(catalog, finding.problem)
+  problem = describe_problem(catalog, finding.problem, factor)
   flag = Flag { kind: finding.kind, ingredient: finding.ingredient, message: "{problem}." }
   mention = readings[finding.at else return flag].mention
   Flag {
@@ -33,14 +38,15 @@ pub fn flag_for(catalog: Catalog, readings: [Reading], finding: Finding) -> Flag
   }
 }
 
-fn describe_problem(catalog: Catalog, problem: Problem) -> Text {
+fn describe_problem(catalog: Catalog, problem: Problem, factor: Fraction?) -> Text {
   match problem {
     :worded(words) => words
     :short(id, left) =>
-      "asks for more than the {catalog.ingredients[id].describe(left)} that's left"
-    :ambiguous(ids) => "could mean {ids.map(id => catalog.ingredients[id].line).join(" or ")}"
+      "asks for more than the {catalog.ingredients[id].describe(left, factor)} that's left"
+    :ambiguous(ids) =>
+      "could mean {ids.map(id => catalog.ingredients[id].describe_line(factor)).join(" or ")}"
     :never_used(id) => "No step uses the {catalog.ingredients[id].label}"
     :left_over(id, left) =>
-      "No step uses the last {catalog.ingredients[id].describe_with_name(left)}"
+      "No step uses the last {catalog.ingredients[id].describe_with_name(left, factor)}"
   }
 }

@@ -1,5 +1,6 @@
 // Exact fractions of any size, so that an amount is never rounded and never overflows.
 import big { Integer }
+import system
 
 // A number that's 0 or more. It's kept in lowest terms, so `==` compares values.
 pub type Fraction { top: Integer, bottom: Integer }
@@ -110,6 +111,8 @@ pub fn Fraction.times(self, other: Fraction) -> Fraction {
   reduced(@top.mul(other.top), @bottom.mul(other.bottom))
 }
 
+pub fn Fraction.scaled(self, factor: Fraction?) -> Fraction { @times(factor else return self) }
+
 // Returns none if `other` is 0.
 pub fn Fraction.over(self, other: Fraction) -> Fraction? {
   claim (result is none) == (other.ratio().top == 0)
@@ -143,6 +146,15 @@ pub fn Fraction.improper(self) -> Text {
   claim value_of(result) == @ratio()
 
   if @bottom.to_int() == 1 { @top.decimal() } else { "{@top.decimal()}/{@bottom.decimal()}" }
+}
+
+// Reads back what `improper` wrote, however long it is.
+pub fn Fraction.from_improper(text: Str) -> Fraction {
+  (top, bottom) = text.cut('/')
+  numerator = big.Nat.parse_decimal(top, system.no_limit) else panic("it's digits")
+  denominator = big.Nat.parse_decimal(bottom else "1", system.no_limit) else panic("it's digits")
+  if denominator.is_zero() { panic("the bottom of a fraction isn't 0") }
+  Fraction { top: numerator.to_integer(), bottom: denominator.to_integer() }
 }
 
 // Writes "3", "3/4" or "1 3/4", for a cook to read.

@@ -86,20 +86,28 @@ pub fn Ingredient.is_in_group(self, vocabulary: Vocabulary, group: Text) -> Bool
   @names.any(name => name.food is some(food) and vocabulary.is_in_group(food, group))
 }
 
-// Writes an amount of this in its own unit. All of a range is written as that range.
-pub fn Ingredient.describe(self, amount: Fraction) -> Text {
+// Writes an amount of this in its own unit. All of a range is written as that range. Here and
+// below, `amount` is unscaled, and `factor` is none unless the recipe is scaled.
+pub fn Ingredient.describe(self, amount: Fraction, factor: Fraction?) -> Text {
   quantity = @quantity else panic("only a measured ingredient has amounts")
-  if amount == quantity.measure.amount { return quantity.text() }
-  Measure { amount, unit: quantity.measure.unit }.text()
+  if amount == quantity.measure.amount { return quantity.text(factor) }
+  Measure { amount, unit: quantity.measure.unit }.text(factor)
 }
 
-pub fn Ingredient.describe_with_name(self, amount: Fraction?) -> Text {
+pub fn Ingredient.describe_with_name(self, amount: Fraction?, factor: Fraction?) -> Text {
   known = amount else return @label
 
   // One of "3 eggs" is "1 egg". The singular of "berries" or "leaves" can't be told from its end.
   is_regular = not @label.ends_with("ies") and not @label.ends_with("ves")
-  is_single = @is_counted() and @is_plural() and not known.exceeds(Fraction.of(1))
-  "{@describe(known)} {if is_single and is_regular { singular(@label) } else { @label[..] }}"
+  is_single = @is_counted() and @is_plural() and not known.scaled(factor).exceeds(Fraction.of(1))
+  name = if is_single and is_regular { singular(@label) } else { @label[..] }
+  "{@describe(known, factor)} {name}"
+}
+
+// Quotes its line, unless that has an amount that's since been scaled.
+pub fn Ingredient.describe_line(self, factor: Fraction?) -> Text {
+  if factor is none or @quantity is none { return @line }
+  join_notes(@describe_with_name(@quantity?.measure.amount, factor), @note)
 }
 
 // Returns what the line and the vocabulary supply. A density for flour isn't one for rye flour, and

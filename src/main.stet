@@ -6,6 +6,7 @@ import system
 import ./card { card }
 import ./convert { convert }
 import ./recipe { Book, Recipe, adds_up, keeps_words }
+import ./scaling { Factor, Scaling }
 import ./vocabulary { Vocabulary, built_in_text }
 
 // Turns pasted recipes into steps, each with its own amounts and timers. Reads standard input if
@@ -13,6 +14,7 @@ import ./vocabulary { Vocabulary, built_in_text }
 data Options {
   files: List<cli.FileOrDash>,
   format: Format = :json,     // json for the app, or text to read
+  scale: Factor?,             // multiply the amounts by F, such as 2, 1.5 or 2/3
   strict: Bool,               // exit with 1 if anything is flagged
   vocabulary: cli.File?,      // use this vocabulary in place of the built-in one
   additions: List<cli.File>,  // add this file's entries to the vocabulary
@@ -21,7 +23,13 @@ data Options {
 
 type Format = json | text
 
-Options is cli.Cli { files as "FILE", format as "--format", additions as "--add" }
+Options is cli.Cli {
+  files as "FILE", format as "--format", scale as "--scale F", additions as "--add"
+}
+
+fn Options.scaling(self) -> Scaling {
+  if @scale is some(factor) { :by(factor) } else { :as_written }
+}
 
 // Each one holds the message for the user.
 type Failure = flagged(Text) | bad_input(Text) | lost_output(Text)
@@ -46,8 +54,8 @@ fn add_file(edit words: Vocabulary, file: cli.File) {
   }
 }
 
-fn convert_file(words: Vocabulary, path: Path?, name: Str) -> List<Recipe> {
-  recipes = convert(words, read_text(path, name))
+fn convert_file(words: Vocabulary, scaling: Scaling, path: Path?, name: Str) -> List<Recipe> {
+  recipes = convert(words, read_text(path, name), scaling)
   if recipes.is_empty() {
     fail Failure.bad_input("{name}: found no ingredients or instructions")
   }
@@ -78,10 +86,14 @@ fn run(options: Options) {
   if options.print_vocabulary { return print(built_in_text) }
 
   words = load_vocabulary(options)
+  scaling = options.scaling()
   var recipes = List<Recipe>()
-  if options.files.is_empty() { recipes = convert_file(words, none, "standard input") }
+  if options.files.is_empty() {
+    recipes = convert_file(words, scaling, none, "standard input")
+  }
+
   for file in options.files {
-    recipes.append(convert_file(words, file.path(), file.text()))
+    recipes.append(convert_file(words, scaling, file.path(), file.text()))
   }
 
   flag_count = recipes.sum(recipe => recipe.flags.size)

@@ -591,3 +591,15 @@ test "watching a group that's been started adds nothing" with scenarios {
     """
   expect_card(list, method, card)
 }
+
+test "--scale takes a factor above 0" with scenarios {
+  with_tool(() => {
+    [recipe] = recipes_from("rice --scale 1.5") else panic("expected one recipe")
+    expect recipe.scale == "3/2" and recipe.ingredients[0].amount == "9/4"
+    expect run_command("rice --scale 1") == run_command("rice")
+    for value in ["0", "-1", "1/0", "lots"] {
+      outcome = run_command("rice --scale {value}")
+      expect outcome.exit_code == 2 and outcome.stdout == ""
+    }
+  })
+}

@@ -19,10 +19,11 @@ pub fn Unit.item() -> Unit {
 
 pub fn Unit.is_item(self) -> Bool { @name.is_empty() }
 
-pub fn Measure.text(self) -> Text {
-  if @unit.is_item() { return @amount.mixed() }
-  name = if @amount.exceeds(Fraction.of(1)) { @unit.plural } else { @unit.name }
-  "{@amount.mixed()} {name}"
+pub fn Measure.text(self, factor: Fraction? = none) -> Text {
+  amount = @amount.scaled(factor)
+  if @unit.is_item() { return amount.mixed() }
+  name = if amount.exceeds(Fraction.of(1)) { @unit.plural } else { @unit.name }
+  "{amount.mixed()} {name}"
 }
 
 pub spec fn links(equivalence: Equivalence, a: Dimension, b: Dimension) -> Bool {

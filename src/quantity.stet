@@ -249,6 +249,7 @@ fn Quantity.read_container(edit self, vocabulary: Vocabulary, tokens: [Token]) {
   @end = unit.end
 }
 
-pub fn Quantity.text(self) -> Text {
-  if @low is some(low) { "{low.mixed()} to {@measure.text()}" } else { @measure.text() }
+pub fn Quantity.text(self, factor: Fraction? = none) -> Text {
+  high = @measure.text(factor)
+  if @low is some(low) { "{low.scaled(factor).mixed()} to {high}" } else { high }
 }

@@ -10,6 +10,7 @@ pub data Book is Json { recipes: List<Recipe> }
 pub data Recipe is Json {
   title: Text?,
   notes: List<Text>,
+  scale: Text? = none,  // the factor, unless it's 1
   ingredients: List<Listed>,
   steps: List<Step>,
   flags: List<Flag>,
