@@ -4,7 +4,9 @@ import ./fraction { Fraction }
 import ./measure { Equivalence, Measure, Unit }
 import ./phrases { Found }
 import ./quantity { Quantity, read_count, read_quantity, read_unit, skip_any }
-import ./tokens { Token, is_word_at, key_at, singular, tokenize, wording }
+import ./tokens {
+  Token, is_word_at, key_at, plural, singular, singular_if_regular, tokenize, wording,
+}
 import ./vocabulary { FoodId, State, Vocabulary, is_state, state_of }
 
 // One name of an ingredient. In "large free-range chicken thighs", the descriptors end at `core`,
@@ -97,11 +99,27 @@ pub fn Ingredient.describe(self, amount: Fraction, factor: Fraction?) -> Text {
 pub fn Ingredient.describe_with_name(self, amount: Fraction?, factor: Fraction?) -> Text {
   known = amount else return @label
 
-  // One of "3 eggs" is "1 egg". The singular of "berries" or "leaves" can't be told from its end.
-  is_regular = not @label.ends_with("ies") and not @label.ends_with("ves")
-  is_single = @is_counted() and @is_plural() and not known.scaled(factor).exceeds(Fraction.of(1))
-  name = if is_single and is_regular { singular(@label) } else { @label[..] }
-  "{@describe(known, factor)} {name}"
+  "{@describe(known, factor)} {@label_for(known, factor)}"
+}
+
+// One of "3 eggs" is "1 egg", and "1 onion" doubled is "2 onions".
+fn Ingredient.label_for(self, amount: Fraction, factor: Fraction?) -> Text {
+  if not @is_counted() { return @label }
+  is_several = amount.scaled(factor).exceeds(Fraction.of(1))
+  if factor is none {
+    return if @is_plural() and not is_several { singular_if_regular(@label) } else { @label }
+  }
+
+  // Both are counted in "lemon or lime", but not in "red or green pepper".
+  parts: List<Str> = if @names.all(name => name.is_just_food()) {
+    @label.split_text(" or ").list()
+  } else {
+    [@label]
+  }
+
+  parts
+    .map(part => if is_several { plural(part) } else { copy singular_if_regular(part) })
+    .join(" or ")
 }
 
 // Quotes its line, unless that has an amount that's since been scaled.
@@ -286,7 +304,8 @@ fn LineReader.read_leading_quantity(edit self) -> Quantity? {
   var quantity = read_quantity(@vocabulary, @tokens, @at) else try @unit_before_name(@at)
   is_nameless = quantity.end == @tokens.size or key_at(@tokens, quantity.end) == ","
   if is_nameless { quantity = try read_count(@vocabulary, @tokens, @at) }  // "4 cloves"
-  if quantity.measure.unit.is_item() and @unknown_unit(quantity.end) is some(unit) {
+  if quantity.measure.unit.is_item()
+      and @unknown_unit(quantity.end, quantity.measure.amount) is some(unit) {
     quantity.measure.unit = unit.meaning
     quantity.end = unit.end
   }
@@ -297,14 +316,14 @@ fn LineReader.read_leading_quantity(edit self) -> Quantity? {
 
 // Reads the "pinch" of "pinch of salt" as one pinch.
 fn LineReader.unit_before_name(self, at: Size) -> Quantity? {
-  unit = try (read_unit(@vocabulary, @tokens, at) else @unknown_unit(at))
+  unit = try (read_unit(@vocabulary, @tokens, at) else @unknown_unit(at, Fraction.of(1)))
   is_count = unit.meaning.dimension is :count(_) and is_word_at(@tokens, unit.end)
   if not is_count and key_at(@tokens, unit.end) != "of" { return none }
   Quantity { measure: Measure { amount: Fraction.of(1), unit: unit.meaning }, end: unit.end }
 }
 
 // In "2 mugs of rice", a mug is something to count, whether or not the vocabulary has it.
-fn LineReader.unknown_unit(self, start: Size) -> Found<Unit>? {
+fn LineReader.unknown_unit(self, start: Size, count: Fraction) -> Found<Unit>? {
   at = @vocabulary.skip_all(:descriptor, @tokens, start)
   is_food = @vocabulary.food_names.find(@tokens, at) is not none
   if is_food or not is_word_at(@tokens, at) or key_at(@tokens, at + 1) != "of" { return none }
@@ -313,7 +332,7 @@ fn LineReader.unknown_unit(self, start: Size) -> Found<Unit>? {
   unit = Unit {
     ..Unit.item(),
     name: singular(word),
-    plural: word,
+    plural: if count.exceeds(Fraction.of(1)) { word } else { plural(word) },
     dimension: :count(@tokens[at].key),
   }
 

@@ -47,3 +47,32 @@ test "a factor of 1 changes nothing" {
   expect scaled(each("1", "1.0", "2/2"), "2 onion", "Fry 1 onion.")
     == convert(words, "Ingredients\n2 onion\nMethod\nFry 1 onion.")[0]
 }
+
+fn whole(factor: Str, line: Str) -> Text {
+  scaled(factor, line, "Add everything.").steps[0].ingredients[0].display
+}
+
+test "a name agrees with its number" {
+  for (one, two) in [
+    ("1 onion", "2 onions"),
+    ("1 large Tomato", "2 large Tomatoes"),
+    ("1 avocado", "2 avocados"),
+    ("1 peach", "2 peaches"),
+    ("1 turkey", "2 turkeys"),
+    ("1 lemon or lime", "2 lemons or limes"),
+    ("1 red or green pepper", "2 red or green peppers"),
+    ("1 sea bass", "2 sea bass"),
+    ("1 cup pea", "2 cups pea"),
+    ("1 clove garlic", "2 cloves garlic"),
+  ] {
+    expect whole("2", one) == two and whole("1/2", two) == one
+  }
+
+  expect whole("2", "1 bay leaf") == "2 bay leaves" and whole("2", "1 anchovy") == "2 anchovies"
+  expect whole("2", "1 chilli") == "2 chillies" and whole("2", "1 mug of rice") == "2 mugs rice"
+  expect whole("2", "1 glass of wine") == "2 glasses wine"
+  expect whole("3/2", "1 egg") == "1 1/2 eggs" and whole("1/4", "2 eggs") == "1/2 egg"
+  expect whole("2", "1/2 onion") == "1 onion" and whole("1/2", "1-2 eggs") == "1/2 to 1 egg"
+  expect scaled("2", "1 onion", "Fry the onion.").ingredients[0].name == "onion"
+  expect whole("1", "2 onion") == "2 onion" and whole("1", "2 mug of rice") == "2 mug rice"
+}

@@ -137,6 +137,32 @@ pub fn singular(word: Str) -> Str {
   word.trim_suffix(if has_es { "es" } else { "s" })
 }
 
+// Returns the name as it is if it's plural already, or there's no telling, as with "sea bass",
+// "broccoli" or "lemon juiced".
+pub fn plural(name: Str) -> Text {
+  lower = name.lower_ascii()
+  has_ending = name.bytes.last() is some('a'..='z')
+  if lower.ends_with("glass") { return name + "es" }
+  if not has_ending or ends_with_any(lower, ["s", "fish"]) { return name }
+  if ends_with_any(lower, ["leaf", "loaf", "half"]) { return name.trim_suffix("f") + "ves" }
+  if ends_with_any(lower, ["ch", "sh", "x", "ato", "mango", "chilli", "chili"]) {
+    return name + "es"
+  }
+
+  if ends_with_any(lower, ["ay", "ey", "oy", "eed", "kiwi", "zucchini"]) { return name + "s" }
+  if name.strip_suffix("y") is some(front) { return front + "ies" }
+  if ends_with_any(lower, ["i", "ed"]) { name } else { name + "s" }
+}
+
+// The singular of "berries" or "leaves" can't be told from its end.
+pub fn singular_if_regular(name: Str) -> Str {
+  if ends_with_any(name, ["ies", "ves"]) { name } else { singular(name) }
+}
+
+fn ends_with_any(word: Str, endings: [Str]) -> Bool {
+  endings.any(ending => word.ends_with(ending))
+}
+
 // `singular` can't tell "berries" from "cookies", or "tomatoes" from "sloes", so this gives each
 // of those endings one spelling.
 fn stem(word: Str) -> Text {
