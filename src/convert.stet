@@ -15,7 +15,7 @@ import ./ledger {
 }
 import ./mentions { Mention, find_mentions }
 import ./recipe {
-  Listed, Recipe, Step, Use, accounts_for, adds_up, amount_used, amounts_used, keeps_words,
+  Flag, Listed, Recipe, Step, Use, accounts_for, adds_up, amount_used, amounts_used, keeps_words,
   step_amounts,
 }
 import ./scaling { Scaling }
@@ -61,9 +61,9 @@ fn convert_draft(vocabulary: Vocabulary, draft: Draft, scaling: Scaling) -> Reci
     flags: allocation.findings.map(finding => flag_for(catalog, readings, finding, none)),
   }
 
-  :by(factor) = scaling else return recipe
-  if factor.value == Fraction.of(1) { return recipe }
-  scale_recipe(catalog, allocation, recipe, factor.value)
+  factor = scaling.factor_for(vocabulary, draft) else return flag_not_scaled(recipe)
+  if factor == Fraction.of(1) { return recipe }
+  Recipe { ..scale_recipe(catalog, allocation, recipe, factor), serves: scaling.people() }
 }
 
 fn list_ingredients(catalog: Catalog, ledger: Ledger) -> List<Listed> {

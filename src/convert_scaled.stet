@@ -1,6 +1,12 @@
 // Scales a recipe once it's been converted, so the factor has no say in how its words are read.
 part of convert
 
+fn flag_not_scaled(take recipe: Recipe) -> Recipe {
+  message = "The recipe doesn't say how many it serves, so it isn't scaled."
+  recipe.flags.insert(0, Flag { kind: :not_scaled, message })
+  recipe
+}
+
 // `recipe` was built from `allocation`.
 fn scale_recipe(
   catalog: Catalog,

@@ -6,7 +6,7 @@ import system
 import ./card { card }
 import ./convert { convert }
 import ./recipe { Book, Recipe, adds_up, keeps_words }
-import ./scaling { Factor, Scaling }
+import ./scaling { Factor, People, Scaling }
 import ./vocabulary { Vocabulary, built_in_text }
 
 // Turns pasted recipes into steps, each with its own amounts and timers. Reads standard input if
@@ -14,20 +14,26 @@ import ./vocabulary { Vocabulary, built_in_text }
 data Options {
   files: List<cli.FileOrDash>,
   format: Format = :json,     // json for the app, or text to read
+  serves: People?,            // scale each recipe to serve N
   scale: Factor?,             // multiply the amounts by F, such as 2, 1.5 or 2/3
   strict: Bool,               // exit with 1 if anything is flagged
   vocabulary: cli.File?,      // use this vocabulary in place of the built-in one
   additions: List<cli.File>,  // add this file's entries to the vocabulary
   print_vocabulary: Bool,     // print the built-in vocabulary, to copy and edit
-}
+} where serves is none or scale is none, "--serves and --scale can't be used together"
 
 type Format = json | text
 
 Options is cli.Cli {
-  files as "FILE", format as "--format", scale as "--scale F", additions as "--add"
+  files as "FILE",
+  format as "--format",
+  serves as "--serves N",
+  scale as "--scale F",
+  additions as "--add"
 }
 
 fn Options.scaling(self) -> Scaling {
+  if @serves is some(people) { return :to_serve(people) }
   if @scale is some(factor) { :by(factor) } else { :as_written }
 }
 

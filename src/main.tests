@@ -603,3 +603,17 @@ test "--scale takes a factor above 0" with scenarios {
     }
   })
 }
+
+test "--serves takes a whole number above 0, and can't go with --scale" with scenarios {
+  with_tool(() => {
+    write_file("toast", "Toast\nServings: 3\n\n100 g butter\n\nMelt the butter.\n")
+    [toast, unsaid] = recipes_from("toast rice --serves 2") else panic("expected two recipes")
+    expect toast.scale == "2/3" and toast.serves == 2 and unsaid.flags[0].kind is :not_scaled
+    expect run_command("toast --serves 3") == run_command("toast")
+    expect run_command("rice --serves 2 --strict").exit_code == 1
+    for value in ["0", "-1", "1.5", "two", "2 --scale 2"] {
+      outcome = run_command("toast --serves {value}")
+      expect outcome.exit_code == 2 and outcome.stdout == ""
+    }
+  })
+}

@@ -11,6 +11,7 @@ pub data Recipe is Json {
   title: Text?,
   notes: List<Text>,
   scale: Text? = none,  // the factor, unless it's 1
+  serves: Int? = none,  // how many it's been scaled to serve
   ingredients: List<Listed>,
   steps: List<Step>,
   flags: List<Flag>,
@@ -49,7 +50,14 @@ pub data Use is Json {
   wording: Text,
 }
 
-pub type FlagKind = never_used | left_over | used_twice | never_listed | unclear | no_density
+pub type FlagKind =
+  | never_used
+  | left_over
+  | used_twice
+  | never_listed
+  | unclear
+  | no_density
+  | not_scaled
 
 pub data Flag is Json {
   kind: FlagKind,

@@ -76,3 +76,44 @@ test "a name agrees with its number" {
   expect scaled("2", "1 onion", "Fry the onion.").ingredients[0].name == "onion"
   expect whole("1", "2 onion") == "2 onion" and whole("1", "2 mug of rice") == "2 mug rice"
 }
+
+fn for_twelve(front: Str) -> Recipe {
+  convert(words, "{front}\nIngredients\n2 eggs\n9 g ham\nMethod\nFry the eggs.", :to_serve(12))[0]
+}
+
+test "how many it serves is the first number that its title or notes give" {
+  recipe = for_twelve(
+    each(
+      "Eggs\nServes 4",
+      "Eggs\nSERVINGS: 4",
+      "Eggs\n4 Servings",
+      "Eggs\n**Serves:** about four",
+      "Eggs (serves 4)\nServes 2",
+      "Eggs\nPrep: 5 mins | Serves 4–6",
+      "Eggs\nMakes 4 to 6 servings",
+      "Eggs\nMakes 12 Servings: 4",
+      "Eggs\nServes 0\n0-2 servings\nServes 4\nServes 6",
+      "Eggs\n4 servings: enough for lunch",
+    )
+  )
+
+  expect recipe.scale == "3" and recipe.serves == 12 and recipe.ingredients[0].amount == "6"
+  expect for_twelve("Eggs\n1 serving").scale == "12"
+}
+
+test "one that doesn't say is left as written, and flagged first" {
+  recipe = for_twelve(
+    each(
+      "Eggs",
+      "Eggs\nMakes 12",
+      "Eggs\nServes 0",
+      "Eggs\nServes a crowd",
+      "Eggs\nServe 2 each",
+      "Eggs\nServing: 1 slice",
+      "Eggs\nA serving has 9 g of fat",
+    )
+  )
+
+  expect recipe.scale is none and recipe.serves is none and recipe.ingredients[0].amount == "2"
+  expect recipe.flags.map(flag => flag.kind) == [:not_scaled, :never_used]
+}
