@@ -1,11 +1,13 @@
 // Writes a recipe as plain text, for a person to check or to cook from.
 import printf
+import ./fraction { Fraction }
 import ./recipe { Recipe, Step }
 import ./timers { Timer }
 
 pub fn card(recipe: Recipe) -> Text {
   var lines: List<Text> = [recipe.title else "Untitled recipe"]
   lines.extend(recipe.notes)
+  lines.append(scale_lines(recipe))
 
   var section: Text? = none
   lines.push("")
@@ -20,6 +22,18 @@ pub fn card(recipe: Recipe) -> Text {
 
   // A paste could hold escapes that a terminal would obey.
   lines.map(line => printf.replace_control_chars(line.replace("\t", " ")) + "\n").join("")
+}
+
+fn scale_lines(recipe: Recipe) -> List<Text> {
+  factor = Fraction.from_improper(recipe.scale else return [])
+  purpose = recipe.serves.map(people => ", to serve {people}") else ""
+  heading: List<Text> = [
+    "Scaled by {factor.mixed()}{purpose}. Times and pan sizes are as written.",
+    "",
+    "You need:",
+  ]
+
+  heading + recipe.needs.map(need => "- {need}")
 }
 
 fn step_lines(step: Step) -> List<Text> {

@@ -22,6 +22,7 @@ fn scale_recipe(
     ingredients: recipe.ingredients.map(entry => scale_listed(entry, factor)),
     steps: recipe.steps.map(step => scale_step(catalog, readings, step, factor)),
     flags: allocation.findings.map(finding => flag_for(catalog, readings, finding, factor)),
+    needs: catalog.ingredients.map(ingredient => ingredient.describe_all(factor)),
   }
 }
 

@@ -122,10 +122,14 @@ fn Ingredient.label_for(self, amount: Fraction, factor: Fraction?) -> Text {
     .join(" or ")
 }
 
+pub fn Ingredient.describe_all(self, factor: Fraction?) -> Text {
+  @describe_with_name(@quantity?.measure.amount, factor)
+}
+
 // Quotes its line, unless that has an amount that's since been scaled.
 pub fn Ingredient.describe_line(self, factor: Fraction?) -> Text {
   if factor is none or @quantity is none { return @line }
-  join_notes(@describe_with_name(@quantity?.measure.amount, factor), @note)
+  join_notes(@describe_all(factor), @note)
 }
 
 // Returns what the line and the vocabulary supply. A density for flour isn't one for rye flour, and

@@ -617,3 +617,113 @@ test "--serves takes a whole number above 0, and can't go with --scale" with sce
     }
   })
 }
+
+fn expect_output(arguments: Str, paste: Str, output: Str, exit_code: u8 = 0) {
+  with_tool(() => {
+    outcome = run_command(arguments, input: paste)
+    expect outcome.stdout == output and outcome.exit_code == exit_code
+  })
+}
+
+test "a scaled card says so, and lists what you need" with scenarios {
+  paste = """
+    Pancakes
+    Serves 4
+
+    Ingredients
+    250 g flour
+    3 eggs
+    500 ml milk
+    60 g butter
+    salt
+
+    Method
+    Mix the dry ingredients. Whisk in the eggs and milk. Melt half the butter in a 24 cm pan. Fry for 2-3 minutes. Top with the remaining butter.
+    """
+  output = """
+    Pancakes
+    Serves 4
+    Scaled by 1/2, to serve 2. Times and pan sizes are as written.
+
+    You need:
+    - 125 g flour
+    - 1 1/2 eggs
+    - 250 ml milk
+    - 30 g butter
+    - salt
+
+    1. Mix the dry ingredients (125 g flour, salt).
+       + 125 g flour
+       + salt
+    2. Whisk in the eggs (1 1/2) and milk (250 ml).
+       + 1 1/2 eggs
+       + 250 ml milk
+    3. Melt half the butter (15 g) in a 24 cm pan.
+       + 15 g butter
+    4. Fry for 2-3 minutes.
+       timer 2:00 to 3:00
+    5. Top with the remaining butter (15 g).
+       + 15 g butter
+
+    """
+  expect_output("--format text --serves 2", paste, output)
+}
+
+test "each recipe has its own factor, or none" with scenarios {
+  paste = """
+    Omelette (serves 1)
+
+    Ingredients
+    2 eggs
+
+    Method
+    Fry the eggs.
+
+    Beans
+    2 servings
+
+    Ingredients
+    400 g beans
+
+    Method
+    Heat 400 g beans.
+
+    Biscuits
+    Makes 12
+
+    Ingredients
+    100 g flour
+    50 g butter
+
+    Method
+    Sift the flour.
+    """
+  output = """
+    Omelette (serves 1)
+    Scaled by 2, to serve 2. Times and pan sizes are as written.
+
+    You need:
+    - 4 eggs
+
+    1. Fry the eggs (4).
+       + 4 eggs
+
+    Beans
+    2 servings
+
+    1. Heat 400 g beans.
+       + 400 g beans
+
+    Biscuits
+    Makes 12
+
+    1. Sift the flour (100 g).
+       + 100 g flour
+
+    Check:
+    - The recipe doesn't say how many it serves, so it isn't scaled.
+    - No step uses the butter.
+
+    """
+  expect_output("--format text --serves 2 --strict", paste, output, 1)
+}

@@ -7,7 +7,7 @@ import ./timers { Timer }
 
 pub data Book is Json { recipes: List<Recipe> }
 
-pub data Recipe is Json {
+pub data Recipe {
   title: Text?,
   notes: List<Text>,
   scale: Text? = none,  // the factor, unless it's 1
@@ -15,7 +15,10 @@ pub data Recipe is Json {
   ingredients: List<Listed>,
   steps: List<Step>,
   flags: List<Flag>,
+  needs: List<Text> = [],  // all of each ingredient, for the text format of a scaled recipe
 }
+
+pub Recipe is Json { skip needs }
 
 pub data Listed is Json {
   id: Int,  // its place in the list, from 1
