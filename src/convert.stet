@@ -4,7 +4,7 @@ part convert_scaled
 import ./brackets { Note, insert_notes, is_annotated }
 import ./catalog { Catalog, IngredientId }
 import ./choice { name_bare_moves, name_bare_portions, narrow }
-import ./findings { flag_for }
+import ./findings { Finding, flag_for }
 import ./fraction { Fraction, value_of }
 import ./ingredient { Ingredient, parse_line }
 import ./keeping { settle_keeping }
@@ -21,6 +21,7 @@ import ./recipe {
 import ./scaling { Scaling }
 import ./sections { assign_sections }
 import ./sentences { split_sentences }
+import ./stated { Stated, find_stated }
 import ./stock { Stock }
 import ./timers { find_timers }
 import ./tokens { tokenize }
@@ -63,7 +64,10 @@ fn convert_draft(vocabulary: Vocabulary, draft: Draft, scaling: Scaling) -> Reci
 
   factor = scaling.factor_for(vocabulary, draft) else return flag_not_scaled(recipe)
   if factor == Fraction.of(1) { return recipe }
-  Recipe { ..scale_recipe(catalog, allocation, recipe, factor), serves: scaling.people() }
+  Recipe {
+    ..scale_recipe(vocabulary, catalog, allocation, recipe, factor),
+    serves: scaling.people(),
+  }
 }
 
 fn list_ingredients(catalog: Catalog, ledger: Ledger) -> List<Listed> {
@@ -174,7 +178,7 @@ fn build_step(
   Step {
     number,
     section: sentence.heading,
-    text: annotate(catalog, sentence.text, readings, none),
+    text: insert_notes(sentence.text, amounts_notes(catalog, readings, none)),
     original: sentence.text,
     ingredients,
     already_added,
@@ -182,13 +186,11 @@ fn build_step(
   }
 }
 
-// Puts each amount in brackets after its mention.
-fn annotate(catalog: Catalog, original: Str, readings: [Reading], factor: Fraction?) -> Text {
-  claim is_annotated(result, original)
-
-  insert_notes(original, readings.filter_map(reading => {
+// Each amount goes in brackets after its mention.
+fn amounts_notes(catalog: Catalog, readings: [Reading], factor: Fraction?) -> List<Note> {
+  readings.filter_map(reading => {
     Note { at: reading.mention.end, text: try amounts_note(catalog, reading, factor) }
-  }))
+  })
 }
 
 fn amounts_note(catalog: Catalog, reading: Reading, factor: Fraction?) -> Text? {

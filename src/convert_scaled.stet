@@ -9,21 +9,54 @@ fn flag_not_scaled(take recipe: Recipe) -> Recipe {
 
 // `recipe` was built from `allocation`.
 fn scale_recipe(
+  vocabulary: Vocabulary,
   catalog: Catalog,
   allocation: Allocation,
   recipe: Recipe,
   factor: Fraction,
 ) -> Recipe {
   readings = allocation.ledger.readings
+
+  // the positions of the mentions that state amounts
+  var steps = List<Step>(), stating = Set<Int>()
+  for at, step in recipe.steps {
+    first = readings.partition_point(reading => reading.mention.step < at)
+    own = readings[first..readings.partition_point(reading => reading.mention.step <= at)]
+    stated = find_stated(vocabulary, catalog, step.original, own)
+    stating.extend(stated.filter_map(amount => first + try amount.owner))
+    steps.push(scale_step(catalog, own, stated, step, factor))
+  }
+
   Recipe {
     title: recipe.title,
     notes: recipe.notes,
     scale: factor.improper(),
     ingredients: recipe.ingredients.map(entry => scale_listed(entry, factor)),
-    steps: recipe.steps.map(step => scale_step(catalog, readings, step, factor)),
-    flags: allocation.findings.map(finding => flag_for(catalog, readings, finding, factor)),
+    steps,
+    flags: allocation.findings.map(
+      finding => scale_flag(catalog, readings, stating, finding, factor)
+    ),
     needs: catalog.ingredients.map(ingredient => ingredient.describe_all(factor)),
   }
+}
+
+fn scale_flag(
+  catalog: Catalog,
+  readings: [Reading],
+  stating: Set<Int>,
+  finding: Finding,
+  factor: Fraction,
+) -> Flag {
+  var flag = flag_for(catalog, readings, finding, factor)
+  if finding.kind is :unclear | :no_density and finding.at is some(at) {
+    // It may have an amount that wouldn't be restated, such as a depth or the name before's.
+    lead = readings[at].mention.lead
+    if stating.has(at) or (lead.quantity() is not none and lead.turn is none) {
+      flag.message.add(" It isn't scaled.")
+    }
+  }
+
+  flag
 }
 
 fn scale_listed(entry: Listed, factor: Fraction) -> Listed {
@@ -35,14 +68,26 @@ fn scale_listed(entry: Listed, factor: Fraction) -> Listed {
   }
 }
 
-fn scale_step(catalog: Catalog, readings: [Reading], step: Step, factor: Fraction) -> Step {
-  first = readings.partition_point(reading => reading.mention.step + 1 < step.number)
-  end = readings.partition_point(reading => reading.mention.step < step.number)
+// `readings` and `stated` are this step's.
+fn scale_step(
+  catalog: Catalog,
+  readings: [Reading],
+  stated: [Stated],
+  step: Step,
+  factor: Fraction,
+) -> Step {
+  notes = stated.filter_map(amount => now_note(readings, amount, factor))
+    + amounts_notes(catalog, readings, factor)
   Step {
     ..step,
-    text: annotate(catalog, step.original, readings[first..end], factor),
+    text: insert_notes(step.original, notes.sorted_by(note => note.at)),
     ingredients: step.ingredients.map(added => scale_use(catalog, added, factor)),
   }
+}
+
+fn now_note(readings: [Reading], stated: Stated, factor: Fraction) -> Note? {
+  if stated.owner is some(owner) and readings[owner].is_unclear { return none }
+  Note { at: stated.end, text: "now {stated.quantity.text(factor)}" }
 }
 
 fn scale_use(catalog: Catalog, added: Use, factor: Fraction) -> Use {

@@ -727,3 +727,158 @@ test "each recipe has its own factor, or none" with scenarios {
     """
   expect_output("--format text --serves 2 --strict", paste, output, 1)
 }
+
+test "a card gives each stated amount again" with scenarios {
+  paste = """
+    Baked eggs
+
+    Ingredients
+    1 onion
+    3 eggs
+    50 g butter
+    100 g cheese
+    salt
+
+    Method
+    Fry the onion in 20 g of the butter. Add an egg and 1/2 tsp salt. Add 2 eggs and the remaining butter. Stir in all but 30 g of the cheese. Top with the remaining cheese. Bake at 180C for 10 minutes.
+    """
+  output = """
+    Baked eggs
+    Scaled by 2. Times and pan sizes are as written.
+
+    You need:
+    - 2 onions
+    - 6 eggs
+    - 100 g butter
+    - 200 g cheese
+    - salt
+
+    1. Fry the onion (2) in 20 g (now 40 g) of the butter.
+       + 2 onions
+       + 40 g butter
+    2. Add an egg (now 2) and 1/2 tsp (now 1 tsp) salt.
+       + 2 eggs
+       + salt
+    3. Add 2 eggs (now 4) and the remaining butter (60 g).
+       + 4 eggs
+       + 60 g butter
+    4. Stir in all but 30 g (now 60 g) of the cheese (140 g).
+       + 140 g cheese
+    5. Top with the remaining cheese (60 g).
+       + 60 g cheese
+    6. Bake at 180C for 10 minutes.
+       timer 10:00
+
+    """
+  expect_output("--format text --scale 2", paste, output)
+}
+
+test "a card says which amounts aren't scaled" with scenarios {
+  paste = """
+    Oat pots
+
+    Ingredients
+    200 g (2 cups) oats
+    60 g butter
+    4 tbsp yogurt
+    50 g sugar
+
+    Method
+    Toast 1 cup of the oats. Add 1 tbsp butter and some of the sugar. Stir in the remaining oats. Top each bowl with 1 tbsp yogurt.
+    """
+  output = """
+    Oat pots
+    Scaled by 1 1/2. Times and pan sizes are as written.
+
+    You need:
+    - 300 g oats
+    - 90 g butter
+    - 6 tbsp yogurt
+    - 75 g sugar
+
+    1. Toast 1 cup (now 1 1/2 cups) of the oats.
+       + 150 g oats
+    2. Add 1 tbsp butter and some of the sugar.
+    3. Stir in the remaining oats (150 g).
+       + 150 g oats
+    4. Top each bowl with 1 tbsp yogurt.
+
+    Check:
+    - Step 2: "1 tbsp butter" needs a density, to convert between weight and volume. It isn't scaled.
+    - Step 2: "some of the sugar" doesn't say how much.
+    - Step 4: "1 tbsp yogurt" seems to be repeated, so its total is unknown. It isn't scaled.
+
+    """
+  expect_output("--format text --scale 1.5", paste, output)
+}
+
+test "the JSON of a scaled recipe" with scenarios {
+  paste = """
+    Toast
+    Servings: 3
+
+    Ingredients
+    100 g butter
+
+    Method
+    Melt 30 g butter for 1 minute.
+    """
+  output = """
+    \{
+      "recipes": [
+        \{
+          "title": "Toast",
+          "notes": [
+            "Servings: 3"
+          ],
+          "scale": "2/3",
+          "serves": 2,
+          "ingredients": [
+            \{
+              "id": 1,
+              "name": "butter",
+              "line": "100 g butter",
+              "amount": "200/3",
+              "unit": "g",
+              "unused": "140/3",
+              "is_uncertain": false
+            }
+          ],
+          "steps": [
+            \{
+              "number": 1,
+              "text": "Melt 30 g (now 20 g) butter for 1 minute.",
+              "original": "Melt 30 g butter for 1 minute.",
+              "ingredients": [
+                \{
+                  "id": 1,
+                  "name": "butter",
+                  "amount": "20",
+                  "unit": "g",
+                  "display": "20 g butter",
+                  "wording": "30 g butter"
+                }
+              ],
+              "already_added": [],
+              "timers": [
+                \{
+                  "seconds": 60,
+                  "wording": "1 minute"
+                }
+              ]
+            }
+          ],
+          "flags": [
+            \{
+              "kind": "left_over",
+              "ingredient": 1,
+              "message": "No step uses the last 46 2/3 g butter."
+            }
+          ]
+        }
+      ]
+    }
+
+    """
+  expect_output("--serves 2", paste, output)
+}

@@ -61,6 +61,11 @@ pub fn Lead.is_share(self) -> Bool {
   @portion is :share(_) | :share_of_rest(_) and not @asks_for_all() and not @keeps_back
 }
 
+// Returns the "50 g" of "50 g butter" or "all but 50 g of the butter".
+pub fn Lead.quantity(self) -> Quantity? {
+  if @portion is :measured(quantity) | :all_but(quantity) { quantity } else { none }
+}
+
 // Returns the portion that a bare name after this one has, if it runs on.
 pub fn Lead.portion_for_next(self) -> Portion? {
   if @is_shared or @portion is :share_of_rest(_) | :share(_) { return @portion }

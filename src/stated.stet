@@ -1,0 +1,186 @@
+// Finds the amounts of food that a step's own words state. Those words never change, so a scaled
+// recipe has to give each amount again.
+import ./catalog { Catalog }
+import ./fraction { Fraction }
+import ./ledger { Reading }
+import ./measure { Measure, Unit }
+import ./mentions { Mention }
+import ./quantity { Quantity, is_proper, read_number, read_quantity, skip_any }
+import ./tokens { Token, key_at, tokenize }
+import ./vocabulary { Vocabulary }
+
+// Any more C is a temperature.
+const most_cups = Fraction.of(20)
+
+pub data Stated {
+  quantity: Quantity,  // as it's written
+  end: Size,           // the offset of its unit's end, or else of its food's name's
+  owner: Size?,        // the position of the mention that it's a part of, among the step's
+}
+
+// Where a mention's lead and name begin among the tokens, and where it ends.
+data Span { owner: Size, start: Size, name: Size, end: Size }
+
+type Finder {
+  vocabulary: read Vocabulary,
+  catalog: read Catalog,
+  readings: [Reading],
+  tokens: List<Token>,
+  spans: List<Span>,
+}
+
+// `readings` are this step's. The result is in order.
+pub fn find_stated(
+  vocabulary: Vocabulary,
+  catalog: Catalog,
+  text: Str,
+  readings: [Reading],
+) -> List<Stated> {
+  tokens = tokenize(text)
+  spans = find_spans(tokens, readings)
+  finder = Finder { vocabulary, catalog, readings, tokens, spans }
+  var found = List<Stated>(), at = 0
+  while at < finder.tokens.size {
+    (next, stated) = finder.read_at(at)
+    if stated is some(amount) { found.push(amount) }
+    at = next
+  }
+
+  found
+}
+
+// Leaves out the likes of "2 tins" and "100 ml of the sauce", which may or may not be food.
+fn find_spans(tokens: [Token], readings: [Reading]) -> List<Span> {
+  var spans = List<Span>()
+  for owner, reading in readings {
+    mention = reading.mention
+    if mention.target is :something_else { continue }
+    end = tokens.partition_point(token => token.end <= mention.end)
+    spans.push(Span { owner, start: mention.lead.start, name: end - mention.name.size, end })
+  }
+
+  spans
+}
+
+// Returns where to look next, and any amount of food that begins here.
+fn Finder.read_at(self, at: Size) -> (Size, Stated?) {
+  if @vocabulary.skip(:vague, @tokens, at) is some(end) { return (end, none) }
+  span = @spans.get(@spans.partition_point(span => span.end <= at)) else return (at + 1, none)
+  if at < span.start or at >= span.name { return (at + 1, none) }
+
+  quantity = @amount_at(at, span.name) else @lone_unit(at, span) else return (at + 1, none)
+  food = @in_lead(at, quantity, span) else return (quantity.end, none)
+  (food.end, Stated { quantity: food, end: @tokens[food.end - 1].end, owner: span.owner })
+}
+
+// Reads a quantity that ends by `limit`. "Another" is one, unless a number follows it.
+fn Finder.amount_at(self, at: Size, limit: Size) -> Quantity? {
+  tokens = @tokens[..limit]
+  if tokens[at].key == "another" and read_number(@vocabulary, tokens, at + 1) is none {
+    return one_of(Unit.item(), at + 1)
+  }
+
+  // "A scant 1/2 cup" or "a 1/2 cup of" isn't a pack of that size.
+  quantity = try read_quantity(@vocabulary, tokens, at)
+  is_pack = quantity.measure.unit.is_item() and not quantity.equivalences.is_empty()
+  is_measure = key_at(tokens, quantity.end) == "of" or @vocabulary.has(:hedge, tokens, at + 1)
+  if is_pack and is_measure and @is_a(at) { none } else { quantity }
+}
+
+fn one_of(take unit: Unit, end: Size) -> Quantity {
+  Quantity { measure: Measure { amount: Fraction.of(1), unit }, end }
+}
+
+fn Finder.is_a(self, at: Size) -> Bool { key_at(@tokens, at) is "a" | "an" }
+
+// Reads the "tablespoon" of "the remaining tablespoon of oil".
+fn Finder.lone_unit(self, at: Size, span: Span) -> Quantity? {
+  unit = try @vocabulary.units.find(@tokens, at)
+  measure = try @readings[span.owner].mention.lead.quantity()?.measure
+  if unit.meaning == measure.unit and unit.end <= span.name {
+    one_of(unit.meaning, unit.end)
+  } else {
+    none
+  }
+}
+
+// `quantity` begins at `at`, before a mention's name. If it's of that food, this returns it with
+// its unit, and ending where the scaled amount goes.
+fn Finder.in_lead(self, at: Size, quantity: Quantity, span: Span) -> Quantity? {
+  reading = @readings[span.owner]
+  lead = reading.mention.lead
+  if lead.turn is not none { return none }
+  if not quantity.measure.unit.is_item() {
+    return if @measures_food(quantity, span) { quantity } else { none }
+  }
+
+  // A share isn't restated, and nor is the 70% of "70% chocolate".
+  article_end = @vocabulary.skip(:article, @tokens, skip_any(@tokens, quantity.end, ["of"]))
+  is_share = is_proper(quantity.measure.amount) and article_end is not none
+  if is_share or key_at(@tokens, quantity.end - 1) == "%" { return none }
+  if lead.portion is :one {
+    return if @counts_one(span) { one_of(Unit.item(), span.end) } else { none }
+  }
+
+  // The "a" of "a further 2 eggs" isn't their number.
+  asked = try lead.quantity()
+  if @is_a(at) and asked.measure.amount != quantity.measure.amount { return none }
+
+  // The unit can come later, as in "2 more tbsp" or "2 garlic cloves".
+  var counted = copy quantity
+  counted.measure.unit = asked.measure.unit
+  is_of_whole =
+    article_end is some(next) and read_number(@vocabulary, @tokens[..span.name], next) is not none
+  if is_of_whole { return counted }  // "1 of the 2 tins"
+  counted.end = @unit_end(counted.measure.unit, quantity.end, span.end)
+  if counted.measure.unit.is_item() or @measures_food(counted, span) { counted } else { none }
+}
+
+// Returns the position after the first such unit from `start` on, or `end` if there's none by then.
+fn Finder.unit_end(self, unit: Unit, start: Size, end: Size) -> Size {
+  for at in start..end {
+    if @vocabulary.units.find(@tokens[..end], at) is some(found) and found.meaning == unit {
+      return found.end
+    }
+  }
+
+  end
+}
+
+// Returns false for "180C oil", "the 400 g tins of tomatoes" and "a 2 cm layer of cheese".
+fn Finder.measures_food(self, quantity: Quantity, span: Span) -> Bool {
+  unit = quantity.measure.unit
+  if unit.name is "cm" | "inch" {
+    return has_drawn(@readings[span.owner]) or @tokens[quantity.end - 1].key == "piece"
+  }
+
+  is_size = unit.dimension is not :count(_)
+    and @vocabulary.units.find(@tokens[..span.name], quantity.end) is not none
+  not is_size and not @is_temperature(quantity)
+}
+
+fn Finder.is_temperature(self, quantity: Quantity) -> Bool {
+  quantity.measure.amount.exceeds(most_cups)
+    and (key_at(@tokens, quantity.end - 1) == "c" or key_at(@tokens, quantity.end - 2) == "c")
+}
+
+fn has_drawn(reading: Reading) -> Bool {
+  reading.added.any(addition => addition.amount is not none)
+}
+
+// Returns true for "add an egg". It's false for "a chicken" that's listed by weight, and for "a
+// water bath" or "make a pesto".
+fn Finder.counts_one(self, span: Span) -> Bool {
+  reading = @readings[span.owner]
+  ingredients =
+    reading.mention.likeliest().map(id => @catalog.ingredients[id].quantity?.measure.unit.is_item())
+  if ingredients.has(true) { return true }
+  if ingredients.has(false) or @catalog.is_made_here(reading.mention.name) { return false }
+
+  is_made = key_at(@tokens, span.start - 1) is "make" | "form" | "like" | "into" | "to"
+  next = @tokens.get(span.end) else return not is_made
+  is_name_over = next.kind is :symbol
+    or next.key.ends_with("ly")
+    or @vocabulary.has(:connector, @tokens, span.end)
+  is_name_over and not is_made
+}
