@@ -882,3 +882,47 @@ test "the JSON of a scaled recipe" with scenarios {
     """
   expect_output("--serves 2", paste, output)
 }
+
+test "and those of water, and of what's reserved" with scenarios {
+  paste = """
+    Rice
+    Prep: 5 mins | Serves 4-6
+
+    Ingredients
+    300 g rice
+    2-3 tbsp oil
+    90 g cheese
+    100 g peas
+
+    Method
+    Heat the oil. Add the rice and 600 ml water. Add the cheese, reserving 20 g. Add half the peas. Top with the reserved cheese.
+    """
+  output = """
+    Rice
+    Prep: 5 mins | Serves 4-6
+    Scaled by 1 1/2, to serve 6. Times and pan sizes are as written.
+
+    You need:
+    - 450 g rice
+    - 3 to 4 1/2 tbsp oil
+    - 135 g cheese
+    - 150 g peas
+
+    1. Heat the oil (3 to 4 1/2 tbsp).
+       + 3 to 4 1/2 tbsp oil
+    2. Add the rice (450 g) and 600 ml (now 900 ml) water.
+       + 450 g rice
+    3. Add the cheese (105 g), reserving 20 g (now 30 g).
+       + 105 g cheese
+    4. Add half the peas (75 g).
+       + 75 g peas
+    5. Top with the reserved cheese (30 g).
+       + 30 g cheese
+
+    Check:
+    - Step 2: "600 ml water" isn't in the ingredient list.
+    - No step uses the last 75 g peas.
+
+    """
+  expect_output("--format text --serves 6", paste, output)
+}

@@ -38,6 +38,7 @@ pub data Mention {
   lifts: Size = 0,           // how many words before it take something out, but don't say what
   is_lifted: Bool = false,   // Its sentence takes out what it names, as in "drain the pasta".
   keeping: Keeping? = none,  // only for the first ingredient in its step
+  kept_end: Size = 0,        // the offset after any ", reserving 20 g" that follows its name
   last_marinade: Size?,      // the latest step that says to marinate, before this mention
 }
 
@@ -229,6 +230,10 @@ fn Scanner.read_at(edit self, at: Size) -> Size {
   }
 
   @add(lead, @cue_for(lead, end), at, end, target)
+  if next > end {
+    @mentions[@mentions.size - 1].kept_end = @tokens[next - 1].end
+  }
+
   @floor = next
   next
 }

@@ -1,13 +1,16 @@
 // Finds the amounts of food that a step's own words state. Those words never change, so a scaled
 // recipe has to give each amount again.
+part stated_apart
+
 import ./catalog { Catalog }
+import ./cookware { skip_cookware }
+import ./cue { read_cue }
 import ./fraction { Fraction }
 import ./ledger { Reading }
 import ./measure { Measure, Unit }
-import ./mentions { Mention }
-import ./quantity { Quantity, is_proper, read_number, read_quantity, skip_any }
-import ./tokens { Token, key_at, tokenize }
-import ./vocabulary { Vocabulary }
+import ./quantity { Quantity, is_proper, read_number, read_quantity, read_unit, skip_any }
+import ./tokens { Token, is_word_at, key_at, plural, singular_if_regular, tokenize, wording }
+import ./vocabulary { Role, Vocabulary }
 
 // Any more C is a temperature.
 const most_cups = Fraction.of(20)
@@ -25,8 +28,10 @@ type Finder {
   vocabulary: read Vocabulary,
   catalog: read Catalog,
   readings: [Reading],
+  text: Str,
   tokens: List<Token>,
   spans: List<Span>,
+  keeper: Size?,  // the mention that the sentence keeps some of back, further on
 }
 
 // `readings` are this step's. The result is in order.
@@ -38,7 +43,11 @@ pub fn find_stated(
 ) -> List<Stated> {
   tokens = tokenize(text)
   spans = find_spans(tokens, readings)
-  finder = Finder { vocabulary, catalog, readings, tokens, spans }
+  keeper = readings.find_where(reading => {
+    reading.mention.keeping is not none and reading.mention.lead.keeps_back
+  })
+
+  finder = Finder { vocabulary, catalog, readings, text, tokens, spans, keeper }
   var found = List<Stated>(), at = 0
   while at < finder.tokens.size {
     (next, stated) = finder.read_at(at)
@@ -65,12 +74,58 @@ fn find_spans(tokens: [Token], readings: [Reading]) -> List<Span> {
 // Returns where to look next, and any amount of food that begins here.
 fn Finder.read_at(self, at: Size) -> (Size, Stated?) {
   if @vocabulary.skip(:vague, @tokens, at) is some(end) { return (end, none) }
-  span = @spans.get(@spans.partition_point(span => span.end <= at)) else return (at + 1, none)
-  if at < span.start or at >= span.name { return (at + 1, none) }
+  ahead = @spans.get(@spans.partition_point(span => span.end <= at))
+  around = if ahead is some(span) and span.start <= at { span } else { none }
+  owner = around?.owner else @owner_after(at)
+  if around is some(span) and at < span.name {
+    quantity = @amount_at(at, span.name) else @lone_unit(at, span) else return (at + 1, none)
+    food = @in_lead(at, quantity, span) else return (quantity.end, none)
+    return (food.end, @stated(at, food, owner))
+  }
 
-  quantity = @amount_at(at, span.name) else @lone_unit(at, span) else return (at + 1, none)
-  food = @in_lead(at, quantity, span) else return (quantity.end, none)
-  (food.end, Stated { quantity: food, end: @tokens[food.end - 1].end, owner: span.owner })
+  // A name can have a number in it, as "five spice" does.
+  if around?.name == at and @catalog.find(@vocabulary, @tokens, at) is some(name) {
+    return (name.end, none)
+  }
+
+  // A quantity stops short of the next mention.
+  limit = around?.end else ahead?.start else @tokens.size
+  quantity = @amount_at(at, limit) else return (at + 1, none)
+  food = @apart(at, quantity, owner) else return (quantity.end, none)
+  (food.end, @stated(at, food, owner))
+}
+
+// `quantity` begins at `at`.
+fn Finder.stated(self, at: Size, take quantity: Quantity, owner: Size?) -> Stated {
+  if key_at(@tokens, at - 3) == "between" and @tokens[at - 1].key == "and" {
+    quantity.low = read_number(@vocabulary, @tokens, at - 2)?.meaning else quantity.low
+  }
+
+  // In mid-sentence, the full stop of "2 tbsp." is a part of the unit.
+  last = quantity.end - 1
+  has_stop = key_at(@tokens, last + 1) == "."
+    and is_word_at(@tokens, last + 2)
+    and @vocabulary.has(:abbreviation, @tokens, last)
+  Stated { end: @tokens[if has_stop { last + 1 } else { last }].end, quantity, owner }
+}
+
+fn Finder.span_before(self, at: Size) -> Span? {
+  @spans.get(@spans.partition_point(span => span.end <= at) - 1)
+}
+
+// Finds the mention that an amount after it belongs to, as what it keeps back or in brackets.
+fn Finder.owner_after(self, at: Size) -> Size? {
+  offset = @tokens[at].start
+  if @keeper is some(owner)
+      and @readings[owner].mention.keeping is some(keeping)
+      and keeping.start <= offset < keeping.end {
+    return owner
+  }
+
+  span = try @span_before(at)
+  mention = @readings[span.owner].mention
+  is_kept = mention.lead.keeps_back and offset < mention.kept_end
+  if is_kept or (at == span.end + 1 and @tokens[span.end].key == "(") { span.owner } else { none }
 }
 
 // Reads a quantity that ends by `limit`. "Another" is one, unless a number follows it.
@@ -118,6 +173,10 @@ fn Finder.in_lead(self, at: Size, quantity: Quantity, span: Span) -> Quantity? {
   article_end = @vocabulary.skip(:article, @tokens, skip_any(@tokens, quantity.end, ["of"]))
   is_share = is_proper(quantity.measure.amount) and article_end is not none
   if is_share or key_at(@tokens, quantity.end - 1) == "%" { return none }
+  if lead.portion is :vague {
+    return @in_unknown_unit(at, quantity) else @counted(at, quantity, span.owner)
+  }
+
   if lead.portion is :one {
     return if @counts_one(span) { one_of(Unit.item(), span.end) } else { none }
   }
@@ -150,7 +209,8 @@ fn Finder.unit_end(self, unit: Unit, start: Size, end: Size) -> Size {
 // Returns false for "180C oil", "the 400 g tins of tomatoes" and "a 2 cm layer of cheese".
 fn Finder.measures_food(self, quantity: Quantity, span: Span) -> Bool {
   unit = quantity.measure.unit
-  if unit.name is "cm" | "inch" {
+  if names_equipment(@tokens[span.name..span.end]) { return false }
+  if is_length(unit) {
     return has_drawn(@readings[span.owner]) or @tokens[quantity.end - 1].key == "piece"
   }
 
@@ -159,9 +219,15 @@ fn Finder.measures_food(self, quantity: Quantity, span: Span) -> Bool {
   not is_size and not @is_temperature(quantity)
 }
 
+fn is_length(unit: Unit) -> Bool { unit.name is "cm" | "inch" }
+
 fn Finder.is_temperature(self, quantity: Quantity) -> Bool {
-  quantity.measure.amount.exceeds(most_cups)
-    and (key_at(@tokens, quantity.end - 1) == "c" or key_at(@tokens, quantity.end - 2) == "c")
+  @is_in_c(quantity) and quantity.measure.amount.exceeds(most_cups)
+}
+
+// It may end with a full stop.
+fn Finder.is_in_c(self, quantity: Quantity) -> Bool {
+  [1, 2].any(back => key_at(@tokens, quantity.end - back) == "c")
 }
 
 fn has_drawn(reading: Reading) -> Bool {
@@ -178,9 +244,5 @@ fn Finder.counts_one(self, span: Span) -> Bool {
   if ingredients.has(false) or @catalog.is_made_here(reading.mention.name) { return false }
 
   is_made = key_at(@tokens, span.start - 1) is "make" | "form" | "like" | "into" | "to"
-  next = @tokens.get(span.end) else return not is_made
-  is_name_over = next.kind is :symbol
-    or next.key.ends_with("ly")
-    or @vocabulary.has(:connector, @tokens, span.end)
-  is_name_over and not is_made
+  @ends_phrase(span.end) and not is_made
 }

@@ -138,3 +138,87 @@ test "an unclear mention keeps its wording, and says so if it states an amount" 
   expect not doubled("9 g ham", "Add 20 g ham and 5 ml oil.").flags
     .any(flag => flag.message.contains("scaled"))
 }
+
+test "what's kept back is given again, wherever it comes" {
+  expect_doubled(
+    "90 g cheese; 4 eggs; 200 g pasta",
+    each(
+      "Add the cheese [140 g], reserving 20 g [now 40 g].",
+      "Add the cheese [140 g], keeping 20 g [now 40 g] of the cheese back.",
+      "Stir the cheese [140 g] into the sauce, reserving 20 g [now 40 g]. Add the reserved cheese [40 g].",
+      "Stir the cheese [180 g] into the sauce, reserving 20 g [now 40 g].",
+      "Add the cheese [90 g], reserving half.",
+      "Add the eggs [6], reserving 1 [now 2] for the top.",
+      "Add the eggs [6], reserving an egg [now 2].",
+      "Boil the pasta [400 g]. Drain the pasta, reserving a cup [now 2 cups].",
+      "Drain the pasta [400 g], reserving 1 cup [now 2 cups] of the cooking water.",
+      "Add the eggs [8], leaving 2 cm between them.",
+      "Add the eggs [8], leaving 2 in between.",
+    ),
+  )
+}
+
+test "so is food that's made along the way, or isn't named" {
+  expect_doubled(
+    "90 g sugar; 4 eggs; 9 sheets lasagne",
+    each(
+      "Add 100 ml [now 200 ml] pasta water and toss in the pan.",
+      "Stir 2 tbsp [now 4 tbsp] of the egg mixture into 200 ml [now 400 ml] sauce.",
+      "Add another cup [now 2 cups] of the cooking liquid, then 2 more tbsp [now 4 tbsp].",
+      "Add a splash [now 2 splashes] of pasta water.",
+      "Add 2 ladles [now 4 ladles] of the pasta water and 1 mug [now 2 mugs] of rice.",
+      "Scatter 2 handfuls [now 4 handfuls] rocket on top.",
+      "Add 2 tbsp. [now 4 tbsp] water, and between 1 and 2 cups [now 2 to 4 cups] stock.",
+      "Reduce to about 200 ml [now 400 ml].",
+      "Weigh the sugar [180 g], about 90 g [now 180 g].",
+      "Add the sugar (50 g [now 100 g]).",
+      "Add half the sugar [90 g] (45 g [now 90 g]).",
+      "Add 50 g [now 100 g] sugar (1/4 cup [now 1/2 cup]).",
+      "Add the eggs (2 [now 4]), then add 1 [now 2] more.",
+      "Grate the sugar. Add 50 g [now 100 g]. Add the remaining sugar [80 g].",
+      "Lay 3 sheets [now 6 sheets] on top.",
+    ),
+  )
+}
+
+test "cookware, shapes, times and temperatures stay as they are" {
+  expect_doubled(
+    "4 eggs; 400 ml milk; 2 slices ham; 1 tin tomatoes",
+    each(
+      "Heat the oven to 180C, 160 C fan, 350°F or gas mark 4.",
+      "Chill at 4C overnight, or freeze at -18C.",
+      "Use a 24 cm pan, a 2 litre dish, two 900 g loaf tins or the 1 litre jug.",
+      "Use a 9 x 13 inch (3 litre) baking dish, a 12-cup muffin tin or a 2 lb tin.",
+      "Use a dish (about 2 litres), or one that holds 3 pints.",
+      "Divide between 2 tins, or pour into 250 ml jars.",
+      "Line 2 tins with 2 sheets of baking paper and a piece of string.",
+      "Shape into 12 balls, or into 50 g balls, or cut into 4 slices or 2 cm pieces.",
+      "Divide into 8, about 50 g each.",
+      "Stir with a teaspoon, using a 1/4 cup measure.",
+      "Add 5 to 10 minutes, and keep 2 days.",
+      "Add 2 layers of sauce, and 2 minutes of heat.",
+      "Add the milk [800 ml], 2 tbsp at a time, and add one at a time.",
+      "Add 2 eggs [now 4] (100 g).",
+      "Add 1 tin [now 2 cans] tomatoes (400 g).",
+    ),
+  )
+}
+
+test "an unclear mention's amount isn't given again, even if it comes later" {
+  expect first_flag(
+    "90 g butter",
+    each(
+      "Add the butter, reserving 1 tbsp.",
+      "Add the butter, reserving 2 spoonfuls.",
+      "Stir the butter into the sauce, reserving 1 tbsp. Add the reserved butter.",
+      "Add the butter (1 tbsp).",
+      "Add 1 tbsp butter (14 g).",
+      "Add some of the butter (about 20 g).",
+      "Add 2 spoonfuls of the butter.",
+    ),
+  ).ends_with(". It isn't scaled.")
+
+  recipe = doubled("90 ml milk", "Add half the milk. Stir in 20 ml.")
+  expect recipe.steps[1].text == "Stir in 20 ml."
+  expect recipe.flags[0].message.ends_with("It isn't scaled.")
+}
