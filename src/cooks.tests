@@ -4,6 +4,7 @@
 import ./convert { convert }
 import ./fraction { Fraction }
 import ./recipe { FlagKind, Recipe }
+import ./scaling { Factor }
 import ./vocabulary { Vocabulary }
 
 const words = with_densities()
@@ -319,6 +320,37 @@ fn check_cooking(base: [Action], sauce: [Action], has_extra: Bool) {
     }
 
     expect flags.map(flag => flag.kind) == expected
+  }
+
+  check_scaled(cook, convert(words, paste, :by(Factor.read("5/3") else panic("a factor")))[0])
+}
+
+// Cooking for five in place of three, the cook uses just that much more, and each measure that a
+// step states is given again unless the step is unclear.
+fn check_scaled(cook: Cook, recipe: Recipe) {
+  factor = number("5/3")
+  for at, step in steps_of(recipe) {
+    unscaled = cook.steps[at]
+    added = unscaled.added.map(((food, amount)) => (food, amount.times(factor)))
+    expect shown(step) == shown(Step { ..unscaled, added })
+
+    text = recipe.steps[at].text
+    measures = Food.all.flat_map(food => [like_measure(food).0, unlike_measure(food).0])
+    measure = measures.first_where(known => step.text.contains(" {known}"))
+    is_unscaled = measure is not none and step.flags.has(:no_density)
+    flags = recipe.flags.filter(flag => flag.step == at + 1)
+    expect flags.any(flag => flag.message.ends_with("It isn't scaled.")) == is_unscaled
+    if measure is some(stated) and not is_unscaled {
+      (amount, unit) = stated.cut(' ')
+      expect text.contains("{stated} (now {number(amount).times(factor).mixed()} {unit else ""}")
+      expect text.count("(now ") == 1
+    } else {
+      expect not text.contains("(now ")
+    }
+  }
+
+  for at, jar in cook.jars {
+    expect recipe.ingredients[at].unused == jar.left.times(factor).improper()
   }
 }
 

@@ -1,7 +1,8 @@
 // Tries the rules in NOTES.md on generated recipes, from the pasted text to the app's structure.
 import ./convert { convert }
 import ./fraction { Fraction }
-import ./recipe { FlagKind, Recipe, Step }
+import ./recipe { Flag, FlagKind, Listed, Recipe, Step, Use }
+import ./scaling { Factor, Scaling }
 import ./vocabulary { Vocabulary }
 
 const words = Vocabulary.built_in()
@@ -350,13 +351,16 @@ test "damaged text never crashes it" (position: u16, length: u8, inserted: Text)
   characters = sample.char_list().map(character => "{character}")
   start = Int(position) % characters.size
   end = min(start + length % 8, characters.size)
-  _ = convert(words, characters[..start].join("") + inserted + characters[end..].join(""))
+  paste = characters[..start].join("") + inserted + characters[end..].join("")
+  _ = convert(words, paste)
+  _ = convert(words, paste, :to_serve(6))
 }
 
 test "no text crashes the vocabulary" (text: Text) {
   var vocabulary = Vocabulary.empty()
   vocabulary.add(each("", "[weights]\n", "[conversions]\n", "[groups]\n") + text) catch _ {}
   _ = convert(vocabulary, sample)
+  _ = convert(vocabulary, sample, :to_serve(6))
 }
 
 // Part 4: a paragraph that's been wrapped, as in a book or an e-mail.
@@ -413,4 +417,91 @@ test "nor does wrapping numbered steps, if another step follows" (
   for at, paragraph in paragraphs { method.add(wrapped("{at + 1}. {paragraph}", width) + "\n") }
   recipe = recipe_from(["50 g butter"], [method])
   expect recipe.steps.map(step => step.original).join(" ") == paragraphs.join(" ")
+}
+
+// Part 5: scaling changes only amounts, whatever the words are.
+
+fn times(amount: Text?, factor: Str) -> Text? {
+  fraction(try amount).times(fraction(factor)).improper()
+}
+
+// Leaves out each " (now …)", which has no bracket inside it.
+fn without_nows(text: Str) -> Text {
+  parts = text.split_text(" (now ").list()
+  parts[0] + parts[1..].map(part => part.cut(')').1 else "").join("")
+}
+
+fn check_scaled(method: Text, draw: u8) {
+  factor = pick(["2", "1/2", "2/3", "7/2"], draw)
+  paste = "Ingredients\n{list_lines.join("\n")}\nMethod\n{method}"
+  plain = convert(words, paste)[0]
+  scaled = convert(words, paste, :by(Factor.read(factor) else panic("it's a factor")))[0]
+
+  expect scaled.ingredients == plain.ingredients.map(listed => Listed {
+    ..listed,
+    amount: times(listed.amount, factor),
+    min_amount: times(listed.min_amount, factor),
+    unused: times(listed.unused, factor),
+  })
+
+  expect scaled.steps.size == plain.steps.size
+  for at, step in scaled.steps {
+    before = plain.steps[at]
+    expect Step { ..step, text: before.text, ingredients: before.ingredients } == before
+    expect step.ingredients.map(added => Use { ..added, display: "" })
+      == before.ingredients.map(added => Use {
+        ..added,
+        amount: times(added.amount, factor),
+        display: "",
+      })
+
+    // Today's brackets stay where they are.
+    expect is_spread_through(step.original, step.text)
+    expect without_nows(step.text).count("(") == before.text.count("(")
+  }
+
+  expect scaled.flags.map(flag => Flag { ..flag, message: "" })
+    == plain.flags.map(flag => Flag { ..flag, message: "" })
+  for flag in scaled.flags {
+    if flag.kind is not :unclear | :no_density { continue }
+    step = scaled.steps[(flag.step else 0) - 1]
+    wording = flag.wording else panic("a step's flag has a wording")
+    expect step.text.contains(wording)
+    check_unclear(step, wording)
+  }
+}
+
+test "scaling a jumble changes only its amounts" (jumble: List<u8>, factor: u8) {
+  check_scaled(jumbled(jumble), factor)
+}
+
+test "and so does scaling any verbs, portions and names" (draws: List<[u8; 4]>, factor: u8) {
+  check_scaled(clauses(draws), factor)
+}
+
+// What a step is told to add mustn't disagree with what its sentence now says.
+test "a step that adds a stated amount says the scaled one" (draws: [u8; 3]) {
+  lead = pick(["", "the ", "another ", "the remaining ", "about ", "a further "], draws[0])
+  amount = pick(["2", "two", "1 1/2", "1", "3"], draws[1])
+  food = pick(
+    [
+      "eggs",
+      "of the eggs",
+      "more eggs",
+      "cloves garlic",
+      "garlic cloves",
+      "large slices of ham",
+      "g butter",
+      "more g of butter",
+      "x 400 g cans tomatoes",
+    ],
+    draws[2],
+  )
+
+  method = "Add {lead}{amount} {food}."
+  list = "9 eggs\n9 cloves garlic\n9 slices ham\n9 g butter\n9 cans tomatoes"
+  tripled = Scaling.by(Factor.read("3") else panic("it's a factor"))
+  step = convert(words, "Ingredients\n{list}\nMethod\n{method}", tripled)[0].steps[0]
+  [added] = step.ingredients else panic("expected one ingredient")
+  expect step.text.contains("(now {added.display.trim_suffix(" {added.name}")})")
 }

@@ -92,6 +92,7 @@ fn Finder.read_at(self, at: Size) -> (Size, Stated?) {
   limit = around?.end else ahead?.start else @tokens.size
   quantity = @amount_at(at, limit) else return (at + 1, none)
   food = @apart(at, quantity, owner) else return (quantity.end, none)
+  if food.end > limit { return (quantity.end, none) }
   (food.end, @stated(at, food, owner))
 }
 

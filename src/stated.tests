@@ -204,6 +204,11 @@ test "cookware, shapes, times and temperatures stay as they are" {
   )
 }
 
+test "a bracket never lands in the next mention" {
+  expect_doubled("90 g butter", "Use 1 part of the butter.")
+  expect_doubled("90 g butter", "Now 70% part of 2 butter serve.")
+}
+
 test "an unclear mention's amount isn't given again, even if it comes later" {
   expect first_flag(
     "90 g butter",
