@@ -14,6 +14,10 @@ import ./ledger {
   Addition, Ledger, Reading, amount_added, amounts_added, amounts_read, amounts_taken, is_for,
 }
 import ./mentions { Mention, find_mentions }
+import ./multiples {
+  are_scaled_steps, is_multiple, is_scaled, is_scaled_listed, is_scaled_step, is_scaled_use,
+  still_adds_up,
+}
 import ./recipe {
   Flag, Listed, Recipe, Step, Use, accounts_for, adds_up, amount_used, amounts_used, keeps_words,
   step_amounts,
@@ -62,12 +66,8 @@ fn convert_draft(vocabulary: Vocabulary, draft: Draft, scaling: Scaling) -> Reci
     flags: allocation.findings.map(finding => flag_for(catalog, readings, finding, none)),
   }
 
-  factor = scaling.factor_for(vocabulary, draft) else return flag_not_scaled(recipe)
-  if factor == Fraction.of(1) { return recipe }
-  Recipe {
-    ..scale_recipe(vocabulary, catalog, allocation, recipe, factor),
-    serves: scaling.people(),
-  }
+  factor = scaling.factor_for(vocabulary, draft)
+  apply_factor(vocabulary, catalog, allocation, recipe, factor, scaling.people())
 }
 
 fn list_ingredients(catalog: Catalog, ledger: Ledger) -> List<Listed> {

@@ -1,13 +1,38 @@
 // Scales a recipe once it's been converted, so the factor has no say in how its words are read.
 part of convert
 
-fn flag_not_scaled(take recipe: Recipe) -> Recipe {
-  message = "The recipe doesn't say how many it serves, so it isn't scaled."
-  recipe.flags.insert(0, Flag { kind: :not_scaled, message })
-  recipe
+// `recipe` was built from `allocation`. `factor` is none if it doesn't say how many it serves.
+fn apply_factor(
+  vocabulary: Vocabulary,
+  catalog: Catalog,
+  allocation: Allocation,
+  take recipe: Recipe,
+  factor: Fraction?,
+  people: Int?,
+) -> Recipe {
+  proved require adds_up(recipe) and keeps_words(recipe)
+  claim adds_up(result) and keeps_words(result)
+
+  // Scaling changes only amounts, and a factor of 1 changes nothing.
+  claim match factor {
+    none => result == Recipe { ..old recipe, flags: result.flags }
+    some(known) if known == Fraction.of(1) => result == old recipe
+    some(known) => is_scaled(result, old recipe, known.ratio())
+  }
+
+  multiple = factor else {
+    message = "The recipe doesn't say how many it serves, so it isn't scaled."
+    recipe.flags.insert(0, Flag { kind: :not_scaled, message })
+    return recipe
+  }
+
+  if multiple == Fraction.of(1) { return recipe }
+  var scaled = scale_recipe(vocabulary, catalog, allocation, recipe, multiple)
+  scaled.serves = people
+  proof still_adds_up(scaled, recipe, multiple.ratio())
+  scaled
 }
 
-// `recipe` was built from `allocation`.
 fn scale_recipe(
   vocabulary: Vocabulary,
   catalog: Catalog,
@@ -15,11 +40,15 @@ fn scale_recipe(
   recipe: Recipe,
   factor: Fraction,
 ) -> Recipe {
+  claim is_scaled(result, recipe, factor.ratio()) and keeps_words(result)
+
   readings = allocation.ledger.readings
 
   // the positions of the mentions that state amounts
   var steps = List<Step>(), stating = Set<Int>()
   for at, step in recipe.steps {
+    invariant are_scaled_steps(steps, recipe.steps[..at], factor.ratio())
+
     first = readings.partition_point(reading => reading.mention.step < at)
     own = readings[first..readings.partition_point(reading => reading.mention.step <= at)]
     stated = find_stated(vocabulary, catalog, step.original, own)
@@ -60,6 +89,8 @@ fn scale_flag(
 }
 
 fn scale_listed(entry: Listed, factor: Fraction) -> Listed {
+  claim is_scaled_listed(result, entry, factor.ratio())
+
   Listed {
     ..entry,
     amount: multiplied(entry.amount, factor),
@@ -76,6 +107,8 @@ fn scale_step(
   step: Step,
   factor: Fraction,
 ) -> Step {
+  claim is_scaled_step(result, step, factor.ratio()) and is_annotated(result.text, result.original)
+
   notes = stated.filter_map(amount => now_note(readings, amount, factor))
     + amounts_notes(catalog, readings, factor)
   Step {
@@ -86,11 +119,18 @@ fn scale_step(
 }
 
 fn now_note(readings: [Reading], stated: Stated, factor: Fraction) -> Note? {
+  // An unclear mention is given no amount.
+  claim if stated.owner is some(owner) and readings.get(owner)?.is_unclear == true {
+    result is none
+  }
+
   if stated.owner is some(owner) and readings[owner].is_unclear { return none }
   Note { at: stated.end, text: "now {stated.quantity.text(factor)}" }
 }
 
 fn scale_use(catalog: Catalog, added: Use, factor: Fraction) -> Use {
+  claim is_scaled_use(result, added, factor.ratio())
+
   unscaled = added.amount.map(text => Fraction.from_improper(text))
   Use {
     ..added,
@@ -100,5 +140,7 @@ fn scale_use(catalog: Catalog, added: Use, factor: Fraction) -> Use {
 }
 
 fn multiplied(amount: Text?, factor: Fraction) -> Text? {
+  claim is_multiple(result, amount, factor.ratio())
+
   Fraction.from_improper(try amount).times(factor).improper()
 }

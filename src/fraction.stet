@@ -150,6 +150,8 @@ pub fn Fraction.improper(self) -> Text {
 
 // Reads back what `improper` wrote, however long it is.
 pub fn Fraction.from_improper(text: Str) -> Fraction {
+  claim result.ratio() == value_of(text)
+
   (top, bottom) = text.cut('/')
   numerator = big.Nat.parse_decimal(top, system.no_limit) else panic("it's digits")
   denominator = big.Nat.parse_decimal(bottom else "1", system.no_limit) else panic("it's digits")
