@@ -86,9 +86,6 @@ proof fn uses_are_products(scaled: [Use], plain: [Use], id: Int, factor: Ratio) 
   if scaled.size > 0 {
     spec last = scaled.size - 1
     uses_are_products(scaled[..last], plain[..last], id, factor)
-    prove amounts_used(scaled, id)
-      == amounts_used(scaled[..last], id) + amount_used(scaled[last], id)
-    prove amounts_used(plain, id) == amounts_used(plain[..last], id) + amount_used(plain[last], id)
   }
 }
 
@@ -100,10 +97,6 @@ proof fn steps_are_products(scaled: [Step], plain: [Step], id: Int, factor: Rati
     spec last = scaled.size - 1
     steps_are_products(scaled[..last], plain[..last], id, factor)
     uses_are_products(scaled[last].ingredients, plain[last].ingredients, id, factor)
-    prove step_amounts(scaled, id)
-      == step_amounts(scaled[..last], id) + amounts_used(scaled[last].ingredients, id)
-    prove step_amounts(plain, id)
-      == step_amounts(plain[..last], id) + amounts_used(plain[last].ingredients, id)
   }
 }
 
@@ -156,6 +149,4 @@ proof fn products_are_equal(a: Ratio, plain_a: Ratio, b: Ratio, plain_b: Ratio, 
   claim equals(a, b)
 
   equal_products(plain_a, plain_b, factor, factor)
-  equal_in_turn(a, product_of(plain_a, factor), product_of(plain_b, factor))
-  equal_in_turn(a, product_of(plain_b, factor), b)
 }
