@@ -71,3 +71,18 @@ grep -q '+ 80 g cheese' out
 { printf '1 egg\n\nFry the egg with 1 '; repeat 20000 '000 '; echo 'g.'; } > zeros
 "$PROGRAM" --format text zeros > out
 grep -q '+ 1 egg' out
+
+# Scaling costs the same for each amount, however many a book, a sentence or a list has.
+"$PROGRAM" --strict --format text --scale 2 book > out
+[ "$(grep -c '+ 9 g jam' out)" = 10000 ]
+
+"$PROGRAM" --strict --scale 2/3 halves > out
+grep -q '"amount": "1/3"' out
+
+"$PROGRAM" --format text --scale 2 line > out
+[ "$(grep -c '^- 2 eggs' out)" = 5000 ]
+
+{ printf 'Soup\nServes 2\n\n9 g ham\n\nAdd '; repeat 10000 '1 cup of the sauce, 1 tsp salt (5 g), 1 tbsp ham, '; } > stated
+"$PROGRAM" --format text --serves 4 stated > out
+[ "$(grep -o '(now ' out | wc -l)" -eq 30000 ]
+[ "$(grep -c "It isn't scaled" out)" = 10000 ]
