@@ -44,7 +44,7 @@ fn scale_recipe(
 
   readings = allocation.ledger.readings
 
-  // the positions of the mentions that state amounts
+  // `stating` has the positions of the mentions that state an amount.
   var steps = List<Step>(), stating = Set<Int>()
   for at, step in recipe.steps {
     invariant are_scaled_steps(steps, recipe.steps[..at], factor.ratio())

@@ -210,7 +210,8 @@ fn Finder.unit_end(self, unit: Unit, start: Size, end: Size) -> Size {
 // Returns false for "180C oil", "the 400 g tins of tomatoes" and "a 2 cm layer of cheese".
 fn Finder.measures_food(self, quantity: Quantity, span: Span) -> Bool {
   unit = quantity.measure.unit
-  if names_equipment(@tokens[span.name..span.end]) { return false }
+  is_listed = @readings[span.owner].mention.is_of_list()  // "rice paper" or "oven chips"
+  if not is_listed and names_equipment(@tokens[span.name..span.end]) { return false }
   if is_length(unit) {
     return has_drawn(@readings[span.owner]) or @tokens[quantity.end - 1].key == "piece"
   }

@@ -92,6 +92,10 @@ test "food needn't be listed, have an amount, or go in just now" {
   )
 }
 
+test "a listed food is never taken for equipment" {
+  expect_doubled("400 g oven chips", "Bake 100 g [now 200 g] of the oven chips.")
+}
+
 test "shares, turns, sizes and temperatures get none" {
   expect_doubled(
     "2 eggs; 1 kg chicken; 90 g 70% chocolate; oil",
@@ -193,6 +197,7 @@ test "cookware, shapes, times and temperatures stay as they are" {
       "Divide between 2 tins, or pour into 250 ml jars.",
       "Line 2 tins with 2 sheets of baking paper and a piece of string.",
       "Shape into 12 balls, or into 50 g balls, or cut into 4 slices or 2 cm pieces.",
+      "Pour into 4 cups, or divide among 6 cups.",
       "Divide into 8, about 50 g each.",
       "Stir with a teaspoon, using a 1/4 cup measure.",
       "Add 5 to 10 minutes, and keep 2 days.",

@@ -96,15 +96,14 @@ fn Finder.is_food_alone(self, at: Size, amount: Quantity) -> Bool {
   if is_pace or @is_in_c(amount) { return false }
   if @is_added_or_kept(at) { return true }
 
-  // "Stir with a teaspoon" and "cut into 4 slices" add nothing.
+  // "Stir with a teaspoon" and "pour into 4 cups" add nothing.
   unit = amount.measure.unit
-  if @is_a(at) and amount.measure.amount == Fraction.of(1) { return false }
+  if @is_divided(at) or (@is_a(at) and amount.measure.amount == Fraction.of(1)) { return false }
   if unit.dimension is not :count(_) {
     return skip_cookware(@vocabulary, @tokens, amount.end) is none
   }
 
-  not @is_divided(at)
-    and not @vocabulary.has(:cookware, @tokens, amount.end - 1)
+  not @vocabulary.has(:cookware, @tokens, amount.end - 1)
     and not @catalog.listed_in(unit).is_empty()
 }
 
