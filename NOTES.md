@@ -142,8 +142,8 @@
 - A density under a longer name, such as "cooked rice" or "rye flour", leaves that its shorter names
   and its groups. If plain rice is listed too, "the rice" then means the plain one.
 - If any file can't be read or has no recipe in it, nothing is printed.
-- "Serves: 4", "Serves four", "Serves about 4" and "1 serving" say how many it serves too. "Serve 4",
-  "Serves a crowd" and a number under 1 don't. The `not_scaled` flag counts for `--strict`.
+- "Serves: 4", "Serves four", "Serves about 4" and "1 serving" say how many it serves too.
+  "Serve 4", "Serves a crowd" and a number under 1 don't. A `not_scaled` flag counts for `--strict`.
 - In a scaled recipe, `display` and the flags make a counted name agree with its number, and `name`
   stays as listed. A flag that says which lines a mention could mean gives their scaled amounts.
 - "(now …)" has the vocabulary's first name for the step's unit, so "2 tins" doubled is "4 cans". It
