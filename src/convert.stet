@@ -178,12 +178,18 @@ fn build_step(
   Step {
     number,
     section: sentence.heading,
-    text: insert_notes(sentence.text, amounts_notes(catalog, readings, none)),
+    text: annotate(catalog, sentence.text, readings),
     original: sentence.text,
     ingredients,
     already_added,
     timers: find_timers(vocabulary, sentence.text, tokenize(sentence.text)),
   }
+}
+
+fn annotate(catalog: Catalog, original: Str, readings: [Reading]) -> Text {
+  claim is_annotated(result, original)
+
+  insert_notes(original, amounts_notes(catalog, readings, none))
 }
 
 // Each amount goes in brackets after its mention.
