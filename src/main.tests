@@ -926,3 +926,141 @@ test "and those of water, and of what's reserved" with scenarios {
     """
   expect_output("--format text --serves 6", paste, output)
 }
+
+test "a unit can have a full stop" with scenarios {
+  paste = """
+    Beef skillet
+
+    Ingredients
+    3 Tbsp. oil
+    2 tsp. salt
+    1 lb. beef
+    2 c. rice
+
+    Method
+    Heat 2 Tbsp. oil. Add 1/4 lb. beef and 1/2 tsp. salt. Stir in 1 c. rice. Add remaining 1 Tbsp. oil. Add the remaining beef, salt and rice.
+    """
+  output = """
+    Beef skillet
+
+    1. Heat 2 Tbsp. oil.
+       + 2 tbsp oil
+    2. Add 1/4 lb. beef and 1/2 tsp. salt.
+       + 1/4 lb beef
+       + 1/2 tsp salt
+    3. Stir in 1 c. rice.
+       + 1 cup rice
+    4. Add remaining 1 Tbsp. oil.
+       + 1 tbsp oil
+    5. Add the remaining beef (3/4 lb), salt (1 1/2 tsp) and rice (1 cup).
+       + 3/4 lb beef
+       + 1 1/2 tsp salt
+       + 1 cup rice
+
+    """
+  expect_output("--format text", paste, output)
+}
+
+test "which doesn't end the sentence before a listed name" with scenarios {
+  paste = """
+    Mustard sauce
+
+    Ingredients
+    3 Tbsp. Dijon mustard
+    4 oz. Parmesan
+    8 fl. oz. milk
+    100 g butter
+
+    Method
+    Melt the butter, reserving 20 g. Add 1 Tbsp. Dijon mustard, 2 fl. oz. milk and 1 oz. Parmesan. Simmer for 5 min. Stir in the remaining mustard, milk and Parmesan. Top with the reserved butter.
+    """
+  output = """
+    Mustard sauce
+
+    1. Melt the butter (80 g), reserving 20 g.
+       + 80 g butter
+    2. Add 1 Tbsp. Dijon mustard, 2 fl. oz. milk and 1 oz. Parmesan.
+       + 1 tbsp Dijon mustard
+       + 2 fl oz milk
+       + 1 oz Parmesan
+    3. Simmer for 5 min.
+       timer 5:00
+    4. Stir in the remaining mustard (2 tbsp), milk (6 fl oz) and Parmesan (3 oz).
+       + 2 tbsp Dijon mustard
+       + 6 fl oz milk
+       + 3 oz Parmesan
+    5. Top with the reserved butter (20 g).
+       + 20 g butter
+
+    """
+  expect_output("--format text", paste, output)
+}
+
+test "and which the scaled amount follows" with scenarios {
+  paste = """
+    Spiced rice
+
+    Ingredients
+    3 Tbsp. oil
+    1 c. rice
+    1 tsp. cumin
+    1 tsp. paprika
+
+    Method
+    Heat 2 Tbsp. oil. Add 1/2 tsp. each cumin and paprika. Add the rice and 2 c. water. Stir in the remaining oil, cumin and paprika.
+    """
+  output = """
+    Spiced rice
+    Scaled by 2. Times and pan sizes are as written.
+
+    You need:
+    - 6 tbsp oil
+    - 2 cups rice
+    - 2 tsp cumin
+    - 2 tsp paprika
+
+    1. Heat 2 Tbsp. (now 4 tbsp) oil.
+       + 4 tbsp oil
+    2. Add 1/2 tsp. (now 1 tsp) each cumin and paprika (1 tsp).
+       + 1 tsp cumin
+       + 1 tsp paprika
+    3. Add the rice (2 cups) and 2 c. (now 4 cups) water.
+       + 2 cups rice
+    4. Stir in the remaining oil (2 tbsp), cumin (1 tsp) and paprika (1 tsp).
+       + 2 tbsp oil
+       + 1 tsp cumin
+       + 1 tsp paprika
+
+    Check:
+    - Step 3: "2 c. water" isn't in the ingredient list.
+
+    """
+  expect_output("--format text --scale 2", paste, output)
+}
+
+test "a spoonful with a full stop still needs a density" with scenarios {
+  paste = """
+    Buttered rice
+
+    Ingredients
+    100 g butter
+    200 g rice
+
+    Method
+    Melt 2 Tbsp. butter. Add the rice. Stir in the remaining butter.
+    """
+  output = """
+    Buttered rice
+
+    1. Melt 2 Tbsp. butter.
+    2. Add the rice (200 g).
+       + 200 g rice
+    3. Stir in the remaining butter.
+
+    Check:
+    - Step 1: "2 Tbsp. butter" needs a density, to convert between weight and volume.
+    - Step 3: "the remaining butter" depends on an earlier amount that's unknown.
+
+    """
+  expect_output("--format text", paste, output)
+}
