@@ -1,0 +1,118 @@
+// A full stop after a shortened unit never changes what a recipe means.
+import ./card { card }
+import ./convert { convert }
+import ./recipe { Recipe }
+import ./scaling { Factor, Scaling }
+import ./vocabulary { Vocabulary }
+
+const words = Vocabulary.built_in()
+
+// `list` has a semicolon between ingredients.
+fn recipe_from(list: Str, method: Str, factor: Str = "1") -> Recipe {
+  scaling = Scaling.by(Factor.read(factor) else panic("not a factor"))
+  convert(words, "Ingredients\n{list.replace("; ", "\n")}\nMethod\n{method}", scaling)[0]
+}
+
+// Both have a ^ wherever a full stop may go. It compares all that the cook is shown.
+fn expect_same_with_stops(list: Str, method: Str, factor: Str) {
+  [plain, stopped] = ["", "."].map(stop => {
+    card(recipe_from(list.replace("^", stop), method.replace("^", stop), factor)).replace(".", "")
+  }) else panic("there are two")
+
+  expect stopped == plain
+}
+
+const units: List<Text> = [
+  "tsp^", "Tbsp^", "Tbsps^", "tbs^", "tbl^", "tblsp^", "T^", "t^", "c^", "C^", "oz^", "fl^ oz^",
+  "Fl^ Oz^", "fl oz^", "lb^", "lbs^", "pt^", "qt^", "g^", "gr^", "kg^", "mg^", "ml^", "cl^", "dl^",
+  "l^", "L^", "cm^",
+]
+
+// # is the unit.
+const sentences: List<Text> = [
+  "Heat 2 # oil.",
+  "Heat 2# Oil in a pan.",
+  "Add 1 1/2 # Dijon mustard and 1 # Parmesan.",
+  "Add 1 # Dijon.",
+  "Add 2 # Flour a little at a time.",
+  "Add 1 # cream the last 5 minutes.",
+  "Add 2 # of the oil.",
+  "Add 1/2 # each cumin and salt.",
+  "Add 1 # each of cumin and flour.",
+  "Add 2 # water, 1 # chopped onion and 1 # gochujang.",
+  "Add the remaining 2 # oil.",
+  "Add the remaining # oil.",
+  "Add another # of oil, then 2 more # flour.",
+  "Add a heaped # flour.",
+  "Add a # of salt.",
+  "Add 1-2 # oil.",
+  "Add 1 # to 2 # oil.",
+  "Add 1 # plus 2 # flour.",
+  "Add 3 # minus 1 # flour.",
+  "Add 1 # (120 g^) flour.",
+  "Add the flour (2 #) and stir.",
+  "Add all but 1 # of the oil.",
+  "Add half of the 2 # oil.",
+  "Add a few # oil.",
+  "Add half the oil, a few # at a time.",
+  "Add the oil, 2 # at a time.",
+  "Add the oil, reserving 1 # for later.",
+  "Add the flour, keeping 1 # back.",
+  "Stir the flour into the sauce, reserving 1 # of it. Add the reserved flour.",
+  "Grate the Parmesan. Add 1 # to the pan.",
+  "Remove 1 # of the oil from the pan.",
+  "Rub each steak with 1 # salt.",
+  "Add 1 # of the cooking water and 2 # sauce.",
+  "Add a 14 # can of tomatoes.",
+  "Add 1 (14 #) can tomatoes.",
+  "Butter a 2 # baking dish.",
+  "Brush a 2 # dish with oil.",
+  "Shape into 2 # balls.",
+  "Add the remaining oil and flour.",
+  "Fry 2 # oil for 3 min^ per side.",
+  "Bake for 1 hr^ 30 min^ or so, stirring every 5 mins^ with 1 # oil.",
+  "Bake for 1 hr^ 30, then for 1 hr^ and a half.",
+  "Chill for 5 min^ to 1 hr^ in all, or 2 h^ at most.",
+]
+
+const measured_list = "90 # oil; 90 # Dijon mustard; Parmesan, 90 #; 90 # flour; 90 # cumin; salt"
+  + "; 1 cup cream; 50 g butter; 2 (14 #) cans tomatoes; 2 steaks"
+
+test "a stop changes nothing, for any unit and wherever it's stated" (draws: List<u8>, unit: u8) {
+  method = draws.first_items(4).map(draw => sentences[Int(draw) % sentences.size]).join(" ")
+  name = units[Int(unit) % units.size]
+  for factor in ["1", "2"] {
+    expect_same_with_stops(
+      measured_list.replace("#", name),
+      "Go. " + method.replace("#", name),
+      factor,
+    )
+  }
+}
+
+test "each sentence is tried, with a common unit and a rare one" {
+  name = each("Tbsp^", "dl^")
+  method = sentences[each(0..sentences.size)].replace("#", name)
+  expect_same_with_stops(measured_list.replace("#", name), method, "2")
+}
+
+test "and each unit is" {
+  name = units[each(0..units.size)]
+  method = "Add 2 # Dijon mustard, 24 # of the oil and 1 # each cumin and flour."
+  expect_same_with_stops(measured_list.replace("#", name), method.replace("#", name), "2")
+}
+
+test "nor does it matter if the line is wrapped after the stop" {
+  (before, after) = each(
+    ("Heat 2 Tbsp.", "oil in a pan."),
+    ("heat 2 tbsp.", "oil in a pan."),
+    ("Add 1 Tbsp.", "Dijon mustard."),
+    ("Add 1 Tbsp.", "of the oil."),
+    ("Add 1 fl.", "oz. oil."),
+    ("Add 1 Tbsp.", "(14 g) oil."),
+    ("Fry the oil for 3 min.", "per side."),
+  )
+
+  list = "3 Tbsp. oil; 3 Tbsp. Dijon mustard"
+  expect recipe_from(list, "{before}\n{after}") == recipe_from(list, "{before} {after}")
+}
