@@ -5,6 +5,10 @@
   with 1 tbsp honey" where honey isn't listed? For now it is, like every stated amount, and the
   number of bowls stays.
 - Is "shape into 12 balls" an amount of food? For now it's like "Makes 12", and stays as written.
+- Should the stop of "2 dl. of milk" or "1 l. water" end the sentence if no listed name comes next?
+  The rule for sentences says so, but then the stop changes an amount. For now, after a `short_unit`
+  or at the end of a line, it doesn't if the amount plainly goes on: with more of it, as in "2 dl.
+  (200 g)", or with a lower-case word that's no verb, in a paragraph that begins with a capital.
 
 ## Rules that must always hold
 1. An ingredient's step amounts and its unused remainder add up exactly to what the list says, times
@@ -30,6 +34,8 @@
 11. Adding a mixture by its first ingredient's name never adds that ingredient again.
 12. Scaling changes only amounts. Each step has the same words, ingredients and timers as it has
     unscaled, and each amount is exactly the unscaled one times the factor.
+13. A full stop after a shortened unit, inside a sentence, changes no amount, timer or kind of flag,
+    scaled or not.
 
 ## Other rules
 - The app reads JSON of our own design, which README.md describes.
@@ -42,6 +48,9 @@
 - An unclear group still attaches its members that have no amount, such as salt, with no brackets.
 - Each sentence is a step. Bullets and step numbers are dropped. Introductions, tips and lines such
   as "Serves 4" become notes.
+- README.md's rule for a unit's full stop holds across a wrapped line too, and one word of a listed
+  name will do, as in "1 Tbsp. Dijon". It isn't for a time or a temperature, so "5 min. Rice should
+  be soft" is two steps. "1 hr. 10 min before the end" is one step with two timers.
 - The steps go on after a tip at their next number. "Prep: 10 minutes" above the list is a note.
 - After a line that seems to be wrapped in mid-sentence, a number is a step's only if it begins a
   list or is the next in turn, and the steps don't go on without it. Inside a paragraph, it's any

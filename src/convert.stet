@@ -6,7 +6,7 @@ import ./catalog { Catalog, IngredientId }
 import ./choice { name_bare_moves, name_bare_portions, narrow }
 import ./findings { Finding, flag_for }
 import ./fraction { Fraction, value_of }
-import ./ingredient { Ingredient, parse_line }
+import ./ingredient { Ingredient }
 import ./keeping { settle_keeping }
 import ./kitchen { Allocation, allocate }
 import ./layout { Draft, Passage, split_recipes }
@@ -24,11 +24,10 @@ import ./recipe {
 }
 import ./scaling { Scaling }
 import ./sections { assign_sections }
-import ./sentences { split_sentences }
+import ./sentences { split_sentences, tokenize_step }
 import ./stated { Stated, find_stated }
 import ./stock { Stock }
 import ./timers { find_timers }
-import ./tokens { tokenize }
 import ./vocabulary { Vocabulary }
 
 pub fn convert(vocabulary: Vocabulary, paste: Str, scaling: Scaling = :as_written) -> List<Recipe> {
@@ -40,12 +39,9 @@ pub fn convert(vocabulary: Vocabulary, paste: Str, scaling: Scaling = :as_writte
 fn convert_draft(vocabulary: Vocabulary, draft: Draft, scaling: Scaling) -> Recipe {
   claim adds_up(result) and keeps_words(result)
 
-  catalog = Catalog.new(vocabulary, draft.title, draft.list.flat_map(line => {
-    parse_line(vocabulary, line.text).map(parsed => Ingredient { ..parsed, section: line.heading })
-  }))
-
+  catalog = draft.catalog(vocabulary)
   sentences = draft.method.flat_map(paragraph => {
-    split_sentences(vocabulary, paragraph.text)
+    split_sentences(vocabulary, catalog, paragraph.text)
       .map(text => Passage { heading: paragraph.heading, text })
   })
 
@@ -182,7 +178,7 @@ fn build_step(
     original: sentence.text,
     ingredients,
     already_added,
-    timers: find_timers(vocabulary, sentence.text, tokenize(sentence.text)),
+    timers: find_timers(vocabulary, sentence.text, tokenize_step(vocabulary, sentence.text)),
   }
 }
 

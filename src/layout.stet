@@ -1,8 +1,11 @@
 // Sorts the lines of a paste into recipes, and each recipe into its title, ingredient list,
 // instructions and notes. It follows headings where there are any, and otherwise goes by how each
 // line reads.
+import ./catalog { Catalog }
+import ./ingredient { Ingredient, parse_line }
 import ./line { Line, Part, read_lines }
-import ./tokens { is_capitalized }
+import ./stops { is_unit_stop, unit_ends_sentence }
+import ./tokens { is_capitalized, tokenize }
 import ./vocabulary { Vocabulary }
 
 // `heading` is the one that the text is under, such as "For the icing".
@@ -13,6 +16,12 @@ pub data Draft {
   list: List<Passage> = [],    // one for each line
   method: List<Passage> = [],  // one for each paragraph
   notes: List<Text> = [],
+}
+
+pub fn Draft.catalog(self, vocabulary: Vocabulary) -> Catalog {
+  Catalog.new(vocabulary, @title, @list.flat_map(line => {
+    parse_line(vocabulary, line.text).map(parsed => Ingredient { ..parsed, section: line.heading })
+  }))
 }
 
 // Leaves out any recipe that has neither ingredients nor instructions.
@@ -93,7 +102,8 @@ type Sorter {
   heading: Text? = none,
   is_heading_used: Bool = false,
   last_instruction: Line? = none,
-  last_step: Int? = none,  // the latest number, unless that was outside the method
+  last_step: Int? = none,    // the latest number, unless that was outside the method
+  catalog: Catalog? = none,  // It's only made if a line of the method ends with a unit's full stop.
 }
 
 fn Sorter.add(edit self, at: Size, line: Line) {
@@ -156,7 +166,8 @@ fn Sorter.is_introduction(self, at: Size, line: Line) -> Bool {
 }
 
 fn Sorter.add_instruction(edit self, line: Line) {
-  if @last_instruction is some(before) and line.continues(@vocabulary, before) {
+  if @last_instruction is some(before)
+      and (line.continues(@vocabulary, before) or @is_wrapped_at_unit(before, line)) {
     @draft.method[@draft.method.size - 1].text.add(" {line.text}")
   } else {
     @draft.method.push(Passage { heading: @heading, text: line.text })
@@ -164,6 +175,23 @@ fn Sorter.add_instruction(edit self, line: Line) {
 
   @last_instruction = line
   @last_step = line.number else @last_step
+}
+
+// Returns true for "Heat 2 Tbsp." with "oil in a pan" on the next line.
+fn Sorter.is_wrapped_at_unit(edit self, before: Line, line: Line) -> Bool {
+  stop = before.tokens.size - 1
+  if before.tokens[stop].key != "." or line.follows_gap or line.marker is not :plain {
+    return false
+  }
+
+  text = "{before.text} {line.text}"
+  tokens = tokenize(text)
+  if not is_unit_stop(@vocabulary, text, tokens, stop) { return false }
+
+  if @catalog is none { @catalog = @draft.catalog(@vocabulary) }
+  catalog = @catalog else panic("it's just been made")
+  has_capitals = is_capitalized(@draft.method[@draft.method.size - 1].text)
+  unit_ends_sentence(@vocabulary, catalog, text, tokens, stop, has_capitals) == false
 }
 
 // A heading with nothing under it becomes a note, so that its words aren't lost.

@@ -1,5 +1,6 @@
 // What one line of a paste seems to be, going by that line alone.
 import unicode
+import ./catalog { Catalog }
 import ./ingredient { parse_line }
 import ./quantity { read_count, skip_any }
 import ./sentences { split_sentences }
@@ -92,8 +93,13 @@ fn Line.is_before_step(self, vocabulary: Vocabulary, ahead: [Numbered], next_num
   ahead.get(1)?.number == 2
     or next_number == 2
     or @marker is :bullet
-    or (read_count(vocabulary, @tokens, 0) is not none
-      and split_sentences(vocabulary, @text).size == 1)
+    or (read_count(vocabulary, @tokens, 0) is not none and @is_one_sentence(vocabulary))
+}
+
+// It's read as a line of the list, so "3 Tbsp. Dijon mustard" is one.
+fn Line.is_one_sentence(self, vocabulary: Vocabulary) -> Bool {
+  catalog = Catalog.new(vocabulary, none, parse_line(vocabulary, @text))
+  split_sentences(vocabulary, catalog, @text).size == 1
 }
 
 fn leading_number(line: Str) -> u16? {

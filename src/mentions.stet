@@ -16,6 +16,7 @@ import ./motion { Motion, read_motion, sets_aside }
 import ./phrases { Found }
 import ./portion { Lead, Portion, read_lead }
 import ./quantity { Quantity, read_number, read_quantity, read_range, read_unit, skip_any }
+import ./sentences { tokenize_step }
 import ./tokens { Token, is_word_at, key_at, tokenize, wording }
 import ./vocabulary { Role, Vocabulary }
 
@@ -101,7 +102,7 @@ pub fn find_mentions(
   var last_marinade: Size? = none
   peppers = find_peppers(vocabulary, catalog)
   for step, sentence in sentences {
-    tokens = tokenize(sentence.text)
+    tokens = tokenize_step(vocabulary, sentence.text)
     is_repeated = repeats(vocabulary, tokens)
 
     var scanner = Scanner {

@@ -17,6 +17,9 @@ pub data Quantity {
 
 pub fn is_proper(number: Fraction) -> Bool { Fraction.of(1).exceeds(number) }
 
+// Any more C is a temperature.
+pub const most_cups = Fraction.of(20)
+
 const ten = Fraction.of(10)
 const hundred = Fraction.of(100)
 

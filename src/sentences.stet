@@ -1,15 +1,40 @@
 // Splits a paragraph of instructions into sentences, each of which becomes a step.
 import unicode
+import ./catalog { Catalog }
+import ./stops { is_time_stop, is_unit_stop, unit_ends_sentence }
 import ./tokens { Token, is_capitalized, key_at, tokenize }
 import ./vocabulary { Vocabulary }
 
-pub fn split_sentences(vocabulary: Vocabulary, paragraph: Str) -> List<Text> {
+// Gives the tokens that a step is read by. A unit's full stop is a part of that unit's token, so
+// nothing that reads them has to allow for one.
+pub fn tokenize_step(vocabulary: Vocabulary, sentence: Str) -> List<Token> {
+  written = tokenize(sentence)
+  var tokens = List<Token>()
+  for at, token in written {
+    if is_part_of_unit(vocabulary, sentence, written, at) {
+      tokens[tokens.size - 1].end = token.end
+    } else {
+      tokens.push(token)
+    }
+  }
+
+  tokens
+}
+
+// The timers need to see the stop of "1 hr. 10 min before the end".
+fn is_part_of_unit(vocabulary: Vocabulary, sentence: Str, tokens: [Token], at: Size) -> Bool {
+  is_unit_stop(vocabulary, sentence, tokens, at)
+    and tokens.get(at + 1) is some(next)
+    and not (next.kind is :numeral and is_time_stop(vocabulary, tokens, at))
+}
+
+pub fn split_sentences(vocabulary: Vocabulary, catalog: Catalog, paragraph: Str) -> List<Text> {
   // Only a bare number is ever left out.
-  claim every piece in cut_sentences(vocabulary, paragraph) {
+  claim every piece in cut_sentences(vocabulary, catalog, paragraph) {
     is_bare_number(piece) or result.has(unicode.trim(piece))
   }
 
-  pieces = cut_sentences(vocabulary, paragraph)
+  pieces = cut_sentences(vocabulary, catalog, paragraph)
   var sentences = List<Text>()
   for at, piece in pieces {
     if at + 1 == pieces.size or not is_step_number(piece) { sentences.push(unicode.trim(piece)) }
@@ -32,7 +57,7 @@ fn is_step_number(piece: Str) -> Bool {
     and bytes.count(byte => byte == '.') == 1
 }
 
-fn cut_sentences(vocabulary: Vocabulary, paragraph: Str) -> List<Str> {
+fn cut_sentences(vocabulary: Vocabulary, catalog: Catalog, paragraph: Str) -> List<Str> {
   claim result.flat_map(piece => piece.bytes) == paragraph.bytes
 
   tokens = tokenize(paragraph)
@@ -44,7 +69,7 @@ fn cut_sentences(vocabulary: Vocabulary, paragraph: Str) -> List<Str> {
       and pieces.flat_map(piece => piece.bytes) == paragraph.bytes[..start]
 
     if token.key is "(" | ")" { is_in_brackets = token.key == "(" and at < last_closing }
-    if is_in_brackets or not ends_sentence(vocabulary, paragraph, tokens, at) { continue }
+    if is_in_brackets or not ends_sentence(vocabulary, catalog, paragraph, tokens, at) { continue }
 
     // A closing quote stays with its sentence.
     gap = paragraph[token.end..tokens[at + 1].start]
@@ -58,16 +83,27 @@ fn cut_sentences(vocabulary: Vocabulary, paragraph: Str) -> List<Str> {
 }
 
 // Returns true if another sentence begins after this token.
-fn ends_sentence(vocabulary: Vocabulary, paragraph: Str, tokens: [Token], at: Size) -> Bool {
+fn ends_sentence(
+  vocabulary: Vocabulary,
+  catalog: Catalog,
+  paragraph: Str,
+  tokens: [Token],
+  at: Size,
+) -> Bool {
   next = tokens.get(at + 1) else return false
   if at == 0 or (next.kind is :symbol and next.key != "(") { return false }
+  if unit_ends_sentence(vocabulary, catalog, paragraph, tokens, at, is_capitalized(paragraph))
+      is some(ends) {
+    return ends
+  }
+
   is_capital = is_capitalized(paragraph[next.start..])
   match tokens[at].key {
     "!" | "?" => true
     ")" => is_capital and key_at(tokens, at - 1) is "." | "!" | "?"
     "." if vocabulary.has(:abbreviation, tokens, at - 1) => {
       // Compare "bake for 5 min. Serve hot" with "add 2 tbsp. Parmesan".
-      if vocabulary.seconds.find(tokens, at - 1) is not none {
+      if is_time_stop(vocabulary, tokens, at) {
         return is_capital or vocabulary.has(:action, tokens, at + 1)
       }
 

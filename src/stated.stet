@@ -8,12 +8,12 @@ import ./cue { read_cue }
 import ./fraction { Fraction }
 import ./ledger { Reading }
 import ./measure { Measure, Unit }
-import ./quantity { Quantity, is_proper, read_number, read_quantity, read_unit, skip_any }
-import ./tokens { Token, is_word_at, key_at, plural, singular_if_regular, tokenize, wording }
+import ./quantity {
+  Quantity, is_proper, most_cups, read_number, read_quantity, read_unit, skip_any,
+}
+import ./sentences { tokenize_step }
+import ./tokens { Token, is_word_at, key_at, plural, singular_if_regular, wording }
 import ./vocabulary { Role, Vocabulary }
-
-// Any more C is a temperature.
-const most_cups = Fraction.of(20)
 
 pub data Stated {
   quantity: Quantity,  // as it's written
@@ -41,7 +41,7 @@ pub fn find_stated(
   text: Str,
   readings: [Reading],
 ) -> List<Stated> {
-  tokens = tokenize(text)
+  tokens = tokenize_step(vocabulary, text)
   spans = find_spans(tokens, readings)
   keeper = readings.find_where(reading => {
     reading.mention.keeping is not none and reading.mention.lead.keeps_back
@@ -102,12 +102,7 @@ fn Finder.stated(self, at: Size, take quantity: Quantity, owner: Size?) -> State
     quantity.low = read_number(@vocabulary, @tokens, at - 2)?.meaning else quantity.low
   }
 
-  // In mid-sentence, the full stop of "2 tbsp." is a part of the unit.
-  last = quantity.end - 1
-  has_stop = key_at(@tokens, last + 1) == "."
-    and is_word_at(@tokens, last + 2)
-    and @vocabulary.has(:abbreviation, @tokens, last)
-  Stated { end: @tokens[if has_stop { last + 1 } else { last }].end, quantity, owner }
+  Stated { end: @tokens[quantity.end - 1].end, quantity, owner }
 }
 
 fn Finder.span_before(self, at: Size) -> Span? {

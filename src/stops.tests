@@ -116,3 +116,29 @@ test "nor does it matter if the line is wrapped after the stop" {
   list = "3 Tbsp. oil; 3 Tbsp. Dijon mustard"
   expect recipe_from(list, "{before}\n{after}") == recipe_from(list, "{before} {after}")
 }
+
+test "a new line after a stop can still begin a step" {
+  next =
+    each("Oil the tin.", "Honey is optional.", "stir well.", "- oil is next.", "\noil is next.")
+  expect recipe_from("3 Tbsp. oil", "Save 2 Tbsp.\n{next}").steps.size == 2
+}
+
+test "a temperature isn't cups of the food after its stop" {
+  method = "Bake at {each("180 C", "180c", "180°C")}. Cheese goes on top."
+  expect recipe_from("50 g cheese", method).steps[0].ingredients[0].display == "50 g cheese"
+}
+
+test "a timer's wording ends before the stop, and takes no number that begins something else" {
+  timers = recipe_from(
+    "2 eggs",
+    "Bake for 1 hr. {each("or so", "12 eggs fit", "2. Cool")}.",
+  ).steps[0].timers
+  expect timers.map(timer => (timer.seconds, timer.wording)) == [(3600, "1 hr")]
+}
+
+test "a unit of your own can have a stop in it" {
+  var vocabulary = copy words
+  vocabulary.add("[volumes]\nfl. dram = 4")
+  recipe = convert(vocabulary, "Ingredients\n9 ml oil\nMethod\nHeat 2 fl. dram oil.")[0]
+  expect recipe.steps[0].ingredients[0].display == "8 ml oil"
+}

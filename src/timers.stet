@@ -45,7 +45,10 @@ pub fn find_timers(vocabulary: Vocabulary, text: Str, tokens: [Token]) -> List<T
     start = if at > 0 and key_at(tokens, at - 1) == "every" { at - 1 } else { at }
     repeat = vocabulary.skip(:repeat, tokens, skip_any(tokens, time.end, ["on"]))
     end = if repeat is some(next) and is_word_at(tokens, next) { next + 1 } else { time.end }
-    if to_timer(time, wording(text, tokens[start..end])) is some(timer) { timers.push(timer) }
+    if to_timer(time, wording(text, tokens[start..end]).trim_suffix(".")) is some(timer) {
+      timers.push(timer)
+    }
+
     at = time.end
   }
 
@@ -110,13 +113,21 @@ fn read_compound(vocabulary: Vocabulary, tokens: [Token], at: Size) -> Range? {
   Range { low: time.low.map(low => low.plus(more)), high: time.high.plus(more), end }
 }
 
-// Returns true for the full stop in "1 hr. 30 min", and false in "1 hr. 10 min before the end".
+// Returns true for the full stop in "1 hr. 30 min" or "1 hr. 30", and false in "1 hr. 10 min before
+// the end".
 fn goes_on_after_stop(vocabulary: Vocabulary, tokens: [Token], at: Size, unit: Fraction) -> Bool {
   if key_at(tokens, at) != "." or not vocabulary.has(:abbreviation, tokens, at - 1) { return false }
-  (smaller, _) =
-    read_simple(vocabulary, tokens, skip_any(tokens, at + 1, ["and"])) else return false
+  (smaller, _) = read_simple(vocabulary, tokens, skip_any(tokens, at + 1, ["and"]))
+    else return unit == hour and is_bare_minutes(vocabulary, tokens, at + 1)
   unit.exceeds(smaller.high)
     and key_at(tokens, skip_any(tokens, smaller.end, ["."])) is not "before" | "after" | "later"
+}
+
+// Returns false for "2 eggs go in", and for the number of the next step in "2. Cool".
+fn is_bare_minutes(vocabulary: Vocabulary, tokens: [Token], at: Size) -> Bool {
+  end = read_minutes(vocabulary, tokens, at)?.end else return false
+  tokens[at].key.size > 1
+    and (not is_word_at(tokens, end) or vocabulary.has(:connector, tokens, end))
 }
 
 // Reads the "30", "30m" or "30-40 minutes" that comes straight after hours, in seconds.

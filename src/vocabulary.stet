@@ -25,6 +25,7 @@ pub type Role =
   | product
   | derived
   | abbreviation
+  | short_unit
   | repeat
   | rest
   | piece
@@ -269,7 +270,8 @@ fn Vocabulary.add_unit(edit self, names: [Text], take dimension: Dimension, take
     @units.edit_meanings((edit spelled) => if spelled == known { spelled = unit })
   }
 
-  put_all(edit @units, names, unit)
+  // A step's "fl. oz" is read without its stop.
+  put_all(edit @units, names + names.map(spelling => spelling.replace(". ", " ")), unit)
 }
 
 // Adds the food if it's new.

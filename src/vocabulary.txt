@@ -250,6 +250,9 @@ derived = vinegar, wine vinegar, stock, broth, oil, ketchup, noodle, jam, syrup
 abbreviation = tsp, tbsp, tbs, tbl, T, t, c, oz, fl, lb, pt, qt, g, kg, ml, min, sec, hr, approx,
   deg, e, i, no, mk, temp, max
 
+# After these it does, unless the amount plainly goes on, as in "2 dl. of milk".
+short_unit = tblsp, gr, mg, cl, dl, l, cm, h
+
 # These repeat an amount or a time, so its total is unknown.
 repeat = each, per, every, at a time, apiece
 
