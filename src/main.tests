@@ -1064,3 +1064,39 @@ test "a spoonful with a full stop still needs a density" with scenarios {
     """
   expect_output("--format text", paste, output)
 }
+
+test "an amount for each one isn't scaled" with scenarios {
+  paste = """
+    Steaks
+
+    Ingredients
+    2 steaks
+    1 tbsp oil
+    salt
+
+    Method
+    Rub each steak with 1/2 tsp salt. Fry the steaks in the oil for 2 minutes on each side with 1/4 tsp salt.
+    """
+  output = """
+    Steaks
+    Scaled by 2. Times and pan sizes are as written.
+
+    You need:
+    - 4 steaks
+    - 2 tbsp oil
+    - salt
+
+    1. Rub each steak (4) with 1/2 tsp salt.
+       + 4 steaks
+       + salt
+    2. Fry the steaks in the oil (2 tbsp) for 2 minutes on each side with 1/4 tsp (now 1/2 tsp) salt.
+       + 2 tbsp oil
+       + salt
+       timer 2:00
+
+    Check:
+    - Step 1: "1/2 tsp salt" seems to be repeated, so it isn't scaled.
+
+    """
+  expect_output("--format text --scale 2", paste, output)
+}
