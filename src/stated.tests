@@ -232,3 +232,67 @@ test "an unclear mention's amount isn't given again, even if it comes later" {
   expect recipe.steps[1].text == "Stir in 20 ml."
   expect recipe.flags[0].message.ends_with("It isn't scaled.")
 }
+
+// # is the food, which each of these states one amount of.
+const statements: List<Text> = [
+  "Rub each steak with 1/2 tsp #.",
+  "Add 1 Tbsp. of the # per steak.",
+  "Put 1 tsp # on every steak.",
+  "Give the steaks 1 tsp # apiece.",
+  "Add 2 tbsp # at a time.",
+  "Dust each steak with 1 tsp #.",
+  "Top each steak with the # (1 tsp).",
+  "Top each steak with half the # (1 tsp).",
+  "Top each steak with the remaining # (1 tsp).",
+  "Top each steak with all but 1 tsp of the #.",
+  "Top each steak with the #, reserving 1 tsp.",
+  "Add 1 cup # and simmer, stirring every 5 minutes.",
+  "Add the #. Turn each steak until 1 tsp # is left.",
+  "Add the #. Remove 1 tsp of the # from each pan.",
+  "Fry each steak without the 1 tsp #.",
+  "Rub the steaks on each side with 1 tsp #.",
+  "Add 1 tsp each # and steak.",
+  "Add 1 cup #, a little at a time.",
+  "Add 1 tsp #.",
+]
+
+test "an amount is scaled just if it would be were its food listed with plenty" {
+  (food, line) = each(
+    ("salt", "salt"),
+    ("honey", "9 g ham"),
+    ("water", "9 g ham"),
+    ("gochujang", "gochujang, to taste"),
+    ("olive oil", "oil"),
+  )
+  method = statements[each(0..statements.size)].replace("#", food)
+  plenty = doubled("2 steaks; 9 cups {food}", method)
+  repeated = plenty.flags.filter(flag => flag.message.contains("seems to be repeated"))
+
+  recipe = doubled("2 steaks; {line}", method)
+  told = recipe.flags.filter(flag => flag.kind is :not_scaled)
+  expect (method, told.map(flag => (flag.step, flag.wording)))
+    == (method, repeated.map(flag => (flag.step, flag.wording)))
+  expect recipe.steps.any(step => step.text.contains("(now ")) == repeated.is_empty()
+}
+
+test "what each one gets is never multiplied, and the cook is told" {
+  amount = each(
+    "1 tbsp honey",
+    "1-2 tsp salt",
+    "a pinch of salt",
+    "an egg",
+    "1 tsp icing sugar",
+    "1 tsp of the spices",
+    "2 ladles of stock",
+    "2 handfuls rocket",
+    "2 tbsp of the sauce",
+    "1/4 cup batter",
+    "50 ml pasta water",
+    "2 tbsp",
+  )
+  sentence = each("Fill each bowl with {amount}.", "Put {amount} in every bowl.")
+  recipe = doubled("9 g sugar; salt; cumin", "Melt the sugar. {sentence}")
+  expect not recipe.steps[1].text.contains("(now ")
+  expect recipe.flags.filter(flag => flag.kind is :not_scaled).map(flag => flag.message)
+    == ["Step 2: \"{amount}\" seems to be repeated, so it isn't scaled."]
+}
