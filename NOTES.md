@@ -1,10 +1,6 @@
 # Notes
 
 ## Open questions
-- Should an amount for each helping be scaled if its mention isn't flagged, as in "top each bowl
-  with 1 tbsp honey" where honey isn't listed? For now it is, like every stated amount, and the
-  number of bowls stays.
-- Is "shape into 12 balls" an amount of food? For now it's like "Makes 12", and stays as written.
 - Should the stop of "2 dl. of milk" or "1 l. water" end the sentence if no listed name comes next?
   The rule for sentences says so, but then the stop changes an amount. For now, after a `short_unit`
   or at the end of a line, it doesn't if the amount plainly goes on: with more of it, as in "2 dl.
@@ -36,6 +32,7 @@
     unscaled, and each amount is exactly the unscaled one times the factor.
 13. A full stop after a shortened unit, inside a sentence, changes no amount, timer or kind of flag,
     scaled or not.
+14. Scaling never multiplies an amount that's read as being for each one, and always says so.
 
 ## Other rules
 - The app reads JSON of our own design, which README.md describes.
@@ -155,6 +152,10 @@
   "Serve 4", "Serves a crowd" and a number under 1 don't. A `not_scaled` flag counts for `--strict`.
 - In a scaled recipe, `display` and the flags make a counted name agree with its number, and `name`
   stays as listed. A flag that says which lines a mention could mean gives their scaled amounts.
+- Where the list gives no amount, any stated one in a sentence that repeats is for each one: a range,
+  "2 ladles", "2 tbsp of the sauce" and a bare "2 tbsp" too. These aren't: "all but", "the reserved",
+  what's kept back or left out, what's watched or taken out after it's gone in, and the bare amount
+  of "reduce to 200 ml". "1 tsp each salt and pepper" is one amount, so it gets at most one flag.
 - "(now …)" has the vocabulary's first name for the step's unit, so "2 tins" doubled is "4 cans". It
   follows the whole of "1 cup (120 g)" or "2 x 400 g tins", and goes inside "the butter (50 g)".
 - "Half an onion", "another egg", "a pinch of salt" and "2 ladles of stock" state amounts. "A ladle

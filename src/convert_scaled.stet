@@ -45,7 +45,7 @@ fn scale_recipe(
   readings = allocation.ledger.readings
 
   // `stating` has the positions of the mentions that state an amount.
-  var steps = List<Step>(), stating = Set<Int>()
+  var steps = List<Step>(), stating = Set<Int>(), unscaled = List<Flag>()
   for at, step in recipe.steps {
     invariant are_scaled_steps(steps, recipe.steps[..at], factor.ratio())
 
@@ -53,8 +53,12 @@ fn scale_recipe(
     own = readings[first..readings.partition_point(reading => reading.mention.step <= at)]
     stated = find_stated(vocabulary, catalog, step.original, own)
     stating.extend(stated.filter_map(amount => first + try amount.owner))
+    unscaled.append(for_each_flags(step.number, stated))
     steps.push(scale_step(catalog, own, stated, step, factor))
   }
+
+  flags =
+    allocation.findings.map(finding => scale_flag(catalog, readings, stating, finding, factor))
 
   Recipe {
     title: recipe.title,
@@ -62,9 +66,7 @@ fn scale_recipe(
     scale: factor.improper(),
     ingredients: recipe.ingredients.map(entry => scale_listed(entry, factor)),
     steps,
-    flags: allocation.findings.map(
-      finding => scale_flag(catalog, readings, stating, finding, factor)
-    ),
+    flags: (flags + unscaled).sorted_by(flag => flag.step else Int.max_value()),
     needs: catalog.ingredients.map(ingredient => ingredient.describe_all(factor)),
   }
 }
@@ -86,6 +88,19 @@ fn scale_flag(
   }
 
   flag
+}
+
+// A mention is flagged once, even if it's "1 tsp salt (5 g)".
+fn for_each_flags(step: Int, stated: [Stated]) -> List<Flag> {
+  var flags = List<Flag>(), owners = Set<Size>()
+  for amount in stated {
+    wording = amount.for_each else continue
+    if amount.owner is some(owner) and not owners.add(owner) { continue }
+    message = "Step {step}: \"{wording}\" seems to be repeated, so it isn't scaled."
+    flags.push(Flag { kind: :not_scaled, step, wording, message })
+  }
+
+  flags
 }
 
 fn scale_listed(entry: Listed, factor: Fraction) -> Listed {
@@ -124,6 +139,7 @@ fn now_note(readings: [Reading], stated: Stated, factor: Fraction) -> Note? {
     result is none
   }
 
+  if stated.for_each is not none { return none }
   if stated.owner is some(owner) and readings[owner].is_unclear { return none }
   Note { at: stated.end, text: "now {stated.quantity.text(factor)}" }
 }

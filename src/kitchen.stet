@@ -88,6 +88,7 @@ type Kitchen {
   last_group: Size? = none,        // the position of the latest that took from a group
   run_start: Size = 0,             // the position of the latest that has a lead of its own
   unlisted: Set<Text> = Set(),     // Each is flagged once.
+  asked_for: Set<Text> = Set(),    // the unlisted foods so far, flagged or not
 }
   claim is_for(@ledger.stocks, @catalog.ingredients)
 
@@ -100,7 +101,11 @@ fn Kitchen.account(self, id: IngredientId) -> edit Account { @accounts[Int(id)] 
 fn Kitchen.follow(edit self, mention: Mention) {
   @ledger.begin(mention)
   if not mention.lead.is_inherited { @run_start = @position() }
-  if @missing_variety(mention) is some(food) { return @flag_missing(@vocabulary.foods[food].name) }
+  if @missing_variety(mention) is some(food) {
+    @ledger.mark_missing()
+    return @flag_missing(@vocabulary.foods[food].name)
+  }
+
   if mention.is_lifted {
     for id in mention.likeliest() { @account(id).last_lift = @position() }
   }
@@ -118,8 +123,13 @@ fn Kitchen.follow(edit self, mention: Mention) {
 }
 
 fn Kitchen.flag_unlisted(edit self, food: Text, mention: Mention) {
+  if mention.cue is :holding { return }
+  is_first = @asked_for.add(food)
+  looks_back = mention.cue is :watching or mention.motion is some(:out | :back)
+  if is_first or not looks_back { @ledger.mark_missing() }
+
   is_free = @is_staple(mention) and mention.lead.portion is not :measured(_)
-  if is_free or mention.cue is :holding or @catalog.is_made_here(mention.name) { return }
+  if is_free or @catalog.is_made_here(mention.name) { return }
   @flag_missing(food)
 }
 

@@ -15,6 +15,16 @@ pub data Reading {
   added: List<Addition> = [],
   in_pan: List<IngredientId> = [],
   is_unclear: Bool = false,  // It's flagged as unclear, or as needing a density.
+  is_missing: Bool = false,  // It asks for food that the list lacks.
+}
+
+// Returns true if it would be flagged as repeated, were there a listed amount to take it from.
+pub fn Reading.is_for_each(self) -> Bool {
+  lead = @mention.lead
+  is_part = not lead.asks_for_all() and not lead.keeps_back and not lead.is_reserved
+  is_uncounted =
+    @is_missing or (not @added.is_empty() and @added.all(addition => addition.amount is none))
+  @mention.is_repeated and is_part and is_uncounted and not @is_unclear
 }
 
 pub type Ledger {
@@ -105,6 +115,7 @@ pub fn Ledger.position(self) -> Size { @readings.size - 1 }
 
 pub fn Ledger.begin(edit self, mention: Mention) { @readings.push(Reading { mention }) }
 pub fn Ledger.refer(edit self, id: IngredientId) { @readings[@position()].in_pan.push(id) }
+pub fn Ledger.mark_missing(edit self) { @readings[@position()].is_missing = true }
 
 pub fn Ledger.mark_unclear(edit self) {
   proved require @may_be_unclear()

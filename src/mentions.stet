@@ -141,7 +141,7 @@ pub fn find_mentions(
 }
 
 // "1 tsp each of", "per side" and "a few tablespoons at a time" don't repeat an amount.
-fn repeats(vocabulary: Vocabulary, tokens: [Token]) -> Bool {
+pub fn repeats(vocabulary: Vocabulary, tokens: [Token]) -> Bool {
   for at in 0..tokens.size {
     end = vocabulary.skip(:repeat, tokens, at) else continue
     follows_unit = at > 0 and vocabulary.units.find(tokens, at - 1) is not none

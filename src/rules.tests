@@ -460,11 +460,18 @@ fn check_scaled(method: Text, draw: u8) {
     expect without_nows(step.text).count("(") == before.text.count("(")
   }
 
-  expect scaled.flags.map(flag => Flag { ..flag, message: "" })
+  // The only new flags are for what's repeated.
+  expect scaled.flags
+      .filter(flag => flag.kind is not :not_scaled)
+      .map(flag => Flag { ..flag, message: "" })
     == plain.flags.map(flag => Flag { ..flag, message: "" })
   for flag in scaled.flags {
-    if flag.kind is not :unclear | :no_density { continue }
+    if flag.kind is not :unclear | :no_density | :not_scaled { continue }
     step = scaled.steps[(flag.step else 0) - 1]
+    if flag.kind is :not_scaled {
+      expect ["each", "at a time"].any(word => step.original.contains(word))
+    }
+
     wording = flag.wording else panic("a step's flag has a wording")
     expect step.text.contains(wording)
     check_unclear(step, wording)

@@ -8,6 +8,7 @@ import ./cue { read_cue }
 import ./fraction { Fraction }
 import ./ledger { Reading }
 import ./measure { Measure, Unit }
+import ./mentions { repeats }
 import ./quantity {
   Quantity, is_proper, most_cups, read_number, read_quantity, read_unit, skip_any,
 }
@@ -19,6 +20,7 @@ pub data Stated {
   quantity: Quantity,  // as it's written
   end: Size,           // the offset of its unit's end, or else of its food's name's
   owner: Size?,        // the position of the mention that it's a part of, among the step's
+  for_each: Text?,     // its wording, if it's for each of several things and no stock counts it
 }
 
 // Where a mention's lead and name begin among the tokens, and where it ends.
@@ -32,6 +34,7 @@ type Finder {
   tokens: List<Token>,
   spans: List<Span>,
   keeper: Size?,  // the mention that the sentence keeps some of back, further on
+  is_repeated: Bool,
 }
 
 // `readings` are this step's. The result is in order.
@@ -47,7 +50,8 @@ pub fn find_stated(
     reading.mention.keeping is not none and reading.mention.lead.keeps_back
   })
 
-  finder = Finder { vocabulary, catalog, readings, text, tokens, spans, keeper }
+  is_repeated = repeats(vocabulary, tokens)
+  finder = Finder { vocabulary, catalog, readings, text, tokens, spans, keeper, is_repeated }
   var found = List<Stated>(), at = 0
   while at < finder.tokens.size {
     (next, stated) = finder.read_at(at)
@@ -102,7 +106,13 @@ fn Finder.stated(self, at: Size, take quantity: Quantity, owner: Size?) -> State
     quantity.low = read_number(@vocabulary, @tokens, at - 2)?.meaning else quantity.low
   }
 
-  Stated { end: @tokens[quantity.end - 1].end, quantity, owner }
+  for_each = @for_each(at, quantity, owner)
+  Stated { end: @tokens[quantity.end - 1].end, quantity, owner, for_each }
+}
+
+fn Finder.for_each(self, at: Size, quantity: Quantity, owner: Size?) -> Text? {
+  reading = @readings[owner else return @for_each_apart(at, quantity)]
+  if reading.is_for_each() { reading.mention.wording } else { none }
 }
 
 fn Finder.span_before(self, at: Size) -> Span? {

@@ -291,8 +291,37 @@ test "what each one gets is never multiplied, and the cook is told" {
     "2 tbsp",
   )
   sentence = each("Fill each bowl with {amount}.", "Put {amount} in every bowl.")
-  recipe = doubled("9 g sugar; salt; cumin", "Melt the sugar. {sentence}")
+  recipe = doubled("9 g sugar; salt; cumin", "Add the sugar. {sentence}")
   expect not recipe.steps[1].text.contains("(now ")
   expect recipe.flags.filter(flag => flag.kind is :not_scaled).map(flag => flag.message)
     == ["Step 2: \"{amount}\" seems to be repeated, so it isn't scaled."]
+}
+
+fn flagged(list: Str, method: Str) -> Text {
+  doubled(list, method).flags.map(flag => "{flag.step else 0} {flag.kind.name}").join(", ")
+}
+
+test "that flag comes once, after its step's others" {
+  expect flagged(
+    "salt; 9 g ham",
+    "Top each with 1 tsp salt (5 g), 2 ml honey and tahini. Add kale.",
+  ) == "1 never_listed, 1 never_listed, 1 not_scaled, 1 not_scaled, 2 never_listed, 0 never_used"
+}
+
+test "an unclear mention keeps just its own flag" {
+  expect flagged("90 g butter", "Top each with 10 g butter.") == "1 unclear"
+  expect flagged("90 g butter", "Top each with 1 tsp butter.") == "1 no_density"
+  expect flagged("brown sugar; white sugar", "Top each with 1 tsp sugar.")
+    .starts_with("1 unclear, 0")
+}
+
+test "a total is still scaled in a sentence that repeats something" {
+  expect_doubled(
+    "1 tsp salt",
+    each(
+      "Rub each with 1 tsp [now 2 tsp] salt.",
+      "Reduce to 200 ml [now 400 ml], stirring every 5 minutes.",
+      "Top each with the reserved 2 tbsp [now 4 tbsp] honey.",
+    ),
+  )
 }

@@ -45,6 +45,19 @@ fn Finder.apart(self, at: Size, quantity: Quantity, owner: Size?) -> Quantity? {
   if is_food { amount } else { none }
 }
 
+// Returns the wording of "2 tbsp of the sauce" in a sentence that says "on each". There's only one
+// amount in "reduce to 200 ml, stirring every 5 minutes".
+fn Finder.for_each_apart(self, at: Size, quantity: Quantity) -> Text? {
+  cue = read_cue(@vocabulary, @tokens[..at], none)
+  if not @is_repeated or cue is :holding | :watching { return none }
+  start = skip_any(@tokens, quantity.end, ["of"])
+  food = @phrase_at(start)
+  if not food.is_empty() { return wording(@text, @tokens[at..start + food.size]) }
+
+  is_total = cue is :reserving or key_at(@tokens, at - 1) is "to" | "by"
+  if is_total { none } else { wording(@text, @tokens[at..quantity.end]) }
+}
+
 // Returns the words from `start` up to the next connector or mark.
 fn Finder.phrase_at(self, start: Size) -> [Token] {
   var end = start
