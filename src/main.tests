@@ -1100,3 +1100,41 @@ test "an amount for each one isn't scaled" with scenarios {
     """
   expect_output("--format text --scale 2", paste, output)
 }
+
+test "thick slices and fat cloves are slices and cloves" with scenarios {
+  paste = """
+    Ham toast
+
+    Ingredients
+    4 thick slices of ham
+    2 thin slices bread
+    3 fat cloves of garlic
+    100 ml thick cream
+
+    Method
+    Toast the bread. Add 2 thick slices of ham and 1 fat clove of garlic. Add the remaining ham and garlic. Pour over the cream.
+    """
+  output = """
+    Ham toast
+    Scaled by 2. Times and pan sizes are as written.
+
+    You need:
+    - 8 slices ham
+    - 4 slices bread
+    - 6 cloves garlic
+    - 200 ml thick cream
+
+    1. Toast the bread (4 slices).
+       + 4 slices bread
+    2. Add 2 thick slices (now 4 slices) of ham and 1 fat clove (now 2 cloves) of garlic.
+       + 4 slices ham
+       + 2 cloves garlic
+    3. Add the remaining ham (4 slices) and garlic (4 cloves).
+       + 4 slices ham
+       + 4 cloves garlic
+    4. Pour over the cream (200 ml).
+       + 200 ml thick cream
+
+    """
+  expect_output("--format text --scale 2", paste, output)
+}
