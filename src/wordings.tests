@@ -1,6 +1,8 @@
 // Draws the many ways to word one thing, and expects each to mean what a cook would take it to.
+import ./card { card }
 import ./convert { convert }
 import ./recipe { Recipe }
+import ./scaling { Factor }
 import ./vocabulary { Vocabulary }
 
 const words = Vocabulary.built_in()
@@ -955,4 +957,47 @@ test "reserving later in the sentence doesn't make a run's order matter" (
     "Top with the reserved parmesan.",
   ]))) else panic("there are two orders")
   expect drawn == fixed
+}
+
+fn doubled_card(list: Str, method: Str) -> Text {
+  paste = "Ingredients\n{list.replace("; ", "\n")}\nMethod\n{method}"
+  card(convert(words, paste, :by(Factor.read("2") else panic("it's a factor")))[0])
+}
+
+test "a word for a unit's size is read as \"large\" is" (draws: [u8; 4]) {
+  size = pick("thick|thin|fat|plump", draws[0])
+  line = pick(
+    "4 # slices of ham|4 # slices ham|ham, 4 # slices|a # slice of ham|# slice of ham"
+      + "|2-4 # rashers of ham|4 fresh # slices (90 g) ham|4 # strips of ham|a few # slices of ham",
+    draws[1],
+  )
+  sentence = pick(
+    "Add 2 # slices of ham.|Add a # slice of the ham.|Add the remaining # slices.|Add 1 # clove garlic."
+      + "|Add the first # slice of ham.|Add the ham, reserving 1 # slice.|Add a # pinch of salt."
+      + "|Add 2 # strips of ham.|Add 2 # handfuls rocket.|Cut the ham into # slices.",
+    draws[2],
+  )
+
+  // The word may be in another name too.
+  other = pick("1 egg|9 g duck fat|9 ml thick cream|9 g thin noodles", draws[3])
+  [sized, large] = [size[..], "large"].map(word => {
+    doubled_card(
+      "{line}; 3 # cloves of garlic; {other}".replace("#", word),
+      sentence.replace("#", word),
+    )
+  }) else panic("there are two")
+
+  expect sized.replace(size, "large") == large.replace(size, "large")
+}
+
+test "anywhere else, it's a part of a name" {
+  (line, sentence) = each(
+    ("100 ml thick cream", "Add the cream."),
+    ("50 g duck fat", "Add the fat."),
+    ("50 g duck fat", "Add the fat piece by piece."),
+    ("50 g duck fat", "Use the fat instead of that."),
+    ("50 g fat", "Melt the fat."),
+    ("4 thin sausages", "Fry the sausages."),
+  )
+  expect outcomes(recipe_from(line, [sentence])) == [line]
 }
