@@ -55,6 +55,9 @@
 - A line of the list can hold several ingredients, each with its own note. One that the vocabulary
   lacks needs a weight or a volume. "2 eggs plus 1 yolk" is two. A label such as "Topping:" before
   a quantity is a note, and makes no group.
+- "Thick", "thin", "fat" and "plump" describe a unit that's straight after them, as "large" does,
+  even one that the vocabulary lacks, as in "2 thick strips of ham". Elsewhere they're part of a
+  name, as in "thick cream" or "add the fat piece by piece".
 - A timer needs a number, so "overnight" and "a few minutes" stay as words. Times are rounded to
   whole seconds. "3 minutes per side" is one timer of 3 minutes.
 - A whole number under 60 straight after hours is minutes, as in "1 hr 30" or "1h30m", unless

@@ -188,7 +188,8 @@ fn Catalog.find_single(self, vocabulary: Vocabulary, tokens: [Token], at: Size) 
     }
   }
 
-  if candidates.is_empty() { return none }
+  // "2 fat cloves" aren't the listed duck fat.
+  if candidates.is_empty() or vocabulary.skip(:unit_size, tokens, at) == end { return none }
   candidates.sort_by(candidate => (Int(candidate.id), not candidate.is_exact))
   candidates.dedup_by(candidate => Int(candidate.id))
   Found { meaning: :listed(candidates), end }

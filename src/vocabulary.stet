@@ -3,7 +3,7 @@
 import ./fraction { Fraction }
 import ./measure { Dimension, Equivalence, Measure, Unit }
 import ./phrases { Found, Phrases }
-import ./tokens { Token, tokenize, wording }
+import ./tokens { Token, is_word_at, key_at, tokenize, wording }
 
 pub const built_in_text: Str = embed "vocabulary.txt"
 
@@ -12,6 +12,7 @@ pub type Role =
   | article
   | connector
   | descriptor
+  | unit_size
   | part
   | hedge
   | vague
@@ -114,9 +115,29 @@ pub fn Vocabulary.built_in() -> Vocabulary {
   vocabulary
 }
 
-// If a phrase with this role begins at `at`, returns the position after it.
+// If a phrase with this role begins at `at`, returns the position after it. A word such as "thick"
+// only has its role straight before a unit, and there it's a descriptor too.
 pub fn Vocabulary.skip(self, role: Role, tokens: [Token], at: Size) -> Size? {
-  @words[Int(role)].find(tokens, at)?.end
+  if role is :unit_size { return @skip_unit_size(tokens, at) }
+  end = @words[Int(role)].find(tokens, at)?.end
+  if end is none and role is :descriptor { @skip_unit_size(tokens, at) } else { end }
+}
+
+fn Vocabulary.skip_unit_size(self, tokens: [Token], at: Size) -> Size? {
+  end = try @words[Int(Role.unit_size)].find(tokens, at)?.end
+
+  // In "add the fat piece by piece", it's the food.
+  if @units.find(tokens, end) is some(unit) {
+    return if key_at(tokens, unit.end) == "by" { none } else { end }
+  }
+
+  // A strip is a unit in "2 thick strips of ham", though the vocabulary lacks it.
+  is_counted =
+    at > 0 and (tokens[at - 1].kind is :numeral or @numbers.find(tokens, at - 1) is not none)
+  is_unit = is_word_at(tokens, end)
+    and key_at(tokens, end + 1) == "of"
+    and @food_names.find(tokens, end) is none
+  if is_counted and is_unit { end } else { none }
 }
 
 // Skips any number of phrases with this role.

@@ -203,6 +203,9 @@ descriptor = large, medium, small, big, extra large, extra virgin, extra firm, f
   packed, generous, good, leftover, prepared, room temperature, divided, optional, thumb-sized,
   free range, bone in, skin on
 
+# So can these, straight before a unit, as in "4 thick slices". "Thick cream" keeps its name.
+unit_size = thick, thin, fat, plump
+
 # With "chicken breasts" on the list, "the chicken" means them.
 part = breast, thigh, drumstick, wing, fillet, chop, leaf, leaves, floret, seed, juice, zest, wedge,
   extract, essence, cube, chip, chunk, flake, shell, strip, halves
