@@ -1138,3 +1138,31 @@ test "thick slices and fat cloves are slices and cloves" with scenarios {
     """
   expect_output("--format text --scale 2", paste, output)
 }
+
+test "resting the steaks isn't the rest of them" with scenarios {
+  paste = """
+    Steaks in two goes
+
+    Ingredients
+    4 steaks
+    50 g butter
+
+    Method
+    Fry 2 steaks in half the butter. Rest the steaks for 5 minutes. Fry the remaining steaks in rest of butter. Remove and rest the steaks.
+    """
+  output = """
+    Steaks in two goes
+
+    1. Fry 2 steaks in half the butter (25 g).
+       + 2 steaks
+       + 25 g butter
+    2. Rest the steaks for 5 minutes.
+       timer 5:00
+    3. Fry the remaining steaks (2) in rest of butter (25 g).
+       + 2 steaks
+       + 25 g butter
+    4. Remove and rest the steaks.
+
+    """
+  expect_output("--format text", paste, output)
+}
