@@ -1001,3 +1001,47 @@ test "anywhere else, it's a part of a name" {
   )
   expect outcomes(recipe_from(line, [sentence])) == [line]
 }
+
+const ways_to_cook_steaks = "Fry the steaks.|Fry 2 steaks.|Fry half the steaks in the butter."
+  + "|Fry 2 steaks.;Fry the remaining steaks.|Add everything."
+
+// # is the verb.
+const places_for_verb = "# |Now # |Remove and # |Turn off the heat, then # |Be sure to # "
+  + "|Stir, # |Whisk briefly and # "
+
+test "resting what's been cooked adds nothing, and changes no other step" (draws: [u8; 4]) {
+  method = sentences_of(pick(ways_to_cook_steaks, draws[0]))
+  steaks = pick(
+    "the steaks|steaks|the cooked steaks|your steaks|both steaks|each steak|the meat|the 2 steaks"
+      + "|2 steaks|one steak|half the steaks|the first steak|some of the steaks",
+    draws[2],
+  )
+  sentence = "{pick(places_for_verb, draws[1]).replace("#", "rest")}{steaks} for 5 minutes."
+  after = pick("Serve.|Add the remaining butter.|Add the remaining ingredients.", draws[3])
+  expect_apart("4 steaks; 50 g butter", method + [after], method.size, sentence, "")
+}
+
+test "\"rest the\" is read as \"leave the\" is" (draws: [u8; 4]) {
+  before = pick("{ways_to_cook_steaks}|Wait.|Melt half the butter.", draws[0])
+  object =
+    pick("the steaks|the steaks and butter|the dough|the dough and butter|the meat", draws[2])
+  after = pick("Add the rest.|Add the steaks.|Fry the remaining steaks.", draws[3])
+  [rested, left] = ["rest", "leave"].map(verb => {
+    sentence = "{pick(places_for_verb, draws[1]).replace("#", verb)}{object}."
+    outcomes(recipe_from("4 steaks; 50 g butter", sentences_of(before) + [sentence, after]))
+  }) else panic("there are two")
+
+  expect rested == left
+}
+
+test "any other \"rest\" is what's left" {
+  sentence = each(
+    "Add rest of butter.",
+    "Rest of the butter goes in now.",
+    "Stir, then rest of butter.",
+    "Add the rest.",
+    "Add the rest the butter.",
+    "Add rest butter.",
+  )
+  expect outcomes(recipe_from("50 g butter", ["Melt 20 g butter.", sentence]))[1] == "30 g butter"
+}
