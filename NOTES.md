@@ -33,6 +33,7 @@
 13. A full stop after a shortened unit, inside a sentence, changes no amount, timer or kind of flag,
     scaled or not.
 14. Scaling never multiplies an amount that's read as being for each one, and always says so.
+15. Resting what's been cooked never adds it again.
 
 ## Other rules
 - The app reads JSON of our own design, which README.md describes.
@@ -122,6 +123,8 @@
   remaining 6 sheets and mozzarella", it's the rest of the mozzarella.
 - After "the remaining", "sheets", "slices" or "rashers" alone is the ingredient that's listed in
   them, if just one was started and not finished before that run. Otherwise it keeps its wording.
+- "Rest the steaks" is a plain mention, and so is "rest steaks" where a verb can stand. Resting a
+  portion, as in "rest 2 steaks", is taking it out. "The rest" and "rest of" are what's left.
 - A bare "the rest" is the one ingredient that's been started and not finished.
 - A group takes what's unused of its members, apart from those that a later step adds by name, and
   those listed for a purpose, such as "for frying". Naming a group again is never flagged.

@@ -19,7 +19,21 @@ pub type Cue =
 pub fn is_verb(vocabulary: Vocabulary, tokens: [Token], at: Size) -> Bool {
   [Role.action, :season, :combine, :prepare, :coat, :lift, :cook].any(
     role => vocabulary.has(role, tokens, at)
-  )
+  ) or is_resting(vocabulary, tokens, at)
+}
+
+// Returns true for the verb of "rest the steaks" or "then rest steaks", and false for "the rest",
+// "rest of butter" and "add rest butter".
+pub fn is_resting(vocabulary: Vocabulary, tokens: [Token], at: Int) -> Bool {
+  before = key_at(tokens, at - 1)
+  if key_at(tokens, at) != "rest" or before == "the" { return false }
+  vocabulary.has(:article, tokens, at + 1)
+    or (may_precede_verb(before) and key_at(tokens, at + 1) != "of")
+}
+
+// The key is "" at the start of a sentence.
+pub fn may_precede_verb(key: Str) -> Bool {
+  key is "" | "," | ";" | ":" | "and" | "then" | "to" | "now" or key.ends_with("ly")
 }
 
 // `before` ends where the mention begins, and `verb` is the position of the last verb in it.

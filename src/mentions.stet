@@ -8,7 +8,7 @@ part mentions_unlisted
 
 import ./catalog { Candidate, Catalog, IngredientId, Target }
 import ./cookware { is_adverb, is_smeared_on_cookware, skip_cookware, skip_joined_verbs }
-import ./cue { Cue, is_verb, read_cue }
+import ./cue { Cue, is_resting, is_verb, read_cue }
 import ./fraction { Fraction }
 import ./layout { Passage }
 import ./measure { Measure, Unit }
@@ -363,6 +363,8 @@ fn Scanner.motion_for(self, lead: Lead, end: Size) -> Motion? {
     return if motion == :back and lead.portion is not :plain { :beside } else { motion }
   }
 
+  // "Rest 2 of the steaks" takes out what's cooked, and asks for no more.
+  if lead.portion is not :plain and is_resting(@vocabulary, @tokens, lead.start - 1) { return :out }
   read_motion(@vocabulary, @tokens, lead.start, @list_end(end))
 }
 

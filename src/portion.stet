@@ -1,4 +1,5 @@
 // Reads the words before an ingredient's name that say how much of it is meant.
+import ./cue { is_resting, may_precede_verb }
 import ./fraction { Fraction }
 import ./measure { Measure, Unit }
 import ./quantity { Quantity, is_proper, read_quantity, skip_any }
@@ -111,6 +112,7 @@ type Words {
 fn read_words(vocabulary: Vocabulary, tokens: [Token], start: Size, follows_share: Bool) -> Words? {
   var words = Words { follows_share }, at = start
   while at < tokens.size {
+    if is_resting(vocabulary, tokens, at) { return none }
     at = try (words.read_role(vocabulary, tokens, at)
       else words.read_amount(vocabulary, tokens, at)
       else if at > start { words.read_filler(vocabulary, tokens, at) } else { none })
@@ -206,11 +208,10 @@ fn is_verb_and_no_number(
   at: Size,
   quantity: Quantity,
 ) -> Bool {
-  before = key_at(tokens, at - 1)
   vocabulary.has(:prepare, tokens, at)
     and quantity.measure.unit.is_item()
     and key_at(tokens, at + 1) != "of"
-    and (before is "" | "," | ";" | ":" | "and" | "then" | "to" | "now" or before.ends_with("ly"))
+    and may_precede_verb(key_at(tokens, at - 1))
 }
 
 fn is_share_of(vocabulary: Vocabulary, tokens: [Token], at: Size) -> Bool {
