@@ -1166,3 +1166,29 @@ test "resting the steaks isn't the rest of them" with scenarios {
     """
   expect_output("--format text", paste, output)
 }
+
+test "a further amount is no food" with scenarios {
+  paste = """
+    Dough
+
+    Ingredients
+    300 g flour
+    200 ml milk
+
+    Method
+    Mix 250 g flour with the milk. Add a further 50 g flour. Knead for a further 5 minutes.
+    """
+  output = """
+    Dough
+
+    1. Mix 250 g flour with the milk (200 ml).
+       + 250 g flour
+       + 200 ml milk
+    2. Add a further 50 g flour.
+       + 50 g flour
+    3. Knead for a further 5 minutes.
+       timer 5:00
+
+    """
+  expect_output("--format text", paste, output)
+}
