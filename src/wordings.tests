@@ -1045,3 +1045,28 @@ test "any other \"rest\" is what's left" {
   )
   expect outcomes(recipe_from("50 g butter", ["Melt 20 g butter.", sentence]))[1] == "30 g butter"
 }
+
+test "\"a further\" is read as \"another\" is" {
+  verb = each("Add", "Stir in", "Top with", "Fry", "Stir, then")
+  amount = each(
+    "50 g flour",
+    "50 g of the flour",
+    "third of the flour",
+    "third",
+    "50 g",
+    "egg",
+    "2 eggs",
+    "tablespoon of oil",
+    "2 tbsp honey",
+    "cup of the cooking water",
+    "splash of milk",
+    "5 minutes",
+    "minute",
+  )
+  [further, another] = ["a further", "another"].map(words_for_more => {
+    method = "Add an egg, 1 tbsp oil and a third of the flour. {verb} {words_for_more} {amount}."
+    doubled_card("300 g flour; 4 eggs; 3 tbsp oil", method).replace(words_for_more, "#")
+  }) else panic("there are two")
+
+  expect further == another
+}
