@@ -85,6 +85,7 @@
 - The first, second or third of a counted item, clove or tin is one. Named again, it's that same
   one. After "fry 2 eggs", "turn the second egg" is one of those. "The third of the eggs" is a
   share.
+- "A further" is "another", so "a further egg" is one egg, and "a further minute" is a timer.
 - "Quarter the onions" cuts them all, but "add quarter the onions" is a share, and so is "quarter
   the" after any share in its sentence. "Half of the 200 g butter" is 100 g, and "the 70% chocolate"
   is all of it.

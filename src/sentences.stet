@@ -5,14 +5,16 @@ import ./stops { is_time_stop, is_unit_stop, unit_ends_sentence }
 import ./tokens { Token, is_capitalized, key_at, tokenize }
 import ./vocabulary { Vocabulary }
 
-// Gives the tokens that a step is read by. A unit's full stop is a part of that unit's token, so
-// nothing that reads them has to allow for one.
+// Gives the tokens that a step is read by. A unit's full stop is a part of that unit's token, and
+// "a further" is one token for "another", so nothing that reads them has to allow for either.
 pub fn tokenize_step(vocabulary: Vocabulary, sentence: Str) -> List<Token> {
   written = tokenize(sentence)
   var tokens = List<Token>()
   for at, token in written {
     if is_part_of_unit(vocabulary, sentence, written, at) {
       tokens[tokens.size - 1].end = token.end
+    } else if token.key == "further" and key_at(written, at - 1) == "a" {
+      tokens[tokens.size - 1] = Token { ..written[at - 1], key: "another", end: token.end }
     } else {
       tokens.push(token)
     }

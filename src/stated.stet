@@ -187,7 +187,7 @@ fn Finder.in_lead(self, at: Size, quantity: Quantity, span: Span) -> Quantity? {
     return if @counts_one(span) { one_of(Unit.item(), span.end) } else { none }
   }
 
-  // The "a" of "a further 2 eggs" isn't their number.
+  // The "a" of "an extra 2 eggs" isn't their number.
   asked = try lead.quantity()
   if @is_a(at) and asked.measure.amount != quantity.measure.amount { return none }
 
