@@ -48,7 +48,8 @@
   as "Serves 4" become notes.
 - README.md's rule for a unit's full stop holds across a wrapped line too, and one word of a listed
   name will do, as in "1 Tbsp. Dijon". It isn't for a time or a temperature, so "5 min. Rice should
-  be soft" is two steps. "1 hr. 10 min before the end" is one step with two timers.
+  be soft" is two steps. In "1 hr. 10 min before the end" and "1 hr. 2 loaves will fit", the stop
+  ends the time, though not the step.
 - The steps go on after a tip at their next number. "Prep: 10 minutes" above the list is a note.
 - After a line that seems to be wrapped in mid-sentence, a number is a step's only if it begins a
   list or is the next in turn, and the steps don't go on without it. Inside a paragraph, it's any

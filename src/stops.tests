@@ -72,6 +72,7 @@ const sentences: List<Text> = [
   "Fry 2 # oil for 3 min^ per side.",
   "Bake for 1 hr^ 30 min^ or so, stirring every 5 mins^ with 1 # oil.",
   "Bake for 1 hr^ 30, then for 1 hr^ and a half.",
+  "Bake for 1 hr^ 30 uncovered, or 1 hr^ 5 if it's deep.",
   "Chill for 5 min^ to 1 hr^ in all, or 2 h^ at most.",
 ]
 

@@ -123,11 +123,12 @@ fn goes_on_after_stop(vocabulary: Vocabulary, tokens: [Token], at: Size, unit: F
     and key_at(tokens, skip_any(tokens, smaller.end, ["."])) is not "before" | "after" | "later"
 }
 
-// Returns false for "2 eggs go in", and for the number of the next step in "2. Cool".
+// Returns false for what begins another sentence: "2 eggs go in", or the step's number in "2.
+// Cool".
 fn is_bare_minutes(vocabulary: Vocabulary, tokens: [Token], at: Size) -> Bool {
   end = read_minutes(vocabulary, tokens, at)?.end else return false
-  tokens[at].key.size > 1
-    and (not is_word_at(tokens, end) or vocabulary.has(:connector, tokens, end))
+  is_step_number = tokens[at].key.size == 1 and key_at(tokens, at + 1) == "."
+  not is_step_number and tokens.get(end)?.is_plural != true
 }
 
 // Reads the "30", "30m" or "30-40 minutes" that comes straight after hours, in seconds.
