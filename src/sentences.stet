@@ -8,18 +8,17 @@ import ./vocabulary { Vocabulary }
 // Gives the tokens that a step is read by. A unit's full stop is a part of that unit's token, and
 // "a further" is one token for "another", so nothing that reads them has to allow for either.
 pub fn tokenize_step(vocabulary: Vocabulary, sentence: Str) -> List<Token> {
-  written = tokenize(sentence)
-  var tokens = List<Token>()
-  for at, token in written {
-    if is_part_of_unit(vocabulary, sentence, written, at) {
-      tokens[tokens.size - 1].end = token.end
-    } else if token.key == "further" and key_at(written, at - 1) == "a" {
-      tokens[tokens.size - 1] = Token { ..written[at - 1], key: "another", end: token.end }
-    } else {
-      tokens.push(token)
+  var tokens = tokenize(sentence)
+  for at in 1..tokens.size {
+    is_further = tokens[at].key == "further" and tokens[at - 1].key == "a"
+    if is_further { tokens[at - 1].key = "another" }
+    if is_further or is_part_of_unit(vocabulary, sentence, tokens, at) {
+      tokens[at - 1].end = tokens[at].end
+      tokens[at].key.clear()
     }
   }
 
+  tokens.retain(token => not token.key.is_empty())
   tokens
 }
 

@@ -52,6 +52,9 @@ pub type Role =
   | everything
   | prepare
 
+// Where a word has its role.
+type Place = anywhere | before_unit
+
 pub type FoodId = index of Vocabulary.foods
 
 pub data Food {
@@ -87,7 +90,7 @@ pub type Vocabulary {
   pub readonly foods: List<Food> = [],
   pub readonly food_names: Phrases<FoodId> = Phrases.new(),
   pub readonly groups: Phrases<Text> = Phrases.new(),
-  words: List<Phrases<Bool>> = List.filled(Role.all.size, Phrases.new()),
+  words: List<Phrases<Place>> = List.filled(Role.all.size, Phrases.new()),
 }
 
 type Section =
@@ -115,21 +118,17 @@ pub fn Vocabulary.built_in() -> Vocabulary {
   vocabulary
 }
 
-// If a phrase with this role begins at `at`, returns the position after it. A word such as "thick"
-// only has its role straight before a unit, and there it's a descriptor too.
+// If a phrase with this role begins at `at`, returns the position after it.
 pub fn Vocabulary.skip(self, role: Role, tokens: [Token], at: Size) -> Size? {
-  if role is :unit_size { return @skip_unit_size(tokens, at) }
-  end = @words[Int(role)].find(tokens, at)?.end
-  if end is none and role is :descriptor { @skip_unit_size(tokens, at) } else { end }
+  found = try @words[Int(role)].find(tokens, at)
+  if found.meaning is :before_unit and not @is_before_unit(tokens, at, found.end) { return none }
+  found.end
 }
 
-fn Vocabulary.skip_unit_size(self, tokens: [Token], at: Size) -> Size? {
-  end = try @words[Int(Role.unit_size)].find(tokens, at)?.end
-
+// The word is from `at` to `end`.
+fn Vocabulary.is_before_unit(self, tokens: [Token], at: Size, end: Size) -> Bool {
   // In "add the fat piece by piece", it's the food.
-  if @units.find(tokens, end) is some(unit) {
-    return if key_at(tokens, unit.end) == "by" { none } else { end }
-  }
+  if @units.find(tokens, end) is some(unit) { return key_at(tokens, unit.end) != "by" }
 
   // A strip is a unit in "2 thick strips of ham", though the vocabulary lacks it.
   is_counted =
@@ -137,7 +136,7 @@ fn Vocabulary.skip_unit_size(self, tokens: [Token], at: Size) -> Size? {
   is_unit = is_word_at(tokens, end)
     and key_at(tokens, end + 1) == "of"
     and @food_names.find(tokens, end) is none
-  if is_counted and is_unit { end } else { none }
+  is_counted and is_unit
 }
 
 // Skips any number of phrases with this role.
@@ -250,9 +249,7 @@ fn Vocabulary.add_entry(edit self, section: Section, entry: Str) {
     :groups => @add_group(names, parse_names(value))
     :foods => for name in names { _ = @food_named(name) }
     :conversions => for name in names { @add_conversion(name, value) }
-    :words => for name in names {
-      put_all(edit @words[Int(parse_role(name))], parse_names(value), true)
-    }
+    :words => for name in names { @add_words(parse_role(name), parse_names(value)) }
   }
 }
 
@@ -279,6 +276,15 @@ fn parse_role(name: Str) -> Role {
 
 fn put_all<T: Copy + Owned>(edit phrases: Phrases<T>, names: [Text], meaning: T) {
   for name in names { phrases.put(tokenize(name), meaning) }
+}
+
+// A word such as "thick" only has its role straight before a unit, and there it's a descriptor too.
+fn Vocabulary.add_words(edit self, role: Role, names: [Text]) {
+  if role is not :unit_size {
+    return put_all(edit @words[Int(role)], names, Place.anywhere)
+  }
+
+  for kind in [role, :descriptor] { put_all(edit @words[Int(kind)], names, Place.before_unit) }
 }
 
 fn Vocabulary.add_unit(edit self, names: [Text], take dimension: Dimension, take size: Fraction) {
