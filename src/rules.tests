@@ -128,7 +128,8 @@ const pieces: List<Text> = [
   "transfer", "sauce", "slices", "ham", "pepper", "season", "cooking water", "marinate", "rice",
   "quarter", "leaving", "but", "tin", "70%", "oil", "part of", "thirty", "five", "plus", "drain",
   "beat", "mix", "first", "second", "third", "into", "cooked", "icing sugar", "minus", "1.000",
-  "000", "g", "10/15", "minutes", "T-bone",
+  "000", "g", "10/15", "minutes", "T-bone", "2 Tbsp.", "fl. oz.", "min.", "thick", "fat",
+  "a further",
 ]
 
 fn fraction(text: Text?) -> Fraction { Fraction.parse(text else "0") else panic("not a fraction") }

@@ -86,3 +86,12 @@ grep -q '"amount": "1/3"' out
 "$PROGRAM" --format text --serves 4 stated > out
 [ "$(grep -o '(now ' out | wc -l)" -eq 30000 ]
 [ "$(grep -c "It isn't scaled" out)" = 10000 ]
+
+# A unit's full stop looks only a little way ahead, even if every line is wrapped at one.
+{ printf '10000 tsp. Dijon mustard\n\nAdd 1 tsp.\n'; repeat 9999 'Dijon mustard and 1 tsp.\n'; echo 'Dijon mustard.'; } > stops
+"$PROGRAM" --strict --format text --scale 2 stops > out
+[ "$(grep -c '+ 2 tsp Dijon mustard' out)" = 10000 ]
+
+{ printf '2 steaks\nsalt\n\nFry the steaks. '; repeat 10000 'Rest the steaks, and rub each with a further 1 fat pinch of salt. '; } > rubs
+"$PROGRAM" --format text --scale 2 rubs > out
+[ "$(grep -c "so it isn't scaled" out)" = 10000 ]
