@@ -160,10 +160,11 @@
   "Serve 4", "Serves a crowd" and a number under 1 don't. A `not_scaled` flag counts for `--strict`.
 - In a scaled recipe, `display` and the flags make a counted name agree with its number, and `name`
   stays as listed. A flag that says which lines a mention could mean gives their scaled amounts.
-- Where the list gives no amount, any stated one in a sentence that repeats is for each one: a range,
-  "2 ladles", "2 tbsp of the sauce" and a bare "2 tbsp" too. These aren't: "all but", "the reserved",
-  what's kept back or left out, what's watched or taken out after it's gone in, and the bare amount
-  of "reduce to 200 ml". "1 tsp each salt and pepper" is one amount, so it gets at most one flag.
+- Where the list gives no amount, any stated one in a sentence that repeats is for each one: a
+  range, "2 ladles", "2 tbsp of the sauce" and a bare "2 tbsp" too. These aren't: "all but", "the
+  reserved", what's kept back or left out, what's watched or taken out after it's gone in, and the
+  bare amount of "reduce to 200 ml". "1 tsp each salt and pepper" is one amount, so it gets at most
+  one flag.
 - "(now …)" has the vocabulary's first name for the step's unit, so "2 tins" doubled is "4 cans". It
   follows the whole of "1 cup (120 g)" or "2 x 400 g tins", and goes inside "the butter (50 g)".
 - "Half an onion", "another egg", "a pinch of salt" and "2 ladles of stock" state amounts. "A ladle

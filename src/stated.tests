@@ -325,3 +325,12 @@ test "a total is still scaled in a sentence that repeats something" {
     ),
   )
 }
+
+test "that flag's wording stops short of the next mention or amount" {
+  (method, wording) = each(
+    ("Give each 2 tbsp sauce beside the flour.", "2 tbsp sauce beside"),
+    ("Now at a time 50 g add the add add add the flour serve.", "50 g add the add add add"),
+    ("Add the flour. Now 50 g reserving thirty out each serve.", "50 g reserving"),
+  )
+  expect doubled("90 g flour", method).flags.map(flag => flag.wording) == [wording]
+}

@@ -51,8 +51,13 @@ fn Finder.for_each_apart(self, at: Size, quantity: Quantity) -> Text? {
   cue = read_cue(@vocabulary, @tokens[..at], none)
   if not @is_repeated or cue is :holding | :watching { return none }
   start = skip_any(@tokens, quantity.end, ["of"])
-  food = @phrase_at(start)
-  if not food.is_empty() { return wording(@text, @tokens[at..start + food.size]) }
+
+  // It stops short of the next mention or amount, which may have a bracket of its own.
+  next_mention = @spans.get(@spans.partition_point(span => span.start < quantity.end))?.start
+  limit = min(start + @phrase_at(start).size, next_mention else @tokens.size)
+  var end = start
+  while end < limit and @amount_at(end, limit) is none { end += 1 }
+  if end > start { return wording(@text, @tokens[at..end]) }
 
   is_total = cue is :reserving or key_at(@tokens, at - 1) is "to" | "by"
   if is_total { none } else { wording(@text, @tokens[at..quantity.end]) }
