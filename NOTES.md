@@ -1,14 +1,14 @@
 # Notes
 
 ## Open questions
-- Should the stop of "2 dl. of milk" or "1 l. water" end the sentence if no listed name comes next?
-  The rule for sentences says so, but then the stop changes an amount. For now, after a `short_unit`
-  or at the end of a line, it doesn't if the amount plainly goes on: with more of it, as in "2 dl.
-  (200 g)", or with a lower-case word that's no verb, in a paragraph that begins with a capital.
+- With `--round`, which should give way if the nearest whole numbers don't add up? 250 g scaled by
+  2/3 is listed at 167 g, but its halves are each nearest to 83 g. The ticket asks for the nearest,
+  and rule 1 and SPEC.md for an exact sum. For now the sum wins, so the halves are 83 g and 84 g.
+  "Other rules" says which amount gives way.
 
 ## Rules that must always hold
 1. An ingredient's step amounts and its unused remainder add up exactly to what the list says, times
-   the factor if it's scaled.
+   the factor if it's scaled. If `--round` rounds that, they add up exactly to the rounded quantity.
 2. Mentioning something that's already in the pan never adds it again.
 3. Weight never becomes volume, or volume weight, unless somebody supplied the density for that very
    food.
@@ -29,11 +29,15 @@
     the names. The exception is pepper, whose place beside salt decides which pepper is meant.
 11. Adding a mixture by its first ingredient's name never adds that ingredient again.
 12. Scaling changes only amounts. Each step has the same words, ingredients and timers as it has
-    unscaled, and each amount is exactly the unscaled one times the factor.
+    unscaled, and without `--round`, each amount is exactly the unscaled one times the factor.
 13. A full stop after a shortened unit, inside a sentence, changes no amount, timer or kind of flag,
     scaled or not.
 14. Scaling never multiplies an amount that's read as being for each one, and always says so.
 15. Resting what's been cooked never adds it again.
+16. Rounding changes only numbers. Each step has the same words, ingredients, timers and kinds of
+    flag, and no amount becomes 0.
+17. Where a step's bracket and its "+" line give the same number and unit without `--round`, they do
+    with it.
 
 ## Other rules
 - The app reads JSON of our own design, which README.md describes.
@@ -50,6 +54,9 @@
   name will do, as in "1 Tbsp. Dijon". It isn't for a time or a temperature, so "5 min. Rice should
   be soft" is two steps. In "1 hr. 10 min before the end" and "1 hr. 2 loaves will fit", the stop
   ends the time, though not the step.
+- After a `short_unit` or at the end of a line, a unit's stop doesn't end the sentence if the amount
+  plainly goes on: with more of it, as in "2 dl. (200 g)", or with a lower-case word that's no verb,
+  as in "2 dl. of milk", in a paragraph that begins with a capital.
 - The steps go on after a tip at their next number. "Prep: 10 minutes" above the list is a note.
 - After a line that seems to be wrapped in mid-sentence, a number is a step's only if it begins a
   list or is the next in turn, and the steps don't go on without it. Inside a paragraph, it's any
@@ -174,3 +181,14 @@
   a pace, as in "50 g balls", "2 eggs (100 g)" or "2 tbsp at a time". A length is only of food if
   it's "a 2 cm piece", or the food is listed by length. "20 C" is cups only before a food, and any
   more is a temperature.
+- With `--round`, if an ingredient's nearest whole numbers don't add up to its rounded quantity, as
+  few as possible give way, each ending within 1 of its exact amount. Those that were rounded the
+  wrong way go first, then the largest, then the latest, with what's unused as the last.
+- An amount under 1/2 never gives way, so another may take up its fraction, as in 1/3 g and 32 2/3 g
+  of 33 g. If the others can't make up the difference, as with twenty lots of 1/2 g, that ingredient
+  stays exact throughout.
+- A "(now …)" that restates what a step adds, or what's unused, has that same number, even under 10,
+  as in "reserving 5 g (now 3 g)". One with no name goes by its own step's "+" lines. Any other is
+  rounded from 10 up, unless it's of an ingredient in g or ml that stays exact.
+- Both ends of a rounded range are shown, even if they're the same, as in "33 to 33 g". Any unit
+  that the vocabulary makes 1 g or 1 ml is rounded as those are.
