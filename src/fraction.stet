@@ -127,6 +127,26 @@ pub fn Fraction.over(self, other: Fraction) -> Fraction? {
 // Returns the nearest whole number, or none if that doesn't fit in an Int.
 pub fn Fraction.rounded(self) -> Int? { (try @top.div_rounded(@bottom, :half_even)).to_int() }
 
+// It's a whole number that's at most 1/2 above `exact`, and less than 1/2 below it.
+pub spec fn is_nearest(whole: Ratio, exact: Ratio) -> Bool {
+  whole.bottom == 1
+    and (2 * whole.top - 1) * exact.bottom <= 2 * exact.top < (2 * whole.top + 1) * exact.bottom
+}
+
+// Returns the nearest whole number, however large. A half goes up.
+pub fn Fraction.nearest_whole(self) -> Fraction {
+  claim is_nearest(result.ratio(), @ratio())
+
+  division = @top.mul_int(2).add(@bottom).div_rem_floor(@bottom.mul_int(2))
+    else panic("the bottom of a fraction isn't 0")
+  Fraction { top: division.quotient, bottom: Integer.from_int(1) }
+}
+
+// Returns how far apart they are.
+pub fn Fraction.distance(self, other: Fraction) -> Fraction {
+  @minus(other) else other.minus(self) else panic("one of them is the larger")
+}
+
 fn parse_digits(digits: Str) -> Fraction? {
   reduced((try big.Nat.parse_decimal(digits)).to_integer(), Integer.from_int(1))
 }

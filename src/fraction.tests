@@ -26,3 +26,11 @@ test "equal values are equal fractions, and read back" (top: u32, bottom: u16, s
   expect Fraction.of(top * factor, (Int(bottom) + 1) * factor) == value
   expect Fraction.parse(value.improper()) == value
 }
+
+fn nearest(text: Str) -> Text? { Fraction.parse(text)?.nearest_whole().mixed() }
+
+test "a half goes up to the nearest whole number" {
+  expect nearest(each("62.5", "63", "63.49")) == "63"
+  expect nearest("0.49") == "0" and nearest("1/2") == "1"
+  expect nearest("100000000000000000000001/2") == "50000000000000000000001"
+}

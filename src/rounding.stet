@@ -1,0 +1,44 @@
+// Rounds an ingredient's amounts to whole grams or millilitres, so that they still add up.
+import ./fraction { Fraction }
+
+const one = Fraction.of(1)
+const half = Fraction.of(1, 2)
+
+// An amount under 1/2 stays exact, so that nothing becomes 0.
+pub fn round_amount(exact: Fraction) -> Fraction {
+  if half.exceeds(exact) { exact } else { exact.nearest_whole() }
+}
+
+// Rounds the parts of a quantity that's been rounded to `whole`. If they don't add up to it then,
+// some give way, by at most 1 from their exact amounts. Returns none if that isn't enough.
+pub fn round_parts(exact: [Fraction], whole: Fraction) -> List<Fraction>? {
+  var parts = exact.map(round_amount), sum = Fraction.of(0)
+  for part in parts { sum = sum.plus(part) }
+  if sum == whole { return parts }
+
+  is_over = sum.exceeds(whole)
+  var gap = sum.distance(whole)
+  for at in order_to_give_way(exact, parts, is_over) {
+    step = if gap.exceeds(one) { one } else { gap }
+    moved = if is_over { parts[at].minus(step) else continue } else { parts[at].plus(step) }
+    if half.exceeds(exact[at]) or moved.is_zero() or moved.distance(exact[at]).exceeds(one) {
+      continue
+    }
+
+    parts[at] = moved
+    gap = gap.distance(step)
+    if gap.is_zero() { return parts }
+  }
+
+  none
+}
+
+// Those that were rounded the wrong way come first. Then it's the largest, where a gram matters
+// least, and then the latest.
+fn order_to_give_way(exact: [Fraction], parts: [Fraction], is_over: Bool) -> List<Int> {
+  var order = List.filled_by(exact.size, at => exact.size - 1 - at)
+  order.sort_with((a, b) => exact[a].exceeds(exact[b]))
+  order.sorted_by(at => {
+    not if is_over { parts[at].exceeds(exact[at]) } else { exact[at].exceeds(parts[at]) }
+  })
+}
