@@ -22,6 +22,7 @@ import ./recipe {
   Flag, Listed, Recipe, Step, Use, accounts_for, adds_up, amount_used, amounts_used, keeps_words,
   step_amounts,
 }
+import ./scaler { Scaler }
 import ./scaling { Scaling }
 import ./sections { assign_sections }
 import ./sentences { split_sentences, tokenize_step }
@@ -53,13 +54,14 @@ fn convert_draft(vocabulary: Vocabulary, draft: Draft, scaling: Scaling) -> Reci
   name_bare_moves(edit mentions)
   allocation = allocate(vocabulary, catalog, mentions)
   readings = allocation.ledger.readings
+  scaler = Scaler.as_written(catalog)
 
   recipe = Recipe {
     title: draft.title,
     notes: draft.notes,
     ingredients: list_ingredients(catalog, allocation.ledger),
     steps: build_steps(vocabulary, catalog, sentences, readings),
-    flags: allocation.findings.map(finding => flag_for(catalog, readings, finding, none)),
+    flags: allocation.findings.map(finding => flag_for(catalog, readings, finding, scaler)),
   }
 
   factor = scaling.factor_for(vocabulary, draft)
@@ -185,31 +187,29 @@ fn build_step(
 fn annotate(catalog: Catalog, original: Str, readings: [Reading]) -> Text {
   claim is_annotated(result, original)
 
-  insert_notes(original, amounts_notes(catalog, readings, none))
+  insert_notes(original, amounts_notes(catalog, readings, Scaler.as_written(catalog)))
 }
 
 // Each amount goes in brackets after its mention.
-fn amounts_notes(catalog: Catalog, readings: [Reading], factor: Fraction?) -> List<Note> {
+fn amounts_notes(catalog: Catalog, readings: [Reading], scaler: Scaler) -> List<Note> {
   readings.filter_map(reading => {
-    Note { at: reading.mention.end, text: try amounts_note(catalog, reading, factor) }
+    Note { at: reading.mention.end, text: try amounts_note(catalog, reading, scaler) }
   })
 }
 
-fn amounts_note(catalog: Catalog, reading: Reading, factor: Fraction?) -> Text? {
+fn amounts_note(catalog: Catalog, reading: Reading, scaler: Scaler) -> Text? {
   // An unclear mention keeps its wording.
   claim if reading.is_unclear { result is none }
 
   if reading.is_unclear { return none }
   addition = try reading.added.first()
   if reading.mention.target is not :listed(_) | :pieces(_) {
-    return reading.added
-      .map(member => catalog.ingredients[member.id].describe_with_name(member.amount, factor))
-      .join(", ")
+    return reading.added.map(member => scaler.describe_with_name(member)).join(", ")
   }
 
   ingredient = catalog.ingredients[addition.id]
-  amount = try addition.amount
-  if addition.is_short { return "only {ingredient.describe(amount, factor)} left" }
+  if addition.amount is none { return none }
+  if addition.is_short { return "only {scaler.describe(addition)} left" }
 
   lead = reading.mention.lead
   if lead.portion is :measured(_) and not lead.is_inherited and lead.turn is none { return none }
@@ -219,9 +219,9 @@ fn amounts_note(catalog: Catalog, reading: Reading, factor: Fraction?) -> Text? 
   noun = reading.mention.name.last()?.key
   is_same_noun = ingredient.names.any(name => name.tokens.last()?.key == noun)
   if ingredient.is_counted() and not is_same_noun {
-    ingredient.describe_with_name(amount, factor)
+    scaler.describe_with_name(addition)
   } else {
-    ingredient.describe(amount, factor)
+    scaler.describe(addition)
   }
 }
 

@@ -27,7 +27,8 @@ fn apply_factor(
   }
 
   if multiple == Fraction.of(1) { return recipe }
-  var scaled = scale_recipe(vocabulary, catalog, allocation, recipe, multiple)
+  scaler = Scaler.new(catalog, multiple)
+  var scaled = scale_recipe(vocabulary, catalog, allocation, recipe, multiple, scaler)
   scaled.serves = people
   proof still_adds_up(scaled, recipe, multiple.ratio())
   scaled
@@ -39,6 +40,7 @@ fn scale_recipe(
   allocation: Allocation,
   recipe: Recipe,
   factor: Fraction,
+  scaler: Scaler,
 ) -> Recipe {
   claim is_scaled(result, recipe, factor.ratio()) and keeps_words(result)
 
@@ -54,11 +56,11 @@ fn scale_recipe(
     stated = find_stated(vocabulary, catalog, step.original, own)
     stating.extend(stated.filter_map(amount => first + try amount.owner))
     unscaled.append(for_each_flags(step.number, stated))
-    steps.push(scale_step(catalog, own, stated, step, factor))
+    steps.push(scale_step(catalog, own, stated, step, factor, scaler))
   }
 
   flags =
-    allocation.findings.map(finding => scale_flag(catalog, readings, stating, finding, factor))
+    allocation.findings.map(finding => scale_flag(catalog, readings, stating, finding, scaler))
 
   Recipe {
     title: recipe.title,
@@ -67,7 +69,7 @@ fn scale_recipe(
     ingredients: recipe.ingredients.map(entry => scale_listed(entry, factor)),
     steps,
     flags: (flags + unscaled).sorted_by(flag => flag.step else Int.max_value()),
-    needs: catalog.ingredients.map(ingredient => ingredient.describe_all(factor)),
+    needs: scaler.needs(),
   }
 }
 
@@ -76,9 +78,9 @@ fn scale_flag(
   readings: [Reading],
   stating: Set<Int>,
   finding: Finding,
-  factor: Fraction,
+  scaler: Scaler,
 ) -> Flag {
-  var flag = flag_for(catalog, readings, finding, factor)
+  var flag = flag_for(catalog, readings, finding, scaler)
   if finding.kind is :unclear | :no_density and finding.at is some(at) {
     // It may have an amount that wouldn't be restated, such as a depth or the name before's.
     lead = readings[at].mention.lead
@@ -121,11 +123,12 @@ fn scale_step(
   stated: [Stated],
   step: Step,
   factor: Fraction,
+  scaler: Scaler,
 ) -> Step {
   claim is_scaled_step(result, step, factor.ratio()) and is_annotated(result.text, result.original)
 
   notes = stated.filter_map(amount => now_note(readings, amount, factor))
-    + amounts_notes(catalog, readings, factor)
+    + amounts_notes(catalog, readings, scaler)
   Step {
     ..step,
     text: insert_notes(step.original, notes.sorted_by(note => note.at)),

@@ -1,13 +1,14 @@
 // What the kitchen finds wrong with a recipe, and the words that the cook is told it in.
 import ./catalog { Catalog, IngredientId }
 import ./fraction { Fraction }
-import ./ledger { Reading }
+import ./ledger { Addition, Reading }
 import ./recipe { Flag, FlagKind }
+import ./scaler { Scaler }
 
 // An amount here is unscaled, and in its ingredient's listed unit.
 pub type Problem =
   | worded(Text)  // It goes on from the mention's wording, and has no amount in it.
-  | short(IngredientId, Fraction)
+  | short(Addition)
   | ambiguous(List<IngredientId>)
   | never_used(IngredientId)
   | left_over(IngredientId, Fraction)
@@ -19,15 +20,10 @@ pub data Finding {
   problem: Problem,
 }
 
-pub fn flag_for(
-  catalog: Catalog,
-  readings: [Reading],
-  finding: Finding,
-  factor: Fraction?,
-) -> Flag {
+pub fn flag_for(catalog: Catalog, readings: [Reading], finding: Finding, scaler: Scaler) -> Flag {
   claim result.kind == finding.kind and result.ingredient == finding.ingredient
 
-  problem = describe_problem(catalog, finding.problem, factor)
+  problem = describe_problem(catalog, finding.problem, scaler)
   flag = Flag { kind: finding.kind, ingredient: finding.ingredient, message: "{problem}." }
   mention = readings[finding.at else return flag].mention
   Flag {
@@ -38,15 +34,12 @@ pub fn flag_for(
   }
 }
 
-fn describe_problem(catalog: Catalog, problem: Problem, factor: Fraction?) -> Text {
+fn describe_problem(catalog: Catalog, problem: Problem, scaler: Scaler) -> Text {
   match problem {
     :worded(words) => words
-    :short(id, left) =>
-      "asks for more than the {catalog.ingredients[id].describe(left, factor)} that's left"
-    :ambiguous(ids) =>
-      "could mean {ids.map(id => catalog.ingredients[id].describe_line(factor)).join(" or ")}"
+    :short(addition) => "asks for more than the {scaler.describe(addition)} that's left"
+    :ambiguous(ids) => "could mean {ids.map(id => scaler.describe_line(id)).join(" or ")}"
     :never_used(id) => "No step uses the {catalog.ingredients[id].label}"
-    :left_over(id, left) =>
-      "No step uses the last {catalog.ingredients[id].describe_with_name(left, factor)}"
+    :left_over(id, left) => "No step uses the last {scaler.describe_unused(id, left)}"
   }
 }

@@ -326,7 +326,8 @@ fn Kitchen.shortage(self, id: IngredientId, given: Fraction) -> Problem {
     return :worded("asks for more than is left after step {@step_number(draw)}")
   }
 
-  if given.is_zero() { :worded("asks for more than is listed") } else { :short(id, given) }
+  if given.is_zero() { return :worded("asks for more than is listed") }
+  :short(@ledger.readings[@position()].added.last() else panic("it's just been given some"))
 }
 
 fn Kitchen.doubt(edit self, id: IngredientId, doubt: Doubt) {
