@@ -1,5 +1,5 @@
 // Turns a paste into structured recipes.
-part convert_scaled
+part convert_rounded, convert_scaled
 
 import ./brackets { Note, insert_notes, is_annotated }
 import ./catalog { Catalog, IngredientId }
@@ -22,6 +22,7 @@ import ./recipe {
   Flag, Listed, Recipe, Step, Use, accounts_for, adds_up, amount_used, amounts_used, keeps_words,
   step_amounts,
 }
+import ./rounding { Rounded }
 import ./scaler { Scaler }
 import ./scaling { Scaling }
 import ./sections { assign_sections }
@@ -31,13 +32,24 @@ import ./stock { Stock }
 import ./timers { find_timers }
 import ./vocabulary { Vocabulary }
 
-pub fn convert(vocabulary: Vocabulary, paste: Str, scaling: Scaling = :as_written) -> List<Recipe> {
+pub fn convert(
+  vocabulary: Vocabulary,
+  paste: Str,
+  scaling: Scaling = :as_written,
+  is_rounded: Bool = false,
+) -> List<Recipe> {
   claim every recipe in result { adds_up(recipe) and keeps_words(recipe) }
 
-  split_recipes(vocabulary, paste).map(draft => convert_draft(vocabulary, draft, scaling))
+  split_recipes(vocabulary, paste)
+    .map(draft => convert_draft(vocabulary, draft, scaling, is_rounded))
 }
 
-fn convert_draft(vocabulary: Vocabulary, draft: Draft, scaling: Scaling) -> Recipe {
+fn convert_draft(
+  vocabulary: Vocabulary,
+  draft: Draft,
+  scaling: Scaling,
+  is_rounded: Bool,
+) -> Recipe {
   claim adds_up(result) and keeps_words(result)
 
   catalog = draft.catalog(vocabulary)
@@ -65,7 +77,7 @@ fn convert_draft(vocabulary: Vocabulary, draft: Draft, scaling: Scaling) -> Reci
   }
 
   factor = scaling.factor_for(vocabulary, draft)
-  apply_factor(vocabulary, catalog, allocation, recipe, factor, scaling.people())
+  apply_factor(vocabulary, catalog, allocation, recipe, factor, scaling.people(), is_rounded)
 }
 
 fn list_ingredients(catalog: Catalog, ledger: Ledger) -> List<Listed> {

@@ -9,6 +9,7 @@ fn apply_factor(
   take recipe: Recipe,
   factor: Fraction?,
   people: Int?,
+  is_rounded: Bool,
 ) -> Recipe {
   proved require adds_up(recipe) and keeps_words(recipe)
   claim adds_up(result) and keeps_words(result)
@@ -17,7 +18,7 @@ fn apply_factor(
   claim match factor {
     none => result == Recipe { ..old recipe, flags: result.flags }
     some(known) if known == Fraction.of(1) => result == old recipe
-    some(known) => is_scaled(result, old recipe, known.ratio())
+    some(known) => is_rounded or is_scaled(result, old recipe, known.ratio())
   }
 
   multiple = factor else {
@@ -27,11 +28,16 @@ fn apply_factor(
   }
 
   if multiple == Fraction.of(1) { return recipe }
-  scaler = Scaler.new(catalog, multiple)
+  scaler = if is_rounded {
+    Scaler.rounding(catalog, multiple, allocation.ledger.stocks)
+  } else {
+    Scaler.exact(catalog, multiple)
+  }
+
   var scaled = scale_recipe(vocabulary, catalog, allocation, recipe, multiple, scaler)
   scaled.serves = people
   proof still_adds_up(scaled, recipe, multiple.ratio())
-  scaled
+  if scaler.rounded is some(rounded) { round_recipe(scaled, rounded) } else { scaled }
 }
 
 fn scale_recipe(

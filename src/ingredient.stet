@@ -126,12 +126,6 @@ pub fn Ingredient.describe_all(self, factor: Fraction?) -> Text {
   @describe_with_name(@quantity?.measure.amount, factor)
 }
 
-// Quotes its line, unless that has an amount that's since been scaled.
-pub fn Ingredient.describe_line(self, factor: Fraction?) -> Text {
-  if factor is none or @quantity is none { return @line }
-  join_notes(@describe_all(factor), @note)
-}
-
 // Returns what the line and the vocabulary supply. A density for flour isn't one for rye flour, and
 // nor is one for rice one for cooked rice.
 pub fn Ingredient.equivalences(self, vocabulary: Vocabulary) -> List<Equivalence> {
@@ -189,7 +183,7 @@ fn read_state(line: [Token], note: Str) -> State? {
   if is_aside { none } else { state }
 }
 
-fn join_notes(first: Str, second: Str) -> Text {
+pub fn join_notes(first: Str, second: Str) -> Text {
   [first, second].filter(note => not note.is_empty()).join(", ")
 }
 

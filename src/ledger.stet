@@ -7,7 +7,12 @@ import ./mentions { Mention }
 import ./stock { Outcome, Request, Stock, ratios }
 
 // `amount` is none for an ingredient that has none, such as salt to taste.
-pub data Addition { id: IngredientId, amount: Fraction?, is_short: Bool = false }
+pub data Addition {
+  id: IngredientId,
+  amount: Fraction?,
+  draw: Size = 0,  // the amount's position among those that were taken from its stock
+  is_short: Bool = false,
+}
 
 // What one mention turned out to mean.
 pub data Reading {
@@ -136,10 +141,11 @@ pub fn Ledger.draw(edit self, id: IngredientId, request: Request) -> Outcome {
 
   at = @position()
   edit stock = @stocks[Int(id)] else panic("only a measured ingredient is drawn on")
+  draw = stock.taken.size
   outcome = stock.serve(request)
   if outcome.amount() is some(amount) {
     spec given = amount.ratio()
-    @readings[at].added.push(Addition { id, amount, is_short: outcome is :short(_) })
+    @readings[at].added.push(Addition { id, amount, draw, is_short: outcome is :short(_) })
 
     // It's the last amount of all, just as it's the last that its stock served.
     prove every index in 0..@stocks.size {

@@ -16,11 +16,14 @@ data Options {
   format: Format = :json,     // json for the app, or text to read
   serves: People?,            // scale each recipe to serve N
   scale: Factor?,             // multiply the amounts by F, such as 2, 1.5 or 2/3
+  round: Bool,                // round the scaled amounts to whole g and ml
   strict: Bool,               // exit with 1 if anything is flagged
   vocabulary: cli.File?,      // use this vocabulary in place of the built-in one
   additions: List<cli.File>,  // add this file's entries to the vocabulary
   print_vocabulary: Bool,     // print the built-in vocabulary, to copy and edit
-} where serves is none or scale is none, "--serves and --scale can't be used together"
+}
+  where serves is none or scale is none, "--serves and --scale can't be used together",
+    not round or serves is not none or scale is not none, "--round needs --scale or --serves"
 
 type Format = json | text
 
@@ -60,8 +63,8 @@ fn add_file(edit words: Vocabulary, file: cli.File) {
   }
 }
 
-fn convert_file(words: Vocabulary, scaling: Scaling, path: Path?, name: Str) -> List<Recipe> {
-  recipes = convert(words, read_text(path, name), scaling)
+fn convert_file(words: Vocabulary, options: Options, path: Path?, name: Str) -> List<Recipe> {
+  recipes = convert(words, read_text(path, name), options.scaling(), options.round)
   if recipes.is_empty() {
     fail Failure.bad_input("{name}: found no ingredients or instructions")
   }
@@ -92,14 +95,13 @@ fn run(options: Options) {
   if options.print_vocabulary { return print(built_in_text) }
 
   words = load_vocabulary(options)
-  scaling = options.scaling()
   var recipes = List<Recipe>()
   if options.files.is_empty() {
-    recipes = convert_file(words, scaling, none, "standard input")
+    recipes = convert_file(words, options, none, "standard input")
   }
 
   for file in options.files {
-    recipes.append(convert_file(words, scaling, file.path(), file.text()))
+    recipes.append(convert_file(words, options, file.path(), file.text()))
   }
 
   flag_count = recipes.sum(recipe => recipe.flags.size)

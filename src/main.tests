@@ -1192,3 +1192,206 @@ test "a further amount is no food" with scenarios {
     """
   expect_output("--format text", paste, output)
 }
+
+test "--round needs --scale or --serves, and leaves a recipe that isn't scaled" with scenarios {
+  with_tool(() => {
+    write_file("thirds", "250 g flour\n\nAdd a third of the flour. Add the remaining flour.\n")
+    outcome = run_command("thirds --round")
+    expect outcome.exit_code == 2 and outcome.stdout == ""
+    expect outcome.stderr.contains("--round needs --scale or --serves")
+    expect run_command("thirds --scale 1 --round") == run_command("thirds")
+    expect run_command("thirds --serves 2 --round") == run_command("thirds --serves 2")
+  })
+}
+
+test "--round gives whole grams and millilitres" with scenarios {
+  paste = """
+    Flapjacks
+    Serves 12
+
+    Ingredients
+    250 g oats
+    125 g butter
+    50 ml milk
+    1 egg
+    1 tsp cinnamon
+
+    Method
+    Melt the butter. Stir in the oats, milk, egg and cinnamon. Bake for 25 minutes.
+    """
+  output = """
+    Flapjacks
+    Serves 12
+    Scaled by 2/3, to serve 8. Times and pan sizes are as written.
+
+    You need:
+    - 167 g oats
+    - 83 g butter
+    - 33 ml milk
+    - 2/3 egg
+    - 2/3 tsp cinnamon
+
+    1. Melt the butter (83 g).
+       + 83 g butter
+    2. Stir in the oats (167 g), milk (33 ml), egg (2/3) and cinnamon (2/3 tsp).
+       + 167 g oats
+       + 33 ml milk
+       + 2/3 egg
+       + 2/3 tsp cinnamon
+    3. Bake for 25 minutes.
+       timer 25:00
+
+    """
+  expect_output("--format text --serves 8 --round", paste, output)
+}
+
+test "a half goes up, and under 10 g stays exact" with scenarios {
+  paste = """
+    Rolls
+
+    Ingredients
+    125 g flour
+    21 g sugar
+    19 g butter
+    7 g yeast
+    75 ml milk
+
+    Method
+    Mix the flour, sugar and 7 g yeast. Add the milk and butter.
+    """
+  output = """
+    Rolls
+    Scaled by 1/2. Times and pan sizes are as written.
+
+    You need:
+    - 63 g flour
+    - 11 g sugar
+    - 9 1/2 g butter
+    - 3 1/2 g yeast
+    - 38 ml milk
+
+    1. Mix the flour (63 g), sugar (11 g) and 7 g (now 3 1/2 g) yeast.
+       + 63 g flour
+       + 11 g sugar
+       + 3 1/2 g yeast
+    2. Add the milk (38 ml) and butter (9 1/2 g).
+       + 38 ml milk
+       + 9 1/2 g butter
+
+    """
+  expect_output("--format text --scale 1/2 --round", paste, output)
+}
+
+test "the JSON has the same whole numbers" with scenarios {
+  paste = """
+    Mash
+
+    Ingredients
+    200 g butter
+    100-125 ml milk
+
+    Method
+    Melt 150 g of the butter. Add the milk.
+    """
+  output = """
+    \{
+      "recipes": [
+        \{
+          "title": "Mash",
+          "notes": [],
+          "scale": "2/3",
+          "ingredients": [
+            \{
+              "id": 1,
+              "name": "butter",
+              "line": "200 g butter",
+              "amount": "133",
+              "unit": "g",
+              "unused": "33",
+              "is_uncertain": false
+            },
+            \{
+              "id": 2,
+              "name": "milk",
+              "line": "100-125 ml milk",
+              "amount": "83",
+              "min_amount": "67",
+              "unit": "ml",
+              "unused": "0",
+              "is_uncertain": false
+            }
+          ],
+          "steps": [
+            \{
+              "number": 1,
+              "text": "Melt 150 g (now 100 g) of the butter.",
+              "original": "Melt 150 g of the butter.",
+              "ingredients": [
+                \{
+                  "id": 1,
+                  "name": "butter",
+                  "amount": "100",
+                  "unit": "g",
+                  "display": "100 g butter",
+                  "wording": "150 g of the butter"
+                }
+              ],
+              "already_added": [],
+              "timers": []
+            },
+            \{
+              "number": 2,
+              "text": "Add the milk (67 to 83 ml).",
+              "original": "Add the milk.",
+              "ingredients": [
+                \{
+                  "id": 2,
+                  "name": "milk",
+                  "amount": "83",
+                  "unit": "ml",
+                  "display": "67 to 83 ml milk",
+                  "wording": "the milk"
+                }
+              ],
+              "already_added": [],
+              "timers": []
+            }
+          ],
+          "flags": [
+            \{
+              "kind": "left_over",
+              "ingredient": 1,
+              "message": "No step uses the last 33 g butter."
+            }
+          ]
+        }
+      ]
+    }
+
+    """
+  expect_output("--scale 2/3 --round", paste, output)
+}
+
+test "--round changes nothing at a factor of 1" with scenarios {
+  paste = """
+    Dumplings
+    Serves 4
+
+    Ingredients
+    250 g flour
+
+    Method
+    Add a third of the flour. Add the remaining flour.
+    """
+  output = """
+    Dumplings
+    Serves 4
+
+    1. Add a third of the flour (83 1/3 g).
+       + 83 1/3 g flour
+    2. Add the remaining flour (166 2/3 g).
+       + 166 2/3 g flour
+
+    """
+  expect_output("--format text --serves 4 --round", paste, output)
+}

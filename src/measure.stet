@@ -19,6 +19,8 @@ pub fn Unit.item() -> Unit {
 
 pub fn Unit.is_item(self) -> Bool { @name.is_empty() }
 
+pub fn Unit.is_g_or_ml(self) -> Bool { @dimension is not :count(_) and @size == Fraction.of(1) }
+
 pub fn Measure.text(self, factor: Fraction? = none) -> Text {
   amount = @amount.scaled(factor)
   if @unit.is_item() { return amount.mixed() }

@@ -77,7 +77,7 @@ fn read_thousands(vocabulary: Vocabulary, tokens: [Token], at: Size) -> Found<Fr
   }
 
   unit = try vocabulary.units.find(tokens, end)?.meaning
-  if unit.dimension is not :count(_) and unit.size == Fraction.of(1) { number } else { none }
+  if unit.is_g_or_ml() { number } else { none }
 }
 
 // Reads "2", "two", "1/2", "half", "two thirds" or "half a dozen".

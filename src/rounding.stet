@@ -1,8 +1,49 @@
 // Rounds an ingredient's amounts to whole grams or millilitres, so that they still add up.
 import ./fraction { Fraction }
+import ./ingredient { Ingredient }
+import ./measure { Measure }
+import ./quantity { Quantity }
+import ./stock { Stock }
 
 const one = Fraction.of(1)
 const half = Fraction.of(1, 2)
+
+// Any less stays exact, since a gram of yeast matters.
+const least_rounded = Fraction.of(10)
+
+// An ingredient's amounts, once they're scaled and rounded.
+pub data Rounded {
+  ingredient: Ingredient,  // It has the rounded quantity.
+  whole: Fraction,         // that quantity, or its upper end
+  taken: List<Fraction>,   // in the order that the steps took them
+  left: Fraction,
+}
+
+// `amount` is rounded already.
+pub fn Rounded.describe_with_name(self, amount: Fraction) -> Text {
+  @ingredient.describe_with_name(amount, none)
+}
+
+// Returns none if it stays exact.
+pub fn round_ingredient(ingredient: Ingredient, stock: Stock, factor: Fraction) -> Rounded? {
+  quantity = try round_quantity(try ingredient.quantity, factor)
+  whole = quantity.measure.amount
+  exact = (stock.taken + [stock.left]).map(amount => amount.times(factor))
+  var taken = try round_parts(exact, whole)
+  left = taken.pop() else panic("the last part is what's unused")
+  Rounded { ingredient: Ingredient { ..ingredient, quantity }, whole, taken, left }
+}
+
+// Scales and rounds it, or returns none if it stays exact. A range counts at its upper end.
+pub fn round_quantity(quantity: Quantity, factor: Fraction) -> Quantity? {
+  exact = quantity.measure.amount.times(factor)
+  if not quantity.measure.unit.is_g_or_ml() or least_rounded.exceeds(exact) { return none }
+  Quantity {
+    ..quantity,
+    measure: Measure { ..quantity.measure, amount: exact.nearest_whole() },
+    low: quantity.low.map(low => round_amount(low.times(factor))),
+  }
+}
 
 // An amount under 1/2 stays exact, so that nothing becomes 0.
 pub fn round_amount(exact: Fraction) -> Fraction {
