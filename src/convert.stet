@@ -23,7 +23,7 @@ import ./recipe {
   step_amounts,
 }
 import ./rounding { Rounded }
-import ./scaler { Scaler }
+import ./scaler { Additions, Scaler }
 import ./scaling { Scaling }
 import ./sections { assign_sections }
 import ./sentences { split_sentences, tokenize_step }

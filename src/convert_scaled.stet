@@ -133,7 +133,8 @@ fn scale_step(
 ) -> Step {
   claim is_scaled_step(result, step, factor.ratio()) and is_annotated(result.text, result.original)
 
-  notes = stated.filter_map(amount => now_note(readings, amount, factor))
+  additions = scaler.additions(readings)
+  notes = stated.filter_map(amount => now_note(readings, additions, amount, scaler))
     + amounts_notes(catalog, readings, scaler)
   Step {
     ..step,
@@ -142,7 +143,7 @@ fn scale_step(
   }
 }
 
-fn now_note(readings: [Reading], stated: Stated, factor: Fraction) -> Note? {
+fn now_note(readings: [Reading], additions: Additions, stated: Stated, scaler: Scaler) -> Note? {
   // An unclear mention is given no amount.
   claim if stated.owner is some(owner) and readings.get(owner)?.is_unclear == true {
     result is none
@@ -150,7 +151,7 @@ fn now_note(readings: [Reading], stated: Stated, factor: Fraction) -> Note? {
 
   if stated.for_each is not none { return none }
   if stated.owner is some(owner) and readings[owner].is_unclear { return none }
-  Note { at: stated.end, text: "now {stated.quantity.text(factor)}" }
+  Note { at: stated.end, text: "now {scaler.restate(stated, readings, additions)}" }
 }
 
 fn scale_use(catalog: Catalog, added: Use, factor: Fraction) -> Use {

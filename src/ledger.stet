@@ -32,6 +32,14 @@ pub fn Reading.is_for_each(self) -> Bool {
   @mention.is_repeated and is_part and is_uncounted and not @is_unclear
 }
 
+// Returns the listed ingredient that it's about, if there's just one.
+pub fn Reading.ingredient(self) -> IngredientId? {
+  if @is_missing { return none }
+  found = @added.map(addition => addition.id) + @in_pan
+  ids = if found.is_empty() { @mention.likeliest() } else { found }
+  if ids is [id] { id } else { none }
+}
+
 pub type Ledger {
   pub readonly stocks: List<Stock?>,          // none if the list gives no amount
   pub readonly readings: List<Reading> = [],  // The last is for the mention that's being followed.

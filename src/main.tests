@@ -1395,3 +1395,104 @@ test "--round changes nothing at a factor of 1" with scenarios {
     """
   expect_output("--format text --serves 4 --round", paste, output)
 }
+
+test "and so do the brackets that restate an amount, and the flags" with scenarios {
+  paste = """
+    Crumble
+
+    Ingredients
+    250 g flour
+    200 g butter
+
+    Method
+    Rub 150 g of the butter into 100 g of the flour. Stir in the remaining flour.
+    """
+  output = """
+    Crumble
+    Scaled by 2/3. Times and pan sizes are as written.
+
+    You need:
+    - 167 g flour
+    - 133 g butter
+
+    1. Rub 150 g (now 100 g) of the butter into 100 g (now 67 g) of the flour.
+       + 100 g butter
+       + 67 g flour
+    2. Stir in the remaining flour (100 g).
+       + 100 g flour
+
+    Check:
+    - No step uses the last 33 g butter.
+
+    """
+  expect_output("--format text --scale 2/3 --round", paste, output)
+}
+
+test "other units stay exact, though their brackets in g or ml may not" with scenarios {
+  paste = """
+    Stew
+
+    Ingredients
+    1 kg potatoes
+    2 x 400 g tins tomatoes
+    1 cup lentils
+    8 oz sausages
+
+    Method
+    Boil 250 g of the potatoes in 500 ml water. Add the remaining potatoes, the tomatoes, the lentils and the sausages. Stir in 5 ml vinegar.
+    """
+  output = """
+    Stew
+    Scaled by 2/3. Times and pan sizes are as written.
+
+    You need:
+    - 2/3 kg potatoes
+    - 1 1/3 cans tomatoes
+    - 2/3 cup lentils
+    - 5 1/3 oz sausages
+
+    1. Boil 250 g (now 167 g) of the potatoes in 500 ml (now 333 ml) water.
+       + 1/6 kg potatoes
+    2. Add the remaining potatoes (1/2 kg), the tomatoes (1 1/3 cans), the lentils (2/3 cup) and the sausages (5 1/3 oz).
+       + 1/2 kg potatoes
+       + 1 1/3 cans tomatoes
+       + 2/3 cup lentils
+       + 5 1/3 oz sausages
+    3. Stir in 5 ml (now 3 1/3 ml) vinegar.
+
+    Check:
+    - Step 1: "500 ml water" isn't in the ingredient list.
+    - Step 3: "5 ml vinegar" isn't in the ingredient list.
+
+    """
+  expect_output("--format text --scale 2/3 --round", paste, output)
+}
+
+test "a small part of a rounded ingredient is rounded" with scenarios {
+  paste = """
+    Biscuits
+
+    Ingredients
+    100 g sugar
+    200 g flour
+
+    Method
+    Mix 90 g of the sugar with the flour. Sprinkle with the remaining sugar.
+    """
+  output = """
+    Biscuits
+    Scaled by 1/3. Times and pan sizes are as written.
+
+    You need:
+    - 33 g sugar
+    - 67 g flour
+
+    1. Mix 90 g (now 30 g) of the sugar with the flour (67 g).
+       + 30 g sugar
+       + 67 g flour
+    2. Sprinkle with the remaining sugar (3 g).
+       + 3 g sugar
+
+    """
+  expect_output("--format text --scale 1/3 --round", paste, output)
+}

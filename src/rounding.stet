@@ -17,6 +17,7 @@ pub data Rounded {
   whole: Fraction,         // that quantity, or its upper end
   taken: List<Fraction>,   // in the order that the steps took them
   left: Fraction,
+  by_unscaled: Map<Text, Fraction>,  // each of those, by the amount that it had
 }
 
 // `amount` is rounded already.
@@ -28,20 +29,29 @@ pub fn Rounded.describe_with_name(self, amount: Fraction) -> Text {
 pub fn round_ingredient(ingredient: Ingredient, stock: Stock, factor: Fraction) -> Rounded? {
   quantity = try round_quantity(try ingredient.quantity, factor)
   whole = quantity.measure.amount
-  exact = (stock.taken + [stock.left]).map(amount => amount.times(factor))
-  var taken = try round_parts(exact, whole)
+  unscaled = stock.taken + [stock.left]
+  var taken = try round_parts(unscaled.map(amount => amount.times(factor)), whole)
+  var by_unscaled = Map<Text, Fraction>()
+  for at, amount in unscaled { by_unscaled[amount.improper()] = taken[at] }
   left = taken.pop() else panic("the last part is what's unused")
-  Rounded { ingredient: Ingredient { ..ingredient, quantity }, whole, taken, left }
+  Rounded { ingredient: Ingredient { ..ingredient, quantity }, whole, taken, left, by_unscaled }
 }
 
 // Scales and rounds it, or returns none if it stays exact. A range counts at its upper end.
 pub fn round_quantity(quantity: Quantity, factor: Fraction) -> Quantity? {
   exact = quantity.measure.amount.times(factor)
   if not quantity.measure.unit.is_g_or_ml() or least_rounded.exceeds(exact) { return none }
+  rounded_to(quantity, factor, exact.nearest_whole())
+}
+
+// `amount` is what it, or its upper end, has been rounded to. If that gave way, a narrow range's
+// lower end goes with it.
+pub fn rounded_to(quantity: Quantity, factor: Fraction, amount: Fraction) -> Quantity {
+  low = quantity.low.map(unscaled => round_amount(unscaled.times(factor)))
   Quantity {
     ..quantity,
-    measure: Measure { ..quantity.measure, amount: exact.nearest_whole() },
-    low: quantity.low.map(low => round_amount(low.times(factor))),
+    measure: Measure { ..quantity.measure, amount },
+    low: if low?.exceeds(amount) == true { amount } else { low },
   }
 }
 

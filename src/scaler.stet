@@ -1,9 +1,14 @@
 // Writes one recipe's amounts as the cook is to read them: as written, scaled or rounded.
+part scaler_stated
+
 import ./catalog { Catalog, IngredientId }
 import ./fraction { Fraction }
 import ./ingredient { join_notes }
-import ./ledger { Addition }
-import ./rounding { Rounded, round_ingredient }
+import ./ledger { Addition, Reading }
+import ./measure { Measure }
+import ./quantity { Quantity }
+import ./rounding { Rounded, round_ingredient, round_quantity, rounded_to }
+import ./stated { Stated }
 import ./stock { Stock }
 
 pub type Scaler {
