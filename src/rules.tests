@@ -513,3 +513,173 @@ test "a step that adds a stated amount says the scaled one" (draws: [u8; 3]) {
   [added] = step.ingredients else panic("expected one ingredient")
   expect step.text.contains("(now {added.display.trim_suffix(" {added.name}")})")
 }
+
+// Part 6: rounding changes only numbers, whatever the words are.
+
+const metric_lines: List<Text> = [
+  "250 g flour",
+  "125 g butter, plus extra",
+  "100 g sugar",
+  "95-101 g rice",
+  "51 g ham",
+  "19 g salt",
+  "75 ml soy sauce",
+  "1/4 kg tomatoes",
+  "3 eggs",
+  "2 cloves garlic",
+]
+
+// Puts one # in place of each number, even "1 1/2".
+fn without_numbers(text: Str) -> Text {
+  var masked = ""
+  for character in text.chars {
+    if not character.is_digit() and character != '/' {
+      masked.push_char(character)
+    } else if masked.ends_with("# ") {
+      _ = masked.pop()
+    } else if not masked.ends_with("#") {
+      masked.add("#")
+    }
+  }
+
+  masked
+}
+
+fn words_of(recipe: Recipe) -> Recipe {
+  Recipe {
+    ..recipe,
+    ingredients: recipe.ingredients.map(listed => Listed {
+      ..listed,
+      amount: listed.amount.map(without_numbers),
+      min_amount: listed.min_amount.map(without_numbers),
+      unused: listed.unused.map(without_numbers),
+    }),
+    steps: recipe.steps.map(step => Step {
+      ..step,
+      text: without_numbers(step.text),
+      ingredients: step.ingredients.map(added => Use {
+        ..added,
+        amount: added.amount.map(without_numbers),
+        display: without_numbers(added.display),
+      }),
+    }),
+    flags: recipe.flags.map(flag => Flag { ..flag, message: without_numbers(flag.message) }),
+    needs: recipe.needs.map(without_numbers),
+  }
+}
+
+// Returns what the steps add of an ingredient, and then what's unused.
+fn parts_of(recipe: Recipe, listed: Listed) -> List<Fraction> {
+  uses = recipe.steps.flat_map(step => step.ingredients).filter(added => added.id == listed.id)
+  uses.filter_map(added => fraction(try added.amount)) + [fraction(listed.unused)]
+}
+
+fn add_up(parts: [Fraction]) -> Fraction {
+  var total = Fraction.of(0)
+  for part in parts { total = total.plus(part) }
+  total
+}
+
+// This is the ticket's rule for one amount, done by counting up.
+fn to_whole(exact: Fraction) -> Fraction {
+  var whole = 0
+  while not Fraction.of(2 * whole + 1, 2).exceeds(exact) { whole += 1 }
+  if whole == 0 { exact } else { Fraction.of(whole) }
+}
+
+fn check_rounded_amounts(exact: Recipe, rounded: Recipe, at: Size) {
+  before = exact.ingredients[at]
+  listed = rounded.ingredients[at]
+  exact_parts = parts_of(exact, before)
+  parts = parts_of(rounded, listed)
+  expect add_up(parts) == fraction(listed.amount)
+  expect parts.map(part => part.is_zero()) == exact_parts.map(part => part.is_zero())
+
+  is_unchanged = listed == before and parts == exact_parts
+  if listed.unit is not some("g" | "ml") or Fraction.of(10).exceeds(fraction(before.amount)) {
+    expect is_unchanged and rounded.needs[at] == exact.needs[at]
+    return
+  }
+
+  // Only amounts under 1 can keep it from adding up in whole numbers.
+  nearest = exact_parts.map(to_whole)
+  whole = to_whole(fraction(before.amount))
+  has_small = exact_parts.any(part => not part.is_zero() and Fraction.of(1).exceeds(part))
+  if has_small and is_unchanged and add_up(nearest) != whole { return }
+
+  expect listed.amount == whole.improper()
+  expect listed.min_amount == before.min_amount.map(low => to_whole(fraction(low)).improper())
+  expect rounded.needs[at].ends_with("{whole.mixed()} {listed.unit else ""} {listed.name}")
+  if add_up(nearest) == whole { expect parts == nearest }
+  for index, part in parts {
+    expect not part.distance(exact_parts[index]).exceeds(Fraction.of(1))
+    expect has_small or part == to_whole(part)
+  }
+}
+
+// Returns each amount in a step's brackets, as in "83 g", without "now", "only" or this name.
+fn brackets_of(step: Step, name: Str) -> List<Text> {
+  step.text.split('(').list()[1..].flat_map(part => {
+    inside = part.cut(')').0.trim_prefix("now ").trim_prefix("only ").trim_suffix(" left")
+    inside.split_text(", ").map(amount => "{amount.trim_suffix(" {name}")}")
+  })
+}
+
+fn amount_shown(added: Use) -> Text { added.display.trim_suffix(" {added.name}") }
+
+fn check_rounded(method: Text, draw: u8) {
+  factor = pick(["1/2", "2/3", "1/3", "1/5", "1/9", "7/6"], draw)
+  scaling = Scaling.by(Factor.read(factor) else panic("it's a factor"))
+  paste = "Ingredients\n{metric_lines.join("\n")}\nMethod\n{method}"
+  exact = convert(words, paste, scaling)[0]
+  rounded = convert(words, paste, scaling, is_rounded: true)[0]
+  expect words_of(rounded) == words_of(exact)
+  for at in 0..exact.ingredients.size { check_rounded_amounts(exact, rounded, at) }
+
+  // The cook reads the numbers that the app gets.
+  for at, step in rounded.steps {
+    for index, added in step.ingredients {
+      if added.unit is not some("g" | "ml") { continue }
+      shown = amount_shown(added)
+      expect " {shown}".ends_with(" {fraction(added.amount).mixed()} {added.unit else ""}")
+      before = exact.steps[at]
+      if brackets_of(before, added.name).has(amount_shown(before.ingredients[index])) {
+        expect brackets_of(step, added.name).has(shown)
+      }
+    }
+  }
+
+  for flag in rounded.flags {
+    if flag.kind is not :left_over { continue }
+    listed = rounded.ingredients[(flag.ingredient else 0) - 1]
+    expect flag.message.contains(" {fraction(listed.unused).mixed()} ")
+  }
+}
+
+test "rounding a jumble changes only its numbers" (jumble: List<u8>, factor: u8) {
+  check_rounded(jumbled(jumble), factor)
+}
+
+test "and so does rounding any verbs, portions and names" (draws: List<[u8; 4]>, factor: u8) {
+  check_rounded(clauses(draws), factor)
+}
+
+// Those seldom share one ingredient out in many parts, or in small ones.
+test "or any parts of one ingredient" (draws: List<(u8, u8)>, factor: u8) {
+  sentences = draws.map(((wording, grams)) => {
+    amount = "{grams % 30 + 1} g"
+    pick(
+      [
+        "Add {amount} flour.",
+        "Add {amount} flour, then {amount} flour.",
+        "Add a quarter of the flour.",
+        "Add a third of the remaining flour.",
+        "Add a third of the remaining dry ingredients.",
+        "Add all but {amount} of the flour.",
+      ],
+      wording,
+    )
+  })
+
+  check_rounded((sentences + ["Stir."]).join(" "), factor)
+}

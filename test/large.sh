@@ -95,3 +95,16 @@ grep -q '"amount": "1/3"' out
 { printf '2 steaks\nsalt\n\nFry the steaks. '; repeat 10000 'Rest the steaks, and rub each with a further 1 fat pinch of salt. '; } > rubs
 "$PROGRAM" --format text --scale 2 rubs > out
 [ "$(grep -c "so it isn't scaled" out)" = 10000 ]
+
+# So does rounding, however many parts have to give way, and however small or long they are.
+"$PROGRAM" --strict --format text --scale 5/3 --round book > out
+[ "$(grep -c '+ 8 g jam' out)" = 5000 ]
+[ "$(grep -c '+ 7 g jam' out)" = 5000 ]
+
+"$PROGRAM" --strict --scale 1000/3 --round halves > out
+grep -q '"amount": "333"' out
+
+{ printf '100000 g flour\n\nAdd '; repeat 20000 '5 g flour, about 5 g, '; echo 'and stir.'; } > parts
+"$PROGRAM" --strict --format text --scale 1/2 --round parts > out
+[ "$(grep -c '+ 2 g flour' out)" = 10000 ]
+[ "$(grep -o '(now 2 g)' out | wc -l)" -eq 20000 ]
