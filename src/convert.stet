@@ -5,7 +5,7 @@ import ./brackets { Note, insert_notes, is_annotated }
 import ./catalog { Catalog, IngredientId }
 import ./choice { name_bare_moves, name_bare_portions, narrow }
 import ./findings { Finding, flag_for }
-import ./fraction { Fraction, value_of }
+import ./fraction { Fraction, Ratio, value_of }
 import ./ingredient { Ingredient }
 import ./keeping { settle_keeping }
 import ./kitchen { Allocation, allocate }
@@ -19,7 +19,8 @@ import ./multiples {
   still_adds_up,
 }
 import ./recipe {
-  Flag, Listed, Recipe, Step, Use, accounts_for, adds_up, amount_used, amounts_used, keeps_words,
+  Flag, Listed, Recipe, Step, Use, accounts_for, adds_up, amount_used, amounts_used, are_same_steps,
+  are_same_uses, differs_only_in_amounts, is_same_listed, is_same_step, is_same_use, keeps_words,
   step_amounts,
 }
 import ./rounding { Rounded }

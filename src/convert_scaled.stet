@@ -18,7 +18,8 @@ fn apply_factor(
   claim match factor {
     none => result == Recipe { ..old recipe, flags: result.flags }
     some(known) if known == Fraction.of(1) => result == old recipe
-    some(known) => is_rounded or is_scaled(result, old recipe, known.ratio())
+    some(_) if is_rounded => differs_only_in_amounts(result, old recipe)
+    some(known) => is_scaled(result, old recipe, known.ratio())
   }
 
   multiple = factor else {

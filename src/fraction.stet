@@ -133,6 +133,11 @@ pub spec fn is_nearest(whole: Ratio, exact: Ratio) -> Bool {
     and (2 * whole.top - 1) * exact.bottom <= 2 * exact.top < (2 * whole.top + 1) * exact.bottom
 }
 
+pub proof fn nearest_to_equal(whole: Ratio, one: Ratio, other: Ratio) {
+  require one.bottom > 0, other.bottom > 0, equals(one, other), is_nearest(whole, one)
+  claim is_nearest(whole, other)
+}
+
 // Returns the nearest whole number, however large. A half goes up.
 pub fn Fraction.nearest_whole(self) -> Fraction {
   claim is_nearest(result.ratio(), @ratio())

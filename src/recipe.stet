@@ -112,3 +112,34 @@ pub spec fn adds_up(recipe: Recipe) -> Bool {
 pub spec fn keeps_words(recipe: Recipe) -> Bool {
   every step in recipe.steps { is_annotated(step.text, step.original) }
 }
+
+pub spec fn is_same_listed(one: Listed, other: Listed) -> Bool {
+  one == Listed { ..other, amount: one.amount, min_amount: one.min_amount, unused: one.unused }
+}
+
+pub spec fn is_same_use(one: Use, other: Use) -> Bool {
+  (one.amount is none) == (other.amount is none)
+    and one == Use { ..other, amount: one.amount, display: one.display }
+}
+
+pub spec fn are_same_uses(one: [Use], other: [Use]) -> Bool {
+  one.size == other.size and every at, added in one { is_same_use(added, other[at]) }
+}
+
+pub spec fn is_same_step(one: Step, other: Step) -> Bool {
+  are_same_uses(one.ingredients, other.ingredients)
+    and one == Step { ..other, text: one.text, ingredients: one.ingredients }
+}
+
+pub spec fn are_same_steps(one: [Step], other: [Step]) -> Bool {
+  one.size == other.size and every at, step in one { is_same_step(step, other[at]) }
+}
+
+// Rule 16 of NOTES.md, apart from the flags and the text that has amounts in it.
+pub spec fn differs_only_in_amounts(one: Recipe, other: Recipe) -> Bool {
+  one.title == other.title
+    and one.notes == other.notes
+    and one.ingredients.size == other.ingredients.size
+    and (every at, listed in one.ingredients { is_same_listed(listed, other.ingredients[at]) })
+    and are_same_steps(one.steps, other.steps)
+}
