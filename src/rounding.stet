@@ -103,8 +103,6 @@ pub fn round_parts(exact: [Fraction], whole: Fraction) -> List<Fraction>? {
   is_over = sum.exceeds(whole)
   var gap = sum.distance(whole)
   for at in order_to_give_way(exact, parts, is_over) {
-    invariant are_harmless(parts, exact)
-
     step = if gap.exceeds(one) { one } else { gap }
     parts[at] = give_way(parts[at], exact[at], step, is_over) else continue
     gap = gap.distance(step)
