@@ -1,10 +1,7 @@
 # Notes
 
 ## Open questions
-- With `--round`, which should give way if the nearest whole numbers don't add up? 250 g scaled by
-  2/3 is listed at 167 g, but its halves are each nearest to 83 g. The ticket asks for the nearest,
-  and rule 1 and SPEC.md for an exact sum. For now the sum wins, so the halves are 83 g and 84 g.
-  "Other rules" says which amount gives way.
+None.
 
 ## Rules that must always hold
 1. An ingredient's step amounts and its unused remainder add up exactly to what the list says, times
