@@ -1496,3 +1496,74 @@ test "a small part of a rounded ingredient is rounded" with scenarios {
     """
   expect_output("--format text --scale 1/3 --round", paste, output)
 }
+
+test "a sentence that begins \"Topping:\" gets the topping's amounts" with scenarios {
+  paste = """
+    Crumb cake
+
+    Ingredients
+    For the cake:
+    200 g flour
+    100 g butter
+    120 g sugar
+    For the topping:
+    80 g flour
+    50 g butter
+    30 g sugar
+
+    Method
+    1. Topping: rub the butter into the flour. Stir in the sugar.
+    2. Cake: melt the butter. Add the flour and sugar.
+    """
+  output = """
+    Crumb cake
+
+    1. Topping: rub the butter (50 g) into the flour (80 g).
+       + 50 g butter
+       + 80 g flour
+    2. Stir in the sugar (30 g).
+       + 30 g sugar
+    3. Cake: melt the butter (100 g).
+       + 100 g butter
+    4. Add the flour (200 g) and sugar (120 g).
+       + 200 g flour
+       + 120 g sugar
+
+    """
+  expect_output("--format text --strict", paste, output)
+}
+
+test "so does one that begins \"Prepare the topping\"" with scenarios {
+  paste = """
+    Crumb cake
+
+    Ingredients
+    For the cake:
+    200 g flour
+    100 g butter
+    120 g sugar
+    For the topping:
+    80 g flour
+    50 g butter
+    30 g sugar
+
+    Method
+    Prepare the topping by rubbing the butter into the flour. Stir in the sugar. For the cake, melt the butter. Add the flour and sugar.
+    """
+  output = """
+    Crumb cake
+
+    1. Prepare the topping by rubbing the butter (50 g) into the flour (80 g).
+       + 50 g butter
+       + 80 g flour
+    2. Stir in the sugar (30 g).
+       + 30 g sugar
+    3. For the cake, melt the butter (100 g).
+       + 100 g butter
+    4. Add the flour (200 g) and sugar (120 g).
+       + 200 g flour
+       + 120 g sugar
+
+    """
+  expect_output("--format text --strict", paste, output)
+}
