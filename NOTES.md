@@ -137,6 +137,8 @@ None.
 - In README.md's rule for pepper, "half the pepper" and "the sliced pepper" count as "the pepper".
   "The ground pepper", "the cracked pepper" and "the peppers" don't.
 - A heading in the list, such as "For the sauce", makes a group, and settles which butter is meant.
+  How a sentence opens, as in "Topping:", wins over a "for the cake" in it, and over the heading of
+  the method that it's under, until the next heading.
 - A range such as "2-3 tbsp" is counted at its upper end. Using just the lower end isn't flagged.
 - An ingredient with no amount is attached without one, and again for each "season with salt".
 - "Plus extra" isn't counted, even with an amount. It covers greasing, dusting and "a little".

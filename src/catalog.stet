@@ -3,7 +3,7 @@ import ./ingredient { Ingredient, Name }
 import ./measure { Unit }
 import ./phrases { Found, Phrases }
 import ./quantity { skip_any }
-import ./tokens { Token, is_word_at, key_at, tokenize }
+import ./tokens { Token, key_at, tokenize }
 import ./vocabulary { FoodId, Vocabulary }
 
 // A long name is shortened to at most this many of its last words.
@@ -37,7 +37,9 @@ pub fn Catalog.new(vocabulary: Vocabulary, title: Text?, ingredients: [Ingredien
   for at, ingredient in ingredients {
     id = IngredientId.at(catalog.ingredients, at)
     if ingredient.section is some(heading) {
-      catalog.sections.put(subject(vocabulary, heading), heading)
+      name = section_name(vocabulary, tokenize(heading))
+      catalog.sections.put(first_words(name), heading)
+      catalog.sections.put(name, heading)
     }
 
     for name in ingredient.names {
@@ -67,17 +69,31 @@ pub fn Catalog.is_made_here(self, name: [Token]) -> Bool {
 
 // Finds the list's heading for the same thing as a heading in the method.
 pub fn Catalog.section_like(self, vocabulary: Vocabulary, heading: Str) -> Text? {
-  @sections.get(subject(vocabulary, heading))
+  name = section_name(vocabulary, tokenize(heading))
+  @sections.get(name) else @sections.get(first_words(name))
 }
 
-// Returns the "icing" of "For the icing", "Make the icing" or "Icing ingredients".
-fn subject(vocabulary: Vocabulary, heading: Str) -> List<Token> {
-  tokens = tokenize(heading)
-  start =
-    tokens.find_where(token => token.key is not "for" | "to" | "make" | "the") else tokens.size
+// Finds the list's heading that these words name, if that's all they do.
+pub fn Catalog.section_called(self, vocabulary: Vocabulary, label: [Token]) -> Text? {
+  @sections.get(section_name(vocabulary, label))
+}
+
+// Returns the "icing" of "For the icing", "Prepare the icing" or "Icing ingredients".
+fn section_name(vocabulary: Vocabulary, heading: [Token]) -> List<Token> {
+  var start = 0
+  while key_at(heading, start) is "for" | "to" | "make" | "the"
+      or (key_at(heading, start) == "prepare" and key_at(heading, start + 1) == "the") {
+    start += 1
+  }
+
   var end = start
-  while is_word_at(tokens, end) and not vocabulary.has(:everything, tokens, end) { end += 1 }
-  copy tokens[start..end]
+  while end < heading.size and not vocabulary.has(:everything, heading, end) { end += 1 }
+  copy heading[start..end]
+}
+
+// Returns the "icing" of "icing (optional)".
+fn first_words(name: [Token]) -> [Token] {
+  name[..name.find_where(token => token.kind is not :word) else name.size]
 }
 
 // "Large chicken thighs" can be "chicken thighs", "chicken" or "thighs". A food that the vocabulary

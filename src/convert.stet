@@ -55,8 +55,14 @@ fn convert_draft(
 
   catalog = draft.catalog(vocabulary)
   sentences = draft.method.flat_map(paragraph => {
-    split_sentences(vocabulary, catalog, paragraph.text)
-      .map(text => Passage { heading: paragraph.heading, text })
+    texts = split_sentences(vocabulary, catalog, paragraph.text)
+    List.filled_by(texts.size, at => {
+      Passage {
+        heading: paragraph.heading,
+        text: texts[at],
+        is_first: paragraph.is_first and at == 0,
+      }
+    })
   })
 
   var mentions = find_mentions(vocabulary, catalog, sentences)

@@ -9,7 +9,11 @@ import ./tokens { is_capitalized, tokenize }
 import ./vocabulary { Vocabulary }
 
 // `heading` is the one that the text is under, such as "For the icing".
-pub data Passage { heading: Text?, text: Text }
+pub data Passage {
+  heading: Text?,
+  text: Text,
+  is_first: Bool = false,  // It's the first of the method's under that heading.
+}
 
 pub data Draft {
   title: Text? = none,
@@ -170,7 +174,8 @@ fn Sorter.add_instruction(edit self, line: Line) {
       and (line.continues(@vocabulary, before) or @is_wrapped_at_unit(before, line)) {
     @draft.method[@draft.method.size - 1].text.add(" {line.text}")
   } else {
-    @draft.method.push(Passage { heading: @heading, text: line.text })
+    is_first = @last_instruction is none
+    @draft.method.push(Passage { heading: @heading, text: line.text, is_first })
   }
 
   @last_instruction = line

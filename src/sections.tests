@@ -64,3 +64,9 @@ test "any other naming of a part chooses nothing" {
   expect added(list_of_parts(0), "Cake:\nFind a pan for the caramel. Melt the butter.")
     == ["", "100 g butter"]
 }
+
+test "a name with a number or a mark in it chooses its own part" {
+  list = "## Layer 1\n10 g butter\n## Layer 2\n20 g butter\n## Salt & seeds\n30 g butter"
+  method = "Salt & seeds: melt the butter. Layer 1: melt the butter. Layer 2: melt the butter."
+  expect added(list, method) == ["30 g butter", "10 g butter", "20 g butter"]
+}
