@@ -1567,3 +1567,43 @@ test "so does one that begins \"Prepare the topping\"" with scenarios {
     """
   expect_output("--format text --strict", paste, output)
 }
+
+test "an amount after a name and its note is scaled" with scenarios {
+  paste = """
+    Potato bake
+
+    Ingredients
+    Milk (whole): 200 ml
+    Butter, softened: 100 g
+    Onions, chopped - 2
+    Flour (plain) 50 g
+    Potatoes, cut in 4
+
+    Method
+    Melt half the butter. Fry the onions. Stir in the flour and milk. Add the potatoes and the remaining butter.
+    """
+  output = """
+    Potato bake
+    Scaled by 2. Times and pan sizes are as written.
+
+    You need:
+    - 400 ml Milk
+    - 200 g Butter
+    - 4 Onions
+    - 100 g Flour
+    - Potatoes
+
+    1. Melt half the butter (100 g).
+       + 100 g Butter
+    2. Fry the onions (4).
+       + 4 Onions
+    3. Stir in the flour (100 g) and milk (400 ml).
+       + 100 g Flour
+       + 400 ml Milk
+    4. Add the potatoes and the remaining butter (100 g).
+       + Potatoes
+       + 100 g Butter
+
+    """
+  expect_output("--format text --scale 2", paste, output)
+}
