@@ -1070,3 +1070,55 @@ test "\"a further\" is read as \"another\" is" {
 
   expect further == another
 }
+
+// Shows all the amounts of a recipe, and its kinds of flag.
+fn amounts_of(paste: Str, is_scaled: Bool) -> List<Text> {
+  factor = Factor.read(if is_scaled { "2/3" } else { "1" }) else panic("it's a factor")
+  convert(words, paste, :by(factor)).flat_map(recipe => {
+    listed = recipe.ingredients.map(entry => {
+      [entry.min_amount, entry.amount, entry.unit, entry.unused].map(part => part else "").join("|")
+    })
+
+    listed + outcomes(recipe) + recipe.flags.map(flag => "{flag.kind.name}")
+  })
+}
+
+// Returns an amount, a name, and a method that uses some of it.
+fn listed_food(draws: [u8; 2]) -> (Text, Text, Text) {
+  (amounts, name, method) = [
+    ("200 ml|1 1/2 cups|½ l|2-3 tbsp|about 200ml|1 cup (240 g)", "Milk", "Add 1 tbsp milk."),
+    ("100 g|1 lb 2 oz|1.000 g|100 - 150 g|half a pound", "Butter", "Add half the butter."),
+    ("2|two|1/2|2 or 3|a dozen", "Onions", "Fry the onions."),
+    ("400 g tin|2 x 400 g tins|1 (14 oz) can", "Tomatoes", "Add 200 g tomatoes."),
+    ("3|2-3", "Garlic cloves", "Add a clove of garlic."),
+    ("a pinch|pinch|1 tsp|a little", "Salt", "Add the salt."),
+    ("50 g|2 tbsp", "Gochujang", "Add the gochujang."),
+    ("1 cup|2 tbsp", "Flour", "Dust a tin with flour. Mix the dry ingredients. Add 10 g flour."),
+  ][Int(draws[0]) % 8]
+  (pick(amounts, draws[1]), name, method)
+}
+
+test "an amount after a name and its note is the same as one before them" (
+  foods: [u8; 2],
+  draws: [u8; 3],
+  is_scaled: Bool,
+) {
+  (amount, name, method) = listed_food(foods)
+  note = pick(
+    "|, chopped| (plain)| (cold), cut up|, cut in 4| (70%)|, 2% fat| (120 g)|, for frying"
+      + "|, plus 20 g extra|, 2 cm cubes| (at 20 C: no more)| - the best| at room temperature",
+    draws[0],
+  )
+  after = pick("|, divided| (optional)|.", draws[1])
+  lines: List<Text> = [
+    "{name}{note}: {amount}{after}",
+    "{name}{note} – {amount}{after}",
+    "| {name}{note} | {amount}{after} |",
+    "- **{name}**{note}{if note.ends_with(")") { "" } else { ":" }} {amount}{after}",
+  ]
+
+  line = lines[Int(draws[2]) % lines.size]
+  first = "{amount} {name}{note}{after}"
+  expect (line, amounts_of("Ingredients\n{line}\n1 egg\nMethod\n{method}", is_scaled))
+    == (line, amounts_of("Ingredients\n{first}\n1 egg\nMethod\n{method}", is_scaled))
+}
