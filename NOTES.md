@@ -35,6 +35,8 @@ None.
     flag, and no amount becomes 0.
 17. Where a step's bracket and its "+" line give the same number and unit without `--round`, they do
     with it.
+18. Writing a line's amount after its name and note gives the same amounts as writing it first,
+    scaled or not.
 
 ## Other rules
 - The app reads JSON of our own design, which README.md describes.
@@ -61,6 +63,9 @@ None.
 - A line of the list can hold several ingredients, each with its own note. One that the vocabulary
   lacks needs a weight or a volume. "2 eggs plus 1 yolk" is two. A label such as "Topping:" before
   a quantity is a note, and makes no group.
+- If a line has a number in its note too, as in "Flour (120 g): 1 cup" or "Steaks, 200 g each: 2",
+  the later amount is the line's. It isn't if words follow it, as in "Eggs (3) - 1 for glazing", if
+  it's after "plus", or if both are weights or volumes with no bracket, as in "Flour 200 g - 7 oz".
 - "Thick", "thin", "fat" and "plump" describe a unit that's straight after them, as "large" does,
   even one that the vocabulary lacks, as in "2 thick strips of ham". Elsewhere they're part of a
   name, as in "thick cream" or "add the fat piece by piece".

@@ -1,9 +1,11 @@
 // Reads the lines of an ingredient list.
+part ingredient_trailing
+
 import unicode
 import ./fraction { Fraction }
 import ./measure { Equivalence, Measure, Unit }
 import ./phrases { Found }
-import ./quantity { Quantity, read_count, read_quantity, read_unit, skip_any }
+import ./quantity { Quantity, most_cups, read_count, read_quantity, read_unit, skip_any }
 import ./tokens {
   Token, is_word_at, key_at, plural, singular, singular_if_regular, tokenize, wording,
 }
@@ -27,9 +29,10 @@ pub data Ingredient {
   quantity: Quantity?,  // none for "salt, to taste"
   section: Text? = none,
   note: Text = "",
-  has_extra: Bool = false,   // "plus extra for dusting"
-  is_aside: Bool = false,    // "for frying" or "to serve"
-  state: State? = State {},  // none if the line leaves it in doubt
+  has_extra: Bool = false,       // "plus extra for dusting"
+  is_aside: Bool = false,        // "for frying" or "to serve"
+  state: State? = State {},      // none if the line leaves it in doubt
+  has_note_first: Bool = false,  // "Milk (whole): 200 ml"
 }
 
 // Returns true for "unsalted butter", and false for "vegan butter".
@@ -141,13 +144,13 @@ pub fn Ingredient.equivalences(self, vocabulary: Vocabulary) -> List<Equivalence
 // A line can hold several, as in "salt and pepper" or "2 eggs, 100 g flour". It always gives at
 // least one, so that nothing drops off the list.
 pub fn parse_line(vocabulary: Vocabulary, line: Str) -> List<Ingredient> {
-  var reader = LineReader { vocabulary, line, tokens: tokenize(line) }
+  var reader = LineReader { vocabulary, line, tokens: tokenize_line(vocabulary, line) }
   var ingredients = List<Ingredient>()
   loop {
     start = reader.at
-    var ingredient = reader.read_ingredient() else break
+    var (ingredient, between) = reader.read_ingredient() else break
     (end, next) = reader.find_next(ingredient) else (reader.tokens.size, reader.tokens.size)
-    ingredient.add_note(vocabulary, line, reader.tokens[reader.at..end])
+    ingredient.add_note(vocabulary, line, between, reader.tokens[reader.at..end])
     ingredient.state = read_state(reader.tokens[start..end], ingredient.note)
     is_whole_line = start == 0 and end == reader.tokens.size
     ingredient.line = if is_whole_line { line } else { wording(line, reader.tokens[start..end]) }
@@ -162,12 +165,34 @@ pub fn parse_line(vocabulary: Vocabulary, line: Str) -> List<Ingredient> {
   }
 }
 
-// `rest` is what follows its name and quantity.
-fn Ingredient.add_note(edit self, vocabulary: Vocabulary, line: Str, rest: [Token]) {
+// A table may have a number and its unit in columns of their own, so the bar between is left out.
+fn tokenize_line(vocabulary: Vocabulary, line: Str) -> List<Token> {
+  var tokens = tokenize(line), column = 0
+  for at in 0..tokens.size {
+    if tokens[at].key != "|" { continue }
+    is_number = read_count(vocabulary, tokens, column)?.end == at
+    if is_number and vocabulary.units.find(tokens, at + 1) is not none { tokens[at].key.clear() }
+    column = at + 1
+  }
+
+  tokens.retain(token => not token.key.is_empty())
+  tokens
+}
+
+// `between` is what's between its name and a quantity after that, and `after` what follows both.
+fn Ingredient.add_note(
+  edit self,
+  vocabulary: Vocabulary,
+  line: Str,
+  between: [Token],
+  after: [Token],
+) {
   is_labelled_aside = @note.lower_ascii().starts_with("to ")  // "To serve: 2 tbsp cream"
-  @note = join_notes(@note, note_from(line, rest))
+  @note = join_notes(join_notes(@note, note_from(line, between)), note_from(line, after))
+  @has_note_first = not between.is_empty()
+  rest = between + after
   @has_extra = @quantity is not none and vocabulary.appears(:extra, rest)
-  purpose = skip_any(rest, 0, [",", "(", "-"])
+  purpose = skip_any(rest, 0, [",", "(", "-", "|"])
   @is_aside = is_labelled_aside
     or (key_at(rest, purpose) is "for" | "to" and key_at(rest, purpose + 1) != "taste")
 }
@@ -188,7 +213,7 @@ pub fn join_notes(first: Str, second: Str) -> Text {
 }
 
 fn note_from(line: Str, rest: [Token]) -> Text {
-  note = wording(line, rest).trim_chars(ascii_set(" ,;:-."))
+  note = wording(line, rest).trim_chars(ascii_set(" ,;:-.|"))
   if note.strip_prefix("(")?.strip_suffix(")") is some(inner) and not inner.has('(') {
     return inner
   }
@@ -206,14 +231,16 @@ type LineReader {
 
 fn LineReader.key(self) -> Str { key_at(@tokens, @at) }
 
-// Reads as far as the note, and leaves `line` to the caller.
-fn LineReader.read_ingredient(edit self) -> Ingredient? {
+// Reads its name and its quantity, and returns any note between them too. It leaves the notes and
+// `line` to the caller.
+fn LineReader.read_ingredient(edit self) -> (Ingredient, List<Token>)? {
   @skip_marks()
   parts = join_notes(@read_label(), @read_parts())
+  first = @at
   var quantity = @read_leading_quantity()
   note = join_notes(parts, @read_brackets())
   if @key() == "each" { @shared_quantity = quantity }
-  @at = skip_any(@tokens, skip_any(@tokens, @at, ["each"]), ["of"])
+  @at = skip_any(@tokens, skip_any(@tokens, @at, ["each"]), ["of", "|"])
 
   start = @at
   var names: List<Name> = [try @read_name()]
@@ -227,22 +254,34 @@ fn LineReader.read_ingredient(edit self) -> Ingredient? {
     })
   }
 
-  var label_end = @at
-  if edit quantity is some(leading) {
-    leading.end = @at
-    if names is [name] and @unit_ending(name, leading) is some(unit) {
-      leading.measure.unit = unit
-      names = [describe(@vocabulary, name.tokens[..name.tokens.size - 1])]
-      label_end -= 1
-    }
-
-    leading.read_alternatives(@vocabulary, @tokens)
-    @at = leading.end
-  } else {
-    quantity = @read_trailing_quantity() else @shared_quantity
+  name_end = @at
+  label = wording(@line, @tokens[start..name_end])
+  var ingredient = Ingredient { line: "", label, names, quantity, note }
+  var between = List<Token>()
+  if @quantity_after(first, ingredient) is some(set_off) {
+    between.extend(@tokens[name_end..set_off.note_end])
+    ingredient.quantity = set_off.quantity
+    @at = set_off.quantity.end
+  } else if quantity is none {
+    ingredient.quantity = @read_adjoining_quantity()
   }
 
-  Ingredient { line: "", label: wording(@line, @tokens[start..label_end]), names, quantity, note }
+  // The name may end with the unit, and be followed by the same amount in another.
+  if edit ingredient.quantity is some(own) {
+    if ingredient.names is [name] and @unit_ending(name, own) is some(unit) {
+      own.measure.unit = unit
+      ingredient.names = [describe(@vocabulary, name.tokens[..name.tokens.size - 1])]
+      ingredient.label = wording(@line, @tokens[start..name_end - 1])
+    }
+
+    own.end = name_end
+    own.read_alternatives(@vocabulary, @tokens)
+    @at = max(@at, own.end)
+  } else {
+    ingredient.quantity = @shared_quantity
+  }
+
+  (ingredient, between)
 }
 
 // Skips a picture or any other mark that the line begins with.
@@ -290,9 +329,15 @@ fn LineReader.read_brackets(edit self) -> Text {
   note_from(@line, @tokens[replace(edit @at, end)..end])
 }
 
+// Returns true for "half-and-half", "00 flour" or "2% milk", which begin like amounts.
+fn LineReader.begins_name(self, at: Size) -> Bool {
+  @vocabulary.food_names.find(@tokens, at) is not none
+    or key_at(@tokens, at) == "00"
+    or key_at(@tokens, at + 1) == "%"
+}
+
 fn LineReader.read_leading_quantity(edit self) -> Quantity? {
-  if @vocabulary.food_names.find(@tokens, @at) is not none { return none }  // "half-and-half"
-  if @key() == "00" or key_at(@tokens, @at + 1) == "%" { return none }  // "00 flour" or "2% milk"
+  if @begins_name(@at) { return none }
   if @vocabulary.skip(:vague, @tokens, @at) is some(end) {
     next = skip_any(@tokens, end, ["of"])
     @at = @unit_before_name(next)?.end else next
@@ -344,15 +389,6 @@ fn LineReader.unit_ending(self, name: Name, quantity: Quantity) -> Unit? {
   if unit.dimension is :count(_) { unit } else { none }
 }
 
-// Reads the end of "flour: 200 g", "butter (50 g)" or "eggs x2".
-fn LineReader.read_trailing_quantity(edit self) -> Quantity? {
-  quantity =
-    try read_quantity(@vocabulary, @tokens, skip_any(@tokens, @at, [":", "-", "(", ",", "x", "="]))
-  if @key() == "," and @food_at(quantity.end) is not none { return none }
-  @at = if @key() == "(" { skip_any(@tokens, quantity.end, [")"]) } else { quantity.end }
-  quantity
-}
-
 fn LineReader.read_name(edit self) -> Name? {
   end = try @name_end(@at)
   describe(@vocabulary, @tokens[replace(edit @at, end)..end])
@@ -399,31 +435,39 @@ fn LineReader.find_next(self, previous: Ingredient) -> (Size, Size)? {
   for at in @at..@tokens.size {
     key = @tokens[at].key
     depth += if key == "(" { 1 } else if key == ")" { -1 } else { 0 }
-    if depth > 0 or (key is not "," | ";" | "plus" | "+" and (key != "and" or at > @at)) {
-      continue
-    }
-
-    joiner = skip_any(@tokens, at, [",", ";"])
-    next = skip_any(@tokens, joiner, ["and", "plus", "+"])
-    is_plus = key_at(@tokens, joiner) is "plus" | "+"
-    follows = if read_quantity(@vocabulary, @tokens, next) is some(quantity) {
-      if is_plus {
-        @is_another_food(quantity.end, previous)
-      } else {
-        @is_measured_food(next, quantity)
-      }
-    } else {
-      at == @at and not is_plus and @is_bare_food(next, previous)
-    }
-
-    is_remark = at > @at and not is_plus and key_at(@tokens, next) is "a" | "an"
-    if follows and not is_remark { return (at, next) }
+    if depth > 0 { continue }
+    if @next_after(at, previous) is some(next) { return (at, next) }
 
     // "2 lemons, 1 juiced, 1 lemon sliced" only says what becomes of those two.
-    if not is_plus and @is_breakdown(next) { return none }
+    if @skip_joiner(at) is some((next, false)) and @is_breakdown(next) { return none }
   }
 
   none
+}
+
+// Skips a comma, "and" or "plus", and says whether it's "plus".
+fn LineReader.skip_joiner(self, at: Size) -> (Size, Bool)? {
+  key = @tokens[at].key
+  if key is not "," | ";" | "plus" | "+" and (key != "and" or at > @at) { return none }
+  joiner = skip_any(@tokens, at, [",", ";"])
+  (skip_any(@tokens, joiner, ["and", "plus", "+"]), key_at(@tokens, joiner) is "plus" | "+")
+}
+
+// If what's at `at` joins another ingredient on, returns where that begins.
+fn LineReader.next_after(self, at: Size, previous: Ingredient) -> Size? {
+  (next, is_plus) = try @skip_joiner(at)
+  follows = if read_quantity(@vocabulary, @tokens, next) is some(quantity) {
+    if is_plus {
+      @is_another_food(quantity.end, previous)
+    } else {
+      @is_measured_food(next, quantity)
+    }
+  } else {
+    at == @at and not is_plus and @is_bare_food(next, previous)
+  }
+
+  is_remark = at > @at and not is_plus and key_at(@tokens, next) is "a" | "an"
+  if follows and not is_remark { next } else { none }
 }
 
 // Returns true for "1 juiced" or "2 whole", with no name after it.

@@ -149,3 +149,61 @@ test "a measure can be taken away" {
 test "a dot or a space can mark a thousand grams" {
   expect reading(each("1.000 g carrots", "1 000 g carrots")) == "1000 g|carrots|"
 }
+
+test "what's between a name and its amount is its note" {
+  expect reading(
+    each(
+      "Milk (whole): 200 ml",
+      "Milk, whole - 200 ml",
+      "Milk (whole), 200 ml",
+      "| Milk | whole | 200 | ml |",
+    )
+  ) == "200 ml|Milk|whole"
+  expect reading(each("| Flour | 500 g |", "| 500 g | Flour |", "500 | g | Flour"))
+    == "500 g|Flour|"
+  expect reading("Eggs (large) x2, beaten") == "2|Eggs|large, beaten"
+  expect reading("Potatoes, cut in 4 - 500 g") == "500 g|Potatoes|cut in 4"
+  expect reading("| Salt, no. 2 | pinch |") == "1 pinch|Salt|no. 2"
+  expect reading("Butter, cut in 4 - 100 - 150 g") == "100 to 150 g|Butter|cut in 4"
+  expect reading("Oil, olive: 2 tbsp") == "2 tbsp|Oil|olive"
+  expect reading("Cloves of garlic, crushed: 2") == "2 cloves|garlic|crushed"
+  expect reading("Leg of lamb (boned): 2 kg") == "2 kg|lamb|boned"
+}
+
+test "but a note's own number isn't the amount" {
+  note = each(
+    "cut in 4",
+    "cut in 4 - 6 pieces",
+    "cut in 4-6",
+    "diced - 2 cm cubes",
+    "cooked - 2 days old",
+    "warm: 40 C",
+    "warm: 40°C",
+    "waxy - 70% of them",
+    "mashed 1:2",
+    "new - a must",
+    "diced: a few",
+    "diced - half for the top",
+    "diced - 2 of them",
+    "cut up - 2 x 3 cm",
+    "cut up, Butter: 100 g",
+  )
+  expect reading("Potatoes, {note}") == "|Potatoes|{note}"
+}
+
+test "nor does a later amount replace one that's plainly the line's" {
+  rest = each(
+    ": 200 g - 50 g",
+    " 200 g - 7 oz",
+    " (200 g) - 20 g for dusting",
+    " (200 g), plus extra: 20 g",
+  )
+  expect reading("Flour{rest}").starts_with("200 g|Flour|")
+  expect reading("Pinch of salt - 1 g") == "1 pinch|salt|1 g"
+}
+
+test "each name on a line has the amount after its own note" {
+  expect reading("Milk (whole): 200 ml, Butter, soft: 9 g") == "200 ml|Milk|whole + 9 g|Butter|soft"
+  expect reading("Salt (fine), 2 eggs") == "|Salt|fine + 2|eggs|"
+  expect reading("Eggs 2 and sugar: 100 g") == "2|Eggs| + 100 g|sugar|"
+}

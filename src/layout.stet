@@ -3,7 +3,7 @@
 // line reads.
 import ./catalog { Catalog }
 import ./ingredient { Ingredient, parse_line }
-import ./line { Line, Part, read_lines }
+import ./line { Gap, Line, Part, read_lines }
 import ./stops { is_unit_stop, unit_ends_sentence }
 import ./tokens { is_capitalized, tokenize }
 import ./vocabulary { Vocabulary }
@@ -56,7 +56,7 @@ fn title_position(vocabulary: Vocabulary, lines: [Line]) -> Size {
     is_long_title = line.is_phrase() and (line.marker is :heading or is_headline(line.text))
     (line.marker is :heading or line.follows_gap)
       and (line.is_short_phrase() or is_long_title)
-      and line.is_title(vocabulary, true)
+      and line.is_title(vocabulary, :list_heading)
   }) else lines.size
 }
 
@@ -76,12 +76,16 @@ fn sort_lines(vocabulary: Vocabulary, lines: [Line]) -> Draft {
     first_listed: lines.find_where(line => line.is_plainly_listed()) else 0,
   }
 
+  gap: Gap = if list_heading is not none {
+    :list_heading
+  } else if lines.get(1)?.follows_gap != false {
+    :blank_line
+  } else {
+    :nothing
+  }
+
   for at, line in lines {
-    if at == 0
-        and line.is_title(
-          vocabulary,
-          list_heading is not none or lines.get(1)?.follows_gap != false,
-        ) {
+    if at == 0 and line.is_title(vocabulary, gap) {
       sorter.draft.title = line.text
     } else {
       sorter.add(at, line)

@@ -171,3 +171,9 @@ test "a wrapped 1 is a step's number after the list, and not after prose that na
   listed = "2 large eggs, at room temperature and very lightly beaten"
   expect sorted("{listed}\n1. Fry them.") == [" / {listed} / Fry them. / "]
 }
+
+test "a name, a note and a number are a title only above the list's heading" {
+  expect sorted("Ham, baked - 2 ways\nIngredients\n9 g ham\nBake.")
+    == ["Ham, baked - 2 ways / 9 g ham / Bake. / "]
+  expect sorted("Ham, diced - 9 g\n\nFry the ham.") == [" / Ham, diced - 9 g / Fry the ham. / "]
+}

@@ -30,6 +30,9 @@ pub data Line {
 
 pub type Part = front | list | method | notes
 
+// What comes between a line and the ingredients below it.
+pub type Gap = nothing | blank_line | list_heading
+
 // A line that begins like a numbered step. It's doubtful if it may only end the line before.
 data Numbered { number: Int, is_doubtful: Bool }
 
@@ -279,8 +282,7 @@ pub fn Line.is_instruction(self, vocabulary: Vocabulary) -> Bool {
     or (@marker is not :bullet and @tokens.size > 4 and is_sentence)
 }
 
-// `is_apart` says that a blank line or a heading comes between this line and the ingredients.
-pub fn Line.is_title(self, vocabulary: Vocabulary, is_apart: Bool) -> Bool {
+pub fn Line.is_title(self, vocabulary: Vocabulary, gap: Gap) -> Bool {
   if @part_heading(vocabulary) is not none or @is_fact(vocabulary) or @is_timing(vocabulary) {
     return false
   }
@@ -294,9 +296,10 @@ pub fn Line.is_title(self, vocabulary: Vocabulary, is_apart: Bool) -> Bool {
   ingredient = parse_line(vocabulary, @text)[0]
   quantity = ingredient.quantity else return true
   if vocabulary.seconds.find(@tokens, 1) is not none { return true }
+  if gap is :list_heading and ingredient.has_note_first { return true }  // "Ham, baked - 2 ways"
   quantity.measure.unit.is_item()
     and not ingredient.is_just_food()
-    and (is_apart or @tokens[0].kind is :word)
+    and (gap is not :nothing or @tokens[0].kind is :word)
 }
 
 // Returns true if the break before this line is only where a long line was wrapped.

@@ -241,11 +241,16 @@ pub fn Quantity.read_alternatives(edit self, vocabulary: Vocabulary, tokens: [To
 }
 
 // Turns the 400 g of "400 g tin" into one tin of that size.
-fn Quantity.read_container(edit self, vocabulary: Vocabulary, tokens: [Token]) {
+pub fn Quantity.read_container(
+  edit self,
+  vocabulary: Vocabulary,
+  tokens: [Token],
+  is_after_name: Bool = false,
+) {
   if @low is not none or @measure.unit.dimension is :count(_) { return }
   unit = vocabulary.units.find(tokens, @end) else return
-  is_before_name = tokens.get(unit.end)?.kind == :word and not tokens[@end].is_plural
-  if unit.meaning.dimension is not :count(_) or not is_before_name { return }
+  has_name = is_after_name or tokens.get(unit.end)?.kind == :word
+  if unit.meaning.dimension is not :count(_) or not has_name or tokens[@end].is_plural { return }
 
   size = replace(edit @measure, Measure { amount: Fraction.of(1), unit: unit.meaning })
   @equivalences.push(Equivalence { one: @measure, other: size })
