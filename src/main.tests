@@ -1607,3 +1607,57 @@ test "an amount after a name and its note is scaled" with scenarios {
     """
   expect_output("--format text --scale 2", paste, output)
 }
+
+test "so is one in a table, on the line above, or before a name like a verb" with scenarios {
+  paste = """
+    Bread
+
+    Ingredients
+    | Flour | 500 g |
+    | Milk | 300 ml |
+
+    Method
+    Mix the flour and milk.
+
+    Omelette
+
+    Ingredients
+    2
+    eggs
+    20 g
+    butter
+    2 Brown onions.
+
+    Method
+    Melt the butter. Fry the onions. Add the eggs.
+    """
+  output = """
+    Bread
+    Scaled by 3. Times and pan sizes are as written.
+
+    You need:
+    - 1500 g Flour
+    - 900 ml Milk
+
+    1. Mix the flour (1500 g) and milk (900 ml).
+       + 1500 g Flour
+       + 900 ml Milk
+
+    Omelette
+    Scaled by 3. Times and pan sizes are as written.
+
+    You need:
+    - 6 eggs
+    - 60 g butter
+    - 6 Brown onions
+
+    1. Melt the butter (60 g).
+       + 60 g butter
+    2. Fry the onions (6).
+       + 6 Brown onions
+    3. Add the eggs (6).
+       + 6 eggs
+
+    """
+  expect_output("--format text --scale 3", paste, output)
+}
