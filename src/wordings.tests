@@ -1122,3 +1122,34 @@ test "an amount after a name and its note is the same as one before them" (
   expect (line, amounts_of("Ingredients\n{line}\n1 egg\nMethod\n{method}", is_scaled))
     == (line, amounts_of("Ingredients\n{first}\n1 egg\nMethod\n{method}", is_scaled))
 }
+
+test "a line of the list is the same if it's broken after its amount" (
+  lines: [u8; 3],
+  draws: [u8; 4],
+  is_scaled: Bool,
+) {
+  var whole = "", broken = ""
+  for line in lines {
+    parts = pick(
+      "2;eggs|1/2;lemon|1;½;cups;milk|20 g;butter|200;g;flour|2-3;tbsp;oil|a pinch;salt"
+        + "|2;cloves;garlic|2;400 g tins tomatoes|400 g tin;chickpeas|3 large;onions, sliced"
+        + "|1.5;kohlrabi (200 g each)|100 g;70% chocolate|1 cup;(200 g);rice|250 g;dough",
+      line,
+    )
+    whole.add("{parts.replace(";", " ")}\n")
+    broken.add("{parts.replace(";", pick("\n|\n\n|\n- ", draws[0]))}\n")
+  }
+
+  top = pick("Ingredients\n|Stew\n\nIngredients\nFor the stew:\n|Stew\n\n|", draws[1])
+  method =
+    pick("Method\n|\n|\n1\n", draws[2]) + pick("Mix everything.|Fry half the eggs.", draws[3])
+  expect (broken, amounts_of(top + broken + method, is_scaled))
+    == (broken, amounts_of(top + whole + method, is_scaled))
+}
+
+test "a name that begins like a verb keeps its count, between the headings" {
+  name = each("Brown onions", "Butter beans", "Roast potatoes, cold", "Cream crackers")
+  count = each("1", "2", "1.5")
+  expect amounts_of("Ingredients\n{each("", "- ")}{count} {name}.\nMethod\nMix everything.", true)
+    == amounts_of("Ingredients\n{count} {name}\nMethod\nMix everything.", true)
+}
