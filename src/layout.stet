@@ -4,6 +4,7 @@
 import ./catalog { Catalog }
 import ./ingredient { Ingredient, parse_line }
 import ./line { Gap, Line, Part, read_lines }
+import ./lone_amounts { is_lone_amount, join_amount }
 import ./stops { is_unit_stop, unit_ends_sentence }
 import ./tokens { is_capitalized, tokenize }
 import ./vocabulary { Vocabulary }
@@ -109,6 +110,7 @@ type Sorter {
   part: Part = :front,
   heading: Text? = none,
   is_heading_used: Bool = false,
+  has_lone_amount: Bool = false,  // The last line of the list is waiting for its name.
   last_instruction: Line? = none,
   last_step: Int? = none,    // the latest number, unless that was outside the method
   catalog: Catalog? = none,  // It's only made if a line of the method ends with a unit's full stop.
@@ -144,24 +146,43 @@ fn Sorter.add_content(edit self, at: Size, line: Line) {
   }
 
   if @part is :front { @part = :list }
-  if line.is_subheading(@vocabulary) {
-    return @set_heading(line.text.trim_end_chars(ascii_set(":* ")))
-  }
 
   // "Oil spray" reads like an instruction, but there's more of the list after it.
   is_method_later = (@method_heading is some(later) and later > at)
     or (at < @last_listed and line.is_short_phrase() and not line.follows_gap)
+  if line.is_subheading(@vocabulary) and not @is_word_under_amount(line, is_method_later) {
+    return @set_heading(line.text.trim_end_chars(ascii_set(":* ")))
+  }
+
   if @part is :list and not is_method_later and line.is_instruction(@vocabulary) {
     @part = :method
     if @is_heading_used { @set_heading(none) }  // The list's last heading doesn't carry over.
   }
 
   @is_heading_used = true
-  if @part is :list {
-    @draft.list.push(Passage { heading: @heading, text: line.text })
-  } else {
-    @add_instruction(line)
+  if @part is :list { @add_listed(line) } else { @add_instruction(line) }
+}
+
+// Returns true for "dough" under "250 g", which would be a heading anywhere else.
+fn Sorter.is_word_under_amount(self, line: Line, is_method_later: Bool) -> Bool {
+  is_counted = not line.counts.is_empty() and (is_method_later or not is_capitalized(line.text))
+  @part is :list
+    and line.marker is :plain
+    and line.tokens.size == 1
+    and (@has_lone_amount or is_counted)
+}
+
+fn Sorter.add_listed(edit self, line: Line) {
+  var text = copy line.text
+  for _, count in reverse line.counts { text = join_amount(@vocabulary, count, text) else break }
+  if @has_lone_amount
+      and join_amount(@vocabulary, @draft.list[@draft.list.size - 1].text, text) is some(joined) {
+    _ = @draft.list.pop()
+    text = joined
   }
+
+  @has_lone_amount = is_lone_amount(@vocabulary, tokenize(text))
+  @draft.list.push(Passage { heading: @heading, text })
 }
 
 fn Sorter.is_introduction(self, at: Size, line: Line) -> Bool {
@@ -210,5 +231,6 @@ fn Sorter.set_heading(edit self, take heading: Text?) {
   }
 
   @is_heading_used = false
+  @has_lone_amount = false
   @last_instruction = none
 }

@@ -177,3 +177,11 @@ test "a name, a note and a number are a title only above the list's heading" {
     == ["Ham, baked - 2 ways / 9 g ham / Bake. / "]
   expect sorted("Ham, diced - 9 g\n\nFry the ham.") == [" / Ham, diced - 9 g / Fry the ham. / "]
 }
+
+test "a lone amount isn't for a line that has its own, a heading or a step" {
+  expect sorted("Ingredients\n1\n200 g flour\n2\n3 eggs\n4 cloves\nsalt\n1.\nham\nMethod\n1\nMix.")
+    == [" / 200 g flour; 3 eggs; 4 cloves; salt; ham / Mix. / "]
+  expect sorted("2 eggs\n20 g\nFor the icing:\nsugar\n1\nSauce\n2 Brown the eggs.")
+    == [" / 2 eggs; 20 g; [For the icing] sugar / [Sauce] Brown the eggs. / "]
+  expect sorted("1\nPancakes\n\n2 eggs\nFry them.") == ["Pancakes / 2 eggs / Fry them. / "]
+}

@@ -2,10 +2,11 @@
 import unicode
 import ./catalog { Catalog }
 import ./ingredient { parse_line }
+import ./lone_amounts { is_lone_amount }
 import ./quantity { read_count, skip_any }
 import ./sentences { split_sentences }
 import ./timers { read_time }
-import ./tokens { Token, is_capitalized, is_word_at, key_at, tokenize }
+import ./tokens { Token, is_capitalized, is_word_at, key_at, tokenize, wording }
 import ./vocabulary { Role, Vocabulary }
 
 // In tokens. A longer line is taken for prose.
@@ -26,6 +27,10 @@ pub data Line {
   tokens: List<Token>,
   follows_gap: Bool,
   number: Int? = none,  // the one that it's marked with, even on the line above
+
+  // The numbers with no stop or "Step" that were taken for its marker. In the list, they're
+  // amounts.
+  counts: List<Text> = [],
 }
 
 pub type Part = front | list | method | notes
@@ -43,7 +48,7 @@ pub fn read_lines(vocabulary: Vocabulary, text: Str) -> List<Line> {
   numbered = find_numbered(vocabulary, wholes)
 
   var lines = List<Line>(), follows_gap = true, next_number = 1, passed = 0
-  var marked: Int? = none
+  var marked: Int? = none, counts = List<Text>()
   for whole in wholes {
     var (marker, rest) = strip_marker(vocabulary, whole)
     number = if marker is :number { leading_number(whole) } else { none }
@@ -58,16 +63,34 @@ pub fn read_lines(vocabulary: Vocabulary, text: Str) -> List<Line> {
     }
 
     if number is not none { passed += 1 }
+    if marker is :number and bare_number(whole.trim_suffix(rest)) is some(count) {
+      counts.push(count)
+    }
+
     tokens = tokenize(rest)
     is_blank = tokens.all(token => token.kind is :symbol)
     if not is_blank {
-      lines.push(Line { marker, text: rest, tokens, follows_gap, number: marked.take() })
+      lines.push(Line {
+        marker,
+        text: rest,
+        tokens,
+        follows_gap,
+        number: marked.take(),
+        counts: replace(edit counts, []),
+      })
     }
 
     follows_gap = is_blank
   }
 
   lines
+}
+
+// Returns the number of a marker such as "2" or "- 2", and none for "2.", "Step 2" or "## 2".
+fn bare_number(marker: Str) -> Text? {
+  tokens = tokenize(marker)
+  is_bare = tokens.last()?.kind == :numeral and not tokens.any(token => token.key is "step" | "#")
+  if is_bare { wording(marker, tokens.last_items(1)) } else { none }
 }
 
 fn find_numbered(vocabulary: Vocabulary, wholes: [Str]) -> List<Numbered> {
@@ -292,8 +315,14 @@ pub fn Line.is_title(self, vocabulary: Vocabulary, gap: Gap) -> Bool {
     return false
   }
 
-  // "3 bean chilli" and "5 minute cake" are titles, and "3 eggs" isn't.
+  // The list may begin with "2" above "eggs", or "20 g" above "butter".
   ingredient = parse_line(vocabulary, @text)[0]
+  is_counted = not @counts.is_empty() and (ingredient.is_just_food() or not is_capitalized(@text))
+  if gap is not :list_heading and (is_counted or is_lone_amount(vocabulary, @tokens)) {
+    return false
+  }
+
+  // "3 bean chilli" and "5 minute cake" are titles, and "3 eggs" isn't.
   quantity = ingredient.quantity else return true
   if vocabulary.seconds.find(@tokens, 1) is not none { return true }
   if gap is :list_heading and ingredient.has_note_first { return true }  // "Ham, baked - 2 ways"
