@@ -1661,3 +1661,65 @@ test "so is one in a table, on the line above, or before a name like a verb" wit
     """
   expect_output("--format text --scale 3", paste, output)
 }
+
+test "a portion of a bare \"the rest\" takes just that portion" with scenarios {
+  paste = """
+    Meringue
+
+    Ingredients
+    250 g sugar
+
+    Method
+    Add 50 g sugar. Add half of the rest. Add 20 g of the remainder. Add a quarter of what's left. Add half the rest. Add the rest.
+    """
+  output = """
+    Meringue
+
+    1. Add 50 g sugar.
+       + 50 g sugar
+    2. Add half of the rest (100 g sugar).
+       + 100 g sugar
+    3. Add 20 g of the remainder.
+       + 20 g sugar
+    4. Add a quarter of what's left (20 g sugar).
+       + 20 g sugar
+    5. Add half the rest (30 g sugar).
+       + 30 g sugar
+    6. Add the rest (30 g sugar).
+       + 30 g sugar
+
+    """
+  expect_output("--format text --strict", paste, output)
+}
+
+test "a stated one is scaled, and \"some of the rest\" is unclear" with scenarios {
+  paste = """
+    Sauce
+
+    Ingredients
+    300 ml milk
+
+    Method
+    Add 100 ml milk. Add 50 ml of the rest. Add some of the rest. Add the rest.
+    """
+  output = """
+    Sauce
+    Scaled by 2. Times and pan sizes are as written.
+
+    You need:
+    - 600 ml milk
+
+    1. Add 100 ml (now 200 ml) milk.
+       + 200 ml milk
+    2. Add 50 ml (now 100 ml) of the rest.
+       + 100 ml milk
+    3. Add some of the rest.
+    4. Add the rest.
+
+    Check:
+    - Step 3: "some of the rest" doesn't say how much.
+    - Step 4: "the rest" depends on an earlier amount that's unknown.
+
+    """
+  expect_output("--format text --scale 2", paste, output)
+}
