@@ -1153,3 +1153,43 @@ test "a name that begins like a verb keeps its count, between the headings" {
   expect amounts_of("Ingredients\n{each("", "- ")}{count} {name}.\nMethod\nMix everything.", true)
     == amounts_of("Ingredients\n{count} {name}\nMethod\nMix everything.", true)
 }
+
+// Shows all that's counted, without the wordings.
+fn counted_parts(list: Str, method: Str, is_scaled: Bool) -> (List<Text>, List<Size>) {
+  paste = "Ingredients\n{list}\nMethod\n{method}"
+  steps = convert(words, paste, :by(Factor.read("2") else panic("it's a factor")))[0].steps
+  (amounts_of(paste, is_scaled), steps.map(step => step.text.count("(now ")))
+}
+
+test "a portion of the rest is the same whether or not its food is named" (
+  uses: List<[u8; 3]>,
+  draws: [u8; 2],
+  is_scaled: Bool,
+) {
+  (listed, food) =
+    [("240 g", "sugar"), ("2 cups (400 g)", "rice"), ("48", "eggs")][Int(draws[0]) % 3]
+  var bare = pick(
+    "Add a sixth of the {food}.|Add some of the {food}.|Fry a sixth of the {food}. Remove the {food}.",
+    draws[1],
+  )
+  var named = copy bare
+  for use in uses.first_items(2) {
+    portion = pick(
+      "half of|half|a quarter of|1/3 of|½|about 10% of|20 g of|2 tbsp of|2 of|one of|10-20 g of"
+        + "|some of|a little of|most of|2 ladles of|another third of",
+      use[0],
+    )
+    rest = pick("the rest|the remainder|what's left|what is left", use[1])
+    sentence = pick(
+      "Add @.|Stir in @ slowly.|Whisk @ with the oil.|Add @ and milk.|Reserve @.|Set @ aside."
+        + "|Remove @.|Put @ back.|Put @ on each plate.|Wait until @ melts.|Sprinkle @ over it.",
+      use[2],
+    )
+    bare.add(" " + sentence.replace("@", "{portion} {rest}"))
+    named.add(" " + sentence.replace("@", "{portion} {rest} of the {food}"))
+  }
+
+  list = "{listed} {food}\n1 tbsp oil\nmilk"
+  expect (bare, counted_parts(list, "{bare} Add the remaining {food}.", is_scaled))
+    == (bare, counted_parts(list, "{named} Add the remaining {food}.", is_scaled))
+}
