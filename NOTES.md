@@ -37,6 +37,8 @@ None.
     with it.
 18. Writing a line's amount after its name and note gives the same amounts as writing it first,
     scaled or not.
+19. A portion of "the rest" takes the same amount whether or not the one unfinished ingredient is
+    named.
 
 ## Other rules
 - The app reads JSON of our own design, which README.md describes.
@@ -136,7 +138,11 @@ None.
   them, if just one was started and not finished before that run. Otherwise it keeps its wording.
 - "Rest the steaks" is a plain mention, and so is "rest steaks" where a verb can stand. Resting a
   portion, as in "rest 2 steaks", is taking it out. "The rest" and "rest of" are what's left.
-- A bare "the rest" is the one ingredient that's been started and not finished.
+- A bare "the rest", "the remainder" or "what's left" is the one ingredient that's been started and
+  not finished, or the one of those that its own sentence used. "What's left in the pan" is none.
+- A portion of it, such as "half the rest" or "20 g of the rest", is unclear and takes nothing if
+  several are unfinished, even if its sentence used just one. A share's bracket names the food, and
+  a stated amount has none but its "(now …)".
 - A group takes what's unused of its members, apart from those that a later step adds by name, and
   those listed for a purpose, such as "for frying". Naming a group again is never flagged.
 - In README.md's rule for pepper, "half the pepper" and "the sliced pepper" count as "the pepper".

@@ -2,13 +2,12 @@
 import ./catalog { Candidate, Catalog, IngredientId, Target }
 import ./mentions { Mention }
 
-// Gives "half" or "another third" the name that the mention just before it has. A bare "the rest"
-// is left alone, since it depends on what's unused.
+// Gives "half" or "another third" the name that the mention just before it has. A bare "the rest",
+// or a portion of it, is left alone, since it depends on what's unused.
 pub fn name_bare_portions(edit mentions: [Mention]) {
   for at in 0..mentions.size {
-    if mentions[at].target is not :unnamed or mentions[at].lead.portion is :share_of_rest(_) {
-      continue
-    }
+    is_rest = mentions[at].lead.portion is :share_of_rest(_) or mentions[at].is_portion_of_rest()
+    if mentions[at].target is not :unnamed or is_rest { continue }
 
     // "Remove a third of the onions, then another third."
     if at > 0 and mentions[at].lead.is_further and mentions[at].cue is :neutral {
@@ -45,7 +44,9 @@ fn name_after(before: Mention, edit bare: Mention) {
 }
 
 fn is_bare_move(mention: Mention) -> Bool {
-  mention.target is :unnamed and mention.motion is some(:out | :back)
+  mention.target is :unnamed
+    and mention.motion is some(:out | :back)
+    and not mention.is_portion_of_rest()
 }
 
 // "Remove half" is half of all that the last step with any ingredients named, so this comes after

@@ -222,7 +222,9 @@ fn amounts_note(catalog: Catalog, reading: Reading, scaler: Scaler) -> Text? {
 
   if reading.is_unclear { return none }
   addition = try reading.added.first()
-  if reading.mention.target is not :listed(_) | :pieces(_) {
+  is_stated_rest =
+    reading.mention.is_portion_of_rest() and reading.mention.lead.portion is :measured(_)
+  if reading.mention.target is not :listed(_) | :pieces(_) and not is_stated_rest {
     return reading.added.map(member => scaler.describe_with_name(member)).join(", ")
   }
 

@@ -809,3 +809,32 @@ test "what's prepared can be asked for as both the remaining and the reserved" {
   expect amounts("100 g cheese", "{start} Add the remaining cheese. Top with the reserved cheese.")
     == "20 g cheese | 80 g cheese | "
 }
+
+test "a portion of the rest says what it's of, unless it states its amount" {
+  start = "Add 50 g sugar."
+  for (step, expected) in [
+    (
+      "Add all but 20 g of the rest.",
+      "Add all but 20 g of the rest (130 g sugar). [left_over: sugar]",
+    ),
+    (
+      "Add 200 g of the rest.",
+      "Add 200 g of the rest (only 150 g left). [used_twice: 200 g of the rest]",
+    ),
+    (
+      "Add half of what's left, then what's left.",
+      "Add half of what's left (75 g sugar), then what's left (75 g sugar).",
+    ),
+    ("Stir what's left in the pan.", "Stir what's left in the pan. [left_over: sugar]"),
+    ("Add half of the rest of the dough.", "Add half of the rest of the dough. [left_over: sugar]"),
+  ] {
+    expect guided("200 g sugar", "{start} {step}") == "{start} {expected}"
+  }
+}
+
+test "it's unclear, and takes nothing, if several ingredients are unfinished" {
+  portion = each("half of the rest", "20 g of the remainder", "some of what's left")
+  method = "Add 50 g flour. Add 50 g sugar{each(". Add", ", then")} {portion}."
+  expect guided("200 g sugar; 100 g flour", method)
+    == "{method} [unclear: {portion}] [left_over: sugar] [left_over: flour]"
+}

@@ -72,10 +72,14 @@ fn Kitchen.choose_unfinished(edit self, mention: Mention) -> IngredientId? {
     if is_latest and @has_more(id) { ids.push(id) }
   }
 
-  ids = prefer(
-    ids,
-    id => @account(id).last_draw is some(draw) and @mention_at(draw).step == mention.step,
-  )
+  // In "add 50 g sugar, then the rest", it's the sugar. A portion of the rest isn't guessed at.
+  if not mention.is_portion_of_rest() {
+    ids = prefer(
+      ids,
+      id => @account(id).last_draw is some(draw) and @mention_at(draw).step == mention.step,
+    )
+  }
+
   if ids is [only] { return only }
   if not ids.is_empty() { @flag_ambiguous(ids) }
   none

@@ -15,7 +15,9 @@ import ./measure { Measure, Unit }
 import ./motion { Motion, read_motion, sets_aside }
 import ./phrases { Found }
 import ./portion { Lead, Portion, read_lead }
-import ./quantity { Quantity, read_number, read_quantity, read_range, read_unit, skip_any }
+import ./quantity {
+  Quantity, is_proper, read_number, read_quantity, read_range, read_unit, skip_any,
+}
 import ./sentences { tokenize_step }
 import ./tokens { Token, is_word_at, key_at, tokenize, wording }
 import ./vocabulary { Role, Vocabulary }
@@ -85,6 +87,9 @@ pub fn Mention.saves_rest(self) -> Bool {
 pub fn Mention.asks_for_rest(self) -> Bool {
   (@lead.is_rest or @lead.portion is :share_of_rest(_)) and @cue is not :watching | :holding
 }
+
+// Returns true for "half of the rest" or "20 g of the rest", with no name.
+pub fn Mention.is_portion_of_rest(self) -> Bool { @target is :unnamed and @lead.is_rest }
 
 pub fn Mention.sets_portion_aside(self) -> Bool { @is_set_aside and @lead.portion is not :plain }
 

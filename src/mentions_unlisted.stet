@@ -7,6 +7,11 @@ const longest_unknown_name = 3
 // Reads a portion with no name after it. It also notes a share of anything else, as in "half the
 // batter", since a later "the rest" may be the rest of that.
 fn Scanner.read_unnamed(edit self, at: Size) -> Size? {
+  if @portion_of_rest(at) is some((lead, end)) {
+    @add(lead, @cue_for(lead, end), at, end, :unnamed)
+    return end
+  }
+
   bare = @bare_rest(at) else @bare_amount(at) else @bare_some(at) else @bare_aside(at)
   if bare is some((portion, end)) {
     lead = Lead { start: at, portion, is_partitive: true, is_further: @tokens[at].key == "another" }
@@ -34,12 +39,49 @@ fn Scanner.measures_next(self, lead: Lead, at: Size) -> Bool {
   is_unit and not is_over
 }
 
-// Reads "the rest" or "the other half of it".
-fn Scanner.bare_rest(self, at: Size) -> (Portion, Size)? {
+// Skips "the rest", "the other half" or "what's left".
+fn Scanner.skip_rest(self, at: Size) -> Size? {
+  if @tokens[at].key is "what" | "whatever" { return @vocabulary.skip(:rest, @tokens, at) }
   if @tokens[at].key != "the" { return none }
   end = skip_any(@tokens, try @vocabulary.skip(:rest, @tokens, at + 1), ["half"])
-  if key_at(@tokens, end - 1) is "other" | "last" { return none }  // "one after the other"
-  (:share_of_rest(Fraction.of(1)), try @bare_end(end))
+  if key_at(@tokens, end - 1) is "other" | "last" { none } else { end }  // "one after the other"
+}
+
+// Reads "the rest" or "the other half of it".
+fn Scanner.bare_rest(self, at: Size) -> (Portion, Size)? {
+  end = try @skip_rest(at)
+  is_in_pan = @tokens[at].key != "the"  // "what's left in the pan"
+    and key_at(@tokens, end) is "in" | "on"
+    and skip_cookware(@vocabulary, @tokens, end + 1) is not none
+  if is_in_pan { none } else { (:share_of_rest(Fraction.of(1)), try @bare_end(end)) }
+}
+
+// Reads the end of "half of the rest" or "20 g of what's left", by the lead that a name would have.
+fn Scanner.portion_of_rest(self, at: Size) -> (Lead, Size)? {
+  rest_end = try @skip_rest(at)
+  var lead = @lead_before(rest_end)
+  if lead.start >= at or lead.asks_for_all() { return none }
+  end = @bare_end(rest_end) else if @may_go_on_to_name(rest_end) { return none } else { rest_end }
+
+  // With no "the" to go by, "1/2 what's left" was read as "1/2 onion" is.
+  lead.is_partitive = true
+  if lead.portion is :measured(count)
+      and count.measure.unit.is_item()
+      and count.low is none
+      and is_proper(count.measure.amount) {
+    lead.portion = :share_of_rest(count.measure.amount)
+  }
+
+  (lead, end)
+}
+
+// Returns true after "the remaining" or in "the rest of the ham", and false in "the rest slowly".
+fn Scanner.may_go_on_to_name(self, at: Size) -> Bool {
+  next = @vocabulary.skip_all(:descriptor, @tokens, at)
+  @tokens[at - 1].key is not "rest" | "remainder" | "left"
+    or @tokens[at].key == "of"
+    or @name_at(next) is not none
+    or @vocabulary.has(:product, @tokens, next)
 }
 
 // Reads the end of "add half", "then another third" or "pour in 50 ml of it".

@@ -67,7 +67,9 @@ fn find_spans(tokens: [Token], readings: [Reading]) -> List<Span> {
   var spans = List<Span>()
   for owner, reading in readings {
     mention = reading.mention
-    if mention.target is :something_else { continue }
+    is_rest_of_other =
+      mention.is_portion_of_rest() and reading.ingredient() is none and not reading.is_unclear
+    if mention.target is :something_else or is_rest_of_other { continue }
     end = tokens.partition_point(token => token.end <= mention.end)
     spans.push(Span { owner, start: mention.lead.start, name: end - mention.name.size, end })
   }

@@ -1193,3 +1193,10 @@ test "a portion of the rest is the same whether or not its food is named" (
   expect (bare, counted_parts(list, "{bare} Add the remaining {food}.", is_scaled))
     == (bare, counted_parts(list, "{named} Add the remaining {food}.", is_scaled))
 }
+
+test "an amount of the rest of something else is scaled, unless it's for each one" {
+  start = "Mix the flour. Bake half the dough."
+  expect doubled_card("200 g flour", "{start} Add 20 g of the rest.").contains("20 g (now 40 g) of")
+  for_each = doubled_card("200 g flour", "{start} Put 20 g of the rest on each tray.")
+  expect for_each.contains("so it isn't scaled") and not for_each.contains("(now")
+}
