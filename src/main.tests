@@ -1723,3 +1723,33 @@ test "a stated one is scaled, and \"some of the rest\" is unclear" with scenario
     """
   expect_output("--format text --scale 2", paste, output)
 }
+
+test "a time with a colon is timed whole" with scenarios {
+  paste = """
+    Rice pudding
+
+    Ingredients
+    100 g rice
+
+    Method
+    Microwave the rice for 2:30 minutes. Bake for 1:30 hours. Grill for 1:30-2 mins. Stir for 1:15 seconds. Stage 1: 30 minutes. Serve at 6:30.
+    """
+  output = """
+    Rice pudding
+
+    1. Microwave the rice (100 g) for 2:30 minutes.
+       + 100 g rice
+       timer 2:30
+    2. Bake for 1:30 hours.
+       timer 1:30:00
+    3. Grill for 1:30-2 mins.
+       timer 1:30 to 2:00
+    4. Stir for 1:15 seconds.
+       timer 1:15
+    5. Stage 1: 30 minutes.
+       timer 30:00
+    6. Serve at 6:30.
+
+    """
+  expect_output("--format text --strict", paste, output)
+}
