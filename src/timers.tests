@@ -148,3 +148,63 @@ test "unless it's a half, follows a whole number, or is plainly a fraction" {
   )
   expect timers("Stir for {time}.") == [Timer { seconds, wording: time }]
 }
+
+type Sixtieths = Int where 0 <= it <= 59
+
+fn lengths(text: Str) -> List<(Int, Int?)> {
+  timers(text).map(timer => (timer.seconds, timer.max_seconds))
+}
+
+test "a time with a colon is all of that time, even at either end of a range" (
+  whole: Hours,
+  part: Sixtieths,
+  form: u8,
+) {
+  units: [(Str, Int)] = [
+    (" hours", 60),
+    (" hr", 60),
+    ("h", 60),
+    (" minutes", 1),
+    ("min", 1),
+    (" more mins", 1),
+  ]
+  (unit, size) = units[Int(form) % units.size]
+  clock = "{whole}:{part.zero_pad(2)}"
+  seconds = (whole * 60 + part) * size
+  expect timers("Bake for {clock}{unit}.") == [Timer { seconds, wording: "{clock}{unit}" }]
+  expect lengths("Stir for {clock} {each("seconds", "sec")}.") == [(whole * 60 + part, none)]
+
+  (low, high, expected): (Text, Text, (Int, Int?)) = each(
+    (clock, "13", (seconds, 13 * 60 * size)),
+    (clock, "13:05", (seconds, (13 * 60 + 5) * size)),
+    ("1/2", clock, (30 * size, seconds)),
+    ("{clock}{unit}", "13", (seconds, 13 * 60 * size)),
+    ("20 seconds", clock, (20, seconds)),
+  )
+  range = each("{low}-{high}", "{low} to {high}", "between {low} and {high}")
+  expect (range, lengths("Bake {range}{unit}.")) == (range, [expected])
+}
+
+test "no timer comes from a part of any other time with a colon" (whole: Hours, part: Minutes) {
+  two = part.zero_pad(2)
+  time = each(
+    "{whole}:{two}:00 hours",
+    "0:{whole}:{two} minutes",
+    "{whole}:{part + 59} minutes",
+    "{whole}:{part % 10} minutes",
+    "{whole}:{two}0 seconds",
+    "{whole}:{two}.5 minutes",
+    "{whole}.5:{two} minutes",
+    "{whole}:{two}½ minutes",
+    "{whole}:{two} days",
+    "{whole}h:{two}min",
+    "1h{two}:{two}",
+    "{whole}:{two}",
+  )
+  expect (time, lengths("Bake for {each("", "1-", "between 1 and ")}{time}.")) == (time, [])
+  expect lengths("Bake for 1 hour {whole}:{two} at the latest.") == [(3600, none)]
+}
+
+test "a colon with a space after it, or a word before it, is only a colon" {
+  expect lengths(each("Stage 1: 30 minutes.", "Bake:30 minutes.")) == [(1800, none)]
+}

@@ -1200,3 +1200,12 @@ test "an amount of the rest of something else is scaled, unless it's for each on
   for_each = doubled_card("200 g flour", "{start} Put 20 g of the rest on each tray.")
   expect for_each.contains("so it isn't scaled") and not for_each.contains("(now")
 }
+
+test "no part of a time with a colon is an amount of food" {
+  start = each("Grate the cheese.", "Add 50 g cheese.", "Slice the cheese and")
+  verb = each("Microwave", "fry", "Add")
+  card_for =
+    doubled_card("200 g cheese", "{start} {verb} 2:30 minutes. Set half aside. Add the rest.")
+  expect card_for.replace("2:30 minutes", "150 seconds")
+    == doubled_card("200 g cheese", "{start} {verb} 150 seconds. Set half aside. Add the rest.")
+}
