@@ -39,6 +39,7 @@ None.
     scaled or not.
 19. A portion of "the rest" takes the same amount whether or not the one unfinished ingredient is
     named.
+20. A timer never comes from just part of a time written with a colon.
 
 ## Other rules
 - The app reads JSON of our own design, which README.md describes.

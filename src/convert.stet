@@ -27,7 +27,7 @@ import ./rounding { Rounded }
 import ./scaler { Additions, Scaler }
 import ./scaling { Scaling }
 import ./sections { assign_sections }
-import ./sentences { split_sentences, tokenize_step }
+import ./sentences { split_sentences }
 import ./stated { Stated, find_stated }
 import ./stock { Stock }
 import ./timers { find_timers }
@@ -199,7 +199,7 @@ fn build_step(
     original: sentence.text,
     ingredients,
     already_added,
-    timers: find_timers(vocabulary, sentence.text, tokenize_step(vocabulary, sentence.text)),
+    timers: find_timers(vocabulary, sentence.text),
   }
 }
 

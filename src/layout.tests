@@ -185,3 +185,8 @@ test "a lone amount isn't for a line that has its own, a heading or a step" {
     == [" / 2 eggs; 20 g; [For the icing] sugar / [Sauce] Brown the eggs. / "]
   expect sorted("1\nPancakes\n\n2 eggs\nFry them.") == ["Pancakes / 2 eggs / Fry them. / "]
 }
+
+test "a time with a colon above the list is a note" {
+  timing = each("Preparation: 1:30 hours", "Prep 1:30 hours")
+  expect sorted("Flan\n{timing}\n2 eggs\nBake.") == ["Flan / 2 eggs / Bake. / {timing}"]
+}

@@ -1,6 +1,7 @@
 // What one line of a paste seems to be, going by that line alone.
 import unicode
 import ./catalog { Catalog }
+import ./clocks { is_clock, join_clocks }
 import ./ingredient { parse_line }
 import ./lone_amounts { is_lone_amount }
 import ./quantity { read_count, skip_any }
@@ -67,7 +68,8 @@ pub fn read_lines(vocabulary: Vocabulary, text: Str) -> List<Line> {
       counts.push(count)
     }
 
-    tokens = tokenize(rest)
+    var tokens = tokenize(rest)
+    if rest.has(':') { join_clocks(vocabulary, edit tokens) }
     is_blank = tokens.all(token => token.kind is :symbol)
     if not is_blank {
       lines.push(Line {
@@ -264,11 +266,12 @@ pub fn Line.is_fact(self, vocabulary: Vocabulary) -> Bool {
   not is_verb and (key_at(@tokens, end) == ":" or read_count(vocabulary, @tokens, end) is not none)
 }
 
-// Returns true for "Preparation: 10 minutes" or "Cook: about 1 hour".
+// Returns true for "Preparation: 10 minutes", "Cook: about 1 hour" or "Total 1:30 hours".
 pub fn Line.is_timing(self, vocabulary: Vocabulary) -> Bool {
   colon =
-    @tokens.first_items(longest_heading).find_where(token => token.key == ":") else return false
-  time = read_time(vocabulary, @tokens, vocabulary.skip_all(:hedge, @tokens, colon + 1))
+    @tokens.first_items(longest_heading).find_where(token => token.key.has(':')) else return false
+  start = if is_clock(@tokens, colon) { colon } else { colon + 1 }
+  time = read_time(vocabulary, @tokens, vocabulary.skip_all(:hedge, @tokens, start))
   time?.end == @tokens.size
 }
 

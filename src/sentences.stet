@@ -1,12 +1,14 @@
 // Splits a paragraph of instructions into sentences, each of which becomes a step.
 import unicode
 import ./catalog { Catalog }
+import ./clocks { join_clocks }
 import ./stops { is_time_stop, is_unit_stop, unit_ends_sentence }
 import ./tokens { Token, is_capitalized, key_at, tokenize }
 import ./vocabulary { Vocabulary }
 
-// Gives the tokens that a step is read by. A unit's full stop is a part of that unit's token, and
-// "a further" is one token for "another", so nothing that reads them has to allow for either.
+// Gives the tokens that a step is read by. A unit's full stop is a part of that unit's token, "a
+// further" is one token for "another", and "2:30" is one, so nothing that reads them has to allow
+// for those.
 pub fn tokenize_step(vocabulary: Vocabulary, sentence: Str) -> List<Token> {
   var tokens = tokenize(sentence)
   for at in 1..tokens.size {
@@ -19,6 +21,7 @@ pub fn tokenize_step(vocabulary: Vocabulary, sentence: Str) -> List<Token> {
   }
 
   tokens.retain(token => not token.key.is_empty())
+  if sentence.has(':') { join_clocks(vocabulary, edit tokens) }
   tokens
 }
 

@@ -1,12 +1,11 @@
 // Finds the lengths of time in a step.
 import json { Json }
+import ./clocks { clock_seconds, hour, is_clock, minute }
 import ./fraction { Fraction }
 import ./quantity { Range, is_proper, read_number, read_range, read_unit, skip_any }
+import ./sentences { tokenize_step }
 import ./tokens { Token, is_word_at, key_at, wording }
 import ./vocabulary { Vocabulary }
-
-const minute = Fraction.of(60)
-const hour = Fraction.of(3600)
 
 // What a number can count besides the vocabulary's units, as keys.
 const other_units: List<Text> = [
@@ -33,7 +32,8 @@ const other_units: List<Text> = [
 // For "10-12 minutes", `seconds` is when to check first, and `max_seconds` is the upper end.
 pub data Timer is Json { seconds: Int, max_seconds: Int? = none, wording: Text }
 
-pub fn find_timers(vocabulary: Vocabulary, text: Str, tokens: [Token]) -> List<Timer> {
+pub fn find_timers(vocabulary: Vocabulary, text: Str) -> List<Timer> {
+  tokens = tokenize_step(vocabulary, text)
   var timers = List<Timer>(), at = 0
   while at < tokens.size {
     time = read_time(vocabulary, tokens, at) else {
@@ -66,7 +66,7 @@ fn to_timer(time: Range, take wording: Text) -> Timer? {
 // Also reads "45 minutes to 1 hour". The result is in seconds.
 pub fn read_time(vocabulary: Vocabulary, tokens: [Token], at: Size) -> Range? {
   if key_at(tokens, at) == "between" { return read_between(vocabulary, tokens, at + 1) }
-  first = try read_compound(vocabulary, tokens, at)
+  first = read_compound(vocabulary, tokens, at) else return read_clock_range(vocabulary, tokens, at)
   if first.low is none and key_at(tokens, first.end) is "-" | "to" {
     if read_compound(vocabulary, tokens, first.end + 1) is some(second)
         and second.high.exceeds(first.high) {
@@ -80,18 +80,44 @@ pub fn read_time(vocabulary: Vocabulary, tokens: [Token], at: Size) -> Range? {
 // Reads the rest of "between 5 and 7 minutes" or "between 45 minutes and 1 hour".
 fn read_between(vocabulary: Vocabulary, tokens: [Token], at: Size) -> Range? {
   first = read_compound(vocabulary, tokens, at)
-  start = try (first else read_range(vocabulary, tokens, at))
-  if key_at(tokens, start.end) != "and" { return none }
+    else return read_sharing_unit(vocabulary, tokens, at, ["and"])
+  if key_at(tokens, first.end) != "and" { return none }
+  range_up_to(vocabulary, tokens, first.low else first.high, first.end + 1)
+}
 
-  second = try read_compound(vocabulary, tokens, start.end + 1)
-  (_, unit) = try read_simple(vocabulary, tokens, start.end + 1)
-  low = (start.low else start.high).times(if first is none { unit } else { Fraction.of(1) })
-  if second.high.exceeds(low) { Range { low, high: second.high, end: second.end } } else { none }
+// Reads "1:30-2 minutes" or "1 to 1:30 hours".
+fn read_clock_range(vocabulary: Vocabulary, tokens: [Token], at: Size) -> Range? {
+  has_clock =
+    is_clock(tokens, at) or is_clock(tokens, (try read_number(vocabulary, tokens, at)).end + 1)
+  if has_clock { read_sharing_unit(vocabulary, tokens, at, ["-", "to", "or"]) } else { none }
+}
+
+// Reads a range whose lower end has no unit of its own, and is followed by one of `joiners`.
+fn read_sharing_unit(vocabulary: Vocabulary, tokens: [Token], at: Size, joiners: [Str]) -> Range? {
+  number = read_range(vocabulary, tokens, at)
+  joiner = if is_clock(tokens, at) { at + 1 } else { try number?.end }
+  if not joiners.has(key_at(tokens, joiner)) { return none }
+
+  (_, unit) = try read_simple(vocabulary, tokens, joiner + 1)
+  low = if number is some(plain) {
+    (plain.low else plain.high).times(unit)
+  } else {
+    try clock_seconds(tokens[at], unit)
+  }
+
+  range_up_to(vocabulary, tokens, low, joiner + 1)
+}
+
+// The upper end begins at `at`.
+fn range_up_to(vocabulary: Vocabulary, tokens: [Token], take low: Fraction, at: Size) -> Range? {
+  upper = try read_compound(vocabulary, tokens, at)
+  if upper.high.exceeds(low) { Range { low, high: upper.high, end: upper.end } } else { none }
 }
 
 // Also reads "1 hour 30 minutes", "1h30" and "an hour and a half".
 fn read_compound(vocabulary: Vocabulary, tokens: [Token], at: Size) -> Range? {
   var (time, unit) = try read_simple(vocabulary, tokens, at)
+  if is_clock(tokens, at) { return time }
   if goes_on_after_stop(vocabulary, tokens, time.end, unit) { time.end += 1 }
   if unit == hour and read_minutes(vocabulary, tokens, time.end) is some(minutes) {
     low = (time.low else time.high).plus(minutes.low else minutes.high)
@@ -164,8 +190,9 @@ fn read_minutes(vocabulary: Vocabulary, tokens: [Token], at: Size) -> Range? {
   Range { low: number.low.map(low => low.times(minute)), high: number.high.times(minute), end }
 }
 
-// Reads "10 minutes", "2-3 hours" or "5 more minutes", and returns the unit's size too.
+// Reads "10 minutes", "2-3 hours", "5 more minutes" or "2:30 min", and returns the unit's size too.
 fn read_simple(vocabulary: Vocabulary, tokens: [Token], at: Size) -> (Range, Fraction)? {
+  if is_clock(tokens, at) { return read_clock(vocabulary, tokens, at) }
   is_another = key_at(tokens, at) == "another"
   number = if is_another {
     Range { low: none, high: Fraction.of(1), end: at + 1 }
@@ -180,6 +207,12 @@ fn read_simple(vocabulary: Vocabulary, tokens: [Token], at: Size) -> (Range, Fra
   if key_at(tokens, unit.end) == "old" { return none }
   low = number.low.map(low => low.times(unit.meaning))
   (Range { low, high: number.high.times(unit.meaning), end: unit.end }, unit.meaning)
+}
+
+fn read_clock(vocabulary: Vocabulary, tokens: [Token], at: Size) -> (Range, Fraction)? {
+  unit = try vocabulary.seconds.find(tokens, vocabulary.skip_all(:extra, tokens, at + 1))
+  high = try clock_seconds(tokens[at], unit.meaning)
+  (Range { low: none, high, end: unit.end }, unit.meaning)
 }
 
 // Reads the "10/15" of "10/15 minutes" as a range. Returns none for "1/2 minute" or "1 3/4

@@ -1,8 +1,6 @@
-import ./tokens { tokenize }
-
 const words = Vocabulary.built_in()
 
-fn timers(text: Str) -> List<Timer> { find_timers(words, text, tokenize(text)) }
+fn timers(text: Str) -> List<Timer> { find_timers(words, text) }
 
 test "ways to write an hour and a half" {
   time = each(
@@ -81,9 +79,9 @@ fn spelled(hours: Hours, minutes: Minutes, form: u8) -> Text {
     return "{hours} hr. {if form % 2 == 0 { "and " } else { "" }}{minutes} min"
   }
 
-  hour: [Str; 5] = ["h", "h ", " hr ", " hrs ", " hours "]
-  minute: [Str; 4] = ["", "m", " min", " minutes"]
-  "{hours}{hour[form % 5]}{minutes.zero_pad(1 + form / 5 % 2)}{minute[form / 10 % 4]}"
+  hour_units: [Str; 5] = ["h", "h ", " hr ", " hrs ", " hours "]
+  minute_units: [Str; 4] = ["", "m", " min", " minutes"]
+  "{hours}{hour_units[form % 5]}{minutes.zero_pad(1 + form / 5 % 2)}{minute_units[form / 10 % 4]}"
 }
 
 test "any way to write hours and minutes gives all of the time" (
