@@ -1753,3 +1753,82 @@ test "a time with a colon is timed whole" with scenarios {
     """
   expect_output("--format text --strict", paste, output)
 }
+
+test "what a step leaves out is kept for later, in any words" with scenarios {
+  paste = """
+    Walnut loaf
+
+    Ingredients
+    200 g flour
+    100 ml milk
+    50 g walnuts
+
+    Method
+    Mix all the ingredients other than the walnuts. Press the walnuts on top.
+
+    Walnut buns
+
+    Ingredients
+    200 g flour
+    100 ml milk
+    50 g walnuts
+
+    Method
+    Mix all the ingredients excluding the walnuts. Press the walnuts on top.
+
+    Walnut bars
+
+    Ingredients
+    200 g flour
+    100 ml milk
+    50 g walnuts
+
+    Method
+    Mix all the ingredients aside from the walnuts. Press the walnuts on top.
+
+    Walnut cake
+
+    Ingredients
+    200 g flour
+    100 ml milk
+    50 g walnuts
+
+    Method
+    Mix all the ingredients with the exception of the walnuts. Press the walnuts on top.
+    """
+  output = """
+    Walnut loaf
+
+    1. Mix all the ingredients (200 g flour, 100 ml milk) other than the walnuts.
+       + 200 g flour
+       + 100 ml milk
+    2. Press the walnuts (50 g) on top.
+       + 50 g walnuts
+
+    Walnut buns
+
+    1. Mix all the ingredients (200 g flour, 100 ml milk) excluding the walnuts.
+       + 200 g flour
+       + 100 ml milk
+    2. Press the walnuts (50 g) on top.
+       + 50 g walnuts
+
+    Walnut bars
+
+    1. Mix all the ingredients (200 g flour, 100 ml milk) aside from the walnuts.
+       + 200 g flour
+       + 100 ml milk
+    2. Press the walnuts (50 g) on top.
+       + 50 g walnuts
+
+    Walnut cake
+
+    1. Mix all the ingredients (200 g flour, 100 ml milk) with the exception of the walnuts.
+       + 200 g flour
+       + 100 ml milk
+    2. Press the walnuts (50 g) on top.
+       + 50 g walnuts
+
+    """
+  expect_output("--format text --strict", paste, output)
+}
