@@ -1209,3 +1209,34 @@ test "no part of a time with a colon is an amount of food" {
   expect card_for.replace("2:30 minutes", "150 seconds")
     == doubled_card("200 g cheese", "{start} {verb} 150 seconds. Set half aside. Add the rest.")
 }
+
+test "every way to leave something out gives what \"apart from\" does" (draws: [u8; 4]) {
+  phrase = each("other than", "excluding", "aside from", "with the exception of")
+  before = pick(
+    "Mix all the ingredients|Add everything,|Put everything|Combine the dry ingredients"
+      + "|Add half the ingredients|Add 50 g flour, then the rest|Add the flour, sugar and milk,"
+      + "|Set everything|Set the oven, and mix the dry ingredients|Add all the walnuts|",
+    draws[0],
+  )
+  left_out = pick(
+    "the walnuts|walnuts|the sugar and walnuts|half the sugar|20 g of the walnuts|20 g"
+      + "|the wet ingredients|the chopped walnuts, sugar and milk|the honey",
+    draws[1],
+  )
+  after = pick(".| in a bowl.|, then stir.|, mix everything.", draws[2])
+  later = pick("Press the walnuts on top.|Add the flour. Add the remaining ingredients.", draws[3])
+
+  list = "200 g flour; 90 g sugar; 100 ml milk; 50 g walnuts"
+  method = "{before} {phrase} {left_out}{after} {later}"
+  expect doubled_card(list, method).replace(phrase, "apart from")
+    == doubled_card(list, method.replace(phrase, "apart from"))
+}
+
+test "but setting something aside from the pan still takes it out" {
+  method = sentences_of("Fry the ham.;Add the peas.")
+  aside = each("Set half the ham aside from the rest.", "Set half aside from the heat.")
+  expect_apart("100 g ham; 50 g peas", method, 1, aside, "")
+  again =
+    sentences_of("Add the ham.;Put the ham aside from the {each("heat", "pan")}.;Add the ham.")
+  expect recipe_from("100 g ham", again).flags.is_empty()
+}
