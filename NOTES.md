@@ -94,6 +94,9 @@ None.
   for too. Nothing is kept of what has gone in before, has been cooked by then, or is in a run after
   "the remaining" (rules 2, 9 and 10). If the step only gets it ready, and later ones ask for both
   parts, it sets the reserved part aside. "Fry until soft, reserving half" fries them all.
+- "Other than", "excluding", "aside from" and "with the exception of" leave things out just as "apart
+  from" does. But "set the ham aside from the rest" and "aside from the heat", or from a pan, set
+  something aside.
 - "Everything except half the sugar" is flagged, and leaves the sugar's amounts unknown.
 - The first, second or third of a counted item, clove or tin is one. Named again, it's that same
   one. After "fry 2 eggs", "turn the second egg" is one of those. "The third of the eggs" is a

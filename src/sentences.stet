@@ -2,13 +2,14 @@
 import unicode
 import ./catalog { Catalog }
 import ./clocks { join_clocks }
+import ./leaving_out { respell_leaving_out }
 import ./stops { is_time_stop, is_unit_stop, unit_ends_sentence }
 import ./tokens { Token, is_capitalized, key_at, tokenize }
 import ./vocabulary { Vocabulary }
 
 // Gives the tokens that a step is read by. A unit's full stop is a part of that unit's token, "a
-// further" is one token for "another", and "2:30" is one, so nothing that reads them has to allow
-// for those.
+// further" is one token for "another", "2:30" is one, and "other than" is "apart from", so nothing
+// that reads them has to allow for those.
 pub fn tokenize_step(vocabulary: Vocabulary, sentence: Str) -> List<Token> {
   var tokens = tokenize(sentence)
   for at in 1..tokens.size {
@@ -22,7 +23,7 @@ pub fn tokenize_step(vocabulary: Vocabulary, sentence: Str) -> List<Token> {
 
   tokens.retain(token => not token.key.is_empty())
   if sentence.has(':') { join_clocks(vocabulary, edit tokens) }
-  tokens
+  respell_leaving_out(vocabulary, tokens)
 }
 
 // The timers need to see the stop of "1 hr. 10 min before the end".

@@ -39,6 +39,7 @@ pub type Role =
   | cookware
   | watch
   | hold
+  | apart_from
   | reserve
   | reserved
   | cook

@@ -295,6 +295,9 @@ watch = until, till, when, once, while, as, if, so, so that
 hold = except, except for, apart from, but, but not, without, omit, leave out, do not add,
   don't add, no, not
 
+# These are read as "apart from" is.
+apart_from = other than, excluding, aside from, with the exception of
+
 # These put something by, and these fetch it again.
 reserve = reserve, reserving, save, saving, keep, keeping, keep back, keeping back, hold back,
   holding back, set aside, setting aside, leaving
