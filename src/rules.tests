@@ -129,7 +129,7 @@ const pieces: List<Text> = [
   "quarter", "leaving", "but", "tin", "70%", "oil", "part of", "thirty", "five", "plus", "drain",
   "beat", "mix", "first", "second", "third", "into", "cooked", "icing sugar", "minus", "1.000",
   "000", "g", "10/15", "minutes", "T-bone", "2 Tbsp.", "fl. oz.", "min.", "thick", "fat",
-  "a further",
+  "a further", "the rest", "what's left", "2:30", ":", "other than", "excluding", "aside from",
 ]
 
 fn fraction(text: Text?) -> Fraction { Fraction.parse(text else "0") else panic("not a fraction") }
@@ -313,6 +313,8 @@ const endings: List<Text> = [
   ".",
   ".",
   ", then the rest.",
+  ", then half of the rest.",
+  ", then 1 tbsp of what's left.",
   ", reserving 1 tbsp.",
   " and fry.",
   " in a bowl, reserving half.",

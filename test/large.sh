@@ -108,3 +108,18 @@ grep -q '"amount": "333"' out
 "$PROGRAM" --strict --format text --scale 1/2 --round parts > out
 [ "$(grep -c '+ 2 g flour' out)" = 10000 ]
 [ "$(grep -o '(now 2 g)' out | wc -l)" -eq 20000 ]
+
+# A late amount is looked for only as far as the next ingredient, and a lone one only a line up.
+{ printf 'Ingredients: '; repeat 5000 'Milk (whole): 2 ml, Ham, diced - 1 g, salt, '; printf '9 g jam\nMethod: Mix everything.\n'; } > late
+"$PROGRAM" --strict --format text --scale 2 late > out
+[ "$(grep -c '^- 4 ml Milk' out)" = 5000 ]
+
+{ echo 'Ingredients'; repeat 20000 '1\n'; echo '2 large'; repeat 20000 'ripe\n'; printf '9\ng\njam\nMethod\nAdd the jam.\n'; } > lone
+"$PROGRAM" --format text lone > out
+grep -q '+ 9 g jam' out
+
+# Each portion of the rest, time with a colon and leaving out costs the same, however many there are.
+{ printf '20001 g jam\n1 egg\n\nAdd 1 g jam, '; repeat 20000 'then 1 g of the rest for 2:30 min, other than the egg, '; repeat 20000 '1:'; echo '30 min.'; } > rests
+"$PROGRAM" --format text rests > out
+[ "$(grep -c '+ 1 g jam' out)" = 20001 ]
+[ "$(grep -c 'timer' out)" = 20000 ]
