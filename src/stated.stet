@@ -199,6 +199,7 @@ fn Finder.in_lead(self, at: Size, quantity: Quantity, span: Span) -> Quantity? {
   is_of_whole =
     article_end is some(next) and read_number(@vocabulary, @tokens[..span.name], next) is not none
   if is_of_whole { return counted }  // "1 of the 2 tins"
+  if reading.mention.is_portion_of_rest() and counted.measure.unit.is_item() { return counted }
   counted.end = @unit_end(counted.measure.unit, quantity.end, span.end)
   if counted.measure.unit.is_item() or @measures_food(counted, span) { counted } else { none }
 }

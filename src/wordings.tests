@@ -1240,3 +1240,7 @@ test "but setting something aside from the pan still takes it out" {
     sentences_of("Add the ham.;Put the ham aside from the {each("heat", "pan")}.;Add the ham.")
   expect recipe_from("100 g ham", again).flags.is_empty()
 }
+
+test "a count of the rest is given again after its number, as a count of them is" {
+  expect doubled_card("3 eggs", "Add 1 egg. Add 2 of the rest.").contains("2 (now 4) of the rest.")
+}
