@@ -36,7 +36,7 @@ None.
 17. Where a step's bracket and its "+" line give the same number and unit without `--round`, they do
     with it.
 18. Writing a line's amount after its name and note gives the same amounts as writing it first,
-    scaled or not.
+    scaled or not. README.md gives the ways that it can be written, and the limits.
 19. A portion of "the rest" takes the same amount whether or not the one unfinished ingredient is
     named.
 20. A timer never comes from just part of a time written with a colon.
@@ -94,9 +94,9 @@ None.
   for too. Nothing is kept of what has gone in before, has been cooked by then, or is in a run after
   "the remaining" (rules 2, 9 and 10). If the step only gets it ready, and later ones ask for both
   parts, it sets the reserved part aside. "Fry until soft, reserving half" fries them all.
-- "Other than", "excluding", "aside from" and "with the exception of" leave things out just as "apart
-  from" does. But "set the ham aside from the rest" and "aside from the heat", or from a pan, set
-  something aside.
+- "Other than", "excluding", "aside from" and "with the exception of" leave things out just as
+  "apart from" does. But "set the ham aside from the rest" and "aside from the heat", or from a pan,
+  set something aside.
 - "Everything except half the sugar" is flagged, and leaves the sugar's amounts unknown.
 - The first, second or third of a counted item, clove or tin is one. Named again, it's that same
   one. After "fry 2 eggs", "turn the second egg" is one of those. "The third of the eggs" is a

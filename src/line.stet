@@ -29,8 +29,7 @@ pub data Line {
   follows_gap: Bool,
   number: Int? = none,  // the one that it's marked with, even on the line above
 
-  // The numbers with no stop or "Step" that were taken for its marker. In the list, they're
-  // amounts.
+  // The bare numbers that were taken for its marker. In the list, they're its amount.
   counts: List<Text> = [],
 }
 
