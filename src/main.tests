@@ -1832,3 +1832,99 @@ test "what a step leaves out is kept for later, in any words" with scenarios {
     """
   expect_output("--format text --strict", paste, output)
 }
+
+test "buttering the tin after a temperature is a step of its own" with scenarios {
+  paste = """
+    Sponge
+
+    Ingredients
+    100 g butter, plus extra for greasing
+    100 g sugar
+    200 g flour
+
+    Method
+    Heat the oven to 180C. Butter and line a tin. Beat the butter and sugar. Fold in the flour.
+    """
+  output = """
+    Sponge
+
+    1. Heat the oven to 180C.
+    2. Butter and line a tin.
+       + butter
+    3. Beat the butter (100 g) and sugar (100 g).
+       + 100 g butter
+       + 100 g sugar
+    4. Fold in the flour (200 g).
+       + 200 g flour
+
+    """
+  expect_output("--format text --strict", paste, output)
+}
+
+test "creaming after a temperature takes no cream" with scenarios {
+  paste = """
+    Cream cake
+
+    Ingredients
+    100 g butter, plus extra
+    120 g sugar
+    200 g flour
+    150 ml cream
+
+    Method
+    Heat the oven to 180°C. Cream together the butter and sugar. Let it come to room temp. Butter two tins. Add the flour. Whip the cream.
+    """
+  output = """
+    Cream cake
+
+    1. Heat the oven to 180°C.
+    2. Cream together the butter (100 g) and sugar (120 g).
+       + 100 g butter
+       + 120 g sugar
+    3. Let it come to room temp.
+    4. Butter two tins.
+       + butter
+    5. Add the flour (200 g).
+       + 200 g flour
+    6. Whip the cream (150 ml).
+       + 150 ml cream
+
+    """
+  expect_output("--format text --strict", paste, output)
+}
+
+test "a stop after cups, or before a lower-case word, ends no step" with scenarios {
+  paste = """
+    Loaf
+
+    Ingredients
+    3 c flour
+    50 g butter
+
+    Method
+    Heat the oven to 180 degrees C. Butter your tin. Add 2 C. Flour to the butter. Add the remaining flour. Bake at 180 C. for 20 minutes.
+    """
+  output = """
+    Loaf
+    Scaled by 2. Times and pan sizes are as written.
+
+    You need:
+    - 6 cups flour
+    - 100 g butter
+
+    1. Heat the oven to 180 degrees C.
+    2. Butter your tin.
+    3. Add 2 C. (now 4 cups) Flour to the butter (100 g).
+       + 4 cups flour
+       + 100 g butter
+    4. Add the remaining flour (2 cups).
+       + 2 cups flour
+    5. Bake at 180 C. for 20 minutes.
+       timer 20:00
+
+    Check:
+    - Step 2: "Butter" doesn't say how much, and the listed amount is kept for other steps.
+
+    """
+  expect_output("--format text --scale 2", paste, output)
+}
