@@ -88,3 +88,9 @@ test "other sentences end after a unit, a time or a temperature" {
     )
   )
 }
+
+test "a temperature's stop ends none before a lower-case word, a number or a bracket" {
+  temperature = each("180C", "180°C", "180 deg", "room temp", "max")
+  next = each("for 20 minutes", "butter the tin", "20 minutes", "(Gas 4)")
+  expect_split("Keep it at {temperature}. {next}.")
+}

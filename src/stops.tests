@@ -143,3 +143,62 @@ test "a unit of your own can have a stop in it" {
   recipe = convert(vocabulary, "Ingredients\n9 ml oil\nMethod\nHeat 2 fl. dram oil.")[0]
   expect recipe.steps[0].ingredients[0].display == "8 ml oil"
 }
+
+const sentence_openings: List<Text> = [
+  "Butter and line a tin.",
+  "Butter two tins.",
+  "Oil your hands.",
+  "Flour a board.",
+  "Cream together the butter and sugar.",
+  "Cream butter and sugar.",
+  "Cheese goes on top.",
+  "Chopped onions go in now.",
+  "The onions go in now.",
+  "Half the cheese goes on top.",
+  "Salt to taste.",
+  "Dijon mustard is next.",
+  "Honey is optional.",
+  "**Butter** it.",
+  "Bake for 5 minutes.",
+]
+
+test "a sentence is the same after any temperature as after one in F" (draws: [u8; 3]) {
+  temperature = each(
+    "180C",
+    "180 C",
+    "180c",
+    "180°C",
+    "180 °c",
+    "180˚C",
+    "4°C",
+    "180 degrees C",
+    "180 deg C",
+    "160-180C",
+    "350F/180C",
+    "180 deg",
+    "room temp",
+    "Max",
+  )
+
+  // Sentences in brackets are one step.
+  layout = ["#. @", "#.\n@", "#.@", "(#. @)"][Int(draws[0]) % 4]
+  next = sentence_openings[Int(draws[1]) % sentence_openings.size]
+  list = "100 g butter; 90 g sugar; 1 cup cream; 2 cups flour; 50 g cheese; 2 onions; oil; salt"
+    + "; 1 tsp Dijon mustard"
+  [drawn, fahrenheit] = [temperature, "350F"].map(heat => {
+    method = layout.replace("#", "Bring it to {heat}").replace("@", next) + " Beat the butter."
+    card(recipe_from(list, method, ["1", "2"][Int(draws[2]) % 2])).replace(heat, "#")
+  }) else panic("there are two")
+
+  expect drawn == fahrenheit
+}
+
+test "even if \"deg\" has a stop of its own" {
+  next = sentence_openings[each(0..sentence_openings.size)]
+  [celsius, fahrenheit] = ["C", "F"].map(scale => {
+    card(recipe_from("9 g butter; 9 g cheese", "Heat to 180 deg. {scale}. {next}"))
+      .replace(" {scale}.", " #.")
+  }) else panic("there are two")
+
+  expect celsius == fahrenheit
+}
