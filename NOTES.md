@@ -40,6 +40,8 @@ None.
 19. A portion of "the rest" takes the same amount whether or not the one unfinished ingredient is
     named.
 20. A timer never comes from just part of a time written with a colon.
+21. A sentence that begins with a capital gets the same steps, amounts and flags after a temperature
+    in C as after one in F. README.md says when a C is a temperature.
 
 ## Other rules
 - The app reads JSON of our own design, which README.md describes.

@@ -3,7 +3,7 @@ import unicode
 import ./catalog { Catalog }
 import ./clocks { join_clocks }
 import ./leaving_out { respell_leaving_out }
-import ./stops { is_time_stop, is_unit_stop, unit_ends_sentence }
+import ./stops { ends_after_temperature, is_time_stop, is_unit_stop, unit_ends_sentence }
 import ./tokens { Token, is_capitalized, key_at, tokenize }
 import ./vocabulary { Vocabulary }
 
@@ -13,6 +13,11 @@ import ./vocabulary { Vocabulary }
 pub fn tokenize_step(vocabulary: Vocabulary, sentence: Str) -> List<Token> {
   var tokens = tokenize(sentence)
   for at in 1..tokens.size {
+    // "(Heat to 180C. The ham goes in.)" is one step, but it has no cups of ham.
+    if ends_after_temperature(sentence, tokens, at) and tokens[at - 1].key == "c" {
+      tokens[at - 1].key = "°"
+    }
+
     is_further = tokens[at].key == "further" and tokens[at - 1].key == "a"
     if is_further { tokens[at - 1].key = "another" }
     if is_further or is_part_of_unit(vocabulary, sentence, tokens, at) {
@@ -97,6 +102,7 @@ fn ends_sentence(
 ) -> Bool {
   next = tokens.get(at + 1) else return false
   if at == 0 or (next.kind is :symbol and next.key != "(") { return false }
+  if ends_after_temperature(paragraph, tokens, at) { return true }
   if unit_ends_sentence(vocabulary, catalog, paragraph, tokens, at, is_capitalized(paragraph))
       is some(ends) {
     return ends

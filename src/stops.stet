@@ -32,6 +32,20 @@ fn is_celsius(text: Str, tokens: [Token], at: Size) -> Bool {
     and (is_capitalized(text[tokens[at].start..]) or key_at(tokens, at - 2) is "at" | "to")
 }
 
+// Returns true for the full stop of "180C." or "room temp." before a capital. No amount of food can
+// go on after that, so it doesn't matter what the next word is.
+pub fn ends_after_temperature(text: Str, tokens: [Token], at: Size) -> Bool {
+  if at == 0 or tokens[at].key != "." { return false }
+  next = tokens.get(at + 1) else return false
+  last = tokens[at - 1].key
+  follows_degrees =
+    key_at(tokens, at - 2) == "˚" or (key_at(tokens, at - 3) == "deg" and tokens[at - 2].key == ".")
+  is_temperature = last is "deg" | "temp" | "max"
+    or is_celsius(text, tokens, at - 1)
+    or (last == "c" and follows_degrees)
+  is_temperature and is_capitalized(text[next.start..])
+}
+
 // Returns whether a unit's full stop ends its sentence, or none if it's no unit's or what follows
 // doesn't settle that. `has_capitals` says that the paragraph begins with one.
 pub fn unit_ends_sentence(

@@ -126,7 +126,8 @@ test "a new line after a stop can still begin a step" {
 
 test "a temperature isn't cups of the food after its stop" {
   method = "Bake at {each("180 C", "180c", "180°C")}. Cheese goes on top."
-  expect recipe_from("50 g cheese", method).steps[0].ingredients[0].display == "50 g cheese"
+  steps = recipe_from("50 g cheese", method).steps
+  expect steps.map(step => step.ingredients.map(added => added.display)) == [[], ["50 g cheese"]]
 }
 
 test "a timer's wording ends before the stop, and takes no number that begins something else" {
