@@ -1928,3 +1928,58 @@ test "a stop after cups, or before a lower-case word, ends no step" with scenari
     """
   expect_output("--format text --scale 2", paste, output)
 }
+
+test "\"50 ml more\" is counted, and the rest is what it leaves" with scenarios {
+  paste = """
+    Sauce
+
+    Ingredients
+    300 ml milk
+
+    Method
+    Add 100 ml milk. Add 50 ml more. Stir in 2 more tbsp. Simmer for 5 minutes more. Add the rest.
+    """
+  output = """
+    Sauce
+
+    1. Add 100 ml milk.
+       + 100 ml milk
+    2. Add 50 ml more.
+       + 50 ml milk
+    3. Stir in 2 more tbsp.
+       + 30 ml milk
+    4. Simmer for 5 minutes more.
+       timer 5:00
+    5. Add the rest (120 ml milk).
+       + 120 ml milk
+
+    """
+  expect_output("--format text --strict", paste, output)
+}
+
+test "scaled, it's given again before its \"more\"" with scenarios {
+  paste = """
+    Dough
+
+    Ingredients
+    400 g flour
+
+    Method
+    Add 300 g flour, then 50 g more. Dust with the remaining flour.
+    """
+  output = """
+    Dough
+    Scaled by 2. Times and pan sizes are as written.
+
+    You need:
+    - 800 g flour
+
+    1. Add 300 g (now 600 g) flour, then 50 g (now 100 g) more.
+       + 600 g flour
+       + 100 g flour
+    2. Dust with the remaining flour (100 g).
+       + 100 g flour
+
+    """
+  expect_output("--format text --scale 2", paste, output)
+}
