@@ -1244,3 +1244,62 @@ test "but setting something aside from the pan still takes it out" {
 test "a count of the rest is given again after its number, as a count of them is" {
   expect doubled_card("3 eggs", "Add 1 egg. Add 2 of the rest.").contains("2 (now 4) of the rest.")
 }
+
+test "a weight or a volume with \"more\" gets what \"another\" does" (
+  draws: [u8; 6],
+  is_scaled: Bool,
+) {
+  number = pick("2|50|400|1/2|1 1/2|two|2-3", draws[0])
+  unit = pick("ml|g|tbsp|Tbsp.|heaped tsp|fl oz|cups|oz", draws[1])
+  before = pick(
+    "Add 100 ml milk.|Add half the flour.|Add the milk.|Grate the cheese.|Add 1 tbsp oil.|Stir."
+      + "|Add some of the milk.|Add 100 ml milk. Stir. Wait.|Pour in half the sauce."
+      + "|Add 100 ml milk and 50 g flour.|Fry the cheese. Remove 10 g.|Add 100 ml water.",
+    draws[2],
+  )
+  sentence = pick(
+    "Add @.|Stir in @ of it.|Stir, then @.|Add 20 g flour, then @ if it's dry.|Use up to @."
+      + "|Add @ and the cheese.|Thin it with @.|Reserve @.|Remove @.|Take @ out.|Don't add @."
+      + "|Add the cheese, reserving @.|Add 1 egg (@ if needed).|Add @ (30 g).|Add @ gradually."
+      + "|Put @ on each plate.|Reserve @ for each plate.|Add @ at a time.|Add @ each time."
+      + "|Reduce it by @, stirring every minute.",
+    draws[3],
+  )
+  after = pick("Add the rest.|Add the remaining milk and flour.|Add another 10 g.", draws[4])
+  more = pick("{number} {unit} more|{number} more {unit}", draws[5])
+
+  list = "300 ml milk\n400 g flour\n80 g cheese\n2 eggs\noil"
+  [worded, another] = [more, "another {number} {unit}"].map(amount => {
+    method = "{before} {sentence.replace("@", amount)} {after}"
+    amounts_of("Ingredients\n{list}\nMethod\n{method}", is_scaled)
+  }) else panic("there are two")
+
+  expect (before, sentence, more, worded) == (before, sentence, more, another)
+}
+
+test "it's counted, and given again, however its number is put" {
+  (amount, scaled) = each(
+    ("a tablespoon more", "a tablespoon (now 2 tbsp) more"),
+    ("one more tbsp", "one more tbsp (now 2 tbsp)"),
+    ("about 15ml more", "about 15ml (now 30 ml) more"),
+    ("another 15 ml more", "another 15 ml (now 30 ml) more"),
+    ("a tin of milk (15 ml more if it's dry)", "(15 ml (now 30 ml) more if"),
+  )
+  shown = doubled_card("300 ml milk", "Add 100 ml milk. Add {amount}.")
+  expect shown.contains(scaled) and shown.contains("+ 30 ml milk")
+}
+
+test "more of a time, a temperature, a count or an unknown amount takes nothing" {
+  sentence = each(
+    "Simmer for 5 minutes more.",
+    "Simmer 5 more minutes.",
+    "Turn it up 25C more.",
+    "Add 1 more.",
+    "Add half more.",
+    "Add 2 more slices.",
+    "Add a pinch more.",
+    "Add a little more.",
+    "Add a few more tbsp.",
+  )
+  expect_apart("300 ml milk", ["Add 100 ml milk.", "Add the rest."], 1, sentence, "")
+}
