@@ -42,6 +42,8 @@ None.
 20. A timer never comes from just part of a time written with a colon.
 21. A sentence that begins with a capital gets the same steps, amounts and flags after a temperature
     in C as after one in F. README.md says when a C is a temperature.
+22. With no name, "50 ml more" or "2 more tbsp" takes just what "another 50 ml" or "another 2 tbsp"
+    would, scaled or not.
 
 ## Other rules
 - The app reads JSON of our own design, which README.md describes.
@@ -104,6 +106,8 @@ None.
   one. After "fry 2 eggs", "turn the second egg" is one of those. "The third of the eggs" is a
   share.
 - "A further" is "another", so "a further egg" is one egg, and "a further minute" is a timer.
+- "50 ml more" has the kinds of flag that "another 50 ml" would, but "50 ml more each time" is always
+  read as repeated (rule 14). Its "(now …)" follows the unit. "25C more" is a temperature.
 - "Quarter the onions" cuts them all, but "add quarter the onions" is a share, and so is "quarter
   the" after any share in its sentence. "Half of the 200 g butter" is 100 g, and "the 70% chocolate"
   is all of it.

@@ -16,9 +16,10 @@ import ./motion { Motion, read_motion, sets_aside }
 import ./phrases { Found }
 import ./portion { Lead, Portion, read_lead }
 import ./quantity {
-  Quantity, is_proper, read_number, read_quantity, read_range, read_unit, skip_any,
+  Quantity, is_proper, read_more, read_number, read_quantity, read_range, read_unit, skip_any,
 }
 import ./sentences { tokenize_step }
+import ./stops { is_celsius }
 import ./tokens { Token, is_word_at, key_at, tokenize, wording }
 import ./vocabulary { Role, Vocabulary }
 

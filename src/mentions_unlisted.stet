@@ -12,9 +12,11 @@ fn Scanner.read_unnamed(edit self, at: Size) -> Size? {
     return end
   }
 
-  bare = @bare_rest(at) else @bare_amount(at) else @bare_some(at) else @bare_aside(at)
+  more = @bare_more(at)
+  bare = more else @bare_rest(at) else @bare_amount(at) else @bare_some(at) else @bare_aside(at)
   if bare is some((portion, end)) {
-    lead = Lead { start: at, portion, is_partitive: true, is_further: @tokens[at].key == "another" }
+    is_further = more is not none or @tokens[at].key == "another"
+    lead = Lead { start: at, portion, is_partitive: true, is_further }
     @add(lead, @cue_for(lead, end), at, end, :unnamed)
     return end
   }
@@ -101,6 +103,13 @@ fn Scanner.bare_amount(self, at: Size) -> (Portion, Size)? {
   is_tool =
     quantity.measure.unit.dimension is :count(_) or (@tokens[at].key == "a" and not is_added)
   if portion is :share(_) or not is_tool { (portion, end) } else { none }
+}
+
+// Reads "50 ml more" or "2 more tbsp of it". Like "another 50 ml", it needs no verb before it.
+fn Scanner.bare_more(self, at: Size) -> (Portion, Size)? {
+  quantity = try read_more(@vocabulary, @tokens, skip_any(@tokens, at, ["another"]))
+  if is_celsius(@text, @tokens, quantity.end - 2) { return none }  // "turn it up 25C more"
+  (:measured(quantity), try @bare_end(quantity.end))
 }
 
 // Reads the end of "remove some of them".

@@ -162,17 +162,36 @@ pub fn read_count(vocabulary: Vocabulary, tokens: [Token], at: Size) -> Quantity
 
 pub fn read_quantity(vocabulary: Vocabulary, tokens: [Token], at: Size) -> Quantity? {
   var quantity = try read_count(vocabulary, tokens, at)
-  if quantity.read_package(vocabulary, tokens) { return quantity }
-
-  quantity.end = skip_any(tokens, quantity.end, ["x"])
-  unit = read_unit(vocabulary, tokens, quantity.end) else return quantity
-  quantity.measure.unit = unit.meaning
-  quantity.end = unit.end
-  if quantity.low is none { quantity.read_second_measure(vocabulary, tokens) }
-  if quantity.low is none { quantity.read_deduction(vocabulary, tokens) }
-  quantity.read_alternatives(vocabulary, tokens)
-  quantity.read_container(vocabulary, tokens)
+  quantity.read_after_number(vocabulary, tokens)
   quantity
+}
+
+// Reads a weight or a volume that says "more", as in "50 ml more" or "2 more tbsp".
+pub fn read_more(vocabulary: Vocabulary, tokens: [Token], at: Size) -> Quantity? {
+  var quantity = try read_count(vocabulary, tokens, at)
+  is_before_unit = key_at(tokens, quantity.end) == "more"
+  if is_before_unit { quantity.end += 1 }
+  quantity.read_after_number(vocabulary, tokens)
+  if quantity.measure.unit.dimension is :count(_) { return none }
+  if is_before_unit { return quantity }
+
+  if key_at(tokens, quantity.end) != "more" { return none }
+  quantity.end += 1
+  quantity.read_alternatives(vocabulary, tokens)  // "1 cup more (120 g)"
+  quantity
+}
+
+fn Quantity.read_after_number(edit self, vocabulary: Vocabulary, tokens: [Token]) {
+  if @read_package(vocabulary, tokens) { return }
+
+  @end = skip_any(tokens, @end, ["x"])
+  unit = read_unit(vocabulary, tokens, @end) else return
+  @measure.unit = unit.meaning
+  @end = unit.end
+  if @low is none { @read_second_measure(vocabulary, tokens) }
+  if @low is none { @read_deduction(vocabulary, tokens) }
+  @read_alternatives(vocabulary, tokens)
+  @read_container(vocabulary, tokens)
 }
 
 // Reads the rest of "2 x 400 g tins", "1 (14 oz) can" or "two 150 g fillets".

@@ -4,13 +4,13 @@ part stated_apart
 
 import ./catalog { Catalog }
 import ./cookware { skip_cookware }
-import ./cue { read_cue }
+import ./cue { Cue, read_cue }
 import ./fraction { Fraction }
 import ./ledger { Reading }
 import ./measure { Measure, Unit }
 import ./mentions { repeats }
 import ./quantity {
-  Quantity, is_proper, most_cups, read_number, read_quantity, read_unit, skip_any,
+  Quantity, is_proper, most_cups, read_more, read_number, read_quantity, read_unit, skip_any,
 }
 import ./sentences { tokenize_step }
 import ./tokens { Token, is_word_at, key_at, plural, singular_if_regular, wording }

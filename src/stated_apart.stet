@@ -48,8 +48,10 @@ fn Finder.apart(self, at: Size, quantity: Quantity, owner: Size?) -> Quantity? {
 // Returns the wording of "2 tbsp of the sauce" in a sentence that says "on each". There's only one
 // amount in "reduce to 200 ml, stirring every 5 minutes".
 fn Finder.for_each_apart(self, at: Size, quantity: Quantity) -> Text? {
-  cue = read_cue(@vocabulary, @tokens[..at], none)
-  if not @is_repeated or cue is :holding | :watching { return none }
+  if not @is_repeated { return none }
+  is_more = @bare_more_end(at) is not none
+  cue: Cue = if is_more { :neutral } else { read_cue(@vocabulary, @tokens[..at], none) }
+  if cue is :holding | :watching { return none }
   start = skip_any(@tokens, quantity.end, ["of"])
 
   // It stops short of the next mention or amount, which may have a bracket of its own.
@@ -59,8 +61,16 @@ fn Finder.for_each_apart(self, at: Size, quantity: Quantity) -> Text? {
   while end < limit and @amount_at(end, limit) is none { end += 1 }
   if end > start { return wording(@text, @tokens[at..end]) }
 
-  is_total = cue is :reserving or key_at(@tokens, at - 1) is "to" | "by"
+  is_total = cue is :reserving or (not is_more and key_at(@tokens, at - 1) is "to" | "by")
   if is_total { none } else { wording(@text, @tokens[at..quantity.end]) }
+}
+
+// Skips "50 ml more" or "2 more tbsp" with no name. As with "another 50 ml", the words before it
+// never make it a size or a total.
+fn Finder.bare_more_end(self, at: Size) -> Size? {
+  end = try read_more(@vocabulary, @tokens, at)?.end
+  is_named = key_at(@tokens, end) == "of" and key_at(@tokens, end + 1) is not "it" | "them"
+  if @ends_phrase(end) and not is_named { end } else { none }
 }
 
 // Returns the words from `start` up to the next connector or mark.
@@ -93,6 +103,7 @@ fn Finder.names_food(self, phrase: [Token]) -> Bool {
 
 // Returns true in "a dish (about 2 litres)", "a dish that holds 2 litres" or "2 eggs (100 g)".
 fn Finder.is_size_before(self, at: Size) -> Bool {
+  if @bare_more_end(at) is not none { return false }
   before = key_at(@tokens, at - 1)
   if before is "hold" | "holding" { return true }
   if before != "(" or at < 2 { return false }
@@ -110,7 +121,7 @@ fn Finder.is_vessel(self, at: Size) -> Bool {
 
 // Nothing says what the amount is of, as in "reduce to 200 ml" or "lay 3 sheets on top".
 fn Finder.is_food_alone(self, at: Size, amount: Quantity) -> Bool {
-  is_pace = @vocabulary.has(:repeat, @tokens, amount.end)
+  is_pace = @vocabulary.has(:repeat, @tokens, @bare_more_end(at) else amount.end)
   if is_pace or @is_in_c(amount) { return false }
   if @is_added_or_kept(at) { return true }
 

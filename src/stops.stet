@@ -24,7 +24,7 @@ pub fn is_time_stop(vocabulary: Vocabulary, tokens: [Token], at: Size) -> Bool {
 }
 
 // Returns true for the end of "180C", "4°C" or "at 180c", and false for that of "add 24 c".
-fn is_celsius(text: Str, tokens: [Token], at: Size) -> Bool {
+pub fn is_celsius(text: Str, tokens: [Token], at: Size) -> Bool {
   if tokens[at].key != "c" { return false }
   before = key_at(tokens, at - 1)
   if before is "°" | "degree" | "deg" { return true }

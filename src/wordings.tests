@@ -1261,7 +1261,7 @@ test "a weight or a volume with \"more\" gets what \"another\" does" (
     "Add @.|Stir in @ of it.|Stir, then @.|Add 20 g flour, then @ if it's dry.|Use up to @."
       + "|Add @ and the cheese.|Thin it with @.|Reserve @.|Remove @.|Take @ out.|Don't add @."
       + "|Add the cheese, reserving @.|Add 1 egg (@ if needed).|Add @ (30 g).|Add @ gradually."
-      + "|Put @ on each plate.|Reserve @ for each plate.|Add @ at a time.|Add @ each time."
+      + "|Put @ on each plate.|Reserve @ for each plate.|Add @ at a time."
       + "|Reduce it by @, stirring every minute.",
     draws[3],
   )
@@ -1287,6 +1287,11 @@ test "it's counted, and given again, however its number is put" {
   )
   shown = doubled_card("300 ml milk", "Add 100 ml milk. Add {amount}.")
   expect shown.contains(scaled) and shown.contains("+ 30 ml milk")
+}
+
+test "more for each time isn't scaled, and says so" {
+  shown = doubled_card("300 ml milk", "Add 100 ml milk. Add 50 ml more each time.")
+  expect shown.contains("2. Add 50 ml more each time.") and shown.contains("so it isn't scaled")
 }
 
 test "more of a time, a temperature, a count or an unknown amount takes nothing" {
