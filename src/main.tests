@@ -1983,3 +1983,67 @@ test "scaled, it's given again before its \"more\"" with scenarios {
     """
   expect_output("--format text --scale 2", paste, output)
 }
+
+test "the rest is taken however it's added" with scenarios {
+  paste = """
+    Gratin
+
+    Ingredients
+    300 ml milk
+    80 g cheese
+    2 onions
+
+    Method
+    Add 100 ml milk. Whisk in the rest gradually. Add half the cheese. Let it rest briefly. Scatter the other half evenly over the top. Fry 1 onion. Add the remaining finely chopped onion.
+    """
+  output = """
+    Gratin
+
+    1. Add 100 ml milk.
+       + 100 ml milk
+    2. Whisk in the rest (200 ml milk) gradually.
+       + 200 ml milk
+    3. Add half the cheese (40 g).
+       + 40 g cheese
+    4. Let it rest briefly.
+    5. Scatter the other half (40 g cheese) evenly over the top.
+       + 40 g cheese
+    6. Fry 1 onion.
+       + 1 onion
+    7. Add the remaining finely chopped onion (1).
+       + 1 onion
+
+    """
+  expect_output("--format text --strict", paste, output)
+}
+
+test "the rest is unclear later just when it would be now" with scenarios {
+  paste = """
+    Custard
+
+    Ingredients
+    100 g sugar
+    300 ml milk
+
+    Method
+    Add 20 g sugar. Add 100 ml milk. Add the rest later. Add the remaining sugar. Add the remainder now.
+    """
+  output = """
+    Custard
+
+    1. Add 20 g sugar.
+       + 20 g sugar
+    2. Add 100 ml milk.
+       + 100 ml milk
+    3. Add the rest later.
+    4. Add the remaining sugar (80 g).
+       + 80 g sugar
+    5. Add the remainder (200 ml milk) now.
+       + 200 ml milk
+
+    Check:
+    - Step 3: "the rest" could mean 100 g sugar or 300 ml milk.
+
+    """
+  expect_output("--format text --strict", paste, output, exit_code: 1)
+}
