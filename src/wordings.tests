@@ -1308,3 +1308,72 @@ test "more of a time, a temperature, a count or an unknown amount takes nothing"
   )
   expect_apart("300 ml milk", ["Add 100 ml milk.", "Add the rest."], 1, sentence, "")
 }
+
+test "saying how or when never changes what a bare rest takes" (draws: [u8; 5], is_scaled: Bool) {
+  before = pick(
+    "Add 100 ml milk.|Add 100 ml milk and 20 g sugar.|Add the milk.|Add some of the milk.|Stir."
+      + "|Fry half the onions. Remove the onions.|Add 20 g sugar. Pour in half the sauce."
+      + "|Chop the onions. Fry 1 onion.",
+    draws[0],
+  )
+  rest = pick("the rest|the remainder|the other half|what's left|whatever is left", draws[1])
+  sentence = pick(
+    "Add @.|Whisk in @, then stir.|Pour @ over the top.|Add 10 g sugar, then @.|Add @ and sugar."
+      + "|Add @ and the onions.|Mix @ with the sugar.|Reserve @.|Set @ aside.|Put @ back."
+      + "|Take @ out.|Remove @ from the fridge.|Stir @ in the pan.|Let @ cool.|Don't add @."
+      + "|Put @ on each plate.",
+    draws[2],
+  )
+  manner = pick("gradually|evenly|now|later|lightly|finely|SLOWLY|really slowly", draws[3])
+  after = pick("Add the rest.|Add the remaining milk.|Add the sugar and onions.", draws[4])
+
+  [worded, plain] = ["{rest} {manner}", rest].map(phrase => {
+    method = "{before} {sentence.replace("@", phrase)} {after}"
+    amounts_of("Ingredients\n300 ml milk\n90 g sugar\n4 onions\nMethod\n{method}", is_scaled)
+  }) else panic("there are two")
+
+  expect (before, sentence, rest, manner, worded) == (before, sentence, rest, manner, plain)
+}
+
+test "nor what a portion of it adds" {
+  portion = "{each("half of", "50 ml of", "some of")} {each("the rest", "the other half")}"
+  [worded, plain] = [" {each("slowly", "now", "later")}", ""].map(manner => {
+    outcomes(recipe_from("300 ml milk", ["Add 100 ml milk.", "Add {portion}{manner}."]))
+  }) else panic("there are two")
+
+  expect worded == plain
+}
+
+test "its bracket comes before that word, and more words can say how" {
+  rest = each("the rest", "the remainder", "the other half", "what's left")
+  manner = each(
+    "later",
+    "evenly across the top",
+    "gradually whisking all the time",
+    "finely chopped",
+    "now or never",
+  )
+  recipe = recipe_from("80 g cheese", ["Add half the cheese.", "Add {rest} {manner}."])
+  expect recipe.steps[1].text == "Add {rest} (40 g cheese) {manner}." and recipe.flags.is_empty()
+}
+
+test "an adverb that describes a name doesn't make it the rest of another food" {
+  rest = each("the remaining", "the other half", "the rest", "the rest of the")
+  (name, outcome) = each(
+    ("finely chopped onions", "2 onions"),
+    ("thickly sliced onions", "2 onions"),
+    ("freshly dug onions", "2 onions"),
+    ("finely chopped kohlrabi", "[never_listed]"),
+    ("lightly whipped mixture", ""),
+    ("chilli", "[never_listed]"),
+    ("ravioli", ""),
+    ("jelly", ""),
+  )
+  method = sentences_of("Fry 2 onions.;Add 100 ml milk.;Add {rest} {name}.")
+  expect outcomes(recipe_from("4 onions; 300 ml milk", method))[2] == outcome
+}
+
+test "nor is resting the rest" {
+  sentence = each("Let it rest briefly.", "Rest briefly.", "Let the dough rest now.")
+  expect_apart("300 ml milk", ["Add 100 ml milk.", "Add the rest."], 1, sentence, "")
+}
