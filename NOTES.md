@@ -1,7 +1,9 @@
 # Notes
 
 ## Open questions
-None.
+- Should rule 23 reach other words for how or when? The ticket names "now", "later" and adverbs in
+  "ly", so "add the rest very slowly" and "add the rest just before serving" still take nothing.
+  Allowing any word would also read "after the rest period" as food.
 
 ## Rules that must always hold
 1. An ingredient's step amounts and its unused remainder add up exactly to what the list says, times
@@ -44,6 +46,7 @@ None.
     in C as after one in F. README.md says when a C is a temperature.
 22. With no name, "50 ml more" or "2 more tbsp" takes just what "another 50 ml" or "another 2 tbsp"
     would, scaled or not.
+23. Saying how or when to add "the rest" never changes what it takes. README.md gives the words.
 
 ## Other rules
 - The app reads JSON of our own design, which README.md describes.
@@ -106,8 +109,8 @@ None.
   one. After "fry 2 eggs", "turn the second egg" is one of those. "The third of the eggs" is a
   share.
 - "A further" is "another", so "a further egg" is one egg, and "a further minute" is a timer.
-- "50 ml more" has the kinds of flag that "another 50 ml" would, but "50 ml more each time" is always
-  read as repeated (rule 14). Its "(now …)" follows the unit. "25C more" is a temperature.
+- "50 ml more" has the kinds of flag that "another 50 ml" would, but "50 ml more each time" is read
+  as repeated (rule 14). Its "(now …)" follows the unit. "25C more" is a temperature.
 - "Quarter the onions" cuts them all, but "add quarter the onions" is a share, and so is "quarter
   the" after any share in its sentence. "Half of the 200 g butter" is 100 g, and "the 70% chocolate"
   is all of it.

@@ -303,7 +303,9 @@ fn Scanner.read_everything(
 
 // The name is at `at`, and the whole mention goes on to `end`.
 fn Scanner.add(edit self, lead: Lead, cue: Cue, at: Size, end: Size, target: Target) {
-  motion = @motion_for(lead, end)
+  // What follows "the rest slowly" is read as if it came straight after "the rest".
+  next = if target is :unnamed and lead.asks_for_all() { @skip_manner(end) } else { end }
+  motion = @motion_for(lead, next)
   mention = Mention {
     step: @step,
     wording: wording(@text, @tokens[lead.start..end]),
@@ -315,7 +317,7 @@ fn Scanner.add(edit self, lead: Lead, cue: Cue, at: Size, end: Size, target: Tar
     cue,
     motion,
     is_cooked: @is_cooked(lead, cue),
-    is_set_aside: motion is none and @is_set_aside(lead, end),
+    is_set_aside: motion is none and @is_set_aside(lead, next),
     names_mixture: cue is :combining
       and target is not :group(_) | :everything(_)
       and @begins_mixture(),
@@ -325,7 +327,7 @@ fn Scanner.add(edit self, lead: Lead, cue: Cue, at: Size, end: Size, target: Tar
 
   if @peppers is not none { @follows_the = lead.has_the() or @is_in_run_with_the(lead) }
   if lead.is_share() { @follows_share = true }
-  @floor = end
+  @floor = next
   @follows_greasing = cue is :greasing
   @follows_cooking = mention.adds_or_cooks()
   if not mention.is_cooked { @cooks_from = none }

@@ -4,6 +4,9 @@ part of mentions
 // In tokens.
 const longest_unknown_name = 3
 
+// In tokens. It's enough for "squeezed blood orange" after "freshly".
+const longest_description = 5
+
 // Reads a portion with no name after it. It also notes a share of anything else, as in "half the
 // batter", since a later "the rest" may be the rest of that.
 fn Scanner.read_unnamed(edit self, at: Size) -> Size? {
@@ -18,7 +21,7 @@ fn Scanner.read_unnamed(edit self, at: Size) -> Size? {
     is_further = more is not none or @tokens[at].key == "another"
     lead = Lead { start: at, portion, is_partitive: true, is_further }
     @add(lead, @cue_for(lead, end), at, end, :unnamed)
-    return end
+    return @floor
   }
 
   product_end = try @vocabulary.skip(:product, @tokens, at)
@@ -52,10 +55,53 @@ fn Scanner.skip_rest(self, at: Size) -> Size? {
 // Reads "the rest" or "the other half of it".
 fn Scanner.bare_rest(self, at: Size) -> (Portion, Size)? {
   end = try @skip_rest(at)
+  place = @skip_manner(end)
   is_in_pan = @tokens[at].key != "the"  // "what's left in the pan"
-    and key_at(@tokens, end) is "in" | "on"
-    and skip_cookware(@vocabulary, @tokens, end + 1) is not none
-  if is_in_pan { none } else { (:share_of_rest(Fraction.of(1)), try @bare_end(end)) }
+    and key_at(@tokens, place) is "in" | "on"
+    and skip_cookware(@vocabulary, @tokens, place + 1) is not none
+  if is_in_pan { none } else { (:share_of_rest(Fraction.of(1)), try @bare_rest_end(end)) }
+}
+
+// As `bare_end`, but words for how or when may follow, as in "the rest gradually".
+fn Scanner.bare_rest_end(self, at: Size) -> Size? {
+  next = @skip_manner(at)
+  if next == at or @tokens[at - 1].key is not "rest" | "remainder" | "left" | "half" {
+    return @bare_end(at)
+  }
+
+  if @bare_end(next) is not none { return at }
+
+  // "Set the rest carefully aside" and "let the rest slowly cool" add none of it.
+  if is_verb(@vocabulary, @tokens, next) or @leads_to_food(next) { none } else { at }
+}
+
+// Skips any "now", "later" or "gradually".
+fn Scanner.skip_manner(self, at: Size) -> Size {
+  var end = at
+  while @tokens.get(end) is some(token) {
+    // "Ravioli" has a key that ends in "ly".
+    word = @text[token.start..token.end].lower_ascii()
+    is_manner = word is "now" | "later" or (word.ends_with("ly") and word is not "jelly" | "belly")
+    if not is_manner or @name_at(end) is not none { break }
+    end += 1
+  }
+
+  end
+}
+
+// Returns true after the adverb of "thickly sliced ham" or "finely chopped kohlrabi", and false
+// after that of "evenly across the top".
+fn Scanner.leads_to_food(self, start: Size) -> Bool {
+  for at in start..start + longest_description {
+    if @bare_end(at) is not none or @vocabulary.has(:article, @tokens, at) { return false }
+    is_food = @tokens[at].key == "of"
+      or @name_at(at) is not none
+      or @vocabulary.has(:product, @tokens, at)
+      or (@is_unknown(at) and @vocabulary.has(:descriptor, @tokens, at - 1) and at > start)
+    if is_food { return true }
+  }
+
+  false
 }
 
 // Reads the end of "half of the rest" or "20 g of what's left", by the lead that a name would have.
@@ -63,7 +109,8 @@ fn Scanner.portion_of_rest(self, at: Size) -> (Lead, Size)? {
   rest_end = try @skip_rest(at)
   var lead = @lead_before(rest_end)
   if lead.start >= at or lead.asks_for_all() { return none }
-  end = @bare_end(rest_end) else if @may_go_on_to_name(rest_end) { return none } else { rest_end }
+  end = @bare_rest_end(rest_end)
+    else if @may_go_on_to_name(rest_end) { return none } else { rest_end }
 
   // With no "the" to go by, "1/2 what's left" was read as "1/2 onion" is.
   lead.is_partitive = true
