@@ -130,6 +130,7 @@ const pieces: List<Text> = [
   "beat", "mix", "first", "second", "third", "into", "cooked", "icing sugar", "minus", "1.000",
   "000", "g", "10/15", "minutes", "T-bone", "2 Tbsp.", "fl. oz.", "min.", "thick", "fat",
   "a further", "the rest", "what's left", "2:30", ":", "other than", "excluding", "aside from",
+  "more", "slowly", "later", "the other half",
 ]
 
 fn fraction(text: Text?) -> Fraction { Fraction.parse(text else "0") else panic("not a fraction") }
@@ -315,6 +316,8 @@ const endings: List<Text> = [
   ", then the rest.",
   ", then half of the rest.",
   ", then 1 tbsp of what's left.",
+  ", then the rest gradually.",
+  ", then 10 g more.",
   ", reserving 1 tbsp.",
   " and fry.",
   " in a bowl, reserving half.",

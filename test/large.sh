@@ -123,3 +123,8 @@ grep -q '+ 9 g jam' out
 "$PROGRAM" --format text rests > out
 [ "$(grep -c '+ 1 g jam' out)" = 20001 ]
 [ "$(grep -c 'timer' out)" = 20000 ]
+
+# So does each temperature's stop, amount with "more" and word for how the rest is added.
+{ printf '20002 g jam\n\nAdd 1 g jam. '; repeat 10000 'Add 1 g more at 180C. Jam sets with 1 g jam. '; printf 'Add the rest '; repeat 20000 'slowly '; repeat 20000 'and the rest evenly across it, '; echo 'and stir.'; } > more
+"$PROGRAM" --strict --format text --scale 2 more > out
+[ "$(grep -c '+ 2 g jam' out)" = 20002 ]
