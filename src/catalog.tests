@@ -1,7 +1,6 @@
 import ./ingredient { parse_line }
+import ./tests/helpers { words }
 import ./tokens { tokenize }
-
-const words = Vocabulary.built_in()
 
 // Lists what a name could mean, with a ~ before each loose match.
 fn meanings(name: Str, lines: [Str]) -> Text {

@@ -1,11 +1,4 @@
-const words = Vocabulary.built_in()
-
-// `list` has a semicolon between ingredients.
-fn recipe_from(list: Str, method: Str, vocabulary: Vocabulary) -> Recipe {
-  [recipe] = convert(vocabulary, "Ingredients\n{list.replace("; ", "\n")}\nMethod\n{method}")
-    else panic("expected one recipe")
-  recipe
-}
+import ./tests/helpers { recipe_from, words, words_with }
 
 // Shows the steps, and then each flag's kind and its wording or ingredient.
 fn shown(recipe: Recipe) -> Text {
@@ -16,13 +9,12 @@ fn shown(recipe: Recipe) -> Text {
   recipe.steps.map(step => step.text).join(" ") + flags.join("")
 }
 
-fn guided(list: Str, method: Str) -> Text { shown(recipe_from(list, method, words)) }
+fn guided(list: Str, method: Str) -> Text { shown(recipe_from(list, method)) }
 
 test "the first mention gets the amount, and later ones add nothing" {
   recipe = recipe_from(
     "1 onion; 2-3 cloves garlic; salt",
     "Fry the onion, garlic cloves and salt. Stir the onions.",
-    words,
   )
   expect shown(recipe)
     == "Fry the onion (1), garlic cloves (2 to 3 cloves) and salt. Stir the onions."
@@ -85,10 +77,9 @@ test "a spoonful of what was weighed needs a density" {
   expect guided("227 g butter", method)
     == "{method} [no_density: 2 tbsp butter] [unclear: the remaining butter]"
 
-  var vocabulary = copy words
-  vocabulary.add("[conversions]\nbutter = 227 g per cup")
+  vocabulary = words_with("[conversions]\nbutter = 227 g per cup")
   converted = "Melt 2 tbsp butter. Add the remaining butter (198 5/8 g)."
-  expect shown(recipe_from("227 g butter", method, vocabulary)) == converted
+  expect shown(recipe_from("227 g butter", method, vocabulary: vocabulary)) == converted
   expect guided("227 g (1 cup) butter", method) == converted
 }
 
@@ -99,7 +90,7 @@ test "an unclear amount keeps its wording" {
     ("Add 2 slices of cheese.", "2 slices of cheese"),
     ("Put 10 g cheese on each.", "10 g cheese"),
   ] {
-    recipe = recipe_from("90 g cheese", method, words)
+    recipe = recipe_from("90 g cheese", method)
     expect shown(recipe) == "{method} [unclear: {mention}]"
     expect recipe.ingredients[0].unused == "90" and recipe.ingredients[0].is_uncertain
   }
@@ -114,7 +105,7 @@ test "ranges and extras" {
 
 // Shows only the amounts that each step adds, and then the flags.
 fn amounts(list: Str, method: Str) -> Text {
-  recipe = recipe_from(list, method, words)
+  recipe = recipe_from(list, method)
   steps = recipe.steps.map(step => step.ingredients.map(added => added.display).join(", "))
   steps.join(" | ") + recipe.flags.map(flag => " [{flag.kind.name}]").join("")
 }
@@ -162,7 +153,7 @@ test "only the first adding of what's been prepared is free" {
 }
 
 test "the flag names the step where it went in" {
-  recipe = recipe_from("2 onions", "Chop the onions. Add the onions. Add the onions.", words)
+  recipe = recipe_from("2 onions", "Chop the onions. Add the onions. Add the onions.")
   expect recipe.flags.map(flag => flag.message)
     == ["Step 3: \"the onions\" is added again, but the last of it went into step 2."]
 }
@@ -284,9 +275,8 @@ test "the words for cooking can be edited" {
   method = "Braise the leeks. Set aside half the leeks. Top with the reserved leeks."
   expect guided("2 leeks", method).starts_with("Braise the leeks. Set aside half the leeks (1).")
 
-  var vocabulary = copy words
-  vocabulary.add("[words]\ncook = braise")
-  expect shown(recipe_from("2 leeks", method, vocabulary))
+  vocabulary = words_with("[words]\ncook = braise")
+  expect shown(recipe_from("2 leeks", method, vocabulary: vocabulary))
     == "Braise the leeks (2). Set aside half the leeks. Top with the reserved leeks."
 }
 

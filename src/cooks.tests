@@ -1,22 +1,11 @@
 // A model cook does drawn things in a kitchen, and writes each one down as a step. The converted
 // recipe has to give every step just what the cook used. This is where the rules meet: groups,
 // headings, units, densities, greasing, reserving, taking out and marinades.
-import ./convert { convert }
 import ./fraction { Fraction }
 import ./recipe { FlagKind, Recipe }
-import ./scaling { Factor }
-import ./vocabulary { Vocabulary }
+import ./tests/helpers { pick_from, recipe_from, words_with }
 
-const words = with_densities()
-
-fn with_densities() -> Vocabulary {
-  var vocabulary = Vocabulary.built_in()
-  vocabulary.add("[conversions]\nbutter = 8 oz per cup\nflour = 100 g per cup") catch _ {
-    panic("they're valid")
-  }
-
-  vocabulary
-}
+const with_densities = words_with("[conversions]\nbutter = 8 oz per cup\nflour = 100 g per cup")
 
 type Group = dry | wet | sauce
 
@@ -290,20 +279,15 @@ fn check_cooking(base: [Action], sauce: [Action], has_extra: Bool) {
   base_method = cook.follow(base)
   cook.is_on_sauce = true
   sauce_method = cook.follow(sauce)
-  paste = """
-    Ingredients
+  list = """
     For the base:
     {list_of(Food.all.filter(food => food.group != :sauce), has_extra)}
     For the sauce:
     {list_of(Food.all.filter(food => food.group == :sauce), has_extra)}
-    Method
-    For the base:
-    {base_method}
-    For the sauce:
-    {sauce_method}
     """
+  method = "For the base:\n{base_method}\nFor the sauce:\n{sauce_method}"
 
-  recipe = convert(words, paste)[0]
+  recipe = recipe_from(list, method, vocabulary: with_densities)
   expect recipe.steps.size == cook.steps.size
   for at, step in steps_of(recipe) { expect shown(step) == shown(cook.steps[at]) }
   for at, jar in cook.jars {
@@ -322,7 +306,7 @@ fn check_cooking(base: [Action], sauce: [Action], has_extra: Bool) {
     expect flags.map(flag => flag.kind) == expected
   }
 
-  check_scaled(cook, convert(words, paste, :by(Factor.read("5/3") else panic("a factor")))[0])
+  check_scaled(cook, recipe_from(list, method, "5/3", vocabulary: with_densities))
 }
 
 // Cooking for five in place of three, the cook uses just that much more, and each measure that a
@@ -387,6 +371,6 @@ test "and so it does when they're all about one food" (
   has_extra: Bool,
 ) {
   choices = actions_on(food)
-  actions = draws.map(draw => choices[Int(draw) % choices.size])
+  actions = draws.map(draw => pick_from(choices, draw))
   check_cooking(actions, actions, has_extra)
 }

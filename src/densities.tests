@@ -1,18 +1,11 @@
 // Supplies drawn densities, and expects each to convert its own food and to change nothing else.
-import ./convert { convert }
 import ./recipe { Recipe }
-import ./vocabulary { Vocabulary }
+import ./tests/helpers { recipe_from, words_with }
 
-const words = Vocabulary.built_in()
-
-// `list` and `densities` have a semicolon between lines.
-fn recipe_from(list: Str, method: Str, densities: Str) -> Recipe {
-  var vocabulary = copy words
-  vocabulary.add("[conversions]\n{densities.replace("; ", "\n")}") catch _ {
-    panic("they're valid")
-  }
-
-  convert(vocabulary, "Ingredients\n{list.replace("; ", "\n")}\nMethod\n{method}")[0]
+// `densities` has a semicolon between them.
+fn with_densities(list: Str, method: Str, densities: Str) -> Recipe {
+  vocabulary = words_with("[conversions]\n{densities.replace("; ", "\n")}")
+  recipe_from(list, method, vocabulary: vocabulary)
 }
 
 // Returns the amount that the first step gets, or else its flag.
@@ -51,27 +44,29 @@ test "only the density for that very food converts it" (
     "NAME ({state.word})",
   )
   list = "400 g {line.replace("NAME", name.listed)}"
-  recipe = recipe_from(list, "Add 1 cup of the {name.called}.", densities_for(name, supplied))
+  recipe = with_densities(list, "Add 1 cup of the {name.called}.", densities_for(name, supplied))
   expect (list, first_outcome(recipe))
     == (list, if supplied.has(state) { "{state.grams}" } else { "no_density" })
 }
 
 test "none does if the line only says what it would come to" {
   note = each("about 3 cups cooked", "or dried", "not cooked")
-  recipe = recipe_from("400 g rice ({note})", "Add 1 cup rice.", densities_for(:known, State.all))
+  recipe =
+    with_densities("400 g rice ({note})", "Add 1 cup rice.", densities_for(:known, State.all))
   expect first_outcome(recipe) == "no_density"
 }
 
 test "nor if the step measures it cooked, and the list doesn't" {
   densities = densities_for(:known, State.all)
   list = each("400 g rice", "370 g (2 cups) rice", "400 g dried rice")
-  expect first_outcome(recipe_from(list, "Add 1 cup of the cooked rice.", densities))
+  expect first_outcome(with_densities(list, "Add 1 cup of the cooked rice.", densities))
     == "no_density"
-  expect first_outcome(recipe_from(list, "Add 1 cup (90 g) cooked rice.", densities)) == "90"
+  expect first_outcome(with_densities(list, "Add 1 cup (90 g) cooked rice.", densities)) == "90"
 }
 
 test "a line's own density is for what's on it" {
-  recipe = recipe_from("300 g (2 cups) cooked rice", "Add 1 cup cooked rice.", "rice = 9 g per cup")
+  recipe =
+    with_densities("300 g (2 cups) cooked rice", "Add 1 cup cooked rice.", "rice = 9 g per cup")
   expect first_outcome(recipe) == "150"
 }
 
@@ -88,14 +83,14 @@ test "supplying a density loses no name or group" {
     ("onions", "chopped onions", "chopped onions"),
   )
   method = "Add half the {called}. Add the remaining {called}."
-  recipe = recipe_from("400 g {listed}", method, "{supplied} = 100 g per cup")
-  expect recipe == recipe_from("400 g {listed}", method, "") and recipe.flags.is_empty()
+  recipe = with_densities("400 g {listed}", method, "{supplied} = 100 g per cup")
+  expect recipe == with_densities("400 g {listed}", method, "") and recipe.flags.is_empty()
 }
 
 test "with both listed, the plain name is the plain one" {
   list = each("200 g rice; 400 g cooked rice", "400 g cooked rice; 200 g rice")
   method = "Add 1 cup of the cooked rice. Add 1 cup of the rice."
-  recipe = recipe_from(list, method, densities_for(:known, State.all))
+  recipe = with_densities(list, method, densities_for(:known, State.all))
   expect recipe.steps.map(step => step.ingredients[0].display)
     == ["160 g cooked rice", "185 g rice"]
 }

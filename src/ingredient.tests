@@ -1,4 +1,4 @@
-const words = Vocabulary.built_in()
+import ./tests/helpers { pick_from, words, words_with }
 
 // Shows each ingredient as quantity|label|note.
 fn reading(line: Str) -> Text {
@@ -53,8 +53,7 @@ test "each keeps its own part of the line" {
 }
 
 test "a density is only for its own food" {
-  var vocabulary = Vocabulary.built_in()
-  vocabulary.add("[conversions]\nflour = 120 g per cup")
+  vocabulary = words_with("[conversions]\nflour = 120 g per cup")
   for (line, count) in [
     ("1 cup sifted plain flour", 1),
     ("1 cup rye flour", 0),
@@ -99,7 +98,7 @@ const entries: List<Text> = [
 ]
 
 test "a list is the same on one line as on several" (draws: List<u8>) {
-  lines = (draws + [0]).map(draw => entries[Int(draw) % entries.size])
+  lines = (draws + [0]).map(draw => pick_from(entries, draw))
   expect parse_line(words, lines.join(each(", ", "; "))).map(details)
     == lines.flat_map(line => parse_line(words, line)).map(details)
 }

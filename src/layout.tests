@@ -1,4 +1,4 @@
-const words = Vocabulary.built_in()
+import ./tests/helpers { paste_of, pick, words }
 
 fn shown(passages: [Passage]) -> Text {
   passages
@@ -77,8 +77,7 @@ test "a wrapped line keeps what looks like a marker or a heading" {
     "Cut it into wedges with the sharpest of your knives, so that it\nserves 4 people.",
     "Preparation for this is quick.",
   ] {
-    expect sorted("Ingredients\n2 eggs\nMethod\n{method}")
-      == [" / 2 eggs / {method.replace("\n", " ")} / "]
+    expect sorted(paste_of("2 eggs", method)) == [" / 2 eggs / {method.replace("\n", " ")} / "]
   }
 }
 
@@ -109,8 +108,7 @@ test "a number that begins a line is kept if it isn't a step's" {
     "Step 1 can be done ahead.",
     "10:30 is the time to start.",
   ] {
-    expect sorted("Ingredients\n2 eggs\nMethod\n{method}")
-      == [" / 2 eggs / {method.replace("\n", " ")} / "]
+    expect sorted(paste_of("2 eggs", method)) == [" / 2 eggs / {method.replace("\n", " ")} / "]
   }
 
   expect sorted("2 eggs\n\n1. Divide them into\n2. Chill them.\n2. Serve.")
@@ -133,11 +131,6 @@ test "steps and what's around them aren't mixed up" {
 test "numbered tips are still tips" {
   expect sorted("2 eggs\nMethod\n1. Beat them.\nTips\n1. Go gently.\n2. Use a fork.")
     == [" / 2 eggs / Beat them. / Go gently.; Use a fork."]
-}
-
-fn pick(choices: Str, draw: u8) -> Text {
-  all = choices.split('|').list()
-  all[Int(draw) % all.size]
 }
 
 test "whatever is written around them, each recipe has its own list and steps" (

@@ -1,4 +1,4 @@
-const words = Vocabulary.built_in()
+import ./tests/helpers { words }
 
 fn line(text: Str) -> Line { read_lines(words, text)[0] }
 

@@ -1,6 +1,5 @@
+import ./tests/helpers { words }
 import ./tokens { tokenize }
-
-const words = Vocabulary.built_in()
 
 // Reads the portion in the words that would come before a name.
 fn portion(before: Str) -> Text {

@@ -1,6 +1,5 @@
+import ./tests/helpers { words }
 import ./tokens { tokenize, wording }
-
-const words = Vocabulary.built_in()
 
 // Shows the quantity, each equivalence, and the text that's left.
 fn reading(text: Str) -> Text? {

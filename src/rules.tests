@@ -2,14 +2,8 @@
 import ./convert { convert }
 import ./fraction { Fraction }
 import ./recipe { Flag, FlagKind, Listed, Recipe, Step, Use }
-import ./scaling { Factor, Scaling }
+import ./tests/helpers { pick, pick_from, recipe_from, words }
 import ./vocabulary { Vocabulary }
-
-const words = Vocabulary.built_in()
-
-fn recipe_from(lines: [Text], sentences: [Text]) -> Recipe {
-  convert(words, "Ingredients\n{lines.join("\n")}\nMethod\n{sentences.join(" ")}")[0]
-}
 
 // Part 1: plainly worded recipes, against a model that counts whole grams.
 
@@ -71,7 +65,10 @@ test "amounts and flags match a simple model" (actions: List<(Food, Action)>) {
     expected.push((food, grams, flag))
   }
 
-  recipe = recipe_from(Food.all.map(food => "{listed_grams} g {food.name}"), sentences)
+  recipe = recipe_from(
+    Food.all.map(food => "{listed_grams} g {food.name}").join("\n"),
+    sentences.join(" "),
+  )
   expect recipe.steps.size == expected.size
   for at, (food, grams, flag) in expected {
     added = recipe.steps[at].ingredients.map(added => added.display).join(", ")
@@ -213,9 +210,9 @@ fn check_shortages(recipe: Recipe) {
 
 // Puts plain sentences between two parts of a method. Whatever those mean, these mean one thing.
 fn check_plain_sentences(lines: [Text], before: Text, after: Text, draw: u8) {
-  check_rules(recipe_from(lines, [before, after]), "{before} {after}")
-  first = recipe_from(lines, [before]).steps.size
-  name = pick(["flour", "eggs", "garlic", "rice", "ham"], draw)
+  check_rules(recipe_from(lines.join("\n"), "{before} {after}"), "{before} {after}")
+  first = recipe_from(lines.join("\n"), before).steps.size
+  name = pick("flour|eggs|garlic|rice|ham", draw)
   plain: List<Text> = [
     "Stir the {name}.",
     "Add the {name}.",
@@ -225,7 +222,7 @@ fn check_plain_sentences(lines: [Text], before: Text, after: Text, draw: u8) {
   ]
 
   // A bracket that opened before them and closed after would make them one step, in one paragraph.
-  recipe = recipe_from(lines, [before] + plain + ["\n{after}"])
+  recipe = recipe_from(lines.join("\n"), ([before] + plain + ["\n{after}"]).join(" "))
   check_rules(recipe, ([before] + plain + [after]).join(" "))
 
   expect flag_kinds(recipe, first + 3) == [:never_listed]
@@ -248,15 +245,13 @@ fn flag_kinds(recipe: Recipe, step: Size) -> List<FlagKind> {
   recipe.flags.filter(flag => flag.step == step + 1).map(flag => flag.kind)
 }
 
-fn pick(choices: [Text], draw: u8) -> Text { choices[Int(draw) % choices.size] }
-
 fn jumbled(draws: [u8]) -> Text {
-  (["Now"] + draws.map(draw => pick(pieces, draw)) + ["serve."]).join(" ")
+  (["Now"] + draws.map(draw => pick_from(pieces, draw)) + ["serve."]).join(" ")
 }
 
 test "the rules hold for any jumble of words" (list: List<u8>, jumble: List<u8>) {
-  lines = list.first_items(8).map(draw => pick(list_lines, draw))
-  check_rules(recipe_from(lines, [jumbled(jumble)]), jumbled(jumble))
+  lines = list.first_items(8).map(draw => pick_from(list_lines, draw))
+  check_rules(recipe_from(lines.join("\n"), jumbled(jumble)), jumbled(jumble))
 }
 
 test "plain sentences keep their meaning between jumbles" (
@@ -325,7 +320,7 @@ const endings: List<Text> = [
 
 fn clauses(draws: [[u8; 4]]) -> Text {
   sentences = draws.map(([verb, lead, name, ending]) => {
-    "{pick(verbs, verb)} {pick(leads, lead)} {pick(names, name)}{pick(endings, ending)}"
+    "{pick_from(verbs, verb)} {pick_from(leads, lead)} {pick_from(names, name)}{pick_from(endings, ending)}"
   })
 
   (sentences + ["Stir."]).join(" ")
@@ -405,8 +400,8 @@ fn wrapped(paragraph: Str, width: Width) -> Text {
 }
 
 test "wrapping a paragraph loses none of its words" (draws: List<u8>, width: Width) {
-  paragraph = (["Begin."] + draws.map(draw => pick(prose, draw))).join(" ")
-  recipe = recipe_from(["50 g butter"], [wrapped(paragraph, width)])
+  paragraph = (["Begin."] + draws.map(draw => pick_from(prose, draw))).join(" ")
+  recipe = recipe_from("50 g butter", wrapped(paragraph, width))
   expect recipe.steps.map(step => step.original).join(" ") == paragraph
 }
 
@@ -415,13 +410,13 @@ test "nor does wrapping numbered steps, if another step follows" (
   width: Width,
 ) {
   paragraphs = draws.first_items(8).map(([first, second, third, number]) => {
-    sentences = [first, second, third].map(draw => pick(prose, draw))
+    sentences = [first, second, third].map(draw => pick_from(prose, draw))
     "Begin. {sentences[0]} {sentences[1]} Cut it into {number % 10}. {sentences[2]}"
   }) + ["Serve."]
 
   var method = ""
   for at, paragraph in paragraphs { method.add(wrapped("{at + 1}. {paragraph}", width) + "\n") }
-  recipe = recipe_from(["50 g butter"], [method])
+  recipe = recipe_from("50 g butter", method)
   expect recipe.steps.map(step => step.original).join(" ") == paragraphs.join(" ")
 }
 
@@ -438,10 +433,10 @@ fn without_nows(text: Str) -> Text {
 }
 
 fn check_scaled(method: Text, draw: u8) {
-  factor = pick(["2", "1/2", "2/3", "7/2"], draw)
-  paste = "Ingredients\n{list_lines.join("\n")}\nMethod\n{method}"
-  plain = convert(words, paste)[0]
-  scaled = convert(words, paste, :by(Factor.read(factor) else panic("it's a factor")))[0]
+  factor = pick("2|1/2|2/3|7/2", draw)
+  list = list_lines.join("\n")
+  plain = recipe_from(list, method)
+  scaled = recipe_from(list, method, factor)
 
   expect scaled.ingredients == plain.ingredients.map(listed => Listed {
     ..listed,
@@ -494,9 +489,9 @@ test "and so does scaling any verbs, portions and names" (draws: List<[u8; 4]>, 
 
 // What a step is told to add mustn't disagree with what its sentence now says.
 test "a step that adds a stated amount says the scaled one" (draws: [u8; 3]) {
-  lead = pick(["", "the ", "another ", "the remaining ", "about ", "a further "], draws[0])
-  amount = pick(["2", "two", "1 1/2", "1", "3"], draws[1])
-  food = pick(
+  lead = pick("|the |another |the remaining |about |a further ", draws[0])
+  amount = pick("2|two|1 1/2|1|3", draws[1])
+  food = pick_from(
     [
       "eggs",
       "of the eggs",
@@ -513,8 +508,7 @@ test "a step that adds a stated amount says the scaled one" (draws: [u8; 3]) {
 
   method = "Add {lead}{amount} {food}."
   list = "9 eggs\n9 cloves garlic\n9 slices ham\n9 g butter\n9 cans tomatoes"
-  tripled = Scaling.by(Factor.read("3") else panic("it's a factor"))
-  step = convert(words, "Ingredients\n{list}\nMethod\n{method}", tripled)[0].steps[0]
+  step = recipe_from(list, method, "3").steps[0]
   [added] = step.ingredients else panic("expected one ingredient")
   expect step.text.contains("(now {added.display.trim_suffix(" {added.name}")})")
 }
@@ -633,11 +627,10 @@ fn brackets_of(step: Step, name: Str) -> List<Text> {
 fn amount_shown(added: Use) -> Text { added.display.trim_suffix(" {added.name}") }
 
 fn check_rounded(method: Text, draw: u8) {
-  factor = pick(["1/2", "2/3", "1/3", "1/5", "1/9", "7/6"], draw)
-  scaling = Scaling.by(Factor.read(factor) else panic("it's a factor"))
-  paste = "Ingredients\n{metric_lines.join("\n")}\nMethod\n{method}"
-  exact = convert(words, paste, scaling)[0]
-  rounded = convert(words, paste, scaling, is_rounded: true)[0]
+  factor = pick("1/2|2/3|1/3|1/5|1/9|7/6", draw)
+  list = metric_lines.join("\n")
+  exact = recipe_from(list, method, factor)
+  rounded = recipe_from(list, method, factor, is_rounded: true)
   expect words_of(rounded) == words_of(exact)
   for at in 0..exact.ingredients.size { check_rounded_amounts(exact, rounded, at) }
 
@@ -673,7 +666,7 @@ test "and so does rounding any verbs, portions and names" (draws: List<[u8; 4]>,
 test "or any parts of one ingredient" (draws: List<(u8, u8)>, factor: u8) {
   sentences = draws.map(((wording, grams)) => {
     amount = "{grams % 30 + 1} g"
-    pick(
+    pick_from(
       [
         "Add {amount} flour.",
         "Add {amount} flour, then {amount} flour.",

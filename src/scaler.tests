@@ -1,21 +1,11 @@
-import ./convert { convert }
 import ./recipe { Recipe }
-import ./scaling { Factor }
-import ./vocabulary { Vocabulary }
-
-const words = Vocabulary.built_in()
-
-// `list` has a semicolon between ingredients.
-fn rounded(factor: Str, list: Str, method: Str) -> Recipe {
-  paste = "Ingredients\n{list.replace("; ", "\n")}\nMethod\n{method}"
-  convert(words, paste, :by(Factor.read(factor) else panic("not a factor")), is_rounded: true)[0]
-}
+import ./tests/helpers { recipe_from, without_brackets }
 
 // `expected` has what scaling puts into the method in square brackets, and the "+" lines of all the
 // steps are `added`.
 fn expect_rounded(factor: Str, list: Str, expected: Str, added: Str) {
-  method = expected.split_text(" [").map(part => part.cut(']').1 else part).join("")
-  steps = rounded(factor, list, method).steps
+  method = without_brackets(expected)
+  steps = recipe_from(list, method, factor, is_rounded: true).steps
   expect steps.map(step => step.text).join(" ") == expected.replace("[", "(").replace("]", ")")
   expect steps.flat_map(step => step.ingredients.map(one => one.display)).join(", ") == added
 }
@@ -41,15 +31,17 @@ test "the halves of a rounded quantity add up to it" {
 }
 
 test "the flags have the same numbers as the steps and the list" {
-  recipe = rounded("2/3", "250 g flour", "Add half the flour.")
+  recipe = recipe_from("250 g flour", "Add half the flour.", "2/3", is_rounded: true)
   expect (recipe.ingredients[0].amount, recipe.ingredients[0].unused) == ("167", "84")
   expect messages(recipe) == "No step uses the last 84 g flour."
-  expect messages(rounded("2/3", "250 g flour", "Add half the flour. Add 200 g flour."))
-    == "Step 2: \"200 g flour\" asks for more than the 84 g that's left."
-  expect rounded(
-    "2/3",
+  expect messages(
+    recipe_from("250 g flour", "Add half the flour. Add 200 g flour.", "2/3", is_rounded: true)
+  ) == "Step 2: \"200 g flour\" asks for more than the 84 g that's left."
+  expect recipe_from(
     "50 g brown sugar, sifted; 5 g white sugar",
     "Add the sugar.",
+    "2/3",
+    is_rounded: true,
   ).flags[0].message
     == "Step 1: \"the sugar\" could mean 33 g brown sugar, sifted or 3 1/3 g white sugar."
 }
@@ -116,7 +108,7 @@ test "so does an amount under 1/2, and another takes up its fraction" {
 }
 
 test "and so does an ingredient whose parts can't add up" {
-  recipe = rounded("1/2", "25 g sugar", "Add 1 g sugar. ".repeat(25))
+  recipe = recipe_from("25 g sugar", "Add 1 g sugar. ".repeat(25), "1/2", is_rounded: true)
   expect recipe.needs == ["12 1/2 g sugar"] and recipe.ingredients[0].amount == "25/2"
   expect recipe.steps.all(step => step.text == "Add 1 g (now 1/2 g) sugar.")
 }

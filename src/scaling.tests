@@ -1,14 +1,6 @@
 import ./convert { convert }
 import ./recipe { Recipe }
-import ./vocabulary { Vocabulary }
-
-const words = Vocabulary.built_in()
-
-// `list` has a semicolon between ingredients.
-fn scaled(factor: Str, list: Str, method: Str) -> Recipe {
-  paste = "Ingredients\n{list.replace("; ", "\n")}\nMethod\n{method}"
-  convert(words, paste, :by(Factor.read(factor) else panic("not a factor")))[0]
-}
+import ./tests/helpers { paste_of, recipe_from, words }
 
 // Shows the steps, and then the flags.
 fn shown(recipe: Recipe) -> Text {
@@ -21,8 +13,11 @@ test "a factor is above 0" {
 }
 
 test "amounts, ranges and remainders are multiplied exactly" {
-  recipe =
-    scaled("2/3", "2-4 tbsp oil; 100 g ham, diced; salt", "Fry half the ham, the oil and salt.")
+  recipe = recipe_from(
+    "2-4 tbsp oil; 100 g ham, diced; salt",
+    "Fry half the ham, the oil and salt.",
+    "2/3",
+  )
   [oil, ham, salt] = recipe.ingredients else panic("expected three")
   expect recipe.scale == "2/3"
   expect (oil.min_amount, oil.amount, oil.unused) == ("4/3", "8/3", "0")
@@ -33,23 +28,23 @@ test "amounts, ranges and remainders are multiplied exactly" {
 }
 
 test "so are those in brackets and flags" {
-  expect shown(scaled("2", "1 cup flour; 90 g sugar", "Add half the dry ingredients."))
+  expect shown(recipe_from("1 cup flour; 90 g sugar", "Add half the dry ingredients.", "2"))
     == "Add half the dry ingredients (1 cup flour, 90 g sugar)."
       + " No step uses the last 1 cup flour. No step uses the last 90 g sugar."
-  expect shown(scaled("2", "90 g ham", "Add two thirds of the ham. Add half the ham."))
+  expect shown(recipe_from("90 g ham", "Add two thirds of the ham. Add half the ham.", "2"))
     == "Add two thirds of the ham (120 g). Add half the ham (only 60 g left)."
       + " Step 2: \"half the ham\" asks for more than the 60 g that's left."
-  expect scaled("2", "9 g brown sugar, sifted; white sugar", "Add the sugar.").flags[0].message
+  expect recipe_from("9 g brown sugar, sifted; white sugar", "Add the sugar.", "2").flags[0].message
     == "Step 1: \"the sugar\" could mean 18 g brown sugar, sifted or white sugar."
 }
 
 test "a factor of 1 changes nothing" {
-  expect scaled(each("1", "1.0", "2/2"), "2 onion", "Fry 1 onion.")
-    == convert(words, "Ingredients\n2 onion\nMethod\nFry 1 onion.")[0]
+  expect recipe_from("2 onion", "Fry 1 onion.", each("1", "1.0", "2/2"))
+    == recipe_from("2 onion", "Fry 1 onion.")
 }
 
 fn whole(factor: Str, line: Str) -> Text {
-  scaled(factor, line, "Add everything.").steps[0].ingredients[0].display
+  recipe_from(line, "Add everything.", factor).steps[0].ingredients[0].display
 }
 
 test "a name agrees with its number" {
@@ -73,12 +68,12 @@ test "a name agrees with its number" {
   expect whole("2", "1 glass of wine") == "2 glasses wine"
   expect whole("3/2", "1 egg") == "1 1/2 eggs" and whole("1/4", "2 eggs") == "1/2 egg"
   expect whole("2", "1/2 onion") == "1 onion" and whole("1/2", "1-2 eggs") == "1/2 to 1 egg"
-  expect scaled("2", "1 onion", "Fry the onion.").ingredients[0].name == "onion"
+  expect recipe_from("1 onion", "Fry the onion.", "2").ingredients[0].name == "onion"
   expect whole("1", "2 onion") == "2 onion" and whole("1", "2 mug of rice") == "2 mug rice"
 }
 
 fn for_twelve(front: Str) -> Recipe {
-  convert(words, "{front}\nIngredients\n2 eggs\n9 g ham\nMethod\nFry the eggs.", :to_serve(12))[0]
+  convert(words, "{front}\n{paste_of("2 eggs; 9 g ham", "Fry the eggs.")}", :to_serve(12))[0]
 }
 
 test "how many it serves is the first number that its title or notes give" {

@@ -1,17 +1,8 @@
-import ./convert { convert }
-
-const words = Vocabulary.built_in()
+import ./tests/helpers { pick, recipe_from }
 
 // Shows what each step adds.
 fn added(list: Str, method: Str) -> List<Text> {
-  convert(words, "Ingredients\n{list}\nMethod\n{method}")[0].steps
-    .map(step => step.ingredients.map(one => one.display).join(", "))
-}
-
-// `choices` has a bar between them.
-fn pick(choices: Str, draw: u8) -> Text {
-  all = choices.split('|').list()
-  all[Int(draw) % all.size]
+  recipe_from(list, method).steps.map(step => step.ingredients.map(one => one.display).join(", "))
 }
 
 const parts: List<Text> = ["cake", "crumb topping", "caramel"]

@@ -1,6 +1,5 @@
 import ./ingredient { parse_line }
-
-const words = Vocabulary.built_in()
+import ./tests/helpers { words }
 
 // `list` has a comma between ingredients.
 fn split(paragraph: Str, list: Str = "salt") -> Text {

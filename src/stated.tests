@@ -1,18 +1,8 @@
-import ./convert { convert }
-import ./recipe { Recipe }
-import ./scaling { Factor }
-
-const words = Vocabulary.built_in()
-
-// `list` has a semicolon between ingredients.
-fn doubled(list: Str, method: Str) -> Recipe {
-  paste = "Ingredients\n{list.replace("; ", "\n")}\nMethod\n{method}"
-  convert(words, paste, :by(Factor.read("2") else panic("it's a factor")))[0]
-}
+import ./tests/helpers { doubled, without_brackets }
 
 // `expected` has what doubling puts into the method in square brackets.
 fn expect_doubled(list: Str, expected: Str) {
-  method = expected.split_text(" [").map(part => part.cut(']').1 else part).join("")
+  method = without_brackets(expected)
   text = doubled(list, method).steps.map(step => step.text).join(" ")
   expect text == expected.replace("[", "(").replace("]", ")")
 }

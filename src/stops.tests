@@ -1,17 +1,6 @@
 // A full stop after a shortened unit never changes what a recipe means.
 import ./card { card }
-import ./convert { convert }
-import ./recipe { Recipe }
-import ./scaling { Factor, Scaling }
-import ./vocabulary { Vocabulary }
-
-const words = Vocabulary.built_in()
-
-// `list` has a semicolon between ingredients.
-fn recipe_from(list: Str, method: Str, factor: Str = "1") -> Recipe {
-  scaling = Scaling.by(Factor.read(factor) else panic("not a factor"))
-  convert(words, "Ingredients\n{list.replace("; ", "\n")}\nMethod\n{method}", scaling)[0]
-}
+import ./tests/helpers { pick, pick_from, recipe_from, words_with }
 
 // Both have a ^ wherever a full stop may go. It compares all that the cook is shown.
 fn expect_same_with_stops(list: Str, method: Str, factor: Str) {
@@ -80,8 +69,8 @@ const measured_list = "90 # oil; 90 # Dijon mustard; Parmesan, 90 #; 90 # flour;
   + "; 1 cup cream; 50 g butter; 2 (14 #) cans tomatoes; 2 steaks"
 
 test "a stop changes nothing, for any unit and wherever it's stated" (draws: List<u8>, unit: u8) {
-  method = draws.first_items(4).map(draw => sentences[Int(draw) % sentences.size]).join(" ")
-  name = units[Int(unit) % units.size]
+  method = draws.first_items(4).map(draw => pick_from(sentences, draw)).join(" ")
+  name = pick_from(units, unit)
   for factor in ["1", "2"] {
     expect_same_with_stops(
       measured_list.replace("#", name),
@@ -139,9 +128,8 @@ test "a timer's wording ends before the stop, and takes no number that begins so
 }
 
 test "a unit of your own can have a stop in it" {
-  var vocabulary = copy words
-  vocabulary.add("[volumes]\nfl. dram = 4")
-  recipe = convert(vocabulary, "Ingredients\n9 ml oil\nMethod\nHeat 2 fl. dram oil.")[0]
+  vocabulary = words_with("[volumes]\nfl. dram = 4")
+  recipe = recipe_from("9 ml oil", "Heat 2 fl. dram oil.", vocabulary: vocabulary)
   expect recipe.steps[0].ingredients[0].display == "8 ml oil"
 }
 
@@ -182,13 +170,13 @@ test "a sentence is the same after any temperature as after one in F" (draws: [u
   )
 
   // Sentences in brackets are one step.
-  layout = ["#. @", "#.\n@", "#.@", "(#. @)"][Int(draws[0]) % 4]
-  next = sentence_openings[Int(draws[1]) % sentence_openings.size]
+  layout = pick("#. @|#.\n@|#.@|(#. @)", draws[0])
+  next = pick_from(sentence_openings, draws[1])
   list = "100 g butter; 90 g sugar; 1 cup cream; 2 cups flour; 50 g cheese; 2 onions; oil; salt"
     + "; 1 tsp Dijon mustard"
   [drawn, fahrenheit] = [temperature, "350F"].map(heat => {
     method = layout.replace("#", "Bring it to {heat}").replace("@", next) + " Beat the butter."
-    card(recipe_from(list, method, ["1", "2"][Int(draws[2]) % 2])).replace(heat, "#")
+    card(recipe_from(list, method, pick("1|2", draws[2]))).replace(heat, "#")
   }) else panic("there are two")
 
   expect drawn == fahrenheit

@@ -1,4 +1,4 @@
-const words = Vocabulary.built_in()
+import ./tests/helpers { words }
 
 fn timers(text: Str) -> List<Timer> { find_timers(words, text) }
 

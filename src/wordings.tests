@@ -1,21 +1,8 @@
 // Draws the many ways to word one thing, and expects each to mean what a cook would take it to.
-import ./card { card }
 import ./convert { convert }
 import ./recipe { Recipe }
-import ./scaling { Factor }
-import ./vocabulary { Vocabulary }
-
-const words = Vocabulary.built_in()
-
-// `list` has a semicolon between ingredients.
-fn recipe_from(list: Str, sentences: [Text]) -> Recipe {
-  convert(words, "Ingredients\n{list.replace("; ", "\n")}\nMethod\n{sentences.join(" ")}")[0]
-}
-
-// `choices` has a bar between them.
-fn pick(choices: Str, draw: u8) -> Text {
-  all = choices.split('|').list()
-  all[Int(draw) % all.size]
+import ./tests/helpers {
+  doubled, doubled_card, paste_of, pick, pick_from, recipe_from, scaled_by, words,
 }
 
 // `text` has a semicolon between them.
@@ -35,12 +22,12 @@ fn unused(recipe: Recipe) -> List<Text?> { recipe.ingredients.map(listed => list
 
 // Expects one more sentence, at `at`, to have this outcome and to change nothing else.
 fn expect_apart(list: Str, method: [Text], at: Size, sentence: Text, outcome: Text) {
-  plain = recipe_from(list, method)
+  plain = recipe_from(list, method.join(" "))
   var sentences = copy method, expected = outcomes(plain)
   sentences.insert(at, sentence)
   expected.insert(at, outcome)
 
-  longer = recipe_from(list, sentences)
+  longer = recipe_from(list, sentences.join(" "))
   expect (sentences, outcomes(longer)) == (sentences, expected)
   expect unused(longer) == unused(plain)
 }
@@ -185,7 +172,7 @@ test "setting aside what hasn't been cooked shares it out" (draws: [u8; 2]) {
     )
   )
   method = before + [setting_aside("half the onions", draws[1])]
-  expect (method, outcomes(recipe_from("4 onions; 200 g rice", method))[before.size])
+  expect (method, outcomes(recipe_from("4 onions; 200 g rice", method.join(" ")))[before.size])
     == (method, "2 onions")
 }
 
@@ -217,11 +204,10 @@ test "the remaining reaches each listed name in its run, in any order" (
   )
 
   last = "{lead} {run_of(names, order)}."
-  recipe = recipe_from("9 lasagne sheets; 150 g mozzarella; 4 tbsp soy sauce", [
-    "Add 3 lasagne sheets and 1 tbsp soy sauce.",
-    "Add a third of the mozzarella.",
-    last,
-  ])
+  recipe = recipe_from(
+    "9 lasagne sheets; 150 g mozzarella; 4 tbsp soy sauce",
+    "Add 3 lasagne sheets and 1 tbsp soy sauce. Add a third of the mozzarella. {last}",
+  )
   expect (last, recipe.steps[2].ingredients.map(added => added.display).sorted().join(", "))
     == (last, "100 g mozzarella, 3 tbsp soy sauce, 6 sheets lasagne")
 }
@@ -239,8 +225,8 @@ test "a name that isn't listed changes nothing for the others in its run" (
   first: Text = "Add 20 g parmesan and 40 g mozzarella."
   last: Text = "Add the remaining parmesan and mozzarella."
   run = "{lead} {run_of(["parmesan", "mozzarella", unlisted_name(draws[1])], order)}."
-  plain = recipe_from(list, [first, "{lead} parmesan and mozzarella.", last])
-  expect (run, amounts_by_name(recipe_from(list, [first, run, last])))
+  plain = recipe_from(list, "{first} {lead} parmesan and mozzarella. {last}")
+  expect (run, amounts_by_name(recipe_from(list, "{first} {run} {last}")))
     == (run, amounts_by_name(plain))
 }
 
@@ -265,8 +251,8 @@ test "\"of the\" makes no difference if a later step asks for the rest" (
 
   list = "4 cups stock; 200 g rice; 1 egg"
   add = "{pick("Add|Use|Set aside", draws[3])} {cups} cup"
-  bare = recipe_from(list, ["{first} the stock.", "{add} stock.", between, rest])
-  partitive = recipe_from(list, ["{first} the stock.", "{add} of the stock.", between, rest])
+  bare = recipe_from(list, "{first} the stock. {add} stock. {between} {rest}")
+  partitive = recipe_from(list, "{first} the stock. {add} of the stock. {between} {rest}")
   expect outcomes(bare) == outcomes(partitive) and unused(bare) == unused(partitive)
 }
 
@@ -284,21 +270,21 @@ test "saying how fast to add something changes nothing" (draws: [u8; 3]) {
   add = pick("Whisk in the milk|Add the milk and eggs|Add the milk, eggs and sugar", draws[0])
   pace = pick(", | | (", draws[1]) + "{helping(draws[2])} at a time"
   sentence = add + pace + if pace.contains("(") { ")." } else { "." }
-  expect (sentence, outcomes(recipe_from(list, [sentence])))
-    == (sentence, outcomes(recipe_from(list, ["{add}."])))
+  expect (sentence, outcomes(recipe_from(list, sentence)))
+    == (sentence, outcomes(recipe_from(list, "{add}.")))
 }
 
 test "nor does it repeat a portion" {
   add = each("Add half the milk", "Whisk in 300 ml milk")
   pace = each("a little", "a spoonful", "a ladleful", "a few tablespoons")
-  recipe = recipe_from("600 ml milk", ["{add}, {pace} at a time.", "Add the rest."])
+  recipe = recipe_from("600 ml milk", "{add}, {pace} at a time. Add the rest.")
   expect outcomes(recipe) == ["300 ml milk", "300 ml milk"]
 }
 
 test "an amount is flagged as never listed just when it's of a food" (draw: u8) {
   for (food, is_flagged) in [("", false), (" of honey", true), (" of kimchi", true)] {
     sentence = "Add {helping(draw)}{food} at a time."
-    flags = recipe_from("1 egg", ["Fry the egg.", sentence]).flags
+    flags = recipe_from("1 egg", "Fry the egg. {sentence}").flags
     expect (sentence, flags.any(flag => flag.kind is :never_listed)) == (sentence, is_flagged)
   }
 }
@@ -307,7 +293,7 @@ test "an amount is flagged as never listed just when it's of a food" (draw: u8) 
 fn peppers_added(sentence: Text, draws: [u8; 2]) -> (List<Text>, Text, Text) {
   vegetable = pick("red pepper|pepper|large green pepper|bell pepper", draws[0])
   seasoning = pick("pepper|black pepper|freshly ground pepper", draws[1])
-  recipe = recipe_from("1 {vegetable}; 1 onion; 1 tsp cumin; salt and {seasoning}", [sentence])
+  recipe = recipe_from("1 {vegetable}; 1 onion; 1 tsp cumin; salt and {seasoning}", sentence)
   added = recipe.steps[0].ingredients.map(added => added.display)
   (added.filter(display => display.contains("pepper")), "1 {vegetable}", seasoning)
 }
@@ -365,7 +351,7 @@ test "nor is it what a later \"the rest\" is the rest of" {
   water = each("pasta water", "cooking water", "pasta cooking water")
   method = sentences_of("Add half the milk.;Add the rest.")
   expect_apart("2 cups milk", method, 1, "Add half the {water}.", "")
-  recipe = recipe_from("2 cups milk", ["Add half the milk and {water}.", "Add the rest."])
+  recipe = recipe_from("2 cups milk", "Add half the milk and {water}. Add the rest.")
   expect outcomes(recipe) == ["1 cup milk", "1 cup milk"]
 }
 
@@ -441,7 +427,8 @@ test "what's been taken out goes back once" {
   out = each("Remove the onions.", "Set aside half the onions.")
   back = each("Add the reserved onions.", "Add the remaining onions.", "Add the fried onions.")
   method: List<Text> = ["Fry the onions.", out, back]
-  expect outcomes(recipe_from("4 onions", method + [back])) == ["4 onions", "", "", "[used_twice]"]
+  expect outcomes(recipe_from("4 onions", (method + [back]).join(" ")))
+    == ["4 onions", "", "", "[used_twice]"]
   expect_apart("4 onions", method, 3, "Add the onions.", "[used_twice]")
 }
 
@@ -463,7 +450,7 @@ test "a portion is the same however its food is described" (draws: [u8; 2]) {
   )
 
   sentence = "Add {portion} {described}tomatoes."
-  recipe = recipe_from("8 x 400 g tins tomatoes", [sentence, "Add the rest."])
+  recipe = recipe_from("8 x 400 g tins tomatoes", "{sentence} Add the rest.")
   expect (sentence, outcomes(recipe)) == (sentence, ["{first} tomatoes", "{rest} tomatoes"])
 }
 
@@ -473,7 +460,7 @@ test "a portion that can't be worked out never gets it all" (draw: u8) {
       + "|some of the lovely organic free range",
     draw,
   )
-  expect (portion, outcomes(recipe_from("8 eggs", ["Add {portion} eggs."])))
+  expect (portion, outcomes(recipe_from("8 eggs", "Add {portion} eggs.")))
     == (portion, ["[unclear]"])
 }
 
@@ -484,8 +471,8 @@ test "every way to prepare something gives what chopping it does" (draws: [u8; 2
   list = "4 onions; 2 leeks; 1 tbsp oil"
   for form in ["{opening}VERB{object}.", "Peel{object}, then VERB."] {
     method: List<Text> = [form.replace("VERB", verb), "Fry the onions."]
-    chopped = recipe_from(list, [form.replace("VERB", "chop"), "Fry the onions."])
-    expect (method, outcomes(recipe_from(list, method))) == (method, outcomes(chopped))
+    chopped = recipe_from(list, form.replace("VERB", "chop") + " Fry the onions.")
+    expect (method, outcomes(recipe_from(list, method.join(" ")))) == (method, outcomes(chopped))
   }
 }
 
@@ -512,7 +499,7 @@ test "however some is kept back, the step gets the rest" (draws: [u8; 2]) {
   )
 
   sentence = "Add all the olives{keeping_back(amount, draws)}."
-  recipe = recipe_from(list, [sentence, "Top with the reserved olives."])
+  recipe = recipe_from(list, "{sentence} Top with the reserved olives.")
   expect (sentence, outcomes(recipe)) == (sentence, [first, kept])
 }
 
@@ -523,8 +510,8 @@ test "saying what something is made from changes nothing" (draws: [u8; 3]) {
   list = "60 g {product}; 200 g rice; 2 apples; 2 cloves garlic; 4 tomatoes; 1 chilli; 2 carrots"
   last: Text = "Add the remaining ingredients."
   sentence = "Add {lead} {source} {product}."
-  expect (sentence, outcomes(recipe_from(list, [sentence, last])))
-    == (sentence, outcomes(recipe_from(list, ["Add {lead} {product}.", last])))
+  expect (sentence, outcomes(recipe_from(list, "{sentence} {last}")))
+    == (sentence, outcomes(recipe_from(list, "Add {lead} {product}. {last}")))
 }
 
 test "the name that's on the list means that line, whatever its synonyms" (draw: u8) {
@@ -536,8 +523,7 @@ test "the name that's on the list means that line, whatever its synonyms" (draw:
     ("prawns", "shrimp"),
   )
   list = if draw % 2 == 0 { "80 g {one}; 60 g {other}" } else { "60 g {other}; 80 g {one}" }
-  recipe =
-    recipe_from(list, ["Add half the {one}.", "Add the {other}.", "Add the remaining {one}."])
+  recipe = recipe_from(list, "Add half the {one}. Add the {other}. Add the remaining {one}.")
   expect outcomes(recipe) == ["40 g {one}", "60 g {other}", "40 g {one}"]
 }
 
@@ -550,7 +536,7 @@ test "adding it again is flagged by any of its names" (draws: [u8; 2]) {
     ("2 spring onions", "spring onions|scallions|onions"),
   )
   method = [draws[0], draws[1]].map(draw => "Add the {pick(names, draw)}.")
-  expect (method, outcomes(recipe_from(list, method))[1]) == (method, "[used_twice]")
+  expect (method, outcomes(recipe_from(list, method.join(" ")))[1]) == (method, "[used_twice]")
 }
 
 test "taking one thing out excuses adding that, and nothing else" (draws: [u8; 2]) {
@@ -561,7 +547,7 @@ test "taking one thing out excuses adding that, and nothing else" (draws: [u8; 2
   )
   first = pick("Add the sugar.|Stir in all the sugar.|Mix the egg and sugar.", draws[1])
   method = [first, "Add the pasta.", out, "Add the sugar.", "Add the pasta."]
-  expect (method, outcomes(recipe_from("9 g sugar; 9 g pasta; 1 egg", method))[3..])
+  expect (method, outcomes(recipe_from("9 g sugar; 9 g pasta; 1 egg", method.join(" ")))[3..])
     == (method, ["[used_twice]", ""])
 }
 
@@ -571,7 +557,7 @@ test "no mark or label before a listed line changes what the steps get" (draws: 
   line = pick("200 g flour|2 eggs, beaten|1 cup (120 g) flour|salt and pepper|½ onion", draws[2])
   if line.starts_with("salt") and not label.is_empty() { return }  // A label needs a quantity.
 
-  method: List<Text> = ["Add half the flour, eggs, onion, salt and pepper."]
+  method = "Add half the flour, eggs, onion, salt and pepper."
   marked = "{mark}{each(" ", "\t", "")}{label}{line}"
   expect (marked, outcomes(recipe_from(marked, method)))
     == (marked, outcomes(recipe_from(line, method)))
@@ -617,12 +603,12 @@ test "whisking in makes no mixture, and nor does a mix or a whisk" (draw: u8) {
 test "a mixture's name never adds what's unused of it" (draws: [u8; 2]) {
   first = pick("2 eggs|half the eggs|an egg", draws[0])
   add = pick("Pour in the eggs.|Fry the eggs.|Top with the egg.|Mix the eggs and oil.", draws[1])
-  recipe = recipe_from("4 eggs; 50 ml milk; 1 tbsp oil", ["Beat {first} with the milk.", add])
+  recipe = recipe_from("4 eggs; 50 ml milk; 1 tbsp oil", "Beat {first} with the milk. {add}")
   expect recipe.steps[1].ingredients.all(added => added.id != 1)
 }
 
 test "nor another section's, until the mixture has gone in" {
-  method = sentences_of("Beat the eggs with the milk.;Pour in the eggs.;Top with the egg.")
+  method = "Beat the eggs with the milk. Pour in the eggs. Top with the egg."
   recipe = recipe_from("3 eggs; 50 ml milk; For the glaze:; 1 egg", method)
   expect outcomes(recipe) == ["3 eggs, 50 ml milk", "", "1 egg"]
 }
@@ -655,11 +641,11 @@ test "it's kept back wherever that's said, if a later step asks for it" (draws: 
 
   lines = "{list}; 300 g pasta"
   method = [before, "{add}{keeping_back(amount, [draws[3], draws[4]])}.", last]
-  recipe = recipe_from(lines, method)
+  recipe = recipe_from(lines, method.join(" "))
   expect (method, outcomes(about(recipe, true))) == (method, ["", first, kept])
 
   // The other ingredients get what they would have anyway.
-  plain = recipe_from(lines, [before, "{add}.", "Serve."])
+  plain = recipe_from(lines, "{before} {add}. Serve.")
   expect (method, outcomes(about(recipe, false))) == (method, outcomes(about(plain, false)))
 }
 
@@ -674,8 +660,8 @@ fn about(take recipe: Recipe, is_first: Bool) -> Recipe {
 }
 
 test "an unknown amount leaves it all with a step that prepared it" {
-  method = "Rinse the olives.;Tip the olives into a pan, saving a few.;Add the reserved olives."
-  expect outcomes(recipe_from("9 olives", sentences_of(method))) == ["9 olives", "", ""]
+  method = "Rinse the olives. Tip the olives into a pan, saving a few. Add the reserved olives."
+  expect outcomes(recipe_from("9 olives", method)) == ["9 olives", "", ""]
 }
 
 test "it can be kept back from the rest, or from the nearer name if that's asked for too" {
@@ -686,16 +672,16 @@ test "it can be kept back from the rest, or from the nearer name if that's asked
     "Stir the remaining olives into the sauce, reserving {kept}.",
     "Top with the reserved olives.",
   ]
-  expect outcomes(recipe_from(list, method))[1..] == ["{first} olives", "{last} olives"]
+  expect outcomes(recipe_from(list, method.join(" ")))[1..] == ["{first} olives", "{last} olives"]
 
-  both = "Mix the olives and pasta, reserving 20 g.;Add the reserved pasta and olives."
-  expect outcomes(recipe_from(list, sentences_of(both)))[0] == "200 g olives, 280 g pasta"
+  both = "Mix the olives and pasta, reserving 20 g. Add the reserved pasta and olives."
+  expect outcomes(recipe_from(list, both))[0] == "200 g olives, 280 g pasta"
 }
 
 test "if no step asks for it, the olives all go in" (draws: [u8; 2]) {
   add = pick("Stir the olives into the sauce|Mix the olives with the pasta", draws[0])
   last = pick("Serve.|Add the reserved pasta.|Add the reserved sauce.|Stir the olives.", draws[1])
-  recipe = recipe_from("200 g olives; 300 g pasta", ["{add}, reserving 50 g.", last])
+  recipe = recipe_from("200 g olives; 300 g pasta", "{add}, reserving 50 g. {last}")
   expect recipe.steps[0].ingredients[0].display == "200 g olives"
 }
 
@@ -704,8 +690,8 @@ test "nothing is kept back from what an earlier step cooked" (ways: [u8; 2], dra
   stir: Text = "Stir the onions into the sauce"
   last: Text = "Top with the reserved onions."
   method = cooking(ways) + ["{stir}, reserving {pick("half|1|a few", draw)}.", last]
-  expect (method, outcomes(recipe_from(list, method)))
-    == (method, outcomes(recipe_from(list, cooking(ways) + ["{stir}.", last])))
+  expect (method, outcomes(recipe_from(list, method.join(" "))))
+    == (method, outcomes(recipe_from(list, (cooking(ways) + ["{stir}.", last]).join(" "))))
 }
 
 test "nor from what its own sentence has cooked by then" {
@@ -716,7 +702,7 @@ test "nor from what its own sentence has cooked by then" {
     " in a pan and set aside",
     " in a pan, set aside",
   )
-  method: List<Text> = ["Fry the onions{done} half.", "Top with the reserved onions."]
+  method = "Fry the onions{done} half. Top with the reserved onions."
   expect outcomes(recipe_from("4 onions", method)) == ["4 onions", ""]
 }
 
@@ -739,7 +725,8 @@ test "a food with two others in its name is neither of them" {
   method: List<Text> = ["Add the {first} and {second}."]
   expect_apart("9 g {first}; 8 g {second}", method, 0, add, "[never_listed]")
 
-  listed = recipe_from("9 g {first}; 8 g {second}; 10 g {first} {second}", [add] + method)
+  listed =
+    recipe_from("9 g {first}; 8 g {second}; 10 g {first} {second}", ([add] + method).join(" "))
   expect outcomes(listed)[0].ends_with(" g {first} {second}")
   expect outcomes(listed)[1] == "9 g {first}, 8 g {second}"
 }
@@ -757,15 +744,14 @@ test "a kind of flour or milk isn't what it's made from" {
   )
   method: List<Text> = ["Add the {source}."]
   expect_apart("9 g {source}", method, 0, "Add the {source} {food}.", "[never_listed]")
-  expect outcomes(recipe_from("8 g {source} {food}", ["Add the {food}."]))
-    == ["8 g {source} {food}"]
+  expect outcomes(recipe_from("8 g {source} {food}", "Add the {food}.")) == ["8 g {source} {food}"]
 }
 
 test "garlic salt is still dry, and garlic butter is still made from what's listed" {
   list = "1 g garlic salt; 2 g almond butter; 3 g garlic; 4 g butter"
-  method = "Mix the garlic and butter.;Add the dry ingredients.;Add the wet ingredients."
-    + ";Spread the garlic butter."
-  expect outcomes(recipe_from(list, sentences_of(method)))
+  method = "Mix the garlic and butter. Add the dry ingredients. Add the wet ingredients."
+    + " Spread the garlic butter."
+  expect outcomes(recipe_from(list, method))
     == ["3 g garlic, 4 g butter", "1 g garlic salt", "2 g almond butter", ""]
 }
 
@@ -803,22 +789,25 @@ test "until then it means the listed one, and goes on doing so" (draw: u8) {
   for (food, variety) in varieties() {
     plain = method.replace("Y", food)
     exact = sentences_of(plain.replace("X", variety))
-    expect (exact, outcomes(recipe_from("8 g {food}", exact)))
-      == (exact, outcomes(recipe_from("8 g {food}", sentences_of(plain.replace("X", food)))))
+    expect (exact, outcomes(recipe_from("8 g {food}", exact.join(" "))))
+      == (
+        exact,
+        outcomes(recipe_from("8 g {food}", sentences_of(plain.replace("X", food)).join(" "))),
+      )
   }
 }
 
 test "nothing is missing if it's a part, on the line, or there's still some" {
   (list, method): (Str, Str) = each(
-    ("2 eggs", "Separate the eggs.;Whisk the egg whites.;Add the yolks."),
-    ("9 g nuts, almonds or pecans", "Chop the nuts.;Add the almonds."),
-    ("9 g sugar or icing sugar", "Sift the sugar.;Add the icing sugar."),
-    ("9 g flour, plus extra", "Add the flour.;Dust with bread flour."),
-    ("pepper", "Season with pepper.;Season with black pepper."),
-    ("9 g sugar; For the top:; 5 g sugar", "Add the sugar.;Stir the caster sugar."),
-    ("9 g sugar", "Sift the powdered sugar.;Add the icing sugar."),
+    ("2 eggs", "Separate the eggs. Whisk the egg whites. Add the yolks."),
+    ("9 g nuts, almonds or pecans", "Chop the nuts. Add the almonds."),
+    ("9 g sugar or icing sugar", "Sift the sugar. Add the icing sugar."),
+    ("9 g flour, plus extra", "Add the flour. Dust with bread flour."),
+    ("pepper", "Season with pepper. Season with black pepper."),
+    ("9 g sugar; For the top:; 5 g sugar", "Add the sugar. Stir the caster sugar."),
+    ("9 g sugar", "Sift the powdered sugar. Add the icing sugar."),
   )
-  expect recipe_from(list, sentences_of(method)).flags.all(flag => flag.kind is not :never_listed)
+  expect recipe_from(list, method).flags.all(flag => flag.kind is not :never_listed)
 }
 
 test "a variety of the dish's food is missed, but not the dish itself" {
@@ -849,7 +838,7 @@ test "each turn of a counted item is one, and is only added once" (count: Items,
     expected.extend([one, ""])
   }
 
-  recipe = recipe_from("{count} {listed}", method)
+  recipe = recipe_from("{count} {listed}", method.join(" "))
   expect (method, outcomes(recipe)) == (method, expected)
   expect unused(recipe) == [some("{count - method.size / 2}")]
   expect recipe.steps[0].text.contains(" (1")
@@ -857,22 +846,22 @@ test "each turn of a counted item is one, and is only added once" (count: Items,
 
 test "a turn is one in other words too" {
   item = each("the first of the eggs", "the second of the 6 eggs", "a second egg", "a third egg")
-  expect outcomes(recipe_from("6 eggs", ["Add {item}."])) == ["1 egg"]
+  expect outcomes(recipe_from("6 eggs", "Add {item}.")) == ["1 egg"]
 }
 
 test "it's flagged if it's added twice, but not if it was only got ready" {
   (method, last): (Str, Str) = each(
-    ("Add the first egg.;Add the first egg.", "[used_twice]"),
-    ("Add the eggs.;Add the second egg.", "[used_twice]"),
-    ("Chop the first egg.;Add the first egg.;Add the first egg.", "[used_twice]"),
-    ("Beat the first egg.;Add the first egg.", ""),
-    ("Beat the eggs.;Add the first egg.;Add the second egg.", ""),
-    ("Fry 2 eggs.;Turn the second egg.", ""),
-    ("Add the first egg.;Add another egg.;Stir the second egg.", ""),
-    ("Set aside 1 egg.;Add the first egg.", "1 egg"),
-    ("Fry the second egg.;Fry the first egg.", "1 egg"),
+    ("Add the first egg. Add the first egg.", "[used_twice]"),
+    ("Add the eggs. Add the second egg.", "[used_twice]"),
+    ("Chop the first egg. Add the first egg. Add the first egg.", "[used_twice]"),
+    ("Beat the first egg. Add the first egg.", ""),
+    ("Beat the eggs. Add the first egg. Add the second egg.", ""),
+    ("Fry 2 eggs. Turn the second egg.", ""),
+    ("Add the first egg. Add another egg. Stir the second egg.", ""),
+    ("Set aside 1 egg. Add the first egg.", "1 egg"),
+    ("Fry the second egg. Fry the first egg.", "1 egg"),
   )
-  expect outcomes(recipe_from("3 eggs", sentences_of(method))).last() == last
+  expect outcomes(recipe_from("3 eggs", method)).last() == last
 }
 
 test "a share, a number or a weight is no turn" {
@@ -886,7 +875,7 @@ test "a share, a number or a weight is no turn" {
     ("2 cups milk", "a third cup of milk", "1/3 cup milk"),
     ("90 g butter", "the first butter", "90 g butter"),
   )
-  expect outcomes(recipe_from(list, ["Add {portion}."])) == [amount]
+  expect outcomes(recipe_from(list, "Add {portion}.")) == [amount]
 }
 
 test "after a share, \"quarter the\" is \"a quarter of the\"" (draws: [u8; 4]) {
@@ -901,8 +890,8 @@ test "after a share, \"quarter the\" is \"a quarter of the\"" (draws: [u8; 4]) {
   list = "200 g flour; 100 g butter; 1 egg; 4 tbsp soy sauce"
   last: Text = "Add the remaining ingredients."
   sentence = "{start} quarter the {name}."
-  expect (sentence, outcomes(recipe_from(list, [sentence, last])))
-    == (sentence, outcomes(recipe_from(list, ["{start} a quarter of the {name}.", last])))
+  expect (sentence, outcomes(recipe_from(list, "{sentence} {last}")))
+    == (sentence, outcomes(recipe_from(list, "{start} a quarter of the {name}. {last}")))
 }
 
 test "with no share in its sentence, or no \"the\", it's still a verb" {
@@ -913,15 +902,15 @@ test "with no share in its sentence, or no \"the\", it's still a verb" {
     "Add the flour, reserving half, and quarter the onions.",
     "Add half the flour and quarter 4 onions.",
   )
-  expect unused(recipe_from("2 cups flour; 4 onions", [method]))[1] == "0"
+  expect unused(recipe_from("2 cups flour; 4 onions", method))[1] == "0"
 }
 
 test "a T that's hyphenated to a word only describes it" {
   described = each("T-bone", "t-bone", "T\u{2011}Bone", "large T-bone", "T-shaped")
   quantity = each("2", "two", "2-3", "2 x 300 g")
-  plain = recipe_from("{quantity} steaks", ["Fry 1 steak.", "Fry the remaining steaks."])
+  plain = recipe_from("{quantity} steaks", "Fry 1 steak. Fry the remaining steaks.")
   list = "{quantity} {each("", "{described} ")}steaks"
-  recipe = recipe_from(list, ["Fry 1 {described} steak.", "Fry the remaining {described} steaks."])
+  recipe = recipe_from(list, "Fry 1 {described} steak. Fry the remaining {described} steaks.")
   expect recipe.flags.is_empty() and recipe.ingredients[0].unit is none
   expect recipe.steps.map(step => step.ingredients[0].amount)
     == plain.steps.map(step => step.ingredients[0].amount)
@@ -929,7 +918,7 @@ test "a T that's hyphenated to a word only describes it" {
 
 test "other units are still units before a hyphen, and so is a T before a space" {
   (line, unit) = each(("2 T bone broth", "tbsp"), ("200g-flour", "g"), ("2 T-3 T oil", "tbsp"))
-  expect recipe_from(line, ["Stir."]).ingredients[0].unit == unit
+  expect recipe_from(line, "Stir.").ingredients[0].unit == unit
 }
 
 test "a step reads a quantity as the list does" {
@@ -941,7 +930,7 @@ test "a step reads a quantity as the list does" {
     ("1 000 ml", "1000 ml"),
   )
   sentence = "{each("Add", "Heat", "Add the remaining")} {quantity} milk."
-  expect (sentence, outcomes(recipe_from("2000 ml milk", [sentence])))
+  expect (sentence, outcomes(recipe_from("2000 ml milk", sentence)))
     == (sentence, ["{amount} milk"])
 }
 
@@ -951,17 +940,14 @@ test "reserving later in the sentence doesn't make a run's order matter" (
 ) {
   list = "60 g parmesan; 120 g mozzarella"
   names = ["parmesan", "mozzarella", unlisted_name(draw)]
-  [drawn, fixed] = [order, [0, 0, 0, 0, 0, 0]].map(positions => amounts_by_name(recipe_from(list, [
-    "Add 20 g parmesan and 40 g mozzarella.",
-    "Stir the remaining {run_of(names, positions)} into the pan, reserving 10 g.",
-    "Top with the reserved parmesan.",
-  ]))) else panic("there are two orders")
-  expect drawn == fixed
-}
+  [drawn, fixed] = [order, [0, 0, 0, 0, 0, 0]].map(positions => {
+    method = "Add 20 g parmesan and 40 g mozzarella."
+      + " Stir the remaining {run_of(names, positions)} into the pan, reserving 10 g."
+      + " Top with the reserved parmesan."
+    amounts_by_name(recipe_from(list, method))
+  }) else panic("there are two orders")
 
-fn doubled_card(list: Str, method: Str) -> Text {
-  paste = "Ingredients\n{list.replace("; ", "\n")}\nMethod\n{method}"
-  card(convert(words, paste, :by(Factor.read("2") else panic("it's a factor")))[0])
+  expect drawn == fixed
 }
 
 test "a word for a unit's size is read as \"large\" is" (draws: [u8; 4]) {
@@ -999,7 +985,7 @@ test "anywhere else, it's a part of a name" {
     ("50 g fat", "Melt the fat."),
     ("4 thin sausages", "Fry the sausages."),
   )
-  expect outcomes(recipe_from(line, [sentence])) == [line]
+  expect outcomes(recipe_from(line, sentence)) == [line]
 }
 
 const ways_to_cook_steaks = "Fry the steaks.|Fry 2 steaks.|Fry half the steaks in the butter."
@@ -1028,7 +1014,9 @@ test "\"rest the\" is read as \"leave the\" is" (draws: [u8; 4]) {
   after = pick("Add the rest.|Add the steaks.|Fry the remaining steaks.", draws[3])
   [rested, left] = ["rest", "leave"].map(verb => {
     sentence = "{pick(places_for_verb, draws[1]).replace("#", verb)}{object}."
-    outcomes(recipe_from("4 steaks; 50 g butter", sentences_of(before) + [sentence, after]))
+    outcomes(
+      recipe_from("4 steaks; 50 g butter", (sentences_of(before) + [sentence, after]).join(" "))
+    )
   }) else panic("there are two")
 
   expect rested == left
@@ -1043,7 +1031,7 @@ test "any other \"rest\" is what's left" {
     "Add the rest the butter.",
     "Add rest butter.",
   )
-  expect outcomes(recipe_from("50 g butter", ["Melt 20 g butter.", sentence]))[1] == "30 g butter"
+  expect outcomes(recipe_from("50 g butter", "Melt 20 g butter. {sentence}"))[1] == "30 g butter"
 }
 
 test "\"a further\" is read as \"another\" is" {
@@ -1073,8 +1061,7 @@ test "\"a further\" is read as \"another\" is" {
 
 // Shows all the amounts of a recipe, and its kinds of flag.
 fn amounts_of(paste: Str, is_scaled: Bool) -> List<Text> {
-  factor = Factor.read(if is_scaled { "2/3" } else { "1" }) else panic("it's a factor")
-  convert(words, paste, :by(factor)).flat_map(recipe => {
+  convert(words, paste, scaled_by(if is_scaled { "2/3" } else { "1" })).flat_map(recipe => {
     listed = recipe.ingredients.map(entry => {
       [entry.min_amount, entry.amount, entry.unit, entry.unused].map(part => part else "").join("|")
     })
@@ -1085,7 +1072,7 @@ fn amounts_of(paste: Str, is_scaled: Bool) -> List<Text> {
 
 // Returns an amount, a name, and a method that uses some of it.
 fn listed_food(draws: [u8; 2]) -> (Text, Text, Text) {
-  (amounts, name, method) = [
+  foods: [(Str, Str, Str)] = [
     ("200 ml|1 1/2 cups|½ l|2-3 tbsp|about 200ml|1 cup (240 g)", "Milk", "Add 1 tbsp milk."),
     ("100 g|1 lb 2 oz|1.000 g|100 - 150 g|half a pound", "Butter", "Add half the butter."),
     ("2|two|1/2|2 or 3|a dozen", "Onions", "Fry the onions."),
@@ -1094,7 +1081,9 @@ fn listed_food(draws: [u8; 2]) -> (Text, Text, Text) {
     ("a pinch|pinch|1 tsp|a little", "Salt", "Add the salt."),
     ("50 g|2 tbsp", "Gochujang", "Add the gochujang."),
     ("1 cup|2 tbsp", "Flour", "Dust a tin with flour. Mix the dry ingredients. Add 10 g flour."),
-  ][Int(draws[0]) % 8]
+  ]
+
+  (amounts, name, method) = pick_from(foods, draws[0])
   (pick(amounts, draws[1]), name, method)
 }
 
@@ -1117,10 +1106,10 @@ test "an amount after a name and its note is the same as one before them" (
     "- **{name}**{note}{if note.ends_with(")") { "" } else { ":" }} {amount}{after}",
   ]
 
-  line = lines[Int(draws[2]) % lines.size]
+  line = pick_from(lines, draws[2])
   first = "{amount} {name}{note}{after}"
-  expect (line, amounts_of("Ingredients\n{line}\n1 egg\nMethod\n{method}", is_scaled))
-    == (line, amounts_of("Ingredients\n{first}\n1 egg\nMethod\n{method}", is_scaled))
+  expect (line, amounts_of(paste_of("{line}; 1 egg", method), is_scaled))
+    == (line, amounts_of(paste_of("{first}; 1 egg", method), is_scaled))
 }
 
 test "a line of the list is the same if it's broken after its amount" (
@@ -1150,15 +1139,14 @@ test "a line of the list is the same if it's broken after its amount" (
 test "a name that begins like a verb keeps its count, between the headings" {
   name = each("Brown onions", "Butter beans", "Roast potatoes, cold", "Cream crackers")
   count = each("1", "2", "1.5")
-  expect amounts_of("Ingredients\n{each("", "- ")}{count} {name}.\nMethod\nMix everything.", true)
-    == amounts_of("Ingredients\n{count} {name}\nMethod\nMix everything.", true)
+  expect amounts_of(paste_of("{each("", "- ")}{count} {name}.", "Mix everything."), true)
+    == amounts_of(paste_of("{count} {name}", "Mix everything."), true)
 }
 
 // Shows all that's counted, without the wordings.
 fn counted_parts(list: Str, method: Str, is_scaled: Bool) -> (List<Text>, List<Size>) {
-  paste = "Ingredients\n{list}\nMethod\n{method}"
-  steps = convert(words, paste, :by(Factor.read("2") else panic("it's a factor")))[0].steps
-  (amounts_of(paste, is_scaled), steps.map(step => step.text.count("(now ")))
+  steps = doubled(list, method).steps
+  (amounts_of(paste_of(list, method), is_scaled), steps.map(step => step.text.count("(now ")))
 }
 
 test "a portion of the rest is the same whether or not its food is named" (
@@ -1167,7 +1155,7 @@ test "a portion of the rest is the same whether or not its food is named" (
   is_scaled: Bool,
 ) {
   (listed, food) =
-    [("240 g", "sugar"), ("2 cups (400 g)", "rice"), ("48", "eggs")][Int(draws[0]) % 3]
+    pick_from([("240 g", "sugar"), ("2 cups (400 g)", "rice"), ("48", "eggs")], draws[0])
   var bare = pick(
     "Add a sixth of the {food}.|Add some of the {food}.|Fry a sixth of the {food}. Remove the {food}.",
     draws[1],
@@ -1238,7 +1226,7 @@ test "but setting something aside from the pan still takes it out" {
   expect_apart("100 g ham; 50 g peas", method, 1, aside, "")
   again =
     sentences_of("Add the ham.;Put the ham aside from the {each("heat", "pan")}.;Add the ham.")
-  expect recipe_from("100 g ham", again).flags.is_empty()
+  expect recipe_from("100 g ham", again.join(" ")).flags.is_empty()
 }
 
 test "a count of the rest is given again after its number, as a count of them is" {
@@ -1271,7 +1259,7 @@ test "a weight or a volume with \"more\" gets what \"another\" does" (
   list = "300 ml milk\n400 g flour\n80 g cheese\n2 eggs\noil"
   [worded, another] = [more, "another {number} {unit}"].map(amount => {
     method = "{before} {sentence.replace("@", amount)} {after}"
-    amounts_of("Ingredients\n{list}\nMethod\n{method}", is_scaled)
+    amounts_of(paste_of(list, method), is_scaled)
   }) else panic("there are two")
 
   expect (before, sentence, more, worded) == (before, sentence, more, another)
@@ -1329,7 +1317,7 @@ test "saying how or when never changes what a bare rest takes" (draws: [u8; 5], 
 
   [worded, plain] = ["{rest} {manner}", rest].map(phrase => {
     method = "{before} {sentence.replace("@", phrase)} {after}"
-    amounts_of("Ingredients\n300 ml milk\n90 g sugar\n4 onions\nMethod\n{method}", is_scaled)
+    amounts_of(paste_of("300 ml milk; 90 g sugar; 4 onions", method), is_scaled)
   }) else panic("there are two")
 
   expect (before, sentence, rest, manner, worded) == (before, sentence, rest, manner, plain)
@@ -1338,7 +1326,7 @@ test "saying how or when never changes what a bare rest takes" (draws: [u8; 5], 
 test "nor what a portion of it adds" {
   portion = "{each("half of", "50 ml of", "some of")} {each("the rest", "the other half")}"
   [worded, plain] = [" {each("slowly", "now", "later")}", ""].map(manner => {
-    outcomes(recipe_from("300 ml milk", ["Add 100 ml milk.", "Add {portion}{manner}."]))
+    outcomes(recipe_from("300 ml milk", "Add 100 ml milk. Add {portion}{manner}."))
   }) else panic("there are two")
 
   expect worded == plain
@@ -1353,7 +1341,7 @@ test "its bracket comes before that word, and more words can say how" {
     "finely chopped",
     "now or never",
   )
-  recipe = recipe_from("80 g cheese", ["Add half the cheese.", "Add {rest} {manner}."])
+  recipe = recipe_from("80 g cheese", "Add half the cheese. Add {rest} {manner}.")
   expect recipe.steps[1].text == "Add {rest} (40 g cheese) {manner}." and recipe.flags.is_empty()
 }
 
@@ -1369,7 +1357,7 @@ test "an adverb that describes a name doesn't make it the rest of another food" 
     ("ravioli", ""),
     ("jelly", ""),
   )
-  method = sentences_of("Fry 2 onions.;Add 100 ml milk.;Add {rest} {name}.")
+  method = "Fry 2 onions. Add 100 ml milk. Add {rest} {name}."
   expect outcomes(recipe_from("4 onions; 300 ml milk", method))[2] == outcome
 }
 
