@@ -90,20 +90,29 @@ test "a reader that goes away ends the tool with 141" with scenarios {
   })
 }
 
-// `list` begins with the title. --strict has to fail just when the card has something to check.
-fn expect_card(list: Str, method: Str, card: Str) {
-  input = "{list}\nMethod\n{method}\n"
+// Runs the command on a paste, with and without --strict, which has to fail just when the output
+// has a flag in it. `added` is a file of entries for the vocabulary.
+pub fn expect_output(arguments: Str, paste: Str, output: Str, added: Str? = none) {
+  has_flags = output.contains("Check:") or output.contains(`"kind":`)
+  command = if added is none { "{arguments}" } else { "{arguments} --add words.txt" }
   with_tool(() => {
-    expect run_command("--format text", input: input) == CommandResult { stdout: card }
-    strict = run_command("--format text --strict", input: input)
-    expect strict.stdout == card and strict.exit_code == if card.contains("Check:") { 1 } else { 0 }
+    if added is some(entries) { write_file("words.txt", entries) }
+    expect run_command(command, input: paste) == CommandResult { stdout: output }
+    strict = run_command("{command} --strict", input: paste)
+    expect strict.stdout == output and strict.exit_code == if has_flags { 1 } else { 0 }
   })
 }
 
 test "buttering a pan leaves the butter for the loaf" with scenarios {
-  list = "Loaf\nIngredients\n100 g butter\n200 g flour"
-  method = "Preheat the oven, and butter an 8-inch pan. Stir the butter into the flour."
-  card = """
+  paste = """
+    Loaf
+    Ingredients
+    100 g butter
+    200 g flour
+    Method
+    Preheat the oven, and butter an 8-inch pan. Stir the butter into the flour.
+    """
+  output = """
     Loaf
 
     1. Preheat the oven, and butter an 8-inch pan.
@@ -115,13 +124,19 @@ test "buttering a pan leaves the butter for the loaf" with scenarios {
     - Step 1: "butter" doesn't say how much, and the listed amount is kept for other steps.
 
     """
-  expect_card(list, method, card)
+  expect_output("--format text", paste, output)
 }
 
 test "buttering two tins uses the extra" with scenarios {
-  list = "Sponge\nIngredients\n100 g butter, plus extra for greasing\n200 g flour"
-  method = "Generously butter two 20cm tins. Rub the butter into the flour."
-  card = """
+  paste = """
+    Sponge
+    Ingredients
+    100 g butter, plus extra for greasing
+    200 g flour
+    Method
+    Generously butter two 20cm tins. Rub the butter into the flour.
+    """
+  output = """
     Sponge
 
     1. Generously butter two 20cm tins.
@@ -131,14 +146,20 @@ test "buttering two tins uses the extra" with scenarios {
        + 200 g flour
 
     """
-  expect_card(list, method, card)
+  expect_output("--format text", paste, output)
 }
 
 test "brushing a tray, and greasing with a little" with scenarios {
-  list = "Rolls\nIngredients\n500 g flour\n2 tbsp oil\n50 g butter"
-  method =
-    "Brush a tray with oil. Grease a tin with a little butter. Mix the flour, oil and butter."
-  card = """
+  paste = """
+    Rolls
+    Ingredients
+    500 g flour
+    2 tbsp oil
+    50 g butter
+    Method
+    Brush a tray with oil. Grease a tin with a little butter. Mix the flour, oil and butter.
+    """
+  output = """
     Rolls
 
     1. Brush a tray with oil.
@@ -153,13 +174,20 @@ test "brushing a tray, and greasing with a little" with scenarios {
     - Step 2: "a little butter" doesn't say how much, and the listed amount is kept for other steps.
 
     """
-  expect_card(list, method, card)
+  expect_output("--format text", paste, output)
 }
 
 test "onions that are taken out and put back are counted once" with scenarios {
-  list = "Pilaf\nIngredients\n2 onions\n1 tbsp oil\n200 g rice"
-  method = "Fry the onions in the oil. Remove half the onions and set aside. Add the rice. Add the reserved onions."
-  card = """
+  paste = """
+    Pilaf
+    Ingredients
+    2 onions
+    1 tbsp oil
+    200 g rice
+    Method
+    Fry the onions in the oil. Remove half the onions and set aside. Add the rice. Add the reserved onions.
+    """
+  output = """
     Pilaf
 
     1. Fry the onions (2) in the oil (1 tbsp).
@@ -171,13 +199,18 @@ test "onions that are taken out and put back are counted once" with scenarios {
     4. Add the reserved onions.
 
     """
-  expect_card(list, method, card)
+  expect_output("--format text", paste, output)
 }
 
 test "timers keep the whole time" with scenarios {
-  list = "Stew\nIngredients\n1 kg beef"
-  method = "Fry the beef for between 5 and 7 minutes. Simmer for 1 hr 30. Bake for 2h15 until tender. Leave for 1 hour 6 inches from the heat."
-  card = """
+  paste = """
+    Stew
+    Ingredients
+    1 kg beef
+    Method
+    Fry the beef for between 5 and 7 minutes. Simmer for 1 hr 30. Bake for 2h15 until tender. Leave for 1 hour 6 inches from the heat.
+    """
+  output = """
     Stew
 
     1. Fry the beef (1 kg) for between 5 and 7 minutes.
@@ -191,13 +224,19 @@ test "timers keep the whole time" with scenarios {
        timer 1:00:00
 
     """
-  expect_card(list, method, card)
+  expect_output("--format text", paste, output)
 }
 
 test "warming the stock doesn't use it up" with scenarios {
-  list = "Risotto\nIngredients\n4 cups stock\n200 g rice"
-  method = "Warm the stock in a pan. Toast the rice. Add 1 cup stock. Add the remaining stock."
-  card = """
+  paste = """
+    Risotto
+    Ingredients
+    4 cups stock
+    200 g rice
+    Method
+    Warm the stock in a pan. Toast the rice. Add 1 cup stock. Add the remaining stock.
+    """
+  output = """
     Risotto
 
     1. Warm the stock in a pan.
@@ -209,13 +248,18 @@ test "warming the stock doesn't use it up" with scenarios {
        + 3 cups stock
 
     """
-  expect_card(list, method, card)
+  expect_output("--format text", paste, output)
 }
 
 test "adding the stock does" with scenarios {
-  list = "Broth\nIngredients\n4 cups stock"
-  method = "Add the stock. Add 1 cup stock."
-  card = """
+  paste = """
+    Broth
+    Ingredients
+    4 cups stock
+    Method
+    Add the stock. Add 1 cup stock.
+    """
+  output = """
     Broth
 
     1. Add the stock (4 cups).
@@ -226,13 +270,19 @@ test "adding the stock does" with scenarios {
     - Step 2: "1 cup stock" asks for more than is left after step 1.
 
     """
-  expect_card(list, method, card)
+  expect_output("--format text", paste, output)
 }
 
 test "a little at a time is no ingredient" with scenarios {
-  list = "Custard\nIngredients\n600 ml milk\n50 g sugar"
-  method = "Whisk in the milk, a little at a time. Add the sugar, a spoonful at a time. Add a little honey."
-  card = """
+  paste = """
+    Custard
+    Ingredients
+    600 ml milk
+    50 g sugar
+    Method
+    Whisk in the milk, a little at a time. Add the sugar, a spoonful at a time. Add a little honey.
+    """
+  output = """
     Custard
 
     1. Whisk in the milk (600 ml), a little at a time.
@@ -245,13 +295,20 @@ test "a little at a time is no ingredient" with scenarios {
     - Step 3: "a little honey" isn't in the ingredient list.
 
     """
-  expect_card(list, method, card)
+  expect_output("--format text", paste, output)
 }
 
 test "setting aside fried onions takes them out" with scenarios {
-  list = "Soup\nIngredients\n2 onions\n1 tbsp oil\n200 g lentils"
-  method = "Fry the onions in the oil. Set aside half the onions. Add the lentils. Top with the reserved onions."
-  card = """
+  paste = """
+    Soup
+    Ingredients
+    2 onions
+    1 tbsp oil
+    200 g lentils
+    Method
+    Fry the onions in the oil. Set aside half the onions. Add the lentils. Top with the reserved onions.
+    """
+  output = """
     Soup
 
     1. Fry the onions (2) in the oil (1 tbsp).
@@ -263,13 +320,19 @@ test "setting aside fried onions takes them out" with scenarios {
     4. Top with the reserved onions.
 
     """
-  expect_card(list, method, card)
+  expect_output("--format text", paste, output)
 }
 
 test "what was added is taken out, and what was grated is shared out" with scenarios {
-  list = "Toast\nIngredients\n400 g mushrooms\n100 g cheddar"
-  method = "Grate the cheddar. Set aside half the cheddar. Add the mushrooms and fry. Transfer half the mushrooms to a plate. Stir in the remaining cheddar. Top with the remaining mushrooms."
-  card = """
+  paste = """
+    Toast
+    Ingredients
+    400 g mushrooms
+    100 g cheddar
+    Method
+    Grate the cheddar. Set aside half the cheddar. Add the mushrooms and fry. Transfer half the mushrooms to a plate. Stir in the remaining cheddar. Top with the remaining mushrooms.
+    """
+  output = """
     Toast
 
     1. Grate the cheddar.
@@ -283,13 +346,20 @@ test "what was added is taken out, and what was grated is shared out" with scena
     6. Top with the remaining mushrooms.
 
     """
-  expect_card(list, method, card)
+  expect_output("--format text", paste, output)
 }
 
 test "the remaining reaches past the sauce" with scenarios {
-  list = "Bake\nIngredients\n500 ml passata\n150 g mozzarella\n60 g parmesan"
-  method = "Simmer the passata. Spread half the sauce in a dish. Add a third of the mozzarella. Add half the parmesan. Finish with the remaining parmesan, sauce and mozzarella."
-  card = """
+  paste = """
+    Bake
+    Ingredients
+    500 ml passata
+    150 g mozzarella
+    60 g parmesan
+    Method
+    Simmer the passata. Spread half the sauce in a dish. Add a third of the mozzarella. Add half the parmesan. Finish with the remaining parmesan, sauce and mozzarella.
+    """
+  output = """
     Bake
 
     1. Simmer the passata (500 ml).
@@ -304,13 +374,19 @@ test "the remaining reaches past the sauce" with scenarios {
        + 100 g mozzarella
 
     """
-  expect_card(list, method, card)
+  expect_output("--format text", paste, output)
 }
 
 test "the remaining rashers are the bacon" with scenarios {
-  list = "Gratin\nIngredients\n6 rashers bacon\n100 g cheddar"
-  method = "Add 2 rashers bacon and half the cheddar. Top with the remaining rashers and cheddar."
-  card = """
+  paste = """
+    Gratin
+    Ingredients
+    6 rashers bacon
+    100 g cheddar
+    Method
+    Add 2 rashers bacon and half the cheddar. Top with the remaining rashers and cheddar.
+    """
+  output = """
     Gratin
 
     1. Add 2 rashers bacon and half the cheddar (50 g).
@@ -321,13 +397,21 @@ test "the remaining rashers are the bacon" with scenarios {
        + 50 g cheddar
 
     """
-  expect_card(list, method, card)
+  expect_output("--format text", paste, output)
 }
 
 test "the pepper beside the onion is the red one" with scenarios {
-  list = "Hash\nIngredients\n1 red pepper\n1 onion\n1 tbsp oil\nsalt and pepper"
-  method = "Heat the oil. Add the onion and pepper. Add the salt and pepper."
-  card = """
+  paste = """
+    Hash
+    Ingredients
+    1 red pepper
+    1 onion
+    1 tbsp oil
+    salt and pepper
+    Method
+    Heat the oil. Add the onion and pepper. Add the salt and pepper.
+    """
+  output = """
     Hash
 
     1. Heat the oil (1 tbsp).
@@ -340,13 +424,19 @@ test "the pepper beside the onion is the red one" with scenarios {
        + pepper
 
     """
-  expect_card(list, method, card)
+  expect_output("--format text", paste, output)
 }
 
 test "cooking water isn't the listed water" with scenarios {
-  list = "Pasta\nIngredients\n300 g pasta\n2 l water"
-  method = "Boil the pasta in the water. Reserve 100 ml of the cooking water. Add a splash of pasta cooking water."
-  card = """
+  paste = """
+    Pasta
+    Ingredients
+    300 g pasta
+    2 l water
+    Method
+    Boil the pasta in the water. Reserve 100 ml of the cooking water. Add a splash of pasta cooking water.
+    """
+  output = """
     Pasta
 
     1. Boil the pasta (300 g) in the water (2 l).
@@ -356,13 +446,18 @@ test "cooking water isn't the listed water" with scenarios {
     3. Add a splash of pasta cooking water.
 
     """
-  expect_card(list, method, card)
+  expect_output("--format text", paste, output)
 }
 
 test "cooking water needs no listing, but hot water does" with scenarios {
-  list = "Noodles\nIngredients\n200 g noodles"
-  method = "Cook the noodles. Add a splash of the cooking water. Add 300 ml hot water."
-  card = """
+  paste = """
+    Noodles
+    Ingredients
+    200 g noodles
+    Method
+    Cook the noodles. Add a splash of the cooking water. Add 300 ml hot water.
+    """
+  output = """
     Noodles
 
     1. Cook the noodles (200 g).
@@ -374,13 +469,21 @@ test "cooking water needs no listing, but hot water does" with scenarios {
     - Step 3: "300 ml hot water" isn't in the ingredient list.
 
     """
-  expect_card(list, method, card)
+  expect_output("--format text", paste, output)
 }
 
 test "marinated chicken isn't used twice, but sugar still is" with scenarios {
-  list = "Stir-fry\nIngredients\n400 g chicken\n2 tbsp soy sauce\n1 tbsp oil\n1 tsp sugar"
-  method = "Mix the chicken with the soy sauce. Marinate for 30 minutes. Heat the oil. Add the chicken and fry. Add the sugar. Add the sugar."
-  card = """
+  paste = """
+    Stir-fry
+    Ingredients
+    400 g chicken
+    2 tbsp soy sauce
+    1 tbsp oil
+    1 tsp sugar
+    Method
+    Mix the chicken with the soy sauce. Marinate for 30 minutes. Heat the oil. Add the chicken and fry. Add the sugar. Add the sugar.
+    """
+  output = """
     Stir-fry
 
     1. Mix the chicken (400 g) with the soy sauce (2 tbsp).
@@ -399,13 +502,22 @@ test "marinated chicken isn't used twice, but sugar still is" with scenarios {
     - Step 6: "the sugar" is added again, but the last of it went into step 5.
 
     """
-  expect_card(list, method, card)
+  expect_output("--format text", paste, output)
 }
 
 test "beaten eggs can be poured in" with scenarios {
-  list = "Scramble\nIngredients\n3 eggs\n1 tbsp cornflour\n2 tbsp milk\n10 g butter\nsalt"
-  method = "Beat the eggs and season with salt. Mix the cornflour with the milk. Melt the butter. Pour in the eggs. Stir in the cornflour."
-  card = """
+  paste = """
+    Scramble
+    Ingredients
+    3 eggs
+    1 tbsp cornflour
+    2 tbsp milk
+    10 g butter
+    salt
+    Method
+    Beat the eggs and season with salt. Mix the cornflour with the milk. Melt the butter. Pour in the eggs. Stir in the cornflour.
+    """
+  output = """
     Scramble
 
     1. Beat the eggs (3) and season with salt.
@@ -420,14 +532,20 @@ test "beaten eggs can be poured in" with scenarios {
     5. Stir in the cornflour.
 
     """
-  expect_card(list, method, card)
+  expect_output("--format text", paste, output)
 }
 
 test "but beaten eggs go in only once, and their milk is already in" with scenarios {
-  list = "Omelette\nIngredients\n3 eggs\n50 ml milk\n10 g butter"
-  method =
-    "Beat the eggs with the milk. Melt the butter. Pour in the eggs. Add the eggs. Add the milk."
-  card = """
+  paste = """
+    Omelette
+    Ingredients
+    3 eggs
+    50 ml milk
+    10 g butter
+    Method
+    Beat the eggs with the milk. Melt the butter. Pour in the eggs. Add the eggs. Add the milk.
+    """
+  output = """
     Omelette
 
     1. Beat the eggs (3) with the milk (50 ml).
@@ -444,13 +562,21 @@ test "but beaten eggs go in only once, and their milk is already in" with scenar
     - Step 5: "the milk" is added again, but the last of it went into step 1.
 
     """
-  expect_card(list, method, card)
+  expect_output("--format text", paste, output)
 }
 
 test "icing sugar is never listed once the sugar has gone" with scenarios {
-  list = "Toast\nIngredients\n2 tbsp oil\n2 cloves garlic\n50 g butter\n100 g sugar"
-  method = "Heat the olive oil. Sprinkle with garlic salt. Spread with almond butter. Fry the garlic in the butter. Add the sugar. Dust with icing sugar."
-  card = """
+  paste = """
+    Toast
+    Ingredients
+    2 tbsp oil
+    2 cloves garlic
+    50 g butter
+    100 g sugar
+    Method
+    Heat the olive oil. Sprinkle with garlic salt. Spread with almond butter. Fry the garlic in the butter. Add the sugar. Dust with icing sugar.
+    """
+  output = """
     Toast
 
     1. Heat the olive oil (2 tbsp).
@@ -470,13 +596,19 @@ test "icing sugar is never listed once the sugar has gone" with scenarios {
     - Step 6: "icing sugar" isn't in the ingredient list.
 
     """
-  expect_card(list, method, card)
+  expect_output("--format text", paste, output)
 }
 
 test "cooked rice and dried tomatoes need densities of their own" with scenarios {
-  list = "Salad\nIngredients\n400 g cooked rice\n200 g dried tomatoes"
-  method = "Add 1 cup of the rice. Add the remaining rice. Add 1 cup of the tomatoes."
-  card = """
+  paste = """
+    Salad
+    Ingredients
+    400 g cooked rice
+    200 g dried tomatoes
+    Method
+    Add 1 cup of the rice. Add the remaining rice. Add 1 cup of the tomatoes.
+    """
+  output = """
     Salad
 
     1. Add 1 cup of the rice.
@@ -489,20 +621,22 @@ test "cooked rice and dried tomatoes need densities of their own" with scenarios
     - Step 3: "1 cup of the tomatoes" needs a density, to convert between weight and volume.
 
     """
-  with_tool(() => {
-    write_file(
-      "densities.txt",
-      "[conversions]\nrice = 185 g per cup\ncooked rice = 160 g per cup\ntomato = 180 g per cup\n",
-    )
-    expect run_command("--format text --add densities.txt", input: "{list}\nMethod\n{method}\n")
-      == CommandResult { stdout: card }
-  })
+  added = "[conversions]\nrice = 185 g per cup\ncooked rice = 160 g per cup\ntomato = 180 g per cup"
+  expect_output("--format text", paste, output, added)
 }
 
 test "a quarter after a half, eggs in turn, and cheese that's reserved" with scenarios {
-  list = "Bake\nIngredients\n200 g flour\n100 g sugar\n3 eggs\n100 g cheese"
-  method = "Mix half the flour and quarter the sugar. Add the first egg. Add the second egg. Add the last egg. Add the remaining flour and sugar. Stir the cheese into the sauce, reserving 20 g. Sprinkle with the reserved cheese."
-  card = """
+  paste = """
+    Bake
+    Ingredients
+    200 g flour
+    100 g sugar
+    3 eggs
+    100 g cheese
+    Method
+    Mix half the flour and quarter the sugar. Add the first egg. Add the second egg. Add the last egg. Add the remaining flour and sugar. Stir the cheese into the sauce, reserving 20 g. Sprinkle with the reserved cheese.
+    """
+  output = """
     Bake
 
     1. Mix half the flour (100 g) and quarter the sugar (25 g).
@@ -523,13 +657,22 @@ test "a quarter after a half, eggs in turn, and cheese that's reserved" with sce
        + 20 g cheese
 
     """
-  expect_card(list, method, card)
+  expect_output("--format text", paste, output)
 }
 
 test "T-bones, a cup less a spoon, thousands, and 10/15 minutes" with scenarios {
-  list = "Steak\nIngredients\n2 T-bone steaks\n1 cup minus 2 tbsp flour\n1.000 g carrots\n1 000 ml stock\n1.500 kg potatoes"
-  method = "Fry the steaks for 10/15 minutes. Add the flour, carrots, stock and potatoes. Stir for 1/2 minute. Boil for 1 3/4 minutes. Simmer for 3/4 hour."
-  card = """
+  paste = """
+    Steak
+    Ingredients
+    2 T-bone steaks
+    1 cup minus 2 tbsp flour
+    1.000 g carrots
+    1 000 ml stock
+    1.500 kg potatoes
+    Method
+    Fry the steaks for 10/15 minutes. Add the flour, carrots, stock and potatoes. Stir for 1/2 minute. Boil for 1 3/4 minutes. Simmer for 3/4 hour.
+    """
+  output = """
     Steak
 
     1. Fry the steaks (2) for 10/15 minutes.
@@ -548,14 +691,20 @@ test "T-bones, a cup less a spoon, thousands, and 10/15 minutes" with scenarios 
        timer 45:00
 
     """
-  expect_card(list, method, card)
+  expect_output("--format text", paste, output)
 }
 
 test "a share of a group is of what's listed, and half the remaining of what's left"
     with scenarios {
-  list = "Batter\nIngredients\n360 g flour\n120 g sugar"
-  method = "Add a quarter of the dry ingredients. Add a quarter of the dry ingredients. Add half the remaining dry ingredients. Add the remaining dry ingredients."
-  card = """
+  paste = """
+    Batter
+    Ingredients
+    360 g flour
+    120 g sugar
+    Method
+    Add a quarter of the dry ingredients. Add a quarter of the dry ingredients. Add half the remaining dry ingredients. Add the remaining dry ingredients.
+    """
+  output = """
     Batter
 
     1. Add a quarter of the dry ingredients (90 g flour, 30 g sugar).
@@ -572,13 +721,19 @@ test "a share of a group is of what's listed, and half the remaining of what's l
        + 30 g sugar
 
     """
-  expect_card(list, method, card)
+  expect_output("--format text", paste, output)
 }
 
 test "watching a group that's been started adds nothing" with scenarios {
-  list = "Dough\nIngredients\n300 g flour\n120 g sugar"
-  method = "Add half the flour. Stir until the dry ingredients are combined. Add the remaining dry ingredients."
-  card = """
+  paste = """
+    Dough
+    Ingredients
+    300 g flour
+    120 g sugar
+    Method
+    Add half the flour. Stir until the dry ingredients are combined. Add the remaining dry ingredients.
+    """
+  output = """
     Dough
 
     1. Add half the flour (150 g).
@@ -589,7 +744,7 @@ test "watching a group that's been started adds nothing" with scenarios {
        + 120 g sugar
 
     """
-  expect_card(list, method, card)
+  expect_output("--format text", paste, output)
 }
 
 test "--scale takes a factor above 0" with scenarios {
@@ -615,13 +770,6 @@ test "--serves takes a whole number above 0, and can't go with --scale" with sce
       outcome = run_command("toast --serves {value}")
       expect outcome.exit_code == 2 and outcome.stdout == ""
     }
-  })
-}
-
-fn expect_output(arguments: Str, paste: Str, output: Str, exit_code: u8 = 0) {
-  with_tool(() => {
-    outcome = run_command(arguments, input: paste)
-    expect outcome.stdout == output and outcome.exit_code == exit_code
   })
 }
 
@@ -725,7 +873,7 @@ test "each recipe has its own factor, or none" with scenarios {
     - No step uses the butter.
 
     """
-  expect_output("--format text --serves 2 --strict", paste, output, 1)
+  expect_output("--format text --serves 2", paste, output)
 }
 
 test "a card gives each stated amount again" with scenarios {
@@ -1530,7 +1678,7 @@ test "a sentence that begins \"Topping:\" gets the topping's amounts" with scena
        + 120 g sugar
 
     """
-  expect_output("--format text --strict", paste, output)
+  expect_output("--format text", paste, output)
 }
 
 test "so does one that begins \"Prepare the topping\"" with scenarios {
@@ -1565,7 +1713,7 @@ test "so does one that begins \"Prepare the topping\"" with scenarios {
        + 120 g sugar
 
     """
-  expect_output("--format text --strict", paste, output)
+  expect_output("--format text", paste, output)
 }
 
 test "an amount after a name and its note is scaled" with scenarios {
@@ -1689,7 +1837,7 @@ test "a portion of a bare \"the rest\" takes just that portion" with scenarios {
        + 30 g sugar
 
     """
-  expect_output("--format text --strict", paste, output)
+  expect_output("--format text", paste, output)
 }
 
 test "a stated one is scaled, and \"some of the rest\" is unclear" with scenarios {
@@ -1751,7 +1899,7 @@ test "a time with a colon is timed whole" with scenarios {
     6. Serve at 6:30.
 
     """
-  expect_output("--format text --strict", paste, output)
+  expect_output("--format text", paste, output)
 }
 
 test "what a step leaves out is kept for later, in any words" with scenarios {
@@ -1830,7 +1978,7 @@ test "what a step leaves out is kept for later, in any words" with scenarios {
        + 50 g walnuts
 
     """
-  expect_output("--format text --strict", paste, output)
+  expect_output("--format text", paste, output)
 }
 
 test "buttering the tin after a temperature is a step of its own" with scenarios {
@@ -1858,7 +2006,7 @@ test "buttering the tin after a temperature is a step of its own" with scenarios
        + 200 g flour
 
     """
-  expect_output("--format text --strict", paste, output)
+  expect_output("--format text", paste, output)
 }
 
 test "creaming after a temperature takes no cream" with scenarios {
@@ -1890,7 +2038,7 @@ test "creaming after a temperature takes no cream" with scenarios {
        + 150 ml cream
 
     """
-  expect_output("--format text --strict", paste, output)
+  expect_output("--format text", paste, output)
 }
 
 test "a stop after cups, or before a lower-case word, ends no step" with scenarios {
@@ -1954,7 +2102,7 @@ test "\"50 ml more\" is counted, and the rest is what it leaves" with scenarios 
        + 120 ml milk
 
     """
-  expect_output("--format text --strict", paste, output)
+  expect_output("--format text", paste, output)
 }
 
 test "scaled, it's given again before its \"more\"" with scenarios {
@@ -2014,7 +2162,7 @@ test "the rest is taken however it's added" with scenarios {
        + 1 onion
 
     """
-  expect_output("--format text --strict", paste, output)
+  expect_output("--format text", paste, output)
 }
 
 test "the rest is unclear later just when it would be now" with scenarios {
@@ -2045,5 +2193,5 @@ test "the rest is unclear later just when it would be now" with scenarios {
     - Step 3: "the rest" could mean 100 g sugar or 300 ml milk.
 
     """
-  expect_output("--format text --strict", paste, output, exit_code: 1)
+  expect_output("--format text", paste, output)
 }
