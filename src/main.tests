@@ -2195,3 +2195,256 @@ test "the rest is unclear later just when it would be now" with scenarios {
     """
   expect_output("--format text", paste, output)
 }
+
+test "the JSON has sections, notes, ranges of time and unclear amounts" with scenarios {
+  paste = """
+    Toast
+    Ingredients
+    For the top:
+    60 g butter, softened
+    Method
+    Melt half the butter. Let the butter foam for 1-2 minutes. Add some of the butter.
+    """
+  output = """
+    \{
+      "recipes": [
+        \{
+          "title": "Toast",
+          "notes": [],
+          "ingredients": [
+            \{
+              "id": 1,
+              "name": "butter",
+              "line": "60 g butter, softened",
+              "section": "For the top",
+              "note": "softened",
+              "amount": "60",
+              "unit": "g",
+              "unused": "30",
+              "is_uncertain": true
+            }
+          ],
+          "steps": [
+            \{
+              "number": 1,
+              "text": "Melt half the butter (30 g).",
+              "original": "Melt half the butter.",
+              "ingredients": [
+                \{
+                  "id": 1,
+                  "name": "butter",
+                  "amount": "30",
+                  "unit": "g",
+                  "display": "30 g butter",
+                  "wording": "half the butter"
+                }
+              ],
+              "already_added": [],
+              "timers": []
+            },
+            \{
+              "number": 2,
+              "text": "Let the butter foam for 1-2 minutes.",
+              "original": "Let the butter foam for 1-2 minutes.",
+              "ingredients": [],
+              "already_added": [
+                1
+              ],
+              "timers": [
+                \{
+                  "seconds": 60,
+                  "max_seconds": 120,
+                  "wording": "1-2 minutes"
+                }
+              ]
+            },
+            \{
+              "number": 3,
+              "text": "Add some of the butter.",
+              "original": "Add some of the butter.",
+              "ingredients": [],
+              "already_added": [],
+              "timers": []
+            }
+          ],
+          "flags": [
+            \{
+              "kind": "unclear",
+              "step": 3,
+              "ingredient": 1,
+              "wording": "some of the butter",
+              "message": "Step 3: \\"some of the butter\\" doesn't say how much."
+            }
+          ]
+        }
+      ]
+    }
+
+    """
+  expect_output("", paste, output)
+}
+
+test "each file is laid out by itself, with or without a title" with scenarios {
+  output = """
+    Flan
+    Tip: go gently.
+
+    1. Heat the oven to 180.
+    2. Beat the eggs (2) with the milk (200 ml).
+       + 2 eggs
+       + 200 ml milk
+    3. Bake for 40 minutes.
+       timer 40:00
+
+    Untitled recipe
+
+    1. Boil the water (250 ml).
+       + 250 ml water
+
+    """
+  with_tool(() => {
+    write_file(
+      "flan.txt",
+      "Flan\n\n- 2 eggs\n- 200 ml milk\n\n1. Heat the oven to\n180. Beat the eggs with the milk.\nTip: go gently.\n2. Bake for 40 minutes.\n",
+    )
+    write_file("tea.txt", "250 ml water\n\nBoil the water.\n")
+    expect run_command("--format text flan.txt tea.txt") == CommandResult { stdout: output }
+  })
+}
+
+test "a C is cups or a temperature, in the list and in the steps" with scenarios {
+  paste = """
+    Loaf
+    Ingredients
+    3 c flour
+    Water, warm - 40 C
+    Butter, cold: 100 g
+    Method
+    Heat the oven to 180 C. Butter goes in first. Add 2 c flour and the water. Roll to 2 cm. Dust with the remaining flour.
+    """
+  output = """
+    Loaf
+    Scaled by 2. Times and pan sizes are as written.
+
+    You need:
+    - 6 cups flour
+    - Water
+    - 200 g Butter
+
+    1. Heat the oven to 180 C.
+    2. Butter (200 g) goes in first.
+       + 200 g Butter
+    3. Add 2 c (now 4 cups) flour and the water.
+       + 4 cups flour
+       + Water
+    4. Roll to 2 cm.
+    5. Dust with the remaining flour (2 cups).
+       + 2 cups flour
+
+    """
+  expect_output("--format text --scale 2", paste, output)
+}
+
+test "the rest and what's reserved add up to the rounded quantity" with scenarios {
+  paste = """
+    Dough
+    Ingredients
+    250 g flour
+    100 g cheese
+    Method
+    Add 125 g flour. Add the remaining flour. Stir the cheese into the dough, reserving 20 g. Top with the reserved cheese.
+    """
+  output = """
+    Dough
+    Scaled by 2/3. Times and pan sizes are as written.
+
+    You need:
+    - 167 g flour
+    - 67 g cheese
+
+    1. Add 125 g (now 83 g) flour.
+       + 83 g flour
+    2. Add the remaining flour (84 g).
+       + 84 g flour
+    3. Stir the cheese (54 g) into the dough, reserving 20 g (now 13 g).
+       + 54 g cheese
+    4. Top with the reserved cheese (13 g).
+       + 13 g cheese
+
+    """
+  expect_output("--format text --scale 2/3 --round", paste, output)
+}
+
+test "the rest goes by its own sentence, but a portion of it doesn't" with scenarios {
+  paste = """
+    Batter
+    Ingredients
+    100 g flour
+    200 g sugar
+    300 ml milk
+    Method
+    Add 40 g flour. Add 100 ml milk, then the rest. Add 50 g sugar, then half of the rest. Add the remaining flour and sugar.
+    """
+  output = """
+    Batter
+
+    1. Add 40 g flour.
+       + 40 g flour
+    2. Add 100 ml milk, then the rest (200 ml milk).
+       + 100 ml milk
+       + 200 ml milk
+    3. Add 50 g sugar, then half of the rest.
+       + 50 g sugar
+    4. Add the remaining flour (60 g) and sugar (150 g).
+       + 60 g flour
+       + 150 g sugar
+
+    Check:
+    - Step 3: "half of the rest" could mean 100 g flour or 200 g sugar.
+
+    """
+  expect_output("--format text", paste, output)
+}
+
+test "added units and words for leaving out are read" with scenarios {
+  paste = """
+    Dal
+    Ingredients
+    500 ml stock
+    200 g lentils
+    20 g butter
+    Method
+    Add 1 taza stock. Add all the ingredients barring the butter. Top with the butter.
+    """
+  output = """
+    Dal
+
+    1. Add 1 taza stock.
+       + 250 ml stock
+    2. Add all the ingredients (250 ml stock, 200 g lentils) barring the butter.
+       + 250 ml stock
+       + 200 g lentils
+    3. Top with the butter (20 g).
+       + 20 g butter
+
+    """
+  added = "[volumes]\ntaza = 250\n[words]\napart_from = barring"
+  expect_output("--format text", paste, output, added)
+}
+
+test "a unit of size 0 is refused, with its file and line" with scenarios {
+  with_tool(() => {
+    write_file("words.txt", "[volumes]\ntaza = 0\n")
+    expect run_command("--add words.txt", input: "2 eggs\n\nBoil the eggs.\n")
+      == refusal(`words.txt:2: expected a number above 0, such as 15, 2.5 or 1/3, and not "0"`)
+  })
+}
+
+test "nothing is printed if a later file has no recipe" with scenarios {
+  with_tool(() => {
+    write_file("eggs.txt", "2 eggs\n\nBoil the eggs.\n")
+    write_file("empty.txt", "Just a title\n")
+    expect run_command("eggs.txt empty.txt")
+      == refusal("empty.txt: found no ingredients or instructions")
+  })
+}
