@@ -23,7 +23,7 @@ test "the first mention gets the amount, and later ones add nothing" {
   expect recipe.steps[1].ingredients.is_empty() and recipe.steps[1].already_added == [1]
 }
 
-test "never used, and never listed" {
+test "what's never used or never listed is flagged once" {
   expect guided("2 eggs; 50 g ham", "Fry the eggs in butter. Spoon the butter over them.")
     == "Fry the eggs (2) in butter. Spoon the butter over them. [never_listed: butter] [never_used: ham]"
 }
@@ -96,7 +96,7 @@ test "an unclear amount keeps its wording" {
   }
 }
 
-test "ranges and extras" {
+test "part of a range leaves nothing over, and \"plus extra\" covers a little" {
   expect guided("2-3 tbsp oil", "Heat 2 tbsp oil.") == "Heat 2 tbsp oil."
   expect guided("2-3 tbsp oil", "Heat 2-3 tbsp oil.") == "Heat 2-3 tbsp oil."
   expect guided("90 g flour, plus extra", "Scatter a little flour. Sift the flour.")
@@ -127,7 +127,7 @@ test "\"as well as\" adds, though \"as\" only watches" {
     == "1 egg | 8 g ham, 1 egg"
 }
 
-test "adding it all a second time is flagged" {
+test "adding all of something a second time is flagged" {
   expect amounts("9 g sugar", "Add the sugar. Stir in the sugar.") == "9 g sugar |  [used_twice]"
   expect amounts("9 g sugar; 1 egg", "Beat the egg and sugar. Top with sugar.")
     == "1 egg, 9 g sugar |  [used_twice]"
@@ -152,13 +152,13 @@ test "only the first adding of what's been prepared is free" {
   ) == "9 g chicken, 1 tbsp soy sauce |  |  [used_twice]"
 }
 
-test "the flag names the step where it went in" {
+test "the flag for adding again names the step where it went in" {
   recipe = recipe_from("2 onions", "Chop the onions. Add the onions. Add the onions.")
   expect recipe.flags.map(flag => flag.message)
     == ["Step 3: \"the onions\" is added again, but the last of it went into step 2."]
 }
 
-test "each part is added once, and mixing it in counts" {
+test "each part of an ingredient is added once, and mixing it in counts" {
   part = each("zest", "juice")
   expect amounts("1 lemon", "Add the lemon zest. Add the lemon juice. Add the lemon {part}.")
     == "1 lemon |  |  [used_twice]"
@@ -221,7 +221,7 @@ test "what's unused stays apart from what's been taken out" {
     == "7 g ham |  | 2 g ham"
 }
 
-test "taking out in other words" {
+test "every wording for taking out adds nothing" {
   out = each(
     "Take half the onions and ham out.",
     "Take half the onions from the pan.",
@@ -238,7 +238,7 @@ test "taking out in other words" {
   ) == "1 onion | 8 g ham |  |  [left_over]"
 }
 
-test "setting aside in other words" {
+test "every wording for cooking lets some be set aside afterwards" {
   list = "4 onions; 8 g cheese"
   cook = each(
     "Slice the onions. Fry until golden.",
@@ -314,7 +314,7 @@ test "greasing doesn't take all of the butter, unless nothing else does" {
   expect amounts("9 g butter", grease) == "9 g butter"
 }
 
-test "greasing in other words" {
+test "every wording for greasing leaves the listed amount for later" {
   grease = each(
     "Heat the oven, then butter and line two tins.",
     "Lightly butter baking dish.",
@@ -349,7 +349,7 @@ test "greasing between two portions is flagged, unless it's with the first" {
   ) == "6 g butter |  |  | 2 g butter [unclear]"
 }
 
-test "greasing takes it all if a later group wouldn't" {
+test "greasing takes all of the oil if a later group wouldn't" {
   expect amounts("9 g oil, for the tin; 1 egg", "Oil a tin. Mix everything.") == "9 g oil | 1 egg"
   expect amounts("9 g oil; 1 egg", "Oil a pan. Fry the egg. Stir everything.")
     == "9 g oil | 1 egg | "
@@ -364,7 +364,7 @@ test "greasing with a part of what's listed takes that part" {
     == " | 4 g butter | 4 g butter"
 }
 
-test "what only sounds like greasing" {
+test "what only sounds like greasing is an ordinary use" {
   food = each(
     "the rolls",
     "the rolls on the tray",
@@ -425,7 +425,7 @@ test "a group leaves what a later step adds by name" {
     == "1 cup flour, 9 g sugar | "
 }
 
-test "a share of a group" {
+test "a group can be shared out, unless its members have gone in" {
   halves =
     "Add half the dry ingredients. Stir the dry ingredients. Add the remaining dry ingredients."
   expect amounts("2 cups flour; 8 g sugar", halves)
@@ -434,7 +434,7 @@ test "a share of a group" {
     == "2 cups flour, 8 g sugar |  |  | "
 }
 
-test "the whole list" {
+test "\"everything\" takes what's unused only if it's added, or begins the recipe" {
   expect amounts(
     "1 egg; 9 g ham; 1 leek",
     "Mix all the ingredients except the ham. Add everything else.",
@@ -464,7 +464,7 @@ test "a name that fits two ingredients is unclear" {
     == "Add the sugar. [unclear: the sugar] [never_used: brown sugar] [never_used: white sugar]"
 }
 
-test "unless what's unused, the amount or a plural settles it" {
+test "what's unused, the amount or a plural settles a name that fits two" {
   sugars = "4 g brown sugar; 6 g white sugar"
   expect amounts(sugars, "Add the brown sugar. Let the sugar melt. Add the sugar.")
     == "4 g brown sugar |  | 6 g white sugar"
@@ -476,7 +476,7 @@ test "unless what's unused, the amount or a plural settles it" {
   ) == "1 red pepper, 1 green pepper | black pepper"
 }
 
-test "other wordings of pepper go by the name alone" {
+test "pepper with no \"the\" of its own, or with a description, is the seasoning" {
   other = each(
     "Add pepper.",
     "Add an onion and pepper.",
@@ -535,7 +535,7 @@ test "the rest of something else takes nothing" {
     == "1 cup milk, 1 egg |  [unclear] [left_over] [left_over]"
 }
 
-test "a food that the vocabulary lacks is missed from the list too" {
+test "a food that the vocabulary lacks is flagged as never listed" {
   expect guided("1 egg", "Add the egg and the kimchi. Use 2 tbsp gochujang. Stir in sumac.")
     .ends_with(" [never_listed: the kimchi] [never_listed: 2 tbsp gochujang] [never_listed: sumac]")
 
@@ -595,7 +595,7 @@ test "what's prepared whole can be shared out afterwards" {
     == "8 g butter, 1 egg |  [used_twice]"
 }
 
-test "a bare amount divides it only if the rest of that is asked for afterwards" {
+test "an amount with no \"of the\" divides a food only if its rest is asked for afterwards" {
   list = "4 cups stock; 2 eggs"
   expect amounts(list, "Boil the eggs. Warm the stock. Use an egg. Add the other egg.")
     == " | 4 cups stock | 1 egg | 1 egg"
@@ -630,7 +630,7 @@ test "the remaining slices are the one unfinished thing that's listed in slices"
     == "2 slices ham | 2 slices ham [left_over]"
 }
 
-test "otherwise they're nothing" {
+test "slices or sheets alone take nothing unless just one unfinished thing is listed in them" {
   expect amounts(layers, "Add the remaining slices.").starts_with(" [never_used]")
   other = each("the remaining baking sheets", "the sheets", "the remaining sheets of foil")
   expect amounts(layers, "Use 3 lasagne sheets. Add {other}.").starts_with("3 sheets lasagne |  [")
@@ -740,14 +740,14 @@ test "another name, or draining something else, doesn't excuse adding it again" 
     == "9 g sugar | 9 g pasta |  [used_twice]"
 }
 
-test "but another part of it does, and so does another of what the line lists" {
+test "another part of a food, or another of what its line lists, isn't added again" {
   expect amounts("2 eggs", "Add the egg yolks. Add the egg whites.") == "2 eggs | "
   expect amounts("9 g cheese", "Add the cheddar. Add the feta.") == "9 g cheese |  [never_listed]"
   expect amounts("9 g nuts and raisins", "Add the nuts. Add the raisins.")
     == "9 g nuts and raisins | "
 }
 
-test "what only looks like a description, a verb or something kept back" {
+test "what only looks like a description, a verb or something kept back changes no portion" {
   expect amounts("8 g ham", "Add the first half of the ham. Add the rest.") == "4 g ham | 4 g ham"
   expect amounts("8 g mince; 1 egg", "Fry the egg and mince {each("5", "a few")} minutes.")
     == "1 egg, 8 g mince"
@@ -822,7 +822,7 @@ test "a portion of the rest says what it's of, unless it states its amount" {
   }
 }
 
-test "it's unclear, and takes nothing, if several ingredients are unfinished" {
+test "a portion of the rest is unclear, and takes nothing, if several are unfinished" {
   portion = each("half of the rest", "20 g of the remainder", "some of what's left")
   method = "Add 50 g flour. Add 50 g sugar{each(". Add", ", then")} {portion}."
   expect guided("200 g sugar; 100 g flour", method)

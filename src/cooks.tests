@@ -365,7 +365,7 @@ fn actions_on(food: Food) -> List<Action> {
   ]
 }
 
-test "and so it does when they're all about one food" (
+test "each step gets what the cook used, when all the steps are about one food" (
   food: Food,
   draws: List<u8>,
   has_extra: Bool,

@@ -49,14 +49,14 @@ test "only the density for that very food converts it" (
     == (list, if supplied.has(state) { "{state.grams}" } else { "no_density" })
 }
 
-test "none does if the line only says what it would come to" {
+test "no density applies if the line only says what it would come to" {
   note = each("about 3 cups cooked", "or dried", "not cooked")
   recipe =
     with_densities("400 g rice ({note})", "Add 1 cup rice.", densities_for(:known, State.all))
   expect first_outcome(recipe) == "no_density"
 }
 
-test "nor if the step measures it cooked, and the list doesn't" {
+test "no density applies if the step measures a food cooked, and the list doesn't" {
   densities = densities_for(:known, State.all)
   list = each("400 g rice", "370 g (2 cups) rice", "400 g dried rice")
   expect first_outcome(with_densities(list, "Add 1 cup of the cooked rice.", densities))
@@ -87,7 +87,7 @@ test "supplying a density loses no name or group" {
   expect recipe == with_densities("400 g {listed}", method, "") and recipe.flags.is_empty()
 }
 
-test "with both listed, the plain name is the plain one" {
+test "with raw and cooked rice both listed, \"the rice\" is the raw one" {
   list = each("200 g rice; 400 g cooked rice", "400 g cooked rice; 200 g rice")
   method = "Add 1 cup of the cooked rice. Add 1 cup of the rice."
   recipe = with_densities(list, method, densities_for(:known, State.all))

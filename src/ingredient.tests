@@ -33,13 +33,13 @@ test "the quantity can come last" {
   expect reading("eggs x2") == "2|eggs|"
 }
 
-test "some have no quantity" {
+test "a line may have no quantity" {
   expect reading("oil, for frying") == "|oil|for frying"
   expect reading("a few sprigs of thyme") == "|thyme|"
   expect reading("???") == "|???|"
 }
 
-test "a line can hold several" {
+test "a line can hold several ingredients" {
   expect reading("Salt and pepper, to taste") == "|Salt| + |pepper|to taste"
   expect reading("1 tsp each cumin and paprika") == "1 tsp|cumin| + 1 tsp|paprika|"
   expect reading("2 eggs, salt") == "2|eggs| + |salt|"
@@ -47,7 +47,7 @@ test "a line can hold several" {
   expect reading("salt, 2 eggs and 100 g flour") == "|salt| + 2|eggs| + 100 g|flour|"
 }
 
-test "each keeps its own part of the line" {
+test "each ingredient keeps its own part of the line" {
   expect parse_line(words, "2 eggs, 9 g ham, diced").map(parsed => parsed.line).join("|")
     == "2 eggs|9 g ham, diced"
 }
@@ -70,7 +70,7 @@ test "nothing drops off a line that holds several" {
   expect reading("2 eggs plus 1 yolk") == "2|eggs| + 1|yolk|"
 }
 
-test "but an amount in a note isn't another ingredient" {
+test "an amount in a note isn't another ingredient" {
   note = each(
     "plus 20 g for the tin",
     "plus 20 g butter for the tin",
@@ -121,7 +121,7 @@ test "a number in a name isn't its quantity" {
   expect reading("00 flour 500g") == "500 g|00 flour|"
 }
 
-test "nor is a description, or a breakdown of the ones that are listed" {
+test "a description or a breakdown of what's listed isn't another ingredient" {
   note = each(
     "1.5 kg free range",
     "2 kg bone in",
@@ -169,7 +169,7 @@ test "what's between a name and its amount is its note" {
   expect reading("Leg of lamb (boned): 2 kg") == "2 kg|lamb|boned"
 }
 
-test "but a note's own number isn't the amount" {
+test "a note's own number isn't the line's amount" {
   note = each(
     "cut in 4",
     "cut in 4 - 6 pieces",
@@ -190,7 +190,7 @@ test "but a note's own number isn't the amount" {
   expect reading("Potatoes, {note}") == "|Potatoes|{note}"
 }
 
-test "nor does a later amount replace one that's plainly the line's" {
+test "a later amount doesn't replace one that's plainly the line's" {
   rest = each(
     ": 200 g - 50 g",
     " 200 g - 7 oz",

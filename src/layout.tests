@@ -13,7 +13,7 @@ fn sorted(text: Str) -> List<Text> {
   })
 }
 
-test "headings, bullets and numbers" {
+test "headings, bullets and numbers sort a paste into its parts" {
   text = """
     # Toast
     Quick and cheap.
@@ -52,7 +52,7 @@ test "without headings, the method begins at the first instruction" {
   ) == ["Eggs / 2 eggs; [Sauce] 1 tsp mayo / In a pan, boil the eggs / My gran used to make these."]
 }
 
-test "lines that could be either" {
+test "a line that could be an ingredient or a step goes by what's around it" {
   expect sorted("2 eggs\nOil spray\n9 g ham\nButter a tin.")
     == [" / 2 eggs; Oil spray; 9 g ham / Butter a tin. / "]
   expect sorted("2 eggs\n\nA big pan of water is best for this.")
@@ -81,7 +81,7 @@ test "a wrapped line keeps what looks like a marker or a heading" {
   }
 }
 
-test "but the next step's number is dropped, and so is the next bullet" {
+test "the next step's number or bullet is dropped, even after a line that seems wrapped" {
   expect sorted(
     "Ingredients for 4 people.\n-2 eggs\nMethod\n1. Stir them in\n2. Turn it off\n- 5 min later, eat"
   ) == [" / for 4 people.; 2 eggs / Stir them in; Turn it off; 5 min later, eat / "]
@@ -98,7 +98,7 @@ test "a second list of ingredients begins another recipe" {
   ) == ["Tea / 1 tea bag / Brew it. / ", "Eggs / 2 eggs / Boil them. / Serves 2"]
 }
 
-test "a paste with no recipe" {
+test "a blank paste or a title alone has no recipe" {
   expect sorted(each("", " \n---\n", "Just a title")).is_empty()
 }
 

@@ -42,7 +42,7 @@ test "the vocabulary can be added to, or printed and replaced" with scenarios {
   })
 }
 
-test "text to read, and --strict" with scenarios {
+test "--format text prints a card, and --strict fails if it has a flag" with scenarios {
   paste = "Eggs\u{1b}\nServes 1\n2 eggs\n9 g ham\nFor the eggs:\nBoil an egg for 6-7 minutes."
   expected = """
     Eggs\u{fffd}
@@ -149,7 +149,7 @@ test "buttering two tins uses the extra" with scenarios {
   expect_output("--format text", paste, output)
 }
 
-test "brushing a tray, and greasing with a little" with scenarios {
+test "brushing a tray or greasing with a little takes nothing that's needed later" with scenarios {
   paste = """
     Rolls
     Ingredients
@@ -251,7 +251,7 @@ test "warming the stock doesn't use it up" with scenarios {
   expect_output("--format text", paste, output)
 }
 
-test "adding the stock does" with scenarios {
+test "adding the stock uses it up" with scenarios {
   paste = """
     Broth
     Ingredients
@@ -535,7 +535,7 @@ test "beaten eggs can be poured in" with scenarios {
   expect_output("--format text", paste, output)
 }
 
-test "but beaten eggs go in only once, and their milk is already in" with scenarios {
+test "beaten eggs go in only once, and their milk is already in" with scenarios {
   paste = """
     Omelette
     Ingredients
@@ -625,7 +625,7 @@ test "cooked rice and dried tomatoes need densities of their own" with scenarios
   expect_output("--format text", paste, output, added)
 }
 
-test "a quarter after a half, eggs in turn, and cheese that's reserved" with scenarios {
+test "eggs are added in turn, between a quarter after a half and reserved cheese" with scenarios {
   paste = """
     Bake
     Ingredients
@@ -660,7 +660,7 @@ test "a quarter after a half, eggs in turn, and cheese that's reserved" with sce
   expect_output("--format text", paste, output)
 }
 
-test "T-bones, a cup less a spoon, thousands, and 10/15 minutes" with scenarios {
+test "T-bones, a cup less a spoon, thousands and 10/15 minutes are read as written" with scenarios {
   paste = """
     Steak
     Ingredients
@@ -960,7 +960,7 @@ test "a card says which amounts aren't scaled" with scenarios {
   expect_output("--format text --scale 1.5", paste, output)
 }
 
-test "the JSON of a scaled recipe" with scenarios {
+test "the JSON of a scaled recipe has its factor and exact fractions" with scenarios {
   paste = """
     Toast
     Servings: 3
@@ -1031,7 +1031,7 @@ test "the JSON of a scaled recipe" with scenarios {
   expect_output("--serves 2", paste, output)
 }
 
-test "and those of water, and of what's reserved" with scenarios {
+test "a card gives the amounts of water and of what's reserved again" with scenarios {
   paste = """
     Rice
     Prep: 5 mins | Serves 4-6
@@ -1109,7 +1109,7 @@ test "a unit can have a full stop" with scenarios {
   expect_output("--format text", paste, output)
 }
 
-test "which doesn't end the sentence before a listed name" with scenarios {
+test "a unit's full stop doesn't end the sentence before a listed name" with scenarios {
   paste = """
     Mustard sauce
 
@@ -1144,7 +1144,7 @@ test "which doesn't end the sentence before a listed name" with scenarios {
   expect_output("--format text", paste, output)
 }
 
-test "and which the scaled amount follows" with scenarios {
+test "the scaled amount follows a unit's full stop" with scenarios {
   paste = """
     Spiced rice
 
@@ -1430,7 +1430,7 @@ test "a half goes up, and under 10 g stays exact" with scenarios {
   expect_output("--format text --scale 1/2 --round", paste, output)
 }
 
-test "the JSON has the same whole numbers" with scenarios {
+test "with --round, the JSON has whole numbers too" with scenarios {
   paste = """
     Mash
 
@@ -1544,7 +1544,7 @@ test "--round changes nothing at a factor of 1" with scenarios {
   expect_output("--format text --serves 4 --round", paste, output)
 }
 
-test "and so do the brackets that restate an amount, and the flags" with scenarios {
+test "--round reaches the brackets that restate an amount, and the flags" with scenarios {
   paste = """
     Crumble
 
@@ -1681,7 +1681,7 @@ test "a sentence that begins \"Topping:\" gets the topping's amounts" with scena
   expect_output("--format text", paste, output)
 }
 
-test "so does one that begins \"Prepare the topping\"" with scenarios {
+test "a sentence that begins \"Prepare the topping\" gets the topping's amounts" with scenarios {
   paste = """
     Crumb cake
 
@@ -1756,7 +1756,8 @@ test "an amount after a name and its note is scaled" with scenarios {
   expect_output("--format text --scale 2", paste, output)
 }
 
-test "so is one in a table, on the line above, or before a name like a verb" with scenarios {
+test "an amount in a table, on the line above or before a name like a verb is scaled"
+    with scenarios {
   paste = """
     Bread
 
@@ -1840,7 +1841,7 @@ test "a portion of a bare \"the rest\" takes just that portion" with scenarios {
   expect_output("--format text", paste, output)
 }
 
-test "a stated one is scaled, and \"some of the rest\" is unclear" with scenarios {
+test "a stated portion of the rest is scaled, and \"some of the rest\" is unclear" with scenarios {
   paste = """
     Sauce
 
@@ -2105,7 +2106,7 @@ test "\"50 ml more\" is counted, and the rest is what it leaves" with scenarios 
   expect_output("--format text", paste, output)
 }
 
-test "scaled, it's given again before its \"more\"" with scenarios {
+test "\"50 g more\" is given again before its \"more\" when it's scaled" with scenarios {
   paste = """
     Dough
 
@@ -2165,7 +2166,7 @@ test "the rest is taken however it's added" with scenarios {
   expect_output("--format text", paste, output)
 }
 
-test "the rest is unclear later just when it would be now" with scenarios {
+test "\"the rest later\" is unclear just when \"the rest\" would be" with scenarios {
   paste = """
     Custard
 

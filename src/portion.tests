@@ -14,7 +14,7 @@ fn portion(before: Str) -> Text {
   }
 }
 
-test "shares" {
+test "a share is read in any words" {
   half = each(
     "half",
     "half the",
@@ -30,7 +30,7 @@ test "shares" {
   expect portion(each("half the remaining", "half of the rest of the")) == "1/2 of the rest"
 }
 
-test "measures" {
+test "a measure is read in any words" {
   spoons = each(
     "2 tbsp",
     "2 heaped tbsp of the",
@@ -47,7 +47,7 @@ test "measures" {
   expect portion(each("an", "another", "a large")) == "one"
 }
 
-test "no amount can be worked out" {
+test "a vague portion has no amount" {
   vague = each(
     "some of the",
     "a little",
@@ -62,7 +62,7 @@ test "no amount can be worked out" {
   expect portion("Add {vague}") == "vague"
 }
 
-test "numbers that belong to something else" {
+test "a number that belongs to something else is no portion" {
   before = each(
     "After 2 minutes add the",
     "At 180 degrees, the",

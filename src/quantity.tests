@@ -23,7 +23,7 @@ test "numbers in words" {
   expect reading(each("salt", "", "1/0 cup")) is none
 }
 
-test "units" {
+test "a unit is read after its number" {
   expect reading("about 200g flour") == "200 g | flour"
   expect reading("2 heaped Tbsp. sugar") == "2 tbsp | sugar"
   expect reading("1 T oil") == "1 tbsp | oil"
@@ -32,7 +32,7 @@ test "units" {
   expect reading("1 lb 4 oz beef") == "1 1/4 lb | beef"
 }
 
-test "ranges" {
+test "a range of quantities has both ends" {
   expect reading(each("2-3 tbsp oil", "2 to 3 tbsp oil", "2tbsp – 3tbsp oil"))
     == "2 to 3 tbsp | oil"
   expect reading("1/2-1 tsp salt") == "1/2 to 1 tsp | salt"
@@ -129,7 +129,7 @@ test "thousands of grams or millilitres are the same however they're marked" (
   expect (marked, reading(form.replace("N", marked))) == (marked, reading(form.replace("N", plain)))
 }
 
-test "otherwise a dot is a decimal point, and a space comes between two numbers" {
+test "a dot or a space marks thousands only in a whole number of grams or millilitres" {
   expect reading("1.500 kg ham") == "1 1/2 kg | ham"
   expect reading("1.250-1.500 l milk") == "1 1/4 to 1 1/2 l | milk"
   expect reading(each("0.500 g saffron", ".500 g saffron", "0,500 g saffron")) == "1/2 g | saffron"

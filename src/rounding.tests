@@ -18,7 +18,7 @@ test "each part goes to the nearest whole number if those add up" {
   expect rounded("1/3 1/3 1/3 20.2") == "1/3 1/3 1/3 20"
 }
 
-test "otherwise the largest that was rounded the wrong way gives way, or the latest of those" {
+test "if the parts don't add up, the largest that was rounded the wrong way gives way, or the latest" {
   expect rounded("250/3 250/3 0") == "83 84 0"
   expect rounded("112.5 12.5") == "112 13"
   expect rounded("100 12.5 2.5") == "100 12 3"

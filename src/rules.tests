@@ -326,7 +326,7 @@ fn clauses(draws: [[u8; 4]]) -> Text {
   (sentences + ["Stir."]).join(" ")
 }
 
-test "and between any verbs, portions and names" (
+test "plain sentences keep their meaning between any verbs, portions and names" (
   before: List<[u8; 4]>,
   after: List<[u8; 4]>,
   name: u8,
@@ -348,7 +348,7 @@ const sample = """
   1. Sift half the flour (90 g), reserving 1 tbsp. Bake 1-1/2 hours.
   """
 
-test "damaged text never crashes it" (position: u16, length: u8, inserted: Text) {
+test "a damaged paste never crashes the conversion" (position: u16, length: u8, inserted: Text) {
   characters = sample.char_list().map(character => "{character}")
   start = Int(position) % characters.size
   end = min(start + length % 8, characters.size)
@@ -405,7 +405,7 @@ test "wrapping a paragraph loses none of its words" (draws: List<u8>, width: Wid
   expect recipe.steps.map(step => step.original).join(" ") == paragraph
 }
 
-test "nor does wrapping numbered steps, if another step follows" (
+test "wrapping numbered steps loses none of their words, if another step follows" (
   draws: List<[u8; 4]>,
   width: Width,
 ) {
@@ -456,7 +456,7 @@ fn check_scaled(method: Text, draw: u8) {
         display: "",
       })
 
-    // Today's brackets stay where they are.
+    // Apart from each "(now …)", it has as many brackets as it has unscaled.
     expect is_spread_through(step.original, step.text)
     expect without_nows(step.text).count("(") == before.text.count("(")
   }
@@ -483,7 +483,10 @@ test "scaling a jumble changes only its amounts" (jumble: List<u8>, factor: u8) 
   check_scaled(jumbled(jumble), factor)
 }
 
-test "and so does scaling any verbs, portions and names" (draws: List<[u8; 4]>, factor: u8) {
+test "scaling any verbs, portions and names changes only their amounts" (
+  draws: List<[u8; 4]>,
+  factor: u8,
+) {
   check_scaled(clauses(draws), factor)
 }
 
@@ -579,7 +582,7 @@ fn add_up(parts: [Fraction]) -> Fraction {
   total
 }
 
-// This is the ticket's rule for one amount, done by counting up.
+// Finds the nearest whole number by counting up. A half goes up, and under 1/2 stays exact.
 fn to_whole(exact: Fraction) -> Fraction {
   var whole = 0
   while not Fraction.of(2 * whole + 1, 2).exceeds(exact) { whole += 1 }
@@ -658,12 +661,18 @@ test "rounding a jumble changes only its numbers" (jumble: List<u8>, factor: u8)
   check_rounded(jumbled(jumble), factor)
 }
 
-test "and so does rounding any verbs, portions and names" (draws: List<[u8; 4]>, factor: u8) {
+test "rounding any verbs, portions and names changes only their numbers" (
+  draws: List<[u8; 4]>,
+  factor: u8,
+) {
   check_rounded(clauses(draws), factor)
 }
 
 // Those seldom share one ingredient out in many parts, or in small ones.
-test "or any parts of one ingredient" (draws: List<(u8, u8)>, factor: u8) {
+test "rounding many small parts of one ingredient changes only their numbers" (
+  draws: List<(u8, u8)>,
+  factor: u8,
+) {
   sentences = draws.map(((wording, grams)) => {
     amount = "{grams % 30 + 1} g"
     pick_from(

@@ -46,7 +46,7 @@ test "the flags have the same numbers as the steps and the list" {
     == "Step 1: \"the sugar\" could mean 33 g brown sugar, sifted or 3 1/3 g white sugar."
 }
 
-test "so do the members of a group" {
+test "the members of a group have the same numbers in the brackets as in the steps" {
   expect_rounded(
     "2/3",
     "250 g flour; 7 g yeast; salt",
@@ -97,7 +97,7 @@ test "an ingredient under 10 g stays exact wherever it appears" {
   expect_rounded("1/2", "5-20 g yeast", "Add 5-20 g [now 3 to 10 g] yeast.", "3 to 10 g yeast")
 }
 
-test "so does an amount under 1/2, and another takes up its fraction" {
+test "an amount under 1/2 stays exact, and another takes up its fraction" {
   expect_rounded("1/3", "1-40 g salt", "Add the salt [1/3 to 13 g].", "1/3 to 13 g salt")
   expect_rounded(
     "1/3",
@@ -107,13 +107,13 @@ test "so does an amount under 1/2, and another takes up its fraction" {
   )
 }
 
-test "and so does an ingredient whose parts can't add up" {
+test "an ingredient stays exact if its rounded parts can't add up" {
   recipe = recipe_from("25 g sugar", "Add 1 g sugar. ".repeat(25), "1/2", is_rounded: true)
   expect recipe.needs == ["12 1/2 g sugar"] and recipe.ingredients[0].amount == "25/2"
   expect recipe.steps.all(step => step.text == "Add 1 g (now 1/2 g) sugar.")
 }
 
-test "any other bracket in g or ml is rounded from 10 up" {
+test "a bracket in g or ml that restates no rounded amount is rounded from 10 up" {
   expect_rounded(
     "1/2",
     "salt; 100 g sugar",

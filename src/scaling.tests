@@ -27,7 +27,7 @@ test "amounts, ranges and remainders are multiplied exactly" {
     == "33 1/3 g ham, 1 1/3 to 2 2/3 tbsp oil, salt"
 }
 
-test "so are those in brackets and flags" {
+test "the amounts in brackets and flags are multiplied exactly" {
   expect shown(recipe_from("1 cup flour; 90 g sugar", "Add half the dry ingredients.", "2"))
     == "Add half the dry ingredients (1 cup flour, 90 g sugar)."
       + " No step uses the last 1 cup flour. No step uses the last 90 g sugar."
@@ -76,7 +76,7 @@ fn for_twelve(front: Str) -> Recipe {
   convert(words, "{front}\n{paste_of("2 eggs; 9 g ham", "Fry the eggs.")}", :to_serve(12))[0]
 }
 
-test "how many it serves is the first number that its title or notes give" {
+test "how many a recipe serves is the first number that its title or notes give" {
   recipe = for_twelve(
     each(
       "Eggs\nServes 4",
@@ -96,7 +96,7 @@ test "how many it serves is the first number that its title or notes give" {
   expect for_twelve("Eggs\n1 serving").scale == "12"
 }
 
-test "one that doesn't say is left as written, and flagged first" {
+test "a recipe that doesn't say how many it serves is left as written, and flagged first" {
   recipe = for_twelve(
     each(
       "Eggs",

@@ -48,7 +48,7 @@ test "a heading of the method chooses again, even if it's the same as the last" 
   expect added(list_of_parts(0), method) == ["100 g butter", "300 g butter", "10 g sugar"]
 }
 
-test "any other naming of a part chooses nothing" {
+test "naming a part in passing chooses nothing" {
   start =
     each("Caramel comes later: melt", "Before the caramel: melt", "Sauce: melt", "Caramel, melt")
   expect added(list_of_parts(0), "{start} the butter.") == ["100 g butter"]

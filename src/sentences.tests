@@ -16,7 +16,7 @@ test "a step for each sentence" {
     == "Cook until \"set.\"|Rest for 5 min.|Serve."
 }
 
-test "not every full stop ends one" {
+test "not every full stop ends a sentence" {
   sentence = each(
     "Add 1.5 tbsp. oil and 2 tbsp. Parmesan.",
     "Wait approx. 5 min. or so, e.g. while you wash up.",
@@ -26,7 +26,7 @@ test "not every full stop ends one" {
   expect split(sentence) == sentence
 }
 
-test "brackets" {
+test "a sentence in brackets is a step, and an unclosed bracket joins none" {
   expect split("Fry. (Stand back.) Serve.") == "Fry.|(Stand back.)|Serve."
   expect split("Fry (gently. Serve.") == "Fry (gently.|Serve."
 }
@@ -41,7 +41,7 @@ const listed = "1 tbsp oil, 1 tsp Dijon mustard, 9 g butter, 9 g flour, 9 g crea
 // `expected` has a bar where a sentence ends.
 fn expect_split(expected: Str) { expect split(expected.replace("|", " "), listed) == expected }
 
-test "a unit's stop doesn't end one before a listed name" {
+test "a unit's stop doesn't end a sentence before a listed name" {
   expect_split(
     each(
       "Add 1 Tbsp. Dijon mustard.",
@@ -56,7 +56,7 @@ test "a unit's stop doesn't end one before a listed name" {
   )
 }
 
-test "unless that's a verb" {
+test "a unit's stop ends a sentence before a listed name that's a verb" {
   expect_split(
     each(
       "Heat 2 tbsp.|Oil the tin.",
@@ -71,7 +71,7 @@ test "unless that's a verb" {
   )
 }
 
-test "other sentences end after a unit, a time or a temperature" {
+test "a new sentence can begin after a unit, a time or a temperature" {
   expect_split(
     each(
       "Add 1 Tbsp.|Sriracha is good too.",
@@ -88,7 +88,7 @@ test "other sentences end after a unit, a time or a temperature" {
   )
 }
 
-test "a temperature's stop ends none before a lower-case word, a number or a bracket" {
+test "a temperature's stop ends no sentence before a lower-case word, a number or a bracket" {
   temperature = each("180C", "180°C", "180 deg", "room temp", "max")
   next = each("for 20 minutes", "butter the tin", "20 minutes", "(Gas 4)")
   expect_split("Keep it at {temperature}. {next}.")

@@ -35,7 +35,7 @@ test "the scaled amount follows the stated one, in the step's unit" {
   expect_doubled("1 tsp salt; 1 tsp cumin", "Add 1 tsp [now 2 tsp] each of salt and cumin [2 tsp].")
 }
 
-test "with no unit, it follows the name" {
+test "the scaled amount follows the name if there's no unit" {
   expect_doubled(
     "4 eggs",
     each(
@@ -66,7 +66,7 @@ test "what's counted in a unit keeps it, and a pack keeps its size" {
   )
 }
 
-test "food needn't be listed, have an amount, or go in just now" {
+test "an amount is scaled even if its food isn't listed, has no amount or went in before" {
   expect_doubled(
     "salt; 90 g ham",
     each(
@@ -86,7 +86,7 @@ test "a listed food is never taken for equipment" {
   expect_doubled("400 g oven chips", "Bake 100 g [now 200 g] of the oven chips.")
 }
 
-test "shares, turns, sizes and temperatures get none" {
+test "shares, turns, sizes and temperatures get no scaled amount" {
   expect_doubled(
     "2 eggs; 1 kg chicken; 90 g 70% chocolate; oil",
     each(
@@ -152,7 +152,7 @@ test "what's kept back is given again, wherever it comes" {
   )
 }
 
-test "so is food that's made along the way, or isn't named" {
+test "food that's made along the way, or isn't named, is given again" {
   expect_doubled(
     "90 g sugar; 4 eggs; 9 sheets lasagne",
     each(
@@ -291,14 +291,14 @@ fn flagged(list: Str, method: Str) -> Text {
   doubled(list, method).flags.map(flag => "{flag.step else 0} {flag.kind.name}").join(", ")
 }
 
-test "that flag comes once, after its step's others" {
+test "the flag for a repeated amount comes once, after its step's others" {
   expect flagged(
     "salt; 9 g ham",
     "Top each with 1 tsp salt (5 g), 2 ml honey and tahini. Add kale.",
   ) == "1 never_listed, 1 never_listed, 1 not_scaled, 1 not_scaled, 2 never_listed, 0 never_used"
 }
 
-test "an unclear mention keeps just its own flag" {
+test "an unclear mention that's repeated keeps just its own flag" {
   expect flagged("90 g butter", "Top each with 10 g butter.") == "1 unclear"
   expect flagged("90 g butter", "Top each with 1 tsp butter.") == "1 no_density"
   expect flagged("brown sugar; white sugar", "Top each with 1 tsp sugar.")
@@ -316,7 +316,7 @@ test "a total is still scaled in a sentence that repeats something" {
   )
 }
 
-test "that flag's wording stops short of the next mention or amount" {
+test "the wording of a repeated amount stops short of the next mention or amount" {
   (method, wording) = each(
     ("Give each 2 tbsp sauce beside the flour.", "2 tbsp sauce beside"),
     ("Now at a time 50 g add the add add add the flour serve.", "50 g add the add add add"),

@@ -17,7 +17,7 @@ test "asking for too much gets what's left" {
   expect sugar.left.is_zero()
 }
 
-test "after some of it, the rest is unknown" {
+test "after an unknown amount, the rest is unknown" {
   var milk = Stock.new(whole(500))
   expect milk.serve(:unknown) == :unclear
   expect milk.serve(:plain) == :in_pan

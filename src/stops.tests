@@ -80,19 +80,19 @@ test "a stop changes nothing, for any unit and wherever it's stated" (draws: Lis
   }
 }
 
-test "each sentence is tried, with a common unit and a rare one" {
+test "a stop changes nothing in any sentence, with a common unit or a rare one" {
   name = each("Tbsp^", "dl^")
   method = sentences[each(0..sentences.size)].replace("#", name)
   expect_same_with_stops(measured_list.replace("#", name), method, "2")
 }
 
-test "and each unit is" {
+test "a stop changes nothing after any one of the units" {
   name = units[each(0..units.size)]
   method = "Add 2 # Dijon mustard, 24 # of the oil and 1 # each cumin and flour."
   expect_same_with_stops(measured_list.replace("#", name), method.replace("#", name), "2")
 }
 
-test "nor does it matter if the line is wrapped after the stop" {
+test "wrapping the line after a unit's stop changes nothing" {
   (before, after) = each(
     ("Heat 2 Tbsp.", "oil in a pan."),
     ("heat 2 tbsp.", "oil in a pan."),
@@ -182,7 +182,7 @@ test "a sentence is the same after any temperature as after one in F" (draws: [u
   expect drawn == fahrenheit
 }
 
-test "even if \"deg\" has a stop of its own" {
+test "a sentence is the same after \"deg. C.\" as after \"deg. F.\"" {
   next = sentence_openings[each(0..sentence_openings.size)]
   [celsius, fahrenheit] = ["C", "F"].map(scale => {
     card(recipe_from("9 g butter; 9 g cheese", "Heat to 180 deg. {scale}. {next}"))

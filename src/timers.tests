@@ -23,7 +23,7 @@ test "ways to write an hour and a half" {
   expect timers("Bake for {time}, then cool.") == [Timer { seconds: 5400, wording: time }]
 }
 
-test "ranges" {
+test "a range of time has both ends" {
   time = each("45-60 minutes", "45 to 60 min", "45 minutes to 1 hour")
   expect timers("Bake {time}.") == [Timer { seconds: 2700, max_seconds: 3600, wording: time }]
 }
@@ -56,7 +56,7 @@ test "\"between\" needn't begin a range" {
     == [Timer { seconds: 540, wording: "9 minutes" }]
 }
 
-test "a step can have several" {
+test "a step can have several timers" {
   expect timers("Fry 3 minutes per side, rest for half an hour, and baste every 30 seconds.") == [
     Timer { seconds: 180, wording: "3 minutes per side" },
     Timer { seconds: 1800, wording: "half an hour" },
@@ -132,7 +132,7 @@ test "a pair with a slash is a range of minutes" (low: Minutes, gap: Hours) {
   }
 }
 
-test "unless it's a half, follows a whole number, or is plainly a fraction" {
+test "a pair with a slash is no range if it's a half, follows a whole number or is plainly a fraction" {
   (time, seconds) = each(
     ("1/2 minute", 30),
     ("1 3/4 minutes", 105),
@@ -183,7 +183,10 @@ test "a time with a colon is all of that time, even at either end of a range" (
   expect (range, lengths("Bake {range}{unit}.")) == (range, [expected])
 }
 
-test "no timer comes from a part of any other time with a colon" (whole: Hours, part: Minutes) {
+test "no timer comes from a part of a time with a colon that can't be read" (
+  whole: Hours,
+  part: Minutes,
+) {
   two = part.zero_pad(2)
   time = each(
     "{whole}:{two}:00 hours",

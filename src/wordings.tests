@@ -106,7 +106,7 @@ test "taking something out changes no other step" (draws: [u8; 3], kinds: [u8; 2
   expect_apart(list, before + after, before.size, taking_out(draws), "")
 }
 
-test "putting it back changes no other step" (draws: [u8; 3], kinds: [u8; 2]) {
+test "putting back what was taken out changes no other step" (draws: [u8; 3], kinds: [u8; 2]) {
   method = sentences_of(pick(ways_to_use_onions, kinds[0])) + [taking_out(draws), "Add the rice."]
   back = pick(
     "Add the reserved onions.|Add the remaining onions.|Stir in the rest of the onions."
@@ -274,7 +274,7 @@ test "saying how fast to add something changes nothing" (draws: [u8; 3]) {
     == (sentence, outcomes(recipe_from(list, "{add}.")))
 }
 
-test "nor does it repeat a portion" {
+test "saying how fast to add a portion doesn't repeat it" {
   add = each("Add half the milk", "Whisk in 300 ml milk")
   pace = each("a little", "a spoonful", "a ladleful", "a few tablespoons")
   recipe = recipe_from("600 ml milk", "{add}, {pace} at a time. Add the rest.")
@@ -310,7 +310,10 @@ test "the pepper is the vegetable, anywhere in a run" (order: [u8; 6], draws: [u
   expect (sentence, added) == (sentence, [vegetable])
 }
 
-test "it's the seasoning beside salt, or after \"season with\"" (order: [u8; 6], draws: [u8; 4]) {
+test "pepper is the seasoning beside salt, or after \"season with\"" (
+  order: [u8; 6],
+  draws: [u8; 4],
+) {
   pair = pick("salt and pepper|pepper and salt|salt, the pepper|pepper, the salt", draws[0])
   sentence = pick(
     "Add the {pair}.|Add {pair}.|Add the {run_of([pair, "onion", "cumin"], order)}."
@@ -347,7 +350,7 @@ test "cooking water adds nothing, and changes no other step" (draws: [u8; 5], ha
   expect_apart(list, method, 1, sentence, "")
 }
 
-test "nor is it what a later \"the rest\" is the rest of" {
+test "cooking water is never what a later \"the rest\" is the rest of" {
   water = each("pasta water", "cooking water", "pasta cooking water")
   method = sentences_of("Add half the milk.;Add the rest.")
   expect_apart("2 cups milk", method, 1, "Add half the {water}.", "")
@@ -383,7 +386,7 @@ test "the next adding after a marinade adds nothing, and isn't flagged" (draws: 
   expect_apart(list, method, method.size, add, "")
 }
 
-test "but the one after that is" (draws: [u8; 2]) {
+test "the second adding after a marinade is flagged" (draws: [u8; 2]) {
   method = marinating(draws) + ["Add the chicken."]
   list = "400 g chicken; 2 tbsp soy sauce; 1 tbsp oil"
   expect_apart(list, method, method.size, "Add the chicken.", "[used_twice]")
@@ -404,7 +407,7 @@ fn getting_ready(draws: [u8; 3]) -> List<Text> {
   )
 }
 
-test "however it was got ready, every adding but the first is flagged" (
+test "however a food was got ready, every adding but the first is flagged" (
   draws: [u8; 3],
   ways: [u8; 3],
 ) {
@@ -527,7 +530,7 @@ test "the name that's on the list means that line, whatever its synonyms" (draw:
   expect outcomes(recipe) == ["40 g {one}", "60 g {other}", "40 g {one}"]
 }
 
-test "adding it again is flagged by any of its names" (draws: [u8; 2]) {
+test "adding a food again is flagged by any of its names" (draws: [u8; 2]) {
   (list, names): (Str, Str) = each(
     ("9 g mature cheddar", "cheddar|mature cheddar|cheese|cheddar cheese"),
     ("9 g brown sugar", "sugar|brown sugar"),
@@ -563,7 +566,7 @@ test "no mark or label before a listed line changes what the steps get" (draws: 
     == (marked, outcomes(recipe_from(line, method)))
 }
 
-test "nor is a bullet part of a step" (draw: u8) {
+test "a bullet is no part of a step" (draw: u8) {
   bullet = pick("●|◦|▪|■|□|‣|⁃|➤|→|✓|✔\u{fe0f}|- [ ]|\u{f0b7}", draw)
   recipe = convert(words, "{bullet} 2 eggs\n{bullet} Boil the eggs\n{bullet} Serve")[0]
   expect (bullet, recipe.steps.map(step => step.text)) == (bullet, ["Boil the eggs (2)", "Serve"])
@@ -591,7 +594,7 @@ test "a mixture goes in once by its first name, and the rest of it is already in
   }
 }
 
-test "whisking in makes no mixture, and nor does a mix or a whisk" (draw: u8) {
+test "\"whisk in\", a cake mix and a whisk make no mixture" (draw: u8) {
   sentence = pick(
     "Whisk in the eggs and milk.|Beat in the milk with the eggs.|Fold in gently the eggs and milk."
       + "|Beat the milk with a whisk and the eggs.|Add the milk to the cake mix with the eggs.",
@@ -607,7 +610,7 @@ test "a mixture's name never adds what's unused of it" (draws: [u8; 2]) {
   expect recipe.steps[1].ingredients.all(added => added.id != 1)
 }
 
-test "nor another section's, until the mixture has gone in" {
+test "a mixture's name takes no other section's eggs until the mixture has gone in" {
   method = "Beat the eggs with the milk. Pour in the eggs. Top with the egg."
   recipe = recipe_from("3 eggs; 50 ml milk; For the glaze:; 1 egg", method)
   expect outcomes(recipe) == ["3 eggs, 50 ml milk", "", "1 egg"]
@@ -624,7 +627,9 @@ fn adding_olives(draw: u8) -> Text {
   )
 }
 
-test "it's kept back wherever that's said, if a later step asks for it" (draws: [u8; 5]) {
+test "some is kept back wherever the sentence says so, if a later step asks for it" (
+  draws: [u8; 5],
+) {
   (list, amount, first, kept): (Str, Str, Str, Str) = each(
     ("200 g olives", "50 g", "150 g olives", "50 g olives"),
     ("200 g olives", "a quarter", "150 g olives", "50 g olives"),
@@ -659,12 +664,12 @@ fn about(take recipe: Recipe, is_first: Bool) -> Recipe {
   recipe
 }
 
-test "an unknown amount leaves it all with a step that prepared it" {
+test "keeping back an unknown amount leaves it all with the step that prepared it" {
   method = "Rinse the olives. Tip the olives into a pan, saving a few. Add the reserved olives."
   expect outcomes(recipe_from("9 olives", method)) == ["9 olives", "", ""]
 }
 
-test "it can be kept back from the rest, or from the nearer name if that's asked for too" {
+test "some can be kept back from the rest, or from the nearer name if that's asked for too" {
   list = "200 g olives; 300 g pasta"
   (kept, first, last) = each(("20 g", "80 g", "20 g"), ("a quarter", "75 g", "25 g"))
   method: List<Text> = [
@@ -678,7 +683,7 @@ test "it can be kept back from the rest, or from the nearer name if that's asked
   expect outcomes(recipe_from(list, both))[0] == "200 g olives, 280 g pasta"
 }
 
-test "if no step asks for it, the olives all go in" (draws: [u8; 2]) {
+test "nothing is kept back later in a sentence if no step asks for it" (draws: [u8; 2]) {
   add = pick("Stir the olives into the sauce|Mix the olives with the pasta", draws[0])
   last = pick("Serve.|Add the reserved pasta.|Add the reserved sauce.|Stir the olives.", draws[1])
   recipe = recipe_from("200 g olives; 300 g pasta", "{add}, reserving 50 g. {last}")
@@ -694,7 +699,7 @@ test "nothing is kept back from what an earlier step cooked" (ways: [u8; 2], dra
     == (method, outcomes(recipe_from(list, (cooking(ways) + ["{stir}.", last]).join(" "))))
 }
 
-test "nor from what its own sentence has cooked by then" {
+test "nothing is kept back from what its own sentence has cooked by then" {
   done = each(
     " until soft, reserving",
     ", then tip into a bowl, reserving",
@@ -779,7 +784,7 @@ test "a more exact name is never listed once other names have had it all" (draws
   }
 }
 
-test "until then it means the listed one, and goes on doing so" (draw: u8) {
+test "a more exact name means the listed food while there's some, and goes on doing so" (draw: u8) {
   method = pick(
     "Add the X.;Add the X.|Add half the Y.;Add the remaining X.;Stir the X."
       + "|Add half the X.;Add the remaining Y.;Add 2 g X.|Chop the X.;Add half.;Add the rest.;Stir the X.",
@@ -797,7 +802,7 @@ test "until then it means the listed one, and goes on doing so" (draw: u8) {
   }
 }
 
-test "nothing is missing if it's a part, on the line, or there's still some" {
+test "a variety isn't missing if it's a part, is on the line, or there's still some" {
   (list, method): (Str, Str) = each(
     ("2 eggs", "Separate the eggs. Whisk the egg whites. Add the yolks."),
     ("9 g nuts, almonds or pecans", "Chop the nuts. Add the almonds."),
@@ -844,12 +849,12 @@ test "each turn of a counted item is one, and is only added once" (count: Items,
   expect recipe.steps[0].text.contains(" (1")
 }
 
-test "a turn is one in other words too" {
+test "\"the first of the eggs\" and \"a second egg\" are one egg" {
   item = each("the first of the eggs", "the second of the 6 eggs", "a second egg", "a third egg")
   expect outcomes(recipe_from("6 eggs", "Add {item}.")) == ["1 egg"]
 }
 
-test "it's flagged if it's added twice, but not if it was only got ready" {
+test "a turn is flagged if it's added twice, but not if it was only got ready" {
   (method, last): (Str, Str) = each(
     ("Add the first egg. Add the first egg.", "[used_twice]"),
     ("Add the eggs. Add the second egg.", "[used_twice]"),
@@ -894,7 +899,7 @@ test "after a share, \"quarter the\" is \"a quarter of the\"" (draws: [u8; 4]) {
     == (sentence, outcomes(recipe_from(list, "{start} a quarter of the {name}. {last}")))
 }
 
-test "with no share in its sentence, or no \"the\", it's still a verb" {
+test "\"quarter\" is a verb with no share in its sentence, or no \"the\"" {
   method = each(
     "Add half the flour. Quarter the onions.",
     "Add the remaining flour and quarter the onions.",
@@ -916,7 +921,7 @@ test "a T that's hyphenated to a word only describes it" {
     == plain.steps.map(step => step.ingredients[0].amount)
 }
 
-test "other units are still units before a hyphen, and so is a T before a space" {
+test "a unit is still one before a hyphen, and so is a T before a space" {
   (line, unit) = each(("2 T bone broth", "tbsp"), ("200g-flour", "g"), ("2 T-3 T oil", "tbsp"))
   expect recipe_from(line, "Stir.").ingredients[0].unit == unit
 }
@@ -976,7 +981,7 @@ test "a word for a unit's size is read as \"large\" is" (draws: [u8; 4]) {
   expect sized.replace(size, "large") == large.replace(size, "large")
 }
 
-test "anywhere else, it's a part of a name" {
+test "\"thick\", \"thin\" and \"fat\" are part of a name unless a unit follows" {
   (line, sentence) = each(
     ("100 ml thick cream", "Add the cream."),
     ("50 g duck fat", "Add the fat."),
@@ -1022,7 +1027,7 @@ test "\"rest the\" is read as \"leave the\" is" (draws: [u8; 4]) {
   expect rested == left
 }
 
-test "any other \"rest\" is what's left" {
+test "\"rest\" is what's left wherever it isn't a verb" {
   sentence = each(
     "Add rest of butter.",
     "Rest of the butter goes in now.",
@@ -1220,7 +1225,7 @@ test "every way to leave something out gives what \"apart from\" does" (draws: [
     == doubled_card(list, method.replace(phrase, "apart from"))
 }
 
-test "but setting something aside from the pan still takes it out" {
+test "setting something aside from the pan takes it out, and leaves nothing out" {
   method = sentences_of("Fry the ham.;Add the peas.")
   aside = each("Set half the ham aside from the rest.", "Set half aside from the heat.")
   expect_apart("100 g ham; 50 g peas", method, 1, aside, "")
@@ -1265,7 +1270,7 @@ test "a weight or a volume with \"more\" gets what \"another\" does" (
   expect (before, sentence, more, worded) == (before, sentence, more, another)
 }
 
-test "it's counted, and given again, however its number is put" {
+test "an amount with \"more\" is counted and given again, however its number is put" {
   (amount, scaled) = each(
     ("a tablespoon more", "a tablespoon (now 2 tbsp) more"),
     ("one more tbsp", "one more tbsp (now 2 tbsp)"),
@@ -1323,7 +1328,7 @@ test "saying how or when never changes what a bare rest takes" (draws: [u8; 5], 
   expect (before, sentence, rest, manner, worded) == (before, sentence, rest, manner, plain)
 }
 
-test "nor what a portion of it adds" {
+test "saying how or when never changes what a portion of the rest adds" {
   portion = "{each("half of", "50 ml of", "some of")} {each("the rest", "the other half")}"
   [worded, plain] = [" {each("slowly", "now", "later")}", ""].map(manner => {
     outcomes(recipe_from("300 ml milk", "Add 100 ml milk. Add {portion}{manner}."))
@@ -1332,7 +1337,7 @@ test "nor what a portion of it adds" {
   expect worded == plain
 }
 
-test "its bracket comes before that word, and more words can say how" {
+test "the bracket of the rest comes before the words that say how or when" {
   rest = each("the rest", "the remainder", "the other half", "what's left")
   manner = each(
     "later",
@@ -1361,7 +1366,7 @@ test "an adverb that describes a name doesn't make it the rest of another food" 
   expect outcomes(recipe_from("4 onions; 300 ml milk", method))[2] == outcome
 }
 
-test "nor is resting the rest" {
+test "resting something briefly isn't adding the rest" {
   sentence = each("Let it rest briefly.", "Rest briefly.", "Let the dough rest now.")
   expect_apart("300 ml milk", ["Add 100 ml milk.", "Add the rest."], 1, sentence, "")
 }
