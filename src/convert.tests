@@ -1,15 +1,4 @@
-import ./tests/helpers { recipe_from, words, words_with }
-
-// Shows the steps, and then each flag's kind and its wording or ingredient.
-fn shown(recipe: Recipe) -> Text {
-  flags = recipe.flags.map(flag => {
-    " [{flag.kind.name}: {flag.wording else recipe.ingredients[(flag.ingredient else 0) - 1].name}]"
-  })
-
-  recipe.steps.map(step => step.text).join(" ") + flags.join("")
-}
-
-fn guided(list: Str, method: Str) -> Text { shown(recipe_from(list, method)) }
+import ./tests/helpers { amounts, guided, recipe_from, shown, words, words_with }
 
 test "the first mention gets the amount, and later ones add nothing" {
   recipe = recipe_from(
@@ -101,13 +90,6 @@ test "part of a range leaves nothing over, and \"plus extra\" covers a little" {
   expect guided("2-3 tbsp oil", "Heat 2-3 tbsp oil.") == "Heat 2-3 tbsp oil."
   expect guided("90 g flour, plus extra", "Scatter a little flour. Sift the flour.")
     == "Scatter a little flour. Sift the flour (90 g)."
-}
-
-// Shows only the amounts that each step adds, and then the flags.
-fn amounts(list: Str, method: Str) -> Text {
-  recipe = recipe_from(list, method)
-  steps = recipe.steps.map(step => step.ingredients.map(added => added.display).join(", "))
-  steps.join(" | ") + recipe.flags.map(flag => " [{flag.kind.name}]").join("")
 }
 
 test "what's in the pan isn't added again" {

@@ -5,8 +5,6 @@ import ./recipe { Flag, FlagKind, Listed, Recipe, Step, Use }
 import ./tests/helpers { pick, pick_from, recipe_from, words }
 import ./vocabulary { Vocabulary }
 
-// Part 1: plainly worded recipes, against a model that counts whole grams.
-
 table Food {
   butter
   sugar
@@ -92,8 +90,6 @@ test "amounts and flags match a simple model" (actions: List<(Food, Action)>) {
     )?.kind == flag
   }
 }
-
-// Part 2: any jumble of the words that matter, for the rules that hold whatever it means.
 
 const list_lines: List<Text> = [
   "100 g butter",
@@ -334,8 +330,6 @@ test "plain sentences keep their meaning between any verbs, portions and names" 
   check_plain_sentences(list_lines, clauses(before), clauses(after), name)
 }
 
-// Part 3: damaged and arbitrary text.
-
 const sample = """
   # Cake
   Serves 4
@@ -363,8 +357,6 @@ test "no text crashes the vocabulary" (text: Text) {
   _ = convert(vocabulary, sample)
   _ = convert(vocabulary, sample, :to_serve(6))
 }
-
-// Part 4: a paragraph that's been wrapped, as in a book or an e-mail.
 
 const prose: List<Text> = [
   "Heat the oven to 180.",
@@ -419,8 +411,6 @@ test "wrapping numbered steps loses none of their words, if another step follows
   recipe = recipe_from("50 g butter", method)
   expect recipe.steps.map(step => step.original).join(" ") == paragraphs.join(" ")
 }
-
-// Part 5: scaling changes only amounts, whatever the words are.
 
 fn times(amount: Text?, factor: Str) -> Text? {
   fraction(try amount).times(fraction(factor)).improper()
@@ -515,8 +505,6 @@ test "a step that adds a stated amount says the scaled one" (draws: [u8; 3]) {
   [added] = step.ingredients else panic("expected one ingredient")
   expect step.text.contains("(now {added.display.trim_suffix(" {added.name}")})")
 }
-
-// Part 6: rounding changes only numbers, whatever the words are.
 
 const metric_lines: List<Text> = [
   "250 g flour",

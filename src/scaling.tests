@@ -3,7 +3,7 @@ import ./recipe { Recipe }
 import ./tests/helpers { paste_of, recipe_from, words }
 
 // Shows the steps, and then the flags.
-fn shown(recipe: Recipe) -> Text {
+fn with_messages(recipe: Recipe) -> Text {
   (recipe.steps.map(step => step.text) + recipe.flags.map(flag => flag.message)).join(" ")
 }
 
@@ -28,10 +28,10 @@ test "amounts, ranges and remainders are multiplied exactly" {
 }
 
 test "the amounts in brackets and flags are multiplied exactly" {
-  expect shown(recipe_from("1 cup flour; 90 g sugar", "Add half the dry ingredients.", "2"))
+  expect with_messages(recipe_from("1 cup flour; 90 g sugar", "Add half the dry ingredients.", "2"))
     == "Add half the dry ingredients (1 cup flour, 90 g sugar)."
       + " No step uses the last 1 cup flour. No step uses the last 90 g sugar."
-  expect shown(recipe_from("90 g ham", "Add two thirds of the ham. Add half the ham.", "2"))
+  expect with_messages(recipe_from("90 g ham", "Add two thirds of the ham. Add half the ham.", "2"))
     == "Add two thirds of the ham (120 g). Add half the ham (only 60 g left)."
       + " Step 2: \"half the ham\" asks for more than the 60 g that's left."
   expect recipe_from("9 g brown sugar, sifted; white sugar", "Add the sugar.", "2").flags[0].message

@@ -1,11 +1,4 @@
-import ./tests/helpers { doubled, without_brackets }
-
-// `expected` has what doubling puts into the method in square brackets.
-fn expect_doubled(list: Str, expected: Str) {
-  method = without_brackets(expected)
-  text = doubled(list, method).steps.map(step => step.text).join(" ")
-  expect text == expected.replace("[", "(").replace("]", ")")
-}
+import ./tests/helpers { doubled, expect_doubled }
 
 test "the scaled amount follows the stated one, in the step's unit" {
   expect_doubled(

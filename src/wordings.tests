@@ -1,35 +1,10 @@
 // Draws the many ways to word one thing, and expects each to mean what a cook would take it to.
 import ./convert { convert }
 import ./recipe { Recipe }
+import ./tests/drawn { cooking, helping, marinating, run_of, unlisted_name }
 import ./tests/helpers {
-  doubled, doubled_card, paste_of, pick, pick_from, recipe_from, scaled_by, words,
-}
-
-// `text` has a semicolon between them.
-fn sentences_of(text: Str) -> List<Text> { text.split(';').map(sentence => "{sentence}") }
-
-// Shows what each step adds, with its flags.
-fn outcomes(recipe: Recipe) -> List<Text> {
-  recipe.steps.map(step => {
-    flags = recipe.flags.filter(flag => flag.step == step.number)
-    (step.ingredients.map(added => added.display) + flags.map(flag => "[{flag.kind.name}]")).join(
-      ", "
-    )
-  })
-}
-
-fn unused(recipe: Recipe) -> List<Text?> { recipe.ingredients.map(listed => listed.unused) }
-
-// Expects one more sentence, at `at`, to have this outcome and to change nothing else.
-fn expect_apart(list: Str, method: [Text], at: Size, sentence: Text, outcome: Text) {
-  plain = recipe_from(list, method.join(" "))
-  var sentences = copy method, expected = outcomes(plain)
-  sentences.insert(at, sentence)
-  expected.insert(at, outcome)
-
-  longer = recipe_from(list, sentences.join(" "))
-  expect (sentences, outcomes(longer)) == (sentences, expected)
-  expect unused(longer) == unused(plain)
+  amounts_by_name, amounts_of, doubled, doubled_card, expect_apart, outcomes, paste_of, pick,
+  pick_from, recipe_from, sentences_of, unused, words,
 }
 
 fn greasing(fat: Str, draws: [u8; 4]) -> Text {
@@ -118,23 +93,6 @@ test "putting back what was taken out changes no other step" (draws: [u8; 3], ki
   expect_apart("4 onions; 1 tbsp oil; 200 g rice", method, method.size, back, "")
 }
 
-// Each adds or cooks all of four onions.
-fn cooking(draws: [u8; 2]) -> List<Text> {
-  cook = pick("fry|brown|sauté|boil|simmer|steam|roast|bake|grill|cook|stir-fry", draws[0])
-  sentences_of(
-    pick(
-      "Now {cook} the onions in the oil.|Gently {cook} the oil and onions."
-        + "|Add the onions and {cook}.|Stir in the onions.|Now {cook} the vegetables."
-        + "|Chop the onions.;Now {cook} the onions.|Chop the onions and {cook} until soft."
-        + "|Put the onions in a pan.;Now {cook} for 5 minutes.|Peel and {cook} the onions."
-        + "|Now {cook} and drain the onions.|Now {cook} 4 onions."
-        + "|Now {cook} 1 onion.;Add 3 onions.|Now {cook} half the onions, then the rest."
-        + "|Now {cook} 1 onion.;Add the remaining ingredients.",
-      draws[1],
-    )
-  )
-}
-
 fn setting_aside(portion: Str, draw: u8) -> Text {
   pick(
     "Set aside {portion}.|Set {portion} aside.|Reserve {portion} for the top.|Save {portion}."
@@ -176,21 +134,6 @@ test "setting aside what hasn't been cooked shares it out" (draws: [u8; 2]) {
     == (method, "2 onions")
 }
 
-// Puts the names in a drawn order, as "a, b and c".
-fn run_of(names: [Text], order: [u8; 6]) -> Text {
-  var left = copy names, run = List<Text>()
-  for draw in order.first_items(names.size) { run.push(left.remove(Int(draw) % left.size)) }
-  "{run[..run.size - 1].join(", ")} and {run[run.size - 1]}"
-}
-
-fn unlisted_name(draw: u8) -> Text {
-  pick(
-    "sauce|white sauce|tomato sauce|cheese sauce|béchamel|egg mixture|filling|spice mix|ham"
-      + "|slices|pasta water|zest|jelly",
-    draw,
-  )
-}
-
 test "the remaining reaches each listed name in its run, in any order" (
   order: [u8; 6],
   draws: [u8; 5],
@@ -230,10 +173,6 @@ test "a name that isn't listed changes nothing for the others in its run" (
     == (run, amounts_by_name(plain))
 }
 
-fn amounts_by_name(recipe: Recipe) -> List<List<Text>> {
-  recipe.steps.map(step => step.ingredients.map(added => added.display).sorted())
-}
-
 type Cups = Int where 1 <= it <= 3
 
 test "\"of the\" makes no difference if a later step asks for the rest" (
@@ -254,15 +193,6 @@ test "\"of the\" makes no difference if a later step asks for the rest" (
   bare = recipe_from(list, "{first} the stock. {add} stock. {between} {rest}")
   partitive = recipe_from(list, "{first} the stock. {add} of the stock. {between} {rest}")
   expect outcomes(bare) == outcomes(partitive) and unused(bare) == unused(partitive)
-}
-
-fn helping(draw: u8) -> Text {
-  pick(
-    "a little|a spoonful|a ladleful|a few tablespoons|a bit|a little bit|a ladle|one ladleful"
-      + "|2 spoonfuls|a heaped spoonful|a tiny spoonful|a couple of spoonfuls|a small amount"
-      + "|a splash|a tablespoon|half a cupful|a few spoons|a dollop|just a little",
-    draw,
-  )
 }
 
 test "saying how fast to add something changes nothing" (draws: [u8; 3]) {
@@ -356,22 +286,6 @@ test "cooking water is never what a later \"the rest\" is the rest of" {
   expect_apart("2 cups milk", method, 1, "Add half the {water}.", "")
   recipe = recipe_from("2 cups milk", "Add half the milk and {water}. Add the rest.")
   expect outcomes(recipe) == ["1 cup milk", "1 cup milk"]
-}
-
-// Each uses all of the chicken, and marinates it.
-fn marinating(draws: [u8; 2]) -> List<Text> {
-  mix = pick(
-    "Mix the chicken with the soy sauce|Add the chicken to the soy sauce"
-      + "|Combine the soy sauce and chicken|Add 400 g chicken and 2 tbsp soy sauce",
-    draws[0],
-  )
-  sentences_of(
-    mix + pick(
-      ".;Marinate for 30 minutes.| and marinate overnight.|.;Cover.;Leave to marinate."
-        + "|.;Let it marinate.;Heat the oil.|.;While it's marinating, heat the oil.",
-      draws[1],
-    )
-  )
 }
 
 test "the next adding after a marinade adds nothing, and isn't flagged" (draws: [u8; 3]) {
@@ -1062,17 +976,6 @@ test "\"a further\" is read as \"another\" is" {
   }) else panic("there are two")
 
   expect further == another
-}
-
-// Shows all the amounts of a recipe, and its kinds of flag.
-fn amounts_of(paste: Str, is_scaled: Bool) -> List<Text> {
-  convert(words, paste, scaled_by(if is_scaled { "2/3" } else { "1" })).flat_map(recipe => {
-    listed = recipe.ingredients.map(entry => {
-      [entry.min_amount, entry.amount, entry.unit, entry.unused].map(part => part else "").join("|")
-    })
-
-    listed + outcomes(recipe) + recipe.flags.map(flag => "{flag.kind.name}")
-  })
 }
 
 // Returns an amount, a name, and a method that uses some of it.

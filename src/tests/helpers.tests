@@ -50,3 +50,71 @@ pub fn pick_from<T: Copy>(choices: [T], draw: u8) -> T { choices[Int(draw) % cho
 pub fn pick(choices: Str, draw: u8) -> Text {
   pick_from(choices.split('|').map(choice => "{choice}"), draw)
 }
+
+// Shows the steps, and then each flag's kind and its wording or ingredient.
+pub fn shown(recipe: Recipe) -> Text {
+  flags = recipe.flags.map(flag => {
+    " [{flag.kind.name}: {flag.wording else recipe.ingredients[(flag.ingredient else 0) - 1].name}]"
+  })
+
+  recipe.steps.map(step => step.text).join(" ") + flags.join("")
+}
+
+// Shows each step's text, with its brackets, and then the flags.
+pub fn guided(list: Str, method: Str) -> Text { shown(recipe_from(list, method)) }
+
+// Shows only the amounts that each step adds, with a bar between steps, and then the flags.
+pub fn amounts(list: Str, method: Str) -> Text {
+  recipe = recipe_from(list, method)
+  steps = recipe.steps.map(step => step.ingredients.map(added => added.display).join(", "))
+  steps.join(" | ") + recipe.flags.map(flag => " [{flag.kind.name}]").join("")
+}
+
+// Shows what each step adds, with its flags.
+pub fn outcomes(recipe: Recipe) -> List<Text> {
+  recipe.steps.map(step => {
+    flags = recipe.flags.filter(flag => flag.step == step.number)
+    (step.ingredients.map(added => added.display) + flags.map(flag => "[{flag.kind.name}]")).join(
+      ", "
+    )
+  })
+}
+
+pub fn unused(recipe: Recipe) -> List<Text?> { recipe.ingredients.map(listed => listed.unused) }
+
+pub fn amounts_by_name(recipe: Recipe) -> List<List<Text>> {
+  recipe.steps.map(step => step.ingredients.map(added => added.display).sorted())
+}
+
+// Shows all the amounts of a recipe, and its kinds of flag.
+pub fn amounts_of(paste: Str, is_scaled: Bool) -> List<Text> {
+  convert(words, paste, scaled_by(if is_scaled { "2/3" } else { "1" })).flat_map(recipe => {
+    listed = recipe.ingredients.map(entry => {
+      [entry.min_amount, entry.amount, entry.unit, entry.unused].map(part => part else "").join("|")
+    })
+
+    listed + outcomes(recipe) + recipe.flags.map(flag => "{flag.kind.name}")
+  })
+}
+
+// `text` has a semicolon between them.
+pub fn sentences_of(text: Str) -> List<Text> { text.split(';').map(sentence => "{sentence}") }
+
+// Expects one more sentence, at `at`, to have this outcome and to change nothing else.
+pub fn expect_apart(list: Str, method: [Text], at: Size, sentence: Text, outcome: Text) {
+  plain = recipe_from(list, method.join(" "))
+  var sentences = copy method, expected = outcomes(plain)
+  sentences.insert(at, sentence)
+  expected.insert(at, outcome)
+
+  longer = recipe_from(list, sentences.join(" "))
+  expect (sentences, outcomes(longer)) == (sentences, expected)
+  expect unused(longer) == unused(plain)
+}
+
+// `expected` has what doubling puts into the method in square brackets.
+pub fn expect_doubled(list: Str, expected: Str) {
+  method = without_brackets(expected)
+  text = doubled(list, method).steps.map(step => step.text).join(" ")
+  expect text == expected.replace("[", "(").replace("]", ")")
+}
