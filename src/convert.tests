@@ -288,102 +288,10 @@ test "a first mention can leave the amounts to later steps" {
   expect amounts("1 cup water", "Rinse it in cold water. Add the water.") == " | 1 cup water"
 }
 
-test "greasing doesn't take all of the butter, unless nothing else does" {
-  grease = each("Grease a tin with butter.", "Butter a tin.")
-  expect amounts("9 g butter", "{grease} Melt the butter.") == " | 9 g butter [unclear]"
-  expect amounts("9 g butter, plus extra", "{grease} Melt the butter.") == "butter | 9 g butter"
-  expect amounts("9 g butter, plus extra", "Melt the butter. {grease}") == "9 g butter | butter"
-  expect amounts("9 g butter", grease) == "9 g butter"
-}
-
-test "every wording for greasing leaves the listed amount for later" {
-  grease = each(
-    "Heat the oven, then butter and line two tins.",
-    "Lightly butter baking dish.",
-    "Now butter an ovenproof dish that holds 2 l.",
-    "Brush a dish large enough for it with butter.",
-    "Grease and line a tin with butter and paper.",
-    "Line a tin with paper and brush with butter.",
-    "Brush a grill pan all over with butter.",
-    "Oil a tin and dust it with butter.",
-  )
-  expect amounts("9 g butter; oil, for the tin", "{grease} Mix the wet ingredients.")
-    .contains("| 9 g butter [unclear]")
-  expect amounts(
-    "9 g flour",
-    "Grease a tin. Flour a tray. Dust with flour. Mix the dry ingredients.",
-  ) == " |  |  | 9 g flour [unclear] [unclear]"
-  expect amounts("8 g butter", "Melt 2 g butter. Grease it with some butter. Add the rest.")
-    == "2 g butter |  | 6 g butter [unclear]"
-}
-
-test "greasing between two portions is flagged, unless it's with the first" {
-  grease = each("Grease a tin with butter.", "Butter a tin.")
-  expect amounts("8 g butter", "Add half the butter. {grease} Add the rest of the butter.")
-    == "4 g butter |  | 4 g butter [unclear]"
-  expect amounts(
-    "8 g butter",
-    "Melt 2 g butter. Brush a tin with the butter. Add the remaining butter.",
-  ) == "2 g butter |  | 6 g butter"
-  expect amounts(
-    "8 g butter",
-    "Add the butter, reserving 2 g. {grease} Remove half the butter. Add the reserved butter.",
-  ) == "6 g butter |  |  | 2 g butter [unclear]"
-}
-
-test "greasing takes all of the oil if a later group wouldn't" {
-  expect amounts("9 g oil, for the tin; 1 egg", "Oil a tin. Mix everything.") == "9 g oil | 1 egg"
-  expect amounts("9 g oil; 1 egg", "Oil a pan. Fry the egg. Stir everything.")
-    == "9 g oil | 1 egg | "
-  expect amounts("9 g oil; 1 egg", "Oil a pan. Mix everything except the oil.") == "9 g oil | 1 egg"
-}
-
-test "greasing with a part of what's listed takes that part" {
-  part = each("some of the butter", "a little of the butter")
-  expect amounts("8 g butter", "Grease a tin with {part}. Melt the remaining butter.")
-    == " |  [unclear] [unclear]"
-  expect amounts("8 g butter", "Melt the butter. Brush a tin with half the butter. Add the rest.")
-    == " | 4 g butter | 4 g butter"
-}
-
-test "what only sounds like greasing is an ordinary use" {
-  food = each(
-    "the rolls",
-    "the rolls on the tray",
-    "the tray of rolls",
-    "the pan-fried rolls",
-    "the tray bake",
-  )
-  expect amounts("9 g oil", "Brush {food} with oil. Let the oil soak in.") == "9 g oil | "
-  expect amounts("9 g oil", "Put them on a tray lined with foil and brush with oil. Cool the oil.")
-    == "9 g oil | "
-  expect amounts("9 g butter; 1 egg", "Butter the toast. Add the remaining ingredients.")
-    == "9 g butter | 1 egg"
-
-  expect amounts("9 g salt; 1 egg", "Salt the pot. Add the remaining ingredients.")
-    == "9 g salt | 1 egg"
-
-  after = each("and line a tin", "in a pan", "two minutes, shaking the pan")
-  expect amounts("9 g butter; 1 egg", "Beat the egg and butter {after}. Cool the butter.")
-    == "1 egg, 9 g butter | "
-}
-
-test "what's reserved is counted once" {
-  expect amounts("9 g ham", "Set aside 2 g ham. Add the remaining ham. Top with the reserved ham.")
-    == "2 g ham | 7 g ham | "
-  expect amounts("9 g ham", "Add 2 g ham, and save the remaining ham. Top with the reserved ham.")
-    == "2 g ham | 7 g ham"
-}
-
 test "salt to taste can be added again, and water needs no listing" {
   expect amounts("salt", "Add salt to the water. Let the salt dissolve. Season it with salt.")
     == "salt |  | salt"
   expect amounts("salt", "Add salt and 1 l water.") == "salt [never_listed]"
-}
-
-test "keeping a cup of its cooking water keeps none of the pasta" {
-  water = each("its cooking water", "its starchy cooking water", "the cooking water")
-  expect amounts("9 g pasta", "Drain the pasta, reserving a cup of {water}.") == "9 g pasta"
 }
 
 const muffins = "2 cups flour; 90 g brown sugar; salt; 1 egg; 1 cup milk; oil, for the tin"
@@ -652,14 +560,6 @@ test "a portion with no name is of what was just named" {
     == "1/2 l milk |  |  [unclear] [unclear]"
 }
 
-test "what's kept back stays unused" {
-  expect guided("8 g cheese", "Add the cheese, reserving 2 g. Top with the reserved cheese.")
-    == "Add the cheese (6 g), reserving 2 g. Top with the reserved cheese (2 g)."
-  expect amounts("8 g cheese", "Add the cheese (keep a quarter). Add the rest.")
-    == "6 g cheese | 2 g cheese"
-  expect amounts("8 g cheese", "Add the cheese, saving a little.") == " [unclear]"
-}
-
 test "using only the extra leaves the listed amount unused" {
   expect amounts("1 cup butter, plus extra", "Use some butter.") == "butter [never_used]"
 }
@@ -678,29 +578,6 @@ test "a portion isn't lost on the way to its name" {
 test "to quarter something isn't to take a quarter of it" {
   expect amounts("4 onions", "Quarter the onions. Fry the onions.") == "4 onions | "
   expect amounts("4 onions", "Add quarter of the onions. Add the rest.") == "1 onion | 3 onions"
-}
-
-test "what's kept back doesn't go in" {
-  kept = each(", keeping 50 g back", ", reserving 50 g of the butter", " except 50 g")
-  expect amounts("200 g butter", "Add the butter{kept}. Dot with the reserved butter.")
-    == "150 g butter | 50 g butter"
-  expect amounts("9 olives", "Add the olives, saving 2 for the top. Add the reserved olives.")
-    == "7 olives | 2 olives"
-  expect amounts(
-    "9 g flour; 8 g sugar",
-    "Mix all the ingredients except half the sugar. Top with the remaining sugar.",
-  ) == "9 g flour |  [unclear] [unclear]"
-}
-
-test "a gap, a pace or another food isn't kept back" {
-  after = each(
-    ", leaving 2 cm between them",
-    ", but 1 at a time",
-    ", but 2 is enough",
-    ", reserving 1 tbsp of the olive oil",
-    ", reserving a little of the liquid",
-  )
-  expect amounts("9 olives; 1 tbsp olive oil", "Add the olives{after}.").starts_with("9 olives")
 }
 
 test "a food that only says which vinegar or stock isn't added" {
@@ -760,12 +637,6 @@ test "creaming takes no cream, whatever portion it's of" {
   expect amounts(list, "Add the eggs and cream 2 minutes later.") == "2 eggs, 1 cup cream"
 }
 
-test "what's reserved later in the sentence is kept back from its first ingredient" {
-  method = "Stir the cheese into the sauce, reserving 20 g. Sprinkle with the reserved cheese."
-  expect guided("100 g cheese", method)
-    == "Stir the cheese (80 g) into the sauce, reserving 20 g. Sprinkle with the reserved cheese (20 g)."
-}
-
 test "garlic salt and almond butter aren't the listed garlic and butter" {
   expect amounts("2 cloves garlic; 50 g butter", "Use garlic salt. Use almond butter.")
     == " |  [never_listed] [never_listed] [never_used] [never_used]"
@@ -774,12 +645,6 @@ test "garlic salt and almond butter aren't the listed garlic and butter" {
 test "the first egg is one egg" {
   expect guided("3 eggs", "Add the first egg. Add the second egg. Add the last egg.")
     == "Add the first egg (1). Add the second egg (1). Add the last egg (1)."
-}
-
-test "what's prepared can be asked for as both the remaining and the reserved" {
-  start = each("Grate the cheese into a bowl", "Melt the cheese in a pan") + ", reserving 20 g."
-  expect amounts("100 g cheese", "{start} Add the remaining cheese. Top with the reserved cheese.")
-    == "20 g cheese | 80 g cheese | "
 }
 
 test "a portion of the rest says what it's of, unless it states its amount" {

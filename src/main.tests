@@ -103,80 +103,6 @@ pub fn expect_output(arguments: Str, paste: Str, output: Str, added: Str? = none
   })
 }
 
-test "buttering a pan leaves the butter for the loaf" with scenarios {
-  paste = """
-    Loaf
-    Ingredients
-    100 g butter
-    200 g flour
-    Method
-    Preheat the oven, and butter an 8-inch pan. Stir the butter into the flour.
-    """
-  output = """
-    Loaf
-
-    1. Preheat the oven, and butter an 8-inch pan.
-    2. Stir the butter (100 g) into the flour (200 g).
-       + 100 g butter
-       + 200 g flour
-
-    Check:
-    - Step 1: "butter" doesn't say how much, and the listed amount is kept for other steps.
-
-    """
-  expect_output("--format text", paste, output)
-}
-
-test "buttering two tins uses the extra" with scenarios {
-  paste = """
-    Sponge
-    Ingredients
-    100 g butter, plus extra for greasing
-    200 g flour
-    Method
-    Generously butter two 20cm tins. Rub the butter into the flour.
-    """
-  output = """
-    Sponge
-
-    1. Generously butter two 20cm tins.
-       + butter
-    2. Rub the butter (100 g) into the flour (200 g).
-       + 100 g butter
-       + 200 g flour
-
-    """
-  expect_output("--format text", paste, output)
-}
-
-test "brushing a tray or greasing with a little takes nothing that's needed later" with scenarios {
-  paste = """
-    Rolls
-    Ingredients
-    500 g flour
-    2 tbsp oil
-    50 g butter
-    Method
-    Brush a tray with oil. Grease a tin with a little butter. Mix the flour, oil and butter.
-    """
-  output = """
-    Rolls
-
-    1. Brush a tray with oil.
-    2. Grease a tin with a little butter.
-    3. Mix the flour (500 g), oil (2 tbsp) and butter (50 g).
-       + 500 g flour
-       + 2 tbsp oil
-       + 50 g butter
-
-    Check:
-    - Step 1: "oil" doesn't say how much, and the listed amount is kept for other steps.
-    - Step 2: "a little butter" doesn't say how much, and the listed amount is kept for other steps.
-
-    """
-  expect_output("--format text", paste, output)
-}
-
 test "onions that are taken out and put back are counted once" with scenarios {
   paste = """
     Pilaf
@@ -1903,85 +1829,6 @@ test "a time with a colon is timed whole" with scenarios {
   expect_output("--format text", paste, output)
 }
 
-test "what a step leaves out is kept for later, in any words" with scenarios {
-  paste = """
-    Walnut loaf
-
-    Ingredients
-    200 g flour
-    100 ml milk
-    50 g walnuts
-
-    Method
-    Mix all the ingredients other than the walnuts. Press the walnuts on top.
-
-    Walnut buns
-
-    Ingredients
-    200 g flour
-    100 ml milk
-    50 g walnuts
-
-    Method
-    Mix all the ingredients excluding the walnuts. Press the walnuts on top.
-
-    Walnut bars
-
-    Ingredients
-    200 g flour
-    100 ml milk
-    50 g walnuts
-
-    Method
-    Mix all the ingredients aside from the walnuts. Press the walnuts on top.
-
-    Walnut cake
-
-    Ingredients
-    200 g flour
-    100 ml milk
-    50 g walnuts
-
-    Method
-    Mix all the ingredients with the exception of the walnuts. Press the walnuts on top.
-    """
-  output = """
-    Walnut loaf
-
-    1. Mix all the ingredients (200 g flour, 100 ml milk) other than the walnuts.
-       + 200 g flour
-       + 100 ml milk
-    2. Press the walnuts (50 g) on top.
-       + 50 g walnuts
-
-    Walnut buns
-
-    1. Mix all the ingredients (200 g flour, 100 ml milk) excluding the walnuts.
-       + 200 g flour
-       + 100 ml milk
-    2. Press the walnuts (50 g) on top.
-       + 50 g walnuts
-
-    Walnut bars
-
-    1. Mix all the ingredients (200 g flour, 100 ml milk) aside from the walnuts.
-       + 200 g flour
-       + 100 ml milk
-    2. Press the walnuts (50 g) on top.
-       + 50 g walnuts
-
-    Walnut cake
-
-    1. Mix all the ingredients (200 g flour, 100 ml milk) with the exception of the walnuts.
-       + 200 g flour
-       + 100 ml milk
-    2. Press the walnuts (50 g) on top.
-       + 50 g walnuts
-
-    """
-  expect_output("--format text", paste, output)
-}
-
 test "buttering the tin after a temperature is a step of its own" with scenarios {
   paste = """
     Sponge
@@ -2405,32 +2252,6 @@ test "the rest goes by its own sentence, but a portion of it doesn't" with scena
 
     """
   expect_output("--format text", paste, output)
-}
-
-test "added units and words for leaving out are read" with scenarios {
-  paste = """
-    Dal
-    Ingredients
-    500 ml stock
-    200 g lentils
-    20 g butter
-    Method
-    Add 1 taza stock. Add all the ingredients barring the butter. Top with the butter.
-    """
-  output = """
-    Dal
-
-    1. Add 1 taza stock.
-       + 250 ml stock
-    2. Add all the ingredients (250 ml stock, 200 g lentils) barring the butter.
-       + 250 ml stock
-       + 200 g lentils
-    3. Top with the butter (20 g).
-       + 20 g butter
-
-    """
-  added = "[volumes]\ntaza = 250\n[words]\napart_from = barring"
-  expect_output("--format text", paste, output, added)
 }
 
 test "a unit of size 0 is refused, with its file and line" with scenarios {

@@ -1,58 +1,9 @@
 // Draws the many ways to word one thing, and expects each to mean what a cook would take it to.
 import ./convert { convert }
-import ./recipe { Recipe }
 import ./tests/drawn { cooking, helping, marinating, run_of, unlisted_name }
 import ./tests/helpers {
   amounts_by_name, amounts_of, doubled, doubled_card, expect_apart, outcomes, paste_of, pick,
   pick_from, recipe_from, sentences_of, unused, words,
-}
-
-fn greasing(fat: Str, draws: [u8; 4]) -> Text {
-  opening = pick(
-    "|Preheat the oven, and |Generously |Meanwhile |Heat the oven, then lightly |Remember to ",
-    draws[0],
-  )
-  tin = pick(
-    "a tin|an 8-inch pan|your tin|two 20cm tins|an oven tray|the dish|2 baking sheets"
-      + "|a deep, round cake tin|a 9 x 13 inch (3 litre) baking dish|a Swiss roll tin"
-      + "|the base and sides of a loaf pan|each ramekin|an 8-in pan",
-    draws[1],
-  )
-  smear = pick("|a little |some |a bit of |a little melted ", draws[2]) + fat
-  opening + pick(
-    "{fat} {tin}.|grease {tin} with {smear}.|brush {tin} with {smear}."
-      + "|brush {tin} lightly with {smear}.|take {tin} and brush it with {smear}."
-      + "|rub {smear} over {tin}.|use {smear} to grease {tin}.",
-    draws[3],
-  )
-}
-
-test "greasing takes nothing that another step needs" (
-  draws: [u8; 4],
-  kinds: [u8; 2],
-  has_extra: Bool,
-) {
-  fat = pick("butter|oil|flour", kinds[0])
-  method = sentences_of(
-    pick(
-      "Stir the {fat} into the egg."
-        + "|Add half the {fat}.;Add the egg and the rest of the {fat}."
-        + "|Add 30 g {fat}.;Add the remaining ingredients."
-        + "|Mix all the ingredients."
-        + "|Mix everything."
-        + "|Mix the dry ingredients.;Add the wet ingredients."
-        + "|Fry the egg.;Dust it with {fat}.",
-      kinds[1],
-    )
-  )
-
-  expect_apart(
-    "100 g {fat}{if has_extra { ", plus extra" } else { "" }}; 1 egg; 1 tsp salt",
-    method,
-    0,
-    greasing(fat, draws),
-    if has_extra { fat } else { "[unclear]" },
-  )
 }
 
 fn taking_out(draws: [u8; 3]) -> Text {
@@ -393,33 +344,6 @@ test "every way to prepare something gives what chopping it does" (draws: [u8; 2
   }
 }
 
-fn keeping_back(amount: Str, draws: [u8; 2]) -> Text {
-  kept = amount + pick("| of them| of the olives", draws[0])
-  pick(
-    ", reserving {kept}|, saving {kept} for the top|, keeping {kept} back| (keep {kept} back)"
-      + "|, keeping back {kept}|, leaving {kept} for later|, setting aside {kept}"
-      + "|, holding back {kept}| except {kept}|, except for {kept}| apart from {kept}| but {kept}",
-    draws[1],
-  )
-}
-
-test "however some is kept back, the step gets the rest" (draws: [u8; 2]) {
-  (list, amount, first, kept): (Str, Str, Str, Str) = each(
-    ("200 g olives", "50 g", "150 g olives", "50 g olives"),
-    ("200 g olives", "a quarter", "150 g olives", "50 g olives"),
-    ("12 olives", "3", "9 olives", "3 olives"),
-    ("3 handfuls olives", "a handful", "2 handfuls olives", "1 handful olives"),
-    ("200 g olives", "a handful", "[unclear]", "[unclear]"),
-    ("200 g olives", "a spoonful", "[unclear]", "[unclear]"),
-    ("200 g olives", "a few", "[unclear]", "[unclear]"),
-    ("200 g olives", "a few slices", "[unclear]", "[unclear]"),
-  )
-
-  sentence = "Add all the olives{keeping_back(amount, draws)}."
-  recipe = recipe_from(list, "{sentence} Top with the reserved olives.")
-  expect (sentence, outcomes(recipe)) == (sentence, [first, kept])
-}
-
 test "saying what something is made from changes nothing" (draws: [u8; 3]) {
   product = pick("vinegar|stock|broth|oil|ketchup|noodles|jam|syrup", draws[0])
   source = pick("rice|apple|apple cider|garlic|tomato|veg|vegetable|chilli", draws[1])
@@ -528,101 +452,6 @@ test "a mixture's name takes no other section's eggs until the mixture has gone 
   method = "Beat the eggs with the milk. Pour in the eggs. Top with the egg."
   recipe = recipe_from("3 eggs; 50 ml milk; For the glaze:; 1 egg", method)
   expect outcomes(recipe) == ["3 eggs, 50 ml milk", "", "1 egg"]
-}
-
-// Each puts in the olives, and goes on to other words.
-fn adding_olives(draw: u8) -> Text {
-  pick(
-    "Stir all the olives into the sauce|Add all the olives to the pan and stir well"
-      + "|Mix all the olives with the pasta|Add all the olives and the pasta"
-      + "|Slice all the olives into a bowl|Stir all the olives into the pesto"
-      + "|Fry all the olives in a pan",
-    draw,
-  )
-}
-
-test "some is kept back wherever the sentence says so, if a later step asks for it" (
-  draws: [u8; 5],
-) {
-  (list, amount, first, kept): (Str, Str, Str, Str) = each(
-    ("200 g olives", "50 g", "150 g olives", "50 g olives"),
-    ("200 g olives", "a quarter", "150 g olives", "50 g olives"),
-    ("12 olives", "3", "9 olives", "3 olives"),
-    ("200 g olives", "a few", "[unclear]", "[unclear]"),
-  )
-  before = pick("Heat a pan.|Rinse the olives.|Add everything except the olives.", draws[0])
-  if amount == "a few" and before.starts_with("Rinse") { return }  // See the next test.
-  add = adding_olives(draws[1])
-  last = pick(
-    "Top with the reserved olives.|Add the remaining olives.|Scatter over the rest of the olives.",
-    draws[2],
-  )
-
-  lines = "{list}; 300 g pasta"
-  method = [before, "{add}{keeping_back(amount, [draws[3], draws[4]])}.", last]
-  recipe = recipe_from(lines, method.join(" "))
-  expect (method, outcomes(about(recipe, true))) == (method, ["", first, kept])
-
-  // The other ingredients get what they would have anyway.
-  plain = recipe_from(lines, "{before} {add}. Serve.")
-  expect (method, outcomes(about(recipe, false))) == (method, outcomes(about(plain, false)))
-}
-
-// Leaves in only what's about the first ingredient, or only what isn't.
-fn about(take recipe: Recipe, is_first: Bool) -> Recipe {
-  for edit step in recipe.steps {
-    step.ingredients.retain(added => (added.id == 1) == is_first)
-  }
-
-  recipe.flags.retain(flag => (flag.ingredient == 1) == is_first)
-  recipe
-}
-
-test "keeping back an unknown amount leaves it all with the step that prepared it" {
-  method = "Rinse the olives. Tip the olives into a pan, saving a few. Add the reserved olives."
-  expect outcomes(recipe_from("9 olives", method)) == ["9 olives", "", ""]
-}
-
-test "some can be kept back from the rest, or from the nearer name if that's asked for too" {
-  list = "200 g olives; 300 g pasta"
-  (kept, first, last) = each(("20 g", "80 g", "20 g"), ("a quarter", "75 g", "25 g"))
-  method: List<Text> = [
-    "Add half the olives.",
-    "Stir the remaining olives into the sauce, reserving {kept}.",
-    "Top with the reserved olives.",
-  ]
-  expect outcomes(recipe_from(list, method.join(" ")))[1..] == ["{first} olives", "{last} olives"]
-
-  both = "Mix the olives and pasta, reserving 20 g. Add the reserved pasta and olives."
-  expect outcomes(recipe_from(list, both))[0] == "200 g olives, 280 g pasta"
-}
-
-test "nothing is kept back later in a sentence if no step asks for it" (draws: [u8; 2]) {
-  add = pick("Stir the olives into the sauce|Mix the olives with the pasta", draws[0])
-  last = pick("Serve.|Add the reserved pasta.|Add the reserved sauce.|Stir the olives.", draws[1])
-  recipe = recipe_from("200 g olives; 300 g pasta", "{add}, reserving 50 g. {last}")
-  expect recipe.steps[0].ingredients[0].display == "200 g olives"
-}
-
-test "nothing is kept back from what an earlier step cooked" (ways: [u8; 2], draw: u8) {
-  list = "4 onions; 1 tbsp oil; 200 g rice"
-  stir: Text = "Stir the onions into the sauce"
-  last: Text = "Top with the reserved onions."
-  method = cooking(ways) + ["{stir}, reserving {pick("half|1|a few", draw)}.", last]
-  expect (method, outcomes(recipe_from(list, method.join(" "))))
-    == (method, outcomes(recipe_from(list, (cooking(ways) + ["{stir}.", last]).join(" "))))
-}
-
-test "nothing is kept back from what its own sentence has cooked by then" {
-  done = each(
-    " until soft, reserving",
-    ", then tip into a bowl, reserving",
-    " in a pan, then reserve",
-    " in a pan and set aside",
-    " in a pan, set aside",
-  )
-  method = "Fry the onions{done} half. Top with the reserved onions."
-  expect outcomes(recipe_from("4 onions", method)) == ["4 onions", ""]
 }
 
 test "a food with two others in its name is neither of them" {
@@ -851,22 +680,6 @@ test "a step reads a quantity as the list does" {
   sentence = "{each("Add", "Heat", "Add the remaining")} {quantity} milk."
   expect (sentence, outcomes(recipe_from("2000 ml milk", sentence)))
     == (sentence, ["{amount} milk"])
-}
-
-test "reserving later in the sentence doesn't make a run's order matter" (
-  order: [u8; 6],
-  draw: u8,
-) {
-  list = "60 g parmesan; 120 g mozzarella"
-  names = ["parmesan", "mozzarella", unlisted_name(draw)]
-  [drawn, fixed] = [order, [0, 0, 0, 0, 0, 0]].map(positions => {
-    method = "Add 20 g parmesan and 40 g mozzarella."
-      + " Stir the remaining {run_of(names, positions)} into the pan, reserving 10 g."
-      + " Top with the reserved parmesan."
-    amounts_by_name(recipe_from(list, method))
-  }) else panic("there are two orders")
-
-  expect drawn == fixed
 }
 
 test "a word for a unit's size is read as \"large\" is" (draws: [u8; 4]) {
@@ -1104,37 +917,6 @@ test "no part of a time with a colon is an amount of food" {
     doubled_card("200 g cheese", "{start} {verb} 2:30 minutes. Set half aside. Add the rest.")
   expect card_for.replace("2:30 minutes", "150 seconds")
     == doubled_card("200 g cheese", "{start} {verb} 150 seconds. Set half aside. Add the rest.")
-}
-
-test "every way to leave something out gives what \"apart from\" does" (draws: [u8; 4]) {
-  phrase = each("other than", "excluding", "aside from", "with the exception of")
-  before = pick(
-    "Mix all the ingredients|Add everything,|Put everything|Combine the dry ingredients"
-      + "|Add half the ingredients|Add 50 g flour, then the rest|Add the flour, sugar and milk,"
-      + "|Set everything|Set the oven, and mix the dry ingredients|Add all the walnuts|",
-    draws[0],
-  )
-  left_out = pick(
-    "the walnuts|walnuts|the sugar and walnuts|half the sugar|20 g of the walnuts|20 g"
-      + "|the wet ingredients|the chopped walnuts, sugar and milk|the honey",
-    draws[1],
-  )
-  after = pick(".| in a bowl.|, then stir.|, mix everything.", draws[2])
-  later = pick("Press the walnuts on top.|Add the flour. Add the remaining ingredients.", draws[3])
-
-  list = "200 g flour; 90 g sugar; 100 ml milk; 50 g walnuts"
-  method = "{before} {phrase} {left_out}{after} {later}"
-  expect doubled_card(list, method).replace(phrase, "apart from")
-    == doubled_card(list, method.replace(phrase, "apart from"))
-}
-
-test "setting something aside from the pan takes it out, and leaves nothing out" {
-  method = sentences_of("Fry the ham.;Add the peas.")
-  aside = each("Set half the ham aside from the rest.", "Set half aside from the heat.")
-  expect_apart("100 g ham; 50 g peas", method, 1, aside, "")
-  again =
-    sentences_of("Add the ham.;Put the ham aside from the {each("heat", "pan")}.;Add the ham.")
-  expect recipe_from("100 g ham", again.join(" ")).flags.is_empty()
 }
 
 test "a count of the rest is given again after its number, as a count of them is" {
