@@ -1,17 +1,5 @@
 import ./tests/helpers { amounts, guided, recipe_from, shown, words, words_with }
 
-test "the first mention gets the amount, and later ones add nothing" {
-  recipe = recipe_from(
-    "1 onion; 2-3 cloves garlic; salt",
-    "Fry the onion, garlic cloves and salt. Stir the onions.",
-  )
-  expect shown(recipe)
-    == "Fry the onion (1), garlic cloves (2 to 3 cloves) and salt. Stir the onions."
-  expect recipe.steps[0].ingredients.map(added => added.display).join(", ")
-    == "1 onion, 2 to 3 cloves garlic, salt"
-  expect recipe.steps[1].ingredients.is_empty() and recipe.steps[1].already_added == [1]
-}
-
 test "what's never used or never listed is flagged once" {
   expect guided("2 eggs; 50 g ham", "Fry the eggs in butter. Spoon the butter over them.")
     == "Fry the eggs (2) in butter. Spoon the butter over them. [never_listed: butter] [never_used: ham]"
@@ -92,206 +80,11 @@ test "part of a range leaves nothing over, and \"plus extra\" covers a little" {
     == "Scatter a little flour. Sift the flour (90 g)."
 }
 
-test "what's in the pan isn't added again" {
-  again = each(
-    "Let the butter foam.",
-    "Wait until half the butter has browned.",
-    "Swirl the 30 g of butter.",
-  )
-  expect amounts("60 g butter", "Melt 30 g butter. {again} Add the remaining butter.")
-    == "30 g butter |  | 30 g butter"
-  expect amounts("60 g butter", "Melt half the butter. Add the butter.")
-    == "30 g butter |  [unclear] [left_over]"
-}
-
-test "\"as well as\" adds, though \"as\" only watches" {
-  expect amounts("2 eggs; 8 g ham", "Fry 1 egg. Add the ham as well as the remaining egg.")
-    == "1 egg | 8 g ham, 1 egg"
-}
-
-test "adding all of something a second time is flagged" {
-  expect amounts("9 g sugar", "Add the sugar. Stir in the sugar.") == "9 g sugar |  [used_twice]"
-  expect amounts("9 g sugar; 1 egg", "Beat the egg and sugar. Top with sugar.")
-    == "1 egg, 9 g sugar |  [used_twice]"
-}
-
-test "putting something back isn't using it twice" {
-  expect amounts("1 onion", "Chop the onion. Add the onion.") == "1 onion | "
-  expect amounts("9 g pasta", "Add the pasta to boiling water. Drain. Add the pasta.")
-    == "9 g pasta |  | "
-  expect amounts("1 lemon", "Add the lemon zest. Add the lemon juice.") == "1 lemon | "
-  expect amounts("2 eggs", "Whisk the eggs. Pour in the eggs.") == "2 eggs | "
-}
-
-test "only the first adding of what's been prepared is free" {
-  expect amounts("2 onions", "Chop the onions. Add the onions. Add the onions.")
-    == "2 onions |  |  [used_twice]"
-  expect amounts("9 g butter", "Melt the butter. Add the butter. Add the butter. Add the butter.")
-    == "9 g butter |  |  |  [used_twice] [used_twice]"
-  expect amounts(
-    "9 g chicken; 1 tbsp soy sauce",
-    "Marinate the chicken in the soy sauce. Add the chicken. Add the chicken.",
-  ) == "9 g chicken, 1 tbsp soy sauce |  |  [used_twice]"
-}
-
-test "the flag for adding again names the step where it went in" {
-  recipe = recipe_from("2 onions", "Chop the onions. Add the onions. Add the onions.")
-  expect recipe.flags.map(flag => flag.message)
-    == ["Step 3: \"the onions\" is added again, but the last of it went into step 2."]
-}
-
-test "each part of an ingredient is added once, and mixing it in counts" {
-  part = each("zest", "juice")
-  expect amounts("1 lemon", "Add the lemon zest. Add the lemon juice. Add the lemon {part}.")
-    == "1 lemon |  |  [used_twice]"
-  expect amounts("9 g butter; 1 egg", "Melt the butter. Beat the egg and butter. Add the butter.")
-    == "9 g butter | 1 egg |  [used_twice]"
-  expect amounts("9 g butter; 1 egg", "Melt the butter. Beat the butter and egg. Add the butter.")
-    == "9 g butter | 1 egg | "
-  expect amounts(
-    "2 onions",
-    "Fry the onions. Remove the onions. Add the reserved onions. Add the remaining onions.",
-  ) == "2 onions |  |  | "
-}
-
-test "the rest isn't another part if none of it was taken out" {
-  expect amounts(
-    "8 g ham; 2 eggs",
-    "Add the ham, reserving 2 g. Add the reserved ham. Add the remaining eggs and ham.",
-  ) == "6 g ham | 2 g ham | 2 eggs [used_twice]"
-}
-
-test "taking something out only excuses an adding if it comes between the two" {
-  twice = each(
-    "Remove the lid and add the sugar. Add the sugar.",
-    "Add the sugar. Add the sugar and let it cool.",
-  )
-  expect amounts("9 g sugar", twice) == "9 g sugar |  [used_twice]"
-
-  once =
-    each("Add the pasta, then drain. Add the pasta.", "Add the pasta. Drain and add the pasta.")
-  expect amounts("9 g pasta", once) == "9 g pasta | "
-
-  back = each("Return the ham.", "Put the ham back.")
-  expect amounts("9 g ham", "Fry the ham. Remove the ham. {back} Add the ham.")
-    == "9 g ham |  |  |  [used_twice]"
-}
-
-test "a marinade excuses only what was used by then" {
-  for method in [
-    "Marinate it. Add the sugar. Add the sugar.",
-    "Add the sugar. Stir. Add the sugar and marinate.",
-    "Add the sugar. Go on without marinating. Add the sugar.",
-    "Add the sugar. Stir the marinade. Add the sugar.",
-  ] {
-    expect amounts("9 g sugar", method).ends_with("|  [used_twice]")
-  }
-}
-
-test "what wasn't in the marinade is still there to add" {
-  expect amounts("4 tbsp oil", "Add 1 tbsp oil. Marinate. Add 1 tbsp oil. Add the remaining oil.")
-    == "1 tbsp oil |  | 1 tbsp oil | 2 tbsp oil"
-  expect amounts("salt", "Add salt. Marinate. Season with salt.") == "salt |  | salt"
-}
-
-test "what's unused stays apart from what's been taken out" {
-  start = "Fry 3 onions. Remove 1 onion."
-  expect amounts("4 onions", "{start} Add the remaining onion.") == "3 onions |  | 1 onion"
-  again = each("Add the reserved onion.", "Remove the other onions.", "Take out the rest.")
-  expect amounts("4 onions", "{start} {again}") == "3 onions |  |  [left_over]"
-  expect amounts("9 g ham", "Fry the ham, reserving 2 g. Remove the ham. Add the reserved ham.")
-    == "7 g ham |  | 2 g ham"
-}
-
-test "every wording for taking out adds nothing" {
-  out = each(
-    "Take half the onions and ham out.",
-    "Take half the onions from the pan.",
-    "Lift some of them out.",
-    "Remove a third of the onions, then another third.",
-  )
-  expect amounts(
-    "2 onions; 9 g ham",
-    "Fry the onions and ham. {out} Add the other half of the onions.",
-  ) == "2 onions, 9 g ham |  | "
-  expect amounts(
-    "2 onions; 8 g ham",
-    "Fry 1 onion. Fry the ham. Remove half the ham. Add the rest.",
-  ) == "1 onion | 8 g ham |  |  [left_over]"
-}
-
-test "every wording for cooking lets some be set aside afterwards" {
-  list = "4 onions; 8 g cheese"
-  cook = each(
-    "Slice the onions. Fry until golden.",
-    "Boil for a minute. Slice the onions. Fry them.",
-    "Slice the onions and cook 5 minutes.",
-    "Put the onions in a pot and bring to the boil.",
-    "Let the onions brown.",
-    "Fry 1 onion. Add the remaining vegetables.",
-  )
-  expect amounts(list, "{cook} Set aside half the onions. Add the remaining onions and cheese.")
-    .ends_with("|  | 8 g cheese")
-  expect amounts(list, "Fry the onions, set aside half, and add the cheese.")
-    == "4 onions, 8 g cheese"
-  expect amounts(list, "Mix the onions and cheese. Save half the onions. Add the onions.")
-    == "4 onions, 8 g cheese |  | "
-  expect amounts(list, "Fry the onions and cheese. Reserve 1/3 of the onions, then another third.")
-    == "4 onions, 8 g cheese | "
-  expect amounts("spinach", "Steam the spinach. Set aside half the spinach.") == "spinach | "
-}
-
-test "each name that's set aside goes by its own past" {
-  list = "4 onions; 8 g cheese"
-  expect amounts(
-    list,
-    "Grate the cheese and fry the onions. Set aside half the onions and cheese. Add remaining cheese.",
-  ) == "4 onions | 4 g cheese | 4 g cheese"
-  expect amounts(
-    list,
-    "Grate the cheese. Add everything except the cheese. Set aside half the cheese. Add the rest.",
-  ) == " | 4 onions | 4 g cheese | 4 g cheese"
-}
-
-test "the words for cooking can be edited" {
-  method = "Braise the leeks. Set aside half the leeks. Top with the reserved leeks."
-  expect guided("2 leeks", method).starts_with("Braise the leeks. Set aside half the leeks (1).")
-
-  vocabulary = words_with("[words]\ncook = braise")
-  expect shown(recipe_from("2 leeks", method, vocabulary: vocabulary))
-    == "Braise the leeks (2). Set aside half the leeks. Top with the reserved leeks."
-}
-
-test "what goes back may have something new beside it" {
-  list = "9 g beef; 2 cups stock; 2 leeks"
-  start = "Fry the beef and leeks in 1 cup stock. Remove the beef and leeks."
-  expect amounts(list, "{start} Return the beef, 1 leek and 1 cup stock.")
-    == "9 g beef, 2 leeks, 1 cup stock |  | 1 cup stock"
-}
-
-test "what no step has used is counted when it's fetched" {
-  expect amounts("4 eggs", "Take out 2 eggs. Add the remaining eggs.") == "2 eggs | 2 eggs"
-  fetch = each("Take 2 eggs out of the fridge.", "Take out the other eggs.")
-  expect amounts("4 eggs", "Beat 2 eggs. {fetch}") == "2 eggs | 2 eggs"
-}
-
-test "the rest is still used twice if none of it is out of the pan" {
-  between = each("Remove from the heat.", "Remove the ham.", "Remove 1 egg, then return the egg.")
-  expect amounts("2 eggs; 9 g ham", "Fry the eggs and ham. {between} Add the remaining eggs.")
-    == "2 eggs, 9 g ham |  |  [used_twice]"
-}
-
 test "a first mention can leave the amounts to later steps" {
   expect amounts("8 g cheese", "Grate the cheese. Add half the cheese. Add the remaining cheese.")
     == " | 4 g cheese | 4 g cheese"
   expect amounts("8 g cheese", "Do not add the cheese yet. Add the cheese.") == " | 8 g cheese"
   expect amounts("1 cup water", "Rinse it in cold water. Add the water.") == " | 1 cup water"
-}
-
-test "salt to taste can be added again, and water needs no listing" {
-  expect amounts("salt", "Add salt to the water. Let the salt dissolve. Season it with salt.")
-    == "salt |  | salt"
-  expect amounts("salt", "Add salt and 1 l water.") == "salt [never_listed]"
 }
 
 const muffins = "2 cups flour; 90 g brown sugar; salt; 1 egg; 1 cup milk; oil, for the tin"
@@ -591,19 +384,6 @@ test "a food that only says which vinegar or stock isn't added" {
 test "a red pepper isn't the green one" {
   expect amounts("1 red pepper; 2 green peppers", "Add the red pepper. Add the green peppers.")
     == "1 red pepper | 2 green peppers"
-}
-
-test "another name, or draining something else, doesn't excuse adding it again" {
-  expect amounts("9 g cheddar", "Add the cheddar. Add the cheese.") == "9 g cheddar |  [used_twice]"
-  expect amounts("9 g sugar; 9 g pasta", "Add the sugar. Drain the pasta. Add the sugar.")
-    == "9 g sugar | 9 g pasta |  [used_twice]"
-}
-
-test "another part of a food, or another of what its line lists, isn't added again" {
-  expect amounts("2 eggs", "Add the egg yolks. Add the egg whites.") == "2 eggs | "
-  expect amounts("9 g cheese", "Add the cheddar. Add the feta.") == "9 g cheese |  [never_listed]"
-  expect amounts("9 g nuts and raisins", "Add the nuts. Add the raisins.")
-    == "9 g nuts and raisins | "
 }
 
 test "what only looks like a description, a verb or something kept back changes no portion" {

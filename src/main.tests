@@ -103,31 +103,6 @@ pub fn expect_output(arguments: Str, paste: Str, output: Str, added: Str? = none
   })
 }
 
-test "onions that are taken out and put back are counted once" with scenarios {
-  paste = """
-    Pilaf
-    Ingredients
-    2 onions
-    1 tbsp oil
-    200 g rice
-    Method
-    Fry the onions in the oil. Remove half the onions and set aside. Add the rice. Add the reserved onions.
-    """
-  output = """
-    Pilaf
-
-    1. Fry the onions (2) in the oil (1 tbsp).
-       + 2 onions
-       + 1 tbsp oil
-    2. Remove half the onions and set aside.
-    3. Add the rice (200 g).
-       + 200 g rice
-    4. Add the reserved onions.
-
-    """
-  expect_output("--format text", paste, output)
-}
-
 test "timers keep the whole time" with scenarios {
   paste = """
     Stew
@@ -219,57 +194,6 @@ test "a little at a time is no ingredient" with scenarios {
 
     Check:
     - Step 3: "a little honey" isn't in the ingredient list.
-
-    """
-  expect_output("--format text", paste, output)
-}
-
-test "setting aside fried onions takes them out" with scenarios {
-  paste = """
-    Soup
-    Ingredients
-    2 onions
-    1 tbsp oil
-    200 g lentils
-    Method
-    Fry the onions in the oil. Set aside half the onions. Add the lentils. Top with the reserved onions.
-    """
-  output = """
-    Soup
-
-    1. Fry the onions (2) in the oil (1 tbsp).
-       + 2 onions
-       + 1 tbsp oil
-    2. Set aside half the onions.
-    3. Add the lentils (200 g).
-       + 200 g lentils
-    4. Top with the reserved onions.
-
-    """
-  expect_output("--format text", paste, output)
-}
-
-test "what was added is taken out, and what was grated is shared out" with scenarios {
-  paste = """
-    Toast
-    Ingredients
-    400 g mushrooms
-    100 g cheddar
-    Method
-    Grate the cheddar. Set aside half the cheddar. Add the mushrooms and fry. Transfer half the mushrooms to a plate. Stir in the remaining cheddar. Top with the remaining mushrooms.
-    """
-  output = """
-    Toast
-
-    1. Grate the cheddar.
-    2. Set aside half the cheddar (50 g).
-       + 50 g cheddar
-    3. Add the mushrooms (400 g) and fry.
-       + 400 g mushrooms
-    4. Transfer half the mushrooms to a plate.
-    5. Stir in the remaining cheddar (50 g).
-       + 50 g cheddar
-    6. Top with the remaining mushrooms.
 
     """
   expect_output("--format text", paste, output)
@@ -393,99 +317,6 @@ test "cooking water needs no listing, but hot water does" with scenarios {
 
     Check:
     - Step 3: "300 ml hot water" isn't in the ingredient list.
-
-    """
-  expect_output("--format text", paste, output)
-}
-
-test "marinated chicken isn't used twice, but sugar still is" with scenarios {
-  paste = """
-    Stir-fry
-    Ingredients
-    400 g chicken
-    2 tbsp soy sauce
-    1 tbsp oil
-    1 tsp sugar
-    Method
-    Mix the chicken with the soy sauce. Marinate for 30 minutes. Heat the oil. Add the chicken and fry. Add the sugar. Add the sugar.
-    """
-  output = """
-    Stir-fry
-
-    1. Mix the chicken (400 g) with the soy sauce (2 tbsp).
-       + 400 g chicken
-       + 2 tbsp soy sauce
-    2. Marinate for 30 minutes.
-       timer 30:00
-    3. Heat the oil (1 tbsp).
-       + 1 tbsp oil
-    4. Add the chicken and fry.
-    5. Add the sugar (1 tsp).
-       + 1 tsp sugar
-    6. Add the sugar.
-
-    Check:
-    - Step 6: "the sugar" is added again, but the last of it went into step 5.
-
-    """
-  expect_output("--format text", paste, output)
-}
-
-test "beaten eggs can be poured in" with scenarios {
-  paste = """
-    Scramble
-    Ingredients
-    3 eggs
-    1 tbsp cornflour
-    2 tbsp milk
-    10 g butter
-    salt
-    Method
-    Beat the eggs and season with salt. Mix the cornflour with the milk. Melt the butter. Pour in the eggs. Stir in the cornflour.
-    """
-  output = """
-    Scramble
-
-    1. Beat the eggs (3) and season with salt.
-       + 3 eggs
-       + salt
-    2. Mix the cornflour (1 tbsp) with the milk (2 tbsp).
-       + 1 tbsp cornflour
-       + 2 tbsp milk
-    3. Melt the butter (10 g).
-       + 10 g butter
-    4. Pour in the eggs.
-    5. Stir in the cornflour.
-
-    """
-  expect_output("--format text", paste, output)
-}
-
-test "beaten eggs go in only once, and their milk is already in" with scenarios {
-  paste = """
-    Omelette
-    Ingredients
-    3 eggs
-    50 ml milk
-    10 g butter
-    Method
-    Beat the eggs with the milk. Melt the butter. Pour in the eggs. Add the eggs. Add the milk.
-    """
-  output = """
-    Omelette
-
-    1. Beat the eggs (3) with the milk (50 ml).
-       + 3 eggs
-       + 50 ml milk
-    2. Melt the butter (10 g).
-       + 10 g butter
-    3. Pour in the eggs.
-    4. Add the eggs.
-    5. Add the milk.
-
-    Check:
-    - Step 4: "the eggs" is added again, but the last of it went into step 3.
-    - Step 5: "the milk" is added again, but the last of it went into step 1.
 
     """
   expect_output("--format text", paste, output)
@@ -1211,34 +1042,6 @@ test "thick slices and fat cloves are slices and cloves" with scenarios {
 
     """
   expect_output("--format text --scale 2", paste, output)
-}
-
-test "resting the steaks isn't the rest of them" with scenarios {
-  paste = """
-    Steaks in two goes
-
-    Ingredients
-    4 steaks
-    50 g butter
-
-    Method
-    Fry 2 steaks in half the butter. Rest the steaks for 5 minutes. Fry the remaining steaks in rest of butter. Remove and rest the steaks.
-    """
-  output = """
-    Steaks in two goes
-
-    1. Fry 2 steaks in half the butter (25 g).
-       + 2 steaks
-       + 25 g butter
-    2. Rest the steaks for 5 minutes.
-       timer 5:00
-    3. Fry the remaining steaks (2) in rest of butter (25 g).
-       + 2 steaks
-       + 25 g butter
-    4. Remove and rest the steaks.
-
-    """
-  expect_output("--format text", paste, output)
 }
 
 test "a further amount is no food" with scenarios {

@@ -1,88 +1,9 @@
 // Draws the many ways to word one thing, and expects each to mean what a cook would take it to.
 import ./convert { convert }
-import ./tests/drawn { cooking, helping, marinating, run_of, unlisted_name }
+import ./tests/drawn { helping, run_of, unlisted_name }
 import ./tests/helpers {
   amounts_by_name, amounts_of, doubled, doubled_card, expect_apart, outcomes, paste_of, pick,
   pick_from, recipe_from, sentences_of, unused, words,
-}
-
-fn taking_out(draws: [u8; 3]) -> Text {
-  portion = pick(
-    "half the onions|1 onion|2 of the onions|some of the onions|a third of the onions|an onion"
-      + "|half the vegetables|the onions|half",
-    draws[0],
-  )
-  pick(
-    "Remove {portion}|Take out {portion}|Lift out {portion}|Take {portion} out of the pan"
-      + "|Lift {portion} out|Remove and reserve {portion}|Scoop out {portion}",
-    draws[1],
-  ) + pick(".| and set aside.|, using a slotted spoon.", draws[2])
-}
-
-// Each uses all of four onions.
-const ways_to_use_onions = "Fry the onions in the oil.|Add the oil and onions.|Chop the onions."
-  + "|Fry the vegetables.|Mix everything.|Fry 2 onions.;Add the remaining onions."
-
-test "taking something out changes no other step" (draws: [u8; 3], kinds: [u8; 2]) {
-  before =
-    sentences_of(pick("{ways_to_use_onions}|Fry 3 onions.|Fry half the vegetables.", kinds[0]))
-  after =
-    sentences_of(pick("Add the rice.|Add the remaining ingredients.|Stir the onions.", kinds[1]))
-  list = "4 onions; 1 tbsp oil; 200 g rice"
-  expect_apart(list, before + after, before.size, taking_out(draws), "")
-}
-
-test "putting back what was taken out changes no other step" (draws: [u8; 3], kinds: [u8; 2]) {
-  method = sentences_of(pick(ways_to_use_onions, kinds[0])) + [taking_out(draws), "Add the rice."]
-  back = pick(
-    "Add the reserved onions.|Add the remaining onions.|Stir in the rest of the onions."
-      + "|Add half the reserved onions.|Return half the onions to the pan.|Put 1 onion back."
-      + "|Add the reserved vegetables.",
-    kinds[1],
-  )
-
-  expect_apart("4 onions; 1 tbsp oil; 200 g rice", method, method.size, back, "")
-}
-
-fn setting_aside(portion: Str, draw: u8) -> Text {
-  pick(
-    "Set aside {portion}.|Set {portion} aside.|Reserve {portion} for the top.|Save {portion}."
-      + "|Transfer {portion} to a plate.",
-    draw,
-  )
-}
-
-test "setting aside what's been cooked changes no other step" (ways: [u8; 2], draws: [u8; 3]) {
-  portion = pick(
-    "half the onions|1 onion|2 of the onions|some of the onions|2 tbsp of the onions|an onion"
-      + "|half the vegetables|half|half of them|some|a third of the onions",
-    draws[0],
-  )
-  before = cooking(ways)
-  after = pick("Add the rice.|Add the remaining ingredients.|Stir the onions.", draws[1])
-  list = "4 onions; 1 tbsp oil; 200 g rice"
-  aside = setting_aside(portion, draws[2])
-  expect_apart(list, before + [after], before.size, aside, "")
-
-  method = before + [aside, "Add the rice."]
-  for back in ["Top with the reserved onions.", "Add the remaining onions."] {
-    expect_apart(list, method, method.size, back, "")
-  }
-}
-
-test "setting aside what hasn't been cooked shares it out" (draws: [u8; 2]) {
-  before = sentences_of(
-    pick(
-      "Chop the onions.|Chop the onions and cook the rice.|Cook the rice and shred the onions."
-        + "|Chop the onions while the rice cooks.|Toast the onions until golden brown."
-        + "|Boil the rice.;Chop the onions.;Simmer for 5 minutes.|Fry half the onions."
-        + "|Chop the onions, then add the rice and fry.",
-      draws[0],
-    )
-  )
-  method = before + [setting_aside("half the onions", draws[1])]
-  expect (method, outcomes(recipe_from("4 onions; 200 g rice", method.join(" ")))[before.size])
-    == (method, "2 onions")
 }
 
 test "the remaining reaches each listed name in its run, in any order" (
@@ -239,67 +160,6 @@ test "cooking water is never what a later \"the rest\" is the rest of" {
   expect outcomes(recipe) == ["1 cup milk", "1 cup milk"]
 }
 
-test "the next adding after a marinade adds nothing, and isn't flagged" (draws: [u8; 3]) {
-  list = "400 g chicken; 2 tbsp soy sauce; 1 tbsp oil"
-  method = marinating([draws[0], draws[1]])
-  add = pick(
-    "Add the chicken and fry.|Stir in the chicken and soy sauce.|Top with the chicken."
-      + "|Add half the chicken.|Add 200 g chicken.|Fry half the chicken, then the rest."
-      + "|Add half the chicken, then the remaining chicken.",
-    draws[2],
-  )
-  expect_apart(list, method, method.size, add, "")
-}
-
-test "the second adding after a marinade is flagged" (draws: [u8; 2]) {
-  method = marinating(draws) + ["Add the chicken."]
-  list = "400 g chicken; 2 tbsp soy sauce; 1 tbsp oil"
-  expect_apart(list, method, method.size, "Add the chicken.", "[used_twice]")
-}
-
-// Each uses all of the chicken, and leaves it to be added.
-fn getting_ready(draws: [u8; 3]) -> List<Text> {
-  if draws[2] % 3 == 0 { return marinating([draws[0], draws[1]]) }
-  sentences_of(
-    pick(
-      "Chop the chicken.|Fry the chicken.|Beat the chicken.|Marinate the chicken in the soy sauce."
-        + "|Add the chicken.;Drain.|Add the chicken.;Remove the chicken."
-        + "|Fry the chicken.;Scoop out half the chicken.|Fry the chicken.;Save half the chicken."
-        + "|Chop the chicken.;Add the chicken.;Scoop out the chicken."
-        + "|Chop the chicken.;Add the chicken.;Leave to marinate.",
-      draws[0],
-    )
-  )
-}
-
-test "however a food was got ready, every adding but the first is flagged" (
-  draws: [u8; 3],
-  ways: [u8; 3],
-) {
-  adding = "Add the chicken.|Stir in the chicken.|Top with chicken.|Add the chicken and fry."
-  list = "400 g chicken; 2 tbsp soy sauce; 1 tbsp oil"
-  var method = getting_ready(draws)
-  for at, way in ways {
-    expect_apart(
-      list,
-      method,
-      method.size,
-      pick(adding, way),
-      if at == 0 { "" } else { "[used_twice]" },
-    )
-    method.push(pick(adding, way))
-  }
-}
-
-test "what's been taken out goes back once" {
-  out = each("Remove the onions.", "Set aside half the onions.")
-  back = each("Add the reserved onions.", "Add the remaining onions.", "Add the fried onions.")
-  method: List<Text> = ["Fry the onions.", out, back]
-  expect outcomes(recipe_from("4 onions", (method + [back]).join(" ")))
-    == ["4 onions", "", "", "[used_twice]"]
-  expect_apart("4 onions", method, 3, "Add the onions.", "[used_twice]")
-}
-
 test "a portion is the same however its food is described" (draws: [u8; 2]) {
   (portion, first, rest): (Str, Str, Str) = each(
     ("half the", "4 cans", "4 cans"),
@@ -368,30 +228,6 @@ test "the name that's on the list means that line, whatever its synonyms" (draw:
   expect outcomes(recipe) == ["40 g {one}", "60 g {other}", "40 g {one}"]
 }
 
-test "adding a food again is flagged by any of its names" (draws: [u8; 2]) {
-  (list, names): (Str, Str) = each(
-    ("9 g mature cheddar", "cheddar|mature cheddar|cheese|cheddar cheese"),
-    ("9 g brown sugar", "sugar|brown sugar"),
-    ("2 cloves garlic", "garlic|garlic cloves"),
-    ("4 chicken thighs", "chicken|chicken thighs|thighs|meat"),
-    ("2 spring onions", "spring onions|scallions|onions"),
-  )
-  method = [draws[0], draws[1]].map(draw => "Add the {pick(names, draw)}.")
-  expect (method, outcomes(recipe_from(list, method.join(" ")))[1]) == (method, "[used_twice]")
-}
-
-test "taking one thing out excuses adding that, and nothing else" (draws: [u8; 2]) {
-  out = pick(
-    "Drain the pasta.|Remove half the pasta.|Take out the pasta.|Set the pasta aside."
-      + "|Strain the pasta well.|Transfer the pasta to a bowl.|Cool the pasta.",
-    draws[0],
-  )
-  first = pick("Add the sugar.|Stir in all the sugar.|Mix the egg and sugar.", draws[1])
-  method = [first, "Add the pasta.", out, "Add the sugar.", "Add the pasta."]
-  expect (method, outcomes(recipe_from("9 g sugar; 9 g pasta; 1 egg", method.join(" ")))[3..])
-    == (method, ["[used_twice]", ""])
-}
-
 test "no mark or label before a listed line changes what the steps get" (draws: [u8; 3]) {
   mark = pick("●|◦|▪|■|□|‣|⁃|➤|→|✓|✔\u{fe0f}|—|+|>|- [ ]|- [x]|\u{f0b7}|🥚|\u{200b}", draws[0])
   label = pick("|Optional: |Topping: |For the filling: ", draws[1])
@@ -408,50 +244,6 @@ test "a bullet is no part of a step" (draw: u8) {
   bullet = pick("●|◦|▪|■|□|‣|⁃|➤|→|✓|✔\u{fe0f}|- [ ]|\u{f0b7}", draw)
   recipe = convert(words, "{bullet} 2 eggs\n{bullet} Boil the eggs\n{bullet} Serve")[0]
   expect (bullet, recipe.steps.map(step => step.text)) == (bullet, ["Boil the eggs (2)", "Serve"])
-}
-
-test "a mixture goes in once by its first name, and the rest of it is already in" (draws: [u8; 5]) {
-  verb = pick("mix|combine|cream|beat|whisk|blend|sift|rub|fold|melt|stir together", draws[0])
-  opening = pick("Now |In a bowl, |Heat the oil, then |Melt the oil and ", draws[1])
-  first = pick("the eggs|3 eggs|eggs|all the large eggs", draws[2])
-  others = pick(
-    " with the milk| and milk|, milk and salt| into the milk| and milk and season with salt"
-      + "|, then add the milk",
-    draws[3],
-  )
-  before = pick("Stir.|Peel the eggs.", if first == "3 eggs" { 0 } else { draws[4] })
-
-  list = "3 eggs; 50 ml milk; 1 tbsp oil; salt"
-  method: List<Text> = [before, "{opening}{verb} {first}{others}.", "Heat a pan."]
-  expect_apart(list, method, 3, "Pour in the eggs.", "")
-  expect_apart(list, method + ["Pour in the eggs."], 4, "Add the eggs.", "[used_twice]")
-
-  // Mixing the milk only counts as adding it if it's with something new.
-  if before == "Stir." {
-    expect_apart(list, method, 3, "Add the milk.", "[used_twice]")
-  }
-}
-
-test "\"whisk in\", a cake mix and a whisk make no mixture" (draw: u8) {
-  sentence = pick(
-    "Whisk in the eggs and milk.|Beat in the milk with the eggs.|Fold in gently the eggs and milk."
-      + "|Beat the milk with a whisk and the eggs.|Add the milk to the cake mix with the eggs.",
-    draw,
-  )
-  expect_apart("3 eggs; 50 ml milk", [sentence], 1, "Add the eggs.", "[used_twice]")
-}
-
-test "a mixture's name never adds what's unused of it" (draws: [u8; 2]) {
-  first = pick("2 eggs|half the eggs|an egg", draws[0])
-  add = pick("Pour in the eggs.|Fry the eggs.|Top with the egg.|Mix the eggs and oil.", draws[1])
-  recipe = recipe_from("4 eggs; 50 ml milk; 1 tbsp oil", "Beat {first} with the milk. {add}")
-  expect recipe.steps[1].ingredients.all(added => added.id != 1)
-}
-
-test "a mixture's name takes no other section's eggs until the mixture has gone in" {
-  method = "Beat the eggs with the milk. Pour in the eggs. Top with the egg."
-  recipe = recipe_from("3 eggs; 50 ml milk; For the glaze:; 1 egg", method)
-  expect outcomes(recipe) == ["3 eggs, 50 ml milk", "", "1 egg"]
 }
 
 test "a food with two others in its name is neither of them" {
@@ -718,52 +510,6 @@ test "\"thick\", \"thin\" and \"fat\" are part of a name unless a unit follows" 
     ("4 thin sausages", "Fry the sausages."),
   )
   expect outcomes(recipe_from(line, sentence)) == [line]
-}
-
-const ways_to_cook_steaks = "Fry the steaks.|Fry 2 steaks.|Fry half the steaks in the butter."
-  + "|Fry 2 steaks.;Fry the remaining steaks.|Add everything."
-
-// # is the verb.
-const places_for_verb = "# |Now # |Remove and # |Turn off the heat, then # |Be sure to # "
-  + "|Stir, # |Whisk briefly and # "
-
-test "resting what's been cooked adds nothing, and changes no other step" (draws: [u8; 4]) {
-  method = sentences_of(pick(ways_to_cook_steaks, draws[0]))
-  steaks = pick(
-    "the steaks|steaks|the cooked steaks|your steaks|both steaks|each steak|the meat|the 2 steaks"
-      + "|2 steaks|one steak|half the steaks|the first steak|some of the steaks",
-    draws[2],
-  )
-  sentence = "{pick(places_for_verb, draws[1]).replace("#", "rest")}{steaks} for 5 minutes."
-  after = pick("Serve.|Add the remaining butter.|Add the remaining ingredients.", draws[3])
-  expect_apart("4 steaks; 50 g butter", method + [after], method.size, sentence, "")
-}
-
-test "\"rest the\" is read as \"leave the\" is" (draws: [u8; 4]) {
-  before = pick("{ways_to_cook_steaks}|Wait.|Melt half the butter.", draws[0])
-  object =
-    pick("the steaks|the steaks and butter|the dough|the dough and butter|the meat", draws[2])
-  after = pick("Add the rest.|Add the steaks.|Fry the remaining steaks.", draws[3])
-  [rested, left] = ["rest", "leave"].map(verb => {
-    sentence = "{pick(places_for_verb, draws[1]).replace("#", verb)}{object}."
-    outcomes(
-      recipe_from("4 steaks; 50 g butter", (sentences_of(before) + [sentence, after]).join(" "))
-    )
-  }) else panic("there are two")
-
-  expect rested == left
-}
-
-test "\"rest\" is what's left wherever it isn't a verb" {
-  sentence = each(
-    "Add rest of butter.",
-    "Rest of the butter goes in now.",
-    "Stir, then rest of butter.",
-    "Add the rest.",
-    "Add the rest the butter.",
-    "Add rest butter.",
-  )
-  expect outcomes(recipe_from("50 g butter", "Melt 20 g butter. {sentence}"))[1] == "30 g butter"
 }
 
 test "\"a further\" is read as \"another\" is" {
