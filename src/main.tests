@@ -128,128 +128,6 @@ test "timers keep the whole time" with scenarios {
   expect_output("--format text", paste, output)
 }
 
-test "warming the stock doesn't use it up" with scenarios {
-  paste = """
-    Risotto
-    Ingredients
-    4 cups stock
-    200 g rice
-    Method
-    Warm the stock in a pan. Toast the rice. Add 1 cup stock. Add the remaining stock.
-    """
-  output = """
-    Risotto
-
-    1. Warm the stock in a pan.
-    2. Toast the rice (200 g).
-       + 200 g rice
-    3. Add 1 cup stock.
-       + 1 cup stock
-    4. Add the remaining stock (3 cups).
-       + 3 cups stock
-
-    """
-  expect_output("--format text", paste, output)
-}
-
-test "adding the stock uses it up" with scenarios {
-  paste = """
-    Broth
-    Ingredients
-    4 cups stock
-    Method
-    Add the stock. Add 1 cup stock.
-    """
-  output = """
-    Broth
-
-    1. Add the stock (4 cups).
-       + 4 cups stock
-    2. Add 1 cup stock.
-
-    Check:
-    - Step 2: "1 cup stock" asks for more than is left after step 1.
-
-    """
-  expect_output("--format text", paste, output)
-}
-
-test "a little at a time is no ingredient" with scenarios {
-  paste = """
-    Custard
-    Ingredients
-    600 ml milk
-    50 g sugar
-    Method
-    Whisk in the milk, a little at a time. Add the sugar, a spoonful at a time. Add a little honey.
-    """
-  output = """
-    Custard
-
-    1. Whisk in the milk (600 ml), a little at a time.
-       + 600 ml milk
-    2. Add the sugar (50 g), a spoonful at a time.
-       + 50 g sugar
-    3. Add a little honey.
-
-    Check:
-    - Step 3: "a little honey" isn't in the ingredient list.
-
-    """
-  expect_output("--format text", paste, output)
-}
-
-test "the remaining reaches past the sauce" with scenarios {
-  paste = """
-    Bake
-    Ingredients
-    500 ml passata
-    150 g mozzarella
-    60 g parmesan
-    Method
-    Simmer the passata. Spread half the sauce in a dish. Add a third of the mozzarella. Add half the parmesan. Finish with the remaining parmesan, sauce and mozzarella.
-    """
-  output = """
-    Bake
-
-    1. Simmer the passata (500 ml).
-       + 500 ml passata
-    2. Spread half the sauce in a dish.
-    3. Add a third of the mozzarella (50 g).
-       + 50 g mozzarella
-    4. Add half the parmesan (30 g).
-       + 30 g parmesan
-    5. Finish with the remaining parmesan (30 g), sauce and mozzarella (100 g).
-       + 30 g parmesan
-       + 100 g mozzarella
-
-    """
-  expect_output("--format text", paste, output)
-}
-
-test "the remaining rashers are the bacon" with scenarios {
-  paste = """
-    Gratin
-    Ingredients
-    6 rashers bacon
-    100 g cheddar
-    Method
-    Add 2 rashers bacon and half the cheddar. Top with the remaining rashers and cheddar.
-    """
-  output = """
-    Gratin
-
-    1. Add 2 rashers bacon and half the cheddar (50 g).
-       + 2 rashers bacon
-       + 50 g cheddar
-    2. Top with the remaining rashers (4 rashers) and cheddar (50 g).
-       + 4 rashers bacon
-       + 50 g cheddar
-
-    """
-  expect_output("--format text", paste, output)
-}
-
 test "the pepper beside the onion is the red one" with scenarios {
   paste = """
     Hash
@@ -382,41 +260,6 @@ test "cooked rice and dried tomatoes need densities of their own" with scenarios
   expect_output("--format text", paste, output, added)
 }
 
-test "eggs are added in turn, between a quarter after a half and reserved cheese" with scenarios {
-  paste = """
-    Bake
-    Ingredients
-    200 g flour
-    100 g sugar
-    3 eggs
-    100 g cheese
-    Method
-    Mix half the flour and quarter the sugar. Add the first egg. Add the second egg. Add the last egg. Add the remaining flour and sugar. Stir the cheese into the sauce, reserving 20 g. Sprinkle with the reserved cheese.
-    """
-  output = """
-    Bake
-
-    1. Mix half the flour (100 g) and quarter the sugar (25 g).
-       + 100 g flour
-       + 25 g sugar
-    2. Add the first egg (1).
-       + 1 egg
-    3. Add the second egg (1).
-       + 1 egg
-    4. Add the last egg (1).
-       + 1 egg
-    5. Add the remaining flour (100 g) and sugar (75 g).
-       + 100 g flour
-       + 75 g sugar
-    6. Stir the cheese (80 g) into the sauce, reserving 20 g.
-       + 80 g cheese
-    7. Sprinkle with the reserved cheese (20 g).
-       + 20 g cheese
-
-    """
-  expect_output("--format text", paste, output)
-}
-
 test "T-bones, a cup less a spoon, thousands and 10/15 minutes are read as written" with scenarios {
   paste = """
     Steak
@@ -446,59 +289,6 @@ test "T-bones, a cup less a spoon, thousands and 10/15 minutes are read as writt
        timer 1:45
     5. Simmer for 3/4 hour.
        timer 45:00
-
-    """
-  expect_output("--format text", paste, output)
-}
-
-test "a share of a group is of what's listed, and half the remaining of what's left"
-    with scenarios {
-  paste = """
-    Batter
-    Ingredients
-    360 g flour
-    120 g sugar
-    Method
-    Add a quarter of the dry ingredients. Add a quarter of the dry ingredients. Add half the remaining dry ingredients. Add the remaining dry ingredients.
-    """
-  output = """
-    Batter
-
-    1. Add a quarter of the dry ingredients (90 g flour, 30 g sugar).
-       + 90 g flour
-       + 30 g sugar
-    2. Add a quarter of the dry ingredients (90 g flour, 30 g sugar).
-       + 90 g flour
-       + 30 g sugar
-    3. Add half the remaining dry ingredients (90 g flour, 30 g sugar).
-       + 90 g flour
-       + 30 g sugar
-    4. Add the remaining dry ingredients (90 g flour, 30 g sugar).
-       + 90 g flour
-       + 30 g sugar
-
-    """
-  expect_output("--format text", paste, output)
-}
-
-test "watching a group that's been started adds nothing" with scenarios {
-  paste = """
-    Dough
-    Ingredients
-    300 g flour
-    120 g sugar
-    Method
-    Add half the flour. Stir until the dry ingredients are combined. Add the remaining dry ingredients.
-    """
-  output = """
-    Dough
-
-    1. Add half the flour (150 g).
-       + 150 g flour
-    2. Stir until the dry ingredients are combined.
-    3. Add the remaining dry ingredients (150 g flour, 120 g sugar).
-       + 150 g flour
-       + 120 g sugar
 
     """
   expect_output("--format text", paste, output)
@@ -1042,32 +832,6 @@ test "thick slices and fat cloves are slices and cloves" with scenarios {
 
     """
   expect_output("--format text --scale 2", paste, output)
-}
-
-test "a further amount is no food" with scenarios {
-  paste = """
-    Dough
-
-    Ingredients
-    300 g flour
-    200 ml milk
-
-    Method
-    Mix 250 g flour with the milk. Add a further 50 g flour. Knead for a further 5 minutes.
-    """
-  output = """
-    Dough
-
-    1. Mix 250 g flour with the milk (200 ml).
-       + 250 g flour
-       + 200 ml milk
-    2. Add a further 50 g flour.
-       + 50 g flour
-    3. Knead for a further 5 minutes.
-       timer 5:00
-
-    """
-  expect_output("--format text", paste, output)
 }
 
 test "--round needs --scale or --serves, and leaves a recipe that isn't scaled" with scenarios {

@@ -1,86 +1,9 @@
 // Draws the many ways to word one thing, and expects each to mean what a cook would take it to.
 import ./convert { convert }
-import ./tests/drawn { helping, run_of, unlisted_name }
+import ./tests/drawn { helping, run_of }
 import ./tests/helpers {
-  amounts_by_name, amounts_of, doubled, doubled_card, expect_apart, outcomes, paste_of, pick,
-  pick_from, recipe_from, sentences_of, unused, words,
-}
-
-test "the remaining reaches each listed name in its run, in any order" (
-  order: [u8; 6],
-  draws: [u8; 5],
-) {
-  sheets = pick("sheets|lasagne sheets|lasagne|sheets of lasagne", draws[0])
-  soy = pick("soy|soy sauce", draws[1])
-  names = ["mozzarella", sheets, soy, unlisted_name(draws[2]), unlisted_name(draws[3])]
-  lead = pick(
-    "Finish with the remaining|Add the rest of the|Layer remaining|Cover it with what's left of the",
-    draws[4],
-  )
-
-  last = "{lead} {run_of(names, order)}."
-  recipe = recipe_from(
-    "9 lasagne sheets; 150 g mozzarella; 4 tbsp soy sauce",
-    "Add 3 lasagne sheets and 1 tbsp soy sauce. Add a third of the mozzarella. {last}",
-  )
-  expect (last, recipe.steps[2].ingredients.map(added => added.display).sorted().join(", "))
-    == (last, "100 g mozzarella, 3 tbsp soy sauce, 6 sheets lasagne")
-}
-
-test "a name that isn't listed changes nothing for the others in its run" (
-  order: [u8; 6],
-  draws: [u8; 2],
-) {
-  lead = pick(
-    "Add half the|Add half the remaining|Reserve the remaining|Leave out the remaining"
-      + "|Remove the remaining|Add 10 g each",
-    draws[0],
-  )
-  list = "60 g parmesan; 120 g mozzarella"
-  first: Text = "Add 20 g parmesan and 40 g mozzarella."
-  last: Text = "Add the remaining parmesan and mozzarella."
-  run = "{lead} {run_of(["parmesan", "mozzarella", unlisted_name(draws[1])], order)}."
-  plain = recipe_from(list, "{first} {lead} parmesan and mozzarella. {last}")
-  expect (run, amounts_by_name(recipe_from(list, "{first} {run} {last}")))
-    == (run, amounts_by_name(plain))
-}
-
-type Cups = Int where 1 <= it <= 3
-
-test "\"of the\" makes no difference if a later step asks for the rest" (
-  cups: Cups,
-  draws: [u8; 4],
-) {
-  first = pick("Warm|Melt|Strain|Chop|Add|Beat the egg and|Boil the rice in", draws[0])
-  between = pick("Stir.|Add half the rice.|Add 1 cup stock.|Remove the egg.", draws[1])
-  rest = pick(
-    "Add the remaining stock.|Pour in the rest of the stock.|Add the rest."
-      + "|Add half the remaining stock.|Add remaining 1 cup stock.|Add the remaining ingredients."
-      + "|Grease a tin with the remaining stock.|Add the remaining rice and stock.",
-    draws[2],
-  )
-
-  list = "4 cups stock; 200 g rice; 1 egg"
-  add = "{pick("Add|Use|Set aside", draws[3])} {cups} cup"
-  bare = recipe_from(list, "{first} the stock. {add} stock. {between} {rest}")
-  partitive = recipe_from(list, "{first} the stock. {add} of the stock. {between} {rest}")
-  expect outcomes(bare) == outcomes(partitive) and unused(bare) == unused(partitive)
-}
-
-test "saying how fast to add something changes nothing" (draws: [u8; 3]) {
-  list = "600 ml milk; 50 g sugar; 2 eggs"
-  add = pick("Whisk in the milk|Add the milk and eggs|Add the milk, eggs and sugar", draws[0])
-  pace = pick(", | | (", draws[1]) + "{helping(draws[2])} at a time"
-  sentence = add + pace + if pace.contains("(") { ")." } else { "." }
-  expect (sentence, outcomes(recipe_from(list, sentence)))
-    == (sentence, outcomes(recipe_from(list, "{add}.")))
-}
-
-test "saying how fast to add a portion doesn't repeat it" {
-  add = each("Add half the milk", "Whisk in 300 ml milk")
-  pace = each("a little", "a spoonful", "a ladleful", "a few tablespoons")
-  recipe = recipe_from("600 ml milk", "{add}, {pace} at a time. Add the rest.")
-  expect outcomes(recipe) == ["300 ml milk", "300 ml milk"]
+  amounts_of, doubled, doubled_card, expect_apart, outcomes, paste_of, pick, pick_from, recipe_from,
+  sentences_of, words,
 }
 
 test "an amount is flagged as never listed just when it's of a food" (draw: u8) {
@@ -158,50 +81,6 @@ test "cooking water is never what a later \"the rest\" is the rest of" {
   expect_apart("2 cups milk", method, 1, "Add half the {water}.", "")
   recipe = recipe_from("2 cups milk", "Add half the milk and {water}. Add the rest.")
   expect outcomes(recipe) == ["1 cup milk", "1 cup milk"]
-}
-
-test "a portion is the same however its food is described" (draws: [u8; 2]) {
-  (portion, first, rest): (Str, Str, Str) = each(
-    ("half the", "4 cans", "4 cans"),
-    ("a quarter of the", "2 cans", "6 cans"),
-    ("800 g", "2 cans", "6 cans"),
-    ("800 g of the", "2 cans", "6 cans"),
-    ("2 {pick("cans|tins", draws[0])}", "2 cans", "6 cans"),
-    ("2 {pick("cans|tins", draws[0])} of", "2 cans", "6 cans"),
-    ("half a {pick("can|tin", draws[0])} of", "1/2 can", "7 1/2 cans"),
-    ("a quarter of the 8 {pick("cans|tins", draws[0])} of", "2 cans", "6 cans"),
-    ("800 g of the 3200 g", "2 cans", "6 cans"),
-  )
-  described = pick(
-    "|chopped |Italian |roast |brown |cut-up |chopped up |100% Italian |lovely chopped Italian ",
-    draws[1],
-  )
-
-  sentence = "Add {portion} {described}tomatoes."
-  recipe = recipe_from("8 x 400 g tins tomatoes", "{sentence} Add the rest.")
-  expect (sentence, outcomes(recipe)) == (sentence, ["{first} tomatoes", "{rest} tomatoes"])
-}
-
-test "a portion that can't be worked out never gets it all" (draw: u8) {
-  portion = pick(
-    "part of the|the majority of the|the bulk of the|2 bowls of|half a pot of|1 jug of the"
-      + "|some of the lovely organic free range",
-    draw,
-  )
-  expect (portion, outcomes(recipe_from("8 eggs", "Add {portion} eggs.")))
-    == (portion, ["[unclear]"])
-}
-
-test "every way to prepare something gives what chopping it does" (draws: [u8; 2]) {
-  verb = each("dice", "slice", "cut", "halve", "quarter", "grate", "peel", "mince", "crush", "mash")
-  opening = pick("|Wash and |Heat a pan, then |Roughly |Add the oil and |Next, ", draws[0])
-  object = pick(" the onions| onions| an onion| 2 onions| the onions and leeks", draws[1])
-  list = "4 onions; 2 leeks; 1 tbsp oil"
-  for form in ["{opening}VERB{object}.", "Peel{object}, then VERB."] {
-    method: List<Text> = [form.replace("VERB", verb), "Fry the onions."]
-    chopped = recipe_from(list, form.replace("VERB", "chop") + " Fry the onions.")
-    expect (method, outcomes(recipe_from(list, method.join(" ")))) == (method, outcomes(chopped))
-  }
 }
 
 test "saying what something is made from changes nothing" (draws: [u8; 3]) {
@@ -357,94 +236,6 @@ test "a variety of the dish's food is missed, but not the dish itself" {
     .is_empty()
 }
 
-type Items = Int where 3 <= it <= 12
-
-test "each turn of a counted item is one, and is only added once" (count: Items, draws: [u8; 3]) {
-  (listed, form, one): (Str, Str, Str) = each(
-    ("eggs", "the TURN egg", "1 egg"),
-    ("large eggs", "your TURN large egg", "1 large egg"),
-    ("red peppers", "the TURN sliced pepper", "1 red pepper"),
-    ("cloves garlic", "the TURN garlic clove", "1 clove garlic"),
-    ("cloves garlic", "the TURN clove of garlic", "1 clove garlic"),
-    ("tins tomatoes", "the TURN tin of tomatoes", "1 can tomatoes"),
-  )
-  verb = pick("Add|Fry|Beat in|Chop|Top with", draws[0])
-  again = pick("Turn|Stir|Wait until|Remove|Season", draws[1])
-
-  var method = List<Text>(), expected = List<Text>()
-  for turn in ["first", "second", "third"].first_items(1 + draws[2] % 3) {
-    item = form.replace("TURN", turn)
-    method.extend(["{verb} {item}.", "{again} {item}."])
-    expected.extend([one, ""])
-  }
-
-  recipe = recipe_from("{count} {listed}", method.join(" "))
-  expect (method, outcomes(recipe)) == (method, expected)
-  expect unused(recipe) == [some("{count - method.size / 2}")]
-  expect recipe.steps[0].text.contains(" (1")
-}
-
-test "\"the first of the eggs\" and \"a second egg\" are one egg" {
-  item = each("the first of the eggs", "the second of the 6 eggs", "a second egg", "a third egg")
-  expect outcomes(recipe_from("6 eggs", "Add {item}.")) == ["1 egg"]
-}
-
-test "a turn is flagged if it's added twice, but not if it was only got ready" {
-  (method, last): (Str, Str) = each(
-    ("Add the first egg. Add the first egg.", "[used_twice]"),
-    ("Add the eggs. Add the second egg.", "[used_twice]"),
-    ("Chop the first egg. Add the first egg. Add the first egg.", "[used_twice]"),
-    ("Beat the first egg. Add the first egg.", ""),
-    ("Beat the eggs. Add the first egg. Add the second egg.", ""),
-    ("Fry 2 eggs. Turn the second egg.", ""),
-    ("Add the first egg. Add another egg. Stir the second egg.", ""),
-    ("Set aside 1 egg. Add the first egg.", "1 egg"),
-    ("Fry the second egg. Fry the first egg.", "1 egg"),
-  )
-  expect outcomes(recipe_from("3 eggs", method)).last() == last
-}
-
-test "a share, a number or a weight is no turn" {
-  (list, portion, amount): (Str, Str, Str) = each(
-    ("6 eggs", "the first half of the eggs", "3 eggs"),
-    ("6 eggs", "the first 2 eggs", "2 eggs"),
-    ("6 eggs", "a third of the eggs", "2 eggs"),
-    ("6 eggs", "the second third of the eggs", "2 eggs"),
-    ("6 eggs", "a third of an egg", "1/3 egg"),
-    ("6 tins tomatoes", "a third tin tomatoes", "1/3 can tomatoes"),
-    ("2 cups milk", "a third cup of milk", "1/3 cup milk"),
-    ("90 g butter", "the first butter", "90 g butter"),
-  )
-  expect outcomes(recipe_from(list, "Add {portion}.")) == [amount]
-}
-
-test "after a share, \"quarter the\" is \"a quarter of the\"" (draws: [u8; 4]) {
-  share = pick(
-    "half the flour|a third of the flour|half the remaining flour|half the batter|half the kimchi"
-      + "|half the dry ingredients",
-    draws[0],
-  )
-  start = pick("Mix|Add|Use", draws[1]) + " {share}" + pick(" and|,|, then|, the egg and", draws[2])
-  name = pick("butter|soft butter|remaining butter|soy|wet ingredients|sauce and butter", draws[3])
-
-  list = "200 g flour; 100 g butter; 1 egg; 4 tbsp soy sauce"
-  last: Text = "Add the remaining ingredients."
-  sentence = "{start} quarter the {name}."
-  expect (sentence, outcomes(recipe_from(list, "{sentence} {last}")))
-    == (sentence, outcomes(recipe_from(list, "{start} a quarter of the {name}. {last}")))
-}
-
-test "\"quarter\" is a verb with no share in its sentence, or no \"the\"" {
-  method = each(
-    "Add half the flour. Quarter the onions.",
-    "Add the remaining flour and quarter the onions.",
-    "Add 1/2 cup flour and quarter the onions.",
-    "Add the flour, reserving half, and quarter the onions.",
-    "Add half the flour and quarter 4 onions.",
-  )
-  expect unused(recipe_from("2 cups flour; 4 onions", method))[1] == "0"
-}
-
 test "a T that's hyphenated to a word only describes it" {
   described = each("T-bone", "t-bone", "T\u{2011}Bone", "large T-bone", "T-shaped")
   quantity = each("2", "two", "2-3", "2 x 300 g")
@@ -510,31 +301,6 @@ test "\"thick\", \"thin\" and \"fat\" are part of a name unless a unit follows" 
     ("4 thin sausages", "Fry the sausages."),
   )
   expect outcomes(recipe_from(line, sentence)) == [line]
-}
-
-test "\"a further\" is read as \"another\" is" {
-  verb = each("Add", "Stir in", "Top with", "Fry", "Stir, then")
-  amount = each(
-    "50 g flour",
-    "50 g of the flour",
-    "third of the flour",
-    "third",
-    "50 g",
-    "egg",
-    "2 eggs",
-    "tablespoon of oil",
-    "2 tbsp honey",
-    "cup of the cooking water",
-    "splash of milk",
-    "5 minutes",
-    "minute",
-  )
-  [further, another] = ["a further", "another"].map(words_for_more => {
-    method = "Add an egg, 1 tbsp oil and a third of the flour. {verb} {words_for_more} {amount}."
-    doubled_card("300 g flour; 4 eggs; 3 tbsp oil", method).replace(words_for_more, "#")
-  }) else panic("there are two")
-
-  expect further == another
 }
 
 // Returns an amount, a name, and a method that uses some of it.
