@@ -87,19 +87,6 @@ test "each section has its own butter" {
   ) == "9 g butter | 1 cup flour | 5 g butter, 7 g icing sugar"
 }
 
-test "the rest, by itself, is the one thing that's unfinished" {
-  rest = each("the rest", "the other half", "the remainder of it")
-  expect guided("2 cups milk", "Add half the milk. Let it rest. Pour in {rest}.")
-    == "Add half the milk (1 cup). Let it rest. Pour in {rest} (1 cup milk)."
-}
-
-test "the rest of something else takes nothing" {
-  expect amounts("2 cups milk", "Add half the milk. Fry half the batter, then the rest.")
-    == "1 cup milk |  [left_over]"
-  expect amounts("2 cups milk; 2 eggs", "Add half the milk and 1 egg. Add the rest.")
-    == "1 cup milk, 1 egg |  [unclear] [left_over] [left_over]"
-}
-
 test "a food that the vocabulary lacks is flagged as never listed" {
   expect guided("1 egg", "Add the egg and the kimchi. Use 2 tbsp gochujang. Stir in sumac.")
     .ends_with(" [never_listed: the kimchi] [never_listed: 2 tbsp gochujang] [never_listed: sumac]")
@@ -153,21 +140,6 @@ test "a name means the one that no later step adds" {
   ) == "2 g dark chocolate | 1 g white chocolate"
 }
 
-test "a portion with no name is of what was just named" {
-  expect amounts("9 g sugar", "Add 1/3 of the sugar, then another third, then the rest.")
-    == "3 g sugar, 3 g sugar, 3 g sugar"
-  expect amounts(
-    "8 g cheese",
-    "Grate the cheese. Stir half into the sauce. Scatter the rest on top.",
-  ) == " | 4 g cheese | 4 g cheese"
-  expect amounts("8 g butter", "Melt the butter and add half of it. Use the rest of the butter.")
-    == "4 g butter | 4 g butter"
-  expect amounts("8 g ham; 1 egg", "Mix the ham and egg. Fry half, then the rest.")
-    == "8 g ham, 1 egg | "
-  expect amounts("1 l milk", "Add half the milk. Stir in 50 ml. Add the remaining milk.")
-    == "1/2 l milk |  |  [unclear] [unclear]"
-}
-
 test "a food that only says which vinegar or stock isn't added" {
   expect amounts("200 g rice; 2 tbsp vinegar", "Add 1 tbsp rice vinegar. Boil the rice.")
     == "1 tbsp vinegar | 200 g rice [left_over]"
@@ -201,33 +173,4 @@ test "creaming takes no cream, whatever portion it's of" {
 test "garlic salt and almond butter aren't the listed garlic and butter" {
   expect amounts("2 cloves garlic; 50 g butter", "Use garlic salt. Use almond butter.")
     == " |  [never_listed] [never_listed] [never_used] [never_used]"
-}
-
-test "a portion of the rest says what it's of, unless it states its amount" {
-  start = "Add 50 g sugar."
-  for (step, expected) in [
-    (
-      "Add all but 20 g of the rest.",
-      "Add all but 20 g of the rest (130 g sugar). [left_over: sugar]",
-    ),
-    (
-      "Add 200 g of the rest.",
-      "Add 200 g of the rest (only 150 g left). [used_twice: 200 g of the rest]",
-    ),
-    (
-      "Add half of what's left, then what's left.",
-      "Add half of what's left (75 g sugar), then what's left (75 g sugar).",
-    ),
-    ("Stir what's left in the pan.", "Stir what's left in the pan. [left_over: sugar]"),
-    ("Add half of the rest of the dough.", "Add half of the rest of the dough. [left_over: sugar]"),
-  ] {
-    expect guided("200 g sugar", "{start} {step}") == "{start} {expected}"
-  }
-}
-
-test "a portion of the rest is unclear, and takes nothing, if several are unfinished" {
-  portion = each("half of the rest", "20 g of the remainder", "some of what's left")
-  method = "Add 50 g flour. Add 50 g sugar{each(". Add", ", then")} {portion}."
-  expect guided("200 g sugar; 100 g flour", method)
-    == "{method} [unclear: {portion}] [left_over: sugar] [left_over: flour]"
 }

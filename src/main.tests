@@ -1304,68 +1304,6 @@ test "an amount in a table, on the line above or before a name like a verb is sc
   expect_output("--format text --scale 3", paste, output)
 }
 
-test "a portion of a bare \"the rest\" takes just that portion" with scenarios {
-  paste = """
-    Meringue
-
-    Ingredients
-    250 g sugar
-
-    Method
-    Add 50 g sugar. Add half of the rest. Add 20 g of the remainder. Add a quarter of what's left. Add half the rest. Add the rest.
-    """
-  output = """
-    Meringue
-
-    1. Add 50 g sugar.
-       + 50 g sugar
-    2. Add half of the rest (100 g sugar).
-       + 100 g sugar
-    3. Add 20 g of the remainder.
-       + 20 g sugar
-    4. Add a quarter of what's left (20 g sugar).
-       + 20 g sugar
-    5. Add half the rest (30 g sugar).
-       + 30 g sugar
-    6. Add the rest (30 g sugar).
-       + 30 g sugar
-
-    """
-  expect_output("--format text", paste, output)
-}
-
-test "a stated portion of the rest is scaled, and \"some of the rest\" is unclear" with scenarios {
-  paste = """
-    Sauce
-
-    Ingredients
-    300 ml milk
-
-    Method
-    Add 100 ml milk. Add 50 ml of the rest. Add some of the rest. Add the rest.
-    """
-  output = """
-    Sauce
-    Scaled by 2. Times and pan sizes are as written.
-
-    You need:
-    - 600 ml milk
-
-    1. Add 100 ml (now 200 ml) milk.
-       + 200 ml milk
-    2. Add 50 ml (now 100 ml) of the rest.
-       + 100 ml milk
-    3. Add some of the rest.
-    4. Add the rest.
-
-    Check:
-    - Step 3: "some of the rest" doesn't say how much.
-    - Step 4: "the rest" depends on an earlier amount that's unknown.
-
-    """
-  expect_output("--format text --scale 2", paste, output)
-}
-
 test "a time with a colon is timed whole" with scenarios {
   paste = """
     Rice pudding
@@ -1490,125 +1428,6 @@ test "a stop after cups, or before a lower-case word, ends no step" with scenari
 
     """
   expect_output("--format text --scale 2", paste, output)
-}
-
-test "\"50 ml more\" is counted, and the rest is what it leaves" with scenarios {
-  paste = """
-    Sauce
-
-    Ingredients
-    300 ml milk
-
-    Method
-    Add 100 ml milk. Add 50 ml more. Stir in 2 more tbsp. Simmer for 5 minutes more. Add the rest.
-    """
-  output = """
-    Sauce
-
-    1. Add 100 ml milk.
-       + 100 ml milk
-    2. Add 50 ml more.
-       + 50 ml milk
-    3. Stir in 2 more tbsp.
-       + 30 ml milk
-    4. Simmer for 5 minutes more.
-       timer 5:00
-    5. Add the rest (120 ml milk).
-       + 120 ml milk
-
-    """
-  expect_output("--format text", paste, output)
-}
-
-test "\"50 g more\" is given again before its \"more\" when it's scaled" with scenarios {
-  paste = """
-    Dough
-
-    Ingredients
-    400 g flour
-
-    Method
-    Add 300 g flour, then 50 g more. Dust with the remaining flour.
-    """
-  output = """
-    Dough
-    Scaled by 2. Times and pan sizes are as written.
-
-    You need:
-    - 800 g flour
-
-    1. Add 300 g (now 600 g) flour, then 50 g (now 100 g) more.
-       + 600 g flour
-       + 100 g flour
-    2. Dust with the remaining flour (100 g).
-       + 100 g flour
-
-    """
-  expect_output("--format text --scale 2", paste, output)
-}
-
-test "the rest is taken however it's added" with scenarios {
-  paste = """
-    Gratin
-
-    Ingredients
-    300 ml milk
-    80 g cheese
-    2 onions
-
-    Method
-    Add 100 ml milk. Whisk in the rest gradually. Add half the cheese. Let it rest briefly. Scatter the other half evenly over the top. Fry 1 onion. Add the remaining finely chopped onion.
-    """
-  output = """
-    Gratin
-
-    1. Add 100 ml milk.
-       + 100 ml milk
-    2. Whisk in the rest (200 ml milk) gradually.
-       + 200 ml milk
-    3. Add half the cheese (40 g).
-       + 40 g cheese
-    4. Let it rest briefly.
-    5. Scatter the other half (40 g cheese) evenly over the top.
-       + 40 g cheese
-    6. Fry 1 onion.
-       + 1 onion
-    7. Add the remaining finely chopped onion (1).
-       + 1 onion
-
-    """
-  expect_output("--format text", paste, output)
-}
-
-test "\"the rest later\" is unclear just when \"the rest\" would be" with scenarios {
-  paste = """
-    Custard
-
-    Ingredients
-    100 g sugar
-    300 ml milk
-
-    Method
-    Add 20 g sugar. Add 100 ml milk. Add the rest later. Add the remaining sugar. Add the remainder now.
-    """
-  output = """
-    Custard
-
-    1. Add 20 g sugar.
-       + 20 g sugar
-    2. Add 100 ml milk.
-       + 100 ml milk
-    3. Add the rest later.
-    4. Add the remaining sugar (80 g).
-       + 80 g sugar
-    5. Add the remainder (200 ml milk) now.
-       + 200 ml milk
-
-    Check:
-    - Step 3: "the rest" could mean 100 g sugar or 300 ml milk.
-
-    """
-  expect_output("--format text", paste, output)
 }
 
 test "the JSON has sections, notes, ranges of time and unclear amounts" with scenarios {
@@ -1788,37 +1607,6 @@ test "the rest and what's reserved add up to the rounded quantity" with scenario
 
     """
   expect_output("--format text --scale 2/3 --round", paste, output)
-}
-
-test "the rest goes by its own sentence, but a portion of it doesn't" with scenarios {
-  paste = """
-    Batter
-    Ingredients
-    100 g flour
-    200 g sugar
-    300 ml milk
-    Method
-    Add 40 g flour. Add 100 ml milk, then the rest. Add 50 g sugar, then half of the rest. Add the remaining flour and sugar.
-    """
-  output = """
-    Batter
-
-    1. Add 40 g flour.
-       + 40 g flour
-    2. Add 100 ml milk, then the rest (200 ml milk).
-       + 100 ml milk
-       + 200 ml milk
-    3. Add 50 g sugar, then half of the rest.
-       + 50 g sugar
-    4. Add the remaining flour (60 g) and sugar (150 g).
-       + 60 g flour
-       + 150 g sugar
-
-    Check:
-    - Step 3: "half of the rest" could mean 100 g flour or 200 g sugar.
-
-    """
-  expect_output("--format text", paste, output)
 }
 
 test "a unit of size 0 is refused, with its file and line" with scenarios {

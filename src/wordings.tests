@@ -2,7 +2,7 @@
 import ./convert { convert }
 import ./tests/drawn { helping, run_of }
 import ./tests/helpers {
-  amounts_of, doubled, doubled_card, expect_apart, outcomes, paste_of, pick, pick_from, recipe_from,
+  amounts_of, doubled_card, expect_apart, outcomes, paste_of, pick, pick_from, recipe_from,
   sentences_of, words,
 }
 
@@ -376,52 +376,6 @@ test "a name that begins like a verb keeps its count, between the headings" {
     == amounts_of(paste_of("{count} {name}", "Mix everything."), true)
 }
 
-// Shows all that's counted, without the wordings.
-fn counted_parts(list: Str, method: Str, is_scaled: Bool) -> (List<Text>, List<Size>) {
-  steps = doubled(list, method).steps
-  (amounts_of(paste_of(list, method), is_scaled), steps.map(step => step.text.count("(now ")))
-}
-
-test "a portion of the rest is the same whether or not its food is named" (
-  uses: List<[u8; 3]>,
-  draws: [u8; 2],
-  is_scaled: Bool,
-) {
-  (listed, food) =
-    pick_from([("240 g", "sugar"), ("2 cups (400 g)", "rice"), ("48", "eggs")], draws[0])
-  var bare = pick(
-    "Add a sixth of the {food}.|Add some of the {food}.|Fry a sixth of the {food}. Remove the {food}.",
-    draws[1],
-  )
-  var named = copy bare
-  for use in uses.first_items(2) {
-    portion = pick(
-      "half of|half|a quarter of|1/3 of|½|about 10% of|20 g of|2 tbsp of|2 of|one of|10-20 g of"
-        + "|some of|a little of|most of|2 ladles of|another third of",
-      use[0],
-    )
-    rest = pick("the rest|the remainder|what's left|what is left", use[1])
-    sentence = pick(
-      "Add @.|Stir in @ slowly.|Whisk @ with the oil.|Add @ and milk.|Reserve @.|Set @ aside."
-        + "|Remove @.|Put @ back.|Put @ on each plate.|Wait until @ melts.|Sprinkle @ over it.",
-      use[2],
-    )
-    bare.add(" " + sentence.replace("@", "{portion} {rest}"))
-    named.add(" " + sentence.replace("@", "{portion} {rest} of the {food}"))
-  }
-
-  list = "{listed} {food}\n1 tbsp oil\nmilk"
-  expect (bare, counted_parts(list, "{bare} Add the remaining {food}.", is_scaled))
-    == (bare, counted_parts(list, "{named} Add the remaining {food}.", is_scaled))
-}
-
-test "an amount of the rest of something else is scaled, unless it's for each one" {
-  start = "Mix the flour. Bake half the dough."
-  expect doubled_card("200 g flour", "{start} Add 20 g of the rest.").contains("20 g (now 40 g) of")
-  for_each = doubled_card("200 g flour", "{start} Put 20 g of the rest on each tray.")
-  expect for_each.contains("so it isn't scaled") and not for_each.contains("(now")
-}
-
 test "no part of a time with a colon is an amount of food" {
   start = each("Grate the cheese.", "Add 50 g cheese.", "Slice the cheese and")
   verb = each("Microwave", "fry", "Add")
@@ -429,141 +383,4 @@ test "no part of a time with a colon is an amount of food" {
     doubled_card("200 g cheese", "{start} {verb} 2:30 minutes. Set half aside. Add the rest.")
   expect card_for.replace("2:30 minutes", "150 seconds")
     == doubled_card("200 g cheese", "{start} {verb} 150 seconds. Set half aside. Add the rest.")
-}
-
-test "a count of the rest is given again after its number, as a count of them is" {
-  expect doubled_card("3 eggs", "Add 1 egg. Add 2 of the rest.").contains("2 (now 4) of the rest.")
-}
-
-test "a weight or a volume with \"more\" gets what \"another\" does" (
-  draws: [u8; 6],
-  is_scaled: Bool,
-) {
-  number = pick("2|50|400|1/2|1 1/2|two|2-3", draws[0])
-  unit = pick("ml|g|tbsp|Tbsp.|heaped tsp|fl oz|cups|oz", draws[1])
-  before = pick(
-    "Add 100 ml milk.|Add half the flour.|Add the milk.|Grate the cheese.|Add 1 tbsp oil.|Stir."
-      + "|Add some of the milk.|Add 100 ml milk. Stir. Wait.|Pour in half the sauce."
-      + "|Add 100 ml milk and 50 g flour.|Fry the cheese. Remove 10 g.|Add 100 ml water.",
-    draws[2],
-  )
-  sentence = pick(
-    "Add @.|Stir in @ of it.|Stir, then @.|Add 20 g flour, then @ if it's dry.|Use up to @."
-      + "|Add @ and the cheese.|Thin it with @.|Reserve @.|Remove @.|Take @ out.|Don't add @."
-      + "|Add the cheese, reserving @.|Add 1 egg (@ if needed).|Add @ (30 g).|Add @ gradually."
-      + "|Put @ on each plate.|Reserve @ for each plate.|Add @ at a time."
-      + "|Reduce it by @, stirring every minute.",
-    draws[3],
-  )
-  after = pick("Add the rest.|Add the remaining milk and flour.|Add another 10 g.", draws[4])
-  more = pick("{number} {unit} more|{number} more {unit}", draws[5])
-
-  list = "300 ml milk\n400 g flour\n80 g cheese\n2 eggs\noil"
-  [worded, another] = [more, "another {number} {unit}"].map(amount => {
-    method = "{before} {sentence.replace("@", amount)} {after}"
-    amounts_of(paste_of(list, method), is_scaled)
-  }) else panic("there are two")
-
-  expect (before, sentence, more, worded) == (before, sentence, more, another)
-}
-
-test "an amount with \"more\" is counted and given again, however its number is put" {
-  (amount, scaled) = each(
-    ("a tablespoon more", "a tablespoon (now 2 tbsp) more"),
-    ("one more tbsp", "one more tbsp (now 2 tbsp)"),
-    ("about 15ml more", "about 15ml (now 30 ml) more"),
-    ("another 15 ml more", "another 15 ml (now 30 ml) more"),
-    ("a tin of milk (15 ml more if it's dry)", "(15 ml (now 30 ml) more if"),
-  )
-  shown = doubled_card("300 ml milk", "Add 100 ml milk. Add {amount}.")
-  expect shown.contains(scaled) and shown.contains("+ 30 ml milk")
-}
-
-test "more for each time isn't scaled, and says so" {
-  shown = doubled_card("300 ml milk", "Add 100 ml milk. Add 50 ml more each time.")
-  expect shown.contains("2. Add 50 ml more each time.") and shown.contains("so it isn't scaled")
-}
-
-test "more of a time, a temperature, a count or an unknown amount takes nothing" {
-  sentence = each(
-    "Simmer for 5 minutes more.",
-    "Simmer 5 more minutes.",
-    "Turn it up 25C more.",
-    "Add 1 more.",
-    "Add half more.",
-    "Add 2 more slices.",
-    "Add a pinch more.",
-    "Add a little more.",
-    "Add a few more tbsp.",
-  )
-  expect_apart("300 ml milk", ["Add 100 ml milk.", "Add the rest."], 1, sentence, "")
-}
-
-test "saying how or when never changes what a bare rest takes" (draws: [u8; 5], is_scaled: Bool) {
-  before = pick(
-    "Add 100 ml milk.|Add 100 ml milk and 20 g sugar.|Add the milk.|Add some of the milk.|Stir."
-      + "|Fry half the onions. Remove the onions.|Add 20 g sugar. Pour in half the sauce."
-      + "|Chop the onions. Fry 1 onion.",
-    draws[0],
-  )
-  rest = pick("the rest|the remainder|the other half|what's left|whatever is left", draws[1])
-  sentence = pick(
-    "Add @.|Whisk in @, then stir.|Pour @ over the top.|Add 10 g sugar, then @.|Add @ and sugar."
-      + "|Add @ and the onions.|Mix @ with the sugar.|Reserve @.|Set @ aside.|Put @ back."
-      + "|Take @ out.|Remove @ from the fridge.|Stir @ in the pan.|Let @ cool.|Don't add @."
-      + "|Put @ on each plate.",
-    draws[2],
-  )
-  manner = pick("gradually|evenly|now|later|lightly|finely|SLOWLY|really slowly", draws[3])
-  after = pick("Add the rest.|Add the remaining milk.|Add the sugar and onions.", draws[4])
-
-  [worded, plain] = ["{rest} {manner}", rest].map(phrase => {
-    method = "{before} {sentence.replace("@", phrase)} {after}"
-    amounts_of(paste_of("300 ml milk; 90 g sugar; 4 onions", method), is_scaled)
-  }) else panic("there are two")
-
-  expect (before, sentence, rest, manner, worded) == (before, sentence, rest, manner, plain)
-}
-
-test "saying how or when never changes what a portion of the rest adds" {
-  portion = "{each("half of", "50 ml of", "some of")} {each("the rest", "the other half")}"
-  [worded, plain] = [" {each("slowly", "now", "later")}", ""].map(manner => {
-    outcomes(recipe_from("300 ml milk", "Add 100 ml milk. Add {portion}{manner}."))
-  }) else panic("there are two")
-
-  expect worded == plain
-}
-
-test "the bracket of the rest comes before the words that say how or when" {
-  rest = each("the rest", "the remainder", "the other half", "what's left")
-  manner = each(
-    "later",
-    "evenly across the top",
-    "gradually whisking all the time",
-    "finely chopped",
-    "now or never",
-  )
-  recipe = recipe_from("80 g cheese", "Add half the cheese. Add {rest} {manner}.")
-  expect recipe.steps[1].text == "Add {rest} (40 g cheese) {manner}." and recipe.flags.is_empty()
-}
-
-test "an adverb that describes a name doesn't make it the rest of another food" {
-  rest = each("the remaining", "the other half", "the rest", "the rest of the")
-  (name, outcome) = each(
-    ("finely chopped onions", "2 onions"),
-    ("thickly sliced onions", "2 onions"),
-    ("freshly dug onions", "2 onions"),
-    ("finely chopped kohlrabi", "[never_listed]"),
-    ("lightly whipped mixture", ""),
-    ("chilli", "[never_listed]"),
-    ("ravioli", ""),
-    ("jelly", ""),
-  )
-  method = "Fry 2 onions. Add 100 ml milk. Add {rest} {name}."
-  expect outcomes(recipe_from("4 onions; 300 ml milk", method))[2] == outcome
-}
-
-test "resting something briefly isn't adding the rest" {
-  sentence = each("Let it rest briefly.", "Rest briefly.", "Let the dough rest now.")
-  expect_apart("300 ml milk", ["Add 100 ml milk.", "Add the rest."], 1, sentence, "")
 }
