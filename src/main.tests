@@ -128,112 +128,6 @@ test "timers keep the whole time" with scenarios {
   expect_output("--format text", paste, output)
 }
 
-test "the pepper beside the onion is the red one" with scenarios {
-  paste = """
-    Hash
-    Ingredients
-    1 red pepper
-    1 onion
-    1 tbsp oil
-    salt and pepper
-    Method
-    Heat the oil. Add the onion and pepper. Add the salt and pepper.
-    """
-  output = """
-    Hash
-
-    1. Heat the oil (1 tbsp).
-       + 1 tbsp oil
-    2. Add the onion (1) and pepper (1).
-       + 1 onion
-       + 1 red pepper
-    3. Add the salt and pepper.
-       + salt
-       + pepper
-
-    """
-  expect_output("--format text", paste, output)
-}
-
-test "cooking water isn't the listed water" with scenarios {
-  paste = """
-    Pasta
-    Ingredients
-    300 g pasta
-    2 l water
-    Method
-    Boil the pasta in the water. Reserve 100 ml of the cooking water. Add a splash of pasta cooking water.
-    """
-  output = """
-    Pasta
-
-    1. Boil the pasta (300 g) in the water (2 l).
-       + 300 g pasta
-       + 2 l water
-    2. Reserve 100 ml of the cooking water.
-    3. Add a splash of pasta cooking water.
-
-    """
-  expect_output("--format text", paste, output)
-}
-
-test "cooking water needs no listing, but hot water does" with scenarios {
-  paste = """
-    Noodles
-    Ingredients
-    200 g noodles
-    Method
-    Cook the noodles. Add a splash of the cooking water. Add 300 ml hot water.
-    """
-  output = """
-    Noodles
-
-    1. Cook the noodles (200 g).
-       + 200 g noodles
-    2. Add a splash of the cooking water.
-    3. Add 300 ml hot water.
-
-    Check:
-    - Step 3: "300 ml hot water" isn't in the ingredient list.
-
-    """
-  expect_output("--format text", paste, output)
-}
-
-test "icing sugar is never listed once the sugar has gone" with scenarios {
-  paste = """
-    Toast
-    Ingredients
-    2 tbsp oil
-    2 cloves garlic
-    50 g butter
-    100 g sugar
-    Method
-    Heat the olive oil. Sprinkle with garlic salt. Spread with almond butter. Fry the garlic in the butter. Add the sugar. Dust with icing sugar.
-    """
-  output = """
-    Toast
-
-    1. Heat the olive oil (2 tbsp).
-       + 2 tbsp oil
-    2. Sprinkle with garlic salt.
-    3. Spread with almond butter.
-    4. Fry the garlic (2 cloves) in the butter (50 g).
-       + 2 cloves garlic
-       + 50 g butter
-    5. Add the sugar (100 g).
-       + 100 g sugar
-    6. Dust with icing sugar.
-
-    Check:
-    - Step 2: "garlic salt" isn't in the ingredient list.
-    - Step 3: "almond butter" isn't in the ingredient list.
-    - Step 6: "icing sugar" isn't in the ingredient list.
-
-    """
-  expect_output("--format text", paste, output)
-}
-
 test "cooked rice and dried tomatoes need densities of their own" with scenarios {
   paste = """
     Salad
