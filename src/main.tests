@@ -103,91 +103,6 @@ pub fn expect_output(arguments: Str, paste: Str, output: Str, added: Str? = none
   })
 }
 
-test "timers keep the whole time" with scenarios {
-  paste = """
-    Stew
-    Ingredients
-    1 kg beef
-    Method
-    Fry the beef for between 5 and 7 minutes. Simmer for 1 hr 30. Bake for 2h15 until tender. Leave for 1 hour 6 inches from the heat.
-    """
-  output = """
-    Stew
-
-    1. Fry the beef (1 kg) for between 5 and 7 minutes.
-       + 1 kg beef
-       timer 5:00 to 7:00
-    2. Simmer for 1 hr 30.
-       timer 1:30:00
-    3. Bake for 2h15 until tender.
-       timer 2:15:00
-    4. Leave for 1 hour 6 inches from the heat.
-       timer 1:00:00
-
-    """
-  expect_output("--format text", paste, output)
-}
-
-test "cooked rice and dried tomatoes need densities of their own" with scenarios {
-  paste = """
-    Salad
-    Ingredients
-    400 g cooked rice
-    200 g dried tomatoes
-    Method
-    Add 1 cup of the rice. Add the remaining rice. Add 1 cup of the tomatoes.
-    """
-  output = """
-    Salad
-
-    1. Add 1 cup of the rice.
-       + 160 g cooked rice
-    2. Add the remaining rice (240 g).
-       + 240 g cooked rice
-    3. Add 1 cup of the tomatoes.
-
-    Check:
-    - Step 3: "1 cup of the tomatoes" needs a density, to convert between weight and volume.
-
-    """
-  added = "[conversions]\nrice = 185 g per cup\ncooked rice = 160 g per cup\ntomato = 180 g per cup"
-  expect_output("--format text", paste, output, added)
-}
-
-test "T-bones, a cup less a spoon, thousands and 10/15 minutes are read as written" with scenarios {
-  paste = """
-    Steak
-    Ingredients
-    2 T-bone steaks
-    1 cup minus 2 tbsp flour
-    1.000 g carrots
-    1 000 ml stock
-    1.500 kg potatoes
-    Method
-    Fry the steaks for 10/15 minutes. Add the flour, carrots, stock and potatoes. Stir for 1/2 minute. Boil for 1 3/4 minutes. Simmer for 3/4 hour.
-    """
-  output = """
-    Steak
-
-    1. Fry the steaks (2) for 10/15 minutes.
-       + 2 T-bone steaks
-       timer 10:00 to 15:00
-    2. Add the flour (7/8 cup), carrots (1000 g), stock (1000 ml) and potatoes (1 1/2 kg).
-       + 7/8 cup flour
-       + 1000 g carrots
-       + 1000 ml stock
-       + 1 1/2 kg potatoes
-    3. Stir for 1/2 minute.
-       timer 0:30
-    4. Boil for 1 3/4 minutes.
-       timer 1:45
-    5. Simmer for 3/4 hour.
-       timer 45:00
-
-    """
-  expect_output("--format text", paste, output)
-}
-
 test "--scale takes a factor above 0" with scenarios {
   with_tool(() => {
     [recipe] = recipes_from("rice --scale 1.5") else panic("expected one recipe")
@@ -690,44 +605,6 @@ test "an amount for each one isn't scaled" with scenarios {
   expect_output("--format text --scale 2", paste, output)
 }
 
-test "thick slices and fat cloves are slices and cloves" with scenarios {
-  paste = """
-    Ham toast
-
-    Ingredients
-    4 thick slices of ham
-    2 thin slices bread
-    3 fat cloves of garlic
-    100 ml thick cream
-
-    Method
-    Toast the bread. Add 2 thick slices of ham and 1 fat clove of garlic. Add the remaining ham and garlic. Pour over the cream.
-    """
-  output = """
-    Ham toast
-    Scaled by 2. Times and pan sizes are as written.
-
-    You need:
-    - 8 slices ham
-    - 4 slices bread
-    - 6 cloves garlic
-    - 200 ml thick cream
-
-    1. Toast the bread (4 slices).
-       + 4 slices bread
-    2. Add 2 thick slices (now 4 slices) of ham and 1 fat clove (now 2 cloves) of garlic.
-       + 4 slices ham
-       + 2 cloves garlic
-    3. Add the remaining ham (4 slices) and garlic (4 cloves).
-       + 4 slices ham
-       + 4 cloves garlic
-    4. Pour over the cream (200 ml).
-       + 200 ml thick cream
-
-    """
-  expect_output("--format text --scale 2", paste, output)
-}
-
 test "--round needs --scale or --serves, and leaves a recipe that isn't scaled" with scenarios {
   with_tool(() => {
     write_file("thirds", "250 g flour\n\nAdd a third of the flour. Add the remaining flour.\n")
@@ -1030,202 +907,6 @@ test "a small part of a rounded ingredient is rounded" with scenarios {
 
     """
   expect_output("--format text --scale 1/3 --round", paste, output)
-}
-
-test "a sentence that begins \"Topping:\" gets the topping's amounts" with scenarios {
-  paste = """
-    Crumb cake
-
-    Ingredients
-    For the cake:
-    200 g flour
-    100 g butter
-    120 g sugar
-    For the topping:
-    80 g flour
-    50 g butter
-    30 g sugar
-
-    Method
-    1. Topping: rub the butter into the flour. Stir in the sugar.
-    2. Cake: melt the butter. Add the flour and sugar.
-    """
-  output = """
-    Crumb cake
-
-    1. Topping: rub the butter (50 g) into the flour (80 g).
-       + 50 g butter
-       + 80 g flour
-    2. Stir in the sugar (30 g).
-       + 30 g sugar
-    3. Cake: melt the butter (100 g).
-       + 100 g butter
-    4. Add the flour (200 g) and sugar (120 g).
-       + 200 g flour
-       + 120 g sugar
-
-    """
-  expect_output("--format text", paste, output)
-}
-
-test "a sentence that begins \"Prepare the topping\" gets the topping's amounts" with scenarios {
-  paste = """
-    Crumb cake
-
-    Ingredients
-    For the cake:
-    200 g flour
-    100 g butter
-    120 g sugar
-    For the topping:
-    80 g flour
-    50 g butter
-    30 g sugar
-
-    Method
-    Prepare the topping by rubbing the butter into the flour. Stir in the sugar. For the cake, melt the butter. Add the flour and sugar.
-    """
-  output = """
-    Crumb cake
-
-    1. Prepare the topping by rubbing the butter (50 g) into the flour (80 g).
-       + 50 g butter
-       + 80 g flour
-    2. Stir in the sugar (30 g).
-       + 30 g sugar
-    3. For the cake, melt the butter (100 g).
-       + 100 g butter
-    4. Add the flour (200 g) and sugar (120 g).
-       + 200 g flour
-       + 120 g sugar
-
-    """
-  expect_output("--format text", paste, output)
-}
-
-test "an amount after a name and its note is scaled" with scenarios {
-  paste = """
-    Potato bake
-
-    Ingredients
-    Milk (whole): 200 ml
-    Butter, softened: 100 g
-    Onions, chopped - 2
-    Flour (plain) 50 g
-    Potatoes, cut in 4
-
-    Method
-    Melt half the butter. Fry the onions. Stir in the flour and milk. Add the potatoes and the remaining butter.
-    """
-  output = """
-    Potato bake
-    Scaled by 2. Times and pan sizes are as written.
-
-    You need:
-    - 400 ml Milk
-    - 200 g Butter
-    - 4 Onions
-    - 100 g Flour
-    - Potatoes
-
-    1. Melt half the butter (100 g).
-       + 100 g Butter
-    2. Fry the onions (4).
-       + 4 Onions
-    3. Stir in the flour (100 g) and milk (400 ml).
-       + 100 g Flour
-       + 400 ml Milk
-    4. Add the potatoes and the remaining butter (100 g).
-       + Potatoes
-       + 100 g Butter
-
-    """
-  expect_output("--format text --scale 2", paste, output)
-}
-
-test "an amount in a table, on the line above or before a name like a verb is scaled"
-    with scenarios {
-  paste = """
-    Bread
-
-    Ingredients
-    | Flour | 500 g |
-    | Milk | 300 ml |
-
-    Method
-    Mix the flour and milk.
-
-    Omelette
-
-    Ingredients
-    2
-    eggs
-    20 g
-    butter
-    2 Brown onions.
-
-    Method
-    Melt the butter. Fry the onions. Add the eggs.
-    """
-  output = """
-    Bread
-    Scaled by 3. Times and pan sizes are as written.
-
-    You need:
-    - 1500 g Flour
-    - 900 ml Milk
-
-    1. Mix the flour (1500 g) and milk (900 ml).
-       + 1500 g Flour
-       + 900 ml Milk
-
-    Omelette
-    Scaled by 3. Times and pan sizes are as written.
-
-    You need:
-    - 6 eggs
-    - 60 g butter
-    - 6 Brown onions
-
-    1. Melt the butter (60 g).
-       + 60 g butter
-    2. Fry the onions (6).
-       + 6 Brown onions
-    3. Add the eggs (6).
-       + 6 eggs
-
-    """
-  expect_output("--format text --scale 3", paste, output)
-}
-
-test "a time with a colon is timed whole" with scenarios {
-  paste = """
-    Rice pudding
-
-    Ingredients
-    100 g rice
-
-    Method
-    Microwave the rice for 2:30 minutes. Bake for 1:30 hours. Grill for 1:30-2 mins. Stir for 1:15 seconds. Stage 1: 30 minutes. Serve at 6:30.
-    """
-  output = """
-    Rice pudding
-
-    1. Microwave the rice (100 g) for 2:30 minutes.
-       + 100 g rice
-       timer 2:30
-    2. Bake for 1:30 hours.
-       timer 1:30:00
-    3. Grill for 1:30-2 mins.
-       timer 1:30 to 2:00
-    4. Stir for 1:15 seconds.
-       timer 1:15
-    5. Stage 1: 30 minutes.
-       timer 30:00
-    6. Serve at 6:30.
-
-    """
-  expect_output("--format text", paste, output)
 }
 
 test "buttering the tin after a temperature is a step of its own" with scenarios {

@@ -1,6 +1,8 @@
-// Supplies drawn densities, and expects each to convert its own food and to change nothing else.
-import ./recipe { Recipe }
-import ./tests/helpers { recipe_from, words_with }
+// A density converts its own food, and changes nothing else.
+import server/scenarios
+import ../main { expect_output }
+import ../recipe { Recipe }
+import ./helpers { guided, recipe_from, shown, words_with }
 
 // `densities` has a semicolon between them.
 fn with_densities(list: Str, method: Str, densities: Str) -> Recipe {
@@ -93,4 +95,41 @@ test "with raw and cooked rice both listed, \"the rice\" is the raw one" {
   recipe = with_densities(list, method, densities_for(:known, State.all))
   expect recipe.steps.map(step => step.ingredients[0].display)
     == ["160 g cooked rice", "185 g rice"]
+}
+
+test "a spoonful of what was weighed needs a density" {
+  method = "Melt 2 tbsp butter. Add the remaining butter."
+  expect guided("227 g butter", method)
+    == "{method} [no_density: 2 tbsp butter] [unclear: the remaining butter]"
+
+  vocabulary = words_with("[conversions]\nbutter = 227 g per cup")
+  converted = "Melt 2 tbsp butter. Add the remaining butter (198 5/8 g)."
+  expect shown(recipe_from("227 g butter", method, vocabulary: vocabulary)) == converted
+  expect guided("227 g (1 cup) butter", method) == converted
+}
+
+test "cooked rice and dried tomatoes need densities of their own" with scenarios {
+  paste = """
+    Salad
+    Ingredients
+    400 g cooked rice
+    200 g dried tomatoes
+    Method
+    Add 1 cup of the rice. Add the remaining rice. Add 1 cup of the tomatoes.
+    """
+  output = """
+    Salad
+
+    1. Add 1 cup of the rice.
+       + 160 g cooked rice
+    2. Add the remaining rice (240 g).
+       + 240 g cooked rice
+    3. Add 1 cup of the tomatoes.
+
+    Check:
+    - Step 3: "1 cup of the tomatoes" needs a density, to convert between weight and volume.
+
+    """
+  added = "[conversions]\nrice = 185 g per cup\ncooked rice = 160 g per cup\ntomato = 180 g per cup"
+  expect_output("--format text", paste, output, added)
 }
