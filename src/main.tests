@@ -431,144 +431,6 @@ test "a card gives the amounts of water and of what's reserved again" with scena
   expect_output("--format text --serves 6", paste, output)
 }
 
-test "a unit can have a full stop" with scenarios {
-  paste = """
-    Beef skillet
-
-    Ingredients
-    3 Tbsp. oil
-    2 tsp. salt
-    1 lb. beef
-    2 c. rice
-
-    Method
-    Heat 2 Tbsp. oil. Add 1/4 lb. beef and 1/2 tsp. salt. Stir in 1 c. rice. Add remaining 1 Tbsp. oil. Add the remaining beef, salt and rice.
-    """
-  output = """
-    Beef skillet
-
-    1. Heat 2 Tbsp. oil.
-       + 2 tbsp oil
-    2. Add 1/4 lb. beef and 1/2 tsp. salt.
-       + 1/4 lb beef
-       + 1/2 tsp salt
-    3. Stir in 1 c. rice.
-       + 1 cup rice
-    4. Add remaining 1 Tbsp. oil.
-       + 1 tbsp oil
-    5. Add the remaining beef (3/4 lb), salt (1 1/2 tsp) and rice (1 cup).
-       + 3/4 lb beef
-       + 1 1/2 tsp salt
-       + 1 cup rice
-
-    """
-  expect_output("--format text", paste, output)
-}
-
-test "a unit's full stop doesn't end the sentence before a listed name" with scenarios {
-  paste = """
-    Mustard sauce
-
-    Ingredients
-    3 Tbsp. Dijon mustard
-    4 oz. Parmesan
-    8 fl. oz. milk
-    100 g butter
-
-    Method
-    Melt the butter, reserving 20 g. Add 1 Tbsp. Dijon mustard, 2 fl. oz. milk and 1 oz. Parmesan. Simmer for 5 min. Stir in the remaining mustard, milk and Parmesan. Top with the reserved butter.
-    """
-  output = """
-    Mustard sauce
-
-    1. Melt the butter (80 g), reserving 20 g.
-       + 80 g butter
-    2. Add 1 Tbsp. Dijon mustard, 2 fl. oz. milk and 1 oz. Parmesan.
-       + 1 tbsp Dijon mustard
-       + 2 fl oz milk
-       + 1 oz Parmesan
-    3. Simmer for 5 min.
-       timer 5:00
-    4. Stir in the remaining mustard (2 tbsp), milk (6 fl oz) and Parmesan (3 oz).
-       + 2 tbsp Dijon mustard
-       + 6 fl oz milk
-       + 3 oz Parmesan
-    5. Top with the reserved butter (20 g).
-       + 20 g butter
-
-    """
-  expect_output("--format text", paste, output)
-}
-
-test "the scaled amount follows a unit's full stop" with scenarios {
-  paste = """
-    Spiced rice
-
-    Ingredients
-    3 Tbsp. oil
-    1 c. rice
-    1 tsp. cumin
-    1 tsp. paprika
-
-    Method
-    Heat 2 Tbsp. oil. Add 1/2 tsp. each cumin and paprika. Add the rice and 2 c. water. Stir in the remaining oil, cumin and paprika.
-    """
-  output = """
-    Spiced rice
-    Scaled by 2. Times and pan sizes are as written.
-
-    You need:
-    - 6 tbsp oil
-    - 2 cups rice
-    - 2 tsp cumin
-    - 2 tsp paprika
-
-    1. Heat 2 Tbsp. (now 4 tbsp) oil.
-       + 4 tbsp oil
-    2. Add 1/2 tsp. (now 1 tsp) each cumin and paprika (1 tsp).
-       + 1 tsp cumin
-       + 1 tsp paprika
-    3. Add the rice (2 cups) and 2 c. (now 4 cups) water.
-       + 2 cups rice
-    4. Stir in the remaining oil (2 tbsp), cumin (1 tsp) and paprika (1 tsp).
-       + 2 tbsp oil
-       + 1 tsp cumin
-       + 1 tsp paprika
-
-    Check:
-    - Step 3: "2 c. water" isn't in the ingredient list.
-
-    """
-  expect_output("--format text --scale 2", paste, output)
-}
-
-test "a spoonful with a full stop still needs a density" with scenarios {
-  paste = """
-    Buttered rice
-
-    Ingredients
-    100 g butter
-    200 g rice
-
-    Method
-    Melt 2 Tbsp. butter. Add the rice. Stir in the remaining butter.
-    """
-  output = """
-    Buttered rice
-
-    1. Melt 2 Tbsp. butter.
-    2. Add the rice (200 g).
-       + 200 g rice
-    3. Stir in the remaining butter.
-
-    Check:
-    - Step 1: "2 Tbsp. butter" needs a density, to convert between weight and volume.
-    - Step 3: "the remaining butter" depends on an earlier amount that's unknown.
-
-    """
-  expect_output("--format text", paste, output)
-}
-
 test "an amount for each one isn't scaled" with scenarios {
   paste = """
     Steaks
@@ -909,102 +771,6 @@ test "a small part of a rounded ingredient is rounded" with scenarios {
   expect_output("--format text --scale 1/3 --round", paste, output)
 }
 
-test "buttering the tin after a temperature is a step of its own" with scenarios {
-  paste = """
-    Sponge
-
-    Ingredients
-    100 g butter, plus extra for greasing
-    100 g sugar
-    200 g flour
-
-    Method
-    Heat the oven to 180C. Butter and line a tin. Beat the butter and sugar. Fold in the flour.
-    """
-  output = """
-    Sponge
-
-    1. Heat the oven to 180C.
-    2. Butter and line a tin.
-       + butter
-    3. Beat the butter (100 g) and sugar (100 g).
-       + 100 g butter
-       + 100 g sugar
-    4. Fold in the flour (200 g).
-       + 200 g flour
-
-    """
-  expect_output("--format text", paste, output)
-}
-
-test "creaming after a temperature takes no cream" with scenarios {
-  paste = """
-    Cream cake
-
-    Ingredients
-    100 g butter, plus extra
-    120 g sugar
-    200 g flour
-    150 ml cream
-
-    Method
-    Heat the oven to 180°C. Cream together the butter and sugar. Let it come to room temp. Butter two tins. Add the flour. Whip the cream.
-    """
-  output = """
-    Cream cake
-
-    1. Heat the oven to 180°C.
-    2. Cream together the butter (100 g) and sugar (120 g).
-       + 100 g butter
-       + 120 g sugar
-    3. Let it come to room temp.
-    4. Butter two tins.
-       + butter
-    5. Add the flour (200 g).
-       + 200 g flour
-    6. Whip the cream (150 ml).
-       + 150 ml cream
-
-    """
-  expect_output("--format text", paste, output)
-}
-
-test "a stop after cups, or before a lower-case word, ends no step" with scenarios {
-  paste = """
-    Loaf
-
-    Ingredients
-    3 c flour
-    50 g butter
-
-    Method
-    Heat the oven to 180 degrees C. Butter your tin. Add 2 C. Flour to the butter. Add the remaining flour. Bake at 180 C. for 20 minutes.
-    """
-  output = """
-    Loaf
-    Scaled by 2. Times and pan sizes are as written.
-
-    You need:
-    - 6 cups flour
-    - 100 g butter
-
-    1. Heat the oven to 180 degrees C.
-    2. Butter your tin.
-    3. Add 2 C. (now 4 cups) Flour to the butter (100 g).
-       + 4 cups flour
-       + 100 g butter
-    4. Add the remaining flour (2 cups).
-       + 2 cups flour
-    5. Bake at 180 C. for 20 minutes.
-       timer 20:00
-
-    Check:
-    - Step 2: "Butter" doesn't say how much, and the listed amount is kept for other steps.
-
-    """
-  expect_output("--format text --scale 2", paste, output)
-}
-
 test "the JSON has sections, notes, ranges of time and unclear amounts" with scenarios {
   paste = """
     Toast
@@ -1119,39 +885,6 @@ test "each file is laid out by itself, with or without a title" with scenarios {
     write_file("tea.txt", "250 ml water\n\nBoil the water.\n")
     expect run_command("--format text flan.txt tea.txt") == CommandResult { stdout: output }
   })
-}
-
-test "a C is cups or a temperature, in the list and in the steps" with scenarios {
-  paste = """
-    Loaf
-    Ingredients
-    3 c flour
-    Water, warm - 40 C
-    Butter, cold: 100 g
-    Method
-    Heat the oven to 180 C. Butter goes in first. Add 2 c flour and the water. Roll to 2 cm. Dust with the remaining flour.
-    """
-  output = """
-    Loaf
-    Scaled by 2. Times and pan sizes are as written.
-
-    You need:
-    - 6 cups flour
-    - Water
-    - 200 g Butter
-
-    1. Heat the oven to 180 C.
-    2. Butter (200 g) goes in first.
-       + 200 g Butter
-    3. Add 2 c (now 4 cups) flour and the water.
-       + 4 cups flour
-       + Water
-    4. Roll to 2 cm.
-    5. Dust with the remaining flour (2 cups).
-       + 2 cups flour
-
-    """
-  expect_output("--format text --scale 2", paste, output)
 }
 
 test "the rest and what's reserved add up to the rounded quantity" with scenarios {

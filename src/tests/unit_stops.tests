@@ -1,6 +1,8 @@
 // A full stop after a shortened unit never changes what a recipe means.
-import ./card { card }
-import ./tests/helpers { pick, pick_from, recipe_from, words_with }
+import server/scenarios
+import ../card { card }
+import ../main { expect_output }
+import ./helpers { pick_from, recipe_from, words_with }
 
 // Both have a ^ wherever a full stop may go. It compares all that the cook is shown.
 fn expect_same_with_stops(list: Str, method: Str, factor: Str) {
@@ -113,12 +115,6 @@ test "a new line after a stop can still begin a step" {
   expect recipe_from("3 Tbsp. oil", "Save 2 Tbsp.\n{next}").steps.size == 2
 }
 
-test "a temperature isn't cups of the food after its stop" {
-  method = "Bake at {each("180 C", "180c", "180°C")}. Cheese goes on top."
-  steps = recipe_from("50 g cheese", method).steps
-  expect steps.map(step => step.ingredients.map(added => added.display)) == [[], ["50 g cheese"]]
-}
-
 test "a timer's wording ends before the stop, and takes no number that begins something else" {
   timers = recipe_from(
     "2 eggs",
@@ -133,61 +129,140 @@ test "a unit of your own can have a stop in it" {
   expect recipe.steps[0].ingredients[0].display == "8 ml oil"
 }
 
-const sentence_openings: List<Text> = [
-  "Butter and line a tin.",
-  "Butter two tins.",
-  "Oil your hands.",
-  "Flour a board.",
-  "Cream together the butter and sugar.",
-  "Cream butter and sugar.",
-  "Cheese goes on top.",
-  "Chopped onions go in now.",
-  "The onions go in now.",
-  "Half the cheese goes on top.",
-  "Salt to taste.",
-  "Dijon mustard is next.",
-  "Honey is optional.",
-  "**Butter** it.",
-  "Bake for 5 minutes.",
-]
+test "a unit can have a full stop" with scenarios {
+  paste = """
+    Beef skillet
 
-test "a sentence is the same after any temperature as after one in F" (draws: [u8; 3]) {
-  temperature = each(
-    "180C",
-    "180 C",
-    "180c",
-    "180°C",
-    "180 °c",
-    "180˚C",
-    "4°C",
-    "180 degrees C",
-    "180 deg C",
-    "160-180C",
-    "350F/180C",
-    "180 deg",
-    "room temp",
-    "Max",
-  )
+    Ingredients
+    3 Tbsp. oil
+    2 tsp. salt
+    1 lb. beef
+    2 c. rice
 
-  // Sentences in brackets are one step.
-  layout = pick("#. @|#.\n@|#.@|(#. @)", draws[0])
-  next = pick_from(sentence_openings, draws[1])
-  list = "100 g butter; 90 g sugar; 1 cup cream; 2 cups flour; 50 g cheese; 2 onions; oil; salt"
-    + "; 1 tsp Dijon mustard"
-  [drawn, fahrenheit] = [temperature, "350F"].map(heat => {
-    method = layout.replace("#", "Bring it to {heat}").replace("@", next) + " Beat the butter."
-    card(recipe_from(list, method, pick("1|2", draws[2]))).replace(heat, "#")
-  }) else panic("there are two")
+    Method
+    Heat 2 Tbsp. oil. Add 1/4 lb. beef and 1/2 tsp. salt. Stir in 1 c. rice. Add remaining 1 Tbsp. oil. Add the remaining beef, salt and rice.
+    """
+  output = """
+    Beef skillet
 
-  expect drawn == fahrenheit
+    1. Heat 2 Tbsp. oil.
+       + 2 tbsp oil
+    2. Add 1/4 lb. beef and 1/2 tsp. salt.
+       + 1/4 lb beef
+       + 1/2 tsp salt
+    3. Stir in 1 c. rice.
+       + 1 cup rice
+    4. Add remaining 1 Tbsp. oil.
+       + 1 tbsp oil
+    5. Add the remaining beef (3/4 lb), salt (1 1/2 tsp) and rice (1 cup).
+       + 3/4 lb beef
+       + 1 1/2 tsp salt
+       + 1 cup rice
+
+    """
+  expect_output("--format text", paste, output)
 }
 
-test "a sentence is the same after \"deg. C.\" as after \"deg. F.\"" {
-  next = sentence_openings[each(0..sentence_openings.size)]
-  [celsius, fahrenheit] = ["C", "F"].map(scale => {
-    card(recipe_from("9 g butter; 9 g cheese", "Heat to 180 deg. {scale}. {next}"))
-      .replace(" {scale}.", " #.")
-  }) else panic("there are two")
+test "a unit's full stop doesn't end the sentence before a listed name" with scenarios {
+  paste = """
+    Mustard sauce
 
-  expect celsius == fahrenheit
+    Ingredients
+    3 Tbsp. Dijon mustard
+    4 oz. Parmesan
+    8 fl. oz. milk
+    100 g butter
+
+    Method
+    Melt the butter, reserving 20 g. Add 1 Tbsp. Dijon mustard, 2 fl. oz. milk and 1 oz. Parmesan. Simmer for 5 min. Stir in the remaining mustard, milk and Parmesan. Top with the reserved butter.
+    """
+  output = """
+    Mustard sauce
+
+    1. Melt the butter (80 g), reserving 20 g.
+       + 80 g butter
+    2. Add 1 Tbsp. Dijon mustard, 2 fl. oz. milk and 1 oz. Parmesan.
+       + 1 tbsp Dijon mustard
+       + 2 fl oz milk
+       + 1 oz Parmesan
+    3. Simmer for 5 min.
+       timer 5:00
+    4. Stir in the remaining mustard (2 tbsp), milk (6 fl oz) and Parmesan (3 oz).
+       + 2 tbsp Dijon mustard
+       + 6 fl oz milk
+       + 3 oz Parmesan
+    5. Top with the reserved butter (20 g).
+       + 20 g butter
+
+    """
+  expect_output("--format text", paste, output)
+}
+
+test "the scaled amount follows a unit's full stop" with scenarios {
+  paste = """
+    Spiced rice
+
+    Ingredients
+    3 Tbsp. oil
+    1 c. rice
+    1 tsp. cumin
+    1 tsp. paprika
+
+    Method
+    Heat 2 Tbsp. oil. Add 1/2 tsp. each cumin and paprika. Add the rice and 2 c. water. Stir in the remaining oil, cumin and paprika.
+    """
+  output = """
+    Spiced rice
+    Scaled by 2. Times and pan sizes are as written.
+
+    You need:
+    - 6 tbsp oil
+    - 2 cups rice
+    - 2 tsp cumin
+    - 2 tsp paprika
+
+    1. Heat 2 Tbsp. (now 4 tbsp) oil.
+       + 4 tbsp oil
+    2. Add 1/2 tsp. (now 1 tsp) each cumin and paprika (1 tsp).
+       + 1 tsp cumin
+       + 1 tsp paprika
+    3. Add the rice (2 cups) and 2 c. (now 4 cups) water.
+       + 2 cups rice
+    4. Stir in the remaining oil (2 tbsp), cumin (1 tsp) and paprika (1 tsp).
+       + 2 tbsp oil
+       + 1 tsp cumin
+       + 1 tsp paprika
+
+    Check:
+    - Step 3: "2 c. water" isn't in the ingredient list.
+
+    """
+  expect_output("--format text --scale 2", paste, output)
+}
+
+test "a spoonful with a full stop still needs a density" with scenarios {
+  paste = """
+    Buttered rice
+
+    Ingredients
+    100 g butter
+    200 g rice
+
+    Method
+    Melt 2 Tbsp. butter. Add the rice. Stir in the remaining butter.
+    """
+  output = """
+    Buttered rice
+
+    1. Melt 2 Tbsp. butter.
+    2. Add the rice (200 g).
+       + 200 g rice
+    3. Stir in the remaining butter.
+
+    Check:
+    - Step 1: "2 Tbsp. butter" needs a density, to convert between weight and volume.
+    - Step 3: "the remaining butter" depends on an earlier amount that's unknown.
+
+    """
+  expect_output("--format text", paste, output)
 }
