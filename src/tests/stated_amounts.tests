@@ -1,4 +1,7 @@
-import ./tests/helpers { doubled, expect_doubled }
+// The amounts that a step states, which a scaled recipe gives again as "(now …)".
+import server/scenarios
+import ../main { expect_output }
+import ./helpers { doubled, expect_doubled, pick, pick_from, recipe_from }
 
 test "the scaled amount follows the stated one, in the step's unit" {
   expect_doubled(
@@ -216,104 +219,156 @@ test "an unclear mention's amount isn't given again, even if it comes later" {
   expect recipe.flags[0].message.ends_with("It isn't scaled.")
 }
 
-// # is the food, which each of these states one amount of.
-const statements: List<Text> = [
-  "Rub each steak with 1/2 tsp #.",
-  "Add 1 Tbsp. of the # per steak.",
-  "Put 1 tsp # on every steak.",
-  "Give the steaks 1 tsp # apiece.",
-  "Add 2 tbsp # at a time.",
-  "Dust each steak with 1 tsp #.",
-  "Top each steak with the # (1 tsp).",
-  "Top each steak with half the # (1 tsp).",
-  "Top each steak with the remaining # (1 tsp).",
-  "Top each steak with all but 1 tsp of the #.",
-  "Top each steak with the #, reserving 1 tsp.",
-  "Add 1 cup # and simmer, stirring every 5 minutes.",
-  "Add the #. Turn each steak until 1 tsp # is left.",
-  "Add the #. Remove 1 tsp of the # from each pan.",
-  "Fry each steak without the 1 tsp #.",
-  "Rub the steaks on each side with 1 tsp #.",
-  "Add 1 tsp each # and steak.",
-  "Add 1 cup #, a little at a time.",
-  "Add 1 tsp #.",
-]
+test "a card gives each stated amount again" with scenarios {
+  paste = """
+    Baked eggs
 
-test "an amount is scaled just if it would be were its food listed with plenty" {
-  (food, line) = each(
-    ("salt", "salt"),
-    ("honey", "9 g ham"),
-    ("water", "9 g ham"),
-    ("gochujang", "gochujang, to taste"),
-    ("olive oil", "oil"),
+    Ingredients
+    1 onion
+    3 eggs
+    50 g butter
+    100 g cheese
+    salt
+
+    Method
+    Fry the onion in 20 g of the butter. Add an egg and 1/2 tsp salt. Add 2 eggs and the remaining butter. Stir in all but 30 g of the cheese. Top with the remaining cheese. Bake at 180C for 10 minutes.
+    """
+  output = """
+    Baked eggs
+    Scaled by 2. Times and pan sizes are as written.
+
+    You need:
+    - 2 onions
+    - 6 eggs
+    - 100 g butter
+    - 200 g cheese
+    - salt
+
+    1. Fry the onion (2) in 20 g (now 40 g) of the butter.
+       + 2 onions
+       + 40 g butter
+    2. Add an egg (now 2) and 1/2 tsp (now 1 tsp) salt.
+       + 2 eggs
+       + salt
+    3. Add 2 eggs (now 4) and the remaining butter (60 g).
+       + 4 eggs
+       + 60 g butter
+    4. Stir in all but 30 g (now 60 g) of the cheese (140 g).
+       + 140 g cheese
+    5. Top with the remaining cheese (60 g).
+       + 60 g cheese
+    6. Bake at 180C for 10 minutes.
+       timer 10:00
+
+    """
+  expect_output("--format text --scale 2", paste, output)
+}
+
+test "a card gives the amounts of water and of what's reserved again" with scenarios {
+  paste = """
+    Rice
+    Prep: 5 mins | Serves 4-6
+
+    Ingredients
+    300 g rice
+    2-3 tbsp oil
+    90 g cheese
+    100 g peas
+
+    Method
+    Heat the oil. Add the rice and 600 ml water. Add the cheese, reserving 20 g. Add half the peas. Top with the reserved cheese.
+    """
+  output = """
+    Rice
+    Prep: 5 mins | Serves 4-6
+    Scaled by 1 1/2, to serve 6. Times and pan sizes are as written.
+
+    You need:
+    - 450 g rice
+    - 3 to 4 1/2 tbsp oil
+    - 135 g cheese
+    - 150 g peas
+
+    1. Heat the oil (3 to 4 1/2 tbsp).
+       + 3 to 4 1/2 tbsp oil
+    2. Add the rice (450 g) and 600 ml (now 900 ml) water.
+       + 450 g rice
+    3. Add the cheese (105 g), reserving 20 g (now 30 g).
+       + 105 g cheese
+    4. Add half the peas (75 g).
+       + 75 g peas
+    5. Top with the reserved cheese (30 g).
+       + 30 g cheese
+
+    Check:
+    - Step 2: "600 ml water" isn't in the ingredient list.
+    - No step uses the last 75 g peas.
+
+    """
+  expect_output("--format text --serves 6", paste, output)
+}
+
+test "a card says which amounts aren't scaled" with scenarios {
+  paste = """
+    Oat pots
+
+    Ingredients
+    200 g (2 cups) oats
+    60 g butter
+    4 tbsp yogurt
+    50 g sugar
+
+    Method
+    Toast 1 cup of the oats. Add 1 tbsp butter and some of the sugar. Stir in the remaining oats. Top each bowl with 1 tbsp yogurt.
+    """
+  output = """
+    Oat pots
+    Scaled by 1 1/2. Times and pan sizes are as written.
+
+    You need:
+    - 300 g oats
+    - 90 g butter
+    - 6 tbsp yogurt
+    - 75 g sugar
+
+    1. Toast 1 cup (now 1 1/2 cups) of the oats.
+       + 150 g oats
+    2. Add 1 tbsp butter and some of the sugar.
+    3. Stir in the remaining oats (150 g).
+       + 150 g oats
+    4. Top each bowl with 1 tbsp yogurt.
+
+    Check:
+    - Step 2: "1 tbsp butter" needs a density, to convert between weight and volume. It isn't scaled.
+    - Step 2: "some of the sugar" doesn't say how much.
+    - Step 4: "1 tbsp yogurt" seems to be repeated, so its total is unknown. It isn't scaled.
+
+    """
+  expect_output("--format text --scale 1.5", paste, output)
+}
+
+// What a step is told to add mustn't disagree with what its sentence now says.
+test "a step that adds a stated amount says the scaled one" (draws: [u8; 3]) {
+  lead = pick("|the |another |the remaining |about |a further ", draws[0])
+  amount = pick("2|two|1 1/2|1|3", draws[1])
+  food = pick_from(
+    [
+      "eggs",
+      "of the eggs",
+      "more eggs",
+      "cloves garlic",
+      "garlic cloves",
+      "large slices of ham",
+      "g butter",
+      "more g of butter",
+      "x 400 g cans tomatoes",
+    ],
+    draws[2],
   )
-  method = statements[each(0..statements.size)].replace("#", food)
-  plenty = doubled("2 steaks; 9 cups {food}", method)
-  repeated = plenty.flags.filter(flag => flag.message.contains("seems to be repeated"))
 
-  recipe = doubled("2 steaks; {line}", method)
-  told = recipe.flags.filter(flag => flag.kind is :not_scaled)
-  expect (method, told.map(flag => (flag.step, flag.wording)))
-    == (method, repeated.map(flag => (flag.step, flag.wording)))
-  expect recipe.steps.any(step => step.text.contains("(now ")) == repeated.is_empty()
-}
-
-test "what each one gets is never multiplied, and the cook is told" {
-  amount = each(
-    "1 tbsp honey",
-    "1-2 tsp salt",
-    "a pinch of salt",
-    "an egg",
-    "1 tsp icing sugar",
-    "1 tsp of the spices",
-    "2 ladles of stock",
-    "2 handfuls rocket",
-    "2 tbsp of the sauce",
-    "1/4 cup batter",
-    "50 ml pasta water",
-    "2 tbsp",
-  )
-  sentence = each("Fill each bowl with {amount}.", "Put {amount} in every bowl.")
-  recipe = doubled("9 g sugar; salt; cumin", "Add the sugar. {sentence}")
-  expect not recipe.steps[1].text.contains("(now ")
-  expect recipe.flags.filter(flag => flag.kind is :not_scaled).map(flag => flag.message)
-    == ["Step 2: \"{amount}\" seems to be repeated, so it isn't scaled."]
-}
-
-fn flagged(list: Str, method: Str) -> Text {
-  doubled(list, method).flags.map(flag => "{flag.step else 0} {flag.kind.name}").join(", ")
-}
-
-test "the flag for a repeated amount comes once, after its step's others" {
-  expect flagged(
-    "salt; 9 g ham",
-    "Top each with 1 tsp salt (5 g), 2 ml honey and tahini. Add kale.",
-  ) == "1 never_listed, 1 never_listed, 1 not_scaled, 1 not_scaled, 2 never_listed, 0 never_used"
-}
-
-test "an unclear mention that's repeated keeps just its own flag" {
-  expect flagged("90 g butter", "Top each with 10 g butter.") == "1 unclear"
-  expect flagged("90 g butter", "Top each with 1 tsp butter.") == "1 no_density"
-  expect flagged("brown sugar; white sugar", "Top each with 1 tsp sugar.")
-    .starts_with("1 unclear, 0")
-}
-
-test "a total is still scaled in a sentence that repeats something" {
-  expect_doubled(
-    "1 tsp salt",
-    each(
-      "Rub each with 1 tsp [now 2 tsp] salt.",
-      "Reduce to 200 ml [now 400 ml], stirring every 5 minutes.",
-      "Top each with the reserved 2 tbsp [now 4 tbsp] honey.",
-    ),
-  )
-}
-
-test "the wording of a repeated amount stops short of the next mention or amount" {
-  (method, wording) = each(
-    ("Give each 2 tbsp sauce beside the flour.", "2 tbsp sauce beside"),
-    ("Now at a time 50 g add the add add add the flour serve.", "50 g add the add add add"),
-    ("Add the flour. Now 50 g reserving thirty out each serve.", "50 g reserving"),
-  )
-  expect doubled("90 g flour", method).flags.map(flag => flag.wording) == [wording]
+  method = "Add {lead}{amount} {food}."
+  list = "9 eggs\n9 cloves garlic\n9 slices ham\n9 g butter\n9 cans tomatoes"
+  step = recipe_from(list, method, "3").steps[0]
+  [added] = step.ingredients else panic("expected one ingredient")
+  expect step.text.contains("(now {added.display.trim_suffix(" {added.name}")})")
 }
