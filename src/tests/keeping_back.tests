@@ -116,7 +116,9 @@ test "some is kept back wherever the sentence says so, if a later step asks for 
     ("200 g olives", "a few", "[unclear]", "[unclear]"),
   )
   before = pick("Heat a pan.|Rinse the olives.|Add everything except the olives.", draws[0])
-  if amount == "a few" and before.starts_with("Rinse") { return }  // See the next test.
+
+  // An unknown amount leaves it all with the step that prepared it, which has a test of its own.
+  if amount == "a few" and before.starts_with("Rinse") { return }
   add = adding_olives(draws[1])
   last = pick(
     "Top with the reserved olives.|Add the remaining olives.|Scatter over the rest of the olives.",

@@ -1,9 +1,9 @@
 // A model cook does drawn things in a kitchen, and writes each one down as a step. The converted
 // recipe has to give every step just what the cook used. This is where the rules meet: groups,
 // headings, units, densities, greasing, reserving, taking out and marinades.
-import ./fraction { Fraction }
-import ./recipe { FlagKind, Recipe }
-import ./tests/helpers { pick_from, recipe_from, words_with }
+import ../fraction { Fraction }
+import ../recipe { FlagKind, Recipe }
+import ./helpers { pick_from, recipe_from, words_with }
 
 const with_densities = words_with("[conversions]\nbutter = 8 oz per cup\nflour = 100 g per cup")
 
