@@ -2,8 +2,7 @@
 import ./ingredient { Ingredient, Name }
 import ./measure { Unit }
 import ./phrases { Found, Phrases }
-import ./quantity { skip_any }
-import ./tokens { Token, key_at, tokenize }
+import ./tokens { Token, key_at, skip_any, tokenize }
 import ./vocabulary { FoodId, Vocabulary }
 
 // A long name is shortened to at most this many of its last words.

@@ -1,7 +1,7 @@
 // Tells greasing a tin from putting the same fat on food, by what the verb acts on.
+import ./adverbs { is_adverb }
 import ./cue { is_verb }
-import ./quantity { skip_any }
-import ./tokens { Token, is_word_at, key_at }
+import ./tokens { Token, is_word_at, key_at, skip_separator }
 import ./vocabulary { Role, Vocabulary }
 
 // In tokens. It's enough for "the base and sides of a deep, 9 x 13 inch (3 litre) baking dish".
@@ -44,13 +44,11 @@ fn ends_object(vocabulary: Vocabulary, tokens: [Token], at: Size) -> Bool {
   }
 }
 
-pub fn is_adverb(key: Str) -> Bool { key.ends_with("ly") or key is "well" | "all" | "over" }
-
 // Returns the position after any "and flour" or ", flour and line" that joins a verb.
 pub fn skip_joined_verbs(vocabulary: Vocabulary, tokens: [Token], at: Size) -> Size {
   var end = at
   while end < at + longest_object {
-    verb = skip_any(tokens, skip_any(tokens, end, [","]), ["and"])
+    verb = skip_separator(tokens, end)
     if verb == end or not is_verb(vocabulary, tokens, verb) { break }
     end = verb + 1
   }

@@ -1,4 +1,5 @@
 // What a sentence is doing with an ingredient, going by the words before it.
+import ./adverbs { has_adverb_ending }
 import ./tokens { Token, key_at }
 import ./vocabulary { Role, Vocabulary }
 
@@ -33,7 +34,7 @@ pub fn is_resting(vocabulary: Vocabulary, tokens: [Token], at: Int) -> Bool {
 
 // The key is "" at the start of a sentence.
 pub fn may_precede_verb(key: Str) -> Bool {
-  key is "" | "," | ";" | ":" | "and" | "then" | "to" | "now" or key.ends_with("ly")
+  key is "" | "," | ";" | ":" | "and" | "then" | "to" | "now" or has_adverb_ending(key)
 }
 
 // `before` ends where the mention begins, and `verb` is the position of the last verb in it.

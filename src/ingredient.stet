@@ -5,9 +5,10 @@ import unicode
 import ./fraction { Fraction }
 import ./measure { Equivalence, Measure, Unit }
 import ./phrases { Found }
-import ./quantity { Quantity, most_cups, read_count, read_quantity, read_unit, skip_any }
+import ./quantity { Quantity, read_count, read_quantity, read_unit }
+import ./temperatures { is_listed_temperature }
 import ./tokens {
-  Token, is_word_at, key_at, plural, singular, singular_if_regular, tokenize, wording,
+  Token, is_word_at, key_at, plural, singular, singular_if_regular, skip_any, tokenize, wording,
 }
 import ./vocabulary { FoodId, State, Vocabulary, is_state, state_of }
 
@@ -362,7 +363,7 @@ fn LineReader.unit_before_name(self, at: Size) -> Quantity? {
   unit = try (read_unit(@vocabulary, @tokens, at) else @unknown_unit(at, Fraction.of(1)))
   is_count = unit.meaning.dimension is :count(_) and is_word_at(@tokens, unit.end)
   if not is_count and key_at(@tokens, unit.end) != "of" { return none }
-  Quantity { measure: Measure { amount: Fraction.of(1), unit: unit.meaning }, end: unit.end }
+  Quantity.one_of(unit.meaning, unit.end)
 }
 
 // In "2 mugs of rice", a mug is something to count, whether or not the vocabulary has it.

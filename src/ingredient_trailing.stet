@@ -115,10 +115,9 @@ fn LineReader.amount_at(self, at: Size) -> Quantity? {
   is_other = (unit.is_item() and is_prose)
     or last is "%" | "a" | "an"
     or (last == "x" and @tokens.get(quantity.end)?.kind == :numeral)
-    or key_at(@tokens, quantity.end) is "°" | "degree" | "f"
+    or is_listed_temperature(@tokens, quantity)
     or @vocabulary.seconds.find(@tokens, quantity.end) is not none
-    or (last == "c" and quantity.measure.amount.exceeds(most_cups))
-    or (unit.name is "cm" | "inch" and last != "piece" and is_word_at(@tokens, quantity.end))
+    or (unit.is_length() and last != "piece" and is_word_at(@tokens, quantity.end))
   if is_other { none } else { quantity }
 }
 
@@ -127,5 +126,5 @@ fn LineReader.lone_unit(self, at: Size) -> Quantity? {
   unit = try read_unit(@vocabulary, @tokens, at)
   is_one = unit.meaning.dimension is :count(_) and not @tokens[unit.end - 1].is_plural
   if not is_one or is_word_at(@tokens, unit.end) { return none }
-  Quantity { measure: Measure { amount: Fraction.of(1), unit: unit.meaning }, end: unit.end }
+  Quantity.one_of(unit.meaning, unit.end)
 }

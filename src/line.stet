@@ -4,10 +4,10 @@ import ./catalog { Catalog }
 import ./clocks { is_clock, join_clocks }
 import ./ingredient { parse_line }
 import ./lone_amounts { is_lone_amount }
-import ./quantity { read_count, skip_any }
+import ./quantity { read_count }
 import ./sentences { split_sentences }
 import ./timers { read_time }
-import ./tokens { Token, is_capitalized, is_word_at, key_at, tokenize, wording }
+import ./tokens { Token, is_capitalized, is_word_at, key_at, skip_any, tokenize, wording }
 import ./vocabulary { Role, Vocabulary }
 
 // In tokens. A longer line is taken for prose.

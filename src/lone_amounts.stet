@@ -1,7 +1,7 @@
 // A web page may paste an amount on one line, and its name on the next.
 import ./ingredient { parse_line }
-import ./quantity { read_count, read_number, read_quantity, skip_any }
-import ./tokens { Token, tokenize }
+import ./quantity { read_count, read_number, read_quantity }
+import ./tokens { Token, skip_any, tokenize }
 import ./vocabulary { Vocabulary }
 
 // In tokens. It's enough for "about 1 1/2 to 2 fl. oz. (60 ml) of warm".

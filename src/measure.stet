@@ -19,7 +19,12 @@ pub fn Unit.item() -> Unit {
 
 pub fn Unit.is_item(self) -> Bool { @name.is_empty() }
 
+// The vocabulary has these as counts, since nothing converts them.
+pub fn Unit.is_length(self) -> Bool { @name is "cm" | "inch" }
+
 pub fn Unit.is_g_or_ml(self) -> Bool { @dimension is not :count(_) and @size == Fraction.of(1) }
+
+pub fn Measure.one_of(take unit: Unit) -> Measure { Measure { amount: Fraction.of(1), unit } }
 
 pub fn Measure.text(self, factor: Fraction? = none) -> Text {
   amount = @amount.scaled(factor)

@@ -6,21 +6,24 @@ part mentions_runs
 part mentions_turns
 part mentions_unlisted
 
+import ./adverbs { has_adverb_ending, is_adverb, is_manner }
 import ./catalog { Candidate, Catalog, IngredientId, Target }
-import ./cookware { is_adverb, is_smeared_on_cookware, skip_cookware, skip_joined_verbs }
+import ./cookware { is_smeared_on_cookware, skip_cookware, skip_joined_verbs }
 import ./cue { Cue, is_resting, is_verb, read_cue }
 import ./fraction { Fraction }
 import ./layout { Passage }
-import ./measure { Measure, Unit }
+import ./measure { Unit }
 import ./motion { Motion, read_motion, sets_aside }
 import ./phrases { Found }
 import ./portion { Lead, Portion, read_lead }
 import ./quantity {
-  Quantity, is_proper, read_more, read_number, read_quantity, read_range, read_unit, skip_any,
+  Quantity, is_proper, read_more, read_number, read_quantity, read_range, read_unit,
 }
 import ./sentences { tokenize_step }
-import ./stops { is_celsius }
-import ./tokens { Token, is_word_at, key_at, tokenize, wording }
+import ./temperatures { is_celsius, may_be_celsius }
+import ./tokens {
+  Token, is_word_at, key_at, skip_any, skip_separator, skip_separator_back, tokenize, wording,
+}
 import ./vocabulary { Role, Vocabulary }
 
 pub data Mention {
@@ -380,7 +383,7 @@ fn Scanner.motion_for(self, lead: Lead, end: Size) -> Motion? {
 fn Scanner.list_end(self, end: Size) -> Size {
   var last = end
   loop {
-    next = skip_any(@tokens, skip_any(@tokens, last, [","]), ["and"])
+    next = skip_separator(@tokens, last)
     if next == last { break }
     last = @name_at(@vocabulary.skip_all(:article, @tokens, next))?.end else break
   }
@@ -392,9 +395,7 @@ fn Scanner.list_end(self, end: Size) -> Size {
 // them.
 fn Scanner.is_in_list(self, lead: Lead) -> Bool {
   if lead.is_inherited { return true }
-  not @mentions.is_empty()
-    and lead.start > @floor
-    and skip_any(@tokens, skip_any(@tokens, @floor, [","]), ["and"]) == lead.start
+  not @mentions.is_empty() and lead.start > @floor and skip_separator(@tokens, @floor) == lead.start
 }
 
 fn Scanner.lead_before(self, at: Size) -> Lead {
@@ -429,7 +430,7 @@ fn Scanner.is_greasing_verb(self, at: Size, end: Size) -> Bool {
 fn Scanner.is_verb(self, at: Size, end: Size) -> Bool {
   before = key_at(@tokens, at - 1)
   is_action = @vocabulary.has(:action, @tokens, at)
-  follows_adverb = before == "now" or before.ends_with("ly")
+  follows_adverb = before == "now" or has_adverb_ending(before)
   if end > at + 1 or not (@begins_clause(at) or (is_action and follows_adverb)) { return false }
 
   next = key_at(@tokens, end)
@@ -485,12 +486,7 @@ fn Scanner.read_part(self, at: Size, edit portion: Portion) -> Size {
   unit =
     @vocabulary.units.find(@tokens, at) else return @vocabulary.skip(:part, @tokens, at) else at
   if unit.meaning.dimension is not :count(_) { return at }
-  if portion is :one {
-    portion = :measured(Quantity {
-      measure: Measure { amount: Fraction.of(1), unit: Unit.item() },
-      end: at,
-    })
-  }
+  if portion is :one { portion = :measured(Quantity.one_of(Unit.item(), at)) }
 
   if edit portion is :measured(quantity) and quantity.measure.unit.is_item() {
     quantity.measure.unit = unit.meaning

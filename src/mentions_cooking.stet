@@ -39,7 +39,7 @@ fn Scanner.reference_at(self, at: Size) -> Reference? {
   }
 
   is_over = not is_word_at(@tokens, at) or @vocabulary.has(:connector, @tokens, at)
-  if is_over or key.ends_with("ly") { :implied } else { none }
+  if is_over or has_adverb_ending(key) { :implied } else { none }
 }
 
 // Returns false for the "brown" of "until golden brown".

@@ -104,13 +104,14 @@ fn Scanner.kept_amount(self, at: Size) -> (Portion, Size)? {
 // The amount is from `start` to `end`, and doesn't say what it's of. Returns true for the gap in
 // "leaving 2 cm between them", and for the water in "drain the pasta, reserving a cup".
 fn Scanner.is_of_something_else(self, kept: Portion, lead: Lead, start: Size, end: Size) -> Bool {
-  unit = if kept is :measured(quantity) { quantity.measure.unit.name } else { none }
-  is_gap = unit is some("cm" | "inch")
-    or (unit == ""
+  unit = if kept is :measured(quantity) { quantity.measure.unit } else { none }
+  is_count = unit?.is_item() == true
+  is_gap = unit?.is_length() == true
+    or (is_count
       and key_at(@tokens, start - 1) == "leaving"
       and key_at(@tokens, end) is "in" | "around" | "at" | "between")
   is_liquid =
-    key_at(@tokens, lead.start - 1) is "drain" | "strain" and kept is not :share(_) and unit != ""
+    key_at(@tokens, lead.start - 1) is "drain" | "strain" and kept is not :share(_) and not is_count
   is_gap or is_liquid
 }
 

@@ -49,7 +49,7 @@ fn Scanner.follows_salt(self, lead: Lead) -> Bool {
 }
 
 fn Scanner.precedes_salt(self, end: Size) -> Bool {
-  next = skip_any(@tokens, skip_any(@tokens, end, [","]), ["and"])
+  next = skip_separator(@tokens, end)
   if next == end { return false }
   var at = @vocabulary.skip_all(:descriptor, @tokens, @vocabulary.skip_all(:article, @tokens, next))
   while @is_unknown(at) { at += 1 }  // "flaky sea salt"

@@ -31,11 +31,6 @@ fn Scanner.run_before(self, start: Size, limit: Size) -> Run? {
   none
 }
 
-fn skip_separator_back(tokens: [Token], at: Size) -> Size {
-  before_and = if key_at(tokens, at - 1) == "and" { at - 1 } else { at }
-  if key_at(tokens, before_and - 1) == "," { before_and - 1 } else { before_and }
-}
-
 fn Scanner.may_be_in_name(self, at: Size) -> Bool {
   is_word_at(@tokens, at)
     and not [Role.article, :connector, :rest, :reserved, :repeat].any(

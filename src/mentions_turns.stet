@@ -25,7 +25,7 @@ fn Scanner.read_turn(self, at: Size, name: Found<Target>) -> Lead? {
   is_counted =
     candidates.any(candidate => @catalog.ingredients[candidate.id].quantity?.measure.unit == unit)
   if not is_counted { return none }
-  one = Quantity { measure: Measure { amount: Fraction.of(1), unit }, end: place + 1 }
+  one = Quantity.one_of(unit, place + 1)
   Lead { start: place - 1, portion: :measured(one), is_definite, is_further: true, turn }
 }
 

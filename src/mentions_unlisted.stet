@@ -79,10 +79,7 @@ fn Scanner.bare_rest_end(self, at: Size) -> Size? {
 fn Scanner.skip_manner(self, at: Size) -> Size {
   var end = at
   while @tokens.get(end) is some(token) {
-    // "Ravioli" has a key that ends in "ly".
-    word = @text[token.start..token.end].lower_ascii()
-    is_manner = word is "now" | "later" or (word.ends_with("ly") and word is not "jelly" | "belly")
-    if not is_manner or @name_at(end) is not none { break }
+    if not is_manner(@text[token.start..token.end]) or @name_at(end) is not none { break }
     end += 1
   }
 
@@ -227,7 +224,7 @@ fn Scanner.is_in_quantity(self, lead: Lead, at: Size) -> Bool {
 fn Scanner.is_unknown(self, at: Size) -> Bool {
   if not is_word_at(@tokens, at) or @name_at(at) is not none { return false }
   key = @tokens[at].key
-  is_grammar = key.size < 3 or key.ends_with("ly") or key.ends_with("ing") or key == "another"
+  is_grammar = key.size < 3 or has_adverb_ending(key) or key.ends_with("ing") or key == "another"
   not is_grammar
     and not is_amount_word(@vocabulary, @tokens, at)
     and not @vocabulary.knows(@tokens, at)
@@ -248,6 +245,6 @@ fn is_amount_word(vocabulary: Vocabulary, tokens: [Token], at: Size) -> Bool {
 fn Scanner.is_measure_of_food(self, lead: Lead, at: Size) -> Bool {
   :measured(quantity) = lead.portion else return false
   if quantity.measure.unit.is_item() { return false }
-  last = key_at(@tokens, at - 1)
-  last == "of" or (quantity.measure.unit.dimension is not :count(_) and last != "c")
+  key_at(@tokens, at - 1) == "of"
+    or (quantity.measure.unit.dimension is not :count(_) and not may_be_celsius(@tokens, at - 1))
 }

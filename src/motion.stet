@@ -1,7 +1,6 @@
 // Whether a sentence takes something out or puts it back, going by the words on both sides of it.
 import ./cookware { skip_cookware }
-import ./quantity { skip_any }
-import ./tokens { Token, key_at }
+import ./tokens { Token, key_at, skip_any }
 import ./vocabulary { Role, Vocabulary }
 
 // In tokens. It's enough for "take out and set aside".

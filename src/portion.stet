@@ -1,9 +1,10 @@
 // Reads the words before an ingredient's name that say how much of it is meant.
 import ./cue { is_resting, may_precede_verb }
 import ./fraction { Fraction }
-import ./measure { Measure, Unit }
-import ./quantity { Quantity, is_proper, read_quantity, skip_any }
-import ./tokens { Token, is_word_at, key_at }
+import ./measure { Unit }
+import ./quantity { Quantity, is_proper, read_quantity }
+import ./temperatures { may_be_celsius }
+import ./tokens { Token, is_word_at, key_at, skip_any }
 import ./vocabulary { Role, Vocabulary }
 
 // In tokens. It's enough for "about two 400 g (14 oz) tins of the finely chopped".
@@ -256,8 +257,7 @@ fn Words.is_adjective(self, vocabulary: Vocabulary, tokens: [Token], at: Size) -
   if @unknown_count > 0 or vocabulary.has(:article, tokens, at + 1) { return false }
   if not [Role.cook, :prepare].any(role => vocabulary.has(role, tokens, at)) { return false }
 
-  // "180 C" is a temperature.
-  is_measured = @amount()?.measure.unit.is_item() == false and key_at(tokens, at - 1) != "c"
+  is_measured = @amount()?.measure.unit.is_item() == false and not may_be_celsius(tokens, at - 1)
   is_measured or vocabulary.has(:article, tokens, at - 1)
 }
 
@@ -269,8 +269,7 @@ fn Words.amount(self) -> Quantity? {
 
   // "The can of tomatoes" is just the tomatoes.
   if @quantity is none and @before.has(:article) and not @has(:rest) { return none }
-  var quantity = @quantity
-    else Quantity { measure: Measure { amount: Fraction.of(1), unit }, end: 0 }
+  var quantity = @quantity else Quantity.one_of(unit, 0)
   quantity.measure.unit = unit
   quantity
 }

@@ -2,7 +2,7 @@
 import ./fraction { Fraction }
 import ./measure { Equivalence, Measure, Unit }
 import ./phrases { Found }
-import ./tokens { Token, key_at }
+import ./tokens { Token, key_at, skip_any }
 import ./vocabulary { Vocabulary }
 
 // For a range, `high` is its upper end and `low` its lower.
@@ -15,10 +15,11 @@ pub data Quantity {
   end: Size,
 }
 
-pub fn is_proper(number: Fraction) -> Bool { Fraction.of(1).exceeds(number) }
+pub fn Quantity.one_of(take unit: Unit, end: Size) -> Quantity {
+  Quantity { measure: Measure.one_of(unit), end }
+}
 
-// Any more C is a temperature.
-pub const most_cups = Fraction.of(20)
+pub fn is_proper(number: Fraction) -> Bool { Fraction.of(1).exceeds(number) }
 
 const ten = Fraction.of(10)
 const hundred = Fraction.of(100)
@@ -131,11 +132,6 @@ fn skip_of_a(tokens: [Token], at: Size) -> Size {
   if key_at(tokens, article) is "a" | "an" { article + 1 } else { at }
 }
 
-// Skips one token, if it's one of these.
-pub fn skip_any(tokens: [Token], at: Size, keys: [Str]) -> Size {
-  if keys.has(key_at(tokens, at)) { at + 1 } else { at }
-}
-
 // Reads a unit, with any descriptors before it, as in "heaped tbsp."
 pub fn read_unit(vocabulary: Vocabulary, tokens: [Token], at: Size) -> Found<Unit>? {
   var unit = try vocabulary.units.find(tokens, vocabulary.skip_all(:descriptor, tokens, at))
@@ -208,7 +204,7 @@ fn Quantity.read_package(edit self, vocabulary: Vocabulary, tokens: [Token]) -> 
   true
 }
 
-fn Quantity.one(self) -> Measure { Measure { amount: Fraction.of(1), unit: @measure.unit } }
+fn Quantity.one(self) -> Measure { Measure.one_of(@measure.unit) }
 
 // Reads the rest of "1 cup plus 2 tbsp", "a cup and a half", "1 lb 2 oz" or "100g-150g".
 fn Quantity.read_second_measure(edit self, vocabulary: Vocabulary, tokens: [Token]) {
@@ -271,7 +267,7 @@ pub fn Quantity.read_container(
   has_name = is_after_name or tokens.get(unit.end)?.kind == :word
   if unit.meaning.dimension is not :count(_) or not has_name or tokens[@end].is_plural { return }
 
-  size = replace(edit @measure, Measure { amount: Fraction.of(1), unit: unit.meaning })
+  size = replace(edit @measure, Measure.one_of(unit.meaning))
   @equivalences.push(Equivalence { one: @measure, other: size })
   @end = unit.end
 }

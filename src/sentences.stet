@@ -3,7 +3,8 @@ import unicode
 import ./catalog { Catalog }
 import ./clocks { join_clocks }
 import ./leaving_out { respell_leaving_out }
-import ./stops { ends_after_temperature, is_time_stop, is_unit_stop, unit_ends_sentence }
+import ./stops { is_time_stop, is_unit_stop, unit_ends_sentence }
+import ./temperatures { ends_after_temperature, may_be_celsius }
 import ./tokens { Token, is_capitalized, key_at, tokenize }
 import ./vocabulary { Vocabulary }
 
@@ -14,7 +15,7 @@ pub fn tokenize_step(vocabulary: Vocabulary, sentence: Str) -> List<Token> {
   var tokens = tokenize(sentence)
   for at in 1..tokens.size {
     // "(Heat to 180C. The ham goes in.)" is one step, but it has no cups of ham.
-    if ends_after_temperature(sentence, tokens, at) and tokens[at - 1].key == "c" {
+    if ends_after_temperature(sentence, tokens, at) and may_be_celsius(tokens, at - 1) {
       tokens[at - 1].key = "°"
     }
 

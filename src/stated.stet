@@ -2,6 +2,7 @@
 // recipe has to give each amount again.
 part stated_apart
 
+import ./adverbs { has_adverb_ending }
 import ./catalog { Catalog }
 import ./cookware { skip_cookware }
 import ./cue { Cue, read_cue }
@@ -9,11 +10,10 @@ import ./fraction { Fraction }
 import ./ledger { Reading }
 import ./measure { Measure, Unit }
 import ./mentions { repeats }
-import ./quantity {
-  Quantity, is_proper, most_cups, read_more, read_number, read_quantity, read_unit, skip_any,
-}
+import ./quantity { Quantity, is_proper, read_more, read_number, read_quantity, read_unit }
 import ./sentences { tokenize_step }
-import ./tokens { Token, is_word_at, key_at, plural, singular_if_regular, wording }
+import ./temperatures { is_stated_in_c, is_stated_temperature }
+import ./tokens { Token, is_word_at, key_at, plural, singular_if_regular, skip_any, wording }
 import ./vocabulary { Role, Vocabulary }
 
 pub data Stated {
@@ -140,7 +140,7 @@ fn Finder.owner_after(self, at: Size) -> Size? {
 fn Finder.amount_at(self, at: Size, limit: Size) -> Quantity? {
   tokens = @tokens[..limit]
   if tokens[at].key == "another" and read_number(@vocabulary, tokens, at + 1) is none {
-    return one_of(Unit.item(), at + 1)
+    return Quantity.one_of(Unit.item(), at + 1)
   }
 
   // "A scant 1/2 cup" or "a 1/2 cup of" isn't a pack of that size.
@@ -150,10 +150,6 @@ fn Finder.amount_at(self, at: Size, limit: Size) -> Quantity? {
   if is_pack and is_measure and @is_a(at) { none } else { quantity }
 }
 
-fn one_of(take unit: Unit, end: Size) -> Quantity {
-  Quantity { measure: Measure { amount: Fraction.of(1), unit }, end }
-}
-
 fn Finder.is_a(self, at: Size) -> Bool { key_at(@tokens, at) is "a" | "an" }
 
 // Reads the "tablespoon" of "the remaining tablespoon of oil".
@@ -161,7 +157,7 @@ fn Finder.lone_unit(self, at: Size, span: Span) -> Quantity? {
   unit = try @vocabulary.units.find(@tokens, at)
   measure = try @readings[span.owner].mention.lead.quantity()?.measure
   if unit.meaning == measure.unit and unit.end <= span.name {
-    one_of(unit.meaning, unit.end)
+    Quantity.one_of(unit.meaning, unit.end)
   } else {
     none
   }
@@ -186,7 +182,7 @@ fn Finder.in_lead(self, at: Size, quantity: Quantity, span: Span) -> Quantity? {
   }
 
   if lead.portion is :one {
-    return if @counts_one(span) { one_of(Unit.item(), span.end) } else { none }
+    return if @counts_one(span) { Quantity.one_of(Unit.item(), span.end) } else { none }
   }
 
   // The "a" of "an extra 2 eggs" isn't their number.
@@ -220,24 +216,13 @@ fn Finder.measures_food(self, quantity: Quantity, span: Span) -> Bool {
   unit = quantity.measure.unit
   is_listed = @readings[span.owner].mention.is_of_list()  // "rice paper" or "oven chips"
   if not is_listed and names_equipment(@tokens[span.name..span.end]) { return false }
-  if is_length(unit) {
+  if unit.is_length() {
     return has_drawn(@readings[span.owner]) or @tokens[quantity.end - 1].key == "piece"
   }
 
   is_size = unit.dimension is not :count(_)
     and @vocabulary.units.find(@tokens[..span.name], quantity.end) is not none
-  not is_size and not @is_temperature(quantity)
-}
-
-fn is_length(unit: Unit) -> Bool { unit.name is "cm" | "inch" }
-
-fn Finder.is_temperature(self, quantity: Quantity) -> Bool {
-  @is_in_c(quantity) and quantity.measure.amount.exceeds(most_cups)
-}
-
-// It may end with a full stop.
-fn Finder.is_in_c(self, quantity: Quantity) -> Bool {
-  [1, 2].any(back => key_at(@tokens, quantity.end - back) == "c")
+  not is_size and not is_stated_temperature(@tokens, quantity)
 }
 
 fn has_drawn(reading: Reading) -> Bool {

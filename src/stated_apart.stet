@@ -30,7 +30,9 @@ fn Finder.apart(self, at: Size, quantity: Quantity, owner: Size?) -> Quantity? {
     return @in_unknown_unit(at, amount) else @counted(at, amount, owner)
   }
 
-  if is_length(unit) or @is_temperature(amount) or @is_size_before(at) { return none }
+  if unit.is_length() or is_stated_temperature(@tokens, amount) or @is_size_before(at) {
+    return none
+  }
 
   is_of = key_at(@tokens, amount.end) == "of"
   phrase = @phrase_at(skip_any(@tokens, amount.end, ["of"]))
@@ -83,7 +85,7 @@ fn Finder.phrase_at(self, start: Size) -> [Token] {
 fn Finder.ends_phrase(self, at: Size) -> Bool {
   token = @tokens.get(at) else return true
   token.kind is :symbol
-    or (token.key.ends_with("ly") and not @vocabulary.has(:descriptor, @tokens, at + 1))
+    or (has_adverb_ending(token.key) and not @vocabulary.has(:descriptor, @tokens, at + 1))
     or [Role.connector, :extra, :repeat].any(role => @vocabulary.has(role, @tokens, at))
     or token.key is "back" | "aside"
 }
@@ -122,7 +124,7 @@ fn Finder.is_vessel(self, at: Size) -> Bool {
 // Nothing says what the amount is of, as in "reduce to 200 ml" or "lay 3 sheets on top".
 fn Finder.is_food_alone(self, at: Size, amount: Quantity) -> Bool {
   is_pace = @vocabulary.has(:repeat, @tokens, @bare_more_end(at) else amount.end)
-  if is_pace or @is_in_c(amount) { return false }
+  if is_pace or is_stated_in_c(@tokens, amount) { return false }
   if @is_added_or_kept(at) { return true }
 
   // "Stir with a teaspoon" and "pour into 4 cups" add nothing.
@@ -147,7 +149,7 @@ fn Finder.is_food_before(self, at: Size, amount: Quantity, phrase: [Token]) -> B
 
   // "2 handfuls rocket" may be of a food that the vocabulary lacks.
   is_unknown_food = not @vocabulary.knows(phrase, 0)
-    and not @is_in_c(amount)
+    and not is_stated_in_c(@tokens, amount)
     and not @is_a(at)
     and not @is_divided(at)
   @names_food(phrase) or is_unknown_food or @is_food_alone(at, amount)

@@ -1,8 +1,8 @@
 // Tells the full stop of "2 Tbsp. oil" from the end of a sentence.
 import ./catalog { Catalog }
 import ./cookware { skip_cookware, skip_joined_verbs }
-import ./fraction { Fraction }
-import ./quantity { most_cups, read_number, read_quantity }
+import ./quantity { read_number, read_quantity }
+import ./temperatures { is_celsius }
 import ./tokens { Token, is_capitalized, is_word_at, key_at }
 import ./vocabulary { Vocabulary }
 
@@ -21,29 +21,6 @@ pub fn is_unit_stop(vocabulary: Vocabulary, text: Str, tokens: [Token], at: Size
 
 pub fn is_time_stop(vocabulary: Vocabulary, tokens: [Token], at: Size) -> Bool {
   vocabulary.seconds.find(tokens, at - 1) is not none
-}
-
-// Returns true for the end of "180C", "4°C" or "at 180c", and false for that of "add 24 c".
-pub fn is_celsius(text: Str, tokens: [Token], at: Size) -> Bool {
-  if tokens[at].key != "c" { return false }
-  before = key_at(tokens, at - 1)
-  if before is "°" | "degree" | "deg" { return true }
-  Fraction.parse(before)?.exceeds(most_cups) == true
-    and (is_capitalized(text[tokens[at].start..]) or key_at(tokens, at - 2) is "at" | "to")
-}
-
-// Returns true for the full stop of "180C." or "room temp." before a capital. No amount of food can
-// go on after that, so it doesn't matter what the next word is.
-pub fn ends_after_temperature(text: Str, tokens: [Token], at: Size) -> Bool {
-  if at == 0 or tokens[at].key != "." { return false }
-  next = tokens.get(at + 1) else return false
-  last = tokens[at - 1].key
-  follows_degrees =
-    key_at(tokens, at - 2) == "˚" or (key_at(tokens, at - 3) == "deg" and tokens[at - 2].key == ".")
-  is_temperature = last is "deg" | "temp" | "max"
-    or is_celsius(text, tokens, at - 1)
-    or (last == "c" and follows_degrees)
-  is_temperature and is_capitalized(text[next.start..])
 }
 
 // Returns whether a unit's full stop ends its sentence, or none if it's no unit's or what follows

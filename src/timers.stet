@@ -2,9 +2,9 @@
 import json { Json }
 import ./clocks { clock_seconds, hour, is_clock, minute }
 import ./fraction { Fraction }
-import ./quantity { Range, is_proper, read_number, read_range, read_unit, skip_any }
+import ./quantity { Range, is_proper, read_number, read_range, read_unit }
 import ./sentences { tokenize_step }
-import ./tokens { Token, is_word_at, key_at, wording }
+import ./tokens { Token, is_word_at, key_at, skip_any, wording }
 import ./vocabulary { Vocabulary }
 
 // What a number can count besides the vocabulary's units, as keys.

@@ -31,6 +31,22 @@ pub fn key_at(tokens: [Token], at: Int) -> Str { tokens.get(at)?.key else "" }
 
 pub fn is_word_at(tokens: [Token], at: Int) -> Bool { tokens.get(at)?.kind == :word }
 
+// Skips one token, if it's one of these.
+pub fn skip_any(tokens: [Token], at: Size, keys: [Str]) -> Size {
+  if keys.has(key_at(tokens, at)) { at + 1 } else { at }
+}
+
+// Skips what comes between the items of a list: a comma, "and" or both.
+pub fn skip_separator(tokens: [Token], at: Size) -> Size {
+  skip_any(tokens, skip_any(tokens, at, [","]), ["and"])
+}
+
+// Goes back over any separator that ends at `at`.
+pub fn skip_separator_back(tokens: [Token], at: Size) -> Size {
+  before_and = if key_at(tokens, at - 1) == "and" { at - 1 } else { at }
+  if key_at(tokens, before_and - 1) == "," { before_and - 1 } else { before_and }
+}
+
 pub fn is_capitalized(text: Str) -> Bool {
   var rest = text
   rest.next_char() is some(first) and unicode.is_upper(first)
