@@ -13,7 +13,7 @@ import ./layout { Draft, Passage, split_recipes }
 import ./ledger {
   Addition, Ledger, Reading, amount_added, amounts_added, amounts_read, amounts_taken, is_for,
 }
-import ./mentions { Mention, find_mentions }
+import ./mentions { Mention }
 import ./multiples {
   are_scaled_steps, is_multiple, is_scaled, is_scaled_listed, is_scaled_step, is_scaled_use,
   still_adds_up,
@@ -26,6 +26,7 @@ import ./recipe {
 import ./rounding { Rounded }
 import ./scaler { Additions, Scaler }
 import ./scaling { Scaling }
+import ./scanner { find_mentions }
 import ./sections { assign_sections }
 import ./sentences { split_sentences }
 import ./stated { Stated, find_stated }

@@ -9,8 +9,8 @@ import ./cue { Cue, read_cue }
 import ./fraction { Fraction }
 import ./ledger { Reading }
 import ./measure { Measure, Unit }
-import ./mentions { repeats }
 import ./quantity { Quantity, is_proper, read_more, read_number, read_quantity, read_unit }
+import ./scanner { repeats }
 import ./sentences { tokenize_step }
 import ./temperatures { is_stated_in_c, is_stated_temperature }
 import ./tokens { Token, is_word_at, key_at, plural, singular_if_regular, skip_any, wording }

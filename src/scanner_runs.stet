@@ -1,6 +1,6 @@
 // Runs of names, such as "the remaining sheets, sauce and mozzarella". Not every name in one is a
 // mention, since it may be of something that's made along the way, or that the vocabulary lacks.
-part of mentions
+part of scanner
 
 // What a name carries on from.
 type Run = last_mention | unlisted(UnlistedName)

@@ -1,5 +1,5 @@
 // Works out which mentions a verb such as "fry" acts on, and which portions are set aside.
-part of mentions
+part of scanner
 
 // How a verb refers to what was named before it: "fry them", or "fry until soft".
 type Reference = pronoun | implied

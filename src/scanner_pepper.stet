@@ -1,5 +1,5 @@
 // Tells the vegetable from the seasoning, by one simple rule that README.md gives.
-part of mentions
+part of scanner
 
 data Peppers { vegetable: Candidate, seasonings: List<Candidate> }
 

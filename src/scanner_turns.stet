@@ -1,5 +1,5 @@
 // Reads "the first egg" or "a second clove of garlic", which is one of what's listed by count.
-part of mentions
+part of scanner
 
 const turns: List<Text> = ["first", "second", "third"]
 

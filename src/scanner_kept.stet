@@ -1,9 +1,5 @@
 // Reads what a step keeps back, as in "the cheese, reserving 20 g" or "all the basil but a little".
-part of mentions
-
-// Words later in a sentence that may keep some of an ingredient back. `portion` is what then goes
-// in, and `start` and `end` are offsets in the step's text.
-pub data Keeping { portion: Portion, start: Size, end: Size }
+part of scanner
 
 // `target` is named just before `at`. Returns the position after what's kept back.
 fn Scanner.read_kept_back(self, at: Size, target: Target, edit lead: Lead) -> Size {

@@ -1,5 +1,5 @@
 // Mentions that have no name from the list or the vocabulary in them.
-part of mentions
+part of scanner
 
 // In tokens.
 const longest_unknown_name = 3
