@@ -26,7 +26,7 @@ import ./recipe {
 import ./rounding { Rounded }
 import ./scaler { Additions, Scaler }
 import ./scaling { Scaling }
-import ./scanner { find_mentions }
+import ./scanner { scan }
 import ./sections { assign_sections }
 import ./sentences { split_sentences }
 import ./stated { Stated, find_stated }
@@ -66,11 +66,12 @@ fn convert_draft(
     })
   })
 
-  var mentions = find_mentions(vocabulary, catalog, sentences)
+  found = scan(vocabulary, catalog, sentences)
+  var mentions = take found.mentions
   name_bare_portions(edit mentions)
   assign_sections(vocabulary, catalog, sentences, edit mentions)
   for edit mention in mentions { mention.target = narrow(catalog, mention) }
-  mentions = settle_keeping(mentions)
+  mentions = settle_keeping(mentions, found.late_keepings)
   name_bare_moves(edit mentions)
   allocation = allocate(vocabulary, catalog, mentions)
   readings = allocation.ledger.readings

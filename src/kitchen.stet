@@ -203,7 +203,7 @@ fn Kitchen.take_for(edit self, id: IngredientId, mention: Mention) {
 
   if @stock(id) is none { return @attach(id) }
   if @is_uncounted(id, mention) { return @use_uncounted(id) }
-  if mention.saves_rest() or mention.lead.keeps_back { @account(id).is_kept_back = true }
+  if mention.saves_rest() or mention.lead.keeps_back() { @account(id).is_kept_back = true }
   if mention.saves_rest() { return }
 
   request = @request(id, mention) catch doubt { return @doubt(id, doubt) }

@@ -26,7 +26,7 @@ pub data Reading {
 // Returns true if it would be flagged as repeated, were there a listed amount to take it from.
 pub fn Reading.is_for_each(self) -> Bool {
   lead = @mention.lead
-  is_part = not lead.asks_for_all() and not lead.keeps_back and not lead.is_reserved
+  is_part = not lead.asks_for_all() and not lead.keeps_back() and not lead.is_reserved
   is_uncounted =
     @is_missing or (not @added.is_empty() and @added.all(addition => addition.amount is none))
   @mention.is_repeated and is_part and is_uncounted and not @is_unclear

@@ -3,7 +3,7 @@
 import ./catalog { IngredientId, Target }
 import ./cue { Cue }
 import ./motion { Motion }
-import ./portion { Lead, Portion }
+import ./portion { Lead }
 import ./tokens { Token }
 
 pub data Mention {
@@ -16,17 +16,15 @@ pub data Mention {
   lead: Lead,
   cue: Cue,
   motion: Motion?,
-  is_cooked: Bool,           // "fry the onions", or "slice the onions and fry"
-  is_set_aside: Bool,        // It's set aside, reserved or transferred.
-  names_mixture: Bool,       // It's the eggs of "beat the eggs with the milk".
-  section: Text? = none,     // the part of the list that its step is about
-  is_alone: Bool = false,    // Its step names no other ingredient.
-  is_repeated: Bool,         // Its sentence says "on each" or "at a time".
-  lifts: Size = 0,           // how many words before it take something out, but don't say what
-  is_lifted: Bool = false,   // Its sentence takes out what it names, as in "drain the pasta".
-  keeping: Keeping? = none,  // only for the first ingredient in its step
-  kept_end: Size = 0,        // the offset after any ", reserving 20 g" that follows its name
-  last_marinade: Size?,      // the latest step that says to marinate, before this mention
+  is_cooked: Bool,          // "fry the onions", or "slice the onions and fry"
+  is_set_aside: Bool,       // It's set aside, reserved or transferred.
+  names_mixture: Bool,      // It's the eggs of "beat the eggs with the milk".
+  section: Text? = none,    // the part of the list that its step is about
+  is_alone: Bool = false,   // Its step names no other ingredient.
+  is_repeated: Bool,        // Its sentence says "on each" or "at a time".
+  lifts: Size = 0,          // how many words before it take something out, but don't say what
+  is_lifted: Bool = false,  // Its sentence takes out what it names, as in "drain the pasta".
+  last_marinade: Size?,     // the latest step that says to marinate, before this mention
 }
 
 pub fn Mention.is_of_list(self) -> Bool { @target is :listed(_) | :group(_) | :everything(_) }
@@ -81,7 +79,3 @@ pub fn Mention.sets_portion_aside(self) -> Bool { @is_set_aside and @lead.portio
 pub fn Mention.takes_from_group(self, is_first: Bool) -> Bool {
   @target is :group(_) or is_first or @cue is :adding or @lead.portion is :share_of_rest(_)
 }
-
-// Words later in a sentence that may keep some of an ingredient back. `portion` is what then goes
-// in, and `start` and `end` are offsets in the step's text.
-pub data Keeping { portion: Portion, start: Size, end: Size }

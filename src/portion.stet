@@ -27,7 +27,16 @@ pub type Portion =
   | all_but(Quantity)        // "all but 50 g of the butter"
   | vague                    // "a little butter" or "more butter"
 
-// The words from `start` up to the name.
+// Both are offsets in a step's text.
+pub data Stretch { start: Size, end: Size }
+
+// What says that some is kept back.
+pub type Keeping =
+  | in_lead              // "all but 20 g of", or the name that it inherits its portion from
+  | after_name(Stretch)  // ", reserving 20 g", straight after the name or later in the sentence
+
+// How much of a name is meant. It's read from the words from `start` up to the name, though a
+// bracket or a "reserving" after the name can give the portion too.
 pub data Lead {
   start: Size,
   portion: Portion = :plain,
@@ -39,7 +48,7 @@ pub data Lead {
   is_described: Bool = false,  // "the fried"
   is_further: Bool = false,    // "the remaining 2", "the extra 2" or "the second"
   turn: Int? = none,           // 2 for "the second"
-  keeps_back: Bool = false,    // "all but 20 g of", or a ", reserving 20 g" after the name
+  keeping: Keeping? = none,    // `portion` is then the part that goes in.
 
   // It's the previous name's, as for the milk in "half the eggs and milk".
   is_inherited: Bool = false,
@@ -58,9 +67,11 @@ pub fn Lead.asks_for_all(self) -> Bool {
   @portion is :plain or (@portion is :share_of_rest(share) and share == Fraction.of(1))
 }
 
+pub fn Lead.keeps_back(self) -> Bool { @keeping is not none }
+
 // Returns true for "half the butter" or "half the remaining butter".
 pub fn Lead.is_share(self) -> Bool {
-  @portion is :share(_) | :share_of_rest(_) and not @asks_for_all() and not @keeps_back
+  @portion is :share(_) | :share_of_rest(_) and not @asks_for_all() and not @keeps_back()
 }
 
 // Returns the "50 g" of "50 g butter" or "all but 50 g of the butter".
@@ -286,7 +297,7 @@ fn Words.lead(self, start: Size) -> Lead? {
     is_further: @has(:rest) or @has(:extra),
     is_rest: @has(:rest),
     is_reserved: @has(:reserved),
-    keeps_back: @has(:all_but),
+    keeping: if @has(:all_but) { :in_lead } else { none },
     is_described: @has(:descriptor) or @unknown_count > 0,
   }
 }

@@ -13,12 +13,13 @@ import ./catalog { Candidate, Catalog, IngredientId, Target }
 import ./cookware { is_smeared_on_cookware, skip_cookware, skip_joined_verbs }
 import ./cue { Cue, is_resting, is_verb, read_cue }
 import ./fraction { Fraction }
+import ./keeping { LateKeeping }
 import ./layout { Passage }
 import ./measure { Unit }
-import ./mentions { Keeping, Mention }
+import ./mentions { Mention }
 import ./motion { Motion, read_motion, sets_aside }
 import ./phrases { Found }
-import ./portion { Lead, Portion, read_lead }
+import ./portion { Keeping, Lead, Portion, Stretch, read_lead }
 import ./quantity {
   Quantity, is_proper, read_more, read_number, read_quantity, read_range, read_unit,
 }
@@ -29,13 +30,14 @@ import ./tokens {
 }
 import ./vocabulary { Role, Vocabulary }
 
-pub fn find_mentions(
-  vocabulary: Vocabulary,
-  catalog: Catalog,
-  sentences: [Passage],
-) -> List<Mention> {
+pub data Scan {
+  mentions: List<Mention>,
+  late_keepings: Map<Size, LateKeeping>,  // by step
+}
+
+pub fn scan(vocabulary: Vocabulary, catalog: Catalog, sentences: [Passage]) -> Scan {
   var mentions = List<Mention>(), lifts = 0, is_pan_empty = true
-  var last_marinade: Size? = none
+  var last_marinade: Size? = none, late_keepings = Map<Size, LateKeeping>()
   peppers = find_peppers(vocabulary, catalog)
   for step, sentence in sentences {
     tokens = tokenize_step(vocabulary, sentence.text)
@@ -58,7 +60,7 @@ pub fn find_mentions(
 
     var at = 0
     while at < scanner.tokens.size { at = scanner.read_at(at) }
-    scanner.note_keeping()
+    if scanner.find_late_keeping() is some(late) { late_keepings[step] = late }
     last_marinade = scanner.last_marinade
     if scanner.cooks_last_step is some(reference) {
       cook_last_step(edit mentions, step, reference, is_pan_empty)
@@ -73,7 +75,7 @@ pub fn find_mentions(
     for mention in take scanner.mentions { mentions.push(Mention { ..mention, is_alone }) }
   }
 
-  mentions
+  Scan { mentions, late_keepings }
 }
 
 // "1 tsp each of", "per side" and "a few tablespoons at a time" don't repeat an amount.

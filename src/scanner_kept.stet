@@ -7,36 +7,39 @@ fn Scanner.read_kept_back(self, at: Size, target: Target, edit lead: Lead) -> Si
   (portion, end) = @keeping_at(at, target, lead) else return at
   if @is_next_action(at) and @is_cooked(lead, @cue_for(lead, at)) { return at }
   lead.portion = portion
+  lead.keeping = :after_name(@stretch(at, end))
   end
+}
+
+// The text from the end of the token before `at`, up to `end`.
+fn Scanner.stretch(self, at: Size, end: Size) -> Stretch {
+  Stretch { start: @tokens[at - 1].end, end: @tokens[end - 1].end }
 }
 
 // Finds the end of "stir the cheese into the sauce, reserving 20 g", once the sentence has been
 // read. Whether that's cheese depends on the later steps.
-fn Scanner.note_keeping(edit self) {
-  first =
-    @mentions.find_where(mention => mention.target is not :something_else | :unnamed) else return
+fn Scanner.find_late_keeping(self) -> LateKeeping? {
+  first = try @mentions.find_where(mention => mention.target is not :something_else | :unnamed)
   subject = @mentions[first]
   is_used = subject.cue is :adding | :combining | :preparing | :neutral
-  if not is_used or subject.target is not :listed(_) or not subject.lead.asks_for_all() { return }
+  if not is_used or subject.target is not :listed(_) or not subject.lead.asks_for_all() {
+    return none
+  }
 
   // In "the remaining ham and cheese", it mustn't matter which comes first.
   name_end = @tokens.partition_point(token => token.end <= subject.end)
   has_next =
     key_at(@tokens, name_end) is "," | "and" and @skip_keeping(name_end, subject.lead) is none
-  if subject.lead.is_rest and (subject.lead.is_inherited or has_next) { return }
+  if subject.lead.is_rest and (subject.lead.is_inherited or has_next) { return none }
 
   for at in name_end..@tokens.size {
-    if subject.is_cooked and @ends_cooking(at) { return }
+    if subject.is_cooked and @ends_cooking(at) { return none }
     if @begins_clause(at) { continue }  // "and reserve 20 g" comes afterwards.
     (portion, end) = @keeping_at(at, subject.target, subject.lead) else continue
-    @mentions[first].keeping = Keeping {
-      portion,
-      start: @tokens[at - 1].end,
-      end: @tokens[end - 1].end,
-    }
-
-    return
+    return LateKeeping { subject: first, portion, words: @stretch(at, end) }
   }
+
+  none
 }
 
 // What's reserved after "until soft", "for 5 minutes" or another verb has been cooked by then.
@@ -58,7 +61,7 @@ fn Scanner.is_next_action(self, at: Size) -> Bool {
 fn Scanner.keeping_at(self, at: Size, target: Target, lead: Lead) -> (Portion, Size)? {
   start = try @skip_keeping(at, lead)
   (kept, amount_end) = try @kept_amount(start)
-  end = try @kept_end(amount_end, target)
+  end = try @skip_kept_food(amount_end, target)
   if @vocabulary.has(:repeat, @tokens, end) { return none }  // "but 1 at a time"
   if end == amount_end and @is_of_something_else(kept, lead, start, end) { return none }
 
@@ -112,7 +115,7 @@ fn Scanner.is_of_something_else(self, kept: Portion, lead: Lead, start: Size, en
 }
 
 // Skips any "of it" or "of the cheese", and "back". Returns none if it may be of something else.
-fn Scanner.kept_end(self, at: Size, target: Target) -> Size? {
+fn Scanner.skip_kept_food(self, at: Size, target: Target) -> Size? {
   next = @vocabulary.skip_all(:article, @tokens, skip_any(@tokens, at, ["of"]))
   named = if @name_at(next) is some(name) and name.meaning == target { name.end } else { at }
   end = @bare_end(named) else named

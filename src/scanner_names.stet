@@ -30,7 +30,6 @@ fn Scanner.read_name(edit self, at: Size, name: Found<Target>) -> Size {
 
   end = @read_bracketed_amount(part_end, edit lead.portion)
   next = @read_kept_back(end, name.meaning, edit lead)
-  if next > end { lead.keeps_back = true }
   @inherit(edit lead)
   target = if name.meaning is :everything(all) {
     @read_everything(edit lead, at, end, all)
@@ -39,10 +38,6 @@ fn Scanner.read_name(edit self, at: Size, name: Found<Target>) -> Size {
   }
 
   @add(lead, @cue_for(lead, end), at, end, target)
-  if next > end {
-    @mentions[@mentions.size - 1].kept_end = @tokens[next - 1].end
-  }
-
   @floor = next
   next
 }

@@ -56,7 +56,10 @@ fn Scanner.inherit(edit self, edit lead: Lead) {
   portion = head.portion_for_next() else return
   if is_in_pieces and portion is not :share_of_rest(_) { return }  // "and slices of ham"
   if run is :unlisted(name) { @add_other_share(head, name.start, name.end) }
-  lead = Lead { ..head, start: lead.start, portion, is_inherited: true }
+
+  // It keeps some back if the head does, but the head's words for that aren't its own.
+  keeping: Keeping? = if head.keeps_back() { lead.keeping else :in_lead } else { none }
+  lead = Lead { ..head, start: lead.start, portion, keeping, is_inherited: true }
 }
 
 // The names after "half the sauce" may be in the sauce by now, so they aren't taken to be added

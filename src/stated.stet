@@ -33,7 +33,7 @@ type Finder {
   text: Str,
   tokens: List<Token>,
   spans: List<Span>,
-  keeper: Size?,  // the mention that the sentence keeps some of back, further on
+  keeper: Size?,  // the first mention with a "reserving" after it, which may be much further on
   is_repeated: Bool,
 }
 
@@ -46,10 +46,7 @@ pub fn find_stated(
 ) -> List<Stated> {
   tokens = tokenize_step(vocabulary, text)
   spans = find_spans(tokens, readings)
-  keeper = readings.find_where(reading => {
-    reading.mention.keeping is not none and reading.mention.lead.keeps_back
-  })
-
+  keeper = readings.find_where(reading => reading.mention.lead.keeping is some(:after_name(_)))
   is_repeated = repeats(vocabulary, tokens)
   finder = Finder { vocabulary, catalog, readings, text, tokens, spans, keeper, is_repeated }
   var found = List<Stated>(), at = 0
@@ -123,17 +120,15 @@ fn Finder.span_before(self, at: Size) -> Span? {
 
 // Finds the mention that an amount after it belongs to, as what it keeps back or in brackets.
 fn Finder.owner_after(self, at: Size) -> Size? {
-  offset = @tokens[at].start
-  if @keeper is some(owner)
-      and @readings[owner].mention.keeping is some(keeping)
-      and keeping.start <= offset < keeping.end {
-    return owner
-  }
-
+  if @keeper is some(owner) and @is_kept_by(owner, at) { return owner }
   span = try @span_before(at)
-  mention = @readings[span.owner].mention
-  is_kept = mention.lead.keeps_back and offset < mention.kept_end
-  if is_kept or (at == span.end + 1 and @tokens[span.end].key == "(") { span.owner } else { none }
+  is_bracketed = at == span.end + 1 and @tokens[span.end].key == "("
+  if is_bracketed or @is_kept_by(span.owner, at) { span.owner } else { none }
+}
+
+fn Finder.is_kept_by(self, owner: Size, at: Size) -> Bool {
+  @readings[owner].mention.lead.keeping is some(:after_name(words))
+    and words.start <= @tokens[at].start < words.end
 }
 
 // Reads a quantity that ends by `limit`. "Another" is one, unless a number follows it.
