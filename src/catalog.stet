@@ -10,8 +10,13 @@ const longest_short_name = 4
 
 pub type IngredientId = index of Catalog.ingredients
 
-// "Sugar" is exactly the listed sugar, and only loosely the listed brown sugar.
-pub data Candidate { id: IngredientId, is_exact: Bool }
+pub data Candidate {
+  id: IngredientId,
+  is_exact: Bool,  // "Sugar" is exactly the listed sugar, and only loosely the listed brown sugar.
+
+  // Narrowing has found a likelier one, and only kept this in case that runs out.
+  is_spare: Bool = false,
+}
 
 pub type Target =
   | listed(List<Candidate>)         // one of these

@@ -27,7 +27,8 @@ pub fn name_bare_portions(edit mentions: [Mention]) {
 fn name_after(before: Mention, edit bare: Mention) {
   is_near = before.target is :listed(_) and bare.step <= before.step + 1
   was_portion = before.lead.portion is not :plain
-  was_prepared = not was_portion and before.is_alone and before.cue is :preparing | :combining
+  was_prepared =
+    not was_portion and before.context.is_alone and before.cue is :preparing | :combining
 
   if is_near and (was_prepared or (was_portion and bare.lead.is_further)) {
     // "Grate the cheese. Add half." or "Add a third of the sugar, then another third."
@@ -65,7 +66,7 @@ pub fn name_bare_moves(edit mentions: [Mention]) {
   }
 }
 
-// Afterwards, a listed mention's likeliest candidates are the ones marked exact.
+// Keeps the candidates that a mention most likely means, and any spares.
 pub fn narrow(catalog: Catalog, mention: Mention) -> Target {
   match mention.target {
     :listed(candidates) => narrow_name(catalog, mention, candidates)
@@ -98,9 +99,8 @@ fn narrow_name(catalog: Catalog, mention: Mention, candidates: [Candidate]) -> T
 
   // The same name in another section stays in reserve, in case the section was misjudged.
   best = prefer(local, candidate => candidate.is_exact)
-    .map(candidate => Candidate { ..candidate, is_exact: true })
   others = qualified.filter(candidate => candidate.is_exact and not local.has(candidate))
-  :listed(best + others.map(candidate => Candidate { ..candidate, is_exact: false }))
+  :listed(best + others.map(candidate => Candidate { ..candidate, is_spare: true }))
 }
 
 // Returns true for "the sugars" or "the berries", unless the list has that very plural.

@@ -3,11 +3,9 @@ part convert_rounded, convert_scaled
 
 import ./brackets { Note, insert_notes, is_annotated }
 import ./catalog { Catalog, IngredientId }
-import ./choice { name_bare_moves, name_bare_portions, narrow }
 import ./findings { Finding, flag_for }
 import ./fraction { Fraction, Ratio, value_of }
 import ./ingredient { Ingredient }
-import ./keeping { settle_keeping }
 import ./kitchen { Allocation, allocate }
 import ./layout { Draft, Passage, split_recipes }
 import ./ledger {
@@ -23,11 +21,10 @@ import ./recipe {
   are_same_uses, differs_only_in_amounts, is_same_listed, is_same_step, is_same_use, keeps_words,
   step_amounts,
 }
+import ./resolve { resolve_mentions }
 import ./rounding { Rounded }
 import ./scaler { Additions, Scaler }
 import ./scaling { Scaling }
-import ./scanner { scan }
-import ./sections { assign_sections }
 import ./sentences { split_sentences }
 import ./stated { Stated, find_stated }
 import ./stock { Stock }
@@ -66,13 +63,7 @@ fn convert_draft(
     })
   })
 
-  found = scan(vocabulary, catalog, sentences)
-  var mentions = take found.mentions
-  name_bare_portions(edit mentions)
-  assign_sections(vocabulary, catalog, sentences, edit mentions)
-  for edit mention in mentions { mention.target = narrow(catalog, mention) }
-  mentions = settle_keeping(mentions, found.late_keepings)
-  name_bare_moves(edit mentions)
+  mentions = resolve_mentions(vocabulary, catalog, sentences)
   allocation = allocate(vocabulary, catalog, mentions)
   readings = allocation.ledger.readings
   scaler = Scaler.as_written(catalog)

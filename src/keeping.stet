@@ -60,7 +60,7 @@ fn Keeper.settle(self, edit step: List<Mention>, late: LateKeeping) {
   if not @is_asked_for(subject) or not @has_some_to_keep(subject, late) { return }
 
   // If it's only got ready, and both parts are asked for, the reserved part is set aside here.
-  is_got_ready = subject.is_alone and subject.cue is :preparing | :combining
+  is_got_ready = subject.context.is_alone and subject.cue is :preparing | :combining
   if is_got_ready and @is_asked_as(subject, true) and @is_asked_as(subject, false) { return }
 
   // In "into the pasta, reserving 20 g", the nearer name keeps it if that's asked for too.

@@ -106,7 +106,7 @@ fn Kitchen.follow(edit self, mention: Mention) {
     return @flag_missing(@vocabulary.foods[food].name)
   }
 
-  if mention.is_lifted {
+  if mention.context.is_lifted {
     for id in mention.likeliest() { @account(id).last_lift = @position() }
   }
 
@@ -256,7 +256,8 @@ fn Kitchen.waits(self, id: IngredientId, mention: Mention) -> Bool {
     _ if is_from_tap and mention.cue is :neutral | :preparing => is_handled_later
     :preparing => @outlook.is_measured_after(id, @position())  // "Chop the onions. Fry 1 onion."
     :neutral => is_divided_later  // "Fry the bacon. Add half the bacon."
-    :combining => is_divided_later and mention.is_alone  // "Melt the butter. Add half the butter."
+    // "Melt the butter. Add half the butter."
+    :combining => is_divided_later and mention.context.is_alone
     :adding | :coating | :greasing | :holding => false
   }
 }

@@ -79,8 +79,8 @@ fn Kitchen.is_in_food(self, id: IngredientId) -> Bool {
 fn group_request(mention: Mention) -> Request {
   match mention.lead.portion {
     :plain => :share_of_rest(Fraction.of(1))
-    :share(share) if not mention.is_repeated => :share(share)
-    :share_of_rest(share) if not mention.is_repeated or share == Fraction.of(1) =>
+    :share(share) if not mention.context.is_repeated => :share(share)
+    :share_of_rest(share) if not mention.context.is_repeated or share == Fraction.of(1) =>
       :share_of_rest(share)
     else => :unknown
   }

@@ -47,7 +47,7 @@ fn Kitchen.move(edit self, mention: Mention) {
 
 // Returns true for the first adding since it was marinated, unless that can be of what's unused.
 fn Kitchen.is_from_marinade(self, id: IngredientId, mention: Mention, draw: Mention) -> Bool {
-  marinade = mention.last_marinade else return false
+  marinade = mention.context.last_marinade else return false
   stock = @stock(id) else return false
   if marinade < draw.step or @account(id).left_marinade == marinade { return false }
   if mention.lead.portion is :plain { return mention.cue is :adding }
@@ -58,7 +58,7 @@ fn Kitchen.leave_marinade(edit self, id: IngredientId, mention: Mention) {
   claim @ledger.stocks == old @ledger.stocks
 
   @refer(id)
-  @account(id).left_marinade = mention.last_marinade
+  @account(id).left_marinade = mention.context.last_marinade
   @account(id).addings.clear()
   @note_adding(id, mention)
 

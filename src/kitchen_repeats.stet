@@ -88,7 +88,8 @@ fn Kitchen.went_in(self, at: Size) -> Bool {
 // zest, or "the reserved ham" after the rest of it.
 fn Kitchen.repeats(self, id: IngredientId, at: Size, second: Mention) -> Bool {
   first = @mention_at(at)
-  came_out = second.lifts > first.lifts or (@account(id).last_lift is some(lift) and lift > at)
+  came_out = second.context.lifts > first.context.lifts
+    or (@account(id).last_lift is some(lift) and lift > at)
   is_whole = [first.name[..], second.name[..]].all(
     name => @catalog.ingredients[id].is_all_of(@vocabulary, name)
   )

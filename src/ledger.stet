@@ -29,7 +29,7 @@ pub fn Reading.is_for_each(self) -> Bool {
   is_part = not lead.asks_for_all() and not lead.keeps_back() and not lead.is_reserved
   is_uncounted =
     @is_missing or (not @added.is_empty() and @added.all(addition => addition.amount is none))
-  @mention.is_repeated and is_part and is_uncounted and not @is_unclear
+  @mention.context.is_repeated and is_part and is_uncounted and not @is_unclear
 }
 
 // Returns the listed ingredient that it's about, if there's just one.

@@ -1,5 +1,5 @@
-// A phrase in a step that names food, such as "half the butter". scanner.stet finds them, and
-// kitchen.stet decides what they take.
+// A phrase in a step that names food, such as "half the butter". scanner.stet finds them,
+// resolve.stet works out what they mean, and kitchen.stet decides what they take.
 import ./catalog { IngredientId, Target }
 import ./cue { Cue }
 import ./motion { Motion }
@@ -7,33 +7,44 @@ import ./portion { Lead }
 import ./tokens { Token }
 
 pub data Mention {
+  // Its words, which never change.
   step: Size,  // from 0
   wording: Text,
   end: Size,  // an offset in the step's text
   name: List<Token>,
   qualifier: Text,  // the key of the token before the name
+
+  // What it's of, and how much. resolve.stet refines these by the other mentions.
   target: Target,
+  section: Text? = none,  // the part of the list that its step is about
   lead: Lead,
+
+  // What's being done with it.
   cue: Cue,
   motion: Motion?,
-  is_cooked: Bool,          // "fry the onions", or "slice the onions and fry"
-  is_set_aside: Bool,       // It's set aside, reserved or transferred.
-  names_mixture: Bool,      // It's the eggs of "beat the eggs with the milk".
-  section: Text? = none,    // the part of the list that its step is about
+  is_cooked: Bool,      // "fry the onions", or "slice the onions and fry"
+  is_set_aside: Bool,   // It's set aside, reserved or transferred.
+  names_mixture: Bool,  // It's the eggs of "beat the eggs with the milk".
+
+  context: Context,
+}
+
+// What the rest of a mention's sentence says, and the steps before it.
+pub data Context {
   is_alone: Bool = false,   // Its step names no other ingredient.
   is_repeated: Bool,        // Its sentence says "on each" or "at a time".
-  lifts: Size = 0,          // how many words before it take something out, but don't say what
   is_lifted: Bool = false,  // Its sentence takes out what it names, as in "drain the pasta".
+  lifts: Size = 0,          // how many words before it take something out, but don't say what
   last_marinade: Size?,     // the latest step that says to marinate, before this mention
 }
 
 pub fn Mention.is_of_list(self) -> Bool { @target is :listed(_) | :group(_) | :everything(_) }
 
-// Returns the ingredients that a name or a group most likely means, once it's been narrowed.
+// Returns the ingredients that a name or a group most likely means.
 pub fn Mention.likeliest(self) -> List<IngredientId> {
   match @target {
     :listed(candidates) =>
-      candidates.filter(candidate => candidate.is_exact).map(candidate => candidate.id)
+      candidates.filter(candidate => not candidate.is_spare).map(candidate => candidate.id)
     :group(members) | :everything(members) => members
     :pieces(_) | :unlisted(_) | :unnamed | :something_else => []
   }
@@ -58,7 +69,7 @@ pub fn Mention.adds_or_cooks(self) -> Bool {
 
 // Mixing it with something else adds it too.
 pub fn Mention.puts_in(self) -> Bool {
-  @adds_or_cooks() or (@cue is :combining and @target is :listed(_) and not @is_alone)
+  @adds_or_cooks() or (@cue is :combining and @target is :listed(_) and not @context.is_alone)
 }
 
 // Returns true for "save the remaining ham".

@@ -97,7 +97,7 @@ pub fn request_for(
     :plain | :all_but(_) | :unknown => false
   }
 
-  if mention.is_repeated and leaves_some { fail Doubt.repeated }
+  if mention.context.is_repeated and leaves_some { fail Doubt.repeated }
   request
 }
 

@@ -16,7 +16,7 @@ import ./fraction { Fraction }
 import ./keeping { LateKeeping }
 import ./layout { Passage }
 import ./measure { Unit }
-import ./mentions { Mention }
+import ./mentions { Context, Mention }
 import ./motion { Motion, read_motion, sets_aside }
 import ./phrases { Found }
 import ./portion { Keeping, Lead, Portion, Stretch, read_lead }
@@ -72,7 +72,8 @@ pub fn scan(vocabulary: Vocabulary, catalog: Catalog, sentences: [Passage]) -> S
 
     lifts = scanner.count_lifts(lifts)
     is_alone = scanner.mentions.count(mention => mention.target is :listed(_) | :group(_)) == 1
-    for mention in take scanner.mentions { mentions.push(Mention { ..mention, is_alone }) }
+    for edit mention in scanner.mentions { mention.context.is_alone = is_alone }
+    mentions.append(take scanner.mentions)
   }
 
   Scan { mentions, late_keepings }
@@ -151,8 +152,7 @@ fn Scanner.add(edit self, lead: Lead, cue: Cue, at: Size, end: Size, target: Tar
     names_mixture: cue is :combining
       and target is not :group(_) | :everything(_)
       and @begins_mixture(),
-    is_repeated: @is_repeated,
-    last_marinade: @last_marinade,
+    context: Context { is_repeated: @is_repeated, last_marinade: @last_marinade },
   }
 
   if @peppers is not none { @follows_the = lead.has_the() or @is_in_run_with_the(lead) }

@@ -131,8 +131,8 @@ fn Scanner.count_lifts(edit self, earlier: Size) -> Size {
   }
 
   for edit mention in @mentions {
-    mention.is_lifted = has_object and mention.cue is not :adding
-    mention.lifts = earlier + starts.partition_point(start => start <= mention.end)
+    mention.context.is_lifted = has_object and mention.cue is not :adding
+    mention.context.lifts = earlier + starts.partition_point(start => start <= mention.end)
   }
 
   earlier + starts.size
