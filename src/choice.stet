@@ -2,70 +2,6 @@
 import ./catalog { Candidate, Catalog, IngredientId, Target }
 import ./mentions { Mention }
 
-// Gives "half" or "another third" the name that the mention just before it has. A bare "the rest",
-// or a portion of it, is left alone, since it depends on what's unused.
-pub fn name_bare_portions(edit mentions: [Mention]) {
-  for at in 0..mentions.size {
-    is_rest = mentions[at].lead.portion is :share_of_rest(_) or mentions[at].is_portion_of_rest()
-    if mentions[at].target is not :unnamed or is_rest { continue }
-
-    // "Remove a third of the onions, then another third."
-    if at > 0 and mentions[at].lead.is_further and mentions[at].cue is :neutral {
-      mentions[at].motion = mentions[at].motion else mentions[at - 1].motion
-      if mentions[at - 1].is_set_aside { mentions[at].is_set_aside = true }
-    }
-
-    if is_bare_move(mentions[at]) { continue }
-    if at == 0 {
-      mentions[at].target = :something_else
-    } else {
-      name_after(mentions[at - 1], edit mentions[at])
-    }
-  }
-}
-
-fn name_after(before: Mention, edit bare: Mention) {
-  is_near = before.target is :listed(_) and bare.step <= before.step + 1
-  was_portion = before.lead.portion is not :plain
-  was_prepared =
-    not was_portion and before.context.is_alone and before.cue is :preparing | :combining
-
-  if is_near and (was_prepared or (was_portion and bare.lead.is_further)) {
-    // "Grate the cheese. Add half." or "Add a third of the sugar, then another third."
-    bare.target = before.target
-  } else if is_near and was_portion and bare.cue is :adding | :reserving {
-    // "Add half the milk. Stir in 50 ml." may be more milk, or may not.
-    bare.target = before.target
-    bare.lead.portion = :vague
-  } else if bare.is_set_aside and before.adds_or_cooks() and before.target is not :something_else {
-    bare.motion = :out  // "Fry the onions and ham. Set aside half."
-  } else {
-    bare.target = :something_else
-  }
-}
-
-fn is_bare_move(mention: Mention) -> Bool {
-  mention.target is :unnamed
-    and mention.motion is some(:out | :back)
-    and not mention.is_portion_of_rest()
-}
-
-// "Remove half" is half of all that the last step with any ingredients named, so this comes after
-// they're narrowed.
-pub fn name_bare_moves(edit mentions: [Mention]) {
-  var named = List<IngredientId>(), step = 0
-  for edit mention in mentions {
-    if is_bare_move(mention) {
-      is_known = not named.is_empty() and mention.lead.portion is not :share_of_rest(_)
-      mention.target = if is_known { :group(named) } else { :something_else }
-    } else if mention.is_of_list() and mention.is_in_food() {
-      if mention.step > step { named.clear() }
-      step = mention.step
-      for id in mention.likeliest() { _ = named.push_unique(id) }
-    }
-  }
-}
-
 // Keeps the candidates that a mention most likely means, and any spares.
 pub fn narrow(catalog: Catalog, mention: Mention) -> Target {
   match mention.target {

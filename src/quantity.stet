@@ -162,22 +162,7 @@ pub fn read_quantity(vocabulary: Vocabulary, tokens: [Token], at: Size) -> Quant
   quantity
 }
 
-// Reads a weight or a volume that says "more", as in "50 ml more" or "2 more tbsp".
-pub fn read_more(vocabulary: Vocabulary, tokens: [Token], at: Size) -> Quantity? {
-  var quantity = try read_count(vocabulary, tokens, at)
-  is_before_unit = key_at(tokens, quantity.end) == "more"
-  if is_before_unit { quantity.end += 1 }
-  quantity.read_after_number(vocabulary, tokens)
-  if quantity.measure.unit.dimension is :count(_) { return none }
-  if is_before_unit { return quantity }
-
-  if key_at(tokens, quantity.end) != "more" { return none }
-  quantity.end += 1
-  quantity.read_alternatives(vocabulary, tokens)  // "1 cup more (120 g)"
-  quantity
-}
-
-fn Quantity.read_after_number(edit self, vocabulary: Vocabulary, tokens: [Token]) {
+pub fn Quantity.read_after_number(edit self, vocabulary: Vocabulary, tokens: [Token]) {
   if @read_package(vocabulary, tokens) { return }
 
   @end = skip_any(tokens, @end, ["x"])

@@ -1,12 +1,13 @@
 // Works out what each mention means, as far as that can be told before any amounts are counted. The
 // scanner only knows the words around a mention, so these passes go by the other mentions too.
 import ./catalog { Catalog }
-import ./choice { name_bare_moves, name_bare_portions, narrow }
+import ./choice { narrow }
 import ./keeping { settle_keeping }
 import ./layout { Passage }
 import ./mentions { Mention }
 import ./scanner { scan }
 import ./sections { assign_sections }
+import ./unnamed { name_bare_moves, name_bare_portions }
 import ./vocabulary { Vocabulary }
 
 pub fn resolve_mentions(

@@ -17,17 +17,17 @@ import ./keeping { LateKeeping }
 import ./layout { Passage }
 import ./measure { Unit }
 import ./mentions { Context, Mention }
+import ./more { read_bare_more }
 import ./motion { Motion, read_motion, sets_aside }
 import ./phrases { Found }
 import ./portion { Keeping, Lead, Portion, Stretch, read_lead }
-import ./quantity {
-  Quantity, is_proper, read_more, read_number, read_quantity, read_range, read_unit,
-}
+import ./quantity { Quantity, is_proper, read_number, read_quantity, read_range, read_unit }
 import ./sentences { tokenize_step }
-import ./temperatures { is_celsius, may_be_celsius }
+import ./temperatures { may_be_celsius }
 import ./tokens {
   Token, is_word_at, key_at, skip_any, skip_separator, skip_separator_back, tokenize, wording,
 }
+import ./unnamed { bare_end }
 import ./vocabulary { Role, Vocabulary }
 
 pub data Scan {

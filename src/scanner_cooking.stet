@@ -86,7 +86,12 @@ fn Scanner.bare_aside(self, at: Size) -> (Portion, Size)? {
   amount_end =
     try (@vocabulary.skip(:vague, @tokens, at) else read_number(@vocabulary, @tokens, at)?.end)
   portion = read_lead(@vocabulary, @tokens[..amount_end], at).portion
-  end = if key_at(@tokens, amount_end) == "aside" { amount_end } else { try @bare_end(amount_end) }
+  end = if key_at(@tokens, amount_end) == "aside" {
+    amount_end
+  } else {
+    try bare_end(@vocabulary, @tokens, amount_end)
+  }
+
   is_aside = portion is :share(_) | :vague and sets_aside(@vocabulary, @tokens, at, end)
   if is_aside { (portion, end) } else { none }
 }

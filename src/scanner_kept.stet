@@ -118,6 +118,10 @@ fn Scanner.is_of_something_else(self, kept: Portion, lead: Lead, start: Size, en
 fn Scanner.skip_kept_food(self, at: Size, target: Target) -> Size? {
   next = @vocabulary.skip_all(:article, @tokens, skip_any(@tokens, at, ["of"]))
   named = if @name_at(next) is some(name) and name.meaning == target { name.end } else { at }
-  end = @bare_end(named) else named
-  if key_at(@tokens, end) is "back" | "aside" { end + 1 } else { @bare_end(named) }
+  end = bare_end(@vocabulary, @tokens, named) else named
+  if key_at(@tokens, end) is "back" | "aside" {
+    end + 1
+  } else {
+    bare_end(@vocabulary, @tokens, named)
+  }
 }

@@ -15,7 +15,8 @@ fn Scanner.read_unnamed(edit self, at: Size) -> Size? {
     return end
   }
 
-  more = @bare_more(at)
+  more = read_bare_more(@vocabulary, @text, @tokens, at)
+    .map(((quantity, end)) => (Portion.measured(quantity), end))
   bare = more else @bare_rest(at) else @bare_amount(at) else @bare_some(at) else @bare_aside(at)
   if bare is some((portion, end)) {
     is_further = more is not none or @tokens[at].key == "another"
@@ -66,10 +67,10 @@ fn Scanner.bare_rest(self, at: Size) -> (Portion, Size)? {
 fn Scanner.bare_rest_end(self, at: Size) -> Size? {
   next = @skip_manner(at)
   if next == at or @tokens[at - 1].key is not "rest" | "remainder" | "left" | "half" {
-    return @bare_end(at)
+    return bare_end(@vocabulary, @tokens, at)
   }
 
-  if @bare_end(next) is not none { return at }
+  if bare_end(@vocabulary, @tokens, next) is not none { return at }
 
   // "Set the rest carefully aside" and "let the rest slowly cool" add none of it.
   if is_verb(@vocabulary, @tokens, next) or @leads_to_food(next) { none } else { at }
@@ -90,7 +91,10 @@ fn Scanner.skip_manner(self, at: Size) -> Size {
 // after that of "evenly across the top".
 fn Scanner.leads_to_food(self, start: Size) -> Bool {
   for at in start..start + longest_description {
-    if @bare_end(at) is not none or @vocabulary.has(:article, @tokens, at) { return false }
+    if bare_end(@vocabulary, @tokens, at) is not none or @vocabulary.has(:article, @tokens, at) {
+      return false
+    }
+
     is_food = @tokens[at].key == "of"
       or @name_at(at) is not none
       or @vocabulary.has(:product, @tokens, at)
@@ -140,7 +144,7 @@ fn Scanner.bare_amount(self, at: Size) -> (Portion, Size)? {
   }
 
   quantity = try read_quantity(@vocabulary, @tokens, skip_any(@tokens, at, ["another"]))
-  end = try @bare_end(quantity.end)
+  end = try bare_end(@vocabulary, @tokens, quantity.end)
   portion = read_lead(@vocabulary, @tokens[..quantity.end], at).portion
 
   // "Grease a tin" and "use a tablespoon" are about tools.
@@ -149,31 +153,10 @@ fn Scanner.bare_amount(self, at: Size) -> (Portion, Size)? {
   if portion is :share(_) or not is_tool { (portion, end) } else { none }
 }
 
-// Reads "50 ml more" or "2 more tbsp of it". Like "another 50 ml", it needs no verb before it.
-fn Scanner.bare_more(self, at: Size) -> (Portion, Size)? {
-  quantity = try read_more(@vocabulary, @tokens, skip_any(@tokens, at, ["another"]))
-  if is_celsius(@text, @tokens, quantity.end - 2) { return none }  // "turn it up 25C more"
-  (:measured(quantity), try @bare_end(quantity.end))
-}
-
 // Reads the end of "remove some of them".
 fn Scanner.bare_some(self, at: Size) -> (Portion, Size)? {
-  end = try @bare_end(try @vocabulary.skip(:vague, @tokens, at))
+  end = try bare_end(@vocabulary, @tokens, try @vocabulary.skip(:vague, @tokens, at))
   if read_motion(@vocabulary, @tokens, at, end) == :out { (:vague, end) } else { none }
-}
-
-// Skips any "of it", and returns none if a name might follow.
-fn Scanner.bare_end(self, at: Size) -> Size? {
-  if key_at(@tokens, at) == "of" {
-    // "Its" has the same key as "it", but "a cup of its cooking water" isn't a cup of it.
-    is_of_product = @tokens.get(at + 1)?.is_plural == true
-      and [at + 2, at + 3].any(next => @vocabulary.has(:product, @tokens, next))
-    is_pronoun = key_at(@tokens, at + 1) is "it" | "them" and not is_of_product
-    return if is_pronoun { at + 2 } else { none }
-  }
-
-  next = @tokens.get(at) else return at
-  if next.kind is :symbol or @vocabulary.has(:connector, @tokens, at) { at } else { none }
 }
 
 // Takes unknown words for a food if they're measured or added, as in "2 tbsp gochujang". One

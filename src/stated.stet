@@ -2,19 +2,20 @@
 // recipe has to give each amount again.
 part stated_apart
 
-import ./adverbs { has_adverb_ending }
 import ./catalog { Catalog }
 import ./cookware { skip_cookware }
-import ./cue { Cue, read_cue }
+import ./cue { read_cue }
 import ./fraction { Fraction }
 import ./ledger { Reading }
 import ./measure { Measure, Unit }
-import ./quantity { Quantity, is_proper, read_more, read_number, read_quantity, read_unit }
+import ./more { Neighbors, neighbors_of }
+import ./quantity { Quantity, is_proper, read_number, read_quantity, read_unit }
 import ./scanner { repeats }
 import ./sentences { tokenize_step }
 import ./temperatures { is_stated_in_c, is_stated_temperature }
 import ./tokens { Token, is_word_at, key_at, plural, singular_if_regular, skip_any, wording }
-import ./vocabulary { Role, Vocabulary }
+import ./unnamed { ends_phrase }
+import ./vocabulary { Vocabulary }
 
 pub data Stated {
   quantity: Quantity,  // as it's written
@@ -234,5 +235,5 @@ fn Finder.counts_one(self, span: Span) -> Bool {
   if ingredients.has(false) or @catalog.is_made_here(reading.mention.name) { return false }
 
   is_made = key_at(@tokens, span.start - 1) is "make" | "form" | "like" | "into" | "to"
-  @ends_phrase(span.end) and not is_made
+  ends_phrase(@vocabulary, @tokens, span.end) and not is_made
 }

@@ -30,18 +30,18 @@ fn Finder.apart(self, at: Size, quantity: Quantity, owner: Size?) -> Quantity? {
     return @in_unknown_unit(at, amount) else @counted(at, amount, owner)
   }
 
-  if unit.is_length() or is_stated_temperature(@tokens, amount) or @is_size_before(at) {
-    return none
-  }
+  if unit.is_length() or is_stated_temperature(@tokens, amount) { return none }
+  neighbors = neighbors_of(@vocabulary, @tokens, at, amount.end)
+  if @is_size_before(at, neighbors) { return none }
 
   is_of = key_at(@tokens, amount.end) == "of"
   phrase = @phrase_at(skip_any(@tokens, amount.end, ["of"]))
   is_food = if phrase.is_empty() and not is_of {
-    owner is not none or @is_food_alone(at, amount)
+    owner is not none or @is_food_alone(at, amount, neighbors)
   } else if is_of {
     not names_equipment(phrase)
   } else {
-    @is_food_before(at, amount, phrase)
+    @is_food_before(at, amount, phrase, neighbors)
   }
 
   if is_food { amount } else { none }
@@ -51,8 +51,8 @@ fn Finder.apart(self, at: Size, quantity: Quantity, owner: Size?) -> Quantity? {
 // amount in "reduce to 200 ml, stirring every 5 minutes".
 fn Finder.for_each_apart(self, at: Size, quantity: Quantity) -> Text? {
   if not @is_repeated { return none }
-  is_more = @bare_more_end(at) is not none
-  cue: Cue = if is_more { :neutral } else { read_cue(@vocabulary, @tokens[..at], none) }
+  neighbors = neighbors_of(@vocabulary, @tokens, at, quantity.end)
+  cue = read_cue(@vocabulary, neighbors.before, none)
   if cue is :holding | :watching { return none }
   start = skip_any(@tokens, quantity.end, ["of"])
 
@@ -63,31 +63,15 @@ fn Finder.for_each_apart(self, at: Size, quantity: Quantity) -> Text? {
   while end < limit and @amount_at(end, limit) is none { end += 1 }
   if end > start { return wording(@text, @tokens[at..end]) }
 
-  is_total = cue is :reserving or (not is_more and key_at(@tokens, at - 1) is "to" | "by")
+  is_total = cue is :reserving or neighbors.last_key() is "to" | "by"
   if is_total { none } else { wording(@text, @tokens[at..quantity.end]) }
-}
-
-// Skips "50 ml more" or "2 more tbsp" with no name. As with "another 50 ml", the words before it
-// never make it a size or a total.
-fn Finder.bare_more_end(self, at: Size) -> Size? {
-  end = try read_more(@vocabulary, @tokens, at)?.end
-  is_named = key_at(@tokens, end) == "of" and key_at(@tokens, end + 1) is not "it" | "them"
-  if @ends_phrase(end) and not is_named { end } else { none }
 }
 
 // Returns the words from `start` up to the next connector or mark.
 fn Finder.phrase_at(self, start: Size) -> [Token] {
   var end = start
-  while end < start + longest_phrase and not @ends_phrase(end) { end += 1 }
+  while end < start + longest_phrase and not ends_phrase(@vocabulary, @tokens, end) { end += 1 }
   @tokens[start..end]
-}
-
-fn Finder.ends_phrase(self, at: Size) -> Bool {
-  token = @tokens.get(at) else return true
-  token.kind is :symbol
-    or (has_adverb_ending(token.key) and not @vocabulary.has(:descriptor, @tokens, at + 1))
-    or [Role.connector, :extra, :repeat].any(role => @vocabulary.has(role, @tokens, at))
-    or token.key is "back" | "aside"
 }
 
 fn names_equipment(phrase: [Token]) -> Bool { phrase.any(token => equipment.has(token.key)) }
@@ -104,9 +88,8 @@ fn Finder.names_food(self, phrase: [Token]) -> Bool {
 }
 
 // Returns true in "a dish (about 2 litres)", "a dish that holds 2 litres" or "2 eggs (100 g)".
-fn Finder.is_size_before(self, at: Size) -> Bool {
-  if @bare_more_end(at) is not none { return false }
-  before = key_at(@tokens, at - 1)
+fn Finder.is_size_before(self, at: Size, neighbors: Neighbors) -> Bool {
+  before = neighbors.last_key()
   if before is "hold" | "holding" { return true }
   if before != "(" or at < 2 { return false }
   span = @span_before(at) else return @is_vessel(at - 2)
@@ -122,8 +105,8 @@ fn Finder.is_vessel(self, at: Size) -> Bool {
 }
 
 // Nothing says what the amount is of, as in "reduce to 200 ml" or "lay 3 sheets on top".
-fn Finder.is_food_alone(self, at: Size, amount: Quantity) -> Bool {
-  is_pace = @vocabulary.has(:repeat, @tokens, @bare_more_end(at) else amount.end)
+fn Finder.is_food_alone(self, at: Size, amount: Quantity, neighbors: Neighbors) -> Bool {
+  is_pace = @vocabulary.has(:repeat, @tokens, neighbors.after)
   if is_pace or is_stated_in_c(@tokens, amount) { return false }
   if @is_added_or_kept(at) { return true }
 
@@ -139,7 +122,13 @@ fn Finder.is_food_alone(self, at: Size, amount: Quantity) -> Bool {
 }
 
 // Returns true for "100 ml pasta water", and false for "2 litre dish" or "50 g balls".
-fn Finder.is_food_before(self, at: Size, amount: Quantity, phrase: [Token]) -> Bool {
+fn Finder.is_food_before(
+  self,
+  at: Size,
+  amount: Quantity,
+  phrase: [Token],
+  neighbors: Neighbors,
+) -> Bool {
   last = phrase.size - 1
   is_shape = @vocabulary.units.find(phrase, last) is not none
     or @vocabulary.has(:helping, phrase, last)
@@ -152,7 +141,7 @@ fn Finder.is_food_before(self, at: Size, amount: Quantity, phrase: [Token]) -> B
     and not is_stated_in_c(@tokens, amount)
     and not @is_a(at)
     and not @is_divided(at)
-  @names_food(phrase) or is_unknown_food or @is_food_alone(at, amount)
+  @names_food(phrase) or is_unknown_food or @is_food_alone(at, amount, neighbors)
 }
 
 fn Finder.is_divided(self, at: Size) -> Bool {
@@ -168,7 +157,7 @@ fn Finder.in_unknown_unit(self, at: Size, count: Quantity) -> Quantity? {
   if count.end == at + 1 and (@is_a(at) or @tokens[at].key == "another") { return none }
   place =
     @vocabulary.skip_all(:descriptor, @tokens, @vocabulary.skip_all(:extra, @tokens, count.end))
-  if @ends_phrase(place) or not is_word_at(@tokens, place) { return none }
+  if ends_phrase(@vocabulary, @tokens, place) or not is_word_at(@tokens, place) { return none }
   is_other = not_units.has(@tokens[place].key)
     or @vocabulary.seconds.find(@tokens, place) is not none
     or not count.equivalences.is_empty()
@@ -193,7 +182,7 @@ fn Finder.counted(self, at: Size, count: Quantity, owner: Size?) -> Quantity? {
 
   // "Add one at a time" is a pace, and "leaving 2 between them" a gap.
   next = key_at(@tokens, count.end)
-  is_alone = @ends_phrase(count.end)
+  is_alone = ends_phrase(@vocabulary, @tokens, count.end)
     and next is not "°" | "%" | "-"
     and (next != "of" or key_at(@tokens, count.end + 1) == "them")
     and not @vocabulary.has(:repeat, @tokens, count.end)
