@@ -2,6 +2,7 @@
 import ./ingredient { Ingredient, Name }
 import ./measure { Unit }
 import ./phrases { Found, Phrases }
+import ./rest { Rest }
 import ./tokens { Token, key_at, skip_any, tokenize }
 import ./vocabulary { FoodId, Vocabulary }
 
@@ -24,7 +25,8 @@ pub type Target =
   | everything(List<IngredientId>)  // the whole list
   | pieces(List<IngredientId>)      // the unfinished one of these, as in "the remaining slices"
   | unlisted(Text)                  // a food's name
-  | unnamed                         // "the rest" or "another third", by itself
+  | rest(Rest)                      // "the rest" or "half of the rest", by itself
+  | unnamed                         // "another third", until resolving finds what it's of
   | something_else                  // "half the batter"
 
 pub type Catalog {

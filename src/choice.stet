@@ -7,7 +7,8 @@ pub fn narrow(catalog: Catalog, mention: Mention) -> Target {
   match mention.target {
     :listed(candidates) => narrow_name(catalog, mention, candidates)
     :group(members) => :group(prefer(members, id => is_local(catalog, mention, id)))
-    :everything(_) | :pieces(_) | :unlisted(_) | :unnamed | :something_else => mention.target
+    :everything(_) | :pieces(_) | :unlisted(_) | :rest(_) | :unnamed | :something_else =>
+      mention.target
   }
 }
 

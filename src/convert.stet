@@ -215,9 +215,7 @@ fn amounts_note(catalog: Catalog, reading: Reading, scaler: Scaler) -> Text? {
 
   if reading.is_unclear { return none }
   addition = try reading.added.first()
-  is_stated_rest =
-    reading.mention.is_portion_of_rest() and reading.mention.lead.portion is :measured(_)
-  if reading.mention.target is not :listed(_) | :pieces(_) and not is_stated_rest {
+  if reading.mention.leaves_food_unsaid() {
     return reading.added.map(member => scaler.describe_with_name(member)).join(", ")
   }
 

@@ -11,6 +11,7 @@ import ./mentions { Mention }
 import ./outlook { Outlook }
 import ./recipe { FlagKind }
 import ./request { Doubt, is_conversion, request_for }
+import ./rest { Rest, with_name }
 import ./stock { Request, Stock }
 import ./vocabulary { FoodId, Vocabulary }
 
@@ -117,7 +118,8 @@ fn Kitchen.follow(edit self, mention: Mention) {
     :everything(members) => @use_everything(members, mention)
     :pieces(ids) => if ids.filter(id => @was_unfinished(id)) is [id] { @use(id, mention) }
     :unlisted(food) => @flag_unlisted(food, mention)
-    :unnamed => if @choose_unfinished(mention) is some(id) { @use_rest(id, mention) }
+    :rest(rest) => @use_rest(rest, mention)
+    :unnamed => panic("resolving has found what each bare amount is of")
     :something_else => if not mention.lead.is_inherited { @last_other_share = @position() }
   }
 }
@@ -148,14 +150,6 @@ fn Kitchen.use(edit self, id: IngredientId, mention: Mention) {
   @note_name(id, mention)
   @note_turn(id, mention)
   @note_going_in(id, mention)
-}
-
-// "Put half of the rest back" moves what was taken out, just as it does with a name.
-fn Kitchen.use_rest(edit self, id: IngredientId, mention: Mention) {
-  proved require @ledger.has_begun(mention)
-
-  named = Mention { ..mention, target: :listed([Candidate { id, is_exact: true }]) }
-  if mention.is_portion_of_rest() and @is_move(named) { @move(named) } else { @use(id, mention) }
 }
 
 fn Kitchen.take_for(edit self, id: IngredientId, mention: Mention) {

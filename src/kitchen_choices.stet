@@ -61,8 +61,20 @@ fn Kitchen.fits(self, id: IngredientId, mention: Mention) -> Bool {
   }
 }
 
+fn Kitchen.use_rest(edit self, rest: Rest, mention: Mention) {
+  proved require @ledger.has_begun(mention)
+
+  id = @choose_unfinished(rest, mention) else return
+  if rest.can_move {
+    named = with_name(mention, id)
+    if @is_move(named) { return @move(named) }
+  }
+
+  @use(id, mention)
+}
+
 // Finds what "the rest" is the rest of: the one ingredient that's been started and not finished.
-fn Kitchen.choose_unfinished(edit self, mention: Mention) -> IngredientId? {
+fn Kitchen.choose_unfinished(edit self, rest: Rest, mention: Mention) -> IngredientId? {
   proved require @ledger.has_begun(mention)
   claim if result is not none { identical(@ledger, old @ledger) }
 
@@ -72,8 +84,7 @@ fn Kitchen.choose_unfinished(edit self, mention: Mention) -> IngredientId? {
     if is_latest and @has_more(id) { ids.push(id) }
   }
 
-  // In "add 50 g sugar, then the rest", it's the sugar. A portion of the rest isn't guessed at.
-  if not mention.is_portion_of_rest() {
+  if rest.goes_by_own_step {
     ids = prefer(
       ids,
       id => @account(id).last_draw is some(draw) and @mention_at(draw).step == mention.step,

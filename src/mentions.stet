@@ -46,7 +46,7 @@ pub fn Mention.likeliest(self) -> List<IngredientId> {
     :listed(candidates) =>
       candidates.filter(candidate => not candidate.is_spare).map(candidate => candidate.id)
     :group(members) | :everything(members) => members
-    :pieces(_) | :unlisted(_) | :unnamed | :something_else => []
+    :pieces(_) | :unlisted(_) | :rest(_) | :unnamed | :something_else => []
   }
 }
 
@@ -81,12 +81,19 @@ pub fn Mention.asks_for_rest(self) -> Bool {
   (@lead.is_rest or @lead.portion is :share_of_rest(_)) and @cue is not :watching | :holding
 }
 
-// Returns true for "half of the rest" or "20 g of the rest", with no name.
-pub fn Mention.is_portion_of_rest(self) -> Bool { @target is :unnamed and @lead.is_rest }
-
 pub fn Mention.sets_portion_aside(self) -> Bool { @is_set_aside and @lead.portion is not :plain }
 
 // "Put everything in a pot" begins a recipe, but "stir everything" is about what's in it.
 pub fn Mention.takes_from_group(self, is_first: Bool) -> Bool {
   @target is :group(_) or is_first or @cue is :adding or @lead.portion is :share_of_rest(_)
+}
+
+// Returns true if a bracket after it has to name the food, as after "the dry ingredients" or "half
+// of the rest". A stated amount has a bracket only if it's short, and that's just "only 5 g left".
+pub fn Mention.leaves_food_unsaid(self) -> Bool {
+  match @target {
+    :listed(_) | :pieces(_) => false
+    :rest(_) => @lead.portion is not :measured(_)
+    :group(_) | :everything(_) | :unlisted(_) | :unnamed | :something_else => true
+  }
 }

@@ -35,7 +35,7 @@ pub fn Outlook.new(catalog: Catalog, mentions: [Mention]) -> Outlook {
   first = mentions.find_where(mention => mention.cue is not :greasing and mention.is_of_list())
   for at, mention in mentions {
     if mention.target is :something_else and not mention.lead.is_inherited { other_share = at }
-    if mention.target is :unnamed { outlook.note_bare_rest(mentions[..=at], other_share) }
+    if mention.target is :rest(_) { outlook.note_bare_rest(mentions[..=at], other_share) }
     if mention.target is :pieces(listed) { outlook.note_pieces(at, mention, listed) }
 
     ids = mention.likeliest()

@@ -8,7 +8,7 @@ part scanner_turns
 part scanner_unlisted
 part scanner_verbs
 
-import ./adverbs { has_adverb_ending, is_adverb, is_manner }
+import ./adverbs { has_adverb_ending, is_adverb }
 import ./catalog { Candidate, Catalog, IngredientId, Target }
 import ./cookware { is_smeared_on_cookware, skip_cookware, skip_joined_verbs }
 import ./cue { Cue, is_resting, is_verb, read_cue }
@@ -21,12 +21,14 @@ import ./more { read_bare_more }
 import ./motion { Motion, read_motion, sets_aside }
 import ./phrases { Found }
 import ./portion { Keeping, Lead, Portion, Stretch, read_lead }
-import ./quantity { Quantity, is_proper, read_number, read_quantity, read_range, read_unit }
+import ./quantity { Quantity, read_number, read_quantity, read_range, read_unit }
+import ./rest { RestReader, target_without_name }
 import ./sentences { tokenize_step }
 import ./temperatures { may_be_celsius }
 import ./tokens {
   Token, is_word_at, key_at, skip_any, skip_separator, skip_separator_back, tokenize, wording,
 }
+import ./unknown_words { is_amount_word, is_unknown_word }
 import ./unnamed { bare_end }
 import ./vocabulary { Role, Vocabulary }
 
@@ -129,13 +131,21 @@ fn Scanner.read_at(edit self, at: Size) -> Size {
 fn Scanner.read_other_word(edit self, at: Size) -> Size {
   if @read_pieces(at) is some(end) { return end }
   @note_verb(at)
-  @read_unnamed(at) else @read_unknown_food(at) else at + 1
+  @read_unnamed(at) else @read_product(at) else @read_unknown_food(at) else at + 1
 }
 
-// The name is at `at`, and the whole mention goes on to `end`.
-fn Scanner.add(edit self, lead: Lead, cue: Cue, at: Size, end: Size, target: Target) {
-  // What follows "the rest slowly" is read as if it came straight after "the rest".
-  next = if target is :unnamed and lead.asks_for_all() { @skip_manner(end) } else { end }
+// The name is at `at`, and the whole mention goes on to `end`. The words after it begin there too,
+// or at `after` if some are passed over.
+fn Scanner.add(
+  edit self,
+  lead: Lead,
+  cue: Cue,
+  at: Size,
+  end: Size,
+  target: Target,
+  after: Size? = none,
+) {
+  next = after else end
   motion = @motion_for(lead, next)
   mention = Mention {
     step: @step,

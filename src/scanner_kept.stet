@@ -19,7 +19,8 @@ fn Scanner.stretch(self, at: Size, end: Size) -> Stretch {
 // Finds the end of "stir the cheese into the sauce, reserving 20 g", once the sentence has been
 // read. Whether that's cheese depends on the later steps.
 fn Scanner.find_late_keeping(self) -> LateKeeping? {
-  first = try @mentions.find_where(mention => mention.target is not :something_else | :unnamed)
+  first =
+    try @mentions.find_where(mention => mention.target is not :something_else | :unnamed | :rest(_))
   subject = @mentions[first]
   is_used = subject.cue is :adding | :combining | :preparing | :neutral
   if not is_used or subject.target is not :listed(_) or not subject.lead.asks_for_all() {

@@ -4,27 +4,45 @@ part of scanner
 // In tokens.
 const longest_unknown_name = 3
 
-// In tokens. It's enough for "squeezed blood orange" after "freshly".
-const longest_description = 5
-
-// Reads a portion with no name after it. It also notes a share of anything else, as in "half the
-// batter", since a later "the rest" may be the rest of that.
+// Reads a portion with no name after it, and returns where to look next.
 fn Scanner.read_unnamed(edit self, at: Size) -> Size? {
-  if @portion_of_rest(at) is some((lead, end)) {
-    @add(lead, @cue_for(lead, end), at, end, :unnamed)
-    return end
+  rest = @rest_reader()
+  (lead, end) = try (rest.read(at) else @bare_portion(at))
+
+  // What follows "the rest slowly" is read as if it came straight after "the rest", so that "the
+  // rest slowly, and the sugar" is still one run of names.
+  next = if lead.asks_for_all() { rest.skip_manner(end) } else { end }
+  @add(lead, @cue_for(lead, end), at, end, target_without_name(lead), next)
+  next
+}
+
+fn Scanner.rest_reader(self) -> RestReader {
+  RestReader {
+    vocabulary: @vocabulary,
+    catalog: @catalog,
+    text: @text,
+    tokens: @tokens,
+    floor: @floor,
+    follows_share: @follows_share,
+  }
+}
+
+// Reads any other, such as "half", "another 50 ml" or "some of them".
+fn Scanner.bare_portion(self, at: Size) -> (Lead, Size)? {
+  if read_bare_more(@vocabulary, @text, @tokens, at) is some((quantity, end)) {
+    return (
+      Lead { start: at, portion: :measured(quantity), is_partitive: true, is_further: true },
+      end,
+    )
   }
 
-  more = read_bare_more(@vocabulary, @text, @tokens, at)
-    .map(((quantity, end)) => (Portion.measured(quantity), end))
-  bare = more else @bare_rest(at) else @bare_amount(at) else @bare_some(at) else @bare_aside(at)
-  if bare is some((portion, end)) {
-    is_further = more is not none or @tokens[at].key == "another"
-    lead = Lead { start: at, portion, is_partitive: true, is_further }
-    @add(lead, @cue_for(lead, end), at, end, :unnamed)
-    return @floor
-  }
+  (portion, end) = try (@bare_amount(at) else @bare_some(at) else @bare_aside(at))
+  (Lead { start: at, portion, is_partitive: true, is_further: @tokens[at].key == "another" }, end)
+}
 
+// Notes a share of something that's made along the way, as in "half the batter", since a later "the
+// rest" may be the rest of that.
+fn Scanner.read_product(edit self, at: Size) -> Size? {
   product_end = try @vocabulary.skip(:product, @tokens, at)
   if @name_at(product_end - 1) is not none { return product_end }  // "cooking water"
   lead = @lead_before(at)
@@ -43,95 +61,6 @@ fn Scanner.measures_next(self, lead: Lead, at: Size) -> Bool {
     or next.ends_with("ing")
     or @vocabulary.has(:connector, @tokens, at + 1)
   is_unit and not is_over
-}
-
-// Skips "the rest", "the other half" or "what's left".
-fn Scanner.skip_rest(self, at: Size) -> Size? {
-  if @tokens[at].key is "what" | "whatever" { return @vocabulary.skip(:rest, @tokens, at) }
-  if @tokens[at].key != "the" { return none }
-  end = skip_any(@tokens, try @vocabulary.skip(:rest, @tokens, at + 1), ["half"])
-  if key_at(@tokens, end - 1) is "other" | "last" { none } else { end }  // "one after the other"
-}
-
-// Reads "the rest" or "the other half of it".
-fn Scanner.bare_rest(self, at: Size) -> (Portion, Size)? {
-  end = try @skip_rest(at)
-  place = @skip_manner(end)
-  is_in_pan = @tokens[at].key != "the"  // "what's left in the pan"
-    and key_at(@tokens, place) is "in" | "on"
-    and skip_cookware(@vocabulary, @tokens, place + 1) is not none
-  if is_in_pan { none } else { (:share_of_rest(Fraction.of(1)), try @bare_rest_end(end)) }
-}
-
-// As `bare_end`, but words for how or when may follow, as in "the rest gradually".
-fn Scanner.bare_rest_end(self, at: Size) -> Size? {
-  next = @skip_manner(at)
-  if next == at or @tokens[at - 1].key is not "rest" | "remainder" | "left" | "half" {
-    return bare_end(@vocabulary, @tokens, at)
-  }
-
-  if bare_end(@vocabulary, @tokens, next) is not none { return at }
-
-  // "Set the rest carefully aside" and "let the rest slowly cool" add none of it.
-  if is_verb(@vocabulary, @tokens, next) or @leads_to_food(next) { none } else { at }
-}
-
-// Skips any "now", "later" or "gradually".
-fn Scanner.skip_manner(self, at: Size) -> Size {
-  var end = at
-  while @tokens.get(end) is some(token) {
-    if not is_manner(@text[token.start..token.end]) or @name_at(end) is not none { break }
-    end += 1
-  }
-
-  end
-}
-
-// Returns true after the adverb of "thickly sliced ham" or "finely chopped kohlrabi", and false
-// after that of "evenly across the top".
-fn Scanner.leads_to_food(self, start: Size) -> Bool {
-  for at in start..start + longest_description {
-    if bare_end(@vocabulary, @tokens, at) is not none or @vocabulary.has(:article, @tokens, at) {
-      return false
-    }
-
-    is_food = @tokens[at].key == "of"
-      or @name_at(at) is not none
-      or @vocabulary.has(:product, @tokens, at)
-      or (@is_unknown(at) and @vocabulary.has(:descriptor, @tokens, at - 1) and at > start)
-    if is_food { return true }
-  }
-
-  false
-}
-
-// Reads the end of "half of the rest" or "20 g of what's left", by the lead that a name would have.
-fn Scanner.portion_of_rest(self, at: Size) -> (Lead, Size)? {
-  rest_end = try @skip_rest(at)
-  var lead = @lead_before(rest_end)
-  if lead.start >= at or lead.asks_for_all() { return none }
-  end = @bare_rest_end(rest_end)
-    else if @may_go_on_to_name(rest_end) { return none } else { rest_end }
-
-  // With no "the" to go by, "1/2 what's left" was read as "1/2 onion" is.
-  lead.is_partitive = true
-  if lead.portion is :measured(count)
-      and count.measure.unit.is_item()
-      and count.low is none
-      and is_proper(count.measure.amount) {
-    lead.portion = :share_of_rest(count.measure.amount)
-  }
-
-  (lead, end)
-}
-
-// Returns true after "the remaining" or in "the rest of the ham", and false in "the rest slowly".
-fn Scanner.may_go_on_to_name(self, at: Size) -> Bool {
-  next = @vocabulary.skip_all(:descriptor, @tokens, at)
-  @tokens[at - 1].key is not "rest" | "remainder" | "left"
-    or @tokens[at].key == "of"
-    or @name_at(next) is not none
-    or @vocabulary.has(:product, @tokens, next)
 }
 
 // Reads the end of "add half", "then another third" or "pour in 50 ml of it".
@@ -205,23 +134,7 @@ fn Scanner.is_in_quantity(self, lead: Lead, at: Size) -> Bool {
 }
 
 fn Scanner.is_unknown(self, at: Size) -> Bool {
-  if not is_word_at(@tokens, at) or @name_at(at) is not none { return false }
-  key = @tokens[at].key
-  is_grammar = key.size < 3 or has_adverb_ending(key) or key.ends_with("ing") or key == "another"
-  not is_grammar
-    and not is_amount_word(@vocabulary, @tokens, at)
-    and not @vocabulary.knows(@tokens, at)
-}
-
-// Returns true for "spoonful" or "ladle", and for the "little" of "a little".
-fn is_amount_word(vocabulary: Vocabulary, tokens: [Token], at: Size) -> Bool {
-  key = key_at(tokens, at)
-  if (key.ends_with("ful") and key != "ful") or vocabulary.has(:helping, tokens, at) { return true }
-  for start in max(at - 2, 0)..at {
-    if vocabulary.skip(:vague, tokens, start) is some(end) and end > at { return true }
-  }
-
-  false
+  is_unknown_word(@vocabulary, @catalog, @tokens, at)
 }
 
 // "4 slices lengthways" and "200C conventional" measure no food.

@@ -10,6 +10,7 @@ import ./ledger { Reading }
 import ./measure { Measure, Unit }
 import ./more { Neighbors, neighbors_of }
 import ./quantity { Quantity, is_proper, read_number, read_quantity, read_unit }
+import ./rest { is_rest_of_other }
 import ./scanner { repeats }
 import ./sentences { tokenize_step }
 import ./temperatures { is_stated_in_c, is_stated_temperature }
@@ -65,9 +66,7 @@ fn find_spans(tokens: [Token], readings: [Reading]) -> List<Span> {
   var spans = List<Span>()
   for owner, reading in readings {
     mention = reading.mention
-    is_rest_of_other =
-      mention.is_portion_of_rest() and reading.ingredient() is none and not reading.is_unclear
-    if mention.target is :something_else or is_rest_of_other { continue }
+    if mention.target is :something_else or is_rest_of_other(reading) { continue }
     end = tokens.partition_point(token => token.end <= mention.end)
     spans.push(Span { owner, start: mention.lead.start, name: end - mention.name.size, end })
   }
@@ -190,8 +189,8 @@ fn Finder.in_lead(self, at: Size, quantity: Quantity, span: Span) -> Quantity? {
   counted.measure.unit = asked.measure.unit
   is_of_whole =
     article_end is some(next) and read_number(@vocabulary, @tokens[..span.name], next) is not none
-  if is_of_whole { return counted }  // "1 of the 2 tins"
-  if reading.mention.is_portion_of_rest() and counted.measure.unit.is_item() { return counted }
+  is_nameless = reading.mention.target is :rest(_) and counted.measure.unit.is_item()
+  if is_of_whole or is_nameless { return counted }  // "1 of the 2 tins" or "2 of the rest"
   counted.end = @unit_end(counted.measure.unit, quantity.end, span.end)
   if counted.measure.unit.is_item() or @measures_food(counted, span) { counted } else { none }
 }

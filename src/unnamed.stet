@@ -31,12 +31,10 @@ pub fn ends_phrase(vocabulary: Vocabulary, tokens: [Token], at: Size) -> Bool {
     or token.key is "back" | "aside"
 }
 
-// Gives "half" or "another third" the name that the mention just before it has. A bare "the rest",
-// or a portion of it, is left alone, since it depends on what's unused.
+// Gives "half" or "another third" the name that the mention just before it has.
 pub fn name_bare_portions(edit mentions: [Mention]) {
   for at in 0..mentions.size {
-    is_rest = mentions[at].lead.portion is :share_of_rest(_) or mentions[at].is_portion_of_rest()
-    if mentions[at].target is not :unnamed or is_rest { continue }
+    if mentions[at].target is not :unnamed { continue }
 
     // "Remove a third of the onions, then another third."
     if at > 0 and mentions[at].lead.is_further and mentions[at].cue is :neutral {
@@ -73,11 +71,9 @@ fn name_after(before: Mention, edit bare: Mention) {
   }
 }
 
-fn is_bare_move(mention: Mention) -> Bool {
-  mention.target is :unnamed
-    and mention.motion is some(:out | :back)
-    and not mention.is_portion_of_rest()
-}
+fn is_bare_move(mention: Mention) -> Bool { mention.target is :unnamed and is_out_or_back(mention) }
+
+fn is_out_or_back(mention: Mention) -> Bool { mention.motion is some(:out | :back) }
 
 // "Remove half" is half of all that the last step with any ingredients named, so this comes after
 // they're narrowed.
@@ -85,8 +81,9 @@ pub fn name_bare_moves(edit mentions: [Mention]) {
   var named = List<IngredientId>(), step = 0
   for edit mention in mentions {
     if is_bare_move(mention) {
-      is_known = not named.is_empty() and mention.lead.portion is not :share_of_rest(_)
-      mention.target = if is_known { :group(named) } else { :something_else }
+      mention.target = if named.is_empty() { :something_else } else { :group(named) }
+    } else if mention.target is :rest(rest) and not rest.can_move and is_out_or_back(mention) {
+      mention.target = :something_else
     } else if mention.is_of_list() and mention.is_in_food() {
       if mention.step > step { named.clear() }
       step = mention.step
