@@ -1,4 +1,6 @@
 // What one line of a paste seems to be, going by that line alone.
+part line_markers
+
 import unicode
 import ./catalog { Catalog }
 import ./clocks { is_clock, join_clocks }
@@ -15,9 +17,6 @@ const longest_heading = 7
 
 // In bytes. Text is seldom wrapped narrower than this.
 const narrowest_wrap = 55
-
-// In numbered lines. No step is wrapped at a number more often than this.
-const longest_lookahead = 8
 
 pub type Marker = plain | bullet | number | heading
 
@@ -38,116 +37,6 @@ pub type Part = front | list | method | notes
 // What comes between a line and the ingredients below it.
 pub type Gap = nothing | blank_line | list_heading
 
-// A line that begins like a numbered step. It's doubtful if it may only end the line before.
-data Numbered { number: Int, is_doubtful: Bool }
-
-// Leaves out blank lines, and rules such as -----.
-pub fn read_lines(vocabulary: Vocabulary, text: Str) -> List<Line> {
-  plain_text = text.trim_prefix("\u{feff}").replace("\r\n", "\n").replace("\r", "\n")
-  wholes = plain_text.lines().map(raw => unicode.trim(raw))
-  numbered = find_numbered(vocabulary, wholes)
-
-  var lines = List<Line>(), follows_gap = true, next_number = 1, passed = 0
-  var marked: Int? = none, counts = List<Text>()
-  for whole in wholes {
-    var (marker, rest) = strip_marker(vocabulary, whole)
-    number = if marker is :number { leading_number(whole) } else { none }
-    if not follows_gap
-        and lines[lines.size - 1].runs_into(vocabulary, marker, whole)
-        and not (number is not none
-          and lines[lines.size - 1].is_before_step(vocabulary, numbered[passed..], next_number)) {
-      (marker, rest) = (:plain, whole)
-    } else if number is some(known) {
-      marked = Int(known)
-      next_number = Int(known) + 1
-    }
-
-    if number is not none { passed += 1 }
-    if marker is :number and bare_number(whole.trim_suffix(rest)) is some(count) {
-      counts.push(count)
-    }
-
-    var tokens = tokenize(rest)
-    if rest.has(':') { join_clocks(vocabulary, edit tokens) }
-    is_blank = tokens.all(token => token.kind is :symbol)
-    if not is_blank {
-      lines.push(Line {
-        marker,
-        text: rest,
-        tokens,
-        follows_gap,
-        number: marked.take(),
-        counts: replace(edit counts, []),
-      })
-    }
-
-    follows_gap = is_blank
-  }
-
-  lines
-}
-
-// Returns the number of a marker such as "2" or "- 2", and none for "2.", "Step 2" or "## 2".
-fn bare_number(marker: Str) -> Text? {
-  tokens = tokenize(marker)
-  is_bare = tokens.last()?.kind == :numeral and not tokens.any(token => token.key is "step" | "#")
-  if is_bare { wording(marker, tokens.last_items(1)) } else { none }
-}
-
-fn find_numbered(vocabulary: Vocabulary, wholes: [Str]) -> List<Numbered> {
-  var numbered = List<Numbered>()
-  for at, whole in wholes {
-    if strip_marker(vocabulary, whole).0 is not :number { continue }
-    number = leading_number(whole) else continue
-    text = wholes.get(at - 1) else ""
-    before = Line { marker: :plain, text, tokens: tokenize(text), follows_gap: false }
-    is_doubtful = not before.tokens.is_empty() and before.runs_into(vocabulary, :number, whole)
-    numbered.push(Numbered { number: Int(number), is_doubtful })
-  }
-
-  numbered
-}
-
-// This line seems to be cut short, and `ahead` begins with the number on the next. Returns true if
-// that's a step's number all the same.
-fn Line.is_before_step(self, vocabulary: Vocabulary, ahead: [Numbered], next_number: Int) -> Bool {
-  // The steps go on without it.
-  sure = ahead[1..].first_items(longest_lookahead).first_where(line => not line.is_doubtful)?.number
-  if next_number > 1 and sure == next_number { return false }
-  if ahead[0].number != 1 { return ahead[0].number == next_number }
-
-  // It begins the steps, they're all numbered 1, or this line is the end of the list.
-  ahead.get(1)?.number == 2
-    or next_number == 2
-    or @marker is :bullet
-    or (read_count(vocabulary, @tokens, 0) is not none and @is_one_sentence(vocabulary))
-}
-
-// It's read as a line of the list, so "3 Tbsp. Dijon mustard" is one.
-fn Line.is_one_sentence(self, vocabulary: Vocabulary) -> Bool {
-  catalog = Catalog.new(vocabulary, none, parse_line(vocabulary, @text))
-  split_sentences(vocabulary, catalog, @text).size == 1
-}
-
-fn leading_number(line: Str) -> u16? {
-  u16.of(try tokenize(line).first_where(token => token.kind is :numeral)?.key.to_int())
-}
-
-// Returns true if what looks like the next line's marker is part of this line's sentence, as after
-// "heat the oven to" in "180. Then wait", "freeze it at" in "-18C", or "for 2" in "- 3 hours".
-fn Line.runs_into(self, vocabulary: Vocabulary, marker: Marker, next: Str) -> Bool {
-  if marker is :number {
-    return @is_cut_short(vocabulary) and not is_capitalized(next)
-  }
-
-  if marker is not :bullet or @marker is :bullet or not @is_cut_short(vocabulary) { return false }
-  after = next.strip_prefix("-") else next.strip_prefix("–") else return false
-  if @dangles(vocabulary) { return after.get(0)?.is_digit() == true }
-  @tokens.last()?.kind == :numeral
-    and after.trim().get(0)?.is_digit() == true
-    and not (@is_fact(vocabulary) and is_capitalized(@text))
-}
-
 fn Line.dangles(self, vocabulary: Vocabulary) -> Bool {
   [Role.article, :connector].any(role => vocabulary.has(role, @tokens, @tokens.size - 1))
 }
@@ -161,53 +50,6 @@ pub fn Line.is_cut_short(self, vocabulary: Vocabulary) -> Bool {
   }
 
   @text.size >= narrowest_wrap or @dangles(vocabulary)
-}
-
-fn strip_marker(vocabulary: Vocabulary, line: Str) -> (Marker, Str) {
-  starts_bold = line.starts_with("**")
-  (bullet, after) =
-    unicode.split_prefix_where(line, c => not starts_bold and (c == '#' or is_bullet(c)))
-
-  text = unicode.trim(
-    ["[ ]", "[x]"].filter_map(box => unicode.trim(after).strip_prefix(box)).first() else after
-  )
-  if strip_step_number(vocabulary, text) is some(rest) { return (:number, rest) }
-
-  is_bold = starts_bold and line.count("**") == 2 and line.trim_suffix(":").ends_with("**")
-  if (is_bold or bullet.starts_with("#")) and not ends_sentence(text) {
-    return (:heading, text.trim_chars(ascii_set("#* ")))
-  }
-
-  (if bullet.is_empty() { :plain } else { :bullet }, text)
-}
-
-// The ranges are arrows, shapes, ticks and a word processor's own symbols.
-fn is_bullet(c: Char) -> Bool {
-  c is '-' | '*' | '•' | '·' | '–' | '‣' | '⁃' | '☐'..='☒' | '\u{fe0f}'
-    or c is '←'..='⇿' | '■'..='◿' | '✓'..='✘' | '❖' | '➔'..='➾' | '\u{f000}'..='\u{f0ff}'
-}
-
-// Strips "1.", "1)", "Step 1", a number by itself, or the 1 of "1 Heat the oil."
-fn strip_step_number(vocabulary: Vocabulary, text: Str) -> Str? {
-  tokens = tokenize(text)
-  at = skip_any(tokens, 0, ["step"])
-  if tokens.get(at)?.kind != :numeral { return none }
-
-  end = skip_any(tokens, at + 1, [".", ")", ":"])
-  rest = unicode.trim(text[tokens[end - 1].end..].trim_start_chars(ascii_set("* -")))
-
-  // "10:30" and "Step 1 can be done ahead" are sentences.
-  is_joined = key_at(tokens, at + 1) == ":" and text.get(tokens[at + 1].end)?.is_digit() == true
-  is_subject = at == 1
-    and end == 2
-    and is_word_at(tokens, end)
-    and not is_capitalized(rest)
-    and not vocabulary.has(:action, tokens, end)
-  if is_joined or is_subject { return none }
-
-  is_instruction =
-    vocabulary.has(:action, tokens, end) and is_capitalized(rest) and ends_sentence(rest)
-  if end > 1 or rest.is_empty() or is_instruction { rest } else { none }
 }
 
 fn ends_sentence(text: Str) -> Bool {
