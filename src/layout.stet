@@ -4,7 +4,7 @@
 import ./catalog { Catalog }
 import ./ingredient { Ingredient, parse_line }
 import ./line { Gap, Line, Part, read_lines }
-import ./lone_amounts { is_lone_amount, join_amount }
+import ./lone_amounts { AmountAbove, is_lone_amount, is_under_amount, join_amounts }
 import ./stops { is_unit_stop, unit_ends_sentence }
 import ./tokens { is_capitalized, tokenize }
 import ./vocabulary { Vocabulary }
@@ -110,7 +110,7 @@ type Sorter {
   part: Part = :front,
   heading: Text? = none,
   is_heading_used: Bool = false,
-  has_lone_amount: Bool = false,  // The last line of the list is waiting for its name.
+  waiting: List<AmountAbove> = [],  // a line of the list that's held back, until its name comes
   last_instruction: Line? = none,
   last_step: Int? = none,    // the latest number, unless that was outside the method
   catalog: Catalog? = none,  // It's only made if a line of the method ends with a unit's full stop.
@@ -150,7 +150,12 @@ fn Sorter.add_content(edit self, at: Size, line: Line) {
   // "Oil spray" reads like an instruction, but there's more of the list after it.
   is_method_later = (@method_heading is some(later) and later > at)
     or (at < @last_listed and line.is_short_phrase() and not line.follows_gap)
-  if line.is_subheading(@vocabulary) and not @is_word_under_amount(line, is_method_later) {
+  above = @waiting + line.amounts_above
+  is_listed_word =
+    @part is :list and line.is_one_word() and is_under_amount(above, line.text, is_method_later)
+
+  // "Dough" would be a heading, anywhere but under "250 g".
+  if line.is_subheading(@vocabulary) and not is_listed_word {
     return @set_heading(line.text.trim_end_chars(ascii_set(":* ")))
   }
 
@@ -160,28 +165,21 @@ fn Sorter.add_content(edit self, at: Size, line: Line) {
   }
 
   @is_heading_used = true
-  if @part is :list { @add_listed(line) } else { @add_instruction(line) }
+  if @part is :list { @add_listed(above, line.text) } else { @add_instruction(line) }
 }
 
-// Returns true for "dough" under "250 g", which would be a heading anywhere else.
-fn Sorter.is_word_under_amount(self, line: Line, is_method_later: Bool) -> Bool {
-  is_counted = not line.counts.is_empty() and (is_method_later or not is_capitalized(line.text))
-  @part is :list
-    and line.marker is :plain
-    and line.tokens.size == 1
-    and (@has_lone_amount or is_counted)
-}
-
-fn Sorter.add_listed(edit self, line: Line) {
-  var text = copy line.text
-  for _, count in reverse line.counts { text = join_amount(@vocabulary, count, text) else break }
-  if @has_lone_amount
-      and join_amount(@vocabulary, @draft.list[@draft.list.size - 1].text, text) is some(joined) {
-    _ = @draft.list.pop()
-    text = joined
+fn Sorter.add_listed(edit self, above: [AmountAbove], line: Str) {
+  (text, unjoined) = join_amounts(@vocabulary, above, line)
+  if unjoined is some(amount) { @push_listed(amount) }
+  @waiting.clear()
+  if is_lone_amount(@vocabulary, tokenize(text)) {
+    @waiting.push(AmountAbove { text, may_be_marker: false })
+  } else {
+    @push_listed(text)
   }
+}
 
-  @has_lone_amount = is_lone_amount(@vocabulary, tokenize(text))
+fn Sorter.push_listed(edit self, take text: Text) {
   @draft.list.push(Passage { heading: @heading, text })
 }
 
@@ -226,11 +224,12 @@ fn Sorter.is_wrapped_at_unit(edit self, before: Line, line: Line) -> Bool {
 
 // A heading with nothing under it becomes a note, so that its words aren't lost.
 fn Sorter.set_heading(edit self, take heading: Text?) {
+  // A lone amount doesn't pass a heading.
+  for amount in replace(edit @waiting, []) { @push_listed(amount.text) }
   if replace(edit @heading, heading) is some(last) and not @is_heading_used {
     @draft.notes.push(last)
   }
 
   @is_heading_used = false
-  @has_lone_amount = false
   @last_instruction = none
 }

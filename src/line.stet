@@ -5,7 +5,7 @@ import unicode
 import ./catalog { Catalog }
 import ./clocks { is_clock, join_clocks }
 import ./ingredient { parse_line }
-import ./lone_amounts { is_lone_amount }
+import ./lone_amounts { AmountAbove, is_lone_amount, is_under_amount }
 import ./quantity { read_count }
 import ./sentences { split_sentences }
 import ./timers { read_time }
@@ -26,10 +26,8 @@ pub data Line {
   text: Text,
   tokens: List<Token>,
   follows_gap: Bool,
-  number: Int? = none,  // the one that it's marked with, even on the line above
-
-  // The bare numbers that were taken for its marker. In the list, they're its amount.
-  counts: List<Text> = [],
+  number: Int? = none,                    // the one that it's marked with, even on the line above
+  amounts_above: List<AmountAbove> = [],  // the bare numbers that were taken for its marker
 }
 
 pub type Part = front | list | method | notes
@@ -63,6 +61,8 @@ fn Line.begins_with(self, vocabulary: Vocabulary, role: Role) -> Bool {
 pub fn Line.is_short_phrase(self) -> Bool {
   @tokens.size <= longest_heading and not ends_sentence(@text)
 }
+
+pub fn Line.is_one_word(self) -> Bool { @marker is :plain and @tokens.size == 1 }
 
 pub fn Line.is_phrase(self) -> Bool { not ends_sentence(@text) }
 
@@ -161,7 +161,7 @@ pub fn Line.is_title(self, vocabulary: Vocabulary, gap: Gap) -> Bool {
 
   // The list may begin with "2" above "eggs", or "20 g" above "butter".
   ingredient = parse_line(vocabulary, @text)[0]
-  is_counted = not @counts.is_empty() and (ingredient.is_just_food() or not is_capitalized(@text))
+  is_counted = is_under_amount(@amounts_above, @text, ingredient.is_just_food())
   if gap is not :list_heading and (is_counted or is_lone_amount(vocabulary, @tokens)) {
     return false
   }

@@ -12,7 +12,7 @@ data RawLine { whole: Str, marker: Marker, rest: Str, number: Int? = none }
 data Numbered { at: Size, number: Int, is_doubtful: Bool }
 
 // What's come since the last line that had words, and is waiting for the next.
-data Pending { has_gap: Bool = false, number: Int? = none, counts: List<Text> = [] }
+data Pending { has_gap: Bool = false, number: Int? = none, amounts: List<AmountAbove> = [] }
 
 type PasteReader {
   vocabulary: read Vocabulary,
@@ -71,7 +71,7 @@ fn PasteReader.add(edit self, raw: RawLine) {
   }
 
   if raw.marker is :number and bare_number(raw.whole.trim_suffix(raw.rest)) is some(count) {
-    @pending.counts.push(count)
+    @pending.amounts.push(AmountAbove { text: count, may_be_marker: true })
   }
 
   var tokens = tokenize(raw.rest)
@@ -81,14 +81,14 @@ fn PasteReader.add(edit self, raw: RawLine) {
     return
   }
 
-  Pending { has_gap, number, counts } = replace(edit @pending, Pending {})
+  Pending { has_gap, number, amounts } = replace(edit @pending, Pending {})
   @lines.push(Line {
     marker: raw.marker,
     text: raw.rest,
     tokens,
     follows_gap: has_gap,
     number,
-    counts,
+    amounts_above: amounts,
   })
 }
 
