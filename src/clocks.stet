@@ -1,6 +1,6 @@
 // Times that are written with a colon, such as the "2:30" of "2:30 minutes".
 import ./fraction { Fraction }
-import ./tokens { Token, key_at }
+import ./tokens { Token, key_at, remove_dropped }
 import ./vocabulary { Vocabulary }
 
 pub const minute = Fraction.of(60)
@@ -20,13 +20,13 @@ pub fn join_clocks(vocabulary: Vocabulary, edit tokens: List<Token>) {
     if is_time {
       tokens[start].key = tokens[start..end].map(token => token.key).join("")
       tokens[start].end = tokens[end - 1].end
-      for edit token in tokens[start + 1..end] { token.key.clear() }
+      for edit token in tokens[start + 1..end] { token.mark_dropped() }
     }
 
     start = end
   }
 
-  tokens.retain(token => not token.key.is_empty())
+  remove_dropped(edit tokens)
 }
 
 // Goes from a numeral to the last one that only colons and units of time join to it, with no space.

@@ -8,7 +8,8 @@ import ./phrases { Found }
 import ./quantity { Quantity, read_count, read_quantity, read_unit }
 import ./temperatures { is_listed_temperature }
 import ./tokens {
-  Token, is_word_at, key_at, plural, singular, singular_if_regular, skip_any, tokenize, wording,
+  Token, is_word_at, key_at, plural, remove_dropped, singular, singular_if_regular, skip_any,
+  tokenize, wording,
 }
 import ./vocabulary { FoodId, State, Vocabulary, is_state, state_of }
 
@@ -172,11 +173,11 @@ fn tokenize_line(vocabulary: Vocabulary, line: Str) -> List<Token> {
   for at in 0..tokens.size {
     if tokens[at].key != "|" { continue }
     is_number = read_count(vocabulary, tokens, column)?.end == at
-    if is_number and vocabulary.units.find(tokens, at + 1) is not none { tokens[at].key.clear() }
+    if is_number and vocabulary.units.find(tokens, at + 1) is not none { tokens[at].mark_dropped() }
     column = at + 1
   }
 
-  tokens.retain(token => not token.key.is_empty())
+  remove_dropped(edit tokens)
   tokens
 }
 

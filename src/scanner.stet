@@ -23,7 +23,7 @@ import ./phrases { Found }
 import ./portion { Keeping, Lead, Portion, Stretch, read_lead }
 import ./quantity { Quantity, read_number, read_quantity, read_range, read_unit }
 import ./rest { RestReader, target_without_name }
-import ./sentences { tokenize_step }
+import ./step_tokens { tokenize_step }
 import ./temperatures { may_be_celsius }
 import ./tokens {
   Token, is_word_at, key_at, skip_any, skip_separator, skip_separator_back, tokenize, wording,

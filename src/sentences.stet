@@ -1,43 +1,10 @@
 // Splits a paragraph of instructions into sentences, each of which becomes a step.
 import unicode
 import ./catalog { Catalog }
-import ./clocks { join_clocks }
-import ./leaving_out { respell_leaving_out }
-import ./stops { is_time_stop, is_unit_stop, unit_ends_sentence }
-import ./temperatures { ends_after_temperature, may_be_celsius }
+import ./stops { is_time_stop, unit_ends_sentence }
+import ./temperatures { ends_after_temperature }
 import ./tokens { Token, is_capitalized, key_at, tokenize }
 import ./vocabulary { Vocabulary }
-
-// Gives the tokens that a step is read by. A unit's full stop is a part of that unit's token, "a
-// further" is one token for "another", "2:30" is one, and "other than" is "apart from", so nothing
-// that reads them has to allow for those.
-pub fn tokenize_step(vocabulary: Vocabulary, sentence: Str) -> List<Token> {
-  var tokens = tokenize(sentence)
-  for at in 1..tokens.size {
-    // "(Heat to 180C. The ham goes in.)" is one step, but it has no cups of ham.
-    if ends_after_temperature(sentence, tokens, at) and may_be_celsius(tokens, at - 1) {
-      tokens[at - 1].key = "°"
-    }
-
-    is_further = tokens[at].key == "further" and tokens[at - 1].key == "a"
-    if is_further { tokens[at - 1].key = "another" }
-    if is_further or is_part_of_unit(vocabulary, sentence, tokens, at) {
-      tokens[at - 1].end = tokens[at].end
-      tokens[at].key.clear()
-    }
-  }
-
-  tokens.retain(token => not token.key.is_empty())
-  if sentence.has(':') { join_clocks(vocabulary, edit tokens) }
-  respell_leaving_out(vocabulary, tokens)
-}
-
-// The timers need to see the stop of "1 hr. 10 min before the end".
-fn is_part_of_unit(vocabulary: Vocabulary, sentence: Str, tokens: [Token], at: Size) -> Bool {
-  is_unit_stop(vocabulary, sentence, tokens, at)
-    and tokens.get(at + 1) is some(next)
-    and not (next.kind is :numeral and is_time_stop(vocabulary, tokens, at))
-}
 
 pub fn split_sentences(vocabulary: Vocabulary, catalog: Catalog, paragraph: Str) -> List<Text> {
   // Only a bare number is ever left out.

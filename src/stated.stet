@@ -12,7 +12,7 @@ import ./more { Neighbors, neighbors_of }
 import ./quantity { Quantity, is_proper, read_number, read_quantity, read_unit }
 import ./rest { is_rest_of_other }
 import ./scanner { repeats }
-import ./sentences { tokenize_step }
+import ./step_tokens { tokenize_step }
 import ./temperatures { is_stated_in_c, is_stated_temperature }
 import ./tokens { Token, is_word_at, key_at, plural, singular_if_regular, skip_any, wording }
 import ./unnamed { ends_phrase }

@@ -3,7 +3,7 @@ import json { Json }
 import ./clocks { clock_seconds, hour, is_clock, minute }
 import ./fraction { Fraction }
 import ./quantity { Range, is_proper, read_number, read_range, read_unit }
-import ./sentences { tokenize_step }
+import ./step_tokens { tokenize_step }
 import ./tokens { Token, is_word_at, key_at, skip_any, wording }
 import ./vocabulary { Vocabulary }
 

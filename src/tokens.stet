@@ -26,6 +26,13 @@ pub fn tokenize(text: Str) -> List<Token> {
   tokens
 }
 
+// Marks a token for `remove_dropped`. Taking it out at once would move the ones after it, which is
+// slow in a long sentence and spoils the positions that the caller is going by. Until then it has
+// no key, so it matches no word.
+pub fn Token.mark_dropped(edit self) { @key.clear() }
+
+pub fn remove_dropped(edit tokens: List<Token>) { tokens.retain(token => not token.key.is_empty()) }
+
 // Returns the key of a token, or "" if `at` is outside the tokens.
 pub fn key_at(tokens: [Token], at: Int) -> Str { tokens.get(at)?.key else "" }
 
