@@ -102,7 +102,7 @@ fn Keeper.note(edit self, mention: Mention) {
     past = @pasts.get(id)
     if mention.cue is :holding and past == :grouped {
       _ = @pasts.swap_remove(id)
-    } else if mention.is_in_food() and past is none | some(:named) {
+    } else if mention.goes_into_food() and past is none | some(:named) {
       @pasts[id] = if not is_used {
         :named
       } else if mention.target is :listed(_) {

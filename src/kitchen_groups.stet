@@ -5,7 +5,7 @@ part of kitchen
 fn Kitchen.use_everything(edit self, all: [IngredientId], mention: Mention) {
   proved require @ledger.has_begun(mention) and not is_plain_name(mention)
 
-  is_first = not all.any(id => @is_in_food(id))
+  is_first = not all.any(id => @has_gone_in(id))
   if not mention.takes_from_group(is_first) { return }
 
   // "The remaining ingredients" are this section's, as long as it has any.
@@ -22,7 +22,7 @@ fn Kitchen.use_group(edit self, members: [IngredientId], mention: Mention) {
   }
 
   @last_group = @position()
-  is_started = members.any(id => @is_in_food(id))
+  is_started = members.any(id => @has_gone_in(id))
   var drawn = List<IngredientId>()
   for id in members {
     is_kept =
@@ -72,7 +72,7 @@ fn Kitchen.is_left_out_of_group(self, id: IngredientId) -> Bool {
 }
 
 // What only greased a tin doesn't make a start on its group.
-fn Kitchen.is_in_food(self, id: IngredientId) -> Bool {
+fn Kitchen.has_gone_in(self, id: IngredientId) -> Bool {
   @account(id).last_draw is some(draw) and @mention_at(draw).cue is not :greasing
 }
 

@@ -30,7 +30,7 @@ fn Kitchen.flag_repeat(edit self, id: IngredientId, mention: Mention, draw: Size
 }
 
 fn Kitchen.flag_first_repeated(edit self, id: IngredientId, mention: Mention, earlier: [Size]) {
-  first = earlier.first_where(at => @went_in(at) and @repeats(id, at, mention)) else return
+  first = earlier.first_where(at => @went_in(at) and @adds_again(id, at, mention)) else return
   @flag(
     :used_twice,
     id,
@@ -86,7 +86,7 @@ fn Kitchen.went_in(self, at: Size) -> Bool {
 
 // It's no mistake to add the pasta that was drained, "the fried chicken", a lemon's juice after its
 // zest, or "the reserved ham" after the rest of it.
-fn Kitchen.repeats(self, id: IngredientId, at: Size, second: Mention) -> Bool {
+fn Kitchen.adds_again(self, id: IngredientId, at: Size, second: Mention) -> Bool {
   first = @mention_at(at)
   came_out = second.context.lifts > first.context.lifts
     or (@account(id).last_lift is some(lift) and lift > at)

@@ -36,7 +36,7 @@ fn Kitchen.has_none_as(self, id: IngredientId, variety: FoodId, mention: Mention
 fn Kitchen.note_name(edit self, id: IngredientId, mention: Mention) {
   has_part = match @account(id).last_draw {
     some(draw) => draw == @position()
-    none => mention.is_in_food() and mention.cue is not :coating
+    none => mention.goes_into_food() and mention.cue is not :coating
   }
 
   if has_part and @food_named_by(mention) is some(food) {

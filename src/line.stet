@@ -42,7 +42,7 @@ fn Line.dangles(self, vocabulary: Vocabulary) -> Bool {
 // Returns true if it seems to have been wrapped in the middle of a sentence.
 pub fn Line.is_cut_short(self, vocabulary: Vocabulary) -> Bool {
   if @marker is :heading or @text.ends_with(":") { return false }
-  if ends_sentence(@text) {
+  if has_final_stop(@text) {
     // "Set it to gas mk."
     return @tokens.size > 1 and vocabulary.has(:abbreviation, @tokens, @tokens.size - 2)
   }
@@ -50,7 +50,7 @@ pub fn Line.is_cut_short(self, vocabulary: Vocabulary) -> Bool {
   @text.size >= narrowest_wrap or @dangles(vocabulary)
 }
 
-fn ends_sentence(text: Str) -> Bool {
+fn has_final_stop(text: Str) -> Bool {
   text.trim_end_chars(ascii_set(")\"'*")).bytes.last() is some('.' | '!' | '?')
 }
 
@@ -59,16 +59,16 @@ fn Line.begins_with(self, vocabulary: Vocabulary, role: Role) -> Bool {
 }
 
 pub fn Line.is_short_phrase(self) -> Bool {
-  @tokens.size <= longest_heading and not ends_sentence(@text)
+  @tokens.size <= longest_heading and not has_final_stop(@text)
 }
 
 pub fn Line.is_one_word(self) -> Bool { @marker is :plain and @tokens.size == 1 }
 
-pub fn Line.is_phrase(self) -> Bool { not ends_sentence(@text) }
+pub fn Line.is_phrase(self) -> Bool { not has_final_stop(@text) }
 
 // Returns true for "2 eggs", and false for "2 minutes later, add the eggs."
 pub fn Line.is_plainly_listed(self) -> Bool {
-  @tokens[0].kind is :numeral and not ends_sentence(@text)
+  @tokens[0].kind is :numeral and not has_final_stop(@text)
 }
 
 // Returns true for "Preparation for this is quick." and for the end of a sentence that was wrapped,
@@ -76,7 +76,7 @@ pub fn Line.is_plainly_listed(self) -> Bool {
 fn Line.is_prose(self) -> Bool {
   if @marker is :heading or @is_short_phrase() or @text.has(':') { return false }
   not is_capitalized(@text)
-    or (ends_sentence(@text) and not @tokens.any(token => token.kind is :numeral))
+    or (has_final_stop(@text) and not @tokens.any(token => token.kind is :numeral))
 }
 
 // Reads a heading such as "Method", and whatever follows it on its line.
@@ -103,8 +103,9 @@ pub fn Line.part_heading(self, vocabulary: Vocabulary) -> (Part, Line?)? {
 // Returns true for "Serves 4" or "(makes 12)", and false for "Make 12 balls."
 pub fn Line.is_fact(self, vocabulary: Vocabulary) -> Bool {
   end = vocabulary.skip(:fact, @tokens, skip_any(@tokens, 0, ["("])) else return false
-  is_verb = end == 1 and @begins_with(vocabulary, :action) and not @tokens[0].is_plural
-  not is_verb and (key_at(@tokens, end) == ":" or read_count(vocabulary, @tokens, end) is not none)
+  is_command = end == 1 and @begins_with(vocabulary, :action) and not @tokens[0].is_plural
+  not is_command
+    and (key_at(@tokens, end) == ":" or read_count(vocabulary, @tokens, end) is not none)
 }
 
 // Returns true for "Preparation: 10 minutes", "Cook: about 1 hour" or "Total 1:30 hours".
@@ -132,7 +133,7 @@ pub fn Line.is_subheading(self, vocabulary: Vocabulary) -> Bool {
 }
 
 pub fn Line.is_instruction(self, vocabulary: Vocabulary) -> Bool {
-  is_sentence = ends_sentence(@text)
+  is_sentence = has_final_stop(@text)
   is_paragraph = is_sentence and @follows_gap and @tokens.size > longest_heading
   if is_paragraph and @marker is :plain and @tokens[0].kind is :word { return true }
   if read_time(vocabulary, @tokens, 0) is some(time) {
@@ -155,7 +156,7 @@ pub fn Line.is_title(self, vocabulary: Vocabulary, gap: Gap) -> Bool {
   }
 
   if @marker is not :plain { return @marker is :heading }
-  if @tokens[0].key == "for" or (ends_sentence(@text) and @is_instruction(vocabulary)) {
+  if @tokens[0].key == "for" or (has_final_stop(@text) and @is_instruction(vocabulary)) {
     return false
   }
 
@@ -178,7 +179,7 @@ pub fn Line.is_title(self, vocabulary: Vocabulary, gap: Gap) -> Bool {
 // Returns true if the break before this line is only where a long line was wrapped.
 pub fn Line.continues(self, vocabulary: Vocabulary, before: Line) -> Bool {
   if @follows_gap or @marker is not :plain { return false }
-  if ends_sentence(before.text) {
+  if has_final_stop(before.text) {
     is_number = @tokens[0].kind is :numeral and key_at(@tokens, 1) == "."
     return is_number and before.is_cut_short(vocabulary)
   }

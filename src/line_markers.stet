@@ -150,7 +150,7 @@ fn strip_marker(vocabulary: Vocabulary, line: Str) -> (Marker, Str) {
   if strip_step_number(vocabulary, text) is some(rest) { return (:number, rest) }
 
   is_bold = starts_bold and line.count("**") == 2 and line.trim_suffix(":").ends_with("**")
-  if (is_bold or bullet.starts_with("#")) and not ends_sentence(text) {
+  if (is_bold or bullet.starts_with("#")) and not has_final_stop(text) {
     return (:heading, text.trim_chars(ascii_set("#* ")))
   }
 
@@ -182,6 +182,6 @@ fn strip_step_number(vocabulary: Vocabulary, text: Str) -> Str? {
   if is_joined or is_subject { return none }
 
   is_instruction =
-    vocabulary.has(:action, tokens, end) and is_capitalized(rest) and ends_sentence(rest)
+    vocabulary.has(:action, tokens, end) and is_capitalized(rest) and has_final_stop(rest)
   if end > 1 or rest.is_empty() or is_instruction { rest } else { none }
 }

@@ -51,11 +51,11 @@ pub fn Mention.likeliest(self) -> List<IngredientId> {
 }
 
 // Returns false for a mention that leaves an ingredient out, or only greases with it.
-pub fn Mention.is_in_food(self) -> Bool { @cue is not :holding | :greasing }
+pub fn Mention.goes_into_food(self) -> Bool { @cue is not :holding | :greasing }
 
 // Returns false for a mention that never takes anything out or puts it back.
 pub fn Mention.can_move(self) -> Bool {
-  @is_in_food()
+  @goes_into_food()
     and (@target is :listed(_) or (@target is :group(members) and not members.is_empty()))
 }
 

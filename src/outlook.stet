@@ -45,7 +45,7 @@ pub fn Outlook.new(catalog: Catalog, mentions: [Mention]) -> Outlook {
     if may_move { outlook.moves.add(at) }
     for id in ids {
       edit plans = outlook.plans.get_or_insert(id, Plans {})
-      if mention.is_in_food() { plans.is_named = true }
+      if mention.goes_into_food() { plans.is_named = true }
       if mention.lead.keeps_back() or mention.saves_rest() { plans.is_kept_back = true }
       if mention.asks_for_rest() and (not may_move or may_want_unused(mention)) {
         plans.note_rest()

@@ -43,7 +43,7 @@ pub fn scan(vocabulary: Vocabulary, catalog: Catalog, sentences: [Passage]) -> S
   peppers = find_peppers(vocabulary, catalog)
   for step, sentence in sentences {
     tokens = tokenize_step(vocabulary, sentence.text)
-    is_repeated = repeats(vocabulary, tokens)
+    is_repeated = says_to_repeat(vocabulary, tokens)
 
     var scanner = Scanner {
       vocabulary,
@@ -82,7 +82,7 @@ pub fn scan(vocabulary: Vocabulary, catalog: Catalog, sentences: [Passage]) -> S
 }
 
 // "1 tsp each of", "per side" and "a few tablespoons at a time" don't repeat an amount.
-pub fn repeats(vocabulary: Vocabulary, tokens: [Token]) -> Bool {
+pub fn says_to_repeat(vocabulary: Vocabulary, tokens: [Token]) -> Bool {
   for at in 0..tokens.size {
     end = vocabulary.skip(:repeat, tokens, at) else continue
     follows_unit = at > 0 and vocabulary.units.find(tokens, at - 1) is not none

@@ -54,7 +54,7 @@ fn Scanner.precedes_salt(self, end: Size) -> Bool {
   var at = @vocabulary.skip_all(:descriptor, @tokens, @vocabulary.skip_all(:article, @tokens, next))
   while @is_unknown(at) { at += 1 }  // "flaky sea salt"
   name = @name_at(at) else return false
-  is_salt(@tokens[at..name.end]) and not @is_verb(at, name.end)
+  is_salt(@tokens[at..name.end]) and not @is_name_a_verb(at, name.end)
 }
 
 // It can't go by the vocabulary's words for seasoning, since "top with" is one of them.

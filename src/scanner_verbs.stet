@@ -21,7 +21,7 @@ fn Scanner.says_to_marinate(self, at: Size) -> Bool {
 // sugar" takes no cream.
 fn Scanner.read_name_as_verb(edit self, at: Size, name: Found<Target>) -> Size? {
   is_greasing = @is_greasing_verb(at, name.end)
-  if not is_greasing and not @is_verb(at, name.end) { return none }
+  if not is_greasing and not @is_name_a_verb(at, name.end) { return none }
   if is_greasing or @vocabulary.has(:coat, @tokens, at) {
     cue: Cue = if is_greasing { :greasing } else { :coating }
     @add(Lead { start: at }, cue, at, name.end, name.meaning)
@@ -50,7 +50,7 @@ fn Scanner.is_greasing_verb(self, at: Size, end: Size) -> Bool {
 }
 
 // Returns true for the first word of "Cream the butter" or "then flour a board".
-fn Scanner.is_verb(self, at: Size, end: Size) -> Bool {
+fn Scanner.is_name_a_verb(self, at: Size, end: Size) -> Bool {
   before = key_at(@tokens, at - 1)
   is_action = @vocabulary.has(:action, @tokens, at)
   follows_adverb = before == "now" or has_adverb_ending(before)

@@ -47,7 +47,9 @@ fn cut_sentences(vocabulary: Vocabulary, catalog: Catalog, paragraph: Str) -> Li
       and pieces.flat_map(piece => piece.bytes) == paragraph.bytes[..start]
 
     if token.key is "(" | ")" { is_in_brackets = token.key == "(" and at < last_closing }
-    if is_in_brackets or not ends_sentence(vocabulary, catalog, paragraph, tokens, at) { continue }
+    if is_in_brackets or not is_sentence_break(vocabulary, catalog, paragraph, tokens, at) {
+      continue
+    }
 
     // A closing quote stays with its sentence.
     gap = paragraph[token.end..tokens[at + 1].start]
@@ -61,7 +63,7 @@ fn cut_sentences(vocabulary: Vocabulary, catalog: Catalog, paragraph: Str) -> Li
 }
 
 // Returns true if another sentence begins after this token.
-fn ends_sentence(
+fn is_sentence_break(
   vocabulary: Vocabulary,
   catalog: Catalog,
   paragraph: Str,
@@ -88,8 +90,8 @@ fn ends_sentence(
 
       is_food = vocabulary.food_names.find(tokens, at + 1) is not none
       after = key_at(tokens, at + 2)
-      is_verb = after == "the" or (after == "a" and vocabulary.has(:action, tokens, at + 1))
-      is_capital and (not is_food or is_verb)
+      has_object = after == "the" or (after == "a" and vocabulary.has(:action, tokens, at + 1))
+      is_capital and (not is_food or has_object)
     }
     "." => true
     else => false

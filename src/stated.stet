@@ -11,7 +11,7 @@ import ./measure { Measure, Unit }
 import ./more { Neighbors, neighbors_of }
 import ./quantity { Quantity, is_proper, read_number, read_quantity, read_unit }
 import ./rest { is_rest_of_other }
-import ./scanner { repeats }
+import ./scanner { says_to_repeat }
 import ./step_tokens { tokenize_step }
 import ./temperatures { is_stated_in_c, is_stated_temperature }
 import ./tokens { Token, is_word_at, key_at, plural, singular_if_regular, skip_any, wording }
@@ -49,7 +49,7 @@ pub fn find_stated(
   tokens = tokenize_step(vocabulary, text)
   spans = find_spans(tokens, readings)
   keeper = readings.find_where(reading => reading.mention.lead.keeping is some(:after_name(_)))
-  is_repeated = repeats(vocabulary, tokens)
+  is_repeated = says_to_repeat(vocabulary, tokens)
   finder = Finder { vocabulary, catalog, readings, text, tokens, spans, keeper, is_repeated }
   var found = List<Stated>(), at = 0
   while at < finder.tokens.size {

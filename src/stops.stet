@@ -39,7 +39,7 @@ pub fn unit_ends_sentence(
   if vocabulary.units.find(tokens, at - 1) is some(unit) {
     if unit.end > at { return false }  // "Fl. Oz."
     if skip_listed_name(vocabulary, catalog, tokens, at + 1) is some(end) {
-      return end == at + 2 and is_name_a_verb(vocabulary, catalog, tokens, at + 1, is_capital)
+      return end == at + 2 and begins_instruction(vocabulary, catalog, tokens, at + 1, is_capital)
     }
   }
 
@@ -68,7 +68,7 @@ fn skip_listed_name(vocabulary: Vocabulary, catalog: Catalog, tokens: [Token], a
 
 // The name is one word. Returns true for "Oil the tin" or "Butter two slices", and false for "Oil
 // in a pan", "Flour a little at a time" or "cream the last 5 minutes".
-fn is_name_a_verb(
+fn begins_instruction(
   vocabulary: Vocabulary,
   catalog: Catalog,
   tokens: [Token],

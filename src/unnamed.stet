@@ -84,7 +84,7 @@ pub fn name_bare_moves(edit mentions: [Mention]) {
       mention.target = if named.is_empty() { :something_else } else { :group(named) }
     } else if mention.target is :rest(rest) and not rest.can_move and is_out_or_back(mention) {
       mention.target = :something_else
-    } else if mention.is_of_list() and mention.is_in_food() {
+    } else if mention.is_of_list() and mention.goes_into_food() {
       if mention.step > step { named.clear() }
       step = mention.step
       for id in mention.likeliest() { _ = named.push_unique(id) }
