@@ -250,7 +250,7 @@ fn use_of(catalog: Catalog, addition: Addition, mention: Mention) -> Use {
     name: ingredient.label,
     amount: addition.amount?.improper(),
     unit: if addition.amount is none { none } else { unit_name(ingredient) },
-    display: ingredient.describe_with_name(addition.amount, none),
+    display: Scaler.as_written(catalog).describe_with_name(addition),
     wording: mention.wording,
   }
 }

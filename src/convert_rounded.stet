@@ -1,5 +1,6 @@
 // Puts the rounded amounts into a scaled recipe. The steps draw them from new stocks, which hold
-// the rounded quantities, so they add up just as the unscaled ones do.
+// the rounded quantities, so they add up just as the unscaled ones do. The scaler has already
+// written the text that the cook reads, from the same numbers.
 part of convert
 
 // `rounded` is none for each ingredient that stays exact.
@@ -93,7 +94,7 @@ fn round_use(added: Use, rounded: Rounded?, edit stock: Stock?) -> Use {
   amounts = rounded else panic("only a rounded ingredient has a stock")
   :given(amount) = account.serve(:exactly(amounts.taken[account.taken.size]))
     else panic("the rounded amounts fit in the rounded quantity")
-  Use { ..added, amount: amount.improper(), display: amounts.describe_with_name(amount) }
+  Use { ..added, amount: amount.improper() }
 }
 
 fn round_listed(entry: Listed, rounded: Rounded?, stock: Stock?) -> Listed {

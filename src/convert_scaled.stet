@@ -137,10 +137,16 @@ fn scale_step(
   additions = scaler.additions(readings)
   notes = stated.filter_map(amount => now_note(readings, additions, amount, scaler))
     + amounts_notes(catalog, readings, scaler)
+
+  // The step has one use for each of these, in order.
+  added = readings.flat_map(reading => reading.added)
   Step {
     ..step,
     text: insert_notes(step.original, notes.sorted_by(note => note.at)),
-    ingredients: step.ingredients.map(added => scale_use(catalog, added, factor)),
+    ingredients: List.filled_by(
+      step.ingredients.size,
+      at => scale_use(step.ingredients[at], added[at], factor, scaler),
+    ),
   }
 }
 
@@ -155,14 +161,13 @@ fn now_note(readings: [Reading], additions: Additions, stated: Stated, scaler: S
   Note { at: stated.end, text: "now {scaler.restate(stated, readings, additions)}" }
 }
 
-fn scale_use(catalog: Catalog, added: Use, factor: Fraction) -> Use {
+fn scale_use(added: Use, addition: Addition, factor: Fraction, scaler: Scaler) -> Use {
   claim is_scaled_use(result, added, factor.ratio())
 
-  unscaled = added.amount.map(text => Fraction.from_improper(text))
   Use {
     ..added,
     amount: multiplied(added.amount, factor),
-    display: catalog.ingredients[added.id - 1].describe_with_name(unscaled, factor),
+    display: scaler.describe_with_name(addition),
   }
 }
 

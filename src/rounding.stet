@@ -17,7 +17,10 @@ pub data Rounded {
   whole: Fraction,         // that quantity, or its upper end
   taken: List<Fraction>,   // in the order that the steps took them
   left: Fraction,
-  by_unscaled: Map<Text, Fraction>,  // each of those, by the amount that it had
+
+  // Each of those, by its unscaled amount. That's all that ties "reserving 20 g" to the later step
+  // that adds it.
+  by_unscaled: Map<Fraction, Fraction>,
 }
 
 // `amount` is rounded already.
@@ -31,8 +34,8 @@ pub fn round_ingredient(ingredient: Ingredient, stock: Stock, factor: Fraction) 
   whole = quantity.measure.amount
   unscaled = stock.taken + [stock.left]
   var taken = try round_parts(unscaled.map(amount => amount.times(factor)), whole)
-  var by_unscaled = Map<Text, Fraction>()
-  for at, amount in unscaled { by_unscaled[amount.improper()] = taken[at] }
+  var by_unscaled = Map<Fraction, Fraction>()
+  for at, amount in unscaled { by_unscaled[amount] = taken[at] }
   left = taken.pop() else panic("the last part is what's unused")
   Rounded { ingredient: Ingredient { ..ingredient, quantity }, whole, taken, left, by_unscaled }
 }

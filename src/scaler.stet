@@ -1,4 +1,6 @@
-// Writes one recipe's amounts as the cook is to read them: as written, scaled or rounded.
+// Writes one recipe's amounts as the cook is to read them: as written, scaled or rounded. That's
+// every "+" line, bracket and flag, and "You need". The fractions that the app reads aren't written
+// here, but in convert.stet and its parts, which prove that they add up.
 part scaler_stated
 
 import ./catalog { Catalog, IngredientId }

@@ -2,7 +2,9 @@
 // line has to have that line's number, which may not be the nearest.
 part of scaler
 
-// A step's additions, by their unscaled amounts and units, as in "125 g".
+// A step's additions, by their unscaled amounts and units, as in "125 g". The key is the printed
+// text because the rule is about what the cook sees: two amounts that read the same still do once
+// they're rounded.
 pub type Additions = Map<Text, Addition>
 
 // `readings` are one step's. They only matter with --round.
@@ -43,7 +45,7 @@ fn Scaler.round_stated(
     rounded = try @rounded_for(id)
 
     // What's reserved is what a later step adds, or what's unused.
-    same = rounded.by_unscaled.get(quantity.measure.amount.improper())
+    same = rounded.by_unscaled.get(quantity.measure.amount)
     if unit == quantity.measure.unit and same is some(amount) {
       return rounded_to(quantity, factor, amount)
     }
