@@ -17,6 +17,22 @@ fn refusal(message: Str) -> CommandResult {
   CommandResult { exit_code: 2, stderr: "recipe-steps: {message}\n" }
 }
 
+const readme: Str = embed "../README.md"
+const pancakes: Str = embed "../examples/pancakes.txt"
+
+// Indents it as README.md does a sample, with a blank line on each side.
+fn as_sample(text: Str) -> Text {
+  lines = text.lines().map(line => if line.is_empty() { "" } else { "    {line}" })
+  "\n\n{lines.join("\n")}\n\n"
+}
+
+test "README.md shows the whole example, and all that it prints" with scenarios {
+  with_tool(() => {
+    expect readme.contains(as_sample(pancakes))
+    expect readme.contains(as_sample(run_command("--format text", input: pancakes).stdout))
+  })
+}
+
 test "recipes come from files or standard input" with scenarios {
   with_tool(() => {
     [recipe] = recipes_from("rice") else panic("expected one recipe")
