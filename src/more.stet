@@ -1,4 +1,4 @@
-// "50 ml more" and "2 more tbsp", with no name, are read as "another 50 ml" is. That's rule 22 of
+// "50 ml more" and "2 more tbsp", with no name, are read as "another 50 ml" is. That's rule 11 of
 // NOTES.md, both for what a step takes and for what's scaled.
 import ./quantity { Quantity, read_count }
 import ./temperatures { is_celsius }

@@ -1,4 +1,5 @@
-// Rule 12 of NOTES.md, for the text that the app gets, and the proof that it keeps rule 1.
+// Rule 9 of NOTES.md without --round, for the text that the app gets, and the proof that it keeps
+// rule 1.
 import ./fraction {
   Ratio, equal_in_turn, equal_products, equals, product_of, sum_of, total, value_of,
 }

@@ -135,7 +135,7 @@ pub spec fn are_same_steps(one: [Step], other: [Step]) -> Bool {
   one.size == other.size and every at, step in one { is_same_step(step, other[at]) }
 }
 
-// Rule 16 of NOTES.md, apart from the flags and the text that has amounts in it.
+// Rule 9 of NOTES.md with --round, apart from the flags and the text that has amounts in it.
 pub spec fn differs_only_in_amounts(one: Recipe, other: Recipe) -> Bool {
   one.title == other.title
     and one.notes == other.notes

@@ -19,7 +19,7 @@ import ./vocabulary { Vocabulary }
 // In tokens. It's enough for "squeezed blood orange" after "freshly".
 const longest_description = 5
 
-// A portion, such as "half of the rest", is read as it would be with a name (rule 19 of NOTES.md).
+// A portion, such as "half of the rest", is read as it would be with a name (rule 11 of NOTES.md).
 //
 // `goes_by_own_step`: if several ingredients are unfinished, it's the one that its step used, as
 // in "add 50 g sugar, then the rest". A portion isn't guessed at.
